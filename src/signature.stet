@@ -1,0 +1,176 @@
+// A signature is the label of one folded group, such as B, 2C or ¶.
+import ./alphabet { Alphabet, Letter, capital, letter_of }
+
+// How many times the alphabet has been started: 1 for A, and 2 for Aa, AA or 2A.
+pub type Round = Int where 1 <= it <= 999
+
+pub type Mark = upper(Letter) | lower(Letter) | symbol(Char)
+
+// `series` tells apart the groups of a book whose signing starts again, as ²A is from A.
+pub data Signature { mark: Mark, round: Round = 1, series: Round = 1 }
+
+const symbols = "*†‡§¶πχ"
+const raised_digits = ['⁰', '¹', '²', '³', '⁴', '⁵', '⁶', '⁷', '⁸', '⁹']
+pub const digits = ascii_set("0123456789")
+
+pub fn is_symbol(char: Char) -> Bool { symbols.char_list().has(char) }
+
+// Writes each raised number with a caret, so that A⁸ becomes A^8.
+pub fn with_carets(text: Str) -> Text {
+  var plain = "", is_raised = false
+  for char in text.chars {
+    digit = raised_digits.find(char)
+    if digit is not none and not is_raised { plain.add("^") }
+    plain.add(if digit is some(value) { "{value}" } else { "{char}" })
+    is_raised = digit is not none
+  }
+
+  plain
+}
+
+pub fn raised(number: Int) -> Text {
+  "{number}".char_list()
+    .map(digit => {
+      if digit.to_digit(10) is some(value) { "{raised_digits[value]}" } else { "{digit}" }
+    })
+    .join("")
+}
+
+Signature is Shown {
+  fn text(self) -> Text {
+    series = if @series > 1 { raised(@series) } else { "" }
+    round = if @round > 1 { "{@round}" } else { "" }
+    mark = match @mark {
+      :upper(letter) => capital(letter)
+      :lower(letter) => capital(letter).lower_ascii()
+      :symbol(char) => char
+    }
+
+    "{series}{round}{mark}"
+  }
+}
+
+// Reads a whole signature, whose raised digits have been through `with_carets`.
+pub fn parse(text: Str) -> Signature? {
+  marked = text.strip_prefix("^") else return parse_in_series(text, 1)
+  series = try Round.of(Int(try marked.get(0)) - Int('0'))
+  if series > 9 { return none }
+  parse_in_series(marked[1..], series)
+}
+
+fn parse_in_series(text: Str, series: Round) -> Signature? {
+  marks_start = text.skip(0, digits)
+  marks = match text[marks_start..] {
+    "pi" => "π".char_list()
+    "chi" => "χ".char_list()
+    else => text[marks_start..].char_list()
+  }
+
+  first = try marks.first()
+  if marks.any(char => char.lower_ascii() != first.lower_ascii()) { return none }
+  if marks_start > 0 and marks.size > 1 { return none }
+
+  round = if marks_start > 0 { try text[..marks_start].to_int() } else { marks.size }
+  Signature { mark: try mark_of(first), round: try Round.of(round), series }
+}
+
+fn mark_of(char: Char) -> Mark? {
+  if is_symbol(char) { return :symbol(char) }
+  letter = try letter_of(char)
+  if char is 'A'..='Z' { :upper(letter) } else { :lower(letter) }
+}
+
+pub fn Signature.letter(self) -> Letter? {
+  match @mark {
+    :upper(letter) | :lower(letter) => letter
+    :symbol(_) => none
+  }
+}
+
+// A place among the letters as they repeat: A to Z are 26 to 51, 2A is 52, and so on.
+type Position = Int where 26 <= it < 1000 * 26
+
+// Returns the positions from `first` to `last` that have a letter of the alphabet.
+fn positions_between(first: Position, last: Position, alphabet: Alphabet) -> List<Position> {
+  claim every position: Position {
+    result.has(position) == (first <= position <= last and not alphabet.omitted.has(position % 26))
+  }
+
+  claim every at in 1..result.size { result[at - 1] < result[at] }
+
+  var positions = List<Position>()
+  for position in first..last + 1 {
+    if alphabet.has(position % 26) { positions.push(position) }
+  }
+
+  positions
+}
+
+// Returns the signature at that position which has this one's case and series.
+fn Signature.moved_to(self, position: Position) -> Signature {
+  letter = position % 26
+  mark: Mark = if @mark is :upper(_) { :upper(letter) } else { :lower(letter) }
+  Signature { mark, round: position / 26, series: @series }
+}
+
+pub type RangeError = unlike_ends | backward
+
+// Whether `a` is no later than `b`, going by the round and then by the letter.
+spec fn is_in_order(a: Signature, b: Signature) -> Bool {
+  a.round < b.round or a.round == b.round and (a.letter() else 0) <= (b.letter() else 0)
+}
+
+spec fn has_same_case(a: Signature, b: Signature) -> Bool {
+  a.mark is :upper(_) and b.mark is :upper(_) or a.mark is :lower(_) and b.mark is :lower(_)
+}
+
+spec fn belongs_in_range(
+  other: Signature,
+  first: Signature,
+  last: Signature,
+  alphabet: Alphabet,
+) -> Bool {
+  letter = other.letter() else return false
+  is_alike = has_same_case(first, other) and other.series == first.series
+  is_between = is_in_order(first, other) and is_in_order(other, last)
+  is_alike and is_between and not alphabet.omitted.has(letter)
+}
+
+// Returns the signatures of a range such as A-2C, in order.
+pub fn range(first: Signature, last: Signature, alphabet: Alphabet) -> List<Signature> {
+  claim if has_same_case(first, last) and first.series == last.series {
+    succeeds == is_in_order(first, last)
+  }
+
+  // A letter between the ends is skipped only if the alphabet omits it, and nothing else gets in.
+  claim if succeeds and has_same_case(first, last) {
+    every other: Signature {
+      result.has(other) == belongs_in_range(other, first, last, alphabet)
+    }
+  }
+
+  if first.series != last.series and last.series != 1 { fail RangeError.unlike_ends }
+  if last.round < first.round { fail RangeError.backward }
+
+  match (first.mark, last.mark) {
+    (:upper(from), :upper(to)) | (:lower(from), :lower(to)) => {
+      if first.round == last.round and to < from { fail RangeError.backward }
+      positions = positions_between(first.round * 26 + from, last.round * 26 + to, alphabet)
+      signatures = positions.map(position => first.moved_to(position))
+      prove every other: Signature {
+        if belongs_in_range(other, first, last, alphabet) { signatures.has(other) }
+      } by {
+        spec position = other.round * 26 + (other.letter() else 0)
+        prove positions.has(position) and first.moved_to(position) == other
+      }
+
+      signatures
+    }
+    (:symbol(from), :symbol(to)) if from == to => {
+      List.filled_by(last.round - first.round + 1, step => {
+        Signature { ..first, round: first.round + step }
+      })
+    }
+    else => fail RangeError.unlike_ends
+  }
+}
