@@ -9,20 +9,22 @@ pub type Mark = upper(Letter) | lower(Letter) | symbol(Char)
 // `series` tells apart the groups of a book whose signing starts again, as ²A is from A.
 pub data Signature { mark: Mark, round: Round = 1, series: Round = 1 }
 
-const symbols = "*†‡§¶πχ"
+const symbols = ['*', '†', '‡', '§', '¶', 'π', 'χ']
 const raised_digits = ['⁰', '¹', '²', '³', '⁴', '⁵', '⁶', '⁷', '⁸', '⁹']
-pub const digits = ascii_set("0123456789")
+const digits = ascii_set("0123456789")
 
-pub fn is_symbol(char: Char) -> Bool { symbols.char_list().has(char) }
+pub fn is_symbol(char: Char) -> Bool { symbols.has(char) }
+
+pub fn is_raised(char: Char) -> Bool { raised_digits.has(char) }
 
 // Writes each raised number with a caret, so that A⁸ becomes A^8.
 pub fn with_carets(text: Str) -> Text {
-  var plain = "", is_raised = false
+  var plain = "", was_raised = false
   for char in text.chars {
     digit = raised_digits.find(char)
-    if digit is not none and not is_raised { plain.add("^") }
+    if digit is not none and not was_raised { plain.add("^") }
     plain.add(if digit is some(value) { "{value}" } else { "{char}" })
-    is_raised = digit is not none
+    was_raised = digit is not none
   }
 
   plain
@@ -56,6 +58,13 @@ pub fn parse(text: Str) -> Signature? {
   series = try Round.of(Int(try marked.get(0)) - Int('0'))
   if series > 9 { return none }
   parse_in_series(marked[1..], series)
+}
+
+// Splits a word such as 2C8 or A^4 into its signature and the digits that follow.
+pub fn parse_numbered(word: Str) -> (Signature, Str)? {
+  digits_start = 1 + try word.bytes.find_last_where(byte => not byte.is_digit())
+  if digits_start == word.size { return none }
+  (try parse(word[..digits_start].trim_suffix("^")), word[digits_start..])
 }
 
 fn parse_in_series(text: Str, series: Round) -> Signature? {

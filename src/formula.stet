@@ -1,0 +1,234 @@
+// Finds the formula in a description, and expands it into groups.
+import ./alphabet { Alphabet }
+import ./flag { Flag, Span }
+import ./signature { Signature }
+import ./tokens { Tokens }
+
+// The book is unfolded again at each key, so a slip such as A-Z88888888 mustn't be taken at its
+// word. This is several times the thickest book.
+pub const max_leaves = 20_000
+
+pub type GroupSize = Int where 1 <= it <= max_leaves
+
+// `span` is the part of the formula that stands for the group. In A-F8, that's the hyphen for all
+// of B to E.
+pub data Group { signature: Signature, size: GroupSize, span: Span }
+
+// One part of a formula, such as G4, A-F8 or A-Z8/4, whose groups have 8 and 4 leaves by turns.
+// It's made of the tokens from `start` up to `end`.
+pub data Term {
+  first: Signature,
+  last: Signature?,
+  sizes: List<Text>,
+  // A range or a raised number can't be the name of a leaf, as G4 can.
+  is_unmistakable: Bool,
+  start: Int,
+  end: Int,
+}
+
+const labels = ["collation", "collates", "collating", "signatures", "formula"]
+const formats = ["folio", "quarto", "octavo", "duodecimo", "4to", "8vo", "12mo", "16mo", "18mo"]
+
+// Returns the formula's terms, or no terms if there's no formula.
+pub fn find(tokens: Tokens) -> List<Term> {
+  var best = List<Term>(), best_rank = 0, at = 0
+  while at < tokens.count() {
+    terms = read_run(tokens, at)
+    at = terms.last()?.end else (at + 1)
+    if likelihood(tokens, terms) > best_rank {
+      best_rank = likelihood(tokens, terms)
+      best = terms
+    }
+  }
+
+  best
+}
+
+// How sure it is that these terms are the formula. At 0 they're names of leaves.
+fn likelihood(tokens: Tokens, terms: [Term]) -> Int {
+  first = terms.first() else return 0
+  end = tokens.after_parenthesis(terms[terms.size - 1].end)
+  var before = first.start - 1
+  while tokens.word(before) is ":" | "," | "'" | "\"" or formats.has(tokens.word(before)) {
+    before -= 1
+  }
+
+  if labels.has(tokens.word(before)) { return 3 }
+  if terms.any(term => term.is_unmistakable) { return 2 }
+  if tokens.ends_sentence(before) and tokens.ends_sentence(end) { 1 } else { 0 }
+}
+
+// Reads terms for as long as they follow one another, passing over any notes in parentheses.
+fn read_run(tokens: Tokens, start: Int) -> List<Term> {
+  var terms = List<Term>(), at = start, end = start
+  while read_term(tokens, at) is some(term) {
+    end = tokens.after_parenthesis(term.end)
+    at = if tokens.word(end) == "," { end + 1 } else { end }
+    terms.push(term)
+  }
+
+  // H2 begins a note in "A-F8, H2 torn", and in "A-F8 G4, H2 (torn)", whose terms have no commas.
+  is_spaced = terms.any(term => term.start > start and tokens.word(term.start - 1) != ",")
+  if is_spaced or tokens.is_word(end) or tokens.word(end) is "&" | "-" {
+    while terms.last() is some(last) and terms.size > 1 and may_begin_note(tokens, last) {
+      _ = terms.pop()
+    }
+  }
+
+  terms
+}
+
+fn may_begin_note(tokens: Tokens, term: Term) -> Bool {
+  not term.is_unmistakable and tokens.word(term.start - 1) == ","
+}
+
+pub fn read_term(tokens: Tokens, start: Int) -> Term? {
+  head = skip(tokens, start, "[")
+  hyphen = skip(tokens, head + 1, "]")
+  is_range =
+    tokens.word(hyphen) == "-" and (tokens.touches(hyphen) or not is_numbered(tokens, head))
+  tail = if is_range { skip(tokens, hyphen + 1, "[") } else { head }
+  (last, size) = try signature.parse_numbered(tokens.text(tail))
+
+  // A8-F8 is another way to write A-F8, but A1-A4 is a range of leaves.
+  first = if is_range { try signature.parse(without_size(tokens.text(head), size)) } else { last }
+  var sizes: List<Text> = [size], end = tail + 1
+  if is_range and tokens.word(end) == "/" and tokens.touches(end) {
+    other = tokens.text(end + 1).trim_prefix("^")
+    if tokens.is_word(end + 1) {
+      sizes.push(other)
+      end += 2
+    }
+  }
+
+  if tokens.joins_leaves(end) or tokens.word(end) == "+" and tokens.touches(end) { return none }
+  Term {
+    first,
+    last: if is_range { last } else { none },
+    sizes,
+    is_unmistakable: is_range and not is_numbered(tokens, head)
+      or tokens.text(tail).ends_with("^{size}"),
+    start,
+    end: if head > start { skip(tokens, end, "]") } else { end },
+  }
+}
+
+fn skip(tokens: Tokens, at: Int, word: Str) -> Int {
+  if tokens.word(at) == word { at + 1 } else { at }
+}
+
+fn is_numbered(tokens: Tokens, at: Int) -> Bool {
+  signature.parse_numbered(tokens.text(at)) is not none
+}
+
+fn without_size(word: Str, size: Str) -> Str { word.trim_suffix(size).trim_suffix("^") }
+
+// Returns the groups that the terms stand for, in order, and flags whatever is wrong with them.
+pub fn expand(
+  tokens: Tokens,
+  terms: [Term],
+  alphabet: Alphabet,
+  edit flags: List<Flag>,
+) -> List<Group> {
+  var groups = List<Group>(), seen = Set<Signature>(), leaf_count = 0
+  for term in terms {
+    span = tokens.span(term.start, term.end)
+    added = groups_of(tokens, term, alphabet) catch problem {
+      flags.push(Flag { span, message: problem.message })
+      continue
+    }
+
+    leaf_count += added.sum(group => group.size)
+    if leaf_count > max_leaves {
+      flags.push(Flag { span, message: too_many_leaves().message })
+      break
+    }
+
+    for message in doubts_about(term, added, seen, alphabet) { flags.push(Flag { span, message }) }
+    seen.extend(added.map(group => group.signature))
+    groups.append(added)
+  }
+
+  if terms.last() is some(last) and runs_into_prose(tokens, last) {
+    message = "Is this a group or a leaf? End the formula with a full stop or a comma."
+    flags.push(Flag { span: tokens.span(last.start, last.end), message })
+  }
+
+  groups
+}
+
+// In "A-F8 G4 H2 torn", H2 is taken for a group, but it may be a leaf that the book doesn't have.
+fn runs_into_prose(tokens: Tokens, last: Term) -> Bool {
+  next = tokens.after_parenthesis(last.end)
+  is_prose = tokens.is_word(next) and not tokens.is_number(next)
+  is_prose and not last.is_unmistakable and tokens.word(next) is not "pp" | "with"
+}
+
+type Unusable { message: Text }
+
+fn too_many_leaves() -> Unusable {
+  Unusable { message: "A formula can't have more than {max_leaves.with_commas()} leaves." }
+}
+
+fn groups_of(tokens: Tokens, term: Term, alphabet: Alphabet) -> List<Group> {
+  sizes = term.sizes.map(text => group_size(text))
+  span = tokens.span(term.start, term.end)
+  last = term.last else return [Group { signature: term.first, size: sizes[0], span }]
+  signatures = signature.range(term.first, last, alphabet) catch reason {
+    fail Unusable {
+      message: match reason {
+        :backward => "The range {term.first}-{last} runs backward."
+        :unlike_ends => "A range can't run from {term.first} to {last}, which is of another kind."
+      },
+    }
+  }
+
+  hyphen = term.start
+    + (tokens.items[term.start..].find_where(token => token.word == "-")
+      else panic("a range has a hyphen"))
+  List.filled_by(signatures.size, at => {
+    (start, end) = if at == 0 {
+      (term.start, hyphen)
+    } else if at + 1 < signatures.size {
+      (hyphen, hyphen + 1)
+    } else {
+      (hyphen + 1, term.end)
+    }
+
+    Group { signature: signatures[at], size: sizes[at % sizes.size], span: tokens.span(start, end) }
+  })
+}
+
+fn group_size(text: Str) -> GroupSize {
+  if not tokens.is_digits(text) or text.to_int() == 0 {
+    fail Unusable { message: "A group can't have {text} leaves." }
+  }
+
+  GroupSize.of(text.to_int() else fail too_many_leaves()) else fail too_many_leaves()
+}
+
+// What's suspect about a term that can still be unfolded.
+fn doubts_about(
+  term: Term,
+  groups: [Group],
+  seen: Set<Signature>,
+  alphabet: Alphabet,
+) -> List<Text> {
+  var doubts = List<Text>()
+  for end in [term.first, term.last else term.first] {
+    if end.letter() is some(letter) and not alphabet.has(letter) {
+      doubts.push_unique("The formula names {end}, but the alphabet omits that letter.")
+    }
+  }
+
+  if groups.first_where(group => group.size > 1 and group.size % 2 == 1) is some(odd) {
+    doubts.push("{odd.signature} has {odd.size} leaves, but folding gives an even number.")
+  }
+
+  if groups.first_where(group => seen.has(group.signature)) is some(again) {
+    name = again.signature
+    doubts.push("The formula has {name} twice. If the signing starts again, write ^2{name}.")
+  }
+
+  doubts
+}

@@ -1,0 +1,145 @@
+// Splits a description into words and punctuation, and remembers where each came from.
+import unicode
+import ./flag { Span }
+import ./signature
+
+// `text` has carets for raised numbers and hyphens for dashes, and `word` is that in lower case.
+pub data Token { text: Text, word: Text, span: Span, is_word: Bool }
+
+// Its questions take any position, since readers look to either side of where they stand.
+pub type Tokens { pub readonly items: List<Token> }
+
+// The full stop after one of these doesn't end a sentence.
+const abbreviations = [
+  "p", "pp", "sig", "sigs", "incl", "vol", "no", "fig", "opp", "frontis", "ref",
+]
+
+pub fn Tokens.new(text: Str) -> Tokens {
+  var items = List<Token>(), start = 0
+  while start < text.size {
+    char = first_char(text[start..])
+    size = word_size(text[start..])
+    end = start + max(size, char.utf8_size())
+    is_abbreviating = char == '.' and items.last() is some(last) and abbreviations.has(last.word)
+    if (char == '\n' or not char.is_space()) and not is_abbreviating {
+      plain = if size > 0 { text[start..end].replace("]", "") } else { punctuation(char) }
+      spelled = signature.with_carets(plain)
+      span = Span { start, end }
+      items.push(Token { text: spelled, word: spelled.lower_ascii(), span, is_word: size > 0 })
+    }
+
+    start = end
+  }
+
+  Tokens { items }
+}
+
+fn first_char(text: Str) -> Char {
+  for char in text.chars { return char }
+  panic("the text is empty")
+}
+
+fn punctuation(char: Char) -> Text {
+  if char is '‐' | '‑' | '–' | '−' { "-" } else { "{char}" }
+}
+
+type CharKind = letter | symbol | digit | raised | other
+
+fn kind_of(char: Char) -> CharKind {
+  if signature.is_symbol(char) { return :symbol }
+  if char.is_digit() or char == '^' { return :digit }
+  if signature.is_raised(char) { return :raised }
+  if unicode.is_letter(char) { :letter } else { :other }
+}
+
+// Returns the size of the word that begins the text, or 0. A⁸B⁴ is two words, and the stars aren't
+// part of *B2*. The bracket in [A]4 doesn't end a word.
+fn word_size(text: Str) -> Size {
+  var has_letter = false, previous = CharKind.other
+  for (at, char) in unicode.char_indices(text) {
+    kind = kind_of(char)
+    continues = match kind {
+      :letter => previous is not :symbol and not (previous is :raised and has_letter)
+      :symbol => not has_letter
+      :digit | :raised => true
+      :other => at > 0 and char == ']' and starts_with_number(text[at + 1..])
+    }
+
+    if not continues { return at }
+    has_letter = has_letter or kind is :letter
+    previous = kind
+  }
+
+  text.size
+}
+
+fn starts_with_number(text: Str) -> Bool {
+  not text.is_empty() and kind_of(first_char(text)) is :digit | :raised
+}
+
+pub fn Tokens.count(self) -> Size { @items.size }
+
+// These two return "" beyond either end of the description.
+pub fn Tokens.text(self, at: Int) -> Str {
+  if 0 <= at < @count() { @items[at].text } else { "" }
+}
+
+pub fn Tokens.word(self, at: Int) -> Str {
+  if 0 <= at < @count() { @items[at].word } else { "" }
+}
+
+pub fn Tokens.is_word(self, at: Int) -> Bool { 0 <= at < @count() and @items[at].is_word }
+
+pub fn Tokens.is_number(self, at: Int) -> Bool { @is_word(at) and is_digits(@word(at)) }
+
+pub fn is_digits(text: Str) -> Bool { text.size > 0 and text.bytes.all(byte => byte.is_digit()) }
+
+// The span of the tokens from `first` up to `end`.
+pub fn Tokens.span(self, first: Int, end: Int) -> Span {
+  @items[first].span.through(@items[end - 1].span)
+}
+
+// Whether there's no space between this token and the one before it.
+pub fn Tokens.touches(self, at: Int) -> Bool {
+  0 < at < @count() and @items[at - 1].span.end == @items[at].span.start
+}
+
+// Whether this is the middle of a pair of leaves such as B2.7.
+pub fn Tokens.joins_leaves(self, at: Int) -> Bool {
+  @word(at) is "." | "," | "/" and @touches(at) and @touches(at + 1) and @is_number(at + 1)
+}
+
+pub fn Tokens.ends_sentence(self, at: Int) -> Bool {
+  @word(at) is "" | "." | ";" | "!" | "?" | "\n" and not @joins_leaves(at)
+}
+
+// Returns the position after the parenthesis that opens at `at`, or `at` if none does.
+pub fn Tokens.after_parenthesis(self, at: Int) -> Int {
+  if @word(at) != "(" { return at }
+  for next in at + 1..@count() {
+    if @word(next) == ")" { return next + 1 }
+    if @word(next) is "(" | "\n" { break }
+  }
+
+  at
+}
+
+// Turns tokens that have been understood into full stops, so that no later reader takes them again.
+pub fn Tokens.blank_out(edit self, first: Int, end: Int) {
+  for at in first..end {
+    @items[at] = Token { text: ".", word: ".", span: @items[at].span, is_word: false }
+  }
+}
+
+fn split(text: Str) -> Text { Tokens.new(text).items.map(token => token.text).join("|") }
+
+expect split("[A]⁴ B–F8,\r\npp. 96.") == "[|A^4|B|-|F8|,|\n|pp|96|."
+expect split("A⁸B⁴ ²A⁴ *B2* 2*3v χ1") == "A^8|B^4|^2A^4|*|B2|*|2*3v|χ1"
+
+test "tokens are in order, and within the text" (text: Text) {
+  var end = 0
+  for token in Tokens.new(text).items {
+    expect end <= token.span.start < token.span.end <= text.size
+    end = token.span.end
+  }
+}
