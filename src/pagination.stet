@@ -1,0 +1,225 @@
+// The stated pages, such as "pp. [8], viii, 96", and the number that they give each page.
+import ./flag { Flag, Span }
+import ./tokens { Tokens }
+import ./roman
+
+pub type PageNumber = Int where 1 <= it <= 999_999
+
+pub type Numerals = arabic | roman
+
+// A number as it's printed on a page.
+pub data Page { number: PageNumber, numerals: Numerals }
+
+Page is Shown {
+  fn text(self) -> Text {
+    match @numerals {
+      :arabic => "{@number}"
+      :roman => roman.format(@number)
+    }
+  }
+}
+
+// `inferred` pages have numbers that aren't printed, as in [1-2].
+pub type Numbering = unnumbered | printed(Numerals) | inferred(Numerals)
+
+// Pages that follow one another. Unnumbered ones are counted from 1.
+pub data Run { numbering: Numbering, first: PageNumber, last: PageNumber, span: Span }
+  where first <= last
+
+pub fn Run.page_count(self) -> Int { @last - @first + 1 }
+
+pub data Pagination { runs: List<Run>, span: Span }
+
+pub fn Pagination.page_count(self) -> Int { @runs.sum(run => run.page_count()) }
+
+// Returns what to call each of the first `count` pages, or as many as are stated. One that has no
+// number is called by its place in its run, as [3] is.
+pub fn Pagination.labels(self, count: Size) -> List<Text> {
+  var labels = List<Text>()
+  for run in @runs {
+    for number in run.first..=run.last {
+      if labels.size == count { return labels }
+      labels.push(match run.numbering {
+        :unnumbered => "[{number}]"
+        :printed(numerals) => "{Page { number, numerals }}"
+        :inferred(numerals) => "[{Page { number, numerals }}]"
+      })
+    }
+  }
+
+  labels
+}
+
+// Returns how many pages come before the first one that has this number.
+pub fn Pagination.position_of(self, page: Page) -> Size? {
+  var before = 0
+  for run in @runs {
+    if run.numbering is :printed(numerals) | :inferred(numerals) and numerals == page.numerals {
+      if run.first <= page.number <= run.last { return before + page.number - run.first }
+    }
+
+    before += run.page_count()
+  }
+
+  none
+}
+
+pub fn is_page_word(word: Str) -> Bool { word is "p" | "pp" | "page" | "pages" }
+
+pub fn looks_like_page(word: Str) -> Bool {
+  tokens.is_digits(word) or roman.parse(word) is not none
+}
+
+pub fn parse_page(word: Str) -> Page? {
+  if roman.parse(word) is some(value) {
+    return Page { number: try PageNumber.of(value), numerals: :roman }
+  }
+
+  Page { number: try PageNumber.of(try word.to_int()), numerals: :arabic }
+}
+
+// Reads the statement that's labeled "Pagination:", or else the first that stands by itself, and
+// blanks out its numbers.
+pub fn extract(edit tokens: Tokens, edit flags: List<Flag>) -> Pagination? {
+  items = try (find_labeled(tokens) else find_unlabeled(tokens))
+  var runs = List<Run>()
+  for item in items {
+    span = tokens.span(item.start, item.end)
+    tokens.blank_out(item.start, item.end)
+    if item.to_run(span) is some(run) {
+      runs.push(run)
+    } else {
+      message = "Pages run upward in one kind of numeral, from 1 to at most 999,999."
+      flags.push(Flag { span, message })
+    }
+  }
+
+  end = items[items.size - 1].end
+  if is_page_word(tokens.word(end)) { tokens.blank_out(end, end + 1) }
+  Pagination { runs, span: tokens.span(items[0].start, end) }
+}
+
+// A run as it's written, in the tokens from `start` up to `end`.
+type Item { first: Text?, last: Text, is_bracketed: Bool, start: Int, end: Int }
+
+fn Item.is_count(self) -> Bool { @is_bracketed and @first is none }
+
+fn Item.to_run(self, span: Span) -> Run? {
+  last = try parse_page(@last)
+  first = if @first is some(word) { try parse_page(word) } else { Page { ..last, number: 1 } }
+  if first.numerals != last.numerals or first.number > last.number { return none }
+
+  numbering: Numbering = if @is_count() {
+    :unnumbered
+  } else if @is_bracketed {
+    :inferred(last.numerals)
+  } else {
+    :printed(last.numerals)
+  }
+
+  Run { numbering, first: first.number, last: last.number, span }
+}
+
+fn find_labeled(tokens: Tokens) -> List<Item>? {
+  for at in 0..tokens.count() {
+    if tokens.word(at) is "pagination" | "pages" and tokens.word(at + 1) == ":" {
+      items = read_items(tokens, if is_page_word(tokens.word(at + 2)) { at + 3 } else { at + 2 })
+      if not items.is_empty() { return without_other_numbers(tokens, items) }
+    }
+  }
+
+  none
+}
+
+fn find_unlabeled(tokens: Tokens) -> List<Item>? {
+  var at = 0
+  while at < tokens.count() {
+    items = read_items(tokens, at)
+    at = items.last()?.end else (at + 1)
+    if not items.is_empty() {
+      kept = without_other_numbers(tokens, items)
+      if is_statement(tokens, kept) { return kept }
+    }
+  }
+
+  none
+}
+
+// "pp. 3-4" isn't a statement in "tear to pp. 3-4", "B2 (pp. 3-4)" or "pp. 3-4 torn".
+fn is_statement(tokens: Tokens, items: [Item]) -> Bool {
+  (start, end) = (items[0].start, items[items.size - 1].end)
+  has_prefix = tokens.word(start - 1) is "pp" | "pages"
+  has_suffix = is_page_word(tokens.word(end))
+  if not has_prefix and not has_suffix { return false }
+  if items.size > 1 and items.any(item => item.is_count()) { return true }
+
+  before = if has_prefix { start - 2 } else { start - 1 }
+  is_in_note = tokens.is_word(if tokens.word(before) == "(" { before - 1 } else { before })
+  not is_in_note and may_follow_statement(tokens, if has_suffix { end + 1 } else { end })
+}
+
+// The full stop of "96 pp." isn't a token, so only a capital shows that a new sentence begins.
+fn may_follow_statement(tokens: Tokens, at: Int) -> Bool {
+  is_capitalized = tokens.text(at) != tokens.word(at)
+  is_link = tokens.word(at) is "with" | "plus" | "including" or is_page_word(tokens.word(at))
+  is_after_stop = is_page_word(tokens.word(at - 1)) and tokens.is_number(at)
+  not tokens.is_word(at) or is_capitalized or is_link or is_after_stop
+}
+
+// Drops the date from "1750, 96 pp.", and the 3 from "pp. 96, 3 plates".
+fn without_other_numbers(tokens: Tokens, take items: List<Item>) -> List<Item> {
+  var kept = items
+  is_year =
+    kept[0].first is none and kept[0].last.to_int() is some(number) and 1450 <= number <= 2100
+  if kept.size > 1 and is_year and not is_page_word(tokens.word(kept[0].start - 1)) {
+    _ = kept.remove(0)
+  }
+
+  while kept.size > 1 and counts_something_else(tokens, kept[kept.size - 1]) { _ = kept.pop() }
+  kept
+}
+
+fn counts_something_else(tokens: Tokens, item: Item) -> Bool {
+  next = tokens.word(item.end)
+  if item.is_bracketed {
+    return next is "leaf" | "leaves" | "plate" | "plates" | "folding" | "folded"
+  }
+
+  item.first is none and next != "and" and not may_follow_statement(tokens, item.end)
+}
+
+fn read_items(tokens: Tokens, start: Int) -> List<Item> {
+  var items = List<Item>(), at = start
+  while read_item(tokens, at) is some(item) {
+    at = tokens.after_parenthesis(item.end)
+    if tokens.word(at) is "," | "+" { at += 1 }
+    items.push(item)
+  }
+
+  items
+}
+
+fn read_item(tokens: Tokens, start: Int) -> Item? {
+  is_bracketed = tokens.word(start) == "["
+  head = if is_bracketed { start + 1 } else { start }
+  if not looks_like_page(tokens.word(head)) { return none }
+  is_range = tokens.word(head + 1) == "-" and looks_like_page(tokens.word(head + 2))
+  var tail = if is_range { head + 2 } else { head }
+  var end = tail + 1
+  if is_bracketed {
+    if tokens.word(end) != "]" { return none }
+    end += 1
+  } else if is_correction(tokens, end) {
+    tail = end + 5
+    end += 7
+  }
+
+  first: Text? = if is_range { tokens.word(head) } else { none }
+  Item { first, last: tokens.word(tail), is_bracketed, start, end }
+}
+
+// Whether the true number of a misnumbered last page is here, as in "96 [i.e. 98]".
+fn is_correction(tokens: Tokens, at: Int) -> Bool {
+  opening = List.filled_by(5, step => copy tokens.word(at + step)).join("")
+  opening == "[i.e." and looks_like_page(tokens.word(at + 5)) and tokens.word(at + 6) == "]"
+}

@@ -1,0 +1,43 @@
+fn stated(text: Str) -> Pagination? {
+  var words = Tokens.new(text), flags = List<Flag>()
+  found = extract(edit words, edit flags)
+  expect flags == []
+  found
+}
+
+fn total(text: Str) -> Int? { stated(text).map(found => found.page_count()) }
+
+test "the usual ways to state 104 pages" {
+  text = each(
+    "pp. [8], 96.",
+    "Octavo, pp. viii, 96, 3 plates.",
+    "London, 1750, [8], 96 p. Calf.",
+    "104 pp. 3 plates.",
+    "Pagination: [i-ii] iii-viii [1-2] 3-94 [2]",
+    "Tear to pp. 3-4. Pp. VIII + 94, [2] (advertisements).",
+    "pp. [8], 94 [i.e. 96], [3] leaves of plates",
+    "pp. 1–48, 51–106, 20 x 13 cm",
+    "With pp. [8], 96 and 3 plates",
+  )
+  expect total(text) == 104
+}
+
+test "pages in a note aren't a statement" {
+  text = each("tear to pp. 3-4", "B2 (pp. 3-4)", "pp. 3-4 torn", "16 pp. of advertisements", "p. 9")
+  expect total(text) is none
+}
+
+test "each page has a label, numbered or not" {
+  pages = stated("pp. [2], iii-iv, [1-2], 3-4") else panic("not found")
+  expect pages.labels(99) == ["[1]", "[2]", "iii", "iv", "[1]", "[2]", "3", "4"]
+  expect pages.labels(3) == ["[1]", "[2]", "iii"]
+  expect pages.position_of(Page { number: 1, numerals: :arabic }) == 4
+  expect pages.position_of(Page { number: 2, numerals: :roman }) is none
+}
+
+test "a run that can't be counted is flagged" {
+  run = each("96-3", "iv-8", "0", "[0]", "1000000", "99999999999999999999")
+  var words = Tokens.new("pp. [8], {run}."), flags = List<Flag>()
+  expect extract(edit words, edit flags)?.runs.size == 1
+  expect flags.map(flag => flag.span) == [Span { start: 9, end: 9 + run.size }]
+}
