@@ -37,6 +37,18 @@ pub fn Book.unfold(take groups: List<Group>) -> Book {
 
 pub fn Book.find(self, name: LeafName) -> Size? { @leaves.find_where(leaf => leaf.name == name) }
 
+// Returns the group's first leaf, and the one after its last.
+pub fn Book.leaves_of(self, group: Size) -> (Size, Size) {
+  (
+    @leaves.partition_point(leaf => leaf.group < group),
+    @leaves.partition_point(leaf => leaf.group <= group),
+  )
+}
+
+pub fn Book.range_name(self, first: Size, last: Size) -> Text {
+  if first == last { "{@leaves[first].name}" } else { "{@leaves[first].name}-{@leaves[last].name}" }
+}
+
 pub fn Book.page_count(self) -> Int { 2 * @leaves.size }
 
 // The positions among the book's pages of a leaf's front and back.

@@ -4,7 +4,9 @@ import ./alphabet_line
 import ./book { Book }
 import ./flag { Flag, Span }
 import ./formula
+import ./locate { locate, names_absent_leaf }
 import ./pagination { Pagination }
+import ./places { Place, PlaceList }
 import ./tokens { Tokens }
 
 pub data Description {
@@ -12,6 +14,7 @@ pub data Description {
   formula: Span?,
   book: Book,
   pages: Pagination?,
+  places: List<Place>,
   // In the order of the text.
   flags: List<Flag>,
 }
@@ -30,8 +33,12 @@ pub fn Description.read(text: Str) -> Description {
 
   pages = pagination.extract(edit words, edit flags)
   if pages is some(stated) and check_pages(book, stated) is some(flag) { flags.push(flag) }
+  lists = places.find(words)
+  named = lists.flat_map(list => list.places)
+  flags.append(lists.flat_map(list => check_explanation(list, book, pages)))
+  flags.append(check_places(named, book, pages))
   flags.sort_by(flag => flag.span.start)
-  Description { alphabet, formula: formula_span, book, pages, flags }
+  Description { alphabet, formula: formula_span, book, pages, places: named, flags }
 }
 
 fn check_pages(book: Book, stated: Pagination) -> Flag? {
@@ -45,6 +52,43 @@ fn check_pages(book: Book, stated: Pagination) -> Flag? {
   made = "{count_leaves(book.leaves.size)} ({book.page_count()} pages)"
   message = "The stated pages come to {stated.page_count()}, which is {difference} for {made}."
   Flag { span: stated.span, message }
+}
+
+fn check_places(named: [Place], book: Book, pages: Pagination?) -> List<Flag> {
+  claim every place in named {
+    if names_absent_leaf(place, book) { result.any(flag => flag.span == place.span) }
+  }
+
+  var flags = List<Flag>()
+  for place in named {
+    _ = locate(place, book, pages) catch e {
+      flags.push(Flag { span: place.span, message: e.message })
+    }
+  }
+
+  flags
+}
+
+// In "B2 (pp. 3-4)", those pages have to be on that leaf. So too in "p. 3 (B2)".
+fn check_explanation(list: PlaceList, book: Book, pages: Pagination?) -> List<Flag> {
+  explained = list.explains else return []
+  list.places.filter_map(place => {
+    if (place.target is :pages(..)) == (explained.target is :pages(..)) { return none }
+
+    // A place that isn't in the book has a flag of its own.
+    outer = locate(explained, book, pages) catch _ { return none }
+    inner = locate(place, book, pages) catch _ { return none }
+    if outer.first_leaf() <= inner.first_leaf() and inner.last_leaf() <= outer.last_leaf() {
+      return none
+    }
+
+    paged = if place.target is :pages(..) { inner } else { outer }
+    leaves = book.range_name(paged.first_leaf(), paged.last_leaf())
+    Flag {
+      span: place.span,
+      message: "The page and the leaf disagree: those pages are on {leaves}.",
+    }
+  })
 }
 
 pub fn count_leaves(count: Int) -> Text { count.with_noun("leaf", "leaves") }

@@ -26,3 +26,85 @@ test "the alphabet decides how long a range is" {
 test "a description with no formula is flagged" {
   expect flagged("Calf, gilt.")[0].starts_with("There's no formula.")
 }
+
+// A is pp. [1] to [8] and 1 to 8, B is pp. 9 to 24, and G4 is pp. 95 and 96.
+const octavo = "A-F8 G4. Pp. [8], 96."
+
+// Returns the words that are flagged when this note is added to the octavo.
+fn flagged_words(note: Str) -> List<Text> {
+  text = "{octavo} {note}"
+  Description.read(text).flags.map(flag => copy text[flag.span.start..flag.span.end])
+}
+
+test "a leaf that the formula doesn't contain is flagged, whatever is said of it" {
+  leaf = each(
+    "G5",
+    "H1",
+    "J2",
+    "b2",
+    "2A1",
+    "Aa1",
+    "*2",
+    "A0",
+    "G5v",
+    "B3+1",
+    "G3-5",
+    "F1-H2",
+    "B99999999999999999999",
+  )
+  note = each(
+    "{leaf}",
+    "Lacks {leaf}.",
+    "tear to {leaf}",
+    "({leaf} blank)",
+    "A1, {leaf} and B2",
+    "'{leaf}'",
+    "[{leaf}]",
+    "sig. {leaf}",
+  )
+  expect flagged_words(note) == [leaf]
+}
+
+test "a flag says why" {
+  expect flagged("{octavo} G5 torn") == ["The formula has no leaf G5: G ends at G4."]
+  expect flagged("{octavo} H1 torn") == ["The formula has no leaf H1, and no group H."]
+  expect flagged("{octavo} B4-2 torn") == ["This range runs backward."]
+  expect flagged("A-F8 (A9 torn) G4") == ["The formula has no leaf A9: A ends at A8."]
+}
+
+test "a leaf that's named by its number alone is checked too" {
+  expect flagged_words(each("B2.9 loose", "B2,9 loose", "B2/9", "B2, 9.", "B2 and 9 torn")) == ["9"]
+}
+
+test "groups, pages and stray terms are checked" {
+  expect flagged_words("Gatherings C and H browned") == ["H"]
+  expect flagged_words("Tear to pp. 3-4, 97 and p. ix.") == ["97", "p. ix"]
+  expect flagged_words("Also H-K8.") == ["H-K8"]
+  expect flagged("A2. Tear to p. 3") == ["A page is named, but no pages are stated."]
+  expect flagged("A2, pp. 8. Tear to p. 5")[1] == "Page 5 comes after the formula's last leaf."
+}
+
+test "a leaf and its pages have to agree" {
+  expect flagged_words("B2 (pp. 11-12), p. 96 (G4v) and A2 (p. [3]) torn") == []
+  expect flagged("{octavo} B2 (pp. 13-14) torn")
+    == ["The page and the leaf disagree: those pages are on B3."]
+}
+
+test "ordinary prose isn't flagged" {
+  expect flagged_words(
+    "8vo, 20x13 cm. Wing B1234; ESTC T5678. 2nd ed., title page 1750, last gathering a little loose. G4, 9 wormholes."
+  ) == []
+}
+
+type SmallSize = Int where 1 <= it <= 6
+
+test "a leaf is flagged exactly if its group is absent or too short" (
+  halves: List<SmallSize>,
+  letter: alphabet.Letter,
+  number: SmallSize,
+) {
+  sizes = halves.first_items(26).map(half => 2 * half)
+  terms = List.filled_by(sizes.size, at => "{alphabet.capital(at)}{sizes[at]}").join(" ")
+  text = "Alphabet: omits none. Collation: *2 {terms}. Tear to {alphabet.capital(letter)}{number}."
+  expect flagged(text).is_empty() == (letter < sizes.size and number <= sizes[letter])
+}

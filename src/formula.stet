@@ -55,7 +55,12 @@ fn likelihood(tokens: Tokens, terms: [Term]) -> Int {
 
   if labels.has(tokens.word(before)) { return 3 }
   if terms.any(term => term.is_unmistakable) { return 2 }
-  if tokens.ends_sentence(before) and tokens.ends_sentence(end) { 1 } else { 0 }
+  is_before_pages = tokens.word(end) == "," and tokens.word(end + 1) is "pp" | "["
+  if tokens.ends_sentence(before) and (tokens.ends_sentence(end) or is_before_pages) {
+    1
+  } else {
+    0
+  }
 }
 
 // Reads terms for as long as they follow one another, passing over any notes in parentheses.

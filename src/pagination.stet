@@ -50,13 +50,18 @@ pub fn Pagination.labels(self, count: Size) -> List<Text> {
   labels
 }
 
-// Returns how many pages come before the first one that has this number.
-pub fn Pagination.position_of(self, page: Page) -> Size? {
+// Returns how many pages come before the first one that has this number. In brackets, it's the
+// label of a page on which no number is printed.
+pub fn Pagination.position_of(self, page: Page, is_bracketed: Bool = false) -> Size? {
   var before = 0
   for run in @runs {
-    if run.numbering is :printed(numerals) | :inferred(numerals) and numerals == page.numerals {
-      if run.first <= page.number <= run.last { return before + page.number - run.first }
+    is_alike = match run.numbering {
+      :unnumbered => is_bracketed and page.numerals is :arabic
+      :printed(numerals) => not is_bracketed and page.numerals == numerals
+      :inferred(numerals) => page.numerals == numerals
     }
+
+    if is_alike and run.first <= page.number <= run.last { return before + page.number - run.first }
 
     before += run.page_count()
   }

@@ -1,0 +1,86 @@
+// Looks up a place in the book.
+import ./book { Book, LeafName }
+import ./pagination { Page, Pagination }
+import ./places { Place }
+import ./signature { Signature }
+
+// Pages by their positions in the book, counted from 0. A leaf's extent is both of its pages.
+pub data Extent { first_page: Size, last_page: Size }
+
+pub fn Extent.first_leaf(self) -> Size { book.leaf_of(@first_page) }
+pub fn Extent.last_leaf(self) -> Size { book.leaf_of(@last_page) }
+
+pub type NotInBook { pub message: Text }
+
+pub spec fn names_absent_leaf(place: Place, book: Book) -> Bool {
+  match place.target {
+    :leaves(first, last) => not has_leaf(book, first) or not has_leaf(book, last)
+    :impossible => true
+    else => false
+  }
+}
+
+spec fn has_leaf(book: Book, name: LeafName) -> Bool {
+  any leaf in book.leaves { leaf.name == name }
+}
+
+pub fn locate(place: Place, book: Book, pages: Pagination?) -> Extent {
+  claim if names_absent_leaf(place, book) { fails }
+  claim if place.target is :leaves(first, last) and first == last and has_leaf(book, first) {
+    succeeds and book.leaves[result.first_page / 2].name == first
+  }
+
+  (first_page, last_page) = match place.target {
+    :leaves(first, last) => (2 * find_leaf(book, first), 2 * find_leaf(book, last) + 1)
+    :groups(first, last) => (2 * find_group(book, first).0, 2 * find_group(book, last).1 - 1)
+    :pages(first, last, is_bracketed) => {
+      stated = pages else fail NotInBook { message: "A page is named, but no pages are stated." }
+      (find_page(book, stated, first, is_bracketed), find_page(book, stated, last, is_bracketed))
+    }
+    :impossible => fail NotInBook { message: "The book has no leaf or page with that number." }
+    :stray_term => fail NotInBook {
+      message: "This reads as part of a formula, but it's outside the formula.",
+    }
+  }
+
+  if last_page < first_page { fail NotInBook { message: "This range runs backward." } }
+  Extent { first_page, last_page }
+}
+
+fn find_leaf(book: Book, name: LeafName) -> Size {
+  book.find(name) else fail NotInBook { message: why_absent(book, name) }
+}
+
+fn why_absent(book: Book, name: LeafName) -> Text {
+  start = "The formula has no leaf {name}"
+  group = book.groups.first_where(group => group.signature == name.signature)
+    else return "{start}, and no group {name.signature}."
+
+  if name.number <= group.size {
+    "{start}."
+  } else {
+    "{start}: {name.signature} ends at {name.signature}{group.size}."
+  }
+}
+
+// Returns the group's first leaf, and the one after its last.
+fn find_group(book: Book, name: Signature) -> (Size, Size) {
+  group = book.groups.find_where(group => group.signature == name)
+  (start, end) = if group is some(index) { book.leaves_of(index) } else { (0, 0) }
+  if start == end {
+    fail NotInBook { message: "The formula has no group {name}." }
+  }
+
+  (start, end)
+}
+
+fn find_page(book: Book, stated: Pagination, page: Page, is_bracketed: Bool) -> Size {
+  position = stated.position_of(page, is_bracketed)
+    else fail NotInBook { message: "The stated pages have no page {page}." }
+
+  if position >= book.page_count() {
+    fail NotInBook { message: "Page {page} comes after the formula's last leaf." }
+  }
+
+  position
+}

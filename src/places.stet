@@ -1,0 +1,177 @@
+// Finds every leaf, group and page that a description names, whatever it says about them.
+import ./book { LeafName }
+import ./flag { Span }
+import ./formula
+import ./pagination { Page }
+import ./signature { Signature }
+import ./tokens { Tokens, is_digits }
+
+// Each case has the first and the last of a range, which are the same if there's only one.
+pub type Target =
+  | leaves(LeafName, LeafName)
+  | groups(Signature, Signature)
+  | pages(Page, Page, is_bracketed: Bool)
+  // Its number is too large for any book, or is page 0.
+  | impossible
+  // It's written like a part of a formula, as A-F8 is.
+  | stray_term
+
+// It's made of the tokens from `start` up to `end`.
+pub data Place { target: Target, is_verso: Bool, span: Span, start: Int, end: Int }
+
+// Places that are listed together, as in "A1 (blank), B2-4 and G4". In "B2 (pp. 3-4)", the list of
+// pages explains B2.
+pub data PlaceList { places: List<Place>, explains: Place? }
+
+// What follows one of these is a number in a catalog, as in "Wing B1234", and not a leaf.
+const citations = ["wing", "estc", "stc", "istc", "goff", "adams", "vd16", "shelfmark", "ref"]
+
+const group_words = ["gathering", "gatherings", "quire", "quires", "group", "groups", "sig", "sigs"]
+
+// After a leaf, a bare number is another leaf if one of these follows, as in "B2 and 7 torn".
+const words_after_leaf = [
+  "and", "is", "are", "both", "blank", "lacking", "missing", "wanting", "torn", "loose", "stained",
+  "foxed", "browned", "repaired", "soiled",
+]
+
+pub fn find(tokens: Tokens) -> List<PlaceList> {
+  var lists = List<PlaceList>(), latest: Place? = none, at = 0
+
+  // For each position where a list could go on, which list that is.
+  var open_lists = Map<Int, Size>()
+  while at < tokens.count() {
+    open = open_lists.get(at)
+    previous = open.map(index => copy lists[index].places[lists[index].places.size - 1].target)
+    place = read_place(tokens, at, previous) else {
+      at += 1
+      continue
+    }
+
+    index = open else lists.size
+    if open is none {
+      is_explaining = tokens.word(at - 1) == "(" and latest?.end == at - 1
+      lists.push(PlaceList { places: [], explains: if is_explaining { latest } else { none } })
+    }
+
+    lists[index].places.push(place)
+    open_lists[after_separator(tokens, tokens.after_parenthesis(place.end))] = index
+    latest = place
+    at = place.end
+  }
+
+  lists
+}
+
+fn after_separator(tokens: Tokens, at: Int) -> Int {
+  if tokens.joins_leaves(at) { return at + 1 }
+  next = if tokens.word(at) is "," | "/" { at + 1 } else { at }
+  if tokens.word(next) is "and" | "&" { next + 1 } else { next }
+}
+
+fn read_place(tokens: Tokens, start: Int, previous: Target?) -> Place? {
+  (target, end) = try read_target(tokens, start, previous)
+  is_verso = tokens.word(end) == "verso" or split_side(tokens.text(start)).1
+  full_end = if tokens.word(end) is "recto" | "verso" { end + 1 } else { end }
+  Place { target, is_verso, span: tokens.span(start, full_end), start, end: full_end }
+}
+
+fn read_target(tokens: Tokens, at: Int, previous: Target?) -> (Target, Int)? {
+  if formula.read_term(tokens, at) is some(term) and term.is_unmistakable {
+    return (:stray_term, term.end)
+  }
+
+  word = tokens.word(at)
+  is_title_page = tokens.word(at - 1) is "title" | "-" and word == "page"
+  if pagination.is_page_word(word) and not is_title_page { return read_pages(tokens, at + 1) }
+  if group_words.has(word) { return read_groups(tokens, at + 1) }
+  if read_leaves(tokens, at, none) is some(found) {
+    return if is_something_else(tokens, at) { none } else { found }
+  }
+
+  is_continued = tokens.joins_leaves(at - 1)
+    or not tokens.is_word(at + 1)
+    or words_after_leaf.has(tokens.word(at + 1))
+  match try previous {
+    :leaves(_, last) if is_continued => read_leaves(tokens, at, last.signature)
+    :pages(..) if is_continued => read_pages(tokens, at)
+    :groups(..) => read_groups(tokens, at)
+    else => none
+  }
+}
+
+// Whether a word that looks like a leaf is a citation, or a size such as 20x13 cm.
+fn is_something_else(tokens: Tokens, at: Int) -> Bool {
+  label = tokens.word(if tokens.word(at - 1) == ":" { at - 2 } else { at - 1 })
+  is_size = tokens.text(at).contains("x") and tokens.word(at + 1) is "cm" | "mm" | "inches"
+  citations.has(label) or is_size
+}
+
+// A bare number is a leaf of the `implied` group, if there is one.
+fn read_leaves(tokens: Tokens, at: Int, implied: Signature?) -> (Target, Int)? {
+  (first, end) = try read_leaf(tokens, at, implied)
+  name = first else return (:impossible, end)
+  is_hyphenated = tokens.word(end) == "-" and tokens.touches(end)
+  if tokens.word(end) is "-" | "to" | "through" {
+    same_group: Signature? = if is_hyphenated { name.signature } else { none }
+    if read_leaf(tokens, end + 1, same_group) is some((last, range_end)) {
+      return (if last is some(other) { :leaves(name, other) } else { :impossible }, range_end)
+    }
+  }
+
+  (:leaves(name, name), end)
+}
+
+// Returns the leaf and where it ends. The leaf is none if its number doesn't fit in an Int.
+fn read_leaf(tokens: Tokens, at: Int, implied: Signature?) -> (LeafName?, Int)? {
+  word = split_side(tokens.text(at)).0
+  (group, digits) = if tokens.is_number(at) {
+    (try implied, word)
+  } else {
+    try signature.parse_numbered(word)
+  }
+
+  inserted = tokens.word(at + 2).trim_prefix("χ").trim_prefix("chi")
+  is_inserted = tokens.word(at + 1) == "+" and tokens.touches(at + 2) and is_digits(inserted)
+  end = if is_inserted { at + 3 } else { at + 1 }
+  number = digits.to_int() else return (none, end)
+  extra = (if is_inserted { inserted } else { "0" }).to_int() else return (none, end)
+  (LeafName { signature: group, number, extra }, end)
+}
+
+// Returns B2 for B2r, B2v, B2a or B2b, and whether that's the back of the leaf.
+fn split_side(word: Str) -> (Str, Bool) {
+  if word.size < 3 or not word[word.size - 2].is_digit() { return (word, false) }
+  match word[word.size - 1] {
+    'r' | 'a' => (word[..word.size - 1], false)
+    'v' | 'b' => (word[..word.size - 1], true)
+    else => (word, false)
+  }
+}
+
+fn read_groups(tokens: Tokens, at: Int) -> (Target, Int)? {
+  if tokens.text(at) == "a"
+      and tokens.is_word(at + 1)
+      and not words_after_leaf.has(tokens.word(at + 1)) {
+    return none
+  }
+
+  first = try signature.parse(tokens.text(at))
+  if tokens.word(at + 1) is "-" | "to" and signature.parse(tokens.text(at + 2)) is some(last) {
+    return (:groups(first, last), at + 3)
+  }
+
+  (:groups(first, first), at + 1)
+}
+
+fn read_pages(tokens: Tokens, start: Int) -> (Target, Int)? {
+  is_bracketed = tokens.word(start) == "["
+  head = if is_bracketed { start + 1 } else { start }
+  if not pagination.looks_like_page(tokens.word(head)) { return none }
+  is_range =
+    tokens.word(head + 1) is "-" | "/" | "to" and pagination.looks_like_page(tokens.word(head + 2))
+  tail = if is_range { head + 2 } else { head }
+  end = if is_bracketed and tokens.word(tail + 1) == "]" { tail + 2 } else { tail + 1 }
+  first = pagination.parse_page(tokens.word(head)) else return (:impossible, end)
+  last = pagination.parse_page(tokens.word(tail)) else return (:impossible, end)
+  (:pages(first, last, is_bracketed), end)
+}
