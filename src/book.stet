@@ -59,3 +59,5 @@ pub fn leaf_of(page: Size) -> Size {
 
   page / 2
 }
+
+pub fn count_leaves(count: Int) -> Text { count.with_noun("leaf", "leaves") }

@@ -1,10 +1,12 @@
 // Reads a whole description, and checks its parts against one another.
 import ./alphabet { Alphabet }
 import ./alphabet_line
-import ./book { Book }
+import ./book { Book, count_leaves }
+import ./condition { Mention }
 import ./flag { Flag, Span }
 import ./formula
 import ./locate { locate, names_absent_leaf }
+import ./notes
 import ./pagination { Pagination }
 import ./places { Place, PlaceList }
 import ./tokens { Tokens }
@@ -15,6 +17,9 @@ pub data Description {
   book: Book,
   pages: Pagination?,
   places: List<Place>,
+  mentions: List<Mention>,
+  // One for each leaf.
+  is_missing: List<Bool>,
   // In the order of the text.
   flags: List<Flag>,
 }
@@ -32,16 +37,39 @@ pub fn Description.read(text: Str) -> Description {
   }
 
   pages = pagination.extract(edit words, edit flags)
-  if pages is some(stated) and check_pages(book, stated) is some(flag) { flags.push(flag) }
   lists = places.find(words)
   named = lists.flat_map(list => list.places)
+  (all_notes, doubts) = notes.find(words, lists)
+  mentions = all_notes.flat_map(note => condition.mentions_in(note, book, pages))
+  is_missing = condition.missing_leaves(mentions, book.leaves.size)
+  missing_count = is_missing.count(is_gone => is_gone)
+
+  flags.append(doubts)
+  if pages is some(stated) and check_pages(book, stated, missing_count) is some(flag) {
+    flags.push(flag)
+  }
+
+  flags.append(all_notes.filter(note => note.is_missing).filter_map(note => {
+    condition.check_loss(note, condition.mentions_in(note, book, pages), missing_count)
+  }))
+
+  flags.append(check_completeness(words, all_notes.any(note => note.is_missing)))
   flags.append(lists.flat_map(list => check_explanation(list, book, pages)))
   flags.append(check_places(named, book, pages))
   flags.sort_by(flag => flag.span.start)
-  Description { alphabet, formula: formula_span, book, pages, places: named, flags }
+  Description {
+    alphabet,
+    formula: formula_span,
+    book,
+    pages,
+    places: named,
+    mentions,
+    is_missing,
+    flags,
+  }
 }
 
-fn check_pages(book: Book, stated: Pagination) -> Flag? {
+fn check_pages(book: Book, stated: Pagination, missing_count: Size) -> Flag? {
   claim (result is none)
     == (stated.runs.sum(run => run.last - run.first + 1) == 2 * book.leaves.size)
 
@@ -51,7 +79,8 @@ fn check_pages(book: Book, stated: Pagination) -> Flag? {
   difference = if excess > 0 { "{excess} too many" } else { "{-excess} too few" }
   made = "{count_leaves(book.leaves.size)} ({book.page_count()} pages)"
   message = "The stated pages come to {stated.page_count()}, which is {difference} for {made}."
-  Flag { span: stated.span, message }
+  hint = if excess == -2 * missing_count { " Count the pages of missing leaves too." } else { "" }
+  Flag { span: stated.span, message: message + hint }
 }
 
 fn check_places(named: [Place], book: Book, pages: Pagination?) -> List<Flag> {
@@ -91,4 +120,19 @@ fn check_explanation(list: PlaceList, book: Book, pages: Pagination?) -> List<Fl
   })
 }
 
-pub fn count_leaves(count: Int) -> Text { count.with_noun("leaf", "leaves") }
+// Flags "complete" in a description of a copy that isn't.
+fn check_completeness(words: Tokens, is_anything_missing: Bool) -> List<Flag> {
+  var flags = List<Flag>()
+  for at, token in words.items {
+    is_plain = not words.is_word(at - 1) or words.word(at - 1) is "collated" | "and" | "a" | "is"
+    is_of_copy = not words.is_word(at + 1) or words.word(at + 1) is "copy" | "with"
+    if is_anything_missing and token.word == "complete" and is_plain and is_of_copy {
+      flags.push(Flag {
+        span: token.span,
+        message: "The copy is called complete, but something is missing.",
+      })
+    }
+  }
+
+  flags
+}

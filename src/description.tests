@@ -108,3 +108,85 @@ test "a leaf is flagged exactly if its group is absent or too short" (
   text = "Alphabet: omits none. Collation: *2 {terms}. Tear to {alphabet.capital(letter)}{number}."
   expect flagged(text).is_empty() == (letter < sizes.size and number <= sizes[letter])
 }
+
+fn missing(note: Str) -> Text {
+  described = Description.read("{octavo} {note}")
+  names = List.filled_by(
+    described.is_missing.size,
+    at => (described.is_missing[at], "{described.book.leaves[at].name}"),
+  )
+  names.filter(((is_missing, _)) => is_missing).map(((_, name)) => name).join(" ")
+}
+
+test "the usual ways to say that two leaves are missing" {
+  note = each(
+    "Lacks A1 and G4.",
+    "Lacking: A1, G4",
+    "A1 and G4 are missing.",
+    "Title (A1) missing. B2 (G4 missing) is torn.",
+    "Lacks all of A1. Lacks the leaf of errata, G4.",
+    "A1 wanting, G4 (blank) lacking as usual.",
+    "Wants the half-title (A1) and the final blank G4.",
+    "Without A1 (blank), G4 (blank); B2 torn.",
+    "Lacks two leaves (A1, G4).",
+    "Lacks 2 leaves. A1 (missing); G4: missing.",
+    "Lacks pp. [1-2] and pp. 95-96.",
+    "Lacks A1 and G4 (pp. 95-96), otherwise complete. Lacks G4.",
+  )
+  expect missing(note) == "A1 G4" and flagged("{octavo} {note}") == []
+}
+
+test "ranges, pairs and whole groups can be missing" {
+  expect missing("Lacks A8-B2, C2.7 and D3-4") == "A8 B1 B2 C2 C7 D3 D4"
+  expect missing("Lacks gathering G") == "G1 G2 G3 G4"
+}
+
+test "a leaf that lacks something is still there" {
+  note = each(
+    "B2 lacking a corner.",
+    "Lacks the lower corner of B2.",
+    "Corner of B2 missing.",
+    "Lacking the spine label, B2 torn.",
+    "Lacks the endpaper and B2 is torn.",
+    "Not lacking G4.",
+    "With the often missing G4.",
+    "G4 not missing.",
+    "Corner of the title missing.",
+  )
+  expect missing(note) == "" and flagged("{octavo} {note}") == []
+}
+
+test "two notes that run together are flagged" {
+  note = each("Lacks G4, B2 torn", "Tear to B2, G4 missing")
+  expect missing(note) == "G4" and flagged_words(note) == [note]
+}
+
+test "a count of missing leaves has to agree with their names" {
+  note = each(
+    "Lacks 3 leaves (B1-2)",
+    "Lacks three leaves. B1, B2 missing",
+    "Lacks 3 leaves: B1, B2, B2",
+  )
+  expect flagged("{octavo} {note}") == ["This counts 3 leaves as missing, but names 2."]
+}
+
+test "a missing leaf has to be named" {
+  note = each(
+    "Lacks the final blank.",
+    "Title-page missing.",
+    "Lacks the title and B2.",
+    "Lacks B2 and 1 other leaf.",
+  )
+  expect flagged("{octavo} {note}") == [`Say which leaf is missing, as in "lacks the blank G4".`]
+}
+
+test "a missing leaf keeps both of its pages" {
+  expect flagged_words("Lacks pp. 3-5.") == ["pp. 3-5"]
+  expect flagged("A-F8 G4, pp. [8], 94. Lacks G4.")[0]
+    .ends_with("Count the pages of missing leaves too.")
+}
+
+test "a copy that lacks a leaf isn't complete" {
+  expect flagged_words("Complete. Lacks G4.") == ["Complete"]
+  expect flagged_words("Collated complete.") == []
+}

@@ -49,7 +49,8 @@ pub fn find(tokens: Tokens) -> List<PlaceList> {
 
     index = open else lists.size
     if open is none {
-      is_explaining = tokens.word(at - 1) == "(" and latest?.end == at - 1
+      is_bracketed = tokens.word(at - 1) == "(" and tokens.word(place.end) == ")"
+      is_explaining = is_bracketed and latest?.end == at - 1
       lists.push(PlaceList { places: [], explains: if is_explaining { latest } else { none } })
     }
 

@@ -1,0 +1,69 @@
+// What the notes say about the leaves of this copy.
+import ./book { Book, count_leaves }
+import ./flag { Flag, Span }
+import ./locate { Extent, locate }
+import ./notes { Note }
+import ./pagination { Pagination }
+
+// One place in a note, and where it is in the book. `place` and `phrase` are in the description.
+pub data Mention { extent: Extent, is_missing: Bool, place: Span, phrase: Span }
+
+pub fn Mention.covers(self, leaf: Size) -> Bool {
+  @extent.first_leaf() <= leaf <= @extent.last_leaf()
+}
+
+// A place that isn't in the book is left out here, since it has a flag of its own.
+pub fn mentions_in(note: Note, book: Book, pages: Pagination?) -> List<Mention> {
+  note.places.filter_map(place => {
+    extent = locate(place, book, pages) catch _ { return none }
+    Mention { extent, is_missing: note.is_missing, place: place.span, phrase: note.span }
+  })
+}
+
+// Returns, for each leaf, whether it's missing.
+pub fn missing_leaves(mentions: [Mention], leaf_count: Size) -> List<Bool> {
+  claim result.size == leaf_count
+  claim every leaf in 0..leaf_count {
+    result[leaf] == mentions.any(mention => mention.is_missing and mention.covers(leaf))
+  }
+
+  losses = mentions.filter(mention => mention.is_missing)
+  List.filled_by(leaf_count, leaf => losses.any(mention => mention.covers(leaf)))
+}
+
+// Checks a note about missing leaves. The whole description names `total` of those.
+pub fn check_loss(note: Note, mentions: [Mention], total: Size) -> Flag? {
+  if mentions.first_where(mention => splits_a_leaf(mention.extent)) is some(half) {
+    return Flag {
+      span: half.place,
+      message: "This loses one side of a leaf, but a leaf has two pages.",
+    }
+  }
+
+  if mentions.size < note.places.size { return none }
+  if note.places.is_empty() and note.count is none {
+    return Flag {
+      span: note.span,
+      message: `Say which leaf is missing, as in "lacks the blank G4".`,
+    }
+  }
+
+  count = try note.count
+  named = if note.places.is_empty() { total } else { distinct_leaves(mentions) }
+  if count == named { return none }
+  Flag {
+    span: note.span,
+    message: "This counts {count_leaves(count)} as missing, but names {named}.",
+  }
+}
+
+fn splits_a_leaf(extent: Extent) -> Bool { extent.first_page % 2 == 1 or extent.last_page % 2 == 0 }
+
+pub fn distinct_leaves(mentions: [Mention]) -> Size {
+  var leaves = Set<Size>()
+  for mention in mentions {
+    for leaf in mention.extent.first_leaf()..=mention.extent.last_leaf() { leaves.add(leaf) }
+  }
+
+  leaves.size
+}

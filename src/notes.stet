@@ -1,0 +1,240 @@
+// Works out what the words around each list of places say about it.
+import ./flag { Flag, Span }
+import ./places { Place, PlaceList }
+import ./tokens { Tokens }
+
+// What a note is about. Most are about the leaves that they name.
+pub type Topic = leaf
+
+// A note with no places gives only a number, as "lacks 2 leaves" does.
+pub data Note {
+  topic: Topic,
+  places: List<Place>,
+  is_missing: Bool,
+  count: Int?,
+  // The whole phrase, from one punctuation mark to the next.
+  span: Span,
+}
+
+const lack_words = ["lacks", "lack", "lacking", "wants", "wanting", "missing", "without"]
+const prepositions = ["of", "to", "on", "in", "at", "from", "with", "for", "by", "near", "see"]
+
+// A leaf that lacks one of these is still there.
+const parts = [
+  "corner", "corners", "margin", "margins", "piece", "portion", "part", "label", "ties", "clasps",
+]
+
+// These can follow a note without saying anything new about its last place.
+const links = [
+  "and", "as", "but", "with", "from", "in", "at", "only", "otherwise", "else", "blank", "blanks",
+  "supplied",
+]
+
+const number_words = [
+  "one", "two", "three", "four", "five", "six", "seven", "eight", "nine", "ten", "eleven", "twelve",
+  "thirteen", "fourteen", "fifteen", "sixteen", "seventeen", "eighteen", "nineteen", "twenty",
+]
+
+table topic_of(noun: Str) -> Topic? {
+  "leaf" or "leaves" or "blank" or "blanks" or "title" => :leaf
+  else => none
+}
+
+type Reader {
+  tokens: read Tokens,
+  notes: List<Note> = [],
+  flags: List<Flag> = [],
+  // Where each place ends. The words that lead up to a note don't reach back past one.
+  place_ends: Set<Int>,
+  // Where each note that began with "lacks" ends, for one that goes on "and the blank G4".
+  lack_ends: Set<Int> = Set(),
+  // The nouns that a list of places has accounted for.
+  placed_nouns: Set<Int> = Set(),
+}
+
+pub fn find(tokens: Tokens, lists: [PlaceList]) -> (List<Note>, List<Flag>) {
+  place_ends = Set.of(lists.flat_map(list => list.places.map(place => place.end)))
+  var reader = Reader { tokens, place_ends }
+  for list in lists {
+    if list.explains is none { reader.read_list(list.places) }
+  }
+
+  for at in 0..tokens.count() { reader.read_unplaced_noun(at) }
+  (reader.notes, reader.flags)
+}
+
+fn Reader.read_list(edit self, places: [Place]) {
+  (start, last_end) = (places[0].start, places[places.size - 1].end)
+  is_in_parenthesis = @tokens.word(start - 1) == "(" and @tokens.word(last_end) == ")"
+  list_end = if is_in_parenthesis { last_end + 1 } else { last_end }
+  end = @tokens.after_parenthesis(list_end)
+  lead = @lead_start(start)
+  noun = @last_noun(lead, start)
+  is_about_part = @names_a_part(lead, start)
+  has_own_words = @is_prose(end)
+  is_lack_before = not is_about_part and @leads_with_lack(lead, start, has_own_words)
+  lack_after = @lack_word_after(list_end)
+
+  span = @phrase(lead, end)
+  is_missing = is_lack_before or lack_after is not none and not is_about_part
+  if is_lack_before { @lack_ends.add(end) }
+  if lack_after is some(at) { @place_ends.add(at + 1) }
+  if noun is some(at) and is_missing { @placed_nouns.add(at) }
+  var note = Note { topic: :leaf, places, is_missing, count: none, span }
+  if noun is some(at) { note.count = @count_before(at) }
+
+  // "Lacks A1, B2 torn" and "tear to A1, B2 missing" are each two notes that look like one list.
+  is_first_missing = is_lack_before and has_own_words and lack_after is none
+  is_last_missing = lack_after is not none and is_about_part
+  if places.size > 1 and (is_first_missing or is_last_missing) {
+    @flags.push(Flag {
+      span,
+      message: "Which of these are missing? Part the notes with a semicolon.",
+    })
+
+    surest = places[if is_first_missing { 0 } else { places.size - 1 }]
+    @notes.push(Note { topic: :leaf, places: [surest], is_missing: true, count: none, span })
+    note.is_missing = false
+  }
+
+  @notes.push(note)
+}
+
+// Reads a note that has no places, such as "lacks 2 leaves" or "final blank missing".
+fn Reader.read_unplaced_noun(edit self, at: Int) {
+  topic = topic_of(@tokens.word(at)) else return
+  if @placed_nouns.has(at) or topic_of(@tokens.word(at + 1)) is not none { return }
+
+  end = if @tokens.word(at + 1) == "-" {
+    at + 3
+  } else if @tokens.word(at + 1) == "page" {
+    at + 2
+  } else {
+    at + 1
+  }
+
+  lead = @lead_start(at)
+  count = @count_before(at)
+  is_lack_before =
+    @leads_with_lack(lead, at, @is_prose(end)) and (count is not none or not @is_prose(end))
+  is_missing = not @names_a_part(lead, at) and (is_lack_before or @lack_word_after(end) is not none)
+  if is_missing {
+    @notes.push(Note { topic, places: [], is_missing, count, span: @phrase(lead, end) })
+  }
+}
+
+// Returns where the words that lead up to `start` begin. They cross one mark that comes just before
+// it, as in "lacks 2 leaves (B2, B7)".
+fn Reader.lead_start(self, start: Int) -> Int {
+  var at = start
+  while not @tokens.ends_sentence(at - 1) and not @place_ends.has(at) {
+    if is_break(@tokens.word(at - 1)) and at != start { break }
+    at -= 1
+  }
+
+  at
+}
+
+fn is_break(word: Str) -> Bool { word is "," | ":" | "(" | ")" | "—" | "but" }
+
+// Whether what follows is only where something is, as in "corner of B2" or "tear to the blank G4".
+fn Reader.names_a_part(self, lead: Int, start: Int) -> Bool {
+  for at in reverse lead..start {
+    word = @tokens.word(at)
+    if lack_words.has(word) or word is "with" | "and" { break }
+    is_all_of =
+      @tokens.word(at - 1) is "all" | "whole" or topic_of(@tokens.word(at - 1)) is not none
+    if parts.has(word) or prepositions.has(word) and not is_all_of { return true }
+  }
+
+  false
+}
+
+fn Reader.last_noun(self, lead: Int, start: Int) -> Int? {
+  for at in reverse lead..start {
+    if @tokens.word(at) == "and" and topic_of(@tokens.word(at - 1)) is not none { break }
+    if topic_of(@tokens.word(at)) is not none { return at }
+  }
+
+  none
+}
+
+// Returns the 3 of "3 engraved folding plates".
+fn Reader.count_before(self, noun: Int) -> Int? {
+  for at in reverse noun - 6..noun {
+    word = @tokens.word(at)
+    if number_words.find(word) is some(index) { return index + 1 }
+    if @tokens.is_number(at) { return word.to_int() }
+
+    is_adjective = @tokens.is_word(at)
+      and not prepositions.has(word)
+      and word is not "and" | "other" | "further" | "more"
+    if not is_adjective and word is not "-" | "]" or lack_words.has(word) { break }
+  }
+
+  none
+}
+
+// Whether the words from `lead` up to `start` say that what follows them is missing. In "lacks the
+// title, B2 torn", B2 has words of its own, and so isn't covered.
+fn Reader.leads_with_lack(self, lead: Int, start: Int, has_own_words: Bool) -> Bool {
+  for at in reverse lead..start {
+    word = @tokens.word(at)
+    if lack_words.has(word) {
+      return @tokens.word(at - 1) is not "not" | "often" | "usually"
+    }
+
+    if parts.has(word) or word is "with" | "has" or word == "but" { return false }
+    if has_own_words
+        and (is_break(word) or word == "and")
+        and not lack_words.has(@tokens.word(at - 1)) {
+      return false
+    }
+  }
+
+  not has_own_words and @goes_on_from_lack(lead)
+}
+
+// Whether this is the second half of "lacks A1 and the blank G4" or "lacks A1, the blank G4".
+fn Reader.goes_on_from_lack(self, lead: Int) -> Bool {
+  is_after_comma = @tokens.word(lead - 1) == ","
+  if not @lack_ends.has(if is_after_comma { lead - 1 } else { lead }) { return false }
+  if @tokens.word(lead) != "and" { return @tokens.word(lead) == "the" }
+
+  word = @tokens.word(lead + 1)
+  is_count = @tokens.is_number(lead + 1) or number_words.has(word)
+  is_count or word is "the" | "first" | "final" | "last" or topic_of(word) is not none
+}
+
+// Returns the position of "missing" in "G4 (blank) is missing" or "G4 (missing)". There's none in
+// "G4 lacking a corner".
+fn Reader.lack_word_after(self, end: Int) -> Int? {
+  is_alone_in_parenthesis = @tokens.word(end) == "(" and lack_words.has(@tokens.word(end + 1))
+  var at = if is_alone_in_parenthesis { end + 1 } else { @tokens.after_parenthesis(end) }
+  while @tokens.word(at) is "is" | "are" | "both" | "all" | "also" | "blank" | ":" | "-" | "—"
+      | "]" {
+    at += 1
+  }
+
+  is_lack = @tokens.word(at) is "lacking" | "wanting" | "missing"
+  if is_lack and not @is_prose(at + 1) and @tokens.word(at + 1) != "blank" { at } else { none }
+}
+
+fn Reader.is_prose(self, at: Int) -> Bool {
+  @tokens.is_word(at) and not links.has(@tokens.word(at))
+}
+
+// Widens the tokens from `start` up to `end` to the punctuation on each side.
+fn Reader.phrase(self, start: Int, end: Int) -> Span {
+  var first = start, after = end
+  while not @tokens.ends_sentence(first - 1) and @tokens.word(first - 1) is not "," | "(" {
+    first -= 1
+  }
+
+  while not @tokens.ends_sentence(after) and @tokens.word(after) is not "," | ")" {
+    after = max(after + 1, @tokens.after_parenthesis(after))
+  }
+
+  if @tokens.word(first) == "," { first += 1 }
+  @tokens.span(first, after)
+}
