@@ -13,7 +13,12 @@ LeafName is Shown {
 
 pub data Leaf { name: LeafName, group: Size }
 
-pub type Book { pub readonly groups: List<Group>, pub readonly leaves: List<Leaf> }
+pub type Book {
+  pub readonly groups: List<Group>,
+  pub readonly leaves: List<Leaf>,
+  // These were folded, and then cut out of every copy. They have no pages.
+  pub readonly canceled: List<Leaf> = [],
+}
 
 spec fn is_folded_from(name: LeafName, group: Group) -> Bool {
   name.signature == group.signature and 1 <= name.number <= group.size and name.extra == 0
@@ -33,6 +38,35 @@ pub fn Book.unfold(take groups: List<Group>) -> Book {
   }
 
   Book { groups, leaves }
+}
+
+pub fn Book.cancel(edit self, is_canceled: fn(Size) -> Bool) {
+  for at, leaf in replace(edit @leaves, []) {
+    if is_canceled(at) { @canceled.push(leaf) } else { @leaves.push(leaf) }
+  }
+}
+
+// Inserts that many leaves in each gap. A gap is numbered by how many leaves come before it.
+pub fn Book.insert(edit self, counts: Map<Size, Int>) {
+  var leaves = List<Leaf>()
+  for gap in 0..=@leaves.size {
+    for extra in 1..=(counts.get(gap) else 0) {
+      leaves.push(Leaf { name: @inserted_name(gap, extra), group: @leaves[max(gap - 1, 0)].group })
+    }
+
+    if gap < @leaves.size { leaves.push(@leaves[gap]) }
+  }
+
+  @leaves = leaves
+}
+
+// A leaf that's inserted in front of the whole book follows no leaf, and is called A0+1.
+pub fn Book.inserted_name(self, gap: Size, extra: Int) -> LeafName {
+  if gap == 0 {
+    return LeafName { signature: @leaves[0].name.signature, number: 0, extra }
+  }
+
+  LeafName { ..@leaves[gap - 1].name, extra }
 }
 
 pub fn Book.find(self, name: LeafName) -> Size? { @leaves.find_where(leaf => leaf.name == name) }

@@ -8,10 +8,6 @@ import ./pagination { Pagination }
 // One place in a note, and where it is in the book. `place` and `phrase` are in the description.
 pub data Mention { extent: Extent, is_missing: Bool, place: Span, phrase: Span }
 
-pub fn Mention.covers(self, leaf: Size) -> Bool {
-  @extent.first_leaf() <= leaf <= @extent.last_leaf()
-}
-
 // A place that isn't in the book is left out here, since it has a flag of its own.
 pub fn mentions_in(note: Note, book: Book, pages: Pagination?) -> List<Mention> {
   note.places.filter_map(place => {
@@ -24,11 +20,11 @@ pub fn mentions_in(note: Note, book: Book, pages: Pagination?) -> List<Mention> 
 pub fn missing_leaves(mentions: [Mention], leaf_count: Size) -> List<Bool> {
   claim result.size == leaf_count
   claim every leaf in 0..leaf_count {
-    result[leaf] == mentions.any(mention => mention.is_missing and mention.covers(leaf))
+    result[leaf] == mentions.any(mention => mention.is_missing and mention.extent.covers(leaf))
   }
 
   losses = mentions.filter(mention => mention.is_missing)
-  List.filled_by(leaf_count, leaf => losses.any(mention => mention.covers(leaf)))
+  List.filled_by(leaf_count, leaf => losses.any(mention => mention.extent.covers(leaf)))
 }
 
 // Checks a note about missing leaves. The whole description names `total` of those.

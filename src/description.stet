@@ -1,6 +1,7 @@
 // Reads a whole description, and checks its parts against one another.
 import ./alphabet { Alphabet }
 import ./alphabet_line
+import ./alterations
 import ./book { Book, count_leaves }
 import ./condition { Mention }
 import ./flag { Flag, Span }
@@ -28,18 +29,34 @@ pub fn Description.read(text: Str) -> Description {
   var words = Tokens.new(text), flags = List<Flag>()
   alphabet = alphabet_line.find(words, edit flags)
   terms = formula.find(words)
-  book = Book.unfold(formula.expand(words, terms, alphabet, edit flags))
+  var book = Book.unfold(formula.expand(words, terms, alphabet, edit flags))
+  formula_span = terms.last().map(last => {
+    words.span(terms[0].start, words.after_parenthesis(last.end))
+  })
+
   for term in terms { words.blank_out(term.start, term.end) }
-  formula_span = terms.last().map(last => words.span(terms[0].start, last.end))
   if terms.is_empty() and not text.is_blank() {
     message = `There's no formula. Write one such as "Collation: A-F8 G4."`
     flags.push(Flag { span: Span { start: 0, end: 0 }, message })
   }
 
   pages = pagination.extract(edit words, edit flags)
-  lists = places.find(words)
+  var lists = List<PlaceList>(), canceled = List<Place>()
+  for list in places.find(words) {
+    if is_within(list.places[0], formula_span) and alterations.is_cancellation(words, list) {
+      canceled.extend(list.places)
+    } else {
+      lists.push(list)
+    }
+  }
+
+  flags.append(check_places(canceled, book, none))
+  alterations.cancel(edit book, canceled)
+
   named = lists.flat_map(list => list.places)
-  (all_notes, doubts) = notes.find(words, lists)
+  var (all_notes, doubts) = notes.find(words, lists)
+  in_formula = named.filter(place => is_within(place, formula_span))
+  flags.append(alterations.insert(edit book, in_formula, edit all_notes))
   mentions = all_notes.flat_map(note => condition.mentions_in(note, book, pages))
   is_missing = condition.missing_leaves(mentions, book.leaves.size)
   missing_count = is_missing.count(is_gone => is_gone)
@@ -67,6 +84,10 @@ pub fn Description.read(text: Str) -> Description {
     is_missing,
     flags,
   }
+}
+
+fn is_within(place: Place, outer: Span?) -> Bool {
+  outer is some(span) and span.start <= place.span.start < span.end
 }
 
 fn check_pages(book: Book, stated: Pagination, missing_count: Size) -> Flag? {

@@ -190,3 +190,52 @@ test "a copy that lacks a leaf isn't complete" {
   expect flagged_words("Complete. Lacks G4.") == ["Complete"]
   expect flagged_words("Collated complete.") == []
 }
+
+fn leaves(text: Str) -> Text {
+  expect flagged(text) == []
+  Description.read(text).book.leaves.map(leaf => "{leaf.name}").join(" ")
+}
+
+test "a canceled leaf has no pages, and a replaced one keeps them" {
+  expect leaves("A-B4(-B3,4), pp. 12") == "A1 A2 A3 A4 B1 B2"
+  expect leaves("A⁴(-A1, -A3) B²(±B1), pp. 8") == "A2 A4 B1 B2"
+  expect leaves("A^4(+-A1), pp. 8") == "A1 A2 A3 A4"
+  expect flagged("A-B4(-B5)") == ["The formula has no leaf B5: B ends at B4."]
+  expect flagged("A-B4(-B4). Lacks B4.") == ["The formula has no leaf B4, since it's canceled."]
+}
+
+test "an inserted leaf takes two pages" {
+  text = each(
+    "A-B2(A2+1)",
+    "A-B2(A2+χ1). Errata leaf inserted after A2.",
+    "A-B2. One leaf, tipped in before B1.",
+    "A-B2. Extra leaf between A2 and B1; tear to A2+1.",
+    "A-B2. Leaf inserted facing A2v. Slip tipped in after B1.",
+  )
+  expect leaves("{text} Pp. 10.") == "A1 A2 A2+1 B1 B2"
+  expect flagged("{text} Pp. 8.").size == 1
+}
+
+test "several leaves can be inserted" {
+  expect leaves("A2. 2 leaves inserted after A2.") == "A1 A2 A2+1 A2+2"
+  expect leaves("A2. 2 leaves inserted before A1, after A1.") == "A0+1 A1 A1+1 A2"
+}
+
+test "an inserted leaf can be missing" {
+  note = each("Lacks the leaf inserted after G4.", "Leaf inserted after G4. G4+1 missing.")
+  expect missing(note) == "G4+1"
+}
+
+test "an insertion that can't be placed is flagged" {
+  expect flagged_words("Leaf inserted after H1.") == ["H1"]
+  expect flagged_words("Leaf inserted after p. 12.") == ["p. 12"]
+  expect flagged_words("2 leaves inserted.") == ["2 leaves inserted"]
+  expect flagged("A4. 3 leaves inserted after A1 and A2.")
+    == ["This count doesn't agree with the 2 places named."]
+  expect flagged("A4. 99999 leaves inserted after A1.")
+    == ["A book can't have more than 20,000 leaves."]
+}
+
+test "what's missing after a leaf isn't that leaf" {
+  expect missing("Lacks all after G2.") == "" and flagged_words("Lacks all after G2.").size == 1
+}

@@ -169,10 +169,10 @@ fn runs_into_prose(tokens: Tokens, last: Term) -> Bool {
   is_prose and not last.is_unmistakable and tokens.word(next) is not "pp" | "with"
 }
 
-type Unusable { message: Text }
+pub data Unusable { message: Text }
 
-fn too_many_leaves() -> Unusable {
-  Unusable { message: "A formula can't have more than {max_leaves.with_commas()} leaves." }
+pub fn too_many_leaves() -> Unusable {
+  Unusable { message: "A book can't have more than {max_leaves.with_commas()} leaves." }
 }
 
 fn groups_of(tokens: Tokens, term: Term, alphabet: Alphabet) -> List<Group> {

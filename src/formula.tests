@@ -56,5 +56,5 @@ test "a term that can't be unfolded is flagged" {
 test "a formula has up to 20,000 leaves" {
   expect unfolded("A-B10000") == "A10000 B10000"
   too_many = each("A-B10002", "A20001", "A99999999999999999999", "A-999Z8")
-  expect unfolded(too_many) == "! A formula can't have more than 20,000 leaves."
+  expect unfolded(too_many) == "! A book can't have more than 20,000 leaves."
 }

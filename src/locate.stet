@@ -10,6 +10,18 @@ pub data Extent { first_page: Size, last_page: Size }
 pub fn Extent.first_leaf(self) -> Size { book.leaf_of(@first_page) }
 pub fn Extent.last_leaf(self) -> Size { book.leaf_of(@last_page) }
 
+pub fn Extent.covers(self, leaf: Size) -> Bool { @first_leaf() <= leaf <= @last_leaf() }
+
+// Returns how many leaves come before something that's before, after or facing this place.
+pub fn gap_beside(place: Place, extent: Extent) -> Size {
+  is_back = if place.target is :pages(..) { extent.first_page % 2 == 1 } else { place.is_verso }
+  match place.side {
+    some(:after | :between) => extent.last_leaf() + 1
+    some(:facing) if is_back => extent.first_leaf() + 1
+    else => extent.first_leaf()
+  }
+}
+
 pub type NotInBook { pub message: Text }
 
 pub spec fn names_absent_leaf(place: Place, book: Book) -> Bool {
@@ -53,6 +65,7 @@ fn find_leaf(book: Book, name: LeafName) -> Size {
 
 fn why_absent(book: Book, name: LeafName) -> Text {
   start = "The formula has no leaf {name}"
+  if book.canceled.any(leaf => leaf.name == name) { return "{start}, since it's canceled." }
   group = book.groups.first_where(group => group.signature == name.signature)
     else return "{start}, and no group {name.signature}."
 

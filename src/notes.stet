@@ -1,10 +1,10 @@
 // Works out what the words around each list of places say about it.
 import ./flag { Flag, Span }
-import ./places { Place, PlaceList }
+import ./places { Place, PlaceList, side_of }
 import ./tokens { Tokens }
 
 // What a note is about. Most are about the leaves that they name.
-pub type Topic = leaf
+pub type Topic = leaf | insertion
 
 // A note with no places gives only a number, as "lacks 2 leaves" does.
 pub data Note {
@@ -15,6 +15,25 @@ pub data Note {
   // The whole phrase, from one punctuation mark to the next.
   span: Span,
 }
+
+// "2 leaves after G4" has both in one gap, and "2 leaves after B3 and G4" has one in each. Returns
+// none if the count doesn't suit that many gaps.
+pub fn Note.count_at_each(self, gaps: Size) -> Int? {
+  count = @count else return 1
+  if gaps <= 1 and count > 0 { count } else if count == gaps { 1 } else { none }
+}
+
+pub fn Note.miscount(self, places: Size) -> Flag {
+  Flag {
+    span: @span,
+    message: "This count doesn't agree with the {places.with_noun("place", "places")} named.",
+  }
+}
+
+const insert_words = ["inserted", "tipped", "added", "extra", "additional"]
+
+// These may be inserted in a book without being one of its leaves.
+const loose_things = ["slip", "letter", "note", "loosely", "cutting", "bookplate"]
 
 const lack_words = ["lacks", "lack", "lacking", "wants", "wanting", "missing", "without"]
 const prepositions = ["of", "to", "on", "in", "at", "from", "with", "for", "by", "near", "see"]
@@ -70,7 +89,8 @@ fn Reader.read_list(edit self, places: [Place]) {
   end = @tokens.after_parenthesis(list_end)
   lead = @lead_start(start)
   noun = @last_noun(lead, start)
-  is_about_part = @names_a_part(lead, start)
+  topic = @topic_of_list(lead, places[0])
+  is_about_part = @names_a_part(lead, if topic is :leaf { start } else { noun else lead })
   has_own_words = @is_prose(end)
   is_lack_before = not is_about_part and @leads_with_lack(lead, start, has_own_words)
   lack_after = @lack_word_after(list_end)
@@ -79,9 +99,15 @@ fn Reader.read_list(edit self, places: [Place]) {
   is_missing = is_lack_before or lack_after is not none and not is_about_part
   if is_lack_before { @lack_ends.add(end) }
   if lack_after is some(at) { @place_ends.add(at + 1) }
-  if noun is some(at) and is_missing { @placed_nouns.add(at) }
-  var note = Note { topic: :leaf, places, is_missing, count: none, span }
+  if noun is some(at) and (is_missing or topic is not :leaf) { @placed_nouns.add(at) }
+  var note = Note { topic, places, is_missing, count: none, span }
   if noun is some(at) { note.count = @count_before(at) }
+
+  // "Lacks all after G2" doesn't name what's missing, and G2 itself isn't.
+  if topic is :leaf and places[0].side is not none and note.is_missing {
+    @notes.push(Note { topic, places: [], is_missing: true, count: none, span })
+    note.is_missing = false
+  }
 
   // "Lacks A1, B2 torn" and "tear to A1, B2 missing" are each two notes that look like one list.
   is_first_missing = is_lack_before and has_own_words and lack_after is none
@@ -93,11 +119,21 @@ fn Reader.read_list(edit self, places: [Place]) {
     })
 
     surest = places[if is_first_missing { 0 } else { places.size - 1 }]
-    @notes.push(Note { topic: :leaf, places: [surest], is_missing: true, count: none, span })
+    @notes.push(Note { topic, places: [surest], is_missing: true, count: none, span })
     note.is_missing = false
   }
 
   @notes.push(note)
+}
+
+fn Reader.topic_of_list(self, lead: Int, first: Place) -> Topic {
+  is_inserted =
+    @has_any(lead, first.start, insert_words) and not @has_any(lead, first.start, loose_things)
+  if first.side is not none and is_inserted { :insertion } else { :leaf }
+}
+
+fn Reader.has_any(self, start: Int, end: Int, words: [Str]) -> Bool {
+  any at in start..end { words.has(@tokens.word(at)) }
 }
 
 // Reads a note that has no places, such as "lacks 2 leaves" or "final blank missing".
@@ -120,15 +156,19 @@ fn Reader.read_unplaced_noun(edit self, at: Int) {
   is_missing = not @names_a_part(lead, at) and (is_lack_before or @lack_word_after(end) is not none)
   if is_missing {
     @notes.push(Note { topic, places: [], is_missing, count, span: @phrase(lead, end) })
+  } else if topic is :leaf and @has_any(lead, end + 1, insert_words) {
+    @notes.push(Note { topic: :insertion, places: [], is_missing, count, span: @phrase(lead, end) })
   }
 }
 
 // Returns where the words that lead up to `start` begin. They cross one mark that comes just before
-// it, as in "lacks 2 leaves (B2, B7)".
+// it, as in "lacks 2 leaves (B2, B7)", and one that comes before "after" or the like.
 fn Reader.lead_start(self, start: Int) -> Int {
   var at = start
   while not @tokens.ends_sentence(at - 1) and not @place_ends.has(at) {
-    if is_break(@tokens.word(at - 1)) and at != start { break }
+    is_joined =
+      at == start or side_of(@tokens.word(at)) is not none or insert_words.has(@tokens.word(at))
+    if is_break(@tokens.word(at - 1)) and not is_joined { break }
     at -= 1
   }
 

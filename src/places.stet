@@ -16,8 +16,19 @@ pub type Target =
   // It's written like a part of a formula, as A-F8 is.
   | stray_term
 
-// It's made of the tokens from `start` up to `end`.
-pub data Place { target: Target, is_verso: Bool, span: Span, start: Int, end: Int }
+pub type Side = before | after | facing | between
+
+pub table side_of(word: Str) -> Side? {
+  "before" or "preceding"                 => :before
+  "after" or "following"                  => :after
+  "facing" or "opposite" or "opp" or "at" => :facing
+  "between"                               => :between
+  else                                    => none
+}
+
+// It's made of the tokens from `start` up to `end`. `side` comes from the word before it, or from
+// earlier in its list, as in "facing B1, C1".
+pub data Place { target: Target, side: Side?, is_verso: Bool, span: Span, start: Int, end: Int }
 
 // Places that are listed together, as in "A1 (blank), B2-4 and G4". In "B2 (pp. 3-4)", the list of
 // pages explains B2.
@@ -41,7 +52,7 @@ pub fn find(tokens: Tokens) -> List<PlaceList> {
   var open_lists = Map<Int, Size>()
   while at < tokens.count() {
     open = open_lists.get(at)
-    previous = open.map(index => copy lists[index].places[lists[index].places.size - 1].target)
+    previous = open.map(index => copy lists[index].places[lists[index].places.size - 1])
     place = read_place(tokens, at, previous) else {
       at += 1
       continue
@@ -55,7 +66,9 @@ pub fn find(tokens: Tokens) -> List<PlaceList> {
     }
 
     lists[index].places.push(place)
-    open_lists[after_separator(tokens, tokens.after_parenthesis(place.end))] = index
+    next = after_separator(tokens, tokens.after_parenthesis(place.end))
+    changes_side = place.side is not none and side_of(tokens.word(next)) is not none
+    open_lists[if changes_side { next + 1 } else { next }] = index
     latest = place
     at = place.end
   }
@@ -69,11 +82,15 @@ fn after_separator(tokens: Tokens, at: Int) -> Int {
   if tokens.word(next) is "and" | "&" { next + 1 } else { next }
 }
 
-fn read_place(tokens: Tokens, start: Int, previous: Target?) -> Place? {
-  (target, end) = try read_target(tokens, start, previous)
+fn read_place(tokens: Tokens, start: Int, previous: Place?) -> Place? {
+  (target, end) = try read_target(tokens, start, previous?.target)
+  carried: Side? = if previous?.side == :between { :before } else { previous?.side }
+  side = side_of(
+    tokens.word(if tokens.word(start - 1) is "leaf" | "sig" { start - 2 } else { start - 1 })
+  ) else carried
   is_verso = tokens.word(end) == "verso" or split_side(tokens.text(start)).1
   full_end = if tokens.word(end) is "recto" | "verso" { end + 1 } else { end }
-  Place { target, is_verso, span: tokens.span(start, full_end), start, end: full_end }
+  Place { target, side, is_verso, span: tokens.span(start, full_end), start, end: full_end }
 }
 
 fn read_target(tokens: Tokens, at: Int, previous: Target?) -> (Target, Int)? {
