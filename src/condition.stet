@@ -6,13 +6,21 @@ import ./notes { Note }
 import ./pagination { Pagination }
 
 // One place in a note, and where it is in the book. `place` and `phrase` are in the description.
-pub data Mention { extent: Extent, is_missing: Bool, place: Span, phrase: Span }
+// `is_beside` means that the note is about a plate next to the leaf.
+pub data Mention { extent: Extent, is_missing: Bool, is_beside: Bool, place: Span, phrase: Span }
 
 // A place that isn't in the book is left out here, since it has a flag of its own.
 pub fn mentions_in(note: Note, book: Book, pages: Pagination?) -> List<Mention> {
+  is_beside = note.topic is :picture(kind) and kind is not :illustration
   note.places.filter_map(place => {
     extent = locate(place, book, pages) catch _ { return none }
-    Mention { extent, is_missing: note.is_missing, place: place.span, phrase: note.span }
+    Mention {
+      extent,
+      is_missing: note.is_about_missing_leaves(),
+      is_beside,
+      place: place.span,
+      phrase: note.span,
+    }
   })
 }
 

@@ -9,6 +9,7 @@ import ./formula
 import ./locate { locate, names_absent_leaf }
 import ./notes
 import ./pagination { Pagination }
+import ./pictures { Pictures }
 import ./places { Place, PlaceList }
 import ./tokens { Tokens }
 
@@ -21,6 +22,7 @@ pub data Description {
   mentions: List<Mention>,
   // One for each leaf.
   is_missing: List<Bool>,
+  pictures: Pictures,
   // In the order of the text.
   flags: List<Flag>,
 }
@@ -66,10 +68,12 @@ pub fn Description.read(text: Str) -> Description {
     flags.push(flag)
   }
 
-  flags.append(all_notes.filter(note => note.is_missing).filter_map(note => {
+  flags.append(all_notes.filter(note => note.is_about_missing_leaves()).filter_map(note => {
     condition.check_loss(note, condition.mentions_in(note, book, pages), missing_count)
   }))
 
+  pictured = pictures.find(all_notes, book, pages, edit flags)
+  flags.append(pictured.check_leaves(book, is_missing))
   flags.append(check_completeness(words, all_notes.any(note => note.is_missing)))
   flags.append(lists.flat_map(list => check_explanation(list, book, pages)))
   flags.append(check_places(named, book, pages))
@@ -82,6 +86,7 @@ pub fn Description.read(text: Str) -> Description {
     places: named,
     mentions,
     is_missing,
+    pictures: pictured,
     flags,
   }
 }

@@ -239,3 +239,74 @@ test "an insertion that can't be placed is flagged" {
 test "what's missing after a leaf isn't that leaf" {
   expect missing("Lacks all after G2.") == "" and flagged_words("Lacks all after G2.").size == 1
 }
+
+// Lists each picture with its slot, and a minus if it's missing.
+fn pictured(note: Str) -> Text {
+  found = Description.read("{octavo} {note}").pictures
+  placed =
+    found.sites.map(site => "{site.count} {site.kind.name}@{site.slot}{"-".repeat(site.missing)}")
+  (placed + found.unplaced.map(((kind, count)) => kind.counted(count))).join(", ")
+}
+
+test "a plate goes on the side that it faces, and takes no pages" {
+  note = each(
+    "3 plates, facing B1, B2v and p. 96.",
+    "With three folding plates: before B1, after B2 and G4.",
+    "3 plates. Plate facing p. 9; plate between B2 and B3; engraving at p. 96. Tear to the plate after A8.",
+    "[3] leaves of plates (facing B1, B3, G4 verso).",
+  )
+  expect pictured(note) == "1 plate@8, 1 plate@10, 1 plate@52"
+  expect flagged_words(note) == []
+}
+
+test "a frontispiece is counted apart from the plates, unless they include it" {
+  note = each(
+    "Frontispiece and 2 plates after G4.",
+    "3 plates, including the frontispiece. 2 plates after G4.",
+  )
+  expect pictured(note) == "1 frontispiece@0, 2 plate@52" and flagged_words(note) == []
+  expect pictured("Frontispiece foxed. Frontispiece facing A2.") == "1 frontispiece@1"
+  expect pictured("Frontispiece on A1.") == "1 illustration@0"
+}
+
+test "a count of pictures has to agree with their places" {
+  expect flagged("{octavo} 3 plates facing B1, C1.")
+    == ["This count doesn't agree with the 2 places named."]
+  expect flagged("{octavo} 3 plates. Plates facing B1, C1.")
+    == ["This counts 3 plates, but the notes place 2."]
+  expect flagged("{octavo} 1 woodcut. Woodcuts on B1r, B1v.")
+    == ["This counts 1 illustration, but the notes place 2."]
+  expect flagged_words("2 plates, facing B1 and H1.") == ["H1"]
+  expect flagged_words("Plate facing B1, B2 torn.") == ["Plate facing B1, B2 torn"]
+  expect flagged_words("9223372036854775807 plates after G4.") == ["9223372036854775807"]
+}
+
+test "pictures needn't be placed" {
+  note = "12 plates and 2 maps, 9 woodcut initials. 2 plates foxed."
+  expect pictured(note) == "12 plates, 2 maps" and flagged_words(note) == []
+}
+
+test "a missing plate isn't a missing leaf" {
+  note = each(
+    "Lacks G4 and the plate facing B1.",
+    "Plate facing B1. G4 missing. Plate facing B1 missing.",
+    "Lacks 1 plate. Lacks the plate facing B1, and the blank G4.",
+  )
+  expect pictured(note) == "1 plate@8-" and missing(note) == "G4" and flagged_words(note) == []
+}
+
+test "a missing frontispiece can be listed with leaves" {
+  note = each("Lacks frontispiece and G4.", "Lacks G4 and frontispiece.", "Lacks frontispiece, G4.")
+  expect pictured(note) == "1 frontispiece@0-" and missing(note) == "G4"
+  expect flagged_words("Complete. Frontispiece wanting.") == ["Complete"]
+}
+
+test "a missing plate has to be placed" {
+  expect flagged_words("12 plates. Lacks 2 plates.") == ["Lacks 2 plates"]
+}
+
+test "an illustration can't be on a missing leaf" {
+  expect flagged("{octavo} Woodcut on B2. Lacks B2.")
+    == ["This illustration is on B2, which is missing."]
+  expect missing("Lacks the woodcut on B2.") == ""
+}

@@ -4,17 +4,33 @@ import ./places { Place, PlaceList, side_of }
 import ./tokens { Tokens }
 
 // What a note is about. Most are about the leaves that they name.
-pub type Topic = leaf | insertion
+pub type Topic = leaf | insertion | picture(Picture)
+
+pub table Picture | example: Str {
+  frontispiece    | "facing A1"
+  plate           | "facing B2"
+  map             | "facing B2"
+  illustration    | "on B2"
+}
+
+pub fn Picture.counted(self, count: Int) -> Text { count.with_noun(@name, "{@name}s") }
+
+// Nothing near this is a real count, and the limit lets counts be added up.
+pub type Count = Int where 0 <= it < 1_000_000_000
 
 // A note with no places gives only a number, as "lacks 2 leaves" does.
 pub data Note {
   topic: Topic,
   places: List<Place>,
   is_missing: Bool,
-  count: Int?,
+  count: Count?,
+  // Whether it follows "including", and so is part of an earlier count.
+  is_included: Bool = false,
   // The whole phrase, from one punctuation mark to the next.
   span: Span,
 }
+
+pub fn Note.is_about_missing_leaves(self) -> Bool { @is_missing and @topic is :leaf }
 
 // "2 leaves after G4" has both in one gap, and "2 leaves after B3 and G4" has one in each. Returns
 // none if the count doesn't suit that many gaps.
@@ -29,6 +45,8 @@ pub fn Note.miscount(self, places: Size) -> Flag {
     message: "This count doesn't agree with the {places.with_noun("place", "places")} named.",
   }
 }
+
+const ornaments = ["initial", "border", "device", "headpiece", "tailpiece", "ornament", "mark"]
 
 const insert_words = ["inserted", "tipped", "added", "extra", "additional"]
 
@@ -56,7 +74,12 @@ const number_words = [
 
 table topic_of(noun: Str) -> Topic? {
   "leaf" or "leaves" or "blank" or "blanks" or "title" => :leaf
-  else => none
+  "frontispiece" or "frontis" => :picture(:frontispiece)
+  "plate" or "plates"         => :picture(:plate)
+  "map" or "maps"             => :picture(:map)
+  "illustration" or "illustrations" or "woodcut" or "woodcuts" => :picture(:illustration)
+  "engraving" or "engravings" or "diagram" or "diagrams" => :picture(:illustration)
+  else                        => none
 }
 
 type Reader {
@@ -89,7 +112,7 @@ fn Reader.read_list(edit self, places: [Place]) {
   end = @tokens.after_parenthesis(list_end)
   lead = @lead_start(start)
   noun = @last_noun(lead, start)
-  topic = @topic_of_list(lead, places[0])
+  topic = @topic_of_list(lead, noun, places[0])
   is_about_part = @names_a_part(lead, if topic is :leaf { start } else { noun else lead })
   has_own_words = @is_prose(end)
   is_lack_before = not is_about_part and @leads_with_lack(lead, start, has_own_words)
@@ -99,9 +122,17 @@ fn Reader.read_list(edit self, places: [Place]) {
   is_missing = is_lack_before or lack_after is not none and not is_about_part
   if is_lack_before { @lack_ends.add(end) }
   if lack_after is some(at) { @place_ends.add(at + 1) }
-  if noun is some(at) and (is_missing or topic is not :leaf) { @placed_nouns.add(at) }
   var note = Note { topic, places, is_missing, count: none, span }
-  if noun is some(at) { note.count = @count_before(at) }
+  if noun is some(at)
+      and (topic is not :leaf or is_missing and topic_of(@tokens.word(at)) == :leaf) {
+    @placed_nouns.add(at)
+    note.count = @count_before(at)
+    note.is_included = @is_included(at)
+
+    // "Plate facing B1, B2 torn" doesn't make two plates.
+    is_singular = not @tokens.word(at).ends_with("s")
+    if note.count is none and is_singular and topic is not :leaf { note.count = 1 }
+  }
 
   // "Lacks all after G2" doesn't name what's missing, and G2 itself isn't.
   if topic is :leaf and places[0].side is not none and note.is_missing {
@@ -126,10 +157,26 @@ fn Reader.read_list(edit self, places: [Place]) {
   @notes.push(note)
 }
 
-fn Reader.topic_of_list(self, lead: Int, first: Place) -> Topic {
+fn Reader.topic_of_list(self, lead: Int, noun: Int?, first: Place) -> Topic {
+  if noun is some(at) and topic_of(@tokens.word(at)) is some(:picture(kind)) {
+    // An engraving that faces a leaf is a plate, and a map that's on a leaf is an illustration.
+    if first.side is not none {
+      return :picture(if kind is :illustration { :plate } else { kind })
+    }
+
+    before = @tokens.word(first.start - 1)
+    if before == "on" or before == "(" and kind is :illustration | :frontispiece {
+      return :picture(:illustration)
+    }
+  }
+
   is_inserted =
     @has_any(lead, first.start, insert_words) and not @has_any(lead, first.start, loose_things)
   if first.side is not none and is_inserted { :insertion } else { :leaf }
+}
+
+fn Reader.is_included(self, noun: Int) -> Bool {
+  @has_any(@lead_start(noun), noun, ["including", "incl", "includes"])
 }
 
 fn Reader.has_any(self, start: Int, end: Int, words: [Str]) -> Bool {
@@ -139,7 +186,7 @@ fn Reader.has_any(self, start: Int, end: Int, words: [Str]) -> Bool {
 // Reads a note that has no places, such as "lacks 2 leaves" or "final blank missing".
 fn Reader.read_unplaced_noun(edit self, at: Int) {
   topic = topic_of(@tokens.word(at)) else return
-  if @placed_nouns.has(at) or topic_of(@tokens.word(at + 1)) is not none { return }
+  if @placed_nouns.has(at) or @is_adjective_here(at) { return }
 
   end = if @tokens.word(at + 1) == "-" {
     at + 3
@@ -154,11 +201,27 @@ fn Reader.read_unplaced_noun(edit self, at: Int) {
   is_lack_before =
     @leads_with_lack(lead, at, @is_prose(end)) and (count is not none or not @is_prose(end))
   is_missing = not @names_a_part(lead, at) and (is_lack_before or @lack_word_after(end) is not none)
-  if is_missing {
-    @notes.push(Note { topic, places: [], is_missing, count, span: @phrase(lead, end) })
+  if is_missing or topic is :picture(_) {
+    is_included = @is_included(at)
+    @notes.push(Note {
+      topic,
+      places: [],
+      is_missing,
+      count,
+      is_included,
+      span: @phrase(lead, end),
+    })
   } else if topic is :leaf and @has_any(lead, end + 1, insert_words) {
     @notes.push(Note { topic: :insertion, places: [], is_missing, count, span: @phrase(lead, end) })
   }
+}
+
+// Whether this noun only describes another, as in "blank leaf", "woodcut initials" or "leaves of
+// plates".
+fn Reader.is_adjective_here(self, at: Int) -> Bool {
+  next = @tokens.word(at + 1)
+  is_of_plates = next == "of" and @tokens.word(at + 2) == "plates"
+  is_of_plates or topic_of(next) is not none or ornaments.has(next.trim_suffix("s"))
 }
 
 // Returns where the words that lead up to `start` begin. They cross one mark that comes just before
@@ -200,11 +263,16 @@ fn Reader.last_noun(self, lead: Int, start: Int) -> Int? {
 }
 
 // Returns the 3 of "3 engraved folding plates".
-fn Reader.count_before(self, noun: Int) -> Int? {
+fn Reader.count_before(edit self, noun: Int) -> Count? {
   for at in reverse noun - 6..noun {
     word = @tokens.word(at)
+    if word == "of" and @tokens.word(at - 1) is "leaf" | "leaves" { continue }
     if number_words.find(word) is some(index) { return index + 1 }
-    if @tokens.is_number(at) { return word.to_int() }
+    if @tokens.is_number(at) {
+      if word.to_int() is some(number) and Count.of(number) is some(count) { return count }
+      @flags.push(Flag { span: @tokens.span(at, at + 1), message: "This count is too large." })
+      break
+    }
 
     is_adjective = @tokens.is_word(at)
       and not prepositions.has(word)

@@ -1,0 +1,138 @@
+// Plates, which are bound between leaves, and illustrations, which are printed on them.
+import ./book { Book }
+import ./flag { Flag, Span }
+import ./locate { gap_beside, locate }
+import ./notes { Note, Picture }
+import ./pagination { Pagination }
+
+// The pictures of one kind in one place. For plates, `slot` is how many leaves come before them,
+// and for illustrations it's the position of their page. `leaf` is the one that the note names.
+pub data Site {
+  kind: Picture,
+  slot: Size,
+  leaf: Size,
+  count: Int,
+  missing: Int,
+  phrases: List<Span>,
+}
+
+pub data Pictures {
+  // In the order of their slots.
+  sites: List<Site>,
+  // Pictures that the description counts without saying where they are.
+  unplaced: List<(Picture, Int)>,
+}
+
+pub fn Site.is_plate(self) -> Bool { @kind is not :illustration }
+
+pub fn find(notes: [Note], book: Book, pages: Pagination?, edit flags: List<Flag>) -> Pictures {
+  var sites = List<Site>(), unplaced = List<(Picture, Int)>()
+  for note in notes {
+    for site in sites_in(note, book, pages, edit flags) { merge(edit sites, site) }
+  }
+
+  // A frontispiece is at the front, unless some note has said where else it is.
+  for note in notes {
+    if note.topic == :picture(:frontispiece) and note.places.is_empty() and book.leaves.size > 0 {
+      slot = sites.first_where(site => site.kind is :frontispiece)?.slot else 0
+      merge(edit sites, site_for(note, :frontispiece, slot, 0, 1))
+    }
+  }
+
+  for kind in [Picture.plate, Picture.map, Picture.illustration] {
+    left = check_total(kind, notes, sites, edit flags)
+    if left > 0 { unplaced.push((kind, left)) }
+  }
+
+  sites.sort_by(site => site.slot)
+  Pictures { sites, unplaced }
+}
+
+fn site_for(note: Note, kind: Picture, slot: Size, leaf: Size, count: Int) -> Site {
+  Site {
+    kind,
+    slot,
+    leaf,
+    count,
+    missing: if note.is_missing { count } else { 0 },
+    phrases: [note.span],
+  }
+}
+
+fn sites_in(note: Note, book: Book, pages: Pagination?, edit flags: List<Flag>) -> List<Site> {
+  :picture(kind) = note.topic else return []
+  var slots = Map<Size, Size>()
+  var is_all_found = true
+  for place in note.places {
+    // A place that isn't in the book has a flag of its own.
+    extent = locate(place, book, pages) catch _ {
+      is_all_found = false
+      continue
+    }
+
+    page = extent.first_page + if place.is_verso and place.target is :leaves(..) { 1 } else { 0 }
+    slots[if kind is :illustration { page } else { gap_beside(place, extent) }] =
+      extent.first_leaf()
+  }
+
+  count = note.count_at_each(slots.size)
+  if count is none and is_all_found and slots.size > 0 { flags.push(note.miscount(slots.size)) }
+  slots.map(
+    (slot, leaf) => site_for(note, kind, slot, leaf, if is_all_found { count else 1 } else { 1 })
+  )
+}
+
+// Two notes about one place are about the same pictures, so the larger count stands.
+fn merge(edit sites: List<Site>, take site: Site) {
+  edit same = sites.first_where(other => other.kind == site.kind and other.slot == site.slot)
+    else return sites.push(site)
+
+  same.count = max(same.count, site.count)
+  same.missing = max(same.missing, site.missing)
+  same.phrases.extend(site.phrases)
+}
+
+// Checks the notes that count pictures of this kind without placing them, and returns how many are
+// left with no place.
+fn check_total(kind: Picture, notes: [Note], sites: [Site], edit flags: List<Flag>) -> Int {
+  // In "4 plates, including a map", the map is one of the plates.
+  included = notes.filter(note => note.is_included and kind is :plate).map(note => note.topic)
+  counted =
+    sites.filter(site => site.kind == kind or site.is_plate() and included.has(:picture(site.kind)))
+  totals = notes.filter(note => note.topic == :picture(kind) and note.places.is_empty())
+  missing = counted.sum(site => site.missing)
+  for note in totals {
+    if note.is_missing and note.count != missing {
+      flags.push(Flag {
+        span: note.span,
+        message: "Say where each missing {kind.name} belongs, as in \"lacks the {kind.name} {kind.example}\".",
+      })
+    }
+  }
+
+  total = totals.first_where(
+    note => not note.is_missing and not note.is_included and note.count is not none
+  ) else return 0
+  stated = total.count else return 0
+  placed = counted.sum(site => site.count)
+
+  // A description needn't place its pictures, but if it places some, it has to place them all.
+  places_some = counted.any(site => site.count > site.missing and site.kind is not :frontispiece)
+  if placed > stated or placed < stated and places_some {
+    flags.push(Flag {
+      span: total.span,
+      message: "This counts {kind.counted(stated)}, but the notes place {placed}.",
+    })
+  }
+
+  max(stated - placed, 0)
+}
+
+// Flags each illustration that's described on a leaf which this copy lacks.
+pub fn Pictures.check_leaves(self, book: Book, is_missing: [Bool]) -> List<Flag> {
+  lost = @sites.filter(site => not site.is_plate() and site.missing == 0 and is_missing[site.leaf])
+  lost.map(site => Flag {
+    span: site.phrases[0],
+    message: "This illustration is on {book.leaves[site.leaf].name}, which is missing.",
+  })
+}
