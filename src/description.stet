@@ -14,10 +14,12 @@ import ./places { Place, PlaceList }
 import ./tokens { Tokens }
 
 pub data Description {
+  text: Text,
   alphabet: Alphabet,
   formula: Span?,
   book: Book,
   pages: Pagination?,
+  page_labels: List<Text>,
   places: List<Place>,
   mentions: List<Mention>,
   // One for each leaf.
@@ -78,17 +80,27 @@ pub fn Description.read(text: Str) -> Description {
   flags.append(lists.flat_map(list => check_explanation(list, book, pages)))
   flags.append(check_places(named, book, pages))
   flags.sort_by(flag => flag.span.start)
+  page_labels = if pages is some(stated) { stated.labels(book.page_count()) } else { [] }
   Description {
+    text,
     alphabet,
     formula: formula_span,
     book,
     pages,
+    page_labels,
     places: named,
     mentions,
     is_missing,
     pictures: pictured,
     flags,
   }
+}
+
+pub fn Description.quote(self, span: Span) -> Text { @text[span.start..span.end] }
+
+// A page that the stated pages don't reach has a question mark.
+pub fn Description.page_label(self, position: Size) -> Text {
+  if position < @page_labels.size { @page_labels[position] } else { "?" }
 }
 
 fn is_within(place: Place, outer: Span?) -> Bool {

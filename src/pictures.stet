@@ -25,6 +25,14 @@ pub data Pictures {
 
 pub fn Site.is_plate(self) -> Bool { @kind is not :illustration }
 
+pub fn Pictures.plates(self) -> List<Site> { @sites.filter(site => site.is_plate()) }
+
+// This counts maps and the frontispiece too, whether they're placed or not.
+pub fn Pictures.plate_count(self) -> Int {
+  loose = @unplaced.filter(((kind, _)) => kind is not :illustration)
+  @plates().sum(site => site.count) + loose.sum(((_, count)) => count)
+}
+
 pub fn find(notes: [Note], book: Book, pages: Pagination?, edit flags: List<Flag>) -> Pictures {
   var sites = List<Site>(), unplaced = List<(Picture, Int)>()
   for note in notes {

@@ -1,0 +1,154 @@
+// The leaf-by-leaf checklist for packing and inspection.
+import scan
+import unicode
+import ./alphabet { capital }
+import ./book { LeafName, count_leaves }
+import ./condition { Mention }
+import ./description { Description }
+import ./flag { Span }
+import ./pictures { Site }
+
+// What to look for at one leaf. `front` and `back` are its pages.
+pub data Entry { name: LeafName, front: Text, back: Text, is_missing: Bool, notes: List<Text> }
+
+pub fn entry_for(described: Description, leaf: Size) -> Entry {
+  claim result.name == described.book.leaves[leaf].name
+  claim result.is_missing == described.is_missing[leaf]
+
+  (front, back) = book.pages_of(leaf)
+  mentions = described.mentions.filter(mention => {
+    mention.extent.covers(leaf) and not mention.is_beside and says_something(described, mention)
+  })
+
+  var notes = quote_all(described, mentions.map(mention => mention.phrase))
+  if notes.is_empty() and described.book.leaves[leaf].name.extra > 0 { notes.push("inserted") }
+
+  Entry {
+    name: described.book.leaves[leaf].name,
+    front: described.page_label(front),
+    back: described.page_label(back),
+    is_missing: described.is_missing[leaf],
+    notes,
+  }
+}
+
+fn entries(described: Description) -> List<Entry> {
+  claim result.size == described.book.leaves.size
+  claim every at, leaf in described.book.leaves {
+    result[at].name == leaf.name and result[at].is_missing == described.is_missing[at]
+  }
+
+  List.filled_by(described.book.leaves.size, leaf => entry_for(described, leaf))
+}
+
+fn says_something(described: Description, mention: Mention) -> Bool {
+  described.quote(mention.phrase).trim_chars(parentheses) != described.quote(mention.place)
+}
+
+const parentheses = ascii_set("()")
+
+fn quote_all(described: Description, phrases: [Span]) -> List<Text> {
+  Set.of(phrases).map(phrase => described.quote(phrase))
+}
+
+// Such as "Plate", "2 maps" or "3 plates, 1 missing".
+pub fn plates_title(site: Site) -> Text {
+  if site.count == 1 {
+    return site.kind.name[..1].upper_ascii() + site.kind.name[1..]
+  }
+
+  partly = if 0 < site.missing < site.count { ", {site.missing} missing" } else { "" }
+  site.kind.counted(site.count) + partly
+}
+
+// Such as "52 leaves (104 pages) in 7 groups, 3 plates. Missing: 1 leaf."
+pub fn summary(described: Description) -> Text {
+  whole = described.book
+  plates = described.pictures.plate_count()
+  var text = "{count_leaves(whole.leaves.size)} ({whole.page_count()} pages)"
+  text.add(" in {whole.groups.size.with_noun("group", "groups")}")
+  if plates > 0 { text.add(", {count_plates(plates)}") }
+
+  lost_leaves = described.is_missing.count(is_missing => is_missing)
+  lost_plates = described.pictures.plates().sum(site => site.missing)
+  var losses = List<Text>()
+  if lost_leaves > 0 { losses.push(count_leaves(lost_leaves)) }
+  if lost_plates > 0 { losses.push(count_plates(lost_plates)) }
+  if losses.is_empty() { "{text}." } else { "{text}. Missing: {losses.join(", ")}." }
+}
+
+fn count_plates(count: Int) -> Text { count.with_noun("plate", "plates") }
+
+pub fn format(described: Description) -> Text {
+  [heading(described), disagreements(described), table_of_leaves(described), ending]
+    .filter(part => not part.is_empty())
+    .join("\n")
+}
+
+const ending: Text = "Inspected by ____________   Packed by ____________   Date __________\n"
+
+fn heading(described: Description) -> Text {
+  title = described.text.lines().first_where(line => not line.is_blank()) else ""
+  omitted = described.alphabet.omitted.map(letter => "{capital(letter)}").join(", ")
+  unicode.format_table(
+    [
+      ["Checklist", unicode.truncate(title.trim(), 68)],
+      ["Formula", if described.formula is some(span) { described.quote(span) } else { "none" }],
+      ["Alphabet", "omits {if omitted.is_empty() { "none" } else { omitted }}"],
+      ["Makeup", summary(described)],
+    ],
+    [],
+  )
+}
+
+fn disagreements(described: Description) -> Text {
+  if described.flags.is_empty() { return "" }
+  lines = scan.LineIndex.new(described.text)
+  rows: List<List<Text>> =
+    described.flags.map(flag => { ["!", "line {lines.line_at(flag.span.start)}", flag.message] })
+
+  "Settle these before you rely on this list:\n" + unicode.format_table(rows, [])
+}
+
+fn table_of_leaves(described: Description) -> Text {
+  var rows: List<List<Text>> = [["", "Leaf", "Front", "Back", "Notes"]]
+  leaves = described.book.leaves
+  plates = described.pictures.plates().group_by(site => site.slot)
+  for at, entry in entries(described) {
+    // A blank line parts the groups, and a plate stays with the leaf that its note names.
+    between = plates.get(at) else []
+    for site in between {
+      if site.leaf < at { rows.push(plate_row(described, site)) }
+    }
+
+    if at > 0 and leaves[at].group != leaves[at - 1].group { rows.push([]) }
+    for site in between {
+      if site.leaf >= at { rows.push(plate_row(described, site)) }
+    }
+
+    rows.push([
+      box(entry.is_missing),
+      "{entry.name}",
+      entry.front,
+      entry.back,
+      entry.notes.join("; "),
+    ])
+  }
+
+  for site in plates.get(leaves.size) else [] { rows.push(plate_row(described, site)) }
+  for (kind, count) in described.pictures.unplaced {
+    rows.append([[], [box(false), kind.counted(count), "", "", "place not given"]])
+  }
+
+  unicode.format_table(rows, [:right, :left, :right, :right])
+}
+
+fn plate_row(described: Description, site: Site) -> List<Text> {
+  notes = quote_all(described, site.phrases).join("; ")
+  [box(site.missing == site.count), plates_title(site), "", "", notes]
+}
+
+// What's missing has no box to tick.
+fn box(is_missing: Bool) -> Text {
+  if is_missing { "MISSING" } else { "[ ]" }
+}

@@ -1,0 +1,85 @@
+fn checklist_of(text: Str) -> Text { format(Description.read(text)) }
+
+test "a whole checklist" {
+  text = """
+    Sermon on Bees. London, 1750.
+    A4(-A4) B2(B1+1), pp. [2], iii-iv, 8. Frontispiece, 2 maps and a plate facing B1.
+    Lacks B2; tear to p. 1; A3 and C1 stained.
+    """
+  expect checklist_of(text) == """
+    Checklist  Sermon on Bees. London, 1750.
+    Formula    A4(-A4) B2(B1+1)
+    Alphabet   omits J, U, W
+    Makeup     6 leaves (12 pages) in 2 groups, 4 plates. Missing: 1 leaf.
+
+    Settle these before you rely on this list:
+    !  line 3  The formula has no leaf C1, and no group C.
+
+             Leaf          Front  Back  Notes
+        [ ]  Frontispiece               Frontispiece
+        [ ]  A1              [1]   [2]
+        [ ]  A2              iii    iv
+        [ ]  A3                1     2  tear to p. 1; A3 and C1 stained
+
+        [ ]  Plate                      2 maps and a plate facing B1
+        [ ]  B1                3     4
+        [ ]  B1+1              5     6  inserted
+    MISSING  B2                7     8  Lacks B2
+
+        [ ]  2 maps                     place not given
+
+    Inspected by ____________   Packed by ____________   Date __________
+
+    """
+}
+
+type Step { group: Int where 0 <= it < 4, leaf: Int where 1 <= it <= 4, is_missing: Bool }
+
+test "each leaf is listed once with its two pages, and has a box unless it's missing" (
+  steps: List<Step>,
+) {
+  names = ["H", "I", "K", "L"]
+  notes = steps.map(step => {
+    leaf = "{names[step.group]}{step.leaf}"
+    if step.is_missing { "Lacks {leaf}." } else { "Plate facing {leaf}; tear to {leaf}." }
+  })
+
+  var expected = List<Text>()
+  for group, name in names {
+    for leaf in 1..=4 {
+      front = 8 * group + 2 * leaf - 1
+      start = if steps.has(Step { group, leaf, is_missing: true }) { "MISSING" } else { "[ ]" }
+      expected.push("{start} {name}{leaf} {front} {front + 1}")
+    }
+  }
+
+  printed = checklist_of("H-L4, pp. 32. {notes.join(" ")}")
+    .lines()
+    .map(line => line.words().list().join(" "))
+  rows = printed.filter(
+    line => (line.starts_with("[ ]") or line.starts_with("MISSING"))
+      and not line.contains("] Plate")
+  )
+  expect rows.size == expected.size
+  for at, row in rows { expect "{row} ".starts_with("{expected[at]} ") }
+}
+
+test "control characters in the description don't reach the printer" {
+  expect not checklist_of("\x1b[2J title\nA4 (\x1b) B4. Tear \x1b to A1.").contains("\x1b")
+}
+
+const vocabulary = [
+  "A-C4", "D2", "A1", "B2v", "B4+1", "C1-3", "H9", "A⁸", "(", ")", "(-A1)", "(-B1-4)", "(A2+2)",
+  "-", ",", ".", ":", "[", "]", "\n", "and", "the", "of", "on", "to", "lacks", "missing", "pp.",
+  "p.", "0", "2", "24", "iv", "[2]", "leaf", "leaves", "inserted", "after", "before", "facing",
+  "between", "plate", "plates", "frontispiece", "woodcut", "including", "gathering", "B", "title",
+  "complete", "Collation:", "Alphabet: omits", "99999999999999999999", "é", "/", "+",
+]
+
+test "any jumble of a dealer's words can be read and printed" (choices: List<u8>, is_spaced: Bool) {
+  words = choices.map(choice => vocabulary[choice % vocabulary.size])
+  text = each("", "A-C4, pp. 24. ") + words.join(if is_spaced { " " } else { "" })
+  described = Description.read(text)
+  expect described.flags.all(flag => flag.span.start <= flag.span.end <= text.size)
+  expect format(described).ends_with(ending)
+}
