@@ -2,17 +2,32 @@
 import extra/tui { Editor }
 import ./description { Description }
 
+// What has the keys. All but `editing` are drawn over the description.
+pub type Mode = editing | unsaved | overwrite
+
+// Work with files, which the storage module does after each key.
+pub type Request = save(is_forced: Bool)
+
+pub data Notice { text: Text, is_failure: Bool }
+
 pub type App {
   pub readonly name: Text,
   pub readonly editor: Editor,
   // What the editor's text says. It's frozen because the state is copied at each key.
   pub readonly described: Frozen<Description>,
+  pub readonly mode: Mode = :editing,
+  pub readonly notice: Notice? = none,
+  pub readonly is_done: Bool = false,
+  // What the file held when it was last read or written.
+  saved: Frozen<Text>,
+  request: Request? = none,
+  quits_after_saving: Bool = false,
 }
 
 pub fn App.new(name: Str, text: Str) -> App {
   var editor = Editor.with_text(text, [])
   editor.set_cursor(0)
-  App { name, editor, described: Frozen.of(Description.read(text)) }
+  App { name, editor, described: Frozen.of(Description.read(text)), saved: Frozen.of(copy text) }
 }
 
 pub fn App.caret(self) -> Size { @editor.before_cursor.size }
@@ -20,6 +35,7 @@ pub fn App.caret(self) -> Size { @editor.before_cursor.size }
 // Every change to the text or the caret goes through here, so that what's shown is never stale.
 pub fn App.change(edit self, action: fn(edit Editor)) {
   action(edit @editor)
+  @notice = none
   text = @editor.text()
   if text != @described.text { @described = Frozen.of(Description.read(text)) }
 }
@@ -61,4 +77,44 @@ pub fn App.current_flag(self) -> Size? {
   flags.find_where(flag => flag.span.start == @caret())
     else flags.find_where(flag => flag.span.end >= @caret())
     else Size.of(flags.size - 1)
+}
+
+pub fn App.open(edit self, mode: Mode) { @mode = mode }
+
+pub fn App.close_dialog(edit self) { (@mode, @quits_after_saving) = (:editing, false) }
+
+pub fn App.is_modified(self) -> Bool { @described.text != @saved.value }
+
+// Whether saving over a file with these bytes would lose nobody's work.
+pub fn App.expects_on_disk(self, bytes: [u8]) -> Bool {
+  bytes == @saved.value.bytes or bytes == @described.text.bytes
+}
+
+pub fn App.ask_to_quit(edit self) {
+  claim @is_done == (old @is_done or not @is_modified())
+
+  if @is_modified() { @mode = :unsaved } else { @is_done = true }
+}
+
+pub fn App.discard_and_quit(edit self) { @is_done = true }
+
+pub fn App.save(edit self, is_forced: Bool = false) { @request = :save(is_forced) }
+
+pub fn App.save_and_quit(edit self) {
+  @quits_after_saving = true
+  @save()
+}
+
+pub fn App.take_request(edit self) -> Request? { @request.take() }
+
+pub fn App.mark_saved(edit self) {
+  @saved = Frozen.of(@described.text)
+  @is_done = @quits_after_saving
+  @close_dialog()
+  @notice = Notice { text: "Saved {@name}.", is_failure: false }
+}
+
+pub fn App.report_failure(edit self, text: Str) {
+  @close_dialog()
+  @notice = Notice { text, is_failure: true }
 }

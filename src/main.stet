@@ -9,6 +9,7 @@ import extra/term_ui as ui
 import ./app { App }
 import ./checklist
 import ./description { Description }
+import ./storage
 import ./view
 
 // Edits a rare book's description, and checks it against the book's formula.
@@ -28,26 +29,45 @@ fn print_checklist(path: Path) -> u8 {
   if described.flags.is_empty() { 0 } else { 1 }
 }
 
-fn run_editor(path: Path) -> u8 {
-  text = io.read_text(path) catch io.Error { reason: :missing, .. } { "" }
-  var app = App.new(path.display(), text)
-
+// Takes over the terminal, runs the view until it ends, and then puts the terminal back.
+fn run_on_screen(path: Path, edit app: App) -> ui.Ending {
   // Without the mouse, the terminal lets her select text to copy.
   options = ui.Options { uses_mouse: false }
   (ending, received) = terminal.full_screen(time_to_stop, screen => with ScreenIo = screen.io() {
     ui.run(edit app, options, (edit draft, edit provider) => with ui.View = edit provider {
       view.show(edit draft)
+      storage.serve(path, edit draft)
     })
-  }) catch e {
-    return io.report(2, "makeup: can't use the terminal: {e}")
-  }
+  })
 
   // If a signal stopped the program, it exits by that signal once main has returned.
   if received is some(signal) { Signals.exit_with_signal(signal) }
+  ending
+}
+
+fn run_editor(path: Path) -> u8 {
+  var app = App.new(path.display(), storage.load(path) else "")
+  ending = run_on_screen(path, edit app) catch e {
+    rescue_changes(path, app)
+    return io.report(2, "makeup: can't use the terminal: {e}")
+  }
+
+  rescue_changes(path, app)
   match ending {
     :quit => 0
     :interrupted => 130  // as a shell reports Ctrl-C
   }
+}
+
+// She wasn't asked about her changes if a signal or a lost terminal ended the session.
+fn rescue_changes(path: Path, app: App) {
+  if app.is_done or not app.is_modified() { return }
+  spare = storage.rescue(path, app.described.text) catch e {
+    io.print_error("makeup: your changes couldn't be kept ({e}), so here they are:")
+    return io.print_error(app.described.text)
+  }
+
+  io.print_error("makeup: your unsaved changes are in {spare.display()}")
 }
 
 fn main() -> u8 {

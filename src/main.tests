@@ -1,6 +1,7 @@
 // These tests run the real main on a fake terminal. Time is simulated, so waiting takes no time.
 import sockets { FakeSignals }
 import system { FakeDisk, FakeEnv, FakeLog, FakeStdin, FakeStdout }
+import tasks
 import unix { FakeTerminal }
 
 with Env = FakeEnv { vars: Map(), arguments: ["bees.txt"] },
@@ -49,4 +50,56 @@ test "--checklist needs no terminal, and its exit code says whether anything is 
   expect main() == 0 and Stdout.out.contains("MISSING  G4")
   write("bees.txt", "A-F8 G4. Lacks G5.")
   expect main() == 1 and Stdout.out.contains("no leaf G5")
+}
+
+const save = "\x13"
+
+// Types each of these a second after the last, and returns the exit code.
+fn run_typing(keys: [Str]) -> u8 {
+  run_as_written()
+  for at, typed in keys { Stdin.after(1s * (at + 1), typed) }
+  main()
+}
+
+test "Ctrl-S saves, and then quitting asks nothing" {
+  expect run_typing(["A-F8\rG4", save, quit]) == 0
+  expect Fs.files["bees.txt"] == "A-F8\nG4"
+}
+
+test "quitting asks about changes" {
+  write("bees.txt", "8")
+  (answer, expected) = each(("y", "A8"), ("n", "8"))
+  expect run_typing(["A", each(quit, "\x03"), "\x1b", quit, answer]) == 0
+  expect Fs.files["bees.txt"] == expected and not Fs.files.has("bees.unsaved-1.txt")
+}
+
+test "a save that fails says so, and doesn't quit" {
+  Fs.free_bytes = 0
+  Signals.after(5s, :term)
+  expect run_typing(["A8", quit, "y"]) == 130
+  expect Stdout.out.contains("Not saved:")
+  expect Stderr.write.calls.any(call => call.args.bytes.contains("A8"))
+}
+
+test "a signal leaves the file alone, and keeps the changes beside any earlier ones" {
+  write("bees.txt", "8")
+  write("bees.unsaved-1.txt", "earlier")
+  Signals.after(2s, each(:term, :hup))
+  _ = run_typing(["A"])
+  expect Fs.files["bees.txt"] == "8" and Fs.files["bees.unsaved-1.txt"] == "earlier"
+  expect Fs.files["bees.unsaved-2.txt"] == "A8"
+}
+
+test "someone else's change isn't overwritten without asking" {
+  (keys, expected) = each(("\x1b", "theirs"), ("o", "mine"))
+  Signals.after(5s, :term)
+  _ = tasks.all(
+    () => run_typing(["mine", save, keys]),
+    () => {
+      _ = tasks.sleep(1500ms)
+      io.save("bees.txt", "theirs")
+    },
+  )
+
+  expect Fs.files["bees.txt"] == expected and Stdout.out.contains("overwrite")
 }

@@ -4,6 +4,7 @@ import extra/tui { Editor, Frame, Style, StyledRange }
 import ./app { App }
 import ./checklist
 import ./description { Description }
+import ./dialogs
 import ./flag { Span }
 
 const flag_style = Style { color: :red, bold: true, underline: true }
@@ -11,13 +12,33 @@ const muted = Style { dim: true }
 
 // This runs again after every key, so the state changes only inside a handler.
 pub fn show(edit app: App) {
-  ui.panel(copy app.name, height: :fill, () => text_area(edit app))
+  title = if app.is_modified() { "{app.name} (not saved)" } else { "{app.name}" }
+  ui.panel(title, height: :fill, () => text_area(edit app))
   flag_list(app)
-  ui.label(checklist.summary(app.described.value))
-  ui.label("F3 next flag  ^Q quit", style: muted)
+  status_line(app)
+  ui.label("F3 next flag  ^S save  ^Q quit", style: muted)
 
   if ui.is_pressed(:function(3)) { app.go_to_next_flag() }
-  if ui.is_pressed(:char('q'), mods: :ctrl) { ui.quit() }
+  if is_control('s') { app.save() }
+  if is_control('q') or is_control('c') { app.ask_to_quit() }
+
+  match app.mode {
+    :editing => {}
+    :unsaved => dialogs.unsaved(edit app)
+    :overwrite => dialogs.overwrite(edit app)
+  }
+
+  if app.is_done { ui.quit() }
+}
+
+fn is_control(letter: Char) -> Bool { ui.is_pressed(:char(letter), mods: :ctrl) }
+
+fn status_line(app: App) {
+  notice = app.notice else return ui.label(checklist.summary(app.described.value))
+  ui.text(notice.text, style: Style {
+    color: if notice.is_failure { :red } else { :green },
+    bold: true,
+  })
 }
 
 fn text_area(edit app: App) {
@@ -38,7 +59,7 @@ fn draw_text(edit frame: Frame, app: App) {
     lowered.visible_rows(frame.columns, frame.rows, colors(app.described.value))
   for at, row in rows { frame.put_row(0, at, row) }
   (_, (column, _)) = app.editor.visible_rows(frame.columns, frame.rows)
-  frame.cursor = (column, lowered_row - rows_below)
+  if app.mode is :editing { frame.cursor = (column, lowered_row - rows_below) }
   if app.described.text.is_empty() {
     frame.put(0, 0, "Such as: A-F8 G4, pp. [8], 96. Lacks G4.", muted)
   }

@@ -2,6 +2,7 @@
 //
 // Keep this to starting, a key or two and quitting. Test whole screens with a ui.Session.
 import exec
+import io
 import net
 import settings
 import tasks
@@ -31,9 +32,10 @@ fn main() {
   wait_for(terminal, edit screen, "bees.txt")
   terminal.add("A-F8 G4, pp. [8], 96. Lacks G4.".bytes)
   wait_for(terminal, edit screen, "Missing: 1 leaf")
-  terminal.add("\x11".bytes)
+  terminal.add("\x11y".bytes)
 
   // Read to the end, since it can't end while the terminal's buffer is full.
   while tasks.limit_waits(10s, () => terminal.next()) is not none {}
   if not exec.wait_for_end(child) is :exited(0) { panic("it didn't end cleanly") }
+  if not io.read_text("bees.txt").ends_with("Lacks G4.") { panic("it didn't save") }
 }

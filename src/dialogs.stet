@@ -1,0 +1,25 @@
+// The boxes that open over the description.
+import extra/term_ui as ui
+import extra/tui { Style }
+import ./app { App }
+
+fn key_line(text: Str) { ui.text(text, style: Style { bold: true }) }
+
+pub fn unsaved(edit app: App) {
+  ui.dialog("unsaved", "Quit", gap: 1, () => {
+    ui.text("Save your changes to {app.name}?")
+    key_line("y save   n discard them   Esc go back")
+    if ui.is_pressed(:char('y')) { app.save_and_quit() }
+    if ui.is_pressed(:char('n')) { app.discard_and_quit() }
+    if ui.is_pressed(:escape) { app.close_dialog() }
+  })
+}
+
+pub fn overwrite(edit app: App) {
+  ui.dialog("overwrite", "Not saved", gap: 1, () => {
+    ui.text("Something else has changed {app.name} since you opened it.")
+    key_line("o overwrite it   Esc go back")
+    if ui.is_pressed(:char('o')) { app.save(is_forced: true) }
+    if ui.is_pressed(:escape) { app.close_dialog() }
+  })
+}

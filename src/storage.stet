@@ -1,0 +1,54 @@
+// Reads and writes the description's file.
+import io
+import ./app { App }
+
+// Returns none if there's no such file yet.
+pub fn load(path: Path) -> Text? {
+  io.read_text(path) catch io.Error { reason: :missing, .. } { return none }
+}
+
+// Does whatever the user has just asked for.
+pub fn serve(path: Path, edit app: App) {
+  match app.take_request() else return {
+    :save(is_forced) => save(path, edit app, is_forced)
+  }
+}
+
+type ChangedElsewhere {}
+
+fn save(path: Path, edit app: App, is_forced: Bool) {
+  // The text counts as saved only once it has been written.
+  claim before App.mark_saved(_) { io.update returned _ }
+
+  io.update(path, wait: 5s, f: on_disk => {
+    if on_disk is some(bytes) and not is_forced and not app.expects_on_disk(bytes) {
+      fail ChangedElsewhere {}
+    }
+
+    copy app.described.text.bytes
+  }) catch e {
+    return match e {
+      ChangedElsewhere(_) => app.open(:overwrite)
+      io.Error(failure) => app.report_failure("Not saved: {failure}")
+    }
+  }
+
+  app.mark_saved()
+}
+
+// Keeps text that she had no chance to save in a new file in the working folder, which it returns.
+pub fn rescue(path: Path, text: Str) -> Path {
+  var attempt = 1
+  loop {
+    spare: Path = "./{stem(path)}.unsaved-{attempt}.txt"
+    attempt += 1
+    io.save_new(spare, text) catch io.Error { reason: :exists, .. } { continue }
+    return spare
+  }
+}
+
+fn stem(path: Path) -> Text {
+  shown = path.display()
+  (whole, last_part) = shown.cut_last('/')
+  (last_part else whole).trim_suffix(".txt")
+}
