@@ -1,6 +1,7 @@
 // The state of the editor, and what the user can do to it. There are no ports here.
 import extra/tui { Editor }
 import ./description { Description }
+import ./focus { Focus }
 
 // What has the keys. All but `editing` are drawn over the description.
 pub type Mode = editing | unsaved | overwrite
@@ -15,6 +16,8 @@ pub type App {
   pub readonly editor: Editor,
   // What the editor's text says. It's frozen because the state is copied at each key.
   pub readonly described: Frozen<Description>,
+  // The group that's drawn. It follows the caret, but Tab can move it on from there.
+  pub readonly focus: Focus?,
   pub readonly mode: Mode = :editing,
   pub readonly notice: Notice? = none,
   pub readonly is_done: Bool = false,
@@ -27,17 +30,35 @@ pub type App {
 pub fn App.new(name: Str, text: Str) -> App {
   var editor = Editor.with_text(text, [])
   editor.set_cursor(0)
-  App { name, editor, described: Frozen.of(Description.read(text)), saved: Frozen.of(copy text) }
+  described = Description.read(text)
+  App {
+    name,
+    editor,
+    focus: focus.at_caret(described, 0),
+    described: Frozen.of(described),
+    saved: Frozen.of(copy text),
+  }
 }
 
 pub fn App.caret(self) -> Size { @editor.before_cursor.size }
 
 // Every change to the text or the caret goes through here, so that what's shown is never stale.
 pub fn App.change(edit self, action: fn(edit Editor)) {
+  old_caret = @caret()
   action(edit @editor)
   @notice = none
   text = @editor.text()
-  if text != @described.text { @described = Frozen.of(Description.read(text)) }
+  is_edited = text != @described.text
+  if is_edited { @described = Frozen.of(Description.read(text)) }
+  if is_edited or @caret() != old_caret { @focus = focus.at_caret(@described.value, @caret()) }
+}
+
+// Draws a later or an earlier group, going round at the ends.
+pub fn App.turn_groups(edit self, step: Int) {
+  count = @described.book.groups.size
+  if count == 0 { return }
+  group = if @focus is some(current) { (current.group + step).floor_mod(count) } else { 0 }
+  @focus = Focus { group, extent: none }
 }
 
 // Applies an editing key or a paste, for text that wraps at `columns`. Returns false for any other

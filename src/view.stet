@@ -5,6 +5,7 @@ import ./app { App }
 import ./checklist
 import ./description { Description }
 import ./dialogs
+import ./drawing
 import ./flag { Span }
 
 const flag_style = Style { color: :red, bold: true, underline: true }
@@ -13,12 +14,21 @@ const muted = Style { dim: true }
 // This runs again after every key, so the state changes only inside a handler.
 pub fn show(edit app: App) {
   title = if app.is_modified() { "{app.name} (not saved)" } else { "{app.name}" }
-  ui.panel(title, height: :fill, () => text_area(edit app))
-  flag_list(app)
+  ui.row(height: :fill, () => {
+    ui.column(width: :fill, () => {
+      ui.panel(title, height: :fill, () => text_area(edit app))
+      flag_list(app)
+    })
+
+    group_panel(app)
+  })
+
   status_line(app)
-  ui.label("F3 next flag  ^S save  ^Q quit", style: muted)
+  ui.label("F3 next flag  Tab group  ^S save  ^Q quit", style: muted)
 
   if ui.is_pressed(:function(3)) { app.go_to_next_flag() }
+  if ui.is_pressed(:tab) { app.turn_groups(1) }
+  if ui.is_pressed(:tab, mods: :shift) { app.turn_groups(-1) }
   if is_control('s') { app.save() }
   if is_control('q') or is_control('c') { app.ask_to_quit() }
 
@@ -92,6 +102,14 @@ fn styled(span: Span, style: Style) -> StyledRange {
   StyledRange { start: span.start, end: span.end, style }
 }
 
+fn group_panel(app: App) {
+  title = if app.focus is some(focus) { drawing.title(app.described.value, focus) } else { "Group" }
+  ui.panel(title, width: :fixed(37), padding: (1, 0), () => {
+    focus = app.focus else return ui.text("There's no group at the caret.", style: muted)
+    ui.canvas((edit frame) => drawing.draw(edit frame, app.described.value, focus))
+  })
+}
+
 const flag_rows = 5
 
 // Lists as many flags as fit, keeping the caret's one in sight.
@@ -121,6 +139,6 @@ fn all_clear(described: Description) -> Str {
   if described.pages is none {
     "No disagreements, but no pages are stated yet."
   } else {
-    "The formula, the pages and the notes agree."
+    "Formula, pages and notes agree."
   }
 }

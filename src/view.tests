@@ -21,7 +21,7 @@ test "flags come and go as she types" {
   var desk = Desk.with_text("")
   expect desk.press("A-F8 G4").contains("52 leaves (104 pages) in 7 groups.")
   expect desk.press(", pp. [8], 9").contains("1 disagreement")
-  expect desk.press("6.").contains("the notes agree")
+  expect desk.press("6.").contains("Formula, pages and notes agree.")
   expect desk.press("\rLacks G5").contains("The formula has no leaf G5")
   expect desk.press("\x7f4").contains("Missing: 1 leaf.")
   expect desk.app.editor.text() == "A-F8 G4, pp. [8], 96.\nLacks G4"
@@ -50,4 +50,13 @@ test "a long description scrolls, with the cursor on the caret's line" {
     expect frame.text().lines()[row].contains("line {at}.")
     expect frame.text().contains("line {min(at + 3, 59)}.")
   }
+}
+
+test "the group at the caret is drawn, and Tab turns to the others" {
+  var desk = Desk.with_text("A-F8 G4")
+  expect desk.press("").contains("Group A: 8 leaves")
+  expect desk.press("\t\t").contains("Group C")
+  expect desk.press("\x1b[Z\x1b[Z\x1b[Z").contains("Group G: 4 leaves")
+  expect desk.press("\x05. Lacks D2").contains("D2 is folded with D7.")
+  expect desk.press("\x7f\x7fH1").contains("There's no group at the caret.")
 }
