@@ -1,13 +1,14 @@
 // The state of the editor, and what the user can do to it. There are no ports here.
 import extra/tui { Editor }
+import ./checklist
 import ./description { Description }
 import ./focus { Focus }
 
 // What has the keys. All but `editing` are drawn over the description.
-pub type Mode = editing | unsaved | overwrite
+pub type Mode = editing | unsaved | overwrite | checklist(lines: Frozen<List<Text>>)
 
 // Work with files, which the storage module does after each key.
-pub type Request = save(is_forced: Bool)
+pub type Request = save(is_forced: Bool) | print
 
 pub data Notice { text: Text, is_failure: Bool }
 
@@ -75,6 +76,8 @@ pub fn App.edit_text(edit self, event: tui.Event, columns: Size, rows: Size) -> 
     :key(:end, :ctrl) => editor.set_cursor(editor.text().size)
     :key(:char('z'), :ctrl) => _ = editor.undo()
     :key(:char('r'), :ctrl) => _ = editor.redo()
+    // This prints, though a line editor would take it for its history.
+    :key(:char('p'), :ctrl) => is_handled = false
     else => is_handled = editor.handle_event(event)
   })
 
@@ -126,13 +129,24 @@ pub fn App.save_and_quit(edit self) {
   @save()
 }
 
+pub fn App.open_checklist(edit self) {
+  lines = checklist.format(@described.value).lines().map(line => copy line)
+  @mode = :checklist(Frozen.of(lines))
+}
+
+pub fn App.print(edit self) { @request = :print }
+
 pub fn App.take_request(edit self) -> Request? { @request.take() }
 
 pub fn App.mark_saved(edit self) {
   @saved = Frozen.of(@described.text)
   @is_done = @quits_after_saving
+  @report("Saved {@name}.")
+}
+
+pub fn App.report(edit self, text: Str) {
   @close_dialog()
-  @notice = Notice { text: "Saved {@name}.", is_failure: false }
+  @notice = Notice { text, is_failure: false }
 }
 
 pub fn App.report_failure(edit self, text: Str) {

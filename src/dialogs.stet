@@ -23,3 +23,16 @@ pub fn overwrite(edit app: App) {
     if ui.is_pressed(:escape) { app.close_dialog() }
   })
 }
+
+pub fn checklist(edit app: App, lines: [Text]) {
+  ui.dialog("checklist", "Checklist", width: :percent(100), height: :percent(100), () => {
+    ui.scroll_list("lines", lines.size, at => {
+      is_missing = lines[at].starts_with("MISSING")
+      ui.text(lines[at], style: Style { color: if is_missing { :magenta } else { :usual } })
+    })
+
+    key_line("↑ ↓ scroll   p print to a file   Esc go back")
+    if ui.is_pressed(:char('p')) or ui.is_pressed(:char('p'), mods: :ctrl) { app.print() }
+    if ui.is_pressed(:escape) or ui.is_pressed(:function(4)) { app.close_dialog() }
+  })
+}

@@ -103,3 +103,9 @@ test "someone else's change isn't overwritten without asking" {
 
   expect Fs.files["bees.txt"] == expected and Stdout.out.contains("overwrite")
 }
+
+test "Ctrl-P prints what's on the screen, even if it isn't saved" {
+  write("bees.txt", "A-F8 G4")
+  expect run_typing(["\x05. Lacks B2", "\x10", quit, "n"]) == 0
+  expect Fs.files["bees.checklist.txt"].contains("MISSING  B2")
+}

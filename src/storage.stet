@@ -1,6 +1,7 @@
-// Reads and writes the description's file.
+// Reads and writes the description's file, and the files that are made from it.
 import io
 import ./app { App }
+import ./checklist
 
 // Returns none if there's no such file yet.
 pub fn load(path: Path) -> Text? {
@@ -11,6 +12,7 @@ pub fn load(path: Path) -> Text? {
 pub fn serve(path: Path, edit app: App) {
   match app.take_request() else return {
     :save(is_forced) => save(path, edit app, is_forced)
+    :print => print(path, edit app)
   }
 }
 
@@ -34,6 +36,15 @@ fn save(path: Path, edit app: App, is_forced: Bool) {
   }
 
   app.mark_saved()
+}
+
+fn print(path: Path, edit app: App) {
+  printed: Path = "./{stem(path)}.checklist.txt"
+  io.save(printed, checklist.format(app.described.value)) catch e {
+    return app.report_failure("The checklist wasn't written: {e}")
+  }
+
+  app.report("The checklist is in {printed.display()}, ready to print.")
 }
 
 // Keeps text that she had no chance to save in a new file in the working folder, which it returns.

@@ -24,18 +24,22 @@ pub fn show(edit app: App) {
   })
 
   status_line(app)
-  ui.label("F3 next flag  Tab group  ^S save  ^Q quit", style: muted)
+  ui.label("F3 next flag  F4 checklist  Tab group  ^S save  ^Q quit", style: muted)
 
   if ui.is_pressed(:function(3)) { app.go_to_next_flag() }
   if ui.is_pressed(:tab) { app.turn_groups(1) }
   if ui.is_pressed(:tab, mods: :shift) { app.turn_groups(-1) }
+  if ui.is_pressed(:function(4)) { app.open_checklist() }
+  if is_control('p') { app.print() }
   if is_control('s') { app.save() }
   if is_control('q') or is_control('c') { app.ask_to_quit() }
 
-  match app.mode {
+  mode = copy app.mode
+  match mode {
     :editing => {}
     :unsaved => dialogs.unsaved(edit app)
     :overwrite => dialogs.overwrite(edit app)
+    :checklist(lines) => dialogs.checklist(edit app, lines.value)
   }
 
   if app.is_done { ui.quit() }

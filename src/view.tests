@@ -60,3 +60,11 @@ test "the group at the caret is drawn, and Tab turns to the others" {
   expect desk.press("\x05. Lacks D2").contains("D2 is folded with D7.")
   expect desk.press("\x7f\x7fH1").contains("There's no group at the caret.")
 }
+
+test "F4 shows the checklist, whose keys don't reach the text" {
+  var desk = Desk.with_text("A-F8 G4. Lacks G4.")
+  expect desk.press("\x1bOS").contains("[ ]  A1")
+  expect desk.press("x\x7f\x1b[3~\r\x1b[F").contains("MISSING  G4")
+  expect desk.press("\x1b").contains("Group A") and not desk.app.is_modified()
+  expect desk.press("x").contains("not saved")
+}
