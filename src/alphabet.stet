@@ -18,6 +18,23 @@ pub fn Alphabet.without(letters: Str) -> Alphabet {
 
 pub fn Alphabet.has(self, letter: Letter) -> Bool { not @omitted.has(letter) }
 
+pub fn Alphabet.toggle(edit self, letter: Letter) {
+  if @has(letter) {
+    @omitted.push(letter)
+    @omitted.sort()
+  } else {
+    @omitted.retain(other => other != letter)
+  }
+}
+
+// Such as "omits J, U, W".
+Alphabet is Shown {
+  fn text(self) -> Text {
+    if @omitted.is_empty() { return "omits none" }
+    "omits " + @omitted.map(letter => "{capital(letter)}").join(", ")
+  }
+}
+
 pub fn letter_of(char: Char) -> Letter? { Letter.of(Int(char.lower_ascii()) - Int('a')) }
 
 pub fn capital(letter: Letter) -> Char { Char(u8(Int('A') + letter)) }

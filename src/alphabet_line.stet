@@ -1,18 +1,19 @@
 // The description itself names its alphabet, as in "Alphabet: omits J, U, W."
 import ./alphabet { Alphabet, capital }
-import ./flag { Flag }
+import ./flag { Flag, Span }
 import ./tokens { Tokens }
 
-// Returns the alphabet that's named, or the printers' if none is.
-pub fn find(tokens: Tokens, edit flags: List<Flag>) -> Alphabet {
+// Returns the alphabet that's named, or the printers' if none is, and blanks out its letters.
+pub fn extract(edit tokens: Tokens, edit flags: List<Flag>) -> Alphabet {
   var chosen: Alphabet? = none
   for start in 0..tokens.count() {
     if not is_label(tokens, start) { continue }
     span = tokens.span(start, start + 2)
     if chosen is not none {
       flags.push(Flag { span, message: "The alphabet has already been given." })
-    } else if read_line(tokens, start) is some((named, _)) {
+    } else if read_line(tokens, start) is some((named, end)) {
       chosen = named
+      tokens.blank_out(start, end)
     } else {
       message = `Write "Alphabet: omits J, U, W." or "Alphabet: omits none."`
       flags.push(Flag { span, message })
@@ -20,6 +21,19 @@ pub fn find(tokens: Tokens, edit flags: List<Flag>) -> Alphabet {
   }
 
   chosen else Alphabet.printers()
+}
+
+// Returns what to replace in the text, and with what, to make it name this alphabet.
+pub fn rewrite(text: Str, chosen: Alphabet) -> (Span, Text) {
+  words = Tokens.new(text)
+  for start in 0..words.count() {
+    if is_label(words, start) and read_line(words, start) is some((_, end)) {
+      return (words.span(start + 2, end), "{chosen}")
+    }
+  }
+
+  line_break = if text.is_empty() or text.ends_with("\n") { "" } else { "\n" }
+  (Span { start: text.size, end: text.size }, "{line_break}Alphabet: {chosen}.\n")
 }
 
 fn is_label(tokens: Tokens, at: Int) -> Bool {
@@ -45,15 +59,21 @@ fn read_line(tokens: Tokens, start: Int) -> (Alphabet, Int)? {
 }
 
 fn named(text: Str) -> (Text, Int) {
-  var flags = List<Flag>()
-  (
-    find(Tokens.new(text), edit flags).omitted.map(letter => "{capital(letter)}").join(""),
-    flags.size,
-  )
+  var words = Tokens.new(text), flags = List<Flag>()
+  (extract(edit words, edit flags).omitted.map(letter => "{capital(letter)}").join(""), flags.size)
 }
 
 expect named("A-Z8") == ("JUW", 0)
 expect named("A-Z8. Alphabet: omits V, j and W. Calf.") == ("JVW", 0)
 expect named("Alphabet: omits none") == ("", 0)
+expect named("Alphabet: omits P. Calf.") == ("P", 0)
 expect named("Alphabet: Greek") == ("JUW", 1)
 expect named("Alphabet: omits J\nAlphabet: omits U") == ("J", 1)
+
+test "a chosen alphabet is the one that's read back" (omitted: List<alphabet.Letter>) {
+  chosen = Alphabet.without(omitted.map(letter => "{capital(letter)}").join(""))
+  text = each("", "A-Z8", "A-Z8. Alphabet: omits J. Calf.", "Alphabet: Greek\n")
+  (span, words) = rewrite(text, chosen)
+  var rewritten = Tokens.new(text[..span.start] + words + text[span.end..]), flags = List<Flag>()
+  expect extract(edit rewritten, edit flags) == chosen
+}

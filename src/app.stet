@@ -1,11 +1,18 @@
 // The state of the editor, and what the user can do to it. There are no ports here.
 import extra/tui { Editor }
+import ./alphabet { Alphabet }
+import ./alphabet_line
 import ./checklist
 import ./description { Description }
 import ./focus { Focus }
 
 // What has the keys. All but `editing` are drawn over the description.
-pub type Mode = editing | unsaved | overwrite | checklist(lines: Frozen<List<Text>>)
+pub type Mode =
+  | editing
+  | unsaved
+  | overwrite
+  | alphabet(draft: Alphabet)
+  | checklist(lines: Frozen<List<Text>>)
 
 // Work with files, which the storage module does after each key.
 pub type Request = save(is_forced: Bool) | print
@@ -127,6 +134,25 @@ pub fn App.save(edit self, is_forced: Bool = false) { @request = :save(is_forced
 pub fn App.save_and_quit(edit self) {
   @quits_after_saving = true
   @save()
+}
+
+// Writes the alphabet into the description, so that it's saved with it and can be undone.
+pub fn App.choose_alphabet(edit self, chosen: Alphabet) {
+  (span, words) = alphabet_line.rewrite(@described.text, chosen)
+  caret = @caret()
+  @change((edit editor) => {
+    editor.end_undo_step()
+    _ = editor.replace(span.start, span.end, words)
+    editor.set_cursor(
+      if caret <= span.start {
+        caret
+      } else {
+        max(caret, span.end) - span.end + span.start + words.size
+      }
+    )
+  })
+
+  @close_dialog()
 }
 
 pub fn App.open_checklist(edit self) {

@@ -1,7 +1,6 @@
 // The leaf-by-leaf checklist for packing and inspection.
 import scan
 import unicode
-import ./alphabet { capital }
 import ./book { LeafName, count_leaves }
 import ./condition { Mention }
 import ./description { Description }
@@ -89,12 +88,11 @@ const ending: Text = "Inspected by ____________   Packed by ____________   Date 
 
 fn heading(described: Description) -> Text {
   title = described.text.lines().first_where(line => not line.is_blank()) else ""
-  omitted = described.alphabet.omitted.map(letter => "{capital(letter)}").join(", ")
   unicode.format_table(
     [
       ["Checklist", unicode.truncate(title.trim(), 68)],
       ["Formula", if described.formula is some(span) { described.quote(span) } else { "none" }],
-      ["Alphabet", "omits {if omitted.is_empty() { "none" } else { omitted }}"],
+      ["Alphabet", "{described.alphabet}"],
       ["Makeup", summary(described)],
     ],
     [],

@@ -31,7 +31,7 @@ pub data Description {
 
 pub fn Description.read(text: Str) -> Description {
   var words = Tokens.new(text), flags = List<Flag>()
-  alphabet = alphabet_line.find(words, edit flags)
+  alphabet = alphabet_line.extract(edit words, edit flags)
   terms = formula.find(words)
   var book = Book.unfold(formula.expand(words, terms, alphabet, edit flags))
   formula_span = terms.last().map(last => {

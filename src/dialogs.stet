@@ -1,6 +1,7 @@
 // The boxes that open over the description.
 import extra/term_ui as ui
-import extra/tui { Style }
+import extra/tui { Run, Style }
+import ./alphabet { Alphabet, capital, letter_of }
 import ./app { App }
 
 fn key_line(text: Str) { ui.text(text, style: Style { bold: true }) }
@@ -34,5 +35,30 @@ pub fn checklist(edit app: App, lines: [Text]) {
     key_line("↑ ↓ scroll   p print to a file   Esc go back")
     if ui.is_pressed(:char('p')) or ui.is_pressed(:char('p'), mods: :ctrl) { app.print() }
     if ui.is_pressed(:escape) or ui.is_pressed(:function(4)) { app.close_dialog() }
+  })
+}
+
+pub fn choose_alphabet(edit app: App, draft: Alphabet) {
+  ui.dialog("alphabet", "Alphabet", width: :fixed(58), gap: 1, () => {
+    ui.text("Type a letter to omit it from ranges, or to put it back.")
+    ui.styled_text(List.filled_by(26, letter => {
+      if draft.has(letter) {
+        Run { text: "{capital(letter)} " }
+      } else {
+        Run { text: "· ", style: Style { color: :red } }
+      }
+    }))
+
+    ui.text("{(26 - draft.omitted.size).with_noun("letter", "letters")}: {draft}.")
+    key_line("Enter use it   Esc go back")
+    if ui.is_pressed(:enter) { app.choose_alphabet(draft) }
+    if ui.is_pressed(:escape) { app.close_dialog() }
+    ui.on_event(event => {
+      :key(:char(char), :plain) = event else return false
+      var changed = draft
+      changed.toggle(letter_of(char) else return false)
+      app.open(:alphabet(changed))
+      true
+    })
   })
 }

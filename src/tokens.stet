@@ -20,7 +20,8 @@ pub fn Tokens.new(text: Str) -> Tokens {
     char = first_char(text[start..])
     size = word_size(text[start..])
     end = start + max(size, char.utf8_size())
-    is_abbreviating = char == '.' and items.last() is some(last) and abbreviations.has(last.word)
+    is_abbreviating =
+      char == '.' and items.last() is some(last) and is_abbreviation(last, text[end..])
     if (char == '\n' or not char.is_space()) and not is_abbreviating {
       plain = if size > 0 { text[start..end].replace("]", "") } else { punctuation(char) }
       spelled = signature.with_carets(plain)
@@ -32,6 +33,12 @@ pub fn Tokens.new(text: Str) -> Tokens {
   }
 
   Tokens { items }
+}
+
+// A capital P is a page in "P. 3 torn", but a letter in "gathering P."
+fn is_abbreviation(token: Token, after_stop: Str) -> Bool {
+  abbreviations.has(token.word)
+    and (token.text != "P" or starts_with_number(after_stop.trim_start()))
 }
 
 fn first_char(text: Str) -> Char {

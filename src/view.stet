@@ -24,8 +24,9 @@ pub fn show(edit app: App) {
   })
 
   status_line(app)
-  ui.label("F3 next flag  F4 checklist  Tab group  ^S save  ^Q quit", style: muted)
+  ui.label("F2 alphabet  F3 next flag  F4 checklist  Tab group  ^S save  ^Q quit", style: muted)
 
+  if ui.is_pressed(:function(2)) { app.open(:alphabet(app.described.alphabet)) }
   if ui.is_pressed(:function(3)) { app.go_to_next_flag() }
   if ui.is_pressed(:tab) { app.turn_groups(1) }
   if ui.is_pressed(:tab, mods: :shift) { app.turn_groups(-1) }
@@ -39,6 +40,7 @@ pub fn show(edit app: App) {
     :editing => {}
     :unsaved => dialogs.unsaved(edit app)
     :overwrite => dialogs.overwrite(edit app)
+    :alphabet(draft) => dialogs.choose_alphabet(edit app, draft)
     :checklist(lines) => dialogs.checklist(edit app, lines.value)
   }
 

@@ -68,3 +68,15 @@ test "F4 shows the checklist, whose keys don't reach the text" {
   expect desk.press("\x1b").contains("Group A") and not desk.app.is_modified()
   expect desk.press("x").contains("not saved")
 }
+
+test "F2 chooses the alphabet, which is written into the description" {
+  var desk = Desk.with_text("A-Z4")
+  expect desk.press("\x1bOQ").contains("23 letters: omits J, U, W.")
+  expect desk.press("w1").contains("24 letters: omits J, U.")
+  expect desk.press("\r").contains("96 leaves")
+  expect desk.app.editor.text() == "A-Z4\nAlphabet: omits J, U.\n" and desk.app.caret() == 0
+  expect desk.press("\x1b[1;5F\x1bOQJU\r").contains("104 leaves")
+  expect desk.app.editor.before_cursor == "A-Z4\nAlphabet: omits none.\n"
+  expect desk.press("\x1bOQk\x1b").contains("104 leaves")
+  expect desk.press("\x1a").contains("96 leaves")
+}
