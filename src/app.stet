@@ -11,6 +11,7 @@ pub type Mode =
   | editing
   | unsaved
   | overwrite
+  | help
   | alphabet(draft: Alphabet)
   | checklist(lines: Frozen<List<Text>>)
 

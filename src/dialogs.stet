@@ -62,3 +62,33 @@ pub fn choose_alphabet(edit app: App, draft: Alphabet) {
     })
   })
 }
+
+const help_text = """
+  Write your description as usual. These parts of it are understood:
+
+  Formula       Collation: pi2 *4 A-F8 G4.   A-2C8   A-Cc^8   A-M8/4
+                G4(-G4) was issued without G4. B8(B3+1) has an extra leaf.
+  Pages         pp. [8], viii, 1-96, [2]     [8] is 8 unnumbered pages.
+  Missing       Lacks 3 leaves (A1, B2.7).   G4 missing.   Lacks pp. 3-4.
+  Inserted      Errata leaf inserted after G4.
+  Pictures      Frontispiece and 2 plates, facing B1 and p. 40.
+                Woodcuts on C2, C3v.   Lacks the map facing D1.
+  Anything else that names a leaf, a page or a gathering goes on the
+  checklist, as "Tear to B2" does. Part one note from the next with ; or .
+
+  The formula and pages turn cyan, a missing leaf magenta, a plate's place
+  yellow and any other leaf green. Whatever disagrees is underlined in red.
+
+  F2  choose the alphabet      Tab, Shift-Tab  draw another group
+  F3  go to the next flag      ^Z, ^R          undo, redo
+  F4  see the checklist        ^P              print it to a file
+  ^S  save                     ^Q              quit
+  """
+
+pub fn help(edit app: App) {
+  ui.dialog("help", "Help", width: :fixed(80), () => {
+    ui.text(help_text)
+    key_line("Esc go back")
+    if ui.is_pressed(:escape) or ui.is_pressed(:function(1)) { app.close_dialog() }
+  })
+}

@@ -24,8 +24,12 @@ pub fn show(edit app: App) {
   })
 
   status_line(app)
-  ui.label("F2 alphabet  F3 next flag  F4 checklist  Tab group  ^S save  ^Q quit", style: muted)
+  ui.label(
+    "F1 help  F2 alphabet  F3 next flag  F4 checklist  Tab group  ^S save  ^Q quit",
+    style: muted,
+  )
 
+  if ui.is_pressed(:function(1)) { app.open(:help) }
   if ui.is_pressed(:function(2)) { app.open(:alphabet(app.described.alphabet)) }
   if ui.is_pressed(:function(3)) { app.go_to_next_flag() }
   if ui.is_pressed(:tab) { app.turn_groups(1) }
@@ -40,6 +44,7 @@ pub fn show(edit app: App) {
     :editing => {}
     :unsaved => dialogs.unsaved(edit app)
     :overwrite => dialogs.overwrite(edit app)
+    :help => dialogs.help(edit app)
     :alphabet(draft) => dialogs.choose_alphabet(edit app, draft)
     :checklist(lines) => dialogs.checklist(edit app, lines.value)
   }

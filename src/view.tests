@@ -80,3 +80,54 @@ test "F2 chooses the alphabet, which is written into the description" {
   expect desk.press("\x1bOQk\x1b").contains("104 leaves")
   expect desk.press("\x1a").contains("96 leaves")
 }
+
+test "the help fits on a small screen" {
+  var desk = Desk.with_text("")
+  screen = desk.press("\x1bOP")
+  expect screen.contains("Write your description") and screen.contains("Esc go back")
+  expect desk.press("\x1b").contains("Such as: A-F8 G4")
+}
+
+const any_keys = [
+  "A-C4 ",
+  "(-A1)",
+  "B24 ",
+  "pp. 24. ",
+  "lacks ",
+  "plate facing ",
+  "leaf inserted before ",
+  "A1",
+  "B2v",
+  "é",
+  "語",
+  ". ",
+  "\r",
+  "\t",
+  "\x7f",
+  "\x1a",
+  "\x12",
+  "\x17",
+  "\x01",
+  "\x1b",
+  "\x1b[A",
+  down,
+  "\x1b[D",
+  "\x1b[5~",
+  "\x1b[6~",
+  "\x1bOP",
+  "\x1bOQ",
+  f3,
+  "\x1bOS",
+]
+
+test "any keys on any screen leave the checks true to the text" (
+  choices: List<u8>,
+  columns: u8,
+  rows: u8,
+) {
+  var desk = Desk.with_text("", size: (Int(columns) % 100, Int(rows) % 30))
+  for choice in choices.first_items(40) {
+    _ = desk.press(any_keys[choice % any_keys.size])
+    expect desk.app.described.value == Description.read(desk.app.editor.text())
+  }
+}
