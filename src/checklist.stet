@@ -47,7 +47,7 @@ fn says_something(described: Description, mention: Mention) -> Bool {
 const parentheses = ascii_set("()")
 
 fn quote_all(described: Description, phrases: [Span]) -> List<Text> {
-  Set.of(phrases).map(phrase => described.quote(phrase))
+  Set.of(phrases).map(phrase => copy described.quote(phrase))
 }
 
 // Such as "Plate", "2 maps" or "3 plates, 1 missing".
@@ -90,7 +90,7 @@ fn heading(described: Description) -> Text {
   title = described.text.lines().first_where(line => not line.is_blank()) else ""
   unicode.format_table(
     [
-      ["Checklist", unicode.truncate(title.trim(), 68)],
+      ["Checklist", unicode.truncate(title.trim(), 60)],
       ["Formula", if described.formula is some(span) { described.quote(span) } else { "none" }],
       ["Alphabet", "{described.alphabet}"],
       ["Makeup", summary(described)],

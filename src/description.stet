@@ -96,7 +96,7 @@ pub fn Description.read(text: Str) -> Description {
   }
 }
 
-pub fn Description.quote(self, span: Span) -> Text { @text[span.start..span.end] }
+pub fn Description.quote(self, span: Span) -> Str { @text[span.start..span.end] }
 
 // A page that the stated pages don't reach has a question mark.
 pub fn Description.page_label(self, position: Size) -> Text {

@@ -47,6 +47,7 @@ test "a leaf that the formula doesn't contain is flagged, whatever is said of it
     "*2",
     "A0",
     "G5v",
+    "G.5",
     "B3+1",
     "G3-5",
     "F1-H2",
@@ -79,6 +80,7 @@ test "a leaf that's named by its number alone is checked too" {
 test "groups, pages and stray terms are checked" {
   expect flagged_words("Gatherings C and H browned") == ["H"]
   expect flagged_words("Tear to pp. 3-4, 97 and p. ix.") == ["97", "p. ix"]
+  expect flagged_words("Leaf H 8 torn, c.1750.") == ["H 8"]
   expect flagged_words("Also H-K8.") == ["H-K8"]
   expect flagged("A2. Tear to p. 3") == ["A page is named, but no pages are stated."]
   expect flagged("A2, pp. 8. Tear to p. 5")[1] == "Page 5 comes after the formula's last leaf."
@@ -123,6 +125,10 @@ test "the usual ways to say that two leaves are missing" {
     "Lacks A1 and G4.",
     "Lacking: A1, G4",
     "A1 and G4 are missing.",
+    "Wanting the half-title (A1) and G4 (blank).",
+    "A1 cut out. G4, a blank, is absent.",
+    "Bound without A1 or G4. No plates missing.",
+    "A1 not present. Without the often missing G4.",
     "Title (A1) missing. B2 (G4 missing) is torn.",
     "Lacks all of A1. Lacks the leaf of errata, G4.",
     "A1 wanting, G4 (blank) lacking as usual.",
@@ -149,6 +155,10 @@ test "a leaf that lacks something is still there" {
     "Lacking the spine label, B2 torn.",
     "Lacks the endpaper and B2 is torn.",
     "Not lacking G4.",
+    "Tear without loss B3.",
+    "Label on A1 removed.",
+    "No leaves missing.",
+    "Signatures B2 and B3 torn.",
     "With the often missing G4.",
     "G4 not missing.",
     "Corner of the title missing.",
@@ -174,6 +184,7 @@ test "a missing leaf has to be named" {
   note = each(
     "Lacks the final blank.",
     "Title-page missing.",
+    "Lacks 4 pages.",
     "Lacks the title and B2.",
     "Lacks B2 and 1 other leaf.",
   )

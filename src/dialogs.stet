@@ -40,7 +40,7 @@ pub fn checklist(edit app: App, lines: [Text]) {
 
 pub fn choose_alphabet(edit app: App, draft: Alphabet) {
   ui.dialog("alphabet", "Alphabet", width: :fixed(58), gap: 1, () => {
-    ui.text("Type a letter to omit it from ranges, or to put it back.")
+    ui.text("Type a letter to omit it, or to put it back.")
     ui.styled_text(List.filled_by(26, letter => {
       if draft.has(letter) {
         Run { text: "{capital(letter)} " }

@@ -26,7 +26,7 @@ pub data Term {
   end: Int,
 }
 
-const labels = ["collation", "collates", "collating", "signatures", "formula"]
+const labels = ["collation", "collates", "collating", "formula"]
 const formats = ["folio", "quarto", "octavo", "duodecimo", "4to", "8vo", "12mo", "16mo", "18mo"]
 
 // Returns the formula's terms, or no terms if there's no formula.
@@ -53,7 +53,9 @@ fn likelihood(tokens: Tokens, terms: [Term]) -> Int {
     before -= 1
   }
 
-  if labels.has(tokens.word(before)) { return 3 }
+  // Without a colon, "signatures B2 and B3" begins a note.
+  is_signatures = tokens.word(before) == "signatures" and tokens.word(before + 1) == ":"
+  if labels.has(tokens.word(before)) or is_signatures { return 3 }
   if terms.any(term => term.is_unmistakable) { return 2 }
   is_before_pages = tokens.word(end) == "," and tokens.word(end + 1) is "pp" | "["
   if tokens.ends_sentence(before) and (tokens.ends_sentence(end) or is_before_pages) {

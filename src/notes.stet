@@ -1,5 +1,6 @@
 // Works out what the words around each list of places say about it.
 import ./flag { Flag, Span }
+import ./pagination
 import ./places { Place, PlaceList, side_of }
 import ./tokens { Tokens }
 
@@ -59,6 +60,7 @@ const prepositions = ["of", "to", "on", "in", "at", "from", "with", "for", "by",
 // A leaf that lacks one of these is still there.
 const parts = [
   "corner", "corners", "margin", "margins", "piece", "portion", "part", "label", "ties", "clasps",
+  "loss", "text",
 ]
 
 // These can follow a note without saying anything new about its last place.
@@ -73,7 +75,7 @@ const number_words = [
 ]
 
 table topic_of(noun: Str) -> Topic? {
-  "leaf" or "leaves" or "blank" or "blanks" or "title" => :leaf
+  "leaf" or "leaves" or "blank" or "blanks" or "title" or "pages" or "pp" => :leaf
   "frontispiece" or "frontis" => :picture(:frontispiece)
   "plate" or "plates"         => :picture(:plate)
   "map" or "maps"             => :picture(:map)
@@ -91,12 +93,13 @@ type Reader {
   // Where each note that began with "lacks" ends, for one that goes on "and the blank G4".
   lack_ends: Set<Int> = Set(),
   // The nouns that a list of places has accounted for.
-  placed_nouns: Set<Int> = Set(),
+  placed_nouns: Set<Int>,
 }
 
 pub fn find(tokens: Tokens, lists: [PlaceList]) -> (List<Note>, List<Flag>) {
   place_ends = Set.of(lists.flat_map(list => list.places.map(place => place.end)))
-  var reader = Reader { tokens, place_ends }
+  placed_nouns = Set.of(lists.flat_map(list => list.places.map(place => place.start)))
+  var reader = Reader { tokens, place_ends, placed_nouns }
   for list in lists {
     if list.explains is none { reader.read_list(list.places) }
   }
@@ -200,7 +203,10 @@ fn Reader.read_unplaced_noun(edit self, at: Int) {
   count = @count_before(at)
   is_lack_before =
     @leads_with_lack(lead, at, @is_prose(end)) and (count is not none or not @is_prose(end))
-  is_missing = not @names_a_part(lead, at) and (is_lack_before or @lack_word_after(end) is not none)
+  is_denied = @tokens.word(at - 1) == "no"
+  is_missing = not is_denied
+    and not @names_a_part(lead, at)
+    and (is_lack_before or @lack_word_after(end) is not none)
   if is_missing or topic is :picture(_) {
     is_included = @is_included(at)
     @notes.push(Note {
@@ -264,6 +270,7 @@ fn Reader.last_noun(self, lead: Int, start: Int) -> Int? {
 
 // Returns the 3 of "3 engraved folding plates".
 fn Reader.count_before(edit self, noun: Int) -> Count? {
+  if pagination.is_page_word(@tokens.word(noun)) { return none }
   for at in reverse noun - 6..noun {
     word = @tokens.word(at)
     if word == "of" and @tokens.word(at - 1) is "leaf" | "leaves" { continue }
@@ -288,8 +295,8 @@ fn Reader.count_before(edit self, noun: Int) -> Count? {
 fn Reader.leads_with_lack(self, lead: Int, start: Int, has_own_words: Bool) -> Bool {
   for at in reverse lead..start {
     word = @tokens.word(at)
-    if lack_words.has(word) {
-      return @tokens.word(at - 1) is not "not" | "often" | "usually"
+    if lack_words.has(word) and @tokens.word(at - 1) is not "often" | "usually" {
+      return @tokens.word(at - 1) is not "not" | "no"
     }
 
     if parts.has(word) or word is "with" | "has" or word == "but" { return false }
@@ -300,14 +307,16 @@ fn Reader.leads_with_lack(self, lead: Int, start: Int, has_own_words: Bool) -> B
     }
   }
 
-  not has_own_words and @goes_on_from_lack(lead)
+  not has_own_words and @goes_on_from_lack(lead, start)
 }
 
 // Whether this is the second half of "lacks A1 and the blank G4" or "lacks A1, the blank G4".
-fn Reader.goes_on_from_lack(self, lead: Int) -> Bool {
+fn Reader.goes_on_from_lack(self, lead: Int, start: Int) -> Bool {
   is_after_comma = @tokens.word(lead - 1) == ","
   if not @lack_ends.has(if is_after_comma { lead - 1 } else { lead }) { return false }
   if @tokens.word(lead) != "and" { return @tokens.word(lead) == "the" }
+
+  if lead + 1 == start { return true }
 
   word = @tokens.word(lead + 1)
   is_count = @tokens.is_number(lead + 1) or number_words.has(word)
@@ -318,14 +327,32 @@ fn Reader.goes_on_from_lack(self, lead: Int) -> Bool {
 // "G4 lacking a corner".
 fn Reader.lack_word_after(self, end: Int) -> Int? {
   is_alone_in_parenthesis = @tokens.word(end) == "(" and lack_words.has(@tokens.word(end + 1))
-  var at = if is_alone_in_parenthesis { end + 1 } else { @tokens.after_parenthesis(end) }
+  var at = if is_alone_in_parenthesis {
+    end + 1
+  } else {
+    @after_aside(@tokens.after_parenthesis(end))
+  }
+
   while @tokens.word(at) is "is" | "are" | "both" | "all" | "also" | "blank" | ":" | "-" | "—"
       | "]" {
     at += 1
   }
 
-  is_lack = @tokens.word(at) is "lacking" | "wanting" | "missing"
-  if is_lack and not @is_prose(at + 1) and @tokens.word(at + 1) != "blank" { at } else { none }
+  last = match (@tokens.word(at), @tokens.word(at + 1)) {
+    ("lacking" | "wanting" | "missing" | "absent" | "excised" | "removed" | "lost", _) => at
+    ("cut" | "torn", "out" | "away") | ("not", "present") => at + 1
+    else => return none
+  }
+
+  if not @is_prose(last + 1) and @tokens.word(last + 1) != "blank" { last } else { none }
+}
+
+// Returns the position of "is" in "G4, a blank, is missing", or else `at`.
+fn Reader.after_aside(self, at: Int) -> Int {
+  if @tokens.word(at) != "," { return at }
+  var end = at + 1
+  while @tokens.is_word(end) or @tokens.word(end) == "-" { end += 1 }
+  if @tokens.word(end) == "," and @tokens.word(end + 1) is "is" | "are" { end + 1 } else { at }
 }
 
 fn Reader.is_prose(self, at: Int) -> Bool {

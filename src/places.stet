@@ -79,7 +79,7 @@ pub fn find(tokens: Tokens) -> List<PlaceList> {
 fn after_separator(tokens: Tokens, at: Int) -> Int {
   if tokens.joins_leaves(at) { return at + 1 }
   next = if tokens.word(at) is "," | "/" { at + 1 } else { at }
-  if tokens.word(next) is "and" | "&" { next + 1 } else { next }
+  if tokens.word(next) is "and" | "or" | "&" { next + 1 } else { next }
 }
 
 fn read_place(tokens: Tokens, start: Int, previous: Place?) -> Place? {
@@ -101,7 +101,10 @@ fn read_target(tokens: Tokens, at: Int, previous: Target?) -> (Target, Int)? {
   word = tokens.word(at)
   is_title_page = tokens.word(at - 1) is "title" | "-" and word == "page"
   if pagination.is_page_word(word) and not is_title_page { return read_pages(tokens, at + 1) }
-  if group_words.has(word) { return read_groups(tokens, at + 1) }
+  if group_words.has(word) and read_leaves(tokens, at + 1, none) is none {
+    return read_groups(tokens, at + 1)
+  }
+
   if read_leaves(tokens, at, none) is some(found) {
     return if is_something_else(tokens, at) { none } else { found }
   }
@@ -141,6 +144,11 @@ fn read_leaves(tokens: Tokens, at: Int, implied: Signature?) -> (Target, Int)? {
 
 // Returns the leaf and where it ends. The leaf is none if its number doesn't fit in an Int.
 fn read_leaf(tokens: Tokens, at: Int, implied: Signature?) -> (LeafName?, Int)? {
+  if is_spelled_apart(tokens, at) and signature.parse(tokens.text(at)) is some(group) {
+    number_at = if tokens.word(at + 1) == "." { at + 2 } else { at + 1 }
+    if tokens.is_number(number_at) { return read_leaf(tokens, number_at, group) }
+  }
+
   word = split_side(tokens.text(at)).0
   (group, digits) = if tokens.is_number(at) {
     (try implied, word)
@@ -154,6 +162,14 @@ fn read_leaf(tokens: Tokens, at: Int, implied: Signature?) -> (LeafName?, Int)? 
   number = digits.to_int() else return (none, end)
   extra = (if is_inserted { inserted } else { "0" }).to_int() else return (none, end)
   (LeafName { signature: group, number, extra }, end)
+}
+
+// Whether a signature here could be parted from its number, as in "leaf H 7" or "H.7" but not in
+// "c.1750".
+fn is_spelled_apart(tokens: Tokens, at: Int) -> Bool {
+  is_capital = tokens.text(at) != tokens.word(at)
+  is_dotted = tokens.word(at + 1) == "." and tokens.joins_leaves(at + 1)
+  is_capital and is_dotted or tokens.word(at - 1) is "leaf" | "sig" and tokens.is_number(at + 1)
 }
 
 // Returns B2 for B2r, B2v, B2a or B2b, and whether that's the back of the leaf.
