@@ -30,6 +30,12 @@ pub fn Book.unfold(take groups: List<Group>) -> Book {
     leaf.group < groups.size and is_folded_from(leaf.name, groups[leaf.group])
   }
 
+  claim every group in groups {
+    every number in 1..=group.size {
+      result.leaves.any(leaf => leaf.name == LeafName { signature: group.signature, number })
+    }
+  }
+
   var leaves = List<Leaf>()
   for at, group in groups {
     leaves.append(List.filled_by(group.size, before => {

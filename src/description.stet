@@ -7,7 +7,7 @@ import ./condition { Mention }
 import ./flag { Flag, Span }
 import ./formula
 import ./locate { locate, names_absent_leaf }
-import ./notes
+import ./notes { Note }
 import ./pagination { Pagination }
 import ./pictures { Pictures }
 import ./places { Place, PlaceList }
@@ -30,10 +30,75 @@ pub data Description {
 }
 
 pub fn Description.read(text: Str) -> Description {
-  var words = Tokens.new(text), flags = List<Flag>()
-  alphabet = alphabet_line.extract(edit words, edit flags)
+  // A note about a leaf that the book doesn't contain is always flagged.
+  claim every place in result.places {
+    if names_absent_leaf(place, result.book) { result.flags.any(flag => flag.span == place.span) }
+  }
+
+  // So are stated pages that don't come to two for each leaf.
+  claim if result.pages is some(stated) and not has_two_per_leaf(stated, result.book) {
+    result.flags.any(flag => flag.span == stated.span)
+  }
+
+  // A leaf is missing exactly if a note says so.
+  claim result.is_missing.size == result.book.leaves.size
+  claim every leaf, is_missing in result.is_missing {
+    is_missing == result.mentions.any(mention => mention.is_missing and mention.extent.covers(leaf))
+  }
+
+  Reading { alphabet, formula_span, book, pages, lists, all_notes, words, problems } =
+    read_parts(text)
+  named = lists.flat_map(list => list.places)
+  mentions = all_notes.flat_map(note => condition.mentions_in(note, book, pages))
+  is_missing = condition.missing_leaves(mentions, book.leaves.size)
+  missing_count = is_missing.count(is_gone => is_gone)
+
+  var flags = problems
+  pictured = pictures.find(all_notes, book, pages, edit flags)
+  flags.append(pictured.check_leaves(book, is_missing))
+  flags.append(check_losses(all_notes, book, pages, missing_count))
+  flags.append(check_completeness(words, all_notes.any(note => note.is_missing)))
+  flags.append(lists.flat_map(list => check_explanation(list, book, pages)))
+  flags.append(check_places(named, book, pages))
+  if pages is some(stated) and check_pages(book, stated, missing_count) is some(flag) {
+    flags.push(flag)
+  }
+
+  flags.sort_by(flag => flag.span.start)
+  Description {
+    text,
+    alphabet,
+    formula: formula_span,
+    book,
+    pages,
+    page_labels: if pages is some(stated) { stated.labels(book.page_count()) } else { [] },
+    places: named,
+    mentions,
+    is_missing,
+    pictures: pictured,
+    flags,
+  }
+}
+
+// What the text says, before its parts are compared. `problems` came up while reading it.
+type Reading {
+  alphabet: Alphabet,
+  formula_span: Span?,
+  book: Book,
+  pages: Pagination?,
+  lists: List<PlaceList>,
+  all_notes: List<Note>,
+  words: Tokens,
+  problems: List<Flag>,
+}
+
+// The alphabet, the formula and the pages are each blanked out once they're read. Whatever names a
+// leaf after that is a note.
+fn read_parts(text: Str) -> Reading {
+  var words = Tokens.new(text), problems = List<Flag>()
+  alphabet = alphabet_line.extract(edit words, edit problems)
   terms = formula.find(words)
-  var book = Book.unfold(formula.expand(words, terms, alphabet, edit flags))
+  var book = Book.unfold(formula.expand(words, terms, alphabet, edit problems))
   formula_span = terms.last().map(last => {
     words.span(terms[0].start, words.after_parenthesis(last.end))
   })
@@ -41,10 +106,10 @@ pub fn Description.read(text: Str) -> Description {
   for term in terms { words.blank_out(term.start, term.end) }
   if terms.is_empty() and not text.is_blank() {
     message = `There's no formula. Write one such as "Collation: A-F8 G4."`
-    flags.push(Flag { span: Span { start: 0, end: 0 }, message })
+    problems.push(Flag { span: Span { start: 0, end: 0 }, message })
   }
 
-  pages = pagination.extract(edit words, edit flags)
+  pages = pagination.extract(edit words, edit problems)
   var lists = List<PlaceList>(), canceled = List<Place>()
   for list in places.find(words) {
     if is_within(list.places[0], formula_span) and alterations.is_cancellation(words, list) {
@@ -54,46 +119,14 @@ pub fn Description.read(text: Str) -> Description {
     }
   }
 
-  flags.append(check_places(canceled, book, none))
+  problems.append(check_places(canceled, book, none))
   alterations.cancel(edit book, canceled)
 
-  named = lists.flat_map(list => list.places)
   var (all_notes, doubts) = notes.find(words, lists)
-  in_formula = named.filter(place => is_within(place, formula_span))
-  flags.append(alterations.insert(edit book, in_formula, edit all_notes))
-  mentions = all_notes.flat_map(note => condition.mentions_in(note, book, pages))
-  is_missing = condition.missing_leaves(mentions, book.leaves.size)
-  missing_count = is_missing.count(is_gone => is_gone)
-
-  flags.append(doubts)
-  if pages is some(stated) and check_pages(book, stated, missing_count) is some(flag) {
-    flags.push(flag)
-  }
-
-  flags.append(all_notes.filter(note => note.is_about_missing_leaves()).filter_map(note => {
-    condition.check_loss(note, condition.mentions_in(note, book, pages), missing_count)
-  }))
-
-  pictured = pictures.find(all_notes, book, pages, edit flags)
-  flags.append(pictured.check_leaves(book, is_missing))
-  flags.append(check_completeness(words, all_notes.any(note => note.is_missing)))
-  flags.append(lists.flat_map(list => check_explanation(list, book, pages)))
-  flags.append(check_places(named, book, pages))
-  flags.sort_by(flag => flag.span.start)
-  page_labels = if pages is some(stated) { stated.labels(book.page_count()) } else { [] }
-  Description {
-    text,
-    alphabet,
-    formula: formula_span,
-    book,
-    pages,
-    page_labels,
-    places: named,
-    mentions,
-    is_missing,
-    pictures: pictured,
-    flags,
-  }
+  in_formula = lists.flat_map(list => list.places).filter(place => is_within(place, formula_span))
+  problems.append(doubts)
+  problems.append(alterations.insert(edit book, in_formula, edit all_notes))
+  Reading { alphabet, formula_span, book, pages, lists, all_notes, words, problems }
 }
 
 pub fn Description.quote(self, span: Span) -> Str { @text[span.start..span.end] }
@@ -107,9 +140,12 @@ fn is_within(place: Place, outer: Span?) -> Bool {
   outer is some(span) and span.start <= place.span.start < span.end
 }
 
+spec fn has_two_per_leaf(stated: Pagination, book: Book) -> Bool {
+  stated.runs.sum(run => run.last - run.first + 1) == 2 * book.leaves.size
+}
+
 fn check_pages(book: Book, stated: Pagination, missing_count: Size) -> Flag? {
-  claim (result is none)
-    == (stated.runs.sum(run => run.last - run.first + 1) == 2 * book.leaves.size)
+  claim (result is none) == has_two_per_leaf(stated, book)
 
   excess = stated.page_count() - book.page_count()
   if excess == 0 { return none }
@@ -134,6 +170,12 @@ fn check_places(named: [Place], book: Book, pages: Pagination?) -> List<Flag> {
   }
 
   flags
+}
+
+fn check_losses(all_notes: [Note], book: Book, pages: Pagination?, total: Size) -> List<Flag> {
+  all_notes.filter(note => note.is_about_missing_leaves()).filter_map(note => {
+    condition.check_loss(note, condition.mentions_in(note, book, pages), total)
+  })
 }
 
 // In "B2 (pp. 3-4)", those pages have to be on that leaf. So too in "p. 3 (B2)".
