@@ -109,3 +109,10 @@ test "Ctrl-P prints what's on the screen, even if it isn't saved" {
   expect run_typing(["\x05. Lacks B2", "\x10", quit, "n"]) == 0
   expect Fs.files["bees.checklist.txt"].contains("MISSING  B2")
 }
+
+test "what's saved survives a power cut" {
+  write("bees.txt", "8")
+  expect run_typing(["A", save, quit]) == 0
+  Disk.restart(each(0..9))
+  expect Fs.files["bees.txt"] == "A8"
+}

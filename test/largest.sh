@@ -1,0 +1,21 @@
+#!/bin/sh
+# Prints the checklist of the largest book, which has 20,000 leaves, with 300 notes.
+set -e
+
+# 108 alphabets of 23 groups have 19,872 leaves, and the last range has the other 128.
+echo "A-108Z8 109A-109Q8, pp. [8], 39992." > book.txt
+for round in $(seq 2 101); do
+  echo "Lacks ${round}B2. Tear to ${round}C1-8. Plate facing ${round}D1." >> book.txt
+done
+
+timeout 20 "$PROGRAM" book.txt --checklist > checklist.txt
+test "$(grep -c '^MISSING' checklist.txt)" = 100
+test "$(grep -c '\[ \]' checklist.txt)" = 20000  # 19,900 leaves and 100 plates
+grep -Eq '109Q8 +39991 +39992$' checklist.txt
+
+# One more leaf is refused.
+echo "Leaf inserted after A1." >> book.txt
+status=0
+timeout 20 "$PROGRAM" book.txt --checklist > checklist.txt || status=$?
+test "$status" = 1
+grep -q "more than 20,000 leaves" checklist.txt
