@@ -83,3 +83,12 @@ test "any jumble of a dealer's words can be read and printed" (choices: List<u8>
   expect described.flags.all(flag => flag.span.start <= flag.span.end <= text.size)
   expect format(described).ends_with(ending)
 }
+
+test "a description can be read at every stage of being typed" {
+  text = """
+    Alphabet: omits J, U. Collation: [A]4 B-D8/4 E4(-E4, E2+1). Pp. [8], iv, 1-42 [i.e. 44].
+    Title-page (A1) cut out; lacks 2 leaves (B2.7), pp. [1-2] and gathering C. Leaf inserted before
+    A1. 3 plates, including a map between B1 and B2v. Woodcut on p. 3 (A7). One plate-
+    """
+  for size in 0..=text.size { expect checklist_of(text[..size]).ends_with(ending) }
+}

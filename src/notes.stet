@@ -191,7 +191,7 @@ fn Reader.read_unplaced_noun(edit self, at: Int) {
   topic = topic_of(@tokens.word(at)) else return
   if @placed_nouns.has(at) or @is_adjective_here(at) { return }
 
-  end = if @tokens.word(at + 1) == "-" {
+  end = if @tokens.word(at + 1) == "-" and @tokens.is_word(at + 2) {
     at + 3
   } else if @tokens.word(at + 1) == "page" {
     at + 2
