@@ -13,7 +13,7 @@
 5. What I typed is never lost without my being asked.
 
 ## Other rules
-- A description has one formula, on one line. It's the one after "Collation:", or else the first with a range or a raised number, or else one that's a sentence by itself. A second one is flagged.
+- A description has one formula, on one line. It's the one after "Collation:", or else the first with a range or a raised number, or else one that's a sentence by itself. A range or a raised number anywhere else is flagged.
 - Aa, AA and 2A are the same signature, and are shown as 2A. Small letters are a series of their own.
 - A repeated signature, an omitted letter that's named outright and an odd number of leaves above 1 are each flagged, but still unfolded. A note about a repeated signature is about its first group.
 - A book has at most 20,000 leaves, since it's unfolded at every key. Page numbers go up to 999,999, or cccxcix.

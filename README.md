@@ -56,4 +56,4 @@ Part one note from the next with a semicolon or a full stop. A loss that's worde
 - A leaf, or an end of a range of leaves, that's found in a note is flagged if the book doesn't contain it.
 - The checklist has one entry for each leaf, in order, which is marked as missing exactly if a note was read as saying so.
 
-Reading the prose is only tested: finding the formula, the pages and the leaves in it, and deciding what each note says. So are canceled and inserted leaves, the number on each page, plates and illustrations, the printed layout, the screen and saving.
+Reading the prose is only tested: finding the formula's ranges, the pages and the leaves in it, and deciding what each note says and which leaves it covers. So are canceled and inserted leaves, the number on each page, plates and illustrations, the printed layout, the screen and saving.
