@@ -166,6 +166,24 @@ test "a leaf that lacks something is still there" {
   expect missing(note) == "" and flagged("{octavo} {note}") == []
 }
 
+test "every leaf in a list of losses is missing, whatever it's called" {
+  (note, lost) = each(
+    ("Lacks title (A1), dedication (A2) and colophon (G4).", "A1 A2 G4"),
+    ("Wanting initial blank A1 and terminal blank G4.", "A1 G4"),
+  )
+  expect missing(note) == lost and flagged_words(note) == []
+}
+
+test "a leaf that a word of loss may cover is flagged" {
+  note = each("The final blank G4 was cut out.", "G4 apparently lacking.")
+  expect missing(note) == "" and flagged_words(note) == ["G4"]
+}
+
+test "a leaf with a note of its own isn't covered by a loss beside it" {
+  note = each("Lacks A1, with a tear to B2; corner of C3 missing.", "Lacks A1; B2 torn")
+  expect missing(note) == "A1" and flagged_words(note) == []
+}
+
 test "two notes that run together are flagged" {
   note = each("Lacks G4, B2 torn", "Tear to B2, G4 missing")
   expect missing(note) == "G4" and flagged_words(note) == [note]
