@@ -3,18 +3,7 @@ import ./flag { Flag, Span }
 import ./pagination
 import ./places { Place, PlaceList, side_of }
 import ./tokens { Tokens }
-
-// What a note is about. Most are about the leaves that they name.
-pub type Topic = leaf | insertion | picture(Picture)
-
-pub table Picture | example: Str {
-  frontispiece    | "facing A1"
-  plate           | "facing B2"
-  map             | "facing B2"
-  illustration    | "on B2"
-}
-
-pub fn Picture.counted(self, count: Int) -> Text { count.with_noun(@name, "{@name}s") }
+import ./wording { Topic, lack_words, number_words, prepositions, topic_of }
 
 // Nothing near this is a real count, and the limit lets counts be added up.
 pub type Count = Int where 0 <= it < 1_000_000_000
@@ -54,9 +43,6 @@ const insert_words = ["inserted", "tipped", "added", "extra", "additional"]
 // These may be inserted in a book without being one of its leaves.
 const loose_things = ["slip", "letter", "note", "loosely", "cutting", "bookplate"]
 
-const lack_words = ["lacks", "lack", "lacking", "wants", "wanting", "missing", "without"]
-const prepositions = ["of", "to", "on", "in", "at", "from", "with", "for", "by", "near", "see"]
-
 // A leaf that lacks one of these is still there.
 const parts = [
   "corner", "corners", "margin", "margins", "piece", "portion", "part", "label", "ties", "clasps",
@@ -68,21 +54,6 @@ const links = [
   "and", "as", "but", "with", "from", "in", "at", "only", "otherwise", "else", "blank", "blanks",
   "supplied",
 ]
-
-const number_words = [
-  "one", "two", "three", "four", "five", "six", "seven", "eight", "nine", "ten", "eleven", "twelve",
-  "thirteen", "fourteen", "fifteen", "sixteen", "seventeen", "eighteen", "nineteen", "twenty",
-]
-
-table topic_of(noun: Str) -> Topic? {
-  "leaf" or "leaves" or "blank" or "blanks" or "title" or "pages" or "pp" => :leaf
-  "frontispiece" or "frontis" => :picture(:frontispiece)
-  "plate" or "plates"         => :picture(:plate)
-  "map" or "maps"             => :picture(:map)
-  "illustration" or "illustrations" or "woodcut" or "woodcuts" => :picture(:illustration)
-  "engraving" or "engravings" or "diagram" or "diagrams" => :picture(:illustration)
-  else                        => none
-}
 
 type Reader {
   tokens: read Tokens,

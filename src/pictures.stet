@@ -2,8 +2,9 @@
 import ./book { Book }
 import ./flag { Flag, Span }
 import ./locate { gap_beside, locate }
-import ./notes { Note, Picture }
+import ./notes { Note }
 import ./pagination { Pagination }
+import ./wording { Picture }
 
 // The pictures of one kind in one place. For plates, `slot` is how many leaves come before them,
 // and for illustrations it's the position of their page. `leaf` is the one that the note names.
