@@ -1,19 +1,17 @@
 # Notes
 
-## Open questions
-- Do the stated pages describe the complete book, or the copy in hand? They're taken to describe the complete book, so a missing leaf keeps its two pages.
-- Is a plate one of the leaves that account for two pages? Dealers leave plates out of both the formula and the pages, so plates are counted by themselves. An inserted leaf does take two of the stated pages.
-- Does `G4(-G4)` mean that this copy lacks G4? It's taken as bibliographers use it: no copy has G4, so it has no pages, and a note about it is flagged.
-
 ## Rules that must always hold
 1. Every leaf accounts for exactly two pages, numbered or not, and stated pages that don't come to that are flagged.
 2. A letter range skips the letters that my alphabet omits, and no others.
 3. A note about a leaf that the formula doesn't contain is always flagged.
 4. The checklist has every leaf once, in the book's order, and never has me tick off a leaf that I said is missing.
-5. What I typed is never lost without my being asked.
+5. A leaf or plate that a note's word of loss may cover is marked as missing or flagged, and never just given a box.
+6. What I typed is never lost without my being asked.
 
 ## Other rules
 - A description has one formula, on one line. It's the one after "Collation:", or else the first with a range or a raised number, or else one that's a sentence by itself. A range or a raised number anywhere else is flagged.
+- The stated pages describe the complete book, so a missing leaf keeps its two pages. Plates take none of them, and an inserted leaf takes two.
+- `G4(-G4)` means that no copy has G4, so it has no pages, and a note about it is flagged.
 - Aa, AA and 2A are the same signature, and are shown as 2A. Small letters are a series of their own.
 - A repeated signature, an omitted letter that's named outright and an odd number of leaves above 1 are each flagged, but still unfolded. A note about a repeated signature is about its first group.
 - A book has at most 20,000 leaves, since it's unfolded at every key. Page numbers go up to 999,999, or cccxcix.
@@ -21,6 +19,8 @@
 - A note about a page number that occurs twice is about the first.
 - Any word that's shaped like a leaf is taken for one, so "A4 paper" is checked too. The exceptions are a size such as 20x13 cm, and a word after Wing, ESTC, STC, ISTC, Goff, Adams, VD16, shelfmark or ref. A leaf's number is in digits, so Hiii isn't a leaf.
 - A missing leaf or plate has to be named or placed, and a count of them has to agree. Losing one side of a leaf is flagged, and so is "complete" when anything is missing.
+- A word of loss reaches past a semicolon or a line break only to a leaf of which nothing else is said ("Lacks A1; G4"), or back to what it stands for ("G4 is blank; it was cut out").
+- A leaf that has only a name, such as the title, dedication or colophon, is asked about too. A leaf isn't asked about if another note says that it's missing.
 - Two notes about the same place are about the same plates or inserted leaves. For two in one place, write "2 plates after G4".
 - An inserted leaf is placed by a folded leaf and not by a page. It's named for the leaf before it, as B3+1 is, or A0+1 at the very front. A slip or a letter isn't a leaf.
 - Plates, maps and illustrations are counted separately, each by the first number that's given for it. They needn't be placed, but if some are, all must be. A frontispiece is one of the plates only after "including".

@@ -47,7 +47,14 @@ A description is plain text. These parts of it are understood, and are colored t
 | Pictures | `Frontispiece and 2 plates, facing B1 and p. 40`, `Woodcuts on C2, C3v`, `Lacks the map facing D1` |
 | Other notes | `Tear to B2-4`, `gathering E browned`, and anything else that names a leaf, a group or a page |
 
-Part one note from the next with a semicolon or a full stop. A loss that's worded in some other way goes on the checklist as an ordinary note, so see that a missing leaf turns magenta. NOTES.md has the finer rules.
+Part one note from the next with a semicolon or a full stop. NOTES.md has the finer rules.
+
+### Words of loss
+When a sentence has a word of loss, and it isn't clear whether that covers a leaf or a plate that it names, that leaf or plate is flagged and you're asked. To answer, write `Lacks G4.`, or put the leaf in a sentence of its own.
+
+The words are lack, lacks, lacked, lacking, want, wants, wanted, wanting, missing, without, minus, sans, absent, excised, removed, extracted, discarded, omitted, stolen, lost, gone, loss of, complete except, no longer present; cut, torn, ripped or taken with out or away; and not or never with present, here, bound or included.
+
+It's clear if the word is denied (`G4 not missing`), is about something less than a leaf (`Corner of B2 missing`), or the leaf has a note of its own (`Lacks A1; B2 torn`, `Lacks A1, with a tear to B2`). A loss that has none of the words goes on the checklist as an ordinary note, so see that a missing leaf turns magenta.
 
 ## What's proved
 - A range of letters has each letter between its ends that the alphabet doesn't omit, and no other.

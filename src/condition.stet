@@ -2,6 +2,7 @@
 import ./book { Book, count_leaves }
 import ./flag { Flag, Span }
 import ./locate { Extent, locate }
+import ./losses { Doubt }
 import ./notes { Note }
 import ./pagination { Pagination }
 
@@ -59,6 +60,31 @@ pub fn check_loss(note: Note, mentions: [Mention], total: Size) -> Flag? {
     span: note.span,
     message: "This counts {count_leaves(count)} as missing, but names {named}.",
   }
+}
+
+// Asks about something that may be lost, unless some other note says that it is.
+pub fn check_doubt(
+  doubt: Doubt,
+  text: Str,
+  book: Book,
+  pages: Pagination?,
+  is_missing: [Bool],
+) -> Flag? {
+  var name = match doubt.topic {
+    :picture(:frontispiece) => "the frontispiece"
+    :picture(kind) => "any {kind.name}"
+    :leaf | :insertion => "any leaf"
+  }
+
+  if doubt.place is some(place) {
+    // A place that isn't in the book has a flag of its own.
+    extent = locate(place, book, pages) catch _ { return none }
+    if is_missing[extent.first_leaf()..=extent.last_leaf()].all(is_gone => is_gone) { return none }
+    name = book.range_name(extent.first_leaf(), extent.last_leaf())
+  }
+
+  word = text[doubt.word.start..doubt.word.end]
+  Flag { span: doubt.span, message: "Is {name} missing? It isn't clear what \"{word}\" covers." }
 }
 
 fn splits_a_leaf(extent: Extent) -> Bool { extent.first_page % 2 == 1 or extent.last_page % 2 == 0 }

@@ -7,6 +7,7 @@ import ./condition { Mention }
 import ./flag { Flag, Span }
 import ./formula
 import ./locate { locate, names_absent_leaf }
+import ./losses { Doubt }
 import ./notes { Note }
 import ./pagination { Pagination }
 import ./pictures { Pictures }
@@ -46,7 +47,7 @@ pub fn Description.read(text: Str) -> Description {
     is_missing == result.mentions.any(mention => mention.is_missing and mention.extent.covers(leaf))
   }
 
-  Reading { alphabet, formula_span, book, pages, lists, all_notes, words, problems } =
+  Reading { alphabet, formula_span, book, pages, lists, all_notes, doubts, words, problems } =
     read_parts(text)
   named = lists.flat_map(list => list.places)
   mentions = all_notes.flat_map(note => condition.mentions_in(note, book, pages))
@@ -57,6 +58,9 @@ pub fn Description.read(text: Str) -> Description {
   pictured = pictures.find(all_notes, book, pages, edit flags)
   flags.append(pictured.check_leaves(book, is_missing))
   flags.append(check_losses(all_notes, book, pages, missing_count))
+  flags.append(
+    doubts.filter_map(doubt => condition.check_doubt(doubt, text, book, pages, is_missing))
+  )
   flags.append(check_completeness(words, all_notes.any(note => note.is_missing)))
   flags.append(lists.flat_map(list => check_explanation(list, book, pages)))
   flags.append(check_places(named, book, pages))
@@ -88,6 +92,7 @@ type Reading {
   pages: Pagination?,
   lists: List<PlaceList>,
   all_notes: List<Note>,
+  doubts: List<Doubt>,
   words: Tokens,
   problems: List<Flag>,
 }
@@ -122,11 +127,12 @@ fn read_parts(text: Str) -> Reading {
   problems.append(check_places(canceled, book, none))
   alterations.cancel(edit book, canceled)
 
-  var (all_notes, doubts) = notes.find(words, lists)
+  var (all_notes, subjects, unclear) = notes.find(words, lists)
+  doubts = losses.find_doubts(words, subjects, formula_span)
   in_formula = lists.flat_map(list => list.places).filter(place => is_within(place, formula_span))
-  problems.append(doubts)
+  problems.append(unclear)
   problems.append(alterations.insert(edit book, in_formula, edit all_notes))
-  Reading { alphabet, formula_span, book, pages, lists, all_notes, words, problems }
+  Reading { alphabet, formula_span, book, pages, lists, all_notes, doubts, words, problems }
 }
 
 pub fn Description.quote(self, span: Span) -> Str { @text[span.start..span.end] }

@@ -1,11 +1,14 @@
 // Builds sentences about losses out of a dealer's words, and looks at what becomes of each leaf.
 import ./description { Description }
 
+const formula = "Collation: A-F8 G4."
+
 type Fate = boxed | flagged | missing
 
 // The fate of the leaf or the plate that these words name.
 fn fate_of(described: Description, words: Str) -> Fate {
-  at = described.text.find_bytes(words) else panic("the text doesn't have {words}")
+  offset = described.text[formula.size..].find_bytes(words) else panic("there's no {words}")
+  at = formula.size + offset
   leaf = described.book.leaves.find_where(leaf => "{leaf.name}" == words)
   is_lost = if leaf is some(index) {
     described.is_missing[index]
@@ -17,7 +20,7 @@ fn fate_of(described: Description, words: Str) -> Fate {
   if described.flags.any(flag => flag.span.start <= at < flag.span.end) { :flagged } else { :boxed }
 }
 
-fn describe(sentence: Str) -> Description { Description.read("Collation: A-F8 G4. {sentence}") }
+fn describe(sentence: Str) -> Description { Description.read("{formula} {sentence}") }
 
 fn pick(choices: [Str], choice: u8) -> Str { choices[choice % choices.size] }
 
@@ -114,4 +117,49 @@ test "a leaf that's clearly there keeps its box, whatever else is lost" {
   )
   sentence = each("{loss}, {note}.", "{loss}; {note}.", "{note}; {loss}.")
   expect fate_of(describe(sentence), "B2") is :boxed
+}
+
+test "a doubt reaches past a semicolon or a line break, if nothing else is said there" {
+  sentence = each(
+    "Lacks A1; G4.",
+    "Lacks A1; also the final blank G4.",
+    "Lacks A1 and\nG4.",
+    "Lacks the orig. blank G4.",
+    "G4 is blank; it was cut out.",
+    "G4 is blank. It is no longer present.",
+    "Lacks G1 with its conjugate G4.",
+    "Lacks all but G4.",
+    "Tear to G4, now missing.",
+  )
+  expect fate_of(describe(sentence), "G4") is :flagged
+}
+
+test "a loss that's clear isn't asked about" {
+  sentence = each(
+    "Corner of B2 was torn away.",
+    "A small piece missing from the lower margin of B2.",
+    "B2 torn with loss of a few letters.",
+    "Tear to B2, with no loss of text.",
+    "B2 (corner missing).",
+    "Lacks the corners of B2 and B3.",
+    "Name cut out of the title (A1).",
+    "Tear to B2; dust sheet missing.",
+    "Lacks A1; B2 with an old drawing.",
+    "G4 blank, A1 missing.",
+    "Gathering G (G4 missing) is loose.",
+    "Lacks A1, with 12 plates and 2 maps.",
+    "With frontispiece and 12 plates, A1 and G4 missing.",
+    "G4 missing, 12 plates.",
+    "G4, usually lacking, is present.",
+    "Lacks the errata slip.",
+    "Lacks G4. G4 was cut out by the binder.",
+  )
+  expect describe(sentence).flags == []
+}
+
+test "the question names the leaf and the word, and is asked only of a leaf that the book has" {
+  expect describe("G4 was cut out.").flags.map(flag => flag.message)
+    == [`Is G4 missing? It isn't clear what "cut out" covers.`]
+  expect describe("G5 was cut out.").flags.map(flag => flag.message)
+    == ["The formula has no leaf G5: G ends at G4."]
 }

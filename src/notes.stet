@@ -1,5 +1,6 @@
 // Works out what the words around each list of places say about it.
 import ./flag { Flag, Span }
+import ./losses { Subject }
 import ./pagination
 import ./places { Place, PlaceList, side_of }
 import ./tokens { Tokens }
@@ -58,6 +59,7 @@ const links = [
 type Reader {
   tokens: read Tokens,
   notes: List<Note> = [],
+  subjects: List<Subject> = [],
   flags: List<Flag> = [],
   // Where each place ends. The words that lead up to a note don't reach back past one.
   place_ends: Set<Int>,
@@ -67,7 +69,7 @@ type Reader {
   placed_nouns: Set<Int>,
 }
 
-pub fn find(tokens: Tokens, lists: [PlaceList]) -> (List<Note>, List<Flag>) {
+pub fn find(tokens: Tokens, lists: [PlaceList]) -> (List<Note>, List<Subject>, List<Flag>) {
   place_ends = Set.of(lists.flat_map(list => list.places.map(place => place.end)))
   placed_nouns = Set.of(lists.flat_map(list => list.places.map(place => place.start)))
   var reader = Reader { tokens, place_ends, placed_nouns }
@@ -76,7 +78,7 @@ pub fn find(tokens: Tokens, lists: [PlaceList]) -> (List<Note>, List<Flag>) {
   }
 
   for at in 0..tokens.count() { reader.read_unplaced_noun(at) }
-  (reader.notes, reader.flags)
+  (reader.notes, reader.subjects, reader.flags)
 }
 
 fn Reader.read_list(edit self, places: [Place]) {
@@ -117,7 +119,8 @@ fn Reader.read_list(edit self, places: [Place]) {
   // "Lacks A1, B2 torn" and "tear to A1, B2 missing" are each two notes that look like one list.
   is_first_missing = is_lack_before and has_own_words and lack_after is none
   is_last_missing = lack_after is not none and is_about_part
-  if places.size > 1 and (is_first_missing or is_last_missing) {
+  is_asked_about = places.size > 1 and (is_first_missing or is_last_missing)
+  if is_asked_about {
     @flags.push(Flag {
       span,
       message: "Which of these are missing? Part the notes with a semicolon.",
@@ -129,6 +132,16 @@ fn Reader.read_list(edit self, places: [Place]) {
   }
 
   @notes.push(note)
+
+  // In "frontispiece (A1)", the picture is a name for the leaf.
+  is_pictured_leaf = is_in_parenthesis and topic == :picture(:illustration)
+  @subjects.push(Subject {
+    topic: if is_pictured_leaf { :leaf } else { topic },
+    places,
+    is_settled: is_missing and not is_pictured_leaf or is_asked_about,
+    start: if topic is :leaf or is_pictured_leaf { start } else { noun else start },
+    end: list_end,
+  })
 }
 
 fn Reader.topic_of_list(self, lead: Int, noun: Int?, first: Place) -> Topic {
@@ -159,6 +172,10 @@ fn Reader.has_any(self, start: Int, end: Int, words: [Str]) -> Bool {
 
 // Reads a note that has no places, such as "lacks 2 leaves" or "final blank missing".
 fn Reader.read_unplaced_noun(edit self, at: Int) {
+  if wording.leaf_names.has(@tokens.word(at)) and not @is_adjective_here(at) {
+    @subjects.push(Subject { topic: :leaf, places: [], is_settled: false, start: at, end: at + 1 })
+  }
+
   topic = topic_of(@tokens.word(at)) else return
   if @placed_nouns.has(at) or @is_adjective_here(at) { return }
 
@@ -178,6 +195,10 @@ fn Reader.read_unplaced_noun(edit self, at: Int) {
   is_missing = not is_denied
     and not @names_a_part(lead, at)
     and (is_lack_before or @lack_word_after(end) is not none)
+  if is_missing or count is not none or @has_a_box(at, topic) {
+    @subjects.push(Subject { topic, places: [], is_settled: is_missing, start: at, end })
+  }
+
   if is_missing or topic is :picture(_) {
     is_included = @is_included(at)
     @notes.push(Note {
@@ -190,6 +211,15 @@ fn Reader.read_unplaced_noun(edit self, at: Int) {
     })
   } else if topic is :leaf and @has_any(lead, end + 1, insert_words) {
     @notes.push(Note { topic: :insertion, places: [], is_missing, count, span: @phrase(lead, end) })
+  }
+}
+
+// An illustration hasn't, and nor has the noun of "list of plates" or of the stated pages.
+fn Reader.has_a_box(self, noun: Int, topic: Topic) -> Bool {
+  match topic {
+    :picture(:illustration) => false
+    :picture(:plate | :map) => @tokens.word(noun - 1) != "of"
+    else => not pagination.is_page_word(@tokens.word(noun))
   }
 }
 

@@ -1,4 +1,6 @@
 // The kinds of words that dealers use in their notes.
+import ./places { side_of }
+import ./tokens { Tokens }
 
 // What a note is about. Most are about the leaves that they name.
 pub type Topic = leaf | insertion | picture(Picture)
@@ -29,3 +31,136 @@ pub const number_words = [
 
 pub const lack_words = ["lacks", "lack", "lacking", "wants", "wanting", "missing", "without"]
 pub const prepositions = ["of", "to", "on", "in", "at", "from", "with", "for", "by", "near", "see"]
+
+pub fn is_preposition(word: Str) -> Bool {
+  prepositions.has(word)
+    or side_of(word) is not none
+    or word is "affecting" | "touching" | "through" | "throughout" | "across"
+}
+
+// These name a leaf too, but don't decide what a note is about, as the nouns of `topic_of` do.
+pub const leaf_names = ["dedication", "colophon", "preface", "errata", "index", "others"]
+
+pub fn names_a_leaf(word: Str) -> Bool { topic_of(word) is not none or leaf_names.has(word) }
+
+// README.md lists the words of loss, so keep it in step with these and with `end_of_loss`.
+const loss_words = [
+  "lacked", "want", "wanted", "absent", "excised", "removed", "lost", "gone", "omitted",
+  "discarded", "extracted", "stolen", "minus", "sans",
+]
+
+// Returns the position after the word of loss that's at `at`, if there's one there.
+pub fn end_of_loss(tokens: Tokens, at: Int) -> Int? {
+  match (tokens.word(at), tokens.word(at + 1)) {
+    ("without", "loss" | "affecting" | "touching") => none
+    ("cut" | "torn" | "ripped" | "taken", "out" | "away") => at + 2
+    ("not" | "never", "present" | "here" | "bound" | "included") => at + 2
+    ("no", "longer") if tokens.word(at + 2) == "present" => at + 3
+    ("loss", "of") | ("complete", "except") => at + 2
+    (word, _) => if lack_words.has(word) or loss_words.has(word) { at + 1 } else { none }
+  }
+}
+
+// These are found on a leaf, so "tear to B2" and "tear B2" don't say that it's lost.
+const blemishes = [
+  "tear", "stain", "staining", "dampstain", "dampstaining", "waterstain", "damp", "foxing",
+  "browning", "soiling", "spot", "spotting", "toning", "offsetting", "worming", "wormhole",
+  "wormtrack", "hole", "chip", "crease", "repair", "damage", "wear", "flaw", "defect", "burn",
+  "smudge", "blot", "loss", "inscription", "annotation", "marginalia", "underlining", "stamp",
+  "corner", "margin",
+]
+
+// These are parts of a leaf or a binding. Some can name a leaf, as in "the last part (G1-4)".
+const parts = [
+  "corner", "margin", "edge", "head", "foot", "tip", "piece", "portion", "part", "strip",
+  "fragment", "paper", "text", "letters", "word", "line", "catchword", "headline", "numeral",
+  "imprint", "border", "vignette", "headpiece", "tailpiece", "mark", "name", "signature", "notes",
+  "label", "bookplate", "ticket", "seal", "slip", "tape", "guard", "tissue", "tie", "clasp",
+  "catches", "spine", "backstrip", "headband", "board", "cover", "wrapper", "jacket", "slipcase",
+  "ribbon", "endpaper", "endleaf", "endleaves", "flyleaf", "flyleaves", "pastedown",
+]
+
+// A leaf that's said to be one of these is there.
+const states = [
+  "torn", "stained", "dampstained", "waterstained", "foxed", "browned", "soiled", "spotted",
+  "toned", "offset", "wormed", "holed", "chipped", "creased", "frayed", "repaired", "restored",
+  "mended", "damaged", "defective", "worn", "dusty", "thumbed", "marked", "smudged", "faded",
+  "trimmed", "shaved", "cropped", "loose", "detached", "sprung", "mounted", "laid", "remargined",
+  "misbound", "missigned", "misnumbered", "unopened", "uncut", "inscribed", "annotated", "stamped",
+  "colored", "coloured", "cancel", "present", "retained", "intact", "clean", "fresh", "bright",
+]
+
+pub fn is_blemish(tokens: Tokens, at: Int) -> Bool { is_among(tokens, at, blemishes) }
+pub fn is_part(tokens: Tokens, at: Int) -> Bool { is_among(tokens, at, parts) }
+
+pub fn is_less_than_a_leaf(tokens: Tokens, at: Int) -> Bool {
+  is_blemish(tokens, at) or is_part(tokens, at)
+}
+
+// The noun may be plural. It doesn't count in "text leaf" or "leaf of text".
+fn is_among(tokens: Tokens, at: Int, nouns: [Str]) -> Bool {
+  word = tokens.word(at)
+  is_listed = nouns.has(word) or word.ends_with("s") and nouns.has(word.trim_suffix("s"))
+  is_listed
+    and topic_of(tokens.word(at + 1)) is none
+    and not (tokens.word(at - 1) == "of" and topic_of(tokens.word(at - 2)) is not none)
+}
+
+pub fn is_state(tokens: Tokens, at: Int) -> Bool {
+  states.has(tokens.word(at)) and end_of_loss(tokens, at) is none
+}
+
+// Whether this word goes on to what the copy does have, as in "lacks A1, with 12 plates" but not
+// in "lacks A1 with its conjugate" or "lacks all but A1".
+pub fn turns_to_what_is_there(tokens: Tokens, at: Int) -> Bool {
+  before = tokens.word(at - 1)
+  match tokens.word(at) {
+    "with" =>
+      not tokens.is_word(at - 1) and before != ")" or before is "but" | "and" | "complete" | "copy"
+    "but" => before is not "all" | "nothing" | "none" and end_of_loss(tokens, at - 1) is none
+    "otherwise" | "has" | "retains" | "retaining" | "keeps" | "preserves" | "preserving" => true
+    else => false
+  }
+}
+
+// Returns where the name of the leaf at `leaf` begins, as in "the table of contents (A2)". A name
+// can be any words that don't say something of the leaf, as "tear to" and "retaining" do.
+pub fn start_of_name(tokens: Tokens, leaf: Int) -> Int {
+  var at = if tokens.word(leaf - 1) == "(" { leaf - 1 } else { leaf }
+
+  // "Of" is part of a name if it leads to something other than the leaf.
+  var has_words = false, has_leaf = false
+  loop {
+    word = tokens.word(at - 1)
+    is_in_name = if is_preposition(word) {
+      word is "of" | "to" | "for" | "by" and has_words and not has_leaf
+    } else if tokens.is_word(at - 1) {
+      may_be_in_name(tokens, at - 1) and (has_words or not is_verb(word))
+    } else {
+      word is "-" | "'" | "’" | "["
+    }
+
+    if not is_in_name { return at }
+    has_words = has_words or word is not "the" | "["
+    has_leaf = has_leaf or topic_of(word) == :leaf or word is "dedication" | "colophon"
+    at -= 1
+  }
+}
+
+// "King" and "red" are too short to be taken for one.
+fn is_verb(word: Str) -> Bool {
+  word.size > 4 and (word.ends_with("ing") or word.ends_with("ed"))
+}
+
+const joining_words = [
+  "and", "or", "but", "as", "is", "are", "was", "were", "not", "no", "except", "only", "though",
+  "including",
+]
+
+fn may_be_in_name(tokens: Tokens, at: Int) -> Bool {
+  not joining_words.has(tokens.word(at))
+    and end_of_loss(tokens, at) is none
+    and not is_state(tokens, at)
+    and not is_less_than_a_leaf(tokens, at)
+    and not turns_to_what_is_there(tokens, at)
+}

@@ -1,0 +1,390 @@
+// Finds what a word of loss may cover, although no note was read as saying that it's missing.
+// Whatever such a word can reach is in doubt, unless the wording clears it. So a wording that
+// isn't understood is asked about, and not passed over.
+import ./flag { Span }
+import ./places { Place }
+import ./tokens { Tokens }
+import ./wording { Topic, end_of_loss, is_less_than_a_leaf, is_preposition, lack_words, topic_of }
+
+// Something that could be lost: a list of leaves, or a noun such as "title" or "plate" with any
+// places that it has. It's made of the tokens from `start` up to `end`. It's settled if it's known
+// to be missing, or has been asked about already.
+pub data Subject { topic: Topic, places: List<Place>, is_settled: Bool, start: Int, end: Int }
+
+// `place` is the leaves that are in doubt, if they're named, and `word` is the word of loss.
+pub data Doubt { topic: Topic, place: Place?, span: Span, word: Span }
+
+// A word of loss, which is made of the tokens from `start` up to `end`.
+type Loss { start: Int, end: Int }
+
+type Search {
+  tokens: read Tokens,
+  formula: Span?,
+  subjects: List<Subject> = [],
+  // For each token that names a subject or one of its places, which subject that is.
+  owners: Map<Int, Size> = Map(),
+  doubts: Map<Span, Doubt> = Map(),
+}
+
+pub fn find_doubts(tokens: Tokens, subjects: [Subject], formula: Span?) -> List<Doubt> {
+  var search = Search { tokens, formula }
+  for subject in subjects {
+    if not search.is_only_a_name(subject) { search.add(subject) }
+  }
+
+  for at in 0..tokens.count() {
+    loss = search.loss_at(at) else continue
+    search.look_ahead(loss)
+    if not search.has_object(loss) { search.look_back(loss) }
+  }
+
+  search.doubts.values()
+}
+
+fn Search.add(edit self, subject: Subject) {
+  @owners[subject.start] = @subjects.size
+  for place in subject.places { @owners[place.end - 1] = @subjects.size }
+  @subjects.push(subject)
+}
+
+// No name or aside is longer than this many tokens.
+const nearby = 8
+
+// Whether a noun only names the subject beside it, as "blank" does in "the blank G4", "G4 (blank)"
+// and "G4, a blank".
+fn Search.is_only_a_name(self, noun: Subject) -> Bool {
+  if not noun.places.is_empty() or noun.is_settled or noun.topic is not :leaf or @is_echo(noun) {
+    return false
+  }
+
+  var has_own_loss = false, has_comma = false
+  for at in noun.end..noun.end + nearby {
+    if @owners.has(at) { return true }
+    has_comma = has_comma or @tokens.word(at) == ","
+    has_own_loss = end_of_loss(@tokens, at) is not none and not has_comma
+    if @parts_subjects(at) { break }
+  }
+
+  for at in reverse noun.start - nearby..noun.start {
+    if @owners.has(at) or @tokens.word(at) == "(" { return true }
+    if @parts_subjects(at) or has_own_loss and @tokens.word(at) == "," { break }
+  }
+
+  false
+}
+
+fn Search.parts_subjects(self, at: Int) -> Bool {
+  @tokens.ends_sentence(at) or @is_and(at) or end_of_loss(@tokens, at) is not none
+}
+
+fn Search.is_and(self, at: Int) -> Bool { @tokens.word(at) is "and" | "&" }
+fn Search.is_link(self, at: Int) -> Bool { @is_and(at) or @tokens.word(at) is "as" | "but" }
+
+// Whether a run of plain words, such as "small blank corner", stops here.
+fn Search.ends_name(self, at: Int) -> Bool {
+  if not @tokens.is_word(at) { return @tokens.word(at) != "-" }
+  is_preposition(@tokens.word(at)) or @is_link(at)
+}
+
+// Returns the word of loss that's here, unless it's denied or is about other copies.
+fn Search.loss_at(self, at: Int) -> Loss? {
+  end = try end_of_loss(@tokens, at)
+  loss = Loss { start: at, end }
+  if @is_denied(loss) or @is_about_other_copies(loss) { none } else { loss }
+}
+
+// It is in "not lacking" and "no leaves are missing", but not in "none missing except G4".
+fn Search.is_denied(self, loss: Loss) -> Bool {
+  next = @tokens.word(if @tokens.word(loss.end) == "," { loss.end + 1 } else { loss.end })
+  if next is "except" | "but" | "save" | "apart" | "other" | "besides" { return false }
+  var at = loss.start - 1
+  while @tokens.word(at) is "is" | "are" | "any" { at -= 1 }
+  if topic_of(@tokens.word(at)) is not none or is_less_than_a_leaf(@tokens, at) { at -= 1 }
+  @tokens.word(at) is "not" | "no" | "none" | "nothing" | "never" | "without"
+}
+
+// It is in "with the often missing G4" and "G4, usually lacking, is present".
+fn Search.is_about_other_copies(self, loss: Loss) -> Bool {
+  if @tokens.word(loss.start - 1) is not "often" | "usually" { return false }
+  for at in reverse loss.start - nearby..loss.start {
+    if @tokens.ends_sentence(at) or @tokens.word(at) == "as" { break }
+    if @tokens.word(at) == "the" and at == loss.start - 2 { return true }
+    if wording.turns_to_what_is_there(@tokens, at) { return true }
+  }
+
+  for at in loss.end..loss.end + nearby {
+    if @tokens.ends_sentence(at) or @tokens.word(at) == "not" { break }
+    if @tokens.word(at) == "present" { return true }
+  }
+
+  false
+}
+
+// Whether what's lost comes after the word, as in "lacks G4" and "B2 missing a corner".
+fn Search.has_object(self, loss: Loss) -> Bool {
+  word = @tokens.word(loss.start)
+  next = @tokens.word(loss.end)
+  if next == ":" or word is "loss" | "complete" | "minus" | "sans" { return true }
+  if not lack_words.has(word) or @points_back(loss) { return false }
+  if not word.ends_with("ing") { return @tokens.is_word(loss.end) or next == "[" }
+  if next is "the" | "a" | "an" | "its" { return true }
+
+  for at in loss.end..loss.end + nearby {
+    if @owners.has(at) or is_less_than_a_leaf(@tokens, at) { return true }
+    if @ends_name(at) { break }
+  }
+
+  false
+}
+
+const stand_ins = [
+  "it", "this", "these", "they", "them", "which", "both", "all", "some", "several", "few", "a",
+  "the", "first", "last", "final", "no", "nos", "of", "and", "but", "is", "are", "was", "were",
+  "has", "have", "been", "now", "here", "since", "later", "copy", "in", "as", "usual",
+]
+
+// Whether the word's phrase names nothing of its own, as in "it was cut out" and "lacks the last".
+fn Search.points_back(self, loss: Loss) -> Bool {
+  var first = loss.start, end = loss.end
+  while @is_stand_in(first - 1) { first -= 1 }
+  while @is_stand_in(end) { end += 1 }
+  has_nothing_after = not @tokens.is_word(end) and @tokens.word(end) is not "[" | "-"
+  has_nothing_after and (end > loss.end or not @tokens.is_word(first - 1))
+}
+
+fn Search.is_stand_in(self, at: Int) -> Bool {
+  word = @tokens.word(at)
+  is_count = @tokens.is_number(at) or wording.number_words.has(word)
+  not @owners.has(at) and (stand_ins.has(word) or is_count or word.ends_with("ly"))
+}
+
+// A `pause` parts two notes, unless the second only names a leaf, as in "lacks A1; G4".
+type Stop = pause | full
+
+fn Search.stop_at(self, at: Int, loss: Loss) -> Stop? {
+  if @is_in_formula(at) != @is_in_formula(loss.start) { return :full }
+  if not @tokens.ends_sentence(at) { return none }
+  match @tokens.word(at) {
+    ";" => :pause
+    "\n" if @tokens.word(at - 1) is "," | "and" | "the" or at == loss.end => none
+    "\n" if @tokens.word(at + 1) != "\n" => :pause
+    // A small letter shows that this is an abbreviation, as in "lacks prelim. leaf A2".
+    "." if @tokens.word(at + 1) == "(" or @is_in_small_letters(at + 1) => :pause
+    else => :full
+  }
+}
+
+fn Search.is_in_small_letters(self, at: Int) -> Bool {
+  @tokens.is_word(at) and @tokens.text(at) == @tokens.word(at) and not @tokens.is_number(at)
+}
+
+fn Search.is_in_formula(self, at: Int) -> Bool {
+  @formula is some(span) and span.start <= @tokens.items[at].span.start < span.end
+}
+
+// How far a word of loss reaches ahead: over a list, to the end of its phrase, only to a leaf of
+// which nothing is said, or only to something that's said to be lost too.
+type Reach = list | phrase | bare_leaf | echo
+
+fn Search.look_ahead(edit self, loss: Loss) {
+  // A list follows in "missing are A1 and G4" and "nothing missing but A1 and G4".
+  leads_on = not @ends_name(loss.end) or @tokens.word(loss.end) == "but"
+  var reach: Reach = if @has_object(loss) or leads_on { :list } else { :phrase }
+  var depth = 0, is_first = true
+  for at in loss.end..@tokens.count() {
+    word = @tokens.word(at)
+    stop = @stop_at(at, loss)
+    if word == "(" { depth += 1 }
+    if word == ")" { depth -= 1 }
+    if depth < 0 or stop == :full { break }
+    if depth == 0 {
+      if @loss_at(at) is not none { break }
+      ends_phrase = reach is :phrase and @is_and(at) or reach is :phrase | :echo and word == ","
+      if stop is not none or ends_phrase { reach = :bare_leaf }
+      if wording.turns_to_what_is_there(@tokens, at) { reach = :echo }
+      if word == "," { is_first = false }
+    }
+
+    subject = copy @subjects[@owners.get(at) else continue]
+    if at != subject.start { continue }
+    is_reached = match reach {
+      :list | :phrase => true
+      :bare_leaf => @is_bare_leaf(subject) or @is_echo(subject)
+      :echo => @is_echo(subject)
+    }
+
+    if is_reached and not @has_own_note(subject) { @doubt(subject, subject.places, loss) }
+    if @is_echo(subject) { reach = :list }
+
+    // "Lacks the corner of B2 and G4" may have lost all of G4.
+    if reach is :list and is_first and subject.places.size > 1 and @holds_one_part(subject) {
+      @doubt(subject, subject.places[1..], loss)
+    }
+
+    is_first = false
+  }
+}
+
+// The word is about the nearest thing before it, and perhaps about others in a list with that.
+fn Search.look_back(edit self, loss: Loss) {
+  (nearest, is_small) = @find_nearest(loss) else return
+  var depth = 0, has_and = false, has_comma = false, has_paused = false
+  for at in reverse 0..loss.start {
+    word = @tokens.word(at)
+    stop = @stop_at(at, loss)
+    if word == ")" { depth += 1 }
+
+    // The word is kept within a parenthesis only if what it's about is there too.
+    if word == "(" and (depth > 0 or at < nearest) { depth -= 1 }
+    if depth < 0 or stop == :full or depth == 0 and @loss_at(at) is not none { break }
+    if at >= nearest { continue }
+    has_paused = has_paused or stop is not none
+    has_comma = has_comma or word == ","
+    has_and = has_and or @is_and(at)
+
+    subject = copy @subjects[@owners.get(at) else continue]
+    if at != subject.start or subject.end > nearest { continue }
+    is_reached = if has_paused or not has_and {
+      not is_small and @is_bare_leaf(subject)
+    } else {
+      not has_comma or not (@has_words_after(subject) or @is_said_to_be_there(subject))
+    }
+
+    if is_reached and not @has_own_note(subject) { @doubt(subject, subject.places, loss) }
+  }
+}
+
+// Finds what comes last before a word of loss, and doubts it unless it's less than a leaf. Returns
+// the position of its last token, and whether it is less.
+fn Search.find_nearest(edit self, loss: Loss) -> (Int, Bool)? {
+  var depth = 0, has_comma = false, is_aside = false, may_cross_stop = @points_back(loss)
+  for at in reverse 0..loss.start {
+    word = @tokens.word(at)
+    if @stop_at(at, loss) is not none and depth == 0 and not may_cross_stop { return none }
+    if not @tokens.is_word(at) { may_cross_stop = false }
+    if word == ")" { depth += 1 }
+    if word == "(" and depth == 0 or word == "which" { is_aside = true }
+    if word == "(" and depth > 0 { depth -= 1 }
+    if word == "," { has_comma = true }
+    if depth == 0 and not has_comma and is_less_than_a_leaf(@tokens, at) { return (at, true) }
+
+    subject = copy @subjects[@owners.get(at) else continue]
+    if depth > 0 and subject.end <= at + 1 { continue }
+    is_small = not has_comma and not is_aside and @small_thing_on(subject) is not none
+    if not is_small { @doubt(subject, subject.places, loss) }
+    return (at, is_small)
+  }
+
+  none
+}
+
+fn Search.doubt(edit self, subject: Subject, places: [Place], loss: Loss) {
+  if subject.is_settled { return }
+  word = @tokens.span(loss.start, loss.end)
+  if subject.topic is :leaf and not places.is_empty() {
+    for place in places {
+      @doubts[place.span] = Doubt { topic: :leaf, place, span: place.span, word }
+    }
+  } else {
+    span = @tokens.span(subject.start, subject.end)
+    @doubts[span] = Doubt { topic: subject.topic, place: none, span, word }
+  }
+}
+
+// Whether the subject clearly has a note of its own, as B2 has in "tear to B2", "B2 torn" and "B2
+// lacking a corner".
+fn Search.has_own_note(self, subject: Subject) -> Bool {
+  if @small_thing_on(subject) is not none { return true }
+  if subject.topic == :picture(:illustration) and not subject.places.is_empty() { return true }
+  if @is_echo(subject) { return false }
+
+  is_aside = @tokens.word(subject.end) == "(" and wording.is_state(@tokens, subject.end + 1)
+  after = @tokens.after_parenthesis(subject.end)
+  if is_aside or @tokens.word(after) is "is" | "are" | "has" | "have" { return true }
+  for at in after..after + nearby {
+    if end_of_loss(@tokens, at) is some(end) { return @has_object(Loss { start: at, end }) }
+    if wording.is_state(@tokens, at) or is_less_than_a_leaf(@tokens, at) { return true }
+    if @owners.has(at) or @ends_name(at) and @tokens.word(at) != "with" { break }
+  }
+
+  false
+}
+
+// Returns the position of "corner" in "corner of B2", or of "tear" in "tear to the title (A1)".
+fn Search.small_thing_on(self, subject: Subject) -> Int? {
+  last = if @tokens.word(subject.start - 1) == "(" { subject.start - 2 } else { subject.start - 1 }
+
+  // "Notes to the reader (A2)" is only a name, and "part of gathering C" is some of its leaves.
+  before = @tokens.word(last)
+  is_plainly_named = is_preposition(before) or wording.names_a_leaf(before) or before == "page"
+  may_have_part = if subject.places.any(place => place.target is :groups(..)) {
+    @tokens.word(last - 1) is not "part" | "portion"
+  } else {
+    is_plainly_named or wording.names_a_leaf(@tokens.word(subject.start))
+  }
+
+  var is_on_it = false
+  for at in reverse @lead_start(subject)..=last {
+    if end_of_loss(@tokens, at) is some(end) and not is_preposition(@tokens.word(end)) { break }
+    if wording.is_blemish(@tokens, at) and (is_on_it or at == last) { return at }
+    if wording.is_part(@tokens, at) and is_on_it and may_have_part { return at }
+    is_on_it = is_on_it or is_preposition(@tokens.word(at))
+  }
+
+  none
+}
+
+fn Search.holds_one_part(self, subject: Subject) -> Bool {
+  at = @small_thing_on(subject) else return false
+  wording.is_part(@tokens, at)
+    and not @tokens.word(at).ends_with("s")
+    and @tokens.word(at) != "text"
+}
+
+// Returns where the words that lead up to a subject begin.
+fn Search.lead_start(self, subject: Subject) -> Int {
+  var at = if @tokens.word(subject.start - 1) == "(" { subject.start - 1 } else { subject.start }
+  while (@tokens.is_word(at - 1) or @tokens.word(at - 1) is "-" | "'" | "’" | "[")
+      and not @is_and(at - 1)
+      and not @owners.has(at - 1) {
+    at -= 1
+  }
+
+  at
+}
+
+fn Search.has_words_after(self, subject: Subject) -> Bool {
+  after = @tokens.after_parenthesis(subject.end)
+  @tokens.is_word(after) and not @is_link(after)
+}
+
+// Whether its phrase begins as "with a frontispiece and 12 plates" does.
+fn Search.is_said_to_be_there(self, subject: Subject) -> Bool {
+  for at in reverse subject.start - 2 * nearby..subject.start {
+    if wording.turns_to_what_is_there(@tokens, at) { return true }
+    if @tokens.ends_sentence(at) or @tokens.word(at) == "," { break }
+  }
+
+  false
+}
+
+// Whether these are leaves of which nothing is said, apart from their name.
+fn Search.is_bare_leaf(self, subject: Subject) -> Bool {
+  has_words_before = wording.start_of_name(@tokens, subject.start) > @lead_start(subject)
+  is_leaf = subject.topic is :leaf and not subject.places.is_empty()
+  is_leaf and not has_words_before and not @has_words_after(subject)
+}
+
+// Whether it's likened to what's lost, as in "so is G4", "G4 too" and "with its conjugate A8".
+fn Search.is_echo(self, subject: Subject) -> Bool {
+  is_echo_before = any at in @lead_start(subject)..subject.start {
+    @tokens.word(at) is "also" | "likewise" | "conjugate" | "together" | "along"
+      or @tokens.word(at) is "as" | "so" and @tokens.word(at + 1) is "is" | "are" | "was" | "were"
+  }
+
+  var after = @tokens.after_parenthesis(subject.end)
+  if @tokens.word(after) is "is" | "are" { after += 1 }
+  is_echo_after = @tokens.word(after) is "too" | "also" | "likewise"
+  if is_echo_after { after += 1 }
+  (is_echo_before or is_echo_after) and (not @tokens.is_word(after) or @is_link(after))
+}
