@@ -82,8 +82,11 @@ fn Search.is_link(self, at: Int) -> Bool { @is_and(at) or @tokens.word(at) is "a
 
 // Whether a run of plain words, such as "small blank corner", stops here.
 fn Search.ends_name(self, at: Int) -> Bool {
-  if not @tokens.is_word(at) { return @tokens.word(at) != "-" }
-  is_preposition(@tokens.word(at)) or @is_link(at)
+  not @is_wordlike(at) or is_preposition(@tokens.word(at)) or @is_link(at)
+}
+
+fn Search.is_wordlike(self, at: Int) -> Bool {
+  @tokens.is_word(at) or wording.is_within_name(@tokens.word(at))
 }
 
 // Returns the word of loss that's here, unless it's denied or is about other copies.
@@ -126,7 +129,7 @@ fn Search.has_object(self, loss: Loss) -> Bool {
   next = @tokens.word(loss.end)
   if next == ":" or word is "loss" | "complete" | "minus" | "sans" { return true }
   if not lack_words.has(word) or @points_back(loss) { return false }
-  if not word.ends_with("ing") { return @tokens.is_word(loss.end) or next == "[" }
+  if not word.ends_with("ing") { return @is_wordlike(loss.end) }
   if next is "the" | "a" | "an" | "its" { return true }
 
   for at in loss.end..loss.end + nearby {
@@ -148,8 +151,7 @@ fn Search.points_back(self, loss: Loss) -> Bool {
   var first = loss.start, end = loss.end
   while @is_stand_in(first - 1) { first -= 1 }
   while @is_stand_in(end) { end += 1 }
-  has_nothing_after = not @tokens.is_word(end) and @tokens.word(end) is not "[" | "-"
-  has_nothing_after and (end > loss.end or not @tokens.is_word(first - 1))
+  not @is_wordlike(end) and (end > loss.end or not @tokens.is_word(first - 1))
 }
 
 fn Search.is_stand_in(self, at: Int) -> Bool {
@@ -344,11 +346,7 @@ fn Search.holds_one_part(self, subject: Subject) -> Bool {
 // Returns where the words that lead up to a subject begin.
 fn Search.lead_start(self, subject: Subject) -> Int {
   var at = if @tokens.word(subject.start - 1) == "(" { subject.start - 1 } else { subject.start }
-  while (@tokens.is_word(at - 1) or @tokens.word(at - 1) is "-" | "'" | "’" | "[")
-      and not @is_and(at - 1)
-      and not @owners.has(at - 1) {
-    at -= 1
-  }
+  while @is_wordlike(at - 1) and not @is_and(at - 1) and not @owners.has(at - 1) { at -= 1 }
 
   at
 }

@@ -40,6 +40,8 @@ const names = [
   "fly-title #",
   "frontispiece (#)",
   "the register, #",
+  "rear flyleaf (#)",
+  `"To the Reader" (#)`,
 ]
 
 type Item { name: u8, separator: u8 }
@@ -61,6 +63,25 @@ test "every leaf that's listed after a word such as lacks is missing, with no fl
     describe(each("Lacks #.", "Wanting # as usual.", "Bound without #.").replace("#", list))
   expect listed_leaves[..items.size].all(leaf => fate_of(described, leaf) is :missing)
   expect described.is_missing.count(is_lost => is_lost) == items.size and described.flags == []
+}
+
+test "so is every leaf that's listed before such a word" (items: Items) {
+  described = describe("{list_of(items, [", "])} and the errata (G3) are missing.")
+  expect listed_leaves[..items.size].all(leaf => fate_of(described, leaf) is :missing)
+  expect described.is_missing.count(is_lost => is_lost) == items.size + 1 and described.flags == []
+}
+
+test "a leaf that may have a note of its own isn't taken for one of the list" {
+  sentence = each(
+    "Lacks A1, title (B2) and dedication (B3) stained.",
+    "Lacks A1, title (B2) and frontispiece foxed.",
+    "Lacks A1, mildew throughout B2.",
+    "Lacks A1 and the drawing on the title (B2).",
+    "Lacks A1, still showing B2.",
+    "Title (B2), G4 missing.",
+    "Tear to the title (B2) and colophon (G4) missing.",
+  )
+  expect fate_of(describe(sentence), "B2") is not :missing
 }
 
 // A # stands for what's lost.

@@ -1,4 +1,6 @@
 // Works out what the words around each list of places say about it.
+part series
+
 import ./flag { Flag, Span }
 import ./losses { Subject }
 import ./pagination
@@ -73,30 +75,35 @@ pub fn find(tokens: Tokens, lists: [PlaceList]) -> (List<Note>, List<Subject>, L
   place_ends = Set.of(lists.flat_map(list => list.places.map(place => place.end)))
   placed_nouns = Set.of(lists.flat_map(list => list.places.map(place => place.start)))
   var reader = Reader { tokens, place_ends, placed_nouns }
-  for list in lists {
-    if list.explains is none { reader.read_list(list.places) }
-  }
-
+  reader.read_lists(lists)
   for at in 0..tokens.count() { reader.read_unplaced_noun(at) }
   (reader.notes, reader.subjects, reader.flags)
 }
 
-fn Reader.read_list(edit self, places: [Place]) {
-  (start, last_end) = (places[0].start, places[places.size - 1].end)
-  is_in_parenthesis = @tokens.word(start - 1) == "(" and @tokens.word(last_end) == ")"
-  list_end = if is_in_parenthesis { last_end + 1 } else { last_end }
+fn Reader.is_in_parenthesis(self, places: [Place]) -> Bool {
+  @tokens.word(places[0].start - 1) == "(" and @tokens.word(places[places.size - 1].end) == ")"
+}
+
+fn Reader.end_of_list(self, places: [Place]) -> Int {
+  last_end = places[places.size - 1].end
+  if @is_in_parenthesis(places) { last_end + 1 } else { last_end }
+}
+
+fn Reader.read_list(edit self, places: [Place], is_in_lost_series: Bool) {
+  (start, list_end) = (places[0].start, @end_of_list(places))
   end = @tokens.after_parenthesis(list_end)
   lead = @lead_start(start)
   noun = @last_noun(lead, start)
   topic = @topic_of_list(lead, noun, places[0])
-  is_about_part = @names_a_part(lead, if topic is :leaf { start } else { noun else lead })
+  is_about_part = not is_in_lost_series
+    and @names_a_part(lead, if topic is :leaf { start } else { noun else lead })
   has_own_words = @is_prose(end)
   is_lack_before = not is_about_part and @leads_with_lack(lead, start, has_own_words)
   lack_after = @lack_word_after(list_end)
 
   span = @phrase(lead, end)
-  is_missing = is_lack_before or lack_after is not none and not is_about_part
-  if is_lack_before { @lack_ends.add(end) }
+  is_missing = is_in_lost_series or is_lack_before or lack_after is not none and not is_about_part
+  if is_lack_before or is_in_lost_series and lack_after is none { @lack_ends.add(end) }
   if lack_after is some(at) { @place_ends.add(at + 1) }
   var note = Note { topic, places, is_missing, count: none, span }
   if noun is some(at)
@@ -134,11 +141,15 @@ fn Reader.read_list(edit self, places: [Place]) {
   @notes.push(note)
 
   // In "frontispiece (A1)", the picture is a name for the leaf.
-  is_pictured_leaf = is_in_parenthesis and topic == :picture(:illustration)
+  is_pictured_leaf = @is_in_parenthesis(places) and topic == :picture(:illustration)
+  if is_pictured_leaf and note.is_missing {
+    @notes.push(Note { topic: :leaf, places, is_missing: true, count: none, span })
+  }
+
   @subjects.push(Subject {
     topic: if is_pictured_leaf { :leaf } else { topic },
     places,
-    is_settled: is_missing and not is_pictured_leaf or is_asked_about,
+    is_settled: is_missing or is_asked_about,
     start: if topic is :leaf or is_pictured_leaf { start } else { noun else start },
     end: list_end,
   })

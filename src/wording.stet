@@ -137,7 +137,7 @@ pub fn start_of_name(tokens: Tokens, leaf: Int) -> Int {
     } else if tokens.is_word(at - 1) {
       may_be_in_name(tokens, at - 1) and (has_words or not is_verb(word))
     } else {
-      word is "-" | "'" | "’" | "["
+      is_within_name(word)
     }
 
     if not is_in_name { return at }
@@ -146,6 +146,8 @@ pub fn start_of_name(tokens: Tokens, leaf: Int) -> Int {
     at -= 1
   }
 }
+
+pub fn is_within_name(mark: Str) -> Bool { mark is "-" | "[" | "'" | "‘" | "’" | "\"" | "“" | "”" }
 
 // "King" and "red" are too short to be taken for one.
 fn is_verb(word: Str) -> Bool {
@@ -157,10 +159,15 @@ const joining_words = [
   "including",
 ]
 
+const leaflike_parts = [
+  "flyleaf", "flyleaves", "endleaf", "endleaves", "endpaper", "pastedown", "wrapper", "notes",
+  "imprint",
+]
+
 fn may_be_in_name(tokens: Tokens, at: Int) -> Bool {
   not joining_words.has(tokens.word(at))
     and end_of_loss(tokens, at) is none
     and not is_state(tokens, at)
-    and not is_less_than_a_leaf(tokens, at)
+    and (not is_less_than_a_leaf(tokens, at) or is_among(tokens, at, leaflike_parts))
     and not turns_to_what_is_there(tokens, at)
 }
