@@ -127,8 +127,15 @@ test "nor is a plate, or a leaf that has only a name" {
 }
 
 test "a leaf that's clearly there keeps its box, whatever else is lost" {
-  loss = each("lacks title (A1)", "G4 was cut out", "wanting the ties", "corner of C3 missing")
+  loss = each(
+    "lacks title (A1)",
+    "G4 was cut out",
+    "wanting the ties",
+    "corner of C3 missing",
+    "spine missing",
+  )
   note = each(
+    "B2 torn",
     "title (B2) torn",
     "with a small tear to B2",
     "B2 lacking a corner",
