@@ -303,12 +303,12 @@ fn Reader.count_before(edit self, noun: Int) -> Count? {
 }
 
 // Whether the words from `lead` up to `start` say that what follows them is missing. In "lacks the
-// title, B2 torn", B2 has words of its own, and so isn't covered.
+// title, B2 torn", B2 has words of its own, and so isn't covered. Nor is it in "spine missing, B2".
 fn Reader.leads_with_lack(self, lead: Int, start: Int, has_own_words: Bool) -> Bool {
   for at in reverse lead..start {
     word = @tokens.word(at)
     if lack_words.has(word) and @tokens.word(at - 1) is not "often" | "usually" {
-      return @tokens.word(at - 1) is not "not" | "no"
+      return @tokens.word(at - 1) is not "not" | "no" and @tokens.word(at + 1) != ","
     }
 
     if parts.has(word) or word is "with" | "has" or word == "but" { return false }
