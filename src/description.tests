@@ -147,6 +147,13 @@ test "ranges, pairs and whole groups can be missing" {
   expect missing("Lacks gathering G") == "G1 G2 G3 G4"
 }
 
+test "the second leaf of a pair may have only its number" {
+  note = "Lacks G2 and 3 as usual. B4 and 9 wormed."
+  expect missing(note) == "G2 G3"
+  expect flagged("{octavo} {note}") == ["The formula has no leaf B9: B ends at B8."]
+  expect missing("Lacks A1 and 2 engraved plates.") == "A1"
+}
+
 test "a leaf that lacks something is still there" {
   note = each(
     "B2 lacking a corner.",
