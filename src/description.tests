@@ -77,6 +77,26 @@ test "a leaf that's named by its number alone is checked too" {
   expect flagged_words(each("B2.9 loose", "B2,9 loose", "B2/9", "B2, 9.", "B2 and 9 torn")) == ["9"]
 }
 
+type AnyWord = List<alphabet.Letter> where 1 <= it.size <= 8
+
+test "a number after a leaf is a leaf of its group, whatever word follows" (
+  number: SmallSize,
+  letters: AnyWord,
+) {
+  // The z keeps it from being a word for leaves, pages or pictures.
+  word = letters.map(letter => "{alphabet.capital(letter).lower_ascii()}").join("") + "z"
+  separator = each(", ", " and ", ", and ", " & ")
+  rest = each("", " with woodcuts", " have plates", " affecting the woodcuts", ", 2 maps")
+  expect flagged_words("G1{separator}{number} {word}{rest}.").is_empty() == (number <= 4)
+}
+
+test "a number that counts leaves, pages or pictures isn't a leaf" {
+  adjectives = each("", "other ", "blank ", "fine full-page engraved ", "torn ", "of the ")
+  noun = each("leaves", "blanks", "pages", "pp.", "plates", "maps", "woodcuts", "portraits")
+  described = Description.read("{octavo} Tear to G1{each(",", " and")} 9 {adjectives}{noun}.")
+  expect described.places.size == 1
+}
+
 test "groups, pages and stray terms are checked" {
   expect flagged_words("Gatherings C and H browned") == ["H"]
   expect flagged_words("Tear to pp. 3-4, 97 and p. ix.") == ["97", "p. ix"]
