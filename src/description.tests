@@ -91,7 +91,15 @@ test "a number after a leaf is a leaf of its group, whatever word follows" (
 }
 
 test "a number that counts leaves, pages or pictures isn't a leaf" {
-  adjectives = each("", "other ", "blank ", "fine full-page engraved ", "torn ", "of the ")
+  adjectives = each(
+    "",
+    "other ",
+    "blank ",
+    "fine full-page engraved ",
+    "engraved and folding ",
+    "torn ",
+    "of the ",
+  )
   noun = each("leaves", "blanks", "pages", "pp.", "plates", "maps", "woodcuts", "portraits")
   described = Description.read("{octavo} Tear to G1{each(",", " and")} 9 {adjectives}{noun}.")
   expect described.places.size == 1
@@ -114,8 +122,13 @@ test "a leaf and its pages have to agree" {
 
 test "ordinary prose isn't flagged" {
   expect flagged_words(
-    "8vo, 20x13 cm. Wing B1234; ESTC T5678. 2nd ed., title page 1750, last gathering a little loose. G4, 9 wormholes."
+    "8vo, 20x13 cm. Wing B1234; ESTC T5678. 2nd ed., title page 1750, last gathering a little loose. G4, 20 x 13 cm."
   ) == []
+}
+
+test "a number after a leaf is checked even if it counts something else" {
+  expect flagged_words("G4, 9 wormholes.") == ["9"]
+  expect flagged_words("G4 has 9 wormholes.") == []
 }
 
 type SmallSize = Int where 1 <= it <= 6
@@ -172,6 +185,7 @@ test "the second leaf of a pair may have only its number" {
   expect missing(note) == "G2 G3"
   expect flagged("{octavo} {note}") == ["The formula has no leaf B9: B ends at B8."]
   expect missing("Lacks A1 and 2 engraved plates.") == "A1"
+  expect missing("Lacks the blank (G2) and 3.") == "G2 G3"
 }
 
 test "a leaf that lacks something is still there" {

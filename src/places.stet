@@ -5,6 +5,7 @@ import ./formula
 import ./pagination { Page }
 import ./signature { Signature }
 import ./tokens { Tokens, is_digits }
+import ./wording
 
 // Each case has the first and the last of a range, which are the same if there's only one.
 pub type Target =
@@ -39,8 +40,8 @@ const citations = ["wing", "estc", "stc", "istc", "goff", "adams", "vd16", "shel
 
 const group_words = ["gathering", "gatherings", "quire", "quires", "group", "groups", "sig", "sigs"]
 
-// After a leaf, a bare number is another leaf if one of these follows, as in "B2 and 7 torn".
-const words_after_leaf = [
+// After a page, a bare number is another page if one of these follows, as in "pp. 3 and 7 torn".
+const words_after_place = [
   "and", "is", "are", "both", "blank", "lacking", "missing", "wanting", "torn", "loose", "stained",
   "foxed", "browned", "repaired", "soiled",
 ]
@@ -69,6 +70,16 @@ pub fn find(tokens: Tokens) -> List<PlaceList> {
     next = after_separator(tokens, tokens.after_parenthesis(place.end))
     changes_side = place.side is not none and side_of(tokens.word(next)) is not none
     open_lists[if changes_side { next + 1 } else { next }] = index
+
+    // A leaf's number, but not a year, goes on from "the blank (G2) and 3".
+    beyond = after_separator(tokens, place.end + 1)
+    is_small_number = tokens.is_number(beyond) and tokens.word(beyond).size <= 2
+    if tokens.word(place.end) == ")" and is_small_number and lists[index].explains is none {
+      if place.target is :leaves(..) and beyond > place.end + 1 {
+        _ = open_lists.get_or_insert(beyond, index)
+      }
+    }
+
     latest = place
     at = place.end
   }
@@ -111,13 +122,24 @@ fn read_target(tokens: Tokens, at: Int, previous: Target?) -> (Target, Int)? {
 
   is_continued = tokens.joins_leaves(at - 1)
     or not tokens.is_word(at + 1)
-    or words_after_leaf.has(tokens.word(at + 1))
+    or words_after_place.has(tokens.word(at + 1))
   match try previous {
-    :leaves(_, last) if is_continued => read_leaves(tokens, at, last.signature)
+    :leaves(_, last) if is_next_leaf(tokens, at, is_continued) =>
+      read_leaves(tokens, at, last.signature)
     :pages(..) if is_continued => read_pages(tokens, at)
     :groups(..) => read_groups(tokens, at)
     else => none
   }
+}
+
+// After a leaf and a comma or "and", any number is a leaf, unless it's a count or a size.
+fn is_next_leaf(tokens: Tokens, at: Int, is_continued: Bool) -> Bool {
+  if tokens.joins_leaves(at - 1) or tokens.word(at - 1) is not "," | "and" | "&" {
+    return is_continued
+  }
+
+  is_size = tokens.word(at + 1) is "x" | "cm" | "mm" | "inches"
+  not is_size and not wording.counts_leaves_or_pictures(tokens, at)
 }
 
 // Whether a word that looks like a leaf is a citation, or a size such as 20x13 cm.
@@ -185,7 +207,7 @@ fn split_side(word: Str) -> (Str, Bool) {
 fn read_groups(tokens: Tokens, at: Int) -> (Target, Int)? {
   if tokens.text(at) == "a"
       and tokens.is_word(at + 1)
-      and not words_after_leaf.has(tokens.word(at + 1)) {
+      and not words_after_place.has(tokens.word(at + 1)) {
     return none
   }
 
