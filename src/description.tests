@@ -16,6 +16,18 @@ test "each leaf needs two pages" {
     == ["The stated pages come to 106, which is 2 too many for 52 leaves (104 pages)."]
 }
 
+test "pages are checked however a dealer writes them" {
+  expect flagged("A-F8 G4. {each("[8], 90pp.", "pp. (8), 90.")}")
+    == ["The stated pages come to 98, which is 6 too few for 52 leaves (104 pages)."]
+  expect flagged("A-F8 G4. pp. xii, 92, [2 ads].")
+    == ["The stated pages come to 106, which is 2 too many for 52 leaves (104 pages)."]
+  expect flagged("A-F8 G4. pp. xii, 90, {each("[2 ads]", "[1, errata], [1, blank]")}.") == []
+
+  described = Description.read("A-F8 G4. pp. (8), 96. Tear to p. 1.")
+  expect described.flags == []
+  expect "{described.book.leaves[described.mentions[0].extent.first_leaf()].name}" == "A5"
+}
+
 test "the alphabet decides how long a range is" {
   expect flagged("A-Z4, pp. 184") == []
   expect flagged("A-Z4, pp. 208. Alphabet: omits none.") == []
