@@ -22,6 +22,29 @@ test "the usual ways to state 104 pages" {
   expect total(text) == 104
 }
 
+// A # stands for the number of pages.
+const spellings = [
+  "#",
+  "[#]",
+  "(#)",
+  "[# ads]",
+  "[#, blank]",
+  "[# pp. publisher's ads.]",
+  "(#, errata)",
+  "[#, list of plates]",
+]
+
+type Written { pages: Int where 1 <= it <= 400, spelling: u8 }
+type Statement = List<Written> where 1 <= it.size <= 5
+
+test "a statement comes to the sum of its parts, however each is written" (parts: Statement) {
+  list = parts
+    .map(part => spellings[part.spelling % spellings.size].replace("#", "{part.pages}"))
+    .join(each(", ", " + "))
+  text = each("pp. #.", "Pagination: #.", "# pp.", "#pp.", "London, 1750, #pp. Calf.")
+  expect total(text.replace("#", list)) == parts.sum(part => part.pages)
+}
+
 test "pages in a note aren't a statement" {
   text = each("tear to pp. 3-4", "B2 (pp. 3-4)", "pp. 3-4 torn", "16 pp. of advertisements", "p. 9")
   expect total(text) is none
