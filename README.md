@@ -41,7 +41,7 @@ A description is plain text. These parts of it are understood, and are colored t
 | Formula | `A-F8 G4`, `Collation: pi2 *4 [A]⁴ B-2C^8`, `A-M8/4` for sizes by turns, `²A-D8` for a second series |
 | As issued | `G4(-G4)` was cut out of every copy, `B8(±B2)` was replaced, and `B8(B3+1)` has an extra leaf |
 | Alphabet | `Alphabet: omits J, U, W.`, which is the default, or `Alphabet: omits none.` |
-| Pages | `pp. [8], viii, 96`, `[8], 96 pp.`, `Pagination: [1-2] 3-96`, `pp. 96 [i.e. 98]` |
+| Pages | `pp. [8], viii, 96`, `(8), 96pp.`, `pp. xii, 90, [1, blank], [1 errata]`, `Pagination: [1-2] 3-96`, `pp. 96 [i.e. 98]` |
 | Missing | `Lacks 3 leaves (A1, B2.7)`, `Lacks title (A1) and colophon (G4)`, `G4 missing`, `Lacks pp. 3-4`, `Lacks gathering C` |
 | Inserted | `Errata leaf inserted after G4`, `2 leaves inserted before B1` |
 | Pictures | `Frontispiece and 2 plates, facing B1 and p. 40`, `Woodcuts on C2, C3v`, `Lacks the map facing D1` |

@@ -126,6 +126,12 @@ test "groups, pages and stray terms are checked" {
   expect flagged("A2, pp. 8. Tear to p. 5")[1] == "Page 5 comes after the formula's last leaf."
 }
 
+test "a leaf or a loss in the label of some pages is still read" {
+  expect flagged("A-F8 G4. pp. 102, [2, G5 blank].")
+    == ["The formula has no leaf G5: G ends at G4."]
+  expect flagged("A-F8 G4. pp. 102, [2 ads, lacking].")[0].starts_with("Say which leaf is missing")
+}
+
 test "a leaf and its pages have to agree" {
   expect flagged_words("B2 (pp. 11-12), p. 96 (G4v) and A2 (p. [3]) torn") == []
   expect flagged("{octavo} B2 (pp. 13-14) torn")

@@ -1,7 +1,9 @@
 // The stated pages, such as "pp. [8], viii, 96", and the number that they give each page.
 import ./flag { Flag, Span }
 import ./tokens { Tokens }
+import ./places
 import ./roman
+import ./wording
 
 pub type PageNumber = Int where 1 <= it <= 999_999
 
@@ -90,7 +92,8 @@ pub fn extract(edit tokens: Tokens, edit flags: List<Flag>) -> Pagination? {
   var runs = List<Run>()
   for item in items {
     span = tokens.span(item.start, item.end)
-    tokens.blank_out(item.start, item.end)
+    check_label(tokens, item, edit flags)
+    blank_out(edit tokens, item)
     if item.to_run(span) is some(run) {
       runs.push(run)
     } else {
@@ -99,15 +102,54 @@ pub fn extract(edit tokens: Tokens, edit flags: List<Flag>) -> Pagination? {
     }
   }
 
-  end = items[items.size - 1].end
-  if is_page_word(tokens.word(end)) { tokens.blank_out(end, end + 1) }
-  Pagination { runs, span: tokens.span(items[0].start, end) }
+  Pagination { runs, span: tokens.span(items[0].start, items[items.size - 1].end) }
 }
 
-// A run as it's written, in the tokens from `start` up to `end`.
-type Item { first: Text?, last: Text, is_bracketed: Bool, start: Int, end: Int }
+// A label that may name a leaf, as in [2, G4 blank], is left to be read as a note.
+fn blank_out(edit tokens: Tokens, item: Item) {
+  if may_name_leaf(tokens, item) {
+    tokens.blank_out(item.start, item.end - item.label_size - 1)
+    tokens.blank_out(item.end - 1, item.end)
+  } else {
+    tokens.blank_out(item.start, item.end)
+  }
+
+  if is_page_word(tokens.word(item.end)) { tokens.blank_out(item.end, item.end + 1) }
+}
+
+fn may_name_leaf(tokens: Tokens, item: Item) -> Bool {
+  any at in item.end - item.label_size - 1..item.end - 1 {
+    tokens.word(at).bytes.any(byte => byte.is_digit()) or places.is_group_word(tokens.word(at))
+  }
+}
+
+fn check_label(tokens: Tokens, item: Item, edit flags: List<Flag>) {
+  has_loss = any at in item.start..item.end { wording.end_of_loss(tokens, at) is not none }
+  if has_loss and not may_name_leaf(tokens, item) {
+    message = `Say which leaf is missing, as in "lacks the blank G4".`
+    flags.push(Flag { span: tokens.span(item.start, item.end), message })
+  }
+}
+
+// A run as it's written, in the tokens from `start` up to `end`. Its label is the tokens before its
+// last, such as "ads" in [2 ads].
+type Item {
+  first: Text?,
+  last: Text,
+  is_bracketed: Bool,
+  label_size: Int = 0,
+  start: Int,
+  end: Int,
+}
 
 fn Item.is_count(self) -> Bool { @is_bracketed and @first is none }
+
+fn Item.may_be_year(self) -> Bool {
+  @first is none and @last.to_int() is some(number) and 1450 <= number <= 2100
+}
+
+// In [1 blank, 2 ads], the first item ends with the comma.
+fn Item.leaves_bracket_open(self, tokens: Tokens) -> Bool { tokens.word(@end - 1) is "," | ";" }
 
 fn Item.to_run(self, span: Span) -> Run? {
   last = try parse_page(@last)
@@ -140,7 +182,10 @@ fn find_unlabeled(tokens: Tokens) -> List<Item>? {
   var at = 0
   while at < tokens.count() {
     items = read_items(tokens, at)
-    at = items.last()?.end else (at + 1)
+
+    // If these aren't the statement, it may be within one of them, as in "1750 [104 pp.]".
+    labeled = items.first_where(item => item.label_size > 0)
+    at = labeled.map(item => item.start + 1) else (items.last()?.end else (at + 1))
     if not items.is_empty() {
       kept = without_other_numbers(tokens, items)
       if is_statement(tokens, kept) { return kept }
@@ -155,10 +200,12 @@ fn is_statement(tokens: Tokens, items: [Item]) -> Bool {
   (start, end) = (items[0].start, items[items.size - 1].end)
   has_prefix = tokens.word(start - 1) is "pp" | "pages"
   has_suffix = is_page_word(tokens.word(end))
-  if not has_prefix and not has_suffix { return false }
-  if items.size > 1 and items.any(item => item.is_count()) { return true }
+  if not has_prefix and not items.any(item => is_page_word(tokens.word(item.end))) { return false }
 
   before = if has_prefix { start - 2 } else { start - 1 }
+  is_lacked = wording.lack_words.has(tokens.word(before))
+  if items.size > 1 and items.any(item => item.is_count()) and not is_lacked { return true }
+
   is_in_note = tokens.is_word(if tokens.word(before) == "(" { before - 1 } else { before })
   not is_in_note and may_follow_statement(tokens, if has_suffix { end + 1 } else { end })
 }
@@ -174,9 +221,7 @@ fn may_follow_statement(tokens: Tokens, at: Int) -> Bool {
 // Drops the date from "1750, 96 pp.", and the 3 from "pp. 96, 3 plates".
 fn without_other_numbers(tokens: Tokens, take items: List<Item>) -> List<Item> {
   var kept = items
-  is_year =
-    kept[0].first is none and kept[0].last.to_int() is some(number) and 1450 <= number <= 2100
-  if kept.size > 1 and is_year and not is_page_word(tokens.word(kept[0].start - 1)) {
+  if kept.size > 1 and kept[0].may_be_year() and not is_page_word(tokens.word(kept[0].start - 1)) {
     _ = kept.remove(0)
   }
 
@@ -195,32 +240,95 @@ fn counts_something_else(tokens: Tokens, item: Item) -> Bool {
 
 fn read_items(tokens: Tokens, start: Int) -> List<Item> {
   var items = List<Item>(), at = start
-  while read_item(tokens, at) is some(item) {
-    at = tokens.after_parenthesis(item.end)
-    if tokens.word(at) is "," | "+" { at += 1 }
+  while read_item(tokens, at, items.last()) is some(item) {
+    at = if item.leaves_bracket_open(tokens) { item.end } else { start_of_next(tokens, item) }
     items.push(item)
   }
 
   items
 }
 
-fn read_item(tokens: Tokens, start: Int) -> Item? {
-  is_bracketed = tokens.word(start) == "["
-  head = if is_bracketed { start + 1 } else { start }
-  if not looks_like_page(tokens.word(head)) { return none }
-  is_range = tokens.word(head + 1) == "-" and looks_like_page(tokens.word(head + 2))
-  var tail = if is_range { head + 2 } else { head }
-  var end = tail + 1
-  if is_bracketed {
-    if tokens.word(end) != "]" { return none }
-    end += 1
-  } else if is_correction(tokens, end) {
-    tail = end + 5
-    end += 7
+// Passes over an aside in parentheses and a comma, and over the "pp." of "92 pp., [2 ads]".
+fn start_of_next(tokens: Tokens, item: Item) -> Int {
+  if is_page_word(tokens.word(item.end)) {
+    at = after_comma(tokens, item.end + 1)
+    goes_on = read_item(tokens, at, item) is some(next)
+      and next.is_count()
+      and not next.may_be_year()
+      and not tokens.is_word(
+        if is_page_word(tokens.word(next.end)) { next.end + 1 } else { next.end }
+      )
+    return if goes_on { at } else { item.end }
   }
 
+  if read_item(tokens, item.end, item) is not none { return item.end }
+  after_comma(tokens, tokens.after_parenthesis(item.end))
+}
+
+fn after_comma(tokens: Tokens, at: Int) -> Int {
+  if tokens.word(at) is "," | "+" { at + 1 } else { at }
+}
+
+fn read_item(tokens: Tokens, start: Int, previous: Item?) -> Item? {
+  is_within_bracket = previous is some(item) and item.leaves_bracket_open(tokens)
+  head = if tokens.word(start) is "[" | "(" { start + 1 } else { start }
+  if not looks_like_page(tokens.word(head)) { return none }
+  is_range = tokens.word(head + 1) == "-" and looks_like_page(tokens.word(head + 2))
+  tail = if is_range { head + 2 } else { head }
   first: Text? = if is_range { tokens.word(head) } else { none }
-  Item { first, last: tokens.word(tail), is_bracketed, start, end }
+  plain = Item { first, last: tokens.word(tail), is_bracketed: false, start, end: tail + 1 }
+  if head == start and not is_within_bracket {
+    if not is_correction(tokens, tail + 1) { return plain }
+    return Item { ..plain, last: tokens.word(tail + 6), end: tail + 8 }
+  }
+
+  label_size = try size_of_label(tokens, tail)
+  item = Item { ..plain, is_bracketed: true, label_size, end: tail + label_size + 2 }
+  if is_range and label_size > 0 or is_aside(tokens, item) { none } else { item }
+}
+
+// Returns how many tokens come between a number and its closing bracket, or the comma before the
+// next number. It's none if they make it a count of something other than pages.
+fn size_of_label(tokens: Tokens, number: Int) -> Int? {
+  if counts_other_things(tokens, number) { return none }
+  for at in number + 1..number + 16 {
+    word = tokens.word(at)
+    if word is "]" | ")" or word is "," | ";" and at > number + 1 and tokens.is_number(at + 1) {
+      return at - number - 1
+    }
+
+    if tokens.is_number(at) or word is "" | "[" | "(" | "\n" { break }
+  }
+
+  none
+}
+
+// It does in [2 folding plates] and [4 pp. of plates], but not in [2 list of plates].
+fn counts_other_things(tokens: Tokens, number: Int) -> Bool {
+  var at = number + 1
+  if is_page_word(tokens.word(at)) and tokens.word(at + 1) == "of" { at += 2 }
+  while tokens.is_word(at) and not wording.is_preposition(tokens.word(at)) {
+    if other_things.has(tokens.word(at)) { return true }
+    at += 1
+  }
+
+  false
+}
+
+const other_things = [
+  "leaf", "leaves", "ff", "ll", "plate", "plates", "map", "maps", "folding", "folded", "x", "cm",
+  "mm", "inches", "lines", "vols", "volumes", "parts",
+]
+
+// Whether these parentheses only remark on the pages, as in "104 (1750)" and "104 (2 torn)".
+fn is_aside(tokens: Tokens, item: Item) -> Bool {
+  if tokens.word(item.start) != "(" { return false }
+  label = tokens.word(after_comma(tokens, item.start + 2))
+  is_listed = not looks_like_page(tokens.word(item.start - 1))
+    and tokens.word(item.start - 1) is not "]" | ")"
+    and not (is_page_word(tokens.word(item.start - 1)) and tokens.is_number(item.start - 2))
+  is_of_pages = label is "ads" | "adverts" | "advertisements" | "errata" | "blank" | "index"
+  item.may_be_year() or item.label_size > 0 and not is_listed and not is_of_pages
 }
 
 // Whether the true number of a misnumbered last page is here, as in "96 [i.e. 98]".

@@ -45,6 +45,25 @@ test "a statement comes to the sum of its parts, however each is written" (parts
   expect total(text.replace("#", list)) == parts.sum(part => part.pages)
 }
 
+test "more ways to state 104 pages" {
+  text = each(
+    "[8], 96p.",
+    "pp.[8]96.",
+    "pp. (viii) 94 (2).",
+    "pp. xii, 90 (2 ads).",
+    "pp. xii, 90, [1 blank, 1 errata].",
+    "xii, 90pp., [2 ads].",
+    "Lacks pp. 3-4 (2). pp. 104.",
+  )
+  expect total(text) == 104
+}
+
+test "what's in brackets isn't always pages" {
+  aside = each("(1750)", "(52 leaves)", "(17 misnumbered 71)", "[2 folding plates]", "[20 x 13 cm]")
+  expect total(each("pp. 104 {aside}.", "pp. 104, {aside}.", "104pp. {aside}.")) == 104
+  expect total(each("8vo, (104 pp.)", "1750, [104pp.]", "London (1750), 104 pp.")) == 104
+}
+
 test "pages in a note aren't a statement" {
   text = each("tear to pp. 3-4", "B2 (pp. 3-4)", "pp. 3-4 torn", "16 pp. of advertisements", "p. 9")
   expect total(text) is none

@@ -38,7 +38,9 @@ pub data PlaceList { places: List<Place>, explains: Place? }
 // What follows one of these is a number in a catalog, as in "Wing B1234", and not a leaf.
 const citations = ["wing", "estc", "stc", "istc", "goff", "adams", "vd16", "shelfmark", "ref"]
 
-const group_words = ["gathering", "gatherings", "quire", "quires", "group", "groups", "sig", "sigs"]
+pub fn is_group_word(word: Str) -> Bool {
+  word is "gathering" | "gatherings" | "quire" | "quires" | "group" | "groups" | "sig" | "sigs"
+}
 
 // After a page, a bare number is another page if one of these follows, as in "pp. 3 and 7 torn".
 const words_after_place = [
@@ -112,7 +114,7 @@ fn read_target(tokens: Tokens, at: Int, previous: Target?) -> (Target, Int)? {
   word = tokens.word(at)
   is_title_page = tokens.word(at - 1) is "title" | "-" and word == "page"
   if pagination.is_page_word(word) and not is_title_page { return read_pages(tokens, at + 1) }
-  if group_words.has(word) and read_leaves(tokens, at + 1, none) is none {
+  if is_group_word(word) and read_leaves(tokens, at + 1, none) is none {
     return read_groups(tokens, at + 1)
   }
 

@@ -18,7 +18,7 @@ pub fn Tokens.new(text: Str) -> Tokens {
   var items = List<Token>(), start = 0
   while start < text.size {
     char = first_char(text[start..])
-    size = word_size(text[start..])
+    size = page_count_size(text[start..], items.last()) else word_size(text[start..])
     end = start + max(size, char.utf8_size())
     is_abbreviating =
       char == '.' and items.last() is some(last) and is_abbreviation(last, text[end..])
@@ -41,6 +41,20 @@ fn is_abbreviation(token: Token, after_stop: Str) -> Bool {
     and (token.text != "P" or starts_with_number(after_stop.trim_start()))
 }
 
+// Returns the size of the 90 in "90pp." or "90p.", which is a word by itself. After a word or a
+// hyphen, 2p is a signature.
+fn page_count_size(text: Str, previous: Token?) -> Size? {
+  size = text.skip(0, digits)
+  if size == 0 { return none }
+  rest = text[size..]
+  may_be_signature = previous is some(token) and (token.is_word or token.word == "-")
+  is_count = rest[..word_size(rest)].equals_no_case_ascii("pp")
+    or rest.starts_with("p.") and not may_be_signature
+  if is_count { size } else { none }
+}
+
+const digits = ascii_set("0123456789")
+
 fn first_char(text: Str) -> Char {
   for char in text.chars { return char }
   panic("the text is empty")
@@ -60,7 +74,7 @@ fn kind_of(char: Char) -> CharKind {
 }
 
 // Returns the size of the word that begins the text, or 0. A⁸B⁴ is two words, and the stars aren't
-// part of *B2*. The bracket in [A]4 doesn't end a word.
+// part of *B2*. The bracket in [A]4 doesn't end a word, but the one in [8]96 does.
 fn word_size(text: Str) -> Size {
   var has_letter = false, previous = CharKind.other
   for (at, char) in unicode.char_indices(text) {
@@ -69,7 +83,8 @@ fn word_size(text: Str) -> Size {
       :letter => previous is not :symbol and not (previous is :raised and has_letter)
       :symbol => not has_letter
       :digit | :raised => true
-      :other => at > 0 and char == ']' and starts_with_number(text[at + 1..])
+      :other =>
+        at > 0 and char == ']' and previous is not :digit and starts_with_number(text[at + 1..])
     }
 
     if not continues { return at }
@@ -142,6 +157,7 @@ fn split(text: Str) -> Text { Tokens.new(text).items.map(token => token.text).jo
 
 expect split("[A]⁴ B–F8,\r\npp. 96.") == "[|A^4|B|-|F8|,|\n|pp|96|."
 expect split("A⁸B⁴ ²A⁴ *B2* 2*3v χ1") == "A^8|B^4|^2A^4|*|B2|*|2*3v|χ1"
+expect split("[8]90pp. 2pp4, 96p. a-2p.") == "[|8|]|90|pp|2pp4|,|96|p|a|-|2p|."
 
 test "tokens are in order, and within the text" (text: Text) {
   var end = 0
