@@ -35,6 +35,18 @@ test "the alphabet decides how long a range is" {
   expect flagged("A-Z4, pp. 192").size == 1
 }
 
+test "no group drops out of the formula unflagged" {
+  described = Description.read("Collation: π2 A-Z8, 2A-2C8, 2D4. pp. 428.")
+  expect described.book.leaves.size == 214 and described.book.groups.size == 28
+  expect described.flags == []
+  expect flagged("Collation: A-F8 G4, H2 torn. pp. 104.")
+    == ["The formula has no leaf H2, and no group H."]
+
+  (text, group) = each(("Collation: (*)4 A-F8 G4.", "(*)4"), ("Collation: A-F8 (a)4.", "(a)4"))
+  expect Description.read(text).flags.map(flag => copy text[flag.span.start..flag.span.end])
+    == [group]
+}
+
 test "a description with no formula is flagged" {
   expect flagged("Calf, gilt.")[0].starts_with("There's no formula.")
 }

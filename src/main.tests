@@ -50,6 +50,8 @@ test "--checklist needs no terminal, and its exit code says whether anything is 
   expect main() == 0 and Stdout.out.contains("MISSING  G4")
   write("bees.txt", "A-F8 G4. Lacks G5.")
   expect main() == 1 and Stdout.out.contains("no leaf G5")
+  write("bees.txt", "Collation: (*)4 A-F8 G4.")
+  expect main() == 1
 }
 
 const save = "\x13"
