@@ -53,6 +53,38 @@ test "a term that can't be unfolded is flagged" {
   expect unfolded("A-B8/x") == "! A group can't have x leaves."
 }
 
+// A # stands for a letter.
+const plain_groups = ["#4", "#⁴", "[#]4", "#4(-#4)"]
+
+const odd_groups = [
+  "(*)4", "(#)4", "(#)⁴", "(#-Z)4", "(#)-(Z)4", "):(4", "&4", "[ ]2", "α4", "#b#4", "#*2", "[1]⁴",
+  "#-Z", "#",
+]
+
+type Written { is_odd: Bool, spelling: u8, has_comma: Bool }
+type Formula = List<Written> where 1 <= it.size <= 6
+
+test "each group that's written is unfolded, or else flagged where it stands" (parts: Formula) {
+  var text = "Collation:", unfolded_at = List<Int>(), odd_spans = List<Span>()
+  for at, part in parts {
+    spellings = if part.is_odd { odd_groups[..] } else { plain_groups[..] }
+    text.add(if part.has_comma and at > 0 { ", " } else { " " })
+    start = text.size
+    text.add(spellings[part.spelling % spellings.size].replace("#", "KMNOQR"[at..at + 1]))
+    if part.is_odd {
+      odd_spans.push(Span { start, end: text.size })
+    } else {
+      unfolded_at.push(start)
+    }
+  }
+
+  words = Tokens.new(text + each(".", ". Lacks K1.", ", pp. 96.", ""))
+  var flags = List<Flag>()
+  groups = expand(words, find(words), Alphabet.printers(), edit flags)
+  expect groups.map(group => group.span.start) == unfolded_at
+  expect flags.map(flag => flag.span) == odd_spans
+}
+
 test "a formula has up to 20,000 leaves" {
   expect unfolded("A-B10000") == "A10000 B10000"
   too_many = each("A-B10002", "A20001", "A99999999999999999999", "A-999Z8")
