@@ -134,6 +134,7 @@ test "groups, pages and stray terms are checked" {
   expect flagged_words("Tear to pp. 3-4, 97 and p. ix.") == ["97", "p. ix"]
   expect flagged_words("Leaf H 8 torn, c.1750.") == ["H 8"]
   expect flagged_words("Also H-K8.") == ["H-K8"]
+  expect flagged_words("Tear to (a)4.") == ["(a)4"]
   expect flagged("A2. Tear to p. 3") == ["A page is named, but no pages are stated."]
   expect flagged("A2, pp. 8. Tear to p. 5")[1] == "Page 5 comes after the formula's last leaf."
 }

@@ -1,6 +1,8 @@
 // Finds the formula in a description, and expands it into groups.
 import ./alphabet { Alphabet }
 import ./flag { Flag, Span }
+import ./odd_group
+import ./pagination
 import ./signature { Signature }
 import ./tokens { Tokens }
 
@@ -17,7 +19,8 @@ pub data Group { signature: Signature, size: GroupSize, span: Span }
 // One part of a formula, such as G4, A-F8 or A-Z8/4, whose groups have 8 and 4 leaves by turns.
 // It's made of the tokens from `start` up to `end`.
 pub data Term {
-  first: Signature,
+  // It's none for an odd group, such as (*)4, which can't be unfolded.
+  first: Signature?,
   last: Signature?,
   sizes: List<Text>,
   // A range or a raised number can't be the name of a leaf, as G4 can.
@@ -25,6 +28,8 @@ pub data Term {
   start: Int,
   end: Int,
 }
+
+fn Term.is_odd(self) -> Bool { @first is none }
 
 const labels = ["collation", "collates", "collating", "formula"]
 const formats = ["folio", "quarto", "octavo", "duodecimo", "4to", "8vo", "12mo", "16mo", "18mo"]
@@ -55,28 +60,46 @@ fn likelihood(tokens: Tokens, terms: [Term]) -> Int {
 
   // Without a colon, "signatures B2 and B3" begins a note.
   is_signatures = tokens.word(before) == "signatures" and tokens.word(before + 1) == ":"
-  if labels.has(tokens.word(before)) or is_signatures { return 3 }
-  if terms.any(term => term.is_unmistakable) { return 2 }
-  is_before_pages = tokens.word(end) == "," and tokens.word(end + 1) is "pp" | "["
-  if tokens.ends_sentence(before) and (tokens.ends_sentence(end) or is_before_pages) {
-    1
-  } else {
-    0
+  is_labeled = labels.has(tokens.word(before)) or is_signatures
+  if terms.all(term => term.is_odd()) {
+    return if is_labeled { 1 } else { 0 }
   }
+
+  if is_labeled { return 3 }
+  if terms.any(term => term.is_unmistakable) { return 2 }
+  if tokens.ends_sentence(before) and ends_formula(tokens, end) { 1 } else { 0 }
+}
+
+// Whether the sentence ends here, or goes on only to the pages.
+fn ends_formula(tokens: Tokens, at: Int) -> Bool {
+  if tokens.word(at) != "," { return tokens.ends_sentence(at) }
+  var next = at + 1
+  while pagination.looks_like_page(tokens.word(next)) or tokens.word(next) is "," | "(" | ")" {
+    next += 1
+  }
+
+  tokens.word(next) is "pp" | "["
 }
 
 // Reads terms for as long as they follow one another, passing over any notes in parentheses.
 fn read_run(tokens: Tokens, start: Int) -> List<Term> {
   var terms = List<Term>(), at = start, end = start
-  while read_term(tokens, at) is some(term) {
-    end = tokens.after_parenthesis(term.end)
-    at = if tokens.word(end) == "," { end + 1 } else { end }
+  while (read_term(tokens, at) else read_odd_term(tokens, at, terms.is_empty())) is some(term) {
+    is_before_odd = odd_group.end_of(tokens, term.end) is not none
+    end = if is_before_odd { term.end } else { tokens.after_parenthesis(term.end) }
     terms.push(term)
+    at = if joins_terms(tokens, end, terms) { end + 1 } else { end }
   }
 
   // H2 begins a note in "A-F8, H2 torn", and in "A-F8 G4, H2 (torn)", whose terms have no commas.
+  // It's a group in "A-F8 G4, H2." and "A-F8 G4, H2(-H2).".
+  final = terms.last() else return terms
   is_spaced = terms.any(term => term.start > start and tokens.word(term.start - 1) != ",")
-  if is_spaced or tokens.is_word(end) or tokens.word(end) is "&" | "-" {
+  is_finished = ends_formula(
+    tokens,
+    if tokens.word(end) is ")" | "'" | "\"" { end + 1 } else { end },
+  ) and (end == final.end or names_own_leaf(tokens, final, end))
+  if is_spaced and not is_finished or tokens.is_word(end) or tokens.word(end) is "&" | "-" {
     while terms.last() is some(last) and terms.size > 1 and may_begin_note(tokens, last) {
       _ = terms.pop()
     }
@@ -85,8 +108,32 @@ fn read_run(tokens: Tokens, start: Int) -> List<Term> {
   terms
 }
 
+// Only a comma does, but an odd group beyond some other mark mustn't be passed over. A plain one
+// there is flagged as a leaf.
+fn joins_terms(tokens: Tokens, at: Int, terms: [Term]) -> Bool {
+  if tokens.word(at) is not ";" | "\n" | "+" | "and" { return tokens.word(at) == "," }
+  odd_group.is_evident(tokens, at + 1)
+    or terms.all(term => term.is_odd() and odd_group.is_evident(tokens, term.start))
+}
+
+// Whether the parenthesis between a term and `end` names a leaf of that group.
+fn names_own_leaf(tokens: Tokens, term: Term, end: Int) -> Bool {
+  any at in term.end..end {
+    signature.parse_numbered(tokens.text(at)) is some((group, _)) and term.first == group
+  }
+}
+
+// After an ordinary word, as in "Vol. I, A-F8", only an evident one begins a formula.
+fn read_odd_term(tokens: Tokens, start: Int, is_first: Bool) -> Term? {
+  end = try odd_group.end_of(tokens, start)
+  before = tokens.word(start - 1)
+  is_in_prose = tokens.is_word(start - 1) and not labels.has(before) and not formats.has(before)
+  if is_first and is_in_prose and not odd_group.is_evident(tokens, start) { return none }
+  Term { first: none, last: none, sizes: [], is_unmistakable: false, start, end }
+}
+
 fn may_begin_note(tokens: Tokens, term: Term) -> Bool {
-  not term.is_unmistakable and tokens.word(term.start - 1) == ","
+  not term.is_unmistakable and not term.is_odd() and tokens.word(term.start - 1) == ","
 }
 
 pub fn read_term(tokens: Tokens, start: Int) -> Term? {
@@ -156,7 +203,7 @@ pub fn expand(
     groups.append(added)
   }
 
-  if terms.last() is some(last) and runs_into_prose(tokens, last) {
+  if terms.last() is some(last) and not last.is_odd() and runs_into_prose(tokens, last) {
     message = "Is this a group or a leaf? End the formula with a full stop or a comma."
     flags.push(Flag { span: tokens.span(last.start, last.end), message })
   }
@@ -178,14 +225,21 @@ pub fn too_many_leaves() -> Unusable {
 }
 
 fn groups_of(tokens: Tokens, term: Term, alphabet: Alphabet) -> List<Group> {
+  first = term.first else {
+    written = tokens.items[term.start..term.end].map(token => token.text).join("")
+    fail Unusable {
+      message: "{written} can't be unfolded. Write a group's letter or sign, and then its leaves, as in a4 or *4.",
+    }
+  }
+
   sizes = term.sizes.map(text => group_size(text))
   span = tokens.span(term.start, term.end)
-  last = term.last else return [Group { signature: term.first, size: sizes[0], span }]
-  signatures = signature.range(term.first, last, alphabet) catch reason {
+  last = term.last else return [Group { signature: first, size: sizes[0], span }]
+  signatures = signature.range(first, last, alphabet) catch reason {
     fail Unusable {
       message: match reason {
-        :backward => "The range {term.first}-{last} runs backward."
-        :unlike_ends => "A range can't run from {term.first} to {last}, which is of another kind."
+        :backward => "The range {first}-{last} runs backward."
+        :unlike_ends => "A range can't run from {first} to {last}, which is of another kind."
       },
     }
   }
@@ -222,8 +276,8 @@ fn doubts_about(
   alphabet: Alphabet,
 ) -> List<Text> {
   var doubts = List<Text>()
-  for end in [term.first, term.last else term.first] {
-    if end.letter() is some(letter) and not alphabet.has(letter) {
+  for named in [term.first, term.last] {
+    if named is some(end) and end.letter() is some(letter) and not alphabet.has(letter) {
       doubts.push_unique("The formula names {end}, but the alphabet omits that letter.")
     }
   }

@@ -53,6 +53,34 @@ test "a term that can't be unfolded is flagged" {
   expect unfolded("A-B8/x") == "! A group can't have x leaves."
 }
 
+test "an odd group is flagged whatever joins it to the formula" {
+  text = each("A2(a)4", "A2; (a)4", "(a)4; A2", "A2 and (a)4", "A2 (a) 4")
+  expect unfolded("Collation: {text}.").starts_with("A2 ! (a)4 can't be unfolded.")
+}
+
+test "what stands beside a formula isn't taken for an odd group" {
+  text = each(
+    "Collation:A-B8",
+    "8vo:A-B8",
+    "“A-B8”",
+    "Vol. I, A-B8",
+    "Item #12, A-B8",
+    "A⁸(±A1)B⁸",
+    "A-B8 [$4 signed]",
+    "A-B8 =16 leaves",
+    "A-B8 (8)24 pp.",
+    "A-B8, ii, viii, 22 pp.",
+    "A-B8, i-ii, 1-30 pp.",
+    "A-B8, ff. [16]",
+    "A-B8, c. 1750",
+    "A-B8, a fine copy",
+    "A-B8, STC2 1234",
+    "A-B8 +2 plates",
+    "A-B8, [B2-4] torn",
+  )
+  expect unfolded(text) == "A8 B8"
+}
+
 // A # stands for a letter.
 const plain_groups = ["#4", "#⁴", "[#]4", "#4(-#4)"]
 

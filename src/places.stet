@@ -2,6 +2,7 @@
 import ./book { LeafName }
 import ./flag { Span }
 import ./formula
+import ./odd_group
 import ./pagination { Page }
 import ./signature { Signature }
 import ./tokens { Tokens, is_digits }
@@ -14,7 +15,7 @@ pub type Target =
   | pages(Page, Page, is_bracketed: Bool)
   // Its number is too large for any book, or is page 0.
   | impossible
-  // It's written like a part of a formula, as A-F8 is.
+  // It's written like a part of a formula, as A-F8 and (a)4 are.
   | stray_term
 
 pub type Side = before | after | facing | between
@@ -112,6 +113,14 @@ fn read_target(tokens: Tokens, at: Int, previous: Target?) -> (Target, Int)? {
   }
 
   word = tokens.word(at)
+  if word == "("
+      and signature.parse(tokens.text(at + 1)) is not none
+      and tokens.word(at + 2) == ")" {
+    if tokens.touches(at + 3) and odd_group.end_of(tokens, at) is some(end) {
+      return (:stray_term, end)
+    }
+  }
+
   is_title_page = tokens.word(at - 1) is "title" | "-" and word == "page"
   if pagination.is_page_word(word) and not is_title_page { return read_pages(tokens, at + 1) }
   if is_group_word(word) and read_leaves(tokens, at + 1, none) is none {
