@@ -406,6 +406,20 @@ test "a missing plate has to be placed" {
   expect flagged_words("12 plates. Lacks 2 plates.") == ["Lacks 2 plates"]
 }
 
+test "a missing plate is flagged however it's counted" {
+  note = each(
+    "With 12 plates; lacks plate 7.",
+    "With 12 plates, one missing.",
+    "With 11 (of 12) plates.",
+  )
+  expect pictured(note) == "12 plates"
+  expect flagged("{octavo} {note}") == flagged("{octavo} With 12 plates, lacks 1 plate.")
+}
+
+test "a map is one map" {
+  expect pictured("With a folding map.") == "1 map" and flagged_words("With a folding map.") == []
+}
+
 test "an illustration can't be on a missing leaf" {
   expect flagged("{octavo} Woodcut on B2. Lacks B2.")
     == ["This illustration is on B2, which is missing."]
