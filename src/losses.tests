@@ -191,3 +191,35 @@ test "the question names the leaf and the word, and is asked only of a leaf that
   expect describe("G5 was cut out.").flags.map(flag => flag.message)
     == ["The formula has no leaf G5: G ends at G4."]
 }
+
+type Many = Int where 2 <= it <= 40
+type Few = Int where 1 <= it <= 3
+
+test "every way to count missing plates gives the whole count, and asks where they belong" (
+  lost: Few,
+  more: Many,
+) {
+  (total, kind) = (lost + more, each("plate", "map"))
+  spelled = each("{lost}", ["one", "two", "three"][lost - 1])
+  numbers = ["{kind} 2", "{kind}s 1 and 3", "{kind}s I-III"][lost - 1]
+  sentence = each(
+    "With {total} {kind}s, {spelled} missing.",
+    "With {total} engraved {kind}s by Hollar ({spelled} lacking).",
+    "With {total} {kind}s, of which {spelled} are wanting.",
+    "With {total} {kind}s; lacks {spelled}.",
+    "With {total} {kind}s; lacks {numbers}.",
+    "With {total} {kind}s, {numbers} missing.",
+    "With {more} (of {total}) folding {kind}s.",
+    "With {more} of {total} {kind}s.",
+    "With {more} {kind}s (of {total}).",
+    "Lacks {spelled} of the {total} {kind}s.",
+    "{spelled} of {total} {kind}s missing.",
+  )
+  described = describe(sentence)
+  expect described.pictures.plate_count() == total
+  expect described.flags.size == 1
+  expect described.flags[0].message.starts_with("Say where each missing {kind} belongs")
+
+  placed = describe("{sentence} Lacks the {kind}s facing {listed_leaves[..lost].join(", ")}.")
+  expect placed.flags == [] and placed.pictures.plate_count() == total
+}
