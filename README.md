@@ -44,7 +44,7 @@ A description is plain text. These parts of it are understood, and are colored t
 | Pages | `pp. [8], viii, 96`, `(8), 96pp.`, `pp. xii, 90, [1, blank], [1 errata]`, `Pagination: [1-2] 3-96`, `pp. 96 [i.e. 98]` |
 | Missing | `Lacks 3 leaves (A1, B2.7)`, `Lacks title (A1) and colophon (G4)`, `G4 missing`, `Lacks pp. 3-4`, `Lacks gathering C` |
 | Inserted | `Errata leaf inserted after G4`, `2 leaves inserted before B1` |
-| Pictures | `Frontispiece and 2 plates, facing B1 and p. 40`, `Woodcuts on C2, C3v`, `Lacks the map facing D1` |
+| Pictures | `Frontispiece and 2 plates, facing B1 and p. 40`, `Woodcuts on C2, C3v`, `Lacks the map facing D1`, `11 (of 12) plates`, `12 plates, one missing`, `Lacks plate 7` |
 | Other notes | `Tear to B2-4`, `gathering E browned`, and anything else that names a leaf, a group or a page |
 
 Part one note from the next with a semicolon or a full stop. NOTES.md has the finer rules.

@@ -142,8 +142,9 @@ fn Search.has_object(self, loss: Loss) -> Bool {
 
 const stand_ins = [
   "it", "this", "these", "they", "them", "which", "both", "all", "some", "several", "few", "a",
-  "the", "first", "last", "final", "no", "nos", "of", "and", "but", "is", "are", "was", "were",
-  "has", "have", "been", "now", "here", "since", "later", "copy", "in", "as", "usual",
+  "the", "first", "second", "third", "last", "final", "no", "nos", "pl", "number", "of", "and",
+  "but", "is", "are", "was", "were", "has", "have", "been", "now", "here", "since", "later", "copy",
+  "in", "as", "usual",
 ]
 
 // Whether the word's phrase names nothing of its own, as in "it was cut out" and "lacks the last".
@@ -156,8 +157,15 @@ fn Search.points_back(self, loss: Loss) -> Bool {
 
 fn Search.is_stand_in(self, at: Int) -> Bool {
   word = @tokens.word(at)
-  is_count = @tokens.is_number(at) or wording.number_words.has(word)
+  is_count = @tokens.is_number(at) or wording.number_words.has(word) or is_ordinal(word)
   not @owners.has(at) and (stand_ins.has(word) or is_count or word.ends_with("ly"))
+}
+
+fn is_ordinal(word: Str) -> Bool {
+  stem = word.strip_suffix("th") else return false
+  tokens.is_digits(stem)
+    or wording.number_words.has(stem)
+    or stem is "fif" | "eigh" | "nin" | "twelf"
 }
 
 // A `pause` parts two notes, unless the second only names a leaf, as in "lacks A1; G4".
@@ -242,7 +250,7 @@ fn Search.look_back(edit self, loss: Loss) {
     if at >= nearest { continue }
     has_paused = has_paused or stop is not none
     has_comma = has_comma or word == ","
-    has_and = has_and or @is_and(at)
+    has_and = has_and or @is_and(at) and not has_comma
 
     subject = copy @subjects[@owners.get(at) else continue]
     if at != subject.start or subject.end > nearest { continue }

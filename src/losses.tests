@@ -223,3 +223,25 @@ test "every way to count missing plates gives the whole count, and asks where th
   placed = describe("{sentence} Lacks the {kind}s facing {listed_leaves[..lost].join(", ")}.")
   expect placed.flags == [] and placed.pictures.plate_count() == total
 }
+
+test "a share of the plates isn't always a loss" {
+  sentence = each(
+    "With 12 (of 12) plates.",
+    "2 of the 12 plates slightly foxed.",
+    "2 of the 12 plates lacking a corner.",
+    "Tear to 2 of the 12 plates.",
+    "With 12 plates of 20 figures.",
+    "With 12 plates, one lacking a corner; plate 7 foxed.",
+  )
+  expect describe(sentence).flags == [] and describe(sentence).pictures.plate_count() == 12
+}
+
+test "plates that are lost by their numbers each have to be placed" {
+  expect describe("Lacks plate 7. Lacks plate 9. Lacks the plate facing B1.").flags.size == 2
+  expect describe("Lacks plate 7. Plate 7 missing. Lacks the plate facing B1.").flags == []
+}
+
+test "a loss among the plates that can't be counted is asked about" {
+  loss = each("lacks the seventh", "lacks pl. 7", "some missing", "plate 7 was cut out")
+  expect describe("With 12 plates; {loss}.").flags.size == 1
+}

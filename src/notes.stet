@@ -1,9 +1,9 @@
 // Works out what the words around each list of places say about it.
-part series
+part counts, series
 
 import ./flag { Flag, Span }
 import ./losses { Subject }
-import ./pagination
+import ./pagination { PageNumber }
 import ./places { Place, PlaceList, side_of }
 import ./tokens { Tokens }
 import ./wording { Topic, lack_words, number_words, prepositions, topic_of }
@@ -69,6 +69,8 @@ type Reader {
   lack_ends: Set<Int> = Set(),
   // The nouns that a list of places has accounted for.
   placed_nouns: Set<Int>,
+  // For each note such as "lacks plate 7", the numbers that it gives.
+  numbered_losses: Map<Size, List<Numbers>> = Map(),
 }
 
 pub fn find(tokens: Tokens, lists: [PlaceList]) -> (List<Note>, List<Subject>, List<Flag>) {
@@ -77,6 +79,7 @@ pub fn find(tokens: Tokens, lists: [PlaceList]) -> (List<Note>, List<Subject>, L
   var reader = Reader { tokens, place_ends, placed_nouns }
   reader.read_lists(lists)
   for at in 0..tokens.count() { reader.read_unplaced_noun(at) }
+  reader.count_numbered_losses()
   (reader.notes, reader.subjects, reader.flags)
 }
 
@@ -188,9 +191,16 @@ fn Reader.read_unplaced_noun(edit self, at: Int) {
   }
 
   topic = topic_of(@tokens.word(at)) else return
-  if @placed_nouns.has(at) or @is_adjective_here(at) { return }
+  if @is_adjective_here(at) { return }
+  if @share_at(at) is some(share) { return @read_share(topic, share) }
+  if @placed_nouns.has(at) { return }
 
-  end = if @tokens.word(at + 1) == "-" and @tokens.is_word(at + 2) {
+  count = @count_before(at)
+  may_have_numbers = count is none and topic is :picture(kind) and kind is not :frontispiece
+  (numbers, numbers_end) = if may_have_numbers { @numbers_after(at) } else { (List<Numbers>(), at) }
+  end = if not numbers.is_empty() {
+    numbers_end
+  } else if @tokens.word(at + 1) == "-" and @tokens.is_word(at + 2) {
     at + 3
   } else if @tokens.word(at + 1) == "page" {
     at + 2
@@ -199,7 +209,6 @@ fn Reader.read_unplaced_noun(edit self, at: Int) {
   }
 
   lead = @lead_start(at)
-  count = @count_before(at)
   is_lack_before =
     @leads_with_lack(lead, at, @is_prose(end)) and (count is not none or not @is_prose(end))
   is_denied = @tokens.word(at - 1) == "no"
@@ -211,6 +220,7 @@ fn Reader.read_unplaced_noun(edit self, at: Int) {
   }
 
   if is_missing or topic is :picture(_) {
+    if is_missing and not numbers.is_empty() { @numbered_losses[@notes.size] = numbers }
     is_included = @is_included(at)
     @notes.push(Note {
       topic,
@@ -220,6 +230,8 @@ fn Reader.read_unplaced_noun(edit self, at: Int) {
       is_included,
       span: @phrase(lead, end),
     })
+
+    if not is_missing and topic != :picture(:frontispiece) { @read_loss_after(topic, end) }
   } else if topic is :leaf and @has_any(lead, end + 1, insert_words) {
     @notes.push(Note { topic: :insertion, places: [], is_missing, count, span: @phrase(lead, end) })
   }
@@ -275,28 +287,6 @@ fn Reader.last_noun(self, lead: Int, start: Int) -> Int? {
   for at in reverse lead..start {
     if @tokens.word(at) == "and" and topic_of(@tokens.word(at - 1)) is not none { break }
     if topic_of(@tokens.word(at)) is not none { return at }
-  }
-
-  none
-}
-
-// Returns the 3 of "3 engraved folding plates".
-fn Reader.count_before(edit self, noun: Int) -> Count? {
-  if pagination.is_page_word(@tokens.word(noun)) { return none }
-  for at in reverse noun - 6..noun {
-    word = @tokens.word(at)
-    if word == "of" and @tokens.word(at - 1) is "leaf" | "leaves" { continue }
-    if number_words.find(word) is some(index) { return index + 1 }
-    if @tokens.is_number(at) {
-      if word.to_int() is some(number) and Count.of(number) is some(count) { return count }
-      @flags.push(Flag { span: @tokens.span(at, at + 1), message: "This count is too large." })
-      break
-    }
-
-    is_adjective = @tokens.is_word(at)
-      and not prepositions.has(word)
-      and word is not "and" | "other" | "further" | "more"
-    if not is_adjective and word is not "-" | "]" or lack_words.has(word) { break }
   }
 
   none

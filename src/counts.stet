@@ -1,0 +1,181 @@
+// The ways to count pictures, and to say how many of them are missing.
+part of notes
+
+// Returns the 3 of "3 engraved folding plates", and of "3 (of 4) plates".
+fn Reader.count_before(edit self, noun: Int) -> Count? {
+  if @share_at(noun) is some(share) { return share.taken }
+  at = try @find_count(noun)
+  count = @number_at(at)
+  if count is none {
+    @flags.push(Flag { span: @tokens.span(at, at + 1), message: "This count is too large." })
+  }
+
+  count
+}
+
+fn Reader.find_count(self, noun: Int) -> Int? {
+  if pagination.is_page_word(@tokens.word(noun)) { return none }
+  for at in reverse noun - 8..noun {
+    word = @tokens.word(at)
+    if at < noun - 6 and word != ")" and @tokens.word(at + 1) != ")" { break }
+    if word == "of" and @tokens.word(at - 1) is "leaf" | "leaves" { continue }
+    if word == ")" and @start_of_share(at - 1) is some(first) and @number_at(first) is not none {
+      continue
+    }
+
+    if number_words.has(word) or @tokens.is_number(at) { return at }
+
+    is_adjective = @tokens.is_word(at)
+      and not prepositions.has(word)
+      and word is not "and" | "other" | "further" | "more"
+    if not is_adjective and word is not "-" | "]" or lack_words.has(word) { break }
+  }
+
+  none
+}
+
+fn Reader.number_at(self, at: Int) -> Count? {
+  if number_words.find(@tokens.word(at)) is some(index) { return index + 1 }
+  if @tokens.is_number(at) { Count.of(try @tokens.word(at).to_int()) } else { none }
+}
+
+// Some pictures out of a total, as in "11 (of 12) plates", "2 of the 12 maps" or "11 plates (of
+// 12)". It's made of the tokens from `start` up to `end`.
+type Share { taken: Count, total: Count, start: Int, end: Int } where taken <= total
+
+fn Reader.share_at(self, noun: Int) -> Share? {
+  if topic_of(@tokens.word(noun)) is not some(:picture(_)) { return none }
+  near = try @find_count(noun)
+  (start, total_at, end) = if @start_of_share(near) is some(first)
+      and @number_at(first) is not none {
+    (first, near, noun + 1)
+  } else {
+    last = noun + try [2, 3, 4, 5].first_where(step => @start_of_share(noun + step) == noun)
+    (near, last, if @tokens.word(last + 1) is ")" | "]" { last + 2 } else { last + 1 })
+  }
+
+  // "2 plates of 6 figures" and "2 plates of 1750" aren't shares.
+  (taken, total) = (try @number_at(start), try @number_at(total_at))
+  is_other = total_at + 1 == end and (@is_prose(end) or total >= 1450)
+  if taken <= total and not is_other { Share { taken, total, start, end } } else { none }
+}
+
+// Returns the position of what comes before "of 12" or "only (out of the 12", given that of the 12.
+fn Reader.start_of_share(self, total: Int) -> Int? {
+  var at = if @tokens.word(total - 1) == "the" { total - 2 } else { total - 1 }
+  if @tokens.word(at) != "of" { return none }
+  at -= 1
+  while @tokens.word(at) is "out" | "(" | "[" | "," | "only" { at -= 1 }
+  at
+}
+
+// Makes a note of the total, and one of how many are missing.
+fn Reader.read_share(edit self, topic: Topic, share: Share) {
+  lead = @lead_start(share.start)
+  span = @phrase(lead, share.end)
+  is_about_part = @names_a_part(lead, share.start)
+  is_lost = @leads_with_lack(lead, share.start, false) or @lack_word_after(share.end) is not none
+
+  // "2 of the 12 plates are foxed" and "tear to 2 of 12 plates" don't say how many there are here.
+  has_with = @has_any(lead, share.start, ["with", "only"])
+  is_bracketed = @has_any(share.start, share.end, ["(", "["])
+  is_all_there_is = if wording.is_state(@tokens, share.end) {
+    has_with and is_bracketed
+  } else {
+    has_with or is_bracketed or not @is_prose(share.end)
+  }
+
+  lost = if is_about_part {
+    0
+  } else if is_lost {
+    share.taken
+  } else if is_all_there_is {
+    share.total - share.taken
+  } else {
+    0
+  }
+
+  is_included = @is_included(share.start)
+  @notes.push(Note { topic, places: [], is_missing: false, count: share.total, is_included, span })
+  if lost > 0 {
+    @notes.push(Note { topic, places: [], is_missing: true, count: lost, span })
+  }
+
+  @subjects.push(Subject {
+    topic,
+    places: [],
+    is_settled: lost > 0,
+    start: share.start,
+    end: share.end,
+  })
+}
+
+// Reads the "one missing" or "lacks 2" that may follow a picture's noun, which ends at `end`.
+fn Reader.read_loss_after(edit self, topic: Topic, end: Int) {
+  var at = end
+  while @is_prose(at) and @is_plain_word(at) { at += 1 }
+  if @tokens.word(at) is "," | "(" | ";" | "." | "—" { at += 1 }
+  while @tokens.word(at) is "but" | "of" | "which" { at += 1 }
+
+  is_led = lack_words.has(@tokens.word(at))
+  number = if is_led { at + 1 } else { at }
+  count = @number_at(number) else return
+  is_of_them =
+    @tokens.word(number + 1) == "of" and @tokens.word(number + 2) is "them" | "these" | "which"
+  after = if is_of_them { number + 3 } else { number + 1 }
+  if is_led and not @is_prose(after) or @lack_word_after(after) is not none {
+    @notes.push(Note { topic, places: [], is_missing: true, count, span: @phrase(at, after) })
+    @subjects.push(Subject { topic, places: [], is_settled: true, start: number, end: number + 1 })
+  }
+}
+
+fn Reader.is_plain_word(self, at: Int) -> Bool {
+  @number_at(at) is none
+    and not lack_words.has(@tokens.word(at))
+    and topic_of(@tokens.word(at)) is none
+    and not @placed_nouns.has(at)
+}
+
+// The first and last numbers of some pictures, as in "plates 3-5".
+type Numbers { first: PageNumber, last: PageNumber } where first <= last
+
+// Returns the numbers that follow a noun, as in "plate 7" or "plates III-V and IX", and their end.
+fn Reader.numbers_after(self, noun: Int) -> (List<Numbers>, Int) {
+  var found = List<Numbers>(), end = noun + 1, at = noun + 1
+  if @tokens.word(at) is "no" | "nos" {
+    at += if @tokens.word(at + 1) == "." { 2 } else { 1 }
+  }
+
+  while pagination.parse_page(@tokens.word(at)) is some(first) {
+    if wording.counts_leaves_or_pictures(@tokens, at) or @placed_nouns.has(at) { break }
+    other = if @tokens.word(at + 1) == "-" {
+      pagination.parse_page(@tokens.word(at + 2))
+    } else {
+      none
+    }
+
+    last = (other else first).number
+    found.push(Numbers { first: min(first.number, last), last: max(first.number, last) })
+    end = if other is none { at + 1 } else { at + 3 }
+    at = if @tokens.word(end) == "," { end + 1 } else { end }
+    if @tokens.word(at) is "and" | "&" { at += 1 }
+    if at == end { break }
+  }
+
+  (found, end)
+}
+
+// "Lacks plate 7. Lacks plate 9." is two plates, so each of those notes counts them all.
+fn Reader.count_numbered_losses(edit self) {
+  var lost = Map<Topic, Set<Numbers>>()
+  for note, numbers in @numbered_losses {
+    lost.get_or_insert(@notes[note].topic, Set()).extend(numbers)
+  }
+
+  for topic, all in lost {
+    count = Count.of(all.keys().sum(numbers => numbers.last - numbers.first + 1))
+    for note, _ in @numbered_losses {
+      if @notes[note].topic == topic { @notes[note].count = count }
+    }
+  }
+}
