@@ -25,7 +25,8 @@
 - A leaf that has only a name, such as the title, dedication or colophon, is asked about too. A leaf isn't asked about if another note says that it's missing.
 - Two notes about the same place are about the same plates or inserted leaves. For two in one place, write "2 plates after G4".
 - An inserted leaf is placed by a folded leaf and not by a page. It's named for the leaf before it, as B3+1 is, or A0+1 at the very front. A slip or a letter isn't a leaf.
-- Plates, maps and illustrations are counted separately, each by the first number that's given for it. They needn't be placed, but if some are, all must be. A frontispiece is one of the plates only after "including".
+- Plates, maps and illustrations are counted separately, each by the first number that's given for it. With no number, "a map" is one. They needn't be placed, but if some are, all must be. A frontispiece is one of the plates only after "including".
+- "11 (of 12) plates" is 12 with one missing, but "2 of the 12 plates foxed" loses none. A plate's number, as in "lacks plate 7", doesn't say where it belongs.
 - An illustration on a missing leaf is flagged.
 - Saving asks first if something else has changed the file. Printing replaces the last checklist without asking.
 - If a signal or a lost terminal ends the editor, unsaved text goes to a new NAME.unsaved-N.txt in the working folder, or failing that to standard error.

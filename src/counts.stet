@@ -39,6 +39,23 @@ fn Reader.number_at(self, at: Int) -> Count? {
   if @tokens.is_number(at) { Count.of(try @tokens.word(at).to_int()) } else { none }
 }
 
+// Whether a noun, which ends at `end`, tells of one picture. It doesn't in "tear to the map",
+// "plate 7", "a book plate" or "a woodcut portrait".
+fn Reader.is_single(self, lead: Int, noun: Int, end: Int) -> Bool {
+  (before, word) = (@tokens.word(noun - 1), @tokens.word(noun))
+  is_bookplate = before == "book" or before == "-" and @tokens.word(noun - 2) == "book"
+  is_adjective =
+    word == "woodcut" and @is_prose(end) and not wording.is_preposition(@tokens.word(end))
+  if word.ends_with("s") or end != noun + 1 or is_bookplate or is_adjective { return false }
+
+  for at in reverse lead..noun {
+    if @tokens.word(at) is "a" | "an" | "with" | "and" { return true }
+    if @tokens.word(at) == "no" or wording.is_preposition(@tokens.word(at)) { return false }
+  }
+
+  not @tokens.is_word(end)
+}
+
 // Some pictures out of a total, as in "11 (of 12) plates", "2 of the 12 maps" or "11 plates (of
 // 12)". It's made of the tokens from `start` up to `end`.
 type Share { taken: Count, total: Count, start: Int, end: Int } where taken <= total

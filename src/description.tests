@@ -420,6 +420,19 @@ test "a map is one map" {
   expect pictured("With a folding map.") == "1 map" and flagged_words("With a folding map.") == []
 }
 
+test "a picture without a number is one, unless another note counts or places its kind" {
+  (note, found) = each(
+    ("With an engraved plate and a large map of Kent.", "1 plate, 1 map"),
+    ("With folding map.", "1 map"),
+    ("Folding map.", "1 map"),
+    ("A plate is loose. With 12 plates.", "12 plates"),
+    ("With 12 plates, including a folding map.", "12 plates"),
+    ("With a folding map. Map facing B1.", "1 map@8"),
+    ("With a book plate and a woodcut portrait. No map. Tear to plate 7.", ""),
+  )
+  expect pictured(note) == found and flagged_words(note) == []
+}
+
 test "an illustration can't be on a missing leaf" {
   expect flagged("{octavo} Woodcut on B2. Lacks B2.")
     == ["This illustration is on B2, which is missing."]

@@ -19,6 +19,8 @@ pub data Note {
   count: Count?,
   // Whether it follows "including", and so is part of an earlier count.
   is_included: Bool = false,
+  // Whether it tells of one picture without a number, as "with a folding map" does.
+  is_single: Bool = false,
   // The whole phrase, from one punctuation mark to the next.
   span: Span,
 }
@@ -228,6 +230,7 @@ fn Reader.read_unplaced_noun(edit self, at: Int) {
       is_missing,
       count,
       is_included,
+      is_single: not is_missing and count is none and @is_single(lead, at, end),
       span: @phrase(lead, end),
     })
 

@@ -121,7 +121,12 @@ fn check_total(kind: Picture, notes: [Note], sites: [Site], edit flags: List<Fla
 
   total = totals.first_where(
     note => not note.is_missing and not note.is_included and note.count is not none
-  ) else return 0
+  ) else {
+    // "A map" is one, unless a number or a place says more.
+    is_single = totals.any(note => note.is_single and not note.is_included)
+    return if is_single and counted.is_empty() { 1 } else { 0 }
+  }
+
   stated = total.count else return 0
   placed = counted.sum(site => site.count)
 
