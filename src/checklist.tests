@@ -64,6 +64,17 @@ test "each leaf is listed once with its two pages, and has a box unless it's mis
   for at, row in rows { expect "{row} ".starts_with("{expected[at]} ") }
 }
 
+fn notes_on(text: Str, name: Str) -> List<Text> {
+  found = entries(Description.read(text)).filter(entry => "{entry.name}" == name)
+  found[0].notes
+}
+
+test "a note is quoted with whole parentheses" {
+  listed = "Collation: A-F8 G4. Lacks title (A1), dedication (A2) and colophon (G4)."
+  expect notes_on(listed, "G4") == ["dedication (A2) and colophon (G4)"]
+  expect notes_on("Collation: A-F8 G4 (G4 blank).", "G4") == ["G4 blank"]
+}
+
 test "control characters in the description don't reach the printer" {
   expect not checklist_of("\x1b[2J title\nA4 (\x1b) B4. Tear \x1b to A1.").contains("\x1b")
 }
