@@ -95,6 +95,30 @@ test "any jumble of a dealer's words can be read and printed" (choices: List<u8>
   expect format(described).ends_with(ending)
 }
 
+fn has_whole_parentheses(note: Str) -> Bool {
+  var depth = 0
+  for char in note.chars {
+    if char == '(' { depth += 1 }
+    if char == ')' { depth -= 1 }
+    if depth < 0 { return false }
+  }
+
+  depth == 0
+}
+
+const note_parts = [
+  "(", ")", "(A1)", "B2", "(B3 torn)", ",", ";", ".", "\n", "and", "lacks", "title", "blank",
+  "plate facing C1", "frontispiece",
+]
+
+test "no note has half of a pair of parentheses, whatever was typed" (choices: List<u8>) {
+  typed = choices.map(choice => note_parts[choice % note_parts.size]).join(" ")
+  described = Description.read("Collation: A-C4{each("", ".")} {typed}")
+  expect entries(described).all(entry => entry.notes.all(note => has_whole_parentheses(note)))
+  expect described.pictures.plates()
+    .all(site => has_whole_parentheses(plate_row(described, site)[4]))
+}
+
 test "a description can be read at every stage of being typed" {
   text = """
     Alphabet: omits J, U. Collation: [A]4 B-D8/4 E4(-E4, E2+1). Pp. [8], iv, 1-42 [i.e. 44].
