@@ -28,5 +28,6 @@
 - Plates, maps and illustrations are counted separately, each by the first number that's given for it. With no number, "a map" is one. They needn't be placed, but if some are, all must be. A frontispiece is one of the plates only after "including".
 - "11 (of 12) plates" is 12 with one missing, but "2 of the 12 plates foxed" loses none. A plate's number, as in "lacks plate 7", doesn't say where it belongs.
 - An illustration on a missing leaf is flagged.
+- A note is quoted with both of a pair of parentheses, or neither. One that I typed without its partner is left out.
 - Saving asks first if something else has changed the file. Printing replaces the last checklist without asking.
 - If a signal or a lost terminal ends the editor, unsaved text goes to a new NAME.unsaved-N.txt in the working folder, or failing that to standard error.

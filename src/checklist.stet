@@ -47,7 +47,19 @@ fn says_something(described: Description, mention: Mention) -> Bool {
 const parentheses = ascii_set("()")
 
 fn quote_all(described: Description, phrases: [Span]) -> List<Text> {
-  Set.of(phrases).map(phrase => copy described.quote(phrase))
+  Set.of(phrases).map(phrase => without_half_pairs(described.quote(phrase)))
+}
+
+// A phrase has both of a pair of parentheses or neither, but she may have typed only one.
+fn without_half_pairs(phrase: Str) -> Text {
+  var kept = List<Char>(), open = List<Size>()
+  for char in phrase.chars {
+    if char == '(' { open.push(kept.size) }
+    if char != ')' or open.pop() is not none { kept.push(char) }
+  }
+
+  for at in reverse open { _ = kept.remove(at) }
+  kept.map(char => "{char}").join("")
 }
 
 // Such as "Plate", "2 maps" or "3 plates, 1 missing".

@@ -73,6 +73,8 @@ test "a note is quoted with whole parentheses" {
   listed = "Collation: A-F8 G4. Lacks title (A1), dedication (A2) and colophon (G4)."
   expect notes_on(listed, "G4") == ["dedication (A2) and colophon (G4)"]
   expect notes_on("Collation: A-F8 G4 (G4 blank).", "G4") == ["G4 blank"]
+  expect notes_on("A4. Lacks A1 (A2 torn; A3 stained).", "A2") == ["Lacks A1 (A2 torn; A3 stained)"]
+  expect notes_on("A4. Tear to A2 (small.", "A2") == ["Tear to A2 small"]
 }
 
 test "control characters in the description don't reach the printer" {

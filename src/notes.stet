@@ -62,6 +62,7 @@ const links = [
 
 type Reader {
   tokens: read Tokens,
+  partners: Map<Int, Int>,
   notes: List<Note> = [],
   subjects: List<Subject> = [],
   flags: List<Flag> = [],
@@ -78,7 +79,7 @@ type Reader {
 pub fn find(tokens: Tokens, lists: [PlaceList]) -> (List<Note>, List<Subject>, List<Flag>) {
   place_ends = Set.of(lists.flat_map(list => list.places.map(place => place.end)))
   placed_nouns = Set.of(lists.flat_map(list => list.places.map(place => place.start)))
-  var reader = Reader { tokens, place_ends, placed_nouns }
+  var reader = Reader { tokens, partners: tokens.partners(), place_ends, placed_nouns }
   reader.read_lists(lists)
   for at in 0..tokens.count() { reader.read_unplaced_noun(at) }
   reader.count_numbered_losses()
@@ -364,17 +365,23 @@ fn Reader.is_prose(self, at: Int) -> Bool {
   @tokens.is_word(at) and not links.has(@tokens.word(at))
 }
 
-// Widens the tokens from `start` up to `end` to the punctuation on each side.
+// Widens the tokens from `start` up to `end` to the punctuation on each side. It takes in both of a
+// pair of parentheses, or neither.
 fn Reader.phrase(self, start: Int, end: Int) -> Span {
   var first = start, after = end
+  for at in start..end { first = min(first, @partner(at)) }
   while not @tokens.ends_sentence(first - 1) and @tokens.word(first - 1) is not "," | "(" {
-    first -= 1
+    first = @partner(first - 1)
   }
 
+  if @tokens.word(first) == "," or @partner(first) >= end { first += 1 }
+  for at in first..end { after = max(after, @partner(at) + 1) }
   while not @tokens.ends_sentence(after) and @tokens.word(after) is not "," | ")" {
-    after = max(after + 1, @tokens.after_parenthesis(after))
+    after = @partner(after) + 1
   }
 
-  if @tokens.word(first) == "," { first += 1 }
   @tokens.span(first, after)
 }
+
+// Any token but a paired parenthesis is its own partner.
+fn Reader.partner(self, at: Int) -> Int { @partners.get(at) else at }

@@ -146,6 +146,21 @@ pub fn Tokens.after_parenthesis(self, at: Int) -> Int {
   at
 }
 
+// For each parenthesis that's closed on its own line, the position of the other of its pair.
+pub fn Tokens.partners(self) -> Map<Int, Int> {
+  var partners = Map<Int, Int>(), open = List<Int>()
+  for at, token in @items {
+    if token.word == "(" { open.push(at) }
+    if token.word == "\n" { open.clear() }
+    if token.word == ")" and open.pop() is some(first) {
+      partners[first] = at
+      partners[at] = first
+    }
+  }
+
+  partners
+}
+
 // Turns tokens that have been understood into full stops, so that no later reader takes them again.
 pub fn Tokens.blank_out(edit self, first: Int, end: Int) {
   for at in first..end {
