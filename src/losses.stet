@@ -23,8 +23,10 @@ type Search {
   subjects: List<Subject> = [],
   // For each token that names a subject or one of its places, which subject that is.
   owners: Map<Int, Size> = Map(),
-  doubts: Map<Span, Doubt> = Map(),
 }
+
+// By their spans, so that nothing is asked about twice.
+type Doubts = Map<Span, Doubt>
 
 pub fn find_doubts(tokens: Tokens, subjects: [Subject], formula: Span?) -> List<Doubt> {
   var search = Search { tokens, formula }
@@ -32,13 +34,16 @@ pub fn find_doubts(tokens: Tokens, subjects: [Subject], formula: Span?) -> List<
     if not search.is_only_a_name(subject) { search.add(subject) }
   }
 
+  var doubts: Doubts = Map()
   for at in 0..tokens.count() {
     loss = search.loss_at(at) else continue
-    search.look_ahead(loss)
-    if not search.has_object(loss) { search.look_back(loss) }
+    search.look_ahead(loss, edit doubts)
+    if not search.has_object(loss) and not search.is_denied(loss) {
+      search.look_back(loss, edit doubts)
+    }
   }
 
-  search.doubts.values()
+  doubts.values()
 }
 
 fn Search.add(edit self, subject: Subject) {
@@ -89,17 +94,17 @@ fn Search.is_wordlike(self, at: Int) -> Bool {
   @tokens.is_word(at) or wording.is_within_name(@tokens.word(at))
 }
 
-// Returns the word of loss that's here, unless it's denied or is about other copies.
+// Returns the word of loss that's here, unless it's denied or is about other copies. A denial with
+// an exception, as in "none missing but G4", is a loss of what follows.
 fn Search.loss_at(self, at: Int) -> Loss? {
-  end = try end_of_loss(@tokens, at)
-  loss = Loss { start: at, end }
-  if @is_denied(loss) or @is_about_other_copies(loss) { none } else { loss }
+  loss = Loss { start: at, end: try end_of_loss(@tokens, at) }
+  next = @tokens.word(if @tokens.word(loss.end) == "," { loss.end + 1 } else { loss.end })
+  has_exception = next is "except" | "but" | "save" | "apart" | "other" | "besides"
+  if @is_denied(loss) and not has_exception or @is_about_other_copies(loss) { none } else { loss }
 }
 
-// It is in "not lacking" and "no leaves are missing", but not in "none missing except G4".
+// It is in "not lacking" and "no leaves are missing".
 fn Search.is_denied(self, loss: Loss) -> Bool {
-  next = @tokens.word(if @tokens.word(loss.end) == "," { loss.end + 1 } else { loss.end })
-  if next is "except" | "but" | "save" | "apart" | "other" | "besides" { return false }
   var at = loss.start - 1
   while @tokens.word(at) is "is" | "are" | "any" { at -= 1 }
   if topic_of(@tokens.word(at)) is not none or is_less_than_a_leaf(@tokens, at) { at -= 1 }
@@ -130,14 +135,17 @@ fn Search.has_object(self, loss: Loss) -> Bool {
   if next == ":" or word is "loss" | "complete" | "minus" | "sans" { return true }
   if not lack_words.has(word) or @points_back(loss) { return false }
   if not word.ends_with("ing") { return @is_wordlike(loss.end) }
-  if next is "the" | "a" | "an" | "its" { return true }
+  next is "the" | "a" | "an" | "its" or @first_thing_after(loss) is not none
+}
 
+// Returns the position of "corner" in "missing lower corner", or of G4 in "missing blank G4".
+fn Search.first_thing_after(self, loss: Loss) -> Int? {
   for at in loss.end..loss.end + nearby {
-    if @owners.has(at) or is_less_than_a_leaf(@tokens, at) { return true }
+    if @owners.has(at) or is_less_than_a_leaf(@tokens, at) { return at }
     if @ends_name(at) { break }
   }
 
-  false
+  none
 }
 
 const stand_ins = [
@@ -196,10 +204,15 @@ fn Search.is_in_formula(self, at: Int) -> Bool {
 // which nothing is said, or only to something that's said to be lost too.
 type Reach = list | phrase | bare_leaf | echo
 
-fn Search.look_ahead(edit self, loss: Loss) {
+fn Search.look_ahead(self, loss: Loss, edit doubts: Doubts) {
   // A list follows in "missing are A1 and G4" and "nothing missing but A1 and G4".
   leads_on = not @ends_name(loss.end) or @tokens.word(loss.end) == "but"
   var reach: Reach = if @has_object(loss) or leads_on { :list } else { :phrase }
+
+  // "With loss of text" doesn't begin a list.
+  is_slight = @tokens.word(loss.start) == "loss"
+    and @first_thing_after(loss) is some(thing)
+    and not @owners.has(thing)
   var depth = 0, is_first = true
   for at in loss.end..@tokens.count() {
     word = @tokens.word(at)
@@ -209,13 +222,14 @@ fn Search.look_ahead(edit self, loss: Loss) {
     if depth < 0 or stop == :full { break }
     if depth == 0 {
       if @loss_at(at) is not none { break }
-      ends_phrase = reach is :phrase and @is_and(at) or reach is :phrase | :echo and word == ","
+      ends_phrase =
+        reach is :phrase and @is_and(at) or (is_slight or reach is :phrase | :echo) and word == ","
       if stop is not none or ends_phrase { reach = :bare_leaf }
       if wording.turns_to_what_is_there(@tokens, at) { reach = :echo }
       if word == "," { is_first = false }
     }
 
-    subject = copy @subjects[@owners.get(at) else continue]
+    subject = @subjects[@owners.get(at) else continue]
     if at != subject.start { continue }
     is_reached = match reach {
       :list | :phrase => true
@@ -223,12 +237,15 @@ fn Search.look_ahead(edit self, loss: Loss) {
       :echo => @is_echo(subject)
     }
 
-    if is_reached and not @has_own_note(subject) { @doubt(subject, subject.places, loss) }
+    if is_reached and not @has_own_note(subject) {
+      @doubt(subject, subject.places, loss, edit doubts)
+    }
+
     if @is_echo(subject) { reach = :list }
 
     // "Lacks the corner of B2 and G4" may have lost all of G4.
     if reach is :list and is_first and subject.places.size > 1 and @holds_one_part(subject) {
-      @doubt(subject, subject.places[1..], loss)
+      @doubt(subject, subject.places[1..], loss, edit doubts)
     }
 
     is_first = false
@@ -236,23 +253,24 @@ fn Search.look_ahead(edit self, loss: Loss) {
 }
 
 // The word is about the nearest thing before it, and perhaps about others in a list with that.
-fn Search.look_back(edit self, loss: Loss) {
-  (nearest, is_small) = @find_nearest(loss) else return
-  var depth = 0, has_and = false, has_comma = false, has_paused = false
+fn Search.look_back(self, loss: Loss, edit doubts: Doubts) {
+  (nearest, is_small) = @find_nearest(loss, edit doubts) else return
+  var depth = 0, is_aside = false, has_and = false, has_comma = false, has_paused = false
   for at in reverse 0..loss.start {
     word = @tokens.word(at)
     stop = @stop_at(at, loss)
     if word == ")" { depth += 1 }
 
     // The word is kept within a parenthesis only if what it's about is there too.
+    if word == "(" and depth == 0 { is_aside = true }
     if word == "(" and (depth > 0 or at < nearest) { depth -= 1 }
-    if depth < 0 or stop == :full or depth == 0 and @loss_at(at) is not none { break }
+    if depth < 0 or stop == :full or (depth == 0 or is_aside) and @loss_at(at) is not none { break }
     if at >= nearest { continue }
     has_paused = has_paused or stop is not none
     has_comma = has_comma or word == ","
     has_and = has_and or @is_and(at) and not has_comma
 
-    subject = copy @subjects[@owners.get(at) else continue]
+    subject = @subjects[@owners.get(at) else continue]
     if at != subject.start or subject.end > nearest { continue }
     is_reached = if has_paused or not has_and {
       not is_small and @is_bare_leaf(subject)
@@ -260,13 +278,15 @@ fn Search.look_back(edit self, loss: Loss) {
       not has_comma or not (@has_words_after(subject) or @is_said_to_be_there(subject))
     }
 
-    if is_reached and not @has_own_note(subject) { @doubt(subject, subject.places, loss) }
+    if is_reached and not @has_own_note(subject) {
+      @doubt(subject, subject.places, loss, edit doubts)
+    }
   }
 }
 
 // Finds what comes last before a word of loss, and doubts it unless it's less than a leaf. Returns
 // the position of its last token, and whether it is less.
-fn Search.find_nearest(edit self, loss: Loss) -> (Int, Bool)? {
+fn Search.find_nearest(self, loss: Loss, edit doubts: Doubts) -> (Int, Bool)? {
   var depth = 0, has_comma = false, is_aside = false, may_cross_stop = @points_back(loss)
   for at in reverse 0..loss.start {
     word = @tokens.word(at)
@@ -278,26 +298,26 @@ fn Search.find_nearest(edit self, loss: Loss) -> (Int, Bool)? {
     if word == "," { has_comma = true }
     if depth == 0 and not has_comma and is_less_than_a_leaf(@tokens, at) { return (at, true) }
 
-    subject = copy @subjects[@owners.get(at) else continue]
+    subject = @subjects[@owners.get(at) else continue]
     if depth > 0 and subject.end <= at + 1 { continue }
     is_small = not has_comma and not is_aside and @small_thing_on(subject) is not none
-    if not is_small { @doubt(subject, subject.places, loss) }
+    if not is_small { @doubt(subject, subject.places, loss, edit doubts) }
     return (at, is_small)
   }
 
   none
 }
 
-fn Search.doubt(edit self, subject: Subject, places: [Place], loss: Loss) {
-  if subject.is_settled { return }
+fn Search.doubt(self, subject: Subject, places: [Place], loss: Loss, edit doubts: Doubts) {
+  if subject.is_settled or places.first() is some(first) and doubts.has(first.span) { return }
   word = @tokens.span(loss.start, loss.end)
   if subject.topic is :leaf and not places.is_empty() {
     for place in places {
-      @doubts[place.span] = Doubt { topic: :leaf, place, span: place.span, word }
+      doubts[place.span] = Doubt { topic: :leaf, place, span: place.span, word }
     }
   } else {
     span = @tokens.span(subject.start, subject.end)
-    @doubts[span] = Doubt { topic: subject.topic, place: none, span, word }
+    doubts[span] = Doubt { topic: subject.topic, place: none, span, word }
   }
 }
 
@@ -348,14 +368,13 @@ fn Search.holds_one_part(self, subject: Subject) -> Bool {
   at = @small_thing_on(subject) else return false
   wording.is_part(@tokens, at)
     and not @tokens.word(at).ends_with("s")
-    and @tokens.word(at) != "text"
+    and @tokens.word(at) is not "text" | "letter" | "word" | "line"
 }
 
 // Returns where the words that lead up to a subject begin.
 fn Search.lead_start(self, subject: Subject) -> Int {
   var at = if @tokens.word(subject.start - 1) == "(" { subject.start - 1 } else { subject.start }
   while @is_wordlike(at - 1) and not @is_and(at - 1) and not @owners.has(at - 1) { at -= 1 }
-
   at
 }
 
@@ -376,7 +395,8 @@ fn Search.is_said_to_be_there(self, subject: Subject) -> Bool {
 
 // Whether these are leaves of which nothing is said, apart from their name.
 fn Search.is_bare_leaf(self, subject: Subject) -> Bool {
-  has_words_before = wording.start_of_name(@tokens, subject.start) > @lead_start(subject)
+  lead = @lead_start(subject)
+  has_words_before = wording.start_of_name(@tokens, subject.start, lead) > lead
   is_leaf = subject.topic is :leaf and not subject.places.is_empty()
   is_leaf and not has_words_before and not @has_words_after(subject)
 }

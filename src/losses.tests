@@ -169,6 +169,9 @@ test "a loss that's clear isn't asked about" {
     "B2 torn with loss of a few letters.",
     "Tear to B2, with no loss of text.",
     "B2 (corner missing).",
+    "Wormed, with the loss of one letter on B2, G4 blank.",
+    "G4 not missing but misbound.",
+    "No plates missing, but B2 torn.",
     "Lacks the corners of B2 and B3.",
     "Name cut out of the title (A1).",
     "Tear to B2; dust sheet missing.",

@@ -24,7 +24,7 @@ fn Reader.read_lists(edit self, lists: [PlaceList]) {
 // Its start reaches back over one comma, and over names with no leaf, but not past `floor`.
 fn Reader.member_of(self, places: [Place], floor: Int) -> Member {
   first = places[0].start
-  var start = wording.start_of_name(@tokens, first)
+  var start = wording.start_of_name(@tokens, first, floor)
   var has_separator = false, has_and = false, has_comma = false
   while start > floor {
     word = @tokens.word(start - 1)
@@ -38,12 +38,12 @@ fn Reader.member_of(self, places: [Place], floor: Int) -> Member {
     }
 
     has_separator = true
-    start = wording.start_of_name(@tokens, start - 1)
+    start = wording.start_of_name(@tokens, start - 1, floor)
   }
 
   var end = @tokens.after_parenthesis(@end_of_list(places))
   if @tokens.word(end) == "as" and @tokens.word(end + 1) == "usual" { end += 2 }
-  Member { places, start: max(start, min(floor, first)), end, has_separator, has_and }
+  Member { places, start, end, has_separator, has_and }
 }
 
 // "And" comes before a series' last member, so one ends at A2 in "A1 and title (A2), B2 torn".
@@ -85,7 +85,7 @@ fn Reader.has_words_after(self, last: Member) -> Bool {
 // missing" or "title (A1), G4 missing".
 fn Reader.is_lost_afterward(self, series: [Member]) -> Bool {
   (first, last) = (series[0], series[series.size - 1])
-  before_name = wording.start_of_name(@tokens, first.places[0].start) - 1
+  before_name = wording.start_of_name(@tokens, first.places[0].start, first.start) - 1
   is_plain = @tokens.ends_sentence(before_name) or @tokens.word(before_name) is "," | ":"
   is_list = series.size == 1 or @has_any(last.start, last.end, ["and", "&"])
   is_plain and is_list and @lack_word_after(@end_of_list(last.places)) is not none

@@ -91,7 +91,11 @@ const states = [
 ]
 
 pub fn is_blemish(tokens: Tokens, at: Int) -> Bool { is_among(tokens, at, blemishes) }
-pub fn is_part(tokens: Tokens, at: Int) -> Bool { is_among(tokens, at, parts) }
+
+// "The letter" may be a leaf, but "a letter" is lost from a word.
+pub fn is_part(tokens: Tokens, at: Int) -> Bool {
+  is_among(tokens, at, parts) or tokens.word(at) == "letter" and tokens.word(at - 1) is "a" | "one"
+}
 
 pub fn is_less_than_a_leaf(tokens: Tokens, at: Int) -> Bool {
   is_blemish(tokens, at) or is_part(tokens, at)
@@ -124,13 +128,14 @@ pub fn turns_to_what_is_there(tokens: Tokens, at: Int) -> Bool {
 }
 
 // Returns where the name of the leaf at `leaf` begins, as in "the table of contents (A2)". A name
-// can be any words that don't say something of the leaf, as "tear to" and "retaining" do.
-pub fn start_of_name(tokens: Tokens, leaf: Int) -> Int {
+// can be any words that don't say something of the leaf, as "tear to" and "retaining" do. It
+// doesn't reach back past `floor`.
+pub fn start_of_name(tokens: Tokens, leaf: Int, floor: Int) -> Int {
   var at = if tokens.word(leaf - 1) == "(" { leaf - 1 } else { leaf }
 
   // "Of" is part of a name if it leads to something other than the leaf.
   var has_words = false, has_leaf = false
-  loop {
+  while at > floor {
     word = tokens.word(at - 1)
     is_in_name = if is_preposition(word) {
       word is "of" | "to" | "for" | "by" and has_words and not has_leaf
@@ -140,11 +145,13 @@ pub fn start_of_name(tokens: Tokens, leaf: Int) -> Int {
       is_within_name(word)
     }
 
-    if not is_in_name { return at }
+    if not is_in_name { break }
     has_words = has_words or word is not "the" | "["
     has_leaf = has_leaf or topic_of(word) == :leaf or word is "dedication" | "colophon"
     at -= 1
   }
+
+  at
 }
 
 pub fn is_within_name(mark: Str) -> Bool { mark is "-" | "[" | "'" | "‘" | "’" | "\"" | "“" | "”" }

@@ -19,3 +19,13 @@ status=0
 timeout 20 "$PROGRAM" book.txt --checklist > checklist.txt || status=$?
 test "$status" = 1
 grep -q "more than 20,000 leaves" checklist.txt
+
+# One sentence with thousands of words of loss is read as quickly.
+{
+  echo "A-Z8."
+  for _ in $(seq 3000); do printf 'B2 (was cut out), '; done
+} > book.txt
+status=0
+timeout 5 "$PROGRAM" book.txt --checklist > checklist.txt || status=$?
+test "$status" = 1
+test "$(grep -c 'Is B2 missing' checklist.txt)" = 3000
