@@ -107,6 +107,10 @@ const losses = [
   "# (probably excised).",
   "# not bound in.",
   "# and the clasps missing.",
+  "Tear to B2, # apparently lacking.",
+  "Tears to B2 and # was cut out.",
+  "Lacks the ties and #, B2 torn.",
+  "Tear to B2, # and the index (G3) were cut out.",
   "# usually lacking, as here.",
 ]
 
@@ -122,6 +126,7 @@ test "nor is a plate, or a leaf that has only a name" {
     ("the folding map after D8", "map"),
     ("the frontispiece", "frontispiece"),
     ("the colophon", "colophon"),
+    ("signature G", "signature"),
   )
   expect fate_of(describe(losses[each(0..losses.size)].replace("#", words)), noun) is not :boxed
 }
@@ -169,6 +174,9 @@ test "a loss that's clear isn't asked about" {
     "B2 torn with loss of a few letters.",
     "Tear to B2, with no loss of text.",
     "B2 (corner missing).",
+    "Corners of B2 and C3 were torn away.",
+    "Lacks the corner of B2, C3 torn.",
+    "Lacks the ties, B2 and B3 torn.",
     "Wormed, with the loss of one letter on B2, G4 blank.",
     "G4 not missing but misbound.",
     "No plates missing, but B2 torn.",
