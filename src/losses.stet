@@ -62,17 +62,22 @@ fn Search.is_only_a_name(self, noun: Subject) -> Bool {
     return false
   }
 
-  var has_own_loss = false, has_comma = false
+  var stands_apart = false, has_comma = false
   for at in noun.end..noun.end + nearby {
-    if @owners.has(at) { return true }
+    if @owners.get(at) is some(next) {
+      if not has_comma or @subjects[next].is_settled { return true }
+      break
+    }
+
     has_comma = has_comma or @tokens.word(at) == ","
-    has_own_loss = end_of_loss(@tokens, at) is not none and not has_comma
+    begins_list = @is_and(at) and @tokens.word(noun.start) != "blank"
+    stands_apart = (begins_list or end_of_loss(@tokens, at) is not none) and not has_comma
     if @parts_subjects(at) { break }
   }
 
   for at in reverse noun.start - nearby..noun.start {
     if @owners.has(at) or @tokens.word(at) == "(" { return true }
-    if @parts_subjects(at) or has_own_loss and @tokens.word(at) == "," { break }
+    if @parts_subjects(at) or stands_apart and @tokens.word(at) == "," { break }
   }
 
   false
@@ -237,14 +242,16 @@ fn Search.look_ahead(self, loss: Loss, edit doubts: Doubts) {
       :echo => @is_echo(subject)
     }
 
-    if is_reached and not @has_own_note(subject) {
-      @doubt(subject, subject.places, loss, edit doubts)
-    }
+    if is_reached { @doubt_unless_noted(subject, loss, edit doubts) }
 
     if @is_echo(subject) { reach = :list }
 
     // "Lacks the corner of B2 and G4" may have lost all of G4.
-    if reach is :list and is_first and subject.places.size > 1 and @holds_one_part(subject) {
+    if reach is :list
+        and is_first
+        and subject.places.size > 1
+        and @holds_one_part(subject)
+        and not @has_words_after(subject) {
       @doubt(subject, subject.places[1..], loss, edit doubts)
     }
 
@@ -273,14 +280,14 @@ fn Search.look_back(self, loss: Loss, edit doubts: Doubts) {
     subject = @subjects[@owners.get(at) else continue]
     if at != subject.start or subject.end > nearest { continue }
     is_reached = if has_paused or not has_and {
-      not is_small and @is_bare_leaf(subject)
+      ends_bare =
+        not has_paused and subject.places.size > 1 and @small_thing_on(subject) is not none
+      not is_small and (@is_bare_leaf(subject) or ends_bare)
     } else {
       not has_comma or not (@has_words_after(subject) or @is_said_to_be_there(subject))
     }
 
-    if is_reached and not @has_own_note(subject) {
-      @doubt(subject, subject.places, loss, edit doubts)
-    }
+    if is_reached { @doubt_unless_noted(subject, loss, edit doubts) }
   }
 }
 
@@ -296,20 +303,57 @@ fn Search.find_nearest(self, loss: Loss, edit doubts: Doubts) -> (Int, Bool)? {
     if word == "(" and depth == 0 or word == "which" { is_aside = true }
     if word == "(" and depth > 0 { depth -= 1 }
     if word == "," { has_comma = true }
-    if depth == 0 and not has_comma and is_less_than_a_leaf(@tokens, at) { return (at, true) }
+    index = @owners.get(at) else {
+      if depth == 0 and not has_comma and is_less_than_a_leaf(@tokens, at) { return (at, true) }
+      continue
+    }
 
-    subject = @subjects[@owners.get(at) else continue]
+    subject = @subjects[index]
     if depth > 0 and subject.end <= at + 1 { continue }
-    is_small = not has_comma and not is_aside and @small_thing_on(subject) is not none
-    if not is_small { @doubt(subject, subject.places, loss, edit doubts) }
-    return (at, is_small)
+    thing = if has_comma or is_aside { none } else { @small_thing_on(subject) }
+    if thing is none { @doubt(subject, subject.places, loss, edit doubts) }
+
+    // G4 may be lost in "tear to B2, G4 was cut out", but not in "corners of B2 and G4 were cut
+    // out".
+    if thing is some(noun) and subject.places.size > 1 {
+      is_shared = wording.is_part(@tokens, noun) and @tokens.word(noun).ends_with("s")
+      if not is_shared or @ends_with_comma(subject) {
+        @doubt(subject, subject.places[1..], loss, edit doubts)
+      }
+    }
+
+    return (at, thing is not none)
   }
 
   none
 }
 
+// A list's note may be of only its far end, as in "lacks the ties and G4, B2 torn" and "tear to B2,
+// A1 and the colophon (G4) were cut out".
+fn Search.doubt_unless_noted(self, subject: Subject, loss: Loss, edit doubts: Doubts) {
+  places = subject.places
+  if not @has_own_note(subject) { return @doubt(subject, places, loss, edit doubts) }
+  if places.size < 2 { return }
+
+  is_noted_before = @small_thing_on(subject) is not none
+  if subject.start > loss.start {
+    if not is_noted_before and @ends_with_comma(subject) {
+      @doubt(subject, places[..places.size - 1], loss, edit doubts)
+    }
+  } else if is_noted_before and not @has_words_after(subject) {
+    has_comma = any at in subject.start..subject.end { @tokens.word(at) == "," }
+    if has_comma { @doubt(subject, places[1..], loss, edit doubts) }
+  }
+}
+
+// Whether a comma comes before the last of its places.
+fn Search.ends_with_comma(self, subject: Subject) -> Bool {
+  last = subject.places[subject.places.size - 1].start
+  @tokens.word(if @is_and(last - 1) { last - 2 } else { last - 1 }) == ","
+}
+
 fn Search.doubt(self, subject: Subject, places: [Place], loss: Loss, edit doubts: Doubts) {
-  if subject.is_settled or places.first() is some(first) and doubts.has(first.span) { return }
+  if subject.is_settled { return }
   word = @tokens.span(loss.start, loss.end)
   if subject.topic is :leaf and not places.is_empty() {
     for place in places {

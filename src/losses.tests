@@ -108,7 +108,6 @@ const losses = [
   "# not bound in.",
   "# and the clasps missing.",
   "Tear to B2, # apparently lacking.",
-  "Tears to B2 and # was cut out.",
   "Lacks the ties and #, B2 torn.",
   "Tear to B2, # and the index (G3) were cut out.",
   "# usually lacking, as here.",
@@ -152,7 +151,7 @@ test "a leaf that's clearly there keeps its box, whatever else is lost" {
   expect fate_of(describe(sentence), "B2") is :boxed
 }
 
-test "a doubt reaches past a semicolon or a line break, if nothing else is said there" {
+test "a doubt reaches past a semicolon, a line break or another note" {
   sentence = each(
     "Lacks A1; G4.",
     "Lacks A1; also the final blank G4.",
@@ -163,6 +162,7 @@ test "a doubt reaches past a semicolon or a line break, if nothing else is said 
     "Lacks G1 with its conjugate G4.",
     "Lacks all but G4.",
     "Tear to G4, now missing.",
+    "Tears to B2 and G4 was cut out.",
   )
   expect fate_of(describe(sentence), "G4") is :flagged
 }
@@ -177,6 +177,7 @@ test "a loss that's clear isn't asked about" {
     "Corners of B2 and C3 were torn away.",
     "Lacks the corner of B2, C3 torn.",
     "Lacks the ties, B2 and B3 torn.",
+    "Lacks A1, worming to B2, B3 and B4.",
     "Wormed, with the loss of one letter on B2, G4 blank.",
     "G4 not missing but misbound.",
     "No plates missing, but B2 torn.",
