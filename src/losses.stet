@@ -189,7 +189,10 @@ fn Search.stop_at(self, at: Int, loss: Loss) -> Stop? {
   if not @tokens.ends_sentence(at) { return none }
   match @tokens.word(at) {
     ";" => :pause
-    "\n" if @tokens.word(at - 1) is "," | "and" | "the" or at == loss.end => none
+    "\n" if @tokens.word(at - 1) is "," | "and" | "the" => none
+    "\n"
+      if at == loss.end and (@is_in_small_letters(at + 1) or not @tokens.is_word(loss.start - 1)) =>
+        none
     "\n" if @tokens.word(at + 1) != "\n" => :pause
     // A small letter shows that this is an abbreviation, as in "lacks prelim. leaf A2".
     "." if @tokens.word(at + 1) == "(" or @is_in_small_letters(at + 1) => :pause

@@ -190,6 +190,7 @@ test "a loss that's clear isn't asked about" {
     "Lacks A1, with 12 plates and 2 maps.",
     "With frontispiece and 12 plates, A1 and G4 missing.",
     "G4 missing, 12 plates.",
+    "G4 missing\n12 plates",
     "G4, usually lacking, is present.",
     "Lacks the errata slip.",
     "Lacks G4. G4 was cut out by the binder.",
