@@ -65,4 +65,4 @@ It's clear if the word is denied (`G4 not missing`), is about something less tha
 - A leaf, or an end of a range of leaves, that's found in a note is flagged if the book doesn't contain it.
 - The checklist has one entry for each leaf, in order, which is marked as missing exactly if a note was read as saying so.
 
-Reading the prose is only tested: finding the formula's ranges, the pages and the leaves in it, and deciding what each note says and which leaves it covers. So are canceled and inserted leaves, the number on each page, plates and illustrations, the printed layout, the screen and saving.
+Reading the prose is only tested: finding the formula's ranges, the pages and the leaves in it, deciding what each note says and which leaves it covers, and asking about a leaf or a plate that a word of loss may cover. So are canceled and inserted leaves, the number on each page, plates and illustrations, the printed layout, the screen and saving.

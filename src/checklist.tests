@@ -86,7 +86,9 @@ const vocabulary = [
   "-", ",", ".", ":", "[", "]", "\n", "and", "the", "of", "on", "to", "lacks", "missing", "pp.",
   "p.", "0", "2", "24", "iv", "[2]", "leaf", "leaves", "inserted", "after", "before", "facing",
   "between", "plate", "plates", "frontispiece", "woodcut", "including", "gathering", "B", "title",
-  "complete", "Collation:", "Alphabet: omits", "99999999999999999999", "é", "/", "+",
+  "complete", "Collation:", "Alphabet: omits", "99999999999999999999", "é", "/", "+", "(a)4", "α4",
+  "*", "&", "90pp.", "(8)", "[2 ads]", "(of 12)", "one", "a", "map", "7", ";", "was cut out",
+  "loss of", "corner", "with", "torn", "colophon",
 ]
 
 test "any jumble of a dealer's words can be read and printed" (choices: List<u8>, is_spaced: Bool) {
