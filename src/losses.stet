@@ -190,14 +190,19 @@ fn Search.stop_at(self, at: Int, loss: Loss) -> Stop? {
   match @tokens.word(at) {
     ";" => :pause
     "\n" if @tokens.word(at - 1) is "," | "and" | "the" => none
-    "\n"
-      if at == loss.end and (@is_in_small_letters(at + 1) or not @tokens.is_word(loss.start - 1)) =>
-        none
+    "\n" if at == loss.end and @runs_on_to_next_line(loss) => none
     "\n" if @tokens.word(at + 1) != "\n" => :pause
     // A small letter shows that this is an abbreviation, as in "lacks prelim. leaf A2".
     "." if @tokens.word(at + 1) == "(" or @is_in_small_letters(at + 1) => :pause
     else => :full
   }
+}
+
+// A word at the end of a line does in "this copy lacks", but not in "G4 missing".
+fn Search.runs_on_to_next_line(self, loss: Loss) -> Bool {
+  @tokens.word(loss.start) is "lacks" | "wants" | "without"
+    or not @tokens.is_word(loss.start - 1)
+    or @is_in_small_letters(loss.end + 1)
 }
 
 fn Search.is_in_small_letters(self, at: Int) -> Bool {
