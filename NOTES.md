@@ -23,6 +23,7 @@
 - A missing leaf or plate has to be named or placed, and a count of them has to agree. Losing one side of a leaf is flagged, and so is "complete" when anything is missing.
 - A word of loss reaches past a semicolon or a line break only to a leaf of which nothing else is said ("Lacks A1; G4"), or back to what it stands for ("G4 is blank; it was cut out").
 - A leaf that has only a name, such as the title, dedication or colophon, is asked about too. A leaf isn't asked about if another note says that it's missing.
+- Another leaf in parentheses after one that may be lost, as in "Lacks A1 (G4)", is asked about.
 - Two notes about the same place are about the same plates or inserted leaves. For two in one place, write "2 plates after G4".
 - An inserted leaf is placed by a folded leaf and not by a page. It's named for the leaf before it, as B3+1 is, or A0+1 at the very front. A slip or a letter isn't a leaf.
 - Plates, maps and illustrations are counted separately, each by the first number that's given for it. With no number, "a map" is one. They needn't be placed, but if some are, all must be. A frontispiece is one of the plates only after "including".

@@ -5,6 +5,7 @@ import ./locate { Extent, locate }
 import ./losses { Doubt }
 import ./notes { Note }
 import ./pagination { Pagination }
+import ./places { PlaceList }
 
 // One place in a note, and where it is in the book. `place` and `phrase` are in the description.
 // `is_beside` means that the note is about a plate next to the leaf.
@@ -79,12 +80,48 @@ pub fn check_doubt(
   if doubt.place is some(place) {
     // A place that isn't in the book has a flag of its own.
     extent = locate(place, book, pages) catch _ { return none }
-    if is_missing[extent.first_leaf()..=extent.last_leaf()].all(is_gone => is_gone) { return none }
+    if is_all_missing(extent, is_missing) { return none }
     name = book.range_name(extent.first_leaf(), extent.last_leaf())
   }
 
   word = text[doubt.word.start..doubt.word.end]
   Flag { span: doubt.span, message: "Is {name} missing? It isn't clear what \"{word}\" covers." }
+}
+
+// Asks about G4 in "lacks A1 (G4)". A place in parentheses has no note, since it's usually another
+// name for the one before it.
+pub fn check_asides(
+  lists: [PlaceList],
+  mentions: [Mention],
+  doubts: [Doubt],
+  book: Book,
+  pages: Pagination?,
+  is_missing: [Bool],
+) -> List<Flag> {
+  var at_risk = Set.of(doubts.map(doubt => doubt.span)), flags = List<Flag>()
+  at_risk.extend(mentions.filter(mention => mention.is_missing).map(mention => mention.place))
+  for list in lists {
+    explained = list.explains else continue
+    if not at_risk.has(explained.span) { continue }
+    outer = locate(explained, book, pages) catch _ { continue }
+    for place in list.places {
+      // A page and a leaf that disagree have a flag of their own.
+      if (place.target is :pages(..)) != (explained.target is :pages(..)) { continue }
+      inner = locate(place, book, pages) catch _ { continue }
+      is_same = outer.includes(inner) or place.target is :groups(..) and inner.includes(outer)
+      if is_same or is_all_missing(inner, is_missing) { continue }
+
+      name = book.range_name(inner.first_leaf(), inner.last_leaf())
+      message = "Is {name} missing? It's in parentheses after a leaf that may be."
+      flags.push(Flag { span: place.span, message })
+    }
+  }
+
+  flags
+}
+
+fn is_all_missing(extent: Extent, is_missing: [Bool]) -> Bool {
+  is_missing[extent.first_leaf()..=extent.last_leaf()].all(is_gone => is_gone)
 }
 
 fn splits_a_leaf(extent: Extent) -> Bool { extent.first_page % 2 == 1 or extent.last_page % 2 == 0 }

@@ -63,6 +63,7 @@ pub fn Description.read(text: Str) -> Description {
   )
   flags.append(check_completeness(words, all_notes.any(note => note.is_missing)))
   flags.append(lists.flat_map(list => check_explanation(list, book, pages)))
+  flags.append(condition.check_asides(lists, mentions, doubts, book, pages, is_missing))
   flags.append(check_places(named, book, pages))
   if pages is some(stated) and check_pages(book, stated, missing_count) is some(flag) {
     flags.push(flag)
@@ -193,9 +194,7 @@ fn check_explanation(list: PlaceList, book: Book, pages: Pagination?) -> List<Fl
     // A place that isn't in the book has a flag of its own.
     outer = locate(explained, book, pages) catch _ { return none }
     inner = locate(place, book, pages) catch _ { return none }
-    if outer.first_leaf() <= inner.first_leaf() and inner.last_leaf() <= outer.last_leaf() {
-      return none
-    }
+    if outer.includes(inner) { return none }
 
     paged = if place.target is :pages(..) { inner } else { outer }
     leaves = book.range_name(paged.first_leaf(), paged.last_leaf())

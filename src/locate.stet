@@ -12,6 +12,10 @@ pub fn Extent.last_leaf(self) -> Size { book.leaf_of(@last_page) }
 
 pub fn Extent.covers(self, leaf: Size) -> Bool { @first_leaf() <= leaf <= @last_leaf() }
 
+pub fn Extent.includes(self, other: Extent) -> Bool {
+  @covers(other.first_leaf()) and @covers(other.last_leaf())
+}
+
 // Returns how many leaves come before something that's before, after or facing this place.
 pub fn gap_beside(place: Place, extent: Extent) -> Size {
   is_back = if place.target is :pages(..) { extent.first_page % 2 == 1 } else { place.is_verso }

@@ -259,3 +259,19 @@ test "a loss among the plates that can't be counted is asked about" {
   loss = each("lacks the seventh", "lacks pl. 7", "some missing", "plate 7 was cut out")
   expect describe("With 12 plates; {loss}.").flags.size == 1
 }
+
+test "a leaf in parentheses after another that may be lost is asked about too" {
+  sentence =
+    each("Lacks A1 (G4).", "A1 (G4) missing.", "A1 (G4) was cut out.", "Lacks quire A (G4).")
+  expect fate_of(describe(sentence), "G4") is :flagged
+}
+
+test "it isn't if it's the same leaves, or is missing too, or nothing is lost" {
+  sentence = each(
+    "Lacks gathering G (G1-4).",
+    "Lacks G4 (gathering G).",
+    "Lacks A1 (G4). Lacks G4.",
+    "Tear to A1 (G4).",
+  )
+  expect describe(sentence).flags == []
+}
