@@ -1,7 +1,7 @@
 // Leaves that were cut out or inserted when the book was made. They change how many pages it has,
 // which a leaf that's missing from one copy doesn't.
 import ./book { Book, LeafName, count_leaves }
-import ./flag { Flag }
+import ./flag { Flag, Span }
 import ./formula { max_leaves }
 import ./locate { gap_beside, locate }
 import ./notes { Note }
@@ -36,6 +36,7 @@ pub fn insert(edit book: Book, in_formula: [Place], edit notes: List<Note>) -> L
     }
   }
 
+  var losses = List<Loss>()
   for edit note in notes {
     if note.topic is not :insertion or note.places.is_empty() { continue }
     sites = find_sites(book, note, edit flags)
@@ -46,6 +47,9 @@ pub fn insert(edit book: Book, in_formula: [Place], edit notes: List<Note>) -> L
 
     for (gap, place) in sites {
       request(edit counts, gap, each_count, book, place, edit flags)
+      if note.is_missing {
+        losses.push(Loss { gap, count: each_count, span: note.span })
+      }
     }
 
     note.count = none
@@ -58,6 +62,7 @@ pub fn insert(edit book: Book, in_formula: [Place], edit notes: List<Note>) -> L
     })
   }
 
+  flags.append(losses.filter_map(loss => check_loss(loss, counts, book)))
   book.insert(counts)
   total = counts.values().sum()
   for note in notes {
@@ -70,6 +75,20 @@ pub fn insert(edit book: Book, in_formula: [Place], edit notes: List<Note>) -> L
   }
 
   flags
+}
+
+// A note says that this many of the leaves in a gap are missing.
+type Loss { gap: Size, count: Int, span: Span }
+
+// Unless that's all of them, it doesn't say which.
+fn check_loss(loss: Loss, counts: Map<Size, Int>, book: Book) -> Flag? {
+  inserted = try counts.get(loss.gap)
+  if inserted <= loss.count { return none }
+  last = book.inserted_name(loss.gap, inserted)
+  Flag {
+    span: loss.span,
+    message: "{inserted} leaves are inserted there. Say which are missing, as in \"lacks {last}\".",
+  }
 }
 
 // Returns each different gap that a note names.

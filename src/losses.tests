@@ -275,3 +275,22 @@ test "it isn't if it's the same leaves, or is missing too, or nothing is lost" {
   )
   expect describe(sentence).flags == []
 }
+
+test "a loss of some of the leaves in one gap is asked about, and a loss of all of them isn't" {
+  inserted = each("Collation: A-F8 G4(G4+2).", "{formula} 2 leaves inserted after G4.")
+  unclear = each("Lacks the leaves inserted after G4", "Lacks the leaf inserted after G4")
+  expect Description.read("{inserted} {unclear}.").flags.map(flag => flag.message)
+    == [`2 leaves are inserted there. Say which are missing, as in "lacks G4+2".`]
+
+  described = Description.read("{inserted} Lacks the 2 leaves inserted after G4.")
+  expect described.flags == [] and described.is_missing.last_items(3) == [false, true, true]
+}
+
+test "a loss of some plates in one place needs a number" {
+  unclear = each("Lacks the plates after G4", "Plates after G4 missing")
+  expect describe("3 plates after G4. {unclear}.").flags.map(flag => flag.message)
+    == ["The notes place 3 plates there. Say how many are missing."]
+
+  clear = each("Lacks the 3 plates after G4", "Lacks 2 plates after G4", "Lacks a plate after G4")
+  expect describe("3 plates after G4. {clear}.").flags == []
+}

@@ -48,6 +48,7 @@ pub fn find(notes: [Note], book: Book, pages: Pagination?, edit flags: List<Flag
     }
   }
 
+  flags.append(notes.filter_map(note => check_uncounted_loss(note, sites)))
   for kind in [Picture.plate, Picture.map, Picture.illustration] {
     left = check_total(kind, notes, sites, edit flags)
     if left > 0 { unplaced.push((kind, left)) }
@@ -99,6 +100,19 @@ fn merge(edit sites: List<Site>, take site: Site) {
   same.count = max(same.count, site.count)
   same.missing = max(same.missing, site.missing)
   same.phrases.extend(site.phrases)
+}
+
+// "Lacks the plates after G4" is taken for one plate, so it's flagged if there are more.
+fn check_uncounted_loss(note: Note, sites: [Site]) -> Flag? {
+  if not note.is_missing or note.count is not none or note.places.is_empty() { return none }
+  site = try sites.first_where(site => {
+    site.missing < site.count and note.topic == :picture(site.kind) and site.phrases.has(note.span)
+  })
+
+  Flag {
+    span: note.span,
+    message: "The notes place {site.kind.counted(site.count)} there. Say how many are missing.",
+  }
 }
 
 // Checks the notes that count pictures of this kind without placing them, and returns how many are
