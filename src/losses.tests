@@ -294,3 +294,25 @@ test "a loss of some plates in one place needs a number" {
   clear = each("Lacks the 3 plates after G4", "Lacks 2 plates after G4", "Lacks a plate after G4")
   expect describe("3 plates after G4. {clear}.").flags == []
 }
+
+test "a picture that may be the missing one under another name is asked about" {
+  (there, lost) = each(
+    ("Map facing B1", "Lacks the plate facing B1"),
+    ("Plate facing B1", "Lacks the map facing B1"),
+    ("Frontispiece", "Lacks the plate facing A1"),
+    ("Frontispiece (A1)", "Lacks the frontispiece"),
+    ("Frontispiece on A1", "Frontispiece wanting"),
+  )
+  described = describe(each("{there}. {lost}.", "{lost}. {there}."))
+  expect described.flags.map(flag => copy described.quote(flag.span)) == [there]
+}
+
+test "it isn't once both have been placed, or if both are missing" {
+  sentence = each(
+    "Map facing B1. Plate facing B1. Lacks the plate facing B1.",
+    "Lacks the map facing B1. Lacks the plate facing B1.",
+    "Frontispiece. Lacks the map facing A1.",
+    "Woodcut on A1. Lacks the frontispiece.",
+  )
+  expect describe(sentence).flags == []
+}

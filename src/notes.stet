@@ -22,6 +22,8 @@ pub data Note {
   is_included: Bool = false,
   // Whether it tells of one picture without a number, as "with a folding map" does.
   is_single: Bool = false,
+  // Whether its noun is "frontispiece". The topic doesn't show that of one that's on a leaf.
+  is_frontispiece: Bool = false,
   // The whole phrase, from one punctuation mark to the next.
   span: Span,
 }
@@ -118,6 +120,7 @@ fn Reader.read_list(edit self, places: [Place], is_in_lost_series: Bool) {
     @placed_nouns.add(at)
     note.count = @count_before(at)
     note.is_included = @is_included(at)
+    note.is_frontispiece = topic_of(@tokens.word(at)) == :picture(:frontispiece)
 
     // "Plate facing B1, B2 torn" doesn't make two plates.
     is_singular = not @tokens.word(at).ends_with("s")

@@ -49,6 +49,7 @@ pub fn find(notes: [Note], book: Book, pages: Pagination?, edit flags: List<Flag
   }
 
   flags.append(notes.filter_map(note => check_uncounted_loss(note, sites)))
+  flags.append(check_other_names(notes, sites))
   for kind in [Picture.plate, Picture.map, Picture.illustration] {
     left = check_total(kind, notes, sites, edit flags)
     if left > 0 { unplaced.push((kind, left)) }
@@ -113,6 +114,31 @@ fn check_uncounted_loss(note: Note, sites: [Site]) -> Flag? {
     span: note.span,
     message: "The notes place {site.kind.counted(site.count)} there. Say how many are missing.",
   }
+}
+
+// Asks about the first note of "Map facing B1. Lacks the plate facing B1." and of "Frontispiece
+// (A1). Lacks the frontispiece." What a loss alone tells of may be that picture by another name.
+fn check_other_names(notes: [Note], sites: [Site]) -> List<Flag> {
+  var flags = List<Flag>()
+  for lost in sites {
+    if not lost.is_plate() or lost.missing == 0 or lost.phrases.size > 1 { continue }
+    var spans = sites.filter(site => may_be_same(site, lost)).map(site => site.phrases[0])
+    if lost.kind is :frontispiece {
+      on_leaves = notes.filter(note => note.is_frontispiece and not note.is_missing)
+      spans.append(on_leaves.map(note => note.span))
+    }
+
+    message = "Is this the {lost.kind.name} that's missing? Describe it the same way in both notes."
+    for span in spans { flags.push(Flag { span, message }) }
+  }
+
+  flags
+}
+
+// A map or a frontispiece may be called a plate.
+fn may_be_same(site: Site, lost: Site) -> Bool {
+  is_beside = site.is_plate() and site.slot == lost.slot and site.missing < site.count
+  is_beside and (site.kind is :plate) != (lost.kind is :plate)
 }
 
 // Checks the notes that count pictures of this kind without placing them, and returns how many are
