@@ -32,5 +32,5 @@
 - "11 (of 12) plates" is 12 with one missing, but "2 of the 12 plates foxed" loses none. A plate's number, as in "lacks plate 7", doesn't say where it belongs.
 - An illustration on a missing leaf is flagged.
 - A note is quoted with both of a pair of parentheses, or neither. One that I typed without its partner is left out.
-- Saving asks first if something else has changed the file. Printing replaces the last checklist without asking.
+- Saving asks first if something else has changed the file. After a save that fails or is called off, the text counts as unsaved until one succeeds, even if I undo my changes. Printing replaces the last checklist without asking.
 - If a signal or a lost terminal ends the editor, unsaved text goes to a new NAME.unsaved-N.txt in the working folder, or failing that to standard error.

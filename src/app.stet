@@ -32,6 +32,8 @@ pub type App {
   pub readonly is_done: Bool = false,
   // What the file held when it was last read or written.
   saved: Frozen<Text>,
+  // After a save that didn't go through, the file may hold that, the newer text or someone else's.
+  is_file_in_doubt: Bool = false,
   request: Request? = none,
   quits_after_saving: Bool = false,
 }
@@ -115,7 +117,7 @@ pub fn App.open(edit self, mode: Mode) { @mode = mode }
 
 pub fn App.close_dialog(edit self) { (@mode, @quits_after_saving) = (:editing, false) }
 
-pub fn App.is_modified(self) -> Bool { @described.text != @saved.value }
+pub fn App.is_modified(self) -> Bool { @is_file_in_doubt or @described.text != @saved.value }
 
 // Whether saving over a file with these bytes would lose nobody's work.
 pub fn App.expects_on_disk(self, bytes: [u8]) -> Bool {
@@ -167,9 +169,12 @@ pub fn App.take_request(edit self) -> Request? { @request.take() }
 
 pub fn App.mark_saved(edit self) {
   @saved = Frozen.of(@described.text)
+  @is_file_in_doubt = false
   @is_done = @quits_after_saving
   @report("Saved {@name}.")
 }
+
+pub fn App.mark_not_saved(edit self) { @is_file_in_doubt = true }
 
 pub fn App.report(edit self, text: Str) {
   @close_dialog()

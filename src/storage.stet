@@ -29,6 +29,7 @@ fn save(path: Path, edit app: App, is_forced: Bool) {
 
     copy app.described.text.bytes
   }) catch e {
+    app.mark_not_saved()
     return match e {
       ChangedElsewhere(_) => app.open(:overwrite)
       io.Error(failure) => app.report_failure("Not saved: {failure}")
