@@ -30,6 +30,7 @@ pub type App {
   pub readonly mode: Mode = :editing,
   pub readonly notice: Notice? = none,
   pub readonly is_done: Bool = false,
+  pub readonly is_discarded: Bool = false,
   // What the file held when it was last read or written.
   saved: Frozen<Text>,
   // After a save that didn't go through, the file may hold that, the newer text or someone else's.
@@ -37,8 +38,25 @@ pub type App {
   request: Request? = none,
   quits_after_saving: Bool = false,
 }
+  // What's checked, saved and rescued is always the text in the editor.
+  claim @described.text == @editor.text()
+  // The session ends only when the text is saved, or when she has chosen to discard it.
+  claim every pub method except [discard_and_quit] {
+    @is_discarded == old @is_discarded and (old @is_done or not (@is_done and @is_modified()))
+  }
+  // Nothing but a save makes a text count as saved.
+  claim every pub method except [mark_saved] {
+    @saved.value == old @saved.value and (@is_file_in_doubt or not old @is_file_in_doubt)
+  }
+  // The text changes only by an editing key or a new alphabet.
+  claim every pub method except [change, edit_text, choose_alphabet] {
+    @editor.text() == (old self).editor.text()
+  }
 
 pub fn App.new(name: Str, text: Str) -> App {
+  claim result.editor.text() == text and result.saved.value == text
+  claim not result.is_done and not result.is_discarded
+
   var editor = Editor.with_text(text, [])
   editor.set_cursor(0)
   described = Description.read(text)
@@ -117,10 +135,16 @@ pub fn App.open(edit self, mode: Mode) { @mode = mode }
 
 pub fn App.close_dialog(edit self) { (@mode, @quits_after_saving) = (:editing, false) }
 
-pub fn App.is_modified(self) -> Bool { @is_file_in_doubt or @described.text != @saved.value }
+pub fn App.is_modified(self) -> Bool {
+  claim result == (@is_file_in_doubt or @editor.text() != @saved.value)
+
+  @is_file_in_doubt or @described.text != @saved.value
+}
 
 // Whether saving over a file with these bytes would lose nobody's work.
 pub fn App.expects_on_disk(self, bytes: [u8]) -> Bool {
+  claim result == (bytes == @saved.value.bytes or bytes == @editor.text().bytes)
+
   bytes == @saved.value.bytes or bytes == @described.text.bytes
 }
 
@@ -130,7 +154,7 @@ pub fn App.ask_to_quit(edit self) {
   if @is_modified() { @mode = :unsaved } else { @is_done = true }
 }
 
-pub fn App.discard_and_quit(edit self) { @is_done = true }
+pub fn App.discard_and_quit(edit self) { (@is_done, @is_discarded) = (true, true) }
 
 pub fn App.save(edit self, is_forced: Bool = false) { @request = :save(is_forced) }
 
@@ -168,6 +192,8 @@ pub fn App.print(edit self) { @request = :print }
 pub fn App.take_request(edit self) -> Request? { @request.take() }
 
 pub fn App.mark_saved(edit self) {
+  claim @saved.value == @editor.text() and not @is_modified()
+
   @saved = Frozen.of(@described.text)
   @is_file_in_doubt = false
   @is_done = @quits_after_saving

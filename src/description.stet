@@ -31,6 +31,8 @@ pub data Description {
 }
 
 pub fn Description.read(text: Str) -> Description {
+  claim result.text == text
+
   // A note about a leaf that the book doesn't contain is always flagged.
   claim every place in result.places {
     if names_absent_leaf(place, result.book) { result.flags.any(flag => flag.span == place.span) }

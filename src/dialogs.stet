@@ -7,6 +7,8 @@ import ./app { App }
 fn key_line(text: Str) { ui.text(text, style: Style { bold: true }) }
 
 pub fn unsaved(edit app: App) {
+  claim before App.discard_and_quit(_) { last ui.is_pressed(:char('n')) returned true }
+
   ui.dialog("unsaved", "Quit", gap: 1, () => {
     ui.text("Save your changes to {app.name}?")
     key_line("y save   n discard them   Esc go back")

@@ -11,6 +11,13 @@ import ./checklist
 import ./description { Description }
 import ./storage
 import ./view
+import ./dialogs
+
+// Only her answer to the question discards the text, and only a save marks it as saved. Nothing
+// else writes a file, except to print or to rescue.
+claim never uses App.discard_and_quit except [dialogs.unsaved]
+claim never uses App.mark_saved except [storage.save]
+claim never uses files except [files.read, storage.save, storage.print, storage.rescue]
 
 // Edits a rare book's description, and checks it against the book's formula.
 data Options {
@@ -31,6 +38,8 @@ fn print_checklist(path: Path) -> u8 {
 
 // Takes over the terminal, runs the view until it ends, and then puts the terminal back.
 fn run_on_screen(path: Path, edit app: App) -> ui.Ending {
+  claim never uses App.new
+
   // Without the mouse, the terminal lets her select text to copy.
   options = ui.Options { uses_mouse: false }
   (ending, received) = terminal.full_screen(time_to_stop, screen => with ScreenIo = screen.io() {
@@ -46,6 +55,10 @@ fn run_on_screen(path: Path, edit app: App) -> ui.Ending {
 }
 
 fn run_editor(path: Path) -> u8 {
+  // However the session ends, the text that it ended with is offered for rescue.
+  claim after run_on_screen(_, ended) returned _ { is_rescued(ended) }
+  claim after run_on_screen(_, ended) failed _ { is_rescued(ended) }
+
   var app = App.new(path.display(), storage.load(path) else "")
   ending = run_on_screen(path, edit app) catch e {
     rescue_changes(path, app)
@@ -59,9 +72,18 @@ fn run_editor(path: Path) -> u8 {
   }
 }
 
+spec fn is_rescued(ended: App) -> Bool {
+  any rescue_changes(_, app) returned _ { identical(app, ended) }
+}
+
 // She wasn't asked about her changes if a signal or a lost terminal ended the session.
 fn rescue_changes(path: Path, app: App) {
-  if app.is_done or not app.is_modified() { return }
+  claim app.is_discarded
+    or not app.is_modified()
+    or any storage.rescue(_, text) returned _ { text == app.described.text }
+    or any io.print_error(text) returned _ { text == app.described.text }
+
+  if app.is_discarded or not app.is_modified() { return }
   spare = storage.rescue(path, app.described.text) catch e {
     io.print_error("makeup: your changes couldn't be kept ({e}), so here they are:")
     return io.print_error(app.described.text)

@@ -118,3 +118,17 @@ test "what's saved survives a power cut" {
   Disk.restart(each(0..9))
   expect Fs.files["bees.txt"] == "A8"
 }
+
+test "Ctrl-C in a dialog doesn't end the editor" {
+  write("bees.txt", "8")
+  dialog = each("\x1bOP", "\x1bOQ", "\x1bOS", quit)
+  expect run_typing(["A", dialog, "\x03", "\x1b", quit, "y"]) == 0
+  expect Fs.files["bees.txt"] == "A8"
+}
+
+test "if the input ends, the changes are kept" {
+  write("bees.txt", "8")
+  (Stdin.input, Stdin.stays_open) = (copy "A".bytes, false)
+  expect run_typing([]) == 130
+  expect Fs.files["bees.txt"] == "8" and Fs.files["bees.unsaved-1.txt"] == "A8"
+}

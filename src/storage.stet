@@ -20,9 +20,19 @@ type ChangedElsewhere {}
 
 fn save(path: Path, edit app: App, is_forced: Bool) {
   // The text counts as saved only once it has been written.
-  claim before App.mark_saved(_) { io.update returned _ }
+  claim before App.mark_saved(saved) {
+    saved.editor.text() == (old app).editor.text()
+      and any io.update(path: written) returned _ { written == path }
+  }
+
+  // A write that failed may have got partway.
+  claim io.update returned _ or app.is_modified()
 
   io.update(path, wait: 5s, f: on_disk => {
+    // What's written is the whole text, and it replaces someone else's only if she has said so.
+    claim if succeeds { result == app.editor.text().bytes }
+    claim fails == (on_disk is some(bytes) and not is_forced and not app.expects_on_disk(bytes))
+
     if on_disk is some(bytes) and not is_forced and not app.expects_on_disk(bytes) {
       fail ChangedElsewhere {}
     }
@@ -50,6 +60,10 @@ fn print(path: Path, edit app: App) {
 
 // Keeps text that she had no chance to save in a new file in the working folder, which it returns.
 pub fn rescue(path: Path, text: Str) -> Path {
+  claim if succeeds {
+    any io.save_new(spare, bytes, _) returned _ { spare == result and bytes == text.bytes }
+  }
+
   var attempt = 1
   loop {
     spare: Path = "./{stem(path)}.unsaved-{attempt}.txt"

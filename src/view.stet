@@ -13,6 +13,11 @@ const muted = Style { dim: true }
 
 // This runs again after every key, so the state changes only inside a handler.
 pub fn show(edit app: App) {
+  claim before dialogs.unsaved(asked) { asked.mode is :unsaved }
+  claim before App.save(_, is_forced) {
+    not is_forced or last ui.is_pressed(:char('o')) returned true
+  }
+
   title = if app.is_modified() { "{app.name} (not saved)" } else { "{app.name}" }
   ui.row(height: :fill, () => {
     ui.column(width: :fill, () => {
