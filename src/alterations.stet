@@ -21,12 +21,14 @@ pub fn cancel(edit book: Book, canceled: [Place]) {
     locate(place, book, none) catch _ { return none }
   })
 
-  book.cancel(leaf => extents.any(extent => extent.covers(leaf)))
+  book.cancel(List.filled_by(book.leaves.size, leaf => extents.any(extent => extent.covers(leaf))))
 }
 
 // Inserts the leaves that the formula has, as in B8(B3+1), and those that the notes have. Each of
 // those notes becomes a note about its new leaves.
 pub fn insert(edit book: Book, in_formula: [Place], edit notes: List<Note>) -> List<Flag> {
+  proved require every leaf in book.leaves { leaf.name.extra == 0 }
+
   // Two notes about one gap are about the same leaves, so the larger count stands.
   var counts = Map<Size, Int>(), flags = List<Flag>()
   for place in in_formula {
