@@ -10,9 +10,16 @@ import ./pictures { Site }
 // What to look for at one leaf. `front` and `back` are its pages.
 pub data Entry { name: LeafName, front: Text, back: Text, is_missing: Bool, notes: List<Text> }
 
+// Each leaf has the two pages after those of the leaf before it.
+spec fn is_entry_for(entry: Entry, described: Description, leaf: Int) -> Bool {
+  described.book.leaves.get(leaf)?.name == entry.name
+    and described.is_missing.get(leaf) == entry.is_missing
+    and entry.front == (described.page_labels.get(2 * leaf) else "?")
+    and entry.back == (described.page_labels.get(2 * leaf + 1) else "?")
+}
+
 pub fn entry_for(described: Description, leaf: Size) -> Entry {
-  claim result.name == described.book.leaves[leaf].name
-  claim result.is_missing == described.is_missing[leaf]
+  claim is_entry_for(result, described, leaf)
 
   (front, back) = book.pages_of(leaf)
   mentions = described.mentions.filter(mention => {
@@ -33,9 +40,7 @@ pub fn entry_for(described: Description, leaf: Size) -> Entry {
 
 fn entries(described: Description) -> List<Entry> {
   claim result.size == described.book.leaves.size
-  claim every at, leaf in described.book.leaves {
-    result[at].name == leaf.name and result[at].is_missing == described.is_missing[at]
-  }
+  claim every leaf, entry in result { is_entry_for(entry, described, leaf) }
 
   List.filled_by(described.book.leaves.size, leaf => entry_for(described, leaf))
 }

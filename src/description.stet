@@ -9,7 +9,7 @@ import ./formula
 import ./locate { locate, names_absent_leaf }
 import ./losses { Doubt }
 import ./notes { Note }
-import ./pagination { Pagination }
+import ./pagination { Pagination, position_in }
 import ./pictures { Pictures }
 import ./places { Place, PlaceList }
 import ./tokens { Tokens }
@@ -41,6 +41,25 @@ pub fn Description.read(text: Str) -> Description {
   // So are stated pages that don't come to two for each leaf.
   claim if result.pages is some(stated) and not has_two_per_leaf(stated, result.book) {
     result.flags.any(flag => flag.span == stated.span)
+  }
+
+  // The stated pages are dealt out in order, for as long as they and the leaves both last.
+  claim result.page_labels.size
+    == if result.pages is some(stated) {
+      min(2 * result.book.leaves.size, stated.runs.sum(run => run.last - run.first + 1))
+    } else {
+      0
+    }
+
+  claim if result.pages is some(stated) {
+    every at, run in stated.runs {
+      every number in run.first..=run.last {
+        position = position_in(stated.runs, at, number)
+        if position < 2 * result.book.leaves.size {
+          result.page_labels[position] == run.label(number)
+        }
+      }
+    }
   }
 
   // A leaf is missing exactly if a note says so.

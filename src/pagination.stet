@@ -34,41 +34,75 @@ pub data Pagination { runs: List<Run>, span: Span }
 
 pub fn Pagination.page_count(self) -> Int { @runs.sum(run => run.page_count()) }
 
-// Returns what to call each of the first `count` pages, or as many as are stated. One that has no
-// number is called by its place in its run, as [3] is.
+// How many pages come before the one that has this number in this run. So the runs' pages have
+// the positions from 0 up, in order, with none skipped or shared.
+pub spec fn position_in(runs: [Run], run: Int, number: Int) -> Int {
+  runs[..run.clamp(0, runs.size)].sum(earlier => earlier.last - earlier.first + 1)
+    + number
+    - (runs.get(run)?.first else 0)
+}
+
+// A page that has no number is called by its place in its run, as [3] is.
+pub fn Run.label(self, number: PageNumber) -> Text {
+  match @numbering {
+    :unnumbered => "[{number}]"
+    :printed(numerals) => "{Page { number, numerals }}"
+    :inferred(numerals) => "[{Page { number, numerals }}]"
+  }
+}
+
+// Returns what to call each of the first `count` pages, or as many as are stated.
 pub fn Pagination.labels(self, count: Size) -> List<Text> {
-  var labels = List<Text>()
-  for run in @runs {
-    for number in run.first..=run.last {
-      if labels.size == count { return labels }
-      labels.push(match run.numbering {
-        :unnumbered => "[{number}]"
-        :printed(numerals) => "{Page { number, numerals }}"
-        :inferred(numerals) => "[{Page { number, numerals }}]"
-      })
+  claim result.size == min(count, @runs.sum(run => run.last - run.first + 1))
+  claim every at, run in @runs {
+    every number in run.first..=run.last {
+      position = position_in(@runs, at, number)
+      if position < count { result[position] == run.label(number) }
     }
+  }
+
+  var labels = List<Text>()
+  for at, run in @runs {
+    invariant labels.size == min(count, @runs[..at].sum(run => run.last - run.first + 1))
+    invariant every done in 0..at {
+      every number in @runs[done].first..=@runs[done].last {
+        position = position_in(@runs, done, number)
+        if position < count {
+          0 <= position < labels.size and labels[position] == @runs[done].label(number)
+        }
+      }
+    }
+
+    shown = min(run.page_count(), count - labels.size)
+    labels.append(List.filled_by(shown, step => run.label(run.first + step)))
   }
 
   labels
 }
 
-// Returns how many pages come before the first one that has this number. In brackets, it's the
-// label of a page on which no number is printed.
-pub fn Pagination.position_of(self, page: Page, is_bracketed: Bool = false) -> Size? {
-  var before = 0
-  for run in @runs {
-    is_alike = match run.numbering {
-      :unnumbered => is_bracketed and page.numerals is :arabic
-      :printed(numerals) => not is_bracketed and page.numerals == numerals
-      :inferred(numerals) => page.numerals == numerals
-    }
-
-    if is_alike and run.first <= page.number <= run.last { return before + page.number - run.first }
-
-    before += run.page_count()
+// Whether the run has a page with this number. In brackets, it's the label of a page on which no
+// number is printed.
+pub fn Run.has(self, page: Page, is_bracketed: Bool) -> Bool {
+  is_alike = match @numbering {
+    :unnumbered => is_bracketed and page.numerals is :arabic
+    :printed(numerals) => not is_bracketed and page.numerals == numerals
+    :inferred(numerals) => page.numerals == numerals
   }
 
-  none
+  is_alike and @first <= page.number <= @last
+}
+
+pub spec fn first_position(runs: [Run], page: Page, is_bracketed: Bool) -> Int? {
+  run = try runs.find_where(run => run.has(page, is_bracketed))
+  position_in(runs, run, page.number)
+}
+
+// Returns how many pages come before the first one that has this number.
+pub fn Pagination.position_of(self, page: Page, is_bracketed: Bool = false) -> Size? {
+  claim result == first_position(@runs, page, is_bracketed)
+
+  run = try @runs.find_where(run => run.has(page, is_bracketed))
+  @runs[..run].sum(earlier => earlier.page_count()) + page.number - @runs[run].first
 }
 
 pub fn is_page_word(word: Str) -> Bool { word is "p" | "pp" | "page" | "pages" }
