@@ -40,6 +40,7 @@ pub type App {
 }
   // What's checked, saved and rescued is always the text in the editor.
   claim @described.text == @editor.text()
+  claim @described.value == Description.read(@described.text)
   // The session ends only when the text is saved, or when she has chosen to discard it.
   claim every pub method except [discard_and_quit] {
     @is_discarded == old @is_discarded and (old @is_done or not (@is_done and @is_modified()))

@@ -6,6 +6,7 @@ import ./condition { Mention }
 import ./description { Description }
 import ./flag { Span }
 import ./pictures { Site }
+import ./wording { Picture }
 
 // What to look for at one leaf. `front` and `back` are its pages.
 pub data Entry { name: LeafName, front: Text, back: Text, is_missing: Bool, notes: List<Text> }
@@ -96,10 +97,13 @@ pub fn summary(described: Description) -> Text {
 fn count_plates(count: Int) -> Text { count.with_noun("plate", "plates") }
 
 pub fn format(described: Description) -> Text {
-  [heading(described), disagreements(described), table_of_leaves(described), ending]
-    .filter(part => not part.is_empty())
-    .join("\n")
+  claim result.ends_with("{unicode.format_table(table_of(described), alignments)}\n{ending}")
+
+  table = unicode.format_table(table_of(described), alignments)
+  "{heading(described)}\n{disagreements(described)}{table}\n{ending}"
 }
+
+const alignments: List<unicode.Align> = [:right, :left, :right, :right]
 
 const ending: Text = "Inspected by ____________   Packed by ____________   Date __________\n"
 
@@ -122,48 +126,113 @@ fn disagreements(described: Description) -> Text {
   rows: List<List<Text>> =
     described.flags.map(flag => { ["!", "line {lines.line_at(flag.span.start)}", flag.message] })
 
-  "Settle these before you rely on this list:\n" + unicode.format_table(rows, [])
+  "Settle these before you rely on this list:\n{unicode.format_table(rows, [])}\n"
 }
 
-fn table_of_leaves(described: Description) -> Text {
-  var rows: List<List<Text>> = [["", "Leaf", "Front", "Back", "Notes"]]
+// One line of the table. `unplaced` is pictures that are counted, but have no place.
+type Row = titles | blank | leaf(Entry) | plates(Site) | unplaced(Picture, Int)
+
+// Returns the cells of each line, just as they're printed.
+fn table_of(described: Description) -> List<List<Text>> {
+  claim result.size == rows_of(described).size
+  claim every at, row in rows_of(described) { shows(result[at], row) }
+
+  rows_of(described).map(row => cells_of(described, row))
+}
+
+spec fn entries_in(rows: [Row]) -> [Entry] {
+  rows.filter_map(row => if row is :leaf(entry) { entry } else { none })
+}
+
+fn rows_of(described: Description) -> List<Row> {
+  // Each leaf has one row, in the book's order.
+  claim entries_in(result).size == described.book.leaves.size
+  claim every leaf, entry in entries_in(result) { is_entry_for(entry, described, leaf) }
+
+  // Every plate has a row, and there are no others.
+  claim every site in described.pictures.sites {
+    if site.is_plate() and site.slot <= described.book.leaves.size { result.has(:plates(site)) }
+  }
+
+  claim every row in result {
+    if row is :plates(site) { described.pictures.sites.has(site) }
+  }
+
+  var rows: List<Row> = [:titles]
   leaves = described.book.leaves
   plates = described.pictures.plates().group_by(site => site.slot)
-  for at, entry in entries(described) {
-    // A blank line parts the groups, and a plate stays with the leaf that its note names.
-    between = plates.get(at) else []
-    for site in between {
-      if site.leaf < at { rows.push(plate_row(described, site)) }
+  all = entries(described)
+  for at, entry in all {
+    invariant entries_in(rows) == all[..at]
+    invariant every site in described.pictures.sites {
+      if site.is_plate() and site.slot < at { rows.has(:plates(site)) }
     }
 
-    if at > 0 and leaves[at].group != leaves[at - 1].group { rows.push([]) }
-    for site in between {
-      if site.leaf >= at { rows.push(plate_row(described, site)) }
+    invariant every row in rows {
+      if row is :plates(site) { described.pictures.sites.has(site) }
     }
 
-    rows.push([
+    starts_group = at > 0 and leaves[at].group != leaves[at - 1].group
+    rows.append(rows_in_gap(plates.get(at) else [], at, starts_group))
+    rows.push(:leaf(entry))
+  }
+
+  rows.append(rows_in_gap(plates.get(leaves.size) else [], leaves.size, false))
+  for (kind, count) in described.pictures.unplaced { rows.append([:blank, :unplaced(kind, count)]) }
+  rows
+}
+
+// A blank line parts the groups, and a plate stays with the leaf that its note names.
+fn rows_in_gap(plates: [Site], gap: Size, starts_group: Bool) -> List<Row> {
+  claim entries_in(result).is_empty()
+  claim every site in plates { result.has(:plates(site)) }
+  claim every row in result {
+    if row is :plates(site) { plates.has(site) }
+  }
+
+  var rows = plates.filter(site => site.leaf < gap).map(site => Row.plates(site))
+  if starts_group { rows.push(:blank) }
+  rows + plates.filter(site => site.leaf >= gap).map(site => Row.plates(site))
+}
+
+// What's missing has no box to tick, and all else has. If only some of the plates in a place are
+// missing, their title says so.
+spec fn shows(cells: [Text], row: Row) -> Bool {
+  match row {
+    :titles | :blank => not cells.has("[ ]") and not cells.has("MISSING")
+    :leaf(entry) => cells.size == 5
+      and cells[0] == (if entry.is_missing { "MISSING" } else { "[ ]" })
+      and cells[1] == "{entry.name}"
+      and cells[2] == entry.front
+      and cells[3] == entry.back
+    :plates(site) => cells.size == 5
+      and cells[0] == (if site.missing >= site.count { "MISSING" } else { "[ ]" })
+      and (not (0 < site.missing < site.count) or cells[1].ends_with(", {site.missing} missing"))
+    :unplaced(..) => cells.size == 5 and cells[0] == "[ ]"
+  }
+}
+
+fn cells_of(described: Description, row: Row) -> List<Text> {
+  claim shows(result, row)
+
+  match row {
+    :titles => ["", "Leaf", "Front", "Back", "Notes"]
+    :blank => []
+    :leaf(entry) => [
       box(entry.is_missing),
       "{entry.name}",
       entry.front,
       entry.back,
       entry.notes.join("; "),
-    ])
+    ]
+    :plates(site) => {
+      notes = quote_all(described, site.phrases).join("; ")
+      [box(site.missing >= site.count), plates_title(site), "", "", notes]
+    }
+    :unplaced(kind, count) => [box(false), kind.counted(count), "", "", "place not given"]
   }
-
-  for site in plates.get(leaves.size) else [] { rows.push(plate_row(described, site)) }
-  for (kind, count) in described.pictures.unplaced {
-    rows.append([[], [box(false), kind.counted(count), "", "", "place not given"]])
-  }
-
-  unicode.format_table(rows, [:right, :left, :right, :right])
 }
 
-fn plate_row(described: Description, site: Site) -> List<Text> {
-  notes = quote_all(described, site.phrases).join("; ")
-  [box(site.missing == site.count), plates_title(site), "", "", notes]
-}
-
-// What's missing has no box to tick.
 fn box(is_missing: Bool) -> Text {
   if is_missing { "MISSING" } else { "[ ]" }
 }

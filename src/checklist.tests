@@ -120,7 +120,7 @@ test "no note has half of a pair of parentheses, whatever was typed" (choices: L
   described = Description.read("Collation: A-C4{each("", ".")} {typed}")
   expect entries(described).all(entry => entry.notes.all(note => has_whole_parentheses(note)))
   expect described.pictures.plates()
-    .all(site => has_whole_parentheses(plate_row(described, site)[4]))
+    .all(site => has_whole_parentheses(cells_of(described, :plates(site))[4]))
 }
 
 test "a description can be read at every stage of being typed" {

@@ -31,6 +31,14 @@ Options is cli.Cli { file as "FILE" }
 const time_to_stop = 5s
 
 fn print_checklist(path: Path) -> u8 {
+  claim if succeeds {
+    any io.read_text(from, _) returned text {
+      from == path
+        and io.printed() == checklist.format(Description.read(text)).bytes
+        and (result == 0) == Description.read(text).flags.is_empty()
+    }
+  }
+
   described = Description.read(io.read_text(path))
   io.write_stdout(checklist.format(described))
   if described.flags.is_empty() { 0 } else { 1 }

@@ -50,6 +50,8 @@ fn save(path: Path, edit app: App, is_forced: Bool) {
 }
 
 fn print(path: Path, edit app: App) {
+  claim before io.save(_, bytes, _) { bytes == checklist.format((old app).described.value).bytes }
+
   printed: Path = "./{stem(path)}.checklist.txt"
   io.save(printed, checklist.format(app.described.value)) catch e {
     return app.report_failure("The checklist wasn't written: {e}")
