@@ -197,6 +197,11 @@ pub fn Book.find(self, name: LeafName) -> Size? { @leaves.find_where(leaf => lea
 
 // Returns the group's first leaf, and the one after its last.
 pub fn Book.leaves_of(self, group: Size) -> (Size, Size) {
+  claim result.0 <= result.1 <= @leaves.size
+  claim every at, leaf in @leaves {
+    (at >= result.0) == (leaf.group >= group) and (at < result.1) == (leaf.group <= group)
+  }
+
   (
     @leaves.partition_point(leaf => leaf.group < group),
     @leaves.partition_point(leaf => leaf.group <= group),

@@ -1,6 +1,6 @@
 // Looks up a place in the book.
 import ./book { Book, LeafName }
-import ./pagination { Page, Pagination }
+import ./pagination { Page, Pagination, first_position }
 import ./places { Place }
 import ./signature { Signature }
 
@@ -40,7 +40,39 @@ spec fn has_leaf(book: Book, name: LeafName) -> Bool {
   any leaf in book.leaves { leaf.name == name }
 }
 
+// Whether the leaf at this position is one of those that a place names. A name that the book has
+// twice means the first. A range names nothing if it runs backward, or an end isn't in the book.
+pub spec fn takes_in(place: Place, book: Book, pages: Pagination?, leaf: Int) -> Bool {
+  match place.target {
+    :leaves(first, last) => book.leaves.find_where(other => other.name == first) is some(from)
+      and book.leaves.find_where(other => other.name == last) is some(to)
+      and from <= leaf <= to
+    :groups(first, last) => first_group(book, first) is some(from)
+      and first_group(book, last) is some(to)
+      and book.leaves.get(leaf) is some(taken)
+      and from <= taken.group <= to
+    :pages(first, last, is_bracketed) => pages is some(stated)
+      and first_position(stated.runs, first, is_bracketed) is some(from)
+      and first_position(stated.runs, last, is_bracketed) is some(to)
+      and from <= to < 2 * book.leaves.size
+      and from <= 2 * leaf + 1
+      and 2 * leaf <= to
+    :impossible | :stray_term => false
+  }
+}
+
+// It's none if all of the group's leaves are canceled.
+spec fn first_group(book: Book, name: Signature) -> Int? {
+  at = try book.groups.find_where(group => group.signature == name)
+  if book.leaves.any(leaf => leaf.group == at) { at } else { none }
+}
+
 pub fn locate(place: Place, book: Book, pages: Pagination?) -> Extent {
+  claim if succeeds { result.first_page <= result.last_page < 2 * book.leaves.size }
+  claim every leaf in 0..book.leaves.size {
+    takes_in(place, book, pages, leaf) == (succeeds and result.covers(leaf))
+  }
+
   claim if names_absent_leaf(place, book) { fails }
   claim if place.target is :leaves(first, last) and first == last and has_leaf(book, first) {
     succeeds and book.leaves[result.first_page / 2].name == first
@@ -82,6 +114,13 @@ fn why_absent(book: Book, name: LeafName) -> Text {
 
 // Returns the group's first leaf, and the one after its last.
 fn find_group(book: Book, name: Signature) -> (Size, Size) {
+  claim succeeds == (first_group(book, name) is not none)
+  claim if succeeds and first_group(book, name) is some(group) {
+    result.0 < result.1 <= book.leaves.size and every at, leaf in book.leaves {
+      (at >= result.0) == (leaf.group >= group) and (at < result.1) == (leaf.group <= group)
+    }
+  }
+
   group = book.groups.find_where(group => group.signature == name)
   (start, end) = if group is some(index) { book.leaves_of(index) } else { (0, 0) }
   if start == end {
