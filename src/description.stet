@@ -1,17 +1,15 @@
 // Reads a whole description, and checks its parts against one another.
 import ./alphabet { Alphabet }
-import ./alphabet_line
 import ./alterations
 import ./book { Book, count_leaves }
 import ./condition { Mention }
-import ./flag { Flag, Span }
-import ./formula
-import ./locate { locate, names_absent_leaf }
-import ./losses { Doubt }
+import ./flag { Flag, Span, is_flagged }
+import ./locate { locate, names_absent_leaf, takes_in }
 import ./notes { Note }
 import ./pagination { Pagination, position_in }
 import ./pictures { Pictures }
 import ./places { Place, PlaceList }
+import ./reading { Reading }
 import ./tokens { Tokens }
 
 pub data Description {
@@ -32,15 +30,26 @@ pub data Description {
 
 pub fn Description.read(text: Str) -> Description {
   claim result.text == text
+  claim result == compare(text, Reading.of(text))
+
+  compare(text, Reading.of(text))
+}
+
+// These claims hold whatever the text was read as saying.
+fn compare(text: Str, said: Reading) -> Description {
+  claim result.text == text and result.alphabet == said.alphabet and result.pages == said.pages
+  claim every flag in said.problems { result.flags.has(flag) }
 
   // A note about a leaf that the book doesn't contain is always flagged.
-  claim every place in result.places {
-    if names_absent_leaf(place, result.book) { result.flags.any(flag => flag.span == place.span) }
+  claim every place in result.places { is_checked(place, result.book, result.pages, result.flags) }
+  claim result.places == said.named
+  claim every place in said.canceled {
+    is_checked(place, Book.unfold(said.groups), none, result.flags)
   }
 
   // So are stated pages that don't come to two for each leaf.
   claim if result.pages is some(stated) and not has_two_per_leaf(stated, result.book) {
-    result.flags.any(flag => flag.span == stated.span)
+    is_flagged(stated.span, result.flags)
   }
 
   // The stated pages are dealt out in order, for as long as they and the leaves both last.
@@ -68,33 +77,37 @@ pub fn Description.read(text: Str) -> Description {
     is_missing == result.mentions.any(mention => mention.is_missing and mention.extent.covers(leaf))
   }
 
-  Reading { alphabet, formula_span, book, pages, lists, all_notes, doubts, words, problems } =
-    read_parts(text)
-  named = lists.flat_map(list => list.places)
+  (pages, named) = (said.pages, said.named)
+  var book = Book.unfold(said.groups), all_notes = said.all_notes
+  cancel_flags = check_places(said.canceled, book, none)
+  alterations.cancel(edit book, said.canceled)
+  in_formula = named.filter(place => place.is_within(said.formula_span))
+  insert_flags = alterations.insert(edit book, in_formula, edit all_notes)
+
   mentions = all_notes.flat_map(note => condition.mentions_in(note, book, pages))
   is_missing = condition.missing_leaves(mentions, book.leaves.size)
   missing_count = is_missing.count(is_gone => is_gone)
+  (pictured, picture_flags) = pictures.find(all_notes, book, pages)
 
-  var flags = problems
-  pictured = pictures.find(all_notes, book, pages, edit flags)
-  flags.append(pictured.check_leaves(book, is_missing))
-  flags.append(check_losses(all_notes, book, pages, missing_count))
-  flags.append(
-    doubts.filter_map(doubt => condition.check_doubt(doubt, text, book, pages, is_missing))
-  )
-  flags.append(check_completeness(words, all_notes.any(note => note.is_missing)))
-  flags.append(lists.flat_map(list => check_explanation(list, book, pages)))
-  flags.append(condition.check_asides(lists, mentions, doubts, book, pages, is_missing))
-  flags.append(check_places(named, book, pages))
-  if pages is some(stated) and check_pages(book, stated, missing_count) is some(flag) {
-    flags.push(flag)
-  }
+  flags = flag.collect([
+    said.problems,
+    cancel_flags,
+    insert_flags,
+    picture_flags,
+    pictured.check_leaves(book, is_missing),
+    check_losses(all_notes, book, pages, missing_count),
+    said.doubts.filter_map(doubt => condition.check_doubt(doubt, text, book, pages, is_missing)),
+    check_completeness(said.words, all_notes.any(note => note.is_missing)),
+    said.lists.flat_map(list => check_explanation(list, book, pages)),
+    condition.check_asides(said.lists, mentions, said.doubts, book, pages, is_missing),
+    check_places(named, book, pages),
+    check_pages(book, pages, missing_count),
+  ])
 
-  flags.sort_by(flag => flag.span.start)
   Description {
     text,
-    alphabet,
-    formula: formula_span,
+    alphabet: said.alphabet,
+    formula: said.formula_span,
     book,
     pages,
     page_labels: if pages is some(stated) { stated.labels(book.page_count()) } else { [] },
@@ -106,57 +119,6 @@ pub fn Description.read(text: Str) -> Description {
   }
 }
 
-// What the text says, before its parts are compared. `problems` came up while reading it.
-type Reading {
-  alphabet: Alphabet,
-  formula_span: Span?,
-  book: Book,
-  pages: Pagination?,
-  lists: List<PlaceList>,
-  all_notes: List<Note>,
-  doubts: List<Doubt>,
-  words: Tokens,
-  problems: List<Flag>,
-}
-
-// The alphabet, the formula and the pages are each blanked out once they're read. Whatever names a
-// leaf after that is a note.
-fn read_parts(text: Str) -> Reading {
-  var words = Tokens.new(text), problems = List<Flag>()
-  alphabet = alphabet_line.extract(edit words, edit problems)
-  terms = formula.find(words)
-  var book = Book.unfold(formula.expand(words, terms, alphabet, edit problems))
-  formula_span = terms.last().map(last => {
-    words.span(terms[0].start, words.after_parenthesis(last.end))
-  })
-
-  for term in terms { words.blank_out(term.start, term.end) }
-  if terms.is_empty() and not text.is_blank() {
-    message = `There's no formula. Write one such as "Collation: A-F8 G4."`
-    problems.push(Flag { span: Span { start: 0, end: 0 }, message })
-  }
-
-  pages = pagination.extract(edit words, edit problems)
-  var lists = List<PlaceList>(), canceled = List<Place>()
-  for list in places.find(words) {
-    if is_within(list.places[0], formula_span) and alterations.is_cancellation(words, list) {
-      canceled.extend(list.places)
-    } else {
-      lists.push(list)
-    }
-  }
-
-  problems.append(check_places(canceled, book, none))
-  alterations.cancel(edit book, canceled)
-
-  var (all_notes, subjects, unclear) = notes.find(words, lists)
-  doubts = losses.find_doubts(words, subjects, formula_span)
-  in_formula = lists.flat_map(list => list.places).filter(place => is_within(place, formula_span))
-  problems.append(unclear)
-  problems.append(alterations.insert(edit book, in_formula, edit all_notes))
-  Reading { alphabet, formula_span, book, pages, lists, all_notes, doubts, words, problems }
-}
-
 pub fn Description.quote(self, span: Span) -> Str { @text[span.start..span.end] }
 
 // A page that the stated pages don't reach has a question mark.
@@ -164,31 +126,33 @@ pub fn Description.page_label(self, position: Size) -> Text {
   if position < @page_labels.size { @page_labels[position] } else { "?" }
 }
 
-fn is_within(place: Place, outer: Span?) -> Bool {
-  outer is some(span) and span.start <= place.span.start < span.end
-}
-
 spec fn has_two_per_leaf(stated: Pagination, book: Book) -> Bool {
   stated.runs.sum(run => run.last - run.first + 1) == 2 * book.leaves.size
 }
 
-fn check_pages(book: Book, stated: Pagination, missing_count: Size) -> Flag? {
-  claim (result is none) == has_two_per_leaf(stated, book)
+fn check_pages(book: Book, pages: Pagination?, missing_count: Size) -> List<Flag> {
+  claim result.is_empty() == not (pages is some(stated) and not has_two_per_leaf(stated, book))
+  claim if pages is some(stated) and not result.is_empty() { is_flagged(stated.span, result) }
 
+  stated = pages else return []
   excess = stated.page_count() - book.page_count()
-  if excess == 0 { return none }
+  if excess == 0 { return [] }
 
   difference = if excess > 0 { "{excess} too many" } else { "{-excess} too few" }
   made = "{count_leaves(book.leaves.size)} ({book.page_count()} pages)"
   message = "The stated pages come to {stated.page_count()}, which is {difference} for {made}."
   hint = if excess == -2 * missing_count { " Count the pages of missing leaves too." } else { "" }
-  Flag { span: stated.span, message: message + hint }
+  [Flag { span: stated.span, message: message + hint }]
+}
+
+// A place is flagged if the book lacks a leaf that it names, or has no leaf that it takes in.
+spec fn is_checked(place: Place, book: Book, pages: Pagination?, flags: [Flag]) -> Bool {
+  is_in_book = any leaf in 0..book.leaves.size { takes_in(place, book, pages, leaf) }
+  is_in_book and not names_absent_leaf(place, book) or is_flagged(place.span, flags)
 }
 
 fn check_places(named: [Place], book: Book, pages: Pagination?) -> List<Flag> {
-  claim every place in named {
-    if names_absent_leaf(place, book) { result.any(flag => flag.span == place.span) }
-  }
+  claim every place in named { is_checked(place, book, pages, result) }
 
   var flags = List<Flag>()
   for place in named {

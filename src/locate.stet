@@ -73,6 +73,7 @@ pub fn locate(place: Place, book: Book, pages: Pagination?) -> Extent {
     takes_in(place, book, pages, leaf) == (succeeds and result.covers(leaf))
   }
 
+  claim if succeeds { takes_in(place, book, pages, result.first_page / 2) }
   claim if names_absent_leaf(place, book) { fails }
   claim if place.target is :leaves(first, last) and first == last and has_leaf(book, first) {
     succeeds and book.leaves[result.first_page / 2].name == first

@@ -34,8 +34,8 @@ pub fn Pictures.plate_count(self) -> Int {
   @plates().sum(site => site.count) + loose.sum(((_, count)) => count)
 }
 
-pub fn find(notes: [Note], book: Book, pages: Pagination?, edit flags: List<Flag>) -> Pictures {
-  var sites = List<Site>(), unplaced = List<(Picture, Int)>()
+pub fn find(notes: [Note], book: Book, pages: Pagination?) -> (Pictures, List<Flag>) {
+  var sites = List<Site>(), unplaced = List<(Picture, Int)>(), flags = List<Flag>()
   for note in notes {
     for site in sites_in(note, book, pages, edit flags) { merge(edit sites, site) }
   }
@@ -56,7 +56,7 @@ pub fn find(notes: [Note], book: Book, pages: Pagination?, edit flags: List<Flag
   }
 
   sites.sort_by(site => site.slot)
-  Pictures { sites, unplaced }
+  (Pictures { sites, unplaced }, flags)
 }
 
 fn site_for(note: Note, kind: Picture, slot: Size, leaf: Size, count: Int) -> Site {

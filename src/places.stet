@@ -32,6 +32,10 @@ pub table side_of(word: Str) -> Side? {
 // earlier in its list, as in "facing B1, C1".
 pub data Place { target: Target, side: Side?, is_verso: Bool, span: Span, start: Int, end: Int }
 
+pub fn Place.is_within(self, outer: Span?) -> Bool {
+  outer is some(span) and span.start <= @span.start < span.end
+}
+
 // Places that are listed together, as in "A1 (blank), B2-4 and G4". In "B2 (pp. 3-4)", the list of
 // pages explains B2.
 pub data PlaceList { places: List<Place>, explains: Place? }

@@ -1,0 +1,104 @@
+// What a text says, before its parts are compared. All of the guessing at prose is behind this
+// module, and is only tested. The claims here say that nothing which was found is dropped.
+import ./alphabet { Alphabet }
+import ./alphabet_line
+import ./alterations
+import ./flag { Flag, Span }
+import ./formula { Group, Term }
+import ./losses { Doubt }
+import ./notes { Note }
+import ./pagination { Pagination }
+import ./places { Place, PlaceList }
+import ./tokens { Tokens }
+
+pub data Reading {
+  alphabet: Alphabet,
+  terms: List<Term>,
+  formula_span: Span?,
+  groups: List<Group>,
+  pages: Pagination?,
+  // The places that the formula cancels, and all the others.
+  canceled: List<Place>,
+  named: List<Place>,
+  // The `named` places, as they're listed.
+  lists: List<PlaceList>,
+  all_notes: List<Note>,
+  doubts: List<Doubt>,
+  words: Tokens,
+  // These came up while reading it.
+  problems: List<Flag>,
+}
+
+// The alphabet, the formula and the pages are each blanked out once they're read. Whatever names a
+// leaf after that is a note.
+pub fn Reading.of(text: Str) -> Reading {
+  claim alphabet_line.extract returned result.alphabet
+  claim formula.find returned result.terms
+  claim pagination.extract returned result.pages
+  claim losses.find_doubts returned result.doubts
+  claim any notes.find returned (found, _, unclear) {
+    found == result.all_notes and every flag in unclear { result.problems.has(flag) }
+  }
+
+  claim any places.find returned found {
+    every list in found {
+      every place in list.places { result.named.has(place) or result.canceled.has(place) }
+    }
+  }
+
+  var words = Tokens.new(text), problems = List<Flag>()
+  alphabet = alphabet_line.extract(edit words, edit problems)
+  terms = formula.find(words)
+  groups = formula.expand(words, terms, alphabet, edit problems)
+  formula_span = terms.last().map(last => {
+    words.span(terms[0].start, words.after_parenthesis(last.end))
+  })
+
+  for term in terms { words.blank_out(term.start, term.end) }
+  if terms.is_empty() and not text.is_blank() {
+    message = `There's no formula. Write one such as "Collation: A-F8 G4."`
+    problems.push(Flag { span: Span { start: 0, end: 0 }, message })
+  }
+
+  pages = pagination.extract(edit words, edit problems)
+  (canceled, named, lists) = part_canceled(places.find(words), words, formula_span)
+  (all_notes, subjects, unclear) = notes.find(words, lists)
+  doubts = losses.find_doubts(words, subjects, formula_span)
+  problems.append(unclear)
+  Reading {
+    alphabet,
+    terms,
+    formula_span,
+    groups,
+    pages,
+    canceled,
+    named,
+    lists,
+    all_notes,
+    doubts,
+    words,
+    problems,
+  }
+}
+
+fn part_canceled(
+  found: [PlaceList],
+  words: Tokens,
+  formula_span: Span?,
+) -> (List<Place>, List<Place>, List<PlaceList>) {
+  claim every list in found {
+    every place in list.places { result.0.has(place) or result.1.has(place) }
+  }
+
+  var canceled = List<Place>(), named = List<Place>(), lists = List<PlaceList>()
+  for list in found {
+    if list.places[0].is_within(formula_span) and alterations.is_cancellation(words, list) {
+      canceled.extend(list.places)
+    } else {
+      named.extend(list.places)
+      lists.push(list)
+    }
+  }
+
+  (canceled, named, lists)
+}
