@@ -10,6 +10,11 @@ pub fn Alphabet.printers() -> Alphabet { Alphabet.without("JUW") }
 
 // Omits each letter that `letters` has, in either case.
 pub fn Alphabet.without(letters: Str) -> Alphabet {
+  claim every letter: Letter {
+    result.omitted.has(letter) == letters.char_list()
+      .any(char => Int(char) == Int('A') + letter or Int(char) == Int('a') + letter)
+  }
+
   var omitted = letters.char_list().filter_map(char => letter_of(char))
   omitted.sort()
   omitted.dedup()
@@ -19,6 +24,10 @@ pub fn Alphabet.without(letters: Str) -> Alphabet {
 pub fn Alphabet.has(self, letter: Letter) -> Bool { not @omitted.has(letter) }
 
 pub fn Alphabet.toggle(edit self, letter: Letter) {
+  claim every other: Letter {
+    (@omitted.has(other) != (old @omitted).has(other)) == (other == letter)
+  }
+
   if @has(letter) {
     @omitted.push(letter)
     @omitted.sort()

@@ -28,6 +28,7 @@ pub fn cancel(edit book: Book, canceled: [Place]) {
 // those notes becomes a note about its new leaves.
 pub fn insert(edit book: Book, in_formula: [Place], edit notes: List<Note>) -> List<Flag> {
   proved require every leaf in book.leaves { leaf.name.extra == 0 }
+  claim book.groups == old book.groups
 
   // Two notes about one gap are about the same leaves, so the larger count stands.
   var counts = Map<Size, Int>(), flags = List<Flag>()
@@ -125,7 +126,7 @@ fn request(
 ) {
   had = counts.get(gap) else 0
   if count - had > max_leaves - book.leaves.size - counts.values().sum() {
-    flags.push(Flag { span: place.span, message: formula.too_many_leaves().message })
+    flags.push(Flag { span: place.span, message: formula.too_many_leaves })
   } else {
     counts[gap] = max(had, count)
   }

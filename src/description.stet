@@ -4,6 +4,7 @@ import ./alterations
 import ./book { Book, count_leaves }
 import ./condition { Mention }
 import ./flag { Flag, Span, is_flagged }
+import ./formula
 import ./locate { locate, names_absent_leaf, takes_in }
 import ./notes { Note }
 import ./pagination { Pagination, position_in }
@@ -32,12 +33,18 @@ pub fn Description.read(text: Str) -> Description {
   claim result.text == text
   claim result == compare(text, Reading.of(text))
 
+  // The book's groups are those of the formula's terms, by the alphabet that the text names.
+  spec said = Reading.of(text)
+  claim formula.are_all_written(result.book.groups, said.terms, said.alphabet)
+  claim formula.skips_nothing(result.book.groups, said.terms, said.alphabet, result.flags)
+
   compare(text, Reading.of(text))
 }
 
 // These claims hold whatever the text was read as saying.
 fn compare(text: Str, said: Reading) -> Description {
   claim result.text == text and result.alphabet == said.alphabet and result.pages == said.pages
+  claim result.book.groups == said.groups
   claim every flag in said.problems { result.flags.has(flag) }
 
   // A note about a leaf that the book doesn't contain is always flagged.

@@ -1,9 +1,9 @@
 // Finds the formula in a description, and expands it into groups.
 import ./alphabet { Alphabet }
-import ./flag { Flag, Span }
+import ./flag { Flag, Span, is_flagged }
 import ./odd_group
 import ./pagination
-import ./signature { Signature }
+import ./signature { Signature, belongs_in_range, is_in_order }
 import ./tokens { Tokens }
 
 // The book is unfolded again at each key, so a slip such as A-Z88888888 mustn't be taken at its
@@ -13,8 +13,8 @@ pub const max_leaves = 20_000
 pub type GroupSize = Int where 1 <= it <= max_leaves
 
 // `span` is the part of the formula that stands for the group. In A-F8, that's the hyphen for all
-// of B to E.
-pub data Group { signature: Signature, size: GroupSize, span: Span }
+// of B to E. `term` is which of the formula's terms it comes from.
+pub data Group { signature: Signature, size: GroupSize, span: Span, term: Size }
 
 // One part of a formula, such as G4, A-F8 or A-Z8/4, whose groups have 8 and 4 leaves by turns.
 // It's made of the tokens from `start` up to `end`.
@@ -25,6 +25,7 @@ pub data Term {
   sizes: List<Text>,
   // A range or a raised number can't be the name of a leaf, as G4 can.
   is_unmistakable: Bool,
+  span: Span,
   start: Int,
   end: Int,
 }
@@ -129,7 +130,8 @@ fn read_odd_term(tokens: Tokens, start: Int, is_first: Bool) -> Term? {
   before = tokens.word(start - 1)
   is_in_prose = tokens.is_word(start - 1) and not labels.has(before) and not formats.has(before)
   if is_first and is_in_prose and not odd_group.is_evident(tokens, start) { return none }
-  Term { first: none, last: none, sizes: [], is_unmistakable: false, start, end }
+  span = tokens.span(start, end)
+  Term { first: none, last: none, sizes: [], is_unmistakable: false, span, start, end }
 }
 
 fn may_begin_note(tokens: Tokens, term: Term) -> Bool {
@@ -156,14 +158,16 @@ pub fn read_term(tokens: Tokens, start: Int) -> Term? {
   }
 
   if tokens.joins_leaves(end) or tokens.word(end) == "+" and tokens.touches(end) { return none }
+  if head > start { end = skip(tokens, end, "]") }
   Term {
     first,
     last: if is_range { last } else { none },
     sizes,
     is_unmistakable: is_range and not is_numbered(tokens, head)
       or tokens.text(tail).ends_with("^{size}"),
+    span: tokens.span(start, end),
     start,
-    end: if head > start { skip(tokens, end, "]") } else { end },
+    end,
   }
 }
 
@@ -177,6 +181,71 @@ fn is_numbered(tokens: Tokens, at: Int) -> Bool {
 
 fn without_size(word: Str, size: Str) -> Str { word.trim_suffix(size).trim_suffix("^") }
 
+spec fn stands_for(term: Term, name: Signature, alphabet: Alphabet) -> Bool {
+  first = term.first else return false
+  if term.last is some(last) {
+    belongs_in_range(name, first, last, alphabet)
+  } else {
+    name == first
+  }
+}
+
+spec fn is_size(text: Str) -> Bool {
+  text.bytes.all(byte => byte.is_digit()) and parsed_int(text) is some(size) and 1 <= size <= 20_000
+}
+
+spec fn can_unfold(term: Term) -> Bool {
+  first = term.first else return false
+  (term.last is none or term.last is some(last) and signature.is_range(first, last))
+    and term.sizes.all(text => is_size(text))
+}
+
+spec fn comes_from(group: Group, term: Term, alphabet: Alphabet) -> Bool {
+  stands_for(term, group.signature, alphabet)
+    and term.sizes.any(text => parsed_int(text) == group.size)
+}
+
+// Groups go by their terms, and within a term by the alphabet.
+spec fn are_in_order(groups: [Group]) -> Bool {
+  every later in 0..groups.size {
+    every at in 0..later {
+      (a, b) = (groups[at], groups[later])
+      a.term < b.term or a.term == b.term and not is_in_order(b.signature, a.signature)
+    }
+  }
+}
+
+// Whether these groups are in the formula's order, and each has a letter and a size that it gives.
+pub spec fn are_all_written(groups: [Group], terms: [Term], alphabet: Alphabet) -> Bool {
+  are_in_order(groups) and every group in groups {
+    terms.get(group.term) is some(term) and comes_from(group, term, alphabet)
+  }
+}
+
+spec fn is_unfolded(term: Term, at: Int, groups: [Group], alphabet: Alphabet) -> Bool {
+  every name: Signature {
+    if stands_for(term, name, alphabet) {
+      any group in groups { group.term == at and group.signature == name }
+    }
+  }
+}
+
+// Whether each term has all of its groups, or else has none and is flagged. A term that's well
+// written is left out only from a book that's flagged as too large.
+pub spec fn skips_nothing(
+  groups: [Group],
+  terms: [Term],
+  alphabet: Alphabet,
+  flags: [Flag],
+) -> Bool {
+  is_too_large = any flag in flags { flag.message == too_many_leaves }
+  every at, term in terms {
+    is_left_out = every group in groups { group.term != at }
+    can_unfold(term) and is_unfolded(term, at, groups, alphabet)
+      or is_left_out and (is_too_large or not can_unfold(term) and is_flagged(term.span, flags))
+  }
+}
+
 // Returns the groups that the terms stand for, in order, and flags whatever is wrong with them.
 pub fn expand(
   tokens: Tokens,
@@ -184,17 +253,23 @@ pub fn expand(
   alphabet: Alphabet,
   edit flags: List<Flag>,
 ) -> List<Group> {
+  claim are_all_written(result, terms, alphabet)
+  claim skips_nothing(result, terms, alphabet, flags)
+
   var groups = List<Group>(), seen = Set<Signature>(), leaf_count = 0
-  for term in terms {
-    span = tokens.span(term.start, term.end)
-    added = groups_of(tokens, term, alphabet) catch problem {
+  for at, term in terms {
+    invariant are_all_written(groups, terms, alphabet) and every group in groups { group.term < at }
+    invariant skips_nothing(groups, terms[..at], alphabet, flags)
+
+    span = term.span
+    added = groups_of(tokens, term, at, alphabet) catch problem {
       flags.push(Flag { span, message: problem.message })
       continue
     }
 
     leaf_count += added.sum(group => group.size)
     if leaf_count > max_leaves {
-      flags.push(Flag { span, message: too_many_leaves().message })
+      flags.push(Flag { span, message: too_many_leaves })
       break
     }
 
@@ -205,7 +280,7 @@ pub fn expand(
 
   if terms.last() is some(last) and not last.is_odd() and runs_into_prose(tokens, last) {
     message = "Is this a group or a leaf? End the formula with a full stop or a comma."
-    flags.push(Flag { span: tokens.span(last.start, last.end), message })
+    flags.push(Flag { span: last.span, message })
   }
 
   groups
@@ -218,13 +293,20 @@ fn runs_into_prose(tokens: Tokens, last: Term) -> Bool {
   is_prose and not last.is_unmistakable and tokens.word(next) is not "pp" | "with"
 }
 
-pub data Unusable { message: Text }
+type Unusable { message: Text }
 
-pub fn too_many_leaves() -> Unusable {
-  Unusable { message: "A book can't have more than {max_leaves.with_commas()} leaves." }
-}
+pub const too_many_leaves: Text = "A book can't have more than {max_leaves.with_commas()} leaves."
 
-fn groups_of(tokens: Tokens, term: Term, alphabet: Alphabet) -> List<Group> {
+fn groups_of(tokens: Tokens, term: Term, index: Size, alphabet: Alphabet) -> List<Group> {
+  claim succeeds == can_unfold(term)
+  claim if succeeds {
+    are_in_order(result) and is_unfolded(term, index, result, alphabet)
+  }
+
+  claim if succeeds {
+    every group in result { group.term == index and comes_from(group, term, alphabet) }
+  }
+
   first = term.first else {
     written = tokens.items[term.start..term.end].map(token => token.text).join("")
     fail Unusable {
@@ -233,8 +315,8 @@ fn groups_of(tokens: Tokens, term: Term, alphabet: Alphabet) -> List<Group> {
   }
 
   sizes = term.sizes.map(text => group_size(text))
-  span = tokens.span(term.start, term.end)
-  last = term.last else return [Group { signature: first, size: sizes[0], span }]
+  last =
+    term.last else return [Group { signature: first, size: sizes[0], span: term.span, term: index }]
   signatures = signature.range(first, last, alphabet) catch reason {
     fail Unusable {
       message: match reason {
@@ -256,16 +338,25 @@ fn groups_of(tokens: Tokens, term: Term, alphabet: Alphabet) -> List<Group> {
       (hyphen + 1, term.end)
     }
 
-    Group { signature: signatures[at], size: sizes[at % sizes.size], span: tokens.span(start, end) }
+    Group {
+      signature: signatures[at],
+      size: sizes[at % sizes.size],
+      span: tokens.span(start, end),
+      term: index,
+    }
   })
 }
 
 fn group_size(text: Str) -> GroupSize {
+  claim succeeds == is_size(text)
+  claim if succeeds { parsed_int(text) == result }
+
   if not tokens.is_digits(text) or text.to_int() == 0 {
     fail Unusable { message: "A group can't have {text} leaves." }
   }
 
-  GroupSize.of(text.to_int() else fail too_many_leaves()) else fail too_many_leaves()
+  size = text.to_int() else fail Unusable { message: too_many_leaves }
+  GroupSize.of(size) else fail Unusable { message: too_many_leaves }
 }
 
 // What's suspect about a term that can still be unfolded.

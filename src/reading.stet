@@ -34,6 +34,8 @@ pub data Reading {
 pub fn Reading.of(text: Str) -> Reading {
   claim alphabet_line.extract returned result.alphabet
   claim formula.find returned result.terms
+  claim formula.are_all_written(result.groups, result.terms, result.alphabet)
+  claim formula.skips_nothing(result.groups, result.terms, result.alphabet, result.problems)
   claim pagination.extract returned result.pages
   claim losses.find_doubts returned result.doubts
   claim any notes.find returned (found, _, unclear) {
@@ -60,11 +62,12 @@ pub fn Reading.of(text: Str) -> Reading {
     problems.push(Flag { span: Span { start: 0, end: 0 }, message })
   }
 
-  pages = pagination.extract(edit words, edit problems)
+  var page_problems = List<Flag>()
+  pages = pagination.extract(edit words, edit page_problems)
   (canceled, named, lists) = part_canceled(places.find(words), words, formula_span)
   (all_notes, subjects, unclear) = notes.find(words, lists)
   doubts = losses.find_doubts(words, subjects, formula_span)
-  problems.append(unclear)
+  problems.append(page_problems + unclear)
   Reading {
     alphabet,
     terms,

@@ -125,7 +125,7 @@ fn Signature.moved_to(self, position: Position) -> Signature {
 pub type RangeError = unlike_ends | backward
 
 // Whether `a` is no later than `b`, going by the round and then by the letter.
-spec fn is_in_order(a: Signature, b: Signature) -> Bool {
+pub spec fn is_in_order(a: Signature, b: Signature) -> Bool {
   a.round < b.round or a.round == b.round and (a.letter() else 0) <= (b.letter() else 0)
 }
 
@@ -133,26 +133,35 @@ spec fn has_same_case(a: Signature, b: Signature) -> Bool {
   a.mark is :upper(_) and b.mark is :upper(_) or a.mark is :lower(_) and b.mark is :lower(_)
 }
 
-spec fn belongs_in_range(
+// The last end needn't repeat the series, as it doesn't in ²A-D.
+pub spec fn is_range(first: Signature, last: Signature) -> Bool {
+  is_alike = has_same_case(first, last) or first.mark == last.mark
+  is_alike and (last.series == first.series or last.series == 1) and is_in_order(first, last)
+}
+
+pub spec fn belongs_in_range(
   other: Signature,
   first: Signature,
   last: Signature,
   alphabet: Alphabet,
 ) -> Bool {
-  letter = other.letter() else return false
-  is_alike = has_same_case(first, other) and other.series == first.series
+  is_alike = has_same_case(first, other) or other.mark == first.mark
   is_between = is_in_order(first, other) and is_in_order(other, last)
-  is_alike and is_between and not alphabet.omitted.has(letter)
+  is_omitted = other.letter() is some(letter) and alphabet.omitted.has(letter)
+  is_alike and other.series == first.series and is_between and not is_omitted
 }
 
 // Returns the signatures of a range such as A-2C, in order.
 pub fn range(first: Signature, last: Signature, alphabet: Alphabet) -> List<Signature> {
-  claim if has_same_case(first, last) and first.series == last.series {
-    succeeds == is_in_order(first, last)
+  claim succeeds == is_range(first, last)
+  claim if succeeds {
+    every later in 0..result.size {
+      every at in 0..later { not is_in_order(result[later], result[at]) }
+    }
   }
 
   // A letter between the ends is skipped only if the alphabet omits it, and nothing else gets in.
-  claim if succeeds and has_same_case(first, last) {
+  claim if succeeds {
     every other: Signature {
       result.has(other) == belongs_in_range(other, first, last, alphabet)
     }
@@ -176,9 +185,17 @@ pub fn range(first: Signature, last: Signature, alphabet: Alphabet) -> List<Sign
       signatures
     }
     (:symbol(from), :symbol(to)) if from == to => {
-      List.filled_by(last.round - first.round + 1, step => {
+      signatures = List.filled_by(last.round - first.round + 1, step => {
         Signature { ..first, round: first.round + step }
       })
+
+      prove every other: Signature {
+        if belongs_in_range(other, first, last, alphabet) { signatures.has(other) }
+      } by {
+        prove signatures[other.round - first.round] == other
+      }
+
+      signatures
     }
     else => fail RangeError.unlike_ends
   }
