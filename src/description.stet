@@ -47,12 +47,28 @@ fn compare(text: Str, said: Reading) -> Description {
   claim result.book.groups == said.groups
   claim every flag in said.problems { result.flags.has(flag) }
 
+  // The book has each folded leaf that isn't canceled, and each inserted one that's asked for.
+  spec folded = Book.unfold(said.groups)
+  spec uninserted = alterations.cancel(folded, said.canceled)
+  claim every at, leaf in folded.leaves {
+    result.book.leaves.has(leaf)
+      == not said.canceled.any(place => takes_in(place, folded, none, at))
+  }
+
+  claim alterations.adds_only_what_is_asked(
+    uninserted,
+    result.book,
+    said.named.filter(place => place.is_within(said.formula_span)),
+    said.all_notes,
+  )
+  claim every note in said.all_notes {
+    alterations.is_carried_out(note, uninserted, result.book, result.flags)
+  }
+
   // A note about a leaf that the book doesn't contain is always flagged.
   claim every place in result.places { is_checked(place, result.book, result.pages, result.flags) }
   claim result.places == said.named
-  claim every place in said.canceled {
-    is_checked(place, Book.unfold(said.groups), none, result.flags)
-  }
+  claim every place in said.canceled { is_checked(place, folded, none, result.flags) }
 
   // So are stated pages that don't come to two for each leaf.
   claim if result.pages is some(stated) and not has_two_per_leaf(stated, result.book) {
@@ -85,9 +101,9 @@ fn compare(text: Str, said: Reading) -> Description {
   }
 
   (pages, named) = (said.pages, said.named)
-  var book = Book.unfold(said.groups), all_notes = said.all_notes
-  cancel_flags = check_places(said.canceled, book, none)
-  alterations.cancel(edit book, said.canceled)
+  as_folded = Book.unfold(said.groups)
+  cancel_flags = check_places(said.canceled, as_folded, none)
+  var book = alterations.cancel(as_folded, said.canceled), all_notes = said.all_notes
   in_formula = named.filter(place => place.is_within(said.formula_span))
   insert_flags = alterations.insert(edit book, in_formula, edit all_notes)
 

@@ -438,3 +438,8 @@ test "an illustration can't be on a missing leaf" {
     == ["This illustration is on B2, which is missing."]
   expect missing("Lacks the woodcut on B2.") == ""
 }
+
+test "a range that ends in an inserted leaf can't place another" {
+  expect flagged("A4(A2+1). Leaf inserted after A1-A2+1.")
+    == [`Place it by a folded leaf, as in "inserted after B3".`]
+}

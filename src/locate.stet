@@ -18,6 +18,9 @@ pub fn Extent.includes(self, other: Extent) -> Bool {
 
 // Returns how many leaves come before something that's before, after or facing this place.
 pub fn gap_beside(place: Place, extent: Extent) -> Size {
+  claim if place.side is some(:before) { result == extent.first_page / 2 }
+  claim if place.side is some(:after) { result == extent.last_page / 2 + 1 }
+
   is_back = if place.target is :pages(..) { extent.first_page % 2 == 1 } else { place.is_verso }
   match place.side {
     some(:after | :between) => extent.last_leaf() + 1
