@@ -1,7 +1,7 @@
 // What the notes say about the leaves of this copy.
 import ./book { Book, count_leaves }
-import ./flag { Flag, Span }
-import ./locate { Extent, locate }
+import ./flag { Flag, Span, is_flagged }
+import ./locate { Extent, locate, takes_in }
 import ./losses { Doubt }
 import ./notes { Note }
 import ./pagination { Pagination }
@@ -11,8 +11,20 @@ import ./places { PlaceList }
 // `is_beside` means that the note is about a plate next to the leaf.
 pub data Mention { extent: Extent, is_missing: Bool, is_beside: Bool, place: Span, phrase: Span }
 
+// Whether the note says that the leaf at this position is missing.
+pub spec fn says_missing(note: Note, book: Book, pages: Pagination?, leaf: Int) -> Bool {
+  note.is_missing
+    and note.topic is :leaf
+    and note.places.any(place => takes_in(place, book, pages, leaf))
+}
+
 // A place that isn't in the book is left out here, since it has a flag of its own.
 pub fn mentions_in(note: Note, book: Book, pages: Pagination?) -> List<Mention> {
+  claim every leaf in 0..book.leaves.size {
+    result.any(mention => mention.is_missing and mention.extent.covers(leaf))
+      == says_missing(note, book, pages, leaf)
+  }
+
   is_beside = note.topic is :picture(kind) and kind is not :illustration
   note.places.filter_map(place => {
     extent = locate(place, book, pages) catch _ { return none }
@@ -24,6 +36,15 @@ pub fn mentions_in(note: Note, book: Book, pages: Pagination?) -> List<Mention> 
       phrase: note.span,
     }
   })
+}
+
+pub fn all_mentions(all_notes: [Note], book: Book, pages: Pagination?) -> List<Mention> {
+  claim every leaf in 0..book.leaves.size {
+    result.any(mention => mention.is_missing and mention.extent.covers(leaf))
+      == all_notes.any(note => says_missing(note, book, pages, leaf))
+  }
+
+  all_notes.flat_map(note => mentions_in(note, book, pages))
 }
 
 // Returns, for each leaf, whether it's missing.
@@ -39,6 +60,10 @@ pub fn missing_leaves(mentions: [Mention], leaf_count: Size) -> List<Bool> {
 
 // Checks a note about missing leaves. The whole description names `total` of those.
 pub fn check_loss(note: Note, mentions: [Mention], total: Size) -> Flag? {
+  claim if note.places.is_empty() and mentions.is_empty() and note.count != total {
+    result?.span == note.span
+  }
+
   if mentions.first_where(mention => splits_a_leaf(mention.extent)) is some(half) {
     return Flag {
       span: half.place,
@@ -63,14 +88,48 @@ pub fn check_loss(note: Note, mentions: [Mention], total: Size) -> Flag? {
   }
 }
 
+// Whether a doubt is flagged, or else names leaves of the book that are all marked as missing.
+pub spec fn is_resolved(
+  doubt: Doubt,
+  book: Book,
+  pages: Pagination?,
+  is_missing: [Bool],
+  flags: [Flag],
+) -> Bool {
+  is_flagged(doubt.span, flags)
+    or doubt.place is some(place)
+      and (any leaf in 0..book.leaves.size { takes_in(place, book, pages, leaf) })
+      and every leaf in 0..book.leaves.size {
+        if takes_in(place, book, pages, leaf) { is_missing.get(leaf) == true }
+      }
+}
+
+pub fn check_doubts(
+  doubts: [Doubt],
+  text: Str,
+  book: Book,
+  pages: Pagination?,
+  is_missing: [Bool],
+) -> List<Flag> {
+  claim every doubt in doubts { is_resolved(doubt, book, pages, is_missing, result) }
+
+  doubts.filter_map(doubt => check_doubt(doubt, text, book, pages, is_missing))
+}
+
 // Asks about something that may be lost, unless some other note says that it is.
-pub fn check_doubt(
+fn check_doubt(
   doubt: Doubt,
   text: Str,
   book: Book,
   pages: Pagination?,
   is_missing: [Bool],
 ) -> Flag? {
+  claim if result is some(flag) {
+    flag.span == doubt.span
+  } else {
+    is_resolved(doubt, book, pages, is_missing, [])
+  }
+
   var name = match doubt.topic {
     :picture(:frontispiece) => "the frontispiece"
     :picture(kind) => "any {kind.name}"
@@ -78,8 +137,10 @@ pub fn check_doubt(
   }
 
   if doubt.place is some(place) {
-    // A place that isn't in the book has a flag of its own.
-    extent = locate(place, book, pages) catch _ { return none }
+    extent = locate(place, book, pages) catch e {
+      return Flag { span: doubt.span, message: e.message }
+    }
+
     if is_all_missing(extent, is_missing) { return none }
     name = book.range_name(extent.first_leaf(), extent.last_leaf())
   }

@@ -100,6 +100,26 @@ fn compare(text: Str, said: Reading) -> Description {
     is_missing == result.mentions.any(mention => mention.is_missing and mention.extent.covers(leaf))
   }
 
+  claim every leaf, is_missing in result.is_missing {
+    is_said =
+      said.all_notes.any(note => condition.says_missing(note, result.book, result.pages, leaf))
+    is_missing == is_said
+      or is_missing and said.all_notes.any(note => note.is_missing and note.topic is :insertion)
+  }
+
+  // A loss that names no leaf is flagged, unless it counts just those that other notes name.
+  claim every note in said.all_notes {
+    if note.is_missing and note.topic is :leaf and note.places.is_empty() {
+      note.count == result.is_missing.count(is_gone => is_gone)
+        or is_flagged(note.span, result.flags)
+    }
+  }
+
+  // Whatever a word of loss may cover ends as a flag or a missing mark.
+  claim every doubt in said.doubts {
+    condition.is_resolved(doubt, result.book, result.pages, result.is_missing, result.flags)
+  }
+
   (pages, named) = (said.pages, said.named)
   as_folded = Book.unfold(said.groups)
   cancel_flags = check_places(said.canceled, as_folded, none)
@@ -107,7 +127,7 @@ fn compare(text: Str, said: Reading) -> Description {
   in_formula = named.filter(place => place.is_within(said.formula_span))
   insert_flags = alterations.insert(edit book, in_formula, edit all_notes)
 
-  mentions = all_notes.flat_map(note => condition.mentions_in(note, book, pages))
+  mentions = condition.all_mentions(all_notes, book, pages)
   is_missing = condition.missing_leaves(mentions, book.leaves.size)
   missing_count = is_missing.count(is_gone => is_gone)
   (pictured, picture_flags) = pictures.find(all_notes, book, pages)
@@ -119,7 +139,7 @@ fn compare(text: Str, said: Reading) -> Description {
     picture_flags,
     pictured.check_leaves(book, is_missing),
     check_losses(all_notes, book, pages, missing_count),
-    said.doubts.filter_map(doubt => condition.check_doubt(doubt, text, book, pages, is_missing)),
+    condition.check_doubts(said.doubts, text, book, pages, is_missing),
     check_completeness(said.words, all_notes.any(note => note.is_missing)),
     said.lists.flat_map(list => check_explanation(list, book, pages)),
     condition.check_asides(said.lists, mentions, said.doubts, book, pages, is_missing),
@@ -188,6 +208,12 @@ fn check_places(named: [Place], book: Book, pages: Pagination?) -> List<Flag> {
 }
 
 fn check_losses(all_notes: [Note], book: Book, pages: Pagination?, total: Size) -> List<Flag> {
+  claim every note in all_notes {
+    if note.is_missing and note.topic is :leaf and note.places.is_empty() {
+      note.count == total or is_flagged(note.span, result)
+    }
+  }
+
   all_notes.filter(note => note.is_about_missing_leaves()).filter_map(note => {
     condition.check_loss(note, condition.mentions_in(note, book, pages), total)
   })
