@@ -115,6 +115,13 @@ fn compare(text: Str, said: Reading) -> Description {
     }
   }
 
+  // So too for plates.
+  claim pictures.are_sound(result.pictures.sites, said.all_notes, result.book)
+  claim every note in said.all_notes {
+    pictures.is_loss_marked(note, result.pictures.sites, result.book, result.pages)
+      and pictures.is_unplaced_loss_checked(note, result.pictures.sites, result.book, result.flags)
+  }
+
   // Whatever a word of loss may cover ends as a flag or a missing mark.
   claim every doubt in said.doubts {
     condition.is_resolved(doubt, result.book, result.pages, result.is_missing, result.flags)
@@ -130,7 +137,7 @@ fn compare(text: Str, said: Reading) -> Description {
   mentions = condition.all_mentions(all_notes, book, pages)
   is_missing = condition.missing_leaves(mentions, book.leaves.size)
   missing_count = is_missing.count(is_gone => is_gone)
-  (pictured, picture_flags) = pictures.find(all_notes, book, pages)
+  (pictured, picture_flags) = pictures.find(said.all_notes, book, pages)
 
   flags = flag.collect([
     said.problems,

@@ -1,6 +1,6 @@
 // Plates, which are bound between leaves, and illustrations, which are printed on them.
 import ./book { Book }
-import ./flag { Flag, Span }
+import ./flag { Flag, Span, is_flagged }
 import ./locate { gap_beside, locate }
 import ./notes { Note }
 import ./pagination { Pagination }
@@ -34,29 +34,110 @@ pub fn Pictures.plate_count(self) -> Int {
   @plates().sum(site => site.count) + loose.sum(((_, count)) => count)
 }
 
-pub fn find(notes: [Note], book: Book, pages: Pagination?) -> (Pictures, List<Flag>) {
-  var sites = List<Site>(), unplaced = List<(Picture, Int)>(), flags = List<Flag>()
-  for note in notes {
-    for site in sites_in(note, book, pages, edit flags) { merge(edit sites, site) }
+// Whether each plate is in a gap of the book, and each picture that's missing was said to be.
+pub spec fn are_sound(sites: [Site], notes: [Note], book: Book) -> Bool {
+  every site in sites {
+    (site.kind is :illustration or site.slot <= book.leaves.size)
+      and (site.missing <= 0
+        or notes.any(note => note.is_missing and note.topic == :picture(site.kind)))
   }
+}
 
-  // A frontispiece is at the front, unless some note has said where else it is.
-  for note in notes {
-    if note.topic == :picture(:frontispiece) and note.places.is_empty() and book.leaves.size > 0 {
-      slot = sites.first_where(site => site.kind is :frontispiece)?.slot else 0
-      merge(edit sites, site_for(note, :frontispiece, slot, 0, 1))
+spec fn has_missing(sites: [Site], kind: Picture, slot: Int, count: Int) -> Bool {
+  any site in sites {
+    site.kind == kind and site.slot == slot and site.missing >= count
+  }
+}
+
+// Whether the plates that a note says are missing are marked so, at each of its places that's in
+// the book. With one place, its count is all for that place.
+pub spec fn is_loss_marked(note: Note, sites: [Site], book: Book, pages: Pagination?) -> Bool {
+  :picture(kind) = note.topic else return true
+  count = if note.places.size == 1 { max(note.count else 1, 1) } else { 1 }
+  not note.is_missing or kind is :illustration or every place in note.places {
+    if locate(place, book, pages) returns extent {
+      has_missing(sites, kind, gap_beside(place, extent), count)
     }
   }
+}
 
+// A loss with no place is flagged, unless it counts what other notes place. The frontispiece
+// needs no place.
+pub spec fn is_unplaced_loss_checked(note: Note, sites: [Site], book: Book, flags: [Flag]) -> Bool {
+  :picture(kind) = note.topic else return true
+  if not note.is_missing or not note.places.is_empty() { return true }
+  if kind is :frontispiece {
+    book.leaves.is_empty() or any site in sites { site.kind == kind and site.missing >= 1 }
+  } else {
+    is_flagged(note.span, flags)
+      or note.count is some(count) and count <= sites.sum(site => max(site.missing, 0))
+  }
+}
+
+pub fn find(notes: [Note], book: Book, pages: Pagination?) -> (Pictures, List<Flag>) {
+  claim are_sound(result.0.sites, notes, book)
+  claim every note in notes { is_loss_marked(note, result.0.sites, book, pages) }
+  claim every note in notes {
+    is_unplaced_loss_checked(note, result.0.sites, book, result.1)
+  }
+
+  var (sites, flags) = placed_sites(notes, book, pages)
+  if book.leaves.size > 0 { add_frontispiece(edit sites, notes) }
   flags.append(notes.filter_map(note => check_uncounted_loss(note, sites)))
   flags.append(check_other_names(notes, sites))
+
+  var unplaced = List<(Picture, Int)>()
   for kind in [Picture.plate, Picture.map, Picture.illustration] {
     left = check_total(kind, notes, sites, edit flags)
     if left > 0 { unplaced.push((kind, left)) }
   }
 
+  flags = check_unplaced_losses(notes, sites) + flags
+  spec unsorted = sites
+  prove every note in notes { is_loss_marked(note, sites, book, pages) }
+  prove every note in notes { is_unplaced_loss_checked(note, sites, book, flags) }
   sites.sort_by(site => site.slot)
+  prove every site in unsorted { sites.has(site) }
+  prove sites.sum(site => max(site.missing, 0)) == unsorted.sum(site => max(site.missing, 0))
   (Pictures { sites, unplaced }, flags)
+}
+
+fn placed_sites(notes: [Note], book: Book, pages: Pagination?) -> (List<Site>, List<Flag>) {
+  claim are_sound(result.0, notes, book)
+  claim every note in notes { is_loss_marked(note, result.0, book, pages) }
+
+  var sites = List<Site>(), flags = List<Flag>()
+  for at, note in notes {
+    invariant are_sound(sites, notes, book)
+    invariant every done in notes[..at] { is_loss_marked(done, sites, book, pages) }
+
+    merge_all(edit sites, sites_in(note, book, pages, edit flags))
+  }
+
+  (sites, flags)
+}
+
+// A frontispiece is at the front, unless some note has said where else it is.
+fn add_frontispiece(edit sites: List<Site>, notes: [Note]) {
+  claim every site in old sites { has_missing(sites, site.kind, site.slot, site.missing) }
+  claim every site in sites {
+    has_missing(old sites, site.kind, site.slot, site.missing)
+      or site.kind is :frontispiece
+        and (site.slot == 0
+          or (old sites).any(other => other.kind is :frontispiece and other.slot == site.slot))
+        and (site.missing <= 0
+          or notes.any(note => note.is_missing and note.topic == :picture(:frontispiece)))
+  }
+
+  claim every note in notes {
+    if note.is_missing and note.topic == :picture(:frontispiece) and note.places.is_empty() {
+      any site in sites { site.kind is :frontispiece and site.missing >= 1 }
+    }
+  }
+
+  slot = sites.first_where(site => site.kind is :frontispiece)?.slot else 0
+  unplaced = notes.filter(note => note.topic == :picture(:frontispiece) and note.places.is_empty())
+  merge_all(edit sites, unplaced.map(note => site_for(note, :frontispiece, slot, 0, 1)))
 }
 
 fn site_for(note: Note, kind: Picture, slot: Size, leaf: Size, count: Int) -> Site {
@@ -71,10 +152,19 @@ fn site_for(note: Note, kind: Picture, slot: Size, leaf: Size, count: Int) -> Si
 }
 
 fn sites_in(note: Note, book: Book, pages: Pagination?, edit flags: List<Flag>) -> List<Site> {
+  claim are_sound(result, [note], book)
+  claim is_loss_marked(note, result, book, pages)
+
   :picture(kind) = note.topic else return []
   var slots = Map<Size, Size>()
   var is_all_found = true
-  for place in note.places {
+  for at, place in note.places {
+    invariant slots.size <= at and (is_all_found or slots.size < at)
+    invariant kind is :illustration or every slot, _ in slots { slot <= book.leaves.size }
+    invariant kind is :illustration or every done in note.places[..at] {
+      if locate(done, book, pages) returns found { slots.has(gap_beside(done, found)) }
+    }
+
     // A place that isn't in the book has a flag of its own.
     extent = locate(place, book, pages) catch _ {
       is_all_found = false
@@ -93,8 +183,30 @@ fn sites_in(note: Note, book: Book, pages: Pagination?, edit flags: List<Flag>) 
   )
 }
 
+// Whether merging lost no missing mark, and made none up.
+spec fn is_merged(sites: [Site], earlier: [Site], added: [Site]) -> Bool {
+  (every site in earlier { has_missing(sites, site.kind, site.slot, site.missing) })
+    and (every site in added { has_missing(sites, site.kind, site.slot, site.missing) })
+    and every site in sites {
+      has_missing(earlier, site.kind, site.slot, site.missing)
+        or has_missing(added, site.kind, site.slot, site.missing)
+    }
+}
+
+fn merge_all(edit sites: List<Site>, added: [Site]) {
+  claim is_merged(sites, old sites, added)
+
+  for at, site in added {
+    invariant is_merged(sites, old sites, added[..at])
+
+    merge(edit sites, site)
+  }
+}
+
 // Two notes about one place are about the same pictures, so the larger count stands.
 fn merge(edit sites: List<Site>, take site: Site) {
+  claim is_merged(sites, old sites, [site])
+
   edit same = sites.first_where(other => other.kind == site.kind and other.slot == site.slot)
     else return sites.push(site)
 
@@ -141,24 +253,41 @@ fn may_be_same(site: Site, lost: Site) -> Bool {
   is_beside and (site.kind is :plate) != (lost.kind is :plate)
 }
 
-// Checks the notes that count pictures of this kind without placing them, and returns how many are
-// left with no place.
-fn check_total(kind: Picture, notes: [Note], sites: [Site], edit flags: List<Flag>) -> Int {
-  // In "4 plates, including a map", the map is one of the plates.
+// In "4 plates, including a map", the map is one of the plates.
+fn counted_as(kind: Picture, notes: [Note], sites: [Site]) -> List<Site> {
   included = notes.filter(note => note.is_included and kind is :plate).map(note => note.topic)
-  counted =
-    sites.filter(site => site.kind == kind or site.is_plate() and included.has(:picture(site.kind)))
-  totals = notes.filter(note => note.topic == :picture(kind) and note.places.is_empty())
-  missing = counted.sum(site => site.missing)
-  for note in totals {
-    if note.is_missing and note.count != missing {
-      flags.push(Flag {
-        span: note.span,
-        message: "Say where each missing {kind.name} belongs, as in \"lacks the {kind.name} {kind.example}\".",
-      })
+  sites.filter(site => site.kind == kind or site.is_plate() and included.has(:picture(site.kind)))
+}
+
+fn check_unplaced_losses(notes: [Note], sites: [Site]) -> List<Flag> {
+  claim every note in notes {
+    if note.is_missing
+        and note.places.is_empty()
+        and note.topic is :picture(kind)
+        and kind is not :frontispiece {
+      is_flagged(note.span, result)
+        or note.count is some(count) and count <= sites.sum(site => max(site.missing, 0))
     }
   }
 
+  notes.filter_map(note => check_unplaced_loss(note, notes, sites))
+}
+
+fn check_unplaced_loss(note: Note, notes: [Note], sites: [Site]) -> Flag? {
+  :picture(kind) = note.topic else return none
+  if not note.is_missing or not note.places.is_empty() or kind is :frontispiece { return none }
+  if note.count == counted_as(kind, notes, sites).sum(site => site.missing) { return none }
+  Flag {
+    span: note.span,
+    message: "Say where each missing {kind.name} belongs, as in \"lacks the {kind.name} {kind.example}\".",
+  }
+}
+
+// Checks the notes that count pictures of this kind without placing them, and returns how many are
+// left with no place.
+fn check_total(kind: Picture, notes: [Note], sites: [Site], edit flags: List<Flag>) -> Int {
+  counted = counted_as(kind, notes, sites)
+  totals = notes.filter(note => note.topic == :picture(kind) and note.places.is_empty())
   total = totals.first_where(
     note => not note.is_missing and not note.is_included and note.count is not none
   ) else {
