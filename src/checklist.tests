@@ -131,3 +131,90 @@ test "a description can be read at every stage of being typed" {
     """
   for size in 0..=text.size { expect checklist_of(text[..size]).ends_with(ending) }
 }
+
+// The next test writes a whole description, and works out its table from the README alone.
+type Fate = kept | canceled | lacked | torn
+type Insertion = nothing | in_formula | noted | noted_and_lacked
+type Plate = absent | facing | lacked
+type Planned { fate: Fate, insertion: Insertion, plate: Plate }
+type Plans = List<Planned> where 1 <= it.size <= 12
+type Few = Int where 0 <= it <= 5
+
+fn table_rows(text: Str) -> List<Text> {
+  lines = checklist_of(text).lines().map(line => line.words().list().join(" "))
+  lines.filter(line => line.starts_with("[ ]") or line.starts_with("MISSING"))
+}
+
+// The statement is "[unnumbered], iv, " and then the rest from 1.
+fn page_called(position: Int, unnumbered: Int) -> Text {
+  if position < unnumbered { return "[{position + 1}]" }
+  if position >= unnumbered + 4 { return "{position - unnumbered - 3}" }
+  ["i", "ii", "iii", "iv"][position - unnumbered]
+}
+
+test "the printed table is the one that the description calls for" (
+  plans: Plans,
+  omitted: List<Few>,
+  blanks: Few,
+) {
+  gaps = omitted.map(at => copy "WXYZAB"[at..at + 1])
+  between = ["W", "X", "Y", "Z", "2A", "2B"].filter(name => not gaps.has(name.trim_prefix("2")))
+  var asides = List<Text>(), notes = List<Text>(), rows = List<(Bool, Text)>(), at = 0
+  for group in ["V"] + between + ["2C"] {
+    for number in 1..=4 {
+      (name, plan) = ("{group}{number}", plans[at % plans.size])
+      at += 1
+      if plan.fate is :canceled and number < 4 {
+        asides.push("-{name}")
+        continue
+      }
+
+      if plan.plate is :facing { notes.push("Plate facing {name}.") }
+      if plan.plate is :lacked { notes.push("Lacks the plate facing {name}.") }
+      if plan.plate is not :absent { rows.push((plan.plate is :lacked, "Plate")) }
+
+      if plan.fate is :lacked { notes.push("Lacks {name}.") }
+      if plan.fate is :torn { notes.push("Tear to {name}.") }
+      rows.push((plan.fate is :lacked, name))
+
+      match plan.insertion {
+        :nothing => continue
+        :in_formula => asides.push("{name}+1")
+        :noted => notes.push("Leaf inserted after {name}.")
+        :noted_and_lacked => notes.push("Lacks the leaf inserted after {name}.")
+      }
+
+      rows.push((plan.insertion is :noted_and_lacked, "{name}+1"))
+    }
+  }
+
+  var expected = List<Text>(), pages = 0
+  for (is_missing, name) in rows {
+    start = "{if is_missing { "MISSING" } else { "[ ]" }} {name}"
+    if name == "Plate" {
+      expected.push(start)
+    } else {
+      expected.push("{start} {page_called(pages, blanks + 1)} {page_called(pages + 1, blanks + 1)}")
+      pages += 2
+    }
+  }
+
+  // A last group makes sure that there are more pages than the statement's first two parts.
+  for number in 1..=6 {
+    expected.push(
+      "[ ] χ{number} {page_called(pages, blanks + 1)} {page_called(pages + 1, blanks + 1)}"
+    )
+    pages += 2
+  }
+
+  aside = if asides.is_empty() { "" } else { "({asides.join(", ")})" }
+  text = """
+    Alphabet: omits {if gaps.is_empty() { "none" } else { gaps.join(", ") }}.
+    Collation: V-2C4{aside} χ6. Pp. [{blanks + 1}], iv, {pages - blanks - 5}.
+    {each(notes, notes.reversed()).join(" ")}
+    """
+  expect Description.read(text).flags == []
+  printed = table_rows(text)
+  expect printed.size == expected.size
+  for index, row in printed { expect "{row} ".starts_with("{expected[index]} ") }
+}

@@ -317,6 +317,10 @@ test "an inserted leaf takes two pages" {
   expect flagged("{text} Pp. 8.").size == 1
 }
 
+test "one parenthesis can cancel a leaf and insert another" {
+  expect leaves(each("A^4(-A1, A2+1)", "A^4(A2+1, -A1)")) == "A2 A2+1 A3 A4"
+}
+
 test "several leaves can be inserted" {
   expect leaves("A2. 2 leaves inserted after A2.") == "A1 A2 A2+1 A2+2"
   expect leaves("A2. 2 leaves inserted before A1, after A1.") == "A0+1 A1 A1+1 A2"

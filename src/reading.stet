@@ -20,7 +20,7 @@ pub data Reading {
   // The places that the formula cancels, and all the others.
   canceled: List<Place>,
   named: List<Place>,
-  // The `named` places, as they're listed.
+  // The lists that aren't cancellations.
   lists: List<PlaceList>,
   all_notes: List<Note>,
   doubts: List<Doubt>,
@@ -96,7 +96,11 @@ fn part_canceled(
   var canceled = List<Place>(), named = List<Place>(), lists = List<PlaceList>()
   for list in found {
     if list.places[0].is_within(formula_span) and alterations.is_cancellation(words, list) {
-      canceled.extend(list.places)
+      // In "(-A1, A2+1)", the minus doesn't reach the inserted leaf.
+      for at, place in list.places {
+        is_inserted = at > 0 and place.target is :leaves(_, last) and last.extra > 0
+        if is_inserted { named.push(place) } else { canceled.push(place) }
+      }
     } else {
       named.extend(list.places)
       lists.push(list)
