@@ -10,9 +10,11 @@ import ./tokens { Tokens }
 
 // Whether a list in the formula is written as in G4(-G4). (+-B2) is a leaf that was replaced.
 pub fn is_cancellation(tokens: Tokens, list: PlaceList) -> Bool {
-  start = list.places[0].start
-  has_minus = tokens.word(start - 1) == "-" and tokens.word(start - 2) is "(" | ","
-  has_minus and not tokens.is_word(list.places[list.places.size - 1].end)
+  has_minus(tokens, list.places[0]) and not tokens.is_word(list.places[list.places.size - 1].end)
+}
+
+pub fn has_minus(tokens: Tokens, place: Place) -> Bool {
+  tokens.word(place.start - 1) == "-" and tokens.word(place.start - 2) is "(" | ","
 }
 
 // A place that isn't in the book has a flag of its own.

@@ -1,6 +1,7 @@
 // Finds what a word of loss may cover, although no note was read as saying that it's missing.
 // Whatever such a word can reach is in doubt, unless the wording clears it. So a wording that
 // isn't understood is asked about, and not passed over.
+import ./alterations { has_minus }
 import ./flag { Span }
 import ./places { Place }
 import ./tokens { Tokens }
@@ -40,6 +41,15 @@ pub fn find_doubts(tokens: Tokens, subjects: [Subject], formula: Span?) -> List<
     search.look_ahead(loss, edit doubts)
     if not search.has_object(loss) and not search.is_denied(loss) {
       search.look_back(loss, edit doubts)
+    }
+  }
+
+  // With words after it, as in G4(-G4 blank), a leaf isn't canceled, but the minus may be a loss.
+  for subject in search.subjects {
+    if subject.places.first() is some(first)
+        and first.is_within(formula)
+        and has_minus(tokens, first) {
+      search.doubt(subject, [first], Loss { start: first.start - 1, end: first.start }, edit doubts)
     }
   }
 

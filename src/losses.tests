@@ -316,3 +316,10 @@ test "it isn't once both have been placed, or if both are missing" {
   )
   expect describe(sentence).flags == []
 }
+
+test "a leaf with a minus and some words after it is asked about, since it isn't canceled" {
+  described = Description.read("Collation: A-F8 G4({each("-G4 blank", "G1 torn, -G4 blank")}).")
+  expect described.flags.map(flag => flag.message)
+    == [`Is G4 missing? It isn't clear what "-" covers.`]
+  expect Description.read("Collation: A-F8 G4({each("-G4, blank", "-G4 missing")}).").flags == []
+}
