@@ -2,10 +2,11 @@
 import scan
 import unicode
 import ./book { LeafName, count_leaves }
-import ./condition { Mention }
+import ./condition { Mention, says_missing }
 import ./description { Description }
 import ./flag { Span }
 import ./pictures { Site }
+import ./reading { Reading }
 import ./wording { Picture }
 
 // What to look for at one leaf. `front` and `back` are its pages.
@@ -127,6 +128,29 @@ fn disagreements(described: Description) -> Text {
     described.flags.map(flag => { ["!", "line {lines.line_at(flag.span.start)}", flag.message] })
 
   "Settle these before you rely on this list:\n{unicode.format_table(rows, [])}\n"
+}
+
+// These join the claims on a description to those on its table, so that they're seen to meet.
+pub proof fn a_leaf_said_to_be_missing_has_no_box(text: Str, leaf: Size) {
+  claim if Reading.of(text) returns said
+      and Description.read(text) returns described
+      and rows_of(described) returns rows
+      and table_of(described) returns table {
+    if leaf < described.book.leaves.size
+        and said.all_notes.any(note => says_missing(note, described.book, described.pages, leaf)) {
+      every at, row in rows {
+        if row == :leaf(entries_in(rows)[leaf]) { table[at][0] == "MISSING" }
+      }
+    }
+  }
+}
+
+pub proof fn every_plate_has_a_row(text: Str) {
+  claim if Description.read(text) returns described and rows_of(described) returns rows {
+    every site in described.pictures.sites {
+      if site.is_plate() { rows.has(:plates(site)) }
+    }
+  }
 }
 
 // One line of the table. `unplaced` is pictures that are counted, but have no place.
