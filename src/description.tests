@@ -211,6 +211,21 @@ test "ranges, pairs and whole groups can be missing" {
   expect missing("Lacks gathering G") == "G1 G2 G3 G4"
 }
 
+test "a range may be written with a word, and of whole groups" {
+  expect missing("Lacks A8 {each("to", "through")} B2") == "A8 B1 B2"
+  expect missing("Lacks gatherings F{each("-", " to ")}G") == "F1 F2 F3 F4 F5 F6 F7 F8 G1 G2 G3 G4"
+}
+
+test "a place is flagged if either of its ends can't be in the book" {
+  huge = "99999999999999999999"
+  place = each("B2-{huge}", "B2+{huge}", "p. 0", "pp. 3-{huge}", "gatherings F-H", "gatherings C-B")
+  expect flagged_words("Lacks {place}.") == [place] and missing("Lacks {place}.") == ""
+}
+
+test "a group whose leaves are all canceled isn't in the book" {
+  expect flagged("A-C2(-B1-2). Lacks gathering B.") == ["The formula has no group B."]
+}
+
 test "the second leaf of a pair may have only its number" {
   note = "Lacks G2 and 3 as usual. B4 and 9 wormed."
   expect missing(note) == "G2 G3"

@@ -130,6 +130,25 @@ test "nor is a plate, or a leaf that has only a name" {
   expect fate_of(describe(losses[each(0..losses.size)].replace("#", words)), noun) is not :boxed
 }
 
+// These are copied from README.md, and not from the program's lists.
+const words_of_loss = [
+  "lack", "lacks", "lacked", "lacking", "want", "wants", "wanted", "wanting", "missing", "without",
+  "minus", "sans", "absent", "excised", "removed", "extracted", "discarded", "omitted", "stolen",
+  "lost", "gone", "loss of", "complete except", "no longer present", "cut out", "cut away",
+  "torn out", "torn away", "ripped out", "ripped away", "taken out", "taken away", "not present",
+  "not here", "not bound", "not included", "never present", "never here", "never bound",
+  "never included",
+]
+
+test "every word of loss keeps a leaf or a plate beside it from just getting a box" {
+  word = words_of_loss[each(0..words_of_loss.size)]
+  (thing, noun) = each(("G4", "G4"), ("the plate facing D1", "plate"))
+  expect fate_of(describe("This copy {word} {thing}."), noun) is not :boxed
+  if word is not "minus" | "sans" | "loss of" | "complete except" {
+    expect fate_of(describe("{thing} {word}."), noun) is not :boxed
+  }
+}
+
 test "a leaf that's clearly there keeps its box, whatever else is lost" {
   loss = each(
     "lacks title (A1)",

@@ -54,6 +54,9 @@ test "more ways to state 104 pages" {
     "pp. xii, 90, [1 blank, 1 errata].",
     "xii, 90pp., [2 ads].",
     "Lacks pp. 3-4 (2). pp. 104.",
+    "Pagination: pp. [8], 96.",
+    "102 pp., [2] pp.",
+    "pp. 104, [4 pp. of plates].",
   )
   expect total(text) == 104
 }

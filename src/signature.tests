@@ -30,6 +30,7 @@ test "a range has to run forward, between like ends" {
   expect expanded("2A", "Z", "") fails :backward
   expect expanded("a", "F", "") fails :unlike_ends
   expect expanded("*", "¶", "") fails :unlike_ends
+  expect expanded("A", "²F", "") fails :unlike_ends
 }
 
 test "two whole alphabets have each remaining letter twice" (omitted: List<Letter>) {
