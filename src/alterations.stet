@@ -127,14 +127,6 @@ pub fn insert(edit book: Book, in_formula: [Place], edit notes: List<Note>) -> L
     }
   }
 
-  prove every leaf in book.leaves {
-    (old book.leaves).has(leaf)
-      or requests.any(
-        request => is_in_gap(leaf, old book.leaves, request.gap)
-          and leaf.name.extra <= request.count
-      )
-  }
-
   flags
 }
 

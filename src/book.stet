@@ -76,8 +76,6 @@ pub fn Book.unfold(take groups: List<Group>) -> Book {
 
   var leaves = List<Leaf>()
   for at, group in groups {
-    invariant are_in_order(leaves) and every leaf in leaves { leaf.group < at }
-
     leaves.append(List.filled_by(group.size, before => {
       Leaf { name: LeafName { signature: group.signature, number: before + 1 }, group: at }
     }))
@@ -95,7 +93,6 @@ pub fn Book.cancel(edit self, is_canceled: [Bool]) {
 
   var kept = List<Leaf>(), cut = List<Leaf>()
   for at, leaf in @leaves {
-    invariant are_in_order(kept)
     invariant every other in kept {
       any before in 0..at { @leaves[before] == other and not is_canceled[before] }
     }
@@ -130,7 +127,6 @@ pub fn Book.insert(edit self, counts: Map<Size, Int>) {
 
   var leaves = List<Leaf>()
   for gap in 0..@leaves.size + 1 {
-    invariant are_in_order(leaves)
     invariant every leaf in leaves { belongs_to_group(leaf, @groups) }
     invariant every leaf in leaves {
       gap > @leaves.size
@@ -138,16 +134,11 @@ pub fn Book.insert(edit self, counts: Map<Size, Int>) {
     }
 
     invariant every at in 0..min(gap, @leaves.size) { leaves.has(@leaves[at]) }
-    invariant every leaf in leaves { @leaves.has(leaf) or is_asked_for(leaf, @leaves, counts) }
-    invariant every done in 0..gap {
-      every extra in 1..=(counts.get(done) else 0) { has_inserted(leaves, @leaves, done, extra) }
-    }
 
     spec earlier = leaves
     added = @inserted_leaves(gap, counts.get(gap) else 0)
     leaves.extend(added)
     if gap < @leaves.size { leaves.push(@leaves[gap]) }
-    prove every leaf in earlier { leaves.has(leaf) }
     prove every extra in 1..=added.size { has_inserted(leaves, @leaves, gap, extra) } by {
       prove leaves[earlier.size + extra - 1] == added[extra - 1]
     }

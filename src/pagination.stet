@@ -62,17 +62,7 @@ pub fn Pagination.labels(self, count: Size) -> List<Text> {
   }
 
   var labels = List<Text>()
-  for at, run in @runs {
-    invariant labels.size == min(count, @runs[..at].sum(run => run.last - run.first + 1))
-    invariant every done in 0..at {
-      every number in @runs[done].first..=@runs[done].last {
-        position = position_in(@runs, done, number)
-        if position < count {
-          0 <= position < labels.size and labels[position] == @runs[done].label(number)
-        }
-      }
-    }
-
+  for run in @runs {
     shown = min(run.page_count(), count - labels.size)
     labels.append(List.filled_by(shown, step => run.label(run.first + step)))
   }

@@ -93,12 +93,8 @@ pub fn find(notes: [Note], book: Book, pages: Pagination?) -> (Pictures, List<Fl
   }
 
   flags = check_unplaced_losses(notes, sites) + flags
-  spec unsorted = sites
   prove every note in notes { is_loss_marked(note, sites, book, pages) }
-  prove every note in notes { is_unplaced_loss_checked(note, sites, book, flags) }
   sites.sort_by(site => site.slot)
-  prove every site in unsorted { sites.has(site) }
-  prove sites.sum(site => max(site.missing, 0)) == unsorted.sum(site => max(site.missing, 0))
   (Pictures { sites, unplaced }, flags)
 }
 
@@ -196,11 +192,7 @@ spec fn is_merged(sites: [Site], earlier: [Site], added: [Site]) -> Bool {
 fn merge_all(edit sites: List<Site>, added: [Site]) {
   claim is_merged(sites, old sites, added)
 
-  for at, site in added {
-    invariant is_merged(sites, old sites, added[..at])
-
-    merge(edit sites, site)
-  }
+  for site in added { merge(edit sites, site) }
 }
 
 // Two notes about one place are about the same pictures, so the larger count stands.

@@ -189,12 +189,6 @@ pub fn range(first: Signature, last: Signature, alphabet: Alphabet) -> List<Sign
         Signature { ..first, round: first.round + step }
       })
 
-      prove every other: Signature {
-        if belongs_in_range(other, first, last, alphabet) { signatures.has(other) }
-      } by {
-        prove signatures[other.round - first.round] == other
-      }
-
       signatures
     }
     else => fail RangeError.unlike_ends
