@@ -59,10 +59,42 @@ The words are lack, lacks, lacked, lacking, want, wants, wanted, wanting, missin
 It's clear if the word is denied (`G4 not missing`), is about something less than a leaf (`Corner of B2 missing`), or the leaf has a note of its own (`Lacks A1; B2 torn`, `Lacks A1, with a tear to B2`). A loss that has none of the words goes on the checklist as an ordinary note, so see that a missing leaf turns magenta.
 
 ## What's proved
-- A range of letters has each letter between its ends that the alphabet doesn't omit, and no other.
-- Unfolding a group of n leaves gives leaves 1 to n, and no others.
-- If the stated pages don't come to two for each leaf, they're flagged.
-- A leaf, or an end of a range of leaves, that's found in a note is flagged if the book doesn't contain it.
-- The checklist has one entry for each leaf, in order, which is marked as missing exactly if a note was read as saying so.
+The proofs begin with what the text was read as saying: its alphabet, the formula's terms, the stated pages, the places that it names, its notes, and the doubts about words of loss. They hold whatever those are.
 
-Reading the prose is only tested: finding the formula's ranges, the pages and the leaves in it, deciding what each note says and which leaves it covers, and asking about a leaf or a plate that a word of loss may cover. So are canceled and inserted leaves, the number on each page, plates and illustrations, the printed layout, the screen and saving.
+**The book**
+- Its groups are the formula's, in the formula's order. A range has each letter between its ends that the alphabet doesn't omit, once and in order, and no other. Each group has a size that its term gives.
+- A term that can't be unfolded adds no groups and is flagged. Once a book is flagged as too large, later terms are left out with no flag of their own.
+- A group of n leaves has leaves 1 to n, apart from just those that are canceled. All the leaves are in order, inserted ones too, and none is there twice.
+- No leaf is inserted unless the formula or a note asks for it there. Each place in a note about inserted leaves gets a leaf, or the note's whole count if it's the only place, or else the note is flagged.
+
+**Pages**
+- If the stated pages don't come to two for each leaf, they're flagged.
+- The leaves take the stated pages two at a time, in order, with none skipped or used twice. Any pages beyond those stated are shown as `?`.
+
+**Notes**
+- A leaf, a group, a page or an end of a range that's found in the text is flagged if the book doesn't contain it.
+- Every leaf that a note names as missing is marked so, whether it's named by itself, in a range, by its group or by a page. So is a plate, in each place that such a note gives. If the place isn't in the book, it's flagged instead.
+- No other leaf is marked as missing, unless a note loses an inserted leaf by its place, as "lacks the leaf inserted after G4" does.
+- A loss of leaves, plates or maps that gives no place is flagged, unless it has a count and at least that many are marked.
+- Each doubt about a word of loss ends as a flag, unless all the leaves that it names are marked as missing.
+
+**The checklist**
+- Its table has one row for each leaf, in order, with that leaf's name and its two pages, and a row for each place that has plates.
+- A leaf's row says MISSING if the leaf is marked so, and otherwise has a box. A row of plates says MISSING if they all are, and if only some are, it has a box and says how many.
+- `--checklist` and Ctrl-P write that table, for the text in the file or in the editor. `--checklist` exits with 0 only if nothing is flagged.
+
+**What you type**
+- What's checked, saved and rescued is always the text in the editor.
+- The editor quits only when that text counts as saved, or when you press `n` at its question.
+- A text counts as saved only if it was the file's when you opened it, or all of it has been written to that file. After a failed save, none does until a save succeeds.
+- If the session ends in any other way than by a crash, unsaved text is written to a new file, or failing that to standard error.
+
+## What's only tested
+- Reading the prose: finding the alphabet, the formula, the pages and the places in it, telling which are canceled, deciding what each note says and which leaves it covers, and finding what a word of loss may cover. So is writing the alphabet that you choose with F2 into the text.
+- Which group gets which size in `A-M8/4`, and that a book is flagged as too large only above 20,000 leaves.
+- How a leaf's name or a page's number is spelled, which side of a leaf a plate faces, and which leaves are marked by "lacks the leaf inserted after G4".
+- The other flags, such as counts that disagree, and the questions about `Lacks A1 (G4)` or a picture with two names. Illustrations, and the rows for pictures that have no place, are only tested too.
+- Where among the leaves a plate's row is, the notes on each row, the heading and the list of flags, and lining the cells up in columns.
+- The screen, the editing keys and undo, asking before someone else's change is overwritten, and that a saved file survives a failing disk or a power cut.
+
+That the program never crashes isn't proved. Its indexes and sums are checked as it runs, and tests try it on jumbled text and keys.

@@ -117,10 +117,10 @@ pub fn insert(edit book: Book, in_formula: [Place], edit notes: List<Note>) -> L
   (from_notes, problems) = requests_in_notes(notes, book)
   requests = requests_in_formula(in_formula, book) + from_notes
   (counts, refusals) = grant(requests, max_leaves - book.leaves.size)
-  doubts = check_counts(notes, counts, book)
+  miscounts = check_counts(notes, counts, book)
   notes = notes.map(note => about_new_leaves(note, book))
   book.insert(counts)
-  flags = problems + refusals + doubts
+  flags = problems + refusals + miscounts
   prove every request in requests {
     is_flagged(request.span, flags) or every extra in 1..=request.count {
       has_inserted(book.leaves, old book.leaves, request.gap, extra)

@@ -31,6 +31,8 @@ pub data Description {
 
 pub fn Description.read(text: Str) -> Description {
   claim result.text == text
+
+  // This passes all of compare's claims on to callers.
   claim result == compare(text, Reading.of(text))
 
   // The book's groups are those of the formula's terms, by the alphabet that the text names.
@@ -94,12 +96,13 @@ fn compare(text: Str, said: Reading) -> Description {
     }
   }
 
-  // A leaf is missing exactly if a note says so.
+  // A leaf is missing exactly if it's mentioned as missing.
   claim result.is_missing.size == result.book.leaves.size
   claim every leaf, is_missing in result.is_missing {
     is_missing == result.mentions.any(mention => mention.is_missing and mention.extent.covers(leaf))
   }
 
+  // It is if a note names it, and not otherwise, apart from "lacks the leaf inserted after G4".
   claim every leaf, is_missing in result.is_missing {
     is_said =
       said.all_notes.any(note => condition.says_missing(note, result.book, result.pages, leaf))
@@ -115,7 +118,7 @@ fn compare(text: Str, said: Reading) -> Description {
     }
   }
 
-  // So too for plates.
+  // Every plate is in a gap of the book, and is marked as missing if a note says so.
   claim pictures.are_sound(result.pictures.sites, said.all_notes, result.book)
   claim every note in said.all_notes {
     pictures.is_loss_marked(note, result.pictures.sites, result.book, result.pages)
