@@ -63,7 +63,7 @@ The proofs begin with what the text was read as saying: its alphabet, the formul
 
 **The book**
 - Its groups are the formula's, in the formula's order. A range has each letter between its ends that the alphabet doesn't omit, once and in order, and no other. Each group has a size that its term gives.
-- A term that can't be unfolded adds no groups and is flagged. Once a book is flagged as too large, later terms are left out with no flag of their own.
+- A term that can't be unfolded adds no groups and is flagged, and every other term is unfolded whole. The exception is a book that's flagged as too large, where terms may be left out with no flag of their own.
 - A group of n leaves has leaves 1 to n, apart from just those that are canceled. All the leaves are in order, inserted ones too, and none is there twice.
 - No leaf is inserted unless the formula or a note asks for it there. Each place in a note about inserted leaves gets a leaf, or the note's whole count if it's the only place, or else the note is flagged.
 
@@ -81,13 +81,13 @@ The proofs begin with what the text was read as saying: its alphabet, the formul
 **The checklist**
 - Its table has one row for each leaf, in order, with that leaf's name and its two pages, and a row for each place that has plates.
 - A leaf's row says MISSING if the leaf is marked so, and otherwise has a box. A row of plates says MISSING if they all are, and if only some are, it has a box and says how many.
-- `--checklist` and Ctrl-P write that table, for the text in the file or in the editor. `--checklist` exits with 0 only if nothing is flagged.
+- Whatever `--checklist` or Ctrl-P writes has that table, for the text in the file or in the editor. `--checklist` exits with 0 only if nothing is flagged.
 
 **What you type**
 - What's checked, saved and rescued is always the text in the editor.
 - The editor quits only when that text counts as saved, or when you press `n` at its question.
-- A text counts as saved only if it was the file's when you opened it, or all of it has been written to that file. After a failed save, none does until a save succeeds.
-- If the session ends in any other way than by a crash, unsaved text is written to a new file, or failing that to standard error.
+- A text counts as saved only if the editor started with it, or all of it has been written to that file. After a failed save, none does until a save succeeds.
+- If a signal or a lost terminal ends the session, and the program is given time to finish, unsaved text is written to a new file, or failing that to standard error.
 
 ## What's only tested
 - Reading the prose: finding the alphabet, the formula, the pages and the places in it, telling which are canceled, deciding what each note says and which leaves it covers, and finding what a word of loss may cover. So is writing the alphabet that you choose with F2 into the text.

@@ -47,6 +47,13 @@ spec fn formula_asks_for(leaf: Leaf, place: Place) -> Bool {
 // Which leaf a page is on depends on the insertions, so a page can't say where one goes.
 fn gap_for(place: Place, book: Book) -> Size {
   claim if succeeds { result <= book.leaves.size }
+  claim if succeeds {
+    locate(place, book, none) returns extent and result == gap_beside(place, extent)
+  }
+
+  claim if place.target is :leaves(first, last) and first == last and first.extra == 0 {
+    succeeds == book.leaves.any(leaf => leaf.name == first)
+  }
 
   is_inserted = place.target is :leaves(first, last) and (first.extra > 0 or last.extra > 0)
   if is_inserted or place.target is :pages(..) {

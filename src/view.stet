@@ -13,6 +13,7 @@ const muted = Style { dim: true }
 
 // This runs again after every key, so the state changes only inside a handler.
 pub fn show(edit app: App) {
+  claim never uses ui.quit except [quit_if_done]
   claim before dialogs.unsaved(asked) { asked.mode is :unsaved }
   claim before App.save(_, is_forced) {
     not is_forced or last ui.is_pressed(:char('o')) returned true
@@ -53,6 +54,12 @@ pub fn show(edit app: App) {
     :alphabet(draft) => dialogs.choose_alphabet(edit app, draft)
     :checklist(lines) => dialogs.checklist(edit app, lines.value)
   }
+
+  quit_if_done(app)
+}
+
+fn quit_if_done(app: App) {
+  claim before ui.quit() { app.is_done }
 
   if app.is_done { ui.quit() }
 }
