@@ -462,3 +462,14 @@ test "a range that ends in an inserted leaf can't place another" {
   expect flagged("A4(A2+1). Leaf inserted after A1-A2+1.")
     == [`Place it by a folded leaf, as in "inserted after B3".`]
 }
+
+test "a range keeps its far end, however it's joined" {
+  expect missing("Lacks B2{each(" to ", " - ", "—")}4.") == "B2 B3 B4"
+  expect missing("Lacks gatherings F through G.").ends_with("G4")
+  expect missing("Lacks B2.B7.") == "B2 B7"
+  expect flagged_words("Tear to B2 to 12.") == ["B2 to 12"]
+}
+
+test "a dash between two notes doesn't make a range" {
+  expect missing("Lacks A1 - B2 torn.") == "A1" and missing("Tear to B2 - G4 missing.") == "G4"
+}
