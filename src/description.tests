@@ -473,3 +473,39 @@ test "a range keeps its far end, however it's joined" {
 test "a dash between two notes doesn't make a range" {
   expect missing("Lacks A1 - B2 torn.") == "A1" and missing("Tear to B2 - G4 missing.") == "G4"
 }
+
+type InGroup = Int where 1 <= it <= 8
+
+const range_marks = ["-", "–", "‒", "—", "--", " - ", " — ", " to ", " through ", " thru "]
+
+test "a range loses its ends and all between, or is flagged if the book stops short" (
+  first: InGroup,
+  more: InGroup,
+  mark: u8,
+) {
+  last = first + more
+  joint = range_marks[mark % range_marks.size]
+  (near, far) = each(
+    ("B{first}", "{last}"),
+    ("B{first}", "B{last}"),
+    ("[B{first}]", "[B{last}]"),
+    ("pp. {2 * first - 1}", "{2 * last}"),
+    ("gatherings {alphabet.capital(first + 9)}", "{alphabet.capital(last + 9)}"),
+  )
+  book = if near.starts_with("gatherings") { "Alphabet: omits none. K-R1" } else { "B8" }
+  note = each("Lacks #.", "# missing.").replace("#", near + joint + far)
+  described = Description.read("{book}, pp. 16. {note}")
+  if last > 8 {
+    expect described.flags != []
+  } else {
+    expect described.flags == []
+    expect described.is_missing == List.filled_by(8, leaf => first <= leaf + 1 <= last)
+  }
+}
+
+test "two notes are read alike whether a dash or a semicolon parts them" {
+  first = each("Lacks A1", "Tear to B2", "Lacks gathering C", "Tear to p. 3")
+  second = each("E2 torn", "G4 missing", "B7 blank", "3 plates", "a fine copy")
+  expect missing("{first}{each(" - ", "—", " — ", " -- ")}{second}.")
+    == missing("{first}; {second}.")
+}
