@@ -153,8 +153,12 @@ fn is_next_leaf(tokens: Tokens, at: Int, is_continued: Bool) -> Bool {
     return is_continued
   }
 
-  is_size = tokens.word(at + 1) is "x" | "cm" | "mm" | "inches"
-  not is_size and not wording.counts_leaves_or_pictures(tokens, at)
+  not is_count_or_size(tokens, at)
+}
+
+fn is_count_or_size(tokens: Tokens, number: Int) -> Bool {
+  tokens.word(number + 1) is "x" | "cm" | "mm" | "inches"
+    or wording.counts_leaves_or_pictures(tokens, number)
 }
 
 // Whether a word that looks like a leaf is a citation, or a size such as 20x13 cm.
@@ -168,15 +172,40 @@ fn is_something_else(tokens: Tokens, at: Int) -> Bool {
 fn read_leaves(tokens: Tokens, at: Int, implied: Signature?) -> (Target, Int)? {
   (first, end) = try read_leaf(tokens, at, implied)
   name = first else return (:impossible, end)
-  is_hyphenated = tokens.word(end) == "-" and tokens.touches(end)
-  if tokens.word(end) is "-" | "to" | "through" {
-    same_group: Signature? = if is_hyphenated { name.signature } else { none }
-    if read_leaf(tokens, end + 1, same_group) is some((last, range_end)) {
+  mark = if tokens.word(end) == "]" { end + 1 } else { end }
+  if start_of_far_end(tokens, mark) is some(far) {
+    head = if tokens.word(far) == "[" and not tokens.is_number(far + 1) { far + 1 } else { far }
+    if read_leaf(tokens, head, name.signature) is some((last, range_end))
+        and not parts_two_notes(tokens, at, mark, range_end) {
       return (if last is some(other) { :leaves(name, other) } else { :impossible }, range_end)
     }
   }
 
   (:leaves(name, name), end)
+}
+
+// Returns where a range's far end would begin, if there's a dash or a word such as "to" at `mark`.
+fn start_of_far_end(tokens: Tokens, mark: Int) -> Int? {
+  if is_close_hyphen(tokens, mark) { return mark + 1 }
+  far = match tokens.word(mark) {
+    "-" if tokens.word(mark + 1) == "-" => mark + 2
+    "-" | "—" | "to" | "through" | "thru" => mark + 1
+    else => return none
+  }
+
+  if tokens.is_number(far) and is_count_or_size(tokens, far) { none } else { far }
+}
+
+fn is_close_hyphen(tokens: Tokens, at: Int) -> Bool {
+  tokens.word(at) == "-" and tokens.touches(at) and tokens.word(at + 1) != "-"
+}
+
+// A dash does where the leaf on each side has words of its own, as in "lacks A1 - B2 torn".
+fn parts_two_notes(tokens: Tokens, start: Int, mark: Int, end: Int) -> Bool {
+  is_dash = not tokens.is_word(mark) and not is_close_hyphen(tokens, mark)
+  next = tokens.after_parenthesis(end)
+  has_words_after = tokens.is_word(next) and tokens.word(next) is not "and" | "as"
+  is_dash and tokens.is_word(start - 1) and has_words_after and not tokens.is_number(end - 1)
 }
 
 // Returns the leaf and where it ends. The leaf is none if its number doesn't fit in an Int.
@@ -220,27 +249,32 @@ fn split_side(word: Str) -> (Str, Bool) {
 }
 
 fn read_groups(tokens: Tokens, at: Int) -> (Target, Int)? {
-  if tokens.text(at) == "a"
-      and tokens.is_word(at + 1)
-      and not words_after_place.has(tokens.word(at + 1)) {
-    return none
-  }
-
-  first = try signature.parse(tokens.text(at))
-  if tokens.word(at + 1) is "-" | "to" and signature.parse(tokens.text(at + 2)) is some(last) {
-    return (:groups(first, last), at + 3)
+  first = try read_group(tokens, at)
+  if start_of_far_end(tokens, at + 1) is some(far) and read_group(tokens, far) is some(last) {
+    return (:groups(first, last), far + 1)
   }
 
   (:groups(first, first), at + 1)
+}
+
+fn read_group(tokens: Tokens, at: Int) -> Signature? {
+  is_article = tokens.text(at) == "a"
+    and tokens.is_word(at + 1)
+    and not words_after_place.has(tokens.word(at + 1))
+  if is_article { none } else { signature.parse(tokens.text(at)) }
 }
 
 fn read_pages(tokens: Tokens, start: Int) -> (Target, Int)? {
   is_bracketed = tokens.word(start) == "["
   head = if is_bracketed { start + 1 } else { start }
   if not pagination.looks_like_page(tokens.word(head)) { return none }
-  is_range =
-    tokens.word(head + 1) is "-" | "/" | "to" and pagination.looks_like_page(tokens.word(head + 2))
-  tail = if is_range { head + 2 } else { head }
+  far: Int? = if tokens.word(head + 1) == "/" {
+    head + 2
+  } else {
+    start_of_far_end(tokens, head + 1)
+  }
+
+  tail = if far is some(at) and pagination.looks_like_page(tokens.word(at)) { at } else { head }
   end = if is_bracketed and tokens.word(tail + 1) == "]" { tail + 2 } else { tail + 1 }
   first = pagination.parse_page(tokens.word(head)) else return (:impossible, end)
   last = pagination.parse_page(tokens.word(tail)) else return (:impossible, end)

@@ -61,7 +61,7 @@ fn first_char(text: Str) -> Char {
 }
 
 fn punctuation(char: Char) -> Text {
-  if char is '‐' | '‑' | '–' | '−' { "-" } else { "{char}" }
+  if char is '‐' | '‑' | '‒' | '–' | '−' { "-" } else { "{char}" }
 }
 
 type CharKind = letter | symbol | digit | raised | other
@@ -126,9 +126,12 @@ pub fn Tokens.touches(self, at: Int) -> Bool {
   0 < at < @count() and @items[at - 1].span.end == @items[at].span.start
 }
 
-// Whether this is the middle of a pair of leaves such as B2.7.
+// Whether this is the middle of a pair of leaves such as B2.7 or B2.B7.
 pub fn Tokens.joins_leaves(self, at: Int) -> Bool {
-  @word(at) is "." | "," | "/" and @touches(at) and @touches(at + 1) and @is_number(at + 1)
+  if @word(at) is not "." | "," | "/" or not @touches(at) or not @touches(at + 1) { return false }
+  if @is_number(at + 1) { return true }
+  (group, _) = signature.parse_numbered(@text(at - 1)) else return false
+  @word(at) == "." and signature.parse_numbered(@text(at + 1))?.0 == group
 }
 
 pub fn Tokens.ends_sentence(self, at: Int) -> Bool {
