@@ -509,3 +509,8 @@ test "two notes are read alike whether a dash or a semicolon parts them" {
   expect missing("{first}{each(" - ", "—", " — ", " -- ")}{second}.")
     == missing("{first}; {second}.")
 }
+
+test "the last page of a list is read though a word follows it" {
+  expect pictured("Lacks the plates facing pp. 10 and 20 as usual.") == "1 plate@9-, 1 plate@14-"
+  expect flagged_words("Tear to pp. 3 and 700 with loss.") == ["700"]
+}
