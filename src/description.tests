@@ -514,3 +514,14 @@ test "the last page of a list is read though a word follows it" {
   expect pictured("Lacks the plates facing pp. 10 and 20 as usual.") == "1 plate@9-, 1 plate@14-"
   expect flagged_words("Tear to pp. 3 and 700 with loss.") == ["700"]
 }
+
+type Steps = List<InGroup> where 1 <= it.size <= 4
+
+test "every page in a rising list is read, whatever word follows" (steps: Steps, letters: AnyWord) {
+  word = letters.map(letter => "{alphabet.capital(letter).lower_ascii()}").join("") + "z"
+  pages = List.filled_by(steps.size + 1, at => "{1 + steps[..at].sum()}")
+  list = pages.join(each(", ", " and ", ", and ", " & "))
+  rest = each("", ", 2 plates", " and 40 maps", ", 40 x 25 cm")
+  expect Description.read("{octavo} Tear to pp. {list} {word}.").places.size == pages.size
+  expect Description.read("{octavo} Tear to pp. {list}{rest}.").places.size == pages.size
+}
