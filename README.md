@@ -49,7 +49,7 @@ A description is plain text. These parts of it are understood, and are colored t
 
 Part one note from the next with a semicolon or a full stop. NOTES.md has the finer rules.
 
-A bare number that follows a leaf, after a comma or "and", is a leaf of the same group: `Lacks G2 and 3 as usual`. The limit is that it isn't one if it counts leaves, pages or pictures (`lacks A1 and 2 engraved plates`), or is a size (`20 x 13 cm`). Any other count is taken for a leaf, so write `G4 has 9 wormholes`, and not `G4, 9 wormholes`.
+A bare number that follows a leaf, after a comma or "and", is a leaf of the same group: `Lacks G2 and 3 as usual`. The limit is that it isn't one if it counts leaves, pages or pictures (`lacks A1 and 2 engraved plates`), or is a size (`20 x 13 cm`). Any other count is taken for a leaf, so write `G4 has 9 wormholes`, and not `G4, 9 wormholes`. A number that follows a page is a page in the same way, unless it's lower and reads as a count (`facing pp. 10 and 20, 2 colored`).
 
 ### Words of loss
 When a sentence has a word of loss, and it isn't clear whether that covers a leaf or a plate that it names, that leaf or plate is flagged and you're asked. To answer, reword it as `Lacks G4` or `Lacks the plate facing B1`, or move what isn't lost to a sentence of its own.

@@ -47,7 +47,7 @@ pub fn is_group_word(word: Str) -> Bool {
   word is "gathering" | "gatherings" | "quire" | "quires" | "group" | "groups" | "sig" | "sigs"
 }
 
-// After a page, a bare number is another page if one of these follows, as in "pp. 3 and 7 torn".
+// A bare number or letter is a place if one of these follows, as in "pp. 7, 3 torn".
 const words_after_place = [
   "and", "is", "are", "both", "blank", "lacking", "missing", "wanting", "torn", "loose", "stained",
   "foxed", "browned", "repaired", "soiled",
@@ -139,16 +139,23 @@ fn read_target(tokens: Tokens, at: Int, previous: Target?) -> (Target, Int)? {
     or not tokens.is_word(at + 1)
     or words_after_place.has(tokens.word(at + 1))
   match try previous {
-    :leaves(_, last) if is_next_leaf(tokens, at, is_continued) =>
+    :leaves(_, last) if is_next_in_list(tokens, at, is_continued) =>
       read_leaves(tokens, at, last.signature)
-    :pages(..) if is_continued => read_pages(tokens, at)
+    :pages(_, last, _) if is_continued or is_next_page(tokens, at, last) => read_pages(tokens, at)
     :groups(..) => read_groups(tokens, at)
     else => none
   }
 }
 
-// After a leaf and a comma or "and", any number is a leaf, unless it's a count or a size.
-fn is_next_leaf(tokens: Tokens, at: Int, is_continued: Bool) -> Bool {
+// A lower number after a comma is a count, as in "facing pp. 10 and 20, 2 colored".
+fn is_next_page(tokens: Tokens, at: Int, last: Page) -> Bool {
+  number = tokens.word(at).to_int() else return false
+  is_lower = tokens.word(at - 1) == "," and last.numerals is :arabic and number <= last.number
+  not is_lower and is_next_in_list(tokens, at, false)
+}
+
+// After a place and a comma or "and", any number is another place, unless it's a count or a size.
+fn is_next_in_list(tokens: Tokens, at: Int, is_continued: Bool) -> Bool {
   if tokens.joins_leaves(at - 1) or tokens.word(at - 1) is not "," | "and" | "&" {
     return is_continued
   }
