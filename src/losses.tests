@@ -342,3 +342,10 @@ test "a leaf with a minus and some words after it is asked about, since it isn't
     == [`Is G4 missing? It isn't clear what "-" covers.`]
   expect Description.read("Collation: A-F8 G4({each("-G4, blank", "-G4 missing")}).").flags == []
 }
+
+test "an abbreviation doesn't hide a loss" {
+  sentence = each("Lacks ff. B2-4.", "Lacks fol. B2.", "Lacks the portrait of St. Paul (B2).")
+  expect fate_of(describe(sentence), "B2") is :flagged
+  expect fate_of(describe("Lacks frontis. Tear to B2."), "frontis") is :missing
+  expect describe("Lacks 4 pp. Tear to B2.").flags.size == 1
+}
