@@ -349,3 +349,28 @@ test "an abbreviation doesn't hide a loss" {
   expect fate_of(describe("Lacks frontis. Tear to B2."), "frontis") is :missing
   expect describe("Lacks 4 pp. Tear to B2.").flags.size == 1
 }
+
+type Letters = List<u8> where 1 <= it.size <= 6
+
+test "no word with a full stop hides the leaf that it leads to" (letters: Letters) {
+  // The z keeps it from being a word that has a meaning of its own, such as "but" or "Wing".
+  word = letters.map(letter => "{Char('a' + letter % 26)}").join("") + "z"
+  sentence = each("Lacks #. G4.", "Lacks A1 and the #. G4.", "Lacks the #. Smith leaf (G4).")
+  expect fate_of(describe(sentence.replace("#", word)), "G4") is not :boxed
+}
+
+test "a dealer's abbreviations hide no leaf or plate, whatever follows them" {
+  short =
+    each("f.", "ff.", "fol.", "fols.", "ll.", "lvs.", "i.e.", "viz.", "St.", "Dr.", "J.", "(?)")
+  (thing, noun) = each(("G4 entirely", "G4"), ("G3-4", "G3"), ("Plate facing D1", "Plate"))
+  expect fate_of(describe("Lacks A1 and {short} {thing}."), noun) is not :boxed
+}
+
+test "a sentence that ends in an abbreviation is read as it is by itself" {
+  first =
+    each("Lacks frontis.", "Lacks the frontis.", "Lacks 4 pp.", "Lacks 2 ff.", "With frontis.")
+  second = each("Tear to B2.", "B2 torn.", "Old calf.", "Corner of B2 missing.")
+  (alone, both) = (describe(first), describe("{first} {second}"))
+  expect both.is_missing == alone.is_missing and both.flags == alone.flags
+  expect both.pictures == alone.pictures
+}
