@@ -202,10 +202,32 @@ fn Search.stop_at(self, at: Int, loss: Loss) -> Stop? {
     "\n" if @tokens.word(at - 1) is "," | "and" | "the" => none
     "\n" if at == loss.end and @runs_on_to_next_line(loss) => none
     "\n" if @tokens.word(at + 1) != "\n" => :pause
-    // A small letter shows that this is an abbreviation, as in "lacks prelim. leaf A2".
-    "." if @tokens.word(at + 1) == "(" or @is_in_small_letters(at + 1) => :pause
+    "?" | "!" if @tokens.word(at + 1) is ")" | "]" => none
+    "." if wording.leads_to_a_name(@tokens, at - 1) and not @owners.has(at - 1) => none
+    "." if @may_shorten(at, loss) => :pause
     else => :full
   }
+}
+
+// Whether this full stop may only shorten a word, as in "lacks orig. blank G4" and "lacks ded. A2".
+fn Search.may_shorten(self, stop: Int, loss: Loss) -> Bool {
+  if @tokens.word(stop + 1) == "(" or @is_in_small_letters(stop + 1) { return true }
+
+  word = @tokens.word(stop - 1)
+  is_whole_word = @owners.has(stop - 1)
+    or wording.names_a_leaf(word)
+    or is_less_than_a_leaf(@tokens, stop - 1)
+    or wording.is_state(@tokens, stop - 1)
+    or @is_stand_in(stop - 1)
+    or @tokens.word(stop - 2) == "as"
+  if stop <= loss.end or not @tokens.is_word(stop - 1) or is_whole_word { return false }
+
+  for at in stop + 1..stop + nearby {
+    if @owners.get(at) is some(next) { return @is_bare_leaf(@subjects[next]) }
+    if @tokens.ends_sentence(at) { break }
+  }
+
+  false
 }
 
 // A word at the end of a line does in "this copy lacks", but not in "G4 missing".

@@ -234,7 +234,7 @@ fn is_statement(tokens: Tokens, items: [Item]) -> Bool {
   not is_in_note and may_follow_statement(tokens, if has_suffix { end + 1 } else { end })
 }
 
-// The full stop of "96 pp." isn't a token, so only a capital shows that a new sentence begins.
+// The full stop of "96 p." isn't a token, so only a capital shows that a new sentence begins.
 fn may_follow_statement(tokens: Tokens, at: Int) -> Bool {
   is_capitalized = tokens.text(at) != tokens.word(at)
   is_link = tokens.word(at) is "with" | "plus" | "including" or is_page_word(tokens.word(at))

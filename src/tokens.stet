@@ -1,6 +1,7 @@
 // Splits a description into words and punctuation, and remembers where each came from.
 import unicode
 import ./flag { Span }
+import ./roman
 import ./signature
 
 // `text` has carets for raised numbers and hyphens for dashes, and `word` is that in lower case.
@@ -35,10 +36,20 @@ pub fn Tokens.new(text: Str) -> Tokens {
   Tokens { items }
 }
 
-// A capital P is a page in "P. 3 torn", but a letter in "gathering P."
+// Whether the full stop after this token only shortens it.
 fn is_abbreviation(token: Token, after_stop: Str) -> Bool {
+  next = after_stop.trim_start()
+
+  // A capital P is a page in "P. 3 torn", but a letter in "gathering P."
+  if token.text == "P" { return starts_with_number(next) }
+
+  // These often come last, as in "Lacks 4 pp. Old calf."
+  if token.word is "pp" | "frontis" { return not begins_sentence(next[..word_size(next)]) }
   abbreviations.has(token.word)
-    and (token.text != "P" or starts_with_number(after_stop.trim_start()))
+}
+
+fn begins_sentence(word: Str) -> Bool {
+  word.get(0) is some('A'..='Z') and roman.parse(word.lower_ascii()) is none
 }
 
 // Returns the size of the 90 in "90pp." or "90p.", which is a word by itself. After a word or a

@@ -43,6 +43,16 @@ pub const leaf_names = ["dedication", "colophon", "preface", "errata", "index", 
 
 pub fn names_a_leaf(word: Str) -> Bool { topic_of(word) is not none or leaf_names.has(word) }
 
+const abbreviations_before_names = [
+  "ff", "fol", "fols", "ll", "lvs", "viz", "cf", "st", "dr", "mr", "mrs", "rev",
+]
+
+// Whether this is an abbreviation that something has to follow, as "fol.", "i.e." and "J." are.
+pub fn leads_to_a_name(tokens: Tokens, at: Int) -> Bool {
+  word = tokens.word(at)
+  word.size == 1 and word[0].is_letter() or abbreviations_before_names.has(word)
+}
+
 // README.md lists the words of loss, so keep it in step with these and with `end_of_loss`.
 const loss_words = [
   "lacked", "want", "wanted", "absent", "excised", "removed", "lost", "gone", "omitted",
