@@ -23,3 +23,49 @@ test "a list of losses under a heading is asked about" {
   list = each("Lacks the following:\nA1 title\nG4 blank", "Lacks:\n\nA1\nG4")
   expect Description.read("{octavo} {list}").flags.size == 2
 }
+
+const descriptions: List<Text> = [
+  "Alphabet: omits J, U and W. Collation: A-Z4, 2A2. Pp. [8], iv, 176.",
+  "A-F8 G4, pp. [8], 90, [2].",
+  "{octavo} Lacks B2, 7 and pp. 41-42. Tear to gathering E, and stain on p. 90.",
+  "{octavo} Lacks the engraved title (A1) and the final blank G4, but has the errata.",
+  "{octavo} Lacks gatherings C to E. B2 cut out. B3 not present. B4 is no longer present.",
+  "{octavo} Tear to p. 300.",
+  "{octavo} Stain on gathering H.",
+  "{octavo} With 2 folding plates after G4, and a map between B1 and B2. Woodcut on C2.",
+  "{octavo} Lacks the large coloured map facing B1. Plates opposite C1 and D1 are missing.",
+  "{octavo} With 12 plates, one missing.",
+  "A-F8 G4. Errata leaf inserted after G4. Two leaves tipped in before B1.",
+]
+
+// What the checklist has to show, apart from the notes' own words.
+fn makeup_of(described: Description) -> Text {
+  leaves = described.book.leaves.map(leaf => "{leaf.name}")
+  pictures = described.pictures.sites.map(site => (site.kind, site.slot, site.count, site.missing))
+  "{leaves} {described.page_labels} {described.is_missing} {pictures} {described.pictures.unplaced}"
+}
+
+test "wherever a line is broken, the description is read the same or else flagged" {
+  text = descriptions[each(0..descriptions.size)]
+  at = each(0..text.size)
+  if text[at] != ' ' { return }
+  whole = Description.read(text)
+  broken = Description.read(text[..at] + each("\n", "\r\n") + text[at + 1..])
+  expect broken.flags != [] or whole.flags == [] and makeup_of(broken) == makeup_of(whole)
+  expect not checklist.format(broken).contains("\u{fffd}")
+}
+
+test "notes on lines of their own are read as they are with full stops" {
+  notes = [
+    "lacks A1",
+    "G4 missing",
+    "tear to B2",
+    "Plate facing C1",
+    "gathering E browned",
+    "12 maps",
+  ]
+  (first, second) = (notes[each(0..notes.size)], notes[each(0..notes.size)])
+  lines = Description.read("{octavo}\n{first}\n{second}")
+  expect lines.flags != []
+    or makeup_of(lines) == makeup_of(Description.read("{octavo} {first}. {second}."))
+}
