@@ -9,7 +9,8 @@
 6. What I typed is never lost without my being asked.
 
 ## Other rules
-- A description has one formula, on one line. It's the one after "Collation:", or else the first with a range or a raised number, or else one that's a sentence by itself. A range or a raised number anywhere else is flagged.
+- A line break ends a note, unless the sentence plainly goes on: after a comma, a hyphen, a count, or a word such as "the", "facing" or "pp.", or before one such as "and" or "after".
+- A description has one formula, which goes on to another line only after a comma. It's the one after "Collation:", or else the first with a range or a raised number, or else one that's a sentence by itself. A range or a raised number anywhere else is flagged.
 - The stated pages describe the complete book, so a missing leaf keeps its two pages. Plates take none of them, and an inserted leaf takes two.
 - `G4(-G4)` means that no copy has G4, so it has no pages, and a note about it is flagged. With words straight after it, as in `G4(-G4 blank)`, it isn't canceled, and I'm asked whether it's missing.
 - A last term is a group if it ends the sentence or only the pages follow it, whatever the commas. After a comma, with something said about it ("A-F8 G4, H2 torn"), it's a leaf.
@@ -22,7 +23,7 @@
 - A note about a page number that occurs twice is about the first.
 - Any word that's shaped like a leaf is taken for one, so "A4 paper" is checked too. The exceptions are a size such as 20x13 cm, and a word after Wing, ESTC, STC, ISTC, Goff, Adams, VD16, shelfmark or ref. A leaf's number is in digits, so Hiii isn't a leaf.
 - A missing leaf or plate has to be named or placed, and a count of them has to agree. Losing one side of a leaf is flagged, and so is "complete" when anything is missing.
-- A word of loss reaches past a semicolon or a line break only to a leaf of which nothing else is said ("Lacks A1; G4"), or back to what it stands for ("G4 is blank; it was cut out").
+- A word of loss reaches past a semicolon or a line break only to a leaf of which nothing else is said ("Lacks A1; G4"), or back to what it stands for ("G4 is blank; it was cut out"). But it reaches the rest of a name that goes on in small letters, and the lines under a heading such as "Lacks:", as far as a blank one.
 - A word of loss reaches past the full stop of "fol.", "ff.", "i.e.", "St.", an initial and the like. After any other word that may be shortened ("Lacks ded. A2."), it reaches only a leaf of which nothing else is said.
 - A leaf that has only a name, such as the title, dedication or colophon, is asked about too. A leaf isn't asked about if another note says that it's missing.
 - Another leaf in parentheses after one that may be lost, as in "Lacks A1 (G4)", is asked about.

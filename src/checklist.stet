@@ -7,6 +7,7 @@ import ./description { Description }
 import ./flag { Span }
 import ./pictures { Site }
 import ./reading { Reading }
+import ./tokens { on_one_line }
 import ./wording { Picture }
 
 // What to look for at one leaf. `front` and `back` are its pages.
@@ -54,7 +55,7 @@ fn says_something(described: Description, mention: Mention) -> Bool {
 const parentheses = ascii_set("()")
 
 fn quote_all(described: Description, phrases: [Span]) -> List<Text> {
-  Set.of(phrases).map(phrase => without_half_pairs(described.quote(phrase)))
+  Set.of(phrases).map(phrase => without_half_pairs(on_one_line(described.quote(phrase))))
 }
 
 // A phrase has both of a pair of parentheses or neither, but she may have typed only one.
@@ -113,7 +114,10 @@ fn heading(described: Description) -> Text {
   unicode.format_table(
     [
       ["Checklist", unicode.truncate(title.trim(), 60)],
-      ["Formula", if described.formula is some(span) { described.quote(span) } else { "none" }],
+      [
+        "Formula",
+        if described.formula is some(span) { on_one_line(described.quote(span)) } else { "none" },
+      ],
       ["Alphabet", "{described.alphabet}"],
       ["Makeup", summary(described)],
     ],

@@ -6,6 +6,7 @@ import ./losses { Doubt }
 import ./notes { Note }
 import ./pagination { Pagination }
 import ./places { PlaceList }
+import ./tokens { on_one_line }
 
 // One place in a note, and where it is in the book. `place` and `phrase` are in the description.
 // `is_beside` means that the note is about a plate next to the leaf.
@@ -145,7 +146,7 @@ fn check_doubt(
     name = book.range_name(extent.first_leaf(), extent.last_leaf())
   }
 
-  word = text[doubt.word.start..doubt.word.end]
+  word = on_one_line(text[doubt.word.start..doubt.word.end])
   Flag { span: doubt.span, message: "Is {name} missing? It isn't clear what \"{word}\" covers." }
 }
 

@@ -199,7 +199,7 @@ fn Search.stop_at(self, at: Int, loss: Loss) -> Stop? {
   if not @tokens.ends_sentence(at) { return none }
   match @tokens.word(at) {
     ";" => :pause
-    "\n" if @tokens.word(at - 1) is "," | "and" | "the" => none
+    "\n" if @breaks_a_name(at) => none
     "\n" if at == loss.end and @runs_on_to_next_line(loss) => none
     "\n" if @tokens.word(at + 1) != "\n" => :pause
     "?" | "!" if @tokens.word(at + 1) is ")" | "]" => none
@@ -211,7 +211,7 @@ fn Search.stop_at(self, at: Int, loss: Loss) -> Stop? {
 
 // Whether this full stop may only shorten a word, as in "lacks orig. blank G4" and "lacks ded. A2".
 fn Search.may_shorten(self, stop: Int, loss: Loss) -> Bool {
-  if @tokens.word(stop + 1) == "(" or @is_in_small_letters(stop + 1) { return true }
+  if @tokens.word(stop + 1) == "(" or @tokens.is_in_small_letters(stop + 1) { return true }
 
   word = @tokens.word(stop - 1)
   is_whole_word = @owners.has(stop - 1)
@@ -234,11 +234,29 @@ fn Search.may_shorten(self, stop: Int, loss: Loss) -> Bool {
 fn Search.runs_on_to_next_line(self, loss: Loss) -> Bool {
   @tokens.word(loss.start) is "lacks" | "wants" | "without"
     or not @tokens.is_word(loss.start - 1)
-    or @is_in_small_letters(loss.end + 1)
+    or @tokens.is_in_small_letters(loss.end + 1)
 }
 
-fn Search.is_in_small_letters(self, at: Int) -> Bool {
-  @tokens.is_word(at) and @tokens.text(at) == @tokens.word(at) and not @tokens.is_number(at)
+// Whether a line may have been wrapped within a name, as in "lacks the folding" and then "map".
+fn Search.breaks_a_name(self, at: Int) -> Bool {
+  is_finished = @owners.has(at - 1) or is_less_than_a_leaf(@tokens, at - 1)
+  @tokens.is_word(at - 1) and not is_finished and @tokens.is_in_small_letters(at + 1)
+}
+
+// Whether this ends a heading such as "Lacks the following:", which has a list below it.
+fn Search.ends_heading(self, at: Int) -> Bool {
+  @tokens.word(at) == ":" and @tokens.word(at + 1) == "\n"
+}
+
+// Returns the position of the blank line that ends the list below a heading.
+fn Search.end_of_lines(self, heading: Int) -> Int {
+  var at = heading + 1
+  while @tokens.word(at) == "\n" { at += 1 }
+  while at < @tokens.count() and (@tokens.word(at) != "\n" or @tokens.word(at + 1) != "\n") {
+    at += 1
+  }
+
+  at
 }
 
 fn Search.is_in_formula(self, at: Int) -> Bool {
@@ -258,10 +276,15 @@ fn Search.look_ahead(self, loss: Loss, edit doubts: Doubts) {
   is_slight = @tokens.word(loss.start) == "loss"
     and @first_thing_after(loss) is some(thing)
     and not @owners.has(thing)
-  var depth = 0, is_first = true
+  var depth = 0, is_first = true, lines_end = 0
   for at in loss.end..@tokens.count() {
     word = @tokens.word(at)
-    stop = @stop_at(at, loss)
+    if lines_end == 0 and reach is :list | :phrase and @ends_heading(at) {
+      lines_end = @end_of_lines(at)
+    }
+
+    is_between_lines = at < lines_end and (word == "\n" or @tokens.word(at + 1) == "\n")
+    stop = if is_between_lines { none } else { @stop_at(at, loss) }
     if word == "(" { depth += 1 }
     if word == ")" { depth -= 1 }
     if depth < 0 or stop == :full { break }

@@ -174,7 +174,7 @@ test "a doubt reaches past a semicolon, a line break or another note" {
   sentence = each(
     "Lacks A1; G4.",
     "Lacks A1; also the final blank G4.",
-    "Lacks A1 and\nG4.",
+    "Lacks A1\nG4.",
     "This copy lacks\nG4 entirely.",
     "Lacks the orig. blank G4.",
     "G4 is blank; it was cut out.",

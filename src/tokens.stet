@@ -3,6 +3,7 @@ import unicode
 import ./flag { Span }
 import ./roman
 import ./signature
+import ./wrapping
 
 // `text` has carets for raised numbers and hyphens for dashes, and `word` is that in lower case.
 pub data Token { text: Text, word: Text, span: Span, is_word: Bool }
@@ -15,7 +16,18 @@ const abbreviations = [
   "p", "pp", "sig", "sigs", "incl", "vol", "no", "fig", "opp", "frontis", "ref",
 ]
 
+// A line break is a token only where it may end a note.
 pub fn Tokens.new(text: Str) -> Tokens {
+  all = Tokens.with_every_line_break(text)
+  var items = List<Token>()
+  for at, token in all.items {
+    if token.word != "\n" or not wrapping.runs_on(all, at) { items.push(token) }
+  }
+
+  Tokens { items }
+}
+
+fn Tokens.with_every_line_break(text: Str) -> Tokens {
   var items = List<Token>(), start = 0
   while start < text.size {
     char = first_char(text[start..])
@@ -125,6 +137,13 @@ pub fn Tokens.is_word(self, at: Int) -> Bool { 0 <= at < @count() and @items[at]
 
 pub fn Tokens.is_number(self, at: Int) -> Bool { @is_word(at) and is_digits(@word(at)) }
 
+pub fn Tokens.is_in_small_letters(self, at: Int) -> Bool {
+  @is_word(at) and @text(at) == @word(at) and not @is_number(at)
+}
+
+// For quoting words that may be wrapped.
+pub fn on_one_line(text: Str) -> Text { text.lines().map(line => copy line.trim()).join(" ") }
+
 pub fn is_digits(text: Str) -> Bool { text.size > 0 and text.bytes.all(byte => byte.is_digit()) }
 
 // The span of the tokens from `first` up to `end`.
@@ -184,7 +203,7 @@ pub fn Tokens.blank_out(edit self, first: Int, end: Int) {
 
 fn split(text: Str) -> Text { Tokens.new(text).items.map(token => token.text).join("|") }
 
-expect split("[A]⁴ B–F8,\r\npp. 96.") == "[|A^4|B|-|F8|,|\n|pp|96|."
+expect split("[A]⁴ B–F8\r\npp. 8,\r\n96.") == "[|A^4|B|-|F8|\n|pp|8|,|96|."
 expect split("A⁸B⁴ ²A⁴ *B2* 2*3v χ1") == "A^8|B^4|^2A^4|*|B2|*|2*3v|χ1"
 expect split("[8]90pp. 2pp4, 96p. a-2p.") == "[|8|]|90|pp|2pp4|,|96|p|a|-|2p|."
 

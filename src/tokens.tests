@@ -8,15 +8,21 @@ fn summary_of(text: Str) -> Text { checklist.summary(Description.read(text)) }
 
 test "a line break within a sentence drops nothing" {
   text = each(
+    "{octavo} Lacks A1 and\nG4.",
     "{octavo} Lacks B2,\n7.",
     "{octavo} B2 cut\nout.",
     "{octavo} Lacks gathering\nC.",
     "{octavo} Plate facing\nB1.",
-    "{octavo} Lacks the folding\nmap facing B1.",
     "A-F8 G4. Errata leaf inserted\nafter G4.",
     "Alphabet: omits J,\nU, W. A-Z8.",
   )
   expect summary_of(text) == summary_of(text.replace("\n", " "))
+}
+
+test "a name that may be broken across two lines is asked about" {
+  expect Description.read("{octavo} Lacks the folding\nmap facing B1.").flags
+      .map(flag => flag.message)
+    == [`Is any map missing? It isn't clear what "Lacks" covers.`]
 }
 
 test "a list of losses under a heading is asked about" {
