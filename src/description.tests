@@ -525,3 +525,8 @@ test "every page in a rising list is read, whatever word follows" (steps: Steps,
   expect Description.read("{octavo} Tear to pp. {list} {word}.").places.size == pages.size
   expect Description.read("{octavo} Tear to pp. {list}{rest}.").places.size == pages.size
 }
+
+test "a loss that goes on beyond its leaves, or leaves some out, is flagged" {
+  note = each("Lacks G2 to end", "Lacks B2 and its conjugate", "Lacks gathering C except C1")
+  expect flagged_words("{note}.") == [note]
+}
