@@ -23,6 +23,7 @@
 - A note about a page number that occurs twice is about the first.
 - Any word that's shaped like a leaf is taken for one, so "A4 paper" is checked too. The exceptions are a size such as 20x13 cm, and a word after Wing, ESTC, STC, ISTC, Goff, Adams, VD16, shelfmark or ref. A leaf's number is in digits, so Hiii isn't a leaf.
 - A missing leaf or plate has to be named or placed, and a count of them has to agree. Losing one side of a leaf is flagged, and so is "complete" when anything is missing.
+- A loss that's left open ("Lacks G2 to end", "Lacks B2 and its conjugate") or has an exception ("Lacks gathering C except C1") is flagged, and I'm asked to name just its leaves.
 - A word of loss reaches past a semicolon or a line break only to a leaf of which nothing else is said ("Lacks A1; G4"), or back to what it stands for ("G4 is blank; it was cut out"). But it reaches the rest of a name that goes on in small letters, and the lines under a heading such as "Lacks:", as far as a blank one.
 - A word of loss reaches past the full stop of "fol.", "ff.", "i.e.", "St.", an initial and the like. After any other word that may be shortened ("Lacks ded. A2."), it reaches only a leaf of which nothing else is said.
 - A leaf that has only a name, such as the title, dedication or colophon, is asked about too. A leaf isn't asked about if another note says that it's missing.

@@ -1,5 +1,5 @@
 // Works out what the words around each list of places say about it.
-part counts, series
+part counts, open_ends, series
 
 import ./flag { Flag, Span }
 import ./losses { Subject }
@@ -148,6 +148,7 @@ fn Reader.read_list(edit self, places: [Place], is_in_lost_series: Bool) {
     note.is_missing = false
   }
 
+  if note.is_about_missing_leaves() { @check_end_of_loss(places[places.size - 1], list_end, span) }
   @notes.push(note)
 
   // In "frontispiece (A1)", the picture is a name for the leaf.

@@ -1,0 +1,54 @@
+// A loss may go on to words that take in more leaves than it names, or fewer.
+part of notes
+
+// The list of missing leaves ends at `end`, before any parenthesis.
+fn Reader.check_end_of_loss(edit self, last: Place, end: Int, span: Span) {
+  is_several = match last.target {
+    :leaves(first, other) => first != other
+    else => true
+  }
+
+  if @takes_in_more(@tokens.after_parenthesis(end)) or is_several and @excepts_some(end) {
+    @flags.push(Flag {
+      span,
+      message: `Name just the leaves that are missing, as in "lacks G2-4".`,
+    })
+  }
+}
+
+// It does in "G2 to end", "G2 onwards" and "G2 and the rest".
+fn Reader.takes_in_more(self, at: Int) -> Bool {
+  match @tokens.word(at) {
+    "to" | "through" | "thru" | "onward" | "onwards" | "ff" | "et" => return true
+    "-" => return @tokens.touches(at) and @tokens.touches(at + 1) and @tokens.is_word(at + 1)
+    "on" => return not @tokens.is_word(at + 1)
+    else => {}
+  }
+
+  var next = if @tokens.word(at) == "," { at + 1 } else { at }
+  if @tokens.word(next) is not "and" | "&" | "with" | "plus" { return false }
+  next += 1
+  while @tokens.word(next) is "the" | "its" | "their" | "all" | "everything" { next += 1 }
+
+  is_named = any later in next..next + 4 { @placed_nouns.has(later) }
+  following_leaves.has(@tokens.word(next)) and not is_named and not @has_own_verb(next + 1)
+}
+
+const following_leaves = [
+  "following", "after", "thereafter", "subsequent", "next", "rest", "remainder", "conjugate",
+  "conjugates",
+]
+
+fn Reader.has_own_verb(self, at: Int) -> Bool {
+  @tokens.word(at) is "is" | "are" or wording.is_state(@tokens, at)
+}
+
+// It does in "gathering C except C1", but not in "gathering C, but C1 is in facsimile".
+fn Reader.excepts_some(self, end: Int) -> Bool {
+  at = if @tokens.word(end) is "," | "(" { end + 1 } else { end }
+  match @tokens.word(at) {
+    "except" | "excepting" | "save" | "apart" => true
+    "but" => @tokens.word(at + 1) == "for" or @placed_nouns.has(at + 1) and not @is_prose(at + 2)
+    else => false
+  }
+}
