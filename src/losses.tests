@@ -374,3 +374,14 @@ test "a sentence that ends in an abbreviation is read as it is by itself" {
   expect both.is_missing == alone.is_missing and both.flags == alone.flags
   expect both.pictures == alone.pictures
 }
+
+test "a loss of a group or a leaf that can't be placed is asked about" {
+  sentence = each(
+    "Lacks the last gathering.",
+    "Lacks f. 12.",
+    "Lacks the portrait.",
+    "Lacks all of C.",
+    "Lacks Giv.",
+  )
+  expect describe(sentence).flags.size == 1
+}
