@@ -385,3 +385,31 @@ test "a loss of a group or a leaf that can't be placed is asked about" {
   )
   expect describe(sentence).flags.size == 1
 }
+
+const things_made_of_leaves = [
+  "the last gathering", "the final quire", "two gatherings", "the C gathering", "the last page",
+  "f. 12", "fol. 12", "ff. 12-13", "folio 12", "pg. 3-4", "the portrait", "the folding table",
+  "the plan", "two charts", "the advertisements", "the ads", "the prelims", "the contents",
+  "the appendix", "the imprimatur", "all of C", "Giv", "Biiij",
+]
+
+test "whatever is made of leaves is asked about, in every way of losing it" {
+  thing = things_made_of_leaves[each(0..things_made_of_leaves.size)]
+  alone = losses.filter(loss => not loss.contains("B2"))
+  expect describe(alone[each(0..alone.size)].replace("#", thing)).flags != []
+  expect describe("Lacks A1 and {thing}.").flags != []
+}
+
+test "it isn't if it's only a name for the missing leaf, or is there" {
+  name = each("the portrait", "the last page", "the advertisements", "the table of contents")
+  sentence = each(
+    "Lacks # (G4).",
+    "# (G4) missing.",
+    "Lacks G4 (#).",
+    "Lacks G4, with a tear to #.",
+    "Lacks G4, # foxed.",
+    "Lacks the corner of #.",
+    "Lacks G4. With #.",
+  )
+  expect describe(sentence.replace("#", name)).flags == []
+}
