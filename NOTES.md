@@ -26,7 +26,7 @@
 - A loss that's left open ("Lacks G2 to end", "Lacks B2 and its conjugate") or has an exception ("Lacks gathering C except C1") is flagged, and I'm asked to name just its leaves.
 - A word of loss reaches past a semicolon or a line break only to a leaf of which nothing else is said ("Lacks A1; G4"), or back to what it stands for ("G4 is blank; it was cut out"). But it reaches the rest of a name that goes on in small letters, and the lines under a heading such as "Lacks:", as far as a blank one.
 - A word of loss reaches past the full stop of "fol.", "ff.", "i.e.", "St.", an initial and the like. After any other word that may be shortened ("Lacks ded. A2."), it reaches only a leaf of which nothing else is said.
-- A leaf that has only a name, such as the title, dedication or colophon, is asked about too. A leaf isn't asked about if another note says that it's missing.
+- Leaves that have only a name, such as the title, a portrait, "the last gathering", "f. 12" or "Giv", are asked about too. A leaf isn't asked about if another note says that it's missing.
 - Another leaf in parentheses after one that may be lost, as in "Lacks A1 (G4)", is asked about.
 - Two notes about the same place are about the same plates or inserted leaves. For two in one place, write "2 plates after G4".
 - Where one place has several plates, a loss has to say how many. Where it has several inserted leaves, a loss has to count them all or name each, as G4+2.

@@ -203,10 +203,15 @@ fn Search.stop_at(self, at: Int, loss: Loss) -> Stop? {
     "\n" if at == loss.end and @runs_on_to_next_line(loss) => none
     "\n" if @tokens.word(at + 1) != "\n" => :pause
     "?" | "!" if @tokens.word(at + 1) is ")" | "]" => none
-    "." if wording.leads_to_a_name(@tokens, at - 1) and not @owners.has(at - 1) => none
+    "." if wording.leads_to_a_name(@tokens, at - 1) and not @is_placed(at - 1) => none
     "." if @may_shorten(at, loss) => :pause
     else => :full
   }
+}
+
+// The C of "gathering C" is, but not the f of "f. 12".
+fn Search.is_placed(self, at: Int) -> Bool {
+  @owners.get(at) is some(subject) and not @subjects[subject].places.is_empty()
 }
 
 // Whether this full stop may only shorten a word, as in "lacks orig. blank G4" and "lacks ded. A2".
@@ -453,7 +458,7 @@ fn Search.small_thing_on(self, subject: Subject) -> Int? {
 
   // "Notes to the reader (A2)" is only a name, and "part of gathering C" is some of its leaves.
   before = @tokens.word(last)
-  is_plainly_named = is_preposition(before) or wording.names_a_leaf(before) or before == "page"
+  is_plainly_named = is_preposition(before) or wording.names_a_leaf(before)
   may_have_part = if subject.places.any(place => place.target is :groups(..)) {
     @tokens.word(last - 1) is not "part" | "portion"
   } else {

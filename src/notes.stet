@@ -197,7 +197,8 @@ fn Reader.read_unplaced_noun(edit self, at: Int) {
   is_group = @tokens.word(at) is "signature" | "signatures"
     and signature.parse(@tokens.text(at + 1)) is not none
     and @tokens.text(at + 1) != "a"
-  if is_group or wording.leaf_names.has(@tokens.word(at)) and not @is_adjective_here(at) {
+  is_unplaced = wording.is_unplaced_leaf(@tokens, at) and not @placed_nouns.has(at)
+  if is_group or is_unplaced and not @is_adjective_here(at) {
     after = if is_group { at + 2 } else { at + 1 }
     @subjects.push(Subject { topic: :leaf, places: [], is_settled: false, start: at, end: after })
   }

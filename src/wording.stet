@@ -38,13 +38,44 @@ pub fn is_preposition(word: Str) -> Bool {
     or word is "affecting" | "touching" | "through" | "throughout" | "across"
 }
 
-// These name a leaf too, but don't decide what a note is about, as the nouns of `topic_of` do.
-pub const leaf_names = ["dedication", "colophon", "preface", "errata", "index", "others"]
+// These name leaves too, but don't decide what a note is about, as the nouns of `topic_of` do.
+const leaf_names = [
+  "dedication", "colophon", "preface", "errata", "index", "others", "advertisement",
+  "advertisements", "ads", "prelims", "preliminaries", "contents", "appendix", "imprimatur",
+  "portrait", "portraits", "table", "tables", "plan", "plans", "chart", "charts", "gathering",
+  "gatherings", "quire", "quires",
+]
 
-pub fn names_a_leaf(word: Str) -> Bool { topic_of(word) is not none or leaf_names.has(word) }
+// Whether this word stands for leaves without saying which, as far as the program can tell.
+pub fn is_unplaced_leaf(tokens: Tokens, at: Int) -> Bool {
+  (before, word) = (tokens.word(at - 1), tokens.word(at))
+  number = if tokens.word(at + 1) == "." { at + 2 } else { at + 1 }
+  is_foliated = word is "f" | "ff" | "fol" | "fols" | "folio" | "folios" | "pg" | "pgs"
+    and tokens.is_number(number)
+  is_page = word == "page" and before is not "title" | "-"
+  leaf_names.has(word) or is_foliated or is_page or is_loosely_signed(tokens, at)
+}
+
+// It is in "lacks C", "all of C" and "Giv".
+fn is_loosely_signed(tokens: Tokens, at: Int) -> Bool {
+  text = tokens.text(at)
+  if text.get(0) is not some('A'..='Z') { return false }
+  if text[1..] is "i" | "ii" | "iii" | "iiii" | "iv" | "v" | "vi" | "vii" | "viii" | "ij" | "iij"
+      | "iiij" {
+    return true
+  }
+
+  is_led = lack_words.has(tokens.word(at - 1))
+    or tokens.word(at - 1) == "of" and tokens.word(at - 2) == "all"
+  is_led and text.size == 1
+}
+
+pub fn names_a_leaf(word: Str) -> Bool {
+  topic_of(word) is not none or leaf_names.has(word) or word == "page"
+}
 
 const abbreviations_before_names = [
-  "ff", "fol", "fols", "ll", "lvs", "viz", "cf", "st", "dr", "mr", "mrs", "rev",
+  "ff", "fol", "fols", "ll", "lvs", "pg", "pgs", "viz", "cf", "st", "dr", "mr", "mrs", "rev",
 ]
 
 // Whether this is an abbreviation that something has to follow, as "fol.", "i.e." and "J." are.
