@@ -582,3 +582,31 @@ test "a leaf is found however it's typeset" {
   expect flagged_words("Tear to {each("H2ᵛ", "H2recto", "gathering [H]")}.").size == 1
   expect flagged("\u{feff}A8 B8 C4.") == []
 }
+
+const leaf_spellings = ["@#", "[@]#", "[@#]", "@[#]", "@.#", "@_", "\u{200b}@#\u{200b}"]
+const side_spellings = ["", "r", "v", "ʳ", "ᵛ", "^r", "^v", "recto", "verso", " verso", "ro", "vo"]
+
+test "every spelling of a leaf and its side is the same place as the plain one" (
+  letter: alphabet.Letter,
+  number: InGroup,
+) {
+  group = "{alphabet.capital(letter)}"
+  lowered = "{"₁₂₃₄₅₆₇₈".char_list()[number - 1]}"
+  spelling = leaf_spellings[each(0..leaf_spellings.size)]
+  side = if spelling is "@#" | "@_" { side_spellings[each(0..side_spellings.size)] } else { "" }
+  leaf = spelling.replace("@", group).replace("#", "{number}").replace("_", lowered) + side
+  plain = "{group}{number}{if side.contains("v") or side == "ᵛ" { "v" } else { "" }}"
+  if group == "P" and spelling == "@.#" { return }  // That's a page.
+
+  expect flagged("{octavo} Tear to {leaf}.") == flagged("{octavo} Tear to {plain}.")
+  expect missing("Lacks {leaf}.") == missing("Lacks {plain}.")
+  expect pictured("Plate facing {leaf}.") == pictured("Plate facing {plain}.")
+}
+
+test "so is every spelling of a group, and of a second leaf by its number" {
+  group = each("[#]", "'#'", `"#"`, "“#”")
+  expect missing("Lacks gathering {group.replace("#", "G")}.") == "G1 G2 G3 G4"
+  expect flagged_words("Tear to gathering {group.replace("#", "H")}.").size == 1
+  expect missing("Lacks G2{each(", ", " and ", " + ", "·", "-")}{each("3", "3r", "3v")}.")
+    == "G2 G3"
+}
