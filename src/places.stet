@@ -96,7 +96,7 @@ pub fn find(tokens: Tokens) -> List<PlaceList> {
 
 fn after_separator(tokens: Tokens, at: Int) -> Int {
   if tokens.joins_leaves(at) { return at + 1 }
-  next = if tokens.word(at) is "," | "/" { at + 1 } else { at }
+  next = if tokens.word(at) is "," | "/" | "·" | "+" { at + 1 } else { at }
   if tokens.word(next) is "and" | "or" | "&" { next + 1 } else { next }
 }
 
@@ -104,7 +104,7 @@ fn read_place(tokens: Tokens, start: Int, previous: Place?) -> Place? {
   (target, end) = try read_target(tokens, start, previous?.target)
   carried: Side? = if previous?.side == :between { :before } else { previous?.side }
   side = side_of(
-    tokens.word(if tokens.word(start - 1) is "leaf" | "sig" { start - 2 } else { start - 1 })
+    tokens.word(if tokens.word(start - 1) is "leaf" | "sig" | "[" { start - 2 } else { start - 1 })
   ) else carried
   is_verso = tokens.word(end) == "verso" or split_side(tokens.text(start)).1
   full_end = if tokens.word(end) is "recto" | "verso" { end + 1 } else { end }
@@ -212,7 +212,8 @@ fn parts_two_notes(tokens: Tokens, start: Int, mark: Int, end: Int) -> Bool {
   is_dash = not tokens.is_word(mark) and not is_close_hyphen(tokens, mark)
   next = tokens.after_parenthesis(end)
   has_words_after = tokens.is_word(next) and tokens.word(next) is not "and" | "as"
-  is_dash and tokens.is_word(start - 1) and has_words_after and not tokens.is_number(end - 1)
+  is_named = not is_digits(split_side(tokens.text(end - 1)).0)
+  is_dash and tokens.is_word(start - 1) and has_words_after and is_named
 }
 
 // Returns the leaf and where it ends. The leaf is none if its number doesn't fit in an Int.
@@ -222,8 +223,12 @@ fn read_leaf(tokens: Tokens, at: Int, implied: Signature?) -> (LeafName?, Int)? 
     if tokens.is_number(number_at) { return read_leaf(tokens, number_at, group) }
   }
 
+  if has_bracketed_number(tokens, at) and signature.parse(tokens.text(at)) is some(group) {
+    return ((try read_leaf(tokens, at + 2, group)).0, at + 4)
+  }
+
   word = split_side(tokens.text(at)).0
-  (group, digits) = if tokens.is_number(at) {
+  (group, digits) = if is_digits(word) {
     (try implied, word)
   } else {
     try signature.parse_numbered(word)
@@ -245,30 +250,46 @@ fn is_spelled_apart(tokens: Tokens, at: Int) -> Bool {
   is_capital and is_dotted or tokens.word(at - 1) is "leaf" | "sig" and tokens.is_number(at + 1)
 }
 
-// Returns B2 for B2r, B2v, B2a or B2b, and whether that's the back of the leaf.
+// It has in G[4]. With a small letter, it may be pages, as ii[2] and p[3] are.
+fn has_bracketed_number(tokens: Tokens, at: Int) -> Bool {
+  is_bracketed =
+    tokens.word(at + 1) == "[" and tokens.is_number(at + 2) and tokens.word(at + 3) == "]"
+  is_bracketed and tokens.touches(at + 1) and not tokens.is_in_small_letters(at)
+}
+
+// Returns B2 for B2r, B2verso or the like, and whether that's the back of the leaf. A bare number
+// takes only r or v, since 8vo isn't a leaf.
 fn split_side(word: Str) -> (Str, Bool) {
-  if word.size < 3 or not word[word.size - 2].is_digit() { return (word, false) }
-  match word[word.size - 1] {
-    'r' | 'a' => (word[..word.size - 1], false)
-    'v' | 'b' => (word[..word.size - 1], true)
+  end = 1 + (word.bytes.find_last_where(byte => byte.is_digit()) else return (word, false))
+  (name, side) = (word[..end], word[end..].trim_prefix("^"))
+  if is_digits(name) and side is not "r" | "v" { return (word, false) }
+  match side {
+    "r" | "a" | "ro" | "recto" => (name, false)
+    "v" | "b" | "vo" | "verso" => (name, true)
     else => (word, false)
   }
 }
 
 fn read_groups(tokens: Tokens, at: Int) -> (Target, Int)? {
-  first = try read_group(tokens, at)
-  if start_of_far_end(tokens, at + 1) is some(far) and read_group(tokens, far) is some(last) {
-    return (:groups(first, last), far + 1)
+  (first, end) = try read_group(tokens, at)
+  if start_of_far_end(tokens, end) is some(far)
+      and read_group(tokens, far) is some((last, range_end)) {
+    return (:groups(first, last), range_end)
   }
 
-  (:groups(first, first), at + 1)
+  (:groups(first, first), end)
 }
 
-fn read_group(tokens: Tokens, at: Int) -> Signature? {
+// Returns the group and where it ends. It may be in brackets or quotes.
+fn read_group(tokens: Tokens, at: Int) -> (Signature, Int)? {
+  is_enclosed = tokens.word(at) is "[" | "'" | "‘" | "\"" | "“"
+    and tokens.word(at + 2) is "]" | "'" | "’" | "\"" | "”"
+  if is_enclosed { return (try signature.parse(tokens.text(at + 1)), at + 3) }
+
   is_article = tokens.text(at) == "a"
     and tokens.is_word(at + 1)
     and not words_after_place.has(tokens.word(at + 1))
-  if is_article { none } else { signature.parse(tokens.text(at)) }
+  if is_article { none } else { (try signature.parse(tokens.text(at)), at + 1) }
 }
 
 fn read_pages(tokens: Tokens, start: Int) -> (Target, Int)? {

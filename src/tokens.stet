@@ -35,8 +35,8 @@ fn Tokens.with_every_line_break(text: Str) -> Tokens {
     end = start + max(size, char.utf8_size())
     is_abbreviating =
       char == '.' and items.last() is some(last) and is_abbreviation(last, text[end..])
-    if (char == '\n' or not char.is_space()) and not is_abbreviating {
-      plain = if size > 0 { text[start..end].replace("]", "") } else { punctuation(char) }
+    if (char == '\n' or not is_blank(char)) and not is_abbreviating {
+      plain = if size > 0 { plain_word(text[start..end]) } else { punctuation(char) }
       spelled = signature.with_carets(plain)
       span = Span { start, end }
       items.push(Token { text: spelled, word: spelled.lower_ascii(), span, is_word: size > 0 })
@@ -83,6 +83,27 @@ fn first_char(text: Str) -> Char {
   panic("the text is empty")
 }
 
+// A byte-order mark and a zero-width space can't be seen in the editor.
+fn is_blank(char: Char) -> Bool { char.is_space() or char is '\u{feff}' | '\u{200b}' }
+
+const lowered_digits = ['₀', '₁', '₂', '₃', '₄', '₅', '₆', '₇', '₈', '₉']
+
+// Writes [G]₄ᵛ as G4v.
+fn plain_word(word: Str) -> Text {
+  var plain = ""
+  for char in word.chars {
+    match char {
+      ']' => {}
+      'ʳ' => plain.add("r")
+      'ᵛ' => plain.add("v")
+      _ if lowered_digits.find(char) is some(digit) => plain.add_int(digit)
+      else => plain.push_char(char)
+    }
+  }
+
+  plain
+}
+
 fn punctuation(char: Char) -> Text {
   if char is '‐' | '‑' | '‒' | '–' | '−' { "-" } else { "{char}" }
 }
@@ -91,7 +112,7 @@ type CharKind = letter | symbol | digit | raised | other
 
 fn kind_of(char: Char) -> CharKind {
   if signature.is_symbol(char) { return :symbol }
-  if char.is_digit() or char == '^' { return :digit }
+  if char.is_digit() or char == '^' or lowered_digits.has(char) { return :digit }
   if signature.is_raised(char) { return :raised }
   if unicode.is_letter(char) { :letter } else { :other }
 }
