@@ -610,3 +610,14 @@ test "so is every spelling of a group, and of a second leaf by its number" {
   expect missing("Lacks G2{each(", ", " and ", " + ", "·", "-")}{each("3", "3r", "3v")}.")
     == "G2 G3"
 }
+
+test "a plate or an inserted leaf is put where its note says" {
+  expect pictured("Plate between pp. 10-11.") == "1 plate@9"
+  expect pictured("Plate facing the title (A1).") == "1 plate@0"
+  expect leaves("A2. Errata leaf inserted after the title (A1).") == "A1 A1+1 A2"
+}
+
+test "it's flagged if the note doesn't say just where" {
+  expect flagged_words("Lacks the plates facing B1-3.") == ["B1-3"]
+  expect flagged_words("Errata leaf inserted at end.") == ["Errata leaf inserted at end"]
+}
