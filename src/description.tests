@@ -621,3 +621,41 @@ test "it's flagged if the note doesn't say just where" {
   expect flagged_words("Lacks the plates facing B1-3.") == ["B1-3"]
   expect flagged_words("Errata leaf inserted at end.") == ["Errata leaf inserted at end"]
 }
+
+// A # stands for the leaf before a gap, and an @ for the one after it.
+const gap_wordings = [
+  "after #",
+  "following #",
+  "before @",
+  "facing @",
+  "facing #v",
+  "to face @",
+  "between # and @",
+  "between #-@",
+  "between #/@",
+  "after leaf #",
+  "after the title (#)",
+  "before the final blank @",
+  "facing the first page of text (@)",
+  "opposite the dedication (@)",
+]
+
+type Gap = Int where 1 <= it <= 7
+
+test "every wording for a gap puts a plate or a leaf in that gap" (gap: Gap) {
+  place = gap_wordings[each(0..gap_wordings.size)].replace("#", "A{gap}").replace("@", "A{gap + 1}")
+  expect pictured("Plate {place}.") == "1 plate@{gap}" and flagged_words("Plate {place}.") == []
+
+  lost = "Lacks the map {place}."
+  expect pictured(lost) == "1 map@{gap}-" and missing(lost) == "" and flagged_words(lost) == []
+  expect leaves("A8. Errata leaf inserted {place}.").contains("A{gap} A{gap}+1 A{gap + 1}")
+}
+
+test "each pair in a list after \"between\" is one gap" (steps: Steps) {
+  gaps = List.filled_by(steps.size, at => steps[..=at].sum())
+  pair = each("#-@", "# and @", "#/@")
+  pairs = gaps.map(gap => pair.replace("#", "{2 * gap}").replace("@", "{2 * gap + 1}"))
+  note = "Plates between pp. {pairs.join(", ")}."
+  expect pictured(note) == gaps.map(gap => "1 plate@{gap + 4}").join(", ")
+  expect flagged_words(note) == []
+}
