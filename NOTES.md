@@ -31,7 +31,8 @@
 - Two notes about the same place are about the same plates or inserted leaves. For two in one place, write "2 plates after G4".
 - Where one place has several plates, a loss has to say how many. Where it has several inserted leaves, a loss has to count them all or name each, as G4+2.
 - A picture that may be a missing one by another name is asked about, as in "Map facing B1. Lacks the plate facing B1." or "Frontispiece (A1). Lacks the frontispiece." If they're two, place the missing one in a note of its own as well.
-- An inserted leaf is placed by a folded leaf and not by a page. It's named for the leaf before it, as B3+1 is, or A0+1 at the very front. A slip or a letter isn't a leaf.
+- "Between pp. 10-11" is the gap between those two. "Plates facing B1-3" is flagged, since it doesn't say how many face each leaf.
+- An inserted leaf is flagged if no note places one. It's placed by a folded leaf and not by a page. It's named for the leaf before it, as B3+1 is, or A0+1 at the very front. A slip or a letter isn't a leaf.
 - Plates, maps and illustrations are counted separately, each by the first number that's given for it. With no number, "a map" is one. They needn't be placed, but if some are, all must be. A frontispiece is one of the plates only after "including".
 - "11 (of 12) plates" is 12 with one missing, but "2 of the 12 plates foxed" loses none. A plate's number, as in "lacks plate 7", doesn't say where it belongs.
 - An illustration on a missing leaf is flagged.

@@ -275,6 +275,11 @@ fn check_counts(notes: [Note], counts: Map<Size, Int>, book: Book) -> List<Flag>
       flags.push(Flag { span: note.span, message })
     }
 
+    if note.places.is_empty() and note.count is none and total == 0 {
+      message = `Say where it's inserted, as in "inserted after B3".`
+      flags.push(Flag { span: note.span, message })
+    }
+
     // A loss of only some of the leaves in a gap doesn't say which.
     if not note.is_missing { continue }
     (sites, _) = find_sites(note.places, book)

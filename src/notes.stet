@@ -102,12 +102,16 @@ fn Reader.read_list(edit self, places: [Place], is_in_lost_series: Bool) {
   (start, list_end) = (places[0].start, @end_of_list(places))
   end = @tokens.after_parenthesis(list_end)
   lead = @lead_start(start)
-  noun = @last_noun(lead, start)
+
+  // In "plate facing the title (A1)", the title is only a name for the place.
+  name_start = places[0].side_word else start
+  for at in name_start..start { @placed_nouns.add(at) }
+  noun = @last_noun(lead, name_start)
   topic = @topic_of_list(lead, noun, places[0])
   is_about_part = not is_in_lost_series
     and @names_a_part(lead, if topic is :leaf { start } else { noun else lead })
   has_own_words = @is_prose(end)
-  is_lack_before = not is_about_part and @leads_with_lack(lead, start, has_own_words)
+  is_lack_before = not is_about_part and @leads_with_lack(lead, name_start, has_own_words)
   lack_after = @lack_word_after(list_end)
 
   span = @phrase(lead, end)
@@ -148,6 +152,7 @@ fn Reader.read_list(edit self, places: [Place], is_in_lost_series: Bool) {
     note.is_missing = false
   }
 
+  if topic is not :leaf | :picture(:illustration) { @place_in_gaps(edit note) }
   if note.is_about_missing_leaves() { @check_end_of_loss(places[places.size - 1], list_end, span) }
   @notes.push(note)
 
@@ -164,6 +169,21 @@ fn Reader.read_list(edit self, places: [Place], is_in_lost_series: Bool) {
     start: if topic is :leaf or is_pictured_leaf { start } else { noun else start },
     end: list_end,
   })
+}
+
+// "Plates facing B1-3" doesn't say how many face each leaf. Two pages are one opening.
+fn Reader.place_in_gaps(edit self, edit note: Note) {
+  for place in note.places {
+    is_opening = place.target is :pages(first, last, _) and last.number == first.number + 1
+    if place.side == :facing and place.ends() is not none and not is_opening and note.count != 1 {
+      @flags.push(Flag {
+        span: place.span,
+        message: `Name each place, as in "facing B1, B2 and B3".`,
+      })
+    }
+  }
+
+  note.places = note.places.flat_map(place => place.as_gaps())
 }
 
 fn Reader.topic_of_list(self, lead: Int, noun: Int?, first: Place) -> Topic {
@@ -247,6 +267,11 @@ fn Reader.read_unplaced_noun(edit self, at: Int) {
 
     if not is_missing and topic != :picture(:frontispiece) { @read_loss_after(topic, end) }
   } else if topic is :leaf and @has_any(lead, end + 1, insert_words) {
+    // Without a count, "name added to the title" and "leaf loosely inserted" insert nothing.
+    is_bound_in = @tokens.word(at) is "leaf" | "leaves"
+      and not @names_a_part(lead, at)
+      and not @has_any(lead, end + 1, loose_things)
+    if count is none and not is_bound_in { return }
     @notes.push(Note { topic: :insertion, places: [], is_missing, count, span: @phrase(lead, end) })
   }
 }

@@ -3,11 +3,7 @@ part of notes
 
 // The list of missing leaves ends at `end`, before any parenthesis.
 fn Reader.check_end_of_loss(edit self, last: Place, end: Int, span: Span) {
-  is_several = match last.target {
-    :leaves(first, other) => first != other
-    else => true
-  }
-
+  is_several = last.ends() is not none or last.target is :groups(..)
   if @takes_in_more(@tokens.after_parenthesis(end)) or is_several and @excepts_some(end) {
     @flags.push(Flag {
       span,

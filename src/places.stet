@@ -21,16 +21,45 @@ pub type Target =
 pub type Side = before | after | facing | between
 
 pub table side_of(word: Str) -> Side? {
-  "before" or "preceding"                 => :before
-  "after" or "following"                  => :after
-  "facing" or "opposite" or "opp" or "at" => :facing
-  "between"                               => :between
-  else                                    => none
+  "before" or "preceding" or "precedes" => :before
+  "after" or "following" or "follows"   => :after
+  "facing" or "face" or "faces"         => :facing
+  "opposite" or "opp" or "at"           => :facing
+  "between"                             => :between
+  else                                  => none
 }
 
-// It's made of the tokens from `start` up to `end`. `side` comes from the word before it, or from
-// earlier in its list, as in "facing B1, C1".
-pub data Place { target: Target, side: Side?, is_verso: Bool, span: Span, start: Int, end: Int }
+// It's made of the tokens from `start` up to `end`. `side` comes from the word at `side_word`, or
+// from earlier in its list, as in "facing B1, C1".
+pub data Place {
+  target: Target,
+  side: Side?,
+  side_word: Int?,
+  is_verso: Bool,
+  span: Span,
+  start: Int,
+  end: Int,
+}
+
+// Returns its first and its last leaf, group or page, if they differ.
+pub fn Place.ends(self) -> (Target, Target)? {
+  match @target {
+    :leaves(a, b) if a != b => (Target.leaves(a, a), Target.leaves(b, b))
+    :groups(a, b) if a != b => (Target.groups(a, a), Target.groups(b, b))
+    :pages(a, b, is_bracketed) if a != b =>
+      (Target.pages(a, a, is_bracketed), Target.pages(b, b, is_bracketed))
+    else => none
+  }
+}
+
+// For what's bound in a gap, "between B2-3" means "between B2 and B3".
+pub fn Place.as_gaps(self) -> List<Place> {
+  if @side == :between and @ends() is some((first, last)) {
+    return [Place { ..self, target: first }, Place { ..self, target: last, side: :before }]
+  }
+
+  [self]
+}
 
 pub fn Place.is_within(self, outer: Span?) -> Bool {
   outer is some(span) and span.start <= @span.start < span.end
@@ -60,8 +89,13 @@ pub fn find(tokens: Tokens) -> List<PlaceList> {
   var open_lists = Map<Int, Size>()
   while at < tokens.count() {
     open = open_lists.get(at)
-    previous = open.map(index => copy lists[index].places[lists[index].places.size - 1])
-    place = read_place(tokens, at, previous) else {
+    earlier = if open is some(index) {
+      copy lists[index].places.last_items(2)
+    } else {
+      List<Place>()
+    }
+
+    place = read_place(tokens, at, earlier, latest?.end else 0) else {
       at += 1
       continue
     }
@@ -100,15 +134,41 @@ fn after_separator(tokens: Tokens, at: Int) -> Int {
   if tokens.word(next) is "and" | "or" | "&" { next + 1 } else { next }
 }
 
-fn read_place(tokens: Tokens, start: Int, previous: Place?) -> Place? {
-  (target, end) = try read_target(tokens, start, previous?.target)
-  carried: Side? = if previous?.side == :between { :before } else { previous?.side }
-  side = side_of(
-    tokens.word(if tokens.word(start - 1) is "leaf" | "sig" | "[" { start - 2 } else { start - 1 })
-  ) else carried
+// `earlier` is the end of the list that it would go on, and `floor` is where the last place ended.
+fn read_place(tokens: Tokens, start: Int, earlier: [Place], floor: Int) -> Place? {
+  (target, end) = try read_target(tokens, start, earlier.last()?.target)
+  side_word = find_side_word(tokens, start, floor)
+  side = if side_word is some(at) { side_of(tokens.word(at)) } else { carried_side(earlier) }
   is_verso = tokens.word(end) == "verso" or split_side(tokens.text(start)).1
   full_end = if tokens.word(end) is "recto" | "verso" { end + 1 } else { end }
-  Place { target, side, is_verso, span: tokens.span(start, full_end), start, end: full_end }
+  span = tokens.span(start, full_end)
+  Place { target, side, side_word, is_verso, span, start, end: full_end }
+}
+
+// The leaf may have a name, as in "plate facing the title (A1)". But "the following leaves (B2-3)"
+// and "woodcut at the end (G4)" give no side.
+fn find_side_word(tokens: Tokens, start: Int, floor: Int) -> Int? {
+  near = if tokens.word(start - 1) is "leaf" | "sig" | "[" { start - 2 } else { start - 1 }
+  if side_of(tokens.word(near)) is not none { return near }
+
+  far = wording.start_of_name(tokens, start, floor) - 1
+  (before, word) = (tokens.word(far - 1), tokens.word(far))
+  if side_of(word) is none or word == "at" { return none }
+  is_after_thing =
+    wording.topic_of(before) is some(:picture(_)) or before is "inserted" | "in" | "to"
+  if is_after_thing or word is "facing" | "opposite" { far } else { none }
+}
+
+// After "between", places come in pairs, and a range is a pair by itself.
+fn carried_side(earlier: [Place]) -> Side? {
+  last = try earlier.last()
+  if last.side == :between {
+    return if last.ends() is none { :before } else { :between }
+  }
+
+  ends_pair =
+    last.side_word is none and earlier.size > 1 and earlier[earlier.size - 2].side == :between
+  if ends_pair { :between } else { last.side }
 }
 
 fn read_target(tokens: Tokens, at: Int, previous: Target?) -> (Target, Int)? {

@@ -148,7 +148,7 @@ fn is_among(tokens: Tokens, at: Int, nouns: [Str]) -> Bool {
   is_listed = nouns.has(word) or word.ends_with("s") and nouns.has(word.trim_suffix("s"))
   is_listed
     and topic_of(tokens.word(at + 1)) is none
-    and not (tokens.word(at - 1) == "of" and topic_of(tokens.word(at - 2)) is not none)
+    and not (tokens.word(at - 1) == "of" and names_a_leaf(tokens.word(at - 2)))
 }
 
 pub fn is_state(tokens: Tokens, at: Int) -> Bool {
