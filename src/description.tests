@@ -659,3 +659,9 @@ test "each pair in a list after \"between\" is one gap" (steps: Steps) {
   expect pictured(note) == gaps.map(gap => "1 plate@{gap + 4}").join(", ")
   expect flagged_words(note) == []
 }
+
+test "the checklist gains no row and no loss that the copy hasn't" {
+  expect pictured("No frontispiece.") == ""
+  expect leaves("A2. Additional foxing at A1.") == "A1 A2"
+  expect missing("Some copies lack G4.") == ""
+}
