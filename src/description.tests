@@ -665,3 +665,34 @@ test "the checklist gains no row and no loss that the copy hasn't" {
   expect leaves("A2. Additional foxing at A1.") == "A1 A2"
   expect missing("Some copies lack G4.") == ""
 }
+
+test "a note that tells of no leaf, plate or loss in this copy leaves the makeup alone" {
+  thing =
+    each("foxing", "stain", "tear", "inscription", "stamp", "ticket", "label", "guard", "slip")
+  picture = each("frontispiece", "engraved frontispiece", "plate", "plates", "folding map")
+  note = each(
+    "Additional {thing} at B2.",
+    "Extra {thing} after B2.",
+    "Old {thing} added at B2.",
+    "A {thing} tipped in before B2.",
+    "No {picture}.",
+    "No {picture} called for.",
+    "Some copies lack G4.",
+    "Unlike most copies, which lack the {picture}, this is fine.",
+    "G4 is missing in most copies.",
+    "G4 is wanting from many other copies.",
+  )
+  described = Description.read("{octavo} {note}")
+  expect described.book.leaves.size == 52 and not described.is_missing.has(true)
+  expect described.pictures.sites.all(site => site.missing == 0)
+  expect not note.starts_with("No") or described.pictures.plate_count() == 0
+}
+
+test "a loss that other copies share is still this copy's" {
+  note = each(
+    "Lacks G4, as in most copies.",
+    "Like all copies, lacks G4.",
+    "G4 missing as in most copies.",
+  )
+  expect missing(note) == "G4" and flagged_words(note) == []
+}
