@@ -27,12 +27,13 @@
 - A word of loss reaches past a semicolon or a line break only to a leaf of which nothing else is said ("Lacks A1; G4"), or back to what it stands for ("G4 is blank; it was cut out"). But it reaches the rest of a name that goes on in small letters, and the lines under a heading such as "Lacks:", as far as a blank one.
 - A word of loss reaches past the full stop of "fol.", "ff.", "i.e.", "St.", an initial and the like. After any other word that may be shortened ("Lacks ded. A2."), it reaches only a leaf of which nothing else is said.
 - Leaves that have only a name, such as the title, a portrait, "the last gathering", "f. 12" or "Giv", are asked about too. A leaf isn't asked about if another note says that it's missing.
+- A loss that may be only other copies' ("Some copies lack G4") is asked about, and not marked. "No frontispiece" adds no row.
 - Another leaf in parentheses after one that may be lost, as in "Lacks A1 (G4)", is asked about.
 - Two notes about the same place are about the same plates or inserted leaves. For two in one place, write "2 plates after G4".
 - Where one place has several plates, a loss has to say how many. Where it has several inserted leaves, a loss has to count them all or name each, as G4+2.
 - A picture that may be a missing one by another name is asked about, as in "Map facing B1. Lacks the plate facing B1." or "Frontispiece (A1). Lacks the frontispiece." If they're two, place the missing one in a note of its own as well.
 - "Between pp. 10-11" is the gap between those two. "Plates facing B1-3" is flagged, since it doesn't say how many face each leaf.
-- An inserted leaf is flagged if no note places one. It's placed by a folded leaf and not by a page. It's named for the leaf before it, as B3+1 is, or A0+1 at the very front. A slip or a letter isn't a leaf.
+- An inserted leaf is flagged if no note places one. It's placed by a folded leaf and not by a page. It's named for the leaf before it, as B3+1 is, or A0+1 at the very front. A slip, a letter, a ticket or a stain isn't a leaf.
 - Plates, maps and illustrations are counted separately, each by the first number that's given for it. With no number, "a map" is one. They needn't be placed, but if some are, all must be. A frontispiece is one of the plates only after "including".
 - "11 (of 12) plates" is 12 with one missing, but "2 of the 12 plates foxed" loses none. A plate's number, as in "lacks plate 7", doesn't say where it belongs.
 - An illustration on a missing leaf is flagged.

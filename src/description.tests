@@ -326,6 +326,7 @@ test "an inserted leaf takes two pages" {
     "A-B2(A2+χ1). Errata leaf inserted after A2.",
     "A-B2. One leaf, tipped in before B1.",
     "A-B2. Extra leaf between A2 and B1; tear to A2+1.",
+    "A-B2. Additional text inserted after A2.",
     "A-B2. Leaf inserted facing A2v. Slip tipped in after B1.",
   )
   expect leaves("{text} Pp. 10.") == "A1 A2 A2+1 B1 B2"

@@ -199,9 +199,19 @@ fn Reader.topic_of_list(self, lead: Int, noun: Int?, first: Place) -> Topic {
     }
   }
 
-  is_inserted =
-    @has_any(lead, first.start, insert_words) and not @has_any(lead, first.start, loose_things)
+  is_inserted = @has_any(lead, first.start, insert_words)
+    and not @has_any(lead, first.start, loose_things)
+    and not @tells_of_less_than_a_leaf(lead, first.side_word else first.start)
   if first.side is not none and is_inserted { :insertion } else { :leaf }
+}
+
+// It does in "additional foxing". But "text" or a "part" may be whole leaves.
+fn Reader.tells_of_less_than_a_leaf(self, start: Int, end: Int) -> Bool {
+  has_leaf = any at in start..end {
+    wording.names_a_leaf(@tokens.word(at)) or @tokens.word(at) is "text" | "part" | "notes"
+  }
+
+  not has_leaf and any at in start..end { wording.is_less_than_a_leaf(@tokens, at) }
 }
 
 fn Reader.is_included(self, noun: Int) -> Bool {
@@ -226,7 +236,7 @@ fn Reader.read_unplaced_noun(edit self, at: Int) {
   topic = topic_of(@tokens.word(at)) else return
   if @is_adjective_here(at) { return }
   if @share_at(at) is some(share) { return @read_share(topic, share) }
-  if @placed_nouns.has(at) { return }
+  if @placed_nouns.has(at) or @is_denied(at) { return }
 
   count = @count_before(at)
   may_have_numbers = count is none and topic is :picture(kind) and kind is not :frontispiece
@@ -244,10 +254,7 @@ fn Reader.read_unplaced_noun(edit self, at: Int) {
   lead = @lead_start(at)
   is_lack_before =
     @leads_with_lack(lead, at, @is_prose(end)) and (count is not none or not @is_prose(end))
-  is_denied = @tokens.word(at - 1) == "no"
-  is_missing = not is_denied
-    and not @names_a_part(lead, at)
-    and (is_lack_before or @lack_word_after(end) is not none)
+  is_missing = not @names_a_part(lead, at) and (is_lack_before or @lack_word_after(end) is not none)
   if is_missing or count is not none or @has_a_box(at, topic) {
     @subjects.push(Subject { topic, places: [], is_settled: is_missing, start: at, end })
   }
@@ -274,6 +281,12 @@ fn Reader.read_unplaced_noun(edit self, at: Int) {
     if count is none and not is_bound_in { return }
     @notes.push(Note { topic: :insertion, places: [], is_missing, count, span: @phrase(lead, end) })
   }
+}
+
+// It is in "no frontispiece" and "no engraved plates missing".
+fn Reader.is_denied(self, noun: Int) -> Bool {
+  @tokens.word(noun - 1) == "no"
+    or @tokens.word(noun - 2) == "no" and wording.is_verb(@tokens.word(noun - 1))
 }
 
 // An illustration hasn't, and nor has the noun of "list of plates" or of the stated pages.
@@ -337,7 +350,7 @@ fn Reader.leads_with_lack(self, lead: Int, start: Int, has_own_words: Bool) -> B
   for at in reverse lead..start {
     word = @tokens.word(at)
     if lack_words.has(word) and @tokens.word(at - 1) is not "often" | "usually" {
-      return @tokens.word(at - 1) is not "not" | "no" and @tokens.word(at + 1) != ","
+      return @is_affirmed(at) and @tokens.word(at + 1) != ","
     }
 
     if parts.has(word) or word is "with" | "has" or word == "but" { return false }
@@ -349,6 +362,11 @@ fn Reader.leads_with_lack(self, lead: Int, start: Int, has_own_words: Bool) -> B
   }
 
   not has_own_words and @goes_on_from_lack(lead, start)
+}
+
+fn Reader.is_affirmed(self, lack: Int) -> Bool {
+  @tokens.word(lack - 1) is not "not" | "no"
+    and not wording.is_of_other_copies(@tokens, lack, lack + 1)
 }
 
 // Whether this is the second half of "lacks A1 and the blank G4" or "lacks A1, the blank G4".
@@ -385,6 +403,7 @@ fn Reader.lack_word_after(self, end: Int) -> Int? {
     else => return none
   }
 
+  if wording.is_of_other_copies(@tokens, at, last + 1) { return none }
   if not @is_prose(last + 1) and @tokens.word(last + 1) != "blank" { last } else { none }
 }
 

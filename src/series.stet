@@ -62,7 +62,8 @@ fn Reader.read_series(edit self, series: [Member]) {
 fn Reader.follows_lack_word(self, member: Member) -> Bool {
   at = if @tokens.word(member.start - 1) == ":" { member.start - 2 } else { member.start - 1 }
   lack_words.has(@tokens.word(at))
-    and @tokens.word(at - 1) is not "not" | "no" | "often" | "usually"
+    and @is_affirmed(at)
+    and @tokens.word(at - 1) is not "often" | "usually"
     and @tokens.word(member.start) is not "," | "and" | "&"
 }
 

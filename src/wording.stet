@@ -102,6 +102,20 @@ pub fn end_of_loss(tokens: Tokens, at: Int) -> Int? {
   }
 }
 
+// Whether the word of loss from `start` up to `end` may be about other copies alone, as in "copies
+// which lack G4" and "missing in most copies".
+pub fn is_of_other_copies(tokens: Tokens, start: Int, end: Int) -> Bool {
+  var subject = start - 1
+  if tokens.word(subject) is "which" | "that" {
+    subject -= if tokens.word(subject - 1) == "," { 2 } else { 1 }
+  }
+
+  is_said_after = tokens.word(end) is "in" | "from"
+    and any at in end + 1..=end + 3 { tokens.word(at) == "copies" and tokens.word(at - 1) != "all" }
+
+  tokens.word(subject) == "copies" and tokens.word(subject - 1) != "all" or is_said_after
+}
+
 // These are found on a leaf, so "tear to B2" and "tear B2" don't say that it's lost.
 const blemishes = [
   "tear", "stain", "staining", "dampstain", "dampstaining", "waterstain", "damp", "foxing",
@@ -198,7 +212,7 @@ pub fn start_of_name(tokens: Tokens, leaf: Int, floor: Int) -> Int {
 pub fn is_within_name(mark: Str) -> Bool { mark is "-" | "[" | "'" | "‘" | "’" | "\"" | "“" | "”" }
 
 // "King" and "red" are too short to be taken for one.
-fn is_verb(word: Str) -> Bool {
+pub fn is_verb(word: Str) -> Bool {
   word.size > 4 and (word.ends_with("ing") or word.ends_with("ed"))
 }
 
