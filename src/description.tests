@@ -697,3 +697,8 @@ test "a loss that other copies share is still this copy's" {
   )
   expect missing(note) == "G4" and flagged_words(note) == []
 }
+
+test "a plus or a minus in the formula isn't passed over" {
+  term = each("G4(-4)", "G4(+1)", "G4(-G4 (blank))", "G4(G1+1)(-G4)", "G4(±G1 -G4)")
+  expect flagged("A-F8 {term}.").size == 1
+}
