@@ -702,3 +702,26 @@ test "a plus or a minus in the formula isn't passed over" {
   term = each("G4(-4)", "G4(+1)", "G4(-G4 (blank))", "G4(G1+1)(-G4)", "G4(±G1 -G4)")
   expect flagged("A-F8 {term}.").size == 1
 }
+
+test "every leaf that a sign takes out or puts in is counted, or there's a flag" {
+  (sign, change) = each(("-", -1), ("–", -1), ("—", -1), ("+", 1), ("G3+", 1))
+  leaf = each("G4", "4", "1", "χ1", "'G4'", "[G4]", "blank", "G4 (blank)")
+  aside = each("(#)", " (#)", "(±G1, #)", "(±G1 #)", "(G1 torn; #)", "(±G1)(#)")
+  described = Description.read("Collation: A-F8 G4{aside.replace("#", sign + leaf)}.")
+  expect described.book.leaves.size == 52 + change or described.flags != []
+}
+
+test "a sign that replaces a leaf, or is only part of a word or a range, isn't flagged" {
+  aside = each(
+    "±G1",
+    "+-G1",
+    "+/-G1",
+    "-/+G1",
+    "-+G1",
+    "G1-2 torn",
+    "G1 half-title",
+    "G4 - blank",
+    "G3 + G4 blank",
+  )
+  expect flagged("Collation: A-F8 G4({aside}), pp. 104.") == []
+}
