@@ -12,7 +12,7 @@
 - A line break ends a note, unless the sentence plainly goes on: after a comma, a hyphen, a count, or a word such as "the", "facing" or "pp.", or before one such as "and" or "after".
 - A description has one formula, which goes on to another line only after a comma. It's the one after "Collation:", or else the first with a range or a raised number, or else one that's a sentence by itself. A range or a raised number anywhere else is flagged.
 - The stated pages describe the complete book, so a missing leaf keeps its two pages. Plates take none of them, and an inserted leaf takes two.
-- `G4(-G4)` means that no copy has G4, so it has no pages, and a note about it is flagged. With words straight after it, as in `G4(-G4 blank)`, it isn't canceled, and I'm asked whether it's missing.
+- `G4(-G4)` means that no copy has G4, so it has no pages, and a note about it is flagged. With words straight after it, as in `G4(-G4 blank)`, it isn't canceled, and I'm asked whether it's missing. Any other plus or minus that changes nothing, as in `G4(-4)` or `G4(+1)`, is flagged.
 - A last term is a group if it ends the sentence or only the pages follow it, whatever the commas. After a comma, with something said about it ("A-F8 G4, H2 torn"), it's a leaf.
 - Whatever is written as a group and can't be unfolded, such as `(*)4`, `α4` or a letter with no size, is flagged where it stands and adds no leaves. The groups on each side of it are still unfolded.
 - Aa, AA and 2A are the same signature, and are shown as 2A. Small letters are a series of their own.

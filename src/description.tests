@@ -708,7 +708,8 @@ test "every leaf that a sign takes out or puts in is counted, or there's a flag"
   leaf = each("G4", "4", "1", "χ1", "'G4'", "[G4]", "blank", "G4 (blank)")
   aside = each("(#)", " (#)", "(±G1, #)", "(±G1 #)", "(G1 torn; #)", "(±G1)(#)")
   described = Description.read("Collation: A-F8 G4{aside.replace("#", sign + leaf)}.")
-  expect described.book.leaves.size == 52 + change or described.flags != []
+  count = if change > 0 and leaf == "4" { 4 } else { 1 }
+  expect described.book.leaves.size == 52 + change * count or described.flags != []
 }
 
 test "a sign that replaces a leaf, or is only part of a word or a range, isn't flagged" {

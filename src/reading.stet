@@ -9,6 +9,7 @@ import ./losses { Doubt }
 import ./notes { Note }
 import ./pagination { Pagination }
 import ./places { Place, PlaceList }
+import ./signs
 import ./tokens { Tokens }
 
 pub data Reading {
@@ -67,7 +68,8 @@ pub fn Reading.of(text: Str) -> Reading {
   (canceled, named, lists) = part_canceled(places.find(words), words, formula_span)
   (all_notes, subjects, unclear) = notes.find(words, lists)
   doubts = losses.find_doubts(words, subjects, formula_span)
-  problems.append(page_problems + unclear)
+  in_formula = (canceled + named).filter(place => place.is_within(formula_span))
+  problems.append(page_problems + unclear + signs.check(words, terms, in_formula))
   Reading {
     alphabet,
     terms,
