@@ -726,3 +726,8 @@ test "a sign that replaces a leaf, or is only part of a word or a range, isn't f
   )
   expect flagged("Collation: A-F8 G4({aside}), pp. 104.") == []
 }
+
+test "pages that don't come to two for each leaf aren't passed over" {
+  pages = each("8vo 90 pp.", "pp. [8], 96 (i.e. 98).", "Pagination: 104. Pagination: 90.")
+  expect flagged("A-F8 G4. {pages}").size == 1
+}
