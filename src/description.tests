@@ -731,3 +731,25 @@ test "pages that don't come to two for each leaf aren't passed over" {
   pages = each("8vo 90 pp.", "pp. [8], 96 (i.e. 98).", "Pagination: 104. Pagination: 90.")
   expect flagged("A-F8 G4. {pages}").size == 1
 }
+
+type NearlyRight = Int where 94 <= it <= 98
+
+test "a statement is flagged exactly if its true count is wrong, wherever it stands" (
+  last: NearlyRight,
+) {
+  printed = each("#", "90 [i.e. #]", "96 [i.e., #]", "96 (i.e. #)", "96 [recte #]", "96 [=#]")
+  pages =
+    each("pp. [8], @", "viii, @ pp", "pp. viii, @").replace("@", printed.replace("#", "{last}"))
+  text =
+    each("8vo @.", "Small octavo @.", "Large 12mo @; old calf.", "Folio, @.").replace("@", pages)
+  expect flagged("A-F8 G4. {text}").is_empty() == (last == 96)
+}
+
+test "so is a second statement" (last: NearlyRight) {
+  (first, second) = each(
+    ("104 pp.", "[8], # pp."),
+    ("pp. [8], 96.", "Calf. viii, # pp."),
+    ("Pagination: 104.", "Pagination: [8], #."),
+  )
+  expect flagged("A-F8 G4. {first} {second.replace("#", "{last}")}").is_empty() == (last == 96)
+}
