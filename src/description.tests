@@ -747,7 +747,7 @@ test "a statement is flagged exactly if its true count is wrong, wherever it sta
 
 test "so is a second statement" (last: NearlyRight) {
   (first, second) = each(
-    ("104 pp.", "[8], # pp."),
+    ("104 pp.", "Calf. [8], # pp."),
     ("pp. [8], 96.", "Calf. viii, # pp."),
     ("Pagination: 104.", "Pagination: [8], #."),
   )

@@ -33,7 +33,7 @@ pub data Term {
 fn Term.is_odd(self) -> Bool { @first is none }
 
 const labels = ["collation", "collates", "collating", "formula"]
-const formats = ["folio", "quarto", "octavo", "duodecimo", "4to", "8vo", "12mo", "16mo", "18mo"]
+pub const formats = ["folio", "quarto", "octavo", "duodecimo", "4to", "8vo", "12mo", "16mo", "18mo"]
 
 // Returns the formula's terms, or no terms if there's no formula.
 pub fn find(tokens: Tokens) -> List<Term> {

@@ -1,5 +1,6 @@
 // The stated pages, such as "pp. [8], viii, 96", and the number that they give each page.
 import ./flag { Flag, Span }
+import ./formula
 import ./tokens { Tokens }
 import ./places
 import ./roman
@@ -126,7 +127,27 @@ pub fn extract(edit tokens: Tokens, edit flags: List<Flag>) -> Pagination? {
     }
   }
 
-  Pagination { runs, span: tokens.span(items[0].start, items[items.size - 1].end) }
+  stated = Pagination { runs, span: span_of(tokens, items) }
+  check_second_statement(tokens, stated, edit flags)
+  stated
+}
+
+fn span_of(tokens: Tokens, items: [Item]) -> Span {
+  tokens.span(items[0].start, items[items.size - 1].end)
+}
+
+// The first statement has been blanked out. One that's written as "pp. 3-4" is read as a note.
+fn check_second_statement(tokens: Tokens, first: Pagination, edit flags: List<Flag>) {
+  labeled = find_labeled(tokens)
+  items = labeled else find_unlabeled(tokens) else return
+  is_counted = is_page_word(tokens.word(items[items.size - 1].end))
+    and (items.size > 1 or tokens.ends_sentence(items[0].start - 1))
+  span = span_of(tokens, items)
+  count = items.filter_map(item => item.to_run(span)).sum(run => run.page_count())
+  if (labeled is not none or is_counted) and count != first.page_count() {
+    message = "These pages come to {count}, but they're also stated as {first.page_count()}."
+    flags.push(Flag { span, message })
+  }
 }
 
 // A label that may name a leaf, as in [2, G4 blank], is left to be read as a note.
@@ -230,7 +251,8 @@ fn is_statement(tokens: Tokens, items: [Item]) -> Bool {
   is_lacked = wording.lack_words.has(tokens.word(before))
   if items.size > 1 and items.any(item => item.is_count()) and not is_lacked { return true }
 
-  is_in_note = tokens.is_word(if tokens.word(before) == "(" { before - 1 } else { before })
+  lead = if tokens.word(before) == "(" { before - 1 } else { before }
+  is_in_note = tokens.is_word(lead) and not formula.formats.has(tokens.word(lead))
   not is_in_note and may_follow_statement(tokens, if has_suffix { end + 1 } else { end })
 }
 
@@ -302,8 +324,8 @@ fn read_item(tokens: Tokens, start: Int, previous: Item?) -> Item? {
   first: Text? = if is_range { tokens.word(head) } else { none }
   plain = Item { first, last: tokens.word(tail), is_bracketed: false, start, end: tail + 1 }
   if head == start and not is_within_bracket {
-    if not is_correction(tokens, tail + 1) { return plain }
-    return Item { ..plain, last: tokens.word(tail + 6), end: tail + 8 }
+    corrected = find_correction(tokens, tail + 1) else return plain
+    return Item { ..plain, last: tokens.word(corrected), end: corrected + 2 }
   }
 
   label_size = try size_of_label(tokens, tail)
@@ -355,8 +377,18 @@ fn is_aside(tokens: Tokens, item: Item) -> Bool {
   item.may_be_year() or item.label_size > 0 and not is_listed and not is_of_pages
 }
 
-// Whether the true number of a misnumbered last page is here, as in "96 [i.e. 98]".
-fn is_correction(tokens: Tokens, at: Int) -> Bool {
-  opening = List.filled_by(5, step => copy tokens.word(at + step)).join("")
-  opening == "[i.e." and looks_like_page(tokens.word(at + 5)) and tokens.word(at + 6) == "]"
+// Returns the position of a misnumbered last page's true number, as in "96 [i.e. 98]".
+fn find_correction(tokens: Tokens, opening: Int) -> Int? {
+  if tokens.word(opening) is not "[" | "(" { return none }
+  var words = ""
+  for at in opening + 1..opening + 7 {
+    if tokens.word(at + 1) is "]" | ")" {
+      is_correction = words is "ie" | "recte" | "really" | "=" and looks_like_page(tokens.word(at))
+      return if is_correction { at } else { none }
+    }
+
+    if tokens.word(at) is not "." | "," { words.add(tokens.word(at)) }
+  }
+
+  none
 }
