@@ -753,3 +753,8 @@ test "so is a second statement" (last: NearlyRight) {
   )
   expect flagged("A-F8 G4. {first} {second.replace("#", "{last}")}").is_empty() == (last == 96)
 }
+
+test "a loss by a page number that the book has twice is flagged" {
+  expect flagged("A-F8 G4, pp. [8], [1-2], 3-96. Lacks pp. [1-2].").size == 1
+  expect flagged("A-F8 G4, pp. 52, 52. Lacks pp. 3-4 of the second part.").size == 1
+}
