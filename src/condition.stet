@@ -89,6 +89,22 @@ pub fn check_loss(note: Note, mentions: [Mention], total: Size) -> Flag? {
   }
 }
 
+// Whether each page that a loss names is in only one run of the stated pages, or is flagged.
+pub spec fn has_one_meaning(note: Note, pages: Pagination?, flags: [Flag]) -> Bool {
+  stated = pages else return true
+  not note.is_missing or every place in note.places {
+    if place.target is :pages(first, last, is_bracketed) {
+      is_flagged(place.span, flags) or every later in 0..stated.runs.size {
+        every at in 0..later {
+          (a, b) = (stated.runs[at], stated.runs[later])
+          not (a.has(first, is_bracketed) and b.has(first, is_bracketed))
+            and not (a.has(last, is_bracketed) and b.has(last, is_bracketed))
+        }
+      }
+    }
+  }
+}
+
 // Whether a doubt is flagged, or else names leaves of the book that are all marked as missing.
 pub spec fn is_resolved(
   doubt: Doubt,

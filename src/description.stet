@@ -110,6 +110,9 @@ fn compare(text: Str, said: Reading) -> Description {
       or is_missing and said.all_notes.any(note => note.is_missing and note.topic is :insertion)
   }
 
+  // A page number means its first page, so a loss is flagged if it could mean another.
+  claim every note in said.all_notes { condition.has_one_meaning(note, result.pages, result.flags) }
+
   // A loss that names no leaf is flagged, unless it counts just those that other notes name.
   claim every note in said.all_notes {
     if note.is_missing and note.topic is :leaf and note.places.is_empty() {
