@@ -21,7 +21,7 @@
 - In the stated pages, `96` is pages 1 to 96, `[8]`, `(8)` and `[8 ads]` are each a count of unnumbered pages, and `[1-2]` is pages whose numbers aren't printed. A year in parentheses, a count of leaves or plates, and a remark such as `104 (2 torn)` aren't pages.
 - A range in a note is joined by a dash, "to" or "through", and its far end may be a bare number. A long or spaced dash parts two notes where each leaf has words of its own ("Lacks A1 - B2 torn").
 - The pages are those after "Pagination:", or else the first that stand by themselves or after a format ("8vo 96 pp."). A second statement is flagged if it comes to another number.
-- A note about a page number that occurs twice is about the first.
+- A note about a page number that occurs twice is about the first. If it's a loss, it's flagged too, and I'm asked for the leaf.
 - Any word that's shaped like a leaf is taken for one, so "A4 paper" is checked too. The exceptions are a size such as 20x13 cm, and a word after Wing, ESTC, STC, ISTC, Goff, Adams, VD16, shelfmark or ref. A leaf's number is in digits, as in G4, G₄ or G[4], so Hiii isn't a leaf.
 - A missing leaf or plate has to be named or placed, and a count of them has to agree. Losing one side of a leaf is flagged, and so is "complete" when anything is missing.
 - A loss that's left open ("Lacks G2 to end", "Lacks B2 and its conjugate") or has an exception ("Lacks gathering C except C1") is flagged, and I'm asked to name just its leaves.

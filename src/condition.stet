@@ -5,7 +5,7 @@ import ./locate { Extent, locate, takes_in }
 import ./losses { Doubt }
 import ./notes { Note }
 import ./pagination { Pagination }
-import ./places { PlaceList }
+import ./places { Place, PlaceList }
 import ./tokens { on_one_line }
 
 // One place in a note, and where it is in the book. `place` and `phrase` are in the description.
@@ -103,6 +103,24 @@ pub spec fn has_one_meaning(note: Note, pages: Pagination?, flags: [Flag]) -> Bo
       }
     }
   }
+}
+
+pub fn check_repeated_pages(all_notes: [Note], pages: Pagination?) -> List<Flag> {
+  claim every note in all_notes { has_one_meaning(note, pages, result) }
+
+  stated = pages else return []
+  all_notes.filter(note => note.is_missing).flat_map(note => {
+    note.places.filter_map(place => check_repeated_page(place, stated))
+  })
+}
+
+fn check_repeated_page(place: Place, stated: Pagination) -> Flag? {
+  :pages(first, last, is_bracketed) = place.target else return none
+  if not stated.repeats(first, is_bracketed) and not stated.repeats(last, is_bracketed) {
+    return none
+  }
+
+  Flag { span: place.span, message: "The book has this page number twice. Name the leaf instead." }
 }
 
 // Whether a doubt is flagged, or else names leaves of the book that are all marked as missing.

@@ -152,6 +152,7 @@ fn compare(text: Str, said: Reading) -> Description {
     picture_flags,
     pictured.check_leaves(book, is_missing),
     check_losses(all_notes, book, pages, missing_count),
+    condition.check_repeated_pages(said.all_notes, pages),
     condition.check_doubts(said.doubts, text, book, pages, is_missing),
     check_completeness(said.words, all_notes.any(note => note.is_missing)),
     said.lists.flat_map(list => check_explanation(list, book, pages)),

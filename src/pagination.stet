@@ -96,6 +96,11 @@ pub fn Pagination.position_of(self, page: Page, is_bracketed: Bool = false) -> S
   @runs[..run].sum(earlier => earlier.page_count()) + page.number - @runs[run].first
 }
 
+pub fn Pagination.repeats(self, page: Page, is_bracketed: Bool) -> Bool {
+  @runs.find_where(run => run.has(page, is_bracketed))
+    != @runs.find_last_where(run => run.has(page, is_bracketed))
+}
+
 pub fn is_page_word(word: Str) -> Bool { word is "p" | "pp" | "page" | "pages" }
 
 pub fn looks_like_page(word: Str) -> Bool {
