@@ -77,3 +77,9 @@ test "a chosen alphabet is the one that's read back" (omitted: List<alphabet.Let
   var rewritten = Tokens.new(text[..span.start] + words + text[span.end..]), flags = List<Flag>()
   expect extract(edit rewritten, edit flags) == chosen
 }
+
+test "no omitted letter is dropped without a flag" {
+  expect named(each("Alphabet: omits J; U; W.", "Alphabet: omits J. U. W.", "Alphabet: omits.")).1
+    == 1
+  expect named("Alphabet: omits J, P. 96 pp.") == ("JP", 0)
+}
