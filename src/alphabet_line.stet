@@ -72,7 +72,13 @@ expect named("Alphabet: omits J\nAlphabet: omits U") == ("J", 1)
 
 test "a chosen alphabet is the one that's read back" (omitted: List<alphabet.Letter>) {
   chosen = Alphabet.without(omitted.map(letter => "{capital(letter)}").join(""))
-  text = each("", "A-Z8", "A-Z8. Alphabet: omits J. Calf.", "Alphabet: Greek\n")
+  text = each(
+    "",
+    "A-Z8",
+    "A-Z8. Alphabet: omits J. Calf.",
+    "Alphabet: Greek\n",
+    "Alphabet: omits J. 96 pp.",
+  )
   (span, words) = rewrite(text, chosen)
   var rewritten = Tokens.new(text[..span.start] + words + text[span.end..]), flags = List<Flag>()
   expect extract(edit rewritten, edit flags) == chosen
@@ -82,4 +88,14 @@ test "no omitted letter is dropped without a flag" {
   expect named(each("Alphabet: omits J; U; W.", "Alphabet: omits J. U. W.", "Alphabet: omits.")).1
     == 1
   expect named("Alphabet: omits J, P. 96 pp.") == ("JP", 0)
+}
+
+type Omitted = List<alphabet.Letter> where 1 <= it.size <= 5
+
+test "however the letters are parted, they're all omitted or there's a flag" (omitted: Omitted) {
+  letters = omitted.map(letter => "{capital(letter)}")
+  list = letters.join(each(", ", " ", " and ", "; ", ". ", "\n", "/", ",\n"))
+  (found, flag_count) =
+    named("Alphabet: omits {list}.{each("", " A-Z8.", " 96 pp.", " A fine copy.")}")
+  expect Alphabet.without(found) == Alphabet.without(letters.join("")) or flag_count > 0
 }
