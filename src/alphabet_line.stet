@@ -55,7 +55,17 @@ fn read_line(tokens: Tokens, start: Int) -> (Alphabet, Int)? {
     end += 1
   }
 
+  if end == start + 3 or goes_on_after(tokens, end) { return none }
   (Alphabet.without(letters), end)
+}
+
+// Whether there's another letter beyond the stop, as in "omits J; U; W" but not "omits J. A fine
+// copy".
+fn goes_on_after(tokens: Tokens, stop: Int) -> Bool {
+  (letter, next) = (tokens.word(stop + 1), stop + 2)
+  is_alone =
+    tokens.ends_sentence(next) or tokens.word(next) is "," | "and" or tokens.is_number(next)
+  letter.size == 1 and letter[0].is_letter() and is_alone
 }
 
 fn named(text: Str) -> (Text, Int) {

@@ -1,6 +1,7 @@
 // Splits a description into words and punctuation, and remembers where each came from.
 import unicode
 import ./flag { Span }
+import ./places
 import ./roman
 import ./signature
 import ./wrapping
@@ -33,8 +34,7 @@ fn Tokens.with_every_line_break(text: Str) -> Tokens {
     char = first_char(text[start..])
     size = page_count_size(text[start..], items.last()) else word_size(text[start..])
     end = start + max(size, char.utf8_size())
-    is_abbreviating =
-      char == '.' and items.last() is some(last) and is_abbreviation(last, text[end..])
+    is_abbreviating = char == '.' and ends_in_abbreviation(items, text[end..])
     if (char == '\n' or not is_blank(char)) and not is_abbreviating {
       plain = if size > 0 { plain_word(text[start..end]) } else { punctuation(char) }
       spelled = signature.with_carets(plain)
@@ -48,12 +48,19 @@ fn Tokens.with_every_line_break(text: Str) -> Tokens {
   Tokens { items }
 }
 
-// Whether the full stop after this token only shortens it.
-fn is_abbreviation(token: Token, after_stop: Str) -> Bool {
+// Whether the full stop after these tokens only shortens the last.
+fn ends_in_abbreviation(items: [Token], after_stop: Str) -> Bool {
+  token = items.last() else return false
   next = after_stop.trim_start()
 
-  // A capital P is a page in "P. 3 torn", but a letter in "gathering P."
-  if token.text == "P" { return starts_with_number(next) }
+  // A capital P is a page in "P. 3 torn", but a letter in "gathering P." and "omits J, P."
+  if token.text == "P" {
+    lead = items.last_where(
+      earlier => earlier.word.size > 1 and earlier.word != "and" or earlier.word is "." | ";" | "\n"
+    )
+    is_letter = lead is some(found) and (found.word == "omits" or places.is_group_word(found.word))
+    return starts_with_number(next) and not is_letter
+  }
 
   // These often come last, as in "Lacks 4 pp. Old calf."
   if token.word is "pp" | "frontis" { return not begins_sentence(next[..word_size(next)]) }
