@@ -758,3 +758,16 @@ test "a loss by a page number that the book has twice is flagged" {
   expect flagged("A-F8 G4, pp. [8], [1-2], 3-96. Lacks pp. [1-2].").size == 1
   expect flagged("A-F8 G4, pp. 52, 52. Lacks pp. 3-4 of the second part.").size == 1
 }
+
+test "a word for a side or for more leaves may be only a part of the prose" {
+  (note, lost) = each(
+    ("Lacks the facing leaf (B2).", "B2"),
+    ("Lacks A1 and the opposite blank (A8).", "A1 A8"),
+    ("Lacks as follows B2, B3.", "B2 B3"),
+    ("Woodcut of a face B2.", ""),
+    ("Lacks A1, with the following defects: tear to B2.", "A1"),
+    ("Lacks B2 and the following leaves are stained.", "B2"),
+    ("Additional leaf inserted loosely.", ""),
+  )
+  expect missing(note) == lost and pictured(note) == "" and flagged_words(note) == []
+}

@@ -277,7 +277,7 @@ fn Reader.read_unplaced_noun(edit self, at: Int) {
     // Without a count, "name added to the title" and "leaf loosely inserted" insert nothing.
     is_bound_in = @tokens.word(at) is "leaf" | "leaves"
       and not @names_a_part(lead, at)
-      and not @has_any(lead, end + 1, loose_things)
+      and not @has_any(lead, end + 2, loose_things)
     if count is none and not is_bound_in { return }
     @notes.push(Note { topic: :insertion, places: [], is_missing, count, span: @phrase(lead, end) })
   }

@@ -27,7 +27,7 @@ fn Reader.takes_in_more(self, at: Int) -> Bool {
   while @tokens.word(next) is "the" | "its" | "their" | "all" | "everything" { next += 1 }
 
   is_named = any later in next..next + 4 { @placed_nouns.has(later) }
-  following_leaves.has(@tokens.word(next)) and not is_named and not @has_own_verb(next + 1)
+  following_leaves.has(@tokens.word(next)) and not is_named and not @says_more(next + 1)
 }
 
 const following_leaves = [
@@ -35,8 +35,12 @@ const following_leaves = [
   "conjugates",
 ]
 
-fn Reader.has_own_verb(self, at: Int) -> Bool {
-  @tokens.word(at) is "is" | "are" or wording.is_state(@tokens, at)
+// Whether a note of its own goes on here, as in "the rest is clean" and "the following defects".
+fn Reader.says_more(self, start: Int) -> Bool {
+  at = if wording.names_a_leaf(@tokens.word(start)) { start + 1 } else { start }
+  @tokens.word(at) is "is" | "are"
+    or wording.is_state(@tokens, at)
+    or wording.is_blemish(@tokens, at)
 }
 
 // It does in "gathering C except C1", but not in "gathering C, but C1 is in facsimile".

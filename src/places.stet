@@ -145,18 +145,27 @@ fn read_place(tokens: Tokens, start: Int, earlier: [Place], floor: Int) -> Place
   Place { target, side, side_word, is_verso, span, start, end: full_end }
 }
 
-// The leaf may have a name, as in "plate facing the title (A1)". But "the following leaves (B2-3)"
-// and "woodcut at the end (G4)" give no side.
+// The leaf may have a name, as in "plate facing the title (A1)". But "the facing leaf (B2)" and
+// "woodcut at the end (G4)" give no side.
 fn find_side_word(tokens: Tokens, start: Int, floor: Int) -> Int? {
   near = if tokens.word(start - 1) is "leaf" | "sig" | "[" { start - 2 } else { start - 1 }
-  if side_of(tokens.word(near)) is not none { return near }
+  if gives_side(tokens, near) { return near }
 
   far = wording.start_of_name(tokens, start, floor) - 1
   (before, word) = (tokens.word(far - 1), tokens.word(far))
-  if side_of(word) is none or word == "at" { return none }
+  if not gives_side(tokens, far) or word == "at" { return none }
   is_after_thing =
     wording.topic_of(before) is some(:picture(_)) or before is "inserted" | "in" | "to"
-  if is_after_thing or word is "facing" | "opposite" { far } else { none }
+  is_preposition = word is "facing" | "opposite" and tokens.word(far + 1) == "the"
+  if is_after_thing or is_preposition { far } else { none }
+}
+
+fn gives_side(tokens: Tokens, at: Int) -> Bool {
+  match tokens.word(at) {
+    "face" => tokens.word(at - 1) == "to"
+    "follows" => tokens.word(at - 1) != "as"
+    else => side_of(tokens.word(at)) is not none
+  }
 }
 
 // After "between", places come in pairs, and a range is a pair by itself.
