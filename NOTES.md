@@ -1,5 +1,20 @@
 # Notes
 
+## Open questions
+These give no flag today, so a wrong checklist could go unnoticed.
+1. Should a note about a leaf be checked when the leaf is written as `Hiii`, `H 4`, `signature H`, `f. 99` or `leaf 99`, or follows a name such as "Adams:"? Today it isn't, though most of those are asked about when they're lost. The alternative is to read them, and take more ordinary words for leaves.
+2. Should every loss that names nothing the program knows be asked about? Today "Lacks the register" isn't, so that "Lacks the box" isn't either. Nor is a loss with no word of loss, such as "Complete but for G4" or "No G4".
+3. Should pages within a sentence ("It has 90 pp."), a count of leaves ("50 leaves", "ff. 50") and a bare last run ("pp. 104, 16 ads") be checked against the formula? Today none is.
+4. Should notes that contradict each other be flagged? Today "12 plates. 10 plates." is 12, and "Lacks G4. G4 is present." and "Lacks A1 or A2" mark every leaf that they name.
+5. Should "Portrait facing A1" or "Folding table facing B1" get a row? Today only plates, maps, engravings and a frontispiece do, and these are a note on the leaf.
+6. Should printing ask before it replaces a checklist? Today vol1/book.txt and vol2/book.txt both print to book.checklist.txt.
+
+These are flagged or refused, and cost only a rewording.
+
+7. Should `pp. [1]-96`, `pp. 95-6` and `pp. 1,104` be read as a dealer means them? Today they're misread, and flagged for that.
+8. Should a link in the working folder to a file outside it be opened? Today it's refused, and the file has to be named by its own path.
+9. Should Ctrl-C and Ctrl-Q work while a dialog is open? Today Esc has to come first.
+
 ## Rules that must always hold
 1. Every leaf accounts for exactly two pages, numbered or not, and stated pages that don't come to that are flagged.
 2. A letter range skips the letters that my alphabet omits, and no others.
