@@ -580,7 +580,7 @@ test "a loss whose leaves are all named isn't taken for an open one" {
 test "a leaf is found however it's typeset" {
   expect missing("Lacks {each("G₄", "G[4]", "G4ʳ")}.") == "G4"
   expect missing("Lacks B2r-4v.") == "B2 B3 B4"
-  expect flagged_words("Tear to {each("H2ᵛ", "H2recto", "gathering [H]")}.").size == 1
+  expect flagged_words("Tear to {each("H2ᵛ", "P[1]", "H2recto", "gathering [H]")}.").size == 1
   expect flagged("\u{feff}A8 B8 C4.") == []
 }
 

@@ -195,7 +195,11 @@ fn read_target(tokens: Tokens, at: Int, previous: Target?) -> (Target, Int)? {
   }
 
   is_title_page = tokens.word(at - 1) is "title" | "-" and word == "page"
-  if pagination.is_page_word(word) and not is_title_page { return read_pages(tokens, at + 1) }
+  is_leaf = tokens.text(at) == "P" and has_bracketed_number(tokens, at)
+  if pagination.is_page_word(word) and not is_title_page and not is_leaf {
+    return read_pages(tokens, at + 1)
+  }
+
   if is_group_word(word) and read_leaves(tokens, at + 1, none) is none {
     return read_groups(tokens, at + 1)
   }
