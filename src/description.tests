@@ -771,3 +771,28 @@ test "a word for a side or for more leaves may be only a part of the prose" {
   )
   expect missing(note) == lost and pictured(note) == "" and flagged_words(note) == []
 }
+
+test "a leaf with a roman number, or a group that's called a signature, is read" {
+  expect flagged("Collation: A-F8 G4. Tear to Hiii. Signature H browned.")
+    == ["The formula has no leaf H3, and no group H.", "The formula has no group H."]
+
+  note = "Lacks Biij. Tear to Civ."
+  expect missing(note) == "B3" and flagged_words(note) == []
+  expect noted(note) == "B3 C4"
+}
+
+// Returns the leaves that have a note.
+fn noted(note: Str) -> Text {
+  described = Description.read("{octavo} {note}")
+  described.mentions
+    .map(
+      mention => described.book.range_name(mention.extent.first_leaf(), mention.extent.last_leaf())
+    )
+    .join(" ")
+}
+
+test "a name and a colon don't hide a leaf" {
+  note = "Bookplate of John Adams: G4 missing."
+  expect missing(note) == "G4" and flagged_words(note) == []
+  expect flagged_words("Adams: H123. ESTC: T12345.") == []
+}
