@@ -796,3 +796,87 @@ test "a name and a colon don't hide a leaf" {
   expect missing(note) == "G4" and flagged_words(note) == []
   expect flagged_words("Adams: H123. ESTC: T12345.") == []
 }
+
+// A # stands for a leaf or a group.
+const notes_on_a_place = [
+  "Tear to #.",
+  "# browned.",
+  "Lacks #.",
+  "Lacks A1, # and G4.",
+  "Lacks the title (#).",
+  "# was cut out.",
+  "Corner of # missing.",
+  "Plate facing #.",
+  "Lacks the map after #.",
+  "Leaf inserted after #.",
+  "Woodcut on #.",
+  "Lacks A1; # torn.",
+]
+
+// What the checklist has to show, and how many flags there are.
+fn outcome(note: Str) -> Text {
+  "{missing(note)}; {noted(note)}; {pictured(note)}; {flagged_words(note).size}"
+}
+
+const signed_numbers = [
+  ("ii", 2),
+  ("ij", 2),
+  ("iii", 3),
+  ("iij", 3),
+  ("iiii", 4),
+  ("iiij", 4),
+  ("iv", 4),
+  ("vi", 6),
+  ("vj", 6),
+  ("vii", 7),
+  ("viij", 8),
+  ("ix", 9),
+  ("viiii", 9),
+  ("xii", 12),
+  ("xl", 40),
+]
+
+test "a leaf with a roman number is read as it is with digits, whatever is said of it" {
+  (roman, number) = signed_numbers[each(0..signed_numbers.size)]
+  note = notes_on_a_place[each(0..notes_on_a_place.size)]
+  leaf = each("B@", "D@v", "G@", "H@", "Aa@")
+  expect outcome(note.replace("#", leaf.replace("@", roman)))
+    == outcome(note.replace("#", leaf.replace("@", "{number}")))
+}
+
+test "so is a range or a list of them, and one among the pages" {
+  joint = each("-", " to ", ", ", " and ", ".")
+  (near, far, in_digits) =
+    each(("Bii", "Bvii", "B7"), ("Bii", "v", "5"), ("Bij", "iiij", "4"), ("Bii", "ix", "9"))
+  note = each("Lacks #.", "# missing.", "Tear to #.")
+  expect outcome(note.replace("#", near + joint + far))
+    == outcome(note.replace("#", "B2{joint}{in_digits}"))
+  expect flagged("A-F8 G4. pp. 102, [2, Gvi blank].").size == 1
+}
+
+test "a number of one letter beside them is asked about, and a word isn't taken for a leaf" {
+  lost = each("Bi, Bii", "Bi-Biv", "Biv-Bv", "Biv and Bv", "Biv, Bv", "Biv (Bv)", "Bi, B2")
+  expect flagged_words("Lacks {lost}.") != []
+
+  prose = each("Six plates.", "With Six Plates.", "Six wormholes.", "Ex libris.", "Civil War.")
+  expect noted(prose) == "" and flagged_words(prose) == []
+  expect pictured("Six plates.") == "6 plates" and flagged_words("Tear to Six.") == ["Six"]
+  expect missing("Lacks Gii{each(", i.e. the index", ", c. 1750")}.") == "G2"
+}
+
+test "a signature is read as a sig. is, whatever is said of it" {
+  note = notes_on_a_place[each(0..notes_on_a_place.size)]
+  place = each(" C", " H", " [H]", " H 4", " C 4", " C4", "s C-D", "s C and H")
+  short = if place.starts_with("s") { "sigs.{place[1..]}" } else { "sig.{place}" }
+  expect outcome(note.replace("#", "signature{place}")) == outcome(note.replace("#", short))
+}
+
+test "a note after a citation's name and a colon is read as it is by itself" {
+  name = each("Bookplate of John Adams", "Wing", "ESTC", "Ref")
+  said =
+    each(" missing", " torn", " (blank) is missing", ", G4 missing", "-4 missing", ".4 missing")
+  note = "{each("G3", "H1", "Giii")}{said}."
+  expect outcome("{name}: {note}") == outcome(note)
+  expect flagged_words("{name}: H123{each(".", ";", "\n", "", ", Goff: H9.")}") == []
+  expect flagged_words("First edition ({name}: H123), in calf. {name} H123 calls for a map.") == []
+}
