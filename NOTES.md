@@ -37,12 +37,14 @@ These are flagged or refused, and cost only a rewording.
 - A range in a note is joined by a dash, "to" or "through", and its far end may be a bare number. A long or spaced dash parts two notes where each leaf has words of its own ("Lacks A1 - B2 torn").
 - The pages are those after "Pagination:", or else the first that stand by themselves or after a format ("8vo 96 pp."). A second statement is flagged if it comes to another number.
 - A note about a page number that occurs twice is about the first. If it's a loss, it's flagged too, and I'm asked for the leaf.
-- Any word that's shaped like a leaf is taken for one, so "A4 paper" is checked too. The exceptions are a size such as 20x13 cm, and a word after Wing, ESTC, STC, ISTC, Goff, Adams, VD16, shelfmark or ref. A leaf's number is in digits, as in G4, G₄ or G[4], so Hiii isn't a leaf.
+- Any word that's shaped like a leaf is taken for one, so "A4 paper" is checked too. The exceptions are a size such as 20x13 cm, and a word after Wing, ESTC, STC, ISTC, Goff, Adams, VD16, shelfmark or ref. With a colon between them, that word is a citation only if its note ends there, or a closing parenthesis or another citation follows.
+- A leaf's number is in digits, as in G4, G₄ or G[4], or is a small roman number of two letters or more, as in Biii, Biij, Civ or Aaii. So "Fix" and "Eli" are leaves, but "Six" is a count, except at the end of a note such as "Tear to Six". A list or a range of such leaves may go on with bare roman numbers ("Bii-v"). Bi and Bv aren't leaves.
+- "Signature H" means "sig. H".
 - A missing leaf or plate has to be named or placed, and a count of them has to agree. Losing one side of a leaf is flagged, and so is "complete" when anything is missing.
 - A loss that's left open ("Lacks G2 to end", "Lacks B2 and its conjugate") or has an exception ("Lacks gathering C except C1") is flagged, and I'm asked to name just its leaves.
 - A word of loss reaches past a semicolon or a line break only to a leaf of which nothing else is said ("Lacks A1; G4"), or back to what it stands for ("G4 is blank; it was cut out"). But it reaches the rest of a name that goes on in small letters, and the lines under a heading such as "Lacks:", as far as a blank one.
 - A word of loss reaches past the full stop of "fol.", "ff.", "i.e.", "St.", an initial and the like. After any other word that may be shortened ("Lacks ded. A2."), it reaches only a leaf of which nothing else is said.
-- Leaves that have only a name, such as the title, a portrait, "the last gathering", "f. 12" or "Giv", are asked about too. A leaf isn't asked about if another note says that it's missing.
+- Leaves that have only a name, such as the title, a portrait, "the last gathering", "f. 12" or "Gv", are asked about too. A leaf isn't asked about if another note says that it's missing.
 - A loss that may be only other copies' ("Some copies lack G4") is asked about, and not marked. "No frontispiece" adds no row.
 - Another leaf in parentheses after one that may be lost, as in "Lacks A1 (G4)", is asked about.
 - Two notes about the same place are about the same plates or inserted leaves. For two in one place, write "2 plates after G4".

@@ -72,6 +72,8 @@ fn Search.is_only_a_name(self, noun: Subject) -> Bool {
     return false
   }
 
+  if wording.has_short_roman(@tokens.text(noun.start)) { return false }
+
   var stands_apart = false, has_comma = false
   for at in noun.end..noun.end + nearby {
     if @owners.get(at) is some(next) {

@@ -125,9 +125,16 @@ test "nor is a plate, or a leaf that has only a name" {
     ("the folding map after D8", "map"),
     ("the frontispiece", "frontispiece"),
     ("the colophon", "colophon"),
-    ("signature G", "signature"),
   )
   expect fate_of(describe(losses[each(0..losses.size)].replace("#", words)), noun) is not :boxed
+}
+
+test "nor is a signature, or a leaf with a roman number" {
+  (words, leaf) = each(("signature G", "G1"), ("Giv", "G4"), ("Biiij", "B4"))
+  described = describe(losses[each(0..losses.size)].replace("#", words))
+  at = described.book.leaves.find_where(other => "{other.name}" == leaf) else panic("no {leaf}")
+  expect described.is_missing[at]
+    or described.flags.any(flag => described.quote(flag.span).contains(words))
 }
 
 // These are copied from README.md, and not from the program's lists.
@@ -381,7 +388,7 @@ test "a loss of a group or a leaf that can't be placed is asked about" {
     "Lacks f. 12.",
     "Lacks the portrait.",
     "Lacks all of C.",
-    "Lacks Giv.",
+    "Lacks Gv.",
   )
   expect describe(sentence).flags.size == 1
 }
@@ -390,7 +397,7 @@ const things_made_of_leaves = [
   "the last gathering", "the final quire", "two gatherings", "the C gathering", "the last page",
   "f. 12", "fol. 12", "ff. 12-13", "folio 12", "pg. 3-4", "the portrait", "the folding table",
   "the plan", "two charts", "the advertisements", "the ads", "the prelims", "the contents",
-  "the appendix", "the imprimatur", "all of C", "Giv", "Biiij",
+  "the appendix", "the imprimatur", "all of C", "Gv", "Bi",
 ]
 
 test "whatever is made of leaves is asked about, in every way of losing it" {

@@ -5,7 +5,6 @@ import ./flag { Flag, Span }
 import ./losses { Subject }
 import ./pagination { PageNumber }
 import ./places { Place, PlaceList, side_of }
-import ./signature
 import ./tokens { Tokens }
 import ./wording { Topic, lack_words, number_words, prepositions, topic_of }
 
@@ -224,13 +223,9 @@ fn Reader.has_any(self, start: Int, end: Int, words: [Str]) -> Bool {
 
 // Reads a note that has no places, such as "lacks 2 leaves" or "final blank missing".
 fn Reader.read_unplaced_noun(edit self, at: Int) {
-  is_group = @tokens.word(at) is "signature" | "signatures"
-    and signature.parse(@tokens.text(at + 1)) is not none
-    and @tokens.text(at + 1) != "a"
   is_unplaced = wording.is_unplaced_leaf(@tokens, at) and not @placed_nouns.has(at)
-  if is_group or is_unplaced and not @is_adjective_here(at) {
-    after = if is_group { at + 2 } else { at + 1 }
-    @subjects.push(Subject { topic: :leaf, places: [], is_settled: false, start: at, end: after })
+  if is_unplaced and not @is_adjective_here(at) {
+    @subjects.push(Subject { topic: :leaf, places: [], is_settled: false, start: at, end: at + 1 })
   }
 
   topic = topic_of(@tokens.word(at)) else return

@@ -169,7 +169,7 @@ fn blank_out(edit tokens: Tokens, item: Item) {
 
 fn may_name_leaf(tokens: Tokens, item: Item) -> Bool {
   any at in item.end - item.label_size - 1..item.end - 1 {
-    tokens.word(at).bytes.any(byte => byte.is_digit()) or places.is_group_word(tokens.word(at))
+    tokens.leaf_text(at).bytes.any(byte => byte.is_digit()) or places.is_group_word(tokens.word(at))
   }
 }
 

@@ -74,6 +74,13 @@ const citations = ["wing", "estc", "stc", "istc", "goff", "adams", "vd16", "shel
 
 pub fn is_group_word(word: Str) -> Bool {
   word is "gathering" | "gatherings" | "quire" | "quires" | "group" | "groups" | "sig" | "sigs"
+    | "signature" | "signatures"
+}
+
+// Whether this is a word such as "sig." with a group or a leaf after it.
+pub fn labels_a_place(tokens: Tokens, at: Int) -> Bool {
+  is_group_word(tokens.word(at))
+    and (read_group(tokens, at + 1) is not none or read_leaf(tokens, at + 1, none) is not none)
 }
 
 // A bare number or letter is a place if one of these follows, as in "pp. 7, 3 torn".
@@ -136,10 +143,10 @@ fn after_separator(tokens: Tokens, at: Int) -> Int {
 
 // `earlier` is the end of the list that it would go on, and `floor` is where the last place ended.
 fn read_place(tokens: Tokens, start: Int, earlier: [Place], floor: Int) -> Place? {
-  (target, end) = try read_target(tokens, start, earlier.last()?.target)
+  (target, end) = try read_target(tokens, start, earlier.last())
   side_word = find_side_word(tokens, start, floor)
   side = if side_word is some(at) { side_of(tokens.word(at)) } else { carried_side(earlier) }
-  is_verso = tokens.word(end) == "verso" or split_side(tokens.text(start)).1
+  is_verso = tokens.word(end) == "verso" or split_side(tokens.leaf_text(start, true)).1
   full_end = if tokens.word(end) is "recto" | "verso" { end + 1 } else { end }
   span = tokens.span(start, full_end)
   Place { target, side, side_word, is_verso, span, start, end: full_end }
@@ -148,7 +155,12 @@ fn read_place(tokens: Tokens, start: Int, earlier: [Place], floor: Int) -> Place
 // The leaf may have a name, as in "plate facing the title (A1)". But "the facing leaf (B2)" and
 // "woodcut at the end (G4)" give no side.
 fn find_side_word(tokens: Tokens, start: Int, floor: Int) -> Int? {
-  near = if tokens.word(start - 1) is "leaf" | "sig" | "[" { start - 2 } else { start - 1 }
+  near = if tokens.word(start - 1) is "leaf" | "sig" | "signature" | "[" {
+    start - 2
+  } else {
+    start - 1
+  }
+
   if gives_side(tokens, near) { return near }
 
   far = wording.start_of_name(tokens, start, floor) - 1
@@ -180,7 +192,7 @@ fn carried_side(earlier: [Place]) -> Side? {
   if ends_pair { :between } else { last.side }
 }
 
-fn read_target(tokens: Tokens, at: Int, previous: Target?) -> (Target, Int)? {
+fn read_target(tokens: Tokens, at: Int, previous: Place?) -> (Target, Int)? {
   if formula.read_term(tokens, at) is some(term) and term.is_unmistakable {
     return (:stray_term, term.end)
   }
@@ -211,9 +223,10 @@ fn read_target(tokens: Tokens, at: Int, previous: Target?) -> (Target, Int)? {
   is_continued = tokens.joins_leaves(at - 1)
     or not tokens.is_word(at + 1)
     or words_after_place.has(tokens.word(at + 1))
-  match try previous {
+  earlier = try previous
+  match earlier.target {
     :leaves(_, last) if is_next_in_list(tokens, at, is_continued) =>
-      read_leaves(tokens, at, last.signature)
+      read_leaves(tokens, at, implied_by(tokens, last, earlier.start))
     :pages(_, last, _) if is_continued or is_next_page(tokens, at, last) => read_pages(tokens, at)
     :groups(..) => read_groups(tokens, at)
     else => none
@@ -241,21 +254,42 @@ fn is_count_or_size(tokens: Tokens, number: Int) -> Bool {
     or wording.counts_leaves_or_pictures(tokens, number)
 }
 
-// Whether a word that looks like a leaf is a citation, or a size such as 20x13 cm.
+// Whether a word that looks like a leaf is a citation, a size such as 20x13 cm, or a count.
 fn is_something_else(tokens: Tokens, at: Int) -> Bool {
-  label = tokens.word(if tokens.word(at - 1) == ":" { at - 2 } else { at - 1 })
   is_size = tokens.text(at).contains("x") and tokens.word(at + 1) is "cm" | "mm" | "inches"
-  citations.has(label) or is_size
+  is_citation(tokens, at) or is_size or is_six(tokens, at)
 }
 
-// A bare number is a leaf of the `implied` group, if there is one.
-fn read_leaves(tokens: Tokens, at: Int, implied: Signature?) -> (Target, Int)? {
+// After a colon, it has to end its note, as G4 doesn't in "bookplate of John Adams: G4 missing".
+fn is_citation(tokens: Tokens, at: Int) -> Bool {
+  if tokens.word(at - 1) != ":" { return citations.has(tokens.word(at - 1)) }
+  ends_note = tokens.ends_sentence(at + 1)
+    or tokens.word(at + 1) is ")" | "]"
+    or tokens.word(at + 1) == "," and citations.has(tokens.word(at + 2))
+  citations.has(tokens.word(at - 2)) and ends_note
+}
+
+// "Six" is S9 only where it can't be a count, as in "tear to Six."
+fn is_six(tokens: Tokens, at: Int) -> Bool {
+  before = tokens.word(at - 1)
+  is_led = wording.lack_words.has(before) or wording.is_preposition(before) and before != "of"
+  tokens.text(at) == "Six" and not (is_led and tokens.ends_sentence(at + 1))
+}
+
+// A bare number is a leaf of this group. It may be roman only after a leaf whose number is.
+type Implied { group: Signature, is_roman: Bool = false }
+
+fn implied_by(tokens: Tokens, leaf: LeafName, at: Int) -> Implied {
+  Implied { group: leaf.signature, is_roman: tokens.leaf_text(at, true) != tokens.text(at) }
+}
+
+fn read_leaves(tokens: Tokens, at: Int, implied: Implied?) -> (Target, Int)? {
   (first, end) = try read_leaf(tokens, at, implied)
   name = first else return (:impossible, end)
   mark = if tokens.word(end) == "]" { end + 1 } else { end }
   if start_of_far_end(tokens, mark) is some(far) {
     head = if tokens.word(far) == "[" and not tokens.is_number(far + 1) { far + 1 } else { far }
-    if read_leaf(tokens, head, name.signature) is some((last, range_end))
+    if read_leaf(tokens, head, implied_by(tokens, name, at)) is some((last, range_end))
         and not parts_two_notes(tokens, at, mark, range_end) {
       return (if last is some(other) { :leaves(name, other) } else { :impossible }, range_end)
     }
@@ -285,24 +319,25 @@ fn parts_two_notes(tokens: Tokens, start: Int, mark: Int, end: Int) -> Bool {
   is_dash = not tokens.is_word(mark) and not is_close_hyphen(tokens, mark)
   next = tokens.after_parenthesis(end)
   has_words_after = tokens.is_word(next) and tokens.word(next) is not "and" | "as"
-  is_named = not is_digits(split_side(tokens.text(end - 1)).0)
+  is_named = not is_digits(split_side(tokens.leaf_text(end - 1, true)).0)
   is_dash and tokens.is_word(start - 1) and has_words_after and is_named
 }
 
 // Returns the leaf and where it ends. The leaf is none if its number doesn't fit in an Int.
-fn read_leaf(tokens: Tokens, at: Int, implied: Signature?) -> (LeafName?, Int)? {
+fn read_leaf(tokens: Tokens, at: Int, implied: Implied?) -> (LeafName?, Int)? {
   if is_spelled_apart(tokens, at) and signature.parse(tokens.text(at)) is some(group) {
     number_at = if tokens.word(at + 1) == "." { at + 2 } else { at + 1 }
-    if tokens.is_number(number_at) { return read_leaf(tokens, number_at, group) }
+    if tokens.is_number(number_at) { return read_leaf(tokens, number_at, Implied { group }) }
   }
 
   if has_bracketed_number(tokens, at) and signature.parse(tokens.text(at)) is some(group) {
-    return ((try read_leaf(tokens, at + 2, group)).0, at + 4)
+    return ((try read_leaf(tokens, at + 2, Implied { group })).0, at + 4)
   }
 
-  word = split_side(tokens.text(at)).0
+  text = tokens.leaf_text(at, implied?.is_roman else false)
+  word = split_side(text).0
   (group, digits) = if is_digits(word) {
-    (try implied, word)
+    (try implied?.group, word)
   } else {
     try signature.parse_numbered(word)
   }
@@ -320,7 +355,8 @@ fn read_leaf(tokens: Tokens, at: Int, implied: Signature?) -> (LeafName?, Int)? 
 fn is_spelled_apart(tokens: Tokens, at: Int) -> Bool {
   is_capital = tokens.text(at) != tokens.word(at)
   is_dotted = tokens.word(at + 1) == "." and tokens.joins_leaves(at + 1)
-  is_capital and is_dotted or tokens.word(at - 1) is "leaf" | "sig" and tokens.is_number(at + 1)
+  is_capital and is_dotted
+    or tokens.word(at - 1) is "leaf" | "sig" | "signature" and tokens.is_number(at + 1)
 }
 
 // It has in G[4]. With a small letter, it may be pages, as ii[2] and p[3] are.

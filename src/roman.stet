@@ -11,6 +11,12 @@ const values = Map.of_pairs(List.filled_by(399, at => (format(at + 1), at + 1)))
 
 pub fn parse(word: Str) -> Int? { values.get(word) }
 
+// A printer may sign a leaf iij or iiii.
+pub fn parse_signed(word: Str) -> Int? {
+  plain = if word.strip_suffix("j") is some(stem) { "{stem}i" } else { "{word}" }
+  if plain.ends_with("iiii") { 1 + try parse(plain[..plain.size - 1]) } else { parse(plain) }
+}
+
 expect [4, 19, 48, 94, 399].map(number => format(number))
   == ["iv", "xix", "xlviii", "xciv", "cccxcix"]
 

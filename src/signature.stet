@@ -1,5 +1,6 @@
 // A signature is the label of one folded group, such as B, 2C or ¶.
 import ./alphabet { Alphabet, Letter, capital, letter_of }
+import ./roman
 
 // How many times the alphabet has been started: 1 for A, and 2 for Aa, AA or 2A.
 pub type Round = Int where 1 <= it <= 999
@@ -65,6 +66,33 @@ pub fn parse_numbered(word: Str) -> (Signature, Str)? {
   digits_start = 1 + try word.bytes.find_last_where(byte => not byte.is_digit())
   if digits_start == word.size { return none }
   (try parse(word[..digits_start].trim_suffix("^")), word[digits_start..])
+}
+
+// Writes a leaf whose number is roman, such as Biij or Aaiiv, as B3 or Aa2v. After another such
+// leaf, it may be only a number, as in "Bii-iv".
+pub fn in_digits(word: Str, may_be_bare: Bool = false) -> Text? {
+  letter = word.bytes.find_last_where(byte => byte is 'A'..='Z') else {
+    if not may_be_bare { return none }
+    return if word is "v" | "x" { "{try roman.parse(word)}" } else { number_in_digits(word) }
+  }
+
+  for end in letter + 1..min(letter + 5, word.size) {
+    _ = try parse(word[..end])
+    if number_in_digits(word[end..]) is some(rest) { return word[..end] + rest }
+    if word[end] != word[letter].lower_ascii() { break }
+  }
+
+  none
+}
+
+// The number has two letters or more, and may have a side after it.
+fn number_in_digits(text: Str) -> Text? {
+  for side in ["", "r", "v", "^r", "^v", "recto", "verso"] {
+    letters = text.strip_suffix(side) else continue
+    if letters.size > 1 and roman.parse_signed(letters) is some(number) { return "{number}{side}" }
+  }
+
+  none
 }
 
 fn parse_in_series(text: Str, series: Round) -> Signature? {

@@ -95,14 +95,14 @@ fn is_blank(char: Char) -> Bool { char.is_space() or char is '\u{feff}' | '\u{20
 
 const lowered_digits = ['₀', '₁', '₂', '₃', '₄', '₅', '₆', '₇', '₈', '₉']
 
-// Writes [G]₄ᵛ as G4v.
+// Writes [G]₄ᵛ as G4^v. The caret tells Biᵛ from Biv.
 fn plain_word(word: Str) -> Text {
   var plain = ""
   for char in word.chars {
     match char {
       ']' => {}
-      'ʳ' => plain.add("r")
-      'ᵛ' => plain.add("v")
+      'ʳ' => plain.add("^r")
+      'ᵛ' => plain.add("^v")
       _ if lowered_digits.find(char) is some(digit) => plain.add_int(digit)
       else => plain.push_char(char)
     }
@@ -161,6 +161,11 @@ pub fn Tokens.word(self, at: Int) -> Str {
   if 0 <= at < @count() { @items[at].word } else { "" }
 }
 
+// The text, with digits for the roman number of a leaf.
+pub fn Tokens.leaf_text(self, at: Int, may_be_bare: Bool = false) -> Text {
+  signature.in_digits(@text(at), may_be_bare) else "{@text(at)}"
+}
+
 pub fn Tokens.is_word(self, at: Int) -> Bool { 0 <= at < @count() and @items[at].is_word }
 
 pub fn Tokens.is_number(self, at: Int) -> Bool { @is_word(at) and is_digits(@word(at)) }
@@ -188,8 +193,11 @@ pub fn Tokens.touches(self, at: Int) -> Bool {
 pub fn Tokens.joins_leaves(self, at: Int) -> Bool {
   if @word(at) is not "." | "," | "/" or not @touches(at) or not @touches(at + 1) { return false }
   if @is_number(at + 1) { return true }
-  (group, _) = signature.parse_numbered(@text(at - 1)) else return false
-  @word(at) == "." and signature.parse_numbered(@text(at + 1))?.0 == group
+  near = @leaf_text(at - 1)
+  far = @leaf_text(at + 1, near != @text(at - 1))
+  if is_digits(far) { return true }
+  (group, _) = signature.parse_numbered(near) else return false
+  @word(at) == "." and signature.parse_numbered(far)?.0 == group
 }
 
 pub fn Tokens.ends_sentence(self, at: Int) -> Bool {

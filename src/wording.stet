@@ -56,14 +56,16 @@ pub fn is_unplaced_leaf(tokens: Tokens, at: Int) -> Bool {
   leaf_names.has(word) or is_foliated or is_page or is_loosely_signed(tokens, at)
 }
 
-// It is in "lacks C", "all of C" and "Giv".
+// Gi and Gv are too much like words to be read as leaves, as Giv is.
+pub fn has_short_roman(text: Str) -> Bool {
+  text.get(0) is some('A'..='Z') and text[1..] is "i" | "v"
+}
+
+// It is in "lacks C", "all of C" and "Gv".
 fn is_loosely_signed(tokens: Tokens, at: Int) -> Bool {
   text = tokens.text(at)
+  if has_short_roman(text) { return true }
   if text.get(0) is not some('A'..='Z') { return false }
-  if text[1..] is "i" | "ii" | "iii" | "iiii" | "iv" | "v" | "vi" | "vii" | "viii" | "ij" | "iij"
-      | "iiij" {
-    return true
-  }
 
   is_led = lack_words.has(tokens.word(at - 1))
     or tokens.word(at - 1) == "of" and tokens.word(at - 2) == "all"
@@ -147,8 +149,9 @@ const states = [
 
 pub fn is_blemish(tokens: Tokens, at: Int) -> Bool { is_among(tokens, at, blemishes) }
 
-// "The letter" may be a leaf, but "a letter" is lost from a word.
+// "The letter" may be a leaf, but "a letter" is lost from a word. "Signature B" is no owner's.
 pub fn is_part(tokens: Tokens, at: Int) -> Bool {
+  if places.labels_a_place(tokens, at) { return false }
   is_among(tokens, at, parts) or tokens.word(at) == "letter" and tokens.word(at - 1) is "a" | "one"
 }
 
