@@ -128,6 +128,11 @@ fn compare(text: Str, said: Reading) -> Description {
       and pictures.is_unplaced_loss_checked(note, result.pictures.sites, result.book, result.flags)
   }
 
+  // No count of pictures is cut short by another.
+  claim every note in said.all_notes {
+    pictures.is_count_listed(note, said.all_notes, result.pictures)
+  }
+
   // Whatever a word of loss may cover ends as a flag or a missing mark.
   claim every doubt in said.doubts {
     condition.is_resolved(doubt, result.book, result.pages, result.is_missing, result.flags)

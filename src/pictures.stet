@@ -74,12 +74,32 @@ pub spec fn is_unplaced_loss_checked(note: Note, sites: [Site], book: Book, flag
   }
 }
 
+// Other pictures that are bound in count as plates once their kind has followed "including".
+spec fn counts_as(site: Site, kind: Picture, notes: [Note]) -> Bool {
+  is_included = notes.any(note => note.is_included and note.topic == :picture(site.kind))
+  site.kind == kind or kind is :plate and site.kind is not :illustration and is_included
+}
+
+// Whether there are rows for as many pictures as a note counts without placing them. Those of
+// another kind that follow "including" may be within the plates' row.
+pub spec fn is_count_listed(note: Note, notes: [Note], found: Pictures) -> Bool {
+  :picture(kind) = note.topic else return true
+  count = note.count else return true
+  if note.is_missing or not note.places.is_empty() or kind is :frontispiece { return true }
+  placed = found.sites.sum(site => if counts_as(site, kind, notes) { site.count } else { 0 })
+  count <= placed
+    or found.unplaced.any(((other, left)) => other == kind and count <= placed + left)
+    or kind is not :plate and notes.any(other => other.is_included and other.topic == note.topic)
+}
+
 pub fn find(notes: [Note], book: Book, pages: Pagination?) -> (Pictures, List<Flag>) {
   claim are_sound(result.0.sites, notes, book)
   claim every note in notes { is_loss_marked(note, result.0.sites, book, pages) }
   claim every note in notes {
     is_unplaced_loss_checked(note, result.0.sites, book, result.1)
   }
+
+  claim every note in notes { is_count_listed(note, notes, result.0) }
 
   var (sites, flags) = placed_sites(notes, book, pages)
   if book.leaves.size > 0 { add_frontispiece(edit sites, notes) }

@@ -44,3 +44,49 @@ test "a count after \"including\" stands if no other holds it" {
   expect rows("Illustrated, including 3 maps.") == ["[ ] 3 maps"]
   expect rows("With 12 plates, including 3 maps.") == ["[ ] 12 plates"]
 }
+
+// A # stands for a count and its noun. The first few say how many the book has.
+const countings = [
+  "With #.",
+  "#.",
+  "With # by Hollar.",
+  "Only # present.",
+  "With a frontispiece and #.",
+  "# foxed.",
+  "# are slightly stained.",
+  "# (browned).",
+  "# with small tears.",
+  "# lacking a corner.",
+  "Tear to #.",
+  "Light foxing affecting B2 and #.",
+  "Margins of # frayed.",
+  "Including #.",
+]
+
+const whole_countings = 5
+
+type Counted { count: Int where 2 <= it <= 12, wording: Int where 0 <= it < 14 }
+type Counts = List<Counted> where 1 <= it.size <= 4
+
+test "of any counts, the largest is listed, and just the smaller whole ones are flagged" (
+  counts: Counts,
+) {
+  kind = each("plate", "map")
+  notes = counts.map(one => countings[one.wording].replace("#", "{one.count} {kind}s")).join(" ")
+  largest = counts.map(one => one.count).max() else panic("there's a count")
+  expect rows(notes).filter(row => row.contains(kind)) == ["[ ] {largest} {kind}s"]
+  expect flagged(notes).size
+    == counts.count(one => one.count < largest and one.wording < whole_countings)
+}
+
+test "pictures that are included are never more than the checklist has" (
+  outer: Counted,
+  inner: Counted,
+) {
+  (whole, part) = (each("plates", "maps", "woodcuts"), each("plates", "maps"))
+  described = describe("With {outer.count} {whole}, including {inner.count} {part}.")
+  expect described.pictures.plate_count() >= inner.count
+  if whole != "woodcuts" and (whole == "plates" or part == "maps") and inner.count <= outer.count {
+    expect described.pictures.plate_count() == outer.count and described.flags == []
+  }
+}
