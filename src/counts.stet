@@ -27,6 +27,7 @@ fn Reader.find_count(self, noun: Int) -> Int? {
 
     is_adjective = @tokens.is_word(at)
       and not prepositions.has(word)
+      and not including_words.has(word)
       and word is not "and" | "other" | "further" | "more"
     if not is_adjective and word is not "-" | "]" or lack_words.has(word) { break }
   }
@@ -54,6 +55,36 @@ fn Reader.is_single(self, lead: Int, noun: Int, end: Int) -> Bool {
   }
 
   not @tokens.is_word(end)
+}
+
+// No more words than this come between some pictures and what's said of their condition.
+const condition_reach = 12
+
+// Whether the phrase around a noun, which ends at `end`, is like "tear to 2 plates", "2 torn
+// plates" or "2 plates are foxed", and not "2 colored plates" or "2 plates in a worn binding".
+fn Reader.tells_of_condition(self, noun: Int, end: Int) -> Bool {
+  var is_linked = true
+  for at in reverse noun - condition_reach..noun {
+    word = @tokens.word(at)
+    if @tokens.ends_sentence(at) or word is "," | ":" | "with" | "has" | "but" { break }
+    is_linked = wording.is_preposition(word) or is_linked and word != "and"
+    if is_linked and wording.is_condition(@tokens, at) { return true }
+  }
+
+  var at = if @tokens.word(end) is "," | "(" { end + 1 } else { end }
+  while @tokens.word(at).ends_with("ly") { at += 1 }
+  if @tokens.word(end) is "," | "(" {
+    return wording.is_condition(@tokens, at) and not @is_prose(at + 1)
+  }
+
+  for next in end..end + condition_reach {
+    word = @tokens.word(next)
+    if not @tokens.is_word(next) and word != "-" { break }
+    if word == "in" { return @has_any(next, next + 4, ["facsimile", "condition"]) }
+    if wording.is_condition(@tokens, next) and word is not "margin" | "margins" { return true }
+  }
+
+  false
 }
 
 // Some pictures out of a total, as in "11 (of 12) plates", "2 of the 12 maps" or "11 plates (of
@@ -113,7 +144,16 @@ fn Reader.read_share(edit self, topic: Topic, share: Share) {
   }
 
   is_included = @is_included(share.start)
-  @notes.push(Note { topic, places: [], is_missing: false, count: share.total, is_included, span })
+  @notes.push(Note {
+    topic,
+    places: [],
+    is_missing: false,
+    count: share.total,
+    is_included,
+    tells_of_condition: lost == 0 and @tells_of_condition(share.end - 1, share.end),
+    span,
+  })
+
   if lost > 0 {
     @notes.push(Note { topic, places: [], is_missing: true, count: lost, span })
   }

@@ -19,6 +19,8 @@ pub data Note {
   count: Count?,
   // Whether it follows "including", and so is part of an earlier count.
   is_included: Bool = false,
+  // Whether its count is only of those that are foxed, torn or the like.
+  tells_of_condition: Bool = false,
   // Whether it tells of one picture without a number, as "with a folding map" does.
   is_single: Bool = false,
   // Whether its noun is "frontispiece". The topic doesn't show that of one that's on a leaf.
@@ -46,6 +48,8 @@ pub fn Note.miscount(self, places: Size) -> Flag {
 const ornaments = ["initial", "border", "device", "headpiece", "tailpiece", "ornament", "mark"]
 
 const insert_words = ["inserted", "tipped", "added", "extra", "additional"]
+
+const including_words = ["including", "incl", "includes"]
 
 // These may be inserted in a book without being one of its leaves.
 const loose_things = ["slip", "letter", "note", "loosely", "cutting", "bookplate"]
@@ -214,7 +218,7 @@ fn Reader.tells_of_less_than_a_leaf(self, start: Int, end: Int) -> Bool {
 }
 
 fn Reader.is_included(self, noun: Int) -> Bool {
-  @has_any(@lead_start(noun), noun, ["including", "incl", "includes"])
+  @has_any(@lead_start(noun), noun, including_words)
 }
 
 fn Reader.has_any(self, start: Int, end: Int, words: [Str]) -> Bool {
@@ -263,6 +267,7 @@ fn Reader.read_unplaced_noun(edit self, at: Int) {
       is_missing,
       count,
       is_included,
+      tells_of_condition: count is not none and @tells_of_condition(at, end),
       is_single: not is_missing and count is none and @is_single(lead, at, end),
       span: @phrase(lead, end),
     })

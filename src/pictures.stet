@@ -80,16 +80,21 @@ spec fn counts_as(site: Site, kind: Picture, notes: [Note]) -> Bool {
   site.kind == kind or kind is :plate and site.kind is not :illustration and is_included
 }
 
-// Whether there are rows for as many pictures as a note counts without placing them. Those of
-// another kind that follow "including" may be within the plates' row.
+// Whether the sites and `left` more come to this count. Pictures of another kind that follow
+// "including" may be within the plates' row.
+spec fn is_enough(count: Int, kind: Picture, notes: [Note], sites: [Site], left: Int) -> Bool {
+  count <= left + sites.filter(site => counts_as(site, kind, notes)).sum(site => site.count)
+    or kind is not :plate and notes.any(note => note.is_included and note.topic == :picture(kind))
+}
+
+// Whether there are rows for as many pictures as a note counts without placing them.
 pub spec fn is_count_listed(note: Note, notes: [Note], found: Pictures) -> Bool {
   :picture(kind) = note.topic else return true
   count = note.count else return true
   if note.is_missing or not note.places.is_empty() or kind is :frontispiece { return true }
-  placed = found.sites.sum(site => if counts_as(site, kind, notes) { site.count } else { 0 })
-  count <= placed
-    or found.unplaced.any(((other, left)) => other == kind and count <= placed + left)
-    or kind is not :plate and notes.any(other => other.is_included and other.topic == note.topic)
+  is_enough(count, kind, notes, found.sites, 0) or any (other, left) in found.unplaced {
+    other == kind and is_enough(count, kind, notes, found.sites, left)
+  }
 }
 
 pub fn find(notes: [Note], book: Book, pages: Pagination?) -> (Pictures, List<Flag>) {
@@ -267,6 +272,8 @@ fn may_be_same(site: Site, lost: Site) -> Bool {
 
 // In "4 plates, including a map", the map is one of the plates.
 fn counted_as(kind: Picture, notes: [Note], sites: [Site]) -> List<Site> {
+  claim result == sites.filter(site => counts_as(site, kind, notes))
+
   included = notes.filter(note => note.is_included and kind is :plate).map(note => note.topic)
   sites.filter(site => site.kind == kind or site.is_plate() and included.has(:picture(site.kind)))
 }
@@ -296,20 +303,33 @@ fn check_unplaced_loss(note: Note, notes: [Note], sites: [Site]) -> Flag? {
 }
 
 // Checks the notes that count pictures of this kind without placing them, and returns how many are
-// left with no place.
+// left with no place. The largest count stands.
 fn check_total(kind: Picture, notes: [Note], sites: [Site], edit flags: List<Flag>) -> Int {
+  claim result >= 0
+  claim every note in notes {
+    if note.topic == :picture(kind)
+        and not note.is_missing
+        and note.places.is_empty()
+        and note.count is some(count) {
+      is_enough(count, kind, notes, sites, result)
+    }
+  }
+
   counted = counted_as(kind, notes, sites)
   totals = notes.filter(note => note.topic == :picture(kind) and note.places.is_empty())
-  total = totals.first_where(
-    note => not note.is_missing and not note.is_included and note.count is not none
-  ) else {
+  counts = totals.filter(note => not note.is_missing and note.count is not none)
+  total = counts.min_by(note => (-(note.count else 0), note.is_included)) else {
     // "A map" is one, unless a number or a place says more.
     is_single = totals.any(note => note.is_single and not note.is_included)
     return if is_single and counted.is_empty() { 1 } else { 0 }
   }
 
   stated = total.count else return 0
+  flags.append(counts.filter_map(note => check_smaller_count(note, kind, stated)))
   placed = counted.sum(site => site.count)
+  if total.is_included and (stated <= placed or fits_in_others(kind, stated, notes, sites)) {
+    return 0
+  }
 
   // A description needn't place its pictures, but if it places some, it has to place them all.
   places_some = counted.any(site => site.count > site.missing and site.kind is not :frontispiece)
@@ -321,6 +341,30 @@ fn check_total(kind: Picture, notes: [Note], sites: [Site], edit flags: List<Fla
   }
 
   max(stated - placed, 0)
+}
+
+fn check_smaller_count(note: Note, kind: Picture, largest: Int) -> Flag? {
+  count = try note.count
+  if count >= largest or note.is_included or note.tells_of_condition { return none }
+  Flag {
+    span: note.span,
+    message: "This counts {kind.counted(count)}, but another note counts {largest}.",
+  }
+}
+
+// Whether that many can be part of another kind's row, as in "12 plates, including 3 maps". Plates
+// always have their own.
+fn fits_in_others(kind: Picture, count: Int, notes: [Note], sites: [Site]) -> Bool {
+  is_counted = notes.any(note => {
+    note.topic is :picture(other)
+      and other != kind
+      and other is not :illustration | :frontispiece
+      and not note.is_included
+      and count <= (note.count else 0)
+  })
+
+  placed = sites.filter(site => site.is_plate() and site.kind != kind).sum(site => site.count)
+  kind is not :plate and (is_counted or count <= placed)
 }
 
 // Flags each illustration that's described on a leaf which this copy lacks.

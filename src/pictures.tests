@@ -90,3 +90,15 @@ test "pictures that are included are never more than the checklist has" (
     expect described.pictures.plate_count() == outer.count and described.flags == []
   }
 }
+
+test "a smaller count beside a blemish isn't always about their condition" {
+  smaller = each(
+    "Worn calf and 10 plates.",
+    "10 plates in a worn binding.",
+    "10 plates with wide margins.",
+    "With 10 colored plates.",
+    "Lacks G4 but has 10 plates.",
+  )
+  expect flagged("With 12 plates. {smaller}")
+    == ["This counts 10 plates, but another note counts 12."]
+}

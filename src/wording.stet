@@ -172,6 +172,14 @@ pub fn is_state(tokens: Tokens, at: Int) -> Bool {
   states.has(tokens.word(at)) and end_of_loss(tokens, at) is none
 }
 
+// Whether this word tells how some pictures have fared, and not how many there are or of what sort.
+pub fn is_condition(tokens: Tokens, at: Int) -> Bool {
+  is_blemish(tokens, at)
+    or end_of_loss(tokens, at) is not none
+    or is_state(tokens, at)
+      and tokens.word(at) is not "present" | "retained" | "colored" | "coloured"
+}
+
 // Whether this word goes on to what the copy does have, as in "lacks A1, with 12 plates" but not
 // in "lacks A1 with its conjugate" or "lacks all but A1".
 pub fn turns_to_what_is_there(tokens: Tokens, at: Int) -> Bool {
