@@ -102,3 +102,14 @@ test "a smaller count beside a blemish isn't always about their condition" {
   expect flagged("With 12 plates. {smaller}")
     == ["This counts 10 plates, but another note counts 12."]
 }
+
+test "a count that's out of the ordinary isn't cut short without a flag" {
+  (notes, count) = each(
+    ("With twenty-four plates.", 24),
+    ("With 12 engraved and colored plates.", 12),
+    ("Frontispiece and 11 other plates.", 12),
+    ("With 12 plates blank on the back.", 12),
+    ("With 12 plates by Hollar and a stain on B2.", 12),
+  )
+  expect describe(notes).pictures.plate_count() == count or flagged(notes) != []
+}
