@@ -113,3 +113,38 @@ test "a count that's out of the ordinary isn't cut short without a flag" {
   )
   expect describe(notes).pictures.plate_count() == count or flagged(notes) != []
 }
+
+test "however a count is written, that many are listed or there's a flag" {
+  (number, count) = each(
+    ("12", 12),
+    ("twelve", 12),
+    ("XII", 12),
+    ("a dozen", 12),
+    ("thirty", 30),
+    ("forty-two", 42),
+    ("twenty one", 21),
+    ("one hundred and six", 106),
+    ("1,200", 1200),
+  )
+  adjectives = each(
+    "",
+    "further ",
+    "large, folding ",
+    "engraved and colored ",
+    "very fine large hand-colored copper engraved ",
+  )
+  rest = each("", " after G4", " blank on the back", " by Hollar and a stain on B2")
+  described = describe("With {number} {adjectives}{each("plates", "maps")}{rest}.")
+  expect described.pictures.plate_count() == count or described.flags != []
+}
+
+test "a number that counts something else isn't asked about" {
+  notes = each(
+    "2 vols, engraved plates.",
+    "Vol. II plates bound at the end.",
+    "Part 2 browned, engraved plates bright.",
+    "With 12 plates; plate 7 torn, 3 other plates foxed.",
+    "With 2 leaves and engraved plates.",
+  )
+  expect flagged(notes) == []
+}
