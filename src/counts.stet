@@ -1,9 +1,19 @@
 // The ways to count pictures, and to say how many of them are missing.
 part of notes
 
+// No more tokens than this part some pictures from their count, or from a word for their condition.
+const longest_phrase = 12
+
 // Returns the 3 of "3 engraved folding plates", and of "3 (of 4) plates".
 fn Reader.count_before(edit self, noun: Int) -> Count? {
   if @share_at(noun) is some(share) { return share.taken }
+  if @unread_count(noun) is some(start) {
+    @flags.push(Flag {
+      span: @tokens.span(start, noun + 1),
+      message: `Write the whole count in digits, next to its noun, as in "24 plates".`,
+    })
+  }
+
   at = try @find_count(noun)
   count = @number_at(at)
   if count is none {
@@ -35,6 +45,59 @@ fn Reader.find_count(self, noun: Int) -> Int? {
   none
 }
 
+const large_number_words = [
+  "thirty", "forty", "fifty", "sixty", "seventy", "eighty", "ninety", "hundred", "dozen",
+]
+
+// Returns where a count of plates or the like begins, if `find_count` misses some or all of it, as
+// it does in "twenty-four plates", "12 large, folding plates" and "3 other plates".
+fn Reader.unread_count(self, noun: Int) -> Int? {
+  some(:picture(kind)) = topic_of(@tokens.word(noun)) else return none
+  if kind is :illustration or not @tokens.word(noun).ends_with("s") { return none }
+  if @find_count(noun) is some(at) { return @start_of_longer_number(at) }
+  if @tells_of_condition(noun, noun + 1) { return none }
+
+  for at in reverse noun - longest_phrase..noun {
+    (before, word) = (@tokens.word(at - 1), @tokens.word(at))
+    is_roman = @tokens.text(at) == word.upper_ascii()
+      and word.size > 1
+      and roman.parse(word) is not none
+      and (not @tokens.is_word(at - 1) or before is "with" | "and")
+    if @number_at(at) is not none or large_number_words.has(word) or is_roman { return at }
+
+    goes_on = if word is "and" | "," {
+      (wording.is_verb(before) or before is "large" | "small" | "fine" | "plain" | "black")
+        and not wording.is_condition(@tokens, at - 1)
+    } else {
+      word == "-" or @tokens.is_word(at) and not ends_adjectives(word)
+    }
+
+    if not goes_on { break }
+  }
+
+  none
+}
+
+fn ends_adjectives(word: Str) -> Bool {
+  wording.is_preposition(word) or including_words.has(word) or word.ends_with("s")
+}
+
+// Returns the position of what comes before this number in "forty-two" or "1,200".
+fn Reader.start_of_longer_number(self, at: Int) -> Int? {
+  before = @tokens.word(at - 1)
+  if @tokens.is_number(at) {
+    is_grouped = before == "," and @tokens.joins_leaves(at - 1) and @tokens.word(at).size == 3
+    return if is_grouped and @tokens.is_number(at - 2) { at - 2 } else { none }
+  }
+
+  first = if before is "-" | "and" { at - 2 } else { at - 1 }
+  if @tokens.word(first) == "twenty" or large_number_words.has(@tokens.word(first)) {
+    first
+  } else {
+    none
+  }
+}
+
 fn Reader.number_at(self, at: Int) -> Count? {
   if number_words.find(@tokens.word(at)) is some(index) { return index + 1 }
   if @tokens.is_number(at) { Count.of(try @tokens.word(at).to_int()) } else { none }
@@ -57,14 +120,11 @@ fn Reader.is_single(self, lead: Int, noun: Int, end: Int) -> Bool {
   not @tokens.is_word(end)
 }
 
-// No more words than this come between some pictures and what's said of their condition.
-const condition_reach = 12
-
 // Whether the phrase around a noun, which ends at `end`, is like "tear to 2 plates", "2 torn
 // plates" or "2 plates are foxed", and not "2 colored plates" or "2 plates in a worn binding".
 fn Reader.tells_of_condition(self, noun: Int, end: Int) -> Bool {
   var is_linked = true
-  for at in reverse noun - condition_reach..noun {
+  for at in reverse noun - longest_phrase..noun {
     word = @tokens.word(at)
     if @tokens.ends_sentence(at) or word is "," | ":" | "with" | "has" | "but" { break }
     is_linked = wording.is_preposition(word) or is_linked and word != "and"
@@ -77,11 +137,15 @@ fn Reader.tells_of_condition(self, noun: Int, end: Int) -> Bool {
     return wording.is_condition(@tokens, at) and not @is_prose(at + 1)
   }
 
-  for next in end..end + condition_reach {
+  for next in end..end + longest_phrase {
     word = @tokens.word(next)
     if not @tokens.is_word(next) and word != "-" { break }
     if word == "in" { return @has_any(next, next + 4, ["facsimile", "condition"]) }
-    if wording.is_condition(@tokens, next) and word is not "margin" | "margins" { return true }
+
+    // These aren't harm to the pictures in "with wide margins" and "and a stain on B2".
+    is_other = word is "margin" | "margins"
+      or wording.is_blemish(@tokens, next) and @has_any(end, next, ["and"])
+    if wording.is_condition(@tokens, next) and not is_other { return true }
   }
 
   false

@@ -5,6 +5,7 @@ import ./flag { Flag, Span }
 import ./losses { Subject }
 import ./pagination { PageNumber }
 import ./places { Place, PlaceList, side_of }
+import ./roman
 import ./tokens { Tokens }
 import ./wording { Topic, lack_words, number_words, prepositions, topic_of }
 
@@ -303,7 +304,10 @@ fn Reader.has_a_box(self, noun: Int, topic: Topic) -> Bool {
 fn Reader.is_adjective_here(self, at: Int) -> Bool {
   next = @tokens.word(at + 1)
   is_of_plates = next == "of" and @tokens.word(at + 2) == "plates"
-  is_of_plates or topic_of(next) is not none or ornaments.has(next.trim_suffix("s"))
+  is_plural_picture =
+    topic_of(@tokens.word(at)) is some(:picture(_)) and @tokens.word(at).ends_with("s")
+  is_before_noun = topic_of(next) is not none or ornaments.has(next.trim_suffix("s"))
+  is_of_plates or is_before_noun and not is_plural_picture
 }
 
 // Returns where the words that lead up to `start` begin. They cross one mark that comes just before
@@ -335,9 +339,14 @@ fn Reader.names_a_part(self, lead: Int, start: Int) -> Bool {
   false
 }
 
+// There's none for B2 in "12 plates by Hollar and a stain on B2".
 fn Reader.last_noun(self, lead: Int, start: Int) -> Int? {
+  is_of_blemish = @tokens.word(start - 1) == "on" and wording.is_blemish(@tokens, start - 2)
   for at in reverse lead..start {
-    if @tokens.word(at) == "and" and topic_of(@tokens.word(at - 1)) is not none { break }
+    if @tokens.word(at) == "and" and (is_of_blemish or topic_of(@tokens.word(at - 1)) is not none) {
+      break
+    }
+
     if topic_of(@tokens.word(at)) is not none { return at }
   }
 
