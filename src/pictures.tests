@@ -148,3 +148,20 @@ test "a number that counts something else isn't asked about" {
   )
   expect flagged(notes) == []
 }
+
+test "a portrait that faces a leaf, and folding tables, get rows of their own" {
+  notes = "Portrait facing A1. With 12 plates and 2 folding tables."
+  expect rows(notes) == ["[ ] Portrait before A1", "[ ] 12 plates", "[ ] 2 tables"]
+  expect checklist.summary(describe(notes)).ends_with(", 15 plates.") and flagged(notes) == []
+}
+
+test "a missing table isn't a missing leaf" {
+  notes = "Lacks the folding table facing B1."
+  expect rows(notes) == ["MISSING Table before B1"] and flagged(notes) == []
+  expect not describe(notes).is_missing.has(true)
+}
+
+test "a portrait on a leaf has no row, and a portrait frontispiece has one" {
+  expect rows("Woodcut portrait on A1v.") == []
+  expect rows("Portrait frontispiece facing A1.") == ["[ ] Frontispiece before A1"]
+}
