@@ -165,3 +165,95 @@ test "a portrait on a leaf has no row, and a portrait frontispiece has one" {
   expect rows("Woodcut portrait on A1v.") == []
   expect rows("Portrait frontispiece facing A1.") == ["[ ] Frontispiece before A1"]
 }
+
+// A # stands for the noun.
+const notes_on_maps = [
+  "# facing B1.",
+  "Engraved # of William and Mary, facing B2v.",
+  "2 #s, facing B1 and C1.",
+  "3 #s facing B1, C1.",
+  "# opposite the title (A1).",
+  "# to face A2.",
+  "With a # facing the title.",
+  "Lacks the # facing B1.",
+  "# facing B1 missing.",
+  "The # facing B1 was cut out.",
+  "Lacks A1 and the # facing B1.",
+  "Tear to the # facing H1.",
+  "# facing B1. Lacks the plate facing B1.",
+  "With a folding #.",
+  "With 2 large folding engraved #s.",
+  "With 2 #s (folding).",
+  "With 2 #s, both folding.",
+  "With 2 folding\n#s.",
+  "With a folding\n#.",
+  "With 2 folding #s\nlacks G4.",
+  "Folding # after G4.",
+  "Folding # between B1 and B2.",
+  "Folding # on B2. Lacks B2.",
+  "Lacks the folding #.",
+  "No folding #.",
+  "No folding #s missing.",
+  "With 3 folding #s, one missing.",
+  "With 2 (of 3) folding #s.",
+  "With 3 folding #s. Folding # facing B1.",
+  "Tear to 2 folding #s. 3 folding #s.",
+  "2 folding #s. 3 folding #s.",
+  "With 12 plates, including 2 folding #s.",
+  "With thirty folding #s.",
+  "With 12 plates and 2 folding #s. Lacks the # facing B1. Lacks 1 plate.",
+  "The 2 folding #s were cut out.",
+]
+
+test "whatever is said of a map can be said of a portrait, a table, a plan or a chart" {
+  notes = notes_on_maps[each(0..notes_on_maps.size)]
+  kind = each("portrait", "table", "plan", "chart")
+  (own, of_map) = (notes.replace("#", kind), notes.replace("#", "map"))
+  expect rows(own).map(row => row.lower_ascii())
+    == rows(of_map).map(row => row.lower_ascii().replace("map", kind))
+  expect flagged(own) == flagged(of_map).map(message => message.replace("map", kind))
+  expect describe(own).is_missing == describe(of_map).is_missing
+}
+
+test "each of them is counted apart from the others" {
+  notes = "2 folding plans, 5 folding charts, 3 maps, 4 folding tables and a folding portrait."
+  expect rows(notes)
+    == ["[ ] 3 maps", "[ ] 1 portrait", "[ ] 4 tables", "[ ] 2 plans", "[ ] 5 charts"]
+  expect flagged(notes) == []
+  expect rows("5 maps, including 2 folding plans.") == ["[ ] 5 maps"]
+}
+
+test "one that neither folds nor faces a leaf may be printed on one, and has no row" {
+  notes = each(
+    "With 2 #s.",
+    "# on B2.",
+    "# after B2.",
+    "# at G4.",
+    "# on A1v facing A2.",
+    "Tear to the # (A2).",
+    "No folding of the #.",
+  )
+  expect rows(notes.replace("#", each("portrait", "table", "plan", "chart"))) == []
+}
+
+test "one that's only a name for another picture adds no row" {
+  name = each(
+    "Folding portrait frontispiece",
+    "Frontispiece portrait of the author",
+    "Folding frontispiece-portrait",
+    "Frontispiece with a portrait",
+    "Portrait of the author as frontispiece",
+  )
+  expect rows(name + each(".", " facing A1.")) == ["[ ] Frontispiece before A1"]
+  expect rows("2 plates of plans facing B1, C1.") == ["[ ] Plate before B1", "[ ] Plate before C1"]
+}
+
+test "a lost portrait that may be the frontispiece is asked about" {
+  notes = each(
+    "Portrait frontispiece. Lacks the portrait facing A1.",
+    "Frontispiece portrait facing A1. Lacks the portrait facing A1.",
+    "Portrait facing A1. Lacks the portrait frontispiece.",
+  )
+  expect flagged(notes).size == 1 and flagged(notes)[0].starts_with("Is this the")
+  expect flagged("Frontispiece. Lacks the portrait facing A1.") == []
+}
