@@ -49,12 +49,13 @@ These are flagged or refused, and cost only a rewording.
 - Another leaf in parentheses after one that may be lost, as in "Lacks A1 (G4)", is asked about.
 - Two notes about the same place are about the same plates or inserted leaves. For two in one place, write "2 plates after G4".
 - Where one place has several plates, a loss has to say how many. Where it has several inserted leaves, a loss has to count them all or name each, as G4+2.
-- A picture that may be a missing one by another name is asked about, as in "Map facing B1. Lacks the plate facing B1." or "Frontispiece (A1). Lacks the frontispiece." If they're two, place the missing one in a note of its own as well.
+- A picture that may be a missing one by another name is asked about, as in "Map facing B1. Lacks the plate facing B1." or "Frontispiece (A1). Lacks the frontispiece." So is a portrait frontispiece that's also called just a portrait. If they're two, place the missing one in a note of its own as well.
 - "Between pp. 10-11" is the gap between those two. "Plates facing B1-3" is flagged, since it doesn't say how many face each leaf.
 - An inserted leaf is flagged if no note places one. It's placed by a folded leaf and not by a page. It's named for the leaf before it, as B3+1 is, or A0+1 at the very front. A slip, a letter, a ticket or a stain isn't a leaf.
+- A portrait, a table, a plan or a chart follows the rules for maps, as a kind of its own, where it's called folding or placed by "facing", "opposite" or "to face". Anywhere else it's taken for part of a leaf, so say "folding" or "facing" in each note about it. One that's the subject of another picture, as in "frontispiece portrait" or "2 plates of plans", adds no row.
 - Plates, maps and illustrations are counted separately, each by the largest count that gives no place and isn't a loss. A smaller one is flagged, unless it follows "including" or tells of their condition ("3 plates foxed", "Tear to 2 plates"). Being colored or present isn't a condition. With no number, "a map" is one. They needn't be placed, but if some are, all must be. A frontispiece is one of the plates only after "including".
 - A count of plates or maps is in digits, or is a word up to twenty. One such as "forty-two", "XII" or "1,200" is flagged, and so is one that's parted from its noun, as in "12 large, folding plates" or "3 other plates".
-- Maps that follow "including" get no row of their own, if there are at least as many plates to hold them.
+- Maps that follow "including" get no row of their own, if there are at least as many plates, or pictures of another kind that are bound in, to hold them.
 - "11 (of 12) plates" is 12 with one missing, but "2 of the 12 plates foxed" loses none. A plate's number, as in "lacks plate 7", doesn't say where it belongs.
 - An illustration on a missing leaf is flagged.
 - A note is quoted with both of a pair of parentheses, or neither. One that I typed without its partner is left out.

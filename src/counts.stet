@@ -52,7 +52,7 @@ const large_number_words = [
 // Returns where a count of plates or the like begins, if `find_count` misses some or all of it, as
 // it does in "twenty-four plates", "12 large, folding plates" and "3 other plates".
 fn Reader.unread_count(self, noun: Int) -> Int? {
-  some(:picture(kind)) = topic_of(@tokens.word(noun)) else return none
+  some(:picture(kind)) = topic_at(@tokens, noun) else return none
   if kind is :illustration or not @tokens.word(noun).ends_with("s") { return none }
   if @find_count(noun) is some(at) { return @start_of_longer_number(at) }
   if @tells_of_condition(noun, noun + 1) { return none }
@@ -156,7 +156,7 @@ fn Reader.tells_of_condition(self, noun: Int, end: Int) -> Bool {
 type Share { taken: Count, total: Count, start: Int, end: Int } where taken <= total
 
 fn Reader.share_at(self, noun: Int) -> Share? {
-  if topic_of(@tokens.word(noun)) is not some(:picture(_)) { return none }
+  if topic_at(@tokens, noun) is not some(:picture(_)) { return none }
   near = try @find_count(noun)
   (start, total_at, end) = if @start_of_share(near) is some(first)
       and @number_at(first) is not none {
@@ -253,7 +253,7 @@ fn Reader.read_loss_after(edit self, topic: Topic, end: Int) {
 fn Reader.is_plain_word(self, at: Int) -> Bool {
   @number_at(at) is none
     and not lack_words.has(@tokens.word(at))
-    and topic_of(@tokens.word(at)) is none
+    and topic_at(@tokens, at) is none
     and not @placed_nouns.has(at)
 }
 

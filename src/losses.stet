@@ -5,7 +5,7 @@ import ./alterations { has_minus }
 import ./flag { Span }
 import ./places { Place }
 import ./tokens { Tokens }
-import ./wording { Topic, end_of_loss, is_less_than_a_leaf, is_preposition, lack_words, topic_of }
+import ./wording { Topic, end_of_loss, is_less_than_a_leaf, is_preposition, lack_words, topic_at }
 
 // Something that could be lost: a list of leaves, or a noun such as "title" or "plate" with any
 // places that it has. It's made of the tokens from `start` up to `end`. It's settled if it's known
@@ -124,7 +124,7 @@ fn Search.loss_at(self, at: Int) -> Loss? {
 fn Search.is_denied(self, loss: Loss) -> Bool {
   var at = loss.start - 1
   while @tokens.word(at) is "is" | "are" | "any" { at -= 1 }
-  if topic_of(@tokens.word(at)) is not none or is_less_than_a_leaf(@tokens, at) { at -= 1 }
+  if topic_at(@tokens, at) is not none or is_less_than_a_leaf(@tokens, at) { at -= 1 }
   @tokens.word(at) is "not" | "no" | "none" | "nothing" | "never" | "without"
 }
 

@@ -7,7 +7,7 @@ import ./pagination { PageNumber }
 import ./places { Place, PlaceList, side_of }
 import ./roman
 import ./tokens { Tokens }
-import ./wording { Topic, lack_words, number_words, prepositions, topic_of }
+import ./wording { Topic, lack_words, number_words, prepositions, topic_at }
 
 // Nothing near this is a real count, and the limit lets counts be added up.
 pub type Count = Int where 0 <= it < 1_000_000_000
@@ -26,6 +26,8 @@ pub data Note {
   is_single: Bool = false,
   // Whether its noun is "frontispiece". The topic doesn't show that of one that's on a leaf.
   is_frontispiece: Bool = false,
+  // Whether it's of a frontispiece that's also called a portrait.
+  is_portrait: Bool = false,
   // The whole phrase, from one punctuation mark to the next.
   span: Span,
 }
@@ -123,12 +125,12 @@ fn Reader.read_list(edit self, places: [Place], is_in_lost_series: Bool) {
   if is_lack_before or is_in_lost_series and lack_after is none { @lack_ends.add(end) }
   if lack_after is some(at) { @place_ends.add(at + 1) }
   var note = Note { topic, places, is_missing, count: none, span }
-  if noun is some(at)
-      and (topic is not :leaf or is_missing and topic_of(@tokens.word(at)) == :leaf) {
+  if noun is some(at) and (topic is not :leaf or is_missing and topic_at(@tokens, at) == :leaf) {
     @placed_nouns.add(at)
     note.count = @count_before(at)
     note.is_included = @is_included(at)
-    note.is_frontispiece = topic_of(@tokens.word(at)) == :picture(:frontispiece)
+    note.is_frontispiece = topic_at(@tokens, at) == :picture(:frontispiece)
+    note.is_portrait = @is_portrait_frontispiece(at)
 
     // "Plate facing B1, B2 torn" doesn't make two plates.
     is_singular = not @tokens.word(at).ends_with("s")
@@ -191,7 +193,7 @@ fn Reader.place_in_gaps(edit self, edit note: Note) {
 }
 
 fn Reader.topic_of_list(self, lead: Int, noun: Int?, first: Place) -> Topic {
-  if noun is some(at) and topic_of(@tokens.word(at)) is some(:picture(kind)) {
+  if noun is some(at) and topic_at(@tokens, at) is some(:picture(kind)) {
     // An engraving that faces a leaf is a plate, and a map that's on a leaf is an illustration.
     if first.side is not none {
       return :picture(if kind is :illustration { :plate } else { kind })
@@ -222,6 +224,10 @@ fn Reader.is_included(self, noun: Int) -> Bool {
   @has_any(@lead_start(noun), noun, including_words)
 }
 
+fn Reader.is_portrait_frontispiece(self, noun: Int) -> Bool {
+  topic_at(@tokens, noun) == :picture(:frontispiece) and @has_any(noun - 2, noun + 3, ["portrait"])
+}
+
 fn Reader.has_any(self, start: Int, end: Int, words: [Str]) -> Bool {
   any at in start..end { words.has(@tokens.word(at)) }
 }
@@ -233,7 +239,7 @@ fn Reader.read_unplaced_noun(edit self, at: Int) {
     @subjects.push(Subject { topic: :leaf, places: [], is_settled: false, start: at, end: at + 1 })
   }
 
-  topic = topic_of(@tokens.word(at)) else return
+  topic = topic_at(@tokens, at) else return
   if @is_adjective_here(at) { return }
   if @share_at(at) is some(share) { return @read_share(topic, share) }
   if @placed_nouns.has(at) or @is_denied(at) { return }
@@ -270,6 +276,7 @@ fn Reader.read_unplaced_noun(edit self, at: Int) {
       is_included,
       tells_of_condition: count is not none and @tells_of_condition(at, end),
       is_single: not is_missing and count is none and @is_single(lead, at, end),
+      is_portrait: @is_portrait_frontispiece(at),
       span: @phrase(lead, end),
     })
 
@@ -294,7 +301,7 @@ fn Reader.is_denied(self, noun: Int) -> Bool {
 fn Reader.has_a_box(self, noun: Int, topic: Topic) -> Bool {
   match topic {
     :picture(:illustration) => false
-    :picture(:plate | :map) => @tokens.word(noun - 1) != "of"
+    :picture(kind) if kind is not :frontispiece => @tokens.word(noun - 1) != "of"
     else => not pagination.is_page_word(@tokens.word(noun))
   }
 }
@@ -304,9 +311,8 @@ fn Reader.has_a_box(self, noun: Int, topic: Topic) -> Bool {
 fn Reader.is_adjective_here(self, at: Int) -> Bool {
   next = @tokens.word(at + 1)
   is_of_plates = next == "of" and @tokens.word(at + 2) == "plates"
-  is_plural_picture =
-    topic_of(@tokens.word(at)) is some(:picture(_)) and @tokens.word(at).ends_with("s")
-  is_before_noun = topic_of(next) is not none or ornaments.has(next.trim_suffix("s"))
+  is_plural_picture = topic_at(@tokens, at) is some(:picture(_)) and @tokens.word(at).ends_with("s")
+  is_before_noun = topic_at(@tokens, at + 1) is not none or ornaments.has(next.trim_suffix("s"))
   is_of_plates or is_before_noun and not is_plural_picture
 }
 
@@ -331,8 +337,7 @@ fn Reader.names_a_part(self, lead: Int, start: Int) -> Bool {
   for at in reverse lead..start {
     word = @tokens.word(at)
     if lack_words.has(word) or word is "with" | "and" { break }
-    is_all_of =
-      @tokens.word(at - 1) is "all" | "whole" or topic_of(@tokens.word(at - 1)) is not none
+    is_all_of = @tokens.word(at - 1) is "all" | "whole" or topic_at(@tokens, at - 1) is not none
     if parts.has(word) or prepositions.has(word) and not is_all_of { return true }
   }
 
@@ -343,11 +348,11 @@ fn Reader.names_a_part(self, lead: Int, start: Int) -> Bool {
 fn Reader.last_noun(self, lead: Int, start: Int) -> Int? {
   is_of_blemish = @tokens.word(start - 1) == "on" and wording.is_blemish(@tokens, start - 2)
   for at in reverse lead..start {
-    if @tokens.word(at) == "and" and (is_of_blemish or topic_of(@tokens.word(at - 1)) is not none) {
+    if @tokens.word(at) == "and" and (is_of_blemish or topic_at(@tokens, at - 1) is not none) {
       break
     }
 
-    if topic_of(@tokens.word(at)) is not none { return at }
+    if topic_at(@tokens, at) is not none { return at }
   }
 
   none
@@ -388,7 +393,7 @@ fn Reader.goes_on_from_lack(self, lead: Int, start: Int) -> Bool {
 
   word = @tokens.word(lead + 1)
   is_count = @tokens.is_number(lead + 1) or number_words.has(word)
-  is_count or word is "the" | "first" | "final" | "last" or topic_of(word) is not none
+  is_count or word is "the" | "first" | "final" | "last" or topic_at(@tokens, lead + 1) is not none
 }
 
 // Returns the position of "missing" in "G4 (blank) is missing" or "G4 (missing)". There's none in

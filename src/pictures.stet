@@ -28,7 +28,7 @@ pub fn Site.is_plate(self) -> Bool { @kind is not :illustration }
 
 pub fn Pictures.plates(self) -> List<Site> { @sites.filter(site => site.is_plate()) }
 
-// This counts maps and the frontispiece too, whether they're placed or not.
+// This counts maps, tables and the like too, whether they're placed or not.
 pub fn Pictures.plate_count(self) -> Int {
   loose = @unplaced.filter(((kind, _)) => kind is not :illustration)
   @plates().sum(site => site.count) + loose.sum(((_, count)) => count)
@@ -112,7 +112,8 @@ pub fn find(notes: [Note], book: Book, pages: Pagination?) -> (Pictures, List<Fl
   flags.append(check_other_names(notes, sites))
 
   var unplaced = List<(Picture, Int)>()
-  for kind in [Picture.plate, Picture.map, Picture.illustration] {
+  for kind in Picture.all {
+    if kind is :frontispiece { continue }
     left = check_total(kind, notes, sites, edit flags)
     if left > 0 { unplaced.push((kind, left)) }
   }
@@ -249,9 +250,11 @@ fn check_uncounted_loss(note: Note, sites: [Site]) -> Flag? {
 // (A1). Lacks the frontispiece." What a loss alone tells of may be that picture by another name.
 fn check_other_names(notes: [Note], sites: [Site]) -> List<Flag> {
   var flags = List<Flag>()
+  has_portrait_front = notes.any(note => note.is_portrait)
   for lost in sites {
     if not lost.is_plate() or lost.missing == 0 or lost.phrases.size > 1 { continue }
-    var spans = sites.filter(site => may_be_same(site, lost)).map(site => site.phrases[0])
+    var spans =
+      sites.filter(site => may_be_same(site, lost, has_portrait_front)).map(site => site.phrases[0])
     if lost.kind is :frontispiece {
       on_leaves = notes.filter(note => note.is_frontispiece and not note.is_missing)
       spans.append(on_leaves.map(note => note.span))
@@ -264,10 +267,12 @@ fn check_other_names(notes: [Note], sites: [Site]) -> List<Flag> {
   flags
 }
 
-// A map or a frontispiece may be called a plate.
-fn may_be_same(site: Site, lost: Site) -> Bool {
+// Any of them may be called a plate, and a portrait frontispiece may be called a portrait.
+fn may_be_same(site: Site, lost: Site, has_portrait_front: Bool) -> Bool {
   is_beside = site.is_plate() and site.slot == lost.slot and site.missing < site.count
-  is_beside and (site.kind is :plate) != (lost.kind is :plate)
+  is_portrait = has_portrait_front
+    and (site.kind, lost.kind) is (:portrait, :frontispiece) | (:frontispiece, :portrait)
+  is_beside and ((site.kind is :plate) != (lost.kind is :plate) or is_portrait)
 }
 
 // In "4 plates, including a map", the map is one of the plates.

@@ -174,6 +174,9 @@ const notes_on_maps = [
   "3 #s facing B1, C1.",
   "# opposite the title (A1).",
   "# to face A2.",
+  "12 plates foxed, engraved # facing A1.",
+  "# (foxed) facing A1.",
+  "With 2 folding and colored #s.",
   "With a # facing the title.",
   "Lacks the # facing B1.",
   "# facing B1 missing.",
@@ -230,6 +233,7 @@ test "one that neither folds nor faces a leaf may be printed on one, and has no 
     "# after B2.",
     "# at G4.",
     "# on A1v facing A2.",
+    "With a # of a man facing left, on A1v.",
     "Tear to the # (A2).",
     "No folding of the #.",
   )

@@ -167,12 +167,12 @@ fn find_side_word(tokens: Tokens, start: Int, floor: Int) -> Int? {
   (before, word) = (tokens.word(far - 1), tokens.word(far))
   if not gives_side(tokens, far) or word == "at" { return none }
   is_after_thing =
-    wording.topic_of(before) is some(:picture(_)) or before is "inserted" | "in" | "to"
+    wording.topic_at(tokens, far - 1) is some(:picture(_)) or before is "inserted" | "in" | "to"
   is_preposition = word is "facing" | "opposite" and tokens.word(far + 1) == "the"
   if is_after_thing or is_preposition { far } else { none }
 }
 
-fn gives_side(tokens: Tokens, at: Int) -> Bool {
+pub fn gives_side(tokens: Tokens, at: Int) -> Bool {
   match tokens.word(at) {
     "face" => tokens.word(at - 1) == "to"
     "follows" => tokens.word(at - 1) != "as"

@@ -1,4 +1,5 @@
 // The kinds of words that dealers use in their notes.
+import ./folding
 import ./places { side_of }
 import ./tokens { Tokens }
 
@@ -9,6 +10,10 @@ pub table Picture | example: Str {
   frontispiece    | "facing A1"
   plate           | "facing B2"
   map             | "facing B2"
+  portrait        | "facing B2"
+  table           | "facing B2"
+  plan            | "facing B2"
+  chart           | "facing B2"
   illustration    | "on B2"
 }
 
@@ -22,6 +27,11 @@ pub table topic_of(noun: Str) -> Topic? {
   "illustration" or "illustrations" or "woodcut" or "woodcuts" => :picture(:illustration)
   "engraving" or "engravings" or "diagram" or "diagrams" => :picture(:illustration)
   else                        => none
+}
+
+// What a note would be about, if this were its noun.
+pub fn topic_at(tokens: Tokens, at: Int) -> Topic? {
+  if folding.kind_at(tokens, at) is some(kind) { :picture(kind) } else { topic_of(tokens.word(at)) }
 }
 
 pub const number_words = [
@@ -53,7 +63,10 @@ pub fn is_unplaced_leaf(tokens: Tokens, at: Int) -> Bool {
   is_foliated = word is "f" | "ff" | "fol" | "fols" | "folio" | "folios" | "pg" | "pgs"
     and tokens.is_number(number)
   is_page = word == "page" and before is not "title" | "-"
-  leaf_names.has(word) or is_foliated or is_page or is_loosely_signed(tokens, at)
+  leaf_names.has(word) and topic_at(tokens, at) is none
+    or is_foliated
+    or is_page
+    or is_loosely_signed(tokens, at)
 }
 
 // Gi and Gv are too much like words to be read as leaves, as Giv is.
@@ -164,7 +177,7 @@ fn is_among(tokens: Tokens, at: Int, nouns: [Str]) -> Bool {
   word = tokens.word(at)
   is_listed = nouns.has(word) or word.ends_with("s") and nouns.has(word.trim_suffix("s"))
   is_listed
-    and topic_of(tokens.word(at + 1)) is none
+    and topic_at(tokens, at + 1) is none
     and not (tokens.word(at - 1) == "of" and names_a_leaf(tokens.word(at - 2)))
 }
 
@@ -227,7 +240,7 @@ pub fn is_verb(word: Str) -> Bool {
   word.size > 4 and (word.ends_with("ing") or word.ends_with("ed"))
 }
 
-const joining_words = [
+pub const joining_words = [
   "and", "or", "but", "as", "is", "are", "was", "were", "not", "no", "except", "only", "though",
   "including",
 ]
@@ -273,7 +286,7 @@ pub fn counts_leaves_or_pictures(tokens: Tokens, number: Int) -> Bool {
       "(" => tokens.word(at + 1) == "of"
       ")" => tokens.word(at - 2) == "of"
       "and" | "," =>
-        is_verb(before) and not is_state(tokens, at - 1) and topic_of(tokens.word(at + 1)) is none
+        is_verb(before) and not is_state(tokens, at - 1) and topic_at(tokens, at + 1) is none
       "-" | "following" | "preceding" => true
       _ if tokens.is_number(at) => before is "of" | "or" | "the" | "-"
       else => tokens.is_word(at)

@@ -3,7 +3,7 @@ import ./pagination
 import ./places
 import ./signature
 import ./tokens { Tokens }
-import ./wording { topic_of }
+import ./wording { topic_at }
 
 // No note ends with one of these.
 const leading_words = [
@@ -62,7 +62,7 @@ fn is_within_count(tokens: Tokens, at: Int) -> Bool {
     if wording.number_words.has(word) { return true }
     is_adjective = tokens.is_word(earlier)
       and word.bytes.all(byte => byte.is_letter())
-      and topic_of(word) is none
+      and topic_at(tokens, earlier) is none
       and wording.end_of_loss(tokens, earlier) is none
       and not wording.is_less_than_a_leaf(tokens, earlier)
     if not is_adjective { break }
