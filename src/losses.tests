@@ -420,3 +420,21 @@ test "it isn't if it's only a name for the missing leaf, or is there" {
   )
   expect describe(sentence.replace("#", name)).flags == []
 }
+
+fn lost_leaves(described: Description) -> List<Text> {
+  List
+    .filled_by(described.is_missing.size, at => at)
+    .filter(at => described.is_missing[at])
+    .map(at => "{described.book.leaves[at].name}")
+}
+
+test "a loss of one leaf or another marks neither, and asks" {
+  described = describe("Lacks A1 or A2.")
+  expect lost_leaves(described) == [] and described.flags.size == 1
+  expect describe("Tear to A1 or A2.").flags == []
+}
+
+test "a missing leaf that's said to be there keeps its mark, and is flagged" {
+  described = describe("Lacks G4. {each("G4 is present", "G4 not missing")}.")
+  expect lost_leaves(described) == ["G4"] and described.flags.size == 1
+}
