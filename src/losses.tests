@@ -438,3 +438,96 @@ test "a missing leaf that's said to be there keeps its mark, and is flagged" {
   described = describe("Lacks G4. {each("G4 is present", "G4 not missing")}.")
   expect lost_leaves(described) == ["G4"] and described.flags.size == 1
 }
+
+test "however a loss gives a choice of leaves, none is marked and there's a flag" (
+  items: Items,
+  last: u8,
+  loss: u8,
+) {
+  other = pick(names, last).replace("#", "F2")
+  choice =
+    list_of(items, [", ", " or "]) + each(" or ", ", or ", " or perhaps ", " and/or ") + other
+  described = describe(pick(losses, loss).replace("#", choice))
+  expect lost_leaves(described).all(leaf => leaf == "B2") and described.flags != []
+}
+
+test "nor is a choice of groups, pages or plates" {
+  choice = each(
+    "A1 or 2",
+    "either B2.7 or B3.6",
+    "A1 (or A2)",
+    "gathering C or D",
+    "pp. 3-4 or 5-6",
+    "the title or A2",
+    "A1 or the index",
+    "the title or frontispiece",
+    "the frontispiece or the title (A1)",
+    "the plate facing B1 or C1",
+    "the plate facing B1 or the map facing C1",
+    "the leaf inserted after B1 or C1",
+  )
+  described = describe("pp. 104. " + each("Lacks #.", "# missing.").replace("#", choice))
+  expect lost_leaves(described) == [] and described.pictures.sites.all(site => site.missing == 0)
+  expect described.flags != []
+}
+
+test "a loss beside a choice still stands, and a copy without one or the other has neither" {
+  (sentence, lost, flags) = each(
+    ("Lacks A1 or A2, and G4.", "G4", 1),
+    ("Lacks G4 and A1 or A2.", "G4", 1),
+    ("Lacks G4; tear to A1 or A2.", "G4", 0),
+    ("Lacks the half-title or fly-title (A1).", "A1", 0),
+    ("Bound without A1, A2 or G4.", "A1 A2 G4", 0),
+    ("Without ties, A1 or A2 missing.", "", 1),
+  )
+  expect lost_leaves(describe(sentence)).join(" ") == lost
+    and describe(sentence).flags.size == flags
+}
+
+// A # stands for what's there.
+const presences = [
+  "# is present.",
+  "# present.",
+  "# (present).",
+  "# is still present, but torn.",
+  "# not missing.",
+  "# is not lacking.",
+  "# isn't missing.",
+  "# not missing but misbound.",
+  "Not lacking #.",
+  "#, usually lacking, is present.",
+  "# is present in this copy.",
+]
+
+test "whatever is said to be there is flagged exactly if it's also lost" {
+  (there, lost, other) = each(
+    ("G4", "G4", "G3"),
+    ("the final blank (G4)", "gathering G", "gathering F"),
+    ("G3-4", "G4", "G2"),
+    ("A1 and G4", "A1", "A2"),
+    ("title (A1) and colophon (G4)", "A1", "A2"),
+    ("pp. 103-104", "G4", "G3"),
+    ("the plate facing B1", "the plate facing B1", "B1"),
+    ("the frontispiece", "the frontispiece", "A1"),
+  )
+  presence = presences[each(0..presences.size)].replace("#", there)
+  order = each("pp. 104. Lacks #. {presence}", "pp. 104. {presence} Lacks #.")
+  (both, alone) = (describe(order.replace("#", lost)), describe("pp. 104. Lacks {lost}."))
+  expect both.flags.size == 1 and both.is_missing == alone.is_missing
+  expect both.pictures.sites.map(site => site.missing)
+    == alone.pictures.sites.map(site => site.missing)
+  expect describe(order.replace("#", other)).flags == []
+}
+
+test "a missing leaf may be there in part, in facsimile or in other copies" {
+  sentence = each(
+    "The stub of G4 is present.",
+    "G4 is present in facsimile.",
+    "G4 present only as a stub.",
+    "G4 is present in most copies.",
+    "G4 is present in the Harvard copy.",
+    "G4 is not present.",
+    "G4 is no longer present.",
+  )
+  expect describe("Lacks G4. {sentence}").flags == []
+}
