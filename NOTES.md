@@ -45,6 +45,8 @@ These are flagged or refused, and cost only a rewording.
 - A word of loss reaches past a semicolon or a line break only to a leaf of which nothing else is said ("Lacks A1; G4"), or back to what it stands for ("G4 is blank; it was cut out"). But it reaches the rest of a name that goes on in small letters, and the lines under a heading such as "Lacks:", as far as a blank one.
 - A word of loss reaches past the full stop of "fol.", "ff.", "i.e.", "St.", an initial and the like. After any other word that may be shortened ("Lacks ded. A2."), it reaches only a leaf of which nothing else is said.
 - Leaves that have only a name, such as the title, a portrait, "the last gathering", "f. 12" or "Gv", are asked about too. A leaf isn't asked about if another note says that it's missing.
+- A loss that gives a choice ("Lacks A1, A2 or A3") marks none of the choices, and I'm asked which. What's joined to them by "and" is still marked. "Without A1 or G4" is no choice, and loses both.
+- A leaf or a plate that's marked as missing keeps its mark if a note calls it present or not missing, and that note is flagged. It isn't if it's about a stub, a facsimile or another copy.
 - A loss that may be only other copies' ("Some copies lack G4") is asked about, and not marked. "No frontispiece" adds no row.
 - Another leaf in parentheses after one that may be lost, as in "Lacks A1 (G4)", is asked about.
 - Two notes about the same place are about the same plates or inserted leaves. For two in one place, write "2 plates after G4".

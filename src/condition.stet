@@ -123,6 +123,49 @@ fn check_repeated_page(place: Place, stated: Pagination) -> Flag? {
   Flag { span: place.span, message: "The book has this page number twice. Name the leaf instead." }
 }
 
+// Whether a note that says some leaves are there is flagged, if any of them is marked as missing.
+pub spec fn is_uncontradicted(
+  note: Note,
+  book: Book,
+  pages: Pagination?,
+  is_missing: [Bool],
+  flags: [Flag],
+) -> Bool {
+  not note.is_present
+    or note.topic is not :leaf
+    or is_flagged(note.span, flags)
+    or every place in note.places {
+      every leaf in 0..book.leaves.size {
+        if takes_in(place, book, pages, leaf) { is_missing.get(leaf) != true }
+      }
+    }
+}
+
+pub fn check_presence(
+  all_notes: [Note],
+  book: Book,
+  pages: Pagination?,
+  is_missing: [Bool],
+) -> List<Flag> {
+  claim every note in all_notes { is_uncontradicted(note, book, pages, is_missing, result) }
+
+  all_notes.filter_map(note => {
+    if not note.is_present or note.topic is not :leaf { return none }
+    lost =
+      try note.places.filter_map(place => first_missing(place, book, pages, is_missing)).first()
+    Flag {
+      span: note.span,
+      message: "This says that {book.leaves[lost].name} is there, but another note says it's missing.",
+    }
+  })
+}
+
+// A place that isn't in the book has a flag of its own.
+fn first_missing(place: Place, book: Book, pages: Pagination?, is_missing: [Bool]) -> Size? {
+  extent = locate(place, book, pages) catch _ { return none }
+  extent.first_leaf() + try is_missing[extent.first_leaf()..=extent.last_leaf()].find(true)
+}
+
 // Whether a doubt is flagged, or else names leaves of the book that are all marked as missing.
 pub spec fn is_resolved(
   doubt: Doubt,

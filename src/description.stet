@@ -110,6 +110,11 @@ fn compare(text: Str, said: Reading) -> Description {
       or is_missing and said.all_notes.any(note => note.is_missing and note.topic is :insertion)
   }
 
+  // A note that says a missing leaf is there is flagged.
+  claim every note in said.all_notes {
+    condition.is_uncontradicted(note, result.book, result.pages, result.is_missing, result.flags)
+  }
+
   // A page number means its first page, so a loss is flagged if it could mean another.
   claim every note in said.all_notes { condition.has_one_meaning(note, result.pages, result.flags) }
 
@@ -158,6 +163,7 @@ fn compare(text: Str, said: Reading) -> Description {
     pictured.check_leaves(book, is_missing),
     check_losses(all_notes, book, pages, missing_count),
     condition.check_repeated_pages(said.all_notes, pages),
+    condition.check_presence(all_notes, book, pages, is_missing),
     condition.check_doubts(said.doubts, text, book, pages, is_missing),
     check_completeness(said.words, all_notes.any(note => note.is_missing)),
     said.lists.flat_map(list => check_explanation(list, book, pages)),

@@ -526,5 +526,6 @@ fn Search.is_echo(self, subject: Subject) -> Bool {
   if @tokens.word(after) is "is" | "are" { after += 1 }
   is_echo_after = @tokens.word(after) is "too" | "also" | "likewise"
   if is_echo_after { after += 1 }
-  (is_echo_before or is_echo_after) and (not @tokens.is_word(after) or @is_link(after))
+  is_finished = not @tokens.is_word(after) or @is_link(after) or @tokens.word(after) == "or"
+  (is_echo_before or is_echo_after) and is_finished
 }

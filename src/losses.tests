@@ -435,7 +435,7 @@ test "a loss of one leaf or another marks neither, and asks" {
 }
 
 test "a missing leaf that's said to be there keeps its mark, and is flagged" {
-  described = describe("Lacks G4. {each("G4 is present", "G4 not missing")}.")
+  described = describe("Lacks G4. {each("G4 is present", "G4 not missing", "G4 isn't missing")}.")
   expect lost_leaves(described) == ["G4"] and described.flags.size == 1
 }
 
@@ -492,7 +492,6 @@ const presences = [
   "# is still present, but torn.",
   "# not missing.",
   "# is not lacking.",
-  "# isn't missing.",
   "# not missing but misbound.",
   "Not lacking #.",
   "#, usually lacking, is present.",
@@ -504,19 +503,26 @@ test "whatever is said to be there is flagged exactly if it's also lost" {
     ("G4", "G4", "G3"),
     ("the final blank (G4)", "gathering G", "gathering F"),
     ("G3-4", "G4", "G2"),
+    ("the table of contents (A2)", "A2", "A1"),
     ("A1 and G4", "A1", "A2"),
     ("title (A1) and colophon (G4)", "A1", "A2"),
     ("pp. 103-104", "G4", "G3"),
     ("the plate facing B1", "the plate facing B1", "B1"),
     ("the frontispiece", "the frontispiece", "A1"),
   )
-  presence = presences[each(0..presences.size)].replace("#", there)
+  sentence = presences[each(0..presences.size)].replace("#", there)
+  presence = sentence[..1].upper_ascii() + sentence[1..]
   order = each("pp. 104. Lacks #. {presence}", "pp. 104. {presence} Lacks #.")
   (both, alone) = (describe(order.replace("#", lost)), describe("pp. 104. Lacks {lost}."))
   expect both.flags.size == 1 and both.is_missing == alone.is_missing
   expect both.pictures.sites.map(site => site.missing)
     == alone.pictures.sites.map(site => site.missing)
   expect describe(order.replace("#", other)).flags == []
+}
+
+test "a leaf that's said to be there may follow another note" {
+  expect describe("Lacks G4. Tear to B2, G4 is present.").flags.size == 1
+  expect describe("Lacks B2. Tear to B2, G4 is present.").flags == []
 }
 
 test "a missing leaf may be there in part, in facsimile or in other copies" {
@@ -526,6 +532,7 @@ test "a missing leaf may be there in part, in facsimile or in other copies" {
     "G4 present only as a stub.",
     "G4 is present in most copies.",
     "G4 is present in the Harvard copy.",
+    "G4 is rarely present.",
     "G4 is not present.",
     "G4 is no longer present.",
   )

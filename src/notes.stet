@@ -1,5 +1,5 @@
 // Works out what the words around each list of places say about it.
-part counts, open_ends, series
+part choices, counts, open_ends, presence, series
 
 import ./flag { Flag, Span }
 import ./losses { Subject }
@@ -18,6 +18,8 @@ pub data Note {
   places: List<Place>,
   is_missing: Bool,
   count: Count?,
+  // Whether it says outright that they're there, as "G4 is present" does.
+  is_present: Bool = false,
   // Whether it follows "including", and so is part of an earlier count.
   is_included: Bool = false,
   // Whether its count is only of those that are foxed, torn or the like.
@@ -81,6 +83,8 @@ type Reader {
   lack_ends: Set<Int> = Set(),
   // The nouns that a list of places has accounted for.
   placed_nouns: Set<Int>,
+  // Where each "or" is that gives a choice.
+  choosing_ors: Set<Int>,
   // For each note such as "lacks plate 7", the numbers that it gives.
   numbered_losses: Map<Size, List<Numbers>> = Map(),
 }
@@ -88,8 +92,16 @@ type Reader {
 pub fn find(tokens: Tokens, lists: [PlaceList]) -> (List<Note>, List<Subject>, List<Flag>) {
   place_ends = Set.of(lists.flat_map(list => list.places.map(place => place.end)))
   placed_nouns = Set.of(lists.flat_map(list => list.places.map(place => place.start)))
-  var reader = Reader { tokens, partners: tokens.partners(), place_ends, placed_nouns }
+  var reader = Reader {
+    tokens,
+    partners: tokens.partners(),
+    place_ends,
+    placed_nouns,
+    choosing_ors: find_choosing_ors(tokens),
+  }
+
   reader.read_lists(lists)
+  reader.ask_about_choices(lists)
   for at in 0..tokens.count() { reader.read_unplaced_noun(at) }
   reader.count_numbered_losses()
   (reader.notes, reader.subjects, reader.flags)
@@ -104,7 +116,12 @@ fn Reader.end_of_list(self, places: [Place]) -> Int {
   if @is_in_parenthesis(places) { last_end + 1 } else { last_end }
 }
 
-fn Reader.read_list(edit self, places: [Place], is_in_lost_series: Bool) {
+fn Reader.read_list(
+  edit self,
+  places: [Place],
+  is_in_lost_series: Bool,
+  is_in_present_series: Bool,
+) {
   (start, list_end) = (places[0].start, @end_of_list(places))
   end = @tokens.after_parenthesis(list_end)
   lead = @lead_start(start)
@@ -158,6 +175,7 @@ fn Reader.read_list(edit self, places: [Place], is_in_lost_series: Bool) {
     note.is_missing = false
   }
 
+  if is_in_present_series and not is_missing { @mark_present(edit note, lead, noun else start) }
   if topic is not :leaf | :picture(:illustration) { @place_in_gaps(edit note) }
   if note.is_about_missing_leaves() { @check_end_of_loss(places[places.size - 1], list_end, span) }
   @notes.push(note)
@@ -260,7 +278,12 @@ fn Reader.read_unplaced_noun(edit self, at: Int) {
   lead = @lead_start(at)
   is_lack_before =
     @leads_with_lack(lead, at, @is_prose(end)) and (count is not none or not @is_prose(end))
-  is_missing = not @names_a_part(lead, at) and (is_lack_before or @lack_word_after(end) is not none)
+  is_whole = not @names_a_part(lead, at)
+  name = wording.start_of_name(@tokens, at, lead)
+
+  // Any other loss with no place is asked about anyway.
+  is_choice = topic == :picture(:frontispiece) and @choosing_ors.has(name - 1)
+  is_missing = is_whole and not is_choice and (is_lack_before or @lack_word_after(end) is not none)
   if is_missing or count is not none or @has_a_box(at, topic) {
     @subjects.push(Subject { topic, places: [], is_settled: is_missing, start: at, end })
   }
@@ -273,6 +296,7 @@ fn Reader.read_unplaced_noun(edit self, at: Int) {
       places: [],
       is_missing,
       count,
+      is_present: is_whole and not is_missing and @says_present(name, end),
       is_included,
       tells_of_condition: count is not none and @tells_of_condition(at, end),
       is_single: not is_missing and count is none and @is_single(lead, at, end),

@@ -109,6 +109,7 @@ pub fn find(notes: [Note], book: Book, pages: Pagination?) -> (Pictures, List<Fl
   var (sites, flags) = placed_sites(notes, book, pages)
   if book.leaves.size > 0 { add_frontispiece(edit sites, notes) }
   flags.append(notes.filter_map(note => check_uncounted_loss(note, sites)))
+  flags.append(notes.filter_map(note => check_presence(note, sites)))
   flags.append(check_other_names(notes, sites))
 
   var unplaced = List<(Picture, Int)>()
@@ -243,6 +244,22 @@ fn check_uncounted_loss(note: Note, sites: [Site]) -> Flag? {
   Flag {
     span: note.span,
     message: "The notes place {site.kind.counted(site.count)} there. Say how many are missing.",
+  }
+}
+
+fn check_presence(note: Note, sites: [Site]) -> Flag? {
+  if not note.is_present { return none }
+  site = try sites.first_where(site => {
+    is_lost = site.missing + (note.count_at_each(note.places.size) else 1) > site.count
+    is_lost
+      and site.missing > 0
+      and note.topic == :picture(site.kind)
+      and site.phrases.has(note.span)
+  })
+
+  Flag {
+    span: note.span,
+    message: "This says that the {site.kind.name} is there, but another note says it's missing.",
   }
 }
 

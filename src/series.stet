@@ -56,7 +56,20 @@ fn Reader.read_series(edit self, series: [Member]) {
   (first, last) = (series[0], series[series.size - 1])
   is_led = @follows_lack_word(first) or @lack_ends.has(first.start) and first.has_separator
   is_lost = is_led and not @has_words_after(last) or @is_lost_afterward(series)
-  for member in series { @read_list(member.places, is_lost) }
+
+  name = if first.places[0].side_word is some(side) {
+    wording.start_of_name(@tokens, side, @lead_start(side))
+  } else {
+    first.start
+  }
+
+  is_present = @says_present(name, @end_of_list(last.places))
+
+  // "Title (A1), G4 present" may say nothing of A1.
+  is_shared = not is_led and @has_any(last.start, last.end, ["and", "&"])
+  for at, member in series {
+    @read_list(member.places, is_lost, is_present and (is_shared or at == series.size - 1))
+  }
 }
 
 fn Reader.follows_lack_word(self, member: Member) -> Bool {
