@@ -880,3 +880,16 @@ test "a note after a citation's name and a colon is read as it is by itself" {
   expect flagged_words("{name}: H123{each(".", ";", "\n", "", ", Goff: H9.")}") == []
   expect flagged_words("First edition ({name}: H123), in calf. {name} H123 calls for a map.") == []
 }
+
+test "an end of a range may be in brackets, or be shortened" {
+  described = Description.read("Collation: A-F8 G4. pp. [i]-viii, [1]-96. Lacks pp. 93-6.")
+  expect described.page_labels[7..10] == ["viii", "[1]", "2"] and described.flags == []
+  expect described.is_missing == List.filled_by(52, leaf => leaf >= 50)
+  expect flagged("Collation: A-F8 G4. {each("pp. [1]-104.", "pp. 1-[104].")}") == []
+}
+
+test "advertisements at the end are pages" {
+  expect flagged("Collation: A-F8 G4. pp. 88, 16 ads.") == []
+  expect flagged("Collation: A-F8 G4. pp. 104, 16 ads.")
+    == ["The stated pages come to 120, which is 16 too many for 52 leaves (104 pages)."]
+}
