@@ -893,3 +893,55 @@ test "advertisements at the end are pages" {
   expect flagged("Collation: A-F8 G4. pp. 104, 16 ads.")
     == ["The stated pages come to 120, which is 16 too many for 52 leaves (104 pages)."]
 }
+
+type LeafNumber = Int where 1 <= it <= 60
+
+// Writes the far end with all of its digits, or leaves out some that the near end has too.
+fn shortened(first: Int, last: Int, dropped: Int) -> Text {
+  (near, far) = ("{first}", "{last}")
+  is_shared = near.size == far.size and dropped < far.size and near[..dropped] == far[..dropped]
+  if is_shared { far[dropped..] } else { far }
+}
+
+test "a range is the same pages however its ends are written" (a: LeafNumber, b: LeafNumber) {
+  (first, last) = (2 * min(a, b) - 1, 2 * max(a, b))
+  (near, far) = each(("#", "#"), ("[#]", "#"), ("#", "[#]"), ("[#]", "[#]"))
+  range = near.replace("#", "{first}") + "-" + far.replace("#", shortened(first, last, each(0..3)))
+
+  stated = Description.read("Collation: A{last - first + 1}. pp. {range}, {range}.")
+  labels = List.filled_by(last - first + 1, at => {
+    label = if at == 0 { near } else if first + at == last { far } else { "#" }
+    label.replace("#", "{first + at}")
+  })
+
+  expect stated.page_labels == labels + labels and stated.flags == []
+
+  pages = if range.count("[") == 2 { "[1-120]" } else { "1-120" }
+  lost = Description.read("A60. pp. {pages}. Lacks pp. {range}.")
+  expect lost.is_missing == List.filled_by(60, leaf => min(a, b) <= leaf + 1 <= max(a, b))
+  expect lost.flags == []
+}
+
+test "a range that still runs backward is flagged, and a spaced dash may only part two counts" {
+  expect flagged("{octavo} Tear to pp. 95-3.") == ["This range runs backward."]
+  expect flagged("A-F8 G4. pp. {each("96, [8] - 12 plates", "104 - [2] plates")}.") == []
+}
+
+test "advertisements count alike with or without parentheses" (last: NearlyRight) {
+  pages = each(
+    "pp. #, 8 @.",
+    "Pagination: # + viii @",
+    "pp. #, 1-8 @; 3 plates.",
+    "pp. #, 6 @, [2].",
+    "pp. #, 8 @, 3 plates.",
+  ).replace("#", "{last}")
+  word = each("ads", "adverts", "advertisements")
+  bare = Description.read("A-F8 G4. {pages.replace("@", word)}")
+  expect bare.page_labels
+    == Description.read("A-F8 G4. {pages.replace("@", "({word})")}").page_labels
+  expect bare.flags.is_empty() == (last == 96)
+}
+
+test "advertisements in a note, or counted by the leaf, aren't stated pages" {
+  expect flagged("A-F8 G4. {each("Pp. 103-4 ads. pp. 104.", "pp. 104, 2 ads leaves.")}") == []
+}
