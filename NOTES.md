@@ -34,6 +34,8 @@ These are flagged or refused, and cost only a rewording.
 - A repeated signature, an omitted letter that's named outright and an odd number of leaves above 1 are each flagged, but still unfolded. A note about a repeated signature is about its first group.
 - A book has at most 20,000 leaves, since it's unfolded at every key. Page numbers go up to 999,999, or cccxcix.
 - In the stated pages, `96` is pages 1 to 96, `[8]`, `(8)` and `[8 ads]` are each a count of unnumbered pages, and `[1-2]` is pages whose numbers aren't printed. A year in parentheses, a count of leaves or plates, and a remark such as `104 (2 torn)` aren't pages.
+- Either end of a range of pages may be in brackets, as a page whose number isn't printed: `[1]-104` is shown as [1], 2, 3 and so on. In a note, `pp. [1]-4` begins at page 1, even if the book also has unnumbered pages. A far end with fewer digits borrows the near end's leading ones, so 93-6 is 93-96.
+- `16 ads` after other runs is pages 1 to 16, as `16 (ads)` is. So is `16 adverts` or `16 advertisements`.
 - A range in a note is joined by a dash, "to" or "through", and its far end may be a bare number. A long or spaced dash parts two notes where each leaf has words of its own ("Lacks A1 - B2 torn").
 - The pages are those after "Pagination:", or else the first that stand by themselves or after a format ("8vo 96 pp."). A second statement is flagged if it comes to another number.
 - A note about a page number that occurs twice is about the first. If it's a loss, it's flagged too, and I'm asked for the leaf.

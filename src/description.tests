@@ -885,7 +885,8 @@ test "an end of a range may be in brackets, or be shortened" {
   described = Description.read("Collation: A-F8 G4. pp. [i]-viii, [1]-96. Lacks pp. 93-6.")
   expect described.page_labels[7..10] == ["viii", "[1]", "2"] and described.flags == []
   expect described.is_missing == List.filled_by(52, leaf => leaf >= 50)
-  expect flagged("Collation: A-F8 G4. {each("pp. [1]-104.", "pp. 1-[104].")}") == []
+  expect flagged("Collation: A-F8 G4. {each("pp. [1]-104.", "pp. 1-[104].", "pp. [1]-\n104.")}")
+    == []
 }
 
 test "advertisements at the end are pages" {

@@ -115,6 +115,16 @@ pub fn parse_page(word: Str) -> Page? {
   Page { number: try PageNumber.of(try word.to_int()), numerals: :arabic }
 }
 
+// A far end with fewer digits borrows the near end's leading ones, so 93-6 ends at 96.
+pub fn parse_far_end(near: Str, far: Str) -> Page? {
+  is_short = tokens.is_digits(near) and tokens.is_digits(far) and far.size < near.size
+  parse_page(if is_short { near[..near.size - far.size] + far } else { far })
+}
+
+pub fn is_in_brackets(tokens: Tokens, page: Int) -> Bool {
+  tokens.word(page - 1) == "[" and tokens.word(page + 1) == "]"
+}
+
 // Reads the statement that's labeled "Pagination:", or else the first that stands by itself, and
 // blanks out its numbers.
 pub fn extract(edit tokens: Tokens, edit flags: List<Flag>) -> Pagination? {
@@ -125,7 +135,7 @@ pub fn extract(edit tokens: Tokens, edit flags: List<Flag>) -> Pagination? {
     check_label(tokens, item, edit flags)
     blank_out(edit tokens, item)
     if item.to_run(span) is some(run) {
-      runs.push(run)
+      runs.append(item.split(run))
     } else {
       message = "Pages run upward in one kind of numeral, from 1 to at most 999,999."
       flags.push(Flag { span, message })
@@ -187,6 +197,9 @@ type Item {
   first: Text?,
   last: Text,
   is_bracketed: Bool,
+  // Whether one end has brackets of its own, as in [1]-104 or 1-[104].
+  hides_first: Bool = false,
+  hides_last: Bool = false,
   label_size: Int = 0,
   start: Int,
   end: Int,
@@ -202,7 +215,7 @@ fn Item.may_be_year(self) -> Bool {
 fn Item.leaves_bracket_open(self, tokens: Tokens) -> Bool { tokens.word(@end - 1) is "," | ";" }
 
 fn Item.to_run(self, span: Span) -> Run? {
-  last = try parse_page(@last)
+  last = try parse_far_end(@first else "", @last)
   first = if @first is some(word) { try parse_page(word) } else { Page { ..last, number: 1 } }
   if first.numerals != last.numerals or first.number > last.number { return none }
 
@@ -215,6 +228,23 @@ fn Item.to_run(self, span: Span) -> Run? {
   }
 
   Run { numbering, first: first.number, last: last.number, span }
+}
+
+// An end whose number isn't printed is a run by itself.
+fn Item.split(self, run: Run) -> List<Run> {
+  :printed(numerals) = run.numbering else return [run]
+  hidden = Run { ..run, numbering: :inferred(numerals) }
+  if run.first == run.last {
+    return [if @hides_first or @hides_last { hidden } else { run }]
+  }
+
+  first = if @hides_first { run.first + 1 } else { run.first }
+  last = if @hides_last { run.last - 1 } else { run.last }
+  var runs = List<Run>()
+  if @hides_first { runs.push(Run { ..hidden, last: run.first }) }
+  if first <= last { runs.push(Run { ..run, first, last }) }
+  if @hides_last { runs.push(Run { ..hidden, first: run.last }) }
+  runs
 }
 
 fn find_labeled(tokens: Tokens) -> List<Item>? {
@@ -258,8 +288,17 @@ fn is_statement(tokens: Tokens, items: [Item]) -> Bool {
 
   lead = if tokens.word(before) == "(" { before - 1 } else { before }
   is_in_note = tokens.is_word(lead) and not formula.formats.has(tokens.word(lead))
-  not is_in_note and may_follow_statement(tokens, if has_suffix { end + 1 } else { end })
+  ends_with_ads = items.size > 1 and are_ads(tokens, items[items.size - 1])
+  not is_in_note
+    and (ends_with_ads or may_follow_statement(tokens, if has_suffix { end + 1 } else { end }))
 }
+
+// "16 ads" is pages, as "16 (ads)" is, but "2 ads leaves" isn't.
+fn are_ads(tokens: Tokens, item: Item) -> Bool {
+  is_ad_word(tokens.word(item.end)) and tokens.word(item.end + 1) is not "leaf" | "leaves"
+}
+
+fn is_ad_word(word: Str) -> Bool { word is "ads" | "adverts" | "advertisements" }
 
 // The full stop of "96 p." isn't a token, so only a capital shows that a new sentence begins.
 fn may_follow_statement(tokens: Tokens, at: Int) -> Bool {
@@ -286,7 +325,8 @@ fn counts_something_else(tokens: Tokens, item: Item) -> Bool {
     return next is "leaf" | "leaves" | "plate" | "plates" | "folding" | "folded"
   }
 
-  item.first is none and next != "and" and not may_follow_statement(tokens, item.end)
+  is_pages = next == "and" or are_ads(tokens, item) or may_follow_statement(tokens, item.end)
+  item.first is none and not is_pages
 }
 
 fn read_items(tokens: Tokens, start: Int) -> List<Item> {
@@ -299,7 +339,8 @@ fn read_items(tokens: Tokens, start: Int) -> List<Item> {
   items
 }
 
-// Passes over an aside in parentheses and a comma, and over the "pp." of "92 pp., [2 ads]".
+// Passes over "ads" or an aside in parentheses, and a comma, and over the "pp." of "92 pp., [2
+// ads]".
 fn start_of_next(tokens: Tokens, item: Item) -> Int {
   if is_page_word(tokens.word(item.end)) {
     at = after_comma(tokens, item.end + 1)
@@ -313,7 +354,11 @@ fn start_of_next(tokens: Tokens, item: Item) -> Int {
   }
 
   if read_item(tokens, item.end, item) is not none { return item.end }
-  after_comma(tokens, tokens.after_parenthesis(item.end))
+  is_before_more = are_ads(tokens, item) and not item.is_bracketed
+  after_comma(
+    tokens,
+    if is_before_more { item.end + 1 } else { tokens.after_parenthesis(item.end) },
+  )
 }
 
 fn after_comma(tokens: Tokens, at: Int) -> Int {
@@ -324,18 +369,40 @@ fn read_item(tokens: Tokens, start: Int, previous: Item?) -> Item? {
   is_within_bracket = previous is some(item) and item.leaves_bracket_open(tokens)
   head = if tokens.word(start) is "[" | "(" { start + 1 } else { start }
   if not looks_like_page(tokens.word(head)) { return none }
+  if not is_within_bracket and read_hiding_range(tokens, start) is some(range) {
+    return corrected(tokens, range)
+  }
+
   is_range = tokens.word(head + 1) == "-" and looks_like_page(tokens.word(head + 2))
   tail = if is_range { head + 2 } else { head }
   first: Text? = if is_range { tokens.word(head) } else { none }
   plain = Item { first, last: tokens.word(tail), is_bracketed: false, start, end: tail + 1 }
-  if head == start and not is_within_bracket {
-    corrected = find_correction(tokens, tail + 1) else return plain
-    return Item { ..plain, last: tokens.word(corrected), end: corrected + 2 }
-  }
+  if head == start and not is_within_bracket { return corrected(tokens, plain) }
 
   label_size = try size_of_label(tokens, tail)
   item = Item { ..plain, is_bracketed: true, label_size, end: tail + label_size + 2 }
   if is_range and label_size > 0 or is_aside(tokens, item) { none } else { item }
+}
+
+// Reads [1]-104, 1-[104] or [1]-[104], but not "[8] - 12 plates".
+fn read_hiding_range(tokens: Tokens, start: Int) -> Item? {
+  hides_first = is_in_brackets(tokens, start + 1)
+  (head, dash) = if hides_first { (start + 1, start + 3) } else { (start, start + 1) }
+  hides_last = is_in_brackets(tokens, dash + 2)
+  (tail, end) = if hides_last { (dash + 2, dash + 4) } else { (dash + 1, dash + 2) }
+  is_range = tokens.word(dash) == "-"
+    and looks_like_page(tokens.word(head))
+    and looks_like_page(tokens.word(tail))
+    and (tokens.touches(dash) or may_follow_statement(tokens, end))
+  if not is_range or not hides_first and not hides_last { return none }
+
+  (first, last) = (tokens.word(head), tokens.word(tail))
+  Item { first, last, is_bracketed: false, hides_first, hides_last, start, end }
+}
+
+fn corrected(tokens: Tokens, take item: Item) -> Item {
+  at = find_correction(tokens, item.end) else return item
+  Item { ..item, last: tokens.word(at), end: at + 2 }
 }
 
 // Returns how many tokens come between a number and its closing bracket, or the comma before the
@@ -378,7 +445,7 @@ fn is_aside(tokens: Tokens, item: Item) -> Bool {
   is_listed = not looks_like_page(tokens.word(item.start - 1))
     and tokens.word(item.start - 1) is not "]" | ")"
     and not (is_page_word(tokens.word(item.start - 1)) and tokens.is_number(item.start - 2))
-  is_of_pages = label is "ads" | "adverts" | "advertisements" | "errata" | "blank" | "index"
+  is_of_pages = is_ad_word(label) or label is "errata" | "blank" | "index"
   item.may_be_year() or item.label_size > 0 and not is_listed and not is_of_pages
 }
 

@@ -401,19 +401,22 @@ fn read_group(tokens: Tokens, at: Int) -> (Signature, Int)? {
   if is_article { none } else { (try signature.parse(tokens.text(at)), at + 1) }
 }
 
+// In "pp. [1]-4", the first is page 1 of those numbered pages, and not of some unnumbered ones.
 fn read_pages(tokens: Tokens, start: Int) -> (Target, Int)? {
-  is_bracketed = tokens.word(start) == "["
-  head = if is_bracketed { start + 1 } else { start }
+  is_opened = tokens.word(start) == "["
+  head = if is_opened { start + 1 } else { start }
   if not pagination.looks_like_page(tokens.word(head)) { return none }
-  far: Int? = if tokens.word(head + 1) == "/" {
-    head + 2
-  } else {
-    start_of_far_end(tokens, head + 1)
-  }
+  mark = if is_opened and tokens.word(head + 1) == "]" { head + 2 } else { head + 1 }
+  far = if tokens.word(mark) == "/" { mark + 1 } else { start_of_far_end(tokens, mark) else head }
+  inner = if pagination.is_in_brackets(tokens, far + 1) { far + 1 } else { far }
+  tail = if pagination.looks_like_page(tokens.word(inner)) { inner } else { head }
 
-  tail = if far is some(at) and pagination.looks_like_page(tokens.word(at)) { at } else { head }
-  end = if is_bracketed and tokens.word(tail + 1) == "]" { tail + 2 } else { tail + 1 }
+  is_closed = tokens.word(tail + 1) == "]"
+    and (tail > far or is_opened and (tail == head or mark == head + 1))
+  end = if is_closed { tail + 2 } else { tail + 1 }
+  is_bracketed = is_opened and (is_closed or mark == head + 1)
   first = pagination.parse_page(tokens.word(head)) else return (:impossible, end)
-  last = pagination.parse_page(tokens.word(tail)) else return (:impossible, end)
+  last =
+    pagination.parse_far_end(tokens.word(head), tokens.word(tail)) else return (:impossible, end)
   (:pages(first, last, is_bracketed), end)
 }

@@ -24,7 +24,7 @@ pub fn runs_on(tokens: Tokens, at: Int) -> Bool {
   if last is "" | "\n" or next is "" | "\n" { return false }
 
   is_unfinished = match last {
-    "-" => tokens.touches(at - 1) and tokens.is_word(at - 2)
+    "-" => tokens.touches(at - 1) and (tokens.is_word(at - 2) or tokens.word(at - 2) == "]")
     ":" => tokens.word(at - 2) is "alphabet" | "collation" | "pagination" | "pages"
     "after" | "before" => tokens.word(at - 2) != "as"
     "leaf" | "leaves" => next is "inserted" | "tipped"
