@@ -130,7 +130,9 @@ fn compare(text: Str, said: Reading) -> Description {
   claim pictures.are_sound(result.pictures.sites, said.all_notes, result.book)
   claim every note in said.all_notes {
     pictures.is_loss_marked(note, result.pictures.sites, result.book, result.pages)
-      and pictures.is_unplaced_loss_checked(note, result.pictures.sites, result.book, result.flags)
+      and pictures.is_unplaced_loss_checked(
+        note, said.all_notes, result.pictures.sites, result.book, result.flags,
+      )
   }
 
   // No count of pictures is cut short by another.

@@ -61,17 +61,27 @@ pub spec fn is_loss_marked(note: Note, sites: [Site], book: Book, pages: Paginat
   }
 }
 
-// A loss with no place is flagged, unless it counts what other notes place. The frontispiece
-// needs no place.
-pub spec fn is_unplaced_loss_checked(note: Note, sites: [Site], book: Book, flags: [Flag]) -> Bool {
+// A loss with no place is flagged, unless it counts just what other notes mark as missing of its
+// kind. The frontispiece needs no place.
+pub spec fn is_unplaced_loss_checked(
+  note: Note,
+  notes: [Note],
+  sites: [Site],
+  book: Book,
+  flags: [Flag],
+) -> Bool {
   :picture(kind) = note.topic else return true
   if not note.is_missing or not note.places.is_empty() { return true }
   if kind is :frontispiece {
     book.leaves.is_empty() or any site in sites { site.kind == kind and site.missing >= 1 }
   } else {
     is_flagged(note.span, flags)
-      or note.count is some(count) and count <= sites.sum(site => max(site.missing, 0))
+      or note.count is some(count) and count == missing_of(kind, notes, sites)
   }
+}
+
+spec fn missing_of(kind: Picture, notes: [Note], sites: [Site]) -> Int {
+  sites.filter(site => counts_as(site, kind, notes)).sum(site => site.missing)
 }
 
 // Other pictures that are bound in count as plates once their kind has followed "including".
@@ -101,7 +111,7 @@ pub fn find(notes: [Note], book: Book, pages: Pagination?) -> (Pictures, List<Fl
   claim are_sound(result.0.sites, notes, book)
   claim every note in notes { is_loss_marked(note, result.0.sites, book, pages) }
   claim every note in notes {
-    is_unplaced_loss_checked(note, result.0.sites, book, result.1)
+    is_unplaced_loss_checked(note, notes, result.0.sites, book, result.1)
   }
 
   claim every note in notes { is_count_listed(note, notes, result.0) }
@@ -307,7 +317,7 @@ fn check_unplaced_losses(notes: [Note], sites: [Site]) -> List<Flag> {
         and note.topic is :picture(kind)
         and kind is not :frontispiece {
       is_flagged(note.span, result)
-        or note.count is some(count) and count <= sites.sum(site => max(site.missing, 0))
+        or note.count is some(count) and count == missing_of(kind, notes, sites)
     }
   }
 

@@ -261,3 +261,17 @@ test "a lost portrait that may be the frontispiece is asked about" {
   expect flagged(notes).size == 1 and flagged(notes)[0].starts_with("Is this the")
   expect flagged("Frontispiece. Lacks the portrait facing A1.") == []
 }
+
+test "a loss of plates isn't settled by a lost picture of another kind" {
+  notes = "Lacks the map facing B1. Lacks 1 plate."
+  expect rows(notes) == ["MISSING Map before B1"]
+  expect flagged(notes)
+    == [`Say where each missing plate belongs, as in "lacks the plate facing B2".`]
+}
+
+test "it is if the plates include that kind" {
+  kind = each("map", "folding table", "frontispiece")
+  notes = "Lacks the {kind} facing B1. Lacks 1 plate."
+  expect flagged("With 12 plates and a {kind}. {notes}").size == 1
+  expect flagged("With 12 plates, including a {kind}. {notes}") == []
+}
