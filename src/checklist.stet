@@ -186,6 +186,8 @@ fn rows_of(described: Description) -> List<Row> {
     if row is :plates(site) { described.pictures.sites.has(site) }
   }
 
+  claim every (kind, count) in described.pictures.unplaced { result.has(:unplaced(kind, count)) }
+
   var rows: List<Row> = [:titles]
   leaves = described.book.leaves
   plates = described.pictures.plates().group_by(site => site.slot)
@@ -224,7 +226,7 @@ fn rows_in_gap(plates: [Site], gap: Size, starts_group: Bool) -> List<Row> {
 }
 
 // What's missing has no box to tick, and all else has. If only some of the plates in a place are
-// missing, their title says so.
+// missing, their title says so. Several pictures are shown with their count.
 spec fn shows(cells: [Text], row: Row) -> Bool {
   match row {
     :titles | :blank => not cells.has("[ ]") and not cells.has("MISSING")
@@ -236,7 +238,9 @@ spec fn shows(cells: [Text], row: Row) -> Bool {
     :plates(site) => cells.size == 5
       and cells[0] == (if site.missing >= site.count { "MISSING" } else { "[ ]" })
       and (not (0 < site.missing < site.count) or cells[1].ends_with(", {site.missing} missing"))
-    :unplaced(..) => cells.size == 5 and cells[0] == "[ ]"
+      and (site.count == 1 or cells[1].starts_with(site.kind.counted(site.count)))
+    :unplaced(kind, count) =>
+      cells.size == 5 and cells[0] == "[ ]" and cells[1] == kind.counted(count)
   }
 }
 

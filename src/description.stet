@@ -135,9 +135,10 @@ fn compare(text: Str, said: Reading) -> Description {
       )
   }
 
-  // No count of pictures is cut short by another.
+  // No count of pictures is cut short by another, whether they're placed or not.
   claim every note in said.all_notes {
-    pictures.is_count_listed(note, said.all_notes, result.pictures)
+    pictures.is_placed(note, result.pictures.sites, result.book, result.pages)
+      and pictures.is_count_listed(note, said.all_notes, result.pictures)
   }
 
   // Whatever a word of loss may cover ends as a flag or a missing mark.

@@ -61,6 +61,24 @@ pub spec fn is_loss_marked(note: Note, sites: [Site], book: Book, pages: Paginat
   }
 }
 
+spec fn has_count(sites: [Site], kind: Picture, slot: Int, count: Int) -> Bool {
+  any site in sites {
+    site.kind == kind and site.slot == slot and site.count >= count
+  }
+}
+
+// Whether a note's plates are at each of its places that's in the book, missing or not. With one
+// place, its whole count is there.
+pub spec fn is_placed(note: Note, sites: [Site], book: Book, pages: Pagination?) -> Bool {
+  :picture(kind) = note.topic else return true
+  count = if note.places.size == 1 { max(note.count else 1, 1) } else { 1 }
+  kind is :illustration or every place in note.places {
+    if locate(place, book, pages) returns extent {
+      has_count(sites, kind, gap_beside(place, extent), count)
+    }
+  }
+}
+
 // A loss with no place is flagged, unless it counts just what other notes mark as missing of its
 // kind. The frontispiece needs no place.
 pub spec fn is_unplaced_loss_checked(
@@ -110,6 +128,7 @@ pub spec fn is_count_listed(note: Note, notes: [Note], found: Pictures) -> Bool 
 pub fn find(notes: [Note], book: Book, pages: Pagination?) -> (Pictures, List<Flag>) {
   claim are_sound(result.0.sites, notes, book)
   claim every note in notes { is_loss_marked(note, result.0.sites, book, pages) }
+  claim every note in notes { is_placed(note, result.0.sites, book, pages) }
   claim every note in notes {
     is_unplaced_loss_checked(note, notes, result.0.sites, book, result.1)
   }
@@ -131,6 +150,7 @@ pub fn find(notes: [Note], book: Book, pages: Pagination?) -> (Pictures, List<Fl
 
   flags = check_unplaced_losses(notes, sites) + flags
   prove every note in notes { is_loss_marked(note, sites, book, pages) }
+  prove every note in notes { is_placed(note, sites, book, pages) }
   sites.sort_by(site => site.slot)
   (Pictures { sites, unplaced }, flags)
 }
@@ -138,11 +158,13 @@ pub fn find(notes: [Note], book: Book, pages: Pagination?) -> (Pictures, List<Fl
 fn placed_sites(notes: [Note], book: Book, pages: Pagination?) -> (List<Site>, List<Flag>) {
   claim are_sound(result.0, notes, book)
   claim every note in notes { is_loss_marked(note, result.0, book, pages) }
+  claim every note in notes { is_placed(note, result.0, book, pages) }
 
   var sites = List<Site>(), flags = List<Flag>()
   for at, note in notes {
     invariant are_sound(sites, notes, book)
     invariant every done in notes[..at] { is_loss_marked(done, sites, book, pages) }
+    invariant every done in notes[..at] { is_placed(done, sites, book, pages) }
 
     merge_all(edit sites, sites_in(note, book, pages, edit flags))
   }
@@ -152,6 +174,7 @@ fn placed_sites(notes: [Note], book: Book, pages: Pagination?) -> (List<Site>, L
 
 // A frontispiece is at the front, unless some note has said where else it is.
 fn add_frontispiece(edit sites: List<Site>, notes: [Note]) {
+  claim keeps_counts(sites, old sites)
   claim every site in old sites { has_missing(sites, site.kind, site.slot, site.missing) }
   claim every site in sites {
     has_missing(old sites, site.kind, site.slot, site.missing)
@@ -186,7 +209,7 @@ fn site_for(note: Note, kind: Picture, slot: Size, leaf: Size, count: Int) -> Si
 
 fn sites_in(note: Note, book: Book, pages: Pagination?, edit flags: List<Flag>) -> List<Site> {
   claim are_sound(result, [note], book)
-  claim is_loss_marked(note, result, book, pages)
+  claim is_loss_marked(note, result, book, pages) and is_placed(note, result, book, pages)
 
   :picture(kind) = note.topic else return []
   var slots = Map<Size, Size>()
@@ -226,8 +249,13 @@ spec fn is_merged(sites: [Site], earlier: [Site], added: [Site]) -> Bool {
     }
 }
 
+spec fn keeps_counts(sites: [Site], merged: [Site]) -> Bool {
+  every site in merged { has_count(sites, site.kind, site.slot, site.count) }
+}
+
 fn merge_all(edit sites: List<Site>, added: [Site]) {
   claim is_merged(sites, old sites, added)
+  claim keeps_counts(sites, old sites) and keeps_counts(sites, added)
 
   for site in added { merge(edit sites, site) }
 }
@@ -235,6 +263,7 @@ fn merge_all(edit sites: List<Site>, added: [Site]) {
 // Two notes about one place are about the same pictures, so the larger count stands.
 fn merge(edit sites: List<Site>, take site: Site) {
   claim is_merged(sites, old sites, [site])
+  claim keeps_counts(sites, old sites) and keeps_counts(sites, [site])
 
   edit same = sites.first_where(other => other.kind == site.kind and other.slot == site.slot)
     else return sites.push(site)

@@ -275,3 +275,9 @@ test "it is if the plates include that kind" {
   expect flagged("With 12 plates and a {kind}. {notes}").size == 1
   expect flagged("With 12 plates, including a {kind}. {notes}") == []
 }
+
+test "two notes about one place give one row, with the larger count" {
+  notes =
+    each("Folding plate after G4. 3 plates after G4.", "3 plates after G4. Folding plate after G4.")
+  expect rows(notes) == ["[ ] 3 plates at the end"] and flagged(notes) == []
+}
