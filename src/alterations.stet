@@ -5,6 +5,7 @@ import ./flag { Flag, Span, is_flagged }
 import ./formula { max_leaves, too_many_leaves }
 import ./locate { NotInBook, gap_beside, locate, takes_in }
 import ./notes { Note }
+import ./pagination { Pagination }
 import ./places { Place, PlaceList }
 import ./tokens { Tokens }
 
@@ -107,6 +108,60 @@ pub spec fn is_carried_out(note: Note, before: Book, after: Book, flags: [Flag])
     }
 }
 
+// Whether a place names only leaves that the note asks for in one of its gaps.
+spec fn names_new_leaves(place: Place, note: Note, book: Book) -> Bool {
+  :leaves(first, last) = place.target else return false
+  first.signature == last.signature
+    and first.number == last.number
+    and last.extra <= max(note.count else 1, 1)
+    and any gap in 0..=book.leaves.size {
+      book.leaves.get(max(gap - 1, 0)) is some(beside)
+        and is_in_gap(Leaf { name: first, group: beside.group }, book.leaves, gap)
+        and note.places.any(other => is_site(other, book, gap))
+    }
+}
+
+// Whether `now` is the same note, or has become one about the leaves that it inserts.
+spec fn is_same_note(now: Note, note: Note, book: Book) -> Bool {
+  now == note
+    or note.topic is :insertion
+      and now.is_missing == note.is_missing
+      and every place in now.places { names_new_leaves(place, note, book) }
+}
+
+// Whether a note loses this leaf as one that it inserts. A leaf's name can't tell which group it's
+// in if a signature is repeated.
+pub spec fn is_lost_insertion(leaf: Leaf, notes: [Note], before: Book) -> Bool {
+  any note in notes {
+    note.is_missing
+      and note.topic is :insertion
+      and (note_asks_for(leaf, note, before) or not has_distinct_signatures(before))
+  }
+}
+
+spec fn has_distinct_signatures(book: Book) -> Bool {
+  every a, group in book.groups {
+    every b, other in book.groups { a == b or group.signature != other.signature }
+  }
+}
+
+// A range of new leaves takes in no other, since the leaves are in order.
+pub proof fn only_new_leaves_are_taken_in(before: Book, after: Book, pages: Pagination?) {
+  require before.groups == after.groups
+  claim every place: Place {
+    every note: Note {
+      every at, leaf in after.leaves {
+        if note.topic is :insertion
+            and has_distinct_signatures(before)
+            and names_new_leaves(place, note, before)
+            and takes_in(place, after, pages, at) {
+          note_asks_for(leaf, note, before)
+        }
+      }
+    }
+  }
+}
+
 // Inserts the leaves that the formula has, as in B8(B3+1), and those that the notes have. Each of
 // those notes becomes a note about its new leaves.
 pub fn insert(edit book: Book, in_formula: [Place], edit notes: List<Note>) -> List<Flag> {
@@ -117,9 +172,7 @@ pub fn insert(edit book: Book, in_formula: [Place], edit notes: List<Note>) -> L
   claim adds_only_what_is_asked(old book, book, in_formula, old notes)
   claim every note in old notes { is_carried_out(note, old book, book, result) }
   claim notes.size == (old notes).size
-  claim every at, note in old notes {
-    notes[at] == note or note.topic is :insertion and notes[at].is_missing == note.is_missing
-  }
+  claim every at, note in old notes { is_same_note(notes[at], note, old book) }
 
   (from_notes, problems) = requests_in_notes(notes, book)
   requests = requests_in_formula(in_formula, book) + from_notes
@@ -252,7 +305,7 @@ fn grant(requests: [Request], room: Int) -> (Map<Size, Int>, List<Flag>) {
 }
 
 fn about_new_leaves(note: Note, book: Book) -> Note {
-  claim result == note or note.topic is :insertion and result.is_missing == note.is_missing
+  claim is_same_note(result, note, book)
 
   if note.topic is not :insertion or note.places.is_empty() { return note }
   (sites, _) = find_sites(note.places, book)

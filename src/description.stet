@@ -102,12 +102,14 @@ fn compare(text: Str, said: Reading) -> Description {
     is_missing == result.mentions.any(mention => mention.is_missing and mention.extent.covers(leaf))
   }
 
-  // It is if a note names it, and not otherwise, apart from "lacks the leaf inserted after G4".
+  // It is if a note names it, and not otherwise, apart from the leaf that's inserted there in
+  // "lacks the leaf inserted after G4".
   claim every leaf, is_missing in result.is_missing {
     is_said =
       said.all_notes.any(note => condition.says_missing(note, result.book, result.pages, leaf))
     is_missing == is_said
-      or is_missing and said.all_notes.any(note => note.is_missing and note.topic is :insertion)
+      or is_missing
+        and alterations.is_lost_insertion(result.book.leaves[leaf], said.all_notes, uninserted)
   }
 
   // A note that says a missing leaf is there is flagged.
@@ -152,6 +154,7 @@ fn compare(text: Str, said: Reading) -> Description {
   var book = alterations.cancel(as_folded, said.canceled), all_notes = said.all_notes
   in_formula = named.filter(place => place.is_within(said.formula_span))
   insert_flags = alterations.insert(edit book, in_formula, edit all_notes)
+  proof alterations.only_new_leaves_are_taken_in(uninserted, book, pages)
 
   mentions = condition.all_mentions(all_notes, book, pages)
   is_missing = condition.missing_leaves(mentions, book.leaves.size)

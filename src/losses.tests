@@ -538,3 +538,9 @@ test "a missing leaf may be there in part, in facsimile or in other copies" {
   )
   expect describe("Lacks G4. {sentence}").flags == []
 }
+
+test "losing inserted leaves marks only those leaves" {
+  described = describe("Lacks the leaves inserted after B1 and C1.")
+  expect described.book.leaves.size == 54 and described.flags == []
+  expect lost_leaves(described) == ["B1+1", "C1+1"]
+}
