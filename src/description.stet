@@ -154,7 +154,15 @@ fn compare(text: Str, said: Reading) -> Description {
   var book = alterations.cancel(as_folded, said.canceled), all_notes = said.all_notes
   in_formula = named.filter(place => place.is_within(said.formula_span))
   insert_flags = alterations.insert(edit book, in_formula, edit all_notes)
-  proof alterations.only_new_leaves_are_taken_in(uninserted, book, pages)
+  prove every at, note in said.all_notes {
+    every position, leaf in book.leaves {
+      if condition.says_missing(all_notes[at], book, pages, position) {
+        all_notes[at] == note or alterations.is_lost_insertion(leaf, said.all_notes, uninserted)
+      }
+    }
+  } by {
+    alterations.only_new_leaves_are_taken_in(uninserted, book, pages)
+  }
 
   mentions = condition.all_mentions(all_notes, book, pages)
   is_missing = condition.missing_leaves(mentions, book.leaves.size)

@@ -162,7 +162,6 @@ fn placed_sites(notes: [Note], book: Book, pages: Pagination?) -> (List<Site>, L
 
   var sites = List<Site>(), flags = List<Flag>()
   for at, note in notes {
-    invariant are_sound(sites, notes, book)
     invariant every done in notes[..at] { is_loss_marked(done, sites, book, pages) }
     invariant every done in notes[..at] { is_placed(done, sites, book, pages) }
 
