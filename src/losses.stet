@@ -493,8 +493,12 @@ fn Search.lead_start(self, subject: Subject) -> Int {
 }
 
 fn Search.has_words_after(self, subject: Subject) -> Bool {
-  after = @tokens.after_parenthesis(subject.end)
-  @tokens.is_word(after) and not @is_link(after)
+  @says_more(@tokens.after_parenthesis(subject.end))
+}
+
+// Whether the word here begins to say something of what comes before it.
+fn Search.says_more(self, at: Int) -> Bool {
+  @tokens.is_word(at) and not @is_link(at) and @tokens.word(at) != "or"
 }
 
 // Whether its phrase begins as "with a frontispiece and 12 plates" does.
@@ -526,6 +530,5 @@ fn Search.is_echo(self, subject: Subject) -> Bool {
   if @tokens.word(after) is "is" | "are" { after += 1 }
   is_echo_after = @tokens.word(after) is "too" | "also" | "likewise"
   if is_echo_after { after += 1 }
-  is_finished = not @tokens.is_word(after) or @is_link(after) or @tokens.word(after) == "or"
-  (is_echo_before or is_echo_after) and is_finished
+  (is_echo_before or is_echo_after) and not @says_more(after)
 }

@@ -451,7 +451,11 @@ test "however a loss gives a choice of leaves, none is marked and there's a flag
   expect lost_leaves(described).all(leaf => leaf == "B2") and described.flags != []
 }
 
-test "nor is a choice of groups, pages or plates" {
+test "a choice that's only likened to a loss is asked about" {
+  expect describe("B2 is missing, as is {each("", "the register, ")}A1 or perhaps F2.").flags != []
+}
+
+test "a choice of groups, pages or plates is flagged, and isn't marked" {
   choice = each(
     "A1 or 2",
     "either B2.7 or B3.6",
