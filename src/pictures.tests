@@ -281,3 +281,8 @@ test "two notes about one place give one row, with the larger count" {
     each("Folding plate after G4. 3 plates after G4.", "3 plates after G4. Folding plate after G4.")
   expect rows(notes) == ["[ ] 3 plates at the end"] and flagged(notes) == []
 }
+
+test "a count after its noun, or of frontispieces, is flagged" {
+  expect flagged(each("Plates: 12.", "Maps: three.", "With 2 engraved frontispieces.")).size == 1
+  expect flagged("With 12 plates. Plates: 3 foxed. Frontispieces offset.") == []
+}
