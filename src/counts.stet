@@ -10,7 +10,7 @@ fn Reader.count_before(edit self, noun: Int) -> Count? {
   if @unread_count(noun) is some(start) {
     @flags.push(Flag {
       span: @tokens.span(start, noun + 1),
-      message: `Write the whole count in digits, next to its noun, as in "24 plates".`,
+      message: `Write the whole count in digits, just before its noun, as in "24 plates".`,
     })
   }
 
@@ -50,12 +50,14 @@ const large_number_words = [
 ]
 
 // Returns where a count of plates or the like begins, if `find_count` misses some or all of it, as
-// it does in "twenty-four plates", "12 large, folding plates" and "3 other plates".
+// it does in "twenty-four plates", "12 large, folding plates", "3 other plates" and "plates: 12".
 fn Reader.unread_count(self, noun: Int) -> Int? {
   some(:picture(kind)) = topic_at(@tokens, noun) else return none
   if kind is :illustration or not @tokens.word(noun).ends_with("s") { return none }
   if @find_count(noun) is some(at) { return @start_of_longer_number(at) }
   if @tells_of_condition(noun, noun + 1) { return none }
+  is_after = @tokens.word(noun + 1) == ":" and @number_at(noun + 2) is not none
+  if is_after and not @is_prose(noun + 3) { return noun }
 
   for at in reverse noun - longest_phrase..noun {
     (before, word) = (@tokens.word(at - 1), @tokens.word(at))
@@ -95,6 +97,16 @@ fn Reader.start_of_longer_number(self, at: Int) -> Int? {
     first
   } else {
     none
+  }
+}
+
+// A note tells of only one frontispiece.
+fn Reader.check_frontispieces(edit self, noun: Int) {
+  if @tokens.word(noun) == "frontispieces" and @find_count(noun) is some(count) {
+    @flags.push(Flag {
+      span: @tokens.span(count, noun + 1),
+      message: `Place each by itself, as in "frontispiece facing A1".`,
+    })
   }
 }
 

@@ -257,6 +257,7 @@ fn Reader.read_unplaced_noun(edit self, at: Int) {
     @subjects.push(Subject { topic: :leaf, places: [], is_settled: false, start: at, end: at + 1 })
   }
 
+  @check_frontispieces(at)
   topic = topic_at(@tokens, at) else return
   if @is_adjective_here(at) { return }
   if @share_at(at) is some(share) { return @read_share(topic, share) }
