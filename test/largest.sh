@@ -29,3 +29,18 @@ status=0
 timeout 5 "$PROGRAM" book.txt --checklist > checklist.txt || status=$?
 test "$status" = 1
 test "$(grep -c 'Is B2 missing' checklist.txt)" = 3000
+
+# So are thousands of choices, counts and contradictions in the largest book.
+{
+  echo "A-108Z8 109A-109Q8, pp. [1]-[40000]. Lacks 108Zviij. With 12 folding tables."
+  printf 'Lacks '
+  for _ in $(seq 1000); do printf 'Bii or '; done
+  echo "Biii."
+  for _ in $(seq 1000); do echo "108Z8 is present. 3 folding tables."; done
+} > book.txt
+status=0
+timeout 20 "$PROGRAM" book.txt --checklist > checklist.txt || status=$?
+test "$status" = 1
+test "$(grep -c '^MISSING' checklist.txt)" = 1
+test "$(grep -c '^!' checklist.txt)" = 2001
+grep -Eq '109Q8 +39999 +\[40000\]$' checklist.txt
