@@ -2,18 +2,8 @@
 
 ## Open questions
 These give no flag today, so a wrong checklist could go unnoticed.
-1. Should a note about a leaf be checked when the leaf is written as `Hiii`, `H 4`, `signature H`, `f. 99` or `leaf 99`, or follows a name such as "Adams:"? Today it isn't, though most of those are asked about when they're lost. The alternative is to read them, and take more ordinary words for leaves.
-2. Should every loss that names nothing the program knows be asked about? Today "Lacks the register" isn't, so that "Lacks the box" isn't either. Nor is a loss with no word of loss, such as "Complete but for G4" or "No G4".
-3. Should pages within a sentence ("It has 90 pp."), a count of leaves ("50 leaves", "ff. 50") and a bare last run ("pp. 104, 16 ads") be checked against the formula? Today none is.
-4. Should notes that contradict each other be flagged? Today "12 plates. 10 plates." is 12, and "Lacks G4. G4 is present." and "Lacks A1 or A2" mark every leaf that they name.
-5. Should "Portrait facing A1" or "Folding table facing B1" get a row? Today only plates, maps, engravings and a frontispiece do, and these are a note on the leaf.
-6. Should printing ask before it replaces a checklist? Today vol1/book.txt and vol2/book.txt both print to book.checklist.txt.
-
-These are flagged or refused, and cost only a rewording.
-
-7. Should `pp. [1]-96`, `pp. 95-6` and `pp. 1,104` be read as a dealer means them? Today they're misread, and flagged for that.
-8. Should a link in the working folder to a file outside it be opened? Today it's refused, and the file has to be named by its own path.
-9. Should Ctrl-C and Ctrl-Q work while a dialog is open? Today Esc has to come first.
+1. Should "104 pp., 16 ads" count the advertisements? Today it doesn't, since "104 pp., 16 (ads)" doesn't. "pp. 104, 16 ads" and "104 pp., [16 ads]" do.
+2. Should "Neither A1 nor A2 is missing" be understood? Today it marks A2 as missing.
 
 ## Rules that must always hold
 1. Every leaf accounts for exactly two pages, numbered or not, and stated pages that don't come to that are flagged.
@@ -22,6 +12,7 @@ These are flagged or refused, and cost only a rewording.
 4. The checklist has every leaf once, in the book's order, and never has me tick off a leaf that I said is missing.
 5. A leaf or plate that a note's word of loss may cover is marked as missing or flagged, and never just given a box.
 6. What I typed is never lost without my being asked.
+7. The checklist never lists fewer plates than a count of mine says the book has, unless something is flagged.
 
 ## Other rules
 - A line break ends a note, unless the sentence plainly goes on: after a comma, a hyphen, a count, or a word such as "the", "facing" or "pp.", or before one such as "and" or "after".
@@ -33,14 +24,14 @@ These are flagged or refused, and cost only a rewording.
 - Aa, AA and 2A are the same signature, and are shown as 2A. Small letters are a series of their own.
 - A repeated signature, an omitted letter that's named outright and an odd number of leaves above 1 are each flagged, but still unfolded. A note about a repeated signature is about its first group.
 - A book has at most 20,000 leaves, since it's unfolded at every key. Page numbers go up to 999,999, or cccxcix.
-- In the stated pages, `96` is pages 1 to 96, `[8]`, `(8)` and `[8 ads]` are each a count of unnumbered pages, and `[1-2]` is pages whose numbers aren't printed. A year in parentheses, a count of leaves or plates, and a remark such as `104 (2 torn)` aren't pages.
+- In the stated pages, `96` is pages 1 to 96, `[8]`, `(8)` and `[8 ads]` are each a count of unnumbered pages, and `[1-2]` is pages whose numbers aren't printed. A year in parentheses, a count of leaves or plates, and a remark such as `104 (2 torn)` aren't pages. `1,104` is two runs, so I write 1104.
 - Either end of a range of pages may be in brackets, as a page whose number isn't printed: `[1]-104` is shown as [1], 2, 3 and so on. In a note, `pp. [1]-4` begins at page 1, even if the book also has unnumbered pages. A far end with fewer digits borrows the near end's leading ones, so 93-6 is 93-96.
 - `16 ads` after other runs is pages 1 to 16, as `16 (ads)` is. So is `16 adverts` or `16 advertisements`.
 - A range in a note is joined by a dash, "to" or "through", and its far end may be a bare number. A long or spaced dash parts two notes where each leaf has words of its own ("Lacks A1 - B2 torn").
 - The pages are those after "Pagination:", or else the first that stand by themselves or after a format ("8vo 96 pp."). A second statement is flagged if it comes to another number.
 - A note about a page number that occurs twice is about the first. If it's a loss, it's flagged too, and I'm asked for the leaf.
 - Any word that's shaped like a leaf is taken for one, so "A4 paper" is checked too. The exceptions are a size such as 20x13 cm, and a word after Wing, ESTC, STC, ISTC, Goff, Adams, VD16, shelfmark or ref. With a colon between them, that word is a citation only if its note ends there, or a closing parenthesis or another citation follows.
-- A leaf's number is in digits, as in G4, G₄ or G[4], or is a small roman number of two letters or more, as in Biii, Biij, Civ or Aaii. So "Fix" and "Eli" are leaves, but "Six" is a count, except at the end of a note such as "Tear to Six". A list or a range of such leaves may go on with bare roman numbers ("Bii-v"). Bi and Bv aren't leaves.
+- A leaf's number is in digits, as in G4, G₄ or G[4], or is a small roman number of two letters or more, as in Biii, Biij, Civ or Aaii. So "Fix" and "Eli" are leaves, but "Six" is a count, except at the end of a note such as "Tear to Six". A list or a range of such leaves may go on with bare roman numbers ("Bii-v"). Bi and Bv aren't leaves, and nor is "H 4" by itself.
 - "Signature H" means "sig. H".
 - A missing leaf or plate has to be named or placed, and a count of them has to agree. Losing one side of a leaf is flagged, and so is "complete" when anything is missing.
 - A loss that's left open ("Lacks G2 to end", "Lacks B2 and its conjugate") or has an exception ("Lacks gathering C except C1") is flagged, and I'm asked to name just its leaves.
@@ -57,11 +48,13 @@ These are flagged or refused, and cost only a rewording.
 - "Between pp. 10-11" is the gap between those two. "Plates facing B1-3" is flagged, since it doesn't say how many face each leaf.
 - An inserted leaf is flagged if no note places one. It's placed by a folded leaf and not by a page. It's named for the leaf before it, as B3+1 is, or A0+1 at the very front. A slip, a letter, a ticket or a stain isn't a leaf.
 - A portrait, a table, a plan or a chart follows the rules for maps, as a kind of its own, where it's called folding or placed by "facing", "opposite" or "to face". Anywhere else it's taken for part of a leaf, so say "folding" or "facing" in each note about it. One that's the subject of another picture, as in "frontispiece portrait" or "2 plates of plans", adds no row.
-- Plates, maps and illustrations are counted separately, each by the largest count that gives no place and isn't a loss. A smaller one is flagged, unless it follows "including" or tells of their condition ("3 plates foxed", "Tear to 2 plates"). Being colored or present isn't a condition. With no number, "a map" is one. They needn't be placed, but if some are, all must be. A frontispiece is one of the plates only after "including".
+- Each kind of picture is counted separately, by the largest count that gives no place and isn't a loss. A smaller one is flagged, unless it follows "including" or tells of their condition ("3 plates foxed", "Tear to 2 plates"). Being colored or present isn't a condition. With no number, "a map" is one. They needn't be placed, but if some are, all must be. A frontispiece is one of the plates only after "including".
 - A count of plates or maps is in digits, or is a word up to twenty. One such as "forty-two", "XII" or "1,200" is flagged, and so is one that's parted from its noun, as in "12 large, folding plates", "3 other plates" or "Plates: 12". "2 frontispieces" is flagged, and I place each by itself.
 - Maps that follow "including" get no row of their own, if there are at least as many plates, or pictures of another kind that are bound in, to hold them.
 - "11 (of 12) plates" is 12 with one missing, but "2 of the 12 plates foxed" loses none. A plate's number, as in "lacks plate 7", doesn't say where it belongs.
 - An illustration on a missing leaf is flagged.
 - A note is quoted with both of a pair of parentheses, or neither. One that I typed without its partner is left out.
-- Saving asks first if something else has changed the file. After a save that fails or is called off, the text counts as unsaved until one succeeds, even if I undo my changes. Printing replaces the last checklist without asking.
+- Saving asks first if something else has changed the file. After a save that fails or is called off, the text counts as unsaved until one succeeds, even if I undo my changes. Printing replaces the last checklist without asking, even if another folder's description of the same name printed it.
+- A link in the working folder to a file outside it is refused, so I name that file by its own path.
+- Esc has to close a dialog before Ctrl-C or Ctrl-Q works.
 - If a signal or a lost terminal ends the editor, unsaved text goes to a new NAME.unsaved-N.txt in the working folder, or failing that to standard error.

@@ -41,11 +41,11 @@ A description is plain text. These parts of it are understood, and are colored t
 | Formula | `A-F8 G4`, `Collation: pi2 *4 [A]⁴ B-2C^8`, `A-M8/4` for sizes by turns, `²A-D8` for a second series |
 | As issued | `G4(-G4)` was cut out of every copy, `B8(±B2)` was replaced, and `B8(B3+1)` has an extra leaf |
 | Alphabet | `Alphabet: omits J, U, W.`, which is the default, or `Alphabet: omits none.` |
-| Pages | `pp. [8], viii, 96`, `(8), 96pp.`, `pp. xii, 90, [1, blank], [1 errata]`, `Pagination: [1-2] 3-96`, `pp. 96 [i.e. 98]` |
-| Missing | `Lacks 3 leaves (A1, B2.7)`, `Lacks title (A1) and colophon (G4)`, `G4 missing`, `Lacks pp. 3-4`, `Lacks gathering C` |
+| Pages | `pp. [8], viii, 96`, `(8), 96pp.`, `pp. xii, 90, [1, blank], [1 errata]`, `Pagination: [1-2] 3-96`, `pp. 96 [i.e. 98]`, `pp. [i]-viii, [1]-96`, `pp. 88, 16 ads` |
+| Missing | `Lacks 3 leaves (A1, B2.7)`, `Lacks title (A1) and colophon (G4)`, `G4 missing`, `Lacks pp. 93-6`, `Lacks gathering C`, `Lacks Biij` |
 | Inserted | `Errata leaf inserted after G4`, `2 leaves inserted before B1` |
-| Pictures | `Frontispiece and 2 plates, facing B1 and p. 40`, `Map between pp. 10-11`, `Woodcuts on C2, C3v`, `Lacks the map facing D1`, `11 (of 12) plates`, `12 plates, one missing`, `Lacks plate 7` |
-| Other notes | `Tear to B2-4`, `stain from C2 to 5`, `gathering E browned`, and anything else that names a leaf, a group or a page |
+| Pictures | `Frontispiece and 2 plates, facing B1 and p. 40`, `Map between pp. 10-11`, `Portrait facing A1`, `2 folding tables`, `Woodcuts on C2, C3v`, `Lacks the map facing D1`, `11 (of 12) plates`, `12 plates, one missing`, `Lacks plate 7` |
+| Other notes | `Tear to B2-4`, `stain from C2 to 5`, `gathering E browned`, `signature D loose`, and anything else that names a leaf, a group or a page |
 
 Part one note from the next with a semicolon or a full stop. NOTES.md has the finer rules.
 
@@ -56,7 +56,12 @@ When a sentence has a word of loss, and it isn't clear whether that covers a lea
 
 The words are lack, lacks, lacked, lacking, want, wants, wanted, wanting, missing, without, minus, sans, absent, excised, removed, extracted, discarded, omitted, stolen, lost, gone, loss of, complete except, no longer present; cut, torn, ripped or taken with out or away; and not or never with present, here, bound or included.
 
-It's clear if the word is denied (`G4 not missing`), is about something less than a leaf (`Corner of B2 missing`), or the leaf has a note of its own (`Lacks A1; B2 torn`, `Lacks A1, with a tear to B2`). A loss that has none of the words, or calls the leaf something that the program doesn't know, isn't noticed, so see that a missing leaf turns magenta.
+It's clear if the word is denied (`G4 not missing`), is about something less than a leaf (`Corner of B2 missing`), or the leaf has a note of its own (`Lacks A1; B2 torn`, `Lacks A1, with a tear to B2`).
+
+### Limits
+- A loss that has none of those words (`No G4`), or calls the leaf something that the program doesn't know (`Lacks the register`), isn't noticed. So see that a missing leaf turns magenta.
+- Pages within a sentence (`It has 90 pp.`) aren't checked against the formula.
+- Nor are leaves that are counted or numbered (`ff. 50`, `50 leaves`, `f. 99`).
 
 ## What's proved
 The proofs begin with what the text was read as saying: its alphabet, the formula's terms, the stated pages, the places that it names, its notes, and the doubts about words of loss. They hold whatever those are. So they can't show that nothing in the text was overlooked.
@@ -74,13 +79,16 @@ The proofs begin with what the text was read as saying: its alphabet, the formul
 **Notes**
 - A leaf, a group, a page or an end of a range that's found in the text is flagged if the book doesn't contain it.
 - Every leaf that a note names as missing is marked so, whether it's named by itself, in a range, by its group or by a page. So is a plate, in each place that such a note gives. If the place isn't in the book, it's flagged instead.
-- No other leaf is marked as missing, unless a note loses an inserted leaf by its place, as "lacks the leaf inserted after G4" does.
+- No other leaf is marked as missing, apart from those that a note such as "lacks the leaf inserted after G4" inserts, in the places that it gives. For such a note, that isn't proved of a book with a repeated signature.
+- A note that says some leaves are there is flagged if any of them is marked as missing. That doesn't cover inserted leaves that it names by their place.
 - A loss is flagged if it names a page number that the book has twice.
-- A loss of leaves that gives no place is flagged, unless it counts just as many as are marked. So is a loss of plates or maps, unless it has a count and at least that many pictures, of any kind, are marked.
+- A loss of leaves that gives no place is flagged, unless it counts just as many as are marked. So is a loss of plates, maps or the like, unless it counts just as many of that kind as are marked. A kind that has followed "including" counts as plates too.
 - Each doubt about a word of loss ends as a flag, unless all the leaves that it names are marked as missing.
 
 **The checklist**
-- Its table has one row for each leaf, in order, with that leaf's name and its two pages. It has a row for each place where a plate is marked as missing.
+- Its table has one row for each leaf, in order, with that leaf's name and its two pages.
+- It has a row for each place in the book that a note gives for a plate, a map or the like, missing or not. If that's the note's only place, the row has at least the note's whole count.
+- It has rows for at least as many plates as any note counts without placing them or calling them lost. The same goes for each other kind of picture but the frontispiece and illustrations, unless that kind follows "including" somewhere.
 - A leaf's row says MISSING if the leaf is marked so, and otherwise has a box. A row of plates says MISSING if they all are, and if only some are, it has a box and says how many.
 - Whatever `--checklist` or Ctrl-P writes has that table, for the text in the file or in the editor. `--checklist` exits with 0 only if nothing is flagged.
 
@@ -93,10 +101,10 @@ The proofs begin with what the text was read as saying: its alphabet, the formul
 ## What's only tested
 - Reading the prose: finding the alphabet, the formula, the pages and the places in it, telling which are canceled, deciding what each note says and which leaves it covers, and finding what a word of loss may cover. So is writing the alphabet that you choose with F2 into the text.
 - That a sound description gets no flag. The proofs say what has to be flagged, and allow more.
-- That a plate which isn't missing gets its row, and its count.
+- That no more pictures are listed than the notes count, that a count is shared out among several places, and the rows for a frontispiece with no place and for maps and the like after "including".
 - Which group gets which size in `A-M8/4`, and that a book is flagged as too large only above 20,000 leaves.
-- How a leaf's name or a page's number is spelled, which gap is meant by "facing" or "between", and which leaves are marked by "lacks the leaf inserted after G4".
-- The other flags, such as counts that disagree or a sign in the formula that changes nothing, and the questions about `Lacks A1 (G4)` or a picture with two names. Illustrations, and the rows for pictures that have no place, are only tested too.
+- How a leaf's name or a page's number is spelled, which gap is meant by "facing" or "between", and that "lacks the leaf inserted after G4" marks its leaf.
+- The other flags, such as counts that disagree, a sign in the formula that changes nothing or a missing plate that's called present, and the questions about `Lacks A1 (G4)`, `Lacks A1 or A2` or a picture with two names. Illustrations are only tested too.
 - Where among the leaves a plate's row is, the notes on each row, the heading and the list of flags, and lining the cells up in columns.
 - The screen, the editing keys and undo, asking before someone else's change is overwritten, and that a saved file survives a failing disk or a power cut.
 
