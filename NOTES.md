@@ -1,18 +1,17 @@
 # Notes
 
 ## Open questions
-These give no flag today, so a wrong checklist could go unnoticed.
-1. Should "104 pp., 16 ads" count the advertisements? Today it doesn't, since "104 pp., 16 (ads)" doesn't. "pp. 104, 16 ads" and "104 pp., [16 ads]" do.
-2. Should "Neither A1 nor A2 is missing" be understood? Today it marks A2 as missing.
+None.
 
 ## Rules that must always hold
-1. Every leaf accounts for exactly two pages, numbered or not, and stated pages that don't come to that are flagged.
+1. Every leaf accounts for exactly two pages, numbered or not, and stated leaves and pages that together don't come to that are flagged.
 2. A letter range skips the letters that my alphabet omits, and no others.
-3. A note about a leaf that the formula doesn't contain is always flagged.
+3. A note about a leaf that the formula doesn't contain, or a leaf number that the book doesn't have, is always flagged.
 4. The checklist has every leaf once, in the book's order, and never has me tick off a leaf that I said is missing.
 5. A leaf or plate that a note's word of loss may cover is marked as missing or flagged, and never just given a box.
 6. What I typed is never lost without my being asked.
 7. The checklist never lists fewer plates than a count of mine says the book has, unless something is flagged.
+8. A leaf's number stands for both sides of one leaf, never for parts of two.
 
 ## Other rules
 - A line break ends a note, unless the sentence plainly goes on: after a comma, a hyphen, a count, or a word such as "the", "facing" or "pp.", or before one such as "and" or "after".
@@ -24,12 +23,18 @@ These give no flag today, so a wrong checklist could go unnoticed.
 - Aa, AA and 2A are the same signature, and are shown as 2A. Small letters are a series of their own.
 - A repeated signature, an omitted letter that's named outright and an odd number of leaves above 1 are each flagged, but still unfolded. A note about a repeated signature is about its first group.
 - A book has at most 20,000 leaves, since it's unfolded at every key. Page numbers go up to 999,999, or cccxcix.
-- In the stated pages, `96` is pages 1 to 96, `[8]`, `(8)` and `[8 ads]` are each a count of unnumbered pages, and `[1-2]` is pages whose numbers aren't printed. A year in parentheses, a count of leaves or plates, and a remark such as `104 (2 torn)` aren't pages. `1,104` is two runs, so I write 1104.
+- In the stated pages, `96` is pages 1 to 96, `[8]`, `(8)` and `[8 ads]` are each a count of unnumbered pages, and `[1-2]` is pages whose numbers aren't printed. A year in parentheses, a count of plates, and a remark such as `104 (2 torn)` aren't pages. `1,104` is two runs, so I write 1104.
 - Either end of a range of pages may be in brackets, as a page whose number isn't printed: `[1]-104` is shown as [1], 2, 3 and so on. In a note, `pp. [1]-4` begins at page 1, even if the book also has unnumbered pages. A far end with fewer digits borrows the near end's leading ones, so 93-6 is 93-96.
-- `16 ads` after other runs is pages 1 to 16, as `16 (ads)` is. So is `16 adverts` or `16 advertisements`.
+- `16 ads` after other runs is pages 1 to 16, as `16 (ads)` is, even after `104 pp.,`. So is `16 adverts` or `16 advertisements`.
 - A range in a note is joined by a dash, "to" or "through", and its far end may be a bare number. A long or spaced dash parts two notes where each leaf has words of its own ("Lacks A1 - B2 torn").
-- The pages are those after "Pagination:", or else the first that stand by themselves or after a format ("8vo 96 pp."). A second statement is flagged if it comes to another number.
-- A note about a page number that occurs twice is about the first. If it's a loss, it's flagged too, and I'm asked for the leaf.
+- Runs that are written as for pages count leaves after "ff.", "fols." or "Foliation:", or before "ff.", "leaves" or "leaf". A label before a run holds until the next label. One after a run covers that run, and earlier ones that have none.
+- An odd number of pages before a run of leaves is flagged. The side that's left over shows `?`, and the run starts on the next leaf.
+- "51 (of 52) leaves" and "51 leaves (of 52)" state 52, and count one as missing, which I have to name.
+- A statement of pages or leaves stands by itself or after a format ("8vo 96 pp."). One in another sentence or in parentheses is a second one, and is flagged if it comes to another total.
+- The book's numbers come from the statement after "Pagination:" or "Foliation:", or else the first. But a lone count of leaves ("52 leaves", "ff. [52]") gives way to any other statement.
+- A number after "f.", "ff.", "fo.", "fol.", "fols.", "folio", "leaf" or "leaves" names a leaf, wherever G4 would. "f. xv" is 15, so that side is "f. x verso".
+- Leaf numbers and page numbers are separate. But if the whole statement is one run of unnumbered leaves, f. 12 is its twelfth.
+- A note about a page's or a leaf's number that occurs twice is about the first. If it's a loss, it's flagged too, and I'm asked for the leaf.
 - Any word that's shaped like a leaf is taken for one, so "A4 paper" is checked too. The exceptions are a size such as 20x13 cm, and a word after Wing, ESTC, STC, ISTC, Goff, Adams, VD16, shelfmark or ref. With a colon between them, that word is a citation only if its note ends there, or a closing parenthesis or another citation follows.
 - A leaf's number is in digits, as in G4, G₄ or G[4], or is a small roman number of two letters or more, as in Biii, Biij, Civ or Aaii. So "Fix" and "Eli" are leaves, but "Six" is a count, except at the end of a note such as "Tear to Six". A list or a range of such leaves may go on with bare roman numbers ("Bii-v"). Bi and Bv aren't leaves, and nor is "H 4" by itself.
 - "Signature H" means "sig. H".
@@ -37,8 +42,9 @@ These give no flag today, so a wrong checklist could go unnoticed.
 - A loss that's left open ("Lacks G2 to end", "Lacks B2 and its conjugate") or has an exception ("Lacks gathering C except C1") is flagged, and I'm asked to name just its leaves.
 - A word of loss reaches past a semicolon or a line break only to a leaf of which nothing else is said ("Lacks A1; G4"), or back to what it stands for ("G4 is blank; it was cut out"). But it reaches the rest of a name that goes on in small letters, and the lines under a heading such as "Lacks:", as far as a blank one.
 - A word of loss reaches past the full stop of "fol.", "ff.", "i.e.", "St.", an initial and the like. After any other word that may be shortened ("Lacks ded. A2."), it reaches only a leaf of which nothing else is said.
-- Leaves that have only a name, such as the title, a portrait, "the last gathering", "f. 12" or "Gv", are asked about too. A leaf isn't asked about if another note says that it's missing.
+- Leaves that have only a name, such as the title, a portrait, "the last gathering" or "Gv", are asked about too. A leaf isn't asked about if another note says that it's missing.
 - A loss that gives a choice ("Lacks A1, A2 or A3") marks none of the choices, and I'm asked which. What's joined to them by "and" is still marked. "Without A1 or G4" is no choice, and loses both.
+- "Neither A1 nor A2 is missing" says that both are there.
 - A leaf or a plate that's marked as missing keeps its mark if a note calls it present or not missing, and that note is flagged. It isn't if it's about a stub, a facsimile or another copy.
 - A loss that may be only other copies' ("Some copies lack G4") is asked about, and not marked. "No frontispiece" adds no row.
 - Another leaf in parentheses after one that may be lost, as in "Lacks A1 (G4)", is asked about.
@@ -46,7 +52,7 @@ These give no flag today, so a wrong checklist could go unnoticed.
 - Where one place has several plates, a loss has to say how many. Where it has several inserted leaves, a loss has to count them all or name each, as G4+2.
 - A picture that may be a missing one by another name is asked about, as in "Map facing B1. Lacks the plate facing B1." or "Frontispiece (A1). Lacks the frontispiece." So is a portrait frontispiece that's also called just a portrait. If they're two, place the missing one in a note of its own as well.
 - "Between pp. 10-11" is the gap between those two. "Plates facing B1-3" is flagged, since it doesn't say how many face each leaf.
-- An inserted leaf is flagged if no note places one. It's placed by a folded leaf and not by a page. It's named for the leaf before it, as B3+1 is, or A0+1 at the very front. A slip, a letter, a ticket or a stain isn't a leaf.
+- An inserted leaf is flagged if no note places one. It's placed by a folded leaf's signature and not by a page's or a leaf's number, and it takes the next number. It's named for the leaf before it, as B3+1 is, or A0+1 at the very front. A slip, a letter, a ticket or a stain isn't a leaf.
 - A portrait, a table, a plan or a chart follows the rules for maps, as a kind of its own, where it's called folding or placed by "facing", "opposite" or "to face". Anywhere else it's taken for part of a leaf, so say "folding" or "facing" in each note about it. One that's the subject of another picture, as in "frontispiece portrait" or "2 plates of plans", adds no row.
 - Each kind of picture is counted separately, by the largest count that gives no place and isn't a loss. A smaller one is flagged, unless it follows "including" or tells of their condition ("3 plates foxed", "Tear to 2 plates"). Being colored or present isn't a condition. With no number, "a map" is one. They needn't be placed, but if some are, all must be. A frontispiece is one of the plates only after "including".
 - A count of plates or maps is in digits, or is a word up to twenty. One such as "forty-two", "XII" or "1,200" is flagged, and so is one that's parted from its noun, as in "12 large, folding plates", "3 other plates" or "Plates: 12". "2 frontispieces" is flagged, and I place each by itself.
