@@ -895,6 +895,12 @@ test "advertisements at the end are pages" {
     == ["The stated pages come to 120, which is 16 too many for 52 leaves (104 pages)."]
 }
 
+test "advertisements count after \"pp.\" too, but not in the next sentence" {
+  expect flagged("Collation: A-F8 G4. {each("88 pp., 16 ads.", "104 pp. 16 ads.")}") == []
+  expect flagged("Collation: A-F8 G4. 104 pp., 16 {each("ads", "(ads)")}.")
+    == ["The stated pages come to 120, which is 16 too many for 52 leaves (104 pages)."]
+}
+
 type LeafNumber = Int where 1 <= it <= 60
 
 // Writes the far end with all of its digits, or leaves out some that the near end has too.
@@ -935,6 +941,9 @@ test "advertisements count alike with or without parentheses" (last: NearlyRight
     "pp. #, 1-8 @; 3 plates.",
     "pp. #, 6 @, [2].",
     "pp. #, 8 @, 3 plates.",
+    "# pp., 8 @.",
+    "#pp. + viii @; 3 plates.",
+    "# pp., 6 @, [2].",
   ).replace("#", "{last}")
   word = each("ads", "adverts", "advertisements")
   bare = Description.read("A-F8 G4. {pages.replace("@", word)}")

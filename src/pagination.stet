@@ -340,16 +340,13 @@ fn read_items(tokens: Tokens, start: Int) -> List<Item> {
 }
 
 // Passes over "ads" or an aside in parentheses, and a comma, and over the "pp." of "92 pp., [2
-// ads]".
+// ads]" and "88 pp., 16 ads".
 fn start_of_next(tokens: Tokens, item: Item) -> Int {
   if is_page_word(tokens.word(item.end)) {
     at = after_comma(tokens, item.end + 1)
     goes_on = read_item(tokens, at, item) is some(next)
-      and next.is_count()
       and not next.may_be_year()
-      and not tokens.is_word(
-        if is_page_word(tokens.word(next.end)) { next.end + 1 } else { next.end }
-      )
+      and (is_bare_count(tokens, next) or at > item.end + 1 and is_called_ads(tokens, next))
     return if goes_on { at } else { item.end }
   }
 
@@ -359,6 +356,15 @@ fn start_of_next(tokens: Tokens, item: Item) -> Int {
     tokens,
     if is_before_more { item.end + 1 } else { tokens.after_parenthesis(item.end) },
   )
+}
+
+fn is_bare_count(tokens: Tokens, item: Item) -> Bool {
+  after = if is_page_word(tokens.word(item.end)) { item.end + 1 } else { item.end }
+  item.is_count() and not tokens.is_word(after)
+}
+
+fn is_called_ads(tokens: Tokens, item: Item) -> Bool {
+  are_ads(tokens, item) or tokens.word(item.end) == "(" and is_ad_word(tokens.word(item.end + 1))
 }
 
 fn after_comma(tokens: Tokens, at: Int) -> Int {
