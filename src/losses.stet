@@ -3,6 +3,7 @@
 // isn't understood is asked about, and not passed over.
 import ./alterations { has_minus }
 import ./flag { Span }
+import ./neither
 import ./places { Place }
 import ./tokens { Tokens }
 import ./wording { Topic, end_of_loss, is_less_than_a_leaf, is_preposition, lack_words, topic_at }
@@ -21,6 +22,8 @@ type Loss { start: Int, end: Int }
 type Search {
   tokens: read Tokens,
   formula: Span?,
+  // The tokens of what "neither" says is there.
+  spared: Set<Int>,
   subjects: List<Subject> = [],
   // For each token that names a subject or one of its places, which subject that is.
   owners: Map<Int, Size> = Map(),
@@ -30,7 +33,7 @@ type Search {
 type Doubts = Map<Span, Doubt>
 
 pub fn find_doubts(tokens: Tokens, subjects: [Subject], formula: Span?) -> List<Doubt> {
-  var search = Search { tokens, formula }
+  var search = Search { tokens, formula, spared: neither.find_spared(tokens) }
   for subject in subjects {
     if not search.is_only_a_name(subject) { search.add(subject) }
   }
@@ -301,6 +304,7 @@ fn Search.look_ahead(self, loss: Loss, edit doubts: Doubts) {
         reach is :phrase and @is_and(at) or (is_slight or reach is :phrase | :echo) and word == ","
       if stop is not none or ends_phrase { reach = :bare_leaf }
       if wording.turns_to_what_is_there(@tokens, at) { reach = :echo }
+      if word is "but" | "only" and neither.denies(@tokens, loss.start) { reach = :phrase }
       if word == "," { is_first = false }
     }
 
@@ -423,7 +427,7 @@ fn Search.ends_with_comma(self, subject: Subject) -> Bool {
 }
 
 fn Search.doubt(self, subject: Subject, places: [Place], loss: Loss, edit doubts: Doubts) {
-  if subject.is_settled { return }
+  if subject.is_settled or @spared.has(subject.end - 1) { return }
   word = @tokens.span(loss.start, loss.end)
   if subject.topic is :leaf and not places.is_empty() {
     for place in places {

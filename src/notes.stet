@@ -3,6 +3,7 @@ part choices, counts, open_ends, presence, series
 
 import ./flag { Flag, Span }
 import ./losses { Subject }
+import ./neither
 import ./pagination { PageNumber }
 import ./places { Place, PlaceList, side_of }
 import ./roman
@@ -85,6 +86,8 @@ type Reader {
   placed_nouns: Set<Int>,
   // Where each "or" is that gives a choice.
   choosing_ors: Set<Int>,
+  // The tokens of what "neither" says is there.
+  spared: Set<Int>,
   // For each note such as "lacks plate 7", the numbers that it gives.
   numbered_losses: Map<Size, List<Numbers>> = Map(),
 }
@@ -98,6 +101,7 @@ pub fn find(tokens: Tokens, lists: [PlaceList]) -> (List<Note>, List<Subject>, L
     place_ends,
     placed_nouns,
     choosing_ors: find_choosing_ors(tokens),
+    spared: neither.find_spared(tokens),
   }
 
   reader.read_lists(lists)
@@ -405,6 +409,7 @@ fn Reader.leads_with_lack(self, lead: Int, start: Int, has_own_words: Bool) -> B
 
 fn Reader.is_affirmed(self, lack: Int) -> Bool {
   @tokens.word(lack - 1) is not "not" | "no"
+    and not neither.denies(@tokens, lack)
     and not wording.is_of_other_copies(@tokens, lack, lack + 1)
 }
 
@@ -442,7 +447,10 @@ fn Reader.lack_word_after(self, end: Int) -> Int? {
     else => return none
   }
 
-  if wording.is_of_other_copies(@tokens, at, last + 1) { return none }
+  if wording.is_of_other_copies(@tokens, at, last + 1) or neither.denies(@tokens, at) {
+    return none
+  }
+
   if not @is_prose(last + 1) and @tokens.word(last + 1) != "blank" { last } else { none }
 }
 

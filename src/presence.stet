@@ -22,6 +22,7 @@ const words_before_present = [
 fn Reader.says_present(self, name: Int, end: Int) -> Bool {
   is_led = @tokens.word(name - 2) == "not" and lack_words.has(@tokens.word(name - 1))
   is_led
+    or @spared.has(end - 1)
     or @is_present_at(@tokens.after_parenthesis(end))
     or @tokens.word(end) == "(" and @is_present_at(end + 1)
 }

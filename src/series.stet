@@ -68,7 +68,8 @@ fn Reader.read_series(edit self, series: [Member]) {
   // "Title (A1), G4 present" may say nothing of A1.
   is_shared = not is_led and @has_any(last.start, last.end, ["and", "&"])
   for at, member in series {
-    @read_list(member.places, is_lost, is_present and (is_shared or at == series.size - 1))
+    is_there = is_present and (is_shared or at == series.size - 1)
+    @read_list(member.places, is_lost, is_there or @spared.has(member.end - 1))
   }
 }
 
