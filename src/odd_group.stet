@@ -1,4 +1,5 @@
 // Recognizes what's written as a group, but can't be unfolded, so that it can be flagged.
+import ./folios
 import ./formula
 import ./pagination
 import ./signature
@@ -74,6 +75,7 @@ fn may_follow_space(tokens: Tokens, at: Int) -> Bool {
 fn ends_marks(tokens: Tokens, at: Int, is_first: Bool) -> Bool {
   (before, word) = (tokens.word(at - 1), tokens.word(at))
   if word is "," | "." | ";" | "—" | "'" | "‘" | "\"" | "“" { return true }
+  if folios.is_short_label(word) { return true }
   if word == ":" { return before != ")" }
   if word.bytes.count(byte => byte.is_letter()) > 3 { return before != "[" }
   if formula.read_term(tokens, at)?.last is not none { return true }

@@ -107,6 +107,8 @@ pub fn looks_like_page(word: Str) -> Bool {
   tokens.is_digits(word) or roman.parse(word) is not none
 }
 
+pub fn is_year(word: Str) -> Bool { word.to_int() is some(number) and 1450 <= number <= 2100 }
+
 pub fn parse_page(word: Str) -> Page? {
   if roman.parse(word) is some(value) {
     return Page { number: try PageNumber.of(value), numerals: :roman }
@@ -207,9 +209,7 @@ type Item {
 
 fn Item.is_count(self) -> Bool { @is_bracketed and @first is none }
 
-fn Item.may_be_year(self) -> Bool {
-  @first is none and @last.to_int() is some(number) and 1450 <= number <= 2100
-}
+fn Item.may_be_year(self) -> Bool { @first is none and is_year(@last) }
 
 // In [1 blank, 2 ads], the first item ends with the comma.
 fn Item.leaves_bracket_open(self, tokens: Tokens) -> Bool { tokens.word(@end - 1) is "," | ";" }

@@ -83,6 +83,10 @@ pub fn labels_a_place(tokens: Tokens, at: Int) -> Bool {
     and (read_group(tokens, at + 1) is not none or read_leaf(tokens, at + 1, none) is not none)
 }
 
+pub fn names_signed_leaf(tokens: Tokens, at: Int) -> Bool {
+  read_leaf(tokens, at, none) is not none
+}
+
 // A bare number or letter is a place if one of these follows, as in "pp. 7, 3 torn".
 const words_after_place = [
   "and", "is", "are", "both", "blank", "lacking", "missing", "wanting", "torn", "loose", "stained",
@@ -261,7 +265,7 @@ fn is_something_else(tokens: Tokens, at: Int) -> Bool {
 }
 
 // After a colon, it has to end its note, as G4 doesn't in "bookplate of John Adams: G4 missing".
-fn is_citation(tokens: Tokens, at: Int) -> Bool {
+pub fn is_citation(tokens: Tokens, at: Int) -> Bool {
   if tokens.word(at - 1) != ":" { return citations.has(tokens.word(at - 1)) }
   ends_note = tokens.ends_sentence(at + 1)
     or tokens.word(at + 1) is ")" | "]"

@@ -1,6 +1,7 @@
 // Splits a description into words and punctuation, and remembers where each came from.
 import unicode
 import ./flag { Span }
+import ./folios
 import ./places
 import ./roman
 import ./signature
@@ -20,12 +21,24 @@ const abbreviations = [
 // A line break is a token only where it may end a note.
 pub fn Tokens.new(text: Str) -> Tokens {
   all = Tokens.with_every_line_break(text)
-  var items = List<Token>()
+  var items = List<Token>(), next = 0
   for at, token in all.items {
-    if token.word != "\n" or not wrapping.runs_on(all, at) { items.push(token) }
+    if at < next { continue }
+    if folios.find_number(all, at) is some(number) {
+      items.push(if folios.is_abbreviation(token.word) { all.with_full_stop(at) } else { token })
+      next = number
+    } else if token.word != "\n" or not wrapping.runs_on(all, at) {
+      items.push(token)
+    }
   }
 
   Tokens { items }
+}
+
+// It has the full stop even if she left it out, as in "ff 48".
+fn Tokens.with_full_stop(self, at: Int) -> Token {
+  span = @span(at, if @word(at + 1) == "." { at + 2 } else { at + 1 })
+  Token { text: "{@text(at)}.", word: "{@word(at)}.", span, is_word: true }
 }
 
 fn Tokens.with_every_line_break(text: Str) -> Tokens {
@@ -241,6 +254,9 @@ fn split(text: Str) -> Text { Tokens.new(text).items.map(token => token.text).jo
 
 expect split("[A]⁴ B–F8\r\npp. 8,\r\n96.") == "[|A^4|B|-|F8|\n|pp|8|,|96|."
 expect split("A⁸B⁴ ²A⁴ *B2* 2*3v χ1") == "A^8|B^4|^2A^4|*|B2|*|2*3v|χ1"
+expect split("f. 12, Ff.\n[3], leaf 4, f3, F.3") == "f.|12|,|Ff.|[|3|]|,|leaf|4|,|f3|,|F|.|3"
+expect split("48 ff. 3 maps; quire f. 2 plates") == "48|ff|.|3|maps|;|quire|f|.|2|plates"
+expect split("Fol. 30 cm, F. X. Kraus") == "Fol|.|30|cm|,|F|.|X|.|Kraus"
 expect split("[8]90pp. 2pp4, 96p. a-2p.") == "[|8|]|90|pp|2pp4|,|96|p|a|-|2p|."
 
 test "tokens are in order, and within the text" (text: Text) {

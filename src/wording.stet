@@ -1,5 +1,6 @@
 // The kinds of words that dealers use in their notes.
 import ./folding
+import ./folios
 import ./places { side_of }
 import ./tokens { Tokens }
 
@@ -65,6 +66,7 @@ pub fn is_unplaced_leaf(tokens: Tokens, at: Int) -> Bool {
   is_page = word == "page" and before is not "title" | "-"
   leaf_names.has(word) and topic_at(tokens, at) is none
     or is_foliated
+    or folios.is_short_label(word)
     or is_page
     or is_loosely_signed(tokens, at)
 }

@@ -1,4 +1,5 @@
 // Tells a line break that only wraps a sentence from one that ends a note.
+import ./folios
 import ./pagination
 import ./places
 import ./signature
@@ -56,7 +57,9 @@ fn is_within_count(tokens: Tokens, at: Int) -> Bool {
     word = tokens.word(earlier)
     if tokens.is_number(earlier) {
       before = tokens.word(earlier - 1)
-      return word.size <= 2 and not pagination.is_page_word(before) and before is not "," | "-"
+      label = if before == "." { earlier - 2 } else { earlier - 1 }
+      is_named = pagination.is_page_word(before) or folios.find_number(tokens, label) == earlier
+      return word.size <= 2 and not is_named and before is not "," | "-"
     }
 
     if wording.number_words.has(word) { return true }
