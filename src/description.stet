@@ -7,7 +7,7 @@ import ./flag { Flag, Span, is_flagged }
 import ./formula
 import ./locate { locate, names_absent_leaf, takes_in }
 import ./notes { Note }
-import ./pagination { Pagination, position_in }
+import ./pagination { Pagination, are_dealt_out, pages_in }
 import ./pictures { Pictures }
 import ./places { Place, PlaceList }
 import ./reading { Reading }
@@ -72,7 +72,7 @@ fn compare(text: Str, said: Reading) -> Description {
   claim result.places == said.named
   claim every place in said.canceled { is_checked(place, folded, none, result.flags) }
 
-  // So are stated pages that don't come to two for each leaf.
+  // So are stated pages and leaves that don't come to two pages for each leaf.
   claim if result.pages is some(stated) and not has_two_per_leaf(stated, result.book) {
     is_flagged(stated.span, result.flags)
   }
@@ -80,21 +80,12 @@ fn compare(text: Str, said: Reading) -> Description {
   // The stated pages are dealt out in order, for as long as they and the leaves both last.
   claim result.page_labels.size
     == if result.pages is some(stated) {
-      min(2 * result.book.leaves.size, stated.runs.sum(run => run.last - run.first + 1))
+      min(2 * result.book.leaves.size, pages_in(stated.runs))
     } else {
       0
     }
 
-  claim if result.pages is some(stated) {
-    every at, run in stated.runs {
-      every number in run.first..=run.last {
-        position = position_in(stated.runs, at, number)
-        if position < 2 * result.book.leaves.size {
-          result.page_labels[position] == run.label(number)
-        }
-      }
-    }
-  }
+  claim if result.pages is some(stated) { are_dealt_out(result.page_labels, stated.runs) }
 
   // A leaf is missing exactly if it's mentioned as missing.
   claim result.is_missing.size == result.book.leaves.size
@@ -209,7 +200,7 @@ pub fn Description.page_label(self, position: Size) -> Text {
 }
 
 spec fn has_two_per_leaf(stated: Pagination, book: Book) -> Bool {
-  stated.runs.sum(run => run.last - run.first + 1) == 2 * book.leaves.size
+  pages_in(stated.runs) == 2 * book.leaves.size
 }
 
 fn check_pages(book: Book, pages: Pagination?, missing_count: Size) -> List<Flag> {
@@ -220,11 +211,22 @@ fn check_pages(book: Book, pages: Pagination?, missing_count: Size) -> List<Flag
   excess = stated.page_count() - book.page_count()
   if excess == 0 { return [] }
 
-  difference = if excess > 0 { "{excess} too many" } else { "{-excess} too few" }
-  made = "{count_leaves(book.leaves.size)} ({book.page_count()} pages)"
-  message = "The stated pages come to {stated.page_count()}, which is {difference} for {made}."
-  hint = if excess == -2 * missing_count { " Count the pages of missing leaves too." } else { "" }
-  [Flag { span: stated.span, message: message + hint }]
+  var (message, hint) = if stated.has_only_leaves() {
+    total = count_leaves(stated.page_count() / 2)
+    made = "the formula's {book.leaves.size}"
+    ("The statement comes to {total}, which is {difference(excess / 2)} for {made}.", "the")
+  } else {
+    made = "{count_leaves(book.leaves.size)} ({book.page_count()} pages)"
+    total = stated.page_count()
+    ("The stated pages come to {total}, which is {difference(excess)} for {made}.", "the pages of")
+  }
+
+  if excess == -2 * missing_count { message.add(" Count {hint} missing leaves too.") }
+  [Flag { span: stated.span, message }]
+}
+
+fn difference(excess: Int) -> Text {
+  if excess > 0 { "{excess} too many" } else { "{-excess} too few" }
 }
 
 // A place is flagged if the book lacks a leaf that it names, or has no leaf that it takes in.

@@ -71,7 +71,7 @@ fn likelihood(tokens: Tokens, terms: [Term]) -> Int {
   if tokens.ends_sentence(before) and ends_formula(tokens, end) { 1 } else { 0 }
 }
 
-// Whether the sentence ends here, or goes on only to the pages.
+// Whether the sentence ends here, or goes on only to the pages or the leaves.
 fn ends_formula(tokens: Tokens, at: Int) -> Bool {
   if tokens.word(at) != "," { return tokens.ends_sentence(at) }
   var next = at + 1
@@ -79,7 +79,8 @@ fn ends_formula(tokens: Tokens, at: Int) -> Bool {
     next += 1
   }
 
-  tokens.word(next) is "pp" | "["
+  tokens.word(next) is "pp" | "[" | "ff." | "fols."
+    or tokens.word(next) is "ff" | "leaves" and next > at + 1
 }
 
 // Reads terms for as long as they follow one another, passing over any notes in parentheses.
@@ -290,7 +291,7 @@ pub fn expand(
 fn runs_into_prose(tokens: Tokens, last: Term) -> Bool {
   next = tokens.after_parenthesis(last.end)
   is_prose = tokens.is_word(next) and not tokens.is_number(next)
-  is_prose and not last.is_unmistakable and tokens.word(next) is not "pp" | "with"
+  is_prose and not last.is_unmistakable and tokens.word(next) is not "pp" | "ff." | "fols." | "with"
 }
 
 type Unusable { message: Text }

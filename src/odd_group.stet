@@ -106,7 +106,8 @@ fn end_of_unsized(tokens: Tokens, start: Int) -> Int? {
 // Whether what follows these marks could be the rest of the stated pages.
 fn is_before_pages(tokens: Tokens, end: Int, marks: Str) -> Bool {
   next = if tokens.word(end) is "," | "+" { end + 1 } else { end }
-  is_page = pagination.looks_like_page(tokens.word(next)) or tokens.word(next) is "[" | "(" | "pp"
+  is_page =
+    pagination.looks_like_page(tokens.word(next)) or tokens.word(next) is "[" | "(" | "pp" | "ff"
   is_page and marks.bytes.any(byte => byte.is_digit() or byte.is_letter())
 }
 

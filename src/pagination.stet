@@ -1,5 +1,9 @@
-// The stated pages, such as "pp. [8], viii, 96", and the number that they give each page.
+// The stated pages or leaves, such as "pp. [8], viii, 96" or "ff. [4], 48", and the number that
+// they give each page.
+part statements, stated_leaves
+
 import ./flag { Flag, Span }
+import ./folios
 import ./formula
 import ./tokens { Tokens }
 import ./places
@@ -9,6 +13,9 @@ import ./wording
 pub type PageNumber = Int where 1 <= it <= 999_999
 
 pub type Numerals = arabic | roman
+
+// What a run counts.
+pub type Unit = page | leaf
 
 // A number as it's printed on a page.
 pub data Page { number: PageNumber, numerals: Numerals }
@@ -25,47 +32,81 @@ Page is Shown {
 // `inferred` pages have numbers that aren't printed, as in [1-2].
 pub type Numbering = unnumbered | printed(Numerals) | inferred(Numerals)
 
-// Pages that follow one another. Unnumbered ones are counted from 1.
-pub data Run { numbering: Numbering, first: PageNumber, last: PageNumber, span: Span }
+// Pages or leaves that follow one another. Unnumbered ones are counted from 1.
+pub data Run { unit: Unit, numbering: Numbering, first: PageNumber, last: PageNumber, span: Span }
   where first <= last
 
-pub fn Run.page_count(self) -> Int { @last - @first + 1 }
+pub spec fn pages_for(unit: Unit, count: Int) -> Int {
+  if unit is :leaf { 2 * count } else { count }
+}
+
+pub spec fn pages_in(runs: [Run]) -> Int {
+  runs.sum(run => pages_for(run.unit, run.last - run.first + 1))
+}
+
+pub fn Run.page_count(self) -> Int {
+  count = @last - @first + 1
+  if @unit is :leaf { 2 * count } else { count }
+}
 
 pub data Pagination { runs: List<Run>, span: Span }
 
-pub fn Pagination.page_count(self) -> Int { @runs.sum(run => run.page_count()) }
+pub fn Pagination.new(take runs: List<Run>, span: Span) -> Pagination { Pagination { runs, span } }
 
-// How many pages come before the one that has this number in this run. So the runs' pages have
-// the positions from 0 up, in order, with none skipped or shared.
-pub spec fn position_in(runs: [Run], run: Int, number: Int) -> Int {
-  runs[..run.clamp(0, runs.size)].sum(earlier => earlier.last - earlier.first + 1)
-    + number
-    - (runs.get(run)?.first else 0)
+pub fn Pagination.has_only_leaves(self) -> Bool {
+  not @runs.is_empty() and @runs.all(run => run.unit is :leaf)
 }
 
-// A page that has no number is called by its place in its run, as [3] is.
-pub fn Run.label(self, number: PageNumber) -> Text {
-  match @numbering {
+pub fn Pagination.page_count(self) -> Int { @runs.sum(run => run.page_count()) }
+
+// How many pages come before the page or leaf that has this number in this run. So the runs' pages
+// have the positions from 0 up, in order, with none skipped or shared.
+pub spec fn position_in(runs: [Run], run: Int, number: Int) -> Int {
+  pages_in(runs[..run.clamp(0, runs.size)])
+    + pages_for(runs.get(run)?.unit else :page, number - (runs.get(run)?.first else 0))
+}
+
+// A page or a leaf that has no number is called by its place in its run, as [3] is. A leaf's sides
+// are 12r and 12v, or "x r" and "x v", since xv is 15.
+pub fn Run.label(self, number: PageNumber, is_verso: Bool = false) -> Text {
+  name = match @numbering {
     :unnumbered => "[{number}]"
     :printed(numerals) => "{Page { number, numerals }}"
     :inferred(numerals) => "[{Page { number, numerals }}]"
+  }
+
+  if @unit is :page { return name }
+  space = if @numbering == :printed(:roman) { " " } else { "" }
+  name + space + if is_verso { "v" } else { "r" }
+}
+
+// What to call the page that has this many of the run's pages before it.
+fn Run.label_at(self, step: Size) -> Text {
+  if @unit is :leaf { @label(@first + step / 2, step % 2 == 1) } else { @label(@first + step) }
+}
+
+// Whether the labels, as far as they go, are those of the runs' pages in order.
+pub spec fn are_dealt_out(labels: [Text], runs: [Run]) -> Bool {
+  every at, run in runs {
+    every number in run.first..=run.last {
+      position = position_in(runs, at, number)
+      (if 0 <= position < labels.size { labels[position] == run.label(number) })
+        and if run.unit is :leaf and 0 <= position + 1 < labels.size {
+          labels[position + 1] == run.label(number, true)
+        }
+    }
   }
 }
 
 // Returns what to call each of the first `count` pages, or as many as are stated.
 pub fn Pagination.labels(self, count: Size) -> List<Text> {
-  claim result.size == min(count, @runs.sum(run => run.last - run.first + 1))
-  claim every at, run in @runs {
-    every number in run.first..=run.last {
-      position = position_in(@runs, at, number)
-      if position < count { result[position] == run.label(number) }
-    }
-  }
+  claim result.size == min(count, pages_in(@runs))
+  claim are_dealt_out(result, @runs)
 
   var labels = List<Text>()
   for run in @runs {
     shown = min(run.page_count(), count - labels.size)
-    labels.append(List.filled_by(shown, step => run.label(run.first + step)))
+    labels.append(List.filled_by(shown, step => run.label_at(step)))
   }
 
   labels
@@ -80,7 +121,7 @@ pub fn Run.has(self, page: Page, is_bracketed: Bool) -> Bool {
     :inferred(numerals) => page.numerals == numerals
   }
 
-  is_alike and @first <= page.number <= @last
+  is_alike and @unit is :page and @first <= page.number <= @last
 }
 
 pub spec fn first_position(runs: [Run], page: Page, is_bracketed: Bool) -> Int? {
@@ -127,56 +168,19 @@ pub fn is_in_brackets(tokens: Tokens, page: Int) -> Bool {
   tokens.word(page - 1) == "[" and tokens.word(page + 1) == "]"
 }
 
-// Reads the statement that's labeled "Pagination:", or else the first that stands by itself, and
-// blanks out its numbers.
-pub fn extract(edit tokens: Tokens, edit flags: List<Flag>) -> Pagination? {
-  items = try (find_labeled(tokens) else find_unlabeled(tokens))
-  var runs = List<Run>()
-  for item in items {
-    span = tokens.span(item.start, item.end)
-    check_label(tokens, item, edit flags)
-    blank_out(edit tokens, item)
-    if item.to_run(span) is some(run) {
-      runs.append(item.split(run))
-    } else {
-      message = "Pages run upward in one kind of numeral, from 1 to at most 999,999."
-      flags.push(Flag { span, message })
-    }
-  }
-
-  stated = Pagination { runs, span: span_of(tokens, items) }
-  check_second_statement(tokens, stated, edit flags)
-  stated
-}
-
-fn span_of(tokens: Tokens, items: [Item]) -> Span {
-  tokens.span(items[0].start, items[items.size - 1].end)
-}
-
-// The first statement has been blanked out. One that's written as "pp. 3-4" is read as a note.
-fn check_second_statement(tokens: Tokens, first: Pagination, edit flags: List<Flag>) {
-  labeled = find_labeled(tokens)
-  items = labeled else find_unlabeled(tokens) else return
-  is_counted = is_page_word(tokens.word(items[items.size - 1].end))
-    and (items.size > 1 or tokens.ends_sentence(items[0].start - 1))
-  span = span_of(tokens, items)
-  count = items.filter_map(item => item.to_run(span)).sum(run => run.page_count())
-  if (labeled is not none or is_counted) and count != first.page_count() {
-    message = "These pages come to {count}, but they're also stated as {first.page_count()}."
-    flags.push(Flag { span, message })
-  }
-}
-
 // A label that may name a leaf, as in [2, G4 blank], is left to be read as a note.
 fn blank_out(edit tokens: Tokens, item: Item) {
+  tokens.blank_out(item.end, end_with_label(tokens, item))
+  if folios.is_short_label(tokens.word(item.start - 1)) {
+    tokens.blank_out(item.start - 1, item.start)
+  }
+
   if may_name_leaf(tokens, item) {
     tokens.blank_out(item.start, item.end - item.label_size - 1)
     tokens.blank_out(item.end - 1, item.end)
   } else {
     tokens.blank_out(item.start, item.end)
   }
-
-  if is_page_word(tokens.word(item.end)) { tokens.blank_out(item.end, item.end + 1) }
 }
 
 fn may_name_leaf(tokens: Tokens, item: Item) -> Bool {
@@ -214,7 +218,7 @@ fn Item.may_be_year(self) -> Bool { @first is none and is_year(@last) }
 // In [1 blank, 2 ads], the first item ends with the comma.
 fn Item.leaves_bracket_open(self, tokens: Tokens) -> Bool { tokens.word(@end - 1) is "," | ";" }
 
-fn Item.to_run(self, span: Span) -> Run? {
+fn Item.to_run(self, unit: Unit, span: Span) -> Run? {
   last = try parse_far_end(@first else "", @last)
   first = if @first is some(word) { try parse_page(word) } else { Page { ..last, number: 1 } }
   if first.numerals != last.numerals or first.number > last.number { return none }
@@ -227,7 +231,7 @@ fn Item.to_run(self, span: Span) -> Run? {
     :printed(last.numerals)
   }
 
-  Run { numbering, first: first.number, last: last.number, span }
+  Run { unit, numbering, first: first.number, last: last.number, span }
 }
 
 // An end whose number isn't printed is a run by itself.
@@ -247,87 +251,12 @@ fn Item.split(self, run: Run) -> List<Run> {
   runs
 }
 
-fn find_labeled(tokens: Tokens) -> List<Item>? {
-  for at in 0..tokens.count() {
-    if tokens.word(at) is "pagination" | "pages" and tokens.word(at + 1) == ":" {
-      items = read_items(tokens, if is_page_word(tokens.word(at + 2)) { at + 3 } else { at + 2 })
-      if not items.is_empty() { return without_other_numbers(tokens, items) }
-    }
-  }
-
-  none
-}
-
-fn find_unlabeled(tokens: Tokens) -> List<Item>? {
-  var at = 0
-  while at < tokens.count() {
-    items = read_items(tokens, at)
-
-    // If these aren't the statement, it may be within one of them, as in "1750 [104 pp.]".
-    labeled = items.first_where(item => item.label_size > 0)
-    at = labeled.map(item => item.start + 1) else (items.last()?.end else (at + 1))
-    if not items.is_empty() {
-      kept = without_other_numbers(tokens, items)
-      if is_statement(tokens, kept) { return kept }
-    }
-  }
-
-  none
-}
-
-// "pp. 3-4" isn't a statement in "tear to pp. 3-4", "B2 (pp. 3-4)" or "pp. 3-4 torn".
-fn is_statement(tokens: Tokens, items: [Item]) -> Bool {
-  (start, end) = (items[0].start, items[items.size - 1].end)
-  has_prefix = tokens.word(start - 1) is "pp" | "pages"
-  has_suffix = is_page_word(tokens.word(end))
-  if not has_prefix and not items.any(item => is_page_word(tokens.word(item.end))) { return false }
-
-  before = if has_prefix { start - 2 } else { start - 1 }
-  is_lacked = wording.lack_words.has(tokens.word(before))
-  if items.size > 1 and items.any(item => item.is_count()) and not is_lacked { return true }
-
-  lead = if tokens.word(before) == "(" { before - 1 } else { before }
-  is_in_note = tokens.is_word(lead) and not formula.formats.has(tokens.word(lead))
-  ends_with_ads = items.size > 1 and are_ads(tokens, items[items.size - 1])
-  not is_in_note
-    and (ends_with_ads or may_follow_statement(tokens, if has_suffix { end + 1 } else { end }))
-}
-
 // "16 ads" is pages, as "16 (ads)" is, but "2 ads leaves" isn't.
 fn are_ads(tokens: Tokens, item: Item) -> Bool {
   is_ad_word(tokens.word(item.end)) and tokens.word(item.end + 1) is not "leaf" | "leaves"
 }
 
 fn is_ad_word(word: Str) -> Bool { word is "ads" | "adverts" | "advertisements" }
-
-// The full stop of "96 p." isn't a token, so only a capital shows that a new sentence begins.
-fn may_follow_statement(tokens: Tokens, at: Int) -> Bool {
-  is_capitalized = tokens.text(at) != tokens.word(at)
-  is_link = tokens.word(at) is "with" | "plus" | "including" or is_page_word(tokens.word(at))
-  is_after_stop = is_page_word(tokens.word(at - 1)) and tokens.is_number(at)
-  not tokens.is_word(at) or is_capitalized or is_link or is_after_stop
-}
-
-// Drops the date from "1750, 96 pp.", and the 3 from "pp. 96, 3 plates".
-fn without_other_numbers(tokens: Tokens, take items: List<Item>) -> List<Item> {
-  var kept = items
-  if kept.size > 1 and kept[0].may_be_year() and not is_page_word(tokens.word(kept[0].start - 1)) {
-    _ = kept.remove(0)
-  }
-
-  while kept.size > 1 and counts_something_else(tokens, kept[kept.size - 1]) { _ = kept.pop() }
-  kept
-}
-
-fn counts_something_else(tokens: Tokens, item: Item) -> Bool {
-  next = tokens.word(item.end)
-  if item.is_bracketed {
-    return next is "leaf" | "leaves" | "plate" | "plates" | "folding" | "folded"
-  }
-
-  is_pages = next == "and" or are_ads(tokens, item) or may_follow_statement(tokens, item.end)
-  item.first is none and not is_pages
-}
 
 fn read_items(tokens: Tokens, start: Int) -> List<Item> {
   var items = List<Item>(), at = start

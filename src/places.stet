@@ -87,6 +87,19 @@ pub fn names_signed_leaf(tokens: Tokens, at: Int) -> Bool {
   read_leaf(tokens, at, none) is not none
 }
 
+pub fn begins_at(tokens: Tokens, at: Int) -> Bool { read_target(tokens, at, none) is not none }
+
+// Returns where a list such as "A1, B2.7 and G4" ends, if one begins here.
+pub fn end_of_signed_list(tokens: Tokens, start: Int) -> Int? {
+  var last = try read_place(tokens, start, [], start)
+  if last.target is :pages(..) { return none }
+  while read_place(tokens, after_separator(tokens, last.end), [last], last.end) is some(next) {
+    last = next
+  }
+
+  last.end
+}
+
 // A bare number or letter is a place if one of these follows, as in "pp. 7, 3 torn".
 const words_after_place = [
   "and", "is", "are", "both", "blank", "lacking", "missing", "wanting", "torn", "loose", "stained",

@@ -84,8 +84,8 @@ fn begins_sentence(word: Str) -> Bool {
   word.get(0) is some('A'..='Z') and roman.parse(word.lower_ascii()) is none
 }
 
-// Returns the size of the 90 in "90pp." or "90p.", which is a word by itself. After a word or a
-// hyphen, 2p is a signature.
+// Returns the size of the 90 in "90pp.", "90p." or "90ff.", which is a word by itself. After a word
+// or a hyphen, 2p is a signature.
 fn page_count_size(text: Str, previous: Token?) -> Size? {
   size = text.skip(0, digits)
   if size == 0 { return none }
@@ -93,6 +93,7 @@ fn page_count_size(text: Str, previous: Token?) -> Size? {
   may_be_signature = previous is some(token) and (token.is_word or token.word == "-")
   is_count = rest[..word_size(rest)].equals_no_case_ascii("pp")
     or rest.starts_with("p.") and not may_be_signature
+    or rest.starts_with("ff.") and previous?.word is not some("p" | "pp" | "-")
   if is_count { size } else { none }
 }
 
