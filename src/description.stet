@@ -7,7 +7,7 @@ import ./flag { Flag, Span, is_flagged }
 import ./formula
 import ./locate { locate, names_absent_leaf, takes_in }
 import ./notes { Note }
-import ./pagination { Pagination, are_dealt_out, pages_in }
+import ./pagination { Pagination, are_dealt_out, pages_in, stated_pages_in }
 import ./pictures { Pictures }
 import ./places { Place, PlaceList }
 import ./reading { Reading }
@@ -76,6 +76,9 @@ fn compare(text: Str, said: Reading) -> Description {
   claim if result.pages is some(stated) and not has_two_per_leaf(stated, result.book) {
     is_flagged(stated.span, result.flags)
   }
+
+  // And so is a side that's left over before a run of leaves.
+  claim if result.pages is some(stated) { flags_left_over(stated, result.flags) }
 
   // The stated pages are dealt out in order, for as long as they and the leaves both last.
   claim result.page_labels.size
@@ -175,6 +178,7 @@ fn compare(text: Str, said: Reading) -> Description {
     condition.check_asides(said.lists, mentions, said.doubts, book, pages, is_missing),
     check_places(named, book, pages),
     check_pages(book, pages, missing_count),
+    if pages is some(stated) { check_left_over(stated) } else { [] },
   ])
 
   Description {
@@ -200,7 +204,7 @@ pub fn Description.page_label(self, position: Size) -> Text {
 }
 
 spec fn has_two_per_leaf(stated: Pagination, book: Book) -> Bool {
-  pages_in(stated.runs) == 2 * book.leaves.size
+  stated_pages_in(stated.runs) == 2 * book.leaves.size
 }
 
 fn check_pages(book: Book, pages: Pagination?, missing_count: Size) -> List<Flag> {
@@ -217,12 +221,32 @@ fn check_pages(book: Book, pages: Pagination?, missing_count: Size) -> List<Flag
     ("The statement comes to {total}, which is {difference(excess / 2)} for {made}.", "the")
   } else {
     made = "{count_leaves(book.leaves.size)} ({book.page_count()} pages)"
-    total = stated.page_count()
-    ("The stated pages come to {total}, which is {difference(excess)} for {made}.", "the pages of")
+    total = if stated.runs.all(run => run.unit is :page) {
+      "pages come to {stated.page_count()}"
+    } else {
+      "leaves and pages come to {stated.page_count()} pages"
+    }
+
+    ("The stated {total}, which is {difference(excess)} for {made}.", "the pages of")
   }
 
   if excess == -2 * missing_count { message.add(" Count {hint} missing leaves too.") }
   [Flag { span: stated.span, message }]
+}
+
+spec fn flags_left_over(stated: Pagination, flags: [Flag]) -> Bool {
+  every run in stated.runs {
+    run.numbering is not :left_over or is_flagged(run.span, flags)
+  }
+}
+
+fn check_left_over(stated: Pagination) -> List<Flag> {
+  claim flags_left_over(stated, result)
+
+  stated.runs.filter(run => run.numbering is :left_over).map(run => Flag {
+    span: run.span,
+    message: "An odd number of pages comes before these leaves, so one side is left over.",
+  })
 }
 
 fn difference(excess: Int) -> Text {

@@ -57,7 +57,11 @@ fn anchors(described: Description) -> List<Anchor> {
   for run in pages.runs {
     if page >= described.book.page_count() { break }
     focus = on_extent(described, Extent { first_page: page, last_page: page })
-    found.push(Anchor { span: run.span, phrase: run.span, focus })
+    is_stated = run.numbering is not :left_over
+    if is_stated {
+      found.push(Anchor { span: run.span, phrase: run.span, focus })
+    }
+
     page += run.page_count()
   }
 
@@ -81,6 +85,7 @@ expect ["|A-F8 G4", "A|-F8 G4", "A-|F8 G4", "A-F8| G4", "A-F8 G4|"].map(text => 
 
 expect at_bar("A-F8 G4, pp. [8], |96.") == "A5"
 expect at_bar("A-F8 G4, pp. [8], 96. Tear to p. 1|1.") == "B2"
+expect at_bar("A-F8 G4, pp. vii, ff. 4|8.") == "A5"
 expect at_bar("A-F8 G4. Tear to B2. |Lacks the final blank G4.") == "G4"
 expect at_bar("A-F8 (lacks C|3) G4") == "C3"
 expect at_bar("A-F8 G4. Lacks C9|") == "C"

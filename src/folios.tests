@@ -97,3 +97,95 @@ test "a size, and the pages after one, are read as they were" {
   expect describe("{each("Folio", "Fol.")} viii, 96 pp.").pages?.page_count() == 104
   expect describe("Pp. 12 ff.").pages is none
 }
+
+test "one statement may mix leaves and pages" {
+  (text, leaf, sides) = each(
+    ("pp. viii, ff. 48.", "A4", "vii, viii"),
+    ("pp. viii, ff. 48.", "A5", "1r, 1v"),
+    ("[4] leaves, 96 pp.", "A5", "1, 2"),
+    ("pp. 102, [1 leaf].", "G4", "[1]r, [1]v"),
+    ("pp. 100, [1 blank leaf], [2].", "G4", "[1], [2]"),
+    ("ff. 51, [2 pp.]", "G4", "[1], [2]"),
+    ("48 leaves, [4].", "G4", "[4]r, [4]v"),
+    ("viii pp. and 48 ff.", "G4", "48r, 48v"),
+    ("pp. viii, ff. 48 and 3 plates.", "G4", "48r, 48v"),
+    ("[4] leaves, 88 pp., 8 ads.", "G4", "7, 8"),
+    ("Foliation: [4], 96 pp.", "A1", "[1]r, [1]v"),
+  )
+  expect flagged(text) == [] and shown(text, leaf) == sides
+}
+
+test "a note after the statement isn't a part of it" {
+  stated = each("pp. 104", "104 pp.", "ff. 52", "52 leaves", "pp. viii, ff. 48")
+  note = each(
+    "[4] leaves of plates",
+    "[4 leaves of plates]",
+    "2 leaves stained",
+    "2 leaves with tears",
+    "2 leaves (B2.7) torn",
+    "2 columns",
+    "30 x 20 cm",
+    "3 plates",
+  )
+  described = describe("{stated}, {note}.")
+  expect described.flags == [] and described.pages?.page_count() == 104
+  expect describe("pp. 104, [4] leaves of plates.").pictures.unplaced == [(:plate, 4)]
+}
+
+test "an odd number of pages before some leaves leaves a side over" {
+  text = "pp. vii, ff. 48."
+  expect flagged(text) == [
+    "The stated leaves and pages come to 103 pages, which is 1 too few for 52 leaves (104 pages).",
+    "An odd number of pages comes before these leaves, so one side is left over.",
+  ]
+  expect shown(text, "A4") == "vii, ?" and shown(text, "A5") == "1r, 1v"
+  expect flagged("pp. vii, ff. 48, [1] p.").size == 1
+}
+
+// The next test writes a statement, and works out the columns from the ticket's words alone.
+type Label = bare | before | after
+type Written { count: Int where 1 <= it <= 24, is_leaves: Bool, is_numbered: Bool, label: Label }
+type Statement = List<Written> where 1 <= it.size <= 5
+
+// It's none for a run that no label covers.
+fn counts_leaves(runs: [Written], at: Size) -> Bool? {
+  if runs[at].label is not :bare { return runs[at].is_leaves }
+  earlier = runs[..at].last_where(run => run.label is not :bare)
+  if earlier is some(run) and run.label is :before { return run.is_leaves }
+  later = try runs[at..].first_where(run => run.label is not :bare)
+  if later.label is :after { later.is_leaves } else { none }
+}
+
+test "each run counts what its label says, and a leaf's number is on both of its sides" (
+  runs: Statement,
+) {
+  var parts = List<Text>(), sides = List<Text>(), total = 0, is_odd = false, has_leaves = false
+  for at, run in runs {
+    is_leaves = counts_leaves(runs, at) else return
+    has_leaves = has_leaves or is_leaves
+    form = if run.is_numbered { "#" } else { "[#]" }
+    labeled = match run.label {
+      :bare => form
+      :before => "{if is_leaves { "ff." } else { "pp." }} {form}"
+      :after => "{form} {if is_leaves { "leaves" } else { "pp." }}"
+    }
+
+    parts.push(labeled.replace("#", "{run.count}"))
+    if is_leaves and sides.size % 2 == 1 {
+      is_odd = true
+      sides.push("?")
+    }
+
+    for number in 1..=run.count {
+      name = form.replace("#", "{number}")
+      if is_leaves { sides.extend(["{name}r", "{name}v"]) } else { sides.push(name) }
+      total += if is_leaves { 2 } else { 1 }
+    }
+  }
+
+  if not has_leaves { return }
+  size = sides.size.ceil_div(4) * 2 + each(0, 2)
+  described = Description.read("Collation: A{size}. {parts.join(", ")}.")
+  expect described.page_labels == sides
+  expect described.flags.is_empty() == (total == 2 * size and not is_odd)
+}

@@ -29,8 +29,9 @@ Page is Shown {
   }
 }
 
-// `inferred` pages have numbers that aren't printed, as in [1-2].
-pub type Numbering = unnumbered | printed(Numerals) | inferred(Numerals)
+// `inferred` pages have numbers that aren't printed, as in [1-2]. The side that's `left_over` isn't
+// stated at all. It completes a leaf, after an odd number of pages and before a run of leaves.
+pub type Numbering = unnumbered | printed(Numerals) | inferred(Numerals) | left_over
 
 // Pages or leaves that follow one another. Unnumbered ones are counted from 1.
 pub data Run { unit: Unit, numbering: Numbering, first: PageNumber, last: PageNumber, span: Span }
@@ -40,24 +41,57 @@ pub spec fn pages_for(unit: Unit, count: Int) -> Int {
   if unit is :leaf { 2 * count } else { count }
 }
 
-pub spec fn pages_in(runs: [Run]) -> Int {
-  runs.sum(run => pages_for(run.unit, run.last - run.first + 1))
-}
+spec fn pages_in_run(run: Run) -> Int { pages_for(run.unit, run.last - run.first + 1) }
+
+pub spec fn pages_in(runs: [Run]) -> Int { runs.sum(run => pages_in_run(run)) }
 
 pub fn Run.page_count(self) -> Int {
   count = @last - @first + 1
   if @unit is :leaf { 2 * count } else { count }
 }
 
-pub data Pagination { runs: List<Run>, span: Span }
+pub spec fn stated_pages_in(runs: [Run]) -> Int {
+  runs.sum(run => if run.numbering is :left_over { 0 } else { pages_in_run(run) })
+}
 
-pub fn Pagination.new(take runs: List<Run>, span: Span) -> Pagination { Pagination { runs, span } }
+// Whether each run of leaves begins at the front of a leaf.
+pub spec fn keeps_leaves_whole(runs: [Run]) -> Bool {
+  every at, run in runs {
+    if run.unit is :leaf { pages_in(runs[..at]) % 2 == 0 }
+  }
+}
+
+pub type Pagination { pub readonly runs: List<Run>, pub span: Span }
+  claim keeps_leaves_whole(@runs)
+
+pub fn Pagination.new(written: [Run], span: Span) -> Pagination {
+  // Only sides that are left over are added, and none if no leaf would be split.
+  claim result.runs.filter(run => run.numbering is not :left_over)
+    == written.filter(run => run.numbering is not :left_over)
+  claim if keeps_leaves_whole(written) { result.runs == written }
+
+  var runs = List<Run>(), is_odd = false
+  for run in written {
+    if is_odd and run.unit is :leaf {
+      runs.push(Run { unit: :page, numbering: :left_over, first: 1, last: 1, span: run.span })
+    }
+
+    is_odd = run.unit is :page and is_odd != (run.page_count() % 2 == 1)
+    runs.push(run)
+  }
+
+  Pagination { runs, span }
+}
 
 pub fn Pagination.has_only_leaves(self) -> Bool {
   not @runs.is_empty() and @runs.all(run => run.unit is :leaf)
 }
 
-pub fn Pagination.page_count(self) -> Int { @runs.sum(run => run.page_count()) }
+pub fn Pagination.page_count(self) -> Int {
+  claim result == stated_pages_in(@runs)
+
+  @runs.sum(run => if run.numbering is :left_over { 0 } else { run.page_count() })
+}
 
 // How many pages come before the page or leaf that has this number in this run. So the runs' pages
 // have the positions from 0 up, in order, with none skipped or shared.
@@ -73,6 +107,7 @@ pub fn Run.label(self, number: PageNumber, is_verso: Bool = false) -> Text {
     :unnumbered => "[{number}]"
     :printed(numerals) => "{Page { number, numerals }}"
     :inferred(numerals) => "[{Page { number, numerals }}]"
+    :left_over => "?"
   }
 
   if @unit is :page { return name }
@@ -119,6 +154,7 @@ pub fn Run.has(self, page: Page, is_bracketed: Bool) -> Bool {
     :unnumbered => is_bracketed and page.numerals is :arabic
     :printed(numerals) => not is_bracketed and page.numerals == numerals
     :inferred(numerals) => page.numerals == numerals
+    :left_over => false
   }
 
   is_alike and @unit is :page and @first <= page.number <= @last
@@ -212,6 +248,9 @@ type Item {
 }
 
 fn Item.is_count(self) -> Bool { @is_bracketed and @first is none }
+
+// Returns the position of the first token of its label.
+fn Item.start_of_label(self) -> Int { @end - @label_size - 1 }
 
 fn Item.may_be_year(self) -> Bool { @first is none and is_year(@last) }
 
@@ -314,6 +353,8 @@ fn read_item(tokens: Tokens, start: Int, previous: Item?) -> Item? {
   plain = Item { first, last: tokens.word(tail), is_bracketed: false, start, end: tail + 1 }
   if head == start and not is_within_bracket { return corrected(tokens, plain) }
 
+  is_of_leaves = tokens.word(start) != "(" and counts_leaves(tokens, tail)
+  if counts_other_things(tokens, tail) and not is_of_leaves { return none }
   label_size = try size_of_label(tokens, tail)
   item = Item { ..plain, is_bracketed: true, label_size, end: tail + label_size + 2 }
   if is_range and label_size > 0 or is_aside(tokens, item) { none } else { item }
@@ -341,9 +382,8 @@ fn corrected(tokens: Tokens, take item: Item) -> Item {
 }
 
 // Returns how many tokens come between a number and its closing bracket, or the comma before the
-// next number. It's none if they make it a count of something other than pages.
+// next number.
 fn size_of_label(tokens: Tokens, number: Int) -> Int? {
-  if counts_other_things(tokens, number) { return none }
   for at in number + 1..number + 16 {
     word = tokens.word(at)
     if word is "]" | ")" or word is "," | ";" and at > number + 1 and tokens.is_number(at + 1) {

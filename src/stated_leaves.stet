@@ -12,8 +12,22 @@ fn unit_before(tokens: Tokens, item: Item) -> Unit? {
 
 fn unit_after(tokens: Tokens, item: Item) -> Unit? {
   if find_leaf_word(tokens, item) is not none { return :leaf }
-  if is_page_word(tokens.word(item.end)) { :page } else { none }
+  if item.label_size > 0 and counts_leaves(tokens, item.start_of_label() - 1) { return :leaf }
+  is_page = is_page_word(tokens.word(item.end))
+    or item.label_size > 0 and is_page_word(tokens.word(item.start_of_label()))
+  if is_page { :page } else { none }
 }
+
+// It does in [1 leaf] and [2 blank leaves], but not in [2 leaves of plates] or [1 leaf inserted].
+fn counts_leaves(tokens: Tokens, number: Int) -> Bool {
+  label = if tokens.word(number + 1) == "blank" { number + 2 } else { number + 1 }
+  next = if tokens.word(label + 1) is "," | "." { label + 2 } else { label + 1 }
+  is_leaf_word(tokens.word(label))
+    and (not tokens.is_word(label + 1) or tokens.word(label + 1) == "blank")
+    and not is_apart_from_text(tokens.word(next))
+}
+
+fn is_apart_from_text(word: Str) -> Bool { word is "inserted" | "tipped" | "plate" | "plates" }
 
 fn is_leaf_word(word: Str) -> Bool { word is "leaf" | "leaves" | "ff" }
 
@@ -31,7 +45,8 @@ fn end_with_label(tokens: Tokens, item: Item) -> Int {
 }
 
 // A label before a run holds until the next label. One after a run covers that run, and earlier
-// ones that have none.
+// ones that have none. Any that are left, as in "pp. 100, [1 leaf], [2]", go by the last label that
+// came before a run, or else by the run before them.
 fn units_of(tokens: Tokens, items: [Item]) -> List<Unit> {
   var units = List<Unit>(), holding: Unit? = none, unlabeled = 0
   for item in items {
@@ -47,7 +62,8 @@ fn units_of(tokens: Tokens, items: [Item]) -> List<Unit> {
     if after is not none { holding = none }
   }
 
-  units.grow_by(unlabeled, units.last() else :page)
+  leading = items.filter_map(item => unit_before(tokens, item)).last()
+  units.grow_by(unlabeled, leading else units.last() else :page)
   units
 }
 
@@ -55,30 +71,89 @@ fn has_leaves(tokens: Tokens, items: [Item]) -> Bool {
   items.any(item => unit_before(tokens, item) == :leaf or unit_after(tokens, item) == :leaf)
 }
 
+// Goes on past each label, as in "pp. viii, ff. 48" and "[4] leaves, 96 pp.".
+fn with_other_unit(tokens: Tokens, take items: List<Item>) -> List<Item> {
+  if not is_labeled(tokens, items) or is_within_note(tokens, items) { return items }
+  var all = items, is_of_leaves = has_leaves(tokens, items)
+  while read_next_part(tokens, all[all.size - 1]) is some(more) {
+    is_of_leaves = is_of_leaves or has_leaves(tokens, more)
+    if not is_of_leaves and more[0].start > items[items.size - 1].end + nearby { break }
+    all.append(more)
+  }
+
+  if is_of_leaves { all } else { items }
+}
+
+fn is_labeled(tokens: Tokens, items: [Item]) -> Bool {
+  tokens.word(items[0].start - 1) == ":" and is_heading(tokens.word(items[0].start - 2))
+    or unit_before(tokens, items[0]) is not none
+    or items.any(item => unit_after(tokens, item) is not none)
+}
+
+// There's none in "52 leaves, 30 cm" or "pp. 104, ff. 3-4 torn".
+fn read_next_part(tokens: Tokens, last: Item) -> List<Item>? {
+  mark = tokens.after_parenthesis(end_with_label(tokens, last))
+  if tokens.word(mark) is not "," | "+" | "and" { return none }
+  label = if tokens.word(mark) == "," and tokens.word(mark + 1) == "and" {
+    mark + 2
+  } else {
+    mark + 1
+  }
+
+  has_prefix = tokens.word(label) is "pp" | "pages" | "ff." | "fols."
+  written = read_items(tokens, if has_prefix { label + 1 } else { label })
+  items = without_other_numbers(tokens, written)
+  (first, final) = (try items.first(), try items.last())
+  has_label = is_labeled(tokens, items)
+  if not has_label and is_called_ads(tokens, final) { return items }
+
+  // The 5 was dropped from "ff. 3, 5 torn", as the 3 is from "ff. 48, 3 plates".
+  is_note = items.size < written.size
+    and is_said_of_leaves(tokens, written[written.size - 1].end)
+    and not wording.counts_leaves_or_pictures(tokens, written[written.size - 1].end - 1)
+  end = end_with_label(tokens, final)
+  goes_on = tokens.word(end) == "and"
+    and (wording.counts_leaves_or_pictures(tokens, end + 1)
+      or not looks_like_page(tokens.word(end + 1)))
+    and find_leaf_word(tokens, final) is none
+  is_run = has_label or first.is_count() and not first.may_be_year()
+  if is_run and not is_note and (ends_leaves(tokens, final) or goes_on) { items } else { none }
+}
+
 fn states_leaves(tokens: Tokens, items: [Item]) -> Bool {
   (first, last) = (items[0], items[items.size - 1])
-  start = if unit_before(tokens, first) is none { first.start } else { first.start - 1 }
-  lead = if tokens.word(start - 1) is "(" | "[" { start - 2 } else { start - 1 }
-  if is_within_note(tokens, lead, items.size == 1) { return false }
+  lead = find_lead(tokens, first)
+  if is_within_note(tokens, items) { return false }
 
-  // No note is written as "[4], 48" is.
-  is_evident = items.size > 1 and items.any(item => item.is_count())
+  // No note is written as "[4], 48" or "pp. viii, ff. 48" is.
+  is_evident = items.size > 1
+    and items.any(
+      item => item.is_count() or unit_before(tokens, item) is not none and item != first
+    )
   may_lead = not tokens.is_word(lead)
     or is_format(tokens.word(lead)) and not wording.is_preposition(tokens.word(lead - 1))
     or is_evident and tokens.word(lead) is "with" | "only"
   may_lead and (ends_leaves(tokens, last) or is_evident and not goes_on_as_note(tokens, last))
 }
 
+// Returns the position of what comes before a statement, its label and any parenthesis.
+fn find_lead(tokens: Tokens, first: Item) -> Int {
+  has_label = unit_before(tokens, first) is not none and tokens.is_word(first.start - 1)
+  before = if has_label { first.start - 2 } else { first.start - 1 }
+  if tokens.word(before) is "(" | "[" { before - 1 } else { before }
+}
+
 // No note's words are farther than this many tokens from its leaves.
 const nearby = 24
 
-// Whether the sentence up to `lead` is like "lacks the title,", "tear to B2,", "stained:" or
+// Whether the sentence up to these runs is like "lacks the title,", "tear to B2,", "stained:" or
 // "errata,". What's in parentheses has been said, as in "A-F8 G4 (lacks G4),".
-fn is_within_note(tokens: Tokens, lead: Int, is_one_run: Bool) -> Bool {
+fn is_within_note(tokens: Tokens, items: [Item]) -> Bool {
+  lead = find_lead(tokens, items[0])
   last = if tokens.word(lead) == "\n" and tokens.word(lead - 1) != "." { lead - 1 } else { lead }
-  is_heading = tokens.word(last) == ":" and is_said_of_leaves(tokens, last - 1)
+  is_headed = tokens.word(last) == ":" and is_said_of_leaves(tokens, last - 1)
   is_named = tokens.word(lead) is "," | ":" and wording.is_unplaced_leaf(tokens, lead - 1)
-  if is_heading or is_named and is_one_run { return true }
+  if is_headed or is_named and items.size == 1 { return true }
 
   var depth = 0
   for at in reverse lead - nearby..=lead {
@@ -110,6 +185,7 @@ fn ends_leaves(tokens: Tokens, item: Item) -> Bool {
   }
 
   next = tokens.after_parenthesis(end)
+  if are_ads(tokens, item) { return true }
   if tokens.word(next) == "with" { return not tells_of_harm(tokens, next + 1) }
   if tokens.word(end - 1) == "." or is_page_word(tokens.word(end - 1)) {
     return may_follow_statement(tokens, next)
@@ -122,7 +198,7 @@ fn ends_leaves(tokens: Tokens, item: Item) -> Bool {
 
 // Whether what's here only says which leaves are counted, or that they're plates or are inserted.
 fn explains_count(tokens: Tokens, start: Int) -> Bool {
-  if tokens.word(start) is "inserted" | "tipped" | "plates" { return true }
+  if is_apart_from_text(tokens.word(start)) { return true }
   end = places.end_of_signed_list(tokens, start) else return false
   not tokens.is_word(tokens.after_parenthesis(end))
 }

@@ -47,12 +47,16 @@ fn check_second_statement(tokens: Tokens, first: Pagination, edit flags: List<Fl
   }
 }
 
+pub fn is_heading(word: Str) -> Bool { word is "pagination" | "pages" | "foliation" }
+
 fn find_labeled(tokens: Tokens) -> List<Item>? {
   for at in 0..tokens.count() {
-    if tokens.word(at) is "pagination" | "pages" | "foliation" and tokens.word(at + 1) == ":" {
+    if is_heading(tokens.word(at)) and tokens.word(at + 1) == ":" {
       has_label = is_page_word(tokens.word(at + 2)) or folios.is_short_label(tokens.word(at + 2))
       items = read_items(tokens, if has_label { at + 3 } else { at + 2 })
-      if not items.is_empty() { return without_other_numbers(tokens, items) }
+      if not items.is_empty() {
+        return with_other_unit(tokens, without_other_numbers(tokens, items))
+      }
     }
   }
 
@@ -68,7 +72,7 @@ fn find_unlabeled(tokens: Tokens) -> List<Item>? {
     labeled = items.first_where(item => item.label_size > 0)
     at = labeled.map(item => item.start + 1) else (items.last()?.end else (at + 1))
     if not items.is_empty() {
-      kept = without_other_numbers(tokens, items)
+      kept = with_other_unit(tokens, without_other_numbers(tokens, items))
       if is_statement(tokens, kept) { return kept }
     }
   }
@@ -125,10 +129,7 @@ fn ends_with_something_else(tokens: Tokens, items: [Item]) -> Bool {
   item = items[items.size - 1]
   if find_leaf_word(tokens, item) is not none {
     // "Leaves" is the only label in "[4], 48 leaves in all", but not in "pp. 96, 2 leaves in all".
-    is_labeled = tokens.word(items[0].start - 1) == ":"
-      or unit_before(tokens, items[0]) is not none
-      or items[..items.size - 1].any(other => unit_after(tokens, other) is not none)
-    return is_labeled and not ends_leaves(tokens, item)
+    return is_labeled(tokens, items[..items.size - 1]) and not ends_leaves(tokens, item)
   }
 
   next = tokens.word(item.end)

@@ -26,7 +26,8 @@ pub fn runs_on(tokens: Tokens, at: Int) -> Bool {
 
   is_unfinished = match last {
     "-" => tokens.touches(at - 1) and (tokens.is_word(at - 2) or tokens.word(at - 2) == "]")
-    ":" => tokens.word(at - 2) is "alphabet" | "collation" | "pagination" | "pages" | "foliation"
+    ":" => tokens.word(at - 2) is "alphabet" | "collation"
+      or pagination.is_heading(tokens.word(at - 2))
     "after" | "before" => tokens.word(at - 2) != "as"
     "leaf" | "leaves" => next is "inserted" | "tipped"
     "p" | "pp" => is_before_page(tokens, at)
