@@ -19,6 +19,7 @@ pub data Description {
   formula: Span?,
   book: Book,
   pages: Pagination?,
+  restated: List<Pagination>,
   page_labels: List<Text>,
   places: List<Place>,
   mentions: List<Mention>,
@@ -77,8 +78,11 @@ fn compare(text: Str, said: Reading) -> Description {
     is_flagged(stated.span, result.flags)
   }
 
-  // And so is a side that's left over before a run of leaves.
-  claim if result.pages is some(stated) { flags_left_over(stated, result.flags) }
+  // So is a second statement whose total differs, and a side that's left over in any of them.
+  claim if result.pages is some(stated) {
+    flags_left_over(stated, result.flags)
+      and every other in said.restated { is_compared(other, stated, result.flags) }
+  }
 
   // The stated pages are dealt out in order, for as long as they and the leaves both last.
   claim result.page_labels.size
@@ -179,6 +183,7 @@ fn compare(text: Str, said: Reading) -> Description {
     check_places(named, book, pages),
     check_pages(book, pages, missing_count),
     if pages is some(stated) { check_left_over(stated) } else { [] },
+    if pages is some(stated) { check_restated(said.restated, stated) } else { [] },
   ])
 
   Description {
@@ -187,6 +192,7 @@ fn compare(text: Str, said: Reading) -> Description {
     formula: said.formula_span,
     book,
     pages,
+    restated: said.restated,
     page_labels: if pages is some(stated) { stated.labels(book.page_count()) } else { [] },
     places: named,
     mentions,
@@ -247,6 +253,33 @@ fn check_left_over(stated: Pagination) -> List<Flag> {
     span: run.span,
     message: "An odd number of pages comes before these leaves, so one side is left over.",
   })
+}
+
+spec fn is_compared(other: Pagination, stated: Pagination, flags: [Flag]) -> Bool {
+  flags_left_over(other, flags)
+    and (stated_pages_in(other.runs) == stated_pages_in(stated.runs)
+      or is_flagged(other.span, flags))
+}
+
+fn check_restated(others: [Pagination], stated: Pagination) -> List<Flag> {
+  claim every other in others { is_compared(other, stated, result) }
+
+  total = stated.page_count()
+  first = if stated.has_only_leaves() { count_leaves(total / 2) } else { "{total} pages" }
+  differences = others.filter(other => other.page_count() != total).map(other => {
+    count = other.page_count()
+    message = if other.has_only_leaves() {
+      "This comes to {count_leaves(count / 2)}, but the book is also stated as {first}."
+    } else if stated.has_only_leaves() {
+      "These pages come to {count}, but the book is also stated as {first}."
+    } else {
+      "These pages come to {count}, but they're also stated as {total}."
+    }
+
+    Flag { span: other.span, message }
+  })
+
+  differences + others.flat_map(other => check_left_over(other))
 }
 
 fn difference(excess: Int) -> Text {

@@ -189,3 +189,51 @@ test "each run counts what its label says, and a leaf's number is on both of its
   expect described.page_labels == sides
   expect described.flags.is_empty() == (total == 2 * size and not is_odd)
 }
+
+// A # stands for a count of leaves, and an @ for twice that. The first two are lone counts.
+const statements = [
+  "# leaves", "ff. [#]", "ff. 1-#", "ff. iv, $", "[4], $ ff.", "pp. viii, ff. $", "pp. @", "@ pp.",
+]
+
+fn stating(form: Size, leaves: Int) -> Text {
+  statements[form]
+    .replace("#", "{leaves}")
+    .replace("@", "{2 * leaves}")
+    .replace("$", "{leaves - 4}")
+}
+
+test "a second statement is flagged exactly if its total differs" {
+  (first, second) = (each(0..statements.size), each(0..statements.size))
+  leaves = each(50, 52)
+  text = each("# (@).", "#. @.", "#. Octavo, @; old calf.")
+    .replace("#", stating(first, 52))
+    .replace("@", stating(second, leaves))
+  gives_way = first < 2 and second >= 2
+  expect describe(text).page_labels
+    == describe(if gives_way { stating(second, leaves) } else { stating(first, 52) }).page_labels
+  expect flagged(text).size == if leaves == 52 { 0 } else if gives_way { 2 } else { 1 }
+}
+
+test "the book's numbers come from a labeled statement, unless it's a lone count of leaves" {
+  (text, sides) = each(
+    ("52 leaves. pp. [8], 96.", "1, 2"),
+    ("pp. 104. Foliation: [4], 48.", "1r, 1v"),
+    ("ff. [4], 48. Pagination: [8], 96.", "1, 2"),
+    ("Foliation: 52. pp. [8], 96.", "1, 2"),
+    ("52 leaves. Foliation: [52].", "[5]r, [5]v"),
+  )
+  expect flagged(text) == [] and shown(text, "A5") == sides
+}
+
+test "every later statement is checked" {
+  expect flagged("pp. 104 (50 leaves).")
+    == ["This comes to 50 leaves, but the book is also stated as 104 pages."]
+  expect flagged("ff. [4], 48. 52 leaves. Venice, 1550, 100 pp.")
+    == ["These pages come to 100, but the book is also stated as 52 leaves."]
+  expect flagged("pp. 104. pp. vii, ff. 48, [1] p.").size == 1
+}
+
+test "a note on pages isn't a second statement" {
+  note = each("Pp. 3-4.", "Pp. 3, 5, stained.", "Stains: pp. 12.", "Publisher's catalog, 16 pp.")
+  expect flagged("pp. 104. {note}") == []
+}

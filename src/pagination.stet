@@ -5,7 +5,7 @@ part statements, stated_leaves
 import ./flag { Flag, Span }
 import ./folios
 import ./formula
-import ./tokens { Tokens }
+import ./tokens { Tokens, is_digits }
 import ./places
 import ./roman
 import ./wording
@@ -180,9 +180,7 @@ pub fn Pagination.repeats(self, page: Page, is_bracketed: Bool) -> Bool {
 
 pub fn is_page_word(word: Str) -> Bool { word is "p" | "pp" | "page" | "pages" }
 
-pub fn looks_like_page(word: Str) -> Bool {
-  tokens.is_digits(word) or roman.parse(word) is not none
-}
+pub fn looks_like_page(word: Str) -> Bool { is_digits(word) or roman.parse(word) is not none }
 
 pub fn is_year(word: Str) -> Bool { word.to_int() is some(number) and 1450 <= number <= 2100 }
 
@@ -196,7 +194,7 @@ pub fn parse_page(word: Str) -> Page? {
 
 // A far end with fewer digits borrows the near end's leading ones, so 93-6 ends at 96.
 pub fn parse_far_end(near: Str, far: Str) -> Page? {
-  is_short = tokens.is_digits(near) and tokens.is_digits(far) and far.size < near.size
+  is_short = is_digits(near) and is_digits(far) and far.size < near.size
   parse_page(if is_short { near[..near.size - far.size] + far } else { far })
 }
 
@@ -314,7 +312,12 @@ fn start_of_next(tokens: Tokens, item: Item) -> Int {
     at = after_comma(tokens, item.end + 1)
     goes_on = read_item(tokens, at, item) is some(next)
       and not next.may_be_year()
-      and (is_bare_count(tokens, next) or at > item.end + 1 and is_called_ads(tokens, next))
+      and if at > item.end + 1 {
+        is_bare_count(tokens, next) or is_called_ads(tokens, next)
+      } else {
+        is_bare_count(tokens, next) and not leads_to_leaves(tokens, next.end)
+      }
+
     return if goes_on { at } else { item.end }
   }
 
@@ -329,6 +332,13 @@ fn start_of_next(tokens: Tokens, item: Item) -> Int {
 fn is_bare_count(tokens: Tokens, item: Item) -> Bool {
   after = if is_page_word(tokens.word(item.end)) { item.end + 1 } else { item.end }
   item.is_count() and not tokens.is_word(after)
+}
+
+// So the full stop ends a sentence in "104 pp. [4], 48 leaves".
+fn leads_to_leaves(tokens: Tokens, start: Int) -> Bool {
+  var at = start
+  while looks_like_page(tokens.word(at)) or tokens.word(at) is "," | "-" | "[" | "]" { at += 1 }
+  is_leaf_word(tokens.word(at)) and tokens.word(at + 1) is not "of" | "]"
 }
 
 fn is_called_ads(tokens: Tokens, item: Item) -> Bool {

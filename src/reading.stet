@@ -17,7 +17,9 @@ pub data Reading {
   terms: List<Term>,
   formula_span: Span?,
   groups: List<Group>,
+  // The statement that the book's numbers come from, and any others.
   pages: Pagination?,
+  restated: List<Pagination>,
   // The places that the formula cancels, and all the others.
   canceled: List<Place>,
   named: List<Place>,
@@ -37,7 +39,7 @@ pub fn Reading.of(text: Str) -> Reading {
   claim formula.find returned result.terms
   claim formula.are_all_written(result.groups, result.terms, result.alphabet)
   claim formula.skips_nothing(result.groups, result.terms, result.alphabet, result.problems)
-  claim pagination.extract returned result.pages
+  claim pagination.extract returned (result.pages, result.restated)
   claim losses.find_doubts returned result.doubts
   claim any notes.find returned (found, _, unclear) {
     found == result.all_notes and every flag in unclear { result.problems.has(flag) }
@@ -64,7 +66,7 @@ pub fn Reading.of(text: Str) -> Reading {
   }
 
   var page_problems = List<Flag>()
-  pages = pagination.extract(edit words, edit page_problems)
+  (pages, restated) = pagination.extract(edit words, edit page_problems)
   (canceled, named, lists) = part_canceled(places.find(words), words, formula_span)
   (all_notes, subjects, unclear) = notes.find(words, lists)
   doubts = losses.find_doubts(words, subjects, formula_span)
@@ -76,6 +78,7 @@ pub fn Reading.of(text: Str) -> Reading {
     formula_span,
     groups,
     pages,
+    restated,
     canceled,
     named,
     lists,

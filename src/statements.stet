@@ -1,13 +1,38 @@
-// Finds the statement among the notes, and decides which of its runs count leaves.
+// Finds the statements among the notes, and decides which of them gives the book its numbers.
 part of pagination
 
-// Reads the statement that's labeled "Pagination:" or "Foliation:", or else the first that stands
-// by itself, and blanks out its numbers.
-pub fn extract(edit tokens: Tokens, edit flags: List<Flag>) -> Pagination? {
-  items = try (find_labeled(tokens) else find_unlabeled(tokens))
-  stated = take_statement(edit tokens, items, edit flags)
-  check_second_statement(tokens, stated, edit flags)
-  stated
+// Those that are labeled "Pagination:" or "Foliation:" come first.
+type Found {
+  statements: List<Pagination> = [],
+  // The first that's more than a lone count of leaves.
+  fullest: Size? = none,
+  units: Set<Unit> = Set(),
+}
+
+// Reads each statement, and blanks out its numbers. Returns the one that the book's numbers come
+// from, and the others.
+pub fn extract(edit tokens: Tokens, edit flags: List<Flag>) -> (Pagination?, List<Pagination>) {
+  var found = Found {}
+  for at in 0..tokens.count() {
+    if read_labeled(tokens, at) is some(items) { found.add(edit tokens, items, edit flags) }
+  }
+
+  var from = 0
+  while find_unlabeled(tokens, from, found.units) is some(items) {
+    found.add(edit tokens, items, edit flags)
+    from = items[0].start + 1
+  }
+
+  if found.statements.is_empty() { return (none, []) }
+  main = found.statements.remove(found.fullest else 0)
+  (main, found.statements)
+}
+
+fn Found.add(edit self, edit tokens: Tokens, items: [Item], edit flags: List<Flag>) {
+  is_lone_count = items.size == 1 and items[0].first is none and has_leaves(tokens, items)
+  if @fullest is none and not is_lone_count { @fullest = @statements.size }
+  @units.extend(units_of(tokens, items))
+  @statements.push(take_statement(edit tokens, items, edit flags))
 }
 
 fn take_statement(edit tokens: Tokens, items: [Item], edit flags: List<Flag>) -> Pagination {
@@ -33,38 +58,22 @@ fn span_of(tokens: Tokens, items: [Item]) -> Span {
   tokens.span(items[0].start, items[items.size - 1].end)
 }
 
-// The first statement has been blanked out. One that's written as "pp. 3-4" is read as a note.
-fn check_second_statement(tokens: Tokens, first: Pagination, edit flags: List<Flag>) {
-  labeled = find_labeled(tokens)
-  items = labeled else find_unlabeled(tokens) else return
-  is_counted = is_page_word(tokens.word(items[items.size - 1].end))
-    and (items.size > 1 or tokens.ends_sentence(items[0].start - 1))
-  span = span_of(tokens, items)
-  count = items.filter_map(item => item.to_run(:page, span)).sum(run => run.page_count())
-  if (labeled is not none or is_counted) and count != first.page_count() {
-    message = "These pages come to {count}, but they're also stated as {first.page_count()}."
-    flags.push(Flag { span, message })
-  }
-}
-
 pub fn is_heading(word: Str) -> Bool { word is "pagination" | "pages" | "foliation" }
 
-fn find_labeled(tokens: Tokens) -> List<Item>? {
-  for at in 0..tokens.count() {
-    if is_heading(tokens.word(at)) and tokens.word(at + 1) == ":" {
-      has_label = is_page_word(tokens.word(at + 2)) or folios.is_short_label(tokens.word(at + 2))
-      items = read_items(tokens, if has_label { at + 3 } else { at + 2 })
-      if not items.is_empty() {
-        return with_other_unit(tokens, without_other_numbers(tokens, items))
-      }
-    }
+fn read_labeled(tokens: Tokens, at: Int) -> List<Item>? {
+  if not is_heading(tokens.word(at)) or tokens.word(at + 1) != ":" { return none }
+  has_label = is_page_word(tokens.word(at + 2)) or folios.is_short_label(tokens.word(at + 2))
+  items = read_items(tokens, if has_label { at + 3 } else { at + 2 })
+  if items.is_empty() {
+    none
+  } else {
+    with_other_unit(tokens, without_other_numbers(tokens, items))
   }
-
-  none
 }
 
-fn find_unlabeled(tokens: Tokens) -> List<Item>? {
-  var at = 0
+// `stated` is what the statements so far have counted.
+fn find_unlabeled(tokens: Tokens, from: Int, stated: Set<Unit>) -> List<Item>? {
+  var at = from
   while at < tokens.count() {
     items = read_items(tokens, at)
 
@@ -73,15 +82,60 @@ fn find_unlabeled(tokens: Tokens) -> List<Item>? {
     at = labeled.map(item => item.start + 1) else (items.last()?.end else (at + 1))
     if not items.is_empty() {
       kept = with_other_unit(tokens, without_other_numbers(tokens, items))
-      if is_statement(tokens, kept) { return kept }
+      if is_statement(tokens, kept, stated) { return kept }
     }
   }
 
   none
 }
 
-fn is_statement(tokens: Tokens, items: [Item]) -> Bool {
-  if has_leaves(tokens, items) { states_leaves(tokens, items) } else { states_pages(tokens, items) }
+fn is_statement(tokens: Tokens, items: [Item], stated: Set<Unit>) -> Bool {
+  if has_leaves(tokens, items) {
+    return states_leaves(tokens, items) and not names_places(tokens, items, stated.has(:leaf))
+  }
+
+  states_pages(tokens, items) and (not stated.has(:page) or restates_pages(tokens, items))
+}
+
+// Once the pages are stated, "publisher's catalog, 16 pp." is a note.
+fn restates_pages(tokens: Tokens, items: [Item]) -> Bool {
+  if items.size > 1 and is_page_word(tokens.word(items[items.size - 1].end)) { return true }
+  lead = find_lead(tokens, items[0])
+  begins_sentence = tokens.ends_sentence(lead)
+    or is_format(tokens.word(if tokens.word(lead) == "," { lead - 1 } else { lead }))
+  begins_sentence and not names_places(tokens, items, true)
+}
+
+// "ff. 3-6" and "ff. 3, 5" may be a statement or a note, but "ff. iv, 48" is a statement. It takes
+// two signs of a note, of these three.
+fn names_places(tokens: Tokens, items: [Item], is_already_stated: Bool) -> Bool {
+  (first, last) = (items[0], items[items.size - 1])
+  is_like_first = items.all(item => {
+    unit_after(tokens, item) is none
+      and (item.start == first.start or unit_before(tokens, item) is none)
+      and item.is_count() == first.is_count()
+      and is_digits(item.last) == is_digits(first.last)
+  })
+
+  if not is_like_first { return false }
+  starts_late = first.first is some(number) and number is not "1" | "i"
+  signs = [starts_late, is_already_stated, has_words_of_note(tokens, first.start, last.end)]
+  signs.count(is_seen => is_seen) >= 2
+}
+
+// Looks for them as far as a full stop on each side, since a loss reaches past a semicolon.
+fn has_words_of_note(tokens: Tokens, start: Int, end: Int) -> Bool {
+  for at in reverse start - nearby..start - 1 {
+    if tokens.word(at) == "." and tokens.ends_sentence(at) { break }
+    if is_said_of_leaves(tokens, at) { return true }
+  }
+
+  for at in end..end + nearby {
+    if tokens.ends_sentence(at) { break }
+    if is_said_of_leaves(tokens, at) or places.begins_at(tokens, at) { return true }
+  }
+
+  false
 }
 
 // "pp. 3-4" isn't a statement in "tear to pp. 3-4", "B2 (pp. 3-4)" or "pp. 3-4 torn".

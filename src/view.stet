@@ -106,6 +106,7 @@ fn colors(described: Description) -> List<StyledRange> {
   }
 
   if described.pages is some(pages) { ranges.push(styled(pages.span, Style { color: :cyan })) }
+  for other in described.restated { ranges.push(styled(other.span, Style { color: :cyan })) }
   for mention in described.mentions {
     color: tui.Color = if mention.is_missing {
       :magenta
