@@ -74,20 +74,18 @@ pub fn check_loss(note: Note, mentions: [Mention], total: Size) -> Flag? {
 
   if mentions.size < note.places.size { return none }
   if note.places.is_empty() and note.count is none {
-    return Flag {
-      span: note.span,
-      message: `Say which leaf is missing, as in "lacks the blank G4".`,
-    }
+    return Flag { span: note.span, message: request_for_leaf }
   }
 
   count = try note.count
   named = if note.places.is_empty() { total } else { distinct_leaves(mentions) }
   if count == named { return none }
-  Flag {
-    span: note.span,
-    message: "This counts {count_leaves(count)} as missing, but names {named}.",
-  }
+  var message = "This counts {count_leaves(count)} as missing, but names {named}."
+  if note.is_shortfall and named < count { message.add(" {request_for_leaf}") }
+  Flag { span: note.span, message }
 }
+
+const request_for_leaf: Text = `Say which leaf is missing, as in "lacks the blank G4".`
 
 // Whether each page that a loss names is in only one run of the stated pages, or is flagged.
 pub spec fn has_one_meaning(note: Note, pages: Pagination?, flags: [Flag]) -> Bool {

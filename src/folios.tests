@@ -237,3 +237,46 @@ test "a note on pages isn't a second statement" {
   note = each("Pp. 3-4.", "Pp. 3, 5, stained.", "Stains: pp. 12.", "Publisher's catalog, 16 pp.")
   expect flagged("pp. 104. {note}") == []
 }
+
+fn missing(text: Str) -> Text {
+  described = describe(text)
+  names = List.filled_by(described.is_missing.size, at => at).filter(at => described.is_missing[at])
+  names.map(at => "{described.book.leaves[at].name}").join(" ")
+}
+
+test "a share of the leaves states the whole, and asks for those that are missing" {
+  text = "51 leaves (of 52, lacking the blank A1)."
+  expect missing(text) == "A1" and shown(text, "G4") == "52r, 52v" and flagged(text) == []
+  expect flagged("51 (of 52) leaves.") == [
+    `This counts 1 leaf as missing, but names 0. Say which leaf is missing, as in "lacks the blank G4".`,
+  ]
+  expect missing("50 (of 52) leaves. Lacks A1.") == "A1"
+  expect flagged("50 (of 52) leaves. Lacks A1.").size == 1
+}
+
+test "however a share is written, as many leaves have to be named as it lacks" {
+  (lacking, named) = (each(0..3), each(0..3))
+  share = each(
+    "# (of 52) leaves",
+    "# leaves (of 52)",
+    "# of 52 leaves",
+    "[#] (of [52]) ff.",
+    "ff. # [of 52]",
+    "With only # (out of 52) leaves",
+    "pp. viii, @ (of 48) leaves",
+    "pp. 104 (# leaves of 52)",
+  )
+  text = share.replace("#", "{52 - lacking}").replace("@", "{48 - lacking}")
+    + ["", "; lacks A1", ", A1 and G4 missing"][named]
+  expect describe(text).pages?.page_count() == 104
+  expect describe(text).is_missing.count(is_lost => is_lost) == named
+
+  // A statement that counts none as missing says nothing of losses.
+  expect flagged(text).size == if lacking == named or lacking == 0 { 0 } else { 1 }
+}
+
+test "a share that's more than the whole is flagged, and one in a note states nothing" {
+  expect flagged("53 (of 52) leaves.")[0].starts_with("Count the leaves that are there")
+  note = each("2 of 52 leaves stained.", "Tear to 2 (of 52) leaves.", "2 leaves of 40 lines.")
+  expect describe(note).pages is none and flagged(note) == []
+}

@@ -4,7 +4,7 @@ part choices, counts, open_ends, presence, series
 import ./flag { Flag, Span }
 import ./losses { Subject }
 import ./neither
-import ./pagination { PageNumber }
+import ./pagination { PageNumber, Pagination }
 import ./places { Place, PlaceList, side_of }
 import ./roman
 import ./tokens { Tokens }
@@ -31,6 +31,8 @@ pub data Note {
   is_frontispiece: Bool = false,
   // Whether it's of a frontispiece that's also called a portrait.
   is_portrait: Bool = false,
+  // Whether it's what the stated leaves fall short by, as in "51 (of 52) leaves".
+  is_shortfall: Bool = false,
   // The whole phrase, from one punctuation mark to the next.
   span: Span,
 }
@@ -92,7 +94,11 @@ type Reader {
   numbered_losses: Map<Size, List<Numbers>> = Map(),
 }
 
-pub fn find(tokens: Tokens, lists: [PlaceList]) -> (List<Note>, List<Subject>, List<Flag>) {
+pub fn find(
+  tokens: Tokens,
+  lists: [PlaceList],
+  statements: [Pagination],
+) -> (List<Note>, List<Subject>, List<Flag>) {
   place_ends = Set.of(lists.flat_map(list => list.places.map(place => place.end)))
   placed_nouns = Set.of(lists.flat_map(list => list.places.map(place => place.start)))
   var reader = Reader {
@@ -108,6 +114,7 @@ pub fn find(tokens: Tokens, lists: [PlaceList]) -> (List<Note>, List<Subject>, L
   reader.ask_about_choices(lists)
   for at in 0..tokens.count() { reader.read_unplaced_noun(at) }
   reader.count_numbered_losses()
+  for stated in statements { reader.read_shortfall(stated) }
   (reader.notes, reader.subjects, reader.flags)
 }
 

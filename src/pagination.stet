@@ -1,6 +1,6 @@
 // The stated pages or leaves, such as "pp. [8], viii, 96" or "ff. [4], 48", and the number that
 // they give each page.
-part statements, stated_leaves
+part shares, stated_leaves, statements
 
 import ./flag { Flag, Span }
 import ./folios
@@ -61,10 +61,11 @@ pub spec fn keeps_leaves_whole(runs: [Run]) -> Bool {
   }
 }
 
-pub type Pagination { pub readonly runs: List<Run>, pub span: Span }
+// `lacking` is how many of its leaves it counts as missing, as "51 (of 52) leaves" counts one.
+pub type Pagination { pub readonly runs: List<Run>, pub span: Span, pub lacking: Size }
   claim keeps_leaves_whole(@runs)
 
-pub fn Pagination.new(written: [Run], span: Span) -> Pagination {
+pub fn Pagination.new(written: [Run], span: Span, lacking: Size) -> Pagination {
   // Only sides that are left over are added, and none if no leaf would be split.
   claim result.runs.filter(run => run.numbering is not :left_over)
     == written.filter(run => run.numbering is not :left_over)
@@ -80,7 +81,7 @@ pub fn Pagination.new(written: [Run], span: Span) -> Pagination {
     runs.push(run)
   }
 
-  Pagination { runs, span }
+  Pagination { runs, span, lacking }
 }
 
 pub fn Pagination.has_only_leaves(self) -> Bool {
@@ -203,8 +204,8 @@ pub fn is_in_brackets(tokens: Tokens, page: Int) -> Bool {
 }
 
 // A label that may name a leaf, as in [2, G4 blank], is left to be read as a note.
-fn blank_out(edit tokens: Tokens, item: Item) {
-  tokens.blank_out(item.end, end_with_label(tokens, item))
+fn blank_out(edit tokens: Tokens, item: Item, unit: Unit) {
+  blank_out_after(edit tokens, item, unit)
   if folios.is_short_label(tokens.word(item.start - 1)) {
     tokens.blank_out(item.start - 1, item.start)
   }

@@ -68,7 +68,8 @@ pub fn Reading.of(text: Str) -> Reading {
   var page_problems = List<Flag>()
   (pages, restated) = pagination.extract(edit words, edit page_problems)
   (canceled, named, lists) = part_canceled(places.find(words), words, formula_span)
-  (all_notes, subjects, unclear) = notes.find(words, lists)
+  statements = if pages is some(stated) { restated + [stated] } else { restated }
+  (all_notes, subjects, unclear) = notes.find(words, lists, statements)
   doubts = losses.find_doubts(words, subjects, formula_span)
   in_formula = (canceled + named).filter(place => place.is_within(formula_span))
   problems.append(page_problems + unclear + signs.check(words, terms, in_formula))

@@ -31,17 +31,40 @@ fn is_apart_from_text(word: Str) -> Bool { word is "inserted" | "tipped" | "plat
 
 fn is_leaf_word(word: Str) -> Bool { word is "leaf" | "leaves" | "ff" }
 
-// Returns the position of the label in "48 leaves". "pp. 12 ff." is page 12 and those after it.
+// Returns the position of the label in "48 leaves" or "51 (of 52) leaves". "pp. 12 ff." is page 12
+// and those after it.
 fn find_leaf_word(tokens: Tokens, item: Item) -> Int? {
   is_open_ended = tokens.word(item.end) == "ff" and is_page_word(tokens.word(item.start - 1))
-  if is_leaf_word(tokens.word(item.end)) and not is_open_ended { item.end } else { none }
+  at = read_share(tokens, item.end)?.after else item.end
+  if is_leaf_word(tokens.word(at)) and not is_open_ended { at } else { none }
 }
 
-// Returns the position after a run, and after any label that follows it.
+// Returns the position after a run, and after any label or share that follows it.
 fn end_with_label(tokens: Tokens, item: Item) -> Int {
-  label = find_leaf_word(tokens, item)
-    else return if is_page_word(tokens.word(item.end)) { item.end + 1 } else { item.end }
+  end = if find_leaf_word(tokens, item) is some(label) {
+    after_leaf_word(tokens, label)
+  } else if is_page_word(tokens.word(item.end)) {
+    return item.end + 1
+  } else {
+    item.end
+  }
+
+  read_share(tokens, end)?.after else end
+}
+
+fn after_leaf_word(tokens: Tokens, label: Int) -> Int {
   if tokens.word(label) == "ff" and tokens.word(label + 1) == "." { label + 2 } else { label + 1 }
+}
+
+fn blank_out_after(edit tokens: Tokens, item: Item, unit: Unit) {
+  share = if unit is :leaf { find_share(tokens, item) } else { none }
+  if find_leaf_word(tokens, item) is some(label) {
+    tokens.blank_out(label, after_leaf_word(tokens, label))
+  } else if is_page_word(tokens.word(item.end)) {
+    tokens.blank_out(item.end, item.end + 1)
+  }
+
+  if share is some(found) { tokens.blank_out(found.start, found.end) }
 }
 
 // A label before a run holds until the next label. One after a run covers that run, and earlier
@@ -125,11 +148,12 @@ fn states_leaves(tokens: Tokens, items: [Item]) -> Bool {
   lead = find_lead(tokens, first)
   if is_within_note(tokens, items) { return false }
 
-  // No note is written as "[4], 48" or "pp. viii, ff. 48" is.
-  is_evident = items.size > 1
-    and items.any(
-      item => item.is_count() or unit_before(tokens, item) is not none and item != first
-    )
+  // No note is written as "51 (of 52)", "[4], 48" or "pp. viii, ff. 48" is.
+  is_evident = find_share(tokens, last) is not none
+    or items.size > 1
+      and items.any(
+        item => item.is_count() or unit_before(tokens, item) is not none and item != first
+      )
   may_lead = not tokens.is_word(lead)
     or is_format(tokens.word(lead)) and not wording.is_preposition(tokens.word(lead - 1))
     or is_evident and tokens.word(lead) is "with" | "only"

@@ -37,13 +37,17 @@ fn Found.add(edit self, edit tokens: Tokens, items: [Item], edit flags: List<Fla
 
 fn take_statement(edit tokens: Tokens, items: [Item], edit flags: List<Flag>) -> Pagination {
   units = units_of(tokens, items)
-  var runs = List<Run>()
-  for at, item in items {
-    span = tokens.span(item.start, item.end)
+  var runs = List<Run>(), whole = tokens.span(items[0].start, items[0].end), lacking = 0
+  for at, written in items {
+    share = if units[at] is :leaf { find_share(tokens, written) } else { none }
+    item = if share is some(found) { Item { ..written, last: found.total } } else { written }
+    span = tokens.span(item.start, share?.end else item.end)
+    whole = whole.through(span)
     check_label(tokens, item, edit flags)
-    blank_out(edit tokens, item)
+    blank_out(edit tokens, item, units[at])
     if item.to_run(units[at], span) is some(run) {
       runs.append(item.split(run))
+      if share is not none { lacking += count_lacking(written, run, edit flags) }
     } else {
       what = if units[at] is :leaf { "Leaves" } else { "Pages" }
       message = "{what} run upward in one kind of numeral, from 1 to at most 999,999."
@@ -51,11 +55,7 @@ fn take_statement(edit tokens: Tokens, items: [Item], edit flags: List<Flag>) ->
     }
   }
 
-  Pagination.new(runs, span_of(tokens, items))
-}
-
-fn span_of(tokens: Tokens, items: [Item]) -> Span {
-  tokens.span(items[0].start, items[items.size - 1].end)
+  Pagination.new(runs, whole, lacking)
 }
 
 pub fn is_heading(word: Str) -> Bool { word is "pagination" | "pages" | "foliation" }
