@@ -57,7 +57,7 @@ fn gap_for(place: Place, book: Book) -> Size {
   }
 
   is_inserted = place.target is :leaves(first, last) and (first.extra > 0 or last.extra > 0)
-  if is_inserted or place.target is :pages(..) {
+  if is_inserted or place.target is :numbered(..) {
     fail NotInBook { message: `Place it by a folded leaf, as in "inserted after B3".` }
   }
 

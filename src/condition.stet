@@ -91,7 +91,7 @@ const request_for_leaf: Text = `Say which leaf is missing, as in "lacks the blan
 pub spec fn has_one_meaning(note: Note, pages: Pagination?, flags: [Flag]) -> Bool {
   stated = pages else return true
   not note.is_missing or every place in note.places {
-    if place.target is :pages(first, last, is_bracketed) {
+    if place.target is :numbered(first, last, is_bracketed) {
       is_flagged(place.span, flags) or every later in 0..stated.runs.size {
         every at in 0..later {
           (a, b) = (stated.runs[at], stated.runs[later])
@@ -113,7 +113,7 @@ pub fn check_repeated_pages(all_notes: [Note], pages: Pagination?) -> List<Flag>
 }
 
 fn check_repeated_page(place: Place, stated: Pagination) -> Flag? {
-  :pages(first, last, is_bracketed) = place.target else return none
+  :numbered(first, last, is_bracketed) = place.target else return none
   if not stated.repeats(first, is_bracketed) and not stated.repeats(last, is_bracketed) {
     return none
   }
@@ -243,7 +243,7 @@ pub fn check_asides(
     outer = locate(explained, book, pages) catch _ { continue }
     for place in list.places {
       // A page and a leaf that disagree have a flag of their own.
-      if (place.target is :pages(..)) != (explained.target is :pages(..)) { continue }
+      if (place.target is :numbered(..)) != (explained.target is :numbered(..)) { continue }
       inner = locate(place, book, pages) catch _ { continue }
       is_same = outer.includes(inner) or place.target is :groups(..) and inner.includes(outer)
       if is_same or is_all_missing(inner, is_missing) { continue }

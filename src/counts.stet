@@ -293,16 +293,16 @@ fn Reader.numbers_after(self, noun: Int) -> (List<Numbers>, Int) {
     at += if @tokens.word(at + 1) == "." { 2 } else { 1 }
   }
 
-  while pagination.parse_page(@tokens.word(at)) is some(first) {
+  while pagination.parse_number(@tokens.word(at)) is some(first) {
     if wording.counts_leaves_or_pictures(@tokens, at) or @placed_nouns.has(at) { break }
     other = if @tokens.word(at + 1) == "-" {
-      pagination.parse_page(@tokens.word(at + 2))
+      pagination.parse_number(@tokens.word(at + 2))
     } else {
       none
     }
 
-    last = (other else first).number
-    found.push(Numbers { first: min(first.number, last), last: max(first.number, last) })
+    last = (other else first).value
+    found.push(Numbers { first: min(first.value, last), last: max(first.value, last) })
     end = if other is none { at + 1 } else { at + 3 }
     at = if @tokens.word(end) == "," { end + 1 } else { end }
     if @tokens.word(at) is "and" | "&" { at += 1 }

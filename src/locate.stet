@@ -1,6 +1,6 @@
 // Looks up a place in the book.
 import ./book { Book, LeafName }
-import ./pagination { Page, Pagination, first_position }
+import ./pagination { Number, Pagination, first_position }
 import ./places { Place }
 import ./signature { Signature }
 
@@ -21,7 +21,7 @@ pub fn gap_beside(place: Place, extent: Extent) -> Size {
   claim if place.side is some(:before) { result == extent.first_page / 2 }
   claim if place.side is some(:after) { result == extent.last_page / 2 + 1 }
 
-  is_back = if place.target is :pages(..) { extent.first_page % 2 == 1 } else { place.is_verso }
+  is_back = if place.target is :numbered(..) { extent.first_page % 2 == 1 } else { place.is_verso }
   match place.side {
     some(:after | :between) => extent.last_leaf() + 1
     some(:facing) if is_back => extent.first_leaf() + 1
@@ -54,7 +54,7 @@ pub spec fn takes_in(place: Place, book: Book, pages: Pagination?, leaf: Int) ->
       and first_group(book, last) is some(to)
       and book.leaves.get(leaf) is some(taken)
       and from <= taken.group <= to
-    :pages(first, last, is_bracketed) => pages is some(stated)
+    :numbered(first, last, is_bracketed) => pages is some(stated)
       and first_position(stated.runs, first, is_bracketed) is some(from)
       and first_position(stated.runs, last, is_bracketed) is some(to)
       and from <= to < 2 * book.leaves.size
@@ -85,7 +85,7 @@ pub fn locate(place: Place, book: Book, pages: Pagination?) -> Extent {
   (first_page, last_page) = match place.target {
     :leaves(first, last) => (2 * find_leaf(book, first), 2 * find_leaf(book, last) + 1)
     :groups(first, last) => (2 * find_group(book, first).0, 2 * find_group(book, last).1 - 1)
-    :pages(first, last, is_bracketed) => {
+    :numbered(first, last, is_bracketed) => {
       stated = pages else fail NotInBook { message: "A page is named, but no pages are stated." }
       (find_page(book, stated, first, is_bracketed), find_page(book, stated, last, is_bracketed))
     }
@@ -134,7 +134,7 @@ fn find_group(book: Book, name: Signature) -> (Size, Size) {
   (start, end)
 }
 
-fn find_page(book: Book, stated: Pagination, page: Page, is_bracketed: Bool) -> Size {
+fn find_page(book: Book, stated: Pagination, page: Number, is_bracketed: Bool) -> Size {
   position = stated.position_of(page, is_bracketed)
     else fail NotInBook { message: "The stated pages have no page {page}." }
 

@@ -18,13 +18,13 @@ pub type Numerals = arabic | roman
 pub type Unit = page | leaf
 
 // A number as it's printed on a page.
-pub data Page { number: PageNumber, numerals: Numerals }
+pub data Number { value: PageNumber, numerals: Numerals }
 
-Page is Shown {
+Number is Shown {
   fn text(self) -> Text {
     match @numerals {
-      :arabic => "{@number}"
-      :roman => roman.format(@number)
+      :arabic => "{@value}"
+      :roman => roman.format(@value)
     }
   }
 }
@@ -106,8 +106,8 @@ pub spec fn position_in(runs: [Run], run: Int, number: Int) -> Int {
 pub fn Run.label(self, number: PageNumber, is_verso: Bool = false) -> Text {
   name = match @numbering {
     :unnumbered => "[{number}]"
-    :printed(numerals) => "{Page { number, numerals }}"
-    :inferred(numerals) => "[{Page { number, numerals }}]"
+    :printed(numerals) => "{Number { value: number, numerals }}"
+    :inferred(numerals) => "[{Number { value: number, numerals }}]"
     :left_over => "?"
   }
 
@@ -150,7 +150,7 @@ pub fn Pagination.labels(self, count: Size) -> List<Text> {
 
 // Whether the run has a page with this number. In brackets, it's the label of a page on which no
 // number is printed.
-pub fn Run.has(self, page: Page, is_bracketed: Bool) -> Bool {
+pub fn Run.has(self, page: Number, is_bracketed: Bool) -> Bool {
   is_alike = match @numbering {
     :unnumbered => is_bracketed and page.numerals is :arabic
     :printed(numerals) => not is_bracketed and page.numerals == numerals
@@ -158,23 +158,23 @@ pub fn Run.has(self, page: Page, is_bracketed: Bool) -> Bool {
     :left_over => false
   }
 
-  is_alike and @unit is :page and @first <= page.number <= @last
+  is_alike and @unit is :page and @first <= page.value <= @last
 }
 
-pub spec fn first_position(runs: [Run], page: Page, is_bracketed: Bool) -> Int? {
+pub spec fn first_position(runs: [Run], page: Number, is_bracketed: Bool) -> Int? {
   run = try runs.find_where(run => run.has(page, is_bracketed))
-  position_in(runs, run, page.number)
+  position_in(runs, run, page.value)
 }
 
 // Returns how many pages come before the first one that has this number.
-pub fn Pagination.position_of(self, page: Page, is_bracketed: Bool = false) -> Size? {
+pub fn Pagination.position_of(self, page: Number, is_bracketed: Bool = false) -> Size? {
   claim result == first_position(@runs, page, is_bracketed)
 
   run = try @runs.find_where(run => run.has(page, is_bracketed))
-  @runs[..run].sum(earlier => earlier.page_count()) + page.number - @runs[run].first
+  @runs[..run].sum(earlier => earlier.page_count()) + page.value - @runs[run].first
 }
 
-pub fn Pagination.repeats(self, page: Page, is_bracketed: Bool) -> Bool {
+pub fn Pagination.repeats(self, page: Number, is_bracketed: Bool) -> Bool {
   @runs.find_where(run => run.has(page, is_bracketed))
     != @runs.find_last_where(run => run.has(page, is_bracketed))
 }
@@ -185,18 +185,18 @@ pub fn looks_like_page(word: Str) -> Bool { is_digits(word) or roman.parse(word)
 
 pub fn is_year(word: Str) -> Bool { word.to_int() is some(number) and 1450 <= number <= 2100 }
 
-pub fn parse_page(word: Str) -> Page? {
+pub fn parse_number(word: Str) -> Number? {
   if roman.parse(word) is some(value) {
-    return Page { number: try PageNumber.of(value), numerals: :roman }
+    return Number { value: try PageNumber.of(value), numerals: :roman }
   }
 
-  Page { number: try PageNumber.of(try word.to_int()), numerals: :arabic }
+  Number { value: try PageNumber.of(try word.to_int()), numerals: :arabic }
 }
 
 // A far end with fewer digits borrows the near end's leading ones, so 93-6 ends at 96.
-pub fn parse_far_end(near: Str, far: Str) -> Page? {
+pub fn parse_far_end(near: Str, far: Str) -> Number? {
   is_short = is_digits(near) and is_digits(far) and far.size < near.size
-  parse_page(if is_short { near[..near.size - far.size] + far } else { far })
+  parse_number(if is_short { near[..near.size - far.size] + far } else { far })
 }
 
 pub fn is_in_brackets(tokens: Tokens, page: Int) -> Bool {
@@ -258,8 +258,8 @@ fn Item.leaves_bracket_open(self, tokens: Tokens) -> Bool { tokens.word(@end - 1
 
 fn Item.to_run(self, unit: Unit, span: Span) -> Run? {
   last = try parse_far_end(@first else "", @last)
-  first = if @first is some(word) { try parse_page(word) } else { Page { ..last, number: 1 } }
-  if first.numerals != last.numerals or first.number > last.number { return none }
+  first = if @first is some(word) { try parse_number(word) } else { Number { ..last, value: 1 } }
+  if first.numerals != last.numerals or first.value > last.value { return none }
 
   numbering: Numbering = if @is_count() {
     :unnumbered
@@ -269,7 +269,7 @@ fn Item.to_run(self, unit: Unit, span: Span) -> Run? {
     :printed(last.numerals)
   }
 
-  Run { unit, numbering, first: first.number, last: last.number, span }
+  Run { unit, numbering, first: first.value, last: last.value, span }
 }
 
 // An end whose number isn't printed is a run by itself.

@@ -76,8 +76,8 @@ test "each page has a label, numbered or not" {
   pages = stated("pp. [2], iii-iv, [1-2], 3-4") else panic("not found")
   expect pages.labels(99) == ["[1]", "[2]", "iii", "iv", "[1]", "[2]", "3", "4"]
   expect pages.labels(3) == ["[1]", "[2]", "iii"]
-  expect pages.position_of(Page { number: 1, numerals: :arabic }) == 4
-  expect pages.position_of(Page { number: 2, numerals: :roman }) is none
+  expect pages.position_of(Number { value: 1, numerals: :arabic }) == 4
+  expect pages.position_of(Number { value: 2, numerals: :roman }) is none
 }
 
 test "a run that can't be counted is flagged" {

@@ -3,7 +3,7 @@ import ./book { LeafName }
 import ./flag { Span }
 import ./formula
 import ./odd_group
-import ./pagination { Page }
+import ./pagination { Number }
 import ./signature { Signature }
 import ./tokens { Tokens, is_digits }
 import ./wording
@@ -12,7 +12,7 @@ import ./wording
 pub type Target =
   | leaves(LeafName, LeafName)
   | groups(Signature, Signature)
-  | pages(Page, Page, is_bracketed: Bool)
+  | numbered(Number, Number, is_bracketed: Bool)
   // Its number is too large for any book, or is page 0.
   | impossible
   // It's written like a part of a formula, as A-F8 and (a)4 are.
@@ -46,8 +46,8 @@ pub fn Place.ends(self) -> (Target, Target)? {
   match @target {
     :leaves(a, b) if a != b => (Target.leaves(a, a), Target.leaves(b, b))
     :groups(a, b) if a != b => (Target.groups(a, a), Target.groups(b, b))
-    :pages(a, b, is_bracketed) if a != b =>
-      (Target.pages(a, a, is_bracketed), Target.pages(b, b, is_bracketed))
+    :numbered(a, b, is_bracketed) if a != b =>
+      (Target.numbered(a, a, is_bracketed), Target.numbered(b, b, is_bracketed))
     else => none
   }
 }
@@ -92,7 +92,7 @@ pub fn begins_at(tokens: Tokens, at: Int) -> Bool { read_target(tokens, at, none
 // Returns where a list such as "A1, B2.7 and G4" ends, if one begins here.
 pub fn end_of_signed_list(tokens: Tokens, start: Int) -> Int? {
   var last = try read_place(tokens, start, [], start)
-  if last.target is :pages(..) { return none }
+  if last.target is :numbered(..) { return none }
   while read_place(tokens, after_separator(tokens, last.end), [last], last.end) is some(next) {
     last = next
   }
@@ -244,16 +244,17 @@ fn read_target(tokens: Tokens, at: Int, previous: Place?) -> (Target, Int)? {
   match earlier.target {
     :leaves(_, last) if is_next_in_list(tokens, at, is_continued) =>
       read_leaves(tokens, at, implied_by(tokens, last, earlier.start))
-    :pages(_, last, _) if is_continued or is_next_page(tokens, at, last) => read_pages(tokens, at)
+    :numbered(_, last, _) if is_continued or is_next_page(tokens, at, last) =>
+      read_pages(tokens, at)
     :groups(..) => read_groups(tokens, at)
     else => none
   }
 }
 
 // A lower number after a comma is a count, as in "facing pp. 10 and 20, 2 colored".
-fn is_next_page(tokens: Tokens, at: Int, last: Page) -> Bool {
+fn is_next_page(tokens: Tokens, at: Int, last: Number) -> Bool {
   number = tokens.word(at).to_int() else return false
-  is_lower = tokens.word(at - 1) == "," and last.numerals is :arabic and number <= last.number
+  is_lower = tokens.word(at - 1) == "," and last.numerals is :arabic and number <= last.value
   not is_lower and is_next_in_list(tokens, at, false)
 }
 
@@ -432,8 +433,8 @@ fn read_pages(tokens: Tokens, start: Int) -> (Target, Int)? {
     and (tail > far or is_opened and (tail == head or mark == head + 1))
   end = if is_closed { tail + 2 } else { tail + 1 }
   is_bracketed = is_opened and (is_closed or mark == head + 1)
-  first = pagination.parse_page(tokens.word(head)) else return (:impossible, end)
+  first = pagination.parse_number(tokens.word(head)) else return (:impossible, end)
   last =
     pagination.parse_far_end(tokens.word(head), tokens.word(tail)) else return (:impossible, end)
-  (:pages(first, last, is_bracketed), end)
+  (:numbered(first, last, is_bracketed), end)
 }
