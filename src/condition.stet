@@ -87,7 +87,7 @@ pub fn check_loss(note: Note, mentions: [Mention], total: Size) -> Flag? {
 
 const request_for_leaf: Text = `Say which leaf is missing, as in "lacks the blank G4".`
 
-// Whether each page that a loss names is in only one run of the stated pages, or is flagged.
+// Whether each number that a loss names is in only one run of the statement, or is flagged.
 pub spec fn has_one_meaning(note: Note, pages: Pagination?, flags: [Flag]) -> Bool {
   stated = pages else return true
   not note.is_missing or every place in note.places {
@@ -118,7 +118,12 @@ fn check_repeated_page(place: Place, stated: Pagination) -> Flag? {
     return none
   }
 
-  Flag { span: place.span, message: "The book has this page number twice. Name the leaf instead." }
+  message = match first.unit {
+    :page => "The book has this page number twice. Name the leaf instead."
+    :leaf => "The book has this leaf number twice. Name the leaf by its signature instead."
+  }
+
+  Flag { span: place.span, message }
 }
 
 // Whether a note that says some leaves are there is flagged, if any of them is marked as missing.
@@ -243,7 +248,7 @@ pub fn check_asides(
     outer = locate(explained, book, pages) catch _ { continue }
     for place in list.places {
       // A page and a leaf that disagree have a flag of their own.
-      if (place.target is :numbered(..)) != (explained.target is :numbered(..)) { continue }
+      if (place.unit() == :page) != (explained.unit() == :page) { continue }
       inner = locate(place, book, pages) catch _ { continue }
       is_same = outer.includes(inner) or place.target is :groups(..) and inner.includes(outer)
       if is_same or is_all_missing(inner, is_missing) { continue }

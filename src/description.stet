@@ -321,14 +321,14 @@ fn check_losses(all_notes: [Note], book: Book, pages: Pagination?, total: Size) 
 fn check_explanation(list: PlaceList, book: Book, pages: Pagination?) -> List<Flag> {
   explained = list.explains else return []
   list.places.filter_map(place => {
-    if (place.target is :numbered(..)) == (explained.target is :numbered(..)) { return none }
+    if (place.unit() == :page) == (explained.unit() == :page) { return none }
 
     // A place that isn't in the book has a flag of its own.
     outer = locate(explained, book, pages) catch _ { return none }
     inner = locate(place, book, pages) catch _ { return none }
     if outer.includes(inner) { return none }
 
-    paged = if place.target is :numbered(..) { inner } else { outer }
+    paged = if place.unit() == :page { inner } else { outer }
     leaves = book.range_name(paged.first_leaf(), paged.last_leaf())
     Flag {
       span: place.span,

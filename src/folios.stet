@@ -105,9 +105,12 @@ fn is_letter_or_count(tokens: Tokens, label: Int, number: Int, has_stop: Bool) -
   }
 
   if tokens.word(label) == "ff" and follows_count(tokens, label) { return true }
+
+  // "G2 ff." may be that leaf and those after it.
   is_after_leaf = signature.parse_numbered(tokens.text(label - 1)) is not none
-  is_in_list_of_groups(tokens, label, number)
-    or (is_after_leaf or not is_small) and counts_something(tokens, number)
+  begins_note = tokens.word(number + 1).ends_with("s") or counts_something(tokens, number)
+  if is_after_leaf and tokens.word(label) == "ff" and begins_note { return true }
+  is_in_list_of_groups(tokens, label, number) or not is_small and counts_something(tokens, number)
 }
 
 // It is in "gatherings e-f." and "omits J, F.", but not in "gathering c and f. 12".

@@ -280,3 +280,108 @@ test "a share that's more than the whole is flagged, and one in a note states no
   note = each("2 of 52 leaves stained.", "Tear to 2 (of 52) leaves.", "2 leaves of 40 lines.")
   expect describe(note).pages is none and flagged(note) == []
 }
+
+// A1 to A4 are ff. [1] to [4], B8 is f. 12, and G4 is f. 48.
+const foliated = "ff. [4], 48."
+
+// Returns the leaves that have a note of their own.
+fn noted(text: Str) -> Text {
+  described = describe(text)
+  described.mentions
+    .filter(mention => not mention.is_missing and not mention.is_beside)
+    .map(
+      mention => described.book.range_name(mention.extent.first_leaf(), mention.extent.last_leaf())
+    )
+    .join(" ")
+}
+
+test "a leaf is named by its number in losses, condition, plates and illustrations" {
+  text = "{foliated} Lacks 3 leaves (ff. 12-13 and G4). Tear to fol. [3]. Plate facing f. 21. Woodcut on f. 30v."
+  expect missing(text) == "B8 C1 G4" and noted(text) == "A3 E2" and flagged(text) == []
+  expect describe(text).pictures.sites.map(site => (site.kind, site.slot))
+    == [(:plate, 24), (:illustration, 67)]
+  expect shown(text, "D1") == "21r, 21v"
+}
+
+test "a number that the book doesn't have is flagged" {
+  (text, message) = each(
+    ("{foliated} Tear to f. 49.", "The stated leaves have no f. 49."),
+    ("{foliated} Tear to f. [5].", "The stated leaves have no f. [5]."),
+    ("{foliated} Tear to p. 12.", "A page is named, but no pages are stated."),
+    (
+      "pp. 104. Tear to f. 12.",
+      "A leaf is named by its number, but no numbered leaves are stated.",
+    ),
+    ("Tear to f. 12.", "A leaf is named by its number, but no numbered leaves are stated."),
+    ("pp. viii, ff. 48. Tear to f. vii.", "The stated leaves have no f. vii."),
+    ("pp. viii, ff. 48. Tear to p. 12.", "The stated pages have no page 12."),
+    ("ff. [4], [48]. Tear to f. 12.", "The stated leaves have no f. 12."),
+    ("{foliated} Tear to ff. 6-3.", "This range runs backward."),
+  )
+  expect flagged(text) == [message]
+  expect flagged("ff. 60. Tear to f. 53.")[1] == "Leaf 53 comes after the formula's last leaf."
+}
+
+test "a choice of numbers marks neither leaf" {
+  text = "{foliated} Lacks f. 12 or f. 13."
+  expect missing(text) == "" and flagged(text).size == 1
+}
+
+test "one run of unnumbered leaves is counted from its first" {
+  text = "ff. [52]. Lacks f. {each("12", "[12]")}."
+  expect missing(text) == "B4" and shown(text, "B4") == "[12]r, [12]v" and flagged(text) == []
+}
+
+test "an inserted leaf is placed by its signature, and takes the next number" {
+  text = "ff. 53. Leaf inserted after A8."
+  expect shown(text, "A8+1") == "9r, 9v" and shown(text, "B1") == "10r, 10v" and flagged(text) == []
+  expect missing("{text} Lacks f. 9.") == "A8+1"
+  expect flagged("ff. 52. Leaf inserted after f. 8.")
+    == [`Place it by a folded leaf, as in "inserted after B3".`]
+}
+
+test "roman numbers are apart from arabic ones, and a repeated number means the first" {
+  text = "ff. [2], X, 40. Lacks fol. X. Tear to f. 10."
+  expect missing(text) == "B4" and shown(text, "B4") == "x r, x v"
+  expect noted(text) == "C6" and flagged(text) == []
+
+  expect missing("ff. 40, 12. Lacks f. 3.") == "A3"
+  expect flagged("ff. 40, 12. Lacks f. 3.")
+    == ["The book has this leaf number twice. Name the leaf by its signature instead."]
+  expect noted("ff. 40, 12. Tear to f. 3.") == "A3" and flagged("ff. 40, 12. Tear to f. 3.") == []
+}
+
+test "a range or a list of numbers names each of its leaves" {
+  (name, leaves) = each(
+    ("ff. 3-6", "C3 C4 C5 C6"),
+    ("fols. 3, 5 and 9", "C3 C5 D1"),
+    ("leaves 12 to 14", "D4 D5 D6"),
+    ("f. 12r-f. 13v", "D4 D5"),
+    ("ff. 23-4", "E7 E8"),
+    ("ff. [1-2]", "A1 A2"),
+    ("ff. [1]-[2] and [4]", "A1 A2 A4"),
+    ("ff. XI-2", "B7 B8 C1 C2"),
+    ("ff. i, v and 1", "A5 B1 C1"),
+    ("2 leaves 3-4", "C3 C4"),
+    ("f. 3, c. 1750", "C3"),
+  )
+  text = "ff. [4], xii, 36. Lacks {name}."
+  expect missing(text) == leaves and flagged(text) == []
+}
+
+test "a side is the front unless it's called the back" {
+  (name, page) = each(
+    ("f. 12", 62),
+    ("f. 12r", 62),
+    ("f. 12v", 63),
+    ("f. 12 verso", 63),
+    ("f. 12ᵛ", 63),
+    ("f. x verso", 19),
+    ("f. x v", 19),
+    ("fol. XIIv", 23),
+    ("f. xv", 28),
+    ("f. [3]v", 101),
+  )
+  text = "ff. xx, 28, [4]. Woodcut on {name}."
+  expect describe(text).pictures.sites.map(site => site.slot) == [page] and flagged(text) == []
+}

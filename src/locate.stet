@@ -1,6 +1,6 @@
 // Looks up a place in the book.
 import ./book { Book, LeafName }
-import ./pagination { Number, Pagination, first_position }
+import ./pagination { Number, Pagination, Run, first_position }
 import ./places { Place }
 import ./signature { Signature }
 
@@ -21,7 +21,7 @@ pub fn gap_beside(place: Place, extent: Extent) -> Size {
   claim if place.side is some(:before) { result == extent.first_page / 2 }
   claim if place.side is some(:after) { result == extent.last_page / 2 + 1 }
 
-  is_back = if place.target is :numbered(..) { extent.first_page % 2 == 1 } else { place.is_verso }
+  is_back = if place.unit() == :page { extent.first_page % 2 == 1 } else { place.is_verso }
   match place.side {
     some(:after | :between) => extent.last_leaf() + 1
     some(:facing) if is_back => extent.first_leaf() + 1
@@ -56,12 +56,18 @@ pub spec fn takes_in(place: Place, book: Book, pages: Pagination?, leaf: Int) ->
       and from <= taken.group <= to
     :numbered(first, last, is_bracketed) => pages is some(stated)
       and first_position(stated.runs, first, is_bracketed) is some(from)
-      and first_position(stated.runs, last, is_bracketed) is some(to)
+      and last_position(stated.runs, last, is_bracketed) is some(to)
       and from <= to < 2 * book.leaves.size
       and from <= 2 * leaf + 1
       and 2 * leaf <= to
     :impossible | :stray_term => false
   }
+}
+
+// A leaf's number takes in its back too.
+spec fn last_position(runs: [Run], number: Number, is_bracketed: Bool) -> Int? {
+  position = try first_position(runs, number, is_bracketed)
+  if number.unit is :leaf { position + 1 } else { position }
 }
 
 // It's none if all of the group's leaves are canceled.
@@ -82,12 +88,21 @@ pub fn locate(place: Place, book: Book, pages: Pagination?) -> Extent {
     succeeds and book.leaves[result.first_page / 2].name == first
   }
 
+  // A leaf's number stands for both sides of one leaf.
+  claim if succeeds
+      and place.target is :numbered(first, last, _)
+      and first.unit is :leaf
+      and first == last {
+    result.first_page % 2 == 0 and result.last_page == result.first_page + 1
+  }
+
   (first_page, last_page) = match place.target {
     :leaves(first, last) => (2 * find_leaf(book, first), 2 * find_leaf(book, last) + 1)
     :groups(first, last) => (2 * find_group(book, first).0, 2 * find_group(book, last).1 - 1)
     :numbered(first, last, is_bracketed) => {
-      stated = pages else fail NotInBook { message: "A page is named, but no pages are stated." }
-      (find_page(book, stated, first, is_bracketed), find_page(book, stated, last, is_bracketed))
+      front = find_page(book, pages, first, is_bracketed)
+      end = find_page(book, pages, last, is_bracketed)
+      (front, if last.unit is :leaf { end + 1 } else { end })
     }
     :impossible => fail NotInBook { message: "The book has no leaf or page with that number." }
     :stray_term => fail NotInBook {
@@ -134,13 +149,27 @@ fn find_group(book: Book, name: Signature) -> (Size, Size) {
   (start, end)
 }
 
-fn find_page(book: Book, stated: Pagination, page: Number, is_bracketed: Bool) -> Size {
-  position = stated.position_of(page, is_bracketed)
-    else fail NotInBook { message: "The stated pages have no page {page}." }
+// For a leaf, that's its front.
+fn find_page(book: Book, pages: Pagination?, number: Number, is_bracketed: Bool) -> Size {
+  position = pages?.position_of(number, is_bracketed)
+    else fail NotInBook { message: why_unstated(pages, number, is_bracketed) }
 
   if position >= book.page_count() {
-    fail NotInBook { message: "Page {page} comes after the formula's last leaf." }
+    what = if number.unit is :leaf { "Leaf" } else { "Page" }
+    fail NotInBook { message: "{what} {number} comes after the formula's last leaf." }
   }
 
   position
+}
+
+fn why_unstated(pages: Pagination?, number: Number, is_bracketed: Bool) -> Text {
+  has_unit = pages is some(stated) and stated.runs.any(run => run.unit == number.unit)
+  match number.unit {
+    :page if pages is none or pages?.has_only_leaves() == true =>
+      "A page is named, but no pages are stated."
+    :page => "The stated pages have no page {number}."
+    :leaf if not has_unit => "A leaf is named by its number, but no numbered leaves are stated."
+    :leaf if is_bracketed => "The stated leaves have no f. [{number}]."
+    :leaf => "The stated leaves have no f. {number}."
+  }
 }

@@ -209,7 +209,9 @@ fn Reader.read_list(
 // "Plates facing B1-3" doesn't say how many face each leaf. Two pages are one opening.
 fn Reader.place_in_gaps(edit self, edit note: Note) {
   for place in note.places {
-    is_opening = place.target is :numbered(first, last, _) and last.value == first.value + 1
+    is_opening = place.target is :numbered(first, last, _)
+      and first.unit is :page
+      and last.value == first.value + 1
     if place.side == :facing and place.ends() is not none and not is_opening and note.count != 1 {
       @flags.push(Flag {
         span: place.span,

@@ -17,8 +17,8 @@ pub type Numerals = arabic | roman
 // What a run counts.
 pub type Unit = page | leaf
 
-// A number as it's printed on a page.
-pub data Number { value: PageNumber, numerals: Numerals }
+// A number as it's printed on a page or a leaf.
+pub data Number { value: PageNumber, numerals: Numerals, unit: Unit = :page }
 
 Number is Shown {
   fn text(self) -> Text {
@@ -148,35 +148,38 @@ pub fn Pagination.labels(self, count: Size) -> List<Text> {
   labels
 }
 
-// Whether the run has a page with this number. In brackets, it's the label of a page on which no
-// number is printed.
-pub fn Run.has(self, page: Number, is_bracketed: Bool) -> Bool {
+// Whether the run has a page or a leaf with this number. In brackets, it's the label of one on
+// which no number is printed.
+pub fn Run.has(self, number: Number, is_bracketed: Bool) -> Bool {
   is_alike = match @numbering {
-    :unnumbered => is_bracketed and page.numerals is :arabic
-    :printed(numerals) => not is_bracketed and page.numerals == numerals
-    :inferred(numerals) => page.numerals == numerals
+    :unnumbered => is_bracketed and number.numerals is :arabic
+    :printed(numerals) => not is_bracketed and number.numerals == numerals
+    :inferred(numerals) => number.numerals == numerals
     :left_over => false
   }
 
-  is_alike and @unit is :page and @first <= page.value <= @last
+  is_alike and @unit == number.unit and @first <= number.value <= @last
 }
 
-pub spec fn first_position(runs: [Run], page: Number, is_bracketed: Bool) -> Int? {
-  run = try runs.find_where(run => run.has(page, is_bracketed))
-  position_in(runs, run, page.value)
+pub spec fn first_position(runs: [Run], number: Number, is_bracketed: Bool) -> Int? {
+  run = try runs.find_where(run => run.has(number, is_bracketed))
+  position_in(runs, run, number.value)
 }
 
-// Returns how many pages come before the first one that has this number.
-pub fn Pagination.position_of(self, page: Number, is_bracketed: Bool = false) -> Size? {
-  claim result == first_position(@runs, page, is_bracketed)
+// Returns how many pages come before the first page or leaf that has this number.
+pub fn Pagination.position_of(self, number: Number, is_bracketed: Bool = false) -> Size? {
+  claim result == first_position(@runs, number, is_bracketed)
+  claim if number.unit is :leaf and result is some(position) { position % 2 == 0 }
 
-  run = try @runs.find_where(run => run.has(page, is_bracketed))
-  @runs[..run].sum(earlier => earlier.page_count()) + page.value - @runs[run].first
+  run = try @runs.find_where(run => run.has(number, is_bracketed))
+  steps = number.value - @runs[run].first
+  @runs[..run].sum(earlier => earlier.page_count())
+    + if number.unit is :leaf { 2 * steps } else { steps }
 }
 
-pub fn Pagination.repeats(self, page: Number, is_bracketed: Bool) -> Bool {
-  @runs.find_where(run => run.has(page, is_bracketed))
-    != @runs.find_last_where(run => run.has(page, is_bracketed))
+pub fn Pagination.repeats(self, number: Number, is_bracketed: Bool) -> Bool {
+  @runs.find_where(run => run.has(number, is_bracketed))
+    != @runs.find_last_where(run => run.has(number, is_bracketed))
 }
 
 pub fn is_page_word(word: Str) -> Bool { word is "p" | "pp" | "page" | "pages" }
@@ -250,6 +253,8 @@ fn Item.is_count(self) -> Bool { @is_bracketed and @first is none }
 
 // Returns the position of the first token of its label.
 fn Item.start_of_label(self) -> Int { @end - @label_size - 1 }
+
+fn Item.starts_late(self) -> Bool { @first is some(number) and number is not "1" | "i" }
 
 fn Item.may_be_year(self) -> Bool { @first is none and is_year(@last) }
 

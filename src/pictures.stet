@@ -226,7 +226,8 @@ fn sites_in(note: Note, book: Book, pages: Pagination?, edit flags: List<Flag>) 
       continue
     }
 
-    page = extent.first_page + if place.is_verso and place.target is :leaves(..) { 1 } else { 0 }
+    is_leaf = place.target is :leaves(..) or place.unit() == :leaf
+    page = extent.first_page + if place.is_verso and is_leaf { 1 } else { 0 }
     slots[if kind is :illustration { page } else { gap_beside(place, extent) }] =
       extent.first_leaf()
   }

@@ -1,9 +1,12 @@
 // Finds every leaf, group and page that a description names, whatever it says about them.
+part folio_places
+
 import ./book { LeafName }
 import ./flag { Span }
+import ./folios
 import ./formula
 import ./odd_group
-import ./pagination { Number }
+import ./pagination { Number, Unit }
 import ./signature { Signature }
 import ./tokens { Tokens, is_digits }
 import ./wording
@@ -12,6 +15,7 @@ import ./wording
 pub type Target =
   | leaves(LeafName, LeafName)
   | groups(Signature, Signature)
+  // These are pages, or leaves that are named by their numbers.
   | numbered(Number, Number, is_bracketed: Bool)
   // Its number is too large for any book, or is page 0.
   | impossible
@@ -52,6 +56,11 @@ pub fn Place.ends(self) -> (Target, Target)? {
   }
 }
 
+// It's none unless the place is named by a page's or a leaf's number.
+pub fn Place.unit(self) -> Unit? {
+  if @target is :numbered(first, _, _) { first.unit } else { none }
+}
+
 // For what's bound in a gap, "between B2-3" means "between B2 and B3".
 pub fn Place.as_gaps(self) -> List<Place> {
   if @side == :between and @ends() is some((first, last)) {
@@ -89,10 +98,10 @@ pub fn names_signed_leaf(tokens: Tokens, at: Int) -> Bool {
 
 pub fn begins_at(tokens: Tokens, at: Int) -> Bool { read_target(tokens, at, none) is not none }
 
-// Returns where a list such as "A1, B2.7 and G4" ends, if one begins here.
-pub fn end_of_signed_list(tokens: Tokens, start: Int) -> Int? {
+// Returns where a list such as "A1, B2.7 and f. 12" ends, if one begins here.
+pub fn end_of_leaves(tokens: Tokens, start: Int) -> Int? {
   var last = try read_place(tokens, start, [], start)
-  if last.target is :numbered(..) { return none }
+  if last.unit() == :page { return none }
   while read_place(tokens, after_separator(tokens, last.end), [last], last.end) is some(next) {
     last = next
   }
@@ -140,7 +149,7 @@ pub fn find(tokens: Tokens) -> List<PlaceList> {
     beyond = after_separator(tokens, place.end + 1)
     is_small_number = tokens.is_number(beyond) and tokens.word(beyond).size <= 2
     if tokens.word(place.end) == ")" and is_small_number and lists[index].explains is none {
-      if place.target is :leaves(..) and beyond > place.end + 1 {
+      if (place.target is :leaves(..) or place.unit() == :leaf) and beyond > place.end + 1 {
         _ = open_lists.get_or_insert(beyond, index)
       }
     }
@@ -163,7 +172,13 @@ fn read_place(tokens: Tokens, start: Int, earlier: [Place], floor: Int) -> Place
   (target, end) = try read_target(tokens, start, earlier.last())
   side_word = find_side_word(tokens, start, floor)
   side = if side_word is some(at) { side_of(tokens.word(at)) } else { carried_side(earlier) }
-  is_verso = tokens.word(end) == "verso" or split_side(tokens.leaf_text(start, true)).1
+  is_verso = tokens.word(end) == "verso"
+    or if target is :numbered(first, _, _) and first.unit is :leaf {
+      is_folio_verso(tokens, start)
+    } else {
+      split_side(tokens.leaf_text(start, true)).1
+    }
+
   full_end = if tokens.word(end) is "recto" | "verso" { end + 1 } else { end }
   span = tokens.span(start, full_end)
   Place { target, side, side_word, is_verso, span, start, end: full_end }
@@ -223,6 +238,8 @@ fn read_target(tokens: Tokens, at: Int, previous: Place?) -> (Target, Int)? {
     }
   }
 
+  if find_folio(tokens, at) is some(head) { return read_folios(tokens, at, head) }
+
   is_title_page = tokens.word(at - 1) is "title" | "-" and word == "page"
   is_leaf = tokens.text(at) == "P" and has_bracketed_number(tokens, at)
   if pagination.is_page_word(word) and not is_title_page and not is_leaf {
@@ -237,18 +254,21 @@ fn read_target(tokens: Tokens, at: Int, previous: Place?) -> (Target, Int)? {
     return if is_something_else(tokens, at) { none } else { found }
   }
 
-  is_continued = tokens.joins_leaves(at - 1)
-    or not tokens.is_word(at + 1)
-    or words_after_place.has(tokens.word(at + 1))
+  is_continued = tokens.joins_leaves(at - 1) or may_end_place(tokens, at + 1)
   earlier = try previous
   match earlier.target {
     :leaves(_, last) if is_next_in_list(tokens, at, is_continued) =>
       read_leaves(tokens, at, implied_by(tokens, last, earlier.start))
+    :numbered(_, last, _) if last.unit is :leaf => read_next_folios(tokens, at, last)
     :numbered(_, last, _) if is_continued or is_next_page(tokens, at, last) =>
       read_pages(tokens, at)
     :groups(..) => read_groups(tokens, at)
     else => none
   }
+}
+
+fn may_end_place(tokens: Tokens, next: Int) -> Bool {
+  not tokens.is_word(next) or words_after_place.has(tokens.word(next))
 }
 
 // A lower number after a comma is a count, as in "facing pp. 10 and 20, 2 colored".
@@ -308,7 +328,8 @@ fn read_leaves(tokens: Tokens, at: Int, implied: Implied?) -> (Target, Int)? {
   if start_of_far_end(tokens, mark) is some(far) {
     head = if tokens.word(far) == "[" and not tokens.is_number(far + 1) { far + 1 } else { far }
     if read_leaf(tokens, head, implied_by(tokens, name, at)) is some((last, range_end))
-        and not parts_two_notes(tokens, at, mark, range_end) {
+        and not (is_signed(tokens, range_end - 1)
+          and parts_two_notes(tokens, at, mark, range_end)) {
       return (if last is some(other) { :leaves(name, other) } else { :impossible }, range_end)
     }
   }
@@ -337,8 +358,12 @@ fn parts_two_notes(tokens: Tokens, start: Int, mark: Int, end: Int) -> Bool {
   is_dash = not tokens.is_word(mark) and not is_close_hyphen(tokens, mark)
   next = tokens.after_parenthesis(end)
   has_words_after = tokens.is_word(next) and tokens.word(next) is not "and" | "as"
-  is_named = not is_digits(split_side(tokens.leaf_text(end - 1, true)).0)
-  is_dash and tokens.is_word(start - 1) and has_words_after and is_named
+  is_dash and tokens.is_word(start - 1) and has_words_after
+}
+
+// Whether it's more than a bare number.
+fn is_signed(tokens: Tokens, at: Int) -> Bool {
+  not is_digits(split_side(tokens.leaf_text(at, true)).0)
 }
 
 // Returns the leaf and where it ends. The leaf is none if its number doesn't fit in an Int.

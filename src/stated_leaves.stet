@@ -223,8 +223,19 @@ fn ends_leaves(tokens: Tokens, item: Item) -> Bool {
 // Whether what's here only says which leaves are counted, or that they're plates or are inserted.
 fn explains_count(tokens: Tokens, start: Int) -> Bool {
   if is_apart_from_text(tokens.word(start)) { return true }
-  end = places.end_of_signed_list(tokens, start) else return false
-  not tokens.is_word(tokens.after_parenthesis(end))
+  end = places.end_of_leaves(tokens, start) else return false
+
+  // "ff. 48" and "ff. 1-52" may be more of a statement, but "ff. 12-13" and "ff. 3 and 5" aren't.
+  runs = if tokens.word(start) is "ff." | "fols." {
+    read_items(tokens, start + 1)
+  } else {
+    List<Item>()
+  }
+
+  may_be_runs = runs.last() is some(last)
+    and not runs[0].starts_late()
+    and not (end > last.end and tokens.word(last.end) == "and" and tokens.is_number(last.end + 1))
+  not may_be_runs and not tokens.is_word(tokens.after_parenthesis(end))
 }
 
 fn tells_of_harm(tokens: Tokens, start: Int) -> Bool {

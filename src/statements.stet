@@ -55,6 +55,11 @@ fn take_statement(edit tokens: Tokens, items: [Item], edit flags: List<Flag>) ->
     }
   }
 
+  // In "ff. [52]", f. 12 is the twelfth leaf, as it is in "ff. [1-52]".
+  if items.size == 1 and runs is [only] and only.unit is :leaf and only.numbering is :unnumbered {
+    runs[0].numbering = :inferred(:arabic)
+  }
+
   Pagination.new(runs, whole, lacking)
 }
 
@@ -118,8 +123,7 @@ fn names_places(tokens: Tokens, items: [Item], is_already_stated: Bool) -> Bool 
   })
 
   if not is_like_first { return false }
-  starts_late = first.first is some(number) and number is not "1" | "i"
-  signs = [starts_late, is_already_stated, has_words_of_note(tokens, first.start, last.end)]
+  signs = [first.starts_late(), is_already_stated, has_words_of_note(tokens, first.start, last.end)]
   signs.count(is_seen => is_seen) >= 2
 }
 
