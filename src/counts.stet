@@ -27,6 +27,7 @@ fn Reader.find_count(self, noun: Int) -> Int? {
   if pagination.is_page_word(@tokens.word(noun)) { return none }
   for at in reverse noun - 8..noun {
     word = @tokens.word(at)
+    if @in_folios.has(at) { break }
     if at < noun - 6 and word != ")" and @tokens.word(at + 1) != ")" { break }
     if word == "of" and @tokens.word(at - 1) is "leaf" | "leaves" { continue }
     if word == ")" and @start_of_share(at - 1) is some(first) and @number_at(first) is not none {
@@ -60,6 +61,7 @@ fn Reader.unread_count(self, noun: Int) -> Int? {
   if is_after and not @is_prose(noun + 3) { return noun }
 
   for at in reverse noun - longest_phrase..noun {
+    if @in_folios.has(at) { break }
     (before, word) = (@tokens.word(at - 1), @tokens.word(at))
     is_roman = @tokens.text(at) == word.upper_ascii()
       and word.size > 1

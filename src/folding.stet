@@ -59,6 +59,7 @@ fn is_placed_by_facing(tokens: Tokens, noun: Int) -> Bool {
 
     goes_on = if tokens.is_word(at) {
       is_leaf = signature.parse_numbered(tokens.leaf_text(at)) is not none
+        or places.find_folio(tokens, at) is not none
       not is_leaf and topic_of(word) is none and kind_of(word) is none
     } else {
       wording.is_within_name(word)

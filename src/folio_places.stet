@@ -6,7 +6,7 @@ type Folio { digits: Text?, is_verso: Bool, is_opened: Bool, is_closed: Bool, en
 
 // Returns where the number begins, if a leaf's name does at `start`. In "lacks 2 leaves 12-13", the
 // name is only the number, since the label is the noun of a count.
-fn find_folio(tokens: Tokens, start: Int) -> Int? {
+pub fn find_folio(tokens: Tokens, start: Int) -> Int? {
   if folios.is_short_label(tokens.word(start)) { return start + 1 }
   if tokens.word(start) is "folio" | "folios" { return folios.find_number(tokens, start) }
   label = if tokens.word(start) is "leaf" | "leaves" { start } else { start - 1 }
@@ -24,14 +24,15 @@ fn read_folio(tokens: Tokens, start: Int) -> Folio? {
   is_closed = is_opened and tokens.word(head + 1) is "]" | ")"
   side = if is_closed { head + 2 } else { head + 1 }
   has_side = tokens.text(side) is "r" | "v" | "^r" | "^v"
+  var end = if has_side { side + 1 } else { side }
+
+  // The v of "f. 12r-v" is no number.
+  is_both = tokens.word(end - 1).ends_with("r")
+    and tokens.word(end) is "-" | "/"
+    and tokens.word(end + 1) == "v"
+  if is_both { end += 2 }
   is_verso = written?.1 == true or has_side and tokens.text(side).ends_with("v")
-  Folio {
-    digits: written?.0,
-    is_verso,
-    is_opened,
-    is_closed,
-    end: if has_side { side + 1 } else { side },
-  }
+  Folio { digits: written?.0, is_verso, is_opened, is_closed, end }
 }
 
 // The name begins at `start`, and its number at `head`. Brackets mean what they do for pages.

@@ -37,7 +37,7 @@ pub fn find_number(tokens: Tokens, label: Int) -> Int? {
   is_other = not is_number
     or places.names_signed_leaf(tokens, number)
     or is_size(tokens, number)
-    or places.is_citation(tokens, label)
+    or places.is_citation(tokens, label, if is_opened { number + 2 } else { number + 1 })
     or word is "f" | "ff" and is_letter_or_count(tokens, label, number, has_stop)
     or not is_sure and begins_something_else(tokens, label, number)
   if is_other { none } else { start }
@@ -98,7 +98,10 @@ pub fn is_size(tokens: Tokens, number: Int) -> Bool {
 // F is a letter in "leaf F.3", "gathering f." and "F. X. Kraus", and "48 ff." is a count.
 fn is_letter_or_count(tokens: Tokens, label: Int, number: Int, has_stop: Bool) -> Bool {
   is_small = tokens.is_in_small_letters(label)
-  if not has_stop and tokens.text(label) != "ff" { return true }
+  if not has_stop and (tokens.text(label) != "ff" or tokens.word(label - 1) == "leaf") {
+    return true
+  }
+
   if not is_small and tokens.joins_leaves(label + 1) { return true }
   if not is_small and tokens.text(number).size == 1 and tokens.word(number + 1) == "." {
     if not tokens.is_number(number) { return true }
@@ -160,7 +163,7 @@ fn counts_something(tokens: Tokens, number: Int) -> Bool {
   last = if tokens.word(number + 1) == "]" { number + 1 } else { number }
   match tokens.word(last + 1) {
     "vol" | "vols" | "volume" | "volumes" | "parts" | "lines" | "columns" => true
-    "blank" | "shows" | "bears" | "contains" | "carries" => false
+    "blank" | "title" | "shows" | "bears" | "contains" | "carries" => false
     else => wording.counts_leaves_or_pictures(tokens, last)
   }
 }

@@ -57,6 +57,7 @@ test "a count of leaves is checked wherever it stands by itself" {
     "{collation} Octavo @; old calf.",
     "{collation} Printed at Venice by Aldus, 1550, @, the last blank.",
     "{collation} @ (A1 and G4 blank), with 3 plates.",
+    "{collation} @, G4 (blank).",
     "{collation} @ with 3 plates.",
     "Collation: A-F8 G4, @",
     "Collation: A-F8 G4 (@).",
@@ -106,6 +107,7 @@ test "one statement may mix leaves and pages" {
     ("pp. 102, [1 leaf].", "G4", "[1]r, [1]v"),
     ("pp. 100, [1 blank leaf], [2].", "G4", "[1], [2]"),
     ("ff. 51, [2 pp.]", "G4", "[1], [2]"),
+    ("[8] leaves, ff. 9-52, the last blank.", "G4", "52r, 52v"),
     ("48 leaves, [4].", "G4", "[4]r, [4]v"),
     ("viii pp. and 48 ff.", "G4", "48r, 48v"),
     ("pp. viii, ff. 48 and 3 plates.", "G4", "48r, 48v"),
@@ -357,6 +359,7 @@ test "a range or a list of numbers names each of its leaves" {
     ("fols. 3, 5 and 9", "C3 C5 D1"),
     ("leaves 12 to 14", "D4 D5 D6"),
     ("f. 12r-f. 13v", "D4 D5"),
+    ("f. 12r-v", "D4"),
     ("ff. 23-4", "E7 E8"),
     ("ff. [1-2]", "A1 A2"),
     ("ff. [1]-[2] and [4]", "A1 A2 A4"),
@@ -384,4 +387,112 @@ test "a side is the front unless it's called the back" {
   )
   text = "ff. xx, 28, [4]. Woodcut on {name}."
   expect describe(text).pictures.sites.map(site => site.slot) == [page] and flagged(text) == []
+}
+
+// A # stands for a leaf, and an @ for several.
+const notes = [
+  "Tear to #.",
+  "# browned.",
+  "Lacks #.",
+  "Lacks A1, # and G4.",
+  "Lacks the title (#) and G4.",
+  "Lacks 2 leaves (#, G4).",
+  "Lacks 3 leaves (#, G4).",
+  "Lacks # or G4.",
+  "Lacks # to end.",
+  "Lacks A1 - # torn.",
+  "Lacks A1; #.",
+  "Lacks A1. #.",
+  "Lacks gathering C but #.",
+  "Lacks #. # is present.",
+  "Lacks neither G4 nor #.",
+  "Neither # nor G4 is missing.",
+  "# was cut out.",
+  "# blank, A1 missing.",
+  "G4 missing\n# blank",
+  "Corner of # missing.",
+  "Bookplate of John Adams: # missing.",
+  "Plate facing #.",
+  "Plate facing # verso.",
+  "Lacks the map after #.",
+  "Portrait on # facing G4.",
+  "Woodcut on #. Lacks #.",
+  "Tear to # affecting woodcuts.",
+  "Lacks @.",
+  "Lacks: @.",
+  "Lacks 2 leaves, @.",
+  "Lacks A1, @ and 2 plates.",
+  "Lacks A1; @.",
+  "Lacks the following:\nA1\n@",
+  "2 leaves (@) missing.",
+  "2 leaves, @, are missing.",
+  "@ (missing).",
+  "@, now gone.",
+  "@ stained.",
+  "Stained: @.",
+  "Plates facing @.",
+  "Plate between @.",
+  "Woodcuts on @.",
+]
+
+// What the checklist has to show, and how many flags there are.
+fn outcome(note: Str) -> Text {
+  text = "{foliated} {note}"
+  found = describe(text).pictures
+  sites = found.sites.map(site => (site.kind, site.slot, site.count, site.missing))
+  "{missing(text)}; {noted(text)}; {sites}; {found.unplaced}; {flagged(text).size}"
+}
+
+test "a leaf's number is read as its signature is, whatever is said of it" {
+  note = notes[each(0..notes.size)]
+  (one, several) = each(
+    ("f. ", "ff. "),
+    ("fo.", "ff."),
+    ("Fol. ", "Fols. "),
+    ("folio ", "folios "),
+    ("leaf ", "leaves "),
+    ("f.\n", "ff.\n"),
+  )
+  joint = if note.contains("@") { each("-", " and ") } else { "" }
+  expect outcome(note.replace("#", "{one}14").replace("@", "{several}14{joint}15"))
+    == outcome(note.replace("#", "C2").replace("@", "C2{joint}3"))
+}
+
+test "a number that the book doesn't have is flagged, however it's written and whatever is said" {
+  note = notes[each(0..notes.size)]
+  label = each("f. ", "fol. ", "leaf ")
+  number = each("49", "0", "XII", "[9]", "99v", "99999999999999999999", "47-49")
+  described =
+    describe("{foliated} {note.replace("#", label + number).replace("@", label + number)}")
+  expect described.flags.any(flag => described.quote(flag.span).contains(label + number))
+}
+
+test "so is one that no book could have" {
+  expect flagged("{foliated} Tear to fol. {each("CDX", "12bis")}.")
+    == ["The book has no leaf or page with that number."]
+}
+
+test "a format, a size, a count, a citation or a signature isn't a leaf's number" {
+  prose = each(
+    "Folio 30 cm.",
+    "Small folio 30.5 x 20 cm.",
+    "In folio 12 in.",
+    "Fol. 2 vols.",
+    "Folio 12 engraved plates.",
+    "Folio. 3 wormholes.",
+    "Folio 1550, old calf.",
+    "Folio c. 1550.",
+    "Bookplate of F. X. Kraus.",
+    "Goff F. 123.",
+    "All the leaves I saw are clean.",
+    "Last leaf 2 cm short.",
+    "Some foxing to leaves\n12 plates",
+  )
+  expect describe("{foliated} {prose}").places == [] and flagged("{foliated} {prose}") == []
+
+  signed =
+    each("f3", "ff3", "sig. f 3", "leaf ff 3", "gathering f. 3 plates", "quires e and f. 2 holes")
+  described = Description.read("Collation: a-ff4. ff. 116. Tear to {signed}.")
+  expect described.flags == [] and described.places.all(place => place.unit() is none)
+  expect not described.places.is_empty()
 }

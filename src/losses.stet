@@ -221,7 +221,7 @@ fn Search.is_placed(self, at: Int) -> Bool {
 
 // Whether this full stop may only shorten a word, as in "lacks orig. blank G4" and "lacks ded. A2".
 fn Search.may_shorten(self, stop: Int, loss: Loss) -> Bool {
-  if @tokens.word(stop + 1) == "(" or @tokens.is_in_small_letters(stop + 1) { return true }
+  if @tokens.word(stop + 1) == "(" or @cannot_begin_sentence(stop + 1) { return true }
 
   word = @tokens.word(stop - 1)
   is_whole_word = @owners.has(stop - 1)
@@ -244,13 +244,19 @@ fn Search.may_shorten(self, stop: Int, loss: Loss) -> Bool {
 fn Search.runs_on_to_next_line(self, loss: Loss) -> Bool {
   @tokens.word(loss.start) is "lacks" | "wants" | "without"
     or not @tokens.is_word(loss.start - 1)
-    or @tokens.is_in_small_letters(loss.end + 1)
+    or @cannot_begin_sentence(loss.end + 1)
 }
 
 // Whether a line may have been wrapped within a name, as in "lacks the folding" and then "map".
 fn Search.breaks_a_name(self, at: Int) -> Bool {
   is_finished = @owners.has(at - 1) or is_less_than_a_leaf(@tokens, at - 1)
-  @tokens.is_word(at - 1) and not is_finished and @tokens.is_in_small_letters(at + 1)
+  @tokens.is_word(at - 1) and not is_finished and @cannot_begin_sentence(at + 1)
+}
+
+// "f. 12" can, small as it is.
+fn Search.cannot_begin_sentence(self, at: Int) -> Bool {
+  is_joined = @tokens.word(at - 1) == "." and @tokens.touches(at)
+  @tokens.is_in_small_letters(at) and (is_joined or places.find_folio(@tokens, at) is none)
 }
 
 // Whether this ends a heading such as "Lacks the following:", which has a list below it.

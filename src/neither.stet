@@ -25,7 +25,9 @@ pub fn find_spared(tokens: Tokens) -> Set<Int> {
     end = end_of_loss(tokens, loss) else continue
     if tokens.word(end) == "neither" {
       for at in end..end + longest {
-        is_name = tokens.word(at) == "(" and tokens.after_parenthesis(at) == at + 3
+        is_name = tokens.word(at) == "("
+          and every inner in at..tokens.after_parenthesis(at) { end_of_loss(tokens, inner) is none }
+
         is_turn = tokens.word(at) == "," or turns.has(tokens.word(at)) and not is_name
         if is_turn or ends_names(tokens, at) { break }
         spared.add(at)

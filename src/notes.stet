@@ -86,6 +86,8 @@ type Reader {
   lack_ends: Set<Int> = Set(),
   // The nouns that a list of places has accounted for.
   placed_nouns: Set<Int>,
+  // The tokens of each name such as "ff. 3-6", whose numbers count nothing.
+  in_folios: Set<Int>,
   // Where each "or" is that gives a choice.
   choosing_ors: Set<Int>,
   // The tokens of what "neither" says is there.
@@ -100,12 +102,18 @@ pub fn find(
   statements: [Pagination],
 ) -> (List<Note>, List<Subject>, List<Flag>) {
   place_ends = Set.of(lists.flat_map(list => list.places.map(place => place.end)))
-  placed_nouns = Set.of(lists.flat_map(list => list.places.map(place => place.start)))
+  folios = lists.flat_map(list => list.places.filter(place => place.unit() == :leaf))
+  in_folios = Set.of(
+    folios.flat_map(place => List.filled_by(place.end - place.start, at => place.start + at))
+  )
+  placed_nouns =
+    Set.of(lists.flat_map(list => list.places.map(place => place.start))).union(in_folios)
   var reader = Reader {
     tokens,
     partners: tokens.partners(),
     place_ends,
     placed_nouns,
+    in_folios,
     choosing_ors: find_choosing_ors(tokens),
     spared: neither.find_spared(tokens),
   }

@@ -48,7 +48,11 @@ fn Reader.excepts_some(self, end: Int) -> Bool {
   at = if @tokens.word(end) is "," | "(" { end + 1 } else { end }
   match @tokens.word(at) {
     "except" | "excepting" | "save" | "apart" => true
-    "but" => @tokens.word(at + 1) == "for" or @placed_nouns.has(at + 1) and not @is_prose(at + 2)
+    "but" => {
+      var after = at + 2
+      while @in_folios.has(after) { after += 1 }
+      @tokens.word(at + 1) == "for" or @placed_nouns.has(at + 1) and not @is_prose(after)
+    }
     else => false
   }
 }

@@ -98,15 +98,15 @@ pub fn names_signed_leaf(tokens: Tokens, at: Int) -> Bool {
 
 pub fn begins_at(tokens: Tokens, at: Int) -> Bool { read_target(tokens, at, none) is not none }
 
-// Returns where a list such as "A1, B2.7 and f. 12" ends, if one begins here.
-pub fn end_of_leaves(tokens: Tokens, start: Int) -> Int? {
-  var last = try read_place(tokens, start, [], start)
-  if last.unit() == :page { return none }
-  while read_place(tokens, after_separator(tokens, last.end), [last], last.end) is some(next) {
-    last = next
+// Returns the list such as "A1, B2.7 and f. 12" that begins here, or no places.
+pub fn read_list(tokens: Tokens, start: Int) -> List<Place> {
+  var list = List<Place>(), at = start
+  while read_place(tokens, at, list.last_items(2), at) is some(place) {
+    at = after_separator(tokens, place.end)
+    list.push(place)
   }
 
-  last.end
+  list
 }
 
 // A bare number or letter is a place if one of these follows, as in "pp. 7, 3 torn".
@@ -295,15 +295,15 @@ fn is_count_or_size(tokens: Tokens, number: Int) -> Bool {
 // Whether a word that looks like a leaf is a citation, a size such as 20x13 cm, or a count.
 fn is_something_else(tokens: Tokens, at: Int) -> Bool {
   is_size = tokens.text(at).contains("x") and tokens.word(at + 1) is "cm" | "mm" | "inches"
-  is_citation(tokens, at) or is_size or is_six(tokens, at)
+  is_citation(tokens, at, at + 1) or is_size or is_six(tokens, at)
 }
 
 // After a colon, it has to end its note, as G4 doesn't in "bookplate of John Adams: G4 missing".
-pub fn is_citation(tokens: Tokens, at: Int) -> Bool {
+pub fn is_citation(tokens: Tokens, at: Int, end: Int) -> Bool {
   if tokens.word(at - 1) != ":" { return citations.has(tokens.word(at - 1)) }
-  ends_note = tokens.ends_sentence(at + 1)
-    or tokens.word(at + 1) is ")" | "]"
-    or tokens.word(at + 1) == "," and citations.has(tokens.word(at + 2))
+  ends_note = tokens.ends_sentence(end)
+    or tokens.word(end) is ")" | "]"
+    or tokens.word(end) == "," and citations.has(tokens.word(end + 1))
   citations.has(tokens.word(at - 2)) and ends_note
 }
 

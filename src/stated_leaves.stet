@@ -116,7 +116,7 @@ fn is_labeled(tokens: Tokens, items: [Item]) -> Bool {
 // There's none in "52 leaves, 30 cm" or "pp. 104, ff. 3-4 torn".
 fn read_next_part(tokens: Tokens, last: Item) -> List<Item>? {
   mark = tokens.after_parenthesis(end_with_label(tokens, last))
-  if tokens.word(mark) is not "," | "+" | "and" { return none }
+  if tokens.word(mark) is not "," | "+" | "and" or is_explained(tokens, last) { return none }
   label = if tokens.word(mark) == "," and tokens.word(mark + 1) == "and" {
     mark + 2
   } else {
@@ -203,13 +203,11 @@ fn is_said_of_leaves(tokens: Tokens, at: Int) -> Bool {
 // Whether a statement can end with this run. It can't in "2 leaves stained", "2 leaves (A1, G4)",
 // "2 leaves with tears" or "1 leaf, tipped in".
 fn ends_leaves(tokens: Tokens, item: Item) -> Bool {
-  end = end_with_label(tokens, item)
-  if tokens.word(end) is "," | ":" | "(" | "-" | "—" and explains_count(tokens, end + 1) {
-    return false
-  }
-
-  next = tokens.after_parenthesis(end)
+  if is_explained(tokens, item) { return false }
   if are_ads(tokens, item) { return true }
+
+  end = end_with_label(tokens, item)
+  next = tokens.after_parenthesis(end)
   if tokens.word(next) == "with" { return not tells_of_harm(tokens, next + 1) }
   if tokens.word(end - 1) == "." or is_page_word(tokens.word(end - 1)) {
     return may_follow_statement(tokens, next)
@@ -220,22 +218,32 @@ fn ends_leaves(tokens: Tokens, item: Item) -> Bool {
   not tokens.is_word(next) or tokens.word(next) is "plus" | "including"
 }
 
-// Whether what's here only says which leaves are counted, or that they're plates or are inserted.
-fn explains_count(tokens: Tokens, start: Int) -> Bool {
-  if is_apart_from_text(tokens.word(start)) { return true }
-  end = places.end_of_leaves(tokens, start) else return false
+// Whether what follows a run only says which leaves it counts, or that they're plates or inserted.
+fn is_explained(tokens: Tokens, item: Item) -> Bool {
+  if find_leaf_word(tokens, item) is none { return false }
+  mark = end_with_label(tokens, item)
+  if tokens.word(mark) is not "," | ":" | "(" | "-" | "—" { return false }
+  if is_apart_from_text(tokens.word(mark + 1)) { return true }
 
-  // "ff. 48" and "ff. 1-52" may be more of a statement, but "ff. 12-13" and "ff. 3 and 5" aren't.
-  runs = if tokens.word(start) is "ff." | "fols." {
-    read_items(tokens, start + 1)
-  } else {
-    List<Item>()
+  named = places.read_list(tokens, mark + 1)
+  last = named.last() else return false
+  may_be_as_many = item.last.to_int() == named.size
+    or named.any(place => place.ends() is not none or place.target is :groups(..))
+  if not may_be_as_many or named.any(place => place.unit() == :page) { return false }
+
+  // "[8] leaves, ff. 9-52" is one statement, and "52 leaves (ff. 1-52)" is two.
+  if tokens.word(mark + 1) is "ff." | "fols." {
+    is_note = if tokens.word(mark) == "," {
+      not item.is_bracketed and has_words_of_note(tokens, item.start, last.end)
+    } else {
+      read_items(tokens, mark + 2).first() is some(run)
+        and (run.starts_late() or tokens.word(run.end) == "and")
+    }
+
+    if not is_note { return false }
   }
 
-  may_be_runs = runs.last() is some(last)
-    and not runs[0].starts_late()
-    and not (end > last.end and tokens.word(last.end) == "and" and tokens.is_number(last.end + 1))
-  not may_be_runs and not tokens.is_word(tokens.after_parenthesis(end))
+  not tokens.is_word(tokens.after_parenthesis(last.end))
 }
 
 fn tells_of_harm(tokens: Tokens, start: Int) -> Bool {

@@ -67,7 +67,7 @@ pub fn is_heading(word: Str) -> Bool { word is "pagination" | "pages" | "foliati
 
 fn read_labeled(tokens: Tokens, at: Int) -> List<Item>? {
   if not is_heading(tokens.word(at)) or tokens.word(at + 1) != ":" { return none }
-  has_label = is_page_word(tokens.word(at + 2)) or folios.is_short_label(tokens.word(at + 2))
+  has_label = is_page_word(tokens.word(at + 2)) or tokens.word(at + 2) is "ff." | "fols."
   items = read_items(tokens, if has_label { at + 3 } else { at + 2 })
   if items.is_empty() {
     none
