@@ -253,6 +253,9 @@ pub fn check_asides(
       is_same = outer.includes(inner) or place.target is :groups(..) and inner.includes(outer)
       if is_same or is_all_missing(inner, is_missing) { continue }
 
+      // So have a number and a signature.
+      if place.unit() != explained.unit() and not inner.includes(outer) { continue }
+
       name = book.range_name(inner.first_leaf(), inner.last_leaf())
       message = "Is {name} missing? It's in parentheses after a leaf that may be."
       flags.push(Flag { span: place.span, message })

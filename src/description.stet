@@ -317,23 +317,30 @@ fn check_losses(all_notes: [Note], book: Book, pages: Pagination?, total: Size) 
   })
 }
 
-// In "B2 (pp. 3-4)", those pages have to be on that leaf. So too in "p. 3 (B2)".
+// In "B2 (pp. 3-4)", those pages have to be on that leaf. So too in "p. 3 (B2)" and "B2 (f. 6)".
 fn check_explanation(list: PlaceList, book: Book, pages: Pagination?) -> List<Flag> {
   explained = list.explains else return []
   list.places.filter_map(place => {
-    if (place.unit() == :page) == (explained.unit() == :page) { return none }
+    if place.unit() == explained.unit() { return none }
 
     // A place that isn't in the book has a flag of its own.
     outer = locate(explained, book, pages) catch _ { return none }
     inner = locate(place, book, pages) catch _ { return none }
     if outer.includes(inner) { return none }
 
-    paged = if place.unit() == :page { inner } else { outer }
-    leaves = book.range_name(paged.first_leaf(), paged.last_leaf())
-    Flag {
-      span: place.span,
-      message: "The page and the leaf disagree: those pages are on {leaves}.",
+    // It may be of a whole list, as in "B8 and C1 (ff. 12-13)".
+    has_page = place.unit() == :page or explained.unit() == :page
+    if not has_page and inner.includes(outer) { return none }
+
+    numbered = if place.unit() == :page or explained.unit() is none { inner } else { outer }
+    leaves = book.range_name(numbered.first_leaf(), numbered.last_leaf())
+    message = if has_page {
+      "The page and the leaf disagree: those pages are on {leaves}."
+    } else {
+      "The number and the signature disagree: by its number, this is {leaves}."
     }
+
+    Flag { span: place.span, message }
   })
 }
 

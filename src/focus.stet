@@ -1,7 +1,8 @@
 // Decides which group the caret is at.
 import ./description { Description }
 import ./flag { Span }
-import ./locate { Extent }
+import ./locate { Extent, locate }
+import ./places { Place }
 
 // `extent` is what to highlight in the group.
 pub data Focus { group: Size, extent: Extent? }
@@ -42,6 +43,10 @@ fn anchors(described: Description) -> List<Anchor> {
       focus = group.map(index => Focus { group: index, extent: none })
       found.push(Anchor { span: place.span, phrase: place.span, focus })
     }
+
+    if not mentioned.has(place.span) and place.unit() == :leaf {
+      found.push(Anchor { span: place.span, phrase: place.span, focus: on_place(described, place) })
+    }
   }
 
   for at, group in groups {
@@ -68,6 +73,11 @@ fn anchors(described: Description) -> List<Anchor> {
   found
 }
 
+fn on_place(described: Description, place: Place) -> Focus? {
+  extent = locate(place, described.book, described.pages) catch _ { return none }
+  on_extent(described, extent)
+}
+
 fn on_extent(described: Description, extent: Extent) -> Focus {
   Focus { group: described.book.leaves[extent.first_leaf()].group, extent }
 }
@@ -90,4 +100,7 @@ expect at_bar("A-F8 G4. Tear to B2. |Lacks the final blank G4.") == "G4"
 expect at_bar("A-F8 (lacks C|3) G4") == "C3"
 expect at_bar("A-F8 G4. Lacks C9|") == "C"
 expect at_bar("A-F8 G4. Lacks H1|") == "none"
+expect at_bar("A-F8 G4, ff. [4], 48. Lacks G4. Plate facing |f. 21.") == "D1"
+expect at_bar("A-F8 G4, ff. [4], 48. Tear to gathering B (f. 1|2).") == "B8"
+expect at_bar("A-F8 G4, ff. [4], 48. Tear to f. 49|") == "none"
 expect at_bar("|") == "none"

@@ -496,3 +496,19 @@ test "a format, a size, a count, a citation or a signature isn't a leaf's number
   expect described.flags == [] and described.places.all(place => place.unit() is none)
   expect not described.places.is_empty()
 }
+
+test "a leaf's number and its signature have to agree" {
+  sound = each(
+    "Lacks B8 (f. 12).",
+    "Lacks f. 12 (B8).",
+    "Lacks B8 and C1 (ff. 12-13).",
+    "Lacks B2.7 (ff. 6, 11).",
+    "Tear to f. 12 (gathering B).",
+  )
+  expect flagged("{foliated} {sound}") == []
+  expect flagged("{foliated} {each("Tear to", "Lacks")} {each("B2 (f. 12)", "f. 12 (B2)")}.")
+    == ["The number and the signature disagree: by its number, this is B8."]
+  expect flagged("{foliated} Lacks C1 (ff. 12-13).")[0].starts_with("Is B8-C1 missing?")
+  expect flagged("pp. viii, ff. 48. Tear to f. 1 (p. vii).")
+    == ["The page and the leaf disagree: those pages are on A4."]
+}
