@@ -67,19 +67,21 @@ pub fn choose_alphabet(edit app: App, draft: Alphabet) {
 
 const help_text = """
   Write your description as usual. These parts of it are understood:
-
   Formula       Collation: pi2 *4 A-F8 G4.   A-2C8   A-Cc^8   A-M8/4
                 G4(-G4) was issued without G4. B8(B3+1) has an extra leaf.
   Pages         pp. [8], viii, 1-96, [2]     [8] is 8 unnumbered pages.
+  Leaves        ff. [4], 48   pp. viii, ff. 48   51 (of 52) leaves
+                State them in a sentence or parentheses of their own. Then
+                f. 12, ff. 3-6, f. 12v or f. x verso works as G4 does.
   Missing       Lacks 3 leaves (A1, B2.7).   G4 missing.   Lacks pp. 3-4.
-  Inserted      Errata leaf inserted after G4.
+  Inserted      Errata leaf inserted after G4.   (Not after f. 12 or p. 12.)
   Pictures      Frontispiece and 2 plates, facing B1 and p. 40.
                 Woodcuts on C2, C3v.   Lacks the map facing D1.
   Anything else that names a leaf, a page or a gathering goes on the
   checklist, as "Tear to B2" does. Part one note from the next with ; or .
 
-  The formula and pages turn cyan, a missing leaf magenta, a plate's place
-  yellow and any other leaf green. Whatever disagrees is underlined in red.
+  The formula and stated pages or leaves turn cyan, a missing leaf magenta, a
+  plate's place yellow, any other leaf green, and whatever disagrees red.
 
   F2  choose the alphabet      Tab, Shift-Tab  draw another group
   F3  go to the next flag      ^Z, ^R          undo, redo

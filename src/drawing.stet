@@ -27,6 +27,17 @@ pub fn title(described: Description, focus: Focus) -> Text {
   "Group {group.signature}: {count_leaves(group.size)}"
 }
 
+// How many columns the longest row needs.
+pub fn columns_needed(described: Description) -> Int { 25 + 2 * side_width(described) }
+
+// A leaf's side, such as [12]r or "xviii v", may be wider than a page's number. It's the same for
+// the whole book, so that the text doesn't move as the caret goes from group to group.
+fn side_width(described: Description) -> Int {
+  has_leaves = described.pages is some(stated) and stated.runs.any(run => run.unit is :leaf)
+  if not has_leaves { return 4 }
+  max(described.page_labels.max_by(label => label.size)?.size else 0, 4)
+}
+
 pub fn draw(edit frame: Frame, described: Description, focus: Focus) {
   frame.put_row(0, 0, signature_strip(described, focus.group, frame.columns))
   rows = rows_of(described, focus.group)
@@ -37,10 +48,11 @@ pub fn draw(edit frame: Frame, described: Description, focus: Focus) {
   room = max(frame.rows - 3, 1)
   first = max(min((current else 0) - room / 2, rows.size - room), 0)
   shown = rows[first..].first_items(room)
+  side = side_width(described)
   for at, row in shown {
     lines = Run { text: folds(row, size), style: Style { ..style_of(described, row), bold: false } }
     style = Style { ..style_of(described, row), reverse: is_highlighted(row, focus) }
-    frame.put_row(0, at + 2, [lines, Run { text: caption(described, row), style }])
+    frame.put_row(0, at + 2, [lines, Run { text: caption(described, row, side), style }])
   }
 
   if first > 0 { frame.put(0, 1, "↑ {first} more", muted) }
@@ -120,7 +132,7 @@ fn folds(row: Row, size: Int) -> Text {
   outer + corner + line.repeat(width - outer.char_count() - 1) + " "
 }
 
-fn caption(described: Description, row: Row) -> Text {
+fn caption(described: Description, row: Row, side: Int) -> Text {
   name = unicode.pad_end("{row.name}", 5)
   match row.item {
     :leaf(leaf) => {
@@ -135,7 +147,7 @@ fn caption(described: Description, row: Row) -> Text {
         " noted"
       }
 
-      "{name}{entry.front.pad_start(4)} {entry.back.pad_start(4)}{remark}"
+      "{name}{entry.front.pad_start(side)} {entry.back.pad_start(side)}{remark}"
     }
     :canceled => "{name} canceled"
     :plates(site) => checklist.plates_title(site)

@@ -128,10 +128,17 @@ fn styled(span: Span, style: Style) -> StyledRange {
 
 fn group_panel(app: App) {
   title = if app.focus is some(focus) { drawing.title(app.described.value, focus) } else { "Group" }
-  ui.panel(title, width: :fixed(37), padding: (1, 0), () => {
-    focus = app.focus else return ui.text("There's no group at the caret.", style: muted)
-    ui.canvas((edit frame) => drawing.draw(edit frame, app.described.value, focus))
-  })
+
+  // The border and the padding take four columns.
+  ui.panel(
+    title,
+    width: :fixed(drawing.columns_needed(app.described.value) + 4),
+    padding: (1, 0),
+    () => {
+      focus = app.focus else return ui.text("There's no group at the caret.", style: muted)
+      ui.canvas((edit frame) => drawing.draw(edit frame, app.described.value, focus))
+    },
+  )
 }
 
 const flag_rows = 5

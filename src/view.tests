@@ -61,6 +61,35 @@ test "the group at the caret is drawn, and Tab turns to the others" {
   expect desk.press("\x7f\x7fH1").contains("There's no group at the caret.")
 }
 
+test "the caret on a leaf's number draws its group, with room for both sides and a remark" {
+  (text, title, row) = each(
+    ("ff. [4], 48. Plate facing f. 21", "Group D", "D1    21r  21v"),
+    ("ff. [52]. Lacks f. 12", "Group B", "B4   [12]r [12]v missing"),
+    (
+      "ff. xx, 33. Leaf inserted after C1. Tear to fol. XVIII",
+      "Group C",
+      "C1+1 xviii r xviii v inserted",
+    ),
+  )
+  var desk = Desk.with_text("")
+  screen = desk.press("A-F8 G4. {text}")
+  expect screen.contains(title) and screen.contains(row) and screen.contains("agree.")
+}
+
+test "stated leaves and their numbers are colored as pages are" {
+  text = "A4. ff. [1], 3 (4 leaves). Lacks f. 1. Plate facing fol. 2v. Tear to leaf 3."
+  colored = colors(Description.read(text))
+    .map(range => (copy text[range.start..range.end], range.style.color))
+  expect colored == [
+    ("A4", :cyan),
+    ("[1], 3", :cyan),
+    ("4", :cyan),
+    ("f. 1", :magenta),
+    ("fol. 2v", :yellow),
+    ("leaf 3", :green),
+  ]
+}
+
 test "F4 shows the checklist, whose keys don't reach the text" {
   var desk = Desk.with_text("A-F8 G4. Lacks G4.")
   expect desk.press("\x1bOS").contains("[ ]  A1")
@@ -85,6 +114,7 @@ test "the help fits on a small screen" {
   var desk = Desk.with_text("")
   screen = desk.press("\x1bOP")
   expect screen.contains("Write your description") and screen.contains("Esc go back")
+  expect screen.contains("51 (of 52) leaves") and screen.contains("works as G4 does.")
   expect desk.press("\x1b").contains("Such as: A-F8 G4")
 }
 
@@ -93,6 +123,8 @@ const any_keys = [
   "(-A1)",
   "B24 ",
   "pp. 24. ",
+  "ff. xii. ",
+  "f. x",
   "lacks ",
   "plate facing ",
   "leaf inserted before ",
