@@ -36,7 +36,7 @@ pub fn find_number(tokens: Tokens, label: Int) -> Int? {
     split_side(tokens.text(number)) is not none or is_sure and is_odd_number(tokens, number)
   is_other = not is_number
     or places.names_signed_leaf(tokens, number)
-    or is_size(tokens, number)
+    or tokens.text(label) is not "f" | "ff" | "fols" and is_size(tokens, number)
     or places.is_citation(tokens, label, if is_opened { number + 2 } else { number + 1 })
     or word is "f" | "ff" and is_letter_or_count(tokens, label, number, has_stop)
     or not is_sure and begins_something_else(tokens, label, number)
@@ -82,7 +82,7 @@ pub fn is_odd_number(tokens: Tokens, at: Int) -> Bool {
 }
 
 // It is in "30 cm", "30.5 x 20" and "12 in.".
-pub fn is_size(tokens: Tokens, number: Int) -> Bool {
+fn is_size(tokens: Tokens, number: Int) -> Bool {
   var at = number + 1
   if tokens.joins_leaves(at) { at += 2 }
   if tokens.word(at) == "½" { at += 1 }
@@ -107,7 +107,10 @@ fn is_letter_or_count(tokens: Tokens, label: Int, number: Int, has_stop: Bool) -
     if not tokens.is_number(number) { return true }
   }
 
-  if tokens.word(label) == "ff" and follows_count(tokens, label) { return true }
+  if follows_count(tokens, label)
+      and (tokens.word(label) == "ff" or counts_something(tokens, number)) {
+    return true
+  }
 
   // "G2 ff." may be that leaf and those after it.
   is_after_leaf = signature.parse_numbered(tokens.text(label - 1)) is not none

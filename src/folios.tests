@@ -97,6 +97,7 @@ test "a size, and the pages after one, are read as they were" {
   expect flagged("{each("Folio", "Fol.", "Sm. fol.")} {each("104 pp.", "viii, 96 pp.")}") == []
   expect describe("{each("Folio", "Fol.")} viii, 96 pp.").pages?.page_count() == 104
   expect describe("Pp. 12 ff.").pages is none
+  expect flagged("pp. 104. Stain on {each("pp. 12 ff.", "p. 12 f.")} 3 plates.") == []
 }
 
 test "one statement may mix leaves and pages" {
@@ -108,6 +109,7 @@ test "one statement may mix leaves and pages" {
     ("pp. 100, [1 blank leaf], [2].", "G4", "[1], [2]"),
     ("ff. 51, [2 pp.]", "G4", "[1], [2]"),
     ("[8] leaves, ff. 9-52, the last blank.", "G4", "52r, 52v"),
+    ("Pagination: viii, ff. 48.", "A4", "vii, viii"),
     ("48 leaves, [4].", "G4", "[4]r, [4]v"),
     ("viii pp. and 48 ff.", "G4", "48r, 48v"),
     ("pp. viii, ff. 48 and 3 plates.", "G4", "48r, 48v"),
@@ -232,6 +234,7 @@ test "every later statement is checked" {
     == ["This comes to 50 leaves, but the book is also stated as 104 pages."]
   expect flagged("ff. [4], 48. 52 leaves. Venice, 1550, 100 pp.")
     == ["These pages come to 100, but the book is also stated as 52 leaves."]
+  expect flagged("{each("ff. 52", "52 leaves")}, (104 pp.).") == []
   expect flagged("pp. 104. pp. vii, ff. 48, [1] p.").size == 1
 }
 
@@ -264,6 +267,8 @@ test "however a share is written, as many leaves have to be named as it lacks" {
     "# of 52 leaves",
     "[#] (of [52]) ff.",
     "ff. # [of 52]",
+    "ff. [4], @ of 48",
+    "Tear to B2, # (of 52) leaves",
     "With only # (out of 52) leaves",
     "pp. viii, @ (of 48) leaves",
     "pp. 104 (# leaves of 52)",
@@ -511,4 +516,13 @@ test "a leaf's number and its signature have to agree" {
   expect flagged("{foliated} Lacks C1 (ff. 12-13).")[0].starts_with("Is B8-C1 missing?")
   expect flagged("pp. viii, ff. 48. Tear to f. 1 (p. vii).")
     == ["The page and the leaf disagree: those pages are on A4."]
+}
+
+test "a note that comes before the statement isn't taken for it" {
+  note = each("ff. 3, 5, 9 stained.", "Ff. 3-6 (stained).", "Lacks 2 leaves: ff. 1-2.")
+  expect flagged("{note} {foliated}") == [] and shown("{note} {foliated}", "G4") == "48r, 48v"
+}
+
+test "a loss that's counted in ff. is asked about" {
+  expect flagged("{foliated} {each("Lacks 2 ff.", "2 ff. missing.")}").size == 1
 }

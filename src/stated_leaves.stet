@@ -73,7 +73,11 @@ fn blank_out_after(edit tokens: Tokens, item: Item, unit: Unit) {
 fn units_of(tokens: Tokens, items: [Item]) -> List<Unit> {
   var units = List<Unit>(), holding: Unit? = none, unlabeled = 0
   for item in items {
-    holding = unit_before(tokens, item) else holding
+    if unit_before(tokens, item) is some(unit) {
+      units.grow_by(replace(edit unlabeled, 0), units.last() else :page)
+      holding = unit
+    }
+
     after = unit_after(tokens, item)
     if (after else holding) is some(unit) {
       units.grow_by(unlabeled + 1, unit)
@@ -127,6 +131,7 @@ fn read_next_part(tokens: Tokens, last: Item) -> List<Item>? {
   written = read_items(tokens, if has_prefix { label + 1 } else { label })
   items = without_other_numbers(tokens, written)
   (first, final) = (try items.first(), try items.last())
+  if is_pages_in_parentheses(tokens, first) { return none }
   has_label = is_labeled(tokens, items)
   if not has_label and is_called_ads(tokens, final) { return items }
 
@@ -143,10 +148,16 @@ fn read_next_part(tokens: Tokens, last: Item) -> List<Item>? {
   if is_run and not is_note and (ends_leaves(tokens, final) or goes_on) { items } else { none }
 }
 
+// They're a second statement in "ff. 52, (104 pp.)".
+fn is_pages_in_parentheses(tokens: Tokens, item: Item) -> Bool {
+  tokens.word(item.start) == "(" and item.label_size > 0 and unit_after(tokens, item) == :page
+}
+
 fn states_leaves(tokens: Tokens, items: [Item]) -> Bool {
   (first, last) = (items[0], items[items.size - 1])
   lead = find_lead(tokens, first)
-  if is_within_note(tokens, items) { return false }
+  is_own_share = tokens.word(lead) == "," and find_share(tokens, last) is not none
+  if is_within_note(tokens, items) and not is_own_share { return false }
 
   // No note is written as "51 (of 52)", "[4], 48" or "pp. viii, ff. 48" is.
   is_evident = find_share(tokens, last) is not none

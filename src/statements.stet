@@ -123,7 +123,18 @@ fn names_places(tokens: Tokens, items: [Item], is_already_stated: Bool) -> Bool 
   })
 
   if not is_like_first { return false }
-  signs = [first.starts_late(), is_already_stated, has_words_of_note(tokens, first.start, last.end)]
+
+  // The 9 of "ff. 3, 5, 9 stained" isn't among the runs.
+  is_cut_short = tokens.word(last.end) == ","
+    and tokens.word(last.end + 1).to_int() is some(next)
+    and last.last.to_int() is some(number)
+    and next > number
+    and wording.is_condition(tokens, last.end + 2)
+  signs = [
+    first.starts_late() or is_cut_short,
+    is_already_stated,
+    has_words_of_note(tokens, first.start, last.end),
+  ]
   signs.count(is_seen => is_seen) >= 2
 }
 
@@ -188,6 +199,11 @@ fn ends_with_something_else(tokens: Tokens, items: [Item]) -> Bool {
   if find_leaf_word(tokens, item) is not none {
     // "Leaves" is the only label in "[4], 48 leaves in all", but not in "pp. 96, 2 leaves in all".
     return is_labeled(tokens, items[..items.size - 1]) and not ends_leaves(tokens, item)
+  }
+
+  if has_leaves(tokens, items.last_items(nearby)) {
+    if is_pages_in_parentheses(tokens, item) { return true }
+    if find_share(tokens, item) is not none { return false }
   }
 
   next = tokens.word(item.end)

@@ -63,9 +63,13 @@ pub fn is_unplaced_leaf(tokens: Tokens, at: Int) -> Bool {
   number = if tokens.word(at + 1) == "." { at + 2 } else { at + 1 }
   is_foliated = word is "f" | "ff" | "fol" | "fols" | "folio" | "folios" | "pg" | "pgs"
     and tokens.is_number(number)
+  is_counted = word == "ff"
+    and tokens.is_number(at - 1)
+    and (lack_words.has(tokens.word(at - 2)) or tokens.ends_sentence(at - 2))
   is_page = word == "page" and before is not "title" | "-"
   leaf_names.has(word) and topic_at(tokens, at) is none
     or is_foliated
+    or is_counted
     or folios.is_short_label(word)
     or is_page
     or is_loosely_signed(tokens, at)
