@@ -88,7 +88,8 @@ const vocabulary = [
   "between", "plate", "plates", "frontispiece", "woodcut", "including", "gathering", "B", "title",
   "complete", "Collation:", "Alphabet: omits", "99999999999999999999", "é", "/", "+", "(a)4", "α4",
   "*", "&", "90pp.", "(8)", "[2 ads]", "(of 12)", "one", "a", "map", "7", ";", "was cut out",
-  "loss of", "corner", "with", "torn", "colophon",
+  "loss of", "corner", "with", "torn", "colophon", "f.", "ff.", "fol.", "Folio", "12v", "XII",
+  "Foliation:", "[1 leaf]", "52ff.", "verso", "neither", "nor", "ads",
 ]
 
 test "any jumble of a dealer's words can be read and printed" (choices: List<u8>, is_spaced: Bool) {
@@ -130,6 +131,12 @@ test "a description can be read at every stage of being typed" {
     A1. 3 plates, including a map between B1 and B2v. Woodcut on p. 3 (A7). One plate-
     """
   for size in 0..=text.size { expect checklist_of(text[..size]).ends_with(ending) }
+
+  foliated = """
+    Collation: A-F8 G4. Foliation: pp. vii, ff. [1]-47 (of 48, lacks f. 3), [1 leaf] (51 of 52 ff.).
+    Lacks 2 leaves (ff. [1-2]); neither fol. XIIv nor leaves 3 to 5 is missing. Plate facing f. x v.
+    """
+  for size in 0..=foliated.size { expect checklist_of(foliated[..size]).ends_with(ending) }
 }
 
 // The next test writes a whole description, and works out its table from the README alone.

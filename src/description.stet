@@ -5,7 +5,7 @@ import ./book { Book, count_leaves }
 import ./condition { Mention }
 import ./flag { Flag, Span, is_flagged }
 import ./formula
-import ./locate { locate, names_absent_leaf, takes_in }
+import ./locate { locate, names_absent_leaf, names_absent_number, takes_in }
 import ./notes { Note }
 import ./pagination { Pagination, are_dealt_out, pages_in, stated_pages_in }
 import ./pictures { Pictures }
@@ -115,7 +115,7 @@ fn compare(text: Str, said: Reading) -> Description {
     condition.is_uncontradicted(note, result.book, result.pages, result.is_missing, result.flags)
   }
 
-  // A page number means its first page, so a loss is flagged if it could mean another.
+  // A number means its first page or leaf, so a loss is flagged if it could mean another.
   claim every note in said.all_notes { condition.has_one_meaning(note, result.pages, result.flags) }
 
   // A loss that names no leaf is flagged, unless it counts just those that other notes name.
@@ -286,10 +286,12 @@ fn difference(excess: Int) -> Text {
   if excess > 0 { "{excess} too many" } else { "{-excess} too few" }
 }
 
-// A place is flagged if the book lacks a leaf that it names, or has no leaf that it takes in.
+// A place is flagged if the book lacks a leaf or a number that it names, or has no leaf that it
+// takes in.
 spec fn is_checked(place: Place, book: Book, pages: Pagination?, flags: [Flag]) -> Bool {
   is_in_book = any leaf in 0..book.leaves.size { takes_in(place, book, pages, leaf) }
-  is_in_book and not names_absent_leaf(place, book) or is_flagged(place.span, flags)
+  is_absent = names_absent_leaf(place, book) or names_absent_number(place, pages)
+  is_in_book and not is_absent or is_flagged(place.span, flags)
 }
 
 fn check_places(named: [Place], book: Book, pages: Pagination?) -> List<Flag> {

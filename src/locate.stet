@@ -39,6 +39,21 @@ pub spec fn names_absent_leaf(place: Place, book: Book) -> Bool {
   }
 }
 
+// Whether an end of the place is a number that no run counts up to in that unit, however it's
+// written. So a page's number never stands in for a leaf's, nor a leaf's for a page's.
+pub spec fn names_absent_number(place: Place, pages: Pagination?) -> Bool {
+  place.target is :numbered(first, last, _)
+    and not (has_number(pages, first) and has_number(pages, last))
+}
+
+spec fn has_number(pages: Pagination?, number: Number) -> Bool {
+  pages is some(stated) and any run in stated.runs {
+    run.unit == number.unit
+      and run.numbering is not :left_over
+      and run.first <= number.value <= run.last
+  }
+}
+
 spec fn has_leaf(book: Book, name: LeafName) -> Bool {
   any leaf in book.leaves { leaf.name == name }
 }
@@ -83,7 +98,7 @@ pub fn locate(place: Place, book: Book, pages: Pagination?) -> Extent {
   }
 
   claim if succeeds { takes_in(place, book, pages, result.first_page / 2) }
-  claim if names_absent_leaf(place, book) { fails }
+  claim if names_absent_leaf(place, book) or names_absent_number(place, pages) { fails }
   claim if place.target is :leaves(first, last) and first == last and has_leaf(book, first) {
     succeeds and book.leaves[result.first_page / 2].name == first
   }

@@ -72,7 +72,10 @@ pub fn Pagination.new(written: [Run], span: Span, lacking: Size) -> Pagination {
   claim if keeps_leaves_whole(written) { result.runs == written }
 
   var runs = List<Run>(), is_odd = false
-  for run in written {
+  for at, run in written {
+    invariant is_odd == (pages_in(runs) % 2 == 1)
+    invariant if keeps_leaves_whole(written) { runs == written[..at] }
+
     if is_odd and run.unit is :leaf {
       runs.push(Run { unit: :page, numbering: :left_over, first: 1, last: 1, span: run.span })
     }

@@ -42,6 +42,9 @@ const descriptions: List<Text> = [
   "{octavo} Lacks the large coloured map facing B1. Plates opposite C1 and D1 are missing.",
   "{octavo} With 12 plates, one missing.",
   "A-F8 G4. Errata leaf inserted after G4. Two leaves tipped in before B1.",
+  "A-F8 G4, ff. [4], 48. Lacks ff. 12 and 13. Tear to leaf 3. Plate facing fol. 21 verso.",
+  "A-F8 G4. Foliation: 51 (of 52) leaves. Tear to folio 99.",
+  "A-F8 G4. 60 leaves. Lacks f. 3.",
 ]
 
 // What the checklist has to show, apart from the notes' own words.

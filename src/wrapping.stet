@@ -35,7 +35,10 @@ pub fn runs_on(tokens: Tokens, at: Int) -> Bool {
     else => leading_words.has(last)
   }
 
-  is_unfinished or trailing_words.has(next) or is_within_count(tokens, at)
+  is_side = next is "recto" | "verso"
+    and (pagination.looks_like_page(last) or last == "]")
+    and tokens.word(at + 2) != "of"
+  is_unfinished or is_side or trailing_words.has(next) or is_within_count(tokens, at)
 }
 
 // It isn't after "96 pp.", or the letter P.

@@ -44,3 +44,19 @@ test "$status" = 1
 test "$(grep -c '^MISSING' checklist.txt)" = 1
 test "$(grep -c '^!' checklist.txt)" = 2001
 grep -Eq '109Q8 +39999 +\[40000\]$' checklist.txt
+
+# The largest book again, counted in leaves, with thousands of statements and of leaves' numbers.
+{
+  echo "A-108Z8 109A-109Q8. 19900 (of 20000) leaves. pp. viii, ff. 19996."
+  for number in $(seq 100); do echo "Lacks f. ${number}00. Plate facing fol. ${number}01v."; done
+  for _ in $(seq 1000); do echo "20000 leaves (40000 pp.). Tear to f. 19997."; done
+  printf 'Stains on '
+  for number in $(seq 500); do printf 'ff. %s-%s, ' "$number" "$((number + 1))"; done
+  echo "and leaf 19996."
+} > book.txt
+status=0
+timeout 20 "$PROGRAM" book.txt --checklist > checklist.txt || status=$?
+test "$status" = 1
+test "$(grep -c '^MISSING' checklist.txt)" = 100
+test "$(grep -c '^!' checklist.txt)" = 1000
+grep -Eq '109Q8 +19996r +19996v ' checklist.txt
