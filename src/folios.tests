@@ -519,10 +519,22 @@ test "a leaf's number and its signature have to agree" {
 }
 
 test "a note that comes before the statement isn't taken for it" {
-  note = each("ff. 3, 5, 9 stained.", "Ff. 3-6 (stained).", "Lacks 2 leaves: ff. 1-2.")
+  note = each(
+    "ff. 1—4 missing.",
+    "ff. 3, 5, 9 stained.",
+    "Ff. 3-6 (stained).",
+    "Lacks 2 leaves: ff. 1-2.",
+  )
   expect flagged("{note} {foliated}") == [] and shown("{note} {foliated}", "G4") == "48r, 48v"
 }
 
 test "a loss that's counted in ff. is asked about" {
   expect flagged("{foliated} {each("Lacks 2 ff.", "2 ff. missing.")}").size == 1
+}
+
+test "a second statement is checked though a note follows it" {
+  second = each("ff. 50", "ff. 1-50", "ff. 40, 10")
+  note = each(", lacking A1", ", with 3 plates", ", the last blank", " (G4 torn)")
+  expect flagged("{foliated} {second}{note}.")
+    == ["This comes to 50 leaves, but the book is also stated as 52 leaves."]
 }

@@ -108,21 +108,31 @@ fn restates_pages(tokens: Tokens, items: [Item]) -> Bool {
   lead = find_lead(tokens, items[0])
   begins_sentence = tokens.ends_sentence(lead)
     or is_format(tokens.word(if tokens.word(lead) == "," { lead - 1 } else { lead }))
-  begins_sentence and not names_places(tokens, items, true)
+  end = items[items.size - 1].end
+  may_end = not is_like_names(tokens, items) or tokens.ends_sentence(end) or tokens.word(end) == ")"
+  begins_sentence and may_end and not names_places(tokens, items, true)
 }
 
-// "ff. 3-6" and "ff. 3, 5" may be a statement or a note, but "ff. iv, 48" is a statement. It takes
-// two signs of a note, of these three.
-fn names_places(tokens: Tokens, items: [Item], is_already_stated: Bool) -> Bool {
-  (first, last) = (items[0], items[items.size - 1])
-  is_like_first = items.all(item => {
+// "ff. 3-6" and "ff. 3, 5" may be a statement or a note, but "ff. iv, 48" is a statement.
+fn is_like_names(tokens: Tokens, items: [Item]) -> Bool {
+  first = items[0]
+  items.all(item => {
     unit_after(tokens, item) is none
       and (item.start == first.start or unit_before(tokens, item) is none)
       and item.is_count() == first.is_count()
       and is_digits(item.last) == is_digits(first.last)
   })
+}
 
-  if not is_like_first { return false }
+// Such runs are a note if they're only the start of one, or have two of the three signs of one.
+fn names_places(tokens: Tokens, items: [Item], is_already_stated: Bool) -> Bool {
+  if not is_like_names(tokens, items) { return false }
+  (first, last) = (items[0], items[items.size - 1])
+
+  // No run is joined by a long dash, as "ff. 1—4" is.
+  if places.read_list(tokens, first.start - 1).first() is some(place) and place.end > last.end {
+    return true
+  }
 
   // The 9 of "ff. 3, 5, 9 stained" isn't among the runs.
   is_cut_short = tokens.word(last.end) == ","
@@ -130,27 +140,26 @@ fn names_places(tokens: Tokens, items: [Item], is_already_stated: Bool) -> Bool 
     and last.last.to_int() is some(number)
     and next > number
     and wording.is_condition(tokens, last.end + 2)
-  signs = [
-    first.starts_late() or is_cut_short,
-    is_already_stated,
-    has_words_of_note(tokens, first.start, last.end),
-  ]
-  signs.count(is_seen => is_seen) >= 2
+  signs = [first.starts_late(), is_already_stated, has_words_of_note(tokens, first.start, last.end)]
+  is_cut_short or signs.count(is_seen => is_seen) >= 2
 }
 
-// Looks for them as far as a full stop on each side, since a loss reaches past a semicolon.
+// It looks back as far as a full stop, since a loss reaches past a semicolon. What follows has to
+// be said of these leaves, as "now gone" is and "lacking A1" isn't.
 fn has_words_of_note(tokens: Tokens, start: Int, end: Int) -> Bool {
   for at in reverse start - nearby..start - 1 {
     if tokens.word(at) == "." and tokens.ends_sentence(at) { break }
     if is_said_of_leaves(tokens, at) { return true }
   }
 
-  for at in end..end + nearby {
-    if tokens.ends_sentence(at) { break }
-    if is_said_of_leaves(tokens, at) or places.begins_at(tokens, at) { return true }
+  var at = end
+  while tokens.word(at) is "," | ":" | "(" | "-" | "—" | "is" | "are" | "both" | "all" | "now"
+      or tokens.word(at).ends_with("ly") {
+    at += 1
   }
 
-  false
+  if wording.end_of_loss(tokens, at) is some(after) { return not tokens.is_word(after) }
+  wording.is_condition(tokens, at) or tokens.word(at) == "blank"
 }
 
 // "pp. 3-4" isn't a statement in "tear to pp. 3-4", "B2 (pp. 3-4)" or "pp. 3-4 torn".
