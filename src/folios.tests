@@ -80,6 +80,9 @@ test "a note that counts leaves isn't a statement" {
     "2 leaves (A1, G4) missing.",
     "2 leaves, B2 and B7, stained.",
     "2 leaves B2 and B7 stained.",
+    "2 leaves [B2, B7] stained.",
+    "2 leaves & 3 plates foxed.",
+    "1 leaf: B2 torn.",
     "Stained: 2 leaves.",
     "Stain on B2.7, 2 leaves.",
     "Tear to 2 leaves.",
@@ -521,6 +524,8 @@ test "a leaf's number and its signature have to agree" {
 test "a note that comes before the statement isn't taken for it" {
   note = each(
     "ff. 1—4 missing.",
+    "ff. 12 & 13 missing.",
+    "ff. 12, 13v stained.",
     "ff. 3, 5, 9 stained.",
     "Ff. 3-6 (stained).",
     "Lacks 2 leaves: ff. 1-2.",

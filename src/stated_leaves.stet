@@ -219,6 +219,7 @@ fn ends_leaves(tokens: Tokens, item: Item) -> Bool {
 
   end = end_with_label(tokens, item)
   next = tokens.after_parenthesis(end)
+  if tokens.word(next) is "&" | "'" | "’" and tokens.is_word(next + 1) { return false }
   if tokens.word(next) == "with" { return not tells_of_harm(tokens, next + 1) }
   if tokens.word(end - 1) == "." or is_page_word(tokens.word(end - 1)) {
     return may_follow_statement(tokens, next)
@@ -233,7 +234,7 @@ fn ends_leaves(tokens: Tokens, item: Item) -> Bool {
 fn is_explained(tokens: Tokens, item: Item) -> Bool {
   if find_leaf_word(tokens, item) is none { return false }
   mark = end_with_label(tokens, item)
-  if tokens.word(mark) is not "," | ":" | "(" | "-" | "—" { return false }
+  if tokens.word(mark) is not "," | ":" | "(" | "[" | "-" | "—" { return false }
   if is_apart_from_text(tokens.word(mark + 1)) { return true }
 
   named = places.read_list(tokens, mark + 1)
@@ -254,7 +255,7 @@ fn is_explained(tokens: Tokens, item: Item) -> Bool {
     if not is_note { return false }
   }
 
-  not tokens.is_word(tokens.after_parenthesis(last.end))
+  tokens.word(mark) == ":" or not tokens.is_word(tokens.after_parenthesis(last.end))
 }
 
 fn tells_of_harm(tokens: Tokens, start: Int) -> Bool {

@@ -129,19 +129,27 @@ fn names_places(tokens: Tokens, items: [Item], is_already_stated: Bool) -> Bool 
   if not is_like_names(tokens, items) { return false }
   (first, last) = (items[0], items[items.size - 1])
 
-  // No run is joined by a long dash, as "ff. 1—4" is.
-  if places.read_list(tokens, first.start - 1).first() is some(place) and place.end > last.end {
-    return true
+  if has_more_names(tokens, first, last) { return true }
+  signs = [first.starts_late(), is_already_stated, has_words_of_note(tokens, first.start, last.end)]
+  signs.count(is_seen => is_seen) >= 2
+}
+
+// Whether the numbers go on beyond the runs, as in "ff. 1—4", "ff. 12 & 13" and "ff. 3, 5, 9
+// stained", but not in "ff. 52, 2 stained".
+fn has_more_names(tokens: Tokens, first: Item, last: Item) -> Bool {
+  named = places.read_list(tokens, first.start - 1)
+  more = named.first_where(place => place.end > last.end) else return false
+  if more.start < last.end { return true }
+  if more.unit() is none
+      or tokens.is_word(more.start) and not tokens.word(more.start)[0].is_digit() {
+    return false
   }
 
-  // The 9 of "ff. 3, 5, 9 stained" isn't among the runs.
-  is_cut_short = tokens.word(last.end) == ","
-    and tokens.word(last.end + 1).to_int() is some(next)
-    and last.last.to_int() is some(number)
-    and next > number
-    and wording.is_condition(tokens, last.end + 2)
-  signs = [first.starts_late(), is_already_stated, has_words_of_note(tokens, first.start, last.end)]
-  is_cut_short or signs.count(is_seen => is_seen) >= 2
+  next = tokens.word(more.start).to_int() else return true
+  tokens.word(last.end) != ","
+    or last.last.to_int() is some(number)
+      and next > number
+      and wording.is_condition(tokens, more.end)
 }
 
 // It looks back as far as a full stop, since a loss reaches past a semicolon. What follows has to
