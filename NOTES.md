@@ -1,7 +1,9 @@
 # Notes
 
 ## Open questions
-None.
+These give no flag today, so a wrong checklist could go unnoticed.
+1. Should "Neither A1 nor A2 is present" be a loss? Today both leaves get a box, since it has no word of loss.
+2. In a book of "ff. [4], 48", should "ff. [1]-4" be the four unnumbered leaves? Today it's ff. 1 to 4, as it is for pages.
 
 ## Rules that must always hold
 1. Every leaf accounts for exactly two pages, numbered or not, and stated leaves and pages that together don't come to that are flagged.
@@ -27,12 +29,15 @@ None.
 - Either end of a range of pages may be in brackets, as a page whose number isn't printed: `[1]-104` is shown as [1], 2, 3 and so on. In a note, `pp. [1]-4` begins at page 1, even if the book also has unnumbered pages. A far end with fewer digits borrows the near end's leading ones, so 93-6 is 93-96.
 - `16 ads` after other runs is pages 1 to 16, as `16 (ads)` is, even after `104 pp.,`. So is `16 adverts` or `16 advertisements`.
 - A range in a note is joined by a dash, "to" or "through", and its far end may be a bare number. A long or spaced dash parts two notes where each leaf has words of its own ("Lacks A1 - B2 torn").
-- Runs that are written as for pages count leaves after "ff.", "fols." or "Foliation:", or before "ff.", "leaves" or "leaf". A label before a run holds until the next label. One after a run covers that run, and earlier ones that have none.
+- Runs that are written as for pages count leaves after "ff.", "fols." or "Foliation:", or before "ff.", "leaves" or "leaf". A label before a run holds until the next label. One after a run covers that run, and earlier ones that have none. A last run with no label, as in "pp. 100, [1 leaf], [2]", goes by the last label that came before a run, or else by the run before it. "Pagination:" isn't a label, so "Pagination: [4], 48 leaves" is all leaves.
+- "52 leaves" numbers them 1 to 52. "[1 leaf]" and "[1 blank leaf]" are runs, but "[1] leaf of errata" is a note. "pp. 104, 52 leaves" is one statement of 208 pages.
 - An odd number of pages before a run of leaves is flagged. The side that's left over shows `?`, and the run starts on the next leaf.
 - "51 (of 52) leaves" and "51 leaves (of 52)" state 52, and count one as missing, which I have to name.
-- A statement of pages or leaves stands by itself or after a format ("8vo 96 pp."). One in another sentence or in parentheses is a second one, and is flagged if it comes to another total.
-- The book's numbers come from the statement after "Pagination:" or "Foliation:", or else the first. But a lone count of leaves ("52 leaves", "ff. [52]") gives way to any other statement.
-- A number after "f.", "ff.", "fo.", "fol.", "fols.", "folio", "leaf" or "leaves" names a leaf, wherever G4 would. "f. xv" is 15, so that side is "f. x verso".
+- A statement of pages or leaves stands by itself or after a format ("8vo 96 pp."). One in another sentence or in parentheses is a second one, and is flagged if it comes to another total. So "pp. 90." after the pages is flagged, but "publisher's catalog, 16 pp." isn't.
+- A count of leaves is a note if its sentence has already named a leaf, a loss or an insertion, or if it's like "Errata, 1 leaf", "Stained: 2 leaves", "2 leaves (A1, G4)" or "2 leaves with tears". "ff. 3-6" or "ff. 3, 5" by itself is a note if two of these hold: it's a range that starts after 1, leaves are already stated, and something is said of it. The same goes for "pp. 3-6" once pages are stated.
+- The book's numbers come from the statement after "Pagination:" or "Foliation:", or else the first. But a lone count of leaves ("52 leaves", "ff. [52]") gives way to any other statement, even if it follows "Foliation:".
+- A number after "f.", "ff.", "fo.", "fol.", "fols.", "folio", "leaf" or "leaves" names a leaf, wherever G4 would. "f. xv" is 15, so that side is "f. x verso". "Folios" is read as "folio" is. "Folio" and "fol." are the format before a size. They are before a count or a bare year too, unless a word such as "to" or "lacks" leads to them.
+- A leaf's number and a signature in parentheses, as in "B8 (f. 12)", have to agree. "Lacks 2 ff." is asked about, and I write "2 leaves".
 - Leaf numbers and page numbers are separate. But if the whole statement is one run of unnumbered leaves, f. 12 is its twelfth.
 - A note about a page's or a leaf's number that occurs twice is about the first. If it's a loss, it's flagged too, and I'm asked for the leaf.
 - Any word that's shaped like a leaf is taken for one, so "A4 paper" is checked too. The exceptions are a size such as 20x13 cm, and a word after Wing, ESTC, STC, ISTC, Goff, Adams, VD16, shelfmark or ref. With a colon between them, that word is a citation only if its note ends there, or a closing parenthesis or another citation follows.

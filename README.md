@@ -1,6 +1,6 @@
 # makeup
 
-A terminal editor for a rare book's catalog description. As you type, it unfolds the book's formula, draws the group at the caret, and flags whatever disagrees among the formula, the pages, the missing leaves and the illustrations. It also prints a leaf-by-leaf checklist for packing and inspection.
+A terminal editor for a rare book's catalog description. As you type, it unfolds the book's formula, draws the group at the caret, and flags whatever disagrees among the formula, the stated pages or leaves, the missing leaves and the illustrations. It also prints a leaf-by-leaf checklist for packing and inspection.
 
     stet build
     tmp/main examples/bees.txt                # edit a description, or start a new one
@@ -41,8 +41,10 @@ A description is plain text. These parts of it are understood, and are colored t
 | Formula | `A-F8 G4`, `Collation: pi2 *4 [A]⁴ B-2C^8`, `A-M8/4` for sizes by turns, `²A-D8` for a second series |
 | As issued | `G4(-G4)` was cut out of every copy, `B8(±B2)` was replaced, and `B8(B3+1)` has an extra leaf |
 | Alphabet | `Alphabet: omits J, U, W.`, which is the default, or `Alphabet: omits none.` |
-| Pages | `pp. [8], viii, 96`, `(8), 96pp.`, `pp. xii, 90, [1, blank], [1 errata]`, `Pagination: [1-2] 3-96`, `pp. 96 [i.e. 98]`, `pp. [i]-viii, [1]-96`, `pp. 88, 16 ads` |
-| Missing | `Lacks 3 leaves (A1, B2.7)`, `Lacks title (A1) and colophon (G4)`, `G4 missing`, `Lacks pp. 93-6`, `Lacks gathering C`, `Lacks Biij` |
+| Pages | `pp. [8], viii, 96`, `(8), 96pp.`, `pp. xii, 90, [1, blank], [1 errata]`, `Pagination: [1-2] 3-96`, `pp. 96 [i.e. 98]`, `pp. [i]-viii, [1]-96`, `pp. 88, 16 ads`, `88 pp., 16 ads` |
+| Leaves | `ff. [4], 48`, `[4], 48 leaves`, `Foliation: xii, 40`, `pp. viii, ff. 48`, `[4] leaves, 96 pp.`, `pp. 102, [1 leaf]`, `51 (of 52) leaves`, `pp. 104 (52 leaves)` |
+| A leaf's number | `f. 12`, `fol. XII`, `folio 12`, `leaf 12`, `f. [3]`, `ff. 3-6`, `fols. 3, 5 and 9`, `f. 12v`, `f. x verso` |
+| Missing | `Lacks 3 leaves (A1, B2.7)`, `Lacks title (A1) and colophon (G4)`, `G4 missing`, `Lacks pp. 93-6`, `Lacks gathering C`, `Lacks Biij`, `Lacks ff. 12-13` |
 | Inserted | `Errata leaf inserted after G4`, `2 leaves inserted before B1` |
 | Pictures | `Frontispiece and 2 plates, facing B1 and p. 40`, `Map between pp. 10-11`, `Portrait facing A1`, `2 folding tables`, `Woodcuts on C2, C3v`, `Lacks the map facing D1`, `11 (of 12) plates`, `12 plates, one missing`, `Lacks plate 7` |
 | Other notes | `Tear to B2-4`, `stain from C2 to 5`, `gathering E browned`, `signature D loose`, and anything else that names a leaf, a group or a page |
@@ -51,20 +53,30 @@ Part one note from the next with a semicolon or a full stop. NOTES.md has the fi
 
 A bare number that follows a leaf, after a comma or "and", is a leaf of the same group: `Lacks G2 and 3 as usual`. The limit is that it isn't one if it counts leaves, pages or pictures (`lacks A1 and 2 engraved plates`), or is a size (`20 x 13 cm`). Any other count is taken for a leaf, so write `G4 has 9 wormholes`, and not `G4, 9 wormholes`. A number that follows a page is a page in the same way, unless it's lower and reads as a count (`facing pp. 10 and 20, 2 colored`).
 
+### Books that are counted in leaves
+Runs are written as for pages. They count leaves after `ff.`, `fols.` or `Foliation:`, or before `ff.`, `leaves` or `leaf`, and each leaf takes two pages. The checklist and the drawing show its sides as 12r and 12v, [3]r and [3]v, or x r and x v.
+
+A leaf's number works wherever G4 does, but an inserted leaf is placed by a signature. Leaf numbers and page numbers are separate, so a book with only leaves has no p. 12. `f. xv` is 15, so write `f. x verso` for that side.
+
+If you state the book twice, the totals have to agree. Its numbers come from the statement after `Pagination:` or `Foliation:`, or else the first, but a lone count such as `52 leaves` gives way to any other.
+
 ### Words of loss
 When a sentence has a word of loss, and it isn't clear whether that covers a leaf or a plate that it names, that leaf or plate is flagged and you're asked. To answer, reword it as `Lacks G4` or `Lacks the plate facing B1`, or move what isn't lost to a sentence of its own.
 
 The words are lack, lacks, lacked, lacking, want, wants, wanted, wanting, missing, without, minus, sans, absent, excised, removed, extracted, discarded, omitted, stolen, lost, gone, loss of, complete except, no longer present; cut, torn, ripped or taken with out or away; and not or never with present, here, bound or included.
 
-It's clear if the word is denied (`G4 not missing`), is about something less than a leaf (`Corner of B2 missing`), or the leaf has a note of its own (`Lacks A1; B2 torn`, `Lacks A1, with a tear to B2`).
+It's clear if the word is denied (`G4 not missing`, `Neither A1 nor A2 is missing`), is about something less than a leaf (`Corner of B2 missing`), or the leaf has a note of its own (`Lacks A1; B2 torn`, `Lacks A1, with a tear to B2`).
 
 ### Limits
 - A loss that has none of those words (`No G4`), or calls the leaf something that the program doesn't know (`Lacks the register`), isn't noticed. So see that a missing leaf turns magenta.
-- Pages within a sentence (`It has 90 pp.`) aren't checked against the formula.
-- Nor are leaves that are counted or numbered (`ff. 50`, `50 leaves`, `f. 99`).
+- Pages or leaves within a sentence (`It has 90 pp.`, `60 leaves and 3 plates`, `60 unnumbered leaves`) aren't checked against the formula. Nor are leaves that go on from a note (`Tear to B2, 60 leaves`). So see that a statement turns cyan.
+- A count that stands by itself is taken for the whole book's, so write `2 leaves stained`, and not `2 leaves, stained`.
+- In `[4], 47 leaves (of 48)`, the 48 is the whole of that run, and not of the book.
+- A leaf's number goes up to 999,999, or cccxcix. One such as `f. 12bis` is flagged, so name that leaf by its signature. `f3`, `ff3`, `F.3` and `fol. Xii` are signatures, and `Folio 30 cm` and `Folio 1550` name no leaf.
+- A range has a number at both ends or a signature at both. `f. 45 to G4` names only those two leaves, and is flagged if it's a loss.
 
 ## What's proved
-The proofs begin with what the text was read as saying: its alphabet, the formula's terms, the stated pages, the places that it names, its notes, and the doubts about words of loss. They hold whatever those are. So they can't show that nothing in the text was overlooked.
+The proofs begin with what the text was read as saying: its alphabet, the formula's terms, the stated pages and leaves, the places that it names, its notes, and the doubts about words of loss. They hold whatever those are. So they can't show that nothing in the text was overlooked.
 
 **The book**
 - Its groups are the formula's, in the formula's order. A range has each letter between its ends that the alphabet doesn't omit, once and in order, and no other. Each group has a size that its term gives.
@@ -72,16 +84,18 @@ The proofs begin with what the text was read as saying: its alphabet, the formul
 - A group of n leaves has leaves 1 to n, apart from just those that are canceled. All the leaves are in order, inserted ones too, and none is there twice.
 - No leaf is inserted unless the formula or a note asks for it there. Each place in a note about inserted leaves gets a leaf, or the note's whole count if it's the only place, or else the note is flagged.
 
-**Pages**
-- If the stated pages don't come to two for each leaf, they're flagged.
+**Pages and leaves**
+- If the stated leaves and pages together don't come to two pages for each leaf of the book, they're flagged. So is any second statement whose total differs from theirs.
 - The leaves take the stated pages two at a time, in order, with none skipped or used twice. Any pages beyond those stated are shown as `?`.
+- A stated leaf takes the front and the back of one leaf. If an odd number of pages comes before it, a side is left over, and that's flagged.
 
 **Notes**
-- A leaf, a group, a page or an end of a range that's found in the text is flagged if the book doesn't contain it.
-- Every leaf that a note names as missing is marked so, whether it's named by itself, in a range, by its group or by a page. So is a plate, in each place that such a note gives. If the place isn't in the book, it's flagged instead.
+- A leaf, a group, a page, a leaf's number or an end of a range that's found in the text is flagged if the book doesn't contain it. A page's number never stands in for a leaf's, nor a leaf's for a page's.
+- A leaf's number names both sides of one leaf.
+- Every leaf that a note names as missing is marked so, whether it's named by itself, in a range, by its group, by its number or by a page. So is a plate, in each place that such a note gives. If the place isn't in the book, it's flagged instead.
 - No other leaf is marked as missing, apart from those that a note such as "lacks the leaf inserted after G4" inserts, in the places that it gives. For such a note, that isn't proved of a book with a repeated signature.
 - A note that says some leaves are there is flagged if any of them is marked as missing. That doesn't cover inserted leaves that it names by their place.
-- A loss is flagged if it names a page number that the book has twice.
+- A loss is flagged if it names a page's or a leaf's number that the book has twice.
 - A loss of leaves that gives no place is flagged, unless it counts just as many as are marked. So is a loss of plates, maps or the like, unless it counts just as many of that kind as are marked. A kind that has followed "including" counts as plates too.
 - Each doubt about a word of loss ends as a flag, unless all the leaves that it names are marked as missing.
 
@@ -99,12 +113,12 @@ The proofs begin with what the text was read as saying: its alphabet, the formul
 - If a signal or a lost terminal ends the session, and the program is given time to finish, unsaved text is written to a new file, or failing that to standard error.
 
 ## What's only tested
-- Reading the prose: finding the alphabet, the formula, the pages and the places in it, telling which are canceled, deciding what each note says and which leaves it covers, and finding what a word of loss may cover. So is writing the alphabet that you choose with F2 into the text.
+- Reading the prose: finding the alphabet, the formula, the statements and the places in it, telling which runs count leaves, which statement gives the numbers and how many leaves `51 (of 52)` lacks, telling which are canceled, deciding what each note says and which leaves it covers, and finding what a word of loss may cover. So is writing the alphabet that you choose with F2 into the text.
 - That a sound description gets no flag. The proofs say what has to be flagged, and allow more.
 - That no more pictures are listed than the notes count, that a count is shared out among several places, and the rows for a frontispiece with no place and for maps and the like after "including".
 - Which group gets which size in `A-M8/4`, and that a book is flagged as too large only above 20,000 leaves.
-- How a leaf's name or a page's number is spelled, which gap is meant by "facing" or "between", and that "lacks the leaf inserted after G4" marks its leaf.
-- The other flags, such as counts that disagree, a sign in the formula that changes nothing or a missing plate that's called present, and the questions about `Lacks A1 (G4)`, `Lacks A1 or A2` or a picture with two names. Illustrations are only tested too.
+- How a leaf's name, its side or a page's number is spelled, which runs a roman or a bracketed number can be in, which gap is meant by "facing" or "between", and that "lacks the leaf inserted after G4" marks its leaf.
+- The other flags, such as counts that disagree, a sign in the formula that changes nothing, a leaf's number that disagrees with its signature or a missing plate that's called present, and the questions about `Lacks A1 (G4)`, `Lacks A1 or A2` or a picture with two names. Illustrations are only tested too.
 - Where among the leaves a plate's row is, the notes on each row, the heading and the list of flags, and lining the cells up in columns.
 - The screen, the editing keys and undo, asking before someone else's change is overwritten, and that a saved file survives a failing disk or a power cut.
 
