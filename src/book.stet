@@ -127,6 +127,7 @@ pub fn Book.insert(edit self, counts: Map<Size, Int>) {
 
   var leaves = List<Leaf>()
   for gap in 0..@leaves.size + 1 {
+    // These two are why the new list still keeps the claims below Book.
     invariant every leaf in leaves { belongs_to_group(leaf, @groups) }
     invariant every leaf in leaves {
       gap > @leaves.size
