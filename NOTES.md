@@ -34,7 +34,7 @@ These give no flag today, so a wrong checklist could go unnoticed.
 - An odd number of pages before a run of leaves is flagged. The side that's left over shows `?`, and the run starts on the next leaf.
 - "51 (of 52) leaves" and "51 leaves (of 52)" state 52, and count one as missing, which I have to name.
 - A statement of pages or leaves stands by itself or after a format ("8vo 96 pp."). One in another sentence or in parentheses is a second one, and is flagged if it comes to another total. So "pp. 90." after the pages is flagged, but "publisher's catalog, 16 pp." isn't.
-- A count of leaves is a note if its sentence has already named a leaf, a loss or an insertion, or if it's like "Errata, 1 leaf", "Stained: 2 leaves", "2 leaves (A1, G4)" or "2 leaves with tears". "ff. 3-6" or "ff. 3, 5" by itself is a note if two of these hold: it's a range that starts after 1, leaves are already stated, and something is said of it. The same goes for "pp. 3-6" once pages are stated.
+- A count of leaves is a note if its sentence has already named a leaf, a loss or an insertion, or if it's like "Errata, 1 leaf", "Stained: 2 leaves", "2 leaves (A1, G4)" or "2 leaves with tears". "ff. 3-6" or "ff. 3, 5" by itself is a note if two of these hold: it's a range that starts after 1, leaves are already stated, and something is said of it. Once pages are stated, "pp. 3-6" is a note too, and so is "pp. 3, 5" if its sentence goes on.
 - The book's numbers come from the statement after "Pagination:" or "Foliation:", or else the first. But a lone count of leaves ("52 leaves", "ff. [52]") gives way to any other statement, even if it follows "Foliation:".
 - A number after "f.", "ff.", "fo.", "fol.", "fols.", "folio", "leaf" or "leaves" names a leaf, wherever G4 would. "f. xv" is 15, so that side is "f. x verso". "Folios" is read as "folio" is. "Folio" and "fol." are the format before a size. They are before a count or a bare year too, unless a word such as "to" or "lacks" leads to them.
 - A leaf's number and a signature in parentheses, as in "B8 (f. 12)", have to agree. "Lacks 2 ff." is asked about, and I write "2 leaves".
