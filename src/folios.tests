@@ -543,3 +543,46 @@ test "a second statement is checked though a note follows it" {
   expect flagged("{foliated} {second}{note}.")
     == ["This comes to 50 leaves, but the book is also stated as 52 leaves."]
 }
+
+test "a total of leaves isn't added to the pages that follow it" {
+  described = Description.read(
+    "8°: A-F8 G4 [$4 signed]; 52 leaves, pp. [8] 1-96. Lacks pp. 11-12. Plate facing p. 40."
+  )
+  expect described.flags == [] and described.is_missing.count(is_lost => is_lost) == 1
+  b2 = checklist.entry_for(described, 9)
+  expect ("{b2.name}", b2.front, b2.back, b2.is_missing) == ("B2", "11", "12", true)
+
+  // C8 is the 24th leaf.
+  expect described.pictures.sites.map(site => (site.kind, site.slot)) == [(:plate, 24)]
+}
+
+test "nor to the numbered leaves, nor to the pages before it" {
+  lacking = "{each("52", "51 (of 52)")} leaves, ff. [4], 48. Lacks f. 12."
+  expect missing(lacking) == "B8" and flagged(lacking) == []
+  paged = each("52 leaves, 104 pp.", "104 pp., 52 leaves.")
+  expect shown(paged, "A1") == "1, 2" and flagged(paged) == []
+}
+
+test "a total of leaves has to agree with the rest, which numbers the book" {
+  expect shown(each("50 leaves, pp. [8], 96.", "52 leaves, pp. [8], 94."), "A5") == "1, 2"
+  expect flagged("50 leaves, pp. [8], 96.")
+    == ["This comes to 50 leaves, but the book is also stated as 104 pages."]
+  expect flagged("52 leaves, pp. [8], 94.") == [
+    "This comes to 52 leaves, but the book is also stated as 102 pages.",
+    "The stated pages come to 102, which is 2 too few for 52 leaves (104 pages).",
+  ]
+}
+
+test "a count of leaves is one of the runs unless it and the rest are each over half the book" {
+  (text, leaf) = each(
+    ("2 leaves, 100 pp.", "A3"),
+    ("26 leaves, 52 pp.", "D3"),
+    ("27 leaves, 54 pp. 2 leaves inserted after G4.", "D4"),
+  )
+  expect shown(text, leaf) == "1, 2" and flagged(text) == []
+  expect flagged("[4], 52 leaves.")
+    == ["The statement comes to 56 leaves, which is 4 too many for the formula's 52."]
+  expect flagged("52 leaves, [2] pp.") == [
+    "The stated leaves and pages come to 106 pages, which is 2 too many for 52 leaves (104 pages).",
+  ]
+}
