@@ -154,6 +154,18 @@ type Label = bare | before | after
 type Written { count: Int where 1 <= it <= 24, is_leaves: Bool, is_numbered: Bool, label: Label }
 type Statement = List<Written> where 1 <= it.size <= 5
 
+fn Written.name(self, number: Int) -> Text {
+  if @is_numbered { "{number}" } else { "[{number}]" }
+}
+
+fn Written.spelled(self) -> Text {
+  match @label {
+    :bare => @name(@count)
+    :before => "{if @is_leaves { "ff." } else { "pp." }} {@name(@count)}"
+    :after => "{@name(@count)} {if @is_leaves { "leaves" } else { "pp." }}"
+  }
+}
+
 // It's none for a run that no label covers.
 fn counts_leaves(runs: [Written], at: Size) -> Bool? {
   if runs[at].label is not :bare { return runs[at].is_leaves }
@@ -170,21 +182,14 @@ test "each run counts what its label says, and a leaf's number is on both of its
   for at, run in runs {
     is_leaves = counts_leaves(runs, at) else return
     has_leaves = has_leaves or is_leaves
-    form = if run.is_numbered { "#" } else { "[#]" }
-    labeled = match run.label {
-      :bare => form
-      :before => "{if is_leaves { "ff." } else { "pp." }} {form}"
-      :after => "{form} {if is_leaves { "leaves" } else { "pp." }}"
-    }
-
-    parts.push(labeled.replace("#", "{run.count}"))
+    parts.push(run.spelled())
     if is_leaves and sides.size % 2 == 1 {
       is_odd = true
       sides.push("?")
     }
 
     for number in 1..=run.count {
-      name = form.replace("#", "{number}")
+      name = run.name(number)
       if is_leaves { sides.extend(["{name}r", "{name}v"]) } else { sides.push(name) }
       total += if is_leaves { 2 } else { 1 }
     }
@@ -585,4 +590,57 @@ test "a count of leaves is one of the runs unless it and the rest are each over 
   expect flagged("52 leaves, [2] pp.") == [
     "The stated leaves and pages come to 106 pages, which is 2 too many for 52 leaves (104 pages).",
   ]
+}
+
+// What the statements decide: each page's label, the leaves that are missing and the flags.
+fn verdict(text: Str) -> (List<Text>, List<Bool>, List<Text>) {
+  described = Description.read(text)
+  (described.page_labels, described.is_missing, described.flags.map(flag => flag.message))
+}
+
+type LoneCount = Int where 2 <= it <= 60
+
+test "a lone count is parted as by a semicolon just if it and the rest are each over half" (
+  runs: Statement,
+  count: LoneCount,
+) {
+  var rest_pages = 0
+  for at, run in runs {
+    is_leaves = counts_leaves(runs, at) else return
+    rest_pages += if is_leaves { 2 * run.count } else { run.count }
+  }
+
+  // A part is over half the book if it has more pages than the book has leaves.
+  smaller = min(2 * count, rest_pages)
+  leaves = max(each(smaller - 1, smaller, count, count + rest_pages / 2), 3)
+  formula = "Collation: A{leaves - 2}. 2 leaves inserted after A1."
+
+  lone = each("{count} leaves", "[{count}] leaves", "{count - 1} (of {count}) leaves")
+  rest = runs.map(run => run.spelled()).join(", ")
+  text = each("{formula} {lone}# {rest}. Lacks A1.", "{formula} {rest}# {lone}. Lacks A1.")
+  if smaller > leaves {
+    expect verdict(text.replace("#", ",")) == verdict(text.replace("#", ";"))
+  } else {
+    described = Description.read(text.replace("#", ","))
+    expect described.pages?.page_count() == 2 * count + rest_pages and described.restated == []
+  }
+}
+
+test "no way to give the total beside its numbering counts the book twice" {
+  total = each("52 leaves", "[52] leaves", "51 (of 52) leaves", "51 leaves (of 52)", "ff. 52")
+  numbering = each(
+    "pp. [8], 96",
+    "104 pp.",
+    "ff. [4], 48",
+    "ff. [4], 47 (of 48)",
+    "ff. [52]",
+    "pp. viii, ff. 48",
+    "pp. 102, [1 leaf]",
+  )
+  text = each("#@ $", "$@ #", "Pagination: #@ $", "#@ $@ 52 leaves", "pp. 104. Foliation: #@ $")
+    .replace("#", total)
+    .replace("$", numbering)
+  (joined, parted) = (text.replace("@", ","), text.replace("@", ";"))
+  expect verdict("{collation} {joined}. Lacks A1.") == verdict("{collation} {parted}. Lacks A1.")
+  expect flagged("{joined}. Lacks A1.") == []
 }
