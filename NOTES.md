@@ -14,6 +14,7 @@ These give no flag today, so a wrong checklist could go unnoticed.
 6. What I typed is never lost without my being asked.
 7. The checklist never lists fewer plates than a count of mine says the book has, unless something is flagged.
 8. A leaf's number stands for both sides of one leaf, never for parts of two.
+9. A statement whose runs add up to the book is never split in two.
 
 ## Other rules
 - A line break ends a note, unless the sentence plainly goes on: after a comma, a hyphen, a count, or a word such as "the", "facing" or "pp.", or before one such as "and" or "after".
@@ -30,7 +31,8 @@ These give no flag today, so a wrong checklist could go unnoticed.
 - `16 ads` after other runs is pages 1 to 16, as `16 (ads)` is, even after `104 pp.,`. So is `16 adverts` or `16 advertisements`.
 - A range in a note is joined by a dash, "to" or "through", and its far end may be a bare number. A long or spaced dash parts two notes where each leaf has words of its own ("Lacks A1 - B2 torn").
 - Runs that are written as for pages count leaves after "ff.", "fols." or "Foliation:", or before "ff.", "leaves" or "leaf". A label before a run holds until the next label. One after a run covers that run, and earlier ones that have none. A last run with no label, as in "pp. 100, [1 leaf], [2]", goes by the last label that came before a run, or else by the run before it. "Pagination:" isn't a label, so "Pagination: [4], 48 leaves" is all leaves.
-- "52 leaves" numbers them 1 to 52. "[1 leaf]" and "[1 blank leaf]" are runs, but "[1] leaf of errata" is a note. "pp. 104, 52 leaves" is one statement of 208 pages.
+- "52 leaves" numbers them 1 to 52. "[1 leaf]" and "[1 blank leaf]" are runs, but "[1] leaf of errata" is a note.
+- "ff. 52" and "52 ff." are lone counts, as "52 leaves" is. If there's one at each end of a statement and either could be parted, it's parted where the totals agree, so the total of "ff. 51, [1 leaf], 52 leaves" is the 52.
 - An odd number of pages before a run of leaves is flagged. The side that's left over shows `?`, and the run starts on the next leaf.
 - "51 (of 52) leaves" and "51 leaves (of 52)" state 52, and count one as missing, which I have to name.
 - A statement of pages or leaves stands by itself or after a format ("8vo 96 pp."). One in another sentence or in parentheses is a second one, and is flagged if it comes to another total. So "pp. 90." after the pages is flagged, but "publisher's catalog, 16 pp." isn't.

@@ -42,7 +42,7 @@ A description is plain text. These parts of it are understood, and are colored t
 | As issued | `G4(-G4)` was cut out of every copy, `B8(±B2)` was replaced, and `B8(B3+1)` has an extra leaf |
 | Alphabet | `Alphabet: omits J, U, W.`, which is the default, or `Alphabet: omits none.` |
 | Pages | `pp. [8], viii, 96`, `(8), 96pp.`, `pp. xii, 90, [1, blank], [1 errata]`, `Pagination: [1-2] 3-96`, `pp. 96 [i.e. 98]`, `pp. [i]-viii, [1]-96`, `pp. 88, 16 ads`, `88 pp., 16 ads` |
-| Leaves | `ff. [4], 48`, `[4], 48 leaves`, `Foliation: xii, 40`, `pp. viii, ff. 48`, `[4] leaves, 96 pp.`, `pp. 102, [1 leaf]`, `51 (of 52) leaves`, `pp. 104 (52 leaves)` |
+| Leaves | `ff. [4], 48`, `[4], 48 leaves`, `Foliation: xii, 40`, `pp. viii, ff. 48`, `[4] leaves, 96 pp.`, `pp. 102, [1 leaf]`, `51 (of 52) leaves`, `pp. 104 (52 leaves)`, `52 leaves, pp. [8], 96` |
 | A leaf's number | `f. 12`, `fol. XII`, `folio 12`, `leaf 12`, `f. [3]`, `ff. 3-6`, `fols. 3, 5 and 9`, `f. 12v`, `f. x verso` |
 | Missing | `Lacks 3 leaves (A1, B2.7)`, `Lacks title (A1) and colophon (G4)`, `G4 missing`, `Lacks pp. 93-6`, `Lacks gathering C`, `Lacks Biij`, `Lacks ff. 12-13` |
 | Inserted | `Errata leaf inserted after G4`, `2 leaves inserted before B1` |
@@ -59,6 +59,13 @@ Runs are written as for pages. They count leaves after `ff.`, `fols.` or `Foliat
 A leaf's number works wherever G4 does, but an inserted leaf is placed by a signature. Leaf numbers and page numbers are separate, so a book with only leaves has no p. 12. `f. xv` is 15, so write `f. x verso` for that side.
 
 If you state the book twice, the totals have to agree. Its numbers come from the statement after `Pagination:` or `Foliation:`, or else the first, but a lone count such as `52 leaves` gives way to any other.
+
+`52 leaves, pp. [8], 96` states the book twice, and `2 leaves, 100 pp.` states it once. One rule tells them apart:
+- It applies to a lone count of leaves (`52 leaves`, `[52] leaves`, `51 (of 52) leaves`) at the start or end of a statement whose other runs have a label of their own.
+- If that count and the rest each come to more than half the book, inserted leaves included, they're two statements, just as if a semicolon parted them. So their totals have to agree, and the lone count gives way.
+- Otherwise they're one statement.
+
+The limit is that it goes by size, and not by what you meant. A total that's half the book or less is added to the rest, so `26 leaves, 52 pp.` passes for a book of 52 leaves. And a count isn't lone if its label covers another run, as in `[4], 52 leaves` or `ff. 52, [8], 96 pp.` A semicolon always parts two statements.
 
 ### Words of loss
 When a sentence has a word of loss, and it isn't clear whether that covers a leaf or a plate that it names, that leaf or plate is flagged and you're asked. To answer, reword it as `Lacks G4` or `Lacks the plate facing B1`, or move what isn't lost to a sentence of its own.
@@ -86,6 +93,8 @@ The proofs begin with what the text was read as saying: its alphabet, the formul
 
 **Pages and leaves**
 - If the stated leaves and pages together don't come to two pages for each leaf of the book, they're flagged. So is any second statement whose total differs from theirs.
+- A statement whose runs add up to the book is never split in two. Any other is split if a lone count and the rest are each more than half the book, and otherwise it's checked whole. Finding that count and the rest's label is only tested.
+- A statement such as `51 (of 52) leaves` is flagged unless just as many leaves are marked as missing as it lacks.
 - The leaves take the stated pages two at a time, in order, with none skipped or used twice. Any pages beyond those stated are shown as `?`.
 - A stated leaf takes the front and the back of one leaf. If an odd number of pages comes before it, a side is left over, and that's flagged.
 

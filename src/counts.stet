@@ -245,18 +245,12 @@ fn Reader.read_share(edit self, topic: Topic, share: Share) {
   })
 }
 
-// A count that's too large is flagged as a loss with no count.
-fn Reader.read_shortfall(edit self, stated: Pagination) {
-  if stated.lacking == 0 { return }
+// Returns the loss in "51 (of 52) leaves". A count that's too large is flagged as a loss with no
+// count.
+pub fn shortfall_of(stated: Pagination) -> Note? {
+  if stated.lacking == 0 { return none }
   count = Count.of(stated.lacking)
-  @notes.push(Note {
-    topic: :leaf,
-    places: [],
-    is_missing: true,
-    count,
-    is_shortfall: true,
-    span: stated.span,
-  })
+  Note { topic: :leaf, places: [], is_missing: true, count, is_shortfall: true, span: stated.span }
 }
 
 // Reads the "one missing" or "lacks 2" that may follow a picture's noun, which ends at `end`.

@@ -46,7 +46,7 @@ pub fn Description.read(text: Str) -> Description {
 
 // These claims hold whatever the text was read as saying.
 fn compare(text: Str, said: Reading) -> Description {
-  claim result.text == text and result.alphabet == said.alphabet and result.pages == said.pages
+  claim result.text == text and result.alphabet == said.alphabet
   claim result.book.groups == said.groups
   claim every flag in said.problems { result.flags.has(flag) }
 
@@ -81,7 +81,16 @@ fn compare(text: Str, said: Reading) -> Description {
   // So is a second statement whose total differs, and a side that's left over in any of them.
   claim if result.pages is some(stated) {
     flags_left_over(stated, result.flags)
-      and every other in said.restated { is_compared(other, stated, result.flags) }
+      and every other in result.restated { is_compared(other, stated, result.flags) }
+  }
+
+  // Those are the statements that were read. Each is whole, unless its parts are each over half the
+  // book, and one that adds up to the book is never split.
+  spec book_pages = 2 * result.book.leaves.size
+  spec statements = pagination.all_of(result.pages, result.restated)
+  claim (result.pages, result.restated) == pagination.settle(said.statements, book_pages)
+  claim every statement in said.statements {
+    pagination.is_settled(statement, book_pages, statements)
   }
 
   // The stated pages are dealt out in order, for as long as they and the leaves both last.
@@ -126,6 +135,13 @@ fn compare(text: Str, said: Reading) -> Description {
     }
   }
 
+  // So is a statement such as "51 (of 52) leaves".
+  claim every stated in statements {
+    stated.lacking == 0
+      or stated.lacking == result.is_missing.count(is_gone => is_gone)
+      or is_flagged(stated.span, result.flags)
+  }
+
   // Every plate is in a gap of the book, and is marked as missing if a note says so.
   claim pictures.are_sound(result.pictures.sites, said.all_notes, result.book)
   claim every note in said.all_notes {
@@ -146,12 +162,13 @@ fn compare(text: Str, said: Reading) -> Description {
     condition.is_resolved(doubt, result.book, result.pages, result.is_missing, result.flags)
   }
 
-  (pages, named) = (said.pages, said.named)
+  named = said.named
   as_folded = Book.unfold(said.groups)
   cancel_flags = check_places(said.canceled, as_folded, none)
   var book = alterations.cancel(as_folded, said.canceled), all_notes = said.all_notes
   in_formula = named.filter(place => place.is_within(said.formula_span))
   insert_flags = alterations.insert(edit book, in_formula, edit all_notes)
+  (pages, restated) = pagination.settle(said.statements, book.page_count())
   prove every at, note in said.all_notes {
     every position, leaf in book.leaves {
       if condition.says_missing(all_notes[at], book, pages, position) {
@@ -165,6 +182,8 @@ fn compare(text: Str, said: Reading) -> Description {
   mentions = condition.all_mentions(all_notes, book, pages)
   is_missing = condition.missing_leaves(mentions, book.leaves.size)
   missing_count = is_missing.count(is_gone => is_gone)
+  all_stated = if pages is some(stated) { restated + [stated] } else { restated }
+  shortfalls = all_stated.filter_map(stated => notes.shortfall_of(stated))
   (pictured, picture_flags) = pictures.find(said.all_notes, book, pages)
 
   flags = flag.collect([
@@ -174,16 +193,17 @@ fn compare(text: Str, said: Reading) -> Description {
     picture_flags,
     pictured.check_leaves(book, is_missing),
     check_losses(all_notes, book, pages, missing_count),
+    check_losses(shortfalls, book, pages, missing_count),
     condition.check_repeated_pages(said.all_notes, pages),
     condition.check_presence(all_notes, book, pages, is_missing),
     condition.check_doubts(said.doubts, text, book, pages, is_missing),
-    check_completeness(said.words, all_notes.any(note => note.is_missing)),
+    check_completeness(said.words, (all_notes + shortfalls).any(note => note.is_missing)),
     said.lists.flat_map(list => check_explanation(list, book, pages)),
     condition.check_asides(said.lists, mentions, said.doubts, book, pages, is_missing),
     check_places(named, book, pages),
     check_pages(book, pages, missing_count),
     if pages is some(stated) { check_left_over(stated) } else { [] },
-    if pages is some(stated) { check_restated(said.restated, stated) } else { [] },
+    if pages is some(stated) { check_restated(restated, stated) } else { [] },
   ])
 
   Description {
@@ -192,7 +212,7 @@ fn compare(text: Str, said: Reading) -> Description {
     formula: said.formula_span,
     book,
     pages,
-    restated: said.restated,
+    restated,
     page_labels: if pages is some(stated) { stated.labels(book.page_count()) } else { [] },
     places: named,
     mentions,

@@ -598,6 +598,12 @@ fn verdict(text: Str) -> (List<Text>, List<Bool>, List<Text>) {
   (described.page_labels, described.is_missing, described.flags.map(flag => flag.message))
 }
 
+fn has_count_over_half(runs: Statement, leaves: Int) -> Bool {
+  runs.size > 1 and [runs[0], runs[runs.size - 1]].any(run => {
+    run.is_leaves and run.label is not :bare and 2 * run.count > leaves
+  })
+}
+
 type LoneCount = Int where 2 <= it <= 60
 
 test "a lone count is parted as by a semicolon just if it and the rest are each over half" (
@@ -617,12 +623,21 @@ test "a lone count is parted as by a semicolon just if it and the rest are each 
 
   lone = each("{count} leaves", "[{count}] leaves", "{count - 1} (of {count}) leaves")
   rest = runs.map(run => run.spelled()).join(", ")
-  text = each("{formula} {lone}# {rest}. Lacks A1.", "{formula} {rest}# {lone}. Lacks A1.")
-  if smaller > leaves {
-    expect verdict(text.replace("#", ",")) == verdict(text.replace("#", ";"))
+  text = each("{formula} {lone}# @. Lacks A1.", "{formula} @# {lone}. Lacks A1.")
+  joined = text.replace("#", ",").replace("@", rest)
+  described = Description.read(joined)
+  if smaller <= leaves {
+    is_whole = described.pages?.page_count() == 2 * count + rest_pages and described.restated == []
+    may_part_another = has_count_over_half(runs, leaves) and 2 * count + rest_pages > 2 * leaves
+    expect is_whole or may_part_another
+  } else if has_count_over_half(runs, leaves) {
+    // The rule doesn't say which of two such counts is parted.
+    expect described.restated != []
   } else {
-    described = Description.read(text.replace("#", ","))
-    expect described.pages?.page_count() == 2 * count + rest_pages and described.restated == []
+    // With no leaves beside them, runs of pages are one statement only if they share a label.
+    is_paged = every at in 0..runs.size { counts_leaves(runs, at) == false }
+    alone = if is_paged { "pp. " + runs.map(run => run.name(run.count)).join(", ") } else { rest }
+    expect verdict(joined) == verdict(text.replace("#", ";").replace("@", alone))
   }
 }
 
@@ -636,6 +651,7 @@ test "no way to give the total beside its numbering counts the book twice" {
     "ff. [52]",
     "pp. viii, ff. 48",
     "pp. 102, [1 leaf]",
+    "ff. 51, [1 leaf]",
   )
   text = each("#@ $", "$@ #", "Pagination: #@ $", "#@ $@ 52 leaves", "pp. 104. Foliation: #@ $")
     .replace("#", total)
@@ -643,4 +659,14 @@ test "no way to give the total beside its numbering counts the book twice" {
   (joined, parted) = (text.replace("@", ","), text.replace("@", ";"))
   expect verdict("{collation} {joined}. Lacks A1.") == verdict("{collation} {parted}. Lacks A1.")
   expect flagged("{joined}. Lacks A1.") == []
+}
+
+test "a total's label doesn't turn the ads before it into leaves" {
+  text = "88 pp., 16 ads, 52 leaves."
+  expect shown(text, "G4") == "15, 16" and flagged(text) == []
+}
+
+test "a note in the sentence before doesn't hide a total of leaves" {
+  expect flagged("Title stained. 50 leaves, ff. 1-52.")
+    == ["This comes to 50 leaves, but the book is also stated as 52 leaves."]
 }

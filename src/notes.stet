@@ -96,11 +96,7 @@ type Reader {
   numbered_losses: Map<Size, List<Numbers>> = Map(),
 }
 
-pub fn find(
-  tokens: Tokens,
-  lists: [PlaceList],
-  statements: [Pagination],
-) -> (List<Note>, List<Subject>, List<Flag>) {
+pub fn find(tokens: Tokens, lists: [PlaceList]) -> (List<Note>, List<Subject>, List<Flag>) {
   place_ends = Set.of(lists.flat_map(list => list.places.map(place => place.end)))
   folios = lists.flat_map(list => list.places.filter(place => place.unit() == :leaf))
   in_folios = Set.of(
@@ -122,7 +118,6 @@ pub fn find(
   reader.ask_about_choices(lists)
   for at in 0..tokens.count() { reader.read_unplaced_noun(at) }
   reader.count_numbered_losses()
-  for stated in statements { reader.read_shortfall(stated) }
   (reader.notes, reader.subjects, reader.flags)
 }
 

@@ -1,6 +1,6 @@
 // The stated pages or leaves, such as "pp. [8], viii, 96" or "ff. [4], 48", and the number that
 // they give each page.
-part shares, stated_leaves, statements
+part shares, stated_leaves, statements, totals
 
 import ./flag { Flag, Span }
 import ./folios
@@ -61,8 +61,15 @@ pub spec fn keeps_leaves_whole(runs: [Run]) -> Bool {
   }
 }
 
-// `lacking` is how many of its leaves it counts as missing, as "51 (of 52) leaves" counts one.
-pub type Pagination { pub readonly runs: List<Run>, pub span: Span, pub lacking: Size }
+pub type Pagination {
+  pub readonly runs: List<Run>,
+  pub span: Span,
+  // How many of its leaves it counts as missing, as "51 (of 52) leaves" counts one.
+  pub lacking: Size,
+  is_lone_count: Bool = false,
+  // Whether it follows "Pagination:" or "Foliation:".
+  is_headed: Bool = false,
+}
   claim keeps_leaves_whole(@runs)
 
 pub fn Pagination.new(written: [Run], span: Span, lacking: Size) -> Pagination {

@@ -1,6 +1,6 @@
 fn stated(text: Str) -> Pagination? {
   var words = Tokens.new(text), flags = List<Flag>()
-  found = extract(edit words, edit flags).0
+  found = settle(extract(edit words, edit flags), book_pages: 104).0
   expect flags == []
   found
 }
@@ -35,9 +35,9 @@ const spellings = [
 ]
 
 type Written { pages: Int where 1 <= it <= 400, spelling: u8 }
-type Statement = List<Written> where 1 <= it.size <= 5
+type Parts = List<Written> where 1 <= it.size <= 5
 
-test "a statement comes to the sum of its parts, however each is written" (parts: Statement) {
+test "a statement comes to the sum of its parts, however each is written" (parts: Parts) {
   list = parts
     .map(part => spellings[part.spelling % spellings.size].replace("#", "{part.pages}"))
     .join(each(", ", " + "))
@@ -83,6 +83,6 @@ test "each page has a label, numbered or not" {
 test "a run that can't be counted is flagged" {
   run = each("96-3", "iv-8", "0", "[0]", "1000000", "99999999999999999999")
   var words = Tokens.new("pp. [8], {run}."), flags = List<Flag>()
-  expect extract(edit words, edit flags).0?.runs.size == 1
+  expect extract(edit words, edit flags)[0].whole.runs.size == 1
   expect flags.map(flag => flag.span) == [Span { start: 9, end: 9 + run.size }]
 }

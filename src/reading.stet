@@ -7,7 +7,7 @@ import ./flag { Flag, Span }
 import ./formula { Group, Term }
 import ./losses { Doubt }
 import ./notes { Note }
-import ./pagination { Pagination }
+import ./pagination { Statement }
 import ./places { Place, PlaceList }
 import ./signs
 import ./tokens { Tokens }
@@ -17,9 +17,7 @@ pub data Reading {
   terms: List<Term>,
   formula_span: Span?,
   groups: List<Group>,
-  // The statement that the book's numbers come from, and any others.
-  pages: Pagination?,
-  restated: List<Pagination>,
+  statements: List<Statement>,
   // The places that the formula cancels, and all the others.
   canceled: List<Place>,
   named: List<Place>,
@@ -39,7 +37,7 @@ pub fn Reading.of(text: Str) -> Reading {
   claim formula.find returned result.terms
   claim formula.are_all_written(result.groups, result.terms, result.alphabet)
   claim formula.skips_nothing(result.groups, result.terms, result.alphabet, result.problems)
-  claim pagination.extract returned (result.pages, result.restated)
+  claim pagination.extract returned result.statements
   claim losses.find_doubts returned result.doubts
   claim any notes.find returned (found, _, unclear) {
     found == result.all_notes and every flag in unclear { result.problems.has(flag) }
@@ -66,10 +64,9 @@ pub fn Reading.of(text: Str) -> Reading {
   }
 
   var page_problems = List<Flag>()
-  (pages, restated) = pagination.extract(edit words, edit page_problems)
+  statements = pagination.extract(edit words, edit page_problems)
   (canceled, named, lists) = part_canceled(places.find(words), words, formula_span)
-  statements = if pages is some(stated) { restated + [stated] } else { restated }
-  (all_notes, subjects, unclear) = notes.find(words, lists, statements)
+  (all_notes, subjects, unclear) = notes.find(words, lists)
   doubts = losses.find_doubts(words, subjects, formula_span)
   in_formula = (canceled + named).filter(place => place.is_within(formula_span))
   problems.append(page_problems + unclear + signs.check(words, terms, in_formula))
@@ -78,8 +75,7 @@ pub fn Reading.of(text: Str) -> Reading {
     terms,
     formula_span,
     groups,
-    pages,
-    restated,
+    statements,
     canceled,
     named,
     lists,

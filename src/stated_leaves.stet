@@ -69,7 +69,7 @@ fn blank_out_after(edit tokens: Tokens, item: Item, unit: Unit) {
 
 // A label before a run holds until the next label. One after a run covers that run, and earlier
 // ones that have none. Any that are left, as in "pp. 100, [1 leaf], [2]", go by the last label that
-// came before a run, or else by the run before them.
+// came before a run, or else by the run before them. The ads of "88 pp., 16 ads" are always pages.
 fn units_of(tokens: Tokens, items: [Item]) -> List<Unit> {
   var units = List<Unit>(), holding: Unit? = none, unlabeled = 0
   for item in items {
@@ -79,7 +79,9 @@ fn units_of(tokens: Tokens, items: [Item]) -> List<Unit> {
     }
 
     after = unit_after(tokens, item)
-    if (after else holding) is some(unit) {
+    is_after_pages = unlabeled == 0 and units.last() == :page
+    implied: Unit? = if is_after_pages and is_called_ads(tokens, item) { :page } else { none }
+    if (after else holding else implied) is some(unit) {
       units.grow_by(unlabeled + 1, unit)
       unlabeled = 0
     } else {

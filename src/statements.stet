@@ -1,17 +1,10 @@
-// Finds the statements among the notes, and decides which of them gives the book its numbers.
+// Finds the statements among the notes.
 part of pagination
 
-// Those that are labeled "Pagination:" or "Foliation:" come first.
-type Found {
-  statements: List<Pagination> = [],
-  // The first that's more than a lone count of leaves.
-  fullest: Size? = none,
-  units: Set<Unit> = Set(),
-}
+type Found { statements: List<Statement> = [], units: Set<Unit> = Set() }
 
-// Reads each statement, and blanks out its numbers. Returns the one that the book's numbers come
-// from, and the others.
-pub fn extract(edit tokens: Tokens, edit flags: List<Flag>) -> (Pagination?, List<Pagination>) {
+// Reads each statement, and blanks out its numbers.
+pub fn extract(edit tokens: Tokens, edit flags: List<Flag>) -> List<Statement> {
   var found = Found {}
   for at in 0..tokens.count() {
     if read_labeled(tokens, at) is some(items) { found.add(edit tokens, items, edit flags) }
@@ -23,19 +16,21 @@ pub fn extract(edit tokens: Tokens, edit flags: List<Flag>) -> (Pagination?, Lis
     from = items[0].start + 1
   }
 
-  if found.statements.is_empty() { return (none, []) }
-  main = found.statements.remove(found.fullest else 0)
-  (main, found.statements)
+  found.statements
 }
 
 fn Found.add(edit self, edit tokens: Tokens, items: [Item], edit flags: List<Flag>) {
-  is_lone_count = items.size == 1 and items[0].first is none and has_leaves(tokens, items)
-  if @fullest is none and not is_lone_count { @fullest = @statements.size }
-  @units.extend(units_of(tokens, items))
-  @statements.push(take_statement(edit tokens, items, edit flags))
+  units = units_of(tokens, items)
+  @units.extend(units)
+  @statements.push(Statement.read(tokens, items, edit flags))
+  for at, item in items { blank_out(edit tokens, item, units[at]) }
 }
 
-fn take_statement(edit tokens: Tokens, items: [Item], edit flags: List<Flag>) -> Pagination {
+fn is_lone_count(tokens: Tokens, items: [Item]) -> Bool {
+  items.size == 1 and items[0].first is none and has_leaves(tokens, items)
+}
+
+fn read_runs(tokens: Tokens, items: [Item], edit flags: List<Flag>) -> Pagination {
   units = units_of(tokens, items)
   var runs = List<Run>(), whole = tokens.span(items[0].start, items[0].end), lacking = 0
   for at, written in items {
@@ -44,7 +39,6 @@ fn take_statement(edit tokens: Tokens, items: [Item], edit flags: List<Flag>) ->
     span = tokens.span(item.start, share?.end else item.end)
     whole = whole.through(span)
     check_label(tokens, item, edit flags)
-    blank_out(edit tokens, item, units[at])
     if item.to_run(units[at], span) is some(run) {
       runs.append(item.split(run))
       if share is not none { lacking += count_lacking(written, run, edit flags) }
@@ -60,15 +54,28 @@ fn take_statement(edit tokens: Tokens, items: [Item], edit flags: List<Flag>) ->
     runs[0].numbering = :inferred(:arabic)
   }
 
-  Pagination.new(runs, whole, lacking)
+  Pagination {
+    ..Pagination.new(runs, whole, lacking),
+    is_lone_count: is_lone_count(tokens, items),
+    is_headed: follows_heading(tokens, items[0]),
+  }
 }
 
 pub fn is_heading(word: Str) -> Bool { word is "pagination" | "pages" | "foliation" }
 
-fn read_labeled(tokens: Tokens, at: Int) -> List<Item>? {
+// Returns where the first run begins, if there's a heading such as "Pagination:" at `at`.
+fn after_heading(tokens: Tokens, at: Int) -> Int? {
   if not is_heading(tokens.word(at)) or tokens.word(at + 1) != ":" { return none }
   has_label = is_page_word(tokens.word(at + 2)) or tokens.word(at + 2) is "ff." | "fols."
-  items = read_items(tokens, if has_label { at + 3 } else { at + 2 })
+  if has_label { at + 3 } else { at + 2 }
+}
+
+fn follows_heading(tokens: Tokens, item: Item) -> Bool {
+  any at in item.start - 3..item.start { after_heading(tokens, at) == item.start }
+}
+
+fn read_labeled(tokens: Tokens, at: Int) -> List<Item>? {
+  items = read_items(tokens, try after_heading(tokens, at))
   if items.is_empty() {
     none
   } else {
@@ -155,7 +162,7 @@ fn has_more_names(tokens: Tokens, first: Item, last: Item) -> Bool {
 // It looks back as far as a full stop, since a loss reaches past a semicolon. What follows has to
 // be said of these leaves, as "now gone" is and "lacking A1" isn't.
 fn has_words_of_note(tokens: Tokens, start: Int, end: Int) -> Bool {
-  for at in reverse start - nearby..start - 1 {
+  for at in reverse start - nearby..start {
     if tokens.word(at) == "." and tokens.ends_sentence(at) { break }
     if is_said_of_leaves(tokens, at) { return true }
   }
