@@ -286,3 +286,27 @@ test "a count after its noun, or of frontispieces, is flagged" {
   expect flagged(each("Plates: 12.", "Maps: three.", "With 2 engraved frontispieces.")).size == 1
   expect flagged("With 12 plates. Plates: 3 foxed. Frontispieces offset.") == []
 }
+
+// Returns the leaves that have a note of their own.
+fn noted(notes: Str) -> List<Text> {
+  described = describe(notes)
+  List
+    .filled_by(described.book.leaves.size, leaf => checklist.entry_for(described, leaf))
+    .filter(entry => not entry.notes.is_empty())
+    .map(entry => "{entry.name}")
+}
+
+test "a page's number doesn't count plates" {
+  (pages, leaves) = each(("p. 12", "A6"), ("pp. 10-12", "A5 A6"))
+  notes = "pp. 104. With 3 plates. Stain to {pages} touching plates."
+  expect noted(notes).join(" ") == leaves
+  expect rows(notes) == ["[ ] 3 plates"] and flagged(notes) == []
+}
+
+test "nor does a leaf's, but a count after a leaf does" {
+  notes = "Tear to B3-5 damaging plates."
+  expect noted(notes) == ["B3", "B4", "B5"] and rows(notes) == [] and flagged(notes) == []
+  expect describe("Lacks A1 and 2 engraved plates.").places.size == 1
+  expect rows("Tear to A1 and 2 engraved plates.") == ["[ ] 2 plates"]
+  expect flagged("Lacks A1 and 2 engraved plates. Lacks the plates facing B1 and C1.") == []
+}
