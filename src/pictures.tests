@@ -310,3 +310,35 @@ test "nor does a leaf's, but a count after a leaf does" {
   expect rows("Tear to A1 and 2 engraved plates.") == ["[ ] 2 plates"]
   expect flagged("Lacks A1 and 2 engraved plates. Lacks the plates facing B1 and C1.") == []
 }
+
+// This gives the book both kinds of numbers.
+const mixed = "pp. xxiv, [4], 16, ff. 30."
+
+const numbered_places = [
+  "p. 12", "page 12", "p. [3]", "pp. 10-12", "pp. 10 to 12", "pp. 10 and 12", "pp. 3, 12", "p. XII",
+  "pp. X-XII", "pp. x-xii", "B3-5", "B3 to 5", "B3 and 5", "B2, 3 and 5", "B2.7", "B[4]",
+  "leaf B 4", "Bii-iv", "f. 12", "ff. 10-12", "ff. 10 and 12",
+]
+
+test "the pictures are the same however a page or a leaf beside them is named" {
+  place = numbered_places[each(0..numbered_places.size)]
+  note = each(
+    "Tear to # touching @s.",
+    "Tear to # damaging @s.",
+    "With 3 @s. Stain on # affecting the @s.",
+    "Stain on # obscuring engraved @s.",
+    "Tear to # reaching the @ facing C1.",
+    "Tear to # damaging 2 @s.",
+    "Tear to # and 2 engraved @s.",
+  ).replace("@", each("plate", "folding table", "woodcut"))
+  (named, plain) = ("{mixed} {note.replace("#", place)}", "{mixed} {note.replace("#", "B2")}")
+  expect rows(named) == rows(plain) and flagged(named) == [] and flagged(plain) == []
+}
+
+test "a count that follows a page or a leaf is still listed or flagged" {
+  lead =
+    each("Tear to B2,", "Blank B2 or", "Stain on p. 3 and", "Stain on f. 3,", "Catalog, 16 pp.")
+  adjectives = each("", "engraved ", "foxed ", "large, folding ", "other ")
+  notes = "{mixed} {lead} 7 {adjectives}plates."
+  expect describe(notes).pictures.plate_count() == 7 or flagged(notes) != []
+}
