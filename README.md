@@ -51,7 +51,7 @@ A description is plain text. These parts of it are understood, and are colored t
 
 Part one note from the next with a semicolon or a full stop. NOTES.md has the finer rules.
 
-A bare number that follows a leaf, after a comma or "and", is a leaf of the same group: `Lacks G2 and 3 as usual`. The limit is that it isn't one if it counts leaves, pages or pictures (`lacks A1 and 2 engraved plates`), or is a size (`20 x 13 cm`). Any other count is taken for a leaf, so write `G4 has 9 wormholes`, and not `G4, 9 wormholes`. A number that follows a page is a page in the same way, unless it's lower and reads as a count (`facing pp. 10 and 20, 2 colored`).
+A bare number that follows a leaf, after a comma or "and", is a leaf of the same group: `Lacks G2 and 3 as usual`. The limit is that it isn't one if it counts leaves, pages or pictures (`lacks A1 and 2 engraved plates`), or is a size (`20 x 13 cm`). Any other count is taken for a leaf, so write `G4 has 9 wormholes`, and not `G4, 9 wormholes`. A number that follows a page is a page in the same way, unless it's lower and reads as a count (`facing pp. 10 and 20, 2 colored`). A number that names a page or a leaf never also counts pictures, so `Tear to B3-5 damaging plates` lists none.
 
 ### Books that are counted in leaves
 Runs are written as for pages. They count leaves after `ff.`, `fols.` or `Foliation:`, or before `ff.`, `leaves` or `leaf`, and each leaf takes two pages. The checklist and the drawing show its sides as 12r and 12v, [3]r and [3]v, or x r and x v.

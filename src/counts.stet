@@ -8,6 +8,7 @@ const longest_phrase = 12
 fn Reader.count_before(edit self, noun: Int) -> Count? {
   if @share_at(noun) is some(share) { return share.taken }
   if @unread_count(noun) is some(start) {
+    if @least_count(start, noun) is some(count) { return count }
     @flags.push(Flag {
       span: @tokens.span(start, noun + 1),
       message: `Write the whole count in digits, just before its noun, as in "24 plates".`,
@@ -27,7 +28,7 @@ fn Reader.find_count(self, noun: Int) -> Int? {
   if pagination.is_page_word(@tokens.word(noun)) { return none }
   for at in reverse noun - 8..noun {
     word = @tokens.word(at)
-    if @in_folios.has(at) { break }
+    if @in_names.has(at) or wording.is_verb_of_harm(word) { break }
     if at < noun - 6 and word != ")" and @tokens.word(at + 1) != ")" { break }
     if word == "of" and @tokens.word(at - 1) is "leaf" | "leaves" { continue }
     if word == ")" and @start_of_share(at - 1) is some(first) and @number_at(first) is not none {
@@ -56,12 +57,15 @@ fn Reader.unread_count(self, noun: Int) -> Int? {
   some(:picture(kind)) = topic_at(@tokens, noun) else return none
   if kind is :illustration or not @tokens.word(noun).ends_with("s") { return none }
   if @find_count(noun) is some(at) { return @start_of_longer_number(at) }
-  if @tells_of_condition(noun, noun + 1) { return none }
+  is_of_condition = @tells_of_condition(noun, noun + 1)
   is_after = @tokens.word(noun + 1) == ":" and @number_at(noun + 2) is not none
-  if is_after and not @is_prose(noun + 3) { return noun }
+  if is_after and not @is_prose(noun + 3) and not is_of_condition { return noun }
 
   for at in reverse noun - longest_phrase..noun {
-    if @in_folios.has(at) { break }
+    if @in_names.has(at) {
+      return if @may_be_count(at, noun) and not is_of_condition { at } else { none }
+    }
+
     (before, word) = (@tokens.word(at - 1), @tokens.word(at))
     is_roman = @tokens.text(at) == word.upper_ascii()
       and word.size > 1
@@ -82,8 +86,28 @@ fn Reader.unread_count(self, noun: Int) -> Int? {
   none
 }
 
+// "3 other plates foxed" needs no question, since it only says that there are at least 3.
+fn Reader.least_count(self, number: Int, noun: Int) -> Count? {
+  is_whole_number = @find_count(noun) is none and @start_of_longer_number(number) is none
+  if is_whole_number and @tells_of_condition(noun, noun + 1) { @number_at(number) } else { none }
+}
+
+// Whether a number that was read as a leaf or a page may have been meant as a count, as it is in
+// "B2, 3 large, folding plates".
+fn Reader.may_be_count(self, at: Int, noun: Int) -> Bool {
+  before = @tokens.word(at - 1)
+  is_bare = before is "," | "and" | "&" and not @tokens.joins_leaves(at - 1)
+  is_after_pages = pagination.is_page_word(before) and @tokens.is_number(at - 2)
+  @tokens.is_number(at) and (is_bare or is_after_pages or at == noun - 1)
+}
+
 fn ends_adjectives(word: Str) -> Bool {
-  wording.is_preposition(word) or including_words.has(word) or word.ends_with("s")
+  wording.is_preposition(word)
+    or wording.is_verb_of_harm(word)
+    or wording.verbs_of_having.has(word)
+    or including_words.has(word)
+    or word is "the" | "are" | "were"
+    or word.ends_with("s")
 }
 
 // Returns the position of what comes before this number in "forty-two" or "1,200".
@@ -113,6 +137,7 @@ fn Reader.check_frontispieces(edit self, noun: Int) {
 }
 
 fn Reader.number_at(self, at: Int) -> Count? {
+  if @in_names.has(at) { return none }
   if number_words.find(@tokens.word(at)) is some(index) { return index + 1 }
   if @tokens.is_number(at) { Count.of(try @tokens.word(at).to_int()) } else { none }
 }

@@ -86,8 +86,11 @@ type Reader {
   lack_ends: Set<Int> = Set(),
   // The nouns that a list of places has accounted for.
   placed_nouns: Set<Int>,
-  // The tokens of each name such as "ff. 3-6", whose numbers count nothing.
+  // The tokens of each name such as "ff. 3-6".
   in_folios: Set<Int>,
+  // The tokens of each name that has a number apart from any signature, as "p. 12" and "B3-5" have.
+  // Such a number counts nothing.
+  in_names: Set<Int>,
   // Where each "or" is that gives a choice.
   choosing_ors: Set<Int>,
   // The tokens of what "neither" says is there.
@@ -97,19 +100,19 @@ type Reader {
 }
 
 pub fn find(tokens: Tokens, lists: [PlaceList]) -> (List<Note>, List<Subject>, List<Flag>) {
-  place_ends = Set.of(lists.flat_map(list => list.places.map(place => place.end)))
-  folios = lists.flat_map(list => list.places.filter(place => place.unit() == :leaf))
-  in_folios = Set.of(
-    folios.flat_map(place => List.filled_by(place.end - place.start, at => place.start + at))
-  )
-  placed_nouns =
-    Set.of(lists.flat_map(list => list.places.map(place => place.start))).union(in_folios)
+  named = lists.flat_map(list => list.places)
+  place_ends = Set.of(named.map(place => place.end))
+  in_folios = tokens_in(named.filter(place => place.unit() == :leaf))
+  in_names =
+    tokens_in(named.filter(place => place.end > place.start + 1 or tokens.is_number(place.start)))
+  placed_nouns = Set.of(named.map(place => place.start)).union(in_folios)
   var reader = Reader {
     tokens,
     partners: tokens.partners(),
     place_ends,
     placed_nouns,
     in_folios,
+    in_names,
     choosing_ors: find_choosing_ors(tokens),
     spared: neither.find_spared(tokens),
   }
@@ -119,6 +122,10 @@ pub fn find(tokens: Tokens, lists: [PlaceList]) -> (List<Note>, List<Subject>, L
   for at in 0..tokens.count() { reader.read_unplaced_noun(at) }
   reader.count_numbered_losses()
   (reader.notes, reader.subjects, reader.flags)
+}
+
+fn tokens_in(named: [Place]) -> Set<Int> {
+  Set.of(named.flat_map(place => List.filled_by(place.end - place.start, at => place.start + at)))
 }
 
 fn Reader.is_in_parenthesis(self, places: [Place]) -> Bool {

@@ -243,7 +243,9 @@ fn read_target(tokens: Tokens, at: Int, previous: Place?) -> (Target, Int)? {
   is_title_page = tokens.word(at - 1) is "title" | "-" and word == "page"
   is_leaf = tokens.text(at) == "P" and has_bracketed_number(tokens, at)
   if pagination.is_page_word(word) and not is_title_page and not is_leaf {
-    return read_pages(tokens, at + 1)
+    // "16 pp. 3 plates" is two counts.
+    is_count = folios.follows_count(tokens, at) and wording.counts_pictures(tokens, at + 1)
+    return if is_count { none } else { read_pages(tokens, at + 1) }
   }
 
   if is_group_word(word) and read_leaves(tokens, at + 1, none) is none {
@@ -254,8 +256,9 @@ fn read_target(tokens: Tokens, at: Int, previous: Place?) -> (Target, Int)? {
     return if is_something_else(tokens, at) { none } else { found }
   }
 
-  is_continued = tokens.joins_leaves(at - 1) or may_end_place(tokens, at + 1)
   earlier = try previous
+  is_continued = tokens.joins_leaves(at - 1)
+    or may_end_place(tokens, at + 1) and not wording.counts_pictures(tokens, at)
   match earlier.target {
     :leaves(_, last) if is_next_in_list(tokens, at, is_continued) =>
       read_leaves(tokens, at, implied_by(tokens, last, earlier.start))

@@ -271,11 +271,27 @@ const other_counted_nouns = [
 ]
 
 // These end the adjectives of a count, as "have" does in "B4 and 5 have woodcuts".
-const verbs_of_having = ["has", "have", "bear", "contain", "carry", "show", "form"]
+pub const verbs_of_having = ["has", "have", "bear", "contain", "carry", "show", "form"]
+
+// So do these, as in "tear to B4 and 5 damaging plates".
+pub fn is_verb_of_harm(word: Str) -> Bool {
+  word is "affecting" | "touching" | "damaging" | "obscuring" | "staining" | "soiling" | "marking"
+    | "spoiling" | "reaching" | "entering" | "crossing" | "grazing" | "involving"
+}
 
 // Whether the number here counts leaves, pages or pictures, as in "2 engraved and folding
 // plates" and "2 of the 12 maps".
 pub fn counts_leaves_or_pictures(tokens: Tokens, number: Int) -> Bool {
+  find_counted_noun(tokens, number) is not none
+}
+
+// The start of a range such as 7-8 doesn't.
+pub fn counts_pictures(tokens: Tokens, number: Int) -> Bool {
+  noun = find_counted_noun(tokens, number) else return false
+  tokens.word(number + 1) != "-" and topic_at(tokens, noun) is some(:picture(_))
+}
+
+fn find_counted_noun(tokens: Tokens, number: Int) -> Int? {
   for at in number + 1..=number + 8 {
     (before, word) = (tokens.word(at - 1), tokens.word(at))
     is_noun = topic_of(word) is not none
@@ -284,7 +300,7 @@ pub fn counts_leaves_or_pictures(tokens: Tokens, number: Int) -> Bool {
     is_plural = word.ends_with("s") or word is "p" | "pp" | "ff" | "ll"
 
     // "G3 and 4 blank" is two leaves.
-    if is_noun and (is_plural or tokens.word(number) == "1") { return true }
+    if is_noun and (is_plural or tokens.word(number) == "1") { return at }
 
     goes_on = match word {
       "of" | "or" => before == "(" or at == number + 1
@@ -299,11 +315,12 @@ pub fn counts_leaves_or_pictures(tokens: Tokens, number: Int) -> Bool {
         and not is_preposition(word)
         and not joining_words.has(word)
         and not verbs_of_having.has(word)
+        and not is_verb_of_harm(word)
         and end_of_loss(tokens, at) is none
     }
 
     if not goes_on { break }
   }
 
-  false
+  none
 }
