@@ -342,3 +342,17 @@ test "a count that follows a page or a leaf is still listed or flagged" {
   notes = "{mixed} {lead} 7 {adjectives}plates."
   expect describe(notes).pictures.plate_count() == 7 or flagged(notes) != []
 }
+
+test "plates may be counted in ff." {
+  notes = each(
+    "pp. 104, [12] ff. of plates.",
+    "pp. 104, 12 ff. plates.",
+    "ff. [4], 48, [12] ff. of plates.",
+  )
+  expect rows(notes) == ["[ ] 12 plates"] and flagged(notes) == []
+}
+
+test "a roman count of leaves of plates is flagged" {
+  expect flagged("pp. 104, xii leaves of plates.")
+    == [`Write the whole count in digits, just before its noun, as in "24 plates".`]
+}
