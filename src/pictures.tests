@@ -356,3 +356,57 @@ test "a roman count of leaves of plates is flagged" {
   expect flagged("pp. 104, xii leaves of plates.")
     == [`Write the whole count in digits, just before its noun, as in "24 plates".`]
 }
+
+// A # stands for the count, and an @ for the pictures.
+const counts_of_leaves = [
+  "# @",
+  "# leaves of @",
+  "# ff. of @",
+  "#ff. of @",
+  "# ff of @",
+  "# ff. @",
+  "# ff.\nof @",
+  "# fols. of @",
+  "# folios of @",
+  "# ll. of @",
+  "# unnumbered ff. of @",
+  "[# ff. of @]",
+  "[# pp. of @]",
+  "# sheets of @",
+  "# leaves (@)",
+]
+
+test "however leaves of plates are counted, that many are listed or there's a flag" {
+  form = counts_of_leaves[each(0..counts_of_leaves.size)]
+  number = each("10", "[10]", "(10)", "ten", "x", "X", "xii", "[xii]", "XII", "thirty")
+  counted = form
+    .replace("#", if form.starts_with("#f") { "10" } else { number })
+    .replace("@", each("plates", "large, folding maps"))
+  described = describe(
+    each("pp. 104, #.", "ff. [4], 48, #, foxed.", "Calf, including #.").replace("#", counted)
+  )
+  expect described.pictures.plate_count() >= 10 or described.flags != []
+}
+
+test "ff. before pictures is read as leaves is, whatever is said of them" {
+  notes = each(
+    "pp. 104, # of plates.",
+    "52 leaves, pp. [8], 96, # of engraved plates.",
+    "[4], 48 ff., # plates.",
+    "ff. 52 + # of folding tables.",
+    "# of plates. pp. 104.",
+    "Tear to B2, # of maps.",
+    "Lacks # of plates.",
+    "With 20 plates. # of plates foxed.",
+    "# of plates after G4.",
+  )
+  count = each("12", "[12]", "xii", "twelve")
+  (short, long) = (notes.replace("#", "{count} ff."), notes.replace("#", "{count} leaves"))
+  expect rows(short) == rows(long) and flagged(short) == flagged(long)
+  expect describe(short).page_labels == describe(long).page_labels
+}
+
+test "leaves that are only followed by pictures still state the book" {
+  notes = "50 ff. {each("Plates foxed", "with plates", "3 plates", "Engraved maps")}."
+  expect describe(notes).pages?.page_count() == 100
+}
