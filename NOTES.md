@@ -62,7 +62,8 @@ These give no flag today, so a wrong checklist could go unnoticed.
 - An inserted leaf is flagged if no note places one. It's placed by a folded leaf's signature and not by a page's or a leaf's number, and it takes the next number. It's named for the leaf before it, as B3+1 is, or A0+1 at the very front. A slip, a letter, a ticket or a stain isn't a leaf.
 - A portrait, a table, a plan or a chart follows the rules for maps, as a kind of its own, where it's called folding or placed by "facing", "opposite" or "to face". Anywhere else it's taken for part of a leaf, so say "folding" or "facing" in each note about it. One that's the subject of another picture, as in "frontispiece portrait" or "2 plates of plans", adds no row.
 - Each kind of picture is counted separately, by the largest count that gives no place and isn't a loss. A smaller one is flagged, unless it follows "including" or tells of their condition ("3 plates foxed", "Tear to 2 plates"). Being colored or present isn't a condition. With no number, "a map" is one. They needn't be placed, but if some are, all must be. A frontispiece is one of the plates only after "including".
-- A count of plates or maps is in digits, or is a word up to twenty. One such as "forty-two", "XII" or "1,200" is flagged, and so is one that's parted from its noun, as in "12 large, folding plates", "3 other plates" or "Plates: 12". If it tells of their condition, as "3 other plates foxed" does, a parted one is counted instead. "2 frontispieces" is flagged, and I place each by itself.
+- A count of plates or maps is in digits, or is a word up to twenty. One such as "forty-two", "XII", "xii", "(12)" or "1,200" is flagged, and so is one that's parted from its noun, as in "12 large, folding plates", "3 other plates" or "Plates: 12". If it tells of their condition, as "3 other plates foxed" does, a parted one is counted instead. "2 frontispieces" is flagged, and I place each by itself.
+- Before pictures, "ff.", "fols.", "folios" and "ll." are read as "leaves", so "12 ff. of maps" is 12 maps, and so is "12 leaves (maps)". A capital begins a new sentence, as in "52 ff. Plates foxed." A count such as "[4 pp. of plates]" or "4 sheets of plates" is flagged, since it doesn't say how many plates there are.
 - A number that names a page or a leaf counts nothing. A bare one before a word such as "touching" or "damaging" is a leaf or a page, as in "B3 and 5 damaging plates". One that may have been meant as a count, as in "B2, 3 large, folding plates", is flagged. "16 pp. 3 plates" is two counts, and names no page.
 - Maps that follow "including" get no row of their own, if there are at least as many plates, or pictures of another kind that are bound in, to hold them.
 - "11 (of 12) plates" is 12 with one missing, but "2 of the 12 plates foxed" loses none. A plate's number, as in "lacks plate 7", doesn't say where it belongs.

@@ -46,7 +46,7 @@ A description is plain text. These parts of it are understood, and are colored t
 | A leaf's number | `f. 12`, `fol. XII`, `folio 12`, `leaf 12`, `f. [3]`, `ff. 3-6`, `fols. 3, 5 and 9`, `f. 12v`, `f. x verso` |
 | Missing | `Lacks 3 leaves (A1, B2.7)`, `Lacks title (A1) and colophon (G4)`, `G4 missing`, `Lacks pp. 93-6`, `Lacks gathering C`, `Lacks Biij`, `Lacks ff. 12-13` |
 | Inserted | `Errata leaf inserted after G4`, `2 leaves inserted before B1` |
-| Pictures | `Frontispiece and 2 plates, facing B1 and p. 40`, `Map between pp. 10-11`, `Portrait facing A1`, `2 folding tables`, `Woodcuts on C2, C3v`, `Lacks the map facing D1`, `11 (of 12) plates`, `12 plates, one missing`, `Lacks plate 7` |
+| Pictures | `Frontispiece and 2 plates, facing B1 and p. 40`, `Map between pp. 10-11`, `Portrait facing A1`, `2 folding tables`, `Woodcuts on C2, C3v`, `Lacks the map facing D1`, `[12] leaves of plates`, `[12] ff. of plates`, `11 (of 12) plates`, `12 plates, one missing`, `Lacks plate 7` |
 | Other notes | `Tear to B2-4`, `stain from C2 to 5`, `gathering E browned`, `signature D loose`, and anything else that names a leaf, a group or a page |
 
 Part one note from the next with a semicolon or a full stop. NOTES.md has the finer rules.
@@ -78,6 +78,7 @@ It's clear if the word is denied (`G4 not missing`, `Neither A1 nor A2 is missin
 - A loss that has none of those words (`No G4`), or calls the leaf something that the program doesn't know (`Lacks the register`), isn't noticed. So see that a missing leaf turns magenta.
 - Pages or leaves within a sentence (`It has 90 pp.`, `60 leaves and 3 plates`, `60 unnumbered leaves`) aren't checked against the formula. Nor are leaves that go on from a note (`Tear to B2, 60 leaves`). So see that a statement turns cyan.
 - A count that stands by itself is taken for the whole book's, so write `2 leaves stained`, and not `2 leaves, stained`.
+- A count of plates has to lead up to the word "plates". `ff. 12 of plates` names a leaf, and `12 plate leaves` and `12 leaves, plates` list none. So see that the checklist has your plates.
 - In `[4], 47 leaves (of 48)`, the 48 is the whole of that run, and not of the book.
 - A leaf's number goes up to 999,999, or cccxcix. One such as `f. 12bis` is flagged, so name that leaf by its signature. `f3`, `ff3`, `F.3` and `fol. Xii` are signatures, and `Folio 30 cm` and `Folio 1550` name no leaf.
 - A range has a number at both ends or a signature at both. `f. 45 to G4` names only those two leaves, and is flagged if it's a loss.

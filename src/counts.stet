@@ -30,7 +30,7 @@ fn Reader.find_count(self, noun: Int) -> Int? {
     word = @tokens.word(at)
     if @in_names.has(at) or wording.is_verb_of_harm(word) { break }
     if at < noun - 6 and word != ")" and @tokens.word(at + 1) != ")" { break }
-    if word == "of" and @tokens.word(at - 1) is "leaf" | "leaves" { continue }
+    if @links_to_unit(at, noun) and @tokens.word(at - 1) is "leaf" | "leaves" { continue }
     if word == ")" and @start_of_share(at - 1) is some(first) and @number_at(first) is not none {
       continue
     }
@@ -47,12 +47,22 @@ fn Reader.find_count(self, noun: Int) -> Int? {
   none
 }
 
+const units = ["leaf", "leaves", "ff", "p", "pp", "page", "pages", "sheet", "sheets"]
+
+// Whether this joins a noun to what it's counted in, as in "12 leaves of plates", "4 pp. of plates"
+// and "4 leaves (plates)".
+fn Reader.links_to_unit(self, at: Int, noun: Int) -> Bool {
+  is_link = @tokens.word(at) == "of" or @tokens.word(at) == "(" and @tokens.word(noun + 1) == ")"
+  is_link and units.has(@tokens.word(at - 1))
+}
+
 const large_number_words = [
   "thirty", "forty", "fifty", "sixty", "seventy", "eighty", "ninety", "hundred", "dozen",
 ]
 
 // Returns where a count of plates or the like begins, if `find_count` misses some or all of it, as
-// it does in "twenty-four plates", "12 large, folding plates", "3 other plates" and "plates: 12".
+// it does in "twenty-four plates", "12 large, folding plates", "xii leaves of plates" and "plates:
+// 12".
 fn Reader.unread_count(self, noun: Int) -> Int? {
   some(:picture(kind)) = topic_at(@tokens, noun) else return none
   if kind is :illustration or not @tokens.word(noun).ends_with("s") { return none }
@@ -67,23 +77,38 @@ fn Reader.unread_count(self, noun: Int) -> Int? {
     }
 
     (before, word) = (@tokens.word(at - 1), @tokens.word(at))
-    is_roman = @tokens.text(at) == word.upper_ascii()
-      and word.size > 1
-      and roman.parse(word) is not none
-      and (not @tokens.is_word(at - 1) or before is "with" | "and")
-    if @number_at(at) is not none or large_number_words.has(word) or is_roman { return at }
+    if @number_at(at) is not none or large_number_words.has(word) or @is_roman_count(at) {
+      return at
+    }
 
     goes_on = if word is "and" | "," {
       (wording.is_verb(before) or before is "large" | "small" | "fine" | "plain" | "black")
         and not wording.is_condition(@tokens, at - 1)
     } else {
-      word == "-" or @tokens.is_word(at) and not ends_adjectives(word)
+      closes_number = word == ")"
+        and @tokens.word(at - 2) == "("
+        and @tokens.is_number(at - 1)
+        and not pagination.is_year(before)
+      is_in_count =
+        word is "-" | "]" or closes_number or units.has(word) or @links_to_unit(at, noun)
+      is_in_count or @tokens.is_word(at) and not ends_adjectives(word)
     }
 
     if not goes_on { break }
   }
 
   none
+}
+
+// It is in "with XII plates", but not in "vol. II plates". I and C are too often something else.
+fn Reader.is_roman_count(self, at: Int) -> Bool {
+  (before, word) = (@tokens.word(at - 1), @tokens.word(at))
+  leads_to_count = not @tokens.is_word(at - 1)
+    or before is "and" | "plus"
+    or prepositions.has(before)
+    or including_words.has(before)
+    or wording.verbs_of_having.has(before)
+  leads_to_count and roman.parse(word) is not none and word is not "i" | "c"
 }
 
 // "3 other plates foxed" needs no question, since it only says that there are at least 3.

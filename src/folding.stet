@@ -21,7 +21,7 @@ pub fn kind_at(tokens: Tokens, at: Int) -> Picture? {
 }
 
 // No noun has more adjectives than this.
-const most_adjectives = 8
+pub const most_adjectives = 8
 
 // It is in "2 folding engraved tables" and "2 tables, both folding", but not in "table, folding
 // map".

@@ -1,5 +1,6 @@
 // Tells the label of a leaf's number, as in "f. 12" and "folio 12", from the same word in "48 ff.",
 // "gathering f." and "Folio 30 cm".
+import ./folding
 import ./formula
 import ./pagination
 import ./places
@@ -169,4 +170,30 @@ fn counts_something(tokens: Tokens, number: Int) -> Bool {
     "blank" | "title" | "shows" | "bears" | "contains" | "carries" => false
     else => wording.counts_leaves_or_pictures(tokens, last)
   }
+}
+
+// Returns where the label ends, if it means "leaves" in "12 ff. of plates" or "12 ff. plates". A
+// capital begins another sentence, as in "52 ff. Plates foxed."
+pub fn end_of_label_before_plates(tokens: Tokens, label: Int) -> Int? {
+  is_label = tokens.word(label) is "ff" | "fols" | "folios" | "ll" | "lvs"
+    or tokens.word(label) == "f" and follows_count(tokens, label)
+  if not is_label or places.is_group_word(tokens.word(label - 1)) { return none }
+
+  end = if tokens.word(label + 1) == "." { label + 2 } else { label + 1 }
+  has_of = tokens.word(end) == "of"
+  if not has_of and not tokens.is_in_small_letters(end) { return none }
+
+  first = if has_of { end + 1 } else { end }
+  for at in first..first + folding.most_adjectives {
+    word = tokens.word(at)
+    if wording.topic_at(tokens, at) is some(:picture(kind)) {
+      if has_of or word.ends_with("s") and kind is not :illustration { return end }
+    }
+
+    is_link = wording.is_preposition(word) or word is "plus" | "including" | "incl"
+    is_adjective = tokens.is_word(at) and not tokens.is_number(at) and not is_link
+    if not is_adjective and word is not "-" | "," { break }
+  }
+
+  none
 }

@@ -32,6 +32,25 @@ pub fn Tokens.new(text: Str) -> Tokens {
     }
   }
 
+  Tokens { items }.with_leaves_of_plates()
+}
+
+// Reads "12 ff. of plates" as "12 leaves of plates", so that the full stop ends no sentence.
+fn Tokens.with_leaves_of_plates(self) -> Tokens {
+  var items = List<Token>(), at = 0
+  while at < @count() {
+    end = folios.end_of_label_before_plates(self, at)
+    items.push(
+      if end is some(after) {
+        Token { text: "leaves", word: "leaves", span: @span(at, after), is_word: true }
+      } else {
+        @items[at]
+      }
+    )
+
+    at = end else (at + 1)
+  }
+
   Tokens { items }
 }
 
