@@ -589,3 +589,23 @@ test "an exception to them is asked about" {
   sentence = each("Lacks neither A1 nor A2 but G4.", "Neither A1 nor A2 missing, only G4.")
   expect fate_of(describe(sentence), "G4") is :flagged
 }
+
+test "neither present is a loss of both" {
+  described = describe("Neither A1 nor A2 is present.")
+  expect lost_leaves(described) == ["A1", "A2"] and described.flags == []
+
+  unknown = describe("Neither A1 nor H2 is present.")
+  expect lost_leaves(unknown) == ["A1"]
+  expect unknown.flags.map(flag => copy unknown.quote(flag.span)) == ["H2"]
+}
+
+test "plates that are neither present are asked about" {
+  described = describe("With 2 plates, facing B1 and C1. Neither plate is present.")
+  expect described.flags.map(flag => copy described.quote(flag.span))
+    == ["Neither plate is present"]
+}
+
+test "neither torn loses nothing" {
+  described = describe("Neither A1 nor A2 is torn.")
+  expect lost_leaves(described) == [] and described.flags == []
+}
