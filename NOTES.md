@@ -1,9 +1,7 @@
 # Notes
 
 ## Open questions
-These give no flag today, so a wrong checklist could go unnoticed.
-1. Should "Neither A1 nor A2 is present" be a loss? Today both leaves get a box, since it has no word of loss.
-2. In a book of "ff. [4], 48", should "ff. [1]-4" be the four unnumbered leaves? Today it's ff. 1 to 4, as it is for pages.
+None.
 
 ## Rules that must always hold
 1. Every leaf accounts for exactly two pages, numbered or not, and stated leaves and pages that together don't come to that are flagged.
@@ -15,6 +13,7 @@ These give no flag today, so a wrong checklist could go unnoticed.
 7. The checklist never lists fewer plates than a count of mine says the book has, unless something is flagged.
 8. A leaf's number stands for both sides of one leaf, never for parts of two.
 9. A statement whose runs add up to the book is never split in two.
+10. A leaf or a plate that I say isn't present is marked as missing or flagged, and never just given a box.
 
 ## Other rules
 - A line break ends a note, unless the sentence plainly goes on: after a comma, a hyphen, a count, or a word such as "the", "facing" or "pp.", or before one such as "and" or "after".
@@ -52,6 +51,7 @@ These give no flag today, so a wrong checklist could go unnoticed.
 - Leaves that have only a name, such as the title, a portrait, "the last gathering" or "Gv", are asked about too. A leaf isn't asked about if another note says that it's missing.
 - A loss that gives a choice ("Lacks A1, A2 or A3") marks none of the choices, and I'm asked which. What's joined to them by "and" is still marked. "Without A1 or G4" is no choice, and loses both.
 - "Neither A1 nor A2 is missing" says that both are there.
+- "Neither A1 nor A2 is present" is read as "A1 and A2 are not present" is, and "G4 isn't present" and "No frontispiece is present" are losses in the same way. I'm asked, and nothing is marked, where the wording is less plain: "is here", "is included" or "is bound in", "neither of A1 and A2", "A1 is not present, nor is A2", or "B2 is present, but A1 is not". "Not usually present" and the like lose nothing.
 - A leaf or a plate that's marked as missing keeps its mark if a note calls it present or not missing, and that note is flagged. It isn't if it's about a stub, a facsimile or another copy.
 - A loss that may be only other copies' ("Some copies lack G4") is asked about, and not marked. "No frontispiece" adds no row.
 - Another leaf in parentheses after one that may be lost, as in "Lacks A1 (G4)", is asked about.

@@ -44,7 +44,7 @@ A description is plain text. These parts of it are understood, and are colored t
 | Pages | `pp. [8], viii, 96`, `(8), 96pp.`, `pp. xii, 90, [1, blank], [1 errata]`, `Pagination: [1-2] 3-96`, `pp. 96 [i.e. 98]`, `pp. [i]-viii, [1]-96`, `pp. 88, 16 ads`, `88 pp., 16 ads` |
 | Leaves | `ff. [4], 48`, `[4], 48 leaves`, `Foliation: xii, 40`, `pp. viii, ff. 48`, `[4] leaves, 96 pp.`, `pp. 102, [1 leaf]`, `51 (of 52) leaves`, `pp. 104 (52 leaves)`, `52 leaves, pp. [8], 96` |
 | A leaf's number | `f. 12`, `fol. XII`, `folio 12`, `leaf 12`, `f. [3]`, `ff. 3-6`, `fols. 3, 5 and 9`, `f. 12v`, `f. x verso` |
-| Missing | `Lacks 3 leaves (A1, B2.7)`, `Lacks title (A1) and colophon (G4)`, `G4 missing`, `Lacks pp. 93-6`, `Lacks gathering C`, `Lacks Biij`, `Lacks ff. 12-13` |
+| Missing | `Lacks 3 leaves (A1, B2.7)`, `Lacks title (A1) and colophon (G4)`, `G4 missing`, `Lacks pp. 93-6`, `Lacks gathering C`, `Lacks Biij`, `Lacks ff. 12-13`, `Neither A1 nor A2 is present` |
 | Inserted | `Errata leaf inserted after G4`, `2 leaves inserted before B1` |
 | Pictures | `Frontispiece and 2 plates, facing B1 and p. 40`, `Map between pp. 10-11`, `Portrait facing A1`, `2 folding tables`, `Woodcuts on C2, C3v`, `Lacks the map facing D1`, `[12] leaves of plates`, `[12] ff. of plates`, `11 (of 12) plates`, `12 plates, one missing`, `Lacks plate 7` |
 | Other notes | `Tear to B2-4`, `stain from C2 to 5`, `gathering E browned`, `signature D loose`, and anything else that names a leaf, a group or a page |
@@ -56,7 +56,7 @@ A bare number that follows a leaf, after a comma or "and", is a leaf of the same
 ### Books that are counted in leaves
 Runs are written as for pages. They count leaves after `ff.`, `fols.` or `Foliation:`, or before `ff.`, `leaves` or `leaf`, and each leaf takes two pages. The checklist and the drawing show its sides as 12r and 12v, [3]r and [3]v, or x r and x v.
 
-A leaf's number works wherever G4 does, but an inserted leaf is placed by a signature. Leaf numbers and page numbers are separate, so a book with only leaves has no p. 12. `f. xv` is 15, so write `f. x verso` for that side.
+A leaf's number works wherever G4 does, but an inserted leaf is placed by a signature. Leaf numbers and page numbers are separate, so a book with only leaves has no p. 12. `f. xv` is 15, so write `f. x verso` for that side. `ff. [1]-4` begins at f. 1, as it does for pages, so in a book of `ff. [4], 48` write `ff. [1-4]` for the unnumbered leaves.
 
 If you state the book twice, the totals have to agree. Its numbers come from the statement after `Pagination:` or `Foliation:`, or else the first, but a lone count such as `52 leaves` gives way to any other.
 
@@ -70,7 +70,7 @@ The limit is that it goes by size, and not by what you meant. A total that's hal
 ### Words of loss
 When a sentence has a word of loss, and it isn't clear whether that covers a leaf or a plate that it names, that leaf or plate is flagged and you're asked. To answer, reword it as `Lacks G4` or `Lacks the plate facing B1`, or move what isn't lost to a sentence of its own.
 
-The words are lack, lacks, lacked, lacking, want, wants, wanted, wanting, missing, without, minus, sans, absent, excised, removed, extracted, discarded, omitted, stolen, lost, gone, loss of, complete except, no longer present; cut, torn, ripped or taken with out or away; and not or never with present, here, bound or included.
+The words are lack, lacks, lacked, lacking, want, wants, wanted, wanting, missing, without, minus, sans, absent, excised, removed, extracted, discarded, omitted, stolen, lost, gone, loss of, complete except, no longer present; cut, torn, ripped or taken with out or away; not or never with present, here, bound or included; and "neither ... present", as in `Neither A1 nor A2 is present` or `Neither plate is present`. "Isn't present", "not now present", "none ... present" and "no plates present" count too.
 
 It's clear if the word is denied (`G4 not missing`, `Neither A1 nor A2 is missing`), is about something less than a leaf (`Corner of B2 missing`), or the leaf has a note of its own (`Lacks A1; B2 torn`, `Lacks A1, with a tear to B2`).
 

@@ -89,7 +89,8 @@ const vocabulary = [
   "complete", "Collation:", "Alphabet: omits", "99999999999999999999", "é", "/", "+", "(a)4", "α4",
   "*", "&", "90pp.", "(8)", "[2 ads]", "(of 12)", "one", "a", "map", "7", ";", "was cut out",
   "loss of", "corner", "with", "torn", "colophon", "f.", "ff.", "fol.", "Folio", "12v", "XII",
-  "Foliation:", "[1 leaf]", "52ff.", "verso", "neither", "nor", "ads",
+  "Foliation:", "[1 leaf]", "52ff.", "verso", "neither", "nor", "ads", "is", "present", "isn't",
+  "none", "no", "not",
 ]
 
 test "any jumble of a dealer's words can be read and printed" (choices: List<u8>, is_spaced: Bool) {

@@ -670,3 +670,8 @@ test "a note in the sentence before doesn't hide a total of leaves" {
   expect flagged("Title stained. 50 leaves, ff. 1-52.")
     == ["This comes to 50 leaves, but the book is also stated as 52 leaves."]
 }
+
+test "a range of leaves begins at f. 1 unless all of it is in brackets" {
+  expect missing("{foliated} Lacks ff. [1]-4.") == "A5 A6 A7 A8"
+  expect missing("{foliated} Lacks ff. [1-4].") == "A1 A2 A3 A4"
+}

@@ -345,7 +345,9 @@ fn Search.look_back(self, loss: Loss, edit doubts: Doubts) {
   var depth = 0, is_aside = false, has_and = false, has_comma = false, has_paused = false
   for at in reverse 0..loss.start {
     word = @tokens.word(at)
-    stop = @stop_at(at, loss)
+
+    // A stop that's already been crossed, as in "A1 and the blank G4. They're gone", ends nothing.
+    stop = if at < nearest { @stop_at(at, loss) } else { none }
     if word == ")" { depth += 1 }
 
     // The word is kept within a parenthesis only if what it's about is there too.

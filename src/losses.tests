@@ -642,6 +642,9 @@ const absences = [
   "# is not present, nor is @.",
   "# isn't present. Neither is @.",
   "Lacks #, nor is @ present.",
+  "B2 is present, but neither # nor @ is.",
+  "B2 is present; # and @ are not.",
+  "# and @ are called for. They aren't present.",
 ]
 
 test "nothing that's said not to be present is just given a box" {
@@ -653,6 +656,9 @@ test "nothing that's said not to be present is just given a box" {
     ("the plates facing D1 and E1", "G4"),
     ("A1", "the plate facing D1"),
   )
+
+  // G4 is a third plate's place in "facing D1 and E1 and G4".
+  if first.contains(" and ") and sentence.contains("# and @") { return }
   described = describe(sentence.replace("#", first).replace("@", second))
   for words in ["A1", "G4", "plate"] {
     if (first + second).contains(words) { expect fate_of(described, words) is not :boxed }
@@ -699,7 +705,17 @@ test "nor does one that only comes near the word" {
       "No foxing is present on G4.",
       "Neither stain nor tear is present on G4.",
       "With 12 plates, no. 7 present.",
+      "With the blank G4, not normally present.",
+      "Neither A1 nor G4 is bound upside down.",
+      "G4 is present, whether called for or not.",
     )
   )
   expect lost_leaves(described) == [] and described.flags == []
+}
+
+test "a denial of presence agrees with a loss, and loses no leaf beside it" {
+  agreed = describe("Lacks A1 and G4. {each("G4 isn't present", "Neither A1 nor G4 is present")}.")
+  expect agreed.flags == []
+  beside = describe("Title (B2){each(",", " and")} neither A1 nor G4 is present.")
+  expect lost_leaves(beside) == ["A1", "G4"]
 }

@@ -3,12 +3,12 @@ import ./tokens { Tokens }
 import ./wording { end_of_loss, is_state }
 
 // No two names take more tokens than this.
-const longest = 32
+pub const longest = 32
 
-const verbs = ["is", "are", "was", "were", "has", "have", "been"]
+pub const verbs = ["is", "are", "was", "were", "has", "have", "been"]
 
 // These begin another note, which "neither" doesn't reach.
-const turns = [
+pub const turns = [
   "&", "(", ":", "—", "with", "although", "while", "whereas", "because", "since", "yet", "so",
 ]
 

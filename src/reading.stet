@@ -1,5 +1,6 @@
 // What a text says, before its parts are compared. All of the guessing at prose is behind this
 // module, and is only tested. The claims here say that nothing which was found is dropped.
+import ./absence
 import ./alphabet { Alphabet }
 import ./alphabet_line
 import ./alterations
@@ -63,6 +64,7 @@ pub fn Reading.of(text: Str) -> Reading {
     problems.push(Flag { span: Span { start: 0, end: 0 }, message })
   }
 
+  absence.reword(edit words)
   var page_problems = List<Flag>()
   statements = pagination.extract(edit words, edit page_problems)
   (canceled, named, lists) = part_canceled(places.find(words), words, formula_span)

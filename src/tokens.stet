@@ -270,6 +270,11 @@ pub fn Tokens.blank_out(edit self, first: Int, end: Int) {
   }
 }
 
+// Has later readers take a token for another word. It's still quoted as she wrote it.
+pub fn Tokens.reword(edit self, at: Int, word: Str) {
+  @items[at] = Token { text: word, word, span: @items[at].span, is_word: word != ";" }
+}
+
 fn split(text: Str) -> Text { Tokens.new(text).items.map(token => token.text).join("|") }
 
 expect split("[A]⁴ B–F8\r\npp. 8,\r\n96.") == "[|A^4|B|-|F8|\n|pp|8|,|96|."

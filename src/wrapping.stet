@@ -10,13 +10,13 @@ import ./wording { topic_at }
 const leading_words = [
   ",", "&", "(", "and", "or", "the", "an", "of", "to", "on", "at", "from", "with", "facing",
   "opposite", "opp", "between", "is", "are", "was", "were", "not", "no", "never", "longer",
-  "tipped", "omits",
+  "tipped", "omits", "neither", "nor",
 ]
 
 // No note begins with one of these in small letters.
 const trailing_words = [
   "and", "or", "of", "to", "on", "after", "before", "facing", "opposite", "between", "out", "away",
-  "except",
+  "except", "nor",
 ]
 
 // Whether the sentence surely goes on past the line break at `at`.
