@@ -60,3 +60,17 @@ test "$status" = 1
 test "$(grep -c '^MISSING' checklist.txt)" = 100
 test "$(grep -c '^!' checklist.txt)" = 1000
 grep -Eq '109Q8 +19996r +19996v ' checklist.txt
+
+# And with its total beside its pages, thousands of times, and long denials and counts of plates.
+{
+  echo "A-108Z8 109A-109Q8. 20000 leaves, pp. [8], 39992, [12] ff. of plates."
+  for _ in $(seq 1000); do echo "pp. 40000, 20000 leaves. Stain to p. 99 touching plates."; done
+  printf 'Neither 2B2'
+  for round in $(seq 3 101); do printf ' nor %sB2' "$round"; done
+  echo " is present."
+  for _ in $(seq 3000); do printf 'neither C1 nor C2, none, '; done
+} > book.txt
+timeout 20 "$PROGRAM" book.txt --checklist > checklist.txt
+test "$(grep -c '^MISSING' checklist.txt)" = 100
+grep -Eq '\[ \] +12 plates' checklist.txt
+grep -Eq '109Q8 +39991 +39992$' checklist.txt
