@@ -62,9 +62,6 @@ pub spec fn is_settled(statement: Statement, book_pages: Int, found: [Pagination
 proof fn two_parts_over_half_exceed_the_book(parts: [Pagination], book_pages: Int) {
   require parts.size >= 2, book_pages >= 0, are_each_over_half(parts, book_pages)
   claim parts.sum(part => stated_pages_in(part.runs)) > book_pages
-
-  prove parts == [parts[0], parts[1]] + parts[2..]
-  prove parts[2..].sum(part => stated_pages_in(part.runs)) >= 0
 }
 
 fn Statement.parts(self, book_pages: Int) -> List<Pagination> {
