@@ -92,6 +92,15 @@ pub fn settle(statements: [Statement], book_pages: Int) -> (Pagination?, List<Pa
   (main, all)
 }
 
+// So none is there both whole and in parts. As a claim of `settle`, this slows its callers' proofs.
+pub proof fn settling_adds_no_statement(statements: [Statement], book_pages: Int) {
+  claim if settle(statements, book_pages) returns (main, others) {
+    every stated in all_of(main, others) {
+      any statement in statements { statement.parts(book_pages).has(stated) }
+    }
+  }
+}
+
 pub spec fn all_of(main: Pagination?, others: [Pagination]) -> [Pagination] {
   if main is some(stated) { others + [stated] } else { others }
 }
