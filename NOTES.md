@@ -1,7 +1,7 @@
 # Notes
 
 ## Open questions
-None.
+- Should "Lacks G4, supplied in facsimile" give G4 a `FAC [ ]`? That would have me tick off a leaf that I said is missing, which rule 4 forbids. So G4 stays MISSING, isn't counted as in facsimile, and is flagged until I take out one of the two.
 
 ## Rules that must always hold
 1. Every leaf accounts for exactly two pages, numbered or not, and stated leaves and pages that together don't come to that are flagged.
@@ -14,6 +14,8 @@ None.
 8. A leaf's number stands for both sides of one leaf, never for parts of two.
 9. A statement whose runs add up to the book is never split in two.
 10. A leaf or a plate that I say isn't present is marked as missing or flagged, and never just given a box.
+11. Every leaf that I name as being in facsimile is shown as one and counted once, or else is flagged. No other leaf is shown as one.
+12. A facsimile changes no leaf's place or pages.
 
 ## Other rules
 - A line break ends a note, unless the sentence plainly goes on: after a comma, a hyphen, a count, or a word such as "the", "facing" or "pp.", or before one such as "and" or "after".
@@ -52,7 +54,7 @@ None.
 - A loss that gives a choice ("Lacks A1, A2 or A3") marks none of the choices, and I'm asked which. What's joined to them by "and" is still marked. "Without A1 or G4" is no choice, and loses both.
 - "Neither A1 nor A2 is missing" says that both are there.
 - "Neither A1 nor A2 is present" is read as "A1 and A2 are not present" is, and "G4 isn't present" and "No frontispiece is present" are losses in the same way. I'm asked, and nothing is marked, where the wording is less plain: "is here", "is included" or "is bound in", "neither of A1 and A2", "A1 is not present, nor is A2", or "B2 is present, but A1 is not". "Not usually present" and the like lose nothing.
-- A leaf or a plate that's marked as missing keeps its mark if a note calls it present or not missing, and that note is flagged. It isn't if it's about a stub, a facsimile or another copy.
+- A leaf or a plate that's marked as missing keeps its mark if a note calls it present or not missing, and that note is flagged. It isn't if it's about a stub or another copy.
 - A loss that may be only other copies' ("Some copies lack G4") is asked about, and not marked. "No frontispiece" adds no row.
 - Another leaf in parentheses after one that may be lost, as in "Lacks A1 (G4)", is asked about.
 - Two notes about the same place are about the same plates or inserted leaves. For two in one place, write "2 plates after G4".
@@ -68,6 +70,9 @@ None.
 - Maps that follow "including" get no row of their own, if there are at least as many plates, or pictures of another kind that are bound in, to hold them.
 - "11 (of 12) plates" is 12 with one missing, but "2 of the 12 plates foxed" loses none. A plate's number, as in "lacks plate 7", doesn't say where it belongs.
 - An illustration on a missing leaf is flagged.
+- A leaf that's said to be "in facsimile", with at most one word between, has `FAC [ ]` on its row and "facsimile" in the drawing, and is counted at the end of the makeup line. The words cover only the leaves that they're said of.
+- A denial, something less than a leaf, a plate or the like, and any other use of "facsimile" are ordinary notes.
+- "Title in facsimile" is flagged, and I'm asked which leaf. So is a leaf that the words may or may not cover. "Reprinted in facsimile in 1970" is about no leaf.
 - A note is quoted with both of a pair of parentheses, or neither. One that I typed without its partner is left out.
 - Saving asks first if something else has changed the file. After a save that fails or is called off, the text counts as unsaved until one succeeds, even if I undo my changes. Printing replaces the last checklist without asking, even if another folder's description of the same name printed it.
 - A link in the working folder to a file outside it is refused, so I name that file by its own path.
