@@ -11,12 +11,20 @@ import ./tokens { on_one_line }
 import ./wording { Picture }
 
 // What to look for at one leaf. `front` and `back` are its pages.
-pub data Entry { name: LeafName, front: Text, back: Text, is_missing: Bool, notes: List<Text> }
+pub data Entry {
+  name: LeafName,
+  front: Text,
+  back: Text,
+  is_missing: Bool,
+  is_facsimile: Bool,
+  notes: List<Text>,
+}
 
 // Each leaf has the two pages after those of the leaf before it.
 spec fn is_entry_for(entry: Entry, described: Description, leaf: Int) -> Bool {
   described.book.leaves.get(leaf)?.name == entry.name
     and described.is_missing.get(leaf) == entry.is_missing
+    and described.is_facsimile.get(leaf) == entry.is_facsimile
     and entry.front == (described.page_labels.get(2 * leaf) else "?")
     and entry.back == (described.page_labels.get(2 * leaf + 1) else "?")
 }
@@ -37,6 +45,7 @@ pub fn entry_for(described: Description, leaf: Size) -> Entry {
     front: described.page_label(front),
     back: described.page_label(back),
     is_missing: described.is_missing[leaf],
+    is_facsimile: described.is_facsimile[leaf],
     notes,
   }
 }
@@ -80,7 +89,7 @@ pub fn plates_title(site: Site) -> Text {
   site.kind.counted(site.count) + partly
 }
 
-// Such as "52 leaves (104 pages) in 7 groups, 3 plates. Missing: 1 leaf."
+// Such as "52 leaves (104 pages) in 7 groups, 3 plates. Missing: 1 leaf. In facsimile: 2 leaves."
 pub fn summary(described: Description) -> Text {
   whole = described.book
   plates = described.pictures.plate_count()
@@ -93,7 +102,11 @@ pub fn summary(described: Description) -> Text {
   var losses = List<Text>()
   if lost_leaves > 0 { losses.push(count_leaves(lost_leaves)) }
   if lost_plates > 0 { losses.push(count_plates(lost_plates)) }
-  if losses.is_empty() { "{text}." } else { "{text}. Missing: {losses.join(", ")}." }
+  if not losses.is_empty() { text.add(". Missing: {losses.join(", ")}") }
+
+  facsimiles = described.is_facsimile.count(is_facsimile => is_facsimile)
+  if facsimiles > 0 { text.add(". In facsimile: {count_leaves(facsimiles)}") }
+  "{text}."
 }
 
 fn count_plates(count: Int) -> Text { count.with_noun("plate", "plates") }
@@ -229,9 +242,17 @@ fn rows_in_gap(plates: [Site], gap: Size, starts_group: Bool) -> List<Row> {
 // missing, their title says so. Several pictures are shown with their count.
 spec fn shows(cells: [Text], row: Row) -> Bool {
   match row {
-    :titles | :blank => not cells.has("[ ]") and not cells.has("MISSING")
+    :titles | :blank =>
+      not cells.has("[ ]") and not cells.has("MISSING") and not cells.has("FAC [ ]")
     :leaf(entry) => cells.size == 5
-      and cells[0] == (if entry.is_missing { "MISSING" } else { "[ ]" })
+      and cells[0]
+        == (if entry.is_missing {
+          "MISSING"
+        } else if entry.is_facsimile {
+          "FAC [ ]"
+        } else {
+          "[ ]"
+        })
       and cells[1] == "{entry.name}"
       and cells[2] == entry.front
       and cells[3] == entry.back
@@ -251,7 +272,7 @@ fn cells_of(described: Description, row: Row) -> List<Text> {
     :titles => ["", "Leaf", "Front", "Back", "Notes"]
     :blank => []
     :leaf(entry) => [
-      box(entry.is_missing),
+      if entry.is_facsimile and not entry.is_missing { "FAC [ ]" } else { box(entry.is_missing) },
       "{entry.name}",
       entry.front,
       entry.back,

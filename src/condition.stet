@@ -169,6 +169,34 @@ fn first_missing(place: Place, book: Book, pages: Pagination?, is_missing: [Bool
   extent.first_leaf() + try is_missing[extent.first_leaf()..=extent.last_leaf()].find(true)
 }
 
+// Returns, for each leaf, whether it's shown as a facsimile. One that's missing isn't, since it may
+// have no box to tick, so the note is flagged instead.
+pub fn mark_facsimiles(
+  facsimiles: [Note],
+  book: Book,
+  pages: Pagination?,
+  is_missing: [Bool],
+) -> (List<Bool>, List<Flag>) {
+  named = facsimiles.flat_map(note => note.places)
+  extents = named.filter_map(place => {
+    locate(place, book, pages) catch _ { return none }
+  })
+
+  is_facsimile = List.filled_by(is_missing.size, leaf => {
+    not is_missing[leaf] and extents.any(extent => extent.covers(leaf))
+  })
+
+  flags = named.filter_map(place => {
+    name = book.leaves[try first_missing(place, book, pages, is_missing)].name
+    Flag {
+      span: place.span,
+      message: "{name} is called both missing and in facsimile. If the facsimile is there, say only that.",
+    }
+  })
+
+  (is_facsimile, flags)
+}
+
 // Whether a doubt is flagged, or else names leaves of the book that are all marked as missing.
 pub spec fn is_resolved(
   doubt: Doubt,

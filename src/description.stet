@@ -23,8 +23,9 @@ pub data Description {
   page_labels: List<Text>,
   places: List<Place>,
   mentions: List<Mention>,
-  // One for each leaf.
+  // These have one for each leaf.
   is_missing: List<Bool>,
+  is_facsimile: List<Bool>,
   pictures: Pictures,
   // In the order of the text.
   flags: List<Flag>,
@@ -182,6 +183,8 @@ fn compare(text: Str, said: Reading) -> Description {
   mentions = condition.all_mentions(all_notes, book, pages)
   is_missing = condition.missing_leaves(mentions, book.leaves.size)
   missing_count = is_missing.count(is_gone => is_gone)
+  (is_facsimile, facsimile_flags) =
+    condition.mark_facsimiles(said.facsimiles, book, pages, is_missing)
   all_stated = if pages is some(stated) { restated + [stated] } else { restated }
   shortfalls = all_stated.filter_map(stated => notes.shortfall_of(stated))
   (pictured, picture_flags) = pictures.find(said.all_notes, book, pages)
@@ -191,6 +194,7 @@ fn compare(text: Str, said: Reading) -> Description {
     cancel_flags,
     insert_flags,
     picture_flags,
+    facsimile_flags,
     pictured.check_leaves(book, is_missing),
     check_losses(all_notes, book, pages, missing_count),
     check_losses(shortfalls, book, pages, missing_count),
@@ -217,6 +221,7 @@ fn compare(text: Str, said: Reading) -> Description {
     places: named,
     mentions,
     is_missing,
+    is_facsimile,
     pictures: pictured,
     flags,
   }

@@ -570,11 +570,14 @@ test "a loss whose leaves are all named isn't taken for an open one" {
     "Lacks B2 and its conjugate B7.",
     "Lacks B2 and the following leaf (B3).",
     "Lacks G4, except for a stub.",
-    "Lacks gathering C, but C1 is supplied in facsimile.",
     "Lacks G4, and the rest is clean.",
     "Lacks G4 - a fine copy.",
   )
   expect flagged_words(note) == []
+}
+
+test "nor is one that goes on to a facsimile, though that leaf is flagged" {
+  expect flagged_words("Lacks gathering C, but C1 is supplied in facsimile.") == ["C1"]
 }
 
 test "a leaf is found however it's typeset" {

@@ -466,25 +466,30 @@ fn Search.has_own_note(self, subject: Subject) -> Bool {
   false
 }
 
-// Returns the position of "corner" in "corner of B2", or of "tear" in "tear to the title (A1)".
 fn Search.small_thing_on(self, subject: Subject) -> Int? {
-  last = if @tokens.word(subject.start - 1) == "(" { subject.start - 2 } else { subject.start - 1 }
+  small_thing_on(@tokens, subject, @lead_start(subject))
+}
+
+// Returns the position of "corner" in "corner of B2", or of "tear" in "tear to the title (A1)".
+// Its words begin at `lead`.
+pub fn small_thing_on(tokens: Tokens, subject: Subject, lead: Int) -> Int? {
+  last = if tokens.word(subject.start - 1) == "(" { subject.start - 2 } else { subject.start - 1 }
 
   // "Notes to the reader (A2)" is only a name, and "part of gathering C" is some of its leaves.
-  before = @tokens.word(last)
+  before = tokens.word(last)
   is_plainly_named = is_preposition(before) or wording.names_a_leaf(before)
   may_have_part = if subject.places.any(place => place.target is :groups(..)) {
-    @tokens.word(last - 1) is not "part" | "portion"
+    tokens.word(last - 1) is not "part" | "portion"
   } else {
-    is_plainly_named or wording.names_a_leaf(@tokens.word(subject.start))
+    is_plainly_named or wording.names_a_leaf(tokens.word(subject.start))
   }
 
   var is_on_it = false
-  for at in reverse @lead_start(subject)..=last {
-    if end_of_loss(@tokens, at) is some(end) and not is_preposition(@tokens.word(end)) { break }
-    if wording.is_blemish(@tokens, at) and (is_on_it or at == last) { return at }
-    if wording.is_part(@tokens, at) and is_on_it and may_have_part { return at }
-    is_on_it = is_on_it or is_preposition(@tokens.word(at))
+  for at in reverse lead..=last {
+    if end_of_loss(tokens, at) is some(end) and not is_preposition(tokens.word(end)) { break }
+    if wording.is_blemish(tokens, at) and (is_on_it or at == last) { return at }
+    if wording.is_part(tokens, at) and is_on_it and may_have_part { return at }
+    is_on_it = is_on_it or is_preposition(tokens.word(at))
   }
 
   none

@@ -529,10 +529,9 @@ test "a leaf that's said to be there may follow another note" {
   expect describe("Lacks B2. Tear to B2, G4 is present.").flags == []
 }
 
-test "a missing leaf may be there in part, in facsimile or in other copies" {
+test "a missing leaf may be there in part or in other copies" {
   sentence = each(
     "The stub of G4 is present.",
-    "G4 is present in facsimile.",
     "G4 present only as a stub.",
     "G4 is present in most copies.",
     "G4 is present in the Harvard copy.",
@@ -541,6 +540,11 @@ test "a missing leaf may be there in part, in facsimile or in other copies" {
     "G4 is no longer present.",
   )
   expect describe("Lacks G4. {sentence}").flags == []
+}
+
+test "a missing leaf that's present in facsimile is flagged only for being a facsimile" {
+  expect describe("Lacks G4. G4 is present in facsimile.").flags.map(flag => flag.message)
+    == ["G4 is called both missing and in facsimile. If the facsimile is there, say only that."]
 }
 
 test "losing inserted leaves marks only those leaves" {

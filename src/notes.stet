@@ -1,5 +1,5 @@
 // Works out what the words around each list of places say about it.
-part choices, counts, open_ends, presence, series
+part choices, clauses, counts, facsimiles, open_ends, presence, series
 
 import ./flag { Flag, Span }
 import ./losses { Subject }
@@ -97,9 +97,16 @@ type Reader {
   spared: Set<Int>,
   // For each note such as "lacks plate 7", the numbers that it gives.
   numbered_losses: Map<Size, List<Numbers>> = Map(),
+  // The subjects' places, by where they start. It's filled in only if something is in facsimile.
+  listed: Map<Int, Listed> = Map(),
+  facsimiles: List<Note> = [],
 }
 
-pub fn find(tokens: Tokens, lists: [PlaceList]) -> (List<Note>, List<Subject>, List<Flag>) {
+// The second list is what's said to be in facsimile. Those leaves have ordinary notes too.
+pub fn find(
+  tokens: Tokens,
+  lists: [PlaceList],
+) -> (List<Note>, List<Note>, List<Subject>, List<Flag>) {
   named = lists.flat_map(list => list.places)
   place_ends = Set.of(named.map(place => place.end))
   in_folios = tokens_in(named.filter(place => place.unit() == :leaf))
@@ -121,7 +128,8 @@ pub fn find(tokens: Tokens, lists: [PlaceList]) -> (List<Note>, List<Subject>, L
   reader.ask_about_choices(lists)
   for at in 0..tokens.count() { reader.read_unplaced_noun(at) }
   reader.count_numbered_losses()
-  (reader.notes, reader.subjects, reader.flags)
+  reader.read_facsimiles()
+  (reader.notes, reader.facsimiles, reader.subjects, reader.flags)
 }
 
 fn tokens_in(named: [Place]) -> Set<Int> {

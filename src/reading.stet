@@ -25,6 +25,7 @@ pub data Reading {
   // The lists that aren't cancellations.
   lists: List<PlaceList>,
   all_notes: List<Note>,
+  facsimiles: List<Note>,
   doubts: List<Doubt>,
   words: Tokens,
   // These came up while reading it.
@@ -40,8 +41,10 @@ pub fn Reading.of(text: Str) -> Reading {
   claim formula.skips_nothing(result.groups, result.terms, result.alphabet, result.problems)
   claim pagination.extract returned result.statements
   claim losses.find_doubts returned result.doubts
-  claim any notes.find returned (found, _, unclear) {
-    found == result.all_notes and every flag in unclear { result.problems.has(flag) }
+  claim any notes.find returned (found, facsimiles, _, unclear) {
+    found == result.all_notes
+      and facsimiles == result.facsimiles
+      and every flag in unclear { result.problems.has(flag) }
   }
 
   claim any places.find returned found {
@@ -68,7 +71,7 @@ pub fn Reading.of(text: Str) -> Reading {
   var page_problems = List<Flag>()
   statements = pagination.extract(edit words, edit page_problems)
   (canceled, named, lists) = part_canceled(places.find(words), words, formula_span)
-  (all_notes, subjects, unclear) = notes.find(words, lists)
+  (all_notes, facsimiles, subjects, unclear) = notes.find(words, lists)
   doubts = losses.find_doubts(words, subjects, formula_span)
   in_formula = (canceled + named).filter(place => place.is_within(formula_span))
   problems.append(page_problems + unclear + signs.check(words, terms, in_formula))
@@ -82,6 +85,7 @@ pub fn Reading.of(text: Str) -> Reading {
     named,
     lists,
     all_notes,
+    facsimiles,
     doubts,
     words,
     problems,

@@ -1,0 +1,151 @@
+// Splits the words around "in facsimile" into clauses, each of which names at most one place.
+part of notes
+
+// A place that a note names. `subject` is which of the reader's subjects it belongs to.
+type Listed { place: Place, subject: Size }
+
+// The tokens from `start` up to `end`. `link` is the word or the mark before them, other than a
+// comma. What it's about is at `head`, and what's said of that begins at `tail`.
+type Clause {
+  link: Text = "",
+  has_comma: Bool = false,
+  start: Int,
+  end: Int,
+  listed: Listed? = none,
+  head: Int? = none,
+  tail: Int,
+}
+
+fn Clause.new(start: Int) -> Clause { Clause { start, end: start, tail: start } }
+
+fn Clause.is_empty(self) -> Bool { @start == @end }
+
+// Whether it's joined as the items of a list are.
+fn Clause.is_listed(self) -> Bool { @link is "" | "and" | "&" | "or" | "/" }
+
+// Whether only a comma parts it from the clause before, so that it may be a note of its own.
+fn Clause.is_after_bare_comma(self) -> Bool { @has_comma and @link.is_empty() }
+
+// Returns at least one clause. The last is empty if a link comes last, as in "G4, ".
+fn Reader.split_clauses(self, start: Int, end: Int) -> List<Clause> {
+  var clauses = List<Clause>(), clause = Clause.new(start), at = start
+  while at < end {
+    listed = @listed.get(at)
+    is_link = listed is none and @links_clauses(at, end)
+    if is_link and not clause.is_empty() or listed is not none and clause.listed is not none {
+      clauses.push(@with_head(replace(edit clause, Clause.new(at))))
+    }
+
+    if is_link {
+      if @tokens.word(at) == "," { clause.has_comma = true } else { clause.link = @tokens.word(at) }
+      (clause.start, clause.tail) = (at + 1, at + 1)
+      at += 1
+    } else if listed is some(found) {
+      clause.listed = found
+      clause.head = at
+      at = @end_of_name(found.place.end, end)
+      clause.tail = at
+    } else {
+      at = if clause.is_empty() or @holds_a_place(at) { at + 1 } else { max(@partner(at), at) + 1 }
+    }
+
+    clause.end = at
+  }
+
+  clauses + [@with_head(clause)]
+}
+
+// A parenthesis does only if it's still open at `end`.
+fn Reader.links_clauses(self, at: Int, end: Int) -> Bool {
+  match @tokens.word(at) {
+    "," | "and" | "&" | "or" | "nor" | "but" | "with" | ":" | "—" => true
+    "." | ";" | "!" | "?" | "\n" => not @tokens.joins_leaves(at)
+    "/" => @listed.has(at + 1)
+    "-" => not @tokens.touches(at)
+    "(" => @partner(at) == at or @partner(at) >= end
+    else => false
+  }
+}
+
+// Whether a parenthesis opens here that has a place of its own, as in "title (A1)".
+fn Reader.holds_a_place(self, at: Int) -> Bool {
+  any inner in at..@partner(at) { @listed.has(inner) }
+}
+
+// Steps over what closes a name, as in "(A1)" and "B2.7", and over an aside such as "(blank)".
+fn Reader.end_of_name(self, place_end: Int, end: Int) -> Int {
+  var at = place_end
+  if @tokens.joins_leaves(at) and @tokens.word(at) == "." { return at + 1 }
+  while at < end and @tokens.word(at) is ")" | "]" | "'" | "’" | "\"" | "”" { at += 1 }
+  if at < @partner(at) < end and not @holds_a_place(at) { @partner(at) + 1 } else { at }
+}
+
+// A clause with no place is about its first leaf or picture, or else about something smaller.
+fn Reader.with_head(self, take clause: Clause) -> Clause {
+  if clause.listed is not none { return clause }
+  for at in clause.start..clause.end {
+    if @is_noun_of_clause(at) {
+      clause.head = at
+      break
+    }
+
+    if wording.is_less_than_a_leaf(@tokens, at) { clause.head = at }
+  }
+
+  head = clause.head else return clause
+  var tail = head + 1
+  while tail < clause.end and @tokens.word(tail) is "-" | "page" { tail += 1 }
+  Clause { ..clause, tail: @end_of_name(tail, clause.end) }
+}
+
+fn Reader.is_noun_of_clause(self, at: Int) -> Bool {
+  is_noun = topic_at(@tokens, at) is not none or wording.is_unplaced_leaf(@tokens, at)
+  is_noun and not @is_adjective_here(at) and not wording.is_less_than_a_leaf(@tokens, at + 1)
+}
+
+// What a clause is about. `unclear` is like "half of B2", and `nothing` has no noun that's known.
+type About = leaves | picture | part | blemish | unclear | nothing
+
+// It tells what's less than a leaf as a loss does.
+fn Reader.about(self, clause: Clause) -> About {
+  head = clause.head else return :nothing
+  topic = @topic_of_clause(clause) else return @about_small_thing(head)
+  if topic is :picture(_) and not @goes_on_with_list(clause) { return :picture }
+
+  places = if clause.listed is some(listed) { [listed.place] } else { List<Place>() }
+  subject = Subject { topic, places, is_settled: false, start: head, end: clause.tail }
+  if losses.small_thing_on(@tokens, subject, clause.start) is some(thing) {
+    return @about_small_thing(thing)
+  }
+
+  name = @name_of(clause)
+  is_beside = places.first()?.side is not none or wording.is_preposition(@tokens.word(name - 1))
+  is_all_of = @tokens.word(name - 1) == "of" and @tokens.word(name - 2) is "all" | "whole"
+
+  // "Onto" is no name in "offsetting from A1 onto A2".
+  is_unparted = @place_ends.has(clause.start) and head > clause.start
+  is_within =
+    name > clause.start and (is_beside and not is_all_of or @names_a_part(clause.start, name))
+  if is_within or is_unparted { :unclear } else { :leaves }
+}
+
+// It's none for something that's less than a leaf.
+fn Reader.topic_of_clause(self, clause: Clause) -> Topic? {
+  if clause.listed is some(listed) { return @subjects[listed.subject].topic }
+  head = try clause.head
+  if @is_noun_of_clause(head) { topic_at(@tokens, head) else Topic.leaf } else { none }
+}
+
+fn Reader.about_small_thing(self, at: Int) -> About {
+  if wording.is_part(@tokens, at) { :part } else { :blemish }
+}
+
+// Whether its place was read as part of the note before, as C1 is in "plates facing B1, C1".
+fn Reader.goes_on_with_list(self, clause: Clause) -> Bool {
+  clause.listed is some(listed) and @subjects[listed.subject].places[0] != listed.place
+}
+
+// Returns where the name of what it's about begins.
+fn Reader.name_of(self, clause: Clause) -> Int {
+  wording.start_of_name(@tokens, clause.head else clause.end, clause.start)
+}

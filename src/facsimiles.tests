@@ -1,0 +1,168 @@
+// Reads notes about facsimiles, and looks at the checklist that's printed.
+import ./checklist
+import ./description { Description }
+
+const octavo = "Collation: A-F8 G4. pp. [8], 96."
+const foliated = "Collation: A-F8 G4. ff. [4], 48."
+
+fn describe(note: Str) -> Description {
+  Description.read(if note.starts_with("Collation") { copy note } else { "{octavo} {note}" })
+}
+
+// Returns the words of each row that begins with `mark`, after that mark.
+fn rows(note: Str, mark: Str = "FAC [ ]") -> List<Text> {
+  checklist.format(describe(note))
+    .lines()
+    .filter_map(line => { (try line.strip_prefix(mark)).words().list().join(" ") })
+}
+
+fn shown(note: Str, mark: Str = "FAC [ ]") -> Text {
+  rows(note, mark).map(row => copy row.cut(' ').0).join(" ")
+}
+
+// The leaves that are shown as facsimiles, and then the words of each flag after a question mark.
+fn outcome(note: Str) -> Text {
+  described = describe(note)
+  flagged = described.flags.map(flag => " ?{described.quote(flag.span)}")
+  copy (shown(note) + flagged.join("")).trim()
+}
+
+fn makeup(note: Str) -> Text { checklist.summary(describe(note)) }
+
+test "a leaf in facsimile has FAC before its box, and is counted" {
+  note = "G4 supplied in facsimile."
+  expect rows(note) == ["G4 95 96 G4 supplied in facsimile"] and outcome(note) == "G4"
+  expect makeup(note) == "52 leaves (104 pages) in 7 groups. In facsimile: 1 leaf."
+}
+
+test "the columns line up" {
+  expect checklist.format(describe("Collation: A4. pp. 8. Lacks A1. A3 in facsimile.")) == """
+    Checklist  Collation: A4. pp. 8. Lacks A1. A3 in facsimile.
+    Formula    A4
+    Alphabet   omits J, U, W
+    Makeup     4 leaves (8 pages) in 1 group. Missing: 1 leaf. In facsimile: 1 leaf.
+
+             Leaf  Front  Back  Notes
+    MISSING  A1        1     2  Lacks A1
+        [ ]  A2        3     4
+    FAC [ ]  A3        5     6  A3 in facsimile
+        [ ]  A4        7     8
+
+    Inspected by ____________   Packed by ____________   Date __________
+
+    """
+}
+
+test "a facsimile keeps its other notes" {
+  note = "Title (A1) and B2-3 in pen facsimile. Tear to B3."
+  expect outcome(note) == "A1 B2 B3" and makeup(note).ends_with(" In facsimile: 3 leaves.")
+  expect rows(note)[2] == "B3 13 14 Title (A1) and B2-3 in pen facsimile; Tear to B3"
+}
+
+test "a leaf counts once, however often it's named" {
+  note = "Gathering G in facsimile. Pp. 93-6 in facsimile."
+  expect outcome(note) == "G1 G2 G3 G4" and makeup(note).ends_with(" In facsimile: 4 leaves.")
+}
+
+test "a facsimile may be named by its number" {
+  note = "{foliated} Fol. 12 in facsimile."
+  expect outcome(note) == "B8" and rows(note)[0].starts_with("B8 12r 12v")
+}
+
+test "the words cover only the leaves that they're said of" {
+  note = "Lacks A1. B2 torn, C3 in facsimile."
+  expect outcome(note) == "C3" and shown(note, "MISSING") == "A1"
+  expect rows(note, "    [ ]").has("B2 11 12 B2 torn")
+  expect makeup(note).ends_with(" Missing: 1 leaf. In facsimile: 1 leaf.")
+
+  other = each(
+    "B2 torn and #",
+    "B2 is loose, but #",
+    "Tear to B2, #",
+    "Tears to B1 and B2, #",
+    "B2 torn; #",
+    "Lacks B2; #",
+    "Lacks B2, but with #",
+    "#, B2 torn",
+    "# and B1-2 stained",
+    "#, tear to B2",
+    "#, but not B2",
+    "Gathering C (#)",
+    "B2 not in facsimile, #",
+    "Frontispiece and #",
+    "Corner of B2 in facsimile, #",
+    "Plate facing B2 foxed, #",
+    "B2 torn\n#",
+  )
+  expect outcome("{other.replace("#", "C3 in facsimile")}.") == "C3"
+}
+
+test "the leaves may be named in any way" {
+  (name, leaves) = each(
+    ("A1, B2 and G4", "A1 B2 G4"),
+    ("A1 & G4", "A1 G4"),
+    ("B2.7", "B2 B7"),
+    ("B2/7", "B2 B7"),
+    ("G2 and 3", "G2 G3"),
+    ("F8 to G1", "F8 G1"),
+    ("Biij", "B3"),
+    ("sig. G", "G1 G2 G3 G4"),
+    ("All of gathering G", "G1 G2 G3 G4"),
+    ("P. 95", "G4"),
+    ("Pp. 1, 4", "A5 A6"),
+    ("[A1]", "A1"),
+    ("The final blank G4", "G4"),
+    ("G4 (blank)", "G4"),
+    ("G4 (pp. 95-6)", "G4"),
+    ("Frontispiece (A1)", "A1"),
+    ("Two leaves (A1, G4)", "A1 G4"),
+    ("Only G4", "G4"),
+    ("Title-page (A1), dedication to the King (A2) and the last leaf of text (G3)", "A1 A2 G3"),
+    ("G4 and the frontispiece", "G4"),
+    ("G4 and the corner of B2", "G4"),
+  )
+  verb = each("", "supplied ", "has been expertly replaced ")
+  words = each("in facsimile", "in Pen Facsimile", "in photo-facsimile", "in pen-and-ink facsimile")
+  expect outcome("{name} {verb}{words}.") == leaves
+}
+
+test "denials, parts of leaves, plates and other uses of the word are ordinary notes" {
+  note = each(
+    "B2 is not in facsimile.",
+    "Corner of B2 in facsimile.",
+    "Plate facing B2 in facsimile.",
+    "Facsimile signature on B2.",
+    "Reprinted in facsimile in 1970.",
+    "B2 isn't in facsimile.",
+    "Neither A1 nor A2 is in facsimile.",
+    "No leaves in facsimile.",
+    "Corners of B2 and G4 in facsimile.",
+    "A few letters on B2 supplied in pen facsimile.",
+    "B2 with the lower corner in facsimile.",
+    "Title vignette in facsimile.",
+    "Woodcut on B2 in facsimile.",
+    "Maps facing B2, C1 and D1 in facsimile.",
+    "Folding table between B2 and B3 in facsimile.",
+    "Frontispiece portrait in facsimile.",
+    "2 leaves of plates in facsimile.",
+    "B2 laid in with facsimile signature.",
+  )
+
+  // The same note with another word of that length is printed in just the same way.
+  plain = checklist.format(describe(note.replace("acsimile", "oolscaps")))
+  expect checklist.format(describe(note)).replace("acsimile", "oolscaps").lines()[1..]
+    == plain.lines()[1..]
+  expect outcome(note) == ""
+}
+
+test "a facsimile that the formula doesn't contain is flagged, and not counted" {
+  expect outcome("H2 in facsimile.") == "?H2"
+    and not makeup("H2 in facsimile.").contains("facsimile")
+}
+
+test "a leaf that's also said to be missing gets no box, and is flagged" {
+  note = each("Lacks G4. G4 in facsimile.", "G4 in facsimile. Lacks pp. 95-6.")
+  expect outcome(note) == "?G4" and shown(note, "MISSING") == "G4"
+  expect makeup(note).ends_with(" Missing: 1 leaf.")
+  expect outcome("Lacks G4. Gathering G in facsimile.") == "G1 G2 G3 ?Gathering G"
+}
