@@ -28,7 +28,10 @@ pub fn title(described: Description, focus: Focus) -> Text {
 }
 
 // How many columns the longest row needs.
-pub fn columns_needed(described: Description) -> Int { 25 + 2 * side_width(described) }
+pub fn columns_needed(described: Description) -> Int {
+  remark = if described.is_facsimile.has(true) { " facsimile" } else { " inserted" }
+  16 + 2 * side_width(described) + remark.size
+}
 
 // A leaf's side, such as [12]r or "xviii v", may be wider than a page's number. It's the same for
 // the whole book, so that the text doesn't move as the caret goes from group to group.
@@ -139,6 +142,8 @@ fn caption(described: Description, row: Row, side: Int) -> Text {
       entry = checklist.entry_for(described, leaf)
       remark = if entry.is_missing {
         " missing"
+      } else if entry.is_facsimile {
+        " facsimile"
       } else if row.name.extra > 0 {
         " inserted"
       } else if entry.notes.is_empty() {

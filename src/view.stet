@@ -67,11 +67,17 @@ fn quit_if_done(app: App) {
 fn is_control(letter: Char) -> Bool { ui.is_pressed(:char(letter), mods: :ctrl) }
 
 fn status_line(app: App) {
-  notice = app.notice else return ui.label(checklist.summary(app.described.value))
+  notice = app.notice else return makeup_line(app.described.value)
   ui.text(notice.text, style: Style {
     color: if notice.is_failure { :red } else { :green },
     bold: true,
   })
+}
+
+// The facsimiles come last, so a line that has them wraps and isn't cut short.
+fn makeup_line(described: Description) {
+  line = checklist.summary(described)
+  if described.is_facsimile.has(true) { ui.text(line) } else { ui.label(line) }
 }
 
 fn text_area(edit app: App) {

@@ -76,6 +76,30 @@ test "the caret on a leaf's number draws its group, with room for both sides and
   expect screen.contains(title) and screen.contains(row) and screen.contains("agree.")
 }
 
+test "a facsimile stands out in the drawing, with room for the whole word" {
+  (text, row) = each(
+    ("pp. [8], 96. G4 supplied in facsimile", "G4     95   96 facsimile"),
+    ("pp. [8], 96. Title (A1) and B2-3 in pen facsimile. Tear to B3", "B3     13   14 facsimile"),
+    ("ff. [52]. Fol. 12 in facsimile", "B4   [12]r [12]v facsimile"),
+    ("pp. 106. Leaf inserted after B1. B1+1 in facsimile", "B1+1   19   20 facsimile"),
+  )
+  var desk = Desk.with_text("")
+  screen = desk.press("A-F8 G4. {text}")
+  expect screen.contains(row) and screen.contains("agree.") and not screen.contains("noted")
+}
+
+test "the makeup line ends with the facsimiles, however long it is" {
+  var desk = Desk.with_text("")
+  expect desk.press("A-F8 G4. G4 in facsimile.")
+    .contains("52 leaves (104 pages) in 7 groups. In facsimile: 1 leaf.")
+
+  screen = desk.press(" 12 plates. Lacks A1 and the plate facing B1. B2 in facsimile.")
+  expect screen.words()
+    .list()
+    .join(" ")
+    .contains("1 leaf, 1 plate. In facsimile: 2 leaves. F1 help")
+}
+
 test "stated leaves and their numbers are colored as pages are" {
   text = "A4. ff. [1], 3 (4 leaves). Lacks f. 1. Plate facing fol. 2v. Tear to leaf 3."
   colored = colors(Description.read(text))
