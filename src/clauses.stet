@@ -99,8 +99,16 @@ fn Reader.with_head(self, take clause: Clause) -> Clause {
 }
 
 fn Reader.is_noun_of_clause(self, at: Int) -> Bool {
-  is_noun = topic_at(@tokens, at) is not none or wording.is_unplaced_leaf(@tokens, at)
+  is_noun = topic_at(@tokens, at) is not none
+    or wording.is_unplaced_leaf(@tokens, at)
+    or @is_lone_capital(at)
   is_noun and not @is_adjective_here(at) and not wording.is_less_than_a_leaf(@tokens, at + 1)
+}
+
+// It may be a group, as in "G in facsimile".
+fn Reader.is_lone_capital(self, at: Int) -> Bool {
+  is_capital = @tokens.text(at).size == 1 and @tokens.text(at)[0] is 'A'..='Z'
+  is_capital and not @tokens.is_word(at - 1) and @tokens.word(at + 1) is "in" | "is" | "supplied"
 }
 
 // What a clause is about. `unclear` is like "half of B2", and `nothing` has no noun that's known.

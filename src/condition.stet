@@ -197,6 +197,31 @@ pub fn mark_facsimiles(
   (is_facsimile, flags)
 }
 
+// A note that names no leaf is flagged, unless it counts just those that other notes name.
+pub fn check_facsimile_counts(
+  facsimiles: [Note],
+  book: Book,
+  pages: Pagination?,
+  is_facsimile: [Bool],
+) -> List<Flag> {
+  total = is_facsimile.count(is_shown => is_shown)
+  facsimiles.filter_map(note => {
+    if note.places.is_empty() {
+      message = `Say which leaf is in facsimile, as in "title (A1) in facsimile".`
+      return if note.count == total { none } else { Flag { span: note.span, message } }
+    }
+
+    count = try note.count
+    mentions = mentions_in(note, book, pages)
+    named = distinct_leaves(mentions)
+    if count == named or mentions.size < note.places.size { return none }
+    Flag {
+      span: note.span,
+      message: "This counts {count_leaves(count)} in facsimile, but names {named}.",
+    }
+  })
+}
+
 // Whether a doubt is flagged, or else names leaves of the book that are all marked as missing.
 pub spec fn is_resolved(
   doubt: Doubt,

@@ -184,7 +184,7 @@ fn compare(text: Str, said: Reading) -> Description {
   is_missing = condition.missing_leaves(mentions, book.leaves.size)
   missing_count = is_missing.count(is_gone => is_gone)
   (is_facsimile, facsimile_flags) =
-    condition.mark_facsimiles(said.facsimiles, book, pages, is_missing)
+    condition.mark_facsimiles(said.facsimiles.notes, book, pages, is_missing)
   all_stated = if pages is some(stated) { restated + [stated] } else { restated }
   shortfalls = all_stated.filter_map(stated => notes.shortfall_of(stated))
   (pictured, picture_flags) = pictures.find(said.all_notes, book, pages)
@@ -195,6 +195,7 @@ fn compare(text: Str, said: Reading) -> Description {
     insert_flags,
     picture_flags,
     facsimile_flags,
+    condition.check_facsimile_counts(said.facsimiles.notes, book, pages, is_facsimile),
     pictured.check_leaves(book, is_missing),
     check_losses(all_notes, book, pages, missing_count),
     check_losses(shortfalls, book, pages, missing_count),

@@ -1,6 +1,10 @@
 // Works out which leaves are said to be "in facsimile". It marks only those that surely are.
 part of notes
 
+// A note with no places is like "title in facsimile". Each leaf that's named has an ordinary note
+// too.
+pub data Facsimiles { notes: List<Note> = [] }
+
 // The words themselves, which are the tokens from `start` up to `end`.
 type InFacsimile { start: Int, end: Int }
 
@@ -60,17 +64,32 @@ fn Reader.read_facsimile(edit self, clauses: [Clause], words: InFacsimile) {
   is_plain = every at in last.tail..last.end { is_plain_link(@tokens.word(at)) }
   if last.head is none or not is_plain { return }
 
-  var marked = Map<Size, Note>()
   series = clauses[@start_of_series(clauses)..]
-  for at, cover in @cover_series(series) {
-    if cover is :sure and series[at].listed is some(listed) {
-      span = @tokens.span(series[at].start, words.end)
-      note = Note { topic: :leaf, places: [], is_missing: false, count: none, span }
-      marked.get_or_insert(listed.subject, note).places.push(listed.place)
-    }
-  }
+  @note_facsimiles(series, @cover_series(series), words)
+}
 
-  @facsimiles.append(marked.values())
+// Makes one note of each list that's covered, and of each noun that has no place.
+fn Reader.note_facsimiles(edit self, series: [Clause], covers: [Cover], words: InFacsimile) {
+  var latest: Size? = none
+  for at, clause in series {
+    if covers[at] is not :sure { continue }
+    if clause.listed is none or clause.listed?.subject != latest {
+      // The count isn't of them all in "G4 and one leaf".
+      is_total = at == 0 and (series.size == 1 or series[1].is_after_bare_comma())
+      count = if clause.listed is not none or is_total { @count_of_leaves(clause) } else { none }
+      span = @tokens.span(min(clause.start, words.start), max(clause.tail, words.end))
+      @facsimiles.notes.push(Note { topic: :leaf, places: [], is_missing: false, count, span })
+    }
+
+    latest = clause.listed?.subject
+    listed = clause.listed else continue
+    @facsimiles.notes[@facsimiles.notes.size - 1].places.push(listed.place)
+  }
+}
+
+fn Reader.count_of_leaves(edit self, clause: Clause) -> Count? {
+  noun = try @last_noun(clause.start, (try clause.head) + 1)
+  if @tokens.word(noun) is "leaf" | "leaves" | "blanks" { @count_before(noun) } else { none }
 }
 
 // Returns the first of the clauses that are listed with the last. One such as "tear to B2" or

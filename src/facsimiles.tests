@@ -166,3 +166,42 @@ test "a leaf that's also said to be missing gets no box, and is flagged" {
   expect makeup(note).ends_with(" Missing: 1 leaf.")
   expect outcome("Lacks G4. Gathering G in facsimile.") == "G1 G2 G3 ?Gathering G"
 }
+
+fn messages(note: Str) -> List<Text> { describe(note).flags.map(flag => flag.message) }
+
+const which_leaf: Text = `Say which leaf is in facsimile, as in "title (A1) in facsimile".`
+
+test "a leaf that has only a name is asked for" {
+  name = each(
+    "Title",
+    "The title-page is",
+    "Half-title supplied",
+    "Final blank",
+    "Two leaves",
+    "Colophon",
+    "The last gathering",
+    "Woodcut title",
+    "Portrait",
+    "Some pages",
+    "G",
+    "B2 torn, title",
+    "Frontispiece and title",
+  )
+  note = "{name} in facsimile."
+  expect messages(note) == [which_leaf] and shown(note) == ""
+  expect not makeup(note).contains("facsimile")
+}
+
+test "so it is beside one that's named" {
+  expect outcome("Title and G4 in facsimile.") == "G4 ?Title and G4 in facsimile"
+  expect outcome("G4 in facsimile. Title in facsimile.") == "G4 ?Title in facsimile"
+  expect outcome("G4 and one leaf in facsimile.") == "G4 ?one leaf in facsimile"
+}
+
+test "a count of facsimiles has to agree with the leaves that are named" {
+  expect outcome("2 leaves in facsimile. A1 and G4 in facsimile.") == "A1 G4"
+  expect messages("3 leaves in facsimile. A1 and G4 in facsimile.") == [which_leaf]
+  expect messages("3 leaves (A1, G4) in facsimile.")
+    == ["This counts 3 leaves in facsimile, but names 2."]
+  expect outcome("2 leaves (A1, H4) in facsimile.") == "A1 ?H4"
+}

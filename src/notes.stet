@@ -99,14 +99,13 @@ type Reader {
   numbered_losses: Map<Size, List<Numbers>> = Map(),
   // The subjects' places, by where they start. It's filled in only if something is in facsimile.
   listed: Map<Int, Listed> = Map(),
-  facsimiles: List<Note> = [],
+  facsimiles: Facsimiles = Facsimiles {},
 }
 
-// The second list is what's said to be in facsimile. Those leaves have ordinary notes too.
 pub fn find(
   tokens: Tokens,
   lists: [PlaceList],
-) -> (List<Note>, List<Note>, List<Subject>, List<Flag>) {
+) -> (List<Note>, Facsimiles, List<Subject>, List<Flag>) {
   named = lists.flat_map(list => list.places)
   place_ends = Set.of(named.map(place => place.end))
   in_folios = tokens_in(named.filter(place => place.unit() == :leaf))

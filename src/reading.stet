@@ -7,7 +7,7 @@ import ./alterations
 import ./flag { Flag, Span }
 import ./formula { Group, Term }
 import ./losses { Doubt }
-import ./notes { Note }
+import ./notes { Facsimiles, Note }
 import ./pagination { Statement }
 import ./places { Place, PlaceList }
 import ./signs
@@ -25,7 +25,7 @@ pub data Reading {
   // The lists that aren't cancellations.
   lists: List<PlaceList>,
   all_notes: List<Note>,
-  facsimiles: List<Note>,
+  facsimiles: Facsimiles,
   doubts: List<Doubt>,
   words: Tokens,
   // These came up while reading it.
