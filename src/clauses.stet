@@ -20,6 +20,11 @@ fn Clause.new(start: Int) -> Clause { Clause { start, end: start, tail: start } 
 
 fn Clause.is_empty(self) -> Bool { @start == @end }
 
+fn Clause.follows_stop(self) -> Bool { @link is "." | ";" | "!" | "?" | "\n" }
+
+// The link before A2 in "offsetting from A1 onto A2".
+const unparted = "…"
+
 // Whether it's joined as the items of a list are.
 fn Clause.is_listed(self) -> Bool { @link is "" | "and" | "&" | "or" | "/" }
 
@@ -32,8 +37,13 @@ fn Reader.split_clauses(self, start: Int, end: Int) -> List<Clause> {
   while at < end {
     listed = @listed.get(at)
     is_link = listed is none and @links_clauses(at, end)
-    if is_link and not clause.is_empty() or listed is not none and clause.listed is not none {
+    if is_link and (not clause.is_empty() or clause.follows_stop()) {
       clauses.push(@with_head(replace(edit clause, Clause.new(at))))
+    } else if listed is not none and clause.listed is not none {
+      // There's no telling which place any words between the two belong to.
+      link = if clause.tail < at { unparted } else { "" }
+      clauses.push(Clause { ..clause, end: clause.tail })
+      clause = Clause { ..Clause.new(clause.tail), link }
     }
 
     if is_link {
@@ -129,12 +139,9 @@ fn Reader.about(self, clause: Clause) -> About {
   name = @name_of(clause)
   is_beside = places.first()?.side is not none or wording.is_preposition(@tokens.word(name - 1))
   is_all_of = @tokens.word(name - 1) == "of" and @tokens.word(name - 2) is "all" | "whole"
-
-  // "Onto" is no name in "offsetting from A1 onto A2".
-  is_unparted = @place_ends.has(clause.start) and head > clause.start
   is_within =
     name > clause.start and (is_beside and not is_all_of or @names_a_part(clause.start, name))
-  if is_within or is_unparted { :unclear } else { :leaves }
+  if is_within or clause.link == unparted { :unclear } else { :leaves }
 }
 
 // It's none for something that's less than a leaf.

@@ -185,6 +185,9 @@ fn compare(text: Str, said: Reading) -> Description {
   missing_count = is_missing.count(is_gone => is_gone)
   (is_facsimile, facsimile_flags) =
     condition.mark_facsimiles(said.facsimiles.notes, book, pages, is_missing)
+  lost = mentions.filter(mention => mention.is_missing).map(mention => mention.place)
+  copied = said.facsimiles.notes.flat_map(note => note.places.map(place => place.span))
+  unsure = said.facsimiles.doubts
   all_stated = if pages is some(stated) { restated + [stated] } else { restated }
   shortfalls = all_stated.filter_map(stated => notes.shortfall_of(stated))
   (pictured, picture_flags) = pictures.find(said.all_notes, book, pages)
@@ -201,10 +204,12 @@ fn compare(text: Str, said: Reading) -> Description {
     check_losses(shortfalls, book, pages, missing_count),
     condition.check_repeated_pages(said.all_notes, pages),
     condition.check_presence(all_notes, book, pages, is_missing),
-    condition.check_doubts(said.doubts, text, book, pages, is_missing),
+    condition.check_doubts(said.doubts, text, book, pages, is_missing, "missing"),
+    condition.check_doubts(unsure, text, book, pages, is_facsimile, "in facsimile"),
     check_completeness(said.words, (all_notes + shortfalls).any(note => note.is_missing)),
     said.lists.flat_map(list => check_explanation(list, book, pages)),
-    condition.check_asides(said.lists, mentions, said.doubts, book, pages, is_missing),
+    condition.check_asides(said.lists, lost, said.doubts, book, pages, is_missing, "missing"),
+    condition.check_asides(said.lists, copied, unsure, book, pages, is_facsimile, "in facsimile"),
     check_places(named, book, pages),
     check_pages(book, pages, missing_count),
     if pages is some(stated) { check_left_over(stated) } else { [] },

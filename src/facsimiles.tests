@@ -116,12 +116,13 @@ test "the leaves may be named in any way" {
     ("G4 (pp. 95-6)", "G4"),
     ("Frontispiece (A1)", "A1"),
     ("Two leaves (A1, G4)", "A1 G4"),
-    ("Only G4", "G4"),
+    ("Only G4 has been", "G4"),
+    ("A1 and G4 are both", "A1 G4"),
     ("Title-page (A1), dedication to the King (A2) and the last leaf of text (G3)", "A1 A2 G3"),
     ("G4 and the frontispiece", "G4"),
     ("G4 and the corner of B2", "G4"),
   )
-  verb = each("", "supplied ", "has been expertly replaced ")
+  verb = each("", "supplied ", "expertly replaced ")
   words = each("in facsimile", "in Pen Facsimile", "in photo-facsimile", "in pen-and-ink facsimile")
   expect outcome("{name} {verb}{words}.") == leaves
 }
@@ -146,6 +147,10 @@ test "denials, parts of leaves, plates and other uses of the word are ordinary n
     "Frontispiece portrait in facsimile.",
     "2 leaves of plates in facsimile.",
     "B2 laid in with facsimile signature.",
+    "None of A1, B2 and G4 is in facsimile.",
+    "B2 is no longer in facsimile.",
+    "B2 has a woodcut in facsimile.",
+    "Title signed in facsimile.",
   )
 
   // The same note with another word of that length is printed in just the same way.
@@ -204,4 +209,50 @@ test "a count of facsimiles has to agree with the leaves that are named" {
   expect messages("3 leaves (A1, G4) in facsimile.")
     == ["This counts 3 leaves in facsimile, but names 2."]
   expect outcome("2 leaves (A1, H4) in facsimile.") == "A1 ?H4"
+}
+
+test "a leaf that the words may or may not cover is asked about" {
+  expect messages("Half of B2 in pen facsimile.")
+    == [`Is B2 in facsimile? It isn't clear what "in pen facsimile" covers.`]
+
+  (note, expected) = each(
+    ("B2 partly", "?B2"),
+    ("B2 may be", "?B2"),
+    ("Perhaps B2", "?B2"),
+    ("B2 repaired", "?B2"),
+    ("B2 on old paper", "?B2"),
+    ("G2 to end", "?G2"),
+    ("All after G2", "?G2"),
+    ("All but G4", "?G4"),
+    ("No leaves except G4", "?G4"),
+    ("Some copies have G4", "?G4"),
+    ("A1 or A2", "?A1 ?A2"),
+    ("Gathering G except G4", "?Gathering G ?G4"),
+    ("Corner of B2 and G4", "?G4"),
+    ("Corners of B2, G4", "?G4"),
+    ("Tear to A1, B2, C3", "C3 ?B2"),
+    ("With the blank A1, G4", "G4 ?A1"),
+    ("A1, G4 is", "G4 ?A1"),
+    ("A1; G4", "G4 ?A1"),
+    ("A1 (G4)", "A1 ?G4"),
+    ("A1, the register, and G4", "G4 ?A1"),
+    ("A1 with its conjugate A8", "A8 ?A1"),
+    ("Offsetting from A1 onto A2, C3", "?A2 ?C3"),
+    ("Plates facing B1 and B2, G4", "?G4"),
+    ("Half of the title", "?Half of the title"),
+  )
+  expect outcome("{note} in facsimile.") == expected
+}
+
+test "it isn't if another note says that it is one" {
+  expect outcome("A1 or A2 in facsimile. A1-2 in facsimile.") == "A1 A2"
+}
+
+test "a part of a leaf is told as it is for a loss" {
+  part = each("Corner of", "Margins of", "Imprint on", "Tear to", "Half of", "Most of", "Part of")
+  name = each("B2", "gathering B", "p. 11", "the title (A1)")
+  lost = describe("{part} {name} missing.")
+  described = describe("{part} {name} in facsimile.")
+  expect described.is_facsimile == lost.is_missing
+  expect described.flags.is_empty() == lost.flags.is_empty()
 }

@@ -2,7 +2,7 @@
 part choices, clauses, counts, facsimiles, open_ends, presence, series
 
 import ./flag { Flag, Span }
-import ./losses { Subject }
+import ./losses { Doubt, Subject }
 import ./neither
 import ./pagination { PageNumber, Pagination }
 import ./places { Place, PlaceList, side_of }
