@@ -164,3 +164,11 @@ fn Reader.goes_on_with_list(self, clause: Clause) -> Bool {
 fn Reader.name_of(self, clause: Clause) -> Int {
   wording.start_of_name(@tokens, clause.head else clause.end, clause.start)
 }
+
+fn Reader.tells_of_loss(self, clause: Clause) -> Bool {
+  any at in clause.start..clause.end { wording.end_of_loss(@tokens, at) is not none }
+}
+
+fn Reader.has_verb(self, clause: Clause) -> Bool {
+  @has_any(clause.tail, clause.end, neither.verbs)
+}

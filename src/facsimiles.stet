@@ -58,20 +58,140 @@ fn is_plain_link(word: Str) -> Bool {
 
 // `clauses` is what comes before the words.
 fn Reader.read_facsimile(edit self, clauses: [Clause], words: InFacsimile) {
-  last = clauses[clauses.size - 1]
-  if last.head is none or @denies_facsimile(last) { return }
+  if @denies_facsimile(clauses[clauses.size - 1]) { return }
+  at = @find_subject(clauses) else return @ask_for_subject(clauses, words)
+  (subject, said) = (clauses[at], clauses[at + 1..])
+  if @is_of_an_edition(subject, said) { return }
 
-  first = @start_of_series(clauses)
-  series = clauses[first..]
-  var covers = @cover_series(series)
-  if @tells_of_something_smaller(last) { covers[covers.size - 1] = :no }
-  is_sure = @has_only_plain_links(last.tail, last.end)
+  first = @start_of_series(clauses[..=at])
+  series = clauses[first..=at]
+  var covers = @cover_series(series, said)
+  covers[covers.size - 1] = @cover_subject(subject, said, covers[covers.size - 1])
+  is_sure = @is_surely_said(subject, said)
   @note_facsimiles(series, covers.map(cover => cover.if_sure(is_sure)), words)
 
   // B2 is only where the corner is in "B2 with a corner in facsimile".
   if series[0].link != "with" or @about(series[0]) is :leaves {
-    @doubt_earlier_leaves(clauses[..first + 1], words)
+    @doubt_earlier_leaves(clauses[..=first], words)
   }
+}
+
+// Returns the clause that the words are said of, as the first is in "G4, a blank, is in facsimile".
+// They reach into an earlier sentence only if theirs has no subject, as "It is in facsimile"
+// hasn't.
+fn Reader.find_subject(self, clauses: [Clause]) -> Size? {
+  var is_bare = true
+  for at, clause in reverse clauses {
+    if clause.head is not none and not @is_aside(clauses, at) { return at }
+    is_bare = is_bare and @names_nothing(clause)
+    if clause.follows_stop() and (not is_bare or clause.is_empty() and at + 1 < clauses.size) {
+      break
+    }
+  }
+
+  none
+}
+
+// It is in "G4, a blank, is" and "G4 with a stain is", but not in "G4 with loss of text, supplied".
+fn Reader.is_aside(self, clauses: [Clause], at: Size) -> Bool {
+  clause = clauses[at]
+  if at == 0
+      or clause.listed is not none
+      or clauses[at - 1].head is none
+      or @tells_of_loss(clause) {
+    return false
+  }
+
+  next = clauses.get(at + 1) else return clause.link == "with" and @has_verb(clause)
+  earlier = clauses[at - 1]
+  is_between_commas = clause.is_after_bare_comma() and next.has_comma
+  clause.link == "with"
+    or is_between_commas and earlier.listed is not none and earlier.tail == earlier.end
+}
+
+const pronouns = [
+  "it", "this", "they", "these", "the", "former", "latter", "first", "last", "of", "them",
+]
+
+fn Reader.names_nothing(self, clause: Clause) -> Bool {
+  every at in clause.start..clause.end {
+    word = @tokens.word(at)
+    is_count = @tokens.is_number(at) or number_words.has(word)
+    is_plain_link(word) or pronouns.has(word) or is_count or hedging_words.has(word)
+  }
+}
+
+// Flags "Supplied in facsimile", but not "Reprinted in facsimile".
+fn Reader.ask_for_subject(edit self, clauses: [Clause], words: InFacsimile) {
+  last = clauses[clauses.size - 1]
+  is_of_leaves = @has_any(last.start, last.end, ["supplied", "replaced"]) or @names_nothing(last)
+  if is_of_leaves and not @tells_of_publishing(last) {
+    span = @tokens.span(last.start, words.end)
+    @facsimiles.notes.push(Note { topic: :leaf, places: [], is_missing: false, count: none, span })
+  }
+}
+
+fn Reader.tells_of_publishing(self, clause: Clause) -> Bool {
+  words = ["printed", "reprinted", "reproduced", "issued", "reissued", "published", "republished"]
+  @has_any(clause.tail, clause.end, words)
+}
+
+// It is in "tear to B2, reprinted in facsimile", but perhaps not in "lacks B2, reprinted".
+fn Reader.is_of_an_edition(self, subject: Clause, said: [Clause]) -> Bool {
+  last = said.last() else return false
+  has_own_note = subject.listed is none or subject.tail < subject.end or @is_led(subject)
+  is_apart = last.is_after_bare_comma() and has_own_note and not @tells_of_loss(subject)
+  @tells_of_publishing(last) and (is_apart or said.any(clause => clause.follows_stop()))
+}
+
+// Whether only words that are understood come between the subject and "in facsimile". `said` is the
+// clauses after the subject's own.
+fn Reader.is_surely_said(self, subject: Clause, said: [Clause]) -> Bool {
+  last = said.last() else return @has_only_plain_links(subject.tail, subject.end)
+
+  // Only the tear may be in "B2 torn and restored".
+  is_mended = @has_any(last.start, last.end, ["restored"]) or @tells_of_publishing(last)
+  is_plural = @has_any(last.start, last.end, ["both", "all", "are"])
+  are_understood = said.all(clause => {
+    is_name = @about(clause) is :leaves and clause.is_after_bare_comma() and not is_plural
+    (clause.head is none or is_name)
+      and clause.link is not "or" | "with" | "but"
+      and not clause.follows_stop()
+      and @tells_only_of_state(clause)
+  })
+
+  are_understood
+    and not is_mended
+    and @tells_only_of_state(subject)
+    and @has_only_plain_links(last.tail, last.end)
+}
+
+fn Reader.tells_only_of_state(self, clause: Clause) -> Bool {
+  every at in clause.tail..clause.end {
+    word = @tokens.word(at)
+    is_plain_link(word)
+      or word is "out" | "away"
+      or wording.is_state(@tokens, at)
+      or wording.end_of_loss(@tokens, at) is not none
+  }
+}
+
+// What's said after the subject may turn from the leaf to a part of it, or the other way.
+fn Reader.cover_subject(self, subject: Clause, said: [Clause], cover: Cover) -> Cover {
+  last = said.last() else subject
+  is_relative = @has_any(last.tail, last.end, ["which"])
+  is_of_lost_part = @tells_of_loss(subject) and (is_relative or not @has_verb(last))
+  if @tells_of_something_smaller(subject) and (said.is_empty() or is_of_lost_part) { return :no }
+
+  // All of B2 may be one in "stain on B2, in facsimile" and "woodcut on B2, which is".
+  may_turn = match @about(subject) {
+    :part | :blemish => is_relative or not said.is_empty() and subject.tail == subject.end
+    :picture => is_relative and @topic_of_clause(subject) == :picture(:illustration)
+    else => false
+  }
+
+  has_leaf = subject.listed is not none or @topic_of_clause(subject) == :leaf
+  if may_turn and has_leaf and not is_of_lost_part { :unsure } else { cover }
 }
 
 fn Reader.has_only_plain_links(self, start: Int, end: Int) -> Bool {
@@ -124,9 +244,7 @@ fn Reader.doubt_earlier_leaves(edit self, clauses: [Clause], words: InFacsimile)
 }
 
 fn Reader.tells_of_state(self, clause: Clause) -> Bool {
-  any at in clause.tail..clause.end {
-    wording.is_state(@tokens, at) or wording.end_of_loss(@tokens, at) is not none
-  }
+  @tells_of_loss(clause) or any at in clause.tail..clause.end { wording.is_state(@tokens, at) }
 }
 
 fn Reader.doubt_facsimile(edit self, clause: Clause, words: InFacsimile) {
@@ -195,13 +313,15 @@ fn Cover.if_sure(self, is_sure: Bool) -> Cover {
   if self is :sure and not is_sure { :unsure } else { self }
 }
 
-// Returns that for each clause of a list.
-fn Reader.cover_series(self, series: [Clause]) -> List<Cover> {
+// Returns that for each clause of a list. `said` is any clauses between it and the words.
+fn Reader.cover_series(self, series: [Clause], said: [Clause]) -> List<Cover> {
   last = series[series.size - 1]
   is_choice = series[1..].any(clause => clause.link == "or")
 
-  // A1 may have a note of its own in "with the blank A1, G4" and "A1, G4 is".
-  may_stand_alone = @has_any(last.tail, last.end, ["is", "was", "has"])
+  // A1 may have a note of its own in "with the blank A1, G4", "A1, G4 is" and "A1, G4 (in".
+  (start, end) = (last.tail, said.last()?.end else last.end)
+  may_stand_alone = @has_any(start, end, ["is", "was", "has"])
+    or said.any(clause => clause.link == "(") and not @has_any(start, end, ["both", "all", "each"])
     or last.is_after_bare_comma() and @is_led(series[0])
     or last.has_comma and @begins_note(series[0])
 
@@ -221,7 +341,7 @@ fn Reader.cover_series(self, series: [Clause]) -> List<Cover> {
 
     cover: Cover = match about {
       _ if is_denied => :no
-      :leaves => @cover_after(leader, clause, is_last)
+      :leaves => @cover_after(leader, clause, is_last and said.is_empty())
       :unclear => :unsure
       else => :no
     }

@@ -151,6 +151,15 @@ test "denials, parts of leaves, plates and other uses of the word are ordinary n
     "B2 is no longer in facsimile.",
     "B2 has a woodcut in facsimile.",
     "Title signed in facsimile.",
+    "B2 is original, not in facsimile.",
+    "Plate facing B2 (in facsimile).",
+    "Lacks the frontispiece; supplied in facsimile.",
+    "Corner of B2 torn away and supplied in facsimile.",
+    "B2 lacking a corner, supplied in facsimile.",
+    "B2 torn with loss of a few letters, supplied in pen facsimile.",
+    "Tear to B2. Reprinted in facsimile in 1970.",
+    "B2 torn, reprinted in facsimile in 1970.",
+    "Lacks B2. The work is known only in facsimile.",
   )
 
   // The same note with another word of that length is printed in just the same way.
@@ -255,4 +264,52 @@ test "a part of a leaf is told as it is for a loss" {
   described = describe("{part} {name} in facsimile.")
   expect described.is_facsimile == lost.is_missing
   expect described.flags.is_empty() == lost.flags.is_empty()
+}
+
+test "the words may stand apart from their leaf" {
+  note = each(
+    "G4 (in facsimile).",
+    "G4, in facsimile.",
+    "G4: in facsimile.",
+    "G4 - supplied in facsimile.",
+    "G4 [in facsimile].",
+    "G4, a blank, is in facsimile.",
+    "G4, which is in facsimile.",
+    "G4 is loose and in facsimile.",
+    "B2 torn, G4 (supplied in pen facsimile), C3 loose.",
+    "Collation: A-F8 G4 (G4 in facsimile).",
+  )
+  expect outcome(note) == "G4"
+  expect outcome("A1 and G4{each(", both in facsimile", " (both in facsimile)")}.") == "A1 G4"
+}
+
+test "it's asked about if they may then be said of something else" {
+  (note, expected) = each(
+    ("G4 is blank; it is in facsimile.", "?G4"),
+    ("G4 is loose. Supplied in facsimile.", "?G4"),
+    ("Stain on G4, which is in facsimile.", "?G4"),
+    ("Tear to G4 (in facsimile).", "?G4"),
+    ("G4 with the printer's mark is in facsimile.", "?G4"),
+    ("G4 torn and restored in facsimile.", "?G4"),
+    ("G4 has a stain and is in facsimile.", "?G4"),
+    ("G4, with a woodcut, in facsimile.", "?G4"),
+    ("G4 torn, the register in facsimile.", "?G4"),
+    ("A1 and G4 (in facsimile).", "G4 ?A1"),
+    ("A1 and G4, the latter in facsimile.", "?A1 ?G4"),
+    ("Supplied in facsimile.", "?Supplied in facsimile"),
+    ("Collation: A-F8 G4. 52 leaves (2 in facsimile).", "?2 in facsimile"),
+  )
+  expect outcome(note) == expected
+}
+
+test "a leaf that's lost and supplied in facsimile is flagged in any wording" {
+  note = each(
+    "Lacks G4, supplied in facsimile.",
+    "Lacks G4 (supplied in facsimile).",
+    "G4 missing and replaced in facsimile.",
+    "Lacks G4; supplied in facsimile.",
+    "Lacks G4, but it is supplied in facsimile.",
+    "Wanting G4, reproduced in facsimile.",
+  )
+  expect outcome(note) == "?G4" and shown(note, "MISSING") == "G4"
 }
