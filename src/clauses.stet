@@ -172,3 +172,9 @@ fn Reader.tells_of_loss(self, clause: Clause) -> Bool {
 fn Reader.has_verb(self, clause: Clause) -> Bool {
   @has_any(clause.tail, clause.end, neither.verbs)
 }
+
+fn Reader.tells_of_state(self, clause: Clause) -> Bool {
+  any at in clause.start..clause.end {
+    wording.is_state(@tokens, at) or wording.is_condition(@tokens, at)
+  }
+}

@@ -10,12 +10,25 @@ pub data Facsimiles { notes: List<Note> = [], doubts: List<Doubt> = [] }
 type InFacsimile { start: Int, end: Int }
 
 fn Reader.read_facsimiles(edit self) {
-  var floor = 0
+  var all = List<InFacsimile>()
   for at in 0..@tokens.count() {
     start = wording.start_of_in_facsimile(@tokens, at) else continue
-    if floor == 0 { @listed = list_places(@subjects) }
-    @read_facsimile(@split_clauses(floor, start), InFacsimile { start, end: at + 1 })
-    floor = at + 1
+    all.push(InFacsimile { start, end: at + 1 })
+  }
+
+  if all.is_empty() { return }
+  @listed = list_places(@subjects)
+  for at, words in all {
+    ceiling = all.get(at + 1)?.start else @tokens.count()
+    var end = words.end
+    while end < ceiling and not (@tokens.word(end) == "." and @tokens.ends_sentence(end)) {
+      end += 1
+    }
+
+    earlier = @split_clauses(all.get(at - 1)?.end else 0, words.start)
+    later = @split_clauses(words.end, end)
+    @read_facsimile(earlier, words, later)
+    @doubt_later_leaves(later, words, end < ceiling or end == @tokens.count())
   }
 }
 
@@ -56,10 +69,18 @@ fn is_plain_link(word: Str) -> Bool {
   is_known or word.ends_with("ly") and not hedging_words.has(word)
 }
 
-// `clauses` is what comes before the words.
-fn Reader.read_facsimile(edit self, clauses: [Clause], words: InFacsimile) {
-  if @denies_facsimile(clauses[clauses.size - 1]) { return }
-  at = @find_subject(clauses) else return @ask_for_subject(clauses, words)
+// `clauses` is what comes before the words, and `later` is the rest of their sentence.
+fn Reader.read_facsimile(edit self, clauses: [Clause], words: InFacsimile, later: [Clause]) {
+  last = clauses[clauses.size - 1]
+  if @denies_facsimile(last) { return }
+
+  list = @list_after(words)
+  is_heading = last.head is none and @tokens.word(words.end) is ":" | "is" | "are"
+  if is_heading and not list.is_empty() and @has_only_plain_links(last.start, last.end) {
+    return @note_facsimiles(list, @cover_series(list, []), words)
+  }
+
+  at = @find_subject(clauses) else return @ask_for_subject(last, words)
   (subject, said) = (clauses[at], clauses[at + 1..])
   if @is_of_an_edition(subject, said) { return }
 
@@ -67,8 +88,16 @@ fn Reader.read_facsimile(edit self, clauses: [Clause], words: InFacsimile) {
   series = clauses[first..=at]
   var covers = @cover_series(series, said)
   covers[covers.size - 1] = @cover_subject(subject, said, covers[covers.size - 1])
-  is_sure = @is_surely_said(subject, said)
-  @note_facsimiles(series, covers.map(cover => cover.if_sure(is_sure)), words)
+  is_sure = @is_surely_said(subject, said) and not is_heading and not @is_qualified(series, later)
+  for edit cover in covers { cover = cover.if_sure(is_sure) }
+
+  is_named_later = subject.listed is none and list.first()?.listed is not none
+  if is_named_later and said.is_empty() and covers.last() == :sure {
+    covers[covers.size - 1] = :no
+    @note_leaves_named_later(subject, list, words)
+  }
+
+  @note_facsimiles(series, covers, words)
 
   // B2 is only where the corner is in "B2 with a corner in facsimile".
   if series[0].link != "with" or @about(series[0]) is :leaves {
@@ -122,8 +151,7 @@ fn Reader.names_nothing(self, clause: Clause) -> Bool {
 }
 
 // Flags "Supplied in facsimile", but not "Reprinted in facsimile".
-fn Reader.ask_for_subject(edit self, clauses: [Clause], words: InFacsimile) {
-  last = clauses[clauses.size - 1]
+fn Reader.ask_for_subject(edit self, last: Clause, words: InFacsimile) {
   is_of_leaves = @has_any(last.start, last.end, ["supplied", "replaced"]) or @names_nothing(last)
   if is_of_leaves and not @tells_of_publishing(last) {
     span = @tokens.span(last.start, words.end)
@@ -223,28 +251,131 @@ fn Reader.tells_of_something_smaller(self, clause: Clause) -> Bool {
     or @tokens.word(clause.end - 1) is "signed" | "inscribed"
 }
 
+// Returns the names in "in facsimile: A1 and G4" or "in facsimile (A1)", unless more is said of
+// them.
+fn Reader.list_after(self, words: InFacsimile) -> List<Clause> {
+  if @tokens.word(words.end) is not ":" | "(" | "is" | "are" { return [] }
+  var end = words.end + 1
+  while not @tokens.ends_sentence(end)
+      and end != @partner(words.end)
+      and @tokens.word(end) != "facsimile" {
+    end += 1
+  }
+
+  list = @split_clauses(words.end + 1, end)
+  are_names = list.all(clause => {
+    clause.head is not none
+      and clause.tail == clause.end
+      and clause.is_listed()
+      and not @begins_note(clause)
+  })
+
+  if are_names and @tokens.word(end) != "facsimile" and not @is_led(list[0]) { list } else { [] }
+}
+
+// Reads "2 leaves in facsimile (A1, G4)" as one note.
+fn Reader.note_leaves_named_later(edit self, noun: Clause, list: [Clause], words: InFacsimile) {
+  first = @facsimiles.notes.size
+  @note_facsimiles(list, @cover_series(list, []), words)
+  places = @facsimiles.notes[first..].flat_map(note => note.places)
+  if @count_of_leaves(noun) is some(count) and places.size == list.size {
+    span = @tokens.span(noun.start, list[list.size - 1].end)
+    @facsimiles.notes.push(Note { topic: :leaf, places, is_missing: false, count, span })
+  }
+}
+
+const exception_words = ["except", "excepting", "save", "apart", "besides"]
+
+// Whether what follows takes back some of what's said, as "at the corner", "in most copies" and
+// "except G4" do.
+fn Reader.is_qualified(self, series: [Clause], later: [Clause]) -> Bool {
+  next = later[0]
+  is_own = not next.has_comma and next.link.is_empty()
+  is_own_note = any at in next.start..next.end { wording.is_state(@tokens, at) }
+  is_partly = not is_own_note and any at in next.start..next.end {
+    wording.is_part(@tokens, at) and @tokens.word(at) != "paper"
+  }
+
+  is_of_others = @tokens.word(next.start) == "in"
+    and @has_any(next.start, next.end, ["copy", "copies"])
+    and not @has_any(next.start, next.end, ["this", "our", "all"])
+  is_open = next.link is "?" | "or"
+    or @tokens.word(next.start) == "(" and @tokens.word(next.start + 1) == "?"
+
+  has_range = series.any(clause => {
+    clause.listed is some(listed)
+      and (listed.place.ends() is not none or listed.place.target is :groups(..))
+  })
+
+  has_exception = later.first_items(2).any(clause => {
+    @has_any(clause.start, clause.end, exception_words)
+      or clause.link == "but" and clause.listed is not none and not @tells_of_state(clause)
+  })
+
+  is_own and (is_partly or is_of_others) or is_open or has_range and has_exception
+}
+
 // Asks about leaves of which nothing else is said, as in "A1; G4" and "A1, the register and G4".
 // The last clause has been read.
 fn Reader.doubt_earlier_leaves(edit self, clauses: [Clause], words: InFacsimile) {
   var end = clauses.size - 1, has_paused = false
   while end > 0 and clauses[end].link is not "(" | ":" | "." | "!" | "?" {
-    has_paused = has_paused or clauses[end].link is ";" | "\n"
+    has_paused = has_paused or clauses[end].follows_stop()
     first = @start_of_series(clauses[..end])
-    last = clauses[end - 1]
-    has_own_note = if last.head is none { @tells_of_state(last) } else { last.tail < last.end }
-    if not has_own_note and not @is_led(clauses[first]) {
-      for clause in clauses[first..end] {
-        if @about(clause) is not :leaves { break }
-        if clause.listed is not none or not has_paused { @doubt_facsimile(clause, words) }
-      }
+    @doubt_bare_leaves(clauses[first..end], words, not has_paused)
+    end = first
+  }
+}
+
+// The same goes for those that follow, and for any that are likened to a facsimile. If the sentence
+// isn't whole, its last list belongs to the next "in facsimile".
+fn Reader.doubt_later_leaves(edit self, later: [Clause], words: InFacsimile, is_whole: Bool) {
+  var end = if is_whole { later.size } else { @start_of_series(later) }
+  while end > 0 {
+    first = @start_of_series(later[..end])
+    list = later[first..end]
+    if list[0].link != "nor" { @doubt_bare_leaves(list, words, list[0].link == "and") }
+
+    is_together = first > 0 and @tokens.word(later[first - 1].end - 1) is "together" | "along"
+    var is_likened = is_together
+    for clause in list {
+      is_likened = (is_likened or @is_likened(clause)) and not @says_more_of(list[list.size - 1])
+      if is_likened and @topic_of_clause(clause) == :leaf { @doubt_facsimile(clause, words) }
     }
 
     end = first
   }
 }
 
-fn Reader.tells_of_state(self, clause: Clause) -> Bool {
-  @tells_of_loss(clause) or any at in clause.tail..clause.end { wording.is_state(@tokens, at) }
+// Those that have only a name, as the title has, are asked about only if `has_names`.
+fn Reader.doubt_bare_leaves(edit self, list: [Clause], words: InFacsimile, has_names: Bool) {
+  last = list[list.size - 1]
+  if @tells_of_state(last) and not @is_led(last) or last.head is not none and last.tail < last.end {
+    return
+  }
+
+  for clause in list {
+    if @about(clause) is not :leaves or @is_led(clause) { break }
+    if clause.listed is not none or has_names { @doubt_facsimile(clause, words) }
+  }
+}
+
+const likening_words = ["also", "too", "likewise", "conjugate", "as", "so", "unlike", "like"]
+
+// It is in "as is G4", "G4 too", "but G4 is" and "except G4".
+fn Reader.is_likened(self, clause: Clause) -> Bool {
+  (@has_any(clause.start, clause.end, likening_words)
+      or @has_any(clause.start, clause.end, exception_words)
+      or clause.head is not none and neither.verbs.has(@tokens.word(clause.end - 1)))
+    and @about(clause) is :leaves | :unclear
+    and not @tells_of_state(clause)
+}
+
+fn Reader.says_more_of(self, clause: Clause) -> Bool {
+  clause.head is not none and any at in clause.tail..clause.end {
+    word = @tokens.word(at)
+    not neither.verbs.has(word) and not likening_words.has(word) and word is not "well" | ")"
+  }
 }
 
 fn Reader.doubt_facsimile(edit self, clause: Clause, words: InFacsimile) {
@@ -318,7 +449,7 @@ fn Reader.cover_series(self, series: [Clause], said: [Clause]) -> List<Cover> {
   last = series[series.size - 1]
   is_choice = series[1..].any(clause => clause.link == "or")
 
-  // A1 may have a note of its own in "with the blank A1, G4", "A1, G4 is" and "A1, G4 (in".
+  // A1 may have a note of its own in "with the blank A1, G4", "A1, G4 is" and "A1 (torn), G4".
   (start, end) = (last.tail, said.last()?.end else last.end)
   may_stand_alone = @has_any(start, end, ["is", "was", "has"])
     or said.any(clause => clause.link == "(") and not @has_any(start, end, ["both", "all", "each"])
@@ -346,7 +477,8 @@ fn Reader.cover_series(self, series: [Clause], said: [Clause]) -> List<Cover> {
       else => :no
     }
 
-    covers.push(cover.if_sure(not is_choice and not is_hedged and (is_last or not may_stand_alone)))
+    is_apart = may_stand_alone or last.is_after_bare_comma() and @tells_of_state(clause)
+    covers.push(cover.if_sure(not is_choice and not is_hedged and (is_last or not is_apart)))
     if about is not :leaves and @topic_of_clause(clause) is not none { leader = clause }
   }
 
@@ -375,7 +507,8 @@ fn Reader.has_plural_part(self, clause: Clause) -> Bool {
 fn Reader.denies_leaves(self, clause: Clause) -> Bool {
   word = @tokens.word(clause.start)
   (word is "none" | "neither" or word == "no" and clause.listed is none)
-    and not @has_any(clause.start, clause.end, ["except", "save", "than", "apart", "besides"])
+    and not @has_any(clause.start, clause.end, exception_words)
+    and not @has_any(clause.start, clause.end, ["than"])
 }
 
 // Whether any words but its name lead up to what it's about.

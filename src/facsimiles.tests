@@ -313,3 +313,53 @@ test "a leaf that's lost and supplied in facsimile is flagged in any wording" {
   )
   expect outcome(note) == "?G4" and shown(note, "MISSING") == "G4"
 }
+
+test "the leaves may follow the words" {
+  note = each(
+    "In facsimile: A1 and G4.",
+    "Tear to B2; supplied in pen facsimile are title (A1) and G4.",
+    "Leaves in facsimile: A1, G4.",
+    "Two leaves in facsimile (A1, G4), B2 torn.",
+    "B2 torn, in facsimile: A1, G4.",
+    "A1 and the colophon in facsimile (G4).",
+  )
+  expect outcome(note) == "A1 G4"
+  expect messages("3 leaves in facsimile (A1, G4).")
+    == ["This counts 3 leaves in facsimile, but names 2."]
+  expect messages("Title in facsimile (G4 torn).") == [which_leaf]
+  expect outcome("In facsimile: the frontispiece.") == ""
+}
+
+test "a later leaf is asked about if it's bare, or is likened to a facsimile" {
+  later = each(
+    ", and C3",
+    "; C3",
+    ", as is C3",
+    " and C3 too",
+    ", also C3",
+    ", together with C3",
+    " with its conjugate C3",
+  )
+  expect outcome("B2 in facsimile{later}.") == "B2 ?C3"
+  expect outcome(each("B2 is not in facsimile, but C3 is.", "No leaves in facsimile except C3."))
+    == "?C3"
+  expect outcome("B2 in facsimile, as is the title.") == "B2 ?as is the title"
+  expect outcome("In facsimile:\nA1\nG4") == "?In facsimile ?A1 ?G4"
+}
+
+test "what follows the words may take some of them back" {
+  (note, expected) = each(
+    ("G4 in facsimile at the corner.", "?G4"),
+    ("G4 in facsimile (in part).", "?G4"),
+    ("G4 in facsimile in most copies.", "?G4"),
+    ("G4 in facsimile?", "?G4"),
+    ("Gathering G in facsimile except G4.", "?Gathering G ?G4"),
+    ("G1-4 in facsimile, but G3 is original.", "?G1-4"),
+    ("G4 in facsimile on old paper.", "G4"),
+    ("G4 in facsimile, as in most copies.", "G4"),
+    ("G4 in facsimile (corner torn).", "G4"),
+    ("G3-4 in facsimile, but B2 torn.", "G3 G4"),
+    ("B2 (torn), G4 in facsimile.", "G4 ?B2"),
+  )
+  expect outcome(note) == expected
+}
