@@ -6,14 +6,10 @@ part of notes
 // too.
 pub data Facsimiles { notes: List<Note> = [], doubts: List<Doubt> = [] }
 
-// The words themselves, which are the tokens from `start` up to `end`.
-type InFacsimile { start: Int, end: Int }
-
 fn Reader.read_facsimiles(edit self) {
   var all = List<InFacsimile>()
   for at in 0..@tokens.count() {
-    start = wording.start_of_in_facsimile(@tokens, at) else continue
-    all.push(InFacsimile { start, end: at + 1 })
+    if in_facsimile.ending_at(@tokens, at) is some(words) { all.push(words) }
   }
 
   if all.is_empty() { return }
@@ -74,7 +70,18 @@ fn Reader.read_facsimile(edit self, clauses: [Clause], words: InFacsimile, later
   last = clauses[clauses.size - 1]
   if @denies_facsimile(last) { return }
 
-  list = @list_after(words)
+  // Another use of the word is asked about only where it reads as if it were said of a leaf.
+  is_other = words.is_of_something_else(@tokens)
+  is_exact = words.is_exact(@tokens) and not is_other
+  is_plain = every at in last.tail..last.end {
+    is_plain_link(@tokens.word(at)) or hedging_words.has(@tokens.word(at))
+  }
+
+  is_of_leaf = last.head is not none and not @has_any(last.tail, last.end, ["blank"])
+    or @has_any(last.tail, last.end, ["supplied", "replaced"])
+  if not is_exact and not is_plain or is_other and not is_of_leaf { return }
+
+  list = if is_exact { @list_after(words) } else { List<Clause>() }
   is_heading = last.head is none and @tokens.word(words.end) is ":" | "is" | "are"
   if is_heading and not list.is_empty() and @has_only_plain_links(last.start, last.end) {
     return @note_facsimiles(list, @cover_series(list, []), words)
@@ -88,7 +95,10 @@ fn Reader.read_facsimile(edit self, clauses: [Clause], words: InFacsimile, later
   series = clauses[first..=at]
   var covers = @cover_series(series, said)
   covers[covers.size - 1] = @cover_subject(subject, said, covers[covers.size - 1])
-  is_sure = @is_surely_said(subject, said) and not is_heading and not @is_qualified(series, later)
+  is_sure = is_exact
+    and @is_surely_said(subject, said)
+    and not is_heading
+    and not @is_qualified(series, later)
   for edit cover in covers { cover = cover.if_sure(is_sure) }
 
   is_named_later = subject.listed is none and list.first()?.listed is not none

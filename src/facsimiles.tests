@@ -151,6 +151,10 @@ test "denials, parts of leaves, plates and other uses of the word are ordinary n
     "B2 is no longer in facsimile.",
     "B2 has a woodcut in facsimile.",
     "Title signed in facsimile.",
+    "B2 torn, in facsimile dust jacket.",
+    "Bound in facsimile wrappers.",
+    "G4 is blank in the facsimile.",
+    "B2 annotated in pencil and facsimile letter inserted.",
     "B2 is original, not in facsimile.",
     "Plate facing B2 (in facsimile).",
     "Lacks the frontispiece; supplied in facsimile.",
@@ -362,4 +366,26 @@ test "what follows the words may take some of them back" {
     ("B2 (torn), G4 in facsimile.", "G4 ?B2"),
   )
   expect outcome(note) == expected
+}
+
+test "a leaf is asked about if more than one word comes between" {
+  words = each(
+    "in very good facsimile",
+    "in pen and ink facsimile",
+    "in fine, modern facsimile",
+    "in partial facsimile",
+    "in the facsimile",
+  )
+  expect outcome("G4 {words}.") == "?G4"
+}
+
+test "the line may be wrapped within the words, or just before them" {
+  note = each(
+    "G4 supplied\nin facsimile",
+    "G4 in\nfacsimile",
+    "G4 in pen\nfacsimile",
+    "G4 in\npen facsimile",
+  )
+  expect outcome(note) == "G4" and rows(note) == ["G4 95 96 {note.replace("\n", " ")}"]
+  expect outcome("G4 tipped in\nFacsimile signature on B2") == ""
 }

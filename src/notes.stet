@@ -2,6 +2,7 @@
 part choices, clauses, counts, facsimiles, open_ends, presence, series
 
 import ./flag { Flag, Span }
+import ./in_facsimile { InFacsimile }
 import ./losses { Doubt, Subject }
 import ./neither
 import ./pagination { PageNumber, Pagination }

@@ -137,20 +137,6 @@ pub fn is_of_other_copies(tokens: Tokens, start: Int, end: Int) -> Bool {
   tokens.word(subject) == "copies" and tokens.word(subject - 1) != "all" or is_said_after
 }
 
-// Returns the position of "in", if "in facsimile" or "in pen facsimile" ends with this word. Words
-// that are joined by hyphens are one.
-pub fn start_of_in_facsimile(tokens: Tokens, last: Int) -> Int? {
-  if tokens.word(last) != "facsimile" { return none }
-  if tokens.word(last - 1) == "in" { return last - 1 }
-  var at = if tokens.word(last - 1) == "-" { last - 2 } else { last - 1 }
-  while tokens.word(at - 1) == "-" and tokens.touches(at) { at -= 2 }
-  is_adjective = tokens.is_word(at)
-    and not is_preposition(tokens.word(at))
-    and not joining_words.has(tokens.word(at))
-    and not places.begins_at(tokens, at)
-  if is_adjective and tokens.word(at - 1) == "in" { at - 1 } else { none }
-}
-
 // These are found on a leaf, so "tear to B2" and "tear B2" don't say that it's lost.
 const blemishes = [
   "tear", "stain", "staining", "dampstain", "dampstaining", "waterstain", "damp", "foxing",

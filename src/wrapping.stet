@@ -1,5 +1,6 @@
 // Tells a line break that only wraps a sentence from one that ends a note.
 import ./folios
+import ./in_facsimile
 import ./pagination
 import ./places
 import ./signature
@@ -38,7 +39,11 @@ pub fn runs_on(tokens: Tokens, at: Int) -> Bool {
   is_side = next is "recto" | "verso"
     and (pagination.looks_like_page(last) or last == "]")
     and tokens.word(at + 2) != "of"
-  is_unfinished or is_side or trailing_words.has(next) or is_within_count(tokens, at)
+  is_unfinished
+    or is_side
+    or trailing_words.has(next)
+    or is_within_count(tokens, at)
+    or in_facsimile.is_wrapped_at(tokens, at)
 }
 
 // It isn't after "96 pp.", or the letter P.
