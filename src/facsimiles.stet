@@ -101,6 +101,15 @@ fn Reader.read_facsimile(edit self, clauses: [Clause], words: InFacsimile, later
     and not @is_qualified(series, later)
   for edit cover in covers { cover = cover.if_sure(is_sure) }
 
+  // The title is only a name in "title, A1, in facsimile".
+  is_between_commas = subject.is_after_bare_comma() and said.first()?.has_comma == true
+  if series is [name, _]
+      and name.listed is none
+      and subject.listed is not none
+      and is_between_commas {
+    covers[0] = :no
+  }
+
   is_named_later = subject.listed is none and list.first()?.listed is not none
   if is_named_later and said.is_empty() and covers.last() == :sure {
     covers[covers.size - 1] = :no
@@ -365,7 +374,8 @@ fn Reader.doubt_bare_leaves(edit self, list: [Clause], words: InFacsimile, has_n
   }
 
   for clause in list {
-    if @about(clause) is not :leaves or @is_led(clause) { break }
+    is_not_only = @tokens.word(clause.start) == "not" and @tokens.word(clause.start + 1) == "only"
+    if @about(clause) is not :leaves or @is_led(clause) and not is_not_only { break }
     if clause.listed is not none or has_names { @doubt_facsimile(clause, words) }
   }
 }
@@ -463,8 +473,11 @@ fn Reader.cover_series(self, series: [Clause], said: [Clause]) -> List<Cover> {
   (start, end) = (last.tail, said.last()?.end else last.end)
   may_stand_alone = @has_any(start, end, ["is", "was", "has"])
     or said.any(clause => clause.link == "(") and not @has_any(start, end, ["both", "all", "each"])
-    or last.is_after_bare_comma() and @is_led(series[0])
+    or last.is_after_bare_comma() and (@is_led(series[0]) or @about(last) is not :leaves)
     or last.has_comma and @begins_note(series[0])
+
+  // B2 is only where the corner is in "B2, lower corner".
+  is_only_where = last.is_after_bare_comma() and @topic_of_clause(last) is none
 
   // The leader is the latest clause that's like "corner of B2". The names after it may share that.
   var leader: Clause? = none
@@ -480,7 +493,7 @@ fn Reader.cover_series(self, series: [Clause], said: [Clause]) -> List<Cover> {
       or is_denied and @tokens.word(series[0].start) == "none"
     is_hedged = about is :leaves and (is_hedged or @is_hedged(clause))
 
-    cover: Cover = match about {
+    var cover: Cover = match about {
       _ if is_denied => :no
       :leaves => @cover_after(leader, clause, is_last and said.is_empty())
       :unclear => :unsure
@@ -488,6 +501,7 @@ fn Reader.cover_series(self, series: [Clause], said: [Clause]) -> List<Cover> {
     }
 
     is_apart = may_stand_alone or last.is_after_bare_comma() and @tells_of_state(clause)
+    if not is_last and is_only_where { cover = :no }
     covers.push(cover.if_sure(not is_choice and not is_hedged and (is_last or not is_apart)))
     if about is not :leaves and @topic_of_clause(clause) is not none { leader = clause }
   }

@@ -151,6 +151,7 @@ test "denials, parts of leaves, plates and other uses of the word are ordinary n
     "B2 is no longer in facsimile.",
     "B2 has a woodcut in facsimile.",
     "Title signed in facsimile.",
+    "B2, lower corner in facsimile.",
     "B2 torn, in facsimile dust jacket.",
     "Bound in facsimile wrappers.",
     "G4 is blank in the facsimile.",
@@ -246,6 +247,8 @@ test "a leaf that the words may or may not cover is asked about" {
     ("Tear to A1, B2, C3", "C3 ?B2"),
     ("With the blank A1, G4", "G4 ?A1"),
     ("A1, G4 is", "G4 ?A1"),
+    ("B2, woodcut", "?B2"),
+    ("Not only B2 but also C3", "C3 ?B2"),
     ("A1; G4", "G4 ?A1"),
     ("A1 (G4)", "A1 ?G4"),
     ("A1, the register, and G4", "G4 ?A1"),
@@ -279,6 +282,7 @@ test "the words may stand apart from their leaf" {
     "G4 [in facsimile].",
     "G4, a blank, is in facsimile.",
     "G4, which is in facsimile.",
+    "The colophon, G4, in Harris's facsimile.",
     "G4 is loose and in facsimile.",
     "B2 torn, G4 (supplied in pen facsimile), C3 loose.",
     "Collation: A-F8 G4 (G4 in facsimile).",
@@ -375,6 +379,7 @@ test "a leaf is asked about if more than one word comes between" {
     "in fine, modern facsimile",
     "in partial facsimile",
     "in the facsimile",
+    "in facsimiles",
   )
   expect outcome("G4 {words}.") == "?G4"
 }

@@ -11,16 +11,16 @@ pub data InFacsimile { start: Int, end: Int, between: Int }
 const most_between = 4
 
 pub fn ending_at(tokens: Tokens, last: Int) -> InFacsimile? {
-  if tokens.word(last) != "facsimile" { return none }
+  if tokens.word(last) is not "facsimile" | "facsimiles" { return none }
   var at = if tokens.word(last - 1) == "-" { last - 2 } else { last - 1 }
   for between in 0..=most_between {
     if tokens.word(at) == "\n" and tokens.is_in_small_letters(at + 1) { at -= 1 }
     if tokens.word(at) == "in" { return InFacsimile { start: at, end: last + 1, between } }
-    while tokens.word(at - 1) == "-" and tokens.touches(at) { at -= 2 }
+    while tokens.word(at - 1) is "-" | "'" | "’" and tokens.touches(at) { at -= 2 }
 
     word = tokens.word(at)
     is_adjective = tokens.is_word(at)
-      and word != "facsimile"
+      and not word.starts_with("facsimile")
       and not wording.is_preposition(word)
       and not wording.joining_words.has(word)
       and not places.begins_at(tokens, at)
@@ -41,7 +41,9 @@ pub fn is_wrapped_at(tokens: Tokens, at: Int) -> Bool {
 }
 
 pub fn InFacsimile.is_exact(self, tokens: Tokens) -> Bool {
-  @between <= 1 and tokens.word(@start + 1) is not "part" | "partial" | "possible" | "probable"
+  @between <= 1
+    and tokens.word(@end - 1) == "facsimile"
+    and tokens.word(@start + 1) is not "part" | "partial" | "possible" | "probable"
 }
 
 const other_facsimiles = [
