@@ -6,12 +6,7 @@ part of notes
 // too.
 pub data Facsimiles { notes: List<Note> = [], doubts: List<Doubt> = [] }
 
-fn Reader.read_facsimiles(edit self) {
-  var all = List<InFacsimile>()
-  for at in 0..@tokens.count() {
-    if in_facsimile.ending_at(@tokens, at) is some(words) { all.push(words) }
-  }
-
+fn Reader.read_facsimiles(edit self, all: [InFacsimile]) {
   if all.is_empty() { return }
   @listed = list_places(@subjects)
   for at, words in all {

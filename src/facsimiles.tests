@@ -394,3 +394,29 @@ test "the line may be wrapped within the words, or just before them" {
   expect outcome(note) == "G4" and rows(note) == ["G4 95 96 {note.replace("\n", " ")}"]
   expect outcome("G4 tipped in\nFacsimile signature on B2") == ""
 }
+
+test "numbers that are in facsimile aren't taken for a statement" {
+  (statement, note, leaves) = each(
+    ("ff. [4], 48.", "ff. 3, 5 in facsimile.", "A7 B1"),
+    ("ff. [4], 48.", "Fols. 3, 5, 9 are supplied in facsimile.", "A7 B1 B5"),
+    ("ff. [4], 48.", "In facsimile: ff. 3, 5.", "A7 B1"),
+    ("ff. [4], 48.", "ff. 3-4 (in facsimile).", "A7 A8"),
+    ("pp. [8], 96.", "Pp. 95, 96 in facsimile.", "G4"),
+    ("pp. [8], 96.", "Pp. 93-6, in pen facsimile.", "G3 G4"),
+  )
+  text = "Collation: A-F8 G4. {each("{statement} {note}", "{note} {statement}")}"
+  expect outcome(text) == leaves
+  expect describe(text).page_labels == describe("Collation: A-F8 G4. {statement}").page_labels
+}
+
+test "a statement is still one beside a facsimile" {
+  (text, expected) = each(
+    ("pp. 104, G4 in facsimile", "G4"),
+    ("pp. 104, pp. 3-4 in facsimile", "A2"),
+    ("ff. 52, 2 in facsimile", "?2 in facsimile"),
+    ("pp. 104, reprinted in facsimile in 1970", ""),
+    ("pp. 102, [2 in facsimile]", "?in facsimile"),
+  )
+  note = "Collation: A-F8 G4. {text}."
+  expect outcome(note) == expected and describe(note).page_labels.size == 104
+}

@@ -10,7 +10,16 @@ pub data InFacsimile { start: Int, end: Int, between: Int }
 // One word may come between. Up to this many are found, so that they can be asked about.
 const most_between = 4
 
-pub fn ending_at(tokens: Tokens, last: Int) -> InFacsimile? {
+pub fn find(tokens: Tokens) -> List<InFacsimile> {
+  var all = List<InFacsimile>()
+  for at in 0..tokens.count() {
+    if ending_at(tokens, at) is some(words) { all.push(words) }
+  }
+
+  all
+}
+
+fn ending_at(tokens: Tokens, last: Int) -> InFacsimile? {
   if tokens.word(last) is not "facsimile" | "facsimiles" { return none }
   var at = if tokens.word(last - 1) == "-" { last - 2 } else { last - 1 }
   for between in 0..=most_between {
@@ -38,6 +47,21 @@ pub fn is_wrapped_at(tokens: Tokens, at: Int) -> Bool {
       and words.start <= at + 1
       and tokens.is_in_small_letters(at + 1)
   }
+}
+
+// Whether they begin here, perhaps after a verb such as "are supplied".
+pub fn begin_at(tokens: Tokens, start: Int) -> Bool {
+  var at = start
+  while tokens.word(at) is "is" | "are" | "both" | "all" | "supplied" | "replaced" { at += 1 }
+  any last in at + 1..=at + 2 * most_between { ending_at(tokens, last)?.start == at }
+}
+
+// Whether this colon ends a heading such as "In facsimile:" or "Supplied in facsimile:".
+pub fn is_heading(tokens: Tokens, colon: Int) -> Bool {
+  words = ending_at(tokens, colon - 1) else return false
+  is_alone =
+    not tokens.is_word(words.start - 1) or tokens.word(words.start - 1) is "supplied" | "leaves"
+  tokens.word(colon) == ":" and is_alone
 }
 
 pub fn InFacsimile.is_exact(self, tokens: Tokens) -> Bool {

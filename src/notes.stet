@@ -106,6 +106,7 @@ type Reader {
 pub fn find(
   tokens: Tokens,
   lists: [PlaceList],
+  facsimile_words: [InFacsimile],
 ) -> (List<Note>, Facsimiles, List<Subject>, List<Flag>) {
   named = lists.flat_map(list => list.places)
   place_ends = Set.of(named.map(place => place.end))
@@ -128,7 +129,7 @@ pub fn find(
   reader.ask_about_choices(lists)
   for at in 0..tokens.count() { reader.read_unplaced_noun(at) }
   reader.count_numbered_losses()
-  reader.read_facsimiles()
+  reader.read_facsimiles(facsimile_words)
   (reader.notes, reader.facsimiles, reader.subjects, reader.flags)
 }
 

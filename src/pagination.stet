@@ -6,6 +6,7 @@ import ./flag { Flag, Span }
 import ./folios
 import ./formula
 import ./tokens { Tokens, is_digits }
+import ./in_facsimile
 import ./places
 import ./roman
 import ./wording

@@ -6,6 +6,7 @@ import ./alphabet_line
 import ./alterations
 import ./flag { Flag, Span }
 import ./formula { Group, Term }
+import ./in_facsimile
 import ./losses { Doubt }
 import ./notes { Facsimiles, Note }
 import ./pagination { Statement }
@@ -68,10 +69,13 @@ pub fn Reading.of(text: Str) -> Reading {
   }
 
   absence.reword(edit words)
+
+  // These are found first, since a statement's "[2 in facsimile]" is blanked out with it.
+  facsimile_words = in_facsimile.find(words)
   var page_problems = List<Flag>()
   statements = pagination.extract(edit words, edit page_problems)
   (canceled, named, lists) = part_canceled(places.find(words), words, formula_span)
-  (all_notes, facsimiles, subjects, unclear) = notes.find(words, lists)
+  (all_notes, facsimiles, subjects, unclear) = notes.find(words, lists, facsimile_words)
   doubts = losses.find_doubts(words, subjects, formula_span)
   in_formula = (canceled + named).filter(place => place.is_within(formula_span))
   problems.append(page_problems + unclear + signs.check(words, terms, in_formula))

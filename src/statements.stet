@@ -94,7 +94,9 @@ fn find_unlabeled(tokens: Tokens, from: Int, stated: Set<Unit>) -> List<Item>? {
     at = labeled.map(item => item.start + 1) else (items.last()?.end else (at + 1))
     if not items.is_empty() {
       kept = with_other_unit(tokens, without_other_numbers(tokens, items))
-      if is_statement(tokens, kept, stated) { return kept }
+      if is_statement(tokens, kept, stated) and not names_facsimiles(tokens, kept, stated) {
+        return kept
+      }
     }
   }
 
@@ -107,6 +109,27 @@ fn is_statement(tokens: Tokens, items: [Item], stated: Set<Unit>) -> Bool {
   }
 
   states_pages(tokens, items) and (not stated.has(:page) or restates_pages(tokens, items))
+}
+
+// It does in "ff. 3, 5 in facsimile" and "in facsimile: ff. 3, 5", but not in "ff. 52, 2 in
+// facsimile".
+fn names_facsimiles(tokens: Tokens, items: [Item], stated: Set<Unit>) -> Bool {
+  first = items[0]
+  if in_facsimile.is_heading(tokens, find_lead(tokens, first)) { return true }
+  if not is_like_names(tokens, items) { return false }
+
+  named = places.read_list(tokens, first.start - 1)
+  last = named.last() else return false
+  is_apart = tokens.word(last.end) is "," | "("
+  in_facsimile.begin_at(tokens, if is_apart { last.end + 1 } else { last.end })
+    and (not is_apart or first.starts_late() or last.unit() is some(unit) and stated.has(unit))
+    and every at in 1..named.size { goes_on_upward(tokens, named[at - 1], named[at]) }
+}
+
+fn goes_on_upward(tokens: Tokens, earlier: places.Place, next: places.Place) -> Bool {
+  (:numbered(_, before, _), :numbered(after, _, _)) =
+    (earlier.target, next.target) else return false
+  looks_like_page(tokens.word(next.start)) and before.value < after.value
 }
 
 // Once the pages are stated, "publisher's catalog, 16 pp." is a note.
