@@ -304,7 +304,7 @@ fn grant(requests: [Request], room: Int) -> (Map<Size, Int>, List<Flag>) {
   (counts, flags)
 }
 
-fn about_new_leaves(note: Note, book: Book) -> Note {
+pub fn about_new_leaves(note: Note, book: Book) -> Note {
   claim is_same_note(result, note, book)
 
   if note.topic is not :insertion or note.places.is_empty() { return note }

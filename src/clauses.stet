@@ -136,6 +136,13 @@ fn Reader.about(self, clause: Clause) -> About {
     return @about_small_thing(thing)
   }
 
+  // Such a note is about the leaf that it inserts, unless it has several places.
+  if topic is :insertion and clause.listed is some(listed) {
+    inserted = @subjects[listed.subject]
+    is_whole = inserted.places.size == 1 and not @names_a_part(clause.start, inserted.start)
+    return if is_whole { :leaves } else { :unclear }
+  }
+
   name = @name_of(clause)
   is_beside = places.first()?.side is not none or wording.is_preposition(@tokens.word(name - 1))
   is_all_of = @tokens.word(name - 1) == "of" and @tokens.word(name - 2) is "all" | "whole"

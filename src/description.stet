@@ -168,6 +168,7 @@ fn compare(text: Str, said: Reading) -> Description {
   cancel_flags = check_places(said.canceled, as_folded, none)
   var book = alterations.cancel(as_folded, said.canceled), all_notes = said.all_notes
   in_formula = named.filter(place => place.is_within(said.formula_span))
+  facsimiles = said.facsimiles.notes.map(note => alterations.about_new_leaves(note, book))
   insert_flags = alterations.insert(edit book, in_formula, edit all_notes)
   (pages, restated) = pagination.settle(said.statements, book.page_count())
   prove every at, note in said.all_notes {
@@ -183,10 +184,9 @@ fn compare(text: Str, said: Reading) -> Description {
   mentions = condition.all_mentions(all_notes, book, pages)
   is_missing = condition.missing_leaves(mentions, book.leaves.size)
   missing_count = is_missing.count(is_gone => is_gone)
-  (is_facsimile, facsimile_flags) =
-    condition.mark_facsimiles(said.facsimiles.notes, book, pages, is_missing)
+  (is_facsimile, facsimile_flags) = condition.mark_facsimiles(facsimiles, book, pages, is_missing)
   lost = mentions.filter(mention => mention.is_missing).map(mention => mention.place)
-  copied = said.facsimiles.notes.flat_map(note => note.places.map(place => place.span))
+  copied = facsimiles.flat_map(note => note.places.map(place => place.span))
   unsure = said.facsimiles.doubts
   all_stated = if pages is some(stated) { restated + [stated] } else { restated }
   shortfalls = all_stated.filter_map(stated => notes.shortfall_of(stated))
@@ -198,7 +198,7 @@ fn compare(text: Str, said: Reading) -> Description {
     insert_flags,
     picture_flags,
     facsimile_flags,
-    condition.check_facsimile_counts(said.facsimiles.notes, book, pages, is_facsimile),
+    condition.check_facsimile_counts(facsimiles, book, pages, is_facsimile),
     pictured.check_leaves(book, is_missing),
     check_losses(all_notes, book, pages, missing_count),
     check_losses(shortfalls, book, pages, missing_count),

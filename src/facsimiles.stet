@@ -291,7 +291,8 @@ fn Reader.list_after(self, words: InFacsimile) -> List<Clause> {
 fn Reader.note_leaves_named_later(edit self, noun: Clause, list: [Clause], words: InFacsimile) {
   first = @facsimiles.notes.size
   @note_facsimiles(list, @cover_series(list, []), words)
-  places = @facsimiles.notes[first..].flat_map(note => note.places)
+  places =
+    @facsimiles.notes[first..].filter(note => note.topic is :leaf).flat_map(note => note.places)
   if @count_of_leaves(noun) is some(count) and places.size == list.size {
     span = @tokens.span(noun.start, list[list.size - 1].end)
     @facsimiles.notes.push(Note { topic: :leaf, places, is_missing: false, count, span })
@@ -406,6 +407,11 @@ fn Reader.note_facsimiles(edit self, series: [Clause], covers: [Cover], words: I
   for at, clause in series {
     if covers[at] is :unsure { @doubt_facsimile(clause, words) }
     if covers[at] is not :sure { continue }
+    if @topic_of_clause(clause) == :insertion {
+      @facsimiles.notes.append(@notes.filter(note => note.places.first()?.start == clause.head))
+      continue
+    }
+
     if clause.listed is none or clause.listed?.subject != latest {
       // The count isn't of them all in "G4 and one leaf".
       is_total = at == 0 and (series.size == 1 or series[1].is_after_bare_comma())
@@ -506,7 +512,7 @@ fn Reader.cover_series(self, series: [Clause], said: [Clause]) -> List<Cover> {
 
 // For leaves that have only a name, and may follow a clause such as "corner of B2" in a list.
 fn Reader.cover_after(self, leader: Clause?, clause: Clause, is_last: Bool) -> Cover {
-  is_leaf = @topic_of_clause(clause) == :leaf
+  is_leaf = @topic_of_clause(clause) is some(:leaf | :insertion)
   earlier = leader else return Cover.sure.if_sure(is_leaf)
   match @about(earlier) {
     :picture => if is_leaf { :sure } else { :no }

@@ -420,3 +420,107 @@ test "a statement is still one beside a facsimile" {
   note = "Collation: A-F8 G4. {text}."
   expect outcome(note) == expected and describe(note).page_labels.size == 104
 }
+
+test "an inserted leaf may be a facsimile, and the one before it then isn't" {
+  (note, expected) = each(
+    ("Leaf inserted after B3. B3+1 in facsimile.", "B3+1"),
+    ("Errata leaf inserted after G4, in facsimile.", "G4+1"),
+    ("A1 and the 2 leaves inserted after G4 in facsimile.", "A1 G4+1 G4+2"),
+    ("Corner of the leaf inserted after G4 in facsimile.", ""),
+    ("Leaves inserted after B3 and G4 in facsimile.", "?B3 ?G4"),
+    ("Lacks the leaf inserted after G4, supplied in facsimile.", "?G4"),
+  )
+  expect outcome("Collation: A-F8 G4. {note}") == expected
+}
+
+type Fate = facsimile | denied | corner | plate | torn | lacked
+type Planned { leaf: Int where 1 <= it <= 8, fate: Fate, way: u8, separator: u8 }
+type Plans = List<Planned> where it.size <= 8
+
+fn pick(choices: [Str], choice: u8) -> Str { choices[choice % choices.size] }
+
+// Group B is pp. 9 to 24.
+fn note_for(plan: Planned) -> Text {
+  (leaf, page) = ("B{plan.leaf}", 7 + 2 * plan.leaf)
+  name = [leaf, "the blank ({leaf})", "p. {page}", "pp. {page}-{page + 1}"][plan.way % 4]
+  match plan.fate {
+    :facsimile => "{name} {pick(["in", "supplied in", "is in pen"], plan.way)} facsimile"
+    :denied => "{name} is not in facsimile"
+    :corner => "corner of {name} in facsimile"
+    :plate => "plate facing {leaf} in facsimile"
+    :torn => "{name} torn"
+    :lacked => "{leaf} is missing"
+  }
+}
+
+test "any run of notes shows just the leaves that it calls facsimiles, and moves none" (
+  plans: Plans,
+) {
+  note =
+    plans.map(plan => note_for(plan) + pick([". ", "; ", ", ", ".\n"], plan.separator)).join("")
+  described = describe(note)
+  var expected = List<Text>()
+  for leaf in 1..=8 {
+    fates = plans.filter(plan => plan.leaf == leaf).map(plan => plan.fate)
+    if fates.has(:facsimile) and not fates.has(:lacked) { expected.push("B{leaf}") }
+  }
+
+  clashes = plans.count(plan => plan.fate is :facsimile and not expected.has("B{plan.leaf}"))
+  expect shown(note) == expected.join(" ")
+  expect messages(note).count(message => message.contains("facsimile")) == clashes
+  expect makeup(note).contains("In facsimile: {expected.size} lea") == not expected.is_empty()
+  expect described.book.leaves == describe("").book.leaves
+  expect described.page_labels == describe("").page_labels
+}
+
+const jumbled_words = [
+  "in facsimile",
+  "in pen facsimile",
+  "in",
+  "facsimile",
+  "B2",
+  "(A1)",
+  "G1-4",
+  "gathering C",
+  "pp. 3,",
+  "5",
+  "ff. 2",
+  "title",
+  "2 leaves",
+  "leaf inserted after",
+  "plate facing",
+  "between",
+  "corner of",
+  "tear to",
+  "lacks",
+  "not",
+  "is",
+  "supplied",
+  "and",
+  "or",
+  "but",
+  "with",
+  "except",
+  "too",
+  ",",
+  ":",
+  ";",
+  ".",
+  "(",
+  ")",
+  "[",
+  "]",
+  "-",
+  "/",
+  "\n",
+  "'",
+]
+
+test "any jumble of such words can be read, and no missing leaf is a facsimile" (
+  choices: List<u8>,
+) {
+  note = choices.map(choice => copy pick(jumbled_words, choice)).join(each(" ", ""))
+  described = describe(note)
+  expect described.flags.all(flag => flag.span.start <= flag.span.end <= described.text.size)
+  expect rows(note).size == described.is_facsimile.count(is_shown => is_shown)
+}
