@@ -304,7 +304,15 @@ fn grant(requests: [Request], room: Int) -> (Map<Size, Int>, List<Flag>) {
   (counts, flags)
 }
 
-pub fn about_new_leaves(note: Note, book: Book) -> Note {
+// Turns each note that inserts leaves in this book into one about those leaves, and keeps the rest.
+pub fn with_new_leaves(notes: [Note], book: Book) -> List<Note> {
+  claim result.size == notes.size
+  claim every at, note in notes { is_same_note(result[at], note, book) }
+
+  notes.map(note => about_new_leaves(note, book))
+}
+
+fn about_new_leaves(note: Note, book: Book) -> Note {
   claim is_same_note(result, note, book)
 
   if note.topic is not :insertion or note.places.is_empty() { return note }

@@ -91,6 +91,9 @@ pub fn plates_title(site: Site) -> Text {
 
 // Such as "52 leaves (104 pages) in 7 groups, 3 plates. Missing: 1 leaf. In facsimile: 2 leaves."
 pub fn summary(described: Description) -> Text {
+  spec shown = described.is_facsimile.count(is_facsimile => is_facsimile)
+  claim if shown > 0 { result.ends_with(" In facsimile: {count_leaves(shown)}.") }
+
   whole = described.book
   plates = described.pictures.plate_count()
   var text = "{count_leaves(whole.leaves.size)} ({whole.page_count()} pages)"
@@ -105,8 +108,7 @@ pub fn summary(described: Description) -> Text {
   if not losses.is_empty() { text.add(". Missing: {losses.join(", ")}") }
 
   facsimiles = described.is_facsimile.count(is_facsimile => is_facsimile)
-  if facsimiles > 0 { text.add(". In facsimile: {count_leaves(facsimiles)}") }
-  "{text}."
+  if facsimiles == 0 { "{text}." } else { "{text}. In facsimile: {count_leaves(facsimiles)}." }
 }
 
 fn count_plates(count: Int) -> Text { count.with_noun("plate", "plates") }
@@ -157,6 +159,20 @@ pub proof fn a_leaf_said_to_be_missing_has_no_box(text: Str, leaf: Size) {
         and said.all_notes.any(note => says_missing(note, described.book, described.pages, leaf)) {
       every at, row in rows {
         if row == :leaf(entries_in(rows)[leaf]) { table[at][0] == "MISSING" }
+      }
+    }
+  }
+}
+
+pub proof fn just_the_facsimiles_have_fac(text: Str, leaf: Size) {
+  claim if Description.read(text) returns described
+      and rows_of(described) returns rows
+      and table_of(described) returns table {
+    if leaf < described.book.leaves.size {
+      every at, row in rows {
+        if row == :leaf(entries_in(rows)[leaf]) {
+          (table[at][0] == "FAC [ ]") == described.is_facsimile[leaf]
+        }
       }
     }
   }

@@ -169,6 +169,26 @@ fn first_missing(place: Place, book: Book, pages: Pagination?, is_missing: [Bool
   extent.first_leaf() + try is_missing[extent.first_leaf()..=extent.last_leaf()].find(true)
 }
 
+// Whether one of these notes names the leaf at this position.
+pub spec fn is_named(leaf: Int, all_notes: [Note], book: Book, pages: Pagination?) -> Bool {
+  all_notes.any(note => note.places.any(place => takes_in(place, book, pages, leaf)))
+}
+
+// Whether each leaf that a note names is shown as a facsimile, or else its place is flagged.
+pub spec fn is_disclosed(
+  note: Note,
+  book: Book,
+  pages: Pagination?,
+  is_facsimile: [Bool],
+  flags: [Flag],
+) -> Bool {
+  every place in note.places {
+    is_flagged(place.span, flags) or every leaf in 0..book.leaves.size {
+      if takes_in(place, book, pages, leaf) { is_facsimile.get(leaf) == true }
+    }
+  }
+}
+
 // Returns, for each leaf, whether it's shown as a facsimile. One that's missing isn't, since it may
 // have no box to tick, so the note is flagged instead.
 pub fn mark_facsimiles(
@@ -177,6 +197,14 @@ pub fn mark_facsimiles(
   pages: Pagination?,
   is_missing: [Bool],
 ) -> (List<Bool>, List<Flag>) {
+  require is_missing.size == book.leaves.size
+  claim result.0.size == book.leaves.size
+  claim every leaf, is_shown in result.0 {
+    is_shown == (not is_missing[leaf] and is_named(leaf, facsimiles, book, pages))
+  }
+
+  claim every note in facsimiles { is_disclosed(note, book, pages, result.0, result.1) }
+
   named = facsimiles.flat_map(note => note.places)
   extents = named.filter_map(place => {
     locate(place, book, pages) catch _ { return none }
@@ -204,6 +232,12 @@ pub fn check_facsimile_counts(
   pages: Pagination?,
   is_facsimile: [Bool],
 ) -> List<Flag> {
+  claim every note in facsimiles {
+    if note.places.is_empty() {
+      note.count == is_facsimile.count(is_shown => is_shown) or is_flagged(note.span, result)
+    }
+  }
+
   total = is_facsimile.count(is_shown => is_shown)
   facsimiles.filter_map(note => {
     if note.places.is_empty() {

@@ -6,6 +6,7 @@ import ./condition { Mention }
 import ./flag { Flag, Span, is_flagged }
 import ./formula
 import ./locate { locate, names_absent_leaf, names_absent_number, takes_in }
+import ./losses { Doubt }
 import ./notes { Note }
 import ./pagination { Pagination, are_dealt_out, pages_in, stated_pages_in }
 import ./pictures { Pictures }
@@ -163,12 +164,26 @@ fn compare(text: Str, said: Reading) -> Description {
     condition.is_resolved(doubt, result.book, result.pages, result.is_missing, result.flags)
   }
 
+  // A leaf is shown as a facsimile exactly if a note calls it one and it isn't missing.
+  spec in_facsimile = alterations.with_new_leaves(said.facsimiles.notes, uninserted)
+  claim result.is_facsimile.size == result.book.leaves.size
+  claim every leaf, is_shown in result.is_facsimile {
+    is_shown
+      == (not result.is_missing[leaf]
+        and condition.is_named(leaf, in_facsimile, result.book, result.pages))
+  }
+
+  claim is_all_disclosed(
+    in_facsimile, said.facsimiles.doubts, result.book, result.pages, result.is_facsimile,
+    result.flags,
+  )
+
   named = said.named
   as_folded = Book.unfold(said.groups)
   cancel_flags = check_places(said.canceled, as_folded, none)
   var book = alterations.cancel(as_folded, said.canceled), all_notes = said.all_notes
   in_formula = named.filter(place => place.is_within(said.formula_span))
-  facsimiles = said.facsimiles.notes.map(note => alterations.about_new_leaves(note, book))
+  facsimiles = alterations.with_new_leaves(said.facsimiles.notes, book)
   insert_flags = alterations.insert(edit book, in_formula, edit all_notes)
   (pages, restated) = pagination.settle(said.statements, book.page_count())
   prove every at, note in said.all_notes {
@@ -184,12 +199,20 @@ fn compare(text: Str, said: Reading) -> Description {
   mentions = condition.all_mentions(all_notes, book, pages)
   is_missing = condition.missing_leaves(mentions, book.leaves.size)
   missing_count = is_missing.count(is_gone => is_gone)
-  (is_facsimile, facsimile_flags) = condition.mark_facsimiles(facsimiles, book, pages, is_missing)
+  (is_facsimile, facsimile_flags) =
+    check_facsimiles(facsimiles, said, text, book, pages, is_missing)
   lost = mentions.filter(mention => mention.is_missing).map(mention => mention.place)
-  copied = facsimiles.flat_map(note => note.places.map(place => place.span))
-  unsure = said.facsimiles.doubts
   all_stated = if pages is some(stated) { restated + [stated] } else { restated }
   shortfalls = all_stated.filter_map(stated => notes.shortfall_of(stated))
+  shortfall_flags = check_losses(shortfalls, book, pages, missing_count)
+  prove every stated in all_stated {
+    stated.lacking == 0
+      or stated.lacking == missing_count
+      or is_flagged(stated.span, shortfall_flags)
+  }
+
+  spec facsimile_problems = facsimile_flags
+  spec shortfall_problems = shortfall_flags
   (pictured, picture_flags) = pictures.find(said.all_notes, book, pages)
 
   flags = flag.collect([
@@ -198,24 +221,23 @@ fn compare(text: Str, said: Reading) -> Description {
     insert_flags,
     picture_flags,
     facsimile_flags,
-    condition.check_facsimile_counts(facsimiles, book, pages, is_facsimile),
     pictured.check_leaves(book, is_missing),
     check_losses(all_notes, book, pages, missing_count),
-    check_losses(shortfalls, book, pages, missing_count),
+    shortfall_flags,
     condition.check_repeated_pages(said.all_notes, pages),
     condition.check_presence(all_notes, book, pages, is_missing),
     condition.check_doubts(said.doubts, text, book, pages, is_missing, "missing"),
-    condition.check_doubts(unsure, text, book, pages, is_facsimile, "in facsimile"),
     check_completeness(said.words, (all_notes + shortfalls).any(note => note.is_missing)),
     said.lists.flat_map(list => check_explanation(list, book, pages)),
     condition.check_asides(said.lists, lost, said.doubts, book, pages, is_missing, "missing"),
-    condition.check_asides(said.lists, copied, unsure, book, pages, is_facsimile, "in facsimile"),
     check_places(named, book, pages),
     check_pages(book, pages, missing_count),
     if pages is some(stated) { check_left_over(stated) } else { [] },
     if pages is some(stated) { check_restated(restated, stated) } else { [] },
   ])
 
+  prove every found in facsimile_problems { flags.has(found) }
+  prove every found in shortfall_problems { flags.has(found) }
   Description {
     text,
     alphabet: said.alphabet,
@@ -348,6 +370,60 @@ fn check_losses(all_notes: [Note], book: Book, pages: Pagination?, total: Size) 
   all_notes.filter(note => note.is_about_missing_leaves()).filter_map(note => {
     condition.check_loss(note, condition.mentions_in(note, book, pages), total)
   })
+}
+
+// Whatever may be a facsimile and isn't shown as one is flagged, be it missing, not in the book,
+// unnamed or in doubt.
+spec fn is_all_disclosed(
+  facsimiles: [Note],
+  doubts: [Doubt],
+  book: Book,
+  pages: Pagination?,
+  is_facsimile: [Bool],
+  flags: [Flag],
+) -> Bool {
+  (every doubt in doubts {
+    condition.is_resolved(doubt, book, pages, is_facsimile, flags)
+  })
+    and every note in facsimiles {
+      condition.is_disclosed(note, book, pages, is_facsimile, flags)
+        and (every place in note.places { is_checked(place, book, pages, flags) })
+        and (not note.places.is_empty()
+          or note.count == is_facsimile.count(is_shown => is_shown)
+          or is_flagged(note.span, flags))
+    }
+}
+
+// Returns, for each leaf, whether it's shown as a facsimile.
+fn check_facsimiles(
+  facsimiles: [Note],
+  said: Reading,
+  text: Str,
+  book: Book,
+  pages: Pagination?,
+  is_missing: [Bool],
+) -> (List<Bool>, List<Flag>) {
+  require is_missing.size == book.leaves.size
+  claim result.0.size == book.leaves.size
+  claim every leaf, is_shown in result.0 {
+    is_shown == (not is_missing[leaf] and condition.is_named(leaf, facsimiles, book, pages))
+  }
+
+  claim is_all_disclosed(facsimiles, said.facsimiles.doubts, book, pages, result.0, result.1)
+
+  (is_facsimile, clashes) = condition.mark_facsimiles(facsimiles, book, pages, is_missing)
+  named = facsimiles.flat_map(note => note.places)
+  spans = named.map(place => place.span)
+  (doubts, state) = (said.facsimiles.doubts, "in facsimile")
+  flags = flag.collect([
+    clashes,
+    check_places(named, book, pages),
+    condition.check_facsimile_counts(facsimiles, book, pages, is_facsimile),
+    condition.check_doubts(doubts, text, book, pages, is_facsimile, state),
+    condition.check_asides(said.lists, spans, doubts, book, pages, is_facsimile, state),
+  ])
+
+  (is_facsimile, flags)
 }
 
 // In "B2 (pp. 3-4)", those pages have to be on that leaf. So too in "p. 3 (B2)" and "B2 (f. 6)".
