@@ -133,7 +133,9 @@ fn Reader.about(self, clause: Clause) -> About {
   places = if clause.listed is some(listed) { [listed.place] } else { List<Place>() }
   subject = Subject { topic, places, is_settled: false, start: head, end: clause.tail }
   if losses.small_thing_on(@tokens, subject, clause.start) is some(thing) {
-    return @about_small_thing(thing)
+    // It may only be part of the leaf's name, as in "title with stamp (A1)".
+    is_in_name = thing == head - 2 and @tokens.word(head - 1) == "("
+    return if is_in_name { :unclear } else { @about_small_thing(thing) }
   }
 
   // Such a note is about the leaf that it inserts, unless it has several places.

@@ -182,7 +182,7 @@ fn Reader.tells_of_publishing(self, clause: Clause) -> Bool {
 fn Reader.is_of_an_edition(self, subject: Clause, said: [Clause]) -> Bool {
   last = said.last() else return false
   has_own_note = subject.listed is none or subject.tail < subject.end or @is_led(subject)
-  is_apart = last.is_after_bare_comma() and has_own_note and not @tells_of_loss(subject)
+  is_apart = last.link is "" | "(" | "-" | "—" and has_own_note and not @tells_of_loss(subject)
   @tells_of_publishing(last) and (is_apart or said.any(clause => clause.follows_stop()))
 }
 

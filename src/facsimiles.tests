@@ -151,6 +151,7 @@ test "denials, parts of leaves, plates and other uses of the word are ordinary n
     "B2 is no longer in facsimile.",
     "B2 has a woodcut in facsimile.",
     "Title signed in facsimile.",
+    "Tear to B2 (reprinted in facsimile in 1970).",
     "B2, lower corner in facsimile.",
     "B2 torn, in facsimile dust jacket.",
     "Bound in facsimile wrappers.",
@@ -249,6 +250,7 @@ test "a leaf that the words may or may not cover is asked about" {
     ("A1, G4 is", "G4 ?A1"),
     ("B2, woodcut", "?B2"),
     ("Not only B2 but also C3", "C3 ?B2"),
+    ("Title with stamp (A1)", "?A1"),
     ("A1; G4", "G4 ?A1"),
     ("A1 (G4)", "A1 ?G4"),
     ("A1, the register, and G4", "G4 ?A1"),
@@ -282,6 +284,7 @@ test "the words may stand apart from their leaf" {
     "G4 [in facsimile].",
     "G4, a blank, is in facsimile.",
     "G4, which is in facsimile.",
+    "G4, in facsimile using old paper.",
     "The colophon, G4, in Harris's facsimile.",
     "G4 is loose and in facsimile.",
     "B2 torn, G4 (supplied in pen facsimile), C3 loose.",

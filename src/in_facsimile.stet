@@ -80,7 +80,7 @@ pub fn InFacsimile.is_of_something_else(self, tokens: Tokens) -> Bool {
   if tokens.word(@start + 1) is "the" | "this" | "that" | "any" { return true }
   for at in @end..@end + 3 {
     word = tokens.word(at)
-    if wording.is_part(tokens, at) or other_facsimiles.has(word) { return true }
+    if wording.is_part(tokens, at) and word != "paper" or other_facsimiles.has(word) { return true }
     is_adjective = tokens.is_word(at)
       and not wording.is_preposition(word)
       and not wording.joining_words.has(word)
