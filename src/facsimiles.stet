@@ -63,18 +63,8 @@ fn is_plain_link(word: Str) -> Bool {
 // `clauses` is what comes before the words, and `later` is the rest of their sentence.
 fn Reader.read_facsimile(edit self, clauses: [Clause], words: InFacsimile, later: [Clause]) {
   last = clauses[clauses.size - 1]
-  if @denies_facsimile(last) { return }
-
-  // Another use of the word is asked about only where it reads as if it were said of a leaf.
-  is_other = words.is_of_something_else(@tokens)
-  is_exact = words.is_exact(@tokens) and not is_other
-  is_plain = every at in last.tail..last.end {
-    is_plain_link(@tokens.word(at)) or hedging_words.has(@tokens.word(at))
-  }
-
-  is_of_leaf = last.head is not none and not @has_any(last.tail, last.end, ["blank"])
-    or @has_any(last.tail, last.end, ["supplied", "replaced"])
-  if not is_exact and not is_plain or is_other and not is_of_leaf { return }
+  is_exact = words.is_exact(@tokens) and not words.is_of_something_else(@tokens)
+  if @denies_facsimile(last) or not is_exact and not @may_be_of_a_leaf(last, words) { return }
 
   list = if is_exact { @list_after(words) } else { List<Clause>() }
   is_heading = last.head is none and @tokens.word(words.end) is ":" | "is" | "are"
@@ -117,6 +107,17 @@ fn Reader.read_facsimile(edit self, clauses: [Clause], words: InFacsimile, later
   if series[0].link != "with" or @about(series[0]) is :leaves {
     @doubt_earlier_leaves(clauses[..=first], words)
   }
+}
+
+// A looser wording is asked about only where it reads as if it were said of a leaf.
+fn Reader.may_be_of_a_leaf(self, last: Clause, words: InFacsimile) -> Bool {
+  is_plain = every at in last.tail..last.end {
+    is_plain_link(@tokens.word(at)) or hedging_words.has(@tokens.word(at))
+  }
+
+  is_of_leaf = last.head is not none and not @has_any(last.tail, last.end, ["blank"])
+    or @has_any(last.tail, last.end, ["supplied", "replaced"])
+  is_plain and (is_of_leaf or not words.is_of_something_else(@tokens))
 }
 
 // Returns the clause that the words are said of, as the first is in "G4, a blank, is in facsimile".
@@ -218,24 +219,6 @@ fn Reader.tells_only_of_state(self, clause: Clause) -> Bool {
   }
 }
 
-// What's said after the subject may turn from the leaf to a part of it, or the other way.
-fn Reader.cover_subject(self, subject: Clause, said: [Clause], cover: Cover) -> Cover {
-  last = said.last() else subject
-  is_relative = @has_any(last.tail, last.end, ["which"])
-  is_of_lost_part = @tells_of_loss(subject) and (is_relative or not @has_verb(last))
-  if @tells_of_something_smaller(subject) and (said.is_empty() or is_of_lost_part) { return :no }
-
-  // All of B2 may be one in "stain on B2, in facsimile" and "woodcut on B2, which is".
-  may_turn = match @about(subject) {
-    :part | :blemish => is_relative or not said.is_empty() and subject.tail == subject.end
-    :picture => is_relative and @topic_of_clause(subject) == :picture(:illustration)
-    else => false
-  }
-
-  has_leaf = subject.listed is not none or @topic_of_clause(subject) == :leaf
-  if may_turn and has_leaf and not is_of_lost_part { :unsure } else { cover }
-}
-
 fn Reader.has_only_plain_links(self, start: Int, end: Int) -> Bool {
   every at in start..end { is_plain_link(@tokens.word(at)) }
 }
@@ -252,17 +235,6 @@ fn Reader.denies_facsimile(self, last: Clause) -> Bool {
   }
 
   last.link == "nor"
-}
-
-// It does in "B2 has a corner" and "B2 signed", but not in "B2 on old paper".
-fn Reader.tells_of_something_smaller(self, clause: Clause) -> Bool {
-  has_thing = any at in clause.tail..clause.end {
-    wording.is_less_than_a_leaf(@tokens, at)
-      or topic_at(@tokens, at) is some(:picture(kind)) and kind is not :frontispiece
-  }
-
-  has_thing and not @has_any(clause.tail, clause.end, ["on", "bearing", "containing"])
-    or @tokens.word(clause.end - 1) is "signed" | "inscribed"
 }
 
 // Returns the names in "in facsimile: A1 and G4" or "in facsimile (A1)", unless more is said of
@@ -330,70 +302,6 @@ fn Reader.is_qualified(self, series: [Clause], later: [Clause]) -> Bool {
   is_own and (is_partly or is_of_others) or is_open or has_range and has_exception
 }
 
-// Asks about leaves of which nothing else is said, as in "A1; G4" and "A1, the register and G4".
-// The last clause has been read.
-fn Reader.doubt_earlier_leaves(edit self, clauses: [Clause], words: InFacsimile) {
-  var end = clauses.size - 1, has_paused = false
-  while end > 0 and clauses[end].link is not "(" | ":" | "." | "!" | "?" {
-    has_paused = has_paused or clauses[end].follows_stop()
-    first = @start_of_series(clauses[..end])
-    @doubt_bare_leaves(clauses[first..end], words, not has_paused)
-    end = first
-  }
-}
-
-// The same goes for those that follow, and for any that are likened to a facsimile. If the sentence
-// isn't whole, its last list belongs to the next "in facsimile".
-fn Reader.doubt_later_leaves(edit self, later: [Clause], words: InFacsimile, is_whole: Bool) {
-  var end = if is_whole { later.size } else { @start_of_series(later) }
-  while end > 0 {
-    first = @start_of_series(later[..end])
-    list = later[first..end]
-    if list[0].link != "nor" { @doubt_bare_leaves(list, words, list[0].link == "and") }
-
-    is_together = first > 0 and @tokens.word(later[first - 1].end - 1) is "together" | "along"
-    var is_likened = is_together
-    for clause in list {
-      is_likened = (is_likened or @is_likened(clause)) and not @says_more_of(list[list.size - 1])
-      if is_likened and @topic_of_clause(clause) == :leaf { @doubt_facsimile(clause, words) }
-    }
-
-    end = first
-  }
-}
-
-// Those that have only a name, as the title has, are asked about only if `has_names`.
-fn Reader.doubt_bare_leaves(edit self, list: [Clause], words: InFacsimile, has_names: Bool) {
-  last = list[list.size - 1]
-  if @tells_of_state(last) and not @is_led(last) or last.head is not none and last.tail < last.end {
-    return
-  }
-
-  for clause in list {
-    is_not_only = @tokens.word(clause.start) == "not" and @tokens.word(clause.start + 1) == "only"
-    if @about(clause) is not :leaves or @is_led(clause) and not is_not_only { break }
-    if clause.listed is not none or has_names { @doubt_facsimile(clause, words) }
-  }
-}
-
-const likening_words = ["also", "too", "likewise", "conjugate", "as", "so", "unlike", "like"]
-
-// It is in "as is G4", "G4 too", "but G4 is" and "except G4".
-fn Reader.is_likened(self, clause: Clause) -> Bool {
-  (@has_any(clause.start, clause.end, likening_words)
-      or @has_any(clause.start, clause.end, exception_words)
-      or clause.head is not none and neither.verbs.has(@tokens.word(clause.end - 1)))
-    and @about(clause) is :leaves | :unclear
-    and not @tells_of_state(clause)
-}
-
-fn Reader.says_more_of(self, clause: Clause) -> Bool {
-  clause.head is not none and any at in clause.tail..clause.end {
-    word = @tokens.word(at)
-    not neither.verbs.has(word) and not likening_words.has(word) and word is not "well" | ")"
-  }
-}
-
 fn Reader.doubt_facsimile(edit self, clause: Clause, words: InFacsimile) {
   place = clause.listed?.place
   span = place?.span else @tokens.span(clause.start, clause.tail)
@@ -429,125 +337,4 @@ fn Reader.note_facsimiles(edit self, series: [Clause], covers: [Cover], words: I
 fn Reader.count_of_leaves(edit self, clause: Clause) -> Count? {
   noun = try @last_noun(clause.start, (try clause.head) + 1)
   if @tokens.word(noun) is "leaf" | "leaves" | "blanks" { @count_before(noun) } else { none }
-}
-
-// Returns the first of the clauses that are listed with the last. One such as "tear to B2" or
-// "lacks A1" begins a note, and so a list.
-fn Reader.start_of_series(self, clauses: [Clause]) -> Size {
-  var at = clauses.size - 1
-  while at > 0 and clauses[at].is_listed() and not @begins_note(clauses[at]) {
-    earlier = clauses[at - 1]
-    if earlier.head is none or earlier.tail < earlier.end { break }
-    at -= 1
-  }
-
-  if not @begins_note(clauses[at]) { return at }
-  for later in at + 2..clauses.size {
-    if follows_whole_list(clauses, later) { return later }
-  }
-
-  at
-}
-
-// "And" comes before a list's last item, so C3 isn't torn in "tears to A1 and B2, C3".
-fn follows_whole_list(clauses: [Clause], at: Size) -> Bool {
-  at > 1 and clauses[at].has_comma and clauses[at - 1].link is "and" | "&"
-}
-
-fn Reader.begins_note(self, clause: Clause) -> Bool {
-  @about(clause) is :blemish or @has_any(clause.start, clause.tail, lack_words)
-}
-
-// Whether the words cover a clause's leaves.
-type Cover = sure | unsure | no
-
-fn Cover.if_sure(self, is_sure: Bool) -> Cover {
-  if self is :sure and not is_sure { :unsure } else { self }
-}
-
-// Returns that for each clause of a list. `said` is any clauses between it and the words.
-fn Reader.cover_series(self, series: [Clause], said: [Clause]) -> List<Cover> {
-  last = series[series.size - 1]
-  is_choice = series[1..].any(clause => clause.link == "or")
-
-  // A1 may have a note of its own in "with the blank A1, G4", "A1, G4 is" and "A1 (torn), G4".
-  (start, end) = (last.tail, said.last()?.end else last.end)
-  may_stand_alone = @has_any(start, end, ["is", "was", "has"])
-    or said.any(clause => clause.link == "(") and not @has_any(start, end, ["both", "all", "each"])
-    or last.is_after_bare_comma() and (@is_led(series[0]) or @about(last) is not :leaves)
-    or last.has_comma and @begins_note(series[0])
-
-  // B2 is only where the corner is in "B2, lower corner".
-  is_only_where = last.is_after_bare_comma() and @topic_of_clause(last) is none
-
-  // The leader is the latest clause that's like "corner of B2". The names after it may share that.
-  var leader: Clause? = none
-  var covers = List<Cover>(), is_hedged = false, is_denied = false
-  for at, clause in series {
-    (about, is_last) = (@about(clause), at == series.size - 1)
-    if follows_whole_list(series, at) and @about(series[at - 1]) is :leaves {
-      (leader, is_denied) = (none, false)
-    }
-
-    is_denied = @denies_leaves(clause)
-      or is_denied and clause.link == "or"
-      or is_denied and @tokens.word(series[0].start) == "none"
-    is_hedged = about is :leaves and (is_hedged or @is_hedged(clause))
-
-    var cover: Cover = match about {
-      _ if is_denied => :no
-      :leaves => @cover_after(leader, clause, is_last and said.is_empty())
-      :unclear => :unsure
-      else => :no
-    }
-
-    is_apart = may_stand_alone or last.is_after_bare_comma() and @tells_of_state(clause)
-    if not is_last and is_only_where { cover = :no }
-    covers.push(cover.if_sure(not is_choice and not is_hedged and (is_last or not is_apart)))
-    if about is not :leaves and @topic_of_clause(clause) is not none { leader = clause }
-  }
-
-  covers
-}
-
-// For leaves that have only a name, and may follow a clause such as "corner of B2" in a list.
-fn Reader.cover_after(self, leader: Clause?, clause: Clause, is_last: Bool) -> Cover {
-  is_leaf = @topic_of_clause(clause) is some(:leaf | :insertion)
-  earlier = leader else return Cover.sure.if_sure(is_leaf)
-  match @about(earlier) {
-    :picture => if is_leaf { :sure } else { :no }
-    :blemish if is_last and clause.has_comma => :sure
-    :part if @has_plural_part(earlier) and not (is_last and clause.has_comma) => :no
-    else => :unsure
-  }
-}
-
-fn Reader.has_plural_part(self, clause: Clause) -> Bool {
-  any at in clause.start..clause.tail {
-    wording.is_part(@tokens, at) and @tokens.word(at).ends_with("s")
-  }
-}
-
-// It does in "no leaves" and "none of A1", but not in "no leaves except G4".
-fn Reader.denies_leaves(self, clause: Clause) -> Bool {
-  word = @tokens.word(clause.start)
-  (word is "none" | "neither" or word == "no" and clause.listed is none)
-    and not @has_any(clause.start, clause.end, exception_words)
-    and not @has_any(clause.start, clause.end, ["than"])
-}
-
-// Whether any words but its name lead up to what it's about.
-fn Reader.is_led(self, clause: Clause) -> Bool {
-  @name_of(clause) > clause.start or clause.link is "with" | ":"
-}
-
-// It is in "perhaps G4", "all but G4" and "gathering G (except G4)".
-fn Reader.is_hedged(self, clause: Clause) -> Bool {
-  has_hedge = any at in clause.start..clause.tail {
-    is_in_aside = clause.listed is some(listed) and at >= listed.place.end
-    hedging_words.has(@tokens.word(at))
-      or is_in_aside and (wording.is_part(@tokens, at) or @tokens.word(at) is "original" | "?")
-  }
-
-  has_hedge or clause.link == "but" and @tokens.word(clause.start - 2) is "all" | "none" | "nothing"
 }

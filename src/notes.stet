@@ -1,5 +1,5 @@
 // Works out what the words around each list of places say about it.
-part choices, clauses, counts, facsimiles, open_ends, presence, series
+part bare_leaves, choices, clauses, counts, covers, facsimiles, open_ends, presence, series
 
 import ./flag { Flag, Span }
 import ./in_facsimile { InFacsimile }
