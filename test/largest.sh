@@ -74,3 +74,23 @@ timeout 20 "$PROGRAM" book.txt --checklist > checklist.txt
 test "$(grep -c '^MISSING' checklist.txt)" = 100
 grep -Eq '\[ \] +12 plates' checklist.txt
 grep -Eq '109Q8 +39991 +39992$' checklist.txt
+
+# And with thousands of facsimiles: in notes of their own, in one list, in doubt and all at once.
+{
+  echo "A-108Z8 109A-109Q8, pp. [8], 39992. Lacks 109Q8."
+  for page in $(seq 1000); do echo "P. $page (in pen facsimile), B2 torn, corner of C3 in facsimile,"; done
+  for page in $(seq 1001 2000); do printf 'pp. %s and ' "$page"; done
+  echo "109Q7 supplied in facsimile."
+  for _ in $(seq 1000); do printf '109Q6 or '; done
+  echo "109Q5 in facsimile."
+} > book.txt
+status=0
+timeout 20 "$PROGRAM" book.txt --checklist > checklist.txt || status=$?
+test "$status" = 1
+test "$(grep -c '^FAC \[ \]' checklist.txt)" = 1001
+test "$(grep -c '^!' checklist.txt)" = 1001
+grep -q 'Missing: 1 leaf. In facsimile: 1,001 leaves.$' checklist.txt
+
+echo "A-108Z8 109A-109Q8, pp. [8], 39992. Gatherings A-109Q in facsimile." > book.txt
+timeout 20 "$PROGRAM" book.txt --checklist > checklist.txt
+test "$(grep -c '^FAC \[ \]' checklist.txt)" = 20000
