@@ -395,6 +395,7 @@ test "the line may be wrapped within the words, or just before them" {
     "G4 in\npen facsimile",
   )
   expect outcome(note) == "G4" and rows(note) == ["G4 95 96 {note.replace("\n", " ")}"]
+  expect outcome("Collation: A-F8 G4\nin facsimile: G3") == "G3"
   expect outcome("G4 tipped in\nFacsimile signature on B2") == ""
 }
 

@@ -44,7 +44,7 @@ fn ending_at(tokens: Tokens, last: Int) -> InFacsimile? {
 pub fn is_wrapped_at(tokens: Tokens, at: Int) -> Bool {
   any last in at + 1..=at + 2 * most_between {
     ending_at(tokens, last) is some(words)
-      and words.start <= at + 1
+      and (words.start < at or words.start == at + 1 and tokens.word(words.end) != ":")
       and tokens.is_in_small_letters(at + 1)
   }
 }
