@@ -18,7 +18,7 @@
 12. A facsimile changes no leaf's place or pages.
 
 ## Other rules
-- A line break ends a note, unless the sentence plainly goes on: after a comma, a hyphen, a count, or a word such as "the", "facing" or "pp.", or before one such as "and" or "after".
+- A line break ends a note, unless the sentence plainly goes on: after a comma, a hyphen, a count, or a word such as "the", "facing" or "pp.", before one such as "and" or "after", or within or just before "in facsimile".
 - A description has one formula, which goes on to another line only after a comma. It's the one after "Collation:", or else the first with a range or a raised number, or else one that's a sentence by itself. A range or a raised number anywhere else is flagged.
 - The stated pages describe the complete book, so a missing leaf keeps its two pages. Plates take none of them, and an inserted leaf takes two.
 - `G4(-G4)` means that no copy has G4, so it has no pages, and a note about it is flagged. With words straight after it, as in `G4(-G4 blank)`, it isn't canceled, and I'm asked whether it's missing. Any other plus or minus that changes nothing, as in `G4(-4)` or `G4(+1)`, is flagged.
@@ -37,7 +37,7 @@
 - An odd number of pages before a run of leaves is flagged. The side that's left over shows `?`, and the run starts on the next leaf.
 - "51 (of 52) leaves" and "51 leaves (of 52)" state 52, and count one as missing, which I have to name.
 - A statement of pages or leaves stands by itself or after a format ("8vo 96 pp."). One in another sentence or in parentheses is a second one, and is flagged if it comes to another total. So "pp. 90." after the pages is flagged, but "publisher's catalog, 16 pp." isn't.
-- A count of leaves is a note if its sentence has already named a leaf, a loss or an insertion, or if it's like "Errata, 1 leaf", "Stained: 2 leaves", "2 leaves (A1, G4)" or "2 leaves with tears". "ff. 3-6" or "ff. 3, 5" by itself is a note if two of these hold: it's a range that starts after 1, leaves are already stated, and something is said of it. Once pages are stated, "pp. 3-6" is a note too, and so is "pp. 3, 5" if its sentence goes on.
+- A count of leaves is a note if its sentence has already named a leaf, a loss or an insertion, or if it's like "Errata, 1 leaf", "Stained: 2 leaves", "2 leaves (A1, G4)" or "2 leaves with tears". "ff. 3-6" or "ff. 3, 5" by itself is a note if two of these hold: it's a range that starts after 1, leaves are already stated, and something is said of it. Once pages are stated, "pp. 3-6" is a note too, and so is "pp. 3, 5" if its sentence goes on. "ff. 3, 5 in facsimile" and "pp. 3, 5 in facsimile" are always notes.
 - The book's numbers come from the statement after "Pagination:" or "Foliation:", or else the first. But a lone count of leaves ("52 leaves", "ff. [52]") gives way to any other statement, even if it follows "Foliation:".
 - A number after "f.", "ff.", "fo.", "fol.", "fols.", "folio", "leaf" or "leaves" names a leaf, wherever G4 would. "f. xv" is 15, so that side is "f. x verso". "Folios" is read as "folio" is. "Folio" and "fol." are the format before a size. They are before a count or a bare year too, unless a word such as "to" or "lacks" leads to them.
 - A leaf's number and a signature in parentheses, as in "B8 (f. 12)", have to agree. "Lacks 2 ff." is asked about, and I write "2 leaves".
@@ -70,9 +70,10 @@
 - Maps that follow "including" get no row of their own, if there are at least as many plates, or pictures of another kind that are bound in, to hold them.
 - "11 (of 12) plates" is 12 with one missing, but "2 of the 12 plates foxed" loses none. A plate's number, as in "lacks plate 7", doesn't say where it belongs.
 - An illustration on a missing leaf is flagged.
-- A leaf that's said to be "in facsimile", with at most one word between, has `FAC [ ]` on its row and "facsimile" in the drawing, and is counted at the end of the makeup line. The words cover only the leaves that they're said of.
-- A denial, something less than a leaf, a plate or the like, and any other use of "facsimile" are ordinary notes.
-- "Title in facsimile" is flagged, and I'm asked which leaf. So is a leaf that the words may or may not cover. "Reprinted in facsimile in 1970" is about no leaf.
+- A verb such as "supplied", "replaced" or "restored" may come before "in facsimile". I'm asked about the leaf after one that isn't known or may be of only a part ("B2 repaired in facsimile", "B2 torn and restored in facsimile"), and if it may be only other copies'.
+- "Tear to B2, C3 in facsimile" is of C3 alone. Where a list may be two notes, as in "With the blank A1, G4 in facsimile" or "A1 and G4 (in facsimile)", its last leaf is shown and I'm asked about the others.
+- A count of leaves in facsimile has to agree with those named. "Supplied in facsimile" by itself is flagged, unless it follows a note about a plate or about less than a leaf.
+- An inserted leaf that's in facsimile is drawn as "facsimile", and not as "inserted".
 - A note is quoted with both of a pair of parentheses, or neither. One that I typed without its partner is left out.
 - Saving asks first if something else has changed the file. After a save that fails or is called off, the text counts as unsaved until one succeeds, even if I undo my changes. Printing replaces the last checklist without asking, even if another folder's description of the same name printed it.
 - A link in the working folder to a file outside it is refused, so I name that file by its own path.

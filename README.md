@@ -45,6 +45,7 @@ A description is plain text. These parts of it are understood, and are colored t
 | Leaves | `ff. [4], 48`, `[4], 48 leaves`, `Foliation: xii, 40`, `pp. viii, ff. 48`, `[4] leaves, 96 pp.`, `pp. 102, [1 leaf]`, `51 (of 52) leaves`, `pp. 104 (52 leaves)`, `52 leaves, pp. [8], 96` |
 | A leaf's number | `f. 12`, `fol. XII`, `folio 12`, `leaf 12`, `f. [3]`, `ff. 3-6`, `fols. 3, 5 and 9`, `f. 12v`, `f. x verso` |
 | Missing | `Lacks 3 leaves (A1, B2.7)`, `Lacks title (A1) and colophon (G4)`, `G4 missing`, `Lacks pp. 93-6`, `Lacks gathering C`, `Lacks Biij`, `Lacks ff. 12-13`, `Neither A1 nor A2 is present` |
+| Facsimiles | `G4 supplied in facsimile`, `Title (A1) and B2-3 in pen facsimile`, `Gathering G in facsimile`, `Pp. 93-6 in facsimile`, `Fol. 12 in facsimile` |
 | Inserted | `Errata leaf inserted after G4`, `2 leaves inserted before B1` |
 | Pictures | `Frontispiece and 2 plates, facing B1 and p. 40`, `Map between pp. 10-11`, `Portrait facing A1`, `2 folding tables`, `Woodcuts on C2, C3v`, `Lacks the map facing D1`, `[12] leaves of plates`, `[12] ff. of plates`, `11 (of 12) plates`, `12 plates, one missing`, `Lacks plate 7` |
 | Other notes | `Tear to B2-4`, `stain from C2 to 5`, `gathering E browned`, `signature D loose`, and anything else that names a leaf, a group or a page |
@@ -74,6 +75,21 @@ The words are lack, lacks, lacked, lacking, want, wants, wanted, wanting, missin
 
 It's clear if the word is denied (`G4 not missing`, `Neither A1 nor A2 is missing`), is about something less than a leaf (`Corner of B2 missing`), or the leaf has a note of its own (`Lacks A1; B2 torn`, `Lacks A1, with a tear to B2`).
 
+### Leaves in facsimile
+Say that a leaf is "in facsimile". One word may come between, as in `in pen facsimile` or `in pen-and-ink facsimile`. Its row then begins `FAC [ ]`, the drawing says "facsimile" beside it, and the makeup line ends with a count such as "In facsimile: 2 leaves." A leaf counts once, however often you name it.
+
+Name the leaves as in any note. `G4 (in facsimile)`, `In facsimile: A1, G4` and `2 leaves in facsimile (A1, G4)` work too. The words cover only the leaves that they're said of, so in `B2 torn, C3 in facsimile` that's just C3.
+
+These are ordinary notes: a denial (`B2 is not in facsimile`), something less than a leaf (`Corner of B2 in facsimile`), a plate or the like (`Plate facing B2 in facsimile`), and any other use of the word (`Facsimile signature on B2`, `Reprinted in facsimile in 1970`).
+
+These are flagged, and the leaf isn't shown or counted as a facsimile until you reword them:
+- It has only a name, as in `Title in facsimile`. Write `Title (A1) in facsimile`.
+- It isn't clear that the words cover all of it, as in `Half of B2 in facsimile`, `A1 or A2 in facsimile`, or the C3 of `B2 in facsimile, as is C3`.
+- Two to four words come between, as in `G4 in very good facsimile`.
+- It's also said to be missing, as in `Lacks G4, supplied in facsimile`. It stays MISSING, since a missing leaf never has a box. Write just `G4 supplied in facsimile`.
+
+The limit is that it goes by those words, and by leaves that it knows. `G4 is a facsimile`, `Facsimile of G4`, `The register in facsimile` and a wording with five or more words between get no mark and no flag. So see that the makeup line counts every facsimile. And "inserted after" or "tipped in after" always adds a leaf, so don't say where a facsimile of one of the book's own leaves is bound in.
+
 ### Limits
 - A loss that has none of those words (`No G4`), or calls the leaf something that the program doesn't know (`Lacks the register`), isn't noticed. So see that a missing leaf turns magenta.
 - Pages or leaves within a sentence (`It has 90 pp.`, `60 leaves and 3 plates`, `60 unnumbered leaves`) aren't checked against the formula. Nor are leaves that go on from a note (`Tear to B2, 60 leaves`). So see that a statement turns cyan.
@@ -84,7 +100,7 @@ It's clear if the word is denied (`G4 not missing`, `Neither A1 nor A2 is missin
 - A range has a number at both ends or a signature at both. `f. 45 to G4` names only those two leaves, and is flagged if it's a loss.
 
 ## What's proved
-The proofs begin with what the text was read as saying: its alphabet, the formula's terms, the stated pages and leaves, the places that it names, its notes, and the doubts about words of loss. They hold whatever those are. So they can't show that nothing in the text was overlooked.
+The proofs begin with what the text was read as saying: its alphabet, the formula's terms, the stated pages and leaves, the places that it names, its notes, the leaves that it calls facsimiles, and the doubts about those and about words of loss. They hold whatever those are. So they can't show that nothing in the text was overlooked.
 
 **The book**
 - Its groups are the formula's, in the formula's order. A range has each letter between its ends that the alphabet doesn't omit, once and in order, and no other. Each group has a size that its term gives.
@@ -109,6 +125,12 @@ The proofs begin with what the text was read as saying: its alphabet, the formul
 - A loss of leaves that gives no place is flagged, unless it counts just as many as are marked. So is a loss of plates, maps or the like, unless it counts just as many of that kind as are marked. A kind that has followed "including" counts as plates too.
 - Each doubt about a word of loss ends as a flag, unless all the leaves that it names are marked as missing.
 
+**Facsimiles**
+- A leaf is shown as a facsimile exactly if a note calls it one and it isn't marked as missing. If it's marked as missing, or the place isn't in the book, that's flagged.
+- A note about a facsimile that gives no place is flagged, unless it counts just as many as are shown.
+- Each doubt about a facsimile ends as a flag, unless all the leaves that it names are shown as facsimiles.
+- The rows of just those leaves begin `FAC [ ]`. If there are any, the makeup line ends with how many there are.
+
 **The checklist**
 - Its table has one row for each leaf, in order, with that leaf's name and its two pages.
 - It has a row for each place in the book that a note gives for a plate, a map or the like, missing or not. If that's the note's only place, the row has at least the note's whole count.
@@ -123,11 +145,12 @@ The proofs begin with what the text was read as saying: its alphabet, the formul
 - If a signal or a lost terminal ends the session, and the program is given time to finish, unsaved text is written to a new file, or failing that to standard error.
 
 ## What's only tested
-- Reading the prose: finding the alphabet, the formula, the statements and the places in it, telling which runs count leaves, which statement gives the numbers and how many leaves `51 (of 52)` lacks, telling which are canceled, deciding what each note says and which leaves it covers, and finding what a word of loss may cover. So is writing the alphabet that you choose with F2 into the text.
+- Reading the prose: finding the alphabet, the formula, the statements and the places in it, telling which runs count leaves, which statement gives the numbers and how many leaves `51 (of 52)` lacks, telling which are canceled, deciding what each note says and which leaves it covers, and finding what a word of loss or "in facsimile" covers or may cover. So is writing the alphabet that you choose with F2 into the text.
 - That a sound description gets no flag. The proofs say what has to be flagged, and allow more.
 - That no more pictures are listed than the notes count, that a count is shared out among several places, and the rows for a frontispiece with no place and for maps and the like after "including".
 - Which group gets which size in `A-M8/4`, and that a book is flagged as too large only above 20,000 leaves.
 - How a leaf's name, its side or a page's number is spelled, which runs a roman or a bracketed number can be in, which gap is meant by "facing" or "between", and that "lacks the leaf inserted after G4" marks its leaf.
+- That a facsimile changes no leaf's place or pages, which leaf "leaf inserted after G4, in facsimile" means, and that the makeup line says nothing of facsimiles when there are none.
 - The other flags, such as counts that disagree, a sign in the formula that changes nothing, a leaf's number that disagrees with its signature or a missing plate that's called present, and the questions about `Lacks A1 (G4)`, `Lacks A1 or A2` or a picture with two names. Illustrations are only tested too.
 - Where among the leaves a plate's row is, the notes on each row, the heading and the list of flags, and lining the cells up in columns.
 - The screen, the editing keys and undo, asking before someone else's change is overwritten, and that a saved file survives a failing disk or a power cut.
