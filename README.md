@@ -100,17 +100,19 @@ The limit is that it goes by those words, and by leaves that it knows. `G4 is a 
 - A range has a number at both ends or a signature at both. `f. 45 to G4` names only those two leaves, and is flagged if it's a loss.
 
 ## What's proved
-The proofs begin with what the text was read as saying: its alphabet, the formula's terms, the stated pages and leaves, the places that it names, its notes, the leaves that it calls facsimiles, and the doubts about those and about words of loss. They hold whatever those are. So they can't show that nothing in the text was overlooked.
+The program first reads your prose, and then checks what it read. Only the checking is proved, so each rule below is about the formula, the statements and the notes as they were read. A wording that's overlooked or misread can give a wrong checklist with no flag, and REVIEWS.md lists some that do. So compare the checklist's missing leaves, facsimiles and plates with what you meant.
+
+A place is a leaf, a group, a page or a leaf's number, or a range of them. A signature or a number that the book has twice is taken for the first.
 
 **The book**
 - Its groups are the formula's, in the formula's order. A range has each letter between its ends that the alphabet doesn't omit, once and in order, and no other. Each group has a size that its term gives.
-- A term that can't be unfolded adds no groups and is flagged, and every other term is unfolded whole. The exception is a book that's flagged as too large, where terms may be left out with no flag of their own.
+- A term is one part of the formula, such as `A-F8`. One that can't be unfolded adds no groups and is flagged, and every other is unfolded whole. The exception is a book that's flagged as too large, where terms may be left out with no flag of their own.
 - A group of n leaves has leaves 1 to n, apart from just those that are canceled. All the leaves are in order, inserted ones too, and none is there twice.
 - No leaf is inserted unless the formula or a note asks for it there. Each place in a note about inserted leaves gets a leaf, or the note's whole count if it's the only place, or else the note is flagged.
 
 **Pages and leaves**
 - If the stated leaves and pages together don't come to two pages for each leaf of the book, they're flagged. So is any second statement whose total differs from theirs.
-- A statement whose runs add up to the book is never split in two. Any other is split if a lone count and the rest are each more than half the book, and otherwise it's checked whole. Finding that count and the rest's label is only tested.
+- A statement whose runs add up to the book is never split in two. Any other is split if a lone count, such as `52 leaves`, and the rest are each more than half the book, and otherwise it's checked whole. Finding that count and the rest's label is only tested.
 - A statement such as `51 (of 52) leaves` is flagged unless just as many leaves are marked as missing as it lacks.
 - The leaves take the stated pages two at a time, in order, with none skipped or used twice. Any pages beyond those stated are shown as `?`.
 - A stated leaf takes the front and the back of one leaf. If an odd number of pages comes before it, a side is left over, and that's flagged.
@@ -119,22 +121,22 @@ The proofs begin with what the text was read as saying: its alphabet, the formul
 - A leaf, a group, a page, a leaf's number or an end of a range that's found in the text is flagged if the book doesn't contain it. A page's number never stands in for a leaf's, nor a leaf's for a page's.
 - A leaf's number names both sides of one leaf.
 - Every leaf that a note names as missing is marked so, whether it's named by itself, in a range, by its group, by its number or by a page. So is a plate, in each place that such a note gives. If the place isn't in the book, it's flagged instead.
-- No other leaf is marked as missing, apart from those that a note such as "lacks the leaf inserted after G4" inserts, in the places that it gives. For such a note, that isn't proved of a book with a repeated signature.
-- A note that says some leaves are there is flagged if any of them is marked as missing. That doesn't cover inserted leaves that it names by their place.
-- A loss is flagged if it names a page's or a leaf's number that the book has twice.
-- A loss of leaves that gives no place is flagged, unless it counts just as many as are marked. So is a loss of plates, maps or the like, unless it counts just as many of that kind as are marked. A kind that has followed "including" counts as plates too.
-- Each doubt about a word of loss ends as a flag, unless all the leaves that it names are marked as missing.
+- No other leaf is marked as missing, except the inserted one in a note such as "lacks the leaf inserted after G4". That isn't proved if the book has both such a note and a repeated signature.
+- A note that says some leaves are there is flagged if any of them is marked as missing. That isn't proved of a note such as "the leaf inserted after G4 is present".
+- A loss is flagged if it names a page's or a leaf's number that the book has twice. A facsimile isn't.
+- A loss of leaves that gives no place is flagged, unless it counts just as many as are marked. So is a loss of plates, maps or the like, unless it counts just as many of that kind as are marked. A kind that has followed "including" counts as plates too. The frontispiece needs no place.
+- If it's found to be unclear whether a word of loss covers something, that's flagged, unless it's leaves that are all marked as missing anyway.
 
 **Facsimiles**
 - A leaf is shown as a facsimile exactly if a note calls it one and it isn't marked as missing. If it's marked as missing, or the place isn't in the book, that's flagged.
 - A note about a facsimile that gives no place is flagged, unless it counts just as many as are shown.
-- Each doubt about a facsimile ends as a flag, unless all the leaves that it names are shown as facsimiles.
-- The rows of just those leaves begin `FAC [ ]`. If there are any, the makeup line ends with how many there are.
+- If it's found to be unclear whether "in facsimile" covers some leaves, that's flagged, unless they're all shown as facsimiles anyway.
+- A row begins `FAC [ ]` exactly if its leaf is shown as a facsimile. If there are any, the makeup line ends with how many. That this line is printed and is on the screen is only tested.
 
 **The checklist**
 - Its table has one row for each leaf, in order, with that leaf's name and its two pages.
-- It has a row for each place in the book that a note gives for a plate, a map or the like, missing or not. If that's the note's only place, the row has at least the note's whole count.
-- It has rows for at least as many plates as any note counts without placing them or calling them lost. The same goes for each other kind of picture but the frontispiece and illustrations, unless that kind follows "including" somewhere.
+- It has a row for each place in the book that a note gives for a plate, a map or the like, missing or not. If that's the note's only place, the row has at least the note's whole count. Places between the same two leaves share a row, which may count only one plate for them all.
+- It lists at least as many plates as the largest count that gives no place and isn't a loss. Two counts aren't added together. The same goes for each other kind of picture but the frontispiece and illustrations, unless that kind follows "including" somewhere.
 - A leaf's row says MISSING if the leaf is marked so, and otherwise has a box. A row of plates says MISSING if they all are, and if only some are, it has a box and says how many.
 - Whatever `--checklist` or Ctrl-P writes has that table, for the text in the file or in the editor. `--checklist` exits with 0 only if nothing is flagged.
 
@@ -146,13 +148,13 @@ The proofs begin with what the text was read as saying: its alphabet, the formul
 
 ## What's only tested
 - Reading the prose: finding the alphabet, the formula, the statements and the places in it, telling which runs count leaves, which statement gives the numbers and how many leaves `51 (of 52)` lacks, telling which are canceled, deciding what each note says and which leaves it covers, and finding what a word of loss or "in facsimile" covers or may cover. So is writing the alphabet that you choose with F2 into the text.
-- That a sound description gets no flag. The proofs say what has to be flagged, and allow more.
-- That no more pictures are listed than the notes count, that a count is shared out among several places, and the rows for a frontispiece with no place and for maps and the like after "including".
+- That a sound description gets no flag, and what each flag says. The proofs say what has to be flagged, and allow more.
+- That no more pictures are listed, or marked as missing, than the notes say, that a count is shared out among several places, and the rows for a frontispiece with no place and for maps and the like after "including".
 - Which group gets which size in `A-M8/4`, and that a book is flagged as too large only above 20,000 leaves.
 - How a leaf's name, its side or a page's number is spelled, which runs a roman or a bracketed number can be in, which gap is meant by "facing" or "between", and that "lacks the leaf inserted after G4" marks its leaf.
 - That a facsimile changes no leaf's place or pages, which leaf "leaf inserted after G4, in facsimile" means, and that the makeup line says nothing of facsimiles when there are none.
 - The other flags, such as counts that disagree, a sign in the formula that changes nothing, a leaf's number that disagrees with its signature or a missing plate that's called present, and the questions about `Lacks A1 (G4)`, `Lacks A1 or A2` or a picture with two names. Illustrations are only tested too.
-- Where among the leaves a plate's row is, the notes on each row, the heading and the list of flags, and lining the cells up in columns.
+- Where among the leaves a plate's row is, the notes on each row, the heading with its totals of leaves, plates and what's missing, the list of flags, and lining the cells up in columns.
 - The screen, the editing keys and undo, asking before someone else's change is overwritten, and that a saved file survives a failing disk or a power cut.
 
-That the program never crashes isn't proved. Its indexes and sums are checked as it runs, and tests try it on jumbled text and keys.
+That the program never crashes isn't proved, nor that unsaved text would survive a crash. Its indexes and sums are checked as it runs, and tests try it on jumbled text and keys.
