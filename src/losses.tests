@@ -723,3 +723,11 @@ test "a denial of presence agrees with a loss, and loses no leaf beside it" {
   beside = describe("Title (B2){each(",", " and")} neither A1 nor G4 is present.")
   expect lost_leaves(beside) == ["A1", "G4"]
 }
+
+test "a list of gatherings goes on past P" {
+  described = Description.read("Collation: A-Z8. pp. 368. Lacks gatherings O, P and Q.")
+  lost = lost_leaves(described)
+  expect lost.size == 24 and lost[0] == "O1" and lost[23] == "Q8" and described.flags == []
+  expect describe("pp. [8], 96. Browning to gatherings B and P.").flags.map(flag => flag.message)
+    == ["The formula has no group P."]
+}
