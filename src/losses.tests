@@ -731,3 +731,16 @@ test "a list of gatherings goes on past P" {
   expect describe("pp. [8], 96. Browning to gatherings B and P.").flags.map(flag => flag.message)
     == ["The formula has no group P."]
 }
+
+test "a list of gatherings loses each of them, whatever their letters" {
+  letter = "{"BCDEFGHIKLMNOPQRSTVXY".char_list()[each(0..21)]}"
+  (range, first, middle, last) = each(
+    ("A-Z2", "A", letter, "Z"),
+    ("b-z2 2z2", "z", letter.lower_ascii(), "zz"),
+    ("2A-2Z2", "Aa", letter + letter.lower_ascii(), "Zz"),
+  )
+  list = each("{first}, {middle} and {last}", "{first}, {last} and {middle}")
+  described =
+    Description.read("Collation: {range}. Lacks gatherings {list}.{each("", " Old calf.")}")
+  expect lost_leaves(described).size == 6 and described.flags == []
+}
