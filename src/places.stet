@@ -245,7 +245,10 @@ fn read_target(tokens: Tokens, at: Int, previous: Place?) -> (Target, Int)? {
   if pagination.is_page_word(word) and not is_title_page and not is_leaf {
     // "16 pp. 3 plates" is two counts.
     is_count = folios.follows_count(tokens, at) and wording.counts_pictures(tokens, at + 1)
-    return if is_count { none } else { read_pages(tokens, at + 1) }
+    if not is_count and read_pages(tokens, at + 1) is some(found) { return found }
+
+    // With no number, it's a letter in "gatherings O and P".
+    return if previous?.target is some(:groups(..)) { read_groups(tokens, at) } else { none }
   }
 
   if is_group_word(word) and read_leaves(tokens, at + 1, none) is none {

@@ -94,9 +94,21 @@ fn ends_in_abbreviation(items: [Token], after_stop: Str) -> Bool {
     return starts_with_number(next) and not is_letter
   }
 
+  // So is a small one in "gatherings o and p. Old calf."
+  is_before_sentence = begins_sentence(next[..word_size(next)])
+  if token.text == "p" and is_before_sentence and ends_in_list_of_groups(items) { return false }
+
   // These often come last, as in "Lacks 4 pp. Old calf."
-  if token.word is "pp" | "frontis" { return not begins_sentence(next[..word_size(next)]) }
+  if token.word is "pp" | "frontis" { return not is_before_sentence }
   abbreviations.has(token.word)
+}
+
+fn ends_in_list_of_groups(items: [Token]) -> Bool {
+  lead = items.last_where(token => {
+    token.word is not "," | "and" | "&" | "-" | "to" and signature.parse(token.text) is none
+  })
+
+  lead is some(found) and places.is_group_word(found.word)
 }
 
 fn begins_sentence(word: Str) -> Bool {
