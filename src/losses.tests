@@ -744,3 +744,15 @@ test "a list of gatherings loses each of them, whatever their letters" {
     Description.read("Collation: {range}. Lacks gatherings {list}.{each("", " Old calf.")}")
   expect lost_leaves(described).size == 6 and described.flags == []
 }
+
+// The leaves and the ranges that are asked about.
+fn asked(described: Description) -> List<Text> {
+  described.flags
+    .filter(flag => flag.message.starts_with("Is "))
+    .map(flag => copy flag.message.trim_prefix("Is ").cut_text(" missing?").0)
+}
+
+test "pages that follow a semicolon are asked about" {
+  described = describe("pp. [8], 96. Lacks pp. 19-20; 41-42; 93-96.")
+  expect lost_leaves(described) == ["B6"] and asked(described) == ["D1", "G3-G4"]
+}
