@@ -299,6 +299,7 @@ fn Search.look_ahead(self, loss: Loss, edit doubts: Doubts) {
       lines_end = @end_of_lines(at)
     }
 
+    if at < lines_end and places.numbers_a_line(@tokens, at) { continue }
     is_between_lines = at < lines_end and (word == "\n" or @tokens.word(at + 1) == "\n")
     stop = if is_between_lines { none } else { @stop_at(at, loss) }
     if word == "(" { depth += 1 }

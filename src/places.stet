@@ -1,5 +1,5 @@
 // Finds every leaf, group and page that a description names, whatever it says about them.
-part folio_places
+part folio_places, pauses
 
 import ./book { LeafName }
 import ./flag { Span }
@@ -128,7 +128,8 @@ pub fn find(tokens: Tokens) -> List<PlaceList> {
       List<Place>()
     }
 
-    place = read_place(tokens, at, earlier, latest?.end else 0) else {
+    place = (read_place(tokens, at, earlier, latest?.end else 0)
+        else read_after_pause(tokens, at, latest)) else {
       at += 1
       continue
     }

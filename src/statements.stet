@@ -160,6 +160,14 @@ fn names_places(tokens: Tokens, items: [Item], is_already_stated: Bool) -> Bool 
   (first, last) = (items[0], items[items.size - 1])
 
   if has_more_names(tokens, first, last) { return true }
+
+  // As in "ff. 3; 5; 9 missing".
+  if is_already_stated and places.read_list(tokens, first.start - 1).last() is some(named) {
+    if places.goes_on_after_pause(tokens, named) and tokens.word(named.end + 1) != "[" {
+      return true
+    }
+  }
+
   signs = [first.starts_late(), is_already_stated, has_words_of_note(tokens, first.start, last.end)]
   signs.count(is_seen => is_seen) >= 2
 }
