@@ -805,3 +805,9 @@ test "a number that begins some other note names no leaf" {
   described = describe("pp. viii, 40, ff. 28. Lacks {loss}{each("; ", "\n")}{other}.")
   expect described.places.size == 1
 }
+
+test "a gathering that's lost along with some plates isn't another plate" {
+  described = describe("Lacks the plates facing B2 and C3, and gathering G.")
+  expect described.pictures.sites.map(site => (site.count, site.missing)) == [(1, 1), (1, 1)]
+  expect asked(described) == ["G1-G4"] and described.flags.size == 1
+}
