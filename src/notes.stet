@@ -1,5 +1,5 @@
 // Works out what the words around each list of places say about it.
-part bare_leaves, choices, clauses, counts, covers, facsimiles, open_ends, presence, series
+part bare_leaves, choices, clauses, counts, covers, facsimiles, gaps, open_ends, presence, series
 
 import ./flag { Flag, Span }
 import ./in_facsimile { InFacsimile }
@@ -206,7 +206,10 @@ fn Reader.read_list(
   }
 
   if is_in_present_series and not is_missing { @mark_present(edit note, lead, noun else start) }
-  if topic is not :leaf | :picture(:illustration) { @place_in_gaps(edit note) }
+  is_in_gaps = topic is not :leaf | :picture(:illustration)
+  own = if is_in_gaps and note.is_missing { @count_gaps(places, note.count) } else { places.size }
+  note.places.truncate(own)
+  if is_in_gaps { @place_in_gaps(edit note) }
   if note.is_about_missing_leaves() { @check_end_of_loss(places[places.size - 1], list_end, span) }
   @notes.push(note)
 
@@ -218,11 +221,13 @@ fn Reader.read_list(
 
   @subjects.push(Subject {
     topic: if is_pictured_leaf { :leaf } else { topic },
-    places,
+    places: places[..own],
     is_settled: is_missing or is_asked_about,
     start: if topic is :leaf or is_pictured_leaf { start } else { noun else start },
-    end: list_end,
+    end: if own < places.size { places[own - 1].end } else { list_end },
   })
+
+  if own < places.size { @note_unsure_leaves(places[own..], list_end, span) }
 }
 
 // "Plates facing B1-3" doesn't say how many face each leaf. Two pages are one opening.
