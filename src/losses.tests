@@ -848,3 +848,10 @@ test "a list that has only gaps still has a plate in each" {
   described = describe("pp. 104. {sentence}")
   expect described.pictures.plate_count() == 3 and described.flags == []
 }
+
+test "a leaf is asked about if another is present but it isn't" {
+  described = describe("A1 is present but not G4.")
+  expect lost_leaves(described) == [] and asked(described) == ["G4"] and described.flags.size == 1
+  lacking = describe("Lacks A1, but not G4.")
+  expect lost_leaves(lacking) == ["A1"] and lacking.flags == []
+}
