@@ -896,3 +896,9 @@ test "an exception to some other note isn't asked about" {
     "A1 is present but not {each("blank", "a blank", "signed A1", "lacking G4")}."
   ).flags == []
 }
+
+const which_leaf: Text = `Say which leaf is missing, as in "lacks the blank G4".`
+
+test "a loss that points back at the stated leaves asks which" {
+  expect describe("52 leaves, lacking the last.").flags.map(flag => flag.message) == [which_leaf]
+}
