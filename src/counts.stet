@@ -303,6 +303,22 @@ pub fn shortfall_of(stated: Pagination) -> Note? {
   Note { topic: :leaf, places: [], is_missing: true, count, is_shortfall: true, span: stated.span }
 }
 
+// Reads "52 leaves, one missing" as "51 (of 52) leaves" is read.
+fn Reader.read_unnamed_losses(edit self) {
+  for unnamed in losses.find_unnamed(@tokens, @subjects) {
+    count = if unnamed.number is some(at) { @number_at(at) } else { none }
+    span = @tokens.span(unnamed.start, unnamed.end)
+    @notes.push(Note {
+      topic: :leaf,
+      places: [],
+      is_missing: true,
+      count,
+      is_shortfall: true,
+      span,
+    })
+  }
+}
+
 // Reads the "one missing" or "lacks 2" that may follow a picture's noun, which ends at `end`.
 fn Reader.read_loss_after(edit self, topic: Topic, end: Int) {
   var at = end

@@ -1,6 +1,8 @@
 // Finds what a word of loss may cover, although no note was read as saying that it's missing.
 // Whatever such a word can reach is in doubt, unless the wording clears it. So a wording that
 // isn't understood is asked about, and not passed over.
+part unnamed
+
 import ./alterations { has_minus }
 import ./flag { Span }
 import ./neither
@@ -32,12 +34,17 @@ type Search {
 // By their spans, so that nothing is asked about twice.
 type Doubts = Map<Span, Doubt>
 
-pub fn find_doubts(tokens: Tokens, subjects: [Subject], formula: Span?) -> List<Doubt> {
+fn Search.new(tokens: Tokens, subjects: [Subject], formula: Span?) -> Search {
   var search = Search { tokens, formula, spared: neither.find_spared(tokens) }
   for subject in subjects {
     if not search.is_only_a_name(subject) { search.add(subject) }
   }
 
+  search
+}
+
+pub fn find_doubts(tokens: Tokens, subjects: [Subject], formula: Span?) -> List<Doubt> {
+  search = Search.new(tokens, subjects, formula)
   var doubts: Doubts = Map()
   for at in 0..tokens.count() {
     loss = search.loss_at(at) else continue
@@ -185,11 +192,21 @@ fn Search.points_back(self, loss: Loss) -> Bool {
 
 fn Search.is_stand_in(self, at: Int) -> Bool {
   word = @tokens.word(at)
-  is_count = @tokens.is_number(at) or wording.number_words.has(word) or is_ordinal(word)
-  not @owners.has(at) and (stand_ins.has(word) or is_count or word.ends_with("ly"))
+  is_number = @is_count(at) or is_ordinal(word)
+  not @owners.has(at) and (stand_ins.has(word) or is_number or word.ends_with("ly"))
+}
+
+fn Search.is_count(self, at: Int) -> Bool {
+  @tokens.is_number(at) or wording.number_words.has(@tokens.word(at))
 }
 
 fn is_ordinal(word: Str) -> Bool {
+  if ["st", "nd", "rd"].any(
+    end => word.strip_suffix(end) is some(stem) and tokens.is_digits(stem)
+  ) {
+    return true
+  }
+
   stem = word.strip_suffix("th") else return false
   tokens.is_digits(stem)
     or wording.number_words.has(stem)

@@ -129,6 +129,7 @@ pub fn find(
   reader.ask_about_choices(lists)
   for at in 0..tokens.count() { reader.read_unplaced_noun(at) }
   reader.count_numbered_losses()
+  reader.read_unnamed_losses()
   reader.read_facsimiles(facsimile_words)
   (reader.notes, reader.facsimiles, reader.subjects, reader.flags)
 }

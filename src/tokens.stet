@@ -11,7 +11,7 @@ import ./wrapping
 pub data Token { text: Text, word: Text, span: Span, is_word: Bool }
 
 // Its questions take any position, since readers look to either side of where they stand.
-pub type Tokens { pub readonly items: List<Token> }
+pub type Tokens { pub readonly items: List<Token>, blanked: Set<Int> = Set() }
 
 // The full stop after one of these doesn't end a sentence.
 const abbreviations = [
@@ -279,8 +279,11 @@ pub fn Tokens.partners(self) -> Map<Int, Int> {
 pub fn Tokens.blank_out(edit self, first: Int, end: Int) {
   for at in first..end {
     @items[at] = Token { text: ".", word: ".", span: @items[at].span, is_word: false }
+    @blanked.add(at)
   }
 }
+
+pub fn Tokens.is_blanked(self, at: Int) -> Bool { @blanked.has(at) }
 
 // Has later readers take a token for another word. It's still quoted as she wrote it.
 pub fn Tokens.reword(edit self, at: Int, word: Str) {
