@@ -944,3 +944,11 @@ test "it isn't if it's named, or is something else" {
   )
   expect describe("{statements[each(0..statements.size)]}{rest}.").flags == []
 }
+
+const small_letters = "Collation: a-z8. pp. xii, 356."
+
+test "a leaf may have a small letter and a roman number" {
+  described = Description.read("{small_letters} Lacks aiij. Old fix to spine; six leaves stained.")
+  expect lost_leaves(described) == ["a3"] and described.page_labels[4..6] == ["v", "vi"]
+  expect described.mentions.size == 1 and described.flags == []
+}
