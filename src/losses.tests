@@ -952,3 +952,48 @@ test "a leaf may have a small letter and a roman number" {
   expect lost_leaves(described) == ["a3"] and described.page_labels[4..6] == ["v", "vi"]
   expect described.mentions.size == 1 and described.flags == []
 }
+
+test "a lost leaf with any small letter and any roman number is marked or asked about" {
+  letter = "abcdefghiklmnopqrstvxyz".char_list()[each(0..23)]
+  (roman, number) =
+    each(("j", 1), ("ii", 2), ("iij", 3), ("iiii", 4), ("iv", 4), ("v", 5), ("viij", 8), ("ix", 9))
+  word = "{letter}{roman}"
+
+  // README.md gives this limit.
+  if word == "six" { return }
+  described =
+    Description.read("Collation: a-z10. Lacks {each("#", "b1 and #").replace("#", word)}.")
+  expect is_marked_or_asked(described, "{letter}{number}", word)
+  expect lost_leaves(described).all(leaf => leaf == "b1" or leaf == "{letter}{number}")
+}
+
+test "a small letter's leaf is read as a capital's is" {
+  note = each(
+    "Lacks Biij, Dii and Eiiii",
+    "Lacks Bii-v",
+    "Lacks Bij and iij",
+    "Tear to Biiv",
+    "Lacks Aaiij",
+    "Lacks ²Aiij",
+    "Lacks leaf Dii",
+    "Biij in facsimile",
+    "Tear to Hii",
+  )
+  (capital, small) = (
+    Description.read("Collation: A-F8 2A4 ²A4. {note}."),
+    Description.read("Collation: a-f8 2a4 ²a4. {note.lower_ascii()}."),
+  )
+  expect small.mentions == capital.mentions and small.is_facsimile == capital.is_facsimile
+  expect small.flags.map(flag => flag.span) == capital.flags.map(flag => flag.span)
+}
+
+test "so is a sign's" {
+  expect lost_leaves(Description.read("Collation: *4 A-F8. Lacks *iij.")) == ["*3"]
+}
+
+test "a number or a word is no such leaf" {
+  note = each("Vol. #.", "Old # to spine.", "Lacks the label of vol. #.", "Part #, stained.")
+  word = each("xii", "viii", "iij", "cii", "liv", "xxiv", "fix", "mix", "six", "exc", "all")
+  described = Description.read("{small_letters} {note.replace("#", word)}")
+  expect described.places == [] and described.flags == []
+}
