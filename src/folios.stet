@@ -36,12 +36,20 @@ pub fn find_number(tokens: Tokens, label: Int) -> Int? {
   is_number =
     split_side(tokens.text(number)) is not none or is_sure and is_odd_number(tokens, number)
   is_other = not is_number
-    or places.names_signed_leaf(tokens, number)
+    or places.names_signed_leaf(tokens, number) and not is_large_roman(tokens, label, number)
     or tokens.text(label) is not "f" | "ff" | "fols" and is_size(tokens, number)
     or places.is_citation(tokens, label, if is_opened { number + 2 } else { number + 1 })
     or word is "f" | "ff" and is_letter_or_count(tokens, label, number, has_stop)
     or not is_sure and begins_something_else(tokens, label, number)
   if is_other { none } else { start }
+}
+
+// It is in "f. dii", though "leaf dii" is d2.
+fn is_large_roman(tokens: Tokens, label: Int, number: Int) -> Bool {
+  is_abbreviation(tokens.word(label))
+    and tokens.is_in_small_letters(number)
+    and not tokens.word(number)[0].is_digit()
+    and is_odd_number(tokens, number)
 }
 
 // The others may be a format or a noun, unless a word such as "to" or "lacks" leads to them.

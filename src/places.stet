@@ -380,6 +380,15 @@ fn read_leaf(tokens: Tokens, at: Int, implied: Implied?) -> (LeafName?, Int)? {
     if tokens.is_number(number_at) { return read_leaf(tokens, number_at, Implied { group }) }
   }
 
+  // A sign and its roman number are two tokens, as in *iij.
+  if signature.parse(tokens.text(at)) is some(group) and group.letter() is none {
+    if tokens.touches(at + 1)
+        and tokens.is_in_small_letters(at + 1)
+        and not is_signed(tokens, at + 1) {
+      return read_leaf(tokens, at + 1, Implied { group, is_roman: true })
+    }
+  }
+
   if has_bracketed_number(tokens, at) and signature.parse(tokens.text(at)) is some(group) {
     return ((try read_leaf(tokens, at + 2, Implied { group })).0, at + 4)
   }

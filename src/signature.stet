@@ -68,14 +68,27 @@ pub fn parse_numbered(word: Str) -> (Signature, Str)? {
   (try parse(word[..digits_start].trim_suffix("^")), word[digits_start..])
 }
 
-// Writes a leaf whose number is roman, such as Biij or Aaiiv, as B3 or Aa2v. After another such
-// leaf, it may be only a number, as in "Bii-iv".
+// Writes a leaf whose number is roman, such as Biij, aiij or Aaiiv, as B3, a3 or Aa2v. A word
+// that's all one number, as xii is, is a leaf only after another such leaf, as in "Bii-iv".
 pub fn in_digits(word: Str, may_be_bare: Bool = false) -> Text? {
-  letter = word.bytes.find_last_where(byte => byte is 'A'..='Z') else {
-    if not may_be_bare { return none }
-    return if word is "v" | "x" { "{try roman.parse(word)}" } else { number_in_digits(word) }
+  if word.bytes.find_last_where(byte => byte is 'A'..='Z') is some(letter) {
+    return with_number_in_digits(word, letter)
   }
 
+  bare = if word is "v" | "x" { "{try roman.parse(word)}" } else { number_in_digits(word) }
+  if bare is not none {
+    return if may_be_bare { bare } else { none }
+  }
+
+  // With a small letter, one that ends in ix or has an l or a c may be a word, as "fix" and "exc"
+  // are.
+  letter = try word.bytes.find_where(byte => byte is 'a'..='z')
+  is_large = word.bytes[letter..].any(byte => byte is 'l' | 'c' and byte != word[letter])
+  if word.ends_with("ix") or is_large { none } else { with_number_in_digits(word, letter) }
+}
+
+// The signature's first letter is at `letter`.
+fn with_number_in_digits(word: Str, letter: Size) -> Text? {
   for end in letter + 1..min(letter + 5, word.size) {
     _ = try parse(word[..end])
     if number_in_digits(word[end..]) is some(rest) { return word[..end] + rest }

@@ -2,6 +2,7 @@
 import ./folding
 import ./folios
 import ./places { side_of }
+import ./roman
 import ./tokens { Tokens }
 
 // What a note is about. Most are about the leaves that they name.
@@ -80,10 +81,33 @@ pub fn has_short_roman(text: Str) -> Bool {
   text.get(0) is some('A'..='Z') and text[1..] is "i" | "v"
 }
 
-// It is in "lacks C", "all of C" and "Gv".
+// Whether a word such as cii, bv or dix stands by itself, as a leaf's name would. It doesn't in
+// "vol. cii", "xii plates" or "plates iii and iv".
+fn may_be_small_leaf(tokens: Tokens, at: Int) -> Bool {
+  (before, text, next) = (tokens.word(at - 1), tokens.text(at), tokens.word(at + 1))
+  if text.get(0) is not some('a'..='z') or number_words.has(text) { return false }
+  if roman.parse_signed(text[1..]) is not some(1..=20) or places.begins_at(tokens, at) {
+    return false
+  }
+
+  is_led = if before is "," | "and" | "&" {
+    roman.parse(tokens.word(at - 2)) is none
+  } else {
+    tokens.ends_sentence(at - 1)
+      or end_of_loss(tokens, at - 1) is not none
+      or places.is_group_word(before)
+  }
+
+  is_alone = not tokens.is_word(at + 1)
+    or next is "and" | "as" | "is" | "was" | "in" | "supplied"
+    or end_of_loss(tokens, at + 1) is not none
+  is_led and is_alone
+}
+
+// It is in "lacks C", "all of C", "Gv" and "lacks cii".
 fn is_loosely_signed(tokens: Tokens, at: Int) -> Bool {
   text = tokens.text(at)
-  if has_short_roman(text) { return true }
+  if has_short_roman(text) or may_be_small_leaf(tokens, at) { return true }
   if text.get(0) is not some('A'..='Z') { return false }
 
   is_led = lack_words.has(tokens.word(at - 1))
