@@ -410,3 +410,16 @@ test "leaves that are only followed by pictures still state the book" {
   notes = "50 ff. {each("Plates foxed", "with plates", "3 plates", "Engraved maps")}."
   expect describe(notes).pages?.page_count() == 100
 }
+
+test "a shortened word or a line break doesn't part a count from its pictures" {
+  (notes, row) = each(
+    ("With 12 col. plates.", "12 plates"),
+    ("With 12 engr. plates.", "12 plates"),
+    ("With 12 b/w plates.", "12 plates"),
+    ("With 12 fold. maps.", "12 maps"),
+    ("With 120 engraved\nplates.", "120 plates"),
+  )
+  expect rows(notes) == ["[ ] {row}"] and flagged(notes) == []
+  expect rows("Text in 2 col. Plates foxed.") == []
+    and flagged("Text in 2 col. Plates foxed.") == []
+}
