@@ -56,10 +56,6 @@ fn Reader.links_to_unit(self, at: Int, noun: Int) -> Bool {
   is_link and units.has(@tokens.word(at - 1))
 }
 
-const large_number_words = [
-  "thirty", "forty", "fifty", "sixty", "seventy", "eighty", "ninety", "hundred", "dozen",
-]
-
 // Returns where a count of plates or the like begins, if `find_count` misses some or all of it, as
 // it does in "twenty-four plates", "12 large, folding plates", "xii leaves of plates" and "plates:
 // 12".

@@ -5,7 +5,7 @@ import ./signature
 import ./tokens { Tokens }
 import ./wording { Picture, is_verb, names_a_leaf, topic_of }
 
-table kind_of(noun: Str) -> Picture? {
+pub table kind_of(noun: Str) -> Picture? {
   "portrait" or "portraits" => :portrait
   "table" or "tables"       => :table
   "plan" or "plans"         => :plan

@@ -9,7 +9,7 @@ import ./pagination { PageNumber, Pagination }
 import ./places { Place, PlaceList, side_of }
 import ./roman
 import ./tokens { Tokens }
-import ./wording { Topic, lack_words, number_words, prepositions, topic_at }
+import ./wording { Topic, lack_words, large_number_words, number_words, prepositions, topic_at }
 
 // Nothing near this is a real count, and the limit lets counts be added up.
 pub type Count = Int where 0 <= it < 1_000_000_000

@@ -444,7 +444,8 @@ test "any shortened adjective is read as \"colored\" is" {
   notes = described_plates[each(0..described_plates.size)]
   short =
     each("col.", "Col.", "engr.", "fold.", "hand-col.", "chromolith.", "b/w", "b&w", "b. & w.")
-  (own, plain) = (notes.replace("#", short), notes.replace("#", "colored"))
+  long = if short == "hand-col." { "hand-colored" } else { "colored" }
+  (own, plain) = (notes.replace("#", short), notes.replace("#", long))
   expect rows(own) == rows(plain) and flagged(own) == flagged(plain)
 }
 

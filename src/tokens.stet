@@ -1,5 +1,6 @@
 // Splits a description into words and punctuation, and remembers where each came from.
 import unicode
+import ./adjectives
 import ./flag { Span }
 import ./folios
 import ./places
@@ -20,7 +21,7 @@ const abbreviations = [
 
 // A line break is a token only where it may end a note.
 pub fn Tokens.new(text: Str) -> Tokens {
-  all = Tokens.with_every_line_break(text)
+  all = Tokens.with_every_line_break(text).with_whole_counts()
   var items = List<Token>(), next = 0
   for at, token in all.items {
     if at < next { continue }
@@ -33,6 +34,23 @@ pub fn Tokens.new(text: Str) -> Tokens {
   }
 
   Tokens { items }.with_leaves_of_plates()
+}
+
+// Reads "12 col. plates" and "12 b/w plates" as "12 colored plates", even across a line break.
+fn Tokens.with_whole_counts(self) -> Tokens {
+  marks = adjectives.find_marks(self)
+  var items = List<Token>()
+  for at, token in @items {
+    if not marks.has(at) {
+      items.push(token)
+    } else if token.word != "\n" {
+      short = items.pop() else panic("such a mark follows an adjective")
+      word = adjectives.spelled_out(short.word)
+      items.push(Token { text: word, word, span: short.span.through(token.span), is_word: true })
+    }
+  }
+
+  Tokens { items }
 }
 
 // Reads "12 ff. of plates" as "12 leaves of plates", so that the full stop ends no sentence.

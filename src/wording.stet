@@ -41,6 +41,10 @@ pub const number_words = [
   "thirteen", "fourteen", "fifteen", "sixteen", "seventeen", "eighteen", "nineteen", "twenty",
 ]
 
+pub const large_number_words = [
+  "thirty", "forty", "fifty", "sixty", "seventy", "eighty", "ninety", "hundred", "dozen",
+]
+
 pub const lack_words = ["lacks", "lack", "lacking", "wants", "wanting", "missing", "without"]
 pub const prepositions = ["of", "to", "on", "in", "at", "from", "with", "for", "by", "near", "see"]
 

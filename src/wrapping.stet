@@ -11,7 +11,7 @@ import ./wording { topic_at }
 const leading_words = [
   ",", "&", "(", "and", "or", "the", "an", "of", "to", "on", "at", "from", "with", "facing",
   "opposite", "opp", "between", "is", "are", "was", "were", "not", "no", "never", "longer",
-  "tipped", "omits", "neither", "nor",
+  "tipped", "omits", "neither", "nor", "including",
 ]
 
 // No note begins with one of these in small letters.
@@ -42,6 +42,7 @@ pub fn runs_on(tokens: Tokens, at: Int) -> Bool {
   is_unfinished
     or is_side
     or trailing_words.has(next)
+    or next == "(" and tokens.word(at + 2) == "of"
     or is_within_count(tokens, at)
     or in_facsimile.is_wrapped_at(tokens, at)
 }
