@@ -487,3 +487,10 @@ test "a number in an earlier note counts no pictures" {
     "{earlier}{if earlier.ends_with(".") { " " } else { "\n" }}{each("Plates", "plates")} foxed."
   expect rows(notes) == []
 }
+
+test "a count in several parts is flagged" {
+  count = each("20 engraved and 2 woodcut", "two hundred", "11 (ex 12)")
+  expect flagged("With {count} plates.").size == 1
+  included = "With 12 plates, including 3 folding and 2 colored plates."
+  expect rows(included) == ["[ ] 12 plates"] and flagged(included) == []
+}
