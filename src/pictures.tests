@@ -494,3 +494,83 @@ test "a count in several parts is flagged" {
   included = "With 12 plates, including 3 folding and 2 colored plates."
   expect rows(included) == ["[ ] 12 plates"] and flagged(included) == []
 }
+
+const sorts = ["engraved", "woodcut", "plain", "mezzotint", "full-page", "large folding", "col."]
+
+type Sort { count: Int where 1 <= it <= 30, adjective: u8, link: u8 }
+type Sorts = List<Sort> where 2 <= it.size <= 4
+
+test "pictures that are counted by sorts are all listed, or there's a flag" (parts: Sorts) {
+  links = [" and ", ", ", ", and ", " & ", " + ", " plus "]
+  var counts = ""
+  for at, part in parts {
+    if at > 0 { counts.add(links[part.link % links.size]) }
+    counts.add("{part.count} {sorts[part.adjective % sorts.size]}")
+  }
+
+  // "1 woodcut" is a picture by itself.
+  total = parts.sum(part => part.count) - counts.count("1 woodcut")
+  notes = each(
+    "With # plates.",
+    "# maps, foxed.",
+    "pp. 104, # plates.",
+    "Illustrated, including # plates.",
+    "With 200 woodcuts, including # plates.",
+  )
+  described = describe(notes.replace("#", counts))
+  expect described.pictures.plate_count() >= total or described.flags != []
+}
+
+test "whatever comes between a count and its noun, it's all listed or there's a flag" {
+  (number, count) = each(
+    ("two hundred", 200),
+    ("2 hundred", 200),
+    ("three dozen", 36),
+    ("a thousand", 1000),
+    ("two score", 40),
+    ("1.200", 1200),
+    ("12 + 2", 14),
+    ("12 and 2", 14),
+    ("12 (+2)", 14),
+    ("12 [+2]", 14),
+    ("11 (ex 12)", 12),
+    ("11 [ex 12]", 12),
+    ("11 (von 12)", 12),
+    ("11 (i.e. 12)", 12),
+    ("12 (3 folding)", 12),
+    ("12 [3 folding]", 12),
+    ("12 (some colored)", 12),
+    ("12 copper (or steel)", 12),
+    ("12 black & white", 12),
+    ("12 mezzotint and aquatint", 12),
+    ("12 sepia or tinted", 12),
+    ("6 plain plates and 6", 12),
+  )
+  described = describe("With {number} {each("", "engraved ")}plates{each("", " foxed")}.")
+  expect described.pictures.plate_count() == count or described.flags != []
+}
+
+test "a count of something else is no part of the pictures'" {
+  other = each(
+    "2 vols and",
+    "2 vols in 1,",
+    "2 volume set,",
+    "2 vols, one rebacked,",
+    "One volume and",
+    "London, 1750, and",
+    "Part 2 and",
+    "30 cm,",
+    "2 leaves stained, and",
+    "Tear to B2 and 3, and",
+    "With 1 engraved title and",
+    "With 1 portrait and",
+    "With 12 plates, 3 folding, and",
+    "With 12 plates (3 folding) and",
+    "With 12 plates, 3 folding and 2 colored, and",
+    "With 12 plates, of which 3 are folding, and",
+    "With 12 plates, 3 foxed and",
+    "pp. 104 +",
+  )
+  notes = "{other} 4 {each("", "engraved ")}maps."
+  expect rows(notes).has("[ ] 4 maps") and flagged(notes) == []
+}
