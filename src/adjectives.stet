@@ -11,7 +11,15 @@ import ./wording
 pub fn find_marks(tokens: Tokens) -> Set<Int> {
   var marks = Set<Int>()
   for at, token in tokens.items {
-    if is_picture(token.word) { marks.extend(marks_before(tokens, at)) }
+    if not is_picture(token.word) { continue }
+    var (found, number) = marks_before(tokens, at)
+    marks.extend(found)
+
+    // The count may have earlier parts, as in "20 col. and 2 plain plates". "In 2 col." is none.
+    while number is some(later) and is_link(tokens.word(later - 1)) {
+      (found, number) = marks_before(tokens, later)
+      if number is some(earlier) and tokens.word(earlier - 1) != "in" { marks.extend(found) }
+    }
   }
 
   marks
@@ -31,7 +39,10 @@ fn is_picture(word: Str) -> Bool {
   wording.topic_of(word) is some(:picture(_)) or folding.kind_of(word) is not none
 }
 
-fn marks_before(tokens: Tokens, noun: Int) -> List<Int> {
+pub fn is_link(word: Str) -> Bool { word is "," | "and" | "&" | "or" | "plus" | "+" }
+
+// Returns the position of the count too, if there's one.
+fn marks_before(tokens: Tokens, noun: Int) -> (List<Int>, Int?) {
   var marks = List<Int>(), sure = 0, has_capital = false
   for at in reverse noun - 2 * folding.most_adjectives..noun {
     word = tokens.word(at)
@@ -42,7 +53,8 @@ fn marks_before(tokens: Tokens, noun: Int) -> List<Int> {
         may_count(tokens, at)
       }
 
-      return if is_count { marks } else { marks[..sure] }
+      if is_count { return (marks, at) }
+      break
     }
 
     if word is "." | "\n" or joins_words(tokens, at) {
@@ -63,7 +75,7 @@ fn marks_before(tokens: Tokens, noun: Int) -> List<Int> {
     }
   }
 
-  marks[..sure]
+  (marks[..sure], none)
 }
 
 // It does in "b/w", "b & w" and "col'd".
@@ -95,11 +107,11 @@ fn may_count(tokens: Tokens, number: Int) -> Bool {
 }
 
 // Whether what comes before a number is what comes before a count, and not a run of pages.
-fn is_led(tokens: Tokens, number: Int) -> Bool {
+pub fn is_led(tokens: Tokens, number: Int) -> Bool {
   at = if tokens.word(number - 1) is "[" | "(" { number - 2 } else { number - 1 }
   match tokens.word(at) {
     "," => not pagination.looks_like_page(tokens.word(at - 1)) and tokens.word(at - 1) != "]"
-    "with" | "and" | "&" | "plus" | "of" | "by" | "has" | "only" | "the" | "all" | ":" => true
+    "with" | "and" | "&" | "plus" | "+" | "of" | "by" | "has" | "only" | "the" | "all" | ":" => true
     word => tokens.ends_sentence(at) or wording.lack_words.has(word) or word.ends_with("ing")
   }
 }
@@ -107,7 +119,8 @@ fn is_led(tokens: Tokens, number: Int) -> Bool {
 fn is_among_adjectives(tokens: Tokens, at: Int) -> Bool {
   match tokens.word(at) {
     "-" | "]" | ")" => true
-    "," | "and" | "&" => follows_adjective(tokens, at)
+    "and" if tokens.word(at - 1) == "," => true
+    word if is_link(word) => follows_adjective(tokens, at)
     "of" => tokens.word(at - 1) is "leaves" | "ff" | "." | "\n"
     "leaves" | "ff" => any next in at + 1..=at + 2 { tokens.word(next) == "of" }
     else => is_adjective(tokens, at)

@@ -61,7 +61,12 @@ fn Reader.links_to_unit(self, at: Int, noun: Int) -> Bool {
 // 12".
 fn Reader.unread_count(self, noun: Int) -> Int? {
   some(:picture(kind)) = topic_at(@tokens, noun) else return none
-  if kind is :illustration or not @tokens.word(noun).ends_with("s") { return none }
+  if kind is :illustration { return none }
+  if @find_count(noun) is some(at) and @start_of_split_count(at, noun) is some(start) {
+    return start
+  }
+
+  if not @tokens.word(noun).ends_with("s") { return none }
   if @find_count(noun) is some(at) { return @start_of_longer_number(at) }
   is_of_condition = @tells_of_condition(noun, noun + 1)
   is_after = @tokens.word(noun + 1) == ":" and @number_at(noun + 2) is not none
@@ -76,6 +81,16 @@ fn Reader.unread_count(self, noun: Int) -> Int? {
     if @number_at(at) is not none or large_number_words.has(word) or @is_roman_count(at) {
       return at
     }
+
+    // As in "12 (3 folding) plates" and "12 black & white plates".
+    opening = @partner(at)
+    if opening < at
+        and not @placed_nouns.has(opening + 1)
+        and @count_of_sort(opening) is some(number) {
+      return number
+    }
+
+    if word is "and" | "&" | "or" and @part_before(at, noun) is some(number) { return number }
 
     goes_on = if word is "and" | "," {
       (wording.is_verb(before) or before is "large" | "small" | "fine" | "plain" | "black")
@@ -109,7 +124,10 @@ fn Reader.is_roman_count(self, at: Int) -> Bool {
 
 // "3 other plates foxed" needs no question, since it only says that there are at least 3.
 fn Reader.least_count(self, number: Int, noun: Int) -> Count? {
-  is_whole_number = @find_count(noun) is none and @start_of_longer_number(number) is none
+  is_whole_number = @find_count(noun) is none
+    and @start_of_longer_number(number) is none
+    and every at in number + 1..noun { @number_at(at) is none }
+
   if is_whole_number and @tells_of_condition(noun, noun + 1) { @number_at(number) } else { none }
 }
 
@@ -135,7 +153,7 @@ fn ends_adjectives(word: Str) -> Bool {
 fn Reader.start_of_longer_number(self, at: Int) -> Int? {
   before = @tokens.word(at - 1)
   if @tokens.is_number(at) {
-    is_grouped = before == "," and @tokens.joins_leaves(at - 1) and @tokens.word(at).size == 3
+    is_grouped = before is "," | "." and @tokens.joins_leaves(at - 1) and @tokens.word(at).size == 3
     return if is_grouped and @tokens.is_number(at - 2) { at - 2 } else { none }
   }
 
@@ -235,7 +253,7 @@ fn Reader.share_at(self, noun: Int) -> Share? {
 // Returns the position of what comes before "of 12" or "only (out of the 12", given that of the 12.
 fn Reader.start_of_share(self, total: Int) -> Int? {
   var at = if @tokens.word(total - 1) == "the" { total - 2 } else { total - 1 }
-  if @tokens.word(at) != "of" { return none }
+  if @tokens.word(at) is not "of" | "ex" { return none }
   at -= 1
   while @tokens.word(at) is "out" | "(" | "[" | "," | "only" { at -= 1 }
   at

@@ -1,6 +1,17 @@
 // Works out what the words around each list of places say about it.
-part bare_leaves, choices, clauses, counts, covers, facsimiles, gaps, open_ends, presence, series
+part bare_leaves
+part choices
+part clauses
+part counts
+part covers
+part facsimiles
+part gaps
+part open_ends
+part presence
+part series
+part split_counts
 
+import ./adjectives
 import ./flag { Flag, Span }
 import ./in_facsimile { InFacsimile }
 import ./losses { Doubt, Subject }

@@ -508,8 +508,8 @@ test "pictures that are counted by sorts are all listed, or there's a flag" (par
     counts.add("{part.count} {sorts[part.adjective % sorts.size]}")
   }
 
-  // "1 woodcut" is a picture by itself.
-  total = parts.sum(part => part.count) - counts.count("1 woodcut")
+  // At the start, "1 woodcut" is a picture by itself.
+  total = parts.sum(part => part.count) - if counts.starts_with("1 woodcut") { 1 } else { 0 }
   notes = each(
     "With # plates.",
     "# maps, foxed.",

@@ -42,7 +42,8 @@ pub const number_words = [
 ]
 
 pub const large_number_words = [
-  "thirty", "forty", "fifty", "sixty", "seventy", "eighty", "ninety", "hundred", "dozen",
+  "thirty", "forty", "fifty", "sixty", "seventy", "eighty", "ninety", "hundred", "thousand",
+  "dozen", "score",
 ]
 
 pub const lack_words = ["lacks", "lack", "lacking", "wants", "wanting", "missing", "without"]
