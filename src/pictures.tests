@@ -574,3 +574,8 @@ test "a count of something else is no part of the pictures'" {
   notes = "{other} 4 {each("", "engraved ")}maps."
   expect rows(notes).has("[ ] 4 maps") and flagged(notes) == []
 }
+
+test "a frontispiece that isn't included is apart from the plates" {
+  notes = "With 12 plates, not including the frontispiece."
+  expect rows(notes) == ["[ ] Frontispiece before A1", "[ ] 12 plates"] and flagged(notes) == []
+}
