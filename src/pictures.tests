@@ -579,3 +579,21 @@ test "a frontispiece that isn't included is apart from the plates" {
   notes = "With 12 plates, not including the frontispiece."
   expect rows(notes) == ["[ ] Frontispiece before A1", "[ ] 12 plates"] and flagged(notes) == []
 }
+
+test "whatever isn't included is listed as it is after \"and\"" {
+  other =
+    each("the frontispiece", "3 maps", "a folding table", "the map facing B1", "2 folding plates")
+  words = each(
+    ", not including #",
+    " (not incl. #)",
+    ", but not including #",
+    ", not\nincluding #",
+    ", excluding #",
+    ", not counting #",
+    ", including 2 woodcuts and not including #",
+    ", including 2 woodcuts and excluding #",
+  )
+  (own, plain) = ("With 12 plates{words.replace("#", other)}.", "With 12 plates and {other}.")
+  expect describe(own).pictures.plate_count() == describe(plain).pictures.plate_count()
+  expect flagged(own) == flagged(plain)
+}
