@@ -287,8 +287,14 @@ fn Reader.tells_of_less_than_a_leaf(self, start: Int, end: Int) -> Bool {
   not has_leaf and any at in start..end { wording.is_less_than_a_leaf(@tokens, at) }
 }
 
+// The nearest word decides, as in "including 2 maps and not including the frontispiece".
 fn Reader.is_included(self, noun: Int) -> Bool {
-  @has_any(@lead_start(noun), noun, including_words)
+  for at in reverse @lead_start(noun)..noun {
+    if including_words.has(@tokens.word(at)) { return @tokens.word(at - 1) != "not" }
+    if @tokens.word(at) is "excluding" | "not" { break }
+  }
+
+  false
 }
 
 fn Reader.is_portrait_frontispiece(self, noun: Int) -> Bool {

@@ -82,7 +82,8 @@ fn Reader.is_remark(self, first: Int, last: Int, noun: Int) -> Bool {
   if (@number_at(outer) else 0) < (@number_at(first) else 0) { return false }
 
   if @has_any(at, first, including_words) {
-    return topic_at(@tokens, at) is some(:picture(kind)) and kind is not :illustration
+    is_bound_in = topic_at(@tokens, at) is some(:picture(kind)) and kind is not :illustration
+    return is_bound_in and not @has_any(at, first, ["not"])
   }
 
   is_closed = @tokens.word(last - 2) == "," or last + 1 == noun
