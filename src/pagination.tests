@@ -1,3 +1,5 @@
+import ./description { Description }
+
 fn stated(text: Str) -> Pagination? {
   var words = Tokens.new(text), flags = List<Flag>()
   found = settle(extract(edit words, edit flags), book_pages: 104).0
@@ -85,4 +87,28 @@ test "a run that can't be counted is flagged" {
   var words = Tokens.new("pp. [8], {run}."), flags = List<Flag>()
   expect extract(edit words, edit flags)[0].whole.runs.size == 1
   expect flags.map(flag => flag.span) == [Span { start: 9, end: 9 + run.size }]
+}
+
+fn describe(text: Str) -> Description { Description.read("Collation: A-F8 G4. {text}") }
+
+fn flagged(text: Str) -> List<Text> { describe(text).flags.map(flag => flag.message) }
+
+fn wrong_total(pages: Int, difference: Str) -> Text {
+  "The stated pages come to {pages}, which is {difference} for 52 leaves (104 pages)."
+}
+
+test "pages that go on to plates are checked" {
+  expect flagged("viii, 90 pp. and 3 plates.") == [wrong_total(98, "6 too few")]
+  sound = describe("viii, 96 pp. and 3 plates. Tear to p. 1.")
+  expect sound.flags == [] and sound.pictures.plate_count() == 3
+  expect "{sound.book.leaves[sound.mentions[0].extent.first_leaf()].name}" == "A5"
+}
+
+test "pages that are added to a statement are counted" {
+  added = each("[+4]", "plus [4]")
+  expect flagged("pp. viii, 96 {added}.") == [wrong_total(108, "4 too many")]
+  sound = describe("pp. viii, 92 {added}.")
+  expect sound.flags == [] and sound.page_labels[98..100] == ["91", "92"]
+  plates = describe("pp. viii, 96 plus 3 plates.")
+  expect plates.flags == [] and plates.pictures.plate_count() == 3
 }
