@@ -112,3 +112,69 @@ test "pages that are added to a statement are counted" {
   plates = describe("pp. viii, 96 plus 3 plates.")
   expect plates.flags == [] and plates.pictures.plate_count() == 3
 }
+
+test "a statement is checked in full, whatever follows it" (preliminaries: Written, body: Written) {
+  (roman_pages, pages) = (1 + preliminaries.pages % 40, body.pages)
+  runs = each("{roman.format(roman_pages)}, {pages}", "{roman_pages + pages}")
+  (rest, plates) = each(
+    (" and 3 plates", 3),
+    (" & 3 col. plates", 3),
+    (" and [3] leaves of plates", 3),
+    (" and a frontispiece", 1),
+    (" and 2 folding tables, foxed", 2),
+    (" and three engraved maps by Hollar", 3),
+    (" plus 3 plates", 3),
+    (" plus [3] engraved plates", 3),
+    (" plus [3] leaves of plates", 3),
+    (" lacking G4", 0),
+  )
+  described = describe(each("{runs} pp.{rest}.", "8vo, {runs} pp.{rest}.", "pp. {runs}{rest}."))
+  expect described.pages?.page_count() == roman_pages + pages
+  expect described.pictures.plate_count() == plates
+}
+
+test "pages that go on as a note still aren't a statement" {
+  note = each(
+    "4 pp. and 2 plates foxed",
+    "Lacks the title, 4 pp. and 2 plates",
+    "Pp. 3-4 and 2 plates are loose",
+    "Pp. iv, 3 and 2 plates torn",
+    "4 pp. lacking",
+    "4 pp. lacking a corner",
+    "Tear to pp. 3 and [1]",
+  )
+  expect total("{note}.") is none
+}
+
+test "every run is counted, however it's added" (parts: Parts) {
+  var added = ""
+  for part in parts {
+    ways = [
+      " [+#]", " (+#)", " [+ #]", " [+# ads]", " [plus #]", " plus [#]", ", plus [#]", " and [#]",
+      " & [#]",
+    ]
+    added.add(ways[part.spelling % ways.size].replace("#", "{part.pages}"))
+  }
+
+  text = each("pp. viii, 96#.", "Pagination: viii, 96#.", "viii, 96 pp.#.", "viii, 96# pp.")
+  expect total(text.replace("#", added)) == 104 + parts.sum(part => part.pages)
+}
+
+test "what's left of a statement is counted or flagged" {
+  rest = each(
+    " plus 4",
+    " plus 4 pp",
+    " plus 4 pp. of ads",
+    " plus 4 ads",
+    " plus [2] leaves",
+    ", 4 pp",
+    ", [blank], [3]",
+    ", [2+2]",
+    ", [2, 2]",
+    ", [2 of 4]",
+    "; [4]",
+    " - [4]",
+    " (errata), and [4]",
+  )
+  expect flagged(each("pp. viii, 96#.", "viii, 96 pp.#.").replace("#", rest)) != []
+}
