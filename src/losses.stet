@@ -109,7 +109,7 @@ fn Search.parts_subjects(self, at: Int) -> Bool {
   @tokens.ends_sentence(at) or @is_and(at) or end_of_loss(@tokens, at) is not none
 }
 
-fn Search.is_and(self, at: Int) -> Bool { @tokens.word(at) is "and" | "&" }
+fn Search.is_and(self, at: Int) -> Bool { @tokens.word(at) is "and" | "&" | "plus" }
 fn Search.is_link(self, at: Int) -> Bool { @is_and(at) or @tokens.word(at) is "as" | "but" }
 
 // Whether a run of plain words, such as "small blank corner", stops here.

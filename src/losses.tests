@@ -771,7 +771,7 @@ test "a loss reaches the bare numbers or letters of its list, whatever parts the
     ("B", ["2", "5", "7-8"], ["B2", "B5", "B8"]),
     ("gatherings ", ["B", "D", "F"], ["B1", "D1", "F1"]),
   )
-  list = label + items.join(each("; ", ";\n", "\n", "; and "))
+  list = label + items.join(each("; ", ";\n", "\n", "; and ", " plus "))
   sentence = each("Lacks #.", "Wanting # as usual.", "# missing.", "# were cut out.")
   described = describe("pp. viii, 40, ff. 28. {sentence.replace("#", list)}")
   for at, leaf in leaves { expect is_marked_or_asked(described, leaf, items[at]) }

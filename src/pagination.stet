@@ -326,11 +326,11 @@ fn read_items(tokens: Tokens, start: Int) -> List<Item> {
 // ads]" and "88 pp., 16 ads".
 fn start_of_next(tokens: Tokens, item: Item) -> Int {
   if is_page_word(tokens.word(item.end)) {
-    at = after_comma(tokens, item.end + 1)
+    at = after_link(tokens, item.end + 1, item)
     goes_on = read_item(tokens, at, item) is some(next)
       and not next.may_be_year()
       and if at > item.end + 1 {
-        is_bare_count(tokens, next) or is_called_ads(tokens, next)
+        is_bare_count(tokens, next) or is_called_ads(tokens, next) or is_more_pages(tokens, next)
       } else {
         is_bare_count(tokens, next) and not leads_to_leaves(tokens, next.end)
       }
@@ -340,15 +340,40 @@ fn start_of_next(tokens: Tokens, item: Item) -> Int {
 
   if read_item(tokens, item.end, item) is not none { return item.end }
   is_before_more = are_ads(tokens, item) and not item.is_bracketed
-  after_comma(
-    tokens,
-    if is_before_more { item.end + 1 } else { tokens.after_parenthesis(item.end) },
-  )
+  end = if is_before_more { item.end + 1 } else { tokens.after_parenthesis(item.end) }
+  after_link(tokens, end, item)
+}
+
+// Passes over a comma and a plus. Notes list pages with "and", as in "pp. 3 and [1]", so that only
+// adds a count to what can't be such a list.
+fn after_link(tokens: Tokens, start: Int, item: Item) -> Int {
+  at = after_comma(tokens, start)
+  if tokens.word(at) is "plus" | "+" { return at + 1 }
+  may_begin_list =
+    is_page_word(tokens.word(item.start - 1)) and not folios.follows_count(tokens, item.start - 1)
+  is_count = tokens.word(at) is "and" | "&"
+    and not may_begin_list
+    and read_item(tokens, at + 1, item) is some(next)
+    and is_bare_count(tokens, next)
+    and not next.may_be_year()
+  if is_count { at + 1 } else { at }
+}
+
+// It is in "96 pp., 4 pp." and "96 pp. plus 4", but not in "96 pp., 4 pp. torn".
+fn is_more_pages(tokens: Tokens, item: Item) -> Bool {
+  has_label = is_page_word(tokens.word(item.end))
+  next = if has_label { item.end + 1 } else { item.end }
+  is_of_ads = tokens.word(next) == "of" and is_ad_word(tokens.word(next + 1))
+  if tokens.word(item.start - 1) is "plus" | "+" {
+    tokens.ends_sentence(next) or has_label and (is_of_ads or not tokens.is_word(next))
+  } else {
+    has_label and tokens.ends_sentence(next)
+  }
 }
 
 fn is_bare_count(tokens: Tokens, item: Item) -> Bool {
   after = if is_page_word(tokens.word(item.end)) { item.end + 1 } else { item.end }
-  item.is_count() and not tokens.is_word(after)
+  item.is_count() and (not tokens.is_word(after) or tokens.word(after) is "and" | "plus")
 }
 
 // So the full stop ends a sentence in "104 pp. [4], 48 leaves".
@@ -368,7 +393,8 @@ fn after_comma(tokens: Tokens, at: Int) -> Int {
 
 fn read_item(tokens: Tokens, start: Int, previous: Item?) -> Item? {
   is_within_bracket = previous is some(item) and item.leaves_bracket_open(tokens)
-  head = if tokens.word(start) is "[" | "(" { start + 1 } else { start }
+  var head = if tokens.word(start) is "[" | "(" { start + 1 } else { start }
+  if head > start and previous is not none and tokens.word(head) is "+" | "plus" { head += 1 }
   if not looks_like_page(tokens.word(head)) { return none }
   if not is_within_bracket and read_hiding_range(tokens, start) is some(range) {
     return corrected(tokens, range)
@@ -443,7 +469,7 @@ const other_things = [
 // Whether these parentheses only remark on the pages, as in "104 (1750)" and "104 (2 torn)".
 fn is_aside(tokens: Tokens, item: Item) -> Bool {
   if tokens.word(item.start) != "(" { return false }
-  label = tokens.word(after_comma(tokens, item.start + 2))
+  label = tokens.word(after_comma(tokens, item.start_of_label()))
   is_listed = not looks_like_page(tokens.word(item.start - 1))
     and tokens.word(item.start - 1) is not "]" | ")"
     and not (is_page_word(tokens.word(item.start - 1)) and tokens.is_number(item.start - 2))

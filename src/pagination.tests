@@ -124,6 +124,7 @@ test "a statement is checked in full, whatever follows it" (preliminaries: Writt
     (" and 2 folding tables, foxed", 2),
     (" and three engraved maps by Hollar", 3),
     (" plus 3 plates", 3),
+    (" plus 2 (of 3) plates", 3),
     (" plus [3] engraved plates", 3),
     (" plus [3] leaves of plates", 3),
     (" lacking G4", 0),
@@ -158,6 +159,12 @@ test "every run is counted, however it's added" (parts: Parts) {
 
   text = each("pp. viii, 96#.", "Pagination: viii, 96#.", "viii, 96 pp.#.", "viii, 96# pp.")
   expect total(text.replace("#", added)) == 104 + parts.sum(part => part.pages)
+}
+
+test "a statement is the same wherever its line is wrapped" {
+  words = each("viii, 96 pp. [+4] and 3 plates.", "pp. viii, 96 plus [4].").split(' ').list()
+  at = each(1..words.size)
+  expect total(words[..at].join(" ") + "\n" + words[at..].join(" ")) == 108
 }
 
 test "what's left of a statement is counted or flagged" {

@@ -1,5 +1,5 @@
-// Places that have no label of their own after a semicolon or a line break, as in "pp. 19-20;
-// 41-42". Each begins a new list, since it may begin a new note.
+// Places that have no label of their own after a semicolon, a line break or "plus", as in "pp.
+// 19-20; 41-42". Each begins a new list, since it may begin a new note.
 part of places
 
 fn read_after_pause(tokens: Tokens, start: Int, latest: Place?) -> Place? {
@@ -30,7 +30,7 @@ pub fn goes_on_after_pause(tokens: Tokens, last: Place) -> Bool {
 
 // Returns where the next item of a list would begin, if there's a pause here.
 fn after_pause(tokens: Tokens, at: Int) -> Int? {
-  if tokens.word(at) is not ";" | "\n" { return none }
+  if tokens.word(at) is not ";" | "\n" | "plus" { return none }
   next = if tokens.word(at) == ";" and tokens.word(at + 1) == "\n" { at + 2 } else { at + 1 }
   if tokens.word(next) is "and" | "also" { next + 1 } else { next }
 }
@@ -43,7 +43,7 @@ fn is_only_a_place(tokens: Tokens, place: Place, earlier: Place) -> Bool {
   if numbers_a_line(tokens, place.end) { return false }
 
   next = tokens.word(place.end)
-  if tokens.ends_sentence(place.end) or next is "," | "&" | "and" | ")" { return true }
+  if tokens.ends_sentence(place.end) or next is "," | "&" | "and" | "plus" | ")" { return true }
 
   is_known = words_after_place.has(next)
     or words_after_bare_place.has(next)

@@ -122,8 +122,11 @@ fn is_labeled(tokens: Tokens, items: [Item]) -> Bool {
 // There's none in "52 leaves, 30 cm" or "pp. 104, ff. 3-4 torn".
 fn read_next_part(tokens: Tokens, last: Item) -> List<Item>? {
   mark = tokens.after_parenthesis(end_with_label(tokens, last))
-  if tokens.word(mark) is not "," | "+" | "and" or is_explained(tokens, last) { return none }
-  label = if tokens.word(mark) == "," and tokens.word(mark + 1) == "and" {
+  if tokens.word(mark) is not "," | "+" | "and" | "plus" or is_explained(tokens, last) {
+    return none
+  }
+
+  label = if tokens.word(mark) == "," and tokens.word(mark + 1) is "and" | "plus" {
     mark + 2
   } else {
     mark + 1

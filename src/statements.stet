@@ -1,7 +1,8 @@
 // Finds the statements among the notes.
 part of pagination
 
-type Found { statements: List<Statement> = [], units: Set<Unit> = Set() }
+// `ends` is the position after each one's last run.
+type Found { statements: List<Statement> = [], ends: List<Int> = [], units: Set<Unit> = Set() }
 
 // Reads each statement, and blanks out its numbers.
 pub fn extract(edit tokens: Tokens, edit flags: List<Flag>) -> List<Statement> {
@@ -16,13 +17,45 @@ pub fn extract(edit tokens: Tokens, edit flags: List<Flag>) -> List<Statement> {
     from = items[0].start + 1
   }
 
+  for end in found.ends { check_rest(tokens, end, edit flags) }
   found.statements
+}
+
+// Flags a count in brackets that a statement stops short of, as the [3] of "pp. 96, [blank], [3]".
+fn check_rest(tokens: Tokens, end: Int, edit flags: List<Flag>) {
+  var opening: Int? = none
+  for at in end..end + nearby {
+    match tokens.word(at) {
+      "" | "." | "\n" => break
+      "[" | "(" => opening = at
+      "]" | ")" => {
+        first = opening.take() else break
+        is_last = tokens.ends_sentence(at + 1) or tokens.word(at + 1) is "," | "["
+        if is_last and is_count_in_brackets(tokens, first, at) {
+          message = `This isn't counted. Write each run as in "pp. 96, [1 blank], [3]".`
+          return flags.push(Flag { span: tokens.span(first, at + 1), message })
+        }
+      }
+      "and" | "plus" => {}
+      else => if tokens.is_word(at) and opening is none { break }
+    }
+  }
+}
+
+// It is in [3], [2+2] and [2 of 4].
+fn is_count_in_brackets(tokens: Tokens, opening: Int, closing: Int) -> Bool {
+  tokens.word(opening) == "["
+    and tokens.is_number(closing - 1)
+    and every at in opening + 1..closing {
+      tokens.is_number(at) and not is_year(tokens.word(at)) or tokens.word(at) is "+" | "," | "of"
+    }
 }
 
 fn Found.add(edit self, edit tokens: Tokens, items: [Item], edit flags: List<Flag>) {
   units = units_of(tokens, items)
   @units.extend(units)
   @statements.push(Statement.read(tokens, items, edit flags))
+  @ends.push(end_with_label(tokens, items[items.size - 1]))
   for at, item in items { blank_out(edit tokens, item, units[at]) }
 }
 
@@ -222,8 +255,38 @@ fn states_pages(tokens: Tokens, items: [Item]) -> Bool {
   lead = if tokens.word(before) == "(" { before - 1 } else { before }
   is_in_note = tokens.is_word(lead) and not is_format(tokens.word(lead))
   ends_with_ads = items.size > 1 and are_ads(tokens, items[items.size - 1])
+  next = if has_suffix { end + 1 } else { end }
+  may_go_on = not items[0].starts_late() and not is_within_note(tokens, items)
+
+  // No note is written as "viii, 96 pp." is.
+  is_evident = has_suffix and items.size > 1
   not is_in_note
-    and (ends_with_ads or may_follow_statement(tokens, if has_suffix { end + 1 } else { end }))
+    and (ends_with_ads
+      or may_follow_statement(tokens, next)
+      or may_go_on and (is_evident or adds_pictures(tokens, next) or lacks_leaves(tokens, next)))
+}
+
+// It does in "and 3 plates", but not in "and 3 plates foxed", which may be said of the pages too.
+fn adds_pictures(tokens: Tokens, link: Int) -> Bool {
+  var has_picture = false
+  for at in link + 1..link + nearby {
+    word = tokens.word(at)
+    if tokens.ends_sentence(at) or word == "," and has_picture { break }
+    is_harm = wording.is_condition(tokens, at) or word is "inserted" | "tipped" | "added"
+    if is_harm { return false }
+    has_picture = has_picture or wording.topic_at(tokens, at) is some(:picture(_))
+  }
+
+  tokens.word(link) == "and" and has_picture
+}
+
+// It does in "lacking G4" and "lacking the last", but not in "lacking a corner".
+fn lacks_leaves(tokens: Tokens, at: Int) -> Bool {
+  wording.lack_words.has(tokens.word(at))
+    and tokens.is_word(at + 1)
+    and not wording.is_preposition(tokens.word(at + 1))
+    and tokens.word(at + 1) is not "and" | "as" | "but" | "or" | "entirely"
+    and not tells_of_harm(tokens, at + 1)
 }
 
 fn is_format(word: Str) -> Bool { formula.formats.has(word) or word is "fol." | "fo." }
@@ -262,8 +325,14 @@ fn ends_with_something_else(tokens: Tokens, items: [Item]) -> Bool {
   }
 
   next = tokens.word(item.end)
+  may_be_count = item.is_bracketed or next == "(" or tokens.word(item.start - 1) == "plus"
+  is_link = next is "plus" | "with"
+  if may_be_count and not is_link and wording.counts_pictures(tokens, item.end - 1) { return true }
   if item.is_bracketed { return next is "plate" | "plates" | "folding" | "folded" }
 
-  is_pages = next == "and" or are_ads(tokens, item) or may_follow_statement(tokens, item.end)
+  is_pages = next == "and"
+    or lacks_leaves(tokens, item.end)
+    or are_ads(tokens, item)
+    or may_follow_statement(tokens, item.end)
   item.first is none and not is_pages
 }

@@ -11,13 +11,13 @@ import ./wording { topic_at }
 const leading_words = [
   ",", "&", "(", "and", "or", "the", "an", "of", "to", "on", "at", "from", "with", "facing",
   "opposite", "opp", "between", "is", "are", "was", "were", "not", "no", "never", "longer",
-  "tipped", "omits", "neither", "nor", "including",
+  "tipped", "omits", "neither", "nor", "including", "plus", "+",
 ]
 
 // No note begins with one of these in small letters.
 const trailing_words = [
   "and", "or", "of", "to", "on", "after", "before", "facing", "opposite", "between", "out", "away",
-  "except", "nor",
+  "except", "nor", "plus",
 ]
 
 // Whether the sentence surely goes on past the line break at `at`.
@@ -42,7 +42,8 @@ pub fn runs_on(tokens: Tokens, at: Int) -> Bool {
   is_unfinished
     or is_side
     or trailing_words.has(next)
-    or next == "(" and tokens.word(at + 2) == "of"
+    or (next, tokens.word(at + 2)) is ("(", "of") | ("[", "+")
+    or is_before_label(tokens, at)
     or is_within_count(tokens, at)
     or in_facsimile.is_wrapped_at(tokens, at)
 }
@@ -52,6 +53,13 @@ fn is_before_page(tokens: Tokens, at: Int) -> Bool {
   (before, next) = (tokens.word(at - 2), tokens.word(at + 1))
   is_last = pagination.looks_like_page(before) or before is "]" | ")" or tokens.text(at - 1) == "P"
   not is_last and (pagination.looks_like_page(next) or next is "[" | "(")
+}
+
+// It is in "viii, 96" and then "pp.", but not in "1750" and then "pp. 96".
+fn is_before_label(tokens: Tokens, at: Int) -> Bool {
+  number = if tokens.word(at + 2) is "[" | "(" { at + 3 } else { at + 2 }
+  has_own_number = pagination.looks_like_page(tokens.word(number))
+  folios.follows_count(tokens, at) and tokens.text(at + 1) == "pp" and not has_own_number
 }
 
 // A line may begin with "A fine copy".
