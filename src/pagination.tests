@@ -185,3 +185,21 @@ test "what's left of a statement is counted or flagged" {
   )
   expect flagged(each("pp. viii, 96#.", "viii, 96 pp.#.").replace("#", rest)) != []
 }
+
+fn lost_leaves(described: Description) -> List<Int> {
+  List.filled_by(described.is_missing.size, at => at).filter(at => described.is_missing[at])
+}
+
+fn unnamed(leaves: Str) -> Text {
+  "This counts {leaves} as missing, but names 0. Say which leaf is missing, as in \"lacks the blank G4\"."
+}
+
+test "pages out of a larger number state that number, and the rest have to be named" {
+  expect flagged("102 (of 104) pp.") == [unnamed("1 leaf")]
+  named = describe("{each("102 (of 104) pp.", "pp. 102 (of 104).")} Lacks G4.")
+  expect lost_leaves(named) == [51] and named.page_labels[102..] == ["103", "104"]
+  expect named.flags == []
+  expect flagged("pp. 104 (of 112).").sorted()
+    == [wrong_total(112, "8 too many"), unnamed("4 leaves")]
+  expect flagged("103 (of 104) pp.").size == 1
+}
