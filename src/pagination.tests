@@ -203,3 +203,66 @@ test "pages out of a larger number state that number, and the rest have to be na
     == [wrong_total(112, "8 too many"), unnamed("4 leaves")]
   expect flagged("103 (of 104) pp.").size == 1
 }
+
+// A # stands for the pages that are there, and an @ for all of them.
+const page_shares = [
+  "# (of @) pp.",
+  "# pp. (of @).",
+  "pp. # (of @).",
+  "pp. # (of @ pp.).",
+  "# of @ pp.",
+  "pp. # of @.",
+  "# [of @] pages.",
+  "# (out of @) pp.",
+  "# (ex @) pp.",
+  "pp. 1-# (of @).",
+  "Pagination: # (of @).",
+  "8vo, # (of @) pp., 3 plates.",
+  "With # (of @) pp.",
+  "Only # (of @) pp. remain.",
+  "# (of @) pp. and 3 plates.",
+]
+
+type Few = Int where 0 <= it <= 8
+
+test "a share of pages passes just if the whole fits, and a leaf is named for every two it lacks" (
+  short: Few,
+  named: Few,
+) {
+  (whole, lead) = each((104, ""), (106, ""), (96, "viii, "), (96, "[8], "))
+  form = page_shares[each(0..page_shares.size)]
+  if lead != "" and form.contains("-#") { return }
+  statement = form.replace("#", "{lead}{whole - short}").replace("@", "{whole}")
+  described = describe(statement + if named > 0 { " Lacks B1-{named}." } else { "" })
+  expect described.pages?.page_count() == if whole == 106 { 106 } else { 104 }
+
+  // Stated pages that lack nothing describe the complete book, whatever this copy has lost.
+  expect described.flags.is_empty() == (whole != 106 and (short == 2 * named or short == 0))
+}
+
+test "a share may be of any run, and may name its leaves" {
+  text = each(
+    "pp. vi (of viii), 96. Lacks A1.",
+    "[6] (of 8), 96 pp. Lacks A1.",
+    "viii, 90 (of 92) pp., [4]. Lacks A1.",
+    "pp. 102 (of 104, lacking A1).",
+    "102 (of 104) pp. lacking A1.",
+    "51 (of 52) leaves, 102 (of 104) pp. Lacks A1.",
+    "pp. 6 (of 8), ff. 48. Lacks A1.",
+  )
+  expect flagged(text) == [] and describe(text).pages?.page_count() == 104
+}
+
+test "not every \"of\" after pages is a share of them" {
+  text = each(
+    "pp. 104 (of 32 lines).",
+    "pp. 104 (of which 2 are blank).",
+    "104 pp. of 32 lines. pp. 104.",
+    "pp. 104. 2 of 4 pp. stained.",
+    "pp. 104. Tear to pp. 3-4 (of 104).",
+    "pp. 104, 3 (of 3) plates.",
+    "pp. 104, 3 of 3 plates.",
+    "pp. 104. Catalog, 14 (of 16) pp.",
+  )
+  expect flagged(text) == [] and describe(text).pages?.page_count() == 104
+}
