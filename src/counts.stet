@@ -259,6 +259,11 @@ fn Reader.start_of_share(self, total: Int) -> Int? {
   at
 }
 
+// The noun does in "2 (of 104) pp.".
+fn Reader.follows_share(self, noun: Int) -> Bool {
+  @tokens.word(noun - 1) == ")" and @start_of_share(noun - 2) is not none
+}
+
 // Makes a note of the total, and one of how many are missing.
 fn Reader.read_share(edit self, topic: Topic, share: Share) {
   lead = @lead_start(share.start)

@@ -98,7 +98,8 @@ fn Search.is_only_a_name(self, noun: Subject) -> Bool {
   }
 
   for at in reverse noun.start - nearby..noun.start {
-    if @owners.has(at) or @tokens.word(at) == "(" { return true }
+    is_in_aside = @tokens.word(at) == "(" and not (at < @tokens.after_parenthesis(at) <= noun.start)
+    if @owners.has(at) or is_in_aside { return true }
     if @parts_subjects(at) or stands_apart and @tokens.word(at) == "," { break }
   }
 

@@ -382,7 +382,7 @@ fn Reader.has_a_box(self, noun: Int, topic: Topic) -> Bool {
   match topic {
     :picture(:illustration) => false
     :picture(kind) if kind is not :frontispiece => @tokens.word(noun - 1) != "of"
-    else => not pagination.is_page_word(@tokens.word(noun))
+    else => not pagination.is_page_word(@tokens.word(noun)) or @follows_share(noun)
   }
 }
 

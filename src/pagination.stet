@@ -325,11 +325,12 @@ fn read_items(tokens: Tokens, start: Int) -> List<Item> {
 // Passes over "ads" or an aside in parentheses, and a comma, and over the "pp." of "92 pp., [2
 // ads]" and "88 pp., 16 ads".
 fn start_of_next(tokens: Tokens, item: Item) -> Int {
-  if is_page_word(tokens.word(item.end)) {
-    at = after_link(tokens, item.end + 1, item)
+  if find_page_word(tokens, item) is not none {
+    end = end_with_label(tokens, item)
+    at = after_link(tokens, end, item)
     goes_on = read_item(tokens, at, item) is some(next)
       and not next.may_be_year()
-      and if at > item.end + 1 {
+      and if at > end {
         is_bare_count(tokens, next) or is_called_ads(tokens, next) or is_more_pages(tokens, next)
       } else {
         is_bare_count(tokens, next) and not leads_to_leaves(tokens, next.end)
@@ -340,7 +341,12 @@ fn start_of_next(tokens: Tokens, item: Item) -> Int {
 
   if read_item(tokens, item.end, item) is not none { return item.end }
   is_before_more = are_ads(tokens, item) and not item.is_bracketed
-  end = if is_before_more { item.end + 1 } else { tokens.after_parenthesis(item.end) }
+  end = if is_before_more {
+    item.end + 1
+  } else {
+    read_share(tokens, item.end, :page)?.after else tokens.after_parenthesis(item.end)
+  }
+
   after_link(tokens, end, item)
 }
 

@@ -262,7 +262,14 @@ test "not every \"of\" after pages is a share of them" {
     "pp. 104. Tear to pp. 3-4 (of 104).",
     "pp. 104, 3 (of 3) plates.",
     "pp. 104, 3 of 3 plates.",
+    "pp. 104, 3 [of 3] plates.",
+    "pp. 104, 1 (of 2) volumes.",
+    "pp. 104, 1 of 500.",
     "pp. 104. Catalog, 14 (of 16) pp.",
   )
   expect flagged(text) == [] and describe(text).pages?.page_count() == 104
+}
+
+test "a share is checked even after the pages are stated, or as a loss" {
+  expect flagged("pp. 104. {each("With 102", "Only 102", "Lacks 2")} (of 104) pp.").size == 1
 }

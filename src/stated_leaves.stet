@@ -13,7 +13,7 @@ fn unit_before(tokens: Tokens, item: Item) -> Unit? {
 fn unit_after(tokens: Tokens, item: Item) -> Unit? {
   if find_leaf_word(tokens, item) is not none { return :leaf }
   if item.label_size > 0 and counts_leaves(tokens, item.start_of_label() - 1) { return :leaf }
-  is_page = is_page_word(tokens.word(item.end))
+  is_page = find_page_word(tokens, item) is not none
     or item.label_size > 0 and is_page_word(tokens.word(item.start_of_label()))
   if is_page { :page } else { none }
 }
@@ -35,21 +35,19 @@ fn is_leaf_word(word: Str) -> Bool { word is "leaf" | "leaves" | "ff" }
 // and those after it.
 fn find_leaf_word(tokens: Tokens, item: Item) -> Int? {
   is_open_ended = tokens.word(item.end) == "ff" and is_page_word(tokens.word(item.start - 1))
-  at = read_share(tokens, item.end)?.after else item.end
+  at = read_share(tokens, item.end, :leaf)?.after else item.end
   if is_leaf_word(tokens.word(at)) and not is_open_ended { at } else { none }
 }
 
 // Returns the position after a run, and after any label or share that follows it.
 fn end_with_label(tokens: Tokens, item: Item) -> Int {
-  end = if find_leaf_word(tokens, item) is some(label) {
-    after_leaf_word(tokens, label)
-  } else if is_page_word(tokens.word(item.end)) {
-    return item.end + 1
-  } else {
-    item.end
+  if find_leaf_word(tokens, item) is some(label) {
+    end = after_leaf_word(tokens, label)
+    return read_share(tokens, end, :leaf)?.after else end
   }
 
-  read_share(tokens, end)?.after else end
+  end = find_page_word(tokens, item).map(label => label + 1) else item.end
+  (read_share(tokens, end, :page) else read_share(tokens, end, :leaf))?.after else end
 }
 
 fn after_leaf_word(tokens: Tokens, label: Int) -> Int {
@@ -57,11 +55,11 @@ fn after_leaf_word(tokens: Tokens, label: Int) -> Int {
 }
 
 fn blank_out_after(edit tokens: Tokens, item: Item, unit: Unit) {
-  share = if unit is :leaf { find_share(tokens, item) } else { none }
+  share = find_share(tokens, item, unit)
   if find_leaf_word(tokens, item) is some(label) {
     tokens.blank_out(label, after_leaf_word(tokens, label))
-  } else if is_page_word(tokens.word(item.end)) {
-    tokens.blank_out(item.end, item.end + 1)
+  } else if find_page_word(tokens, item) is some(label) {
+    tokens.blank_out(label, label + 1)
   }
 
   if share is some(found) { tokens.blank_out(found.start, found.end) }
@@ -161,11 +159,11 @@ fn is_pages_in_parentheses(tokens: Tokens, item: Item) -> Bool {
 fn states_leaves(tokens: Tokens, items: [Item]) -> Bool {
   (first, last) = (items[0], items[items.size - 1])
   lead = find_lead(tokens, first)
-  is_own_share = tokens.word(lead) == "," and find_share(tokens, last) is not none
+  is_own_share = tokens.word(lead) == "," and find_share(tokens, last, :leaf) is not none
   if is_within_note(tokens, items) and not is_own_share { return false }
 
   // No note is written as "51 (of 52)", "[4], 48" or "pp. viii, ff. 48" is.
-  is_evident = find_share(tokens, last) is not none
+  is_evident = find_share(tokens, last, :leaf) is not none
     or items.size > 1
       and items.any(
         item => item.is_count() or unit_before(tokens, item) is not none and item != first

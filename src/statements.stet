@@ -67,7 +67,7 @@ fn read_runs(tokens: Tokens, items: [Item], edit flags: List<Flag>) -> Paginatio
   units = units_of(tokens, items)
   var runs = List<Run>(), whole = tokens.span(items[0].start, items[0].end), lacking = 0
   for at, written in items {
-    share = if units[at] is :leaf { find_share(tokens, written) } else { none }
+    share = find_share(tokens, written, units[at])
     item = if share is some(found) { Item { ..written, last: found.total } } else { written }
     span = tokens.span(item.start, share?.end else item.end)
     whole = whole.through(span)
@@ -167,9 +167,10 @@ fn goes_on_upward(tokens: Tokens, earlier: places.Place, next: places.Place) -> 
 
 // Once the pages are stated, "publisher's catalog, 16 pp." is a note.
 fn restates_pages(tokens: Tokens, items: [Item]) -> Bool {
-  if items.size > 1 and is_page_word(tokens.word(items[items.size - 1].end)) { return true }
+  if items.size > 1 and find_page_word(tokens, items[items.size - 1]) is not none { return true }
   lead = find_lead(tokens, items[0])
   begins_sentence = tokens.ends_sentence(lead)
+    or leads_to_share(tokens, lead, items[items.size - 1])
     or is_format(tokens.word(if tokens.word(lead) == "," { lead - 1 } else { lead }))
   end = items[items.size - 1].end
   may_end = not is_like_names(tokens, items) or tokens.ends_sentence(end) or tokens.word(end) == ")"
@@ -243,23 +244,26 @@ fn has_words_of_note(tokens: Tokens, start: Int, end: Int) -> Bool {
 
 // "pp. 3-4" isn't a statement in "tear to pp. 3-4", "B2 (pp. 3-4)" or "pp. 3-4 torn".
 fn states_pages(tokens: Tokens, items: [Item]) -> Bool {
-  (start, end) = (items[0].start, items[items.size - 1].end)
+  (start, last) = (items[0].start, items[items.size - 1])
   has_prefix = tokens.word(start - 1) is "pp" | "pages"
-  has_suffix = is_page_word(tokens.word(end))
-  if not has_prefix and not items.any(item => is_page_word(tokens.word(item.end))) { return false }
+  has_suffix = find_page_word(tokens, last) is not none
+  if not has_prefix and items.all(item => find_page_word(tokens, item) is none) { return false }
 
   before = if has_prefix { start - 2 } else { start - 1 }
   is_lacked = wording.lack_words.has(tokens.word(before))
   if items.size > 1 and items.any(item => item.is_count()) and not is_lacked { return true }
 
   lead = if tokens.word(before) == "(" { before - 1 } else { before }
-  is_in_note = tokens.is_word(lead) and not is_format(tokens.word(lead))
-  ends_with_ads = items.size > 1 and are_ads(tokens, items[items.size - 1])
-  next = if has_suffix { end + 1 } else { end }
+  has_share = find_share(tokens, last, :page) is not none
+  is_in_note = tokens.is_word(lead)
+    and not is_format(tokens.word(lead))
+    and not leads_to_share(tokens, lead, last)
+  ends_with_ads = items.size > 1 and are_ads(tokens, last)
+  next = end_with_label(tokens, last)
   may_go_on = not items[0].starts_late() and not is_within_note(tokens, items)
 
-  // No note is written as "viii, 96 pp." is.
-  is_evident = has_suffix and items.size > 1
+  // No note is written as "viii, 96 pp." or "102 (of 104) pp." is.
+  is_evident = has_suffix and items.size > 1 or has_share and not goes_on_as_note(tokens, last)
   not is_in_note
     and (ends_with_ads
       or may_follow_statement(tokens, next)
@@ -321,18 +325,27 @@ fn ends_with_something_else(tokens: Tokens, items: [Item]) -> Bool {
 
   if has_leaves(tokens, items.last_items(nearby)) {
     if is_pages_in_parentheses(tokens, item) { return true }
-    if find_share(tokens, item) is not none { return false }
+    if find_share(tokens, item, :leaf) is not none { return false }
   }
 
   next = tokens.word(item.end)
   may_be_count = item.is_bracketed or next == "(" or tokens.word(item.start - 1) == "plus"
   is_link = next is "plus" | "with"
   if may_be_count and not is_link and wording.counts_pictures(tokens, item.end - 1) { return true }
+
+  // A share may be of anything, as in "pp. 104, 1 (of 2) volumes".
+  if find_share(tokens, item, :page) is some(share) and find_page_word(tokens, item) is none {
+    return not may_follow_pages(tokens, share.after)
+  }
+
   if item.is_bracketed { return next is "plate" | "plates" | "folding" | "folded" }
 
-  is_pages = next == "and"
-    or lacks_leaves(tokens, item.end)
+  is_pages = find_page_word(tokens, item) is not none
     or are_ads(tokens, item)
-    or may_follow_statement(tokens, item.end)
+    or may_follow_pages(tokens, item.end)
   item.first is none and not is_pages
+}
+
+fn may_follow_pages(tokens: Tokens, at: Int) -> Bool {
+  tokens.word(at) == "and" or lacks_leaves(tokens, at) or may_follow_statement(tokens, at)
 }
