@@ -535,6 +535,7 @@ test "whatever comes between a count and its noun, it's all listed or there's a 
     ("12 [+2]", 14),
     ("11 (ex 12)", 12),
     ("11 [ex 12]", 12),
+    ("[11] (of 12) leaves of", 12),
     ("11 (von 12)", 12),
     ("11 (i.e. 12)", 12),
     ("12 (3 folding)", 12),

@@ -40,7 +40,7 @@ fn Reader.part_before(self, link: Int, noun: Int) -> Int? {
 // told from those only after "one", where it has to be a word such as "engraved" or "plain".
 fn Reader.count_of_sort(self, end: Int) -> Int? {
   var at = end - 1
-  while adjectives.is_adjective(@tokens, at) or @tokens.word(at) == "-" { at -= 1 }
+  while adjectives.is_adjective(@tokens, at) or @tokens.word(at) is "-" | "]" { at -= 1 }
   count = try @number_at(at)
   before = @tokens.word(at - 1)
   is_other = pagination.is_year(@tokens.word(at))
