@@ -528,3 +528,25 @@ test "any jumble of such words can be read, and no missing leaf is a facsimile" 
   expect described.flags.all(flag => flag.span.start <= flag.span.end <= described.text.size)
   expect rows(note).size == described.is_facsimile.count(is_shown => is_shown)
 }
+
+// Whether the leaf is shown as a facsimile, or a question names it.
+fn is_disclosed(note: Str, leaf: Str) -> Bool {
+  shown(note).split(' ').has(leaf)
+    or messages(note).any(message => message.starts_with("Is {leaf} in facsimile?"))
+}
+
+test "a leaf that's called a facsimile in other words is shown or asked about" {
+  (note, leaves) = each(
+    ("The following are in facsimile: A1, G4.", "A1 G4"),
+    ("B2 of part II is in facsimile.", "B2"),
+    ("G4 is a facsimile.", "G4"),
+    ("G4 replaced with a facsimile.", "G4"),
+    ("A1 in facsimile, G4 ditto.", "A1 G4"),
+  )
+  expect leaves.split(' ').all(leaf => is_disclosed(note, leaf))
+}
+
+test "a leaf that's a facsimile in other copies isn't shown as one" {
+  note = "Often found with G4 in facsimile, but here original."
+  expect outcome(note) == "?G4" and not makeup(note).contains("facsimile")
+}
