@@ -550,3 +550,134 @@ test "a leaf that's a facsimile in other copies isn't shown as one" {
   note = "Often found with G4 in facsimile, but here original."
   expect outcome(note) == "?G4" and not makeup(note).contains("facsimile")
 }
+
+type Letters = List<u8> where 1 <= it.size <= 6
+
+// A # stands for the leaves, and an @ for a word that the program doesn't know.
+const unclear_notes = [
+  "# @ facsimile.",
+  "# is a @ facsimile.",
+  "# are facsimiles.",
+  "# (@ facsimile).",
+  "#, a facsimile on @ paper.",
+  "#: facsimile of @.",
+  "# replaced by a facsimile of the @ copy.",
+  "# torn and @ with a facsimile.",
+  "# is a facsimile reprint.",
+  "# @ in @ @ @ @ @ facsimile.",
+  "# of the @ text in facsimile.",
+  "# in part II is in facsimile.",
+  "# @ in very good facsimile.",
+  "# supplied in\nFacsimile.",
+  "# @. by a facsimile.",
+  "#. It is a facsimile.",
+  "Facsimile of #.",
+  "With @ facsimiles of # tipped in.",
+  "A facsimile @ #.",
+  "A facsimile stands in for #.",
+  "Facsimiles: #.",
+  "Several facsimiles, including #.",
+  "The @ are in facsimile: #.",
+  "With the following in facsimile: #.",
+  "The @ in facsimile are as follows: #.",
+  "The @ in facsimile, viz. #.",
+  "The following are in facsimile:\n#",
+  "C3 in facsimile, # @.",
+  "C3 in facsimile and @ #.",
+  "C3 in facsimile, and half of #.",
+  "C3 is a facsimile, # the same.",
+  "C3 in facsimile; # ditto.",
+  "C3 in facsimile. So is #.",
+  "C3 in facsimile. # likewise.",
+  "# in @ and C3 in type facsimile.",
+  "C3 is not a facsimile, but # is.",
+  "No facsimiles except #.",
+]
+
+test "no leaf that the word may cover is just given a box" (letters: Letters) {
+  // The z keeps it from being a word that has a meaning of its own.
+  word = letters.map(letter => "{Char('a' + letter % 26)}").join("") + "z"
+  (names, leaves) =
+    each(("G4", "G4"), ("A1 and G4", "A1 G4"), ("the blank (G4)", "G4"), ("pp. 95-96", "G4"))
+  form = unclear_notes[each(0..unclear_notes.size)]
+  note = form.replace("#", names).replace("@", word)
+  expect leaves.split(' ').all(leaf => is_disclosed(note, leaf))
+}
+
+test "nor is a leaf that has only a name" {
+  note = each("The title is a facsimile.", "Facsimile title.", "With a facsimile of the colophon.")
+  expect messages(note).size == 1 and shown(note) == ""
+}
+
+test "the word without \"in\" is clear in a denial, or of a plate or less than a leaf" {
+  note = each(
+    "B2 is not a facsimile.",
+    "B2 is original, not a facsimile.",
+    "B2 has not been replaced with a facsimile.",
+    "Neither A1 nor B2 is a facsimile.",
+    "B2 torn, no facsimiles.",
+    "B2 torn, without facsimiles.",
+    "No facsimile of B2.",
+    "Corner of B2 is a facsimile.",
+    "Corner of B2 replaced with a facsimile.",
+    "Facsimile of the corner of B2.",
+    "Facsimile signatures on B2 and C3.",
+    "B2 has a facsimile signature.",
+    "Title (A1) with a facsimile of the author's signature.",
+    "A facsimile of Milton's will on B2.",
+    "The plate facing B2 is a facsimile.",
+    "Facsimile plate facing B2.",
+    "Facsimile of a map facing B2.",
+    "B2 torn, facsimile frontispiece.",
+    "Facsimile edition, B2 torn.",
+    "Tear to B2. A facsimile.",
+    "Tear to B2; a facsimile was published in 1970.",
+    "With 2 facsimiles. B2 is short.",
+  )
+  plain = checklist.format(describe(note.replace("acsimile", "oolscaps")))
+  expect checklist.format(describe(note)).replace("acsimile", "oolscaps").lines()[1..]
+    == plain.lines()[1..]
+}
+
+test "a leaf that has a note of its own isn't asked about" {
+  other = each(
+    "B2 torn",
+    "B2 blank",
+    "B2 original",
+    "B2 is short",
+    "B2 signed by the author",
+    "B2 supplied from another copy",
+    "B2 lacking a corner",
+    "B2 not a facsimile",
+    "B1 and B2 stained",
+    "tears to B1 and B2",
+    "printer's device on B2",
+    "verso of B2 blank",
+  )
+  (facsimile, expected) = each(("C3 in facsimile", "C3"), ("C3 is a facsimile", "?C3"))
+  expect outcome(each("{facsimile}, {other}.", "{other}; {facsimile}.")) == expected
+}
+
+test "however it's said to be one only in other copies, it's asked about and not shown" {
+  note = each(
+    "Usually met with G4 in facsimile.",
+    "In most copies, G4 is in facsimile.",
+    "Most copies come with G4 in facsimile.",
+    "The Bodleian copy has G4 in facsimile.",
+    "Known with G4 in facsimile, but genuine here.",
+    "Described with G4 in facsimile; in this copy it is original.",
+    "Sold with G4 in facsimile, but not in this copy.",
+  )
+  expect outcome(note) == "?G4"
+}
+
+test "what's said of this copy is still shown" {
+  note = each(
+    "As often, G4 in facsimile.",
+    "This copy has G4 in facsimile.",
+    "One of 50 copies, with G4 in facsimile.",
+    "G4 in facsimile, the rest original.",
+    "G4 in facsimile, here in original calf.",
+  )
+  expect outcome(note) == "G4"
+}
