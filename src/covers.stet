@@ -115,7 +115,11 @@ fn Reader.is_led(self, clause: Clause) -> Bool {
 fn Reader.is_hedged(self, clause: Clause) -> Bool {
   has_hedge = any at in clause.start..clause.tail {
     is_in_aside = clause.listed is some(listed) and at >= listed.place.end
+    is_another_copy = @tokens.word(at) == "copy"
+      and @tokens.word(at + 1) == "has"
+      and @tokens.word(at - 1) is not "this" | "our" | "present"
     hedging_words.has(@tokens.word(at))
+      or is_another_copy
       or is_in_aside and (wording.is_part(@tokens, at) or @tokens.word(at) is "original" | "?")
   }
 

@@ -84,6 +84,7 @@ fn Reader.read_facsimile(edit self, clauses: [Clause], words: InFacsimile, later
     and @is_surely_said(subject, said)
     and not is_heading
     and not @is_qualified(series, later)
+    and not @may_be_of_other_copies(clauses[..=first], later)
   for edit cover in covers { cover = cover.if_sure(is_sure) }
 
   // The title is only a name in "title, A1, in facsimile".
@@ -300,6 +301,33 @@ fn Reader.is_qualified(self, series: [Clause], later: [Clause]) -> Bool {
   })
 
   is_own and (is_partly or is_of_others) or is_open or has_range and has_exception
+}
+
+const words_for_other_copies = [
+  "often", "usually", "commonly", "frequently", "normally", "generally", "sometimes",
+  "occasionally", "rarely", "formerly", "previously", "another",
+]
+
+// It may be after "often found with" or "in most copies,", and before "but here original". The last
+// of `earlier` is where the leaves are named.
+fn Reader.may_be_of_other_copies(self, earlier: [Clause], later: [Clause]) -> Bool {
+  is_led = earlier.last_items(2) is [lead, named]
+    and lead.head is none
+    and not named.follows_stop()
+    and @tokens.word(lead.start) != "as"
+    and (@has_any(lead.start, lead.end, words_for_other_copies)
+      or @has_any(lead.start, lead.end, ["copies"]) and not @has_any(lead.start, lead.end, ["of"]))
+
+  is_led or later.any(clause => {
+    is_original = any at in clause.start..clause.end {
+      @tokens.word(at) is "original" | "genuine" | "not"
+        and (at + 1 == clause.end or @tokens.word(at + 1) is "here" | "in" | "so")
+    }
+
+    is_original
+      and clause.head is none
+      and @has_any(clause.start, clause.end, ["here", "this", "ours"])
+  })
 }
 
 fn Reader.doubt_facsimile(edit self, clause: Clause, words: InFacsimile) {
