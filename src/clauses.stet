@@ -69,12 +69,27 @@ fn Reader.split_clauses(self, start: Int, end: Int) -> List<Clause> {
 fn Reader.links_clauses(self, at: Int, end: Int) -> Bool {
   match @tokens.word(at) {
     "," | "and" | "&" | "or" | "nor" | "but" | "with" | ":" | "—" => true
-    "." | ";" | "!" | "?" | "\n" => not @tokens.joins_leaves(at)
+    "." => @is_full_stop(at)
+    ";" | "!" | "?" | "\n" => true
     "/" => @listed.has(at + 1)
     "-" => not @tokens.touches(at)
     "(" => @partner(at) == at or @partner(at) >= end
     else => false
   }
+}
+
+// It isn't in "B2.7", "viz. A1", "i.e. A1" or "G4 repl. by a facsimile".
+fn Reader.is_full_stop(self, at: Int) -> Bool {
+  if @tokens.word(at) != "." or not @tokens.ends_sentence(at) { return false }
+  word = @tokens.word(at - 1)
+  goes_on = @tokens.is_in_small_letters(at + 1)
+    and not @listed.has(at + 1)
+    and not pagination.is_page_word(@tokens.word(at + 1))
+  is_shortened = adjectives.is_adjective(@tokens, at - 1)
+    and word != "facsimile"
+    and not @place_ends.has(at)
+    and (word is "viz" | "e" or goes_on)
+  not is_shortened or @tokens.is_blanked(at)
 }
 
 // Whether a parenthesis opens here that has a place of its own, as in "title (A1)".

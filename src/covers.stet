@@ -144,9 +144,18 @@ fn Reader.cover_subject(self, subject: Clause, said: [Clause], cover: Cover) -> 
   if may_turn and has_leaf and not is_of_lost_part { :unsure } else { cover }
 }
 
-// It does in "B2 has a corner" and "B2 signed", but not in "B2 on old paper".
+// It does in "B2 has a corner" and "B2 signed", but not in "B2 on old paper" or "B2 of part II".
 fn Reader.tells_of_something_smaller(self, clause: Clause) -> Bool {
-  has_thing = any at in clause.tail..clause.end {
+  var start = clause.tail
+  if @tokens.word(start) is "of" | "in" | "from" {
+    while start < clause.end
+        and not wording.verbs_of_having.has(@tokens.word(start))
+        and wording.end_of_loss(@tokens, start) is none {
+      start += 1
+    }
+  }
+
+  has_thing = any at in start..clause.end {
     wording.is_less_than_a_leaf(@tokens, at)
       or topic_at(@tokens, at) is some(:picture(kind)) and kind is not :frontispiece
   }

@@ -9,18 +9,34 @@ pub data Facsimiles { notes: List<Note> = [], doubts: List<Doubt> = [] }
 fn Reader.read_facsimiles(edit self, all: [InFacsimile]) {
   if all.is_empty() { return }
   @listed = list_places(@subjects)
+  @read_each_facsimile(all.filter(words => words.has_in))
+  @read_each_facsimile(all.filter(words => not words.has_in))
+}
+
+// Each is read with the clauses between it and its neighbors.
+fn Reader.read_each_facsimile(edit self, all: [InFacsimile]) {
   for at, words in all {
     ceiling = all.get(at + 1)?.start else @tokens.count()
-    var end = words.end
-    while end < ceiling and not (@tokens.word(end) == "." and @tokens.ends_sentence(end)) {
-      end += 1
-    }
-
+    end = @end_of_sentence(words.end, ceiling)
     earlier = @split_clauses(all.get(at - 1)?.end else 0, words.start)
     later = @split_clauses(words.end, end)
-    @read_facsimile(earlier, words, later)
-    @doubt_later_leaves(later, words, end < ceiling or end == @tokens.count())
+    if not words.has_in and @is_noun_of_something_else(words, later[0]) { continue }
+
+    may_be_leaves = if words.has_in {
+      @read_facsimile(earlier, words, later)
+    } else {
+      @read_facsimile_noun(earlier, words, later)
+    }
+
+    @doubt_later_leaves(later, words, end < ceiling or end == @tokens.count(), may_be_leaves)
+    if may_be_leaves and end < ceiling { @doubt_next_sentence(end + 1, ceiling, words) }
   }
+}
+
+fn Reader.end_of_sentence(self, start: Int, ceiling: Int) -> Int {
+  var end = start
+  while end < ceiling and not @is_full_stop(end) { end += 1 }
+  end
 }
 
 fn list_places(subjects: [Subject]) -> Map<Int, Listed> {
@@ -60,21 +76,43 @@ fn is_plain_link(word: Str) -> Bool {
   is_known or word.ends_with("ly") and not hedging_words.has(word)
 }
 
-// `clauses` is what comes before the words, and `later` is the rest of their sentence.
-fn Reader.read_facsimile(edit self, clauses: [Clause], words: InFacsimile, later: [Clause]) {
+// `clauses` is what comes before the words, and `later` is the rest of their sentence. Returns
+// false if they're clearly not said of leaves.
+fn Reader.read_facsimile(
+  edit self,
+  clauses: [Clause],
+  words: InFacsimile,
+  later: [Clause],
+) -> Bool {
   last = clauses[clauses.size - 1]
-  is_exact = words.is_exact(@tokens) and not words.is_of_something_else(@tokens)
-  if @denies_facsimile(last) or not is_exact and not @may_be_of_a_leaf(last, words) { return }
+  is_other = words.has_in and words.is_of_something_else(@tokens)
+  is_exact = words.is_exact(@tokens) and not is_other
+  if @denies_facsimile(last) or is_other and not @may_be_of_a_leaf(last) { return false }
 
   list = if is_exact { @list_after(words) } else { List<Clause>() }
   is_heading = last.head is none and @tokens.word(words.end) is ":" | "is" | "are"
-  if is_heading and not list.is_empty() and @has_only_plain_links(last.start, last.end) {
-    return @note_facsimiles(list, @cover_series(list, []), words)
+  is_plain = every at in last.start..last.end {
+    is_plain_link(@tokens.word(at)) or @tokens.word(at) is "the" | "following" | "these"
   }
 
-  at = @find_subject(clauses) else return @ask_for_subject(last, words)
+  if is_heading
+      and not list.is_empty()
+      and is_plain
+      and not @may_be_of_other_copies(clauses, later) {
+    @note_facsimiles(list, @cover_series(list, []), words)
+    return true
+  }
+
+  at = @find_subject(clauses) else {
+    if words.has_in or @has_any(last.start, last.end, ["first", "last", "are"]) {
+      @ask_for_subject(last, words)
+    }
+
+    return not @tells_of_publishing(last)
+  }
+
   (subject, said) = (clauses[at], clauses[at + 1..])
-  if @is_of_an_edition(subject, said) { return }
+  if @is_of_an_edition(subject, said) { return false }
 
   first = @start_of_series(clauses[..=at])
   series = clauses[first..=at]
@@ -103,22 +141,25 @@ fn Reader.read_facsimile(edit self, clauses: [Clause], words: InFacsimile, later
   }
 
   @note_facsimiles(series, covers, words)
+  may_be_leaves = is_named_later or is_heading or covers.any(cover => cover is not :no)
 
   // B2 is only where the corner is in "B2 with a corner in facsimile".
   if series[0].link != "with" or @about(series[0]) is :leaves {
-    @doubt_earlier_leaves(clauses[..=first], words)
+    @doubt_earlier_leaves(clauses[..=first], words, may_be_leaves)
   }
+
+  may_be_leaves
 }
 
-// A looser wording is asked about only where it reads as if it were said of a leaf.
-fn Reader.may_be_of_a_leaf(self, last: Clause, words: InFacsimile) -> Bool {
+// "In facsimile type" and the like are asked about only where they read as if said of a leaf.
+fn Reader.may_be_of_a_leaf(self, last: Clause) -> Bool {
   is_plain = every at in last.tail..last.end {
     is_plain_link(@tokens.word(at)) or hedging_words.has(@tokens.word(at))
   }
 
   is_of_leaf = last.head is not none and not @has_any(last.tail, last.end, ["blank"])
     or @has_any(last.tail, last.end, ["supplied", "replaced"])
-  is_plain and (is_of_leaf or not words.is_of_something_else(@tokens))
+  is_plain and is_of_leaf
 }
 
 // Returns the clause that the words are said of, as the first is in "G4, a blank, is in facsimile".
@@ -228,7 +269,7 @@ fn Reader.has_only_plain_links(self, start: Int, end: Int) -> Bool {
 fn Reader.denies_facsimile(self, last: Clause) -> Bool {
   for at in reverse last.tail..last.end {
     word = @tokens.word(at)
-    if word is "not" | "never" | "t" | "no" | "neither" | "none" | "nothing" | "than" {
+    if word is "not" | "never" | "t" | "no" | "neither" | "none" | "nothing" | "than" | "without" {
       return @tokens.word(at + 1) != "only"
     }
 
@@ -334,7 +375,11 @@ fn Reader.doubt_facsimile(edit self, clause: Clause, words: InFacsimile) {
   place = clause.listed?.place
   span = place?.span else @tokens.span(clause.start, clause.tail)
   word = @tokens.span(words.start, words.end)
-  @facsimiles.doubts.push(Doubt { topic: :leaf, place, span, word })
+  if not @doubted.has(span) {
+    @facsimiles.doubts.push(Doubt { topic: :leaf, place, span, word })
+  }
+
+  @doubted.add(span)
 }
 
 // Makes one note of each list that's covered, and of each noun that has no place.

@@ -330,6 +330,7 @@ test "the leaves may follow the words" {
     "In facsimile: A1 and G4.",
     "Tear to B2; supplied in pen facsimile are title (A1) and G4.",
     "Leaves in facsimile: A1, G4.",
+    "The following are in facsimile: A1, G4.",
     "Two leaves in facsimile (A1, G4), B2 torn.",
     "B2 torn, in facsimile: A1, G4.",
     "A1 and the colophon in facsimile (G4).",
@@ -587,6 +588,7 @@ const unclear_notes = [
   "C3 in facsimile, and half of #.",
   "C3 is a facsimile, # the same.",
   "C3 in facsimile; # ditto.",
+  "C3 in facsimile, # is @ one too.",
   "C3 in facsimile. So is #.",
   "C3 in facsimile. # likewise.",
   "# in @ and C3 in type facsimile.",
@@ -605,7 +607,13 @@ test "no leaf that the word may cover is just given a box" (letters: Letters) {
 }
 
 test "nor is a leaf that has only a name" {
-  note = each("The title is a facsimile.", "Facsimile title.", "With a facsimile of the colophon.")
+  note = each(
+    "The title is a facsimile.",
+    "Facsimile title.",
+    "With a facsimile of the colophon.",
+    "The following is in facsimile: title.",
+    "52 leaves, the last a facsimile.",
+  )
   expect messages(note).size == 1 and shown(note) == ""
 }
 
@@ -652,6 +660,7 @@ test "a leaf that has a note of its own isn't asked about" {
     "B1 and B2 stained",
     "tears to B1 and B2",
     "printer's device on B2",
+    "woodcuts on B1, B2",
     "verso of B2 blank",
   )
   (facsimile, expected) = each(("C3 in facsimile", "C3"), ("C3 is a facsimile", "?C3"))

@@ -1,11 +1,14 @@
-// Finds the words "in facsimile", whatever they're said of.
+// Finds the words "in facsimile", and "facsimile" without "in", whatever they're said of.
+import ./adjectives
+import ./neither
 import ./places
 import ./tokens { Tokens }
 import ./wording
 
 // They're the tokens from `start` up to `end`. `between` counts the words between the two, as
-// there's one in "in pen facsimile". Words that are joined by hyphens are one.
-pub data InFacsimile { start: Int, end: Int, between: Int }
+// there's one in "in pen facsimile". Words that are joined by hyphens are one. With no "in",
+// they're the noun and what leads up to it, as in "with a good facsimile".
+pub data InFacsimile { start: Int, end: Int, between: Int = 0, has_in: Bool = true }
 
 // One word may come between. Up to this many are found, so that they can be asked about.
 const most_between = 4
@@ -13,10 +16,34 @@ const most_between = 4
 pub fn find(tokens: Tokens) -> List<InFacsimile> {
   var all = List<InFacsimile>()
   for at in 0..tokens.count() {
-    if ending_at(tokens, at) is some(words) { all.push(words) }
+    if tokens.word(at) is not "facsimile" | "facsimiles" { continue }
+    all.push(ending_at(tokens, at)
+      else InFacsimile { start: start_of_noun(tokens, at), end: at + 1, has_in: false })
   }
 
   all
+}
+
+// Takes in its adjectives and its article, and the "with" of "replaced with a facsimile".
+fn start_of_noun(tokens: Tokens, noun: Int) -> Int {
+  var at = noun
+  while at > noun - most_between and may_describe_noun(tokens, at - 1) { at -= 1 }
+  if tokens.word(at - 1) is "a" | "an" | "the" { at -= 1 }
+  is_replacing =
+    tokens.word(at - 1) is "with" | "by" | "as" and tokens.word(at - 2) is "replaced" | "supplied"
+  if is_replacing { at - 1 } else { at }
+}
+
+fn may_describe_noun(tokens: Tokens, at: Int) -> Bool {
+  word = tokens.word(at)
+  is_other = word is "neither" | "nor" | "none" | "never" | "t" | "facsimile"
+    or wording.is_verb(word)
+    or neither.verbs.has(word)
+  adjectives.is_adjective(tokens, at)
+      and not is_other
+      and not places.begins_at(tokens, at - 1)
+      and not places.begins_at(tokens, at)
+    or word == "-" and tokens.touches(at) and tokens.touches(at + 1)
 }
 
 fn ending_at(tokens: Tokens, last: Int) -> InFacsimile? {
@@ -65,19 +92,24 @@ pub fn is_heading(tokens: Tokens, colon: Int) -> Bool {
 }
 
 pub fn InFacsimile.is_exact(self, tokens: Tokens) -> Bool {
-  @between <= 1
+  @has_in
+    and @between <= 1
     and tokens.word(@end - 1) == "facsimile"
     and tokens.word(@start + 1) is not "part" | "partial" | "possible" | "probable"
 }
 
 const other_facsimiles = [
   "edition", "editions", "reprint", "reprints", "binding", "case", "box", "hand", "handwriting",
-  "type",
+  "type", "letter", "autograph",
 ]
 
 // Whether the facsimile is something else, as in "in facsimile wrappers" and "in the facsimile".
 pub fn InFacsimile.is_of_something_else(self, tokens: Tokens) -> Bool {
-  if tokens.word(@start + 1) is "the" | "this" | "that" | "any" { return true }
+  is_one_name = every at in @start..@end { tokens.word(at) is not "and" | "," | "a" }
+  if @has_in and is_one_name and tokens.word(@start + 1) is "the" | "this" | "that" | "any" {
+    return true
+  }
+
   for at in @end..@end + 3 {
     word = tokens.word(at)
     if wording.is_part(tokens, at) and word != "paper" or other_facsimiles.has(word) { return true }

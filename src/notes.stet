@@ -4,6 +4,7 @@ part choices
 part clauses
 part counts
 part covers
+part facsimile_nouns
 part facsimiles
 part gaps
 part open_ends
@@ -112,6 +113,8 @@ type Reader {
   // The subjects' places, by where they start. It's filled in only if something is in facsimile.
   listed: Map<Int, Listed> = Map(),
   facsimiles: Facsimiles = Facsimiles {},
+  // The spans of its doubts, so that nothing is asked about twice.
+  doubted: Set<Span> = Set(),
 }
 
 pub fn find(
