@@ -24,3 +24,60 @@ test "a change to a second series is made in that series" {
   expect missing("A-F8 G4 ²A8(A8 lacking). pp. 104, 16.") == ["MISSING ²A8 15 16"]
   expect missing("A-F8 G4 ²A8. pp. 104, 16. Lacks A8.") == ["MISSING A8 15 16"]
 }
+
+// A # stands for the group's signature, and an @ for a leaf's number.
+const changes = [
+  "(-#@)",
+  " (-#@)",
+  "(-#@-8)",
+  "(-#@, 8)",
+  "(-#@, #8)",
+  "(-#@, #8+1)",
+  "(±#@)",
+  "(#@+2)",
+  "(leaf inserted after #@)",
+  "(#@ lacking)",
+  "(lacks #@.8)",
+  "(lacks #iij)",
+  "(#@ in facsimile)",
+  "(-#8)(#@ lacking)",
+  "(#@ was cut out)",
+  "(-#9)",
+]
+
+type LeafNumber = Int where 1 <= it <= 7
+
+test "whatever is written on a second series leaves the first alone, and reads as it does in full" (
+  number: LeafNumber,
+) {
+  (terms, letter, series) =
+    each(("²A8", "A", "²"), ("²A-C8", "B", "²"), ("²A^8", "A", "²"), ("²A8 ³A8", "A", "³"))
+  change = changes[each(0..changes.size)].replace("@", "{number}")
+  text = "Collation: A-F8 G4{each(" ", ", ")}{terms}{change}."
+  plain = Description.read(text.replace("#", letter))
+  full = Description.read(text.replace("#", series + letter))
+  expect plain.book.leaves == full.book.leaves and plain.is_missing == full.is_missing
+  expect plain.is_facsimile == full.is_facsimile
+  expect plain.flags.map(flag => flag.message) == full.flags.map(flag => flag.message)
+
+  first = Description.read("Collation: A-F8 G4.").book.leaves
+  expect plain.book.leaves[..52] == first and plain.book.groups.size > 7
+  expect plain.mentions.all(mention => mention.extent.first_leaf() >= 52)
+}
+
+test "a whole gathering may be lost there too" {
+  expect missing("A-F8 G4 ²A-B2(lacks gathering B).") == ["MISSING ²B1 ? ?", "MISSING ²B2 ? ?"]
+}
+
+test "a signature that isn't plain, or isn't the term's own, means what it does anywhere" {
+  (terms, leaf) = each(
+    ("²A8(B2 lacking)", "B2"),
+    ("²A8(A8 torn) ²B8(A2 lacking)", "A2"),
+    ("²A8(¹A2 lacking)", "A2"),
+    ("²A8 ³A8(²A2 lacking)", "²A2"),
+    ("2A8(A2 lacking)", "A2"),
+    ("(A2 lacking) ²A8", "A2"),
+    ("²A8(A8 torn), lacking A2", "A2"),
+  )
+  expect missing("A-F8 G4 {terms}.") == ["MISSING {leaf} ? ?"]
+}
