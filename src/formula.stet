@@ -99,7 +99,7 @@ fn read_run(tokens: Tokens, start: Int) -> List<Term> {
   is_spaced = terms.any(term => term.start > start and tokens.word(term.start - 1) != ",")
   is_finished = ends_formula(
     tokens,
-    if tokens.word(end) is ")" | "'" | "\"" { end + 1 } else { end },
+    if tokens.word(end) is ")" | "'" | "\"" { end + 1 } else { tokens.after_parenthesis(end) },
   ) and (end == final.end or names_own_leaf(tokens, final, end))
   if is_spaced and not is_finished or tokens.is_word(end) or tokens.word(end) is "&" | "-" {
     while terms.last() is some(last) and terms.size > 1 and may_begin_note(tokens, last) {
@@ -121,7 +121,9 @@ fn joins_terms(tokens: Tokens, at: Int, terms: [Term]) -> Bool {
 // Whether the parenthesis between a term and `end` names a leaf of that group.
 fn names_own_leaf(tokens: Tokens, term: Term, end: Int) -> Bool {
   any at in term.end..end {
-    signature.parse_numbered(tokens.text(at)) is some((group, _)) and term.first == group
+    signature.parse_numbered(tokens.leaf_text(at)) is some((group, _))
+      and term.first is some(first)
+      and (group == first or group == Signature { ..first, series: 1 })
   }
 }
 

@@ -1,13 +1,13 @@
 // Finds every leaf, group and page that a description names, whatever it says about them.
-part folio_places, pauses
+part folio_places, own_groups, pauses
 
 import ./book { LeafName }
 import ./flag { Span }
 import ./folios
-import ./formula
+import ./formula { Group, Term }
 import ./odd_group
 import ./pagination { Number, Unit }
-import ./signature { Signature }
+import ./signature { Round, Signature }
 import ./tokens { Tokens, is_digits }
 import ./wording
 
@@ -115,7 +115,7 @@ const words_after_place = [
   "foxed", "browned", "repaired", "soiled",
 ]
 
-pub fn find(tokens: Tokens) -> List<PlaceList> {
+pub fn find(tokens: Tokens, own_groups: OwnGroups) -> List<PlaceList> {
   var lists = List<PlaceList>(), latest: Place? = none, at = 0
 
   // For each position where a list could go on, which list that is.
@@ -128,12 +128,13 @@ pub fn find(tokens: Tokens) -> List<PlaceList> {
       List<Place>()
     }
 
-    place = (read_place(tokens, at, earlier, latest?.end else 0)
+    written = (read_place(tokens, at, earlier, latest?.end else 0)
         else read_after_pause(tokens, at, latest)) else {
       at += 1
       continue
     }
 
+    place = own_groups.resolve(tokens, written)
     index = open else lists.size
     if open is none {
       is_bracketed = tokens.word(at - 1) == "(" and tokens.word(place.end) == ")"

@@ -10,7 +10,7 @@ import ./in_facsimile
 import ./losses { Doubt }
 import ./notes { Facsimiles, Note }
 import ./pagination { Statement }
-import ./places { Place, PlaceList }
+import ./places { OwnGroups, Place, PlaceList }
 import ./signs
 import ./tokens { Tokens }
 
@@ -74,7 +74,8 @@ pub fn Reading.of(text: Str) -> Reading {
   facsimile_words = in_facsimile.find(words)
   var page_problems = List<Flag>()
   statements = pagination.extract(edit words, edit page_problems)
-  (canceled, named, lists) = part_canceled(places.find(words), words, formula_span)
+  found_places = places.find(words, OwnGroups.new(words, terms, groups))
+  (canceled, named, lists) = part_canceled(found_places, words, formula_span)
   (all_notes, facsimiles, subjects, unclear) = notes.find(words, lists, facsimile_words)
   doubts = losses.find_doubts(words, subjects, formula_span)
   in_formula = (canceled + named).filter(place => place.is_within(formula_span))
