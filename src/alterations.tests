@@ -81,3 +81,8 @@ test "a signature that isn't plain, or isn't the term's own, means what it does 
   )
   expect missing("A-F8 G4 {terms}.") == ["MISSING {leaf} ? ?"]
 }
+
+test "the parentheses may be wrapped, or have others within them" {
+  change = each("\n(A8 lacking)", "(A7 torn;\nA8 lacking)", "(A1 (blank) torn. Lacks A8)")
+  expect missing("A-F8 G4 ²A8{change}. Lacks A2.") == ["MISSING A2 ? ?", "MISSING ²A8 ? ?"]
+}

@@ -13,10 +13,11 @@ pub type OwnGroups {
 }
 
 pub fn OwnGroups.new(tokens: Tokens, terms: [Term], groups: [Group]) -> OwnGroups {
+  partners = tokens.partners()
   var owners = Map<Int, Owner>()
   for index, term in terms {
     first = term.first else continue
-    for at in term.end..end_of_parentheses(tokens, term.end) {
+    for at in term.end..end_of_parentheses(tokens, term.end, partners) {
       owners[at] = Owner { series: first.series, term: index }
     }
   }
@@ -24,17 +25,13 @@ pub fn OwnGroups.new(tokens: Tokens, terms: [Term], groups: [Group]) -> OwnGroup
   OwnGroups { owners, groups: Set.of(groups.map(group => (group.term, group.signature))) }
 }
 
-// There may be several pairs. One that isn't closed on its line ends with its sentence.
-fn end_of_parentheses(tokens: Tokens, start: Int) -> Int {
-  var at = start, depth = 0
-  while depth > 0 or tokens.word(at) == "(" {
-    end = tokens.after_parenthesis(at)
-    if end == at and tokens.word(at) is "" | "." and tokens.ends_sentence(at) { break }
-    if end == at and tokens.word(at) == "(" { depth += 1 }
-    if tokens.word(at) == ")" { depth -= 1 }
-    at = max(end, at + 1)
-  }
-
+// There may be several pairs, and the first may be on the next line. One that isn't closed on its
+// line ends with its sentence.
+fn end_of_parentheses(tokens: Tokens, start: Int, partners: Map<Int, Int>) -> Int {
+  var at = if tokens.word(start) == "\n" { start + 1 } else { start }
+  while tokens.word(at) == "(" and partners.get(at) is some(closing) { at = closing + 1 }
+  if tokens.word(at) != "(" { return at }
+  while tokens.word(at) is not "" | "." | ")" or tokens.joins_leaves(at) { at += 1 }
   at
 }
 
