@@ -94,3 +94,24 @@ grep -q 'Missing: 1 leaf. In facsimile: 1,001 leaves.$' checklist.txt
 echo "A-108Z8 109A-109Q8, pp. [8], 39992. Gatherings A-109Q in facsimile." > book.txt
 timeout 20 "$PROGRAM" book.txt --checklist > checklist.txt
 test "$(grep -c '^FAC \[ \]' checklist.txt)" = 20000
+
+# And with a second series, a share of pages, and thousands of bare numbers, counts in parts and
+# leaves that "facsimile" may cover.
+{
+  echo "A-108Z8 109A-109P8 ²A8(A8 lacking). 39998 (of 40000) pp. and 120 col. plates."
+  printf 'Tear to pp. 1-2'
+  for page in $(seq 3 2 2001); do printf '; %s-%s' "$page" "$((page + 1))"; done
+  printf '.\nWith '
+  for _ in $(seq 2000); do printf '2 engr. and '; done
+  echo "2 plain maps."
+  for _ in $(seq 1000); do echo "B2 is a facsimile, C3 ditto, facsimile signature on D4,"; done
+  echo "and E5 torn."
+} > book.txt
+status=0
+timeout 20 "$PROGRAM" book.txt --checklist > checklist.txt || status=$?
+test "$status" = 1
+test "$(grep -c '^MISSING' checklist.txt)" = 1
+grep -Eq '^MISSING +²A8 +39999 +40000' checklist.txt
+grep -Eq '\[ \] +120 plates' checklist.txt
+test "$(grep -c '^!.*in facsimile?' checklist.txt)" = 2000
+test "$(grep -c '^!' checklist.txt)" = 2001
