@@ -958,3 +958,19 @@ test "advertisements count alike with or without parentheses" (last: NearlyRight
 test "advertisements in a note, or counted by the leaf, aren't stated pages" {
   expect flagged("A-F8 G4. {each("Pp. 103-4 ads. pp. 104.", "pp. 104, 2 ads leaves.")}") == []
 }
+
+const jumbled_phrases = [
+  "²A8(", "-A8", "(", ")", "[", "]", "[+4]", "plus", "+", "&", "/", ";", ",", ".", ":", "\n", "-",
+  "'", "and", "but not", "of", "ex", "12", "102", "viii", "pp.", "ff.", "leaves", "col.", "b/w",
+  "engraved", "plates", "facing", "B2", "aiij", "cii", "*", "gatherings", "P", "p", "lacks",
+  "the last", "missing", "is present", "facsimile", "in", "a", "ditto", "viz.", "including",
+  "hundred", "é",
+]
+
+test "any jumble of counts, shares, series and losses can be read" (choices: List<u8>) {
+  phrases = choices.map(choice => copy jumbled_phrases[choice % jumbled_phrases.size])
+  text = "Collation: A-F8 G4{each(" ", ". ")}{phrases.join(each(" ", ""))}"
+  described = Description.read(text)
+  expect described.flags.all(flag => flag.span.start <= flag.span.end <= text.size)
+  expect described.places.all(place => place.span.start < place.span.end <= text.size)
+}
