@@ -39,20 +39,29 @@ A description is plain text. These parts of it are understood, and are colored t
 | Part | Examples |
 |-|-|
 | Formula | `A-F8 G4`, `Collation: pi2 *4 [A]⁴ B-2C^8`, `A-M8/4` for sizes by turns, `²A-D8` for a second series |
-| As issued | `G4(-G4)` was cut out of every copy, `B8(±B2)` was replaced, and `B8(B3+1)` has an extra leaf |
+| As issued | `G4(-G4)` was cut out of every copy, `B8(±B2)` was replaced, and `B8(B3+1)` has an extra leaf. `²A8(-A8)` cancels ²A8 |
 | Alphabet | `Alphabet: omits J, U, W.`, which is the default, or `Alphabet: omits none.` |
-| Pages | `pp. [8], viii, 96`, `(8), 96pp.`, `pp. xii, 90, [1, blank], [1 errata]`, `Pagination: [1-2] 3-96`, `pp. 96 [i.e. 98]`, `pp. [i]-viii, [1]-96`, `pp. 88, 16 ads`, `88 pp., 16 ads` |
+| Pages | `pp. [8], viii, 96`, `(8), 96pp.`, `pp. xii, 90, [1, blank], [1 errata]`, `Pagination: [1-2] 3-96`, `pp. 96 [i.e. 98]`, `pp. [i]-viii, [1]-96`, `pp. 88, 16 ads`, `88 pp., 16 ads`, `pp. viii, 92 [+4]`, `pp. viii, 92 plus [4]`, `viii, 96 pp. and 3 plates`, `102 (of 104) pp.`, `pp. 102 (of 104)` |
 | Leaves | `ff. [4], 48`, `[4], 48 leaves`, `Foliation: xii, 40`, `pp. viii, ff. 48`, `[4] leaves, 96 pp.`, `pp. 102, [1 leaf]`, `51 (of 52) leaves`, `pp. 104 (52 leaves)`, `52 leaves, pp. [8], 96` |
 | A leaf's number | `f. 12`, `fol. XII`, `folio 12`, `leaf 12`, `f. [3]`, `ff. 3-6`, `fols. 3, 5 and 9`, `f. 12v`, `f. x verso` |
-| Missing | `Lacks 3 leaves (A1, B2.7)`, `Lacks title (A1) and colophon (G4)`, `G4 missing`, `Lacks pp. 93-6`, `Lacks gathering C`, `Lacks Biij`, `Lacks ff. 12-13`, `Neither A1 nor A2 is present` |
+| Missing | `Lacks 3 leaves (A1, B2.7)`, `Lacks title (A1) and colophon (G4)`, `G4 missing`, `Lacks pp. 93-6`, `Lacks gathering C`, `Lacks Biij`, `Lacks aiij`, `Lacks ff. 12-13`, `Neither A1 nor A2 is present` |
 | Facsimiles | `G4 supplied in facsimile`, `Title (A1) and B2-3 in pen facsimile`, `Gathering G in facsimile`, `Pp. 93-6 in facsimile`, `Fol. 12 in facsimile` |
 | Inserted | `Errata leaf inserted after G4`, `2 leaves inserted before B1` |
-| Pictures | `Frontispiece and 2 plates, facing B1 and p. 40`, `Map between pp. 10-11`, `Portrait facing A1`, `2 folding tables`, `Woodcuts on C2, C3v`, `Lacks the map facing D1`, `[12] leaves of plates`, `[12] ff. of plates`, `11 (of 12) plates`, `12 plates, one missing`, `Lacks plate 7` |
+| Pictures | `Frontispiece and 2 plates, facing B1 and p. 40`, `Map between pp. 10-11`, `Portrait facing A1`, `2 folding tables`, `12 col. plates`, `12 b/w plates`, `12 plates, not including the frontispiece`, `Woodcuts on C2, C3v`, `Lacks the map facing D1`, `[12] leaves of plates`, `[12] ff. of plates`, `11 (of 12) plates`, `12 plates, one missing`, `Lacks plate 7` |
 | Other notes | `Tear to B2-4`, `stain from C2 to 5`, `gathering E browned`, `signature D loose`, and anything else that names a leaf, a group or a page |
 
 Part one note from the next with a semicolon or a full stop. NOTES.md has the finer rules.
 
 A bare number that follows a leaf, after a comma or "and", is a leaf of the same group: `Lacks G2 and 3 as usual`. The limit is that it isn't one if it counts leaves, pages or pictures (`lacks A1 and 2 engraved plates`), or is a size (`20 x 13 cm`). Any other count is taken for a leaf, so write `G4 has 9 wormholes`, and not `G4, 9 wormholes`. A number that follows a page is a page in the same way, unless it's lower and reads as a count (`facing pp. 10 and 20, 2 colored`). A number that names a page or a leaf never also counts pictures, so `Tear to B3-5 damaging plates` lists none.
+
+In a term's parentheses, a plain signature means that term's own group, if it has one of that letter. So `²A8(A8 lacking)` loses ²A8. Anywhere else, A8 is the first.
+
+`102 (of 104) pp.` states 104 pages, and you have to name one missing leaf for every two that it lacks. An odd shortfall is flagged.
+
+### Small letters with roman numbers
+A small letter and a roman number of two or more letters, in i, j, v and x, is a leaf. So `aiij` is a3, as `Biij` is B3. It isn't if the whole word is itself a roman number (`xii`, `cii`, `ciij`) or ends in ix (`fix`, `six`).
+
+The limit is that such a word names no leaf even if you meant one, and nor does `bv`. If it stands alone under a word of loss, as in `Lacks cii`, you're asked. `Tear to cii` notes nothing, and isn't flagged. So write those leaves in digits, as c2, f9 or b5.
 
 ### Books that are counted in leaves
 Runs are written as for pages. They count leaves after `ff.`, `fols.` or `Foliation:`, or before `ff.`, `leaves` or `leaf`, and each leaf takes two pages. The checklist and the drawing show its sides as 12r and 12v, [3]r and [3]v, or x r and x v.
@@ -71,31 +80,36 @@ The limit is that it goes by size, and not by what you meant. A total that's hal
 ### Words of loss
 When a sentence has a word of loss, and it isn't clear whether that covers a leaf or a plate that it names, that leaf or plate is flagged and you're asked. To answer, reword it as `Lacks G4` or `Lacks the plate facing B1`, or move what isn't lost to a sentence of its own.
 
-The words are lack, lacks, lacked, lacking, want, wants, wanted, wanting, missing, without, minus, sans, absent, excised, removed, extracted, discarded, omitted, stolen, lost, gone, loss of, complete except, no longer present; cut, torn, ripped or taken with out or away; not or never with present, here, bound or included; and "neither ... present", as in `Neither A1 nor A2 is present` or `Neither plate is present`. "Isn't present", "not now present", "none ... present" and "no plates present" count too.
+The words are lack, lacks, lacked, lacking, want, wants, wanted, wanting, missing, without, minus, sans, absent, excised, removed, extracted, discarded, omitted, stolen, lost, gone, loss of, complete except, no longer present; cut, torn, ripped or taken with out or away; not or never with present, here, bound or included; and "neither ... present", as in `Neither A1 nor A2 is present` or `Neither plate is present`. "Isn't present", "not now present", "none ... present" and "no plates present" count too, and so does "but not" after what is there, as in `A1 is present but not G4`.
 
 It's clear if the word is denied (`G4 not missing`, `Neither A1 nor A2 is missing`), is about something less than a leaf (`Corner of B2 missing`), or the leaf has a note of its own (`Lacks A1; B2 torn`, `Lacks A1, with a tear to B2`).
 
 ### Leaves in facsimile
 Say that a leaf is "in facsimile". One word may come between, as in `in pen facsimile` or `in pen-and-ink facsimile`. Its row then begins `FAC [ ]`, the drawing says "facsimile" beside it, and the makeup line ends with a count such as "In facsimile: 2 leaves." A leaf counts once, however often you name it.
 
-Name the leaves as in any note. `G4 (in facsimile)`, `In facsimile: A1, G4` and `2 leaves in facsimile (A1, G4)` work too. The words cover only the leaves that they're said of, so in `B2 torn, C3 in facsimile` that's just C3.
+Name the leaves as in any note. `G4 (in facsimile)`, `In facsimile: A1, G4`, `The following are in facsimile: A1, G4` and `2 leaves in facsimile (A1, G4)` work too. The words cover only the leaves that they're said of, so in `B2 torn, C3 in facsimile` that's just C3.
 
-These are ordinary notes: a denial (`B2 is not in facsimile`), something less than a leaf (`Corner of B2 in facsimile`), a plate or the like (`Plate facing B2 in facsimile`), and any other use of the word (`Facsimile signature on B2`, `Reprinted in facsimile in 1970`).
+When a sentence has the word "facsimile", with or without "in", and it isn't clear whether that covers a leaf that it names, that leaf is flagged and you're asked. To answer, reword it as `G4 in facsimile`, or move the leaf to a sentence of its own.
 
-These are flagged, and the leaf isn't shown or counted as a facsimile until you reword them:
+It's clear, and an ordinary note, if the word is denied (`B2 is not in facsimile`), is about something less than a leaf (`Corner of B2 in facsimile`, `Facsimile signature on B2`), a plate or the like (`Plate facing B2 in facsimile`) or an edition (`Reprinted in facsimile in 1970`), or the leaf has a note of its own (`A1 in facsimile, G4 torn`).
+
+So these are flagged, and the leaf isn't shown or counted as a facsimile until you reword them:
+- There's no "in", as in `G4 is a facsimile` or `Facsimile of G4`.
 - It has only a name, as in `Title in facsimile`. Write `Title (A1) in facsimile`.
-- It isn't clear that the words cover all of it, as in `Half of B2 in facsimile`, `A1 or A2 in facsimile`, or the C3 of `B2 in facsimile, as is C3`.
-- Two to four words come between, as in `G4 in very good facsimile`.
+- It isn't clear that the words cover all of it, as in `Half of B2 in facsimile`, `A1 or A2 in facsimile`, or the C3 of `B2 in facsimile, as is C3` and `B2 in facsimile, C3 ditto`.
+- It may be so only in other copies, as in `Often found with G4 in facsimile`.
+- Two or more words come between, as in `G4 in very good facsimile`.
 - It's also said to be missing, as in `Lacks G4, supplied in facsimile`. It stays MISSING, since a missing leaf never has a box. Write just `G4 supplied in facsimile`.
 
-The limit is that it goes by those words, and by leaves that it knows. `G4 is a facsimile`, `Facsimile of G4`, `The register in facsimile` and a wording with five or more words between get no mark and no flag. So see that the makeup line counts every facsimile. And "inserted after" or "tipped in after" always adds a leaf, so don't say where a facsimile of one of the book's own leaves is bound in.
+The limit is that it goes by that word, and by leaves that it knows. `G4 in facs.`, `G4 fac-simile` and `The register in facsimile` get no mark and no flag. And past a semicolon or a line break, the word reaches only a leaf of which nothing else is said, or that's likened to it (`A1 in facsimile; G4 ditto`). So see that the makeup line counts every facsimile. And "inserted after" or "tipped in after" always adds a leaf, so don't say where a facsimile of one of the book's own leaves is bound in.
 
 ### Limits
 - A loss that has none of those words (`No G4`), or calls the leaf something that the program doesn't know (`Lacks the register`), isn't noticed. So see that a missing leaf turns magenta.
-- Pages or leaves within a sentence (`It has 90 pp.`, `60 leaves and 3 plates`, `60 unnumbered leaves`) aren't checked against the formula. Nor are leaves that go on from a note (`Tear to B2, 60 leaves`). So see that a statement turns cyan.
+- Pages or leaves within a sentence (`It has 90 pp.`, `It has 102 (of 104) pp.`, `90 pp. and an index`, `60 leaves and 3 plates`, `60 unnumbered leaves`) aren't checked against the formula. Nor are leaves that go on from a note (`Tear to B2, 60 leaves`). So see that a statement turns cyan.
 - A count that stands by itself is taken for the whole book's, so write `2 leaves stained`, and not `2 leaves, stained`.
 - A count of plates has to lead up to the word "plates". `ff. 12 of plates` names a leaf, and `12 plate leaves` and `12 leaves, plates` list none. So see that the checklist has your plates.
-- In `[4], 47 leaves (of 48)`, the 48 is the whole of that run, and not of the book.
+- A shortened adjective, as in `12 chromo. plates`, needs a small letter after its full stop, unless it's a common one such as col., engr., fold. or lith. Otherwise the capital begins a new sentence, and nothing is listed.
+- In `[4], 47 leaves (of 48)` and `pp. viii, 94 (of 96)`, the larger number is the whole of that run, and not of the book.
 - A leaf's number goes up to 999,999, or cccxcix. One such as `f. 12bis` is flagged, so name that leaf by its signature. `f3`, `ff3`, `F.3` and `fol. Xii` are signatures, and `Folio 30 cm` and `Folio 1550` name no leaf.
 - A range has a number at both ends or a signature at both. `f. 45 to G4` names only those two leaves, and is flagged if it's a loss.
 
@@ -113,7 +127,7 @@ A place is a leaf, a group, a page or a leaf's number, or a range of them. A sig
 **Pages and leaves**
 - If the stated leaves and pages together don't come to two pages for each leaf of the book, they're flagged. So is any second statement whose total differs from theirs.
 - A statement whose runs add up to the book is never split in two. Any other is split if a lone count, such as `52 leaves`, and the rest are each more than half the book, and otherwise it's checked whole. Finding that count and the rest's label is only tested.
-- A statement such as `51 (of 52) leaves` is flagged unless just as many leaves are marked as missing as it lacks.
+- A statement such as `51 (of 52) leaves` or `102 (of 104) pp.` is flagged unless just as many leaves are marked as missing as it lacks.
 - The leaves take the stated pages two at a time, in order, with none skipped or used twice. Any pages beyond those stated are shown as `?`.
 - A stated leaf takes the front and the back of one leaf. If an odd number of pages comes before it, a side is left over, and that's flagged.
 
@@ -130,7 +144,7 @@ A place is a leaf, a group, a page or a leaf's number, or a range of them. A sig
 **Facsimiles**
 - A leaf is shown as a facsimile exactly if a note calls it one and it isn't marked as missing. If it's marked as missing, or the place isn't in the book, that's flagged.
 - A note about a facsimile that gives no place is flagged, unless it counts just as many as are shown.
-- If it's found to be unclear whether "in facsimile" covers some leaves, that's flagged, unless they're all shown as facsimiles anyway.
+- If it's found to be unclear whether "facsimile" covers some leaves, that's flagged, unless they're all shown as facsimiles anyway.
 - A row begins `FAC [ ]` exactly if its leaf is shown as a facsimile. If there are any, the makeup line ends with how many. That this line is printed and is on the screen is only tested.
 
 **The checklist**
@@ -147,13 +161,13 @@ A place is a leaf, a group, a page or a leaf's number, or a range of them. A sig
 - If a signal or a lost terminal ends the session, and the program is given time to finish, unsaved text is written to a new file, or failing that to standard error.
 
 ## What's only tested
-- Reading the prose: finding the alphabet, the formula, the statements and the places in it, telling which runs count leaves, which statement gives the numbers and how many leaves `51 (of 52)` lacks, telling which are canceled, deciding what each note says and which leaves it covers, and finding what a word of loss or "in facsimile" covers or may cover. So is writing the alphabet that you choose with F2 into the text.
+- Reading the prose: finding the alphabet, the formula, the statements and the places in it, telling which runs count leaves, which statement gives the numbers and how many leaves `51 (of 52) leaves` or `102 (of 104) pp.` lacks, telling which are canceled and which series a signature is in, reading a count of pictures, deciding what each note says and which leaves it covers, and finding what a word of loss or "facsimile" covers or may cover. So is writing the alphabet that you choose with F2 into the text.
 - That a sound description gets no flag, and what each flag says. The proofs say what has to be flagged, and allow more.
 - That no more pictures are listed, or marked as missing, than the notes say, that a count is shared out among several places, and the rows for a frontispiece with no place and for maps and the like after "including".
 - Which group gets which size in `A-M8/4`, and that a book is flagged as too large only above 20,000 leaves.
 - How a leaf's name, its side or a page's number is spelled, which runs a roman or a bracketed number can be in, which gap is meant by "facing" or "between", and that "lacks the leaf inserted after G4" marks its leaf.
 - That a facsimile changes no leaf's place or pages, which leaf "leaf inserted after G4, in facsimile" means, and that the makeup line says nothing of facsimiles when there are none.
-- The other flags, such as counts that disagree, a sign in the formula that changes nothing, a leaf's number that disagrees with its signature or a missing plate that's called present, and the questions about `Lacks A1 (G4)`, `Lacks A1 or A2` or a picture with two names. Illustrations are only tested too.
+- The other flags, such as counts that disagree or are written in parts, an odd shortfall of pages, a sign in the formula that changes nothing, a leaf's number that disagrees with its signature or a missing plate that's called present, and the questions about `Lacks A1 (G4)`, `Lacks A1 or A2` or a picture with two names. Illustrations are only tested too.
 - Where among the leaves a plate's row is, the notes on each row, the heading with its totals of leaves, plates and what's missing, the list of flags, and lining the cells up in columns.
 - The screen, the editing keys and undo, asking before someone else's change is overwritten, and that a saved file survives a failing disk or a power cut.
 
