@@ -1,24 +1,17 @@
 # Notes
 
-## Open questions
-- Is 2A a group "of that letter", so that `2A8(-A8)` cancels 2A8? For now it isn't, and that cancels the first A8 with no flag, because `A-Z8 2A-2C8 (lacking A1)` is a usual way to speak of the first A1. So I write `2A8(-2A8)`.
-
 ## Rules that must always hold
 1. Every leaf accounts for exactly two pages, numbered or not, and stated leaves and pages that together don't come to that are flagged.
 2. A letter range skips the letters that my alphabet omits, and no others.
 3. A note about a leaf that the formula doesn't contain, or a leaf number that the book doesn't have, is always flagged.
 4. The checklist has every leaf once, in the book's order, and never has me tick off a leaf that I said is missing.
-5. A leaf or plate that a note's word of loss may cover is marked as missing or flagged, and never just given a box.
+5. A leaf or a plate that I say isn't present, or that a word of loss may cover, is marked as missing or flagged, and never just given a box.
 6. What I typed is never lost without my being asked.
-7. The checklist never lists fewer plates than a count of mine says the book has, unless something is flagged.
+7. No count of plates or of stated pages is cut short without a flag, so the checklist lists at least as many plates as I count.
 8. A leaf's number stands for both sides of one leaf, never for parts of two.
 9. A statement whose runs add up to the book is never split in two.
-10. A leaf or a plate that I say isn't present is marked as missing or flagged, and never just given a box.
-11. Every leaf that I name as being in facsimile is shown as one and counted once, or else is flagged. No other leaf is shown as one.
-12. A facsimile changes no leaf's place or pages.
-13. A leaf that the word "facsimile" may cover is marked or flagged, and never just given a plain box.
-14. No count of plates or stated pages is cut short without a flag.
-15. A change that's written on a second series' own leaf never falls on the first series.
+10. A leaf that I call a facsimile, or that the word may cover, is shown as one and counted once, or else is flagged. No leaf is shown as one unless I say so, and being one changes no leaf's place or pages.
+11. A change that's written on a second series' own leaf never falls on the first series.
 
 ## Other rules
 - A line break ends a note, unless the sentence plainly goes on: after a comma, a hyphen, a count, or a word such as "the", "facing", "including", "plus" or "pp.", before one such as "and", "after" or "plus", before "(of", "[+" or the "pp." of a count, within a count of pictures, or within or just before "in facsimile".

@@ -112,6 +112,7 @@ The limit is that it goes by that word, and by leaves that it knows. `G4 in facs
 - In `[4], 47 leaves (of 48)` and `pp. viii, 94 (of 96)`, the larger number is the whole of that run, and not of the book.
 - A leaf's number goes up to 999,999, or cccxcix. One such as `f. 12bis` is flagged, so name that leaf by its signature. `f3`, `ff3`, `F.3` and `fol. Xii` are signatures, and `Folio 30 cm` and `Folio 1550` name no leaf.
 - A range has a number at both ends or a signature at both. `f. 45 to G4` names only those two leaves, and is flagged if it's a loss.
+- 2A is another signature than A, so `2A8(-A8)` cancels the first A8, with no flag. Write `2A8(-2A8)`.
 
 ## What's proved
 The program first reads your prose, and then checks what it read. Only the checking is proved, so each rule below is about the formula, the statements and the notes as they were read. A wording that's overlooked or misread can give a wrong checklist with no flag, and REVIEWS.md lists some that do. So compare the checklist's missing leaves, facsimiles and plates with what you meant.
