@@ -1,8 +1,9 @@
 // Changes that are written in the parentheses of a second series.
 import ./description { Description }
+import ./helpers { messages }
 
 // Each leaf's row up to its notes, as "MISSING A8 15 16" is.
-fn rows(formula: Str) -> List<Text> {
+fn leaf_rows(formula: Str) -> List<Text> {
   described = Description.read("Collation: {formula}")
   expect described.flags == []
   List.filled_by(described.book.leaves.size, at => {
@@ -12,17 +13,19 @@ fn rows(formula: Str) -> List<Text> {
   })
 }
 
-fn missing(formula: Str) -> List<Text> { rows(formula).filter(row => row.starts_with("MISSING")) }
+fn missing_rows(formula: Str) -> List<Text> {
+  leaf_rows(formula).filter(row => row.starts_with("MISSING"))
+}
 
 test "a change to a second series is made in that series" {
-  canceled = rows("A-F8 G4 ²A8(-A8). pp. 104, 14.")
+  canceled = leaf_rows("A-F8 G4 ²A8(-A8). pp. 104, 14.")
   expect canceled.size == 59 and canceled[7..9] == ["A8 15 16", "B1 17 18"]
   expect canceled[58] == "²A7 13 14"
 
-  inserted = rows("A-F8 G4 ²A8(A3+1). pp. 104, 18.")
+  inserted = leaf_rows("A-F8 G4 ²A8(A3+1). pp. 104, 18.")
   expect inserted.filter(row => row.contains("+")) == ["²A3+1 7 8"]
-  expect missing("A-F8 G4 ²A8(A8 lacking). pp. 104, 16.") == ["MISSING ²A8 15 16"]
-  expect missing("A-F8 G4 ²A8. pp. 104, 16. Lacks A8.") == ["MISSING A8 15 16"]
+  expect missing_rows("A-F8 G4 ²A8(A8 lacking). pp. 104, 16.") == ["MISSING ²A8 15 16"]
+  expect missing_rows("A-F8 G4 ²A8. pp. 104, 16. Lacks A8.") == ["MISSING A8 15 16"]
 }
 
 // A # stands for the group's signature, and an @ for a leaf's number.
@@ -58,7 +61,7 @@ test "whatever is written on a second series leaves the first alone, and reads a
   full = Description.read(text.replace("#", series + letter))
   expect plain.book.leaves == full.book.leaves and plain.is_missing == full.is_missing
   expect plain.is_facsimile == full.is_facsimile
-  expect plain.flags.map(flag => flag.message) == full.flags.map(flag => flag.message)
+  expect messages(plain) == messages(full)
 
   first = Description.read("Collation: A-F8 G4.").book.leaves
   expect plain.book.leaves[..52] == first and plain.book.groups.size > 7
@@ -66,7 +69,7 @@ test "whatever is written on a second series leaves the first alone, and reads a
 }
 
 test "a whole gathering may be lost there too" {
-  expect missing("A-F8 G4 ²A-B2(lacks gathering B).") == ["MISSING ²B1 ? ?", "MISSING ²B2 ? ?"]
+  expect missing_rows("A-F8 G4 ²A-B2(lacks gathering B).") == ["MISSING ²B1 ? ?", "MISSING ²B2 ? ?"]
 }
 
 test "a signature that isn't plain, or isn't the term's own, means what it does anywhere" {
@@ -79,10 +82,10 @@ test "a signature that isn't plain, or isn't the term's own, means what it does 
     ("(A2 lacking) ²A8", "A2"),
     ("²A8(A8 torn), lacking A2", "A2"),
   )
-  expect missing("A-F8 G4 {terms}.") == ["MISSING {leaf} ? ?"]
+  expect missing_rows("A-F8 G4 {terms}.") == ["MISSING {leaf} ? ?"]
 }
 
 test "the parentheses may be wrapped, or have others within them" {
   change = each("\n(A8 lacking)", "(A7 torn;\nA8 lacking)", "(A1 (blank) torn. Lacks A8)")
-  expect missing("A-F8 G4 ²A8{change}. Lacks A2.") == ["MISSING A2 ? ?", "MISSING ²A8 ? ?"]
+  expect missing_rows("A-F8 G4 ²A8{change}. Lacks A2.") == ["MISSING A2 ? ?", "MISSING ²A8 ? ?"]
 }

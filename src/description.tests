@@ -1,4 +1,6 @@
-fn flagged(text: Str) -> List<Text> { Description.read(text).flags.map(flag => flag.message) }
+import ./helpers {
+  Letters, flagged_words, messages, missing, noted, octavo, outcome, pictured, unknown_word,
+}
 
 test "a formula unfolds into leaves, in order" {
   leaves = Description.read("I-K2 L1").book.leaves
@@ -6,22 +8,26 @@ test "a formula unfolds into leaves, in order" {
 }
 
 test "pages that agree with the formula aren't flagged" {
-  expect flagged(each("A-F8 G4. Pp. [8], 96.", "[8], 96 pp. A-F8 G4", "A-F8 G4", "")) == []
+  expect messages(
+    Description.read(each("A-F8 G4. Pp. [8], 96.", "[8], 96 pp. A-F8 G4", "A-F8 G4", ""))
+  ) == []
 }
 
 test "each leaf needs two pages" {
-  expect flagged("A-F8 G4. Pp. [8], 95.")
+  expect messages(Description.read("A-F8 G4. Pp. [8], 95."))
     == ["The stated pages come to 103, which is 1 too few for 52 leaves (104 pages)."]
-  expect flagged("A-F8 G4. Pp. [8], 96, [2].")
+  expect messages(Description.read("A-F8 G4. Pp. [8], 96, [2]."))
     == ["The stated pages come to 106, which is 2 too many for 52 leaves (104 pages)."]
 }
 
 test "pages are checked however a dealer writes them" {
-  expect flagged("A-F8 G4. {each("[8], 90pp.", "pp. (8), 90.")}")
+  expect messages(Description.read("A-F8 G4. {each("[8], 90pp.", "pp. (8), 90.")}"))
     == ["The stated pages come to 98, which is 6 too few for 52 leaves (104 pages)."]
-  expect flagged("A-F8 G4. pp. xii, 92, [2 ads].")
+  expect messages(Description.read("A-F8 G4. pp. xii, 92, [2 ads]."))
     == ["The stated pages come to 106, which is 2 too many for 52 leaves (104 pages)."]
-  expect flagged("A-F8 G4. pp. xii, 90, {each("[2 ads]", "[1, errata], [1, blank]")}.") == []
+  expect messages(
+    Description.read("A-F8 G4. pp. xii, 90, {each("[2 ads]", "[1, errata], [1, blank]")}.")
+  ) == []
 
   described = Description.read("A-F8 G4. pp. (8), 96. Tear to p. 1.")
   expect described.flags == []
@@ -29,35 +35,25 @@ test "pages are checked however a dealer writes them" {
 }
 
 test "the alphabet decides how long a range is" {
-  expect flagged("A-Z4, pp. 184") == []
-  expect flagged("A-Z4, pp. 208. Alphabet: omits none.") == []
-  expect flagged("Alphabet: omits J, U.\nA-Z4, pp. 192") == []
-  expect flagged("A-Z4, pp. 192").size == 1
+  expect messages(Description.read("A-Z4, pp. 184")) == []
+  expect messages(Description.read("A-Z4, pp. 208. Alphabet: omits none.")) == []
+  expect messages(Description.read("Alphabet: omits J, U.\nA-Z4, pp. 192")) == []
+  expect messages(Description.read("A-Z4, pp. 192")).size == 1
 }
 
 test "no group drops out of the formula unflagged" {
   described = Description.read("Collation: π2 A-Z8, 2A-2C8, 2D4. pp. 428.")
   expect described.book.leaves.size == 214 and described.book.groups.size == 28
   expect described.flags == []
-  expect flagged("Collation: A-F8 G4, H2 torn. pp. 104.")
+  expect messages(Description.read("Collation: A-F8 G4, H2 torn. pp. 104."))
     == ["The formula has no leaf H2, and no group H."]
 
   (text, group) = each(("Collation: (*)4 A-F8 G4.", "(*)4"), ("Collation: A-F8 (a)4.", "(a)4"))
-  expect Description.read(text).flags.map(flag => copy text[flag.span.start..flag.span.end])
-    == [group]
+  expect flagged_words(Description.read(text)) == [group]
 }
 
 test "a description with no formula is flagged" {
-  expect flagged("Calf, gilt.")[0].starts_with("There's no formula.")
-}
-
-// A is pp. [1] to [8] and 1 to 8, B is pp. 9 to 24, and G4 is pp. 95 and 96.
-const octavo = "A-F8 G4. Pp. [8], 96."
-
-// Returns the words that are flagged when this note is added to the octavo.
-fn flagged_words(note: Str) -> List<Text> {
-  text = "{octavo} {note}"
-  Description.read(text).flags.map(flag => copy text[flag.span.start..flag.span.end])
+  expect messages(Description.read("Calf, gilt."))[0].starts_with("There's no formula.")
 }
 
 test "a leaf that the formula doesn't contain is flagged, whatever is said of it" {
@@ -87,31 +83,30 @@ test "a leaf that the formula doesn't contain is flagged, whatever is said of it
     "[{leaf}]",
     "sig. {leaf}",
   )
-  expect flagged_words(note) == [leaf]
+  expect flagged_words(octavo(note)) == [leaf]
 }
 
 test "a flag says why" {
-  expect flagged("{octavo} G5 torn") == ["The formula has no leaf G5: G ends at G4."]
-  expect flagged("{octavo} H1 torn") == ["The formula has no leaf H1, and no group H."]
-  expect flagged("{octavo} B4-2 torn") == ["This range runs backward."]
-  expect flagged("A-F8 (A9 torn) G4") == ["The formula has no leaf A9: A ends at A8."]
+  expect messages(octavo("G5 torn")) == ["The formula has no leaf G5: G ends at G4."]
+  expect messages(octavo("H1 torn")) == ["The formula has no leaf H1, and no group H."]
+  expect messages(octavo("B4-2 torn")) == ["This range runs backward."]
+  expect messages(Description.read("A-F8 (A9 torn) G4"))
+    == ["The formula has no leaf A9: A ends at A8."]
 }
 
 test "a leaf that's named by its number alone is checked too" {
-  expect flagged_words(each("B2.9 loose", "B2,9 loose", "B2/9", "B2, 9.", "B2 and 9 torn")) == ["9"]
+  expect flagged_words(octavo(each("B2.9 loose", "B2,9 loose", "B2/9", "B2, 9.", "B2 and 9 torn")))
+    == ["9"]
 }
-
-type AnyWord = List<alphabet.Letter> where 1 <= it.size <= 8
 
 test "a number after a leaf is a leaf of its group, whatever word follows" (
   number: SmallSize,
-  letters: AnyWord,
+  letters: Letters,
 ) {
-  // The z keeps it from being a word for leaves, pages or pictures.
-  word = letters.map(letter => "{alphabet.capital(letter).lower_ascii()}").join("") + "z"
+  word = unknown_word(letters)
   separator = each(", ", " and ", ", and ", " & ")
   rest = each("", " with woodcuts", " have plates", " affecting the woodcuts", ", 2 maps")
-  expect flagged_words("G1{separator}{number} {word}{rest}.").is_empty() == (number <= 4)
+  expect flagged_words(octavo("G1{separator}{number} {word}{rest}.")).is_empty() == (number <= 4)
 }
 
 test "a number that counts leaves, pages or pictures isn't a leaf" {
@@ -125,41 +120,46 @@ test "a number that counts leaves, pages or pictures isn't a leaf" {
     "of the ",
   )
   noun = each("leaves", "blanks", "pages", "pp.", "plates", "maps", "woodcuts", "portraits")
-  described = Description.read("{octavo} Tear to G1{each(",", " and")} 9 {adjectives}{noun}.")
+  described = octavo("Tear to G1{each(",", " and")} 9 {adjectives}{noun}.")
   expect described.places.size == 1
 }
 
 test "groups, pages and stray terms are checked" {
-  expect flagged_words("Gatherings C and H browned") == ["H"]
-  expect flagged_words("Tear to pp. 3-4, 97 and p. ix.") == ["97", "p. ix"]
-  expect flagged_words("Leaf H 8 torn, c.1750.") == ["H 8"]
-  expect flagged_words("Also H-K8.") == ["H-K8"]
-  expect flagged_words("Tear to (a)4.") == ["(a)4"]
-  expect flagged("A2. Tear to p. 3") == ["A page is named, but no pages are stated."]
-  expect flagged("A2, pp. 8. Tear to p. 5")[1] == "Page 5 comes after the formula's last leaf."
+  expect flagged_words(octavo("Gatherings C and H browned")) == ["H"]
+  expect flagged_words(octavo("Tear to pp. 3-4, 97 and p. ix.")) == ["97", "p. ix"]
+  expect flagged_words(octavo("Leaf H 8 torn, c.1750.")) == ["H 8"]
+  expect flagged_words(octavo("Also H-K8.")) == ["H-K8"]
+  expect flagged_words(octavo("Tear to (a)4.")) == ["(a)4"]
+  expect messages(Description.read("A2. Tear to p. 3"))
+    == ["A page is named, but no pages are stated."]
+  expect messages(Description.read("A2, pp. 8. Tear to p. 5"))[1]
+    == "Page 5 comes after the formula's last leaf."
 }
 
 test "a leaf or a loss in the label of some pages is still read" {
-  expect flagged("A-F8 G4. pp. 102, [2, G5 blank].")
+  expect messages(Description.read("A-F8 G4. pp. 102, [2, G5 blank]."))
     == ["The formula has no leaf G5: G ends at G4."]
-  expect flagged("A-F8 G4. pp. 102, [2 ads, lacking].")[0].starts_with("Say which leaf is missing")
+  expect messages(Description.read("A-F8 G4. pp. 102, [2 ads, lacking]."))[0]
+    .starts_with("Say which leaf is missing")
 }
 
 test "a leaf and its pages have to agree" {
-  expect flagged_words("B2 (pp. 11-12), p. 96 (G4v) and A2 (p. [3]) torn") == []
-  expect flagged("{octavo} B2 (pp. 13-14) torn")
+  expect flagged_words(octavo("B2 (pp. 11-12), p. 96 (G4v) and A2 (p. [3]) torn")) == []
+  expect messages(octavo("B2 (pp. 13-14) torn"))
     == ["The page and the leaf disagree: those pages are on B3."]
 }
 
 test "ordinary prose isn't flagged" {
   expect flagged_words(
-    "8vo, 20x13 cm. Wing B1234; ESTC T5678. 2nd ed., title page 1750, last gathering a little loose. G4, 20 x 13 cm."
+    octavo(
+      "8vo, 20x13 cm. Wing B1234; ESTC T5678. 2nd ed., title page 1750, last gathering a little loose. G4, 20 x 13 cm."
+    )
   ) == []
 }
 
 test "a number after a leaf is checked even if it counts something else" {
-  expect flagged_words("G4, 9 wormholes.") == ["9"]
-  expect flagged_words("G4 has 9 wormholes.") == []
+  expect flagged_words(octavo("G4, 9 wormholes.")) == ["9"]
+  expect flagged_words(octavo("G4 has 9 wormholes.")) == []
 }
 
 type SmallSize = Int where 1 <= it <= 6
@@ -172,16 +172,8 @@ test "a leaf is flagged exactly if its group is absent or too short" (
   sizes = halves.first_items(26).map(half => 2 * half)
   terms = List.filled_by(sizes.size, at => "{alphabet.capital(at)}{sizes[at]}").join(" ")
   text = "Alphabet: omits none. Collation: *2 {terms}. Tear to {alphabet.capital(letter)}{number}."
-  expect flagged(text).is_empty() == (letter < sizes.size and number <= sizes[letter])
-}
-
-fn missing(note: Str) -> Text {
-  described = Description.read("{octavo} {note}")
-  names = List.filled_by(
-    described.is_missing.size,
-    at => (described.is_missing[at], "{described.book.leaves[at].name}"),
-  )
-  names.filter(((is_missing, _)) => is_missing).map(((_, name)) => name).join(" ")
+  expect messages(Description.read(text)).is_empty()
+    == (letter < sizes.size and number <= sizes[letter])
 }
 
 test "the usual ways to say that two leaves are missing" {
@@ -203,35 +195,38 @@ test "the usual ways to say that two leaves are missing" {
     "Lacks pp. [1-2] and pp. 95-96.",
     "Lacks A1 and G4 (pp. 95-96), otherwise complete. Lacks G4.",
   )
-  expect missing(note) == "A1 G4" and flagged("{octavo} {note}") == []
+  expect missing(octavo(note)) == "A1 G4" and messages(octavo(note)) == []
 }
 
 test "ranges, pairs and whole groups can be missing" {
-  expect missing("Lacks A8-B2, C2.7 and D3-4") == "A8 B1 B2 C2 C7 D3 D4"
-  expect missing("Lacks gathering G") == "G1 G2 G3 G4"
+  expect missing(octavo("Lacks A8-B2, C2.7 and D3-4")) == "A8 B1 B2 C2 C7 D3 D4"
+  expect missing(octavo("Lacks gathering G")) == "G1 G2 G3 G4"
 }
 
 test "a range may be written with a word, and of whole groups" {
-  expect missing("Lacks A8 {each("to", "through")} B2") == "A8 B1 B2"
-  expect missing("Lacks gatherings F{each("-", " to ")}G") == "F1 F2 F3 F4 F5 F6 F7 F8 G1 G2 G3 G4"
+  expect missing(octavo("Lacks A8 {each("to", "through")} B2")) == "A8 B1 B2"
+  expect missing(octavo("Lacks gatherings F{each("-", " to ")}G"))
+    == "F1 F2 F3 F4 F5 F6 F7 F8 G1 G2 G3 G4"
 }
 
 test "a place is flagged if either of its ends can't be in the book" {
   huge = "99999999999999999999"
   place = each("B2-{huge}", "B2+{huge}", "p. 0", "pp. 3-{huge}", "gatherings F-H", "gatherings C-B")
-  expect flagged_words("Lacks {place}.") == [place] and missing("Lacks {place}.") == ""
+  expect flagged_words(octavo("Lacks {place}.")) == [place]
+  expect missing(octavo("Lacks {place}.")) == ""
 }
 
 test "a group whose leaves are all canceled isn't in the book" {
-  expect flagged("A-C2(-B1-2). Lacks gathering B.") == ["The formula has no group B."]
+  expect messages(Description.read("A-C2(-B1-2). Lacks gathering B."))
+    == ["The formula has no group B."]
 }
 
 test "the second leaf of a pair may have only its number" {
   note = "Lacks G2 and 3 as usual. B4 and 9 wormed."
-  expect missing(note) == "G2 G3"
-  expect flagged("{octavo} {note}") == ["The formula has no leaf B9: B ends at B8."]
-  expect missing("Lacks A1 and 2 engraved plates.") == "A1"
-  expect missing("Lacks the blank (G2) and 3.") == "G2 G3"
+  expect missing(octavo(note)) == "G2 G3"
+  expect messages(octavo(note)) == ["The formula has no leaf B9: B ends at B8."]
+  expect missing(octavo("Lacks A1 and 2 engraved plates.")) == "A1"
+  expect missing(octavo("Lacks the blank (G2) and 3.")) == "G2 G3"
 }
 
 test "a leaf that lacks something is still there" {
@@ -250,7 +245,7 @@ test "a leaf that lacks something is still there" {
     "G4 not missing.",
     "Corner of the title missing.",
   )
-  expect missing(note) == "" and flagged("{octavo} {note}") == []
+  expect missing(octavo(note)) == "" and messages(octavo(note)) == []
 }
 
 test "every leaf in a list of losses is missing, whatever it's called" {
@@ -258,22 +253,22 @@ test "every leaf in a list of losses is missing, whatever it's called" {
     ("Lacks title (A1), dedication (A2) and colophon (G4).", "A1 A2 G4"),
     ("Wanting initial blank A1 and terminal blank G4.", "A1 G4"),
   )
-  expect missing(note) == lost and flagged_words(note) == []
+  expect missing(octavo(note)) == lost and flagged_words(octavo(note)) == []
 }
 
 test "a leaf that a word of loss may cover is flagged" {
   note = each("The final blank G4 was cut out.", "G4 apparently lacking.")
-  expect missing(note) == "" and flagged_words(note) == ["G4"]
+  expect missing(octavo(note)) == "" and flagged_words(octavo(note)) == ["G4"]
 }
 
 test "a leaf with a note of its own isn't covered by a loss beside it" {
   note = each("Lacks A1, with a tear to B2; corner of C3 missing.", "Lacks A1; B2 torn")
-  expect missing(note) == "A1" and flagged_words(note) == []
+  expect missing(octavo(note)) == "A1" and flagged_words(octavo(note)) == []
 }
 
 test "two notes that run together are flagged" {
   note = each("Lacks G4, B2 torn", "Tear to B2, G4 missing")
-  expect missing(note) == "G4" and flagged_words(note) == [note]
+  expect missing(octavo(note)) == "G4" and flagged_words(octavo(note)) == [note]
 }
 
 test "a count of missing leaves has to agree with their names" {
@@ -282,7 +277,7 @@ test "a count of missing leaves has to agree with their names" {
     "Lacks three leaves. B1, B2 missing",
     "Lacks 3 leaves: B1, B2, B2",
   )
-  expect flagged("{octavo} {note}") == ["This counts 3 leaves as missing, but names 2."]
+  expect messages(octavo(note)) == ["This counts 3 leaves as missing, but names 2."]
 }
 
 test "a missing leaf has to be named" {
@@ -293,31 +288,33 @@ test "a missing leaf has to be named" {
     "Lacks the title and B2.",
     "Lacks B2 and 1 other leaf.",
   )
-  expect flagged("{octavo} {note}") == [`Say which leaf is missing, as in "lacks the blank G4".`]
+  expect messages(octavo(note)) == [`Say which leaf is missing, as in "lacks the blank G4".`]
 }
 
 test "a missing leaf keeps both of its pages" {
-  expect flagged_words("Lacks pp. 3-5.") == ["pp. 3-5"]
-  expect flagged("A-F8 G4, pp. [8], 94. Lacks G4.")[0]
+  expect flagged_words(octavo("Lacks pp. 3-5.")) == ["pp. 3-5"]
+  expect messages(Description.read("A-F8 G4, pp. [8], 94. Lacks G4."))[0]
     .ends_with("Count the pages of missing leaves too.")
 }
 
 test "a copy that lacks a leaf isn't complete" {
-  expect flagged_words("Complete. Lacks G4.") == ["Complete"]
-  expect flagged_words("Collated complete.") == []
+  expect flagged_words(octavo("Complete. Lacks G4.")) == ["Complete"]
+  expect flagged_words(octavo("Collated complete.")) == []
 }
 
-fn leaves(text: Str) -> Text {
-  expect flagged(text) == []
+// Returns the leaves of a book that has no flag.
+fn sound_leaves(text: Str) -> Text {
+  expect messages(Description.read(text)) == []
   Description.read(text).book.leaves.map(leaf => "{leaf.name}").join(" ")
 }
 
 test "a canceled leaf has no pages, and a replaced one keeps them" {
-  expect leaves("A-B4(-B3,4), pp. 12") == "A1 A2 A3 A4 B1 B2"
-  expect leaves("A⁴(-A1, -A3) B²(±B1), pp. 8") == "A2 A4 B1 B2"
-  expect leaves("A^4(+-A1), pp. 8") == "A1 A2 A3 A4"
-  expect flagged("A-B4(-B5)") == ["The formula has no leaf B5: B ends at B4."]
-  expect flagged("A-B4(-B4). Lacks B4.") == ["The formula has no leaf B4, since it's canceled."]
+  expect sound_leaves("A-B4(-B3,4), pp. 12") == "A1 A2 A3 A4 B1 B2"
+  expect sound_leaves("A⁴(-A1, -A3) B²(±B1), pp. 8") == "A2 A4 B1 B2"
+  expect sound_leaves("A^4(+-A1), pp. 8") == "A1 A2 A3 A4"
+  expect messages(Description.read("A-B4(-B5)")) == ["The formula has no leaf B5: B ends at B4."]
+  expect messages(Description.read("A-B4(-B4). Lacks B4."))
+    == ["The formula has no leaf B4, since it's canceled."]
 }
 
 test "an inserted leaf takes two pages" {
@@ -329,44 +326,37 @@ test "an inserted leaf takes two pages" {
     "A-B2. Additional text inserted after A2.",
     "A-B2. Leaf inserted facing A2v. Slip tipped in after B1.",
   )
-  expect leaves("{text} Pp. 10.") == "A1 A2 A2+1 B1 B2"
-  expect flagged("{text} Pp. 8.").size == 1
+  expect sound_leaves("{text} Pp. 10.") == "A1 A2 A2+1 B1 B2"
+  expect messages(Description.read("{text} Pp. 8.")).size == 1
 }
 
 test "one parenthesis can cancel a leaf and insert another" {
-  expect leaves(each("A^4(-A1, A2+1)", "A^4(A2+1, -A1)")) == "A2 A2+1 A3 A4"
+  expect sound_leaves(each("A^4(-A1, A2+1)", "A^4(A2+1, -A1)")) == "A2 A2+1 A3 A4"
 }
 
 test "several leaves can be inserted" {
-  expect leaves("A2. 2 leaves inserted after A2.") == "A1 A2 A2+1 A2+2"
-  expect leaves("A2. 2 leaves inserted before A1, after A1.") == "A0+1 A1 A1+1 A2"
+  expect sound_leaves("A2. 2 leaves inserted after A2.") == "A1 A2 A2+1 A2+2"
+  expect sound_leaves("A2. 2 leaves inserted before A1, after A1.") == "A0+1 A1 A1+1 A2"
 }
 
 test "an inserted leaf can be missing" {
   note = each("Lacks the leaf inserted after G4.", "Leaf inserted after G4. G4+1 missing.")
-  expect missing(note) == "G4+1"
+  expect missing(octavo(note)) == "G4+1"
 }
 
 test "an insertion that can't be placed is flagged" {
-  expect flagged_words("Leaf inserted after H1.") == ["H1"]
-  expect flagged_words("Leaf inserted after p. 12.") == ["p. 12"]
-  expect flagged_words("2 leaves inserted.") == ["2 leaves inserted"]
-  expect flagged("A4. 3 leaves inserted after A1 and A2.")
+  expect flagged_words(octavo("Leaf inserted after H1.")) == ["H1"]
+  expect flagged_words(octavo("Leaf inserted after p. 12.")) == ["p. 12"]
+  expect flagged_words(octavo("2 leaves inserted.")) == ["2 leaves inserted"]
+  expect messages(Description.read("A4. 3 leaves inserted after A1 and A2."))
     == ["This count doesn't agree with the 2 places named."]
-  expect flagged("A4. 99999 leaves inserted after A1.")
+  expect messages(Description.read("A4. 99999 leaves inserted after A1."))
     == ["A book can't have more than 20,000 leaves."]
 }
 
 test "what's missing after a leaf isn't that leaf" {
-  expect missing("Lacks all after G2.") == "" and flagged_words("Lacks all after G2.").size == 1
-}
-
-// Lists each picture with its slot, and a minus if it's missing.
-fn pictured(note: Str) -> Text {
-  found = Description.read("{octavo} {note}").pictures
-  placed =
-    found.sites.map(site => "{site.count} {site.kind.name}@{site.slot}{"-".repeat(site.missing)}")
-  (placed + found.unplaced.map(((kind, count)) => kind.counted(count))).join(", ")
+  expect missing(octavo("Lacks all after G2.")) == ""
+  expect flagged_words(octavo("Lacks all after G2.")).size == 1
 }
 
 test "a plate goes on the side that it faces, and takes no pages" {
@@ -376,8 +366,8 @@ test "a plate goes on the side that it faces, and takes no pages" {
     "3 plates. Plate facing p. 9; plate between B2 and B3; engraving at p. 96. Tear to the plate after A8.",
     "[3] leaves of plates (facing B1, B3, G4 verso).",
   )
-  expect pictured(note) == "1 plate@8, 1 plate@10, 1 plate@52"
-  expect flagged_words(note) == []
+  expect pictured(octavo(note)) == "1 plate@8, 1 plate@10, 1 plate@52"
+  expect flagged_words(octavo(note)) == []
 }
 
 test "a frontispiece is counted apart from the plates, unless they include it" {
@@ -385,26 +375,27 @@ test "a frontispiece is counted apart from the plates, unless they include it" {
     "Frontispiece and 2 plates after G4.",
     "3 plates, including the frontispiece. 2 plates after G4.",
   )
-  expect pictured(note) == "1 frontispiece@0, 2 plate@52" and flagged_words(note) == []
-  expect pictured("Frontispiece foxed. Frontispiece facing A2.") == "1 frontispiece@1"
-  expect pictured("Frontispiece on A1.") == "1 illustration@0"
+  expect pictured(octavo(note)) == "1 frontispiece@0, 2 plate@52"
+  expect flagged_words(octavo(note)) == []
+  expect pictured(octavo("Frontispiece foxed. Frontispiece facing A2.")) == "1 frontispiece@1"
+  expect pictured(octavo("Frontispiece on A1.")) == "1 illustration@0"
 }
 
 test "a count of pictures has to agree with their places" {
-  expect flagged("{octavo} 3 plates facing B1, C1.")
+  expect messages(octavo("3 plates facing B1, C1."))
     == ["This count doesn't agree with the 2 places named."]
-  expect flagged("{octavo} 3 plates. Plates facing B1, C1.")
+  expect messages(octavo("3 plates. Plates facing B1, C1."))
     == ["This counts 3 plates, but the notes place 2."]
-  expect flagged("{octavo} 1 woodcut. Woodcuts on B1r, B1v.")
+  expect messages(octavo("1 woodcut. Woodcuts on B1r, B1v."))
     == ["This counts 1 illustration, but the notes place 2."]
-  expect flagged_words("2 plates, facing B1 and H1.") == ["H1"]
-  expect flagged_words("Plate facing B1, B2 torn.") == ["Plate facing B1, B2 torn"]
-  expect flagged_words("9223372036854775807 plates after G4.") == ["9223372036854775807"]
+  expect flagged_words(octavo("2 plates, facing B1 and H1.")) == ["H1"]
+  expect flagged_words(octavo("Plate facing B1, B2 torn.")) == ["Plate facing B1, B2 torn"]
+  expect flagged_words(octavo("9223372036854775807 plates after G4.")) == ["9223372036854775807"]
 }
 
 test "pictures needn't be placed" {
   note = "12 plates and 2 maps, 9 woodcut initials. 2 plates foxed."
-  expect pictured(note) == "12 plates, 2 maps" and flagged_words(note) == []
+  expect pictured(octavo(note)) == "12 plates, 2 maps" and flagged_words(octavo(note)) == []
 }
 
 test "a missing plate isn't a missing leaf" {
@@ -413,17 +404,18 @@ test "a missing plate isn't a missing leaf" {
     "Plate facing B1. G4 missing. Plate facing B1 missing.",
     "Lacks 1 plate. Lacks the plate facing B1, and the blank G4.",
   )
-  expect pictured(note) == "1 plate@8-" and missing(note) == "G4" and flagged_words(note) == []
+  expect pictured(octavo(note)) == "1 plate@8-" and missing(octavo(note)) == "G4"
+  expect flagged_words(octavo(note)) == []
 }
 
 test "a missing frontispiece can be listed with leaves" {
   note = each("Lacks frontispiece and G4.", "Lacks G4 and frontispiece.", "Lacks frontispiece, G4.")
-  expect pictured(note) == "1 frontispiece@0-" and missing(note) == "G4"
-  expect flagged_words("Complete. Frontispiece wanting.") == ["Complete"]
+  expect pictured(octavo(note)) == "1 frontispiece@0-" and missing(octavo(note)) == "G4"
+  expect flagged_words(octavo("Complete. Frontispiece wanting.")) == ["Complete"]
 }
 
 test "a missing plate has to be placed" {
-  expect flagged_words("12 plates. Lacks 2 plates.") == ["Lacks 2 plates"]
+  expect flagged_words(octavo("12 plates. Lacks 2 plates.")) == ["Lacks 2 plates"]
 }
 
 test "a missing plate is flagged however it's counted" {
@@ -432,12 +424,13 @@ test "a missing plate is flagged however it's counted" {
     "With 12 plates, one missing.",
     "With 11 (of 12) plates.",
   )
-  expect pictured(note) == "12 plates"
-  expect flagged("{octavo} {note}") == flagged("{octavo} With 12 plates, lacks 1 plate.")
+  expect pictured(octavo(note)) == "12 plates"
+  expect messages(octavo(note)) == messages(octavo("With 12 plates, lacks 1 plate."))
 }
 
 test "a map is one map" {
-  expect pictured("With a folding map.") == "1 map" and flagged_words("With a folding map.") == []
+  expect pictured(octavo("With a folding map.")) == "1 map"
+  expect flagged_words(octavo("With a folding map.")) == []
 }
 
 test "a picture without a number is one, unless another note counts or places its kind" {
@@ -450,29 +443,30 @@ test "a picture without a number is one, unless another note counts or places it
     ("With a folding map. Map facing B1.", "1 map@8"),
     ("With a book plate and a woodcut portrait. No map. Tear to plate 7.", ""),
   )
-  expect pictured(note) == found and flagged_words(note) == []
+  expect pictured(octavo(note)) == found and flagged_words(octavo(note)) == []
 }
 
 test "an illustration can't be on a missing leaf" {
-  expect flagged("{octavo} Woodcut on B2. Lacks B2.")
+  expect messages(octavo("Woodcut on B2. Lacks B2."))
     == ["This illustration is on B2, which is missing."]
-  expect missing("Lacks the woodcut on B2.") == ""
+  expect missing(octavo("Lacks the woodcut on B2.")) == ""
 }
 
 test "a range that ends in an inserted leaf can't place another" {
-  expect flagged("A4(A2+1). Leaf inserted after A1-A2+1.")
+  expect messages(Description.read("A4(A2+1). Leaf inserted after A1-A2+1."))
     == [`Place it by a folded leaf, as in "inserted after B3".`]
 }
 
 test "a range keeps its far end, however it's joined" {
-  expect missing("Lacks B2{each(" to ", " - ", "—")}4.") == "B2 B3 B4"
-  expect missing("Lacks gatherings F through G.").ends_with("G4")
-  expect missing("Lacks B2.B7.") == "B2 B7"
-  expect flagged_words("Tear to B2 to 12.") == ["B2 to 12"]
+  expect missing(octavo("Lacks B2{each(" to ", " - ", "—")}4.")) == "B2 B3 B4"
+  expect missing(octavo("Lacks gatherings F through G.")).ends_with("G4")
+  expect missing(octavo("Lacks B2.B7.")) == "B2 B7"
+  expect flagged_words(octavo("Tear to B2 to 12.")) == ["B2 to 12"]
 }
 
 test "a dash between two notes doesn't make a range" {
-  expect missing("Lacks A1 - B2 torn.") == "A1" and missing("Tear to B2 - G4 missing.") == "G4"
+  expect missing(octavo("Lacks A1 - B2 torn.")) == "A1"
+  expect missing(octavo("Tear to B2 - G4 missing.")) == "G4"
 }
 
 type InGroup = Int where 1 <= it <= 8
@@ -507,29 +501,30 @@ test "a range loses its ends and all between, or is flagged if the book stops sh
 test "two notes are read alike whether a dash or a semicolon parts them" {
   first = each("Lacks A1", "Tear to B2", "Lacks gathering C", "Tear to p. 3")
   second = each("E2 torn", "G4 missing", "B7 blank", "3 plates", "a fine copy")
-  expect missing("{first}{each(" - ", "—", " — ", " -- ")}{second}.")
-    == missing("{first}; {second}.")
+  expect missing(octavo("{first}{each(" - ", "—", " — ", " -- ")}{second}."))
+    == missing(octavo("{first}; {second}."))
 }
 
 test "the last page of a list is read though a word follows it" {
-  expect pictured("Lacks the plates facing pp. 10 and 20 as usual.") == "1 plate@9-, 1 plate@14-"
-  expect flagged_words("Tear to pp. 3 and 700 with loss.") == ["700"]
+  expect pictured(octavo("Lacks the plates facing pp. 10 and 20 as usual."))
+    == "1 plate@9-, 1 plate@14-"
+  expect flagged_words(octavo("Tear to pp. 3 and 700 with loss.")) == ["700"]
 }
 
 type Steps = List<InGroup> where 1 <= it.size <= 4
 
-test "every page in a rising list is read, whatever word follows" (steps: Steps, letters: AnyWord) {
-  word = letters.map(letter => "{alphabet.capital(letter).lower_ascii()}").join("") + "z"
+test "every page in a rising list is read, whatever word follows" (steps: Steps, letters: Letters) {
+  word = unknown_word(letters)
   pages = List.filled_by(steps.size + 1, at => "{1 + steps[..at].sum()}")
   list = pages.join(each(", ", " and ", ", and ", " & "))
   rest = each("", ", 2 plates", " and 40 maps", ", 40 x 25 cm")
-  expect Description.read("{octavo} Tear to pp. {list} {word}.").places.size == pages.size
-  expect Description.read("{octavo} Tear to pp. {list}{rest}.").places.size == pages.size
+  expect octavo("Tear to pp. {list} {word}.").places.size == pages.size
+  expect octavo("Tear to pp. {list}{rest}.").places.size == pages.size
 }
 
 test "a loss that goes on beyond its leaves, or leaves some out, is flagged" {
   note = each("Lacks G2 to end", "Lacks B2 and its conjugate", "Lacks gathering C except C1")
-  expect flagged_words("{note}.") == [note]
+  expect flagged_words(octavo("{note}.")) == [note]
 }
 
 test "however a loss is left open, the last leaf is missing or there's a flag" {
@@ -554,7 +549,7 @@ test "however a loss is left open, the last leaf is missing or there's a flag" {
     " with conjugate",
   )
   note = lead.replace("#", start + rest)
-  expect missing(note).ends_with("G4") or flagged_words(note) != []
+  expect missing(octavo(note)).ends_with("G4") or flagged_words(octavo(note)) != []
 }
 
 test "a leaf that's excepted from a loss isn't called missing without a flag" {
@@ -562,7 +557,7 @@ test "a leaf that's excepted from a loss isn't called missing without a flag" {
   exception =
     each(" except #", " except for #", ", save #", " (apart from #)", " but for #", " but #")
   note = "Lacks {lost}{exception.replace("#", "C1")}."
-  expect not missing(note).contains("C1") or flagged_words(note) != []
+  expect not missing(octavo(note)).contains("C1") or flagged_words(octavo(note)) != []
 }
 
 test "a loss whose leaves are all named isn't taken for an open one" {
@@ -573,18 +568,19 @@ test "a loss whose leaves are all named isn't taken for an open one" {
     "Lacks G4, and the rest is clean.",
     "Lacks G4 - a fine copy.",
   )
-  expect flagged_words(note) == []
+  expect flagged_words(octavo(note)) == []
 }
 
 test "nor is one that goes on to a facsimile, though that leaf is flagged" {
-  expect flagged_words("Lacks gathering C, but C1 is supplied in facsimile.") == ["C1"]
+  expect flagged_words(octavo("Lacks gathering C, but C1 is supplied in facsimile.")) == ["C1"]
 }
 
 test "a leaf is found however it's typeset" {
-  expect missing("Lacks {each("G₄", "G[4]", "G4ʳ")}.") == "G4"
-  expect missing("Lacks B2r-4v.") == "B2 B3 B4"
-  expect flagged_words("Tear to {each("H2ᵛ", "P[1]", "H2recto", "gathering [H]")}.").size == 1
-  expect flagged("\u{feff}A8 B8 C4.") == []
+  expect missing(octavo("Lacks {each("G₄", "G[4]", "G4ʳ")}.")) == "G4"
+  expect missing(octavo("Lacks B2r-4v.")) == "B2 B3 B4"
+  expect flagged_words(octavo("Tear to {each("H2ᵛ", "P[1]", "H2recto", "gathering [H]")}.")).size
+    == 1
+  expect messages(Description.read("\u{feff}A8 B8 C4.")) == []
 }
 
 const leaf_spellings = ["@#", "[@]#", "[@#]", "@[#]", "@.#", "@_", "\u{200b}@#\u{200b}"]
@@ -602,28 +598,28 @@ test "every spelling of a leaf and its side is the same place as the plain one" 
   plain = "{group}{number}{if side.contains("v") or side == "ᵛ" { "v" } else { "" }}"
   if group == "P" and spelling == "@.#" { return }  // That's a page.
 
-  expect flagged("{octavo} Tear to {leaf}.") == flagged("{octavo} Tear to {plain}.")
-  expect missing("Lacks {leaf}.") == missing("Lacks {plain}.")
-  expect pictured("Plate facing {leaf}.") == pictured("Plate facing {plain}.")
+  expect messages(octavo("Tear to {leaf}.")) == messages(octavo("Tear to {plain}."))
+  expect missing(octavo("Lacks {leaf}.")) == missing(octavo("Lacks {plain}."))
+  expect pictured(octavo("Plate facing {leaf}.")) == pictured(octavo("Plate facing {plain}."))
 }
 
 test "so is every spelling of a group, and of a second leaf by its number" {
   group = each("[#]", "'#'", `"#"`, "“#”")
-  expect missing("Lacks gathering {group.replace("#", "G")}.") == "G1 G2 G3 G4"
-  expect flagged_words("Tear to gathering {group.replace("#", "H")}.").size == 1
-  expect missing("Lacks G2{each(", ", " and ", " + ", "·", "-")}{each("3", "3r", "3v")}.")
+  expect missing(octavo("Lacks gathering {group.replace("#", "G")}.")) == "G1 G2 G3 G4"
+  expect flagged_words(octavo("Tear to gathering {group.replace("#", "H")}.")).size == 1
+  expect missing(octavo("Lacks G2{each(", ", " and ", " + ", "·", "-")}{each("3", "3r", "3v")}."))
     == "G2 G3"
 }
 
 test "a plate or an inserted leaf is put where its note says" {
-  expect pictured("Plate between pp. 10-11.") == "1 plate@9"
-  expect pictured("Plate facing the title (A1).") == "1 plate@0"
-  expect leaves("A2. Errata leaf inserted after the title (A1).") == "A1 A1+1 A2"
+  expect pictured(octavo("Plate between pp. 10-11.")) == "1 plate@9"
+  expect pictured(octavo("Plate facing the title (A1).")) == "1 plate@0"
+  expect sound_leaves("A2. Errata leaf inserted after the title (A1).") == "A1 A1+1 A2"
 }
 
 test "it's flagged if the note doesn't say just where" {
-  expect flagged_words("Lacks the plates facing B1-3.") == ["B1-3"]
-  expect flagged_words("Errata leaf inserted at end.") == ["Errata leaf inserted at end"]
+  expect flagged_words(octavo("Lacks the plates facing B1-3.")) == ["B1-3"]
+  expect flagged_words(octavo("Errata leaf inserted at end.")) == ["Errata leaf inserted at end"]
 }
 
 // A # stands for the leaf before a gap, and an @ for the one after it.
@@ -648,11 +644,13 @@ type Gap = Int where 1 <= it <= 7
 
 test "every wording for a gap puts a plate or a leaf in that gap" (gap: Gap) {
   place = gap_wordings[each(0..gap_wordings.size)].replace("#", "A{gap}").replace("@", "A{gap + 1}")
-  expect pictured("Plate {place}.") == "1 plate@{gap}" and flagged_words("Plate {place}.") == []
+  expect pictured(octavo("Plate {place}.")) == "1 plate@{gap}"
+  expect flagged_words(octavo("Plate {place}.")) == []
 
   lost = "Lacks the map {place}."
-  expect pictured(lost) == "1 map@{gap}-" and missing(lost) == "" and flagged_words(lost) == []
-  expect leaves("A8. Errata leaf inserted {place}.").contains("A{gap} A{gap}+1 A{gap + 1}")
+  expect pictured(octavo(lost)) == "1 map@{gap}-" and missing(octavo(lost)) == ""
+  expect flagged_words(octavo(lost)) == []
+  expect sound_leaves("A8. Errata leaf inserted {place}.").contains("A{gap} A{gap}+1 A{gap + 1}")
 }
 
 test "each pair in a list after \"between\" is one gap" (steps: Steps) {
@@ -660,14 +658,14 @@ test "each pair in a list after \"between\" is one gap" (steps: Steps) {
   pair = each("#-@", "# and @", "#/@")
   pairs = gaps.map(gap => pair.replace("#", "{2 * gap}").replace("@", "{2 * gap + 1}"))
   note = "Plates between pp. {pairs.join(", ")}."
-  expect pictured(note) == gaps.map(gap => "1 plate@{gap + 4}").join(", ")
-  expect flagged_words(note) == []
+  expect pictured(octavo(note)) == gaps.map(gap => "1 plate@{gap + 4}").join(", ")
+  expect flagged_words(octavo(note)) == []
 }
 
 test "the checklist gains no row and no loss that the copy hasn't" {
-  expect pictured("No frontispiece.") == ""
-  expect leaves("A2. Additional foxing at A1.") == "A1 A2"
-  expect missing("Some copies lack G4.") == ""
+  expect pictured(octavo("No frontispiece.")) == ""
+  expect sound_leaves("A2. Additional foxing at A1.") == "A1 A2"
+  expect missing(octavo("Some copies lack G4.")) == ""
 }
 
 test "a note that tells of no leaf, plate or loss in this copy leaves the makeup alone" {
@@ -686,7 +684,7 @@ test "a note that tells of no leaf, plate or loss in this copy leaves the makeup
     "G4 is missing in most copies.",
     "G4 is wanting from many other copies.",
   )
-  described = Description.read("{octavo} {note}")
+  described = octavo(note)
   expect described.book.leaves.size == 52 and not described.is_missing.has(true)
   expect described.pictures.sites.all(site => site.missing == 0)
   expect not note.starts_with("No") or described.pictures.plate_count() == 0
@@ -698,12 +696,12 @@ test "a loss that other copies share is still this copy's" {
     "Like all copies, lacks G4.",
     "G4 missing as in most copies.",
   )
-  expect missing(note) == "G4" and flagged_words(note) == []
+  expect missing(octavo(note)) == "G4" and flagged_words(octavo(note)) == []
 }
 
 test "a plus or a minus in the formula isn't passed over" {
   term = each("G4(-4)", "G4(+1)", "G4(-G4 (blank))", "G4(G1+1)(-G4)", "G4(±G1 -G4)")
-  expect flagged("A-F8 {term}.").size == 1
+  expect messages(Description.read("A-F8 {term}.")).size == 1
 }
 
 test "every leaf that a sign takes out or puts in is counted, or there's a flag" {
@@ -727,12 +725,12 @@ test "a sign that replaces a leaf, or is only part of a word or a range, isn't f
     "G4 - blank",
     "G3 + G4 blank",
   )
-  expect flagged("Collation: A-F8 G4({aside}), pp. 104.") == []
+  expect messages(Description.read("Collation: A-F8 G4({aside}), pp. 104.")) == []
 }
 
 test "pages that don't come to two for each leaf aren't passed over" {
   pages = each("8vo 90 pp.", "pp. [8], 96 (i.e. 98).", "Pagination: 104. Pagination: 90.")
-  expect flagged("A-F8 G4. {pages}").size == 1
+  expect messages(Description.read("A-F8 G4. {pages}")).size == 1
 }
 
 type NearlyRight = Int where 94 <= it <= 98
@@ -745,7 +743,7 @@ test "a statement is flagged exactly if its true count is wrong, wherever it sta
     each("pp. [8], @", "viii, @ pp", "pp. viii, @").replace("@", printed.replace("#", "{last}"))
   text =
     each("8vo @.", "Small octavo @.", "Large 12mo @; old calf.", "Folio, @.").replace("@", pages)
-  expect flagged("A-F8 G4. {text}").is_empty() == (last == 96)
+  expect messages(Description.read("A-F8 G4. {text}")).is_empty() == (last == 96)
 }
 
 test "so is a second statement" (last: NearlyRight) {
@@ -754,12 +752,14 @@ test "so is a second statement" (last: NearlyRight) {
     ("pp. [8], 96.", "Calf. viii, # pp."),
     ("Pagination: 104.", "Pagination: [8], #."),
   )
-  expect flagged("A-F8 G4. {first} {second.replace("#", "{last}")}").is_empty() == (last == 96)
+  expect messages(Description.read("A-F8 G4. {first} {second.replace("#", "{last}")}")).is_empty()
+    == (last == 96)
 }
 
 test "a loss by a page number that the book has twice is flagged" {
-  expect flagged("A-F8 G4, pp. [8], [1-2], 3-96. Lacks pp. [1-2].").size == 1
-  expect flagged("A-F8 G4, pp. 52, 52. Lacks pp. 3-4 of the second part.").size == 1
+  expect messages(Description.read("A-F8 G4, pp. [8], [1-2], 3-96. Lacks pp. [1-2].")).size == 1
+  expect messages(Description.read("A-F8 G4, pp. 52, 52. Lacks pp. 3-4 of the second part.")).size
+    == 1
 }
 
 test "a word for a side or for more leaves may be only a part of the prose" {
@@ -772,32 +772,23 @@ test "a word for a side or for more leaves may be only a part of the prose" {
     ("Lacks B2 and the following leaves are stained.", "B2"),
     ("Additional leaf inserted loosely.", ""),
   )
-  expect missing(note) == lost and pictured(note) == "" and flagged_words(note) == []
+  expect missing(octavo(note)) == lost and pictured(octavo(note)) == ""
+  expect flagged_words(octavo(note)) == []
 }
 
 test "a leaf with a roman number, or a group that's called a signature, is read" {
-  expect flagged("Collation: A-F8 G4. Tear to Hiii. Signature H browned.")
+  expect messages(Description.read("Collation: A-F8 G4. Tear to Hiii. Signature H browned."))
     == ["The formula has no leaf H3, and no group H.", "The formula has no group H."]
 
   note = "Lacks Biij. Tear to Civ."
-  expect missing(note) == "B3" and flagged_words(note) == []
-  expect noted(note) == "B3 C4"
-}
-
-// Returns the leaves that have a note.
-fn noted(note: Str) -> Text {
-  described = Description.read("{octavo} {note}")
-  described.mentions
-    .map(
-      mention => described.book.range_name(mention.extent.first_leaf(), mention.extent.last_leaf())
-    )
-    .join(" ")
+  expect missing(octavo(note)) == "B3" and flagged_words(octavo(note)) == []
+  expect noted(octavo(note)) == "C4"
 }
 
 test "a name and a colon don't hide a leaf" {
   note = "Bookplate of John Adams: G4 missing."
-  expect missing(note) == "G4" and flagged_words(note) == []
-  expect flagged_words("Adams: H123. ESTC: T12345.") == []
+  expect missing(octavo(note)) == "G4" and flagged_words(octavo(note)) == []
+  expect flagged_words(octavo("Adams: H123. ESTC: T12345.")) == []
 }
 
 // A # stands for a leaf or a group.
@@ -815,11 +806,6 @@ const notes_on_a_place = [
   "Woodcut on #.",
   "Lacks A1; # torn.",
 ]
-
-// What the checklist has to show, and how many flags there are.
-fn outcome(note: Str) -> Text {
-  "{missing(note)}; {noted(note)}; {pictured(note)}; {flagged_words(note).size}"
-}
 
 const signed_numbers = [
   ("ii", 2),
@@ -843,8 +829,8 @@ test "a leaf with a roman number is read as it is with digits, whatever is said 
   (roman, number) = signed_numbers[each(0..signed_numbers.size)]
   note = notes_on_a_place[each(0..notes_on_a_place.size)]
   leaf = each("B@", "D@v", "G@", "H@", "Aa@")
-  expect outcome(note.replace("#", leaf.replace("@", roman)))
-    == outcome(note.replace("#", leaf.replace("@", "{number}")))
+  expect outcome(octavo(note.replace("#", leaf.replace("@", roman))))
+    == outcome(octavo(note.replace("#", leaf.replace("@", "{number}"))))
 }
 
 test "so is a range or a list of them, and one among the pages" {
@@ -852,26 +838,28 @@ test "so is a range or a list of them, and one among the pages" {
   (near, far, in_digits) =
     each(("Bii", "Bvii", "B7"), ("Bii", "v", "5"), ("Bij", "iiij", "4"), ("Bii", "ix", "9"))
   note = each("Lacks #.", "# missing.", "Tear to #.")
-  expect outcome(note.replace("#", near + joint + far))
-    == outcome(note.replace("#", "B2{joint}{in_digits}"))
-  expect flagged("A-F8 G4. pp. 102, [2, Gvi blank].").size == 1
+  expect outcome(octavo(note.replace("#", near + joint + far)))
+    == outcome(octavo(note.replace("#", "B2{joint}{in_digits}")))
+  expect messages(Description.read("A-F8 G4. pp. 102, [2, Gvi blank].")).size == 1
 }
 
 test "a number of one letter beside them is asked about, and a word isn't taken for a leaf" {
   lost = each("Bi, Bii", "Bi-Biv", "Biv-Bv", "Biv and Bv", "Biv, Bv", "Biv (Bv)", "Bi, B2")
-  expect flagged_words("Lacks {lost}.") != []
+  expect flagged_words(octavo("Lacks {lost}.")) != []
 
   prose = each("Six plates.", "With Six Plates.", "Six wormholes.", "Ex libris.", "Civil War.")
-  expect noted(prose) == "" and flagged_words(prose) == []
-  expect pictured("Six plates.") == "6 plates" and flagged_words("Tear to Six.") == ["Six"]
-  expect missing("Lacks Gii{each(", i.e. the index", ", c. 1750")}.") == "G2"
+  expect octavo(prose).mentions == [] and flagged_words(octavo(prose)) == []
+  expect pictured(octavo("Six plates.")) == "6 plates"
+  expect flagged_words(octavo("Tear to Six.")) == ["Six"]
+  expect missing(octavo("Lacks Gii{each(", i.e. the index", ", c. 1750")}.")) == "G2"
 }
 
 test "a signature is read as a sig. is, whatever is said of it" {
   note = notes_on_a_place[each(0..notes_on_a_place.size)]
   place = each(" C", " H", " [H]", " H 4", " C 4", " C4", "s C-D", "s C and H")
   short = if place.starts_with("s") { "sigs.{place[1..]}" } else { "sig.{place}" }
-  expect outcome(note.replace("#", "signature{place}")) == outcome(note.replace("#", short))
+  expect outcome(octavo(note.replace("#", "signature{place}")))
+    == outcome(octavo(note.replace("#", short)))
 }
 
 test "a note after a citation's name and a colon is read as it is by itself" {
@@ -879,28 +867,33 @@ test "a note after a citation's name and a colon is read as it is by itself" {
   said =
     each(" missing", " torn", " (blank) is missing", ", G4 missing", "-4 missing", ".4 missing")
   note = "{each("G3", "H1", "Giii")}{said}."
-  expect outcome("{name}: {note}") == outcome(note)
-  expect flagged_words("{name}: H123{each(".", ";", "\n", "", ", Goff: H9.")}") == []
-  expect flagged_words("First edition ({name}: H123), in calf. {name} H123 calls for a map.") == []
+  expect outcome(octavo("{name}: {note}")) == outcome(octavo(note))
+  expect flagged_words(octavo("{name}: H123{each(".", ";", "\n", "", ", Goff: H9.")}")) == []
+  expect flagged_words(
+    octavo("First edition ({name}: H123), in calf. {name} H123 calls for a map.")
+  ) == []
 }
 
 test "an end of a range may be in brackets, or be shortened" {
   described = Description.read("Collation: A-F8 G4. pp. [i]-viii, [1]-96. Lacks pp. 93-6.")
   expect described.page_labels[7..10] == ["viii", "[1]", "2"] and described.flags == []
   expect described.is_missing == List.filled_by(52, leaf => leaf >= 50)
-  expect flagged("Collation: A-F8 G4. {each("pp. [1]-104.", "pp. 1-[104].", "pp. [1]-\n104.")}")
-    == []
+  expect messages(
+    Description.read("Collation: A-F8 G4. {each("pp. [1]-104.", "pp. 1-[104].", "pp. [1]-\n104.")}")
+  ) == []
 }
 
 test "advertisements at the end are pages" {
-  expect flagged("Collation: A-F8 G4. pp. 88, 16 ads.") == []
-  expect flagged("Collation: A-F8 G4. pp. 104, 16 ads.")
+  expect messages(Description.read("Collation: A-F8 G4. pp. 88, 16 ads.")) == []
+  expect messages(Description.read("Collation: A-F8 G4. pp. 104, 16 ads."))
     == ["The stated pages come to 120, which is 16 too many for 52 leaves (104 pages)."]
 }
 
 test "advertisements count after \"pp.\" too, but not in the next sentence" {
-  expect flagged("Collation: A-F8 G4. {each("88 pp., 16 ads.", "104 pp. 16 ads.")}") == []
-  expect flagged("Collation: A-F8 G4. 104 pp., 16 {each("ads", "(ads)")}.")
+  expect messages(
+    Description.read("Collation: A-F8 G4. {each("88 pp., 16 ads.", "104 pp. 16 ads.")}")
+  ) == []
+  expect messages(Description.read("Collation: A-F8 G4. 104 pp., 16 {each("ads", "(ads)")}."))
     == ["The stated pages come to 120, which is 16 too many for 52 leaves (104 pages)."]
 }
 
@@ -933,8 +926,10 @@ test "a range is the same pages however its ends are written" (a: LeafNumber, b:
 }
 
 test "a range that still runs backward is flagged, and a spaced dash may only part two counts" {
-  expect flagged("{octavo} Tear to pp. 95-3.") == ["This range runs backward."]
-  expect flagged("A-F8 G4. pp. {each("96, [8] - 12 plates", "104 - [2] plates")}.") == []
+  expect messages(octavo("Tear to pp. 95-3.")) == ["This range runs backward."]
+  expect messages(
+    Description.read("A-F8 G4. pp. {each("96, [8] - 12 plates", "104 - [2] plates")}.")
+  ) == []
 }
 
 test "advertisements count alike with or without parentheses" (last: NearlyRight) {
@@ -956,7 +951,9 @@ test "advertisements count alike with or without parentheses" (last: NearlyRight
 }
 
 test "advertisements in a note, or counted by the leaf, aren't stated pages" {
-  expect flagged("A-F8 G4. {each("Pp. 103-4 ads. pp. 104.", "pp. 104, 2 ads leaves.")}") == []
+  expect messages(
+    Description.read("A-F8 G4. {each("Pp. 103-4 ads. pp. 104.", "pp. 104, 2 ads leaves.")}")
+  ) == []
 }
 
 const jumbled_phrases = [

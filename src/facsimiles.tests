@@ -1,42 +1,34 @@
 // Reads notes about facsimiles, and looks at the checklist that's printed.
 import ./checklist
-import ./description { Description }
-
-const octavo = "Collation: A-F8 G4. pp. [8], 96."
-const foliated = "Collation: A-F8 G4. ff. [4], 48."
-
-fn describe(note: Str) -> Description {
-  Description.read(if note.starts_with("Collation") { copy note } else { "{octavo} {note}" })
-}
+import ./helpers { Letters, flagged_words, messages, paged, pick, unknown_word }
 
 // Returns the words of each row that begins with `mark`, after that mark.
-fn rows(note: Str, mark: Str = "FAC [ ]") -> List<Text> {
-  checklist.format(describe(note))
+fn marked_rows(note: Str, mark: Str = "FAC [ ]") -> List<Text> {
+  checklist.format(paged(note))
     .lines()
     .filter_map(line => { (try line.strip_prefix(mark)).words().list().join(" ") })
 }
 
 fn shown(note: Str, mark: Str = "FAC [ ]") -> Text {
-  rows(note, mark).map(row => copy row.cut(' ').0).join(" ")
+  marked_rows(note, mark).map(row => copy row.cut(' ').0).join(" ")
 }
 
 // The leaves that are shown as facsimiles, and then the words of each flag after a question mark.
-fn outcome(note: Str) -> Text {
-  described = describe(note)
-  flagged = described.flags.map(flag => " ?{described.quote(flag.span)}")
+fn disclosed(note: Str) -> Text {
+  flagged = flagged_words(paged(note)).map(words => " ?{words}")
   copy (shown(note) + flagged.join("")).trim()
 }
 
-fn makeup(note: Str) -> Text { checklist.summary(describe(note)) }
+fn makeup(note: Str) -> Text { checklist.summary(paged(note)) }
 
 test "a leaf in facsimile has FAC before its box, and is counted" {
   note = "G4 supplied in facsimile."
-  expect rows(note) == ["G4 95 96 G4 supplied in facsimile"] and outcome(note) == "G4"
+  expect marked_rows(note) == ["G4 95 96 G4 supplied in facsimile"] and disclosed(note) == "G4"
   expect makeup(note) == "52 leaves (104 pages) in 7 groups. In facsimile: 1 leaf."
 }
 
 test "the columns line up" {
-  expect checklist.format(describe("Collation: A4. pp. 8. Lacks A1. A3 in facsimile.")) == """
+  expect checklist.format(paged("Collation: A4. pp. 8. Lacks A1. A3 in facsimile.")) == """
     Checklist  Collation: A4. pp. 8. Lacks A1. A3 in facsimile.
     Formula    A4
     Alphabet   omits J, U, W
@@ -55,24 +47,24 @@ test "the columns line up" {
 
 test "a facsimile keeps its other notes" {
   note = "Title (A1) and B2-3 in pen facsimile. Tear to B3."
-  expect outcome(note) == "A1 B2 B3" and makeup(note).ends_with(" In facsimile: 3 leaves.")
-  expect rows(note)[2] == "B3 13 14 Title (A1) and B2-3 in pen facsimile; Tear to B3"
+  expect disclosed(note) == "A1 B2 B3" and makeup(note).ends_with(" In facsimile: 3 leaves.")
+  expect marked_rows(note)[2] == "B3 13 14 Title (A1) and B2-3 in pen facsimile; Tear to B3"
 }
 
 test "a leaf counts once, however often it's named" {
   note = "Gathering G in facsimile. Pp. 93-6 in facsimile."
-  expect outcome(note) == "G1 G2 G3 G4" and makeup(note).ends_with(" In facsimile: 4 leaves.")
+  expect disclosed(note) == "G1 G2 G3 G4" and makeup(note).ends_with(" In facsimile: 4 leaves.")
 }
 
 test "a facsimile may be named by its number" {
-  note = "{foliated} Fol. 12 in facsimile."
-  expect outcome(note) == "B8" and rows(note)[0].starts_with("B8 12r 12v")
+  note = "Collation: A-F8 G4. ff. [4], 48. Fol. 12 in facsimile."
+  expect disclosed(note) == "B8" and marked_rows(note)[0].starts_with("B8 12r 12v")
 }
 
 test "the words cover only the leaves that they're said of" {
   note = "Lacks A1. B2 torn, C3 in facsimile."
-  expect outcome(note) == "C3" and shown(note, "MISSING") == "A1"
-  expect rows(note, "    [ ]").has("B2 11 12 B2 torn")
+  expect disclosed(note) == "C3" and shown(note, "MISSING") == "A1"
+  expect marked_rows(note, "    [ ]").has("B2 11 12 B2 torn")
   expect makeup(note).ends_with(" Missing: 1 leaf. In facsimile: 1 leaf.")
 
   other = each(
@@ -94,7 +86,7 @@ test "the words cover only the leaves that they're said of" {
     "Plate facing B2 foxed, #",
     "B2 torn\n#",
   )
-  expect outcome("{other.replace("#", "C3 in facsimile")}.") == "C3"
+  expect disclosed("{other.replace("#", "C3 in facsimile")}.") == "C3"
 }
 
 test "the leaves may be named in any way" {
@@ -124,7 +116,7 @@ test "the leaves may be named in any way" {
   )
   verb = each("", "supplied ", "expertly replaced ")
   words = each("in facsimile", "in Pen Facsimile", "in photo-facsimile", "in pen-and-ink facsimile")
-  expect outcome("{name} {verb}{words}.") == leaves
+  expect disclosed("{name} {verb}{words}.") == leaves
 }
 
 test "denials, parts of leaves, plates and other uses of the word are ordinary notes" {
@@ -169,27 +161,25 @@ test "denials, parts of leaves, plates and other uses of the word are ordinary n
   )
 
   // The same note with another word of that length is printed in just the same way.
-  plain = checklist.format(describe(note.replace("acsimile", "oolscaps")))
-  expect checklist.format(describe(note)).replace("acsimile", "oolscaps").lines()[1..]
+  plain = checklist.format(paged(note.replace("acsimile", "oolscaps")))
+  expect checklist.format(paged(note)).replace("acsimile", "oolscaps").lines()[1..]
     == plain.lines()[1..]
-  expect outcome(note) == ""
+  expect disclosed(note) == ""
 }
 
 test "a facsimile that the formula doesn't contain is flagged, and not counted" {
-  expect outcome("H2 in facsimile.") == "?H2"
+  expect disclosed("H2 in facsimile.") == "?H2"
     and not makeup("H2 in facsimile.").contains("facsimile")
 }
 
 test "a leaf that's also said to be missing gets no box, and is flagged" {
   note = each("Lacks G4. G4 in facsimile.", "G4 in facsimile. Lacks pp. 95-6.")
-  expect outcome(note) == "?G4" and shown(note, "MISSING") == "G4"
+  expect disclosed(note) == "?G4" and shown(note, "MISSING") == "G4"
   expect makeup(note).ends_with(" Missing: 1 leaf.")
-  expect outcome("Lacks G4. Gathering G in facsimile.") == "G1 G2 G3 ?Gathering G"
+  expect disclosed("Lacks G4. Gathering G in facsimile.") == "G1 G2 G3 ?Gathering G"
 }
 
-fn messages(note: Str) -> List<Text> { describe(note).flags.map(flag => flag.message) }
-
-const which_leaf: Text = `Say which leaf is in facsimile, as in "title (A1) in facsimile".`
+const which_facsimile: Text = `Say which leaf is in facsimile, as in "title (A1) in facsimile".`
 
 test "a leaf that has only a name is asked for" {
   name = each(
@@ -208,26 +198,26 @@ test "a leaf that has only a name is asked for" {
     "Frontispiece and title",
   )
   note = "{name} in facsimile."
-  expect messages(note) == [which_leaf] and shown(note) == ""
+  expect messages(paged(note)) == [which_facsimile] and shown(note) == ""
   expect not makeup(note).contains("facsimile")
 }
 
 test "so it is beside one that's named" {
-  expect outcome("Title and G4 in facsimile.") == "G4 ?Title and G4 in facsimile"
-  expect outcome("G4 in facsimile. Title in facsimile.") == "G4 ?Title in facsimile"
-  expect outcome("G4 and one leaf in facsimile.") == "G4 ?one leaf in facsimile"
+  expect disclosed("Title and G4 in facsimile.") == "G4 ?Title and G4 in facsimile"
+  expect disclosed("G4 in facsimile. Title in facsimile.") == "G4 ?Title in facsimile"
+  expect disclosed("G4 and one leaf in facsimile.") == "G4 ?one leaf in facsimile"
 }
 
 test "a count of facsimiles has to agree with the leaves that are named" {
-  expect outcome("2 leaves in facsimile. A1 and G4 in facsimile.") == "A1 G4"
-  expect messages("3 leaves in facsimile. A1 and G4 in facsimile.") == [which_leaf]
-  expect messages("3 leaves (A1, G4) in facsimile.")
+  expect disclosed("2 leaves in facsimile. A1 and G4 in facsimile.") == "A1 G4"
+  expect messages(paged("3 leaves in facsimile. A1 and G4 in facsimile.")) == [which_facsimile]
+  expect messages(paged("3 leaves (A1, G4) in facsimile."))
     == ["This counts 3 leaves in facsimile, but names 2."]
-  expect outcome("2 leaves (A1, H4) in facsimile.") == "A1 ?H4"
+  expect disclosed("2 leaves (A1, H4) in facsimile.") == "A1 ?H4"
 }
 
 test "a leaf that the words may or may not cover is asked about" {
-  expect messages("Half of B2 in pen facsimile.")
+  expect messages(paged("Half of B2 in pen facsimile."))
     == [`Is B2 in facsimile? It isn't clear what "in pen facsimile" covers.`]
 
   (note, expected) = each(
@@ -259,18 +249,18 @@ test "a leaf that the words may or may not cover is asked about" {
     ("Plates facing B1 and B2, G4", "?G4"),
     ("Half of the title", "?Half of the title"),
   )
-  expect outcome("{note} in facsimile.") == expected
+  expect disclosed("{note} in facsimile.") == expected
 }
 
 test "it isn't if another note says that it is one" {
-  expect outcome("A1 or A2 in facsimile. A1-2 in facsimile.") == "A1 A2"
+  expect disclosed("A1 or A2 in facsimile. A1-2 in facsimile.") == "A1 A2"
 }
 
 test "a part of a leaf is told as it is for a loss" {
   part = each("Corner of", "Margins of", "Imprint on", "Tear to", "Half of", "Most of", "Part of")
   name = each("B2", "gathering B", "p. 11", "the title (A1)")
-  lost = describe("{part} {name} missing.")
-  described = describe("{part} {name} in facsimile.")
+  lost = paged("{part} {name} missing.")
+  described = paged("{part} {name} in facsimile.")
   expect described.is_facsimile == lost.is_missing
   expect described.flags.is_empty() == lost.flags.is_empty()
 }
@@ -290,8 +280,8 @@ test "the words may stand apart from their leaf" {
     "B2 torn, G4 (supplied in pen facsimile), C3 loose.",
     "Collation: A-F8 G4 (G4 in facsimile).",
   )
-  expect outcome(note) == "G4"
-  expect outcome("A1 and G4{each(", both in facsimile", " (both in facsimile)")}.") == "A1 G4"
+  expect disclosed(note) == "G4"
+  expect disclosed("A1 and G4{each(", both in facsimile", " (both in facsimile)")}.") == "A1 G4"
 }
 
 test "it's asked about if they may then be said of something else" {
@@ -310,7 +300,7 @@ test "it's asked about if they may then be said of something else" {
     ("Supplied in facsimile.", "?Supplied in facsimile"),
     ("Collation: A-F8 G4. 52 leaves (2 in facsimile).", "?2 in facsimile"),
   )
-  expect outcome(note) == expected
+  expect disclosed(note) == expected
 }
 
 test "a leaf that's lost and supplied in facsimile is flagged in any wording" {
@@ -322,7 +312,7 @@ test "a leaf that's lost and supplied in facsimile is flagged in any wording" {
     "Lacks G4, but it is supplied in facsimile.",
     "Wanting G4, reproduced in facsimile.",
   )
-  expect outcome(note) == "?G4" and shown(note, "MISSING") == "G4"
+  expect disclosed(note) == "?G4" and shown(note, "MISSING") == "G4"
 }
 
 test "the leaves may follow the words" {
@@ -335,11 +325,11 @@ test "the leaves may follow the words" {
     "B2 torn, in facsimile: A1, G4.",
     "A1 and the colophon in facsimile (G4).",
   )
-  expect outcome(note) == "A1 G4"
-  expect messages("3 leaves in facsimile (A1, G4).")
+  expect disclosed(note) == "A1 G4"
+  expect messages(paged("3 leaves in facsimile (A1, G4)."))
     == ["This counts 3 leaves in facsimile, but names 2."]
-  expect messages("Title in facsimile (G4 torn).") == [which_leaf]
-  expect outcome("In facsimile: the frontispiece.") == ""
+  expect messages(paged("Title in facsimile (G4 torn).")) == [which_facsimile]
+  expect disclosed("In facsimile: the frontispiece.") == ""
 }
 
 test "a later leaf is asked about if it's bare, or is likened to a facsimile" {
@@ -352,11 +342,11 @@ test "a later leaf is asked about if it's bare, or is likened to a facsimile" {
     ", together with C3",
     " with its conjugate C3",
   )
-  expect outcome("B2 in facsimile{later}.") == "B2 ?C3"
-  expect outcome(each("B2 is not in facsimile, but C3 is.", "No leaves in facsimile except C3."))
+  expect disclosed("B2 in facsimile{later}.") == "B2 ?C3"
+  expect disclosed(each("B2 is not in facsimile, but C3 is.", "No leaves in facsimile except C3."))
     == "?C3"
-  expect outcome("B2 in facsimile, as is the title.") == "B2 ?as is the title"
-  expect outcome("In facsimile:\nA1\nG4") == "?In facsimile ?A1 ?G4"
+  expect disclosed("B2 in facsimile, as is the title.") == "B2 ?as is the title"
+  expect disclosed("In facsimile:\nA1\nG4") == "?In facsimile ?A1 ?G4"
 }
 
 test "what follows the words may take some of them back" {
@@ -373,7 +363,7 @@ test "what follows the words may take some of them back" {
     ("G3-4 in facsimile, but B2 torn.", "G3 G4"),
     ("B2 (torn), G4 in facsimile.", "G4 ?B2"),
   )
-  expect outcome(note) == expected
+  expect disclosed(note) == expected
 }
 
 test "a leaf is asked about if more than one word comes between" {
@@ -385,7 +375,7 @@ test "a leaf is asked about if more than one word comes between" {
     "in the facsimile",
     "in facsimiles",
   )
-  expect outcome("G4 {words}.") == "?G4"
+  expect disclosed("G4 {words}.") == "?G4"
 }
 
 test "the line may be wrapped within the words, or just before them" {
@@ -395,9 +385,9 @@ test "the line may be wrapped within the words, or just before them" {
     "G4 in pen\nfacsimile",
     "G4 in\npen facsimile",
   )
-  expect outcome(note) == "G4" and rows(note) == ["G4 95 96 {note.replace("\n", " ")}"]
-  expect outcome("Collation: A-F8 G4\nin facsimile: G3") == "G3"
-  expect outcome("G4 tipped in\nFacsimile signature on B2") == ""
+  expect disclosed(note) == "G4" and marked_rows(note) == ["G4 95 96 {note.replace("\n", " ")}"]
+  expect disclosed("Collation: A-F8 G4\nin facsimile: G3") == "G3"
+  expect disclosed("G4 tipped in\nFacsimile signature on B2") == ""
 }
 
 test "numbers that are in facsimile aren't taken for a statement" {
@@ -410,8 +400,8 @@ test "numbers that are in facsimile aren't taken for a statement" {
     ("pp. [8], 96.", "Pp. 93-6, in pen facsimile.", "G3 G4"),
   )
   text = "Collation: A-F8 G4. {each("{statement} {note}", "{note} {statement}")}"
-  expect outcome(text) == leaves
-  expect describe(text).page_labels == describe("Collation: A-F8 G4. {statement}").page_labels
+  expect disclosed(text) == leaves
+  expect paged(text).page_labels == paged("Collation: A-F8 G4. {statement}").page_labels
 }
 
 test "a statement is still one beside a facsimile" {
@@ -423,7 +413,7 @@ test "a statement is still one beside a facsimile" {
     ("pp. 102, [2 in facsimile]", "?in facsimile"),
   )
   note = "Collation: A-F8 G4. {text}."
-  expect outcome(note) == expected and describe(note).page_labels.size == 104
+  expect disclosed(note) == expected and paged(note).page_labels.size == 104
 }
 
 test "an inserted leaf may be a facsimile, and the one before it then isn't" {
@@ -435,14 +425,12 @@ test "an inserted leaf may be a facsimile, and the one before it then isn't" {
     ("Leaves inserted after B3 and G4 in facsimile.", "?B3 ?G4"),
     ("Lacks the leaf inserted after G4, supplied in facsimile.", "?G4"),
   )
-  expect outcome("Collation: A-F8 G4. {note}") == expected
+  expect disclosed("Collation: A-F8 G4. {note}") == expected
 }
 
 type Fate = facsimile | denied | corner | plate | torn | lacked
 type Planned { leaf: Int where 1 <= it <= 8, fate: Fate, way: u8, separator: u8 }
 type Plans = List<Planned> where it.size <= 8
-
-fn pick(choices: [Str], choice: u8) -> Str { choices[choice % choices.size] }
 
 // Group B is pp. 9 to 24.
 fn note_for(plan: Planned) -> Text {
@@ -463,7 +451,7 @@ test "any run of notes shows just the leaves that it calls facsimiles, and moves
 ) {
   note =
     plans.map(plan => note_for(plan) + pick([". ", "; ", ", ", ".\n"], plan.separator)).join("")
-  described = describe(note)
+  described = paged(note)
   var expected = List<Text>()
   for leaf in 1..=8 {
     fates = plans.filter(plan => plan.leaf == leaf).map(plan => plan.fate)
@@ -472,10 +460,10 @@ test "any run of notes shows just the leaves that it calls facsimiles, and moves
 
   clashes = plans.count(plan => plan.fate is :facsimile and not expected.has("B{plan.leaf}"))
   expect shown(note) == expected.join(" ")
-  expect messages(note).count(message => message.contains("facsimile")) == clashes
+  expect messages(paged(note)).count(message => message.contains("facsimile")) == clashes
   expect makeup(note).contains("In facsimile: {expected.size} lea") == not expected.is_empty()
-  expect described.book.leaves == describe("").book.leaves
-  expect described.page_labels == describe("").page_labels
+  expect described.book.leaves == paged("").book.leaves
+  expect described.page_labels == paged("").page_labels
 }
 
 const jumbled_words = [
@@ -525,15 +513,15 @@ test "any jumble of such words can be read, and no missing leaf is a facsimile" 
   choices: List<u8>,
 ) {
   note = choices.map(choice => copy pick(jumbled_words, choice)).join(each(" ", ""))
-  described = describe(note)
+  described = paged(note)
   expect described.flags.all(flag => flag.span.start <= flag.span.end <= described.text.size)
-  expect rows(note).size == described.is_facsimile.count(is_shown => is_shown)
+  expect marked_rows(note).size == described.is_facsimile.count(is_shown => is_shown)
 }
 
 // Whether the leaf is shown as a facsimile, or a question names it.
 fn is_disclosed(note: Str, leaf: Str) -> Bool {
   shown(note).split(' ').has(leaf)
-    or messages(note).any(message => message.starts_with("Is {leaf} in facsimile?"))
+    or messages(paged(note)).any(message => message.starts_with("Is {leaf} in facsimile?"))
 }
 
 test "a leaf that's called a facsimile in other words is shown or asked about" {
@@ -549,10 +537,8 @@ test "a leaf that's called a facsimile in other words is shown or asked about" {
 
 test "a leaf that's a facsimile in other copies isn't shown as one" {
   note = "Often found with G4 in facsimile, but here original."
-  expect outcome(note) == "?G4" and not makeup(note).contains("facsimile")
+  expect disclosed(note) == "?G4" and not makeup(note).contains("facsimile")
 }
-
-type Letters = List<u8> where 1 <= it.size <= 6
 
 // A # stands for the leaves, and an @ for a word that the program doesn't know.
 const unclear_notes = [
@@ -597,8 +583,7 @@ const unclear_notes = [
 ]
 
 test "no leaf that the word may cover is just given a box" (letters: Letters) {
-  // The z keeps it from being a word that has a meaning of its own.
-  word = letters.map(letter => "{Char('a' + letter % 26)}").join("") + "z"
+  word = unknown_word(letters)
   (names, leaves) =
     each(("G4", "G4"), ("A1 and G4", "A1 G4"), ("the blank (G4)", "G4"), ("pp. 95-96", "G4"))
   form = unclear_notes[each(0..unclear_notes.size)]
@@ -614,7 +599,7 @@ test "nor is a leaf that has only a name" {
     "The following is in facsimile: title.",
     "52 leaves, the last a facsimile.",
   )
-  expect messages(note).size == 1 and shown(note) == ""
+  expect messages(paged(note)).size == 1 and shown(note) == ""
 }
 
 test "the word without \"in\" is clear in a denial, or of a plate or less than a leaf" {
@@ -642,8 +627,8 @@ test "the word without \"in\" is clear in a denial, or of a plate or less than a
     "Tear to B2; a facsimile was published in 1970.",
     "With 2 facsimiles. B2 is short.",
   )
-  plain = checklist.format(describe(note.replace("acsimile", "oolscaps")))
-  expect checklist.format(describe(note)).replace("acsimile", "oolscaps").lines()[1..]
+  plain = checklist.format(paged(note.replace("acsimile", "oolscaps")))
+  expect checklist.format(paged(note)).replace("acsimile", "oolscaps").lines()[1..]
     == plain.lines()[1..]
 }
 
@@ -664,7 +649,7 @@ test "a leaf that has a note of its own isn't asked about" {
     "verso of B2 blank",
   )
   (facsimile, expected) = each(("C3 in facsimile", "C3"), ("C3 is a facsimile", "?C3"))
-  expect outcome(each("{facsimile}, {other}.", "{other}; {facsimile}.")) == expected
+  expect disclosed(each("{facsimile}, {other}.", "{other}; {facsimile}.")) == expected
 }
 
 test "however it's said to be one only in other copies, it's asked about and not shown" {
@@ -677,7 +662,7 @@ test "however it's said to be one only in other copies, it's asked about and not
     "Described with G4 in facsimile; in this copy it is original.",
     "Sold with G4 in facsimile, but not in this copy.",
   )
-  expect outcome(note) == "?G4"
+  expect disclosed(note) == "?G4"
 }
 
 test "what's said of this copy is still shown" {
@@ -688,5 +673,5 @@ test "what's said of this copy is still shown" {
     "G4 in facsimile, the rest original.",
     "G4 in facsimile, here in original calf.",
   )
-  expect outcome(note) == "G4"
+  expect disclosed(note) == "G4"
 }

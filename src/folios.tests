@@ -1,16 +1,10 @@
 // Books that are counted in leaves, from the description to the checklist.
 import ./checklist
 import ./description { Description }
-
-// It has 52 leaves.
-const collation = "Collation: A-F8 G4."
-
-fn describe(text: Str) -> Description { Description.read("{collation} {text}") }
-
-fn flagged(text: Str) -> List<Text> { describe(text).flags.map(flag => flag.message) }
+import ./helpers { collation, describe, messages, missing, noted, outcome }
 
 // Returns the leaf's Front and Back columns.
-fn shown(text: Str, name: Str) -> Text {
+fn sides_of(text: Str, name: Str) -> Text {
   described = describe(text)
   leaf = described.book.leaves.find_where(leaf => "{leaf.name}" == name) else panic("no {name}")
   entry = checklist.entry_for(described, leaf)
@@ -30,23 +24,24 @@ test "stated leaves number both sides of each leaf" {
     "With ff. [4], 48 and 3 plates.",
     "[4], 48 leaves in gothic type.",
   )
-  expect flagged(text) == []
-  expect ["A1", "A5", "G4"].map(name => shown(text, name)) == ["[1]r, [1]v", "1r, 1v", "48r, 48v"]
+  expect messages(describe(text)) == []
+  expect ["A1", "A5", "G4"].map(name => sides_of(text, name))
+    == ["[1]r, [1]v", "1r, 1v", "48r, 48v"]
 }
 
 test "a roman number takes a space, and a number that isn't printed takes brackets" {
-  expect shown("ff. XII, [1]-40.", "B2") == "x r, x v"
-  expect shown("ff. XII, [1]-40.", "B5") == "[1]r, [1]v"
-  expect shown("ff. [i-xii], 40.", "B2") == "[x]r, [x]v"
+  expect sides_of("ff. XII, [1]-40.", "B2") == "x r, x v"
+  expect sides_of("ff. XII, [1]-40.", "B5") == "[1]r, [1]v"
+  expect sides_of("ff. [i-xii], 40.", "B2") == "[x]r, [x]v"
 }
 
 test "a wrong total is given in leaves" {
-  expect flagged("ff. [4], 50.")
+  expect messages(describe("ff. [4], 50."))
     == ["The statement comes to 54 leaves, which is 2 too many for the formula's 52."]
-  expect flagged("60 leaves.")
+  expect messages(describe("60 leaves."))
     == ["The statement comes to 60 leaves, which is 8 too many for the formula's 52."]
-  expect flagged("51 leaves. Lacks A1.")[0].ends_with("Count the missing leaves too.")
-  expect flagged("ff. 52, 9-3.")[0].starts_with("Leaves run upward")
+  expect messages(describe("51 leaves. Lacks A1."))[0].ends_with("Count the missing leaves too.")
+  expect messages(describe("ff. 52, 9-3."))[0].starts_with("Leaves run upward")
 }
 
 test "a count of leaves is checked wherever it stands by itself" {
@@ -92,15 +87,16 @@ test "a note that counts leaves isn't a statement" {
     "Errata, 1 leaf.",
     "1 leaf, tipped in after G4.",
   )
-  expect describe(note).pages is none and flagged(note) == []
+  expect describe(note).pages is none and messages(describe(note)) == []
 }
 
-test "a size, and the pages after one, are read as they were" {
-  expect flagged("Folio 30 cm. pp. 104. Stain on pp. 12 ff.") == []
-  expect flagged("{each("Folio", "Fol.", "Sm. fol.")} {each("104 pp.", "viii, 96 pp.")}") == []
+test "a size, and the pages after one, name no leaf by its number" {
+  expect messages(describe("Folio 30 cm. pp. 104. Stain on pp. 12 ff.")) == []
+  expect messages(describe("{each("Folio", "Fol.", "Sm. fol.")} {each("104 pp.", "viii, 96 pp.")}"))
+    == []
   expect describe("{each("Folio", "Fol.")} viii, 96 pp.").pages?.page_count() == 104
   expect describe("Pp. 12 ff.").pages is none
-  expect flagged("pp. 104. Stain on {each("pp. 12 ff.", "p. 12 f.")} 3 plates.") == []
+  expect messages(describe("pp. 104. Stain on {each("pp. 12 ff.", "p. 12 f.")} 3 plates.")) == []
 }
 
 test "one statement may mix leaves and pages" {
@@ -119,7 +115,7 @@ test "one statement may mix leaves and pages" {
     ("[4] leaves, 88 pp., 8 ads.", "G4", "7, 8"),
     ("Foliation: [4], 96 pp.", "A1", "[1]r, [1]v"),
   )
-  expect flagged(text) == [] and shown(text, leaf) == sides
+  expect messages(describe(text)) == [] and sides_of(text, leaf) == sides
 }
 
 test "a note after the statement isn't a part of it" {
@@ -141,15 +137,15 @@ test "a note after the statement isn't a part of it" {
 
 test "an odd number of pages before some leaves leaves a side over" {
   text = "pp. vii, ff. 48."
-  expect flagged(text) == [
+  expect messages(describe(text)) == [
     "The stated leaves and pages come to 103 pages, which is 1 too few for 52 leaves (104 pages).",
     "An odd number of pages comes before these leaves, so one side is left over.",
   ]
-  expect shown(text, "A4") == "vii, ?" and shown(text, "A5") == "1r, 1v"
-  expect flagged("pp. vii, ff. 48, [1] p.").size == 1
+  expect sides_of(text, "A4") == "vii, ?" and sides_of(text, "A5") == "1r, 1v"
+  expect messages(describe("pp. vii, ff. 48, [1] p.")).size == 1
 }
 
-// The next test writes a statement, and works out the columns from the ticket's words alone.
+// The next test writes a statement, and works out the columns from the rules for labels alone.
 type Label = bare | before | after
 type Written { count: Int where 1 <= it <= 24, is_leaves: Bool, is_numbered: Bool, label: Label }
 type Statement = List<Written> where 1 <= it.size <= 5
@@ -223,7 +219,7 @@ test "a second statement is flagged exactly if its total differs" {
   gives_way = first < 2 and second >= 2
   expect describe(text).page_labels
     == describe(if gives_way { stating(second, leaves) } else { stating(first, 52) }).page_labels
-  expect flagged(text).size == if leaves == 52 { 0 } else if gives_way { 2 } else { 1 }
+  expect messages(describe(text)).size == if leaves == 52 { 0 } else if gives_way { 2 } else { 1 }
 }
 
 test "the book's numbers come from a labeled statement, unless it's a lone count of leaves" {
@@ -234,37 +230,32 @@ test "the book's numbers come from a labeled statement, unless it's a lone count
     ("Foliation: 52. pp. [8], 96.", "1, 2"),
     ("52 leaves. Foliation: [52].", "[5]r, [5]v"),
   )
-  expect flagged(text) == [] and shown(text, "A5") == sides
+  expect messages(describe(text)) == [] and sides_of(text, "A5") == sides
 }
 
 test "every later statement is checked" {
-  expect flagged("pp. 104 (50 leaves).")
+  expect messages(describe("pp. 104 (50 leaves)."))
     == ["This comes to 50 leaves, but the book is also stated as 104 pages."]
-  expect flagged("ff. [4], 48. 52 leaves. Venice, 1550, 100 pp.")
+  expect messages(describe("ff. [4], 48. 52 leaves. Venice, 1550, 100 pp."))
     == ["These pages come to 100, but the book is also stated as 52 leaves."]
-  expect flagged("{each("ff. 52", "52 leaves")}, (104 pp.).") == []
-  expect flagged("pp. 104. pp. vii, ff. 48, [1] p.").size == 1
+  expect messages(describe("{each("ff. 52", "52 leaves")}, (104 pp.).")) == []
+  expect messages(describe("pp. 104. pp. vii, ff. 48, [1] p.")).size == 1
 }
 
 test "a note on pages isn't a second statement" {
   note = each("Pp. 3-4.", "Pp. 3, 5, stained.", "Stains: pp. 12.", "Publisher's catalog, 16 pp.")
-  expect flagged("pp. 104. {note}") == []
-}
-
-fn missing(text: Str) -> Text {
-  described = describe(text)
-  names = List.filled_by(described.is_missing.size, at => at).filter(at => described.is_missing[at])
-  names.map(at => "{described.book.leaves[at].name}").join(" ")
+  expect messages(describe("pp. 104. {note}")) == []
 }
 
 test "a share of the leaves states the whole, and asks for those that are missing" {
   text = "51 leaves (of 52, lacking the blank A1)."
-  expect missing(text) == "A1" and shown(text, "G4") == "52r, 52v" and flagged(text) == []
-  expect flagged("51 (of 52) leaves.") == [
+  expect missing(describe(text)) == "A1" and sides_of(text, "G4") == "52r, 52v"
+  expect messages(describe(text)) == []
+  expect messages(describe("51 (of 52) leaves.")) == [
     `This counts 1 leaf as missing, but names 0. Say which leaf is missing, as in "lacks the blank G4".`,
   ]
-  expect missing("50 (of 52) leaves. Lacks A1.") == "A1"
-  expect flagged("50 (of 52) leaves. Lacks A1.").size == 1
+  expect missing(describe("50 (of 52) leaves. Lacks A1.")) == "A1"
+  expect messages(describe("50 (of 52) leaves. Lacks A1.")).size == 1
 }
 
 test "however a share is written, as many leaves have to be named as it lacks" {
@@ -287,35 +278,25 @@ test "however a share is written, as many leaves have to be named as it lacks" {
   expect describe(text).is_missing.count(is_lost => is_lost) == named
 
   // A statement that counts none as missing says nothing of losses.
-  expect flagged(text).size == if lacking == named or lacking == 0 { 0 } else { 1 }
+  expect messages(describe(text)).size == if lacking == named or lacking == 0 { 0 } else { 1 }
 }
 
 test "a share that's more than the whole is flagged, and one in a note states nothing" {
-  expect flagged("53 (of 52) leaves.")[0].starts_with("Count the leaves that are there")
+  expect messages(describe("53 (of 52) leaves."))[0].starts_with("Count the leaves that are there")
   note = each("2 of 52 leaves stained.", "Tear to 2 (of 52) leaves.", "2 leaves of 40 lines.")
-  expect describe(note).pages is none and flagged(note) == []
+  expect describe(note).pages is none and messages(describe(note)) == []
 }
 
 // A1 to A4 are ff. [1] to [4], B8 is f. 12, and G4 is f. 48.
 const foliated = "ff. [4], 48."
 
-// Returns the leaves that have a note of their own.
-fn noted(text: Str) -> Text {
-  described = describe(text)
-  described.mentions
-    .filter(mention => not mention.is_missing and not mention.is_beside)
-    .map(
-      mention => described.book.range_name(mention.extent.first_leaf(), mention.extent.last_leaf())
-    )
-    .join(" ")
-}
-
 test "a leaf is named by its number in losses, condition, plates and illustrations" {
   text = "{foliated} Lacks 3 leaves (ff. 12-13 and G4). Tear to fol. [3]. Plate facing f. 21. Woodcut on f. 30v."
-  expect missing(text) == "B8 C1 G4" and noted(text) == "A3 E2" and flagged(text) == []
+  expect missing(describe(text)) == "B8 C1 G4" and noted(describe(text)) == "A3 E2"
+  expect messages(describe(text)) == []
   expect describe(text).pictures.sites.map(site => (site.kind, site.slot))
     == [(:plate, 24), (:illustration, 67)]
-  expect shown(text, "D1") == "21r, 21v"
+  expect sides_of(text, "D1") == "21r, 21v"
 }
 
 test "a number that the book doesn't have is flagged" {
@@ -333,37 +314,41 @@ test "a number that the book doesn't have is flagged" {
     ("ff. [4], [48]. Tear to f. 12.", "The stated leaves have no f. 12."),
     ("{foliated} Tear to ff. 6-3.", "This range runs backward."),
   )
-  expect flagged(text) == [message]
-  expect flagged("ff. 60. Tear to f. 53.")[1] == "Leaf 53 comes after the formula's last leaf."
+  expect messages(describe(text)) == [message]
+  expect messages(describe("ff. 60. Tear to f. 53."))[1]
+    == "Leaf 53 comes after the formula's last leaf."
 }
 
 test "a choice of numbers marks neither leaf" {
   text = "{foliated} Lacks f. 12 or f. 13."
-  expect missing(text) == "" and flagged(text).size == 1
+  expect missing(describe(text)) == "" and messages(describe(text)).size == 1
 }
 
 test "one run of unnumbered leaves is counted from its first" {
   text = "ff. [52]. Lacks f. {each("12", "[12]")}."
-  expect missing(text) == "B4" and shown(text, "B4") == "[12]r, [12]v" and flagged(text) == []
+  expect missing(describe(text)) == "B4" and sides_of(text, "B4") == "[12]r, [12]v"
+  expect messages(describe(text)) == []
 }
 
 test "an inserted leaf is placed by its signature, and takes the next number" {
   text = "ff. 53. Leaf inserted after A8."
-  expect shown(text, "A8+1") == "9r, 9v" and shown(text, "B1") == "10r, 10v" and flagged(text) == []
-  expect missing("{text} Lacks f. 9.") == "A8+1"
-  expect flagged("ff. 52. Leaf inserted after f. 8.")
+  expect sides_of(text, "A8+1") == "9r, 9v" and sides_of(text, "B1") == "10r, 10v"
+  expect messages(describe(text)) == []
+  expect missing(describe("{text} Lacks f. 9.")) == "A8+1"
+  expect messages(describe("ff. 52. Leaf inserted after f. 8."))
     == [`Place it by a folded leaf, as in "inserted after B3".`]
 }
 
 test "roman numbers are apart from arabic ones, and a repeated number means the first" {
   text = "ff. [2], X, 40. Lacks fol. X. Tear to f. 10."
-  expect missing(text) == "B4" and shown(text, "B4") == "x r, x v"
-  expect noted(text) == "C6" and flagged(text) == []
+  expect missing(describe(text)) == "B4" and sides_of(text, "B4") == "x r, x v"
+  expect noted(describe(text)) == "C6" and messages(describe(text)) == []
 
-  expect missing("ff. 40, 12. Lacks f. 3.") == "A3"
-  expect flagged("ff. 40, 12. Lacks f. 3.")
+  expect missing(describe("ff. 40, 12. Lacks f. 3.")) == "A3"
+  expect messages(describe("ff. 40, 12. Lacks f. 3."))
     == ["The book has this leaf number twice. Name the leaf by its signature instead."]
-  expect noted("ff. 40, 12. Tear to f. 3.") == "A3" and flagged("ff. 40, 12. Tear to f. 3.") == []
+  expect noted(describe("ff. 40, 12. Tear to f. 3.")) == "A3"
+  expect messages(describe("ff. 40, 12. Tear to f. 3.")) == []
 }
 
 test "a range or a list of numbers names each of its leaves" {
@@ -382,7 +367,7 @@ test "a range or a list of numbers names each of its leaves" {
     ("f. 3, c. 1750", "C3"),
   )
   text = "ff. [4], xii, 36. Lacks {name}."
-  expect missing(text) == leaves and flagged(text) == []
+  expect missing(describe(text)) == leaves and messages(describe(text)) == []
 }
 
 test "a side is the front unless it's called the back" {
@@ -399,7 +384,8 @@ test "a side is the front unless it's called the back" {
     ("f. [3]v", 101),
   )
   text = "ff. xx, 28, [4]. Woodcut on {name}."
-  expect describe(text).pictures.sites.map(site => site.slot) == [page] and flagged(text) == []
+  expect describe(text).pictures.sites.map(site => site.slot) == [page]
+  expect messages(describe(text)) == []
 }
 
 // A # stands for a leaf, and an @ for several.
@@ -448,14 +434,6 @@ const notes = [
   "Woodcuts on @.",
 ]
 
-// What the checklist has to show, and how many flags there are.
-fn outcome(note: Str) -> Text {
-  text = "{foliated} {note}"
-  found = describe(text).pictures
-  sites = found.sites.map(site => (site.kind, site.slot, site.count, site.missing))
-  "{missing(text)}; {noted(text)}; {sites}; {found.unplaced}; {flagged(text).size}"
-}
-
 test "a leaf's number is read as its signature is, whatever is said of it" {
   note = notes[each(0..notes.size)]
   (one, several) = each(
@@ -467,8 +445,10 @@ test "a leaf's number is read as its signature is, whatever is said of it" {
     ("f.\n", "ff.\n"),
   )
   joint = if note.contains("@") { each("-", " and ") } else { "" }
-  expect outcome(note.replace("#", "{one}14").replace("@", "{several}14{joint}15"))
-    == outcome(note.replace("#", "C2").replace("@", "C2{joint}3"))
+  by_number = note.replace("#", "{one}14").replace("@", "{several}14{joint}15")
+  by_signature = note.replace("#", "C2").replace("@", "C2{joint}3")
+  expect outcome(describe("{foliated} {by_number}"))
+    == outcome(describe("{foliated} {by_signature}"))
 }
 
 test "a number that the book doesn't have is flagged, however it's written and whatever is said" {
@@ -481,7 +461,7 @@ test "a number that the book doesn't have is flagged, however it's written and w
 }
 
 test "so is one that no book could have" {
-  expect flagged("{foliated} Tear to fol. {each("CDX", "12bis")}.")
+  expect messages(describe("{foliated} Tear to fol. {each("CDX", "12bis")}."))
     == ["The book has no leaf or page with that number."]
 }
 
@@ -501,7 +481,8 @@ test "a format, a size, a count, a citation or a signature isn't a leaf's number
     "Last leaf 2 cm short.",
     "Some foxing to leaves\n12 plates",
   )
-  expect describe("{foliated} {prose}").places == [] and flagged("{foliated} {prose}") == []
+  expect describe("{foliated} {prose}").places == []
+  expect messages(describe("{foliated} {prose}")) == []
 
   signed =
     each("f3", "ff3", "sig. f 3", "leaf ff 3", "gathering f. 3 plates", "quires e and f. 2 holes")
@@ -518,11 +499,12 @@ test "a leaf's number and its signature have to agree" {
     "Lacks B2.7 (ff. 6, 11).",
     "Tear to f. 12 (gathering B).",
   )
-  expect flagged("{foliated} {sound}") == []
-  expect flagged("{foliated} {each("Tear to", "Lacks")} {each("B2 (f. 12)", "f. 12 (B2)")}.")
-    == ["The number and the signature disagree: by its number, this is B8."]
-  expect flagged("{foliated} Lacks C1 (ff. 12-13).")[0].starts_with("Is B8-C1 missing?")
-  expect flagged("pp. viii, ff. 48. Tear to f. 1 (p. vii).")
+  expect messages(describe("{foliated} {sound}")) == []
+  expect messages(
+    describe("{foliated} {each("Tear to", "Lacks")} {each("B2 (f. 12)", "f. 12 (B2)")}.")
+  ) == ["The number and the signature disagree: by its number, this is B8."]
+  expect messages(describe("{foliated} Lacks C1 (ff. 12-13)."))[0].starts_with("Is B8-C1 missing?")
+  expect messages(describe("pp. viii, ff. 48. Tear to f. 1 (p. vii)."))
     == ["The page and the leaf disagree: those pages are on A4."]
 }
 
@@ -535,17 +517,18 @@ test "a note that comes before the statement isn't taken for it" {
     "Ff. 3-6 (stained).",
     "Lacks 2 leaves: ff. 1-2.",
   )
-  expect flagged("{note} {foliated}") == [] and shown("{note} {foliated}", "G4") == "48r, 48v"
+  expect messages(describe("{note} {foliated}")) == []
+  expect sides_of("{note} {foliated}", "G4") == "48r, 48v"
 }
 
 test "a loss that's counted in ff. is asked about" {
-  expect flagged("{foliated} {each("Lacks 2 ff.", "2 ff. missing.")}").size == 1
+  expect messages(describe("{foliated} {each("Lacks 2 ff.", "2 ff. missing.")}")).size == 1
 }
 
 test "a second statement is checked though a note follows it" {
   second = each("ff. 50", "ff. 1-50", "ff. 40, 10")
   note = each(", lacking A1", ", with 3 plates", ", the last blank", " (G4 torn)")
-  expect flagged("{foliated} {second}{note}.")
+  expect messages(describe("{foliated} {second}{note}."))
     == ["This comes to 50 leaves, but the book is also stated as 52 leaves."]
 }
 
@@ -563,16 +546,16 @@ test "a total of leaves isn't added to the pages that follow it" {
 
 test "nor to the numbered leaves, nor to the pages before it" {
   lacking = "{each("52", "51 (of 52)")} leaves, ff. [4], 48. Lacks f. 12."
-  expect missing(lacking) == "B8" and flagged(lacking) == []
+  expect missing(describe(lacking)) == "B8" and messages(describe(lacking)) == []
   paged = each("52 leaves, 104 pp.", "104 pp., 52 leaves.")
-  expect shown(paged, "A1") == "1, 2" and flagged(paged) == []
+  expect sides_of(paged, "A1") == "1, 2" and messages(describe(paged)) == []
 }
 
 test "a total of leaves has to agree with the rest, which numbers the book" {
-  expect shown(each("50 leaves, pp. [8], 96.", "52 leaves, pp. [8], 94."), "A5") == "1, 2"
-  expect flagged("50 leaves, pp. [8], 96.")
+  expect sides_of(each("50 leaves, pp. [8], 96.", "52 leaves, pp. [8], 94."), "A5") == "1, 2"
+  expect messages(describe("50 leaves, pp. [8], 96."))
     == ["This comes to 50 leaves, but the book is also stated as 104 pages."]
-  expect flagged("52 leaves, pp. [8], 94.") == [
+  expect messages(describe("52 leaves, pp. [8], 94.")) == [
     "This comes to 52 leaves, but the book is also stated as 102 pages.",
     "The stated pages come to 102, which is 2 too few for 52 leaves (104 pages).",
   ]
@@ -584,10 +567,10 @@ test "a count of leaves is one of the runs unless it and the rest are each over 
     ("26 leaves, 52 pp.", "D3"),
     ("27 leaves, 54 pp. 2 leaves inserted after G4.", "D4"),
   )
-  expect shown(text, leaf) == "1, 2" and flagged(text) == []
-  expect flagged("[4], 52 leaves.")
+  expect sides_of(text, leaf) == "1, 2" and messages(describe(text)) == []
+  expect messages(describe("[4], 52 leaves."))
     == ["The statement comes to 56 leaves, which is 4 too many for the formula's 52."]
-  expect flagged("52 leaves, [2] pp.") == [
+  expect messages(describe("52 leaves, [2] pp.")) == [
     "The stated leaves and pages come to 106 pages, which is 2 too many for 52 leaves (104 pages).",
   ]
 }
@@ -595,7 +578,7 @@ test "a count of leaves is one of the runs unless it and the rest are each over 
 // What the statements decide: each page's label, the leaves that are missing and the flags.
 fn verdict(text: Str) -> (List<Text>, List<Bool>, List<Text>) {
   described = Description.read(text)
-  (described.page_labels, described.is_missing, described.flags.map(flag => flag.message))
+  (described.page_labels, described.is_missing, messages(described))
 }
 
 fn has_count_over_half(runs: Statement, leaves: Int) -> Bool {
@@ -658,20 +641,20 @@ test "no way to give the total beside its numbering counts the book twice" {
     .replace("$", numbering)
   (joined, parted) = (text.replace("@", ","), text.replace("@", ";"))
   expect verdict("{collation} {joined}. Lacks A1.") == verdict("{collation} {parted}. Lacks A1.")
-  expect flagged("{joined}. Lacks A1.") == []
+  expect messages(describe("{joined}. Lacks A1.")) == []
 }
 
 test "a total's label doesn't turn the ads before it into leaves" {
   text = "88 pp., 16 ads, 52 leaves."
-  expect shown(text, "G4") == "15, 16" and flagged(text) == []
+  expect sides_of(text, "G4") == "15, 16" and messages(describe(text)) == []
 }
 
 test "a note in the sentence before doesn't hide a total of leaves" {
-  expect flagged("Title stained. 50 leaves, ff. 1-52.")
+  expect messages(describe("Title stained. 50 leaves, ff. 1-52."))
     == ["This comes to 50 leaves, but the book is also stated as 52 leaves."]
 }
 
 test "a range of leaves begins at f. 1 unless all of it is in brackets" {
-  expect missing("{foliated} Lacks ff. [1]-4.") == "A5 A6 A7 A8"
-  expect missing("{foliated} Lacks ff. [1-4].") == "A1 A2 A3 A4"
+  expect missing(describe("{foliated} Lacks ff. [1]-4.")) == "A5 A6 A7 A8"
+  expect missing(describe("{foliated} Lacks ff. [1-4].")) == "A1 A2 A3 A4"
 }

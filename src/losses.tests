@@ -1,14 +1,15 @@
 // Builds sentences about losses out of a dealer's words, and looks at what becomes of each leaf.
 import ./description { Description }
-
-const formula = "Collation: A-F8 G4."
+import ./helpers {
+  Letters, collation, describe, flagged_words, messages, missing, pick, unknown_word,
+}
 
 type Fate = boxed | flagged | missing
 
 // The fate of the leaf or the plate that these words name.
 fn fate_of(described: Description, words: Str) -> Fate {
-  offset = described.text[formula.size..].find_bytes(words) else panic("there's no {words}")
-  at = formula.size + offset
+  offset = described.text[collation.size..].find_bytes(words) else panic("there's no {words}")
+  at = collation.size + offset
   leaf = described.book.leaves.find_where(leaf => "{leaf.name}" == words)
   is_lost = if leaf is some(index) {
     described.is_missing[index]
@@ -19,10 +20,6 @@ fn fate_of(described: Description, words: Str) -> Fate {
   if is_lost { return :missing }
   if described.flags.any(flag => flag.span.start <= at < flag.span.end) { :flagged } else { :boxed }
 }
-
-fn describe(sentence: Str) -> Description { Description.read("{formula} {sentence}") }
-
-fn pick(choices: [Str], choice: u8) -> Str { choices[choice % choices.size] }
 
 const listed_leaves = ["A1", "C3", "E5", "G4"]
 
@@ -226,10 +223,9 @@ test "a loss that's clear isn't asked about" {
 }
 
 test "the question names the leaf and the word, and is asked only of a leaf that the book has" {
-  expect describe("G4 was cut out.").flags.map(flag => flag.message)
+  expect messages(describe("G4 was cut out."))
     == [`Is G4 missing? It isn't clear what "cut out" covers.`]
-  expect describe("G5 was cut out.").flags.map(flag => flag.message)
-    == ["The formula has no leaf G5: G ends at G4."]
+  expect messages(describe("G5 was cut out.")) == ["The formula has no leaf G5: G ends at G4."]
 }
 
 type Many = Int where 2 <= it <= 40
@@ -303,9 +299,9 @@ test "it isn't if it's the same leaves, or is missing too, or nothing is lost" {
 }
 
 test "a loss of some of the leaves in one gap is asked about, and a loss of all of them isn't" {
-  inserted = each("Collation: A-F8 G4(G4+2).", "{formula} 2 leaves inserted after G4.")
+  inserted = each("Collation: A-F8 G4(G4+2).", "{collation} 2 leaves inserted after G4.")
   unclear = each("Lacks the leaves inserted after G4", "Lacks the leaf inserted after G4")
-  expect Description.read("{inserted} {unclear}.").flags.map(flag => flag.message)
+  expect messages(Description.read("{inserted} {unclear}."))
     == [`2 leaves are inserted there. Say which are missing, as in "lacks G4+2".`]
 
   described = Description.read("{inserted} Lacks the 2 leaves inserted after G4.")
@@ -314,7 +310,7 @@ test "a loss of some of the leaves in one gap is asked about, and a loss of all 
 
 test "a loss of some plates in one place needs a number" {
   unclear = each("Lacks the plates after G4", "Plates after G4 missing")
-  expect describe("3 plates after G4. {unclear}.").flags.map(flag => flag.message)
+  expect messages(describe("3 plates after G4. {unclear}."))
     == ["The notes place 3 plates there. Say how many are missing."]
 
   clear = each("Lacks the 3 plates after G4", "Lacks 2 plates after G4", "Lacks a plate after G4")
@@ -330,7 +326,7 @@ test "a picture that may be the missing one under another name is asked about" {
     ("Frontispiece on A1", "Frontispiece wanting"),
   )
   described = describe(each("{there}. {lost}.", "{lost}. {there}."))
-  expect described.flags.map(flag => copy described.quote(flag.span)) == [there]
+  expect flagged_words(described) == [there]
 }
 
 test "it isn't once both have been placed, or if both are missing" {
@@ -345,8 +341,7 @@ test "it isn't once both have been placed, or if both are missing" {
 
 test "a leaf with a minus and some words after it is asked about, since it isn't canceled" {
   described = Description.read("Collation: A-F8 G4({each("-G4 blank", "G1 torn, -G4 blank")}).")
-  expect described.flags.map(flag => flag.message)
-    == [`Is G4 missing? It isn't clear what "-" covers.`]
+  expect messages(described) == [`Is G4 missing? It isn't clear what "-" covers.`]
   expect Description.read("Collation: A-F8 G4({each("-G4, blank", "-G4 missing")}).").flags == []
 }
 
@@ -357,11 +352,8 @@ test "an abbreviation doesn't hide a loss" {
   expect describe("Lacks 4 pp. Tear to B2.").flags.size == 1
 }
 
-type Letters = List<u8> where 1 <= it.size <= 6
-
 test "no word with a full stop hides the leaf that it leads to" (letters: Letters) {
-  // The z keeps it from being a word that has a meaning of its own, such as "but" or "Wing".
-  word = letters.map(letter => "{Char('a' + letter % 26)}").join("") + "z"
+  word = unknown_word(letters)
   sentence = each("Lacks #. G4.", "Lacks A1 and the #. G4.", "Lacks the #. Smith leaf (G4).")
   expect fate_of(describe(sentence.replace("#", word)), "G4") is not :boxed
 }
@@ -421,22 +413,15 @@ test "it isn't if it's only a name for the missing leaf, or is there" {
   expect describe(sentence.replace("#", name)).flags == []
 }
 
-fn lost_leaves(described: Description) -> List<Text> {
-  List
-    .filled_by(described.is_missing.size, at => at)
-    .filter(at => described.is_missing[at])
-    .map(at => "{described.book.leaves[at].name}")
-}
-
 test "a loss of one leaf or another marks neither, and asks" {
   described = describe("Lacks A1 or A2.")
-  expect lost_leaves(described) == [] and described.flags.size == 1
+  expect missing(described) == "" and described.flags.size == 1
   expect describe("Tear to A1 or A2.").flags == []
 }
 
 test "a missing leaf that's said to be there keeps its mark, and is flagged" {
   described = describe("Lacks G4. {each("G4 is present", "G4 not missing", "G4 isn't missing")}.")
-  expect lost_leaves(described) == ["G4"] and described.flags.size == 1
+  expect missing(described) == "G4" and described.flags.size == 1
 }
 
 test "however a loss gives a choice of leaves, none is marked and there's a flag" (
@@ -448,7 +433,7 @@ test "however a loss gives a choice of leaves, none is marked and there's a flag
   choice =
     list_of(items, [", ", " or "]) + each(" or ", ", or ", " or perhaps ", " and/or ") + other
   described = describe(pick(losses, loss).replace("#", choice))
-  expect lost_leaves(described).all(leaf => leaf == "B2") and described.flags != []
+  expect missing(described).words().all(leaf => leaf == "B2") and described.flags != []
 }
 
 test "a choice that's only likened to a loss is asked about" {
@@ -471,7 +456,7 @@ test "a choice of groups, pages or plates is flagged, and isn't marked" {
     "the leaf inserted after B1 or C1",
   )
   described = describe("pp. 104. " + each("Lacks #.", "# missing.").replace("#", choice))
-  expect lost_leaves(described) == [] and described.pictures.sites.all(site => site.missing == 0)
+  expect missing(described) == "" and described.pictures.sites.all(site => site.missing == 0)
   expect described.flags != []
 }
 
@@ -484,8 +469,7 @@ test "a loss beside a choice still stands, and a copy without one or the other h
     ("Bound without A1, A2 or G4.", "A1 A2 G4", 0),
     ("Without ties, A1 or A2 missing.", "", 1),
   )
-  expect lost_leaves(describe(sentence)).join(" ") == lost
-    and describe(sentence).flags.size == flags
+  expect missing(describe(sentence)) == lost and describe(sentence).flags.size == flags
 }
 
 // A # stands for what's there.
@@ -543,14 +527,14 @@ test "a missing leaf may be there in part or in other copies" {
 }
 
 test "a missing leaf that's present in facsimile is flagged only for being a facsimile" {
-  expect describe("Lacks G4. G4 is present in facsimile.").flags.map(flag => flag.message)
+  expect messages(describe("Lacks G4. G4 is present in facsimile."))
     == ["G4 is called both missing and in facsimile. If the facsimile is there, say only that."]
 }
 
 test "losing inserted leaves marks only those leaves" {
   described = describe("Lacks the leaves inserted after B1 and C1.")
   expect described.book.leaves.size == 54 and described.flags == []
-  expect lost_leaves(described) == ["B1+1", "C1+1"]
+  expect missing(described) == "B1+1 C1+1"
 }
 
 // A # and an @ stand for two things that are there.
@@ -572,7 +556,7 @@ test "neither and nor lose nothing, and contradict a loss of either" {
   )
   sentence = "pp. 104. " + denials[each(0..denials.size)].replace("#", first).replace("@", second)
   described = describe(sentence)
-  expect lost_leaves(described) == [] and described.pictures.sites.all(site => site.missing == 0)
+  expect missing(described) == "" and described.pictures.sites.all(site => site.missing == 0)
   expect described.flags == []
   expect describe("{sentence} Lacks {each(first, second)}.").flags.size == 1
 }
@@ -596,29 +580,28 @@ test "an exception to them is asked about" {
 
 test "neither present is a loss of both" {
   described = describe("Neither A1 nor A2 is present.")
-  expect lost_leaves(described) == ["A1", "A2"] and described.flags == []
+  expect missing(described) == "A1 A2" and described.flags == []
 
   unknown = describe("Neither A1 nor H2 is present.")
-  expect lost_leaves(unknown) == ["A1"]
-  expect unknown.flags.map(flag => copy unknown.quote(flag.span)) == ["H2"]
+  expect missing(unknown) == "A1"
+  expect flagged_words(unknown) == ["H2"]
 }
 
 test "plates that are neither present are asked about" {
   described = describe("With 2 plates, facing B1 and C1. Neither plate is present.")
-  expect described.flags.map(flag => copy described.quote(flag.span))
-    == ["Neither plate is present"]
+  expect flagged_words(described) == ["Neither plate is present"]
 }
 
 test "neither torn loses nothing" {
   described = describe("Neither A1 nor A2 is torn.")
-  expect lost_leaves(described) == [] and described.flags == []
+  expect missing(described) == "" and described.flags == []
 }
 
 test "every leaf that neither and nor say isn't present is missing, with no flag" (items: Items) {
   list = list_of(items, [" nor ", " nor\n", ", nor "])
   sentence = each("Neither # nor G3 is present.", "Tear to B2, neither # nor G3 present.")
   described = describe(sentence.replace("#", list))
-  expect lost_leaves(described).size == items.size + 1 and described.flags == []
+  expect missing(described).words().count() == items.size + 1 and described.flags == []
   expect (listed_leaves[..items.size] + ["G3"]).all(leaf => fate_of(described, leaf) is :missing)
 }
 
@@ -714,21 +697,21 @@ test "nor does one that only comes near the word" {
       "G4 is present, whether called for or not.",
     )
   )
-  expect lost_leaves(described) == [] and described.flags == []
+  expect missing(described) == "" and described.flags == []
 }
 
 test "a denial of presence agrees with a loss, and loses no leaf beside it" {
   agreed = describe("Lacks A1 and G4. {each("G4 isn't present", "Neither A1 nor G4 is present")}.")
   expect agreed.flags == []
   beside = describe("Title (B2){each(",", " and")} neither A1 nor G4 is present.")
-  expect lost_leaves(beside) == ["A1", "G4"]
+  expect missing(beside) == "A1 G4"
 }
 
 test "a list of gatherings goes on past P" {
   described = Description.read("Collation: A-Z8. pp. 368. Lacks gatherings O, P and Q.")
-  lost = lost_leaves(described)
+  lost = missing(described).words().list()
   expect lost.size == 24 and lost[0] == "O1" and lost[23] == "Q8" and described.flags == []
-  expect describe("pp. [8], 96. Browning to gatherings B and P.").flags.map(flag => flag.message)
+  expect messages(describe("pp. [8], 96. Browning to gatherings B and P."))
     == ["The formula has no group P."]
 }
 
@@ -742,7 +725,7 @@ test "a list of gatherings loses each of them, whatever their letters" {
   list = each("{first}, {middle} and {last}", "{first}, {last} and {middle}")
   described =
     Description.read("Collation: {range}. Lacks gatherings {list}.{each("", " Old calf.")}")
-  expect lost_leaves(described).size == 6 and described.flags == []
+  expect missing(described).words().count() == 6 and described.flags == []
 }
 
 // The leaves and the ranges that are asked about.
@@ -754,12 +737,12 @@ fn asked(described: Description) -> List<Text> {
 
 test "pages that follow a semicolon are asked about" {
   described = describe("pp. [8], 96. Lacks pp. 19-20; 41-42; 93-96.")
-  expect lost_leaves(described) == ["B6"] and asked(described) == ["D1", "G3-G4"]
+  expect missing(described) == "B6" and asked(described) == ["D1", "G3-G4"]
 }
 
 // Whether the leaf is marked as missing, or a flag quotes the words that name it.
 fn is_marked_or_asked(described: Description, leaf: Str, words: Str) -> Bool {
-  lost_leaves(described).has(leaf)
+  missing(described).words().has(leaf)
     or described.flags.any(flag => described.quote(flag.span).contains(words))
 }
 
@@ -831,7 +814,7 @@ test "leaves that are lost after a list of gaps are asked about, and fill no gap
   )
   sentence = each("Lacks #.", "# missing.").replace("#", "{things}{link} {words}")
   described = describe("pp. {104 + 2 * inserted}. {sentence}")
-  expect described.flags.map(flag => copy described.quote(flag.span)) == [words]
+  expect flagged_words(described) == [words]
   expect described.pictures.plate_count() == plates and described.book.leaves.size == 52 + inserted
 }
 
@@ -851,9 +834,9 @@ test "a list that has only gaps still has a plate in each" {
 
 test "a leaf is asked about if another is present but it isn't" {
   described = describe("A1 is present but not G4.")
-  expect lost_leaves(described) == [] and asked(described) == ["G4"] and described.flags.size == 1
+  expect missing(described) == "" and asked(described) == ["G4"] and described.flags.size == 1
   lacking = describe("Lacks A1, but not G4.")
-  expect lost_leaves(lacking) == ["A1"] and lacking.flags == []
+  expect missing(lacking) == "A1" and lacking.flags == []
 }
 
 const exceptions = [
@@ -900,7 +883,7 @@ test "an exception to some other note isn't asked about" {
 const which_leaf: Text = `Say which leaf is missing, as in "lacks the blank G4".`
 
 test "a loss that points back at the stated leaves asks which" {
-  expect describe("52 leaves, lacking the last.").flags.map(flag => flag.message) == [which_leaf]
+  expect messages(describe("52 leaves, lacking the last.")) == [which_leaf]
 }
 
 const statements = ["52 leaves", "ff. [4], 48", "pp. [8], 96", "104 pp.", "52 leaves, 30 cm"]
@@ -925,7 +908,7 @@ test "whatever is lost from a statement or the formula, and isn't named, is aske
     ", without the first",
   )
   stated = statements[each(0..statements.size)]
-  text = each("{formula} {stated}{loss}.", "Collation: A-F8 G4{loss}. {stated}.")
+  text = each("{collation} {stated}{loss}.", "Collation: A-F8 G4{loss}. {stated}.")
   expect Description.read(text).flags.any(flag => flag.message.ends_with(which_leaf))
 }
 
@@ -949,7 +932,7 @@ const small_letters = "Collation: a-z8. pp. xii, 356."
 
 test "a leaf may have a small letter and a roman number" {
   described = Description.read("{small_letters} Lacks aiij. Old fix to spine; six leaves stained.")
-  expect lost_leaves(described) == ["a3"] and described.page_labels[4..6] == ["v", "vi"]
+  expect missing(described) == "a3" and described.page_labels[4..6] == ["v", "vi"]
   expect described.mentions.size == 1 and described.flags == []
 }
 
@@ -964,7 +947,7 @@ test "a lost leaf with any small letter and any roman number is marked or asked 
   described =
     Description.read("Collation: a-z10. Lacks {each("#", "b1 and #").replace("#", word)}.")
   expect is_marked_or_asked(described, "{letter}{number}", word)
-  expect lost_leaves(described).all(leaf => leaf == "b1" or leaf == "{letter}{number}")
+  expect missing(described).words().all(leaf => leaf == "b1" or leaf == "{letter}{number}")
 }
 
 test "a small letter's leaf is read as a capital's is" {
@@ -988,7 +971,7 @@ test "a small letter's leaf is read as a capital's is" {
 }
 
 test "so is a sign's" {
-  expect lost_leaves(Description.read("Collation: *4 A-F8. Lacks *iij.")) == ["*3"]
+  expect missing(Description.read("Collation: *4 A-F8. Lacks *iij.")) == "*3"
 }
 
 test "a number or a word is no such leaf" {

@@ -1,4 +1,4 @@
-import ./description { Description }
+import ./helpers { describe, messages, missing }
 
 fn stated(text: Str) -> Pagination? {
   var words = Tokens.new(text), flags = List<Flag>()
@@ -89,16 +89,12 @@ test "a run that can't be counted is flagged" {
   expect flags.map(flag => flag.span) == [Span { start: 9, end: 9 + run.size }]
 }
 
-fn describe(text: Str) -> Description { Description.read("Collation: A-F8 G4. {text}") }
-
-fn flagged(text: Str) -> List<Text> { describe(text).flags.map(flag => flag.message) }
-
 fn wrong_total(pages: Int, difference: Str) -> Text {
   "The stated pages come to {pages}, which is {difference} for 52 leaves (104 pages)."
 }
 
 test "pages that go on to plates are checked" {
-  expect flagged("viii, 90 pp. and 3 plates.") == [wrong_total(98, "6 too few")]
+  expect messages(describe("viii, 90 pp. and 3 plates.")) == [wrong_total(98, "6 too few")]
   sound = describe("viii, 96 pp. and 3 plates. Tear to p. 1.")
   expect sound.flags == [] and sound.pictures.plate_count() == 3
   expect "{sound.book.leaves[sound.mentions[0].extent.first_leaf()].name}" == "A5"
@@ -106,7 +102,7 @@ test "pages that go on to plates are checked" {
 
 test "pages that are added to a statement are counted" {
   added = each("[+4]", "plus [4]")
-  expect flagged("pp. viii, 96 {added}.") == [wrong_total(108, "4 too many")]
+  expect messages(describe("pp. viii, 96 {added}.")) == [wrong_total(108, "4 too many")]
   sound = describe("pp. viii, 92 {added}.")
   expect sound.flags == [] and sound.page_labels[98..100] == ["91", "92"]
   plates = describe("pp. viii, 96 plus 3 plates.")
@@ -183,11 +179,7 @@ test "what's left of a statement is counted or flagged" {
     " - [4]",
     " (errata), and [4]",
   )
-  expect flagged(each("pp. viii, 96#.", "viii, 96 pp.#.").replace("#", rest)) != []
-}
-
-fn lost_leaves(described: Description) -> List<Int> {
-  List.filled_by(described.is_missing.size, at => at).filter(at => described.is_missing[at])
+  expect messages(describe(each("pp. viii, 96#.", "viii, 96 pp.#.").replace("#", rest))) != []
 }
 
 fn unnamed(leaves: Str) -> Text {
@@ -195,13 +187,13 @@ fn unnamed(leaves: Str) -> Text {
 }
 
 test "pages out of a larger number state that number, and the rest have to be named" {
-  expect flagged("102 (of 104) pp.") == [unnamed("1 leaf")]
+  expect messages(describe("102 (of 104) pp.")) == [unnamed("1 leaf")]
   named = describe("{each("102 (of 104) pp.", "pp. 102 (of 104).")} Lacks G4.")
-  expect lost_leaves(named) == [51] and named.page_labels[102..] == ["103", "104"]
+  expect missing(named) == "G4" and named.page_labels[102..] == ["103", "104"]
   expect named.flags == []
-  expect flagged("pp. 104 (of 112).").sorted()
+  expect messages(describe("pp. 104 (of 112).")).sorted()
     == [wrong_total(112, "8 too many"), unnamed("4 leaves")]
-  expect flagged("103 (of 104) pp.").size == 1
+  expect messages(describe("103 (of 104) pp.")).size == 1
 }
 
 // A # stands for the pages that are there, and an @ for all of them.
@@ -250,7 +242,7 @@ test "a share may be of any run, and may name its leaves" {
     "51 (of 52) leaves, 102 (of 104) pp. Lacks A1.",
     "pp. 6 (of 8), ff. 48. Lacks A1.",
   )
-  expect flagged(text) == [] and describe(text).pages?.page_count() == 104
+  expect messages(describe(text)) == [] and describe(text).pages?.page_count() == 104
 }
 
 test "not every \"of\" after pages is a share of them" {
@@ -267,9 +259,10 @@ test "not every \"of\" after pages is a share of them" {
     "pp. 104, 1 of 500.",
     "pp. 104. Catalog, 14 (of 16) pp.",
   )
-  expect flagged(text) == [] and describe(text).pages?.page_count() == 104
+  expect messages(describe(text)) == [] and describe(text).pages?.page_count() == 104
 }
 
 test "a share is checked even after the pages are stated, or as a loss" {
-  expect flagged("pp. 104. {each("With 102", "Only 102", "Lacks 2")} (of 104) pp.").size == 1
+  expect messages(describe("pp. 104. {each("With 102", "Only 102", "Lacks 2")} (of 104) pp.")).size
+    == 1
 }

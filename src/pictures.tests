@@ -1,13 +1,9 @@
 // Looks at the rows that a description's pictures get on the checklist.
 import ./checklist
-import ./description { Description }
-
-fn describe(notes: Str) -> Description { Description.read("Collation: A-F8 G4. {notes}") }
-
-fn flagged(notes: Str) -> List<Text> { describe(notes).flags.map(flag => flag.message) }
+import ./helpers { describe, messages }
 
 // Returns each row that isn't a leaf's, without its notes, and with the leaf that follows it.
-fn rows(notes: Str) -> List<Text> {
+fn picture_rows(notes: Str) -> List<Text> {
   var found = List<Text>(), waiting = List<Text>()
   for line in checklist.format(describe(notes)).lines() {
     cells = line.split_text("  ").map(cell => copy cell.trim()).filter(cell => cell != "")
@@ -31,18 +27,18 @@ test "the largest count stands, wherever it's written" {
     "Tear to 2 plates. With 12 plates.",
     "With 12 plates, including 3 folding plates.",
   )
-  expect rows(notes) == ["[ ] 12 plates"] and flagged(notes) == []
+  expect picture_rows(notes) == ["[ ] 12 plates"] and messages(describe(notes)) == []
 }
 
 test "a smaller count is flagged" {
   notes = each("10 plates. 12 plates.", "With 12 plates and 3 folding plates.")
-  expect rows(notes) == ["[ ] 12 plates"] and flagged(notes).size == 1
+  expect picture_rows(notes) == ["[ ] 12 plates"] and messages(describe(notes)).size == 1
 }
 
 test "a count after \"including\" stands if no other holds it" {
-  expect rows("Illustrated, including 12 plates.") == ["[ ] 12 plates"]
-  expect rows("Illustrated, including 3 maps.") == ["[ ] 3 maps"]
-  expect rows("With 12 plates, including 3 maps.") == ["[ ] 12 plates"]
+  expect picture_rows("Illustrated, including 12 plates.") == ["[ ] 12 plates"]
+  expect picture_rows("Illustrated, including 3 maps.") == ["[ ] 3 maps"]
+  expect picture_rows("With 12 plates, including 3 maps.") == ["[ ] 12 plates"]
 }
 
 // A # stands for a count and its noun. The first few say how many the book has.
@@ -74,8 +70,8 @@ test "of any counts, the largest is listed, and just the smaller whole ones are 
   kind = each("plate", "map")
   notes = counts.map(one => countings[one.wording].replace("#", "{one.count} {kind}s")).join(" ")
   largest = counts.map(one => one.count).max() else panic("there's a count")
-  expect rows(notes).filter(row => row.contains(kind)) == ["[ ] {largest} {kind}s"]
-  expect flagged(notes).size
+  expect picture_rows(notes).filter(row => row.contains(kind)) == ["[ ] {largest} {kind}s"]
+  expect messages(describe(notes)).size
     == counts.count(one => one.count < largest and one.wording < whole_countings)
 }
 
@@ -99,7 +95,7 @@ test "a smaller count beside a blemish isn't always about their condition" {
     "With 10 colored plates.",
     "Lacks G4 but has 10 plates.",
   )
-  expect flagged("With 12 plates. {smaller}")
+  expect messages(describe("With 12 plates. {smaller}"))
     == ["This counts 10 plates, but another note counts 12."]
 }
 
@@ -111,7 +107,7 @@ test "a count that's out of the ordinary isn't cut short without a flag" {
     ("With 12 plates blank on the back.", 12),
     ("With 12 plates by Hollar and a stain on B2.", 12),
   )
-  expect describe(notes).pictures.plate_count() == count or flagged(notes) != []
+  expect describe(notes).pictures.plate_count() == count or messages(describe(notes)) != []
 }
 
 test "however a count is written, that many are listed or there's a flag" {
@@ -146,24 +142,25 @@ test "a number that counts something else isn't asked about" {
     "With 12 plates; plate 7 torn, 3 other plates foxed.",
     "With 2 leaves and engraved plates.",
   )
-  expect flagged(notes) == []
+  expect messages(describe(notes)) == []
 }
 
 test "a portrait that faces a leaf, and folding tables, get rows of their own" {
   notes = "Portrait facing A1. With 12 plates and 2 folding tables."
-  expect rows(notes) == ["[ ] Portrait before A1", "[ ] 12 plates", "[ ] 2 tables"]
-  expect checklist.summary(describe(notes)).ends_with(", 15 plates.") and flagged(notes) == []
+  expect picture_rows(notes) == ["[ ] Portrait before A1", "[ ] 12 plates", "[ ] 2 tables"]
+  expect checklist.summary(describe(notes)).ends_with(", 15 plates.")
+  expect messages(describe(notes)) == []
 }
 
 test "a missing table isn't a missing leaf" {
   notes = "Lacks the folding table facing B1."
-  expect rows(notes) == ["MISSING Table before B1"] and flagged(notes) == []
+  expect picture_rows(notes) == ["MISSING Table before B1"] and messages(describe(notes)) == []
   expect not describe(notes).is_missing.has(true)
 }
 
 test "a portrait on a leaf has no row, and a portrait frontispiece has one" {
-  expect rows("Woodcut portrait on A1v.") == []
-  expect rows("Portrait frontispiece facing A1.") == ["[ ] Frontispiece before A1"]
+  expect picture_rows("Woodcut portrait on A1v.") == []
+  expect picture_rows("Portrait frontispiece facing A1.") == ["[ ] Frontispiece before A1"]
 }
 
 // A # stands for the noun.
@@ -212,18 +209,19 @@ test "whatever is said of a map can be said of a portrait, a table, a plan or a 
   notes = notes_on_maps[each(0..notes_on_maps.size)]
   kind = each("portrait", "table", "plan", "chart")
   (own, of_map) = (notes.replace("#", kind), notes.replace("#", "map"))
-  expect rows(own).map(row => row.lower_ascii())
-    == rows(of_map).map(row => row.lower_ascii().replace("map", kind))
-  expect flagged(own) == flagged(of_map).map(message => message.replace("map", kind))
+  expect picture_rows(own).map(row => row.lower_ascii())
+    == picture_rows(of_map).map(row => row.lower_ascii().replace("map", kind))
+  expect messages(describe(own))
+    == messages(describe(of_map)).map(message => message.replace("map", kind))
   expect describe(own).is_missing == describe(of_map).is_missing
 }
 
 test "each of them is counted apart from the others" {
   notes = "2 folding plans, 5 folding charts, 3 maps, 4 folding tables and a folding portrait."
-  expect rows(notes)
+  expect picture_rows(notes)
     == ["[ ] 3 maps", "[ ] 1 portrait", "[ ] 4 tables", "[ ] 2 plans", "[ ] 5 charts"]
-  expect flagged(notes) == []
-  expect rows("5 maps, including 2 folding plans.") == ["[ ] 5 maps"]
+  expect messages(describe(notes)) == []
+  expect picture_rows("5 maps, including 2 folding plans.") == ["[ ] 5 maps"]
 }
 
 test "one that neither folds nor faces a leaf may be printed on one, and has no row" {
@@ -237,7 +235,7 @@ test "one that neither folds nor faces a leaf may be printed on one, and has no 
     "Tear to the # (A2).",
     "No folding of the #.",
   )
-  expect rows(notes.replace("#", each("portrait", "table", "plan", "chart"))) == []
+  expect picture_rows(notes.replace("#", each("portrait", "table", "plan", "chart"))) == []
 }
 
 test "one that's only a name for another picture adds no row" {
@@ -248,8 +246,9 @@ test "one that's only a name for another picture adds no row" {
     "Frontispiece with a portrait",
     "Portrait of the author as frontispiece",
   )
-  expect rows(name + each(".", " facing A1.")) == ["[ ] Frontispiece before A1"]
-  expect rows("2 plates of plans facing B1, C1.") == ["[ ] Plate before B1", "[ ] Plate before C1"]
+  expect picture_rows(name + each(".", " facing A1.")) == ["[ ] Frontispiece before A1"]
+  expect picture_rows("2 plates of plans facing B1, C1.")
+    == ["[ ] Plate before B1", "[ ] Plate before C1"]
 }
 
 test "a lost portrait that may be the frontispiece is asked about" {
@@ -258,37 +257,40 @@ test "a lost portrait that may be the frontispiece is asked about" {
     "Frontispiece portrait facing A1. Lacks the portrait facing A1.",
     "Portrait facing A1. Lacks the portrait frontispiece.",
   )
-  expect flagged(notes).size == 1 and flagged(notes)[0].starts_with("Is this the")
-  expect flagged("Frontispiece. Lacks the portrait facing A1.") == []
+  expect messages(describe(notes)).size == 1
+  expect messages(describe(notes))[0].starts_with("Is this the")
+  expect messages(describe("Frontispiece. Lacks the portrait facing A1.")) == []
 }
 
 test "a loss of plates isn't settled by a lost picture of another kind" {
   notes = "Lacks the map facing B1. Lacks 1 plate."
-  expect rows(notes) == ["MISSING Map before B1"]
-  expect flagged(notes)
+  expect picture_rows(notes) == ["MISSING Map before B1"]
+  expect messages(describe(notes))
     == [`Say where each missing plate belongs, as in "lacks the plate facing B2".`]
 }
 
 test "it is if the plates include that kind" {
   kind = each("map", "folding table", "frontispiece")
   notes = "Lacks the {kind} facing B1. Lacks 1 plate."
-  expect flagged("With 12 plates and a {kind}. {notes}").size == 1
-  expect flagged("With 12 plates, including a {kind}. {notes}") == []
+  expect messages(describe("With 12 plates and a {kind}. {notes}")).size == 1
+  expect messages(describe("With 12 plates, including a {kind}. {notes}")) == []
 }
 
 test "two notes about one place give one row, with the larger count" {
   notes =
     each("Folding plate after G4. 3 plates after G4.", "3 plates after G4. Folding plate after G4.")
-  expect rows(notes) == ["[ ] 3 plates at the end"] and flagged(notes) == []
+  expect picture_rows(notes) == ["[ ] 3 plates at the end"] and messages(describe(notes)) == []
 }
 
 test "a count after its noun, or of frontispieces, is flagged" {
-  expect flagged(each("Plates: 12.", "Maps: three.", "With 2 engraved frontispieces.")).size == 1
-  expect flagged("With 12 plates. Plates: 3 foxed. Frontispieces offset.") == []
+  expect messages(
+    describe(each("Plates: 12.", "Maps: three.", "With 2 engraved frontispieces."))
+  ).size == 1
+  expect messages(describe("With 12 plates. Plates: 3 foxed. Frontispieces offset.")) == []
 }
 
-// Returns the leaves that have a note of their own.
-fn noted(notes: Str) -> List<Text> {
+// Returns the leaves whose rows quote a note.
+fn rows_with_notes(notes: Str) -> List<Text> {
   described = describe(notes)
   List
     .filled_by(described.book.leaves.size, leaf => checklist.entry_for(described, leaf))
@@ -299,16 +301,18 @@ fn noted(notes: Str) -> List<Text> {
 test "a page's number doesn't count plates" {
   (pages, leaves) = each(("p. 12", "A6"), ("pp. 10-12", "A5 A6"))
   notes = "pp. 104. With 3 plates. Stain to {pages} touching plates."
-  expect noted(notes).join(" ") == leaves
-  expect rows(notes) == ["[ ] 3 plates"] and flagged(notes) == []
+  expect rows_with_notes(notes).join(" ") == leaves
+  expect picture_rows(notes) == ["[ ] 3 plates"] and messages(describe(notes)) == []
 }
 
 test "nor does a leaf's, but a count after a leaf does" {
   notes = "Tear to B3-5 damaging plates."
-  expect noted(notes) == ["B3", "B4", "B5"] and rows(notes) == [] and flagged(notes) == []
+  expect rows_with_notes(notes) == ["B3", "B4", "B5"] and picture_rows(notes) == []
+  expect messages(describe(notes)) == []
   expect describe("Lacks A1 and 2 engraved plates.").places.size == 1
-  expect rows("Tear to A1 and 2 engraved plates.") == ["[ ] 2 plates"]
-  expect flagged("Lacks A1 and 2 engraved plates. Lacks the plates facing B1 and C1.") == []
+  expect picture_rows("Tear to A1 and 2 engraved plates.") == ["[ ] 2 plates"]
+  expect messages(describe("Lacks A1 and 2 engraved plates. Lacks the plates facing B1 and C1."))
+    == []
 }
 
 // This gives the book both kinds of numbers.
@@ -332,7 +336,8 @@ test "the pictures are the same however a page or a leaf beside them is named" {
     "Tear to # and 2 engraved @s.",
   ).replace("@", each("plate", "folding table", "woodcut"))
   (named, plain) = ("{mixed} {note.replace("#", place)}", "{mixed} {note.replace("#", "B2")}")
-  expect rows(named) == rows(plain) and flagged(named) == [] and flagged(plain) == []
+  expect picture_rows(named) == picture_rows(plain) and messages(describe(named)) == []
+  expect messages(describe(plain)) == []
 }
 
 test "a count that follows a page or a leaf is still listed or flagged" {
@@ -340,7 +345,7 @@ test "a count that follows a page or a leaf is still listed or flagged" {
     each("Tear to B2,", "Blank B2 or", "Stain on p. 3 and", "Stain on f. 3,", "Catalog, 16 pp.")
   adjectives = each("", "engraved ", "foxed ", "large, folding ", "other ")
   notes = "{mixed} {lead} 7 {adjectives}plates."
-  expect describe(notes).pictures.plate_count() == 7 or flagged(notes) != []
+  expect describe(notes).pictures.plate_count() == 7 or messages(describe(notes)) != []
 }
 
 test "plates may be counted in ff." {
@@ -349,11 +354,11 @@ test "plates may be counted in ff." {
     "pp. 104, 12 ff. plates.",
     "ff. [4], 48, [12] ff. of plates.",
   )
-  expect rows(notes) == ["[ ] 12 plates"] and flagged(notes) == []
+  expect picture_rows(notes) == ["[ ] 12 plates"] and messages(describe(notes)) == []
 }
 
 test "a roman count of leaves of plates is flagged" {
-  expect flagged("pp. 104, xii leaves of plates.")
+  expect messages(describe("pp. 104, xii leaves of plates."))
     == [`Write the whole count in digits, just before its noun, as in "24 plates".`]
 }
 
@@ -402,7 +407,8 @@ test "ff. before pictures is read as leaves is, whatever is said of them" {
   )
   count = each("12", "[12]", "xii", "twelve")
   (short, long) = (notes.replace("#", "{count} ff."), notes.replace("#", "{count} leaves"))
-  expect rows(short) == rows(long) and flagged(short) == flagged(long)
+  expect picture_rows(short) == picture_rows(long)
+  expect messages(describe(short)) == messages(describe(long))
   expect describe(short).page_labels == describe(long).page_labels
 }
 
@@ -419,9 +425,9 @@ test "a shortened word or a line break doesn't part a count from its pictures" {
     ("With 12 fold. maps.", "12 maps"),
     ("With 120 engraved\nplates.", "120 plates"),
   )
-  expect rows(notes) == ["[ ] {row}"] and flagged(notes) == []
-  expect rows("Text in 2 col. Plates foxed.") == []
-    and flagged("Text in 2 col. Plates foxed.") == []
+  expect picture_rows(notes) == ["[ ] {row}"] and messages(describe(notes)) == []
+  expect picture_rows("Text in 2 col. Plates foxed.") == []
+    and messages(describe("Text in 2 col. Plates foxed.")) == []
 }
 
 // A # stands for an adjective.
@@ -446,7 +452,8 @@ test "any shortened adjective is read as \"colored\" is" {
     each("col.", "Col.", "engr.", "fold.", "hand-col.", "chromolith.", "b/w", "b&w", "b. & w.")
   long = if short == "hand-col." { "hand-colored" } else { "colored" }
   (own, plain) = (notes.replace("#", short), notes.replace("#", long))
-  expect rows(own) == rows(plain) and flagged(own) == flagged(plain)
+  expect picture_rows(own) == picture_rows(plain)
+  expect messages(describe(own)) == messages(describe(plain))
 }
 
 test "so is a common one that has no count, or a capital after it" {
@@ -456,7 +463,7 @@ test "so is a common one that has no count, or a capital after it" {
     ("With 2 fold. tables.", "With 2 folding tables."),
     ("With 12 Engr. Plates.", "With 12 Engraved Plates."),
   )
-  expect rows(short) == rows(long) and flagged(short) == []
+  expect picture_rows(short) == picture_rows(long) and messages(describe(short)) == []
 }
 
 test "a count's pictures are the same wherever its line is wrapped" {
@@ -467,7 +474,7 @@ test "a count's pictures are the same wherever its line is wrapped" {
   noun = words.find_last_where(word => word.starts_with("plates") or word.starts_with("maps"))
   for at in 1..=(noun else panic("it has pictures")) {
     wrapped = words[..at].join(" ") + "\n" + words[at..].join(" ")
-    expect rows(wrapped) == rows(notes) or flagged(wrapped) != []
+    expect picture_rows(wrapped) == picture_rows(notes) or messages(describe(wrapped)) != []
   }
 }
 
@@ -485,14 +492,14 @@ test "a number in an earlier note counts no pictures" {
   )
   notes =
     "{earlier}{if earlier.ends_with(".") { " " } else { "\n" }}{each("Plates", "plates")} foxed."
-  expect rows(notes) == []
+  expect picture_rows(notes) == []
 }
 
 test "a count in several parts is flagged" {
   count = each("20 engraved and 2 woodcut", "two hundred", "11 (ex 12)")
-  expect flagged("With {count} plates.").size == 1
+  expect messages(describe("With {count} plates.")).size == 1
   included = "With 12 plates, including 3 folding and 2 colored plates."
-  expect rows(included) == ["[ ] 12 plates"] and flagged(included) == []
+  expect picture_rows(included) == ["[ ] 12 plates"] and messages(describe(included)) == []
 }
 
 const sorts = ["engraved", "woodcut", "plain", "mezzotint", "full-page", "large folding", "col."]
@@ -573,12 +580,13 @@ test "a count of something else is no part of the pictures'" {
     "pp. 104 +",
   )
   notes = "{other} 4 {each("", "engraved ")}maps."
-  expect rows(notes).has("[ ] 4 maps") and flagged(notes) == []
+  expect picture_rows(notes).has("[ ] 4 maps") and messages(describe(notes)) == []
 }
 
 test "a frontispiece that isn't included is apart from the plates" {
   notes = "With 12 plates, not including the frontispiece."
-  expect rows(notes) == ["[ ] Frontispiece before A1", "[ ] 12 plates"] and flagged(notes) == []
+  expect picture_rows(notes) == ["[ ] Frontispiece before A1", "[ ] 12 plates"]
+  expect messages(describe(notes)) == []
 }
 
 test "whatever isn't included is listed as it is after \"and\"" {
@@ -596,5 +604,5 @@ test "whatever isn't included is listed as it is after \"and\"" {
   )
   (own, plain) = ("With 12 plates{words.replace("#", other)}.", "With 12 plates and {other}.")
   expect describe(own).pictures.plate_count() == describe(plain).pictures.plate_count()
-  expect flagged(own) == flagged(plain)
+  expect messages(describe(own)) == messages(describe(plain))
 }
