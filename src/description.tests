@@ -7,33 +7,6 @@ test "a formula unfolds into leaves, in order" {
   expect leaves.map(leaf => "{leaf.name}") == ["I1", "I2", "K1", "K2", "L1"]
 }
 
-test "pages that agree with the formula aren't flagged" {
-  expect messages(
-    Description.read(each("A-F8 G4. Pp. [8], 96.", "[8], 96 pp. A-F8 G4", "A-F8 G4", ""))
-  ) == []
-}
-
-test "each leaf needs two pages" {
-  expect messages(Description.read("A-F8 G4. Pp. [8], 95."))
-    == ["The stated pages come to 103, which is 1 too few for 52 leaves (104 pages)."]
-  expect messages(Description.read("A-F8 G4. Pp. [8], 96, [2]."))
-    == ["The stated pages come to 106, which is 2 too many for 52 leaves (104 pages)."]
-}
-
-test "pages are checked however a dealer writes them" {
-  expect messages(Description.read("A-F8 G4. {each("[8], 90pp.", "pp. (8), 90.")}"))
-    == ["The stated pages come to 98, which is 6 too few for 52 leaves (104 pages)."]
-  expect messages(Description.read("A-F8 G4. pp. xii, 92, [2 ads]."))
-    == ["The stated pages come to 106, which is 2 too many for 52 leaves (104 pages)."]
-  expect messages(
-    Description.read("A-F8 G4. pp. xii, 90, {each("[2 ads]", "[1, errata], [1, blank]")}.")
-  ) == []
-
-  described = Description.read("A-F8 G4. pp. (8), 96. Tear to p. 1.")
-  expect described.flags == []
-  expect "{described.book.leaves[described.mentions[0].extent.first_leaf()].name}" == "A5"
-}
-
 test "the alphabet decides how long a range is" {
   expect messages(Description.read("A-Z4, pp. 184")) == []
   expect messages(Description.read("A-Z4, pp. 208. Alphabet: omits none.")) == []
@@ -99,6 +72,8 @@ test "a leaf that's named by its number alone is checked too" {
     == ["9"]
 }
 
+type SmallSize = Int where 1 <= it <= 6
+
 test "a number after a leaf is a leaf of its group, whatever word follows" (
   number: SmallSize,
   letters: Letters,
@@ -136,13 +111,6 @@ test "groups, pages and stray terms are checked" {
     == "Page 5 comes after the formula's last leaf."
 }
 
-test "a leaf or a loss in the label of some pages is still read" {
-  expect messages(Description.read("A-F8 G4. pp. 102, [2, G5 blank]."))
-    == ["The formula has no leaf G5: G ends at G4."]
-  expect messages(Description.read("A-F8 G4. pp. 102, [2 ads, lacking]."))[0]
-    .starts_with("Say which leaf is missing")
-}
-
 test "a leaf and its pages have to agree" {
   expect flagged_words(octavo("B2 (pp. 11-12), p. 96 (G4v) and A2 (p. [3]) torn")) == []
   expect messages(octavo("B2 (pp. 13-14) torn"))
@@ -161,8 +129,6 @@ test "a number after a leaf is checked even if it counts something else" {
   expect flagged_words(octavo("G4, 9 wormholes.")) == ["9"]
   expect flagged_words(octavo("G4 has 9 wormholes.")) == []
 }
-
-type SmallSize = Int where 1 <= it <= 6
 
 test "a leaf is flagged exactly if its group is absent or too short" (
   halves: List<SmallSize>,
@@ -728,34 +694,6 @@ test "a sign that replaces a leaf, or is only part of a word or a range, isn't f
   expect messages(Description.read("Collation: A-F8 G4({aside}), pp. 104.")) == []
 }
 
-test "pages that don't come to two for each leaf aren't passed over" {
-  pages = each("8vo 90 pp.", "pp. [8], 96 (i.e. 98).", "Pagination: 104. Pagination: 90.")
-  expect messages(Description.read("A-F8 G4. {pages}")).size == 1
-}
-
-type NearlyRight = Int where 94 <= it <= 98
-
-test "a statement is flagged exactly if its true count is wrong, wherever it stands" (
-  last: NearlyRight,
-) {
-  printed = each("#", "90 [i.e. #]", "96 [i.e., #]", "96 (i.e. #)", "96 [recte #]", "96 [=#]")
-  pages =
-    each("pp. [8], @", "viii, @ pp", "pp. viii, @").replace("@", printed.replace("#", "{last}"))
-  text =
-    each("8vo @.", "Small octavo @.", "Large 12mo @; old calf.", "Folio, @.").replace("@", pages)
-  expect messages(Description.read("A-F8 G4. {text}")).is_empty() == (last == 96)
-}
-
-test "so is a second statement" (last: NearlyRight) {
-  (first, second) = each(
-    ("104 pp.", "Calf. [8], # pp."),
-    ("pp. [8], 96.", "Calf. viii, # pp."),
-    ("Pagination: 104.", "Pagination: [8], #."),
-  )
-  expect messages(Description.read("A-F8 G4. {first} {second.replace("#", "{last}")}")).is_empty()
-    == (last == 96)
-}
-
 test "a loss by a page number that the book has twice is flagged" {
   expect messages(Description.read("A-F8 G4, pp. [8], [1-2], 3-96. Lacks pp. [1-2].")).size == 1
   expect messages(Description.read("A-F8 G4, pp. 52, 52. Lacks pp. 3-4 of the second part.")).size
@@ -874,29 +812,6 @@ test "a note after a citation's name and a colon is read as it is by itself" {
   ) == []
 }
 
-test "an end of a range may be in brackets, or be shortened" {
-  described = Description.read("Collation: A-F8 G4. pp. [i]-viii, [1]-96. Lacks pp. 93-6.")
-  expect described.page_labels[7..10] == ["viii", "[1]", "2"] and described.flags == []
-  expect described.is_missing == List.filled_by(52, leaf => leaf >= 50)
-  expect messages(
-    Description.read("Collation: A-F8 G4. {each("pp. [1]-104.", "pp. 1-[104].", "pp. [1]-\n104.")}")
-  ) == []
-}
-
-test "advertisements at the end are pages" {
-  expect messages(Description.read("Collation: A-F8 G4. pp. 88, 16 ads.")) == []
-  expect messages(Description.read("Collation: A-F8 G4. pp. 104, 16 ads."))
-    == ["The stated pages come to 120, which is 16 too many for 52 leaves (104 pages)."]
-}
-
-test "advertisements count after \"pp.\" too, but not in the next sentence" {
-  expect messages(
-    Description.read("Collation: A-F8 G4. {each("88 pp., 16 ads.", "104 pp. 16 ads.")}")
-  ) == []
-  expect messages(Description.read("Collation: A-F8 G4. 104 pp., 16 {each("ads", "(ads)")}."))
-    == ["The stated pages come to 120, which is 16 too many for 52 leaves (104 pages)."]
-}
-
 type LeafNumber = Int where 1 <= it <= 60
 
 // Writes the far end with all of its digits, or leaves out some that the near end has too.
@@ -929,30 +844,6 @@ test "a range that still runs backward is flagged, and a spaced dash may only pa
   expect messages(octavo("Tear to pp. 95-3.")) == ["This range runs backward."]
   expect messages(
     Description.read("A-F8 G4. pp. {each("96, [8] - 12 plates", "104 - [2] plates")}.")
-  ) == []
-}
-
-test "advertisements count alike with or without parentheses" (last: NearlyRight) {
-  pages = each(
-    "pp. #, 8 @.",
-    "Pagination: # + viii @",
-    "pp. #, 1-8 @; 3 plates.",
-    "pp. #, 6 @, [2].",
-    "pp. #, 8 @, 3 plates.",
-    "# pp., 8 @.",
-    "#pp. + viii @; 3 plates.",
-    "# pp., 6 @, [2].",
-  ).replace("#", "{last}")
-  word = each("ads", "adverts", "advertisements")
-  bare = Description.read("A-F8 G4. {pages.replace("@", word)}")
-  expect bare.page_labels
-    == Description.read("A-F8 G4. {pages.replace("@", "({word})")}").page_labels
-  expect bare.flags.is_empty() == (last == 96)
-}
-
-test "advertisements in a note, or counted by the leaf, aren't stated pages" {
-  expect messages(
-    Description.read("A-F8 G4. {each("Pp. 103-4 ads. pp. 104.", "pp. 104, 2 ads leaves.")}")
   ) == []
 }
 

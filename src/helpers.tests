@@ -1,5 +1,6 @@
 // What the tests of whole descriptions share: a few books to add notes to, and ways to look at what
 // was made of them.
+import ./checklist
 import ./description { Description }
 
 // It has 52 leaves.
@@ -69,3 +70,14 @@ pub type Letters = List<u8> where 1 <= it.size <= 8
 pub fn unknown_word(letters: Letters) -> Text {
   letters.map(letter => "{Char('a' + letter % 26)}").join("") + "z"
 }
+
+// Returns the leaf's Front and Back columns.
+pub fn sides_of(text: Str, name: Str) -> Text {
+  described = describe(text)
+  leaf = described.book.leaves.find_where(leaf => "{leaf.name}" == name) else panic("no {name}")
+  entry = checklist.entry_for(described, leaf)
+  "{entry.front}, {entry.back}"
+}
+
+// A1 to A4 are ff. [1] to [4], B8 is f. 12, and G4 is f. 48.
+pub const foliated = "ff. [4], 48."

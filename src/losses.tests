@@ -24,7 +24,7 @@ fn fate_of(described: Description, words: Str) -> Fate {
 const listed_leaves = ["A1", "C3", "E5", "G4"]
 
 // A # stands for the leaf.
-const names = [
+const leaf_namings = [
   "#",
   "title (#)",
   "initial blank #",
@@ -41,20 +41,22 @@ const names = [
   `"To the Reader" (#)`,
 ]
 
-type Item { name: u8, separator: u8 }
-type Items = List<Item> where 1 <= it.size <= 4
+type ListItem { name: u8, separator: u8 }
+type ListItems = List<ListItem> where 1 <= it.size <= 4
 
-fn list_of(items: Items, separators: [Str]) -> Text {
+fn list_of(items: ListItems, separators: [Str]) -> Text {
   var text = ""
   for at, item in items {
     if at > 0 { text.add(pick(separators, item.separator)) }
-    text.add(pick(names, item.name).replace("#", listed_leaves[at]))
+    text.add(pick(leaf_namings, item.name).replace("#", listed_leaves[at]))
   }
 
   text
 }
 
-test "every leaf that's listed after a word such as lacks is missing, with no flag" (items: Items) {
+test "every leaf that's listed after a word such as lacks is missing, with no flag" (
+  items: ListItems,
+) {
   list = list_of(items, [", ", " and ", ", and "])
   described =
     describe(each("Lacks #.", "Wanting # as usual.", "Bound without #.").replace("#", list))
@@ -62,7 +64,7 @@ test "every leaf that's listed after a word such as lacks is missing, with no fl
   expect described.is_missing.count(is_lost => is_lost) == items.size and described.flags == []
 }
 
-test "so is every leaf that's listed before such a word" (items: Items) {
+test "so is every leaf that's listed before such a word" (items: ListItems) {
   described = describe("{list_of(items, [", "])} and the errata (G3) are missing.")
   expect listed_leaves[..items.size].all(leaf => fate_of(described, leaf) is :missing)
   expect described.is_missing.count(is_lost => is_lost) == items.size + 1 and described.flags == []
@@ -82,7 +84,7 @@ test "a leaf that may have a note of its own isn't taken for one of the list" {
 }
 
 // A # stands for what's lost.
-const losses = [
+const loss_sentences = [
   "Lacks #.",
   "Lacks # entirely.",
   "Lacking the ties and #.",
@@ -110,9 +112,9 @@ const losses = [
   "# usually lacking, as here.",
 ]
 
-test "no leaf that a word of loss may cover is just given a box" (items: Items, loss: u8) {
+test "no leaf that a word of loss may cover is just given a box" (items: ListItems, loss: u8) {
   list = list_of(items, [", ", " and ", ", and ", " & ", ",\n"])
-  described = describe(pick(losses, loss).replace("#", list))
+  described = describe(pick(loss_sentences, loss).replace("#", list))
   for leaf in listed_leaves[..items.size] { expect fate_of(described, leaf) is not :boxed }
 }
 
@@ -123,12 +125,13 @@ test "nor is a plate, or a leaf that has only a name" {
     ("the frontispiece", "frontispiece"),
     ("the colophon", "colophon"),
   )
-  expect fate_of(describe(losses[each(0..losses.size)].replace("#", words)), noun) is not :boxed
+  expect fate_of(describe(loss_sentences[each(0..loss_sentences.size)].replace("#", words)), noun)
+    is not :boxed
 }
 
 test "nor is a signature, or a leaf with a roman number" {
   (words, leaf) = each(("signature G", "G1"), ("Giv", "G4"), ("Biiij", "B4"))
-  described = describe(losses[each(0..losses.size)].replace("#", words))
+  described = describe(loss_sentences[each(0..loss_sentences.size)].replace("#", words))
   at = described.book.leaves.find_where(other => "{other.name}" == leaf) else panic("no {leaf}")
   expect described.is_missing[at]
     or described.flags.any(flag => described.quote(flag.span).contains(words))
@@ -229,10 +232,10 @@ test "the question names the leaf and the word, and is asked only of a leaf that
 }
 
 type Many = Int where 2 <= it <= 40
-type Few = Int where 1 <= it <= 3
+type FewLost = Int where 1 <= it <= 3
 
 test "every way to count missing plates gives the whole count, and asks where they belong" (
-  lost: Few,
+  lost: FewLost,
   more: Many,
 ) {
   (total, kind) = (lost + more, each("plate", "map"))
@@ -394,7 +397,7 @@ const things_made_of_leaves = [
 
 test "whatever is made of leaves is asked about, in every way of losing it" {
   thing = things_made_of_leaves[each(0..things_made_of_leaves.size)]
-  alone = losses.filter(loss => not loss.contains("B2"))
+  alone = loss_sentences.filter(loss => not loss.contains("B2"))
   expect describe(alone[each(0..alone.size)].replace("#", thing)).flags != []
   expect describe("Lacks A1 and {thing}.").flags != []
 }
@@ -425,14 +428,14 @@ test "a missing leaf that's said to be there keeps its mark, and is flagged" {
 }
 
 test "however a loss gives a choice of leaves, none is marked and there's a flag" (
-  items: Items,
+  items: ListItems,
   last: u8,
   loss: u8,
 ) {
-  other = pick(names, last).replace("#", "F2")
+  other = pick(leaf_namings, last).replace("#", "F2")
   choice =
     list_of(items, [", ", " or "]) + each(" or ", ", or ", " or perhaps ", " and/or ") + other
-  described = describe(pick(losses, loss).replace("#", choice))
+  described = describe(pick(loss_sentences, loss).replace("#", choice))
   expect missing(described).words().all(leaf => leaf == "B2") and described.flags != []
 }
 
@@ -597,7 +600,9 @@ test "neither torn loses nothing" {
   expect missing(described) == "" and described.flags == []
 }
 
-test "every leaf that neither and nor say isn't present is missing, with no flag" (items: Items) {
+test "every leaf that neither and nor say isn't present is missing, with no flag" (
+  items: ListItems,
+) {
   list = list_of(items, [" nor ", " nor\n", ", nor "])
   sentence = each("Neither # nor G3 is present.", "Tear to B2, neither # nor G3 present.")
   described = describe(sentence.replace("#", list))

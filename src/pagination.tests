@@ -1,4 +1,6 @@
-import ./helpers { describe, messages, missing }
+// Stated pages: the ways to write them, and whether they come to two for each leaf.
+import ./description { Description }
+import ./helpers { describe, messages }
 
 fn stated(text: Str) -> Pagination? {
   var words = Tokens.new(text), flags = List<Flag>()
@@ -87,6 +89,105 @@ test "a run that can't be counted is flagged" {
   var words = Tokens.new("pp. [8], {run}."), flags = List<Flag>()
   expect extract(edit words, edit flags)[0].whole.runs.size == 1
   expect flags.map(flag => flag.span) == [Span { start: 9, end: 9 + run.size }]
+}
+
+test "pages that agree with the formula aren't flagged" {
+  expect messages(
+    Description.read(each("A-F8 G4. Pp. [8], 96.", "[8], 96 pp. A-F8 G4", "A-F8 G4", ""))
+  ) == []
+}
+
+test "each leaf needs two pages" {
+  expect messages(Description.read("A-F8 G4. Pp. [8], 95."))
+    == ["The stated pages come to 103, which is 1 too few for 52 leaves (104 pages)."]
+  expect messages(Description.read("A-F8 G4. Pp. [8], 96, [2]."))
+    == ["The stated pages come to 106, which is 2 too many for 52 leaves (104 pages)."]
+}
+
+test "pages are checked however a dealer writes them" {
+  expect messages(Description.read("A-F8 G4. {each("[8], 90pp.", "pp. (8), 90.")}"))
+    == ["The stated pages come to 98, which is 6 too few for 52 leaves (104 pages)."]
+  expect messages(Description.read("A-F8 G4. pp. xii, 92, [2 ads]."))
+    == ["The stated pages come to 106, which is 2 too many for 52 leaves (104 pages)."]
+  expect messages(
+    Description.read("A-F8 G4. pp. xii, 90, {each("[2 ads]", "[1, errata], [1, blank]")}.")
+  ) == []
+
+  described = Description.read("A-F8 G4. pp. (8), 96. Tear to p. 1.")
+  expect described.flags == []
+  expect "{described.book.leaves[described.mentions[0].extent.first_leaf()].name}" == "A5"
+}
+
+test "pages that don't come to two for each leaf aren't passed over" {
+  pages = each("8vo 90 pp.", "pp. [8], 96 (i.e. 98).", "Pagination: 104. Pagination: 90.")
+  expect messages(Description.read("A-F8 G4. {pages}")).size == 1
+}
+
+type NearlyRight = Int where 94 <= it <= 98
+
+test "a statement is flagged exactly if its true count is wrong, wherever it stands" (
+  last: NearlyRight,
+) {
+  printed = each("#", "90 [i.e. #]", "96 [i.e., #]", "96 (i.e. #)", "96 [recte #]", "96 [=#]")
+  pages =
+    each("pp. [8], @", "viii, @ pp", "pp. viii, @").replace("@", printed.replace("#", "{last}"))
+  text =
+    each("8vo @.", "Small octavo @.", "Large 12mo @; old calf.", "Folio, @.").replace("@", pages)
+  expect messages(Description.read("A-F8 G4. {text}")).is_empty() == (last == 96)
+}
+
+test "an end of a range may be in brackets, or be shortened" {
+  described = Description.read("Collation: A-F8 G4. pp. [i]-viii, [1]-96. Lacks pp. 93-6.")
+  expect described.page_labels[7..10] == ["viii", "[1]", "2"] and described.flags == []
+  expect described.is_missing == List.filled_by(52, leaf => leaf >= 50)
+  expect messages(
+    Description.read("Collation: A-F8 G4. {each("pp. [1]-104.", "pp. 1-[104].", "pp. [1]-\n104.")}")
+  ) == []
+}
+
+test "a leaf or a loss in the label of some pages is still read" {
+  expect messages(Description.read("A-F8 G4. pp. 102, [2, G5 blank]."))
+    == ["The formula has no leaf G5: G ends at G4."]
+  expect messages(Description.read("A-F8 G4. pp. 102, [2 ads, lacking]."))[0]
+    .starts_with("Say which leaf is missing")
+}
+
+test "advertisements at the end are pages" {
+  expect messages(Description.read("Collation: A-F8 G4. pp. 88, 16 ads.")) == []
+  expect messages(Description.read("Collation: A-F8 G4. pp. 104, 16 ads."))
+    == ["The stated pages come to 120, which is 16 too many for 52 leaves (104 pages)."]
+}
+
+test "advertisements count after \"pp.\" too, but not in the next sentence" {
+  expect messages(
+    Description.read("Collation: A-F8 G4. {each("88 pp., 16 ads.", "104 pp. 16 ads.")}")
+  ) == []
+  expect messages(Description.read("Collation: A-F8 G4. 104 pp., 16 {each("ads", "(ads)")}."))
+    == ["The stated pages come to 120, which is 16 too many for 52 leaves (104 pages)."]
+}
+
+test "advertisements count alike with or without parentheses" (last: NearlyRight) {
+  pages = each(
+    "pp. #, 8 @.",
+    "Pagination: # + viii @",
+    "pp. #, 1-8 @; 3 plates.",
+    "pp. #, 6 @, [2].",
+    "pp. #, 8 @, 3 plates.",
+    "# pp., 8 @.",
+    "#pp. + viii @; 3 plates.",
+    "# pp., 6 @, [2].",
+  ).replace("#", "{last}")
+  word = each("ads", "adverts", "advertisements")
+  bare = Description.read("A-F8 G4. {pages.replace("@", word)}")
+  expect bare.page_labels
+    == Description.read("A-F8 G4. {pages.replace("@", "({word})")}").page_labels
+  expect bare.flags.is_empty() == (last == 96)
+}
+
+test "advertisements in a note, or counted by the leaf, aren't stated pages" {
+  expect messages(
+    Description.read("A-F8 G4. {each("Pp. 103-4 ads. pp. 104.", "pp. 104, 2 ads leaves.")}")
+  ) == []
 }
 
 fn wrong_total(pages: Int, difference: Str) -> Text {
@@ -182,87 +283,32 @@ test "what's left of a statement is counted or flagged" {
   expect messages(describe(each("pp. viii, 96#.", "viii, 96 pp.#.").replace("#", rest))) != []
 }
 
-fn unnamed(leaves: Str) -> Text {
-  "This counts {leaves} as missing, but names 0. Say which leaf is missing, as in \"lacks the blank G4\"."
+// The rest is shared by the tests of this module's parts.
+
+type Label = bare | before | after
+
+// A run for a test to write. What it counts is worked out from the rules for labels alone.
+type PlannedRun { count: Int where 1 <= it <= 24, is_leaves: Bool, is_numbered: Bool, label: Label }
+
+type PlannedRuns = List<PlannedRun> where 1 <= it.size <= 5
+
+fn PlannedRun.name(self, number: Int) -> Text {
+  if @is_numbered { "{number}" } else { "[{number}]" }
 }
 
-test "pages out of a larger number state that number, and the rest have to be named" {
-  expect messages(describe("102 (of 104) pp.")) == [unnamed("1 leaf")]
-  named = describe("{each("102 (of 104) pp.", "pp. 102 (of 104).")} Lacks G4.")
-  expect missing(named) == "G4" and named.page_labels[102..] == ["103", "104"]
-  expect named.flags == []
-  expect messages(describe("pp. 104 (of 112).")).sorted()
-    == [wrong_total(112, "8 too many"), unnamed("4 leaves")]
-  expect messages(describe("103 (of 104) pp.")).size == 1
+fn PlannedRun.spelled(self) -> Text {
+  match @label {
+    :bare => @name(@count)
+    :before => "{if @is_leaves { "ff." } else { "pp." }} {@name(@count)}"
+    :after => "{@name(@count)} {if @is_leaves { "leaves" } else { "pp." }}"
+  }
 }
 
-// A # stands for the pages that are there, and an @ for all of them.
-const page_shares = [
-  "# (of @) pp.",
-  "# pp. (of @).",
-  "pp. # (of @).",
-  "pp. # (of @ pp.).",
-  "# of @ pp.",
-  "pp. # of @.",
-  "# [of @] pages.",
-  "# (out of @) pp.",
-  "# (ex @) pp.",
-  "pp. 1-# (of @).",
-  "Pagination: # (of @).",
-  "8vo, # (of @) pp., 3 plates.",
-  "With # (of @) pp.",
-  "Only # (of @) pp. remain.",
-  "# (of @) pp. and 3 plates.",
-]
-
-type Few = Int where 0 <= it <= 8
-
-test "a share of pages passes just if the whole fits, and a leaf is named for every two it lacks" (
-  short: Few,
-  named: Few,
-) {
-  (whole, lead) = each((104, ""), (106, ""), (96, "viii, "), (96, "[8], "))
-  form = page_shares[each(0..page_shares.size)]
-  if lead != "" and form.contains("-#") { return }
-  statement = form.replace("#", "{lead}{whole - short}").replace("@", "{whole}")
-  described = describe(statement + if named > 0 { " Lacks B1-{named}." } else { "" })
-  expect described.pages?.page_count() == if whole == 106 { 106 } else { 104 }
-
-  // Stated pages that lack nothing describe the complete book, whatever this copy has lost.
-  expect described.flags.is_empty() == (whole != 106 and (short == 2 * named or short == 0))
-}
-
-test "a share may be of any run, and may name its leaves" {
-  text = each(
-    "pp. vi (of viii), 96. Lacks A1.",
-    "[6] (of 8), 96 pp. Lacks A1.",
-    "viii, 90 (of 92) pp., [4]. Lacks A1.",
-    "pp. 102 (of 104, lacking A1).",
-    "102 (of 104) pp. lacking A1.",
-    "51 (of 52) leaves, 102 (of 104) pp. Lacks A1.",
-    "pp. 6 (of 8), ff. 48. Lacks A1.",
-  )
-  expect messages(describe(text)) == [] and describe(text).pages?.page_count() == 104
-}
-
-test "not every \"of\" after pages is a share of them" {
-  text = each(
-    "pp. 104 (of 32 lines).",
-    "pp. 104 (of which 2 are blank).",
-    "104 pp. of 32 lines. pp. 104.",
-    "pp. 104. 2 of 4 pp. stained.",
-    "pp. 104. Tear to pp. 3-4 (of 104).",
-    "pp. 104, 3 (of 3) plates.",
-    "pp. 104, 3 of 3 plates.",
-    "pp. 104, 3 [of 3] plates.",
-    "pp. 104, 1 (of 2) volumes.",
-    "pp. 104, 1 of 500.",
-    "pp. 104. Catalog, 14 (of 16) pp.",
-  )
-  expect messages(describe(text)) == [] and describe(text).pages?.page_count() == 104
-}
-
-test "a share is checked even after the pages are stated, or as a loss" {
-  expect messages(describe("pp. 104. {each("With 102", "Only 102", "Lacks 2")} (of 104) pp.")).size
-    == 1
+// It's none for a run that no label covers.
+fn is_run_of_leaves(runs: [PlannedRun], at: Size) -> Bool? {
+  if runs[at].label is not :bare { return runs[at].is_leaves }
+  earlier = runs[..at].last_where(run => run.label is not :bare)
+  if earlier is some(run) and run.label is :before { return run.is_leaves }
+  later = try runs[at..].first_where(run => run.label is not :bare)
+  if later.label is :after { later.is_leaves } else { none }
 }
