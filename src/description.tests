@@ -1,6 +1,4 @@
-import ./helpers {
-  Letters, flagged_words, messages, missing, noted, octavo, outcome, pictured, unknown_word,
-}
+import ./helpers { Steps, flagged_words, messages, missing, octavo, pictured }
 
 test "a formula unfolds into leaves, in order" {
   leaves = Description.read("I-K2 L1").book.leaves
@@ -29,119 +27,6 @@ test "a description with no formula is flagged" {
   expect messages(Description.read("Calf, gilt."))[0].starts_with("There's no formula.")
 }
 
-test "a leaf that the formula doesn't contain is flagged, whatever is said of it" {
-  leaf = each(
-    "G5",
-    "H1",
-    "J2",
-    "b2",
-    "2A1",
-    "Aa1",
-    "*2",
-    "A0",
-    "G5v",
-    "G.5",
-    "B3+1",
-    "G3-5",
-    "F1-H2",
-    "B99999999999999999999",
-  )
-  note = each(
-    "{leaf}",
-    "Lacks {leaf}.",
-    "tear to {leaf}",
-    "({leaf} blank)",
-    "A1, {leaf} and B2",
-    "'{leaf}'",
-    "[{leaf}]",
-    "sig. {leaf}",
-  )
-  expect flagged_words(octavo(note)) == [leaf]
-}
-
-test "a flag says why" {
-  expect messages(octavo("G5 torn")) == ["The formula has no leaf G5: G ends at G4."]
-  expect messages(octavo("H1 torn")) == ["The formula has no leaf H1, and no group H."]
-  expect messages(octavo("B4-2 torn")) == ["This range runs backward."]
-  expect messages(Description.read("A-F8 (A9 torn) G4"))
-    == ["The formula has no leaf A9: A ends at A8."]
-}
-
-test "a leaf that's named by its number alone is checked too" {
-  expect flagged_words(octavo(each("B2.9 loose", "B2,9 loose", "B2/9", "B2, 9.", "B2 and 9 torn")))
-    == ["9"]
-}
-
-type SmallSize = Int where 1 <= it <= 6
-
-test "a number after a leaf is a leaf of its group, whatever word follows" (
-  number: SmallSize,
-  letters: Letters,
-) {
-  word = unknown_word(letters)
-  separator = each(", ", " and ", ", and ", " & ")
-  rest = each("", " with woodcuts", " have plates", " affecting the woodcuts", ", 2 maps")
-  expect flagged_words(octavo("G1{separator}{number} {word}{rest}.")).is_empty() == (number <= 4)
-}
-
-test "a number that counts leaves, pages or pictures isn't a leaf" {
-  adjectives = each(
-    "",
-    "other ",
-    "blank ",
-    "fine full-page engraved ",
-    "engraved and folding ",
-    "torn ",
-    "of the ",
-  )
-  noun = each("leaves", "blanks", "pages", "pp.", "plates", "maps", "woodcuts", "portraits")
-  described = octavo("Tear to G1{each(",", " and")} 9 {adjectives}{noun}.")
-  expect described.places.size == 1
-}
-
-test "groups, pages and stray terms are checked" {
-  expect flagged_words(octavo("Gatherings C and H browned")) == ["H"]
-  expect flagged_words(octavo("Tear to pp. 3-4, 97 and p. ix.")) == ["97", "p. ix"]
-  expect flagged_words(octavo("Leaf H 8 torn, c.1750.")) == ["H 8"]
-  expect flagged_words(octavo("Also H-K8.")) == ["H-K8"]
-  expect flagged_words(octavo("Tear to (a)4.")) == ["(a)4"]
-  expect messages(Description.read("A2. Tear to p. 3"))
-    == ["A page is named, but no pages are stated."]
-  expect messages(Description.read("A2, pp. 8. Tear to p. 5"))[1]
-    == "Page 5 comes after the formula's last leaf."
-}
-
-test "a leaf and its pages have to agree" {
-  expect flagged_words(octavo("B2 (pp. 11-12), p. 96 (G4v) and A2 (p. [3]) torn")) == []
-  expect messages(octavo("B2 (pp. 13-14) torn"))
-    == ["The page and the leaf disagree: those pages are on B3."]
-}
-
-test "ordinary prose isn't flagged" {
-  expect flagged_words(
-    octavo(
-      "8vo, 20x13 cm. Wing B1234; ESTC T5678. 2nd ed., title page 1750, last gathering a little loose. G4, 20 x 13 cm."
-    )
-  ) == []
-}
-
-test "a number after a leaf is checked even if it counts something else" {
-  expect flagged_words(octavo("G4, 9 wormholes.")) == ["9"]
-  expect flagged_words(octavo("G4 has 9 wormholes.")) == []
-}
-
-test "a leaf is flagged exactly if its group is absent or too short" (
-  halves: List<SmallSize>,
-  letter: alphabet.Letter,
-  number: SmallSize,
-) {
-  sizes = halves.first_items(26).map(half => 2 * half)
-  terms = List.filled_by(sizes.size, at => "{alphabet.capital(at)}{sizes[at]}").join(" ")
-  text = "Alphabet: omits none. Collation: *2 {terms}. Tear to {alphabet.capital(letter)}{number}."
-  expect messages(Description.read(text)).is_empty()
-    == (letter < sizes.size and number <= sizes[letter])
-}
-
 test "the usual ways to say that two leaves are missing" {
   note = each(
     "Lacks A1 and G4.",
@@ -164,35 +49,9 @@ test "the usual ways to say that two leaves are missing" {
   expect missing(octavo(note)) == "A1 G4" and messages(octavo(note)) == []
 }
 
-test "ranges, pairs and whole groups can be missing" {
-  expect missing(octavo("Lacks A8-B2, C2.7 and D3-4")) == "A8 B1 B2 C2 C7 D3 D4"
-  expect missing(octavo("Lacks gathering G")) == "G1 G2 G3 G4"
-}
-
-test "a range may be written with a word, and of whole groups" {
-  expect missing(octavo("Lacks A8 {each("to", "through")} B2")) == "A8 B1 B2"
-  expect missing(octavo("Lacks gatherings F{each("-", " to ")}G"))
-    == "F1 F2 F3 F4 F5 F6 F7 F8 G1 G2 G3 G4"
-}
-
-test "a place is flagged if either of its ends can't be in the book" {
-  huge = "99999999999999999999"
-  place = each("B2-{huge}", "B2+{huge}", "p. 0", "pp. 3-{huge}", "gatherings F-H", "gatherings C-B")
-  expect flagged_words(octavo("Lacks {place}.")) == [place]
-  expect missing(octavo("Lacks {place}.")) == ""
-}
-
 test "a group whose leaves are all canceled isn't in the book" {
   expect messages(Description.read("A-C2(-B1-2). Lacks gathering B."))
     == ["The formula has no group B."]
-}
-
-test "the second leaf of a pair may have only its number" {
-  note = "Lacks G2 and 3 as usual. B4 and 9 wormed."
-  expect missing(octavo(note)) == "G2 G3"
-  expect messages(octavo(note)) == ["The formula has no leaf B9: B ends at B8."]
-  expect missing(octavo("Lacks A1 and 2 engraved plates.")) == "A1"
-  expect missing(octavo("Lacks the blank (G2) and 3.")) == "G2 G3"
 }
 
 test "a leaf that lacks something is still there" {
@@ -423,71 +282,6 @@ test "a range that ends in an inserted leaf can't place another" {
     == [`Place it by a folded leaf, as in "inserted after B3".`]
 }
 
-test "a range keeps its far end, however it's joined" {
-  expect missing(octavo("Lacks B2{each(" to ", " - ", "—")}4.")) == "B2 B3 B4"
-  expect missing(octavo("Lacks gatherings F through G.")).ends_with("G4")
-  expect missing(octavo("Lacks B2.B7.")) == "B2 B7"
-  expect flagged_words(octavo("Tear to B2 to 12.")) == ["B2 to 12"]
-}
-
-test "a dash between two notes doesn't make a range" {
-  expect missing(octavo("Lacks A1 - B2 torn.")) == "A1"
-  expect missing(octavo("Tear to B2 - G4 missing.")) == "G4"
-}
-
-type InGroup = Int where 1 <= it <= 8
-
-const range_marks = ["-", "–", "‒", "—", "--", " - ", " — ", " to ", " through ", " thru "]
-
-test "a range loses its ends and all between, or is flagged if the book stops short" (
-  first: InGroup,
-  more: InGroup,
-  mark: u8,
-) {
-  last = first + more
-  joint = range_marks[mark % range_marks.size]
-  (near, far) = each(
-    ("B{first}", "{last}"),
-    ("B{first}", "B{last}"),
-    ("[B{first}]", "[B{last}]"),
-    ("pp. {2 * first - 1}", "{2 * last}"),
-    ("gatherings {alphabet.capital(first + 9)}", "{alphabet.capital(last + 9)}"),
-  )
-  book = if near.starts_with("gatherings") { "Alphabet: omits none. K-R1" } else { "B8" }
-  note = each("Lacks #.", "# missing.").replace("#", near + joint + far)
-  described = Description.read("{book}, pp. 16. {note}")
-  if last > 8 {
-    expect described.flags != []
-  } else {
-    expect described.flags == []
-    expect described.is_missing == List.filled_by(8, leaf => first <= leaf + 1 <= last)
-  }
-}
-
-test "two notes are read alike whether a dash or a semicolon parts them" {
-  first = each("Lacks A1", "Tear to B2", "Lacks gathering C", "Tear to p. 3")
-  second = each("E2 torn", "G4 missing", "B7 blank", "3 plates", "a fine copy")
-  expect missing(octavo("{first}{each(" - ", "—", " — ", " -- ")}{second}."))
-    == missing(octavo("{first}; {second}."))
-}
-
-test "the last page of a list is read though a word follows it" {
-  expect pictured(octavo("Lacks the plates facing pp. 10 and 20 as usual."))
-    == "1 plate@9-, 1 plate@14-"
-  expect flagged_words(octavo("Tear to pp. 3 and 700 with loss.")) == ["700"]
-}
-
-type Steps = List<InGroup> where 1 <= it.size <= 4
-
-test "every page in a rising list is read, whatever word follows" (steps: Steps, letters: Letters) {
-  word = unknown_word(letters)
-  pages = List.filled_by(steps.size + 1, at => "{1 + steps[..at].sum()}")
-  list = pages.join(each(", ", " and ", ", and ", " & "))
-  rest = each("", ", 2 plates", " and 40 maps", ", 40 x 25 cm")
-  expect octavo("Tear to pp. {list} {word}.").places.size == pages.size
-  expect octavo("Tear to pp. {list}{rest}.").places.size == pages.size
-}
-
 test "a loss that goes on beyond its leaves, or leaves some out, is flagged" {
   note = each("Lacks G2 to end", "Lacks B2 and its conjugate", "Lacks gathering C except C1")
   expect flagged_words(octavo("{note}.")) == [note]
@@ -539,42 +333,6 @@ test "a loss whose leaves are all named isn't taken for an open one" {
 
 test "nor is one that goes on to a facsimile, though that leaf is flagged" {
   expect flagged_words(octavo("Lacks gathering C, but C1 is supplied in facsimile.")) == ["C1"]
-}
-
-test "a leaf is found however it's typeset" {
-  expect missing(octavo("Lacks {each("G₄", "G[4]", "G4ʳ")}.")) == "G4"
-  expect missing(octavo("Lacks B2r-4v.")) == "B2 B3 B4"
-  expect flagged_words(octavo("Tear to {each("H2ᵛ", "P[1]", "H2recto", "gathering [H]")}.")).size
-    == 1
-  expect messages(Description.read("\u{feff}A8 B8 C4.")) == []
-}
-
-const leaf_spellings = ["@#", "[@]#", "[@#]", "@[#]", "@.#", "@_", "\u{200b}@#\u{200b}"]
-const side_spellings = ["", "r", "v", "ʳ", "ᵛ", "^r", "^v", "recto", "verso", " verso", "ro", "vo"]
-
-test "every spelling of a leaf and its side is the same place as the plain one" (
-  letter: alphabet.Letter,
-  number: InGroup,
-) {
-  group = "{alphabet.capital(letter)}"
-  lowered = "{"₁₂₃₄₅₆₇₈".char_list()[number - 1]}"
-  spelling = leaf_spellings[each(0..leaf_spellings.size)]
-  side = if spelling is "@#" | "@_" { side_spellings[each(0..side_spellings.size)] } else { "" }
-  leaf = spelling.replace("@", group).replace("#", "{number}").replace("_", lowered) + side
-  plain = "{group}{number}{if side.contains("v") or side == "ᵛ" { "v" } else { "" }}"
-  if group == "P" and spelling == "@.#" { return }  // That's a page.
-
-  expect messages(octavo("Tear to {leaf}.")) == messages(octavo("Tear to {plain}."))
-  expect missing(octavo("Lacks {leaf}.")) == missing(octavo("Lacks {plain}."))
-  expect pictured(octavo("Plate facing {leaf}.")) == pictured(octavo("Plate facing {plain}."))
-}
-
-test "so is every spelling of a group, and of a second leaf by its number" {
-  group = each("[#]", "'#'", `"#"`, "“#”")
-  expect missing(octavo("Lacks gathering {group.replace("#", "G")}.")) == "G1 G2 G3 G4"
-  expect flagged_words(octavo("Tear to gathering {group.replace("#", "H")}.")).size == 1
-  expect missing(octavo("Lacks G2{each(", ", " and ", " + ", "·", "-")}{each("3", "3r", "3v")}."))
-    == "G2 G3"
 }
 
 test "a plate or an inserted leaf is put where its note says" {
@@ -712,139 +470,6 @@ test "a word for a side or for more leaves may be only a part of the prose" {
   )
   expect missing(octavo(note)) == lost and pictured(octavo(note)) == ""
   expect flagged_words(octavo(note)) == []
-}
-
-test "a leaf with a roman number, or a group that's called a signature, is read" {
-  expect messages(Description.read("Collation: A-F8 G4. Tear to Hiii. Signature H browned."))
-    == ["The formula has no leaf H3, and no group H.", "The formula has no group H."]
-
-  note = "Lacks Biij. Tear to Civ."
-  expect missing(octavo(note)) == "B3" and flagged_words(octavo(note)) == []
-  expect noted(octavo(note)) == "C4"
-}
-
-test "a name and a colon don't hide a leaf" {
-  note = "Bookplate of John Adams: G4 missing."
-  expect missing(octavo(note)) == "G4" and flagged_words(octavo(note)) == []
-  expect flagged_words(octavo("Adams: H123. ESTC: T12345.")) == []
-}
-
-// A # stands for a leaf or a group.
-const notes_on_a_place = [
-  "Tear to #.",
-  "# browned.",
-  "Lacks #.",
-  "Lacks A1, # and G4.",
-  "Lacks the title (#).",
-  "# was cut out.",
-  "Corner of # missing.",
-  "Plate facing #.",
-  "Lacks the map after #.",
-  "Leaf inserted after #.",
-  "Woodcut on #.",
-  "Lacks A1; # torn.",
-]
-
-const signed_numbers = [
-  ("ii", 2),
-  ("ij", 2),
-  ("iii", 3),
-  ("iij", 3),
-  ("iiii", 4),
-  ("iiij", 4),
-  ("iv", 4),
-  ("vi", 6),
-  ("vj", 6),
-  ("vii", 7),
-  ("viij", 8),
-  ("ix", 9),
-  ("viiii", 9),
-  ("xii", 12),
-  ("xl", 40),
-]
-
-test "a leaf with a roman number is read as it is with digits, whatever is said of it" {
-  (roman, number) = signed_numbers[each(0..signed_numbers.size)]
-  note = notes_on_a_place[each(0..notes_on_a_place.size)]
-  leaf = each("B@", "D@v", "G@", "H@", "Aa@")
-  expect outcome(octavo(note.replace("#", leaf.replace("@", roman))))
-    == outcome(octavo(note.replace("#", leaf.replace("@", "{number}"))))
-}
-
-test "so is a range or a list of them, and one among the pages" {
-  joint = each("-", " to ", ", ", " and ", ".")
-  (near, far, in_digits) =
-    each(("Bii", "Bvii", "B7"), ("Bii", "v", "5"), ("Bij", "iiij", "4"), ("Bii", "ix", "9"))
-  note = each("Lacks #.", "# missing.", "Tear to #.")
-  expect outcome(octavo(note.replace("#", near + joint + far)))
-    == outcome(octavo(note.replace("#", "B2{joint}{in_digits}")))
-  expect messages(Description.read("A-F8 G4. pp. 102, [2, Gvi blank].")).size == 1
-}
-
-test "a number of one letter beside them is asked about, and a word isn't taken for a leaf" {
-  lost = each("Bi, Bii", "Bi-Biv", "Biv-Bv", "Biv and Bv", "Biv, Bv", "Biv (Bv)", "Bi, B2")
-  expect flagged_words(octavo("Lacks {lost}.")) != []
-
-  prose = each("Six plates.", "With Six Plates.", "Six wormholes.", "Ex libris.", "Civil War.")
-  expect octavo(prose).mentions == [] and flagged_words(octavo(prose)) == []
-  expect pictured(octavo("Six plates.")) == "6 plates"
-  expect flagged_words(octavo("Tear to Six.")) == ["Six"]
-  expect missing(octavo("Lacks Gii{each(", i.e. the index", ", c. 1750")}.")) == "G2"
-}
-
-test "a signature is read as a sig. is, whatever is said of it" {
-  note = notes_on_a_place[each(0..notes_on_a_place.size)]
-  place = each(" C", " H", " [H]", " H 4", " C 4", " C4", "s C-D", "s C and H")
-  short = if place.starts_with("s") { "sigs.{place[1..]}" } else { "sig.{place}" }
-  expect outcome(octavo(note.replace("#", "signature{place}")))
-    == outcome(octavo(note.replace("#", short)))
-}
-
-test "a note after a citation's name and a colon is read as it is by itself" {
-  name = each("Bookplate of John Adams", "Wing", "ESTC", "Ref")
-  said =
-    each(" missing", " torn", " (blank) is missing", ", G4 missing", "-4 missing", ".4 missing")
-  note = "{each("G3", "H1", "Giii")}{said}."
-  expect outcome(octavo("{name}: {note}")) == outcome(octavo(note))
-  expect flagged_words(octavo("{name}: H123{each(".", ";", "\n", "", ", Goff: H9.")}")) == []
-  expect flagged_words(
-    octavo("First edition ({name}: H123), in calf. {name} H123 calls for a map.")
-  ) == []
-}
-
-type LeafNumber = Int where 1 <= it <= 60
-
-// Writes the far end with all of its digits, or leaves out some that the near end has too.
-fn shortened(first: Int, last: Int, dropped: Int) -> Text {
-  (near, far) = ("{first}", "{last}")
-  is_shared = near.size == far.size and dropped < far.size and near[..dropped] == far[..dropped]
-  if is_shared { far[dropped..] } else { far }
-}
-
-test "a range is the same pages however its ends are written" (a: LeafNumber, b: LeafNumber) {
-  (first, last) = (2 * min(a, b) - 1, 2 * max(a, b))
-  (near, far) = each(("#", "#"), ("[#]", "#"), ("#", "[#]"), ("[#]", "[#]"))
-  range = near.replace("#", "{first}") + "-" + far.replace("#", shortened(first, last, each(0..3)))
-
-  stated = Description.read("Collation: A{last - first + 1}. pp. {range}, {range}.")
-  labels = List.filled_by(last - first + 1, at => {
-    label = if at == 0 { near } else if first + at == last { far } else { "#" }
-    label.replace("#", "{first + at}")
-  })
-
-  expect stated.page_labels == labels + labels and stated.flags == []
-
-  pages = if range.count("[") == 2 { "[1-120]" } else { "1-120" }
-  lost = Description.read("A60. pp. {pages}. Lacks pp. {range}.")
-  expect lost.is_missing == List.filled_by(60, leaf => min(a, b) <= leaf + 1 <= max(a, b))
-  expect lost.flags == []
-}
-
-test "a range that still runs backward is flagged, and a spaced dash may only part two counts" {
-  expect messages(octavo("Tear to pp. 95-3.")) == ["This range runs backward."]
-  expect messages(
-    Description.read("A-F8 G4. pp. {each("96, [8] - 12 plates", "104 - [2] plates")}.")
-  ) == []
 }
 
 const jumbled_phrases = [

@@ -71,6 +71,26 @@ pub fn unknown_word(letters: Letters) -> Text {
   letters.map(letter => "{Char('a' + letter % 26)}").join("") + "z"
 }
 
+pub type InGroup = Int where 1 <= it <= 8
+
+pub type Steps = List<InGroup> where 1 <= it.size <= 4
+
+// A # stands for a leaf or a group.
+pub const notes_on_a_place = [
+  "Tear to #.",
+  "# browned.",
+  "Lacks #.",
+  "Lacks A1, # and G4.",
+  "Lacks the title (#).",
+  "# was cut out.",
+  "Corner of # missing.",
+  "Plate facing #.",
+  "Lacks the map after #.",
+  "Leaf inserted after #.",
+  "Woodcut on #.",
+  "Lacks A1; # torn.",
+]
+
 // Returns the leaf's Front and Back columns.
 pub fn sides_of(text: Str, name: Str) -> Text {
   described = describe(text)

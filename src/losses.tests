@@ -3,6 +3,7 @@ import ./description { Description }
 import ./helpers {
   Letters, collation, describe, flagged_words, messages, missing, pick, unknown_word,
 }
+import ./loss_helpers { asked }
 
 type Fate = boxed | flagged | missing
 
@@ -712,88 +713,6 @@ test "a denial of presence agrees with a loss, and loses no leaf beside it" {
   expect missing(beside) == "A1 G4"
 }
 
-test "a list of gatherings goes on past P" {
-  described = Description.read("Collation: A-Z8. pp. 368. Lacks gatherings O, P and Q.")
-  lost = missing(described).words().list()
-  expect lost.size == 24 and lost[0] == "O1" and lost[23] == "Q8" and described.flags == []
-  expect messages(describe("pp. [8], 96. Browning to gatherings B and P."))
-    == ["The formula has no group P."]
-}
-
-test "a list of gatherings loses each of them, whatever their letters" {
-  letter = "{"BCDEFGHIKLMNOPQRSTVXY".char_list()[each(0..21)]}"
-  (range, first, middle, last) = each(
-    ("A-Z2", "A", letter, "Z"),
-    ("b-z2 2z2", "z", letter.lower_ascii(), "zz"),
-    ("2A-2Z2", "Aa", letter + letter.lower_ascii(), "Zz"),
-  )
-  list = each("{first}, {middle} and {last}", "{first}, {last} and {middle}")
-  described =
-    Description.read("Collation: {range}. Lacks gatherings {list}.{each("", " Old calf.")}")
-  expect missing(described).words().count() == 6 and described.flags == []
-}
-
-// The leaves and the ranges that are asked about.
-fn asked(described: Description) -> List<Text> {
-  described.flags
-    .filter(flag => flag.message.starts_with("Is "))
-    .map(flag => copy flag.message.trim_prefix("Is ").cut_text(" missing?").0)
-}
-
-test "pages that follow a semicolon are asked about" {
-  described = describe("pp. [8], 96. Lacks pp. 19-20; 41-42; 93-96.")
-  expect missing(described) == "B6" and asked(described) == ["D1", "G3-G4"]
-}
-
-// Whether the leaf is marked as missing, or a flag quotes the words that name it.
-fn is_marked_or_asked(described: Description, leaf: Str, words: Str) -> Bool {
-  missing(described).words().has(leaf)
-    or described.flags.any(flag => described.quote(flag.span).contains(words))
-}
-
-test "a loss reaches the bare numbers or letters of its list, whatever parts them" {
-  (label, items, leaves) = each(
-    ("pp. ", ["3-4", "7-8", "11-12"], ["A6", "A8", "B2"]),
-    ("pp. ", ["vii-viii", "iii-iv", "7-8"], ["A4", "A2", "A8"]),
-    ("ff. ", ["3", "5", "9"], ["D3", "D5", "E1"]),
-    ("B", ["2", "5", "7-8"], ["B2", "B5", "B8"]),
-    ("gatherings ", ["B", "D", "F"], ["B1", "D1", "F1"]),
-  )
-  list = label + items.join(each("; ", ";\n", "\n", "; and ", " plus "))
-  sentence = each("Lacks #.", "Wanting # as usual.", "# missing.", "# were cut out.")
-  described = describe("pp. viii, 40, ff. 28. {sentence.replace("#", list)}")
-  for at, leaf in leaves { expect is_marked_or_asked(described, leaf, items[at]) }
-}
-
-test "it reaches each line under a heading, however the lines are marked" {
-  (first, second) = each(("", ""), ("- ", "- "), ("1. ", "2. "), ("1) ", "2) "), ("(1) ", "(2) "))
-  expect asked(describe("Lacks:\n{first}A1\n{second}G4")) == ["A1", "G4"]
-}
-
-test "a number that begins some other note names no leaf" {
-  other = each(
-    "1750",
-    "1750-51",
-    "12 plates",
-    "2-3 wormholes",
-    "20 x 13 cm",
-    "20.5 cm",
-    "8°",
-    "2 vols",
-    "2 in 1",
-    "2 missing",
-    "2nd, revised edition",
-    "mild, even toning",
-    "3/4 calf",
-    "c. 1750",
-    "J. Smith's copy",
-    "I think it rare",
-  )
-  loss = each("B2", "pp. 11-12", "f. 3", "gathering B")
-  described = describe("pp. viii, 40, ff. 28. Lacks {loss}{each("; ", "\n")}{other}.")
-  expect described.places.size == 1
-}
-
 test "a gathering that's lost along with some plates isn't another plate" {
   described = describe("Lacks the plates facing B2 and C3, and gathering G.")
   expect described.pictures.sites.map(site => (site.count, site.missing)) == [(1, 1), (1, 1)]
@@ -931,57 +850,4 @@ test "it isn't if it's named, or is something else" {
     ". Lacks (as usual) the ties",
   )
   expect describe("{statements[each(0..statements.size)]}{rest}.").flags == []
-}
-
-const small_letters = "Collation: a-z8. pp. xii, 356."
-
-test "a leaf may have a small letter and a roman number" {
-  described = Description.read("{small_letters} Lacks aiij. Old fix to spine; six leaves stained.")
-  expect missing(described) == "a3" and described.page_labels[4..6] == ["v", "vi"]
-  expect described.mentions.size == 1 and described.flags == []
-}
-
-test "a lost leaf with any small letter and any roman number is marked or asked about" {
-  letter = "abcdefghiklmnopqrstvxyz".char_list()[each(0..23)]
-  (roman, number) =
-    each(("j", 1), ("ii", 2), ("iij", 3), ("iiii", 4), ("iv", 4), ("v", 5), ("viij", 8), ("ix", 9))
-  word = "{letter}{roman}"
-
-  // README.md gives this limit.
-  if word == "six" { return }
-  described =
-    Description.read("Collation: a-z10. Lacks {each("#", "b1 and #").replace("#", word)}.")
-  expect is_marked_or_asked(described, "{letter}{number}", word)
-  expect missing(described).words().all(leaf => leaf == "b1" or leaf == "{letter}{number}")
-}
-
-test "a small letter's leaf is read as a capital's is" {
-  note = each(
-    "Lacks Biij, Dii and Eiiii",
-    "Lacks Bii-v",
-    "Lacks Bij and iij",
-    "Tear to Biiv",
-    "Lacks Aaiij",
-    "Lacks ²Aiij",
-    "Lacks leaf Dii",
-    "Biij in facsimile",
-    "Tear to Hii",
-  )
-  (capital, small) = (
-    Description.read("Collation: A-F8 2A4 ²A4. {note}."),
-    Description.read("Collation: a-f8 2a4 ²a4. {note.lower_ascii()}."),
-  )
-  expect small.mentions == capital.mentions and small.is_facsimile == capital.is_facsimile
-  expect small.flags.map(flag => flag.span) == capital.flags.map(flag => flag.span)
-}
-
-test "so is a sign's" {
-  expect missing(Description.read("Collation: *4 A-F8. Lacks *iij.")) == "*3"
-}
-
-test "a number or a word is no such leaf" {
-  note = each("Vol. #.", "Old # to spine.", "Lacks the label of vol. #.", "Part #, stained.")
-  word = each("xii", "viii", "iij", "cii", "liv", "xxiv", "fix", "mix", "six", "exc", "all")
-  described = Description.read("{small_letters} {note.replace("#", word)}")
-  expect described.places == [] and described.flags == []
 }
