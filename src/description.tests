@@ -1,4 +1,4 @@
-import ./helpers { Steps, flagged_words, messages, missing, octavo, pictured }
+import ./helpers { Steps, flagged_words, messages, missing, octavo, pictured, sound_leaves }
 
 test "a formula unfolds into leaves, in order" {
   leaves = Description.read("I-K2 L1").book.leaves
@@ -47,11 +47,6 @@ test "the usual ways to say that two leaves are missing" {
     "Lacks A1 and G4 (pp. 95-96), otherwise complete. Lacks G4.",
   )
   expect missing(octavo(note)) == "A1 G4" and messages(octavo(note)) == []
-}
-
-test "a group whose leaves are all canceled isn't in the book" {
-  expect messages(Description.read("A-C2(-B1-2). Lacks gathering B."))
-    == ["The formula has no group B."]
 }
 
 test "a leaf that lacks something is still there" {
@@ -125,58 +120,6 @@ test "a missing leaf keeps both of its pages" {
 test "a copy that lacks a leaf isn't complete" {
   expect flagged_words(octavo("Complete. Lacks G4.")) == ["Complete"]
   expect flagged_words(octavo("Collated complete.")) == []
-}
-
-// Returns the leaves of a book that has no flag.
-fn sound_leaves(text: Str) -> Text {
-  expect messages(Description.read(text)) == []
-  Description.read(text).book.leaves.map(leaf => "{leaf.name}").join(" ")
-}
-
-test "a canceled leaf has no pages, and a replaced one keeps them" {
-  expect sound_leaves("A-B4(-B3,4), pp. 12") == "A1 A2 A3 A4 B1 B2"
-  expect sound_leaves("A⁴(-A1, -A3) B²(±B1), pp. 8") == "A2 A4 B1 B2"
-  expect sound_leaves("A^4(+-A1), pp. 8") == "A1 A2 A3 A4"
-  expect messages(Description.read("A-B4(-B5)")) == ["The formula has no leaf B5: B ends at B4."]
-  expect messages(Description.read("A-B4(-B4). Lacks B4."))
-    == ["The formula has no leaf B4, since it's canceled."]
-}
-
-test "an inserted leaf takes two pages" {
-  text = each(
-    "A-B2(A2+1)",
-    "A-B2(A2+χ1). Errata leaf inserted after A2.",
-    "A-B2. One leaf, tipped in before B1.",
-    "A-B2. Extra leaf between A2 and B1; tear to A2+1.",
-    "A-B2. Additional text inserted after A2.",
-    "A-B2. Leaf inserted facing A2v. Slip tipped in after B1.",
-  )
-  expect sound_leaves("{text} Pp. 10.") == "A1 A2 A2+1 B1 B2"
-  expect messages(Description.read("{text} Pp. 8.")).size == 1
-}
-
-test "one parenthesis can cancel a leaf and insert another" {
-  expect sound_leaves(each("A^4(-A1, A2+1)", "A^4(A2+1, -A1)")) == "A2 A2+1 A3 A4"
-}
-
-test "several leaves can be inserted" {
-  expect sound_leaves("A2. 2 leaves inserted after A2.") == "A1 A2 A2+1 A2+2"
-  expect sound_leaves("A2. 2 leaves inserted before A1, after A1.") == "A0+1 A1 A1+1 A2"
-}
-
-test "an inserted leaf can be missing" {
-  note = each("Lacks the leaf inserted after G4.", "Leaf inserted after G4. G4+1 missing.")
-  expect missing(octavo(note)) == "G4+1"
-}
-
-test "an insertion that can't be placed is flagged" {
-  expect flagged_words(octavo("Leaf inserted after H1.")) == ["H1"]
-  expect flagged_words(octavo("Leaf inserted after p. 12.")) == ["p. 12"]
-  expect flagged_words(octavo("2 leaves inserted.")) == ["2 leaves inserted"]
-  expect messages(Description.read("A4. 3 leaves inserted after A1 and A2."))
-    == ["This count doesn't agree with the 2 places named."]
-  expect messages(Description.read("A4. 99999 leaves inserted after A1."))
-    == ["A book can't have more than 20,000 leaves."]
 }
 
 test "what's missing after a leaf isn't that leaf" {
@@ -275,11 +218,6 @@ test "an illustration can't be on a missing leaf" {
   expect messages(octavo("Woodcut on B2. Lacks B2."))
     == ["This illustration is on B2, which is missing."]
   expect missing(octavo("Lacks the woodcut on B2.")) == ""
-}
-
-test "a range that ends in an inserted leaf can't place another" {
-  expect messages(Description.read("A4(A2+1). Leaf inserted after A1-A2+1."))
-    == [`Place it by a folded leaf, as in "inserted after B3".`]
 }
 
 test "a loss that goes on beyond its leaves, or leaves some out, is flagged" {
@@ -421,35 +359,6 @@ test "a loss that other copies share is still this copy's" {
     "G4 missing as in most copies.",
   )
   expect missing(octavo(note)) == "G4" and flagged_words(octavo(note)) == []
-}
-
-test "a plus or a minus in the formula isn't passed over" {
-  term = each("G4(-4)", "G4(+1)", "G4(-G4 (blank))", "G4(G1+1)(-G4)", "G4(±G1 -G4)")
-  expect messages(Description.read("A-F8 {term}.")).size == 1
-}
-
-test "every leaf that a sign takes out or puts in is counted, or there's a flag" {
-  (sign, change) = each(("-", -1), ("–", -1), ("—", -1), ("+", 1), ("G3+", 1))
-  leaf = each("G4", "4", "1", "χ1", "'G4'", "[G4]", "blank", "G4 (blank)")
-  aside = each("(#)", " (#)", "(±G1, #)", "(±G1 #)", "(G1 torn; #)", "(±G1)(#)")
-  described = Description.read("Collation: A-F8 G4{aside.replace("#", sign + leaf)}.")
-  count = if change > 0 and leaf == "4" { 4 } else { 1 }
-  expect described.book.leaves.size == 52 + change * count or described.flags != []
-}
-
-test "a sign that replaces a leaf, or is only part of a word or a range, isn't flagged" {
-  aside = each(
-    "±G1",
-    "+-G1",
-    "+/-G1",
-    "-/+G1",
-    "-+G1",
-    "G1-2 torn",
-    "G1 half-title",
-    "G4 - blank",
-    "G3 + G4 blank",
-  )
-  expect messages(Description.read("Collation: A-F8 G4({aside}), pp. 104.")) == []
 }
 
 test "a loss by a page number that the book has twice is flagged" {

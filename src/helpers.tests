@@ -71,6 +71,12 @@ pub fn unknown_word(letters: Letters) -> Text {
   letters.map(letter => "{Char('a' + letter % 26)}").join("") + "z"
 }
 
+// Returns the leaves of a book that has no flag.
+pub fn sound_leaves(text: Str) -> Text {
+  expect messages(Description.read(text)) == []
+  Description.read(text).book.leaves.map(leaf => "{leaf.name}").join(" ")
+}
+
 pub type InGroup = Int where 1 <= it <= 8
 
 pub type Steps = List<InGroup> where 1 <= it.size <= 4

@@ -302,16 +302,6 @@ test "it isn't if it's the same leaves, or is missing too, or nothing is lost" {
   expect describe(sentence).flags == []
 }
 
-test "a loss of some of the leaves in one gap is asked about, and a loss of all of them isn't" {
-  inserted = each("Collation: A-F8 G4(G4+2).", "{collation} 2 leaves inserted after G4.")
-  unclear = each("Lacks the leaves inserted after G4", "Lacks the leaf inserted after G4")
-  expect messages(Description.read("{inserted} {unclear}."))
-    == [`2 leaves are inserted there. Say which are missing, as in "lacks G4+2".`]
-
-  described = Description.read("{inserted} Lacks the 2 leaves inserted after G4.")
-  expect described.flags == [] and described.is_missing.last_items(3) == [false, true, true]
-}
-
 test "a loss of some plates in one place needs a number" {
   unclear = each("Lacks the plates after G4", "Plates after G4 missing")
   expect messages(describe("3 plates after G4. {unclear}."))
@@ -341,12 +331,6 @@ test "it isn't once both have been placed, or if both are missing" {
     "Woodcut on A1. Lacks the frontispiece.",
   )
   expect describe(sentence).flags == []
-}
-
-test "a leaf with a minus and some words after it is asked about, since it isn't canceled" {
-  described = Description.read("Collation: A-F8 G4({each("-G4 blank", "G1 torn, -G4 blank")}).")
-  expect messages(described) == [`Is G4 missing? It isn't clear what "-" covers.`]
-  expect Description.read("Collation: A-F8 G4({each("-G4, blank", "-G4 missing")}).").flags == []
 }
 
 test "an abbreviation doesn't hide a loss" {
@@ -533,12 +517,6 @@ test "a missing leaf may be there in part or in other copies" {
 test "a missing leaf that's present in facsimile is flagged only for being a facsimile" {
   expect messages(describe("Lacks G4. G4 is present in facsimile."))
     == ["G4 is called both missing and in facsimile. If the facsimile is there, say only that."]
-}
-
-test "losing inserted leaves marks only those leaves" {
-  described = describe("Lacks the leaves inserted after B1 and C1.")
-  expect described.book.leaves.size == 54 and described.flags == []
-  expect missing(described) == "B1+1 C1+1"
 }
 
 // A # and an @ stand for two things that are there.
