@@ -27,106 +27,6 @@ test "a description with no formula is flagged" {
   expect messages(Description.read("Calf, gilt."))[0].starts_with("There's no formula.")
 }
 
-test "the usual ways to say that two leaves are missing" {
-  note = each(
-    "Lacks A1 and G4.",
-    "Lacking: A1, G4",
-    "A1 and G4 are missing.",
-    "Wanting the half-title (A1) and G4 (blank).",
-    "A1 cut out. G4, a blank, is absent.",
-    "Bound without A1 or G4. No plates missing.",
-    "A1 not present. Without the often missing G4.",
-    "Title (A1) missing. B2 (G4 missing) is torn.",
-    "Lacks all of A1. Lacks the leaf of errata, G4.",
-    "A1 wanting, G4 (blank) lacking as usual.",
-    "Wants the half-title (A1) and the final blank G4.",
-    "Without A1 (blank), G4 (blank); B2 torn.",
-    "Lacks two leaves (A1, G4).",
-    "Lacks 2 leaves. A1 (missing); G4: missing.",
-    "Lacks pp. [1-2] and pp. 95-96.",
-    "Lacks A1 and G4 (pp. 95-96), otherwise complete. Lacks G4.",
-  )
-  expect missing(octavo(note)) == "A1 G4" and messages(octavo(note)) == []
-}
-
-test "a leaf that lacks something is still there" {
-  note = each(
-    "B2 lacking a corner.",
-    "Lacks the lower corner of B2.",
-    "Corner of B2 missing.",
-    "Lacking the spine label, B2 torn.",
-    "Lacks the endpaper and B2 is torn.",
-    "Not lacking G4.",
-    "Tear without loss B3.",
-    "Label on A1 removed.",
-    "No leaves missing.",
-    "Signatures B2 and B3 torn.",
-    "With the often missing G4.",
-    "G4 not missing.",
-    "Corner of the title missing.",
-  )
-  expect missing(octavo(note)) == "" and messages(octavo(note)) == []
-}
-
-test "every leaf in a list of losses is missing, whatever it's called" {
-  (note, lost) = each(
-    ("Lacks title (A1), dedication (A2) and colophon (G4).", "A1 A2 G4"),
-    ("Wanting initial blank A1 and terminal blank G4.", "A1 G4"),
-  )
-  expect missing(octavo(note)) == lost and flagged_words(octavo(note)) == []
-}
-
-test "a leaf that a word of loss may cover is flagged" {
-  note = each("The final blank G4 was cut out.", "G4 apparently lacking.")
-  expect missing(octavo(note)) == "" and flagged_words(octavo(note)) == ["G4"]
-}
-
-test "a leaf with a note of its own isn't covered by a loss beside it" {
-  note = each("Lacks A1, with a tear to B2; corner of C3 missing.", "Lacks A1; B2 torn")
-  expect missing(octavo(note)) == "A1" and flagged_words(octavo(note)) == []
-}
-
-test "two notes that run together are flagged" {
-  note = each("Lacks G4, B2 torn", "Tear to B2, G4 missing")
-  expect missing(octavo(note)) == "G4" and flagged_words(octavo(note)) == [note]
-}
-
-test "a count of missing leaves has to agree with their names" {
-  note = each(
-    "Lacks 3 leaves (B1-2)",
-    "Lacks three leaves. B1, B2 missing",
-    "Lacks 3 leaves: B1, B2, B2",
-  )
-  expect messages(octavo(note)) == ["This counts 3 leaves as missing, but names 2."]
-}
-
-test "a missing leaf has to be named" {
-  note = each(
-    "Lacks the final blank.",
-    "Title-page missing.",
-    "Lacks 4 pages.",
-    "Lacks the title and B2.",
-    "Lacks B2 and 1 other leaf.",
-  )
-  expect messages(octavo(note)) == [`Say which leaf is missing, as in "lacks the blank G4".`]
-}
-
-test "a missing leaf keeps both of its pages" {
-  expect flagged_words(octavo("Lacks pp. 3-5.")) == ["pp. 3-5"]
-  expect messages(Description.read("A-F8 G4, pp. [8], 94. Lacks G4."))[0]
-    .ends_with("Count the pages of missing leaves too.")
-}
-
-test "a copy that lacks a leaf isn't complete" {
-  expect flagged_words(octavo("Complete. Lacks G4.")) == ["Complete"]
-  expect flagged_words(octavo("Collated complete.")) == []
-}
-
-test "what's missing after a leaf isn't that leaf" {
-  expect missing(octavo("Lacks all after G2.")) == ""
-  expect flagged_words(octavo("Lacks all after G2.")).size == 1
-}
-
 test "a plate goes on the side that it faces, and takes no pages" {
   note = each(
     "3 plates, facing B1, B2v and p. 96.",
@@ -220,59 +120,6 @@ test "an illustration can't be on a missing leaf" {
   expect missing(octavo("Lacks the woodcut on B2.")) == ""
 }
 
-test "a loss that goes on beyond its leaves, or leaves some out, is flagged" {
-  note = each("Lacks G2 to end", "Lacks B2 and its conjugate", "Lacks gathering C except C1")
-  expect flagged_words(octavo("{note}.")) == [note]
-}
-
-test "however a loss is left open, the last leaf is missing or there's a flag" {
-  lead = each("Lacks #.", "Wanting A1 and #; old calf.", "# missing.", "Bound without #, as usual.")
-  start = each("G1", "F8-G1", "gathering F", "pp. 89-90", "the index (G1)")
-  rest = each(
-    " to end",
-    " to the end",
-    "-end",
-    " through the last",
-    " on",
-    " onward",
-    " onwards",
-    " ff.",
-    " et seq.",
-    " and following",
-    " and the following",
-    " and all after",
-    ", and everything thereafter",
-    " and the rest",
-    " and its conjugate",
-    " with conjugate",
-  )
-  note = lead.replace("#", start + rest)
-  expect missing(octavo(note)).ends_with("G4") or flagged_words(octavo(note)) != []
-}
-
-test "a leaf that's excepted from a loss isn't called missing without a flag" {
-  lost = each("gathering C", "C1-8", "pp. 25-40")
-  exception =
-    each(" except #", " except for #", ", save #", " (apart from #)", " but for #", " but #")
-  note = "Lacks {lost}{exception.replace("#", "C1")}."
-  expect not missing(octavo(note)).contains("C1") or flagged_words(octavo(note)) != []
-}
-
-test "a loss whose leaves are all named isn't taken for an open one" {
-  note = each(
-    "Lacks B2 and its conjugate B7.",
-    "Lacks B2 and the following leaf (B3).",
-    "Lacks G4, except for a stub.",
-    "Lacks G4, and the rest is clean.",
-    "Lacks G4 - a fine copy.",
-  )
-  expect flagged_words(octavo(note)) == []
-}
-
-test "nor is one that goes on to a facsimile, though that leaf is flagged" {
-  expect flagged_words(octavo("Lacks gathering C, but C1 is supplied in facsimile.")) == ["C1"]
-}
-
 test "a plate or an inserted leaf is put where its note says" {
   expect pictured(octavo("Plate between pp. 10-11.")) == "1 plate@9"
   expect pictured(octavo("Plate facing the title (A1).")) == "1 plate@0"
@@ -321,63 +168,6 @@ test "each pair in a list after \"between\" is one gap" (steps: Steps) {
   pairs = gaps.map(gap => pair.replace("#", "{2 * gap}").replace("@", "{2 * gap + 1}"))
   note = "Plates between pp. {pairs.join(", ")}."
   expect pictured(octavo(note)) == gaps.map(gap => "1 plate@{gap + 4}").join(", ")
-  expect flagged_words(octavo(note)) == []
-}
-
-test "the checklist gains no row and no loss that the copy hasn't" {
-  expect pictured(octavo("No frontispiece.")) == ""
-  expect sound_leaves("A2. Additional foxing at A1.") == "A1 A2"
-  expect missing(octavo("Some copies lack G4.")) == ""
-}
-
-test "a note that tells of no leaf, plate or loss in this copy leaves the makeup alone" {
-  thing =
-    each("foxing", "stain", "tear", "inscription", "stamp", "ticket", "label", "guard", "slip")
-  picture = each("frontispiece", "engraved frontispiece", "plate", "plates", "folding map")
-  note = each(
-    "Additional {thing} at B2.",
-    "Extra {thing} after B2.",
-    "Old {thing} added at B2.",
-    "A {thing} tipped in before B2.",
-    "No {picture}.",
-    "No {picture} called for.",
-    "Some copies lack G4.",
-    "Unlike most copies, which lack the {picture}, this is fine.",
-    "G4 is missing in most copies.",
-    "G4 is wanting from many other copies.",
-  )
-  described = octavo(note)
-  expect described.book.leaves.size == 52 and not described.is_missing.has(true)
-  expect described.pictures.sites.all(site => site.missing == 0)
-  expect not note.starts_with("No") or described.pictures.plate_count() == 0
-}
-
-test "a loss that other copies share is still this copy's" {
-  note = each(
-    "Lacks G4, as in most copies.",
-    "Like all copies, lacks G4.",
-    "G4 missing as in most copies.",
-  )
-  expect missing(octavo(note)) == "G4" and flagged_words(octavo(note)) == []
-}
-
-test "a loss by a page number that the book has twice is flagged" {
-  expect messages(Description.read("A-F8 G4, pp. [8], [1-2], 3-96. Lacks pp. [1-2].")).size == 1
-  expect messages(Description.read("A-F8 G4, pp. 52, 52. Lacks pp. 3-4 of the second part.")).size
-    == 1
-}
-
-test "a word for a side or for more leaves may be only a part of the prose" {
-  (note, lost) = each(
-    ("Lacks the facing leaf (B2).", "B2"),
-    ("Lacks A1 and the opposite blank (A8).", "A1 A8"),
-    ("Lacks as follows B2, B3.", "B2 B3"),
-    ("Woodcut of a face B2.", ""),
-    ("Lacks A1, with the following defects: tear to B2.", "A1"),
-    ("Lacks B2 and the following leaves are stained.", "B2"),
-    ("Additional leaf inserted loosely.", ""),
-  )
-  expect missing(octavo(note)) == lost and pictured(octavo(note)) == ""
   expect flagged_words(octavo(note)) == []
 }
 

@@ -1,117 +1,11 @@
-// Builds sentences about losses out of a dealer's words, and looks at what becomes of each leaf.
-import ./description { Description }
-import ./helpers {
-  Letters, collation, describe, flagged_words, messages, missing, pick, unknown_word,
+// What a word of loss may cover is asked about, unless the wording clears it.
+import ./helpers { Letters, describe, flagged_words, messages, missing, octavo, pick, unknown_word }
+import ./loss_helpers { ListItems, asked, fate_of, list_of, listed_leaves, loss_sentences }
+
+test "a leaf that a word of loss may cover is flagged" {
+  note = each("The final blank G4 was cut out.", "G4 apparently lacking.")
+  expect missing(octavo(note)) == "" and flagged_words(octavo(note)) == ["G4"]
 }
-import ./loss_helpers { asked }
-
-type Fate = boxed | flagged | missing
-
-// The fate of the leaf or the plate that these words name.
-fn fate_of(described: Description, words: Str) -> Fate {
-  offset = described.text[collation.size..].find_bytes(words) else panic("there's no {words}")
-  at = collation.size + offset
-  leaf = described.book.leaves.find_where(leaf => "{leaf.name}" == words)
-  is_lost = if leaf is some(index) {
-    described.is_missing[index]
-  } else {
-    described.pictures.sites.any(site => site.missing > 0)
-  }
-
-  if is_lost { return :missing }
-  if described.flags.any(flag => flag.span.start <= at < flag.span.end) { :flagged } else { :boxed }
-}
-
-const listed_leaves = ["A1", "C3", "E5", "G4"]
-
-// A # stands for the leaf.
-const leaf_namings = [
-  "#",
-  "title (#)",
-  "initial blank #",
-  "the author's imprimatur (#)",
-  "privilege #",
-  "# (blank)",
-  "table of contents (#)",
-  "dedication to the King (#)",
-  "the last leaf of text (#)",
-  "fly-title #",
-  "frontispiece (#)",
-  "the register, #",
-  "rear flyleaf (#)",
-  `"To the Reader" (#)`,
-]
-
-type ListItem { name: u8, separator: u8 }
-type ListItems = List<ListItem> where 1 <= it.size <= 4
-
-fn list_of(items: ListItems, separators: [Str]) -> Text {
-  var text = ""
-  for at, item in items {
-    if at > 0 { text.add(pick(separators, item.separator)) }
-    text.add(pick(leaf_namings, item.name).replace("#", listed_leaves[at]))
-  }
-
-  text
-}
-
-test "every leaf that's listed after a word such as lacks is missing, with no flag" (
-  items: ListItems,
-) {
-  list = list_of(items, [", ", " and ", ", and "])
-  described =
-    describe(each("Lacks #.", "Wanting # as usual.", "Bound without #.").replace("#", list))
-  expect listed_leaves[..items.size].all(leaf => fate_of(described, leaf) is :missing)
-  expect described.is_missing.count(is_lost => is_lost) == items.size and described.flags == []
-}
-
-test "so is every leaf that's listed before such a word" (items: ListItems) {
-  described = describe("{list_of(items, [", "])} and the errata (G3) are missing.")
-  expect listed_leaves[..items.size].all(leaf => fate_of(described, leaf) is :missing)
-  expect described.is_missing.count(is_lost => is_lost) == items.size + 1 and described.flags == []
-}
-
-test "a leaf that may have a note of its own isn't taken for one of the list" {
-  sentence = each(
-    "Lacks A1, title (B2) and dedication (B3) stained.",
-    "Lacks A1, title (B2) and frontispiece foxed.",
-    "Lacks A1, mildew throughout B2.",
-    "Lacks A1 and the drawing on the title (B2).",
-    "Lacks A1, still showing B2.",
-    "Title (B2), G4 missing.",
-    "Tear to the title (B2) and colophon (G4) missing.",
-  )
-  expect fate_of(describe(sentence), "B2") is not :missing
-}
-
-// A # stands for what's lost.
-const loss_sentences = [
-  "Lacks #.",
-  "Lacks # entirely.",
-  "Lacking the ties and #.",
-  "Lacks the corner of B2, and #.",
-  "Missing are #.",
-  "An early owner cut out #.",
-  "With the loss of #.",
-  "Complete except for #.",
-  "Lacks B2, together with #.",
-  "B2 is missing, as is #.",
-  "Nothing missing but #.",
-  "# missing.",
-  "# apparently lacking.",
-  "# was cut out.",
-  "# had been removed long ago.",
-  "#, now gone.",
-  "# torn and since discarded.",
-  "#, which this copy lacks.",
-  "# (probably excised).",
-  "# not bound in.",
-  "# and the clasps missing.",
-  "Tear to B2, # apparently lacking.",
-  "Lacks the ties and #, B2 torn.",
-  "Tear to B2, # and the index (G3) were cut out.",
-  "# usually lacking, as here.",
-]
 
 test "no leaf that a word of loss may cover is just given a box" (items: ListItems, loss: u8) {
   list = list_of(items, [", ", " and ", ", and ", " & ", ",\n"])
@@ -232,60 +126,6 @@ test "the question names the leaf and the word, and is asked only of a leaf that
   expect messages(describe("G5 was cut out.")) == ["The formula has no leaf G5: G ends at G4."]
 }
 
-type Many = Int where 2 <= it <= 40
-type FewLost = Int where 1 <= it <= 3
-
-test "every way to count missing plates gives the whole count, and asks where they belong" (
-  lost: FewLost,
-  more: Many,
-) {
-  (total, kind) = (lost + more, each("plate", "map"))
-  spelled = each("{lost}", ["one", "two", "three"][lost - 1])
-  numbers = ["{kind} 2", "{kind}s 1 and 3", "{kind}s I-III"][lost - 1]
-  sentence = each(
-    "With {total} {kind}s, {spelled} missing.",
-    "With {total} engraved {kind}s by Hollar ({spelled} lacking).",
-    "With {total} {kind}s, of which {spelled} are wanting.",
-    "With {total} {kind}s; lacks {spelled}.",
-    "With {total} {kind}s; lacks {numbers}.",
-    "With {total} {kind}s, {numbers} missing.",
-    "With {more} (of {total}) folding {kind}s.",
-    "With {more} of {total} {kind}s.",
-    "With {more} {kind}s (of {total}).",
-    "Lacks {spelled} of the {total} {kind}s.",
-    "{spelled} of {total} {kind}s missing.",
-  )
-  described = describe(sentence)
-  expect described.pictures.plate_count() == total
-  expect described.flags.size == 1
-  expect described.flags[0].message.starts_with("Say where each missing {kind} belongs")
-
-  placed = describe("{sentence} Lacks the {kind}s facing {listed_leaves[..lost].join(", ")}.")
-  expect placed.flags == [] and placed.pictures.plate_count() == total
-}
-
-test "a share of the plates isn't always a loss" {
-  sentence = each(
-    "With 12 (of 12) plates.",
-    "2 of the 12 plates slightly foxed.",
-    "2 of the 12 plates lacking a corner.",
-    "Tear to 2 of the 12 plates.",
-    "With 12 plates of 20 figures.",
-    "With 12 plates, one lacking a corner; plate 7 foxed.",
-  )
-  expect describe(sentence).flags == [] and describe(sentence).pictures.plate_count() == 12
-}
-
-test "plates that are lost by their numbers each have to be placed" {
-  expect describe("Lacks plate 7. Lacks plate 9. Lacks the plate facing B1.").flags.size == 2
-  expect describe("Lacks plate 7. Plate 7 missing. Lacks the plate facing B1.").flags == []
-}
-
-test "a loss among the plates that can't be counted is asked about" {
-  loss = each("lacks the seventh", "lacks pl. 7", "some missing", "plate 7 was cut out")
-  expect describe("With 12 plates; {loss}.").flags.size == 1
-}
-
 test "a leaf in parentheses after another that may be lost is asked about too" {
   sentence =
     each("Lacks A1 (G4).", "A1 (G4) missing.", "A1 (G4) was cut out.", "Lacks quire A (G4).")
@@ -298,37 +138,6 @@ test "it isn't if it's the same leaves, or is missing too, or nothing is lost" {
     "Lacks G4 (gathering G).",
     "Lacks A1 (G4). Lacks G4.",
     "Tear to A1 (G4).",
-  )
-  expect describe(sentence).flags == []
-}
-
-test "a loss of some plates in one place needs a number" {
-  unclear = each("Lacks the plates after G4", "Plates after G4 missing")
-  expect messages(describe("3 plates after G4. {unclear}."))
-    == ["The notes place 3 plates there. Say how many are missing."]
-
-  clear = each("Lacks the 3 plates after G4", "Lacks 2 plates after G4", "Lacks a plate after G4")
-  expect describe("3 plates after G4. {clear}.").flags == []
-}
-
-test "a picture that may be the missing one under another name is asked about" {
-  (there, lost) = each(
-    ("Map facing B1", "Lacks the plate facing B1"),
-    ("Plate facing B1", "Lacks the map facing B1"),
-    ("Frontispiece", "Lacks the plate facing A1"),
-    ("Frontispiece (A1)", "Lacks the frontispiece"),
-    ("Frontispiece on A1", "Frontispiece wanting"),
-  )
-  described = describe(each("{there}. {lost}.", "{lost}. {there}."))
-  expect flagged_words(described) == [there]
-}
-
-test "it isn't once both have been placed, or if both are missing" {
-  sentence = each(
-    "Map facing B1. Plate facing B1. Lacks the plate facing B1.",
-    "Lacks the map facing B1. Lacks the plate facing B1.",
-    "Frontispiece. Lacks the map facing A1.",
-    "Woodcut on A1. Lacks the frontispiece.",
   )
   expect describe(sentence).flags == []
 }
@@ -401,63 +210,94 @@ test "it isn't if it's only a name for the missing leaf, or is there" {
   expect describe(sentence.replace("#", name)).flags == []
 }
 
-test "a loss of one leaf or another marks neither, and asks" {
-  described = describe("Lacks A1 or A2.")
-  expect missing(described) == "" and described.flags.size == 1
-  expect describe("Tear to A1 or A2.").flags == []
+type Many = Int where 2 <= it <= 40
+type FewLost = Int where 1 <= it <= 3
+
+test "every way to count missing plates gives the whole count, and asks where they belong" (
+  lost: FewLost,
+  more: Many,
+) {
+  (total, kind) = (lost + more, each("plate", "map"))
+  spelled = each("{lost}", ["one", "two", "three"][lost - 1])
+  numbers = ["{kind} 2", "{kind}s 1 and 3", "{kind}s I-III"][lost - 1]
+  sentence = each(
+    "With {total} {kind}s, {spelled} missing.",
+    "With {total} engraved {kind}s by Hollar ({spelled} lacking).",
+    "With {total} {kind}s, of which {spelled} are wanting.",
+    "With {total} {kind}s; lacks {spelled}.",
+    "With {total} {kind}s; lacks {numbers}.",
+    "With {total} {kind}s, {numbers} missing.",
+    "With {more} (of {total}) folding {kind}s.",
+    "With {more} of {total} {kind}s.",
+    "With {more} {kind}s (of {total}).",
+    "Lacks {spelled} of the {total} {kind}s.",
+    "{spelled} of {total} {kind}s missing.",
+  )
+  described = describe(sentence)
+  expect described.pictures.plate_count() == total
+  expect described.flags.size == 1
+  expect described.flags[0].message.starts_with("Say where each missing {kind} belongs")
+
+  placed = describe("{sentence} Lacks the {kind}s facing {listed_leaves[..lost].join(", ")}.")
+  expect placed.flags == [] and placed.pictures.plate_count() == total
+}
+
+test "a share of the plates isn't always a loss" {
+  sentence = each(
+    "With 12 (of 12) plates.",
+    "2 of the 12 plates slightly foxed.",
+    "2 of the 12 plates lacking a corner.",
+    "Tear to 2 of the 12 plates.",
+    "With 12 plates of 20 figures.",
+    "With 12 plates, one lacking a corner; plate 7 foxed.",
+  )
+  expect describe(sentence).flags == [] and describe(sentence).pictures.plate_count() == 12
+}
+
+test "plates that are lost by their numbers each have to be placed" {
+  expect describe("Lacks plate 7. Lacks plate 9. Lacks the plate facing B1.").flags.size == 2
+  expect describe("Lacks plate 7. Plate 7 missing. Lacks the plate facing B1.").flags == []
+}
+
+test "a loss among the plates that can't be counted is asked about" {
+  loss = each("lacks the seventh", "lacks pl. 7", "some missing", "plate 7 was cut out")
+  expect describe("With 12 plates; {loss}.").flags.size == 1
+}
+
+test "a loss of some plates in one place needs a number" {
+  unclear = each("Lacks the plates after G4", "Plates after G4 missing")
+  expect messages(describe("3 plates after G4. {unclear}."))
+    == ["The notes place 3 plates there. Say how many are missing."]
+
+  clear = each("Lacks the 3 plates after G4", "Lacks 2 plates after G4", "Lacks a plate after G4")
+  expect describe("3 plates after G4. {clear}.").flags == []
+}
+
+test "a picture that may be the missing one under another name is asked about" {
+  (there, lost) = each(
+    ("Map facing B1", "Lacks the plate facing B1"),
+    ("Plate facing B1", "Lacks the map facing B1"),
+    ("Frontispiece", "Lacks the plate facing A1"),
+    ("Frontispiece (A1)", "Lacks the frontispiece"),
+    ("Frontispiece on A1", "Frontispiece wanting"),
+  )
+  described = describe(each("{there}. {lost}.", "{lost}. {there}."))
+  expect flagged_words(described) == [there]
+}
+
+test "it isn't once both have been placed, or if both are missing" {
+  sentence = each(
+    "Map facing B1. Plate facing B1. Lacks the plate facing B1.",
+    "Lacks the map facing B1. Lacks the plate facing B1.",
+    "Frontispiece. Lacks the map facing A1.",
+    "Woodcut on A1. Lacks the frontispiece.",
+  )
+  expect describe(sentence).flags == []
 }
 
 test "a missing leaf that's said to be there keeps its mark, and is flagged" {
   described = describe("Lacks G4. {each("G4 is present", "G4 not missing", "G4 isn't missing")}.")
   expect missing(described) == "G4" and described.flags.size == 1
-}
-
-test "however a loss gives a choice of leaves, none is marked and there's a flag" (
-  items: ListItems,
-  last: u8,
-  loss: u8,
-) {
-  other = pick(leaf_namings, last).replace("#", "F2")
-  choice =
-    list_of(items, [", ", " or "]) + each(" or ", ", or ", " or perhaps ", " and/or ") + other
-  described = describe(pick(loss_sentences, loss).replace("#", choice))
-  expect missing(described).words().all(leaf => leaf == "B2") and described.flags != []
-}
-
-test "a choice that's only likened to a loss is asked about" {
-  expect describe("B2 is missing, as is {each("", "the register, ")}A1 or perhaps F2.").flags != []
-}
-
-test "a choice of groups, pages or plates is flagged, and isn't marked" {
-  choice = each(
-    "A1 or 2",
-    "either B2.7 or B3.6",
-    "A1 (or A2)",
-    "gathering C or D",
-    "pp. 3-4 or 5-6",
-    "the title or A2",
-    "A1 or the index",
-    "the title or frontispiece",
-    "the frontispiece or the title (A1)",
-    "the plate facing B1 or C1",
-    "the plate facing B1 or the map facing C1",
-    "the leaf inserted after B1 or C1",
-  )
-  described = describe("pp. 104. " + each("Lacks #.", "# missing.").replace("#", choice))
-  expect missing(described) == "" and described.pictures.sites.all(site => site.missing == 0)
-  expect described.flags != []
-}
-
-test "a loss beside a choice still stands, and a copy without one or the other has neither" {
-  (sentence, lost, flags) = each(
-    ("Lacks A1 or A2, and G4.", "G4", 1),
-    ("Lacks G4 and A1 or A2.", "G4", 1),
-    ("Lacks G4; tear to A1 or A2.", "G4", 0),
-    ("Lacks the half-title or fly-title (A1).", "A1", 0),
-    ("Bound without A1, A2 or G4.", "A1 A2 G4", 0),
-    ("Without ties, A1 or A2 missing.", "", 1),
-  )
-  expect missing(describe(sentence)) == lost and describe(sentence).flags.size == flags
 }
 
 // A # stands for what's there.
@@ -691,49 +531,6 @@ test "a denial of presence agrees with a loss, and loses no leaf beside it" {
   expect missing(beside) == "A1 G4"
 }
 
-test "a gathering that's lost along with some plates isn't another plate" {
-  described = describe("Lacks the plates facing B2 and C3, and gathering G.")
-  expect described.pictures.sites.map(site => (site.count, site.missing)) == [(1, 1), (1, 1)]
-  expect asked(described) == ["G1-G4"] and described.flags.size == 1
-}
-
-test "leaves that are lost after a list of gaps are asked about, and fill no gap" {
-  (things, plates, inserted) = each(
-    ("the plates facing B2 and C3", 2, 0),
-    ("the 2 maps after B2 and C3", 2, 0),
-    ("the plates facing B2, C3 and D1", 3, 0),
-    ("the plates between B2 and B3, C3 and C4", 2, 0),
-    ("the leaves inserted after B2 and C3", 0, 2),
-  )
-  (link, words) = each(
-    (", and", "gathering G"),
-    (" and", "gatherings F-G"),
-    (",", "quire G"),
-    (", and", "pp. 99-100"),
-    (" and", "pp. 97-100"),
-    (", and", "G4"),
-    (", and", "G3-4"),
-  )
-  sentence = each("Lacks #.", "# missing.").replace("#", "{things}{link} {words}")
-  described = describe("pp. {104 + 2 * inserted}. {sentence}")
-  expect flagged_words(described) == [words]
-  expect described.pictures.plate_count() == plates and described.book.leaves.size == 52 + inserted
-}
-
-test "a list that has only gaps still has a plate in each" {
-  sentence = each(
-    "Lacks the plates facing B2, C3, and G4.",
-    "Lacks the plates facing B2, p. 40 and pp. 50-51.",
-    "Lacks the 3 plates facing B2 and C3, and G4.",
-    "Lacks the plates facing B2 and C3, and after gathering G.",
-    "Lacks the plates after gatherings B, C and G.",
-    "Lacks the plates between B2 and B3, C3 and C4, and G1 and G2.",
-    "Plates after B2 and C3, and gathering G.",
-  )
-  described = describe("pp. 104. {sentence}")
-  expect described.pictures.plate_count() == 3 and described.flags == []
-}
-
 test "a leaf is asked about if another is present but it isn't" {
   described = describe("A1 is present but not G4.")
   expect missing(described) == "" and asked(described) == ["G4"] and described.flags.size == 1
@@ -780,52 +577,4 @@ test "an exception to some other note isn't asked about" {
   expect describe(
     "A1 is present but not {each("blank", "a blank", "signed A1", "lacking G4")}."
   ).flags == []
-}
-
-const which_leaf: Text = `Say which leaf is missing, as in "lacks the blank G4".`
-
-test "a loss that points back at the stated leaves asks which" {
-  expect messages(describe("52 leaves, lacking the last.")) == [which_leaf]
-}
-
-const statements = ["52 leaves", "ff. [4], 48", "pp. [8], 96", "104 pp.", "52 leaves, 30 cm"]
-
-test "whatever is lost from a statement or the formula, and isn't named, is asked for" {
-  loss = each(
-    ", lacking the last",
-    ", lacking the first and last",
-    ", wanting the last two, as usual",
-    ", lacking the last but otherwise fine",
-    ", lacking the last, B2 torn",
-    ", lacking the last, with 3 plates",
-    ", lacking the last; lacks A1",
-    ", of which two are missing",
-    ", one missing",
-    ", some lacking",
-    " (last lacking)",
-    ", the last (blank) missing",
-    " (1 wanting)",
-    "; lacks the 52nd",
-    ", the last was cut out",
-    ", without the first",
-  )
-  stated = statements[each(0..statements.size)]
-  text = each("{collation} {stated}{loss}.", "Collation: A-F8 G4{loss}. {stated}.")
-  expect Description.read(text).flags.any(flag => flag.message.ends_with(which_leaf))
-}
-
-test "it isn't if it's named, or is something else" {
-  rest = each(
-    ", lacking the last (G4)",
-    ", of which two are missing. Lacks A1 and G4",
-    ", none missing",
-    ", lacking the ties",
-    ", lacking one clasp",
-    ", lacking 1 (of 2) clasps",
-    ", lacking 3/4 of the spine",
-    ", with ties, one missing",
-    ". Brass bosses, one missing",
-    ". Lacks (as usual) the ties",
-  )
-  expect describe("{statements[each(0..statements.size)]}{rest}.").flags == []
 }
