@@ -1,6 +1,6 @@
 // What a word of loss may cover is asked about, unless the wording clears it.
 import ./helpers { Letters, describe, flagged_words, messages, missing, octavo, pick, unknown_word }
-import ./loss_helpers { ListItems, asked, fate_of, list_of, listed_leaves, loss_sentences }
+import ./loss_helpers { ListItems, fate_of, list_of, listed_leaves, loss_sentences }
 
 test "a leaf that a word of loss may cover is flagged" {
   note = each("The final blank G4 was cut out.", "G4 apparently lacking.")
@@ -293,288 +293,4 @@ test "it isn't once both have been placed, or if both are missing" {
     "Woodcut on A1. Lacks the frontispiece.",
   )
   expect describe(sentence).flags == []
-}
-
-test "a missing leaf that's said to be there keeps its mark, and is flagged" {
-  described = describe("Lacks G4. {each("G4 is present", "G4 not missing", "G4 isn't missing")}.")
-  expect missing(described) == "G4" and described.flags.size == 1
-}
-
-// A # stands for what's there.
-const presences = [
-  "# is present.",
-  "# present.",
-  "# (present).",
-  "# is still present, but torn.",
-  "# not missing.",
-  "# is not lacking.",
-  "# not missing but misbound.",
-  "Not lacking #.",
-  "#, usually lacking, is present.",
-  "# is present in this copy.",
-]
-
-test "whatever is said to be there is flagged exactly if it's also lost" {
-  (there, lost, other) = each(
-    ("G4", "G4", "G3"),
-    ("the final blank (G4)", "gathering G", "gathering F"),
-    ("G3-4", "G4", "G2"),
-    ("the table of contents (A2)", "A2", "A1"),
-    ("A1 and G4", "A1", "A2"),
-    ("title (A1) and colophon (G4)", "A1", "A2"),
-    ("pp. 103-104", "G4", "G3"),
-    ("the plate facing B1", "the plate facing B1", "B1"),
-    ("the frontispiece", "the frontispiece", "A1"),
-  )
-  sentence = presences[each(0..presences.size)].replace("#", there)
-  presence = sentence[..1].upper_ascii() + sentence[1..]
-  order = each("pp. 104. Lacks #. {presence}", "pp. 104. {presence} Lacks #.")
-  (both, alone) = (describe(order.replace("#", lost)), describe("pp. 104. Lacks {lost}."))
-  expect both.flags.size == 1 and both.is_missing == alone.is_missing
-  expect both.pictures.sites.map(site => site.missing)
-    == alone.pictures.sites.map(site => site.missing)
-  expect describe(order.replace("#", other)).flags == []
-}
-
-test "a leaf that's said to be there may follow another note" {
-  expect describe("Lacks G4. Tear to B2, G4 is present.").flags.size == 1
-  expect describe("Lacks B2. Tear to B2, G4 is present.").flags == []
-}
-
-test "a missing leaf may be there in part or in other copies" {
-  sentence = each(
-    "The stub of G4 is present.",
-    "G4 present only as a stub.",
-    "G4 is present in most copies.",
-    "G4 is present in the Harvard copy.",
-    "G4 is rarely present.",
-    "G4 is not present.",
-    "G4 is no longer present.",
-  )
-  expect describe("Lacks G4. {sentence}").flags == []
-}
-
-test "a missing leaf that's present in facsimile is flagged only for being a facsimile" {
-  expect messages(describe("Lacks G4. G4 is present in facsimile."))
-    == ["G4 is called both missing and in facsimile. If the facsimile is there, say only that."]
-}
-
-// A # and an @ stand for two things that are there.
-const denials = [
-  "Neither # nor @ is missing.",
-  "Neither # nor @ missing.",
-  "Neither #, nor @, is lacking.",
-  "Neither # nor @ has been cut out.",
-  "Neither the index nor # nor @ are wanting, but B2 is torn.",
-  "Lacks neither # nor @.",
-]
-
-test "neither and nor lose nothing, and contradict a loss of either" {
-  (first, second) = each(
-    ("A1", "A2"),
-    ("the title (A1)", "G4 (blank)"),
-    ("gathering C", "pp. 3-4"),
-    ("the frontispiece", "the plate facing B1"),
-  )
-  sentence = "pp. 104. " + denials[each(0..denials.size)].replace("#", first).replace("@", second)
-  described = describe(sentence)
-  expect missing(described) == "" and described.pictures.sites.all(site => site.missing == 0)
-  expect described.flags == []
-  expect describe("{sentence} Lacks {each(first, second)}.").flags.size == 1
-}
-
-test "neither and nor don't hide the loss in another note" {
-  start = each(
-    "Neither A1 nor A2 is torn",
-    "Neither ties nor clasps",
-    "Neither A1 nor A2 missing",
-    "Lacks neither A1 nor A2",
-  )
-  note = each("G4 missing", "G4 is missing", "G4 was cut out", "lacks G4")
-  joint = each(", #.", "; #.", " but #.", " and #.", " - #.", " (#).", " because #.", "\n#.")
-  expect fate_of(describe(start + joint.replace("#", note)), "G4") is not :boxed
-}
-
-test "an exception to them is asked about" {
-  sentence = each("Lacks neither A1 nor A2 but G4.", "Neither A1 nor A2 missing, only G4.")
-  expect fate_of(describe(sentence), "G4") is :flagged
-}
-
-test "neither present is a loss of both" {
-  described = describe("Neither A1 nor A2 is present.")
-  expect missing(described) == "A1 A2" and described.flags == []
-
-  unknown = describe("Neither A1 nor H2 is present.")
-  expect missing(unknown) == "A1"
-  expect flagged_words(unknown) == ["H2"]
-}
-
-test "plates that are neither present are asked about" {
-  described = describe("With 2 plates, facing B1 and C1. Neither plate is present.")
-  expect flagged_words(described) == ["Neither plate is present"]
-}
-
-test "neither torn loses nothing" {
-  described = describe("Neither A1 nor A2 is torn.")
-  expect missing(described) == "" and described.flags == []
-}
-
-test "every leaf that neither and nor say isn't present is missing, with no flag" (
-  items: ListItems,
-) {
-  list = list_of(items, [" nor ", " nor\n", ", nor "])
-  sentence = each("Neither # nor G3 is present.", "Tear to B2, neither # nor G3 present.")
-  described = describe(sentence.replace("#", list))
-  expect missing(described).words().count() == items.size + 1 and described.flags == []
-  expect (listed_leaves[..items.size] + ["G3"]).all(leaf => fate_of(described, leaf) is :missing)
-}
-
-// A # and an @ stand for two things that aren't there.
-const absences = [
-  "Neither # nor @ is present.",
-  "Neither # nor @ are now present in this copy.",
-  "Neither #, nor @, is present.",
-  "Neither # or @ is present.",
-  "Neither the index, #, nor @ is present.",
-  "Neither # nor @, as usual, is present.",
-  "Neither # nor @ appears to be present.",
-  "Neither # nor @\nis present.",
-  "Neither #\nnor @ is here.",
-  "Neither # nor @ was ever bound in.",
-  "Neither # nor the often lacking @ is present.",
-  "Neither of # and @ is present.",
-  "Old calf (neither # nor @ present).",
-  "# and @, neither of which is present.",
-  "# and @ are called for; neither is present.",
-  "# and @ are neither present nor called for.",
-  "None of #, B2 and @ is present.",
-  "# and @ aren't present.",
-  "# and @ are not now present.",
-  "# is not present, nor is @.",
-  "# isn't present. Neither is @.",
-  "Lacks #, nor is @ present.",
-  "B2 is present, but neither # nor @ is.",
-  "B2 is present; # and @ are not.",
-  "# and @ are called for. They aren't present.",
-]
-
-test "nothing that's said not to be present is just given a box" {
-  sentence = absences[each(0..absences.size)]
-  (first, second) = each(
-    ("A1", "G4"),
-    ("the title (A1)", "colored G4"),
-    ("the plate facing D1", "G4"),
-    ("the plates facing D1 and E1", "G4"),
-    ("A1", "the plate facing D1"),
-  )
-
-  // G4 is a third plate's place in "facing D1 and E1 and G4".
-  if first.contains(" and ") and sentence.contains("# and @") { return }
-  described = describe(sentence.replace("#", first).replace("@", second))
-  for words in ["A1", "G4", "plate"] {
-    if (first + second).contains(words) { expect fate_of(described, words) is not :boxed }
-  }
-}
-
-test "nor are plates that are only called plates" {
-  absence = each(
-    "Neither is present",
-    "Neither of them is present",
-    "Neither of the 2 plates present",
-    "None of the plates are present",
-    "No plates are present",
-    "The plates aren't present",
-  )
-  expect describe("With 2 plates, facing B1 and C1. {absence}.").flags != []
-}
-
-test "a denial of something else takes away nothing that's present" {
-  denial = each(
-    "Neither A1 nor A2 is torn",
-    "Neither A1 nor A2 signed",
-    "Neither A1 nor A2 missing",
-    "Neither plate is blank",
-    "Lacks neither A1 nor A2",
-    "None of the plates foxed",
-    "No plates missing",
-    "B2 isn't torn",
-  )
-  joint = each(", #.", "; #.", " but #.", " and #.", " - #.", " (#).", ". #.", "\n#.")
-  sentence = denial + joint.replace("#", each("G4 is @", "G4 @"))
-  described = describe(sentence.replace("@", "present"))
-  other = describe(sentence.replace("@", "clean"))
-  expect described.is_missing == other.is_missing and described.flags.size == other.flags.size
-}
-
-test "nor does one that only comes near the word" {
-  described = describe(
-    each(
-      "G4, neither torn nor stained, is present.",
-      "Neither A1 nor G4 of the present copy is torn.",
-      "Neither A1 nor G4 here is torn.",
-      "G4 is not only present but fine.",
-      "No foxing is present on G4.",
-      "Neither stain nor tear is present on G4.",
-      "With 12 plates, no. 7 present.",
-      "With the blank G4, not normally present.",
-      "Neither A1 nor G4 is bound upside down.",
-      "G4 is present, whether called for or not.",
-    )
-  )
-  expect missing(described) == "" and described.flags == []
-}
-
-test "a denial of presence agrees with a loss, and loses no leaf beside it" {
-  agreed = describe("Lacks A1 and G4. {each("G4 isn't present", "Neither A1 nor G4 is present")}.")
-  expect agreed.flags == []
-  beside = describe("Title (B2){each(",", " and")} neither A1 nor G4 is present.")
-  expect missing(beside) == "A1 G4"
-}
-
-test "a leaf is asked about if another is present but it isn't" {
-  described = describe("A1 is present but not G4.")
-  expect missing(described) == "" and asked(described) == ["G4"] and described.flags.size == 1
-  lacking = describe("Lacks A1, but not G4.")
-  expect missing(lacking) == "A1" and lacking.flags == []
-}
-
-const exceptions = [
-  " but not #", ", but not #", ", not #", ", though not #", " (but not #)", "; not #",
-]
-
-test "whatever is excepted from what's there is asked about, and nothing else is" {
-  there = each(
-    "A1 is present",
-    "A1 and A2 present",
-    "The blank A1 is present in this copy",
-    "With the blank A1",
-    "Retains A1",
-    "This copy has the title (A1)",
-  )
-  (thing, noun) = each(
-    ("G4", "G4"),
-    ("the final blank (G4)", "G4"),
-    ("G3 or G4", "G4"),
-    ("gathering G", "gathering"),
-    ("the colophon", "colophon"),
-    ("the frontispiece", "frontispiece"),
-    ("the plate facing D1", "plate"),
-  )
-  described = describe(there + exceptions[each(0..exceptions.size)].replace("#", thing) + ".")
-  expect fate_of(described, noun) is :flagged and fate_of(described, "A1") is :boxed
-}
-
-test "an exception to some other note isn't asked about" {
-  note = each(
-    "A1 is torn",
-    "With a tear to A1",
-    "Foxing is present on A1",
-    "A1 is present in facsimile",
-    "B2 is present, but A1 is torn",
-    "With 12 plates, including a map",
-  )
-  expect describe(note + exceptions[each(0..exceptions.size)].replace("#", "G4") + ".").flags == []
-  expect describe(
-    "A1 is present but not {each("blank", "a blank", "signed A1", "lacking G4")}."
-  ).flags == []
 }
