@@ -107,3 +107,22 @@ pub fn sides_of(text: Str, name: Str) -> Text {
 
 // A1 to A4 are ff. [1] to [4], B8 is f. 12, and G4 is f. 48.
 pub const foliated = "ff. [4], 48."
+
+// Returns each row that isn't a leaf's, without its notes, and with the leaf that follows it.
+pub fn picture_rows(notes: Str) -> List<Text> {
+  var found = List<Text>(), waiting = List<Text>()
+  for line in checklist.format(describe(notes)).lines() {
+    cells = line.split_text("  ").map(cell => copy cell.trim()).filter(cell => cell != "")
+    if cells.get(0) is not some("[ ]" | "MISSING") { continue }
+    if cells[1][1].is_digit() and cells[1][0].is_letter() {
+      found.append(replace(edit waiting, []).map(row => "{row} before {cells[1]}"))
+    } else if line.ends_with("place not given") {
+      found.append(replace(edit waiting, []).map(row => "{row} at the end"))
+      found.push("{cells[0]} {cells[1]}")
+    } else {
+      waiting.push("{cells[0]} {cells[1]}")
+    }
+  }
+
+  found + waiting.map(row => "{row} at the end")
+}
