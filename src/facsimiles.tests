@@ -366,6 +366,15 @@ test "what follows the words may take some of them back" {
   expect disclosed(note) == expected
 }
 
+test "a gathering and the leaf that's excepted from it are both asked about" {
+  note = "Gathering G in facsimile besides G4."
+  expect shown(note) == ""
+  expect messages(paged(note)) == [
+    `Is G1-G4 in facsimile? It isn't clear what "in facsimile" covers.`,
+    `Is G4 in facsimile? It isn't clear what "in facsimile" covers.`,
+  ]
+}
+
 test "a leaf is asked about if more than one word comes between" {
   words = each(
     "in very good facsimile",

@@ -1,6 +1,6 @@
 // Leaves that are named by their numbers, as in "f. 12".
 import ./description { Description }
-import ./helpers { describe, foliated, messages, missing, noted, outcome, sides_of }
+import ./helpers { describe, foliated, messages, missing, noted, outcome, picture_rows, sides_of }
 
 test "a leaf is named by its number in losses, condition, plates and illustrations" {
   text = "{foliated} Lacks 3 leaves (ff. 12-13 and G4). Tear to fol. [3]. Plate facing f. 21. Woodcut on f. 30v."
@@ -240,4 +240,10 @@ test "a loss that's counted in ff. is asked about" {
 test "a range of leaves begins at f. 1 unless all of it is in brackets" {
   expect missing(describe("{foliated} Lacks ff. [1]-4.")) == "A5 A6 A7 A8"
   expect missing(describe("{foliated} Lacks ff. [1-4].")) == "A1 A2 A3 A4"
+}
+
+test "a leaf's front may be called a, and its back b" {
+  notes = "{foliated} Plate facing f. 12b. Plate facing B2a."
+  expect picture_rows(notes) == ["[ ] Plate before B2", "[ ] Plate before C1"]
+  expect describe(notes).flags == []
 }

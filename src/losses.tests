@@ -1,5 +1,7 @@
 // What a word of loss may cover is asked about, unless the wording clears it.
-import ./helpers { Letters, describe, flagged_words, messages, missing, octavo, pick, unknown_word }
+import ./helpers {
+  Letters, describe, flagged_words, messages, missing, octavo, paged, pick, unknown_word,
+}
 import ./loss_helpers { ListItems, fate_of, list_of, listed_leaves, loss_sentences }
 
 test "a leaf that a word of loss may cover is flagged" {
@@ -208,4 +210,13 @@ test "it isn't if it's only a name for the missing leaf, or is there" {
     "Lacks G4. With #.",
   )
   expect describe(sentence.replace("#", name)).flags == []
+}
+
+test "a leaf that's often missing may be there, but one that's commonly missing is asked about" {
+  often = paged("With the blank A1, often missing.")
+  expect missing(often) == "" and often.flags == []
+
+  commonly = paged("With the blank A1, commonly missing.")
+  expect missing(commonly) == ""
+  expect messages(commonly) == [`Is A1 missing? It isn't clear what "missing" covers.`]
 }

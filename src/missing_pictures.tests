@@ -1,4 +1,5 @@
 // Plates, maps and the like that are missing.
+import ./checklist
 import ./helpers { describe, flagged_words, messages, missing, octavo, picture_rows, pictured }
 import ./loss_helpers { listed_leaves }
 
@@ -140,4 +141,22 @@ test "it is if the plates include that kind" {
   notes = "Lacks the {kind} facing B1. Lacks 1 plate."
   expect messages(describe("With 12 plates and a {kind}. {notes}")).size == 1
   expect messages(describe("With 12 plates, including a {kind}. {notes}")) == []
+}
+
+test "plates that are partly missing share a row, which has a box" {
+  notes = "pp. [8], 96. 3 plates after G4. Lacks 2 plates after G4."
+  expect picture_rows(notes) == ["[ ] 3 plates, 2 missing at the end"]
+  expect checklist.summary(describe(notes)).ends_with(" 3 plates. Missing: 2 plates.")
+  expect describe(notes).flags == []
+}
+
+test "a number after \"of\" is the plates' total, unless it's large enough for a year" {
+  dated = "pp. [8], 96. With 2 plates of {each(1450, 1750, 2200)}."
+  expect picture_rows(dated) == ["[ ] 2 plates"] and describe(dated).flags == []
+
+  total = each(12, 1449)
+  short = "pp. [8], 96. With 2 plates of {total}."
+  expect picture_rows(short) == ["[ ] {total.with_commas()} plates"]
+  expect messages(describe(short))
+    == [`Say where each missing plate belongs, as in "lacks the plate facing B2".`]
 }

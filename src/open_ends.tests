@@ -1,5 +1,5 @@
 // Losses that take in more leaves than they name, or fewer.
-import ./helpers { flagged_words, missing, octavo }
+import ./helpers { flagged_words, messages, missing, octavo, paged }
 
 test "a loss that goes on beyond its leaves, or leaves some out, is flagged" {
   note = each("Lacks G2 to end", "Lacks B2 and its conjugate", "Lacks gathering C except C1")
@@ -52,4 +52,10 @@ test "a loss whose leaves are all named isn't taken for an open one" {
 
 test "nor is one that goes on to a facsimile, though that leaf is flagged" {
   expect flagged_words(octavo("Lacks gathering C, but C1 is supplied in facsimile.")) == ["C1"]
+}
+
+test "a loss with an exception marks all of its leaves, and asks for just the missing ones" {
+  described = paged("Lacks gathering C excepting C1.")
+  expect missing(described) == "C1 C2 C3 C4 C5 C6 C7 C8"
+  expect messages(described) == [`Name just the leaves that are missing, as in "lacks G2-4".`]
 }

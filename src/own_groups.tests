@@ -89,3 +89,12 @@ test "the parentheses may be wrapped, or have others within them" {
   change = each("\n(A8 lacking)", "(A7 torn;\nA8 lacking)", "(A1 (blank) torn. Lacks A8)")
   expect missing_rows("A-F8 G4 ²A8{change}. Lacks A2.") == ["MISSING A2 ? ?", "MISSING ²A8 ? ?"]
 }
+
+test "2A is another signature than A, so a plain A8 in its parentheses is the first" {
+  first = leaf_rows("A-Z8 2A8(-A8). pp. 382.")
+  expect first.size == 191 and first[6..8] == ["A7 13 14", "B1 15 16"]
+  expect first[190] == "2A8 381 382" and not first.any(row => row.starts_with("A8 "))
+
+  own = leaf_rows("A-Z8 2A8(-2A8). pp. 382.")
+  expect own.size == 191 and own[8] == "B1 17 18" and own[190] == "2A7 381 382"
+}

@@ -283,6 +283,10 @@ test "what's left of a statement is counted or flagged" {
   expect messages(describe(each("pp. viii, 96#.", "viii, 96 pp.#.").replace("#", rest))) != []
 }
 
+test "pages that are added by \"plus\" are counted, whatever they're called" {
+  expect messages(describe("pp. 104 plus 16 pp. catalog.")) == [wrong_total(120, "16 too many")]
+}
+
 // The rest is shared by the tests of this module's parts.
 
 type Label = bare | before | after

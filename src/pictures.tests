@@ -1,4 +1,5 @@
 // The rows that a description's pictures get on the checklist.
+import ./checklist
 import ./helpers {
   Steps, describe, flagged_words, messages, missing, octavo, picture_rows, pictured, sound_leaves,
 }
@@ -223,4 +224,10 @@ test "whatever isn't included is listed as it is after \"and\"" {
   (own, plain) = ("With 12 plates{words.replace("#", other)}.", "With 12 plates and {other}.")
   expect describe(own).pictures.plate_count() == describe(plain).pictures.plate_count()
   expect messages(describe(own)) == messages(describe(plain))
+}
+
+test "a frontispiece goes before the first leaf, and a map needs no place" {
+  notes = "pp. [8], 96. Frontispiece. With a folding map."
+  expect picture_rows(notes) == ["[ ] Frontispiece before A1", "[ ] 1 map"]
+  expect checklist.summary(describe(notes)).ends_with(" 2 plates.") and describe(notes).flags == []
 }

@@ -125,3 +125,9 @@ test "a share is checked even after the pages are stated, or as a loss" {
   expect messages(describe("pp. 104. {each("With 102", "Only 102", "Lacks 2")} (of 104) pp.")).size
     == 1
 }
+
+test "\"ex\" may stand for \"of\"" {
+  text = "51 (ex 52) leaves. Lacks G4."
+  expect missing(describe(text)) == "G4" and sides_of(text, "G4") == "52r, 52v"
+  expect describe(text).flags == []
+}

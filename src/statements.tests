@@ -2,7 +2,7 @@
 import ./description { Description }
 import ./helpers { describe, foliated, messages, sides_of }
 
-test "so is a second statement" (last: NearlyRight) {
+test "a second statement of pages is flagged exactly if its count is wrong" (last: NearlyRight) {
   (first, second) = each(
     ("104 pp.", "Calf. [8], # pp."),
     ("pp. [8], 96.", "Calf. viii, # pp."),
