@@ -1,10 +1,12 @@
 // "Neither A1 nor A2 is present" is a loss, but its denial stands apart from "present". So it's
 // reworded as "all A1 and A2 is absent", which the later readers know. Where it's less sure which
 // leaves are meant, the word is "gone", which only gets them asked about.
-import ./neither
 import ./places
 import ./tokens { Tokens }
 import ./wording { end_of_loss, is_state }
+
+// A denial looks no farther than this many tokens for what it answers, or for a note of its own.
+const longest_clause = 32
 
 // The names between a word such as "neither" and its verb. They end before `end`, and `links` is
 // where each "nor" is.
@@ -37,7 +39,7 @@ pub fn reword(edit tokens: Tokens) {
 
     is_after_absence = word is "absent" | "gone"
       or word == "present" and is_denial(tokens, at - 1)
-      or is_after_absence and not is_verb(word)
+      or is_after_absence and not is_linking_verb(word)
   }
 }
 
@@ -66,7 +68,7 @@ fn is_denial_of_names(tokens: Tokens, at: Int) -> Bool {
     "neither" => not wording.lack_words.has(tokens.word(at - 1))
     "none" => true
     "no" => {
-      noun = if wording.is_verb(tokens.word(at + 1)) { at + 2 } else { at + 1 }
+      noun = if wording.is_participle(tokens.word(at + 1)) { at + 2 } else { at + 1 }
       has_leaf(tokens, noun, noun + 1) and ends_names(tokens, noun + 1)
     }
     else => is_inverted(tokens, at)
@@ -74,11 +76,12 @@ fn is_denial_of_names(tokens: Tokens, at: Int) -> Bool {
 }
 
 fn is_inverted(tokens: Tokens, at: Int) -> Bool {
-  tokens.word(at) is "neither" | "nor" and is_verb(tokens.word(at + 1))
+  tokens.word(at) is "neither" | "nor" and is_linking_verb(tokens.word(at + 1))
 }
 
-fn is_verb(word: Str) -> Bool {
-  neither.verbs.has(word) or word.trim_suffix("s") is "be" | "appear" | "seem" | "remain"
+// It is in "A1 is present" and "A1 seems to be present".
+fn is_linking_verb(word: Str) -> Bool {
+  wording.helping_verbs.has(word) or word.trim_suffix("s") is "be" | "appear" | "seem" | "remain"
 }
 
 // Returns none if another note begins before the verb, or the names aren't of leaves or pictures.
@@ -117,7 +120,7 @@ fn read_names(tokens: Tokens, denial: Int) -> Names? {
 const pronouns = ["of", "them", "which", "these", "those", "the", "one", "two", "now"]
 
 fn ends_names(tokens: Tokens, at: Int) -> Bool {
-  is_verb(tokens.word(at)) or is_present(tokens, at)
+  is_linking_verb(tokens.word(at)) or is_present(tokens, at)
 }
 
 fn is_present(tokens: Tokens, at: Int) -> Bool {
@@ -149,16 +152,16 @@ fn begins_another_note(tokens: Tokens, at: Int) -> Bool {
   word is "neither" | "none" | "but" | "though" | "except" | "not" | ")"
     or word is "," | "and" | "&" | "with" and has_been_said
     or word == "-" and not tokens.touches(at)
-    or neither.turns.has(word) and word is not "&" | "(" | "with"
+    or wording.turning_words.has(word)
 }
 
 // Returns the position after "(blank)", or of the verb in ", a blank, is" or ", is", or else `at`.
 fn after_aside(tokens: Tokens, at: Int) -> Int {
   if tokens.word(at) != "," { return tokens.after_parenthesis(at) }
-  if is_verb(tokens.word(at + 1)) { return at + 1 }
+  if is_linking_verb(tokens.word(at + 1)) { return at + 1 }
   var end = at + 1
   while not tokens.ends_sentence(end) and tokens.word(end) is not "," | "nor" | "or" { end += 1 }
-  if tokens.word(end) == "," and is_verb(tokens.word(end + 1)) { end + 1 } else { at }
+  if tokens.word(end) == "," and is_linking_verb(tokens.word(end + 1)) { end + 1 } else { at }
 }
 
 const fillers = ["to", "now", "still", "ever", "any", "longer", "all", "also", "in", "fact", "\n"]
@@ -179,8 +182,9 @@ fn find_presence(tokens: Tokens, start: Int) -> Int? {
     and (not tokens.is_word(at + 2) or tokens.word(at + 2) is "this" | "here")
   if is_present(tokens, at) or tokens.word(at) is "here" | "included" or is_bound_in { return at }
 
-  has_verb =
-    tokens.word(at - 1) == "t" or is_verb(tokens.word(at - 1)) or is_verb(tokens.word(at - 2))
+  has_verb = tokens.word(at - 1) == "t"
+    or is_linking_verb(tokens.word(at - 1))
+    or is_linking_verb(tokens.word(at - 2))
   if has_verb and tokens.ends_sentence(at) and follows_present(tokens, start) {
     at - 1
   } else {
@@ -189,11 +193,11 @@ fn find_presence(tokens: Tokens, start: Int) -> Int? {
 }
 
 fn is_filler(word: Str) -> Bool {
-  is_verb(word) or fillers.has(word) or word.ends_with("ly") and not hedges.has(word)
+  is_linking_verb(word) or fillers.has(word) or word.ends_with("ly") and not hedges.has(word)
 }
 
 fn follows_present(tokens: Tokens, start: Int) -> Bool {
-  for at in reverse start - neither.longest..start {
+  for at in reverse start - longest_clause..start {
     if is_present(tokens, at) { return true }
     if tokens.word(at) == "." and tokens.ends_sentence(at) { break }
   }
@@ -219,7 +223,7 @@ fn excepts_a_leaf(tokens: Tokens, denial: Int) -> Bool {
       or wording.is_preposition(word) and word != "of"
       or word is "a" | "an" | "just" | "counting" | "incl"
       or wording.is_less_than_a_leaf(tokens, at)
-      or (wording.is_verb(word) or is_said_of_leaves(tokens, at))
+      or (wording.is_participle(word) or is_said_of_leaves(tokens, at))
         and tokens.word(denial + 1) != "the"
     if not is_in_name or is_other { break }
   }
@@ -230,10 +234,12 @@ fn excepts_a_leaf(tokens: Tokens, denial: Int) -> Bool {
 const longest_name = 8
 
 fn has_own_note(tokens: Tokens, leaf: Int) -> Bool {
-  for at in leaf..leaf + neither.longest {
+  for at in leaf..leaf + longest_clause {
     word = tokens.word(at)
     if tokens.ends_sentence(at) or word is "," | "but" { break }
-    if is_verb(word) or wording.is_verb(word) or is_said_of_leaves(tokens, at) { return true }
+    if is_linking_verb(word) or wording.is_participle(word) or is_said_of_leaves(tokens, at) {
+      return true
+    }
   }
 
   false
@@ -241,7 +247,7 @@ fn has_own_note(tokens: Tokens, leaf: Int) -> Bool {
 
 // Whether the last thing that's said before `end` is like "is present" or "with the blank A1".
 fn follows_what_is_there(tokens: Tokens, end: Int) -> Bool {
-  for at in reverse end - neither.longest..end {
+  for at in reverse end - longest_clause..end {
     word = tokens.word(at)
     if is_present(tokens, at) { return not is_denial(tokens, at - 1) }
 
@@ -256,7 +262,7 @@ fn follows_what_is_there(tokens: Tokens, end: Int) -> Bool {
     says_something_else = wording.prepositions.has(word) and word != "of" and not is_of_this_copy
       or is_said_of_leaves(tokens, at)
       or wording.is_less_than_a_leaf(tokens, at)
-      or is_verb(word)
+      or is_linking_verb(word)
       or word is "including" | "incl" | "facsimile" | "facsimiles"
     if says_something_else or tokens.ends_sentence(at) and word is not ";" | "\n" { break }
   }

@@ -46,7 +46,7 @@ fn marks_before(tokens: Tokens, noun: Int) -> (List<Int>, Int?) {
   var marks = List<Int>(), sure = 0, has_capital = false
   for at in reverse noun - 2 * folding.most_adjectives..noun {
     word = tokens.word(at)
-    if is_number(tokens, at) {
+    if is_any_number(tokens, at) {
       is_count = if has_capital {
         is_led(tokens, at) and not wording.is_condition(tokens, noun + 1)
       } else {
@@ -87,9 +87,9 @@ fn joins_words(tokens: Tokens, at: Int) -> Bool {
   }
 }
 
-fn is_number(tokens: Tokens, at: Int) -> Bool {
-  tokens.is_number(at)
-    or wording.number_words.has(tokens.word(at))
+// It may be one that no count is read from, as "thirty" and "XII" are.
+fn is_any_number(tokens: Tokens, at: Int) -> Bool {
+  wording.is_cardinal(tokens, at)
     or wording.large_number_words.has(tokens.word(at))
     or roman.parse(tokens.word(at)) is not none and tokens.word(at).size > 1
 }
@@ -144,5 +144,5 @@ pub fn is_adjective(tokens: Tokens, at: Int) -> Bool {
     or wording.is_verb_of_harm(word)
     or wording.is_condition(tokens, at)
     or wording.is_part(tokens, at)
-  tokens.is_word(at) and not is_other and not is_number(tokens, at)
+  tokens.is_word(at) and not is_other and not is_any_number(tokens, at)
 }

@@ -109,7 +109,7 @@ const words_of_own_note = ["blank", "original", "genuine", "copy", "not", "facsi
 // Whether what follows its leaf is like "torn", "is short" or "signed by the author".
 fn Reader.has_own_note(self, clause: Clause) -> Bool {
   if clause.head is none { return false }
-  has_verb = neither.verbs.has(@tokens.word(clause.tail))
+  has_verb = wording.helping_verbs.has(@tokens.word(clause.tail))
     and @says_more_of(clause)
     and not @has_any(clause.tail, clause.end, likening_words)
   has_verb or @tells_of_something_smaller(clause) or any at in clause.tail..clause.end {
@@ -117,7 +117,8 @@ fn Reader.has_own_note(self, clause: Clause) -> Bool {
     words_of_own_note.has(word)
       or wording.is_state(@tokens, at)
       or wording.is_condition(@tokens, at)
-      or wording.is_verb(word) and word is not "supplied" | "replaced" | "provided" | "reproduced"
+      or wording.is_participle(word)
+        and word is not "supplied" | "replaced" | "provided" | "reproduced"
   }
 }
 
@@ -130,7 +131,7 @@ const likening_words = [
 fn Reader.is_likened(self, clause: Clause) -> Bool {
   (@has_any(clause.start, clause.end, likening_words)
       or @has_any(clause.start, clause.end, exception_words)
-      or clause.head is not none and neither.verbs.has(@tokens.word(clause.end - 1)))
+      or clause.head is not none and wording.helping_verbs.has(@tokens.word(clause.end - 1)))
     and @about(clause) is :leaves | :unclear
     and not @tells_of_state(clause)
 }
@@ -138,7 +139,7 @@ fn Reader.is_likened(self, clause: Clause) -> Bool {
 fn Reader.says_more_of(self, clause: Clause) -> Bool {
   clause.head is not none and any at in clause.tail..clause.end {
     word = @tokens.word(at)
-    not neither.verbs.has(word)
+    not wording.helping_verbs.has(word)
       and not likening_words.has(word)
       and word is not "well" | "the" | ")"
   }

@@ -194,7 +194,7 @@ fn Reader.tells_of_loss(self, clause: Clause) -> Bool {
 }
 
 fn Reader.has_verb(self, clause: Clause) -> Bool {
-  @has_any(clause.tail, clause.end, neither.verbs)
+  @has_any(clause.tail, clause.end, wording.helping_verbs)
 }
 
 fn Reader.tells_of_state(self, clause: Clause) -> Bool {

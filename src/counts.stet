@@ -35,7 +35,7 @@ fn Reader.find_count(self, noun: Int) -> Int? {
       continue
     }
 
-    if number_words.has(word) or @tokens.is_number(at) { return at }
+    if wording.is_cardinal(@tokens, at) { return at }
 
     is_adjective = @tokens.is_word(at)
       and not prepositions.has(word)
@@ -93,7 +93,7 @@ fn Reader.unread_count(self, noun: Int) -> Int? {
     if word is "and" | "&" | "or" and @part_before(at, noun) is some(number) { return number }
 
     goes_on = if word is "and" | "," {
-      (wording.is_verb(before) or before is "large" | "small" | "fine" | "plain" | "black")
+      (wording.is_participle(before) or before is "large" | "small" | "fine" | "plain" | "black")
         and not wording.is_condition(@tokens, at - 1)
     } else {
       closes_number = word == ")"

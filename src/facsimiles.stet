@@ -72,7 +72,7 @@ const hedging_words = [
 
 // Whether this word may come between a leaf and "in facsimile", and leave no doubt.
 fn is_plain_link(word: Str) -> Bool {
-  is_known = making_words.has(word) or helping_words.has(word) or neither.verbs.has(word)
+  is_known = making_words.has(word) or helping_words.has(word) or wording.helping_verbs.has(word)
   is_known or word.ends_with("ly") and not hedging_words.has(word)
 }
 
@@ -202,7 +202,7 @@ const pronouns = [
 fn Reader.names_nothing(self, clause: Clause) -> Bool {
   every at in clause.start..clause.end {
     word = @tokens.word(at)
-    is_count = @tokens.is_number(at) or number_words.has(word)
+    is_count = wording.is_cardinal(@tokens, at)
     is_plain_link(word) or pronouns.has(word) or is_count or hedging_words.has(word)
   }
 }

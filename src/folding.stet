@@ -3,7 +3,7 @@
 import ./places
 import ./signature
 import ./tokens { Tokens }
-import ./wording { Picture, is_verb, names_a_leaf, topic_of }
+import ./wording { Picture, is_participle, names_a_leaf, topic_of }
 
 pub table kind_of(noun: Str) -> Picture? {
   "portrait" or "portraits" => :portrait
@@ -41,7 +41,7 @@ fn is_called_folding(tokens: Tokens, noun: Int) -> Bool {
 fn is_among_adjectives(tokens: Tokens, at: Int) -> Bool {
   word = tokens.word(at)
   if word is "and" | "," {
-    return is_verb(tokens.word(at - 1)) and is_verb(tokens.word(at + 1))
+    return is_participle(tokens.word(at - 1)) and is_participle(tokens.word(at + 1))
   }
 
   is_other = wording.is_preposition(word) or wording.joining_words.has(word) or names_a_leaf(word)
@@ -79,7 +79,7 @@ fn is_subject_of_plate(tokens: Tokens, noun: Int) -> Bool {
     word = tokens.word(at)
     if topic_of(word) is some(:picture(kind)) and kind is not :illustration { return true }
     is_link = word is "of" | "(" or word == "with" and tokens.word(at - 1) == "frontispiece"
-    begins_another = word is "and" | "," or tokens.is_number(at) or wording.number_words.has(word)
+    begins_another = word is "and" | "," or wording.is_cardinal(tokens, at)
     if begins_another or not is_link and not is_among_adjectives(tokens, at) { break }
   }
 

@@ -1,6 +1,5 @@
 // Finds the words "in facsimile", and "facsimile" without "in", whatever they're said of.
 import ./adjectives
-import ./neither
 import ./places
 import ./tokens { Tokens }
 import ./wording
@@ -37,8 +36,8 @@ fn start_of_noun(tokens: Tokens, noun: Int) -> Int {
 fn may_describe_noun(tokens: Tokens, at: Int) -> Bool {
   word = tokens.word(at)
   is_other = word is "neither" | "nor" | "none" | "never" | "t" | "facsimile"
-    or wording.is_verb(word)
-    or neither.verbs.has(word)
+    or wording.is_participle(word)
+    or wording.helping_verbs.has(word)
   adjectives.is_adjective(tokens, at)
       and not is_other
       and not places.begins_at(tokens, at - 1)

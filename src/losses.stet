@@ -193,12 +193,8 @@ fn Search.points_back(self, loss: Loss) -> Bool {
 
 fn Search.is_stand_in(self, at: Int) -> Bool {
   word = @tokens.word(at)
-  is_number = @is_count(at) or is_ordinal(word)
+  is_number = wording.is_cardinal(@tokens, at) or is_ordinal(word)
   not @owners.has(at) and (stand_ins.has(word) or is_number or word.ends_with("ly"))
-}
-
-fn Search.is_count(self, at: Int) -> Bool {
-  @tokens.is_number(at) or wording.number_words.has(@tokens.word(at))
 }
 
 fn is_ordinal(word: Str) -> Bool {

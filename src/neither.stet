@@ -1,16 +1,9 @@
 // "Neither A1 nor A2 is missing" and "lacks neither A1 nor A2" say that both are there.
 import ./tokens { Tokens }
-import ./wording { end_of_loss, is_state }
+import ./wording { end_of_loss, helping_verbs, is_state }
 
 // No two names take more tokens than this.
-pub const longest = 32
-
-pub const verbs = ["is", "are", "was", "were", "has", "have", "been"]
-
-// These begin another note, which "neither" doesn't reach.
-pub const turns = [
-  "&", "(", ":", "—", "with", "although", "while", "whereas", "because", "since", "yet", "so",
-]
+const longest_names = 32
 
 // Whether "neither" denies the word of loss that's at `loss`.
 pub fn denies(tokens: Tokens, loss: Int) -> Bool {
@@ -24,12 +17,12 @@ pub fn find_spared(tokens: Tokens) -> Set<Int> {
   for loss in 0..tokens.count() {
     end = end_of_loss(tokens, loss) else continue
     if tokens.word(end) == "neither" {
-      for at in end..end + longest {
+      for at in end..end + longest_names {
         is_name = tokens.word(at) == "("
           and every inner in at..tokens.after_parenthesis(at) { end_of_loss(tokens, inner) is none }
 
-        is_turn = tokens.word(at) == "," or turns.has(tokens.word(at)) and not is_name
-        if is_turn or ends_names(tokens, at) { break }
+        has_turned = tokens.word(at) == "," or is_turn(tokens.word(at)) and not is_name
+        if has_turned or ends_names(tokens, at) { break }
         spared.add(at)
       }
     } else if find_before(tokens, loss) is some(first)
@@ -44,11 +37,11 @@ pub fn find_spared(tokens: Tokens) -> Set<Int> {
 // Returns the position of "neither", if only names joined by "nor" part it from this word's verb.
 fn find_before(tokens: Tokens, loss: Int) -> Int? {
   var at = loss - 1, has_nor = false, is_in_aside = false
-  while verbs.has(tokens.word(at)) { at -= 1 }
+  while helping_verbs.has(tokens.word(at)) { at -= 1 }
 
   // A comma may only close an aside, as in "neither A1 nor G4, a blank, is missing".
   has_aside = tokens.word(at) == "," and at < loss - 1
-  for earlier in reverse at - longest..=at {
+  for earlier in reverse at - longest_names..=at {
     match tokens.word(earlier) {
       "neither" => return if has_nor { earlier } else { none }
       "nor" => has_nor = true
@@ -56,7 +49,7 @@ fn find_before(tokens: Tokens, loss: Int) -> Int? {
       "(" if is_in_aside => is_in_aside = false
       "," if not has_nor and not has_aside => break
       _ if is_in_aside and not tokens.ends_sentence(earlier) => {}
-      _ if ends_names(tokens, earlier) or turns.has(tokens.word(earlier)) => break
+      _ if ends_names(tokens, earlier) or is_turn(tokens.word(earlier)) => break
       else => {}
     }
   }
@@ -69,7 +62,12 @@ fn ends_names(tokens: Tokens, at: Int) -> Bool {
   tokens.ends_sentence(at)
     or word == "-" and not tokens.touches(at)
     or wording.joining_words.has(word)
-    or verbs.has(word)
+    or helping_verbs.has(word)
     or is_state(tokens, at)
     or end_of_loss(tokens, at) is not none
+}
+
+// Whether this begins another note. A denied loss stops sooner than a denied presence does.
+fn is_turn(word: Str) -> Bool {
+  wording.turning_words.has(word) or word is "&" | "(" | "with"
 }

@@ -21,7 +21,9 @@ import ./pagination { PageNumber, Pagination }
 import ./places { Place, PlaceList, side_of }
 import ./roman
 import ./tokens { Tokens }
-import ./wording { Topic, lack_words, large_number_words, number_words, prepositions, topic_at }
+import ./wording {
+  Topic, lack_words, large_number_words, lesser_losses, number_words, prepositions, topic_at,
+}
 
 // Nothing near this is a real count, and the limit lets counts be added up.
 pub type Count = Int where 0 <= it < 1_000_000_000
@@ -74,12 +76,6 @@ const including_words = ["including", "incl", "includes"]
 
 // These may be inserted in a book without being one of its leaves.
 const loose_things = ["slip", "letter", "note", "loosely", "cutting", "bookplate"]
-
-// A leaf that lacks one of these is still there.
-const parts = [
-  "corner", "corners", "margin", "margins", "piece", "portion", "part", "label", "ties", "clasps",
-  "loss", "text",
-]
 
 // These can follow a note without saying anything new about its last place.
 const links = [
@@ -377,7 +373,7 @@ fn Reader.read_unplaced_noun(edit self, at: Int) {
 // It is in "no frontispiece" and "no engraved plates missing".
 fn Reader.is_denied(self, noun: Int) -> Bool {
   @tokens.word(noun - 1) == "no"
-    or @tokens.word(noun - 2) == "no" and wording.is_verb(@tokens.word(noun - 1))
+    or @tokens.word(noun - 2) == "no" and wording.is_participle(@tokens.word(noun - 1))
 }
 
 // An illustration hasn't, and nor has the noun of "list of plates" or of the stated pages.
@@ -421,7 +417,7 @@ fn Reader.names_a_part(self, lead: Int, start: Int) -> Bool {
     word = @tokens.word(at)
     if lack_words.has(word) or word is "with" | "and" { break }
     is_all_of = @tokens.word(at - 1) is "all" | "whole" or topic_at(@tokens, at - 1) is not none
-    if parts.has(word) or prepositions.has(word) and not is_all_of { return true }
+    if lesser_losses.has(word) or prepositions.has(word) and not is_all_of { return true }
   }
 
   false
@@ -450,7 +446,7 @@ fn Reader.leads_with_lack(self, lead: Int, start: Int, has_own_words: Bool) -> B
       return @is_affirmed(at) and @tokens.word(at + 1) != ","
     }
 
-    if parts.has(word) or word is "with" | "has" or word == "but" { return false }
+    if lesser_losses.has(word) or word is "with" | "has" or word == "but" { return false }
     if has_own_words
         and (is_break(word) or word == "and")
         and not lack_words.has(@tokens.word(at - 1)) {
@@ -475,9 +471,9 @@ fn Reader.goes_on_from_lack(self, lead: Int, start: Int) -> Bool {
 
   if lead + 1 == start { return true }
 
-  word = @tokens.word(lead + 1)
-  is_count = @tokens.is_number(lead + 1) or number_words.has(word)
-  is_count or word is "the" | "first" | "final" | "last" or topic_at(@tokens, lead + 1) is not none
+  wording.is_cardinal(@tokens, lead + 1)
+    or @tokens.word(lead + 1) is "the" | "first" | "final" | "last"
+    or topic_at(@tokens, lead + 1) is not none
 }
 
 // Returns the position of "missing" in "G4 (blank) is missing" or "G4 (missing)". There's none in

@@ -62,7 +62,7 @@ fn Reader.follows_sort(self, number: Int) -> Bool {
 }
 
 fn is_sort_of_picture(word: Str) -> Bool {
-  wording.is_verb(word)
+  wording.is_participle(word)
     or word is "large" | "small" | "plain" | "page" | "copper" | "steel" | "color" | "colour"
     or word.ends_with("tint")
 }

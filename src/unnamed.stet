@@ -31,7 +31,7 @@ fn Search.unnamed_in(self, loss: Loss) -> Unnamed? {
   has_own_noun = @is_wordlike(start - 1) and not @is_link(start) or @has_noun_at(after)
   if has_own_noun or @is_named_at(after) or not @follows_statement(start) { return none }
 
-  is_count = choosers.size == 1 and @is_count(choosers[0])
+  is_count = choosers.size == 1 and wording.is_cardinal(@tokens, choosers[0])
   Unnamed { start, end: after, number: if is_count { choosers[0] } else { none } }
 }
 
@@ -48,7 +48,7 @@ fn Search.before_aside(self, loss: Int) -> Int {
 
 fn Search.chooses_leaves(self, at: Int) -> Bool {
   word = @tokens.word(at)
-  @is_count(at)
+  wording.is_cardinal(@tokens, at)
     or is_ordinal(word)
     or word is "first" | "second" | "third" | "last" | "final" | "some" | "several" | "few"
 }

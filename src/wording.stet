@@ -41,6 +41,11 @@ pub const number_words = [
   "thirteen", "fourteen", "fifteen", "sixteen", "seventeen", "eighteen", "nineteen", "twenty",
 ]
 
+// Whether this is a number in digits, or one of `number_words`.
+pub fn is_cardinal(tokens: Tokens, at: Int) -> Bool {
+  tokens.is_number(at) or number_words.has(tokens.word(at))
+}
+
 pub const large_number_words = [
   "thirty", "forty", "fifty", "sixty", "seventy", "eighty", "ninety", "hundred", "thousand",
   "dozen", "score",
@@ -185,6 +190,13 @@ const parts = [
   "ribbon", "endpaper", "endleaf", "endleaves", "flyleaf", "flyleaves", "pastedown",
 ]
 
+// One of these keeps a note from marking the leaf after it as missing, as in "lacks the ties, B2".
+// The list is shorter than `parts`, has its own plurals, and adds the "loss" of "without loss".
+pub const lesser_losses = [
+  "corner", "corners", "margin", "margins", "piece", "portion", "part", "label", "ties", "clasps",
+  "loss", "text",
+]
+
 // A leaf that's said to be one of these is there.
 const states = [
   "torn", "stained", "dampstained", "waterstained", "foxed", "browned", "soiled", "spotted",
@@ -254,7 +266,7 @@ pub fn start_of_name(tokens: Tokens, leaf: Int, floor: Int) -> Int {
     is_in_name = if is_preposition(word) {
       word is "of" | "to" | "for" | "by" and has_words and not has_leaf
     } else if tokens.is_word(at - 1) {
-      may_be_in_name(tokens, at - 1) and (has_words or not is_verb(word))
+      may_be_in_name(tokens, at - 1) and (has_words or not is_participle(word))
     } else {
       is_within_name(word)
     }
@@ -270,14 +282,21 @@ pub fn start_of_name(tokens: Tokens, leaf: Int, floor: Int) -> Int {
 
 pub fn is_within_name(mark: Str) -> Bool { mark is "-" | "[" | "'" | "‘" | "’" | "\"" | "“" | "”" }
 
-// "King" and "red" are too short to be taken for one.
-pub fn is_verb(word: Str) -> Bool {
+pub const helping_verbs = ["is", "are", "was", "were", "has", "have", "been"]
+
+// Whether it ends in -ed or -ing. "King" and "red" are too short to be taken for one.
+pub fn is_participle(word: Str) -> Bool {
   word.size > 4 and (word.ends_with("ing") or word.ends_with("ed"))
 }
 
 pub const joining_words = [
   "and", "or", "but", "as", "is", "are", "was", "were", "not", "no", "except", "only", "though",
   "including",
+]
+
+// These begin another note, which a "neither" or a "none" before them doesn't reach.
+pub const turning_words = [
+  ":", "—", "although", "while", "whereas", "because", "since", "yet", "so",
 ]
 
 const leaflike_parts = [
@@ -337,7 +356,7 @@ fn find_counted_noun(tokens: Tokens, number: Int) -> Int? {
       "(" => tokens.word(at + 1) == "of"
       ")" => tokens.word(at - 2) == "of"
       "and" | "," =>
-        is_verb(before) and not is_state(tokens, at - 1) and topic_at(tokens, at + 1) is none
+        is_participle(before) and not is_state(tokens, at - 1) and topic_at(tokens, at + 1) is none
       "-" | "following" | "preceding" => true
       _ if tokens.is_number(at) => before is "of" | "or" | "the" | "-"
       else => tokens.is_word(at)
