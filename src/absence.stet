@@ -2,6 +2,7 @@
 // reworded as "all A1 and A2 is absent", which the later readers know. Where it's less sure which
 // leaves are meant, the word is "gone", which only gets them asked about.
 import ./places
+import ./qualifiers
 import ./tokens { Tokens }
 import ./wording { end_of_loss, is_state }
 
@@ -166,12 +167,6 @@ fn after_aside(tokens: Tokens, at: Int) -> Int {
 
 const fillers = ["to", "now", "still", "ever", "any", "longer", "all", "also", "in", "fact", "\n"]
 
-// These say nothing of this copy, as in "not usually present".
-const hedges = [
-  "only", "merely", "usually", "normally", "commonly", "generally", "ordinarily", "frequently",
-  "invariably", "typically", "necessarily",
-]
-
 // Returns the position of the last word in "is present", "is now here" or "seems to be included".
 // It's left unsaid in "G4 is present, but A1 is not", so there it's the last word that's written.
 fn find_presence(tokens: Tokens, start: Int) -> Int? {
@@ -193,7 +188,9 @@ fn find_presence(tokens: Tokens, start: Int) -> Int? {
 }
 
 fn is_filler(word: Str) -> Bool {
-  is_linking_verb(word) or fillers.has(word) or word.ends_with("ly") and not hedges.has(word)
+  is_linking_verb(word)
+    or fillers.has(word)
+    or word.ends_with("ly") and not qualifiers.hedges_absence(word)
 }
 
 fn follows_present(tokens: Tokens, start: Int) -> Bool {

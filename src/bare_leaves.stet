@@ -130,7 +130,7 @@ const likening_words = [
 // It is in "as is G4", "G4 too", "but G4 is" and "except G4".
 fn Reader.is_likened(self, clause: Clause) -> Bool {
   (@has_any(clause.start, clause.end, likening_words)
-      or @has_any(clause.start, clause.end, exception_words)
+      or @has_exception(clause)
       or clause.head is not none and wording.helping_verbs.has(@tokens.word(clause.end - 1)))
     and @about(clause) is :leaves | :unclear
     and not @tells_of_state(clause)

@@ -193,6 +193,10 @@ fn Reader.tells_of_loss(self, clause: Clause) -> Bool {
   any at in clause.start..clause.end { wording.end_of_loss(@tokens, at) is not none }
 }
 
+fn Reader.has_exception(self, clause: Clause) -> Bool {
+  any at in clause.start..clause.end { qualifiers.excepts_from_facsimiles(@tokens.word(at)) }
+}
+
 fn Reader.has_verb(self, clause: Clause) -> Bool {
   @has_any(clause.tail, clause.end, wording.helping_verbs)
 }

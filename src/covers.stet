@@ -102,7 +102,7 @@ fn Reader.has_plural_part(self, clause: Clause) -> Bool {
 fn Reader.denies_leaves(self, clause: Clause) -> Bool {
   word = @tokens.word(clause.start)
   (word is "none" | "neither" or word == "no" and clause.listed is none)
-    and not @has_any(clause.start, clause.end, exception_words)
+    and not @has_exception(clause)
     and not @has_any(clause.start, clause.end, ["than"])
 }
 
@@ -118,7 +118,7 @@ fn Reader.is_hedged(self, clause: Clause) -> Bool {
     is_another_copy = @tokens.word(at) == "copy"
       and @tokens.word(at + 1) == "has"
       and @tokens.word(at - 1) is not "this" | "our" | "present"
-    hedging_words.has(@tokens.word(at))
+    hedges_facsimile(@tokens.word(at))
       or is_another_copy
       or is_in_aside and (wording.is_part(@tokens, at) or @tokens.word(at) is "original" | "?")
   }

@@ -61,19 +61,10 @@ const helping_words = [
   "very", "which", "blank", "in", "up", "-", "[",
 ]
 
-// These leave it open whether all of this copy's leaf is one.
-const hedging_words = [
-  "partly", "partially", "largely", "mostly", "mainly", "nearly", "possibly", "probably", "likely",
-  "apparently", "seemingly", "presumably", "reportedly", "supposedly", "usually", "commonly",
-  "frequently", "normally", "generally", "occasionally", "rarely", "formerly", "previously",
-  "perhaps", "maybe", "often", "sometimes", "copies", "if", "whether", "not", "no", "none",
-  "except", "save", "than", "unlike",
-]
-
 // Whether this word may come between a leaf and "in facsimile", and leave no doubt.
 fn is_plain_link(word: Str) -> Bool {
   is_known = making_words.has(word) or helping_words.has(word) or wording.helping_verbs.has(word)
-  is_known or word.ends_with("ly") and not hedging_words.has(word)
+  is_known or word.ends_with("ly") and not hedges_facsimile(word)
 }
 
 // `clauses` is what comes before the words, and `later` is the rest of their sentence. Returns
@@ -154,7 +145,7 @@ fn Reader.read_facsimile(
 // "In facsimile type" and the like are asked about only where they read as if said of a leaf.
 fn Reader.may_be_of_a_leaf(self, last: Clause) -> Bool {
   is_plain = every at in last.tail..last.end {
-    is_plain_link(@tokens.word(at)) or hedging_words.has(@tokens.word(at))
+    is_plain_link(@tokens.word(at)) or hedges_facsimile(@tokens.word(at))
   }
 
   is_of_leaf = last.head is not none and not @has_any(last.tail, last.end, ["blank"])
@@ -203,7 +194,7 @@ fn Reader.names_nothing(self, clause: Clause) -> Bool {
   every at in clause.start..clause.end {
     word = @tokens.word(at)
     is_count = wording.is_cardinal(@tokens, at)
-    is_plain_link(word) or pronouns.has(word) or is_count or hedging_words.has(word)
+    is_plain_link(word) or pronouns.has(word) or is_count or hedges_facsimile(word)
   }
 }
 
@@ -273,7 +264,7 @@ fn Reader.denies_facsimile(self, last: Clause) -> Bool {
       return @tokens.word(at + 1) != "only"
     }
 
-    if not is_plain_link(word) and not hedging_words.has(word) and word != "longer" { break }
+    if not is_plain_link(word) and not hedges_facsimile(word) and word != "longer" { break }
   }
 
   last.link == "nor"
@@ -313,8 +304,6 @@ fn Reader.note_leaves_named_later(edit self, noun: Clause, list: [Clause], words
   }
 }
 
-const exception_words = ["except", "excepting", "save", "apart", "besides"]
-
 // Whether what follows takes back some of what's said, as "at the corner", "in most copies" and
 // "except G4" do.
 fn Reader.is_qualified(self, series: [Clause], later: [Clause]) -> Bool {
@@ -337,17 +326,12 @@ fn Reader.is_qualified(self, series: [Clause], later: [Clause]) -> Bool {
   })
 
   has_exception = later.first_items(2).any(clause => {
-    @has_any(clause.start, clause.end, exception_words)
+    @has_exception(clause)
       or clause.link == "but" and clause.listed is not none and not @tells_of_state(clause)
   })
 
   is_own and (is_partly or is_of_others) or is_open or has_range and has_exception
 }
-
-const words_for_other_copies = [
-  "often", "usually", "commonly", "frequently", "normally", "generally", "sometimes",
-  "occasionally", "rarely", "formerly", "previously", "another",
-]
 
 // It may be after "often found with" or "in most copies,", and before "but here original". The last
 // of `earlier` is where the leaves are named.
@@ -356,8 +340,7 @@ fn Reader.may_be_of_other_copies(self, earlier: [Clause], later: [Clause]) -> Bo
     and lead.head is none
     and not named.follows_stop()
     and @tokens.word(lead.start) != "as"
-    and (@has_any(lead.start, lead.end, words_for_other_copies)
-      or @has_any(lead.start, lead.end, ["copies"]) and not @has_any(lead.start, lead.end, ["of"]))
+    and @speaks_of_other_copies(lead)
 
   is_led or later.any(clause => {
     is_original = any at in clause.start..clause.end {
@@ -369,6 +352,12 @@ fn Reader.may_be_of_other_copies(self, earlier: [Clause], later: [Clause]) -> Bo
       and clause.head is none
       and @has_any(clause.start, clause.end, ["here", "this", "ours"])
   })
+}
+
+fn Reader.speaks_of_other_copies(self, clause: Clause) -> Bool {
+  (start, end) = (clause.start, clause.end)
+  @has_any(start, end, ["copies"]) and not @has_any(start, end, ["of"])
+    or any at in start..end { qualifiers.leads_to_other_copies(@tokens.word(at)) }
 }
 
 fn Reader.doubt_facsimile(edit self, clause: Clause, words: InFacsimile) {

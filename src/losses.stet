@@ -7,6 +7,7 @@ import ./alterations { has_minus }
 import ./flag { Span }
 import ./neither
 import ./places { Place }
+import ./qualifiers
 import ./tokens { Tokens }
 import ./wording { Topic, end_of_loss, is_less_than_a_leaf, is_preposition, lack_words, topic_at }
 
@@ -127,7 +128,7 @@ fn Search.is_wordlike(self, at: Int) -> Bool {
 fn Search.loss_at(self, at: Int) -> Loss? {
   loss = Loss { start: at, end: try end_of_loss(@tokens, at) }
   next = @tokens.word(if @tokens.word(loss.end) == "," { loss.end + 1 } else { loss.end })
-  has_exception = next is "except" | "but" | "save" | "apart" | "other" | "besides"
+  has_exception = qualifiers.excepts_from_denied_loss(next)
   if @is_denied(loss) and not has_exception or @is_about_other_copies(loss) { none } else { loss }
 }
 
@@ -141,7 +142,7 @@ fn Search.is_denied(self, loss: Loss) -> Bool {
 
 // It is in "with the often missing G4" and "G4, usually lacking, is present".
 fn Search.is_about_other_copies(self, loss: Loss) -> Bool {
-  if @tokens.word(loss.start - 1) is not "often" | "usually" { return false }
+  if not qualifiers.hedges_loss(@tokens.word(loss.start - 1)) { return false }
   for at in reverse loss.start - nearby..loss.start {
     if @tokens.ends_sentence(at) or @tokens.word(at) == "as" { break }
     if @tokens.word(at) == "the" and at == loss.start - 2 { return true }

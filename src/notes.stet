@@ -19,6 +19,7 @@ import ./losses { Doubt, Subject }
 import ./neither
 import ./pagination { PageNumber, Pagination }
 import ./places { Place, PlaceList, side_of }
+import ./qualifiers { hedges_facsimile, hedges_loss }
 import ./roman
 import ./tokens { Tokens }
 import ./wording {
@@ -442,7 +443,7 @@ fn Reader.last_noun(self, lead: Int, start: Int) -> Int? {
 fn Reader.leads_with_lack(self, lead: Int, start: Int, has_own_words: Bool) -> Bool {
   for at in reverse lead..start {
     word = @tokens.word(at)
-    if lack_words.has(word) and @tokens.word(at - 1) is not "often" | "usually" {
+    if lack_words.has(word) and not hedges_loss(@tokens.word(at - 1)) {
       return @is_affirmed(at) and @tokens.word(at + 1) != ","
     }
 

@@ -46,13 +46,9 @@ fn Reader.says_more(self, start: Int) -> Bool {
 // It does in "gathering C except C1", but not in "gathering C, but C1 is in facsimile".
 fn Reader.excepts_some(self, end: Int) -> Bool {
   at = if @tokens.word(end) is "," | "(" { end + 1 } else { end }
-  match @tokens.word(at) {
-    "except" | "excepting" | "save" | "apart" => true
-    "but" => {
-      var after = at + 2
-      while @in_folios.has(after) { after += 1 }
-      @tokens.word(at + 1) == "for" or @placed_nouns.has(at + 1) and not @is_prose(after)
-    }
-    else => false
-  }
+  if @tokens.word(at) != "but" { return qualifiers.excepts_from_loss(@tokens.word(at)) }
+
+  var after = at + 2
+  while @in_folios.has(after) { after += 1 }
+  @tokens.word(at + 1) == "for" or @placed_nouns.has(at + 1) and not @is_prose(after)
 }

@@ -77,7 +77,7 @@ fn Reader.follows_lack_word(self, member: Member) -> Bool {
   at = if @tokens.word(member.start - 1) == ":" { member.start - 2 } else { member.start - 1 }
   lack_words.has(@tokens.word(at))
     and @is_affirmed(at)
-    and @tokens.word(at - 1) is not "often" | "usually"
+    and not hedges_loss(@tokens.word(at - 1))
     and @tokens.word(member.start) is not "," | "and" | "&"
 }
 
