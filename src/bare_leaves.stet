@@ -100,7 +100,7 @@ fn Reader.is_led_by_note(self, clause: Clause) -> Bool {
     or @topic_of_clause(clause) == :insertion
     or is_headed
     or clause.link is "with" | "nor"
-    or @has_any(clause.start, clause.tail, ["not", "no", "neither", "has", "retains"])
+    or @tokens.has_any(clause.start, clause.tail, ["not", "no", "neither", "has", "retains"])
     or @tells_of_state(clause)
 }
 
@@ -111,7 +111,7 @@ fn Reader.has_own_note(self, clause: Clause) -> Bool {
   if clause.head is none { return false }
   has_verb = wording.helping_verbs.has(@tokens.word(clause.tail))
     and @says_more_of(clause)
-    and not @has_any(clause.tail, clause.end, likening_words)
+    and not @tokens.has_any(clause.tail, clause.end, likening_words)
   has_verb or @tells_of_something_smaller(clause) or any at in clause.tail..clause.end {
     word = @tokens.word(at)
     words_of_own_note.has(word)
@@ -129,7 +129,7 @@ const likening_words = [
 
 // It is in "as is G4", "G4 too", "but G4 is" and "except G4".
 fn Reader.is_likened(self, clause: Clause) -> Bool {
-  (@has_any(clause.start, clause.end, likening_words)
+  (@tokens.has_any(clause.start, clause.end, likening_words)
       or @has_exception(clause)
       or clause.head is not none and wording.helping_verbs.has(@tokens.word(clause.end - 1)))
     and @about(clause) is :leaves | :unclear

@@ -41,7 +41,7 @@ fn Reader.find_choices(self, lists: [PlaceList]) -> Set<Int> {
       choices.add(place.start)
     }
 
-    floor = @tokens.after_parenthesis(@end_of_list([place]))
+    floor = @tokens.after_parenthesis(end_of_list(@tokens, [place]))
     has_or = @or_after(place) is some(at) and @choosing_ors.has(at)
     if has_or { choices.extend(replace(edit leading, [])) }
   }
@@ -61,8 +61,10 @@ fn Reader.is_after_comma(self, name: Int, floor: Int) -> Bool {
 
 // Returns the position of the "or" in "A1 (blank), or", "A1 and/or" and "A1 (or A2)".
 fn Reader.or_after(self, place: Place) -> Int? {
-  end = @end_of_list([place])
-  if @tokens.word(end) == "(" and @tokens.word(end + 1) == "or" and @placed_nouns.has(end + 2) {
+  end = end_of_list(@tokens, [place])
+  if @tokens.word(end) == "("
+      and @tokens.word(end + 1) == "or"
+      and @phrases.placed_nouns.has(end + 2) {
     return end + 1
   }
 

@@ -56,7 +56,11 @@ fn Reader.split_clauses(self, start: Int, end: Int) -> List<Clause> {
       at = @end_of_name(found.place.end, end)
       clause.tail = at
     } else {
-      at = if clause.is_empty() or @holds_a_place(at) { at + 1 } else { max(@partner(at), at) + 1 }
+      at = if clause.is_empty() or @holds_a_place(at) {
+        at + 1
+      } else {
+        max(@phrases.partner(at), at) + 1
+      }
     }
 
     clause.end = at
@@ -73,7 +77,7 @@ fn Reader.links_clauses(self, at: Int, end: Int) -> Bool {
     ";" | "!" | "?" | "\n" => true
     "/" => @listed.has(at + 1)
     "-" => not @tokens.touches(at)
-    "(" => @partner(at) == at or @partner(at) >= end
+    "(" => @phrases.partner(at) == at or @phrases.partner(at) >= end
     else => false
   }
 }
@@ -87,14 +91,14 @@ fn Reader.is_full_stop(self, at: Int) -> Bool {
     and not pagination.is_page_word(@tokens.word(at + 1))
   is_shortened = adjectives.is_adjective(@tokens, at - 1)
     and word != "facsimile"
-    and not @place_ends.has(at)
+    and not @phrases.place_ends.has(at)
     and (word is "viz" | "e" or goes_on)
   not is_shortened or @tokens.is_blanked(at)
 }
 
 // Whether a parenthesis opens here that has a place of its own, as in "title (A1)".
 fn Reader.holds_a_place(self, at: Int) -> Bool {
-  any inner in at..@partner(at) { @listed.has(inner) }
+  any inner in at..@phrases.partner(at) { @listed.has(inner) }
 }
 
 // Steps over what closes a name, as in "(A1)" and "B2.7", and over an aside such as "(blank)".
@@ -102,7 +106,11 @@ fn Reader.end_of_name(self, place_end: Int, end: Int) -> Int {
   var at = place_end
   if @tokens.joins_leaves(at) and @tokens.word(at) == "." { return at + 1 }
   while at < end and @tokens.word(at) is ")" | "]" | "'" | "’" | "\"" | "”" { at += 1 }
-  if at < @partner(at) < end and not @holds_a_place(at) { @partner(at) + 1 } else { at }
+  if at < @phrases.partner(at) < end and not @holds_a_place(at) {
+    @phrases.partner(at) + 1
+  } else {
+    at
+  }
 }
 
 // A clause with no place is about its first leaf or picture, or else about something smaller.
@@ -127,7 +135,9 @@ fn Reader.is_noun_of_clause(self, at: Int) -> Bool {
   is_noun = topic_at(@tokens, at) is not none
     or wording.is_unplaced_leaf(@tokens, at)
     or @is_lone_capital(at)
-  is_noun and not @is_adjective_here(at) and not wording.is_less_than_a_leaf(@tokens, at + 1)
+  is_noun
+    and not is_adjective_here(@tokens, at)
+    and not wording.is_less_than_a_leaf(@tokens, at + 1)
 }
 
 // It may be a group, as in "G in facsimile".
@@ -156,15 +166,15 @@ fn Reader.about(self, clause: Clause) -> About {
   // Such a note is about the leaf that it inserts, unless it has several places.
   if topic is :insertion and clause.listed is some(listed) {
     inserted = @subjects[listed.subject]
-    is_whole = inserted.places.size == 1 and not @names_a_part(clause.start, inserted.start)
+    is_whole = inserted.places.size == 1 and not names_a_part(@tokens, clause.start, inserted.start)
     return if is_whole { :leaves } else { :unclear }
   }
 
   name = @name_of(clause)
   is_beside = places.first()?.side is not none or wording.is_preposition(@tokens.word(name - 1))
   is_all_of = @tokens.word(name - 1) == "of" and @tokens.word(name - 2) is "all" | "whole"
-  is_within =
-    name > clause.start and (is_beside and not is_all_of or @names_a_part(clause.start, name))
+  is_within = name > clause.start
+    and (is_beside and not is_all_of or names_a_part(@tokens, clause.start, name))
   if is_within or clause.link == unparted { :unclear } else { :leaves }
 }
 
@@ -198,7 +208,7 @@ fn Reader.has_exception(self, clause: Clause) -> Bool {
 }
 
 fn Reader.has_verb(self, clause: Clause) -> Bool {
-  @has_any(clause.tail, clause.end, wording.helping_verbs)
+  @tokens.has_any(clause.tail, clause.end, wording.helping_verbs)
 }
 
 fn Reader.tells_of_state(self, clause: Clause) -> Bool {

@@ -28,7 +28,7 @@ fn Reader.find_count(self, noun: Int) -> Int? {
   if pagination.is_page_word(@tokens.word(noun)) { return none }
   for at in reverse noun - 8..noun {
     word = @tokens.word(at)
-    if @in_names.has(at) or wording.is_verb_of_harm(word) { break }
+    if @phrases.in_names.has(at) or wording.is_verb_of_harm(word) { break }
     if at < noun - 6 and word != ")" and @tokens.word(at + 1) != ")" { break }
     if @links_to_unit(at, noun) and @tokens.word(at - 1) is "leaf" | "leaves" { continue }
     if word == ")" and @start_of_share(at - 1) is some(first) and @number_at(first) is not none {
@@ -70,10 +70,10 @@ fn Reader.unread_count(self, noun: Int) -> Int? {
   if @find_count(noun) is some(at) { return @start_of_longer_number(at) }
   is_of_condition = @tells_of_condition(noun, noun + 1)
   is_after = @tokens.word(noun + 1) == ":" and @number_at(noun + 2) is not none
-  if is_after and not @is_prose(noun + 3) and not is_of_condition { return noun }
+  if is_after and not is_prose(@tokens, noun + 3) and not is_of_condition { return noun }
 
   for at in reverse noun - longest_phrase..noun {
-    if @in_names.has(at) {
+    if @phrases.in_names.has(at) {
       return if @may_be_count(at, noun) and not is_of_condition { at } else { none }
     }
 
@@ -83,9 +83,9 @@ fn Reader.unread_count(self, noun: Int) -> Int? {
     }
 
     // As in "12 (3 folding) plates" and "12 black & white plates".
-    opening = @partner(at)
+    opening = @phrases.partner(at)
     if opening < at
-        and not @placed_nouns.has(opening + 1)
+        and not @phrases.placed_nouns.has(opening + 1)
         and @count_of_sort(opening) is some(number) {
       return number
     }
@@ -176,7 +176,7 @@ fn Reader.check_frontispieces(edit self, noun: Int) {
 }
 
 fn Reader.number_at(self, at: Int) -> Count? {
-  if @in_names.has(at) { return none }
+  if @phrases.in_names.has(at) { return none }
   if number_words.find(@tokens.word(at)) is some(index) { return index + 1 }
   if @tokens.is_number(at) { Count.of(try @tokens.word(at).to_int()) } else { none }
 }
@@ -187,7 +187,7 @@ fn Reader.is_single(self, lead: Int, noun: Int, end: Int) -> Bool {
   (before, word) = (@tokens.word(noun - 1), @tokens.word(noun))
   is_bookplate = before == "book" or before == "-" and @tokens.word(noun - 2) == "book"
   is_adjective =
-    word == "woodcut" and @is_prose(end) and not wording.is_preposition(@tokens.word(end))
+    word == "woodcut" and is_prose(@tokens, end) and not wording.is_preposition(@tokens.word(end))
   if word.ends_with("s") or end != noun + 1 or is_bookplate or is_adjective { return false }
 
   for at in reverse lead..noun {
@@ -212,17 +212,19 @@ fn Reader.tells_of_condition(self, noun: Int, end: Int) -> Bool {
   var at = if @tokens.word(end) is "," | "(" { end + 1 } else { end }
   while @tokens.word(at).ends_with("ly") { at += 1 }
   if @tokens.word(end) is "," | "(" {
-    return wording.is_condition(@tokens, at) and not @is_prose(at + 1)
+    return wording.is_condition(@tokens, at) and not is_prose(@tokens, at + 1)
   }
 
   for next in end..end + longest_phrase {
     word = @tokens.word(next)
     if not @tokens.is_word(next) and word != "-" { break }
-    if word == "in" { return @has_any(next, next + 4, ["facsimile", "condition"]) }
+    if word == "in" {
+      return @tokens.has_any(next, next + 4, ["facsimile", "condition"])
+    }
 
     // These aren't harm to the pictures in "with wide margins" and "and a stain on B2".
     is_other = word is "margin" | "margins"
-      or wording.is_blemish(@tokens, next) and @has_any(end, next, ["and"])
+      or wording.is_blemish(@tokens, next) and @tokens.has_any(end, next, ["and"])
     if wording.is_condition(@tokens, next) and not is_other { return true }
   }
 
@@ -246,7 +248,7 @@ fn Reader.share_at(self, noun: Int) -> Share? {
 
   // "2 plates of 6 figures" and "2 plates of 1750" aren't shares.
   (taken, total) = (try @number_at(start), try @number_at(total_at))
-  is_other = total_at + 1 == end and (@is_prose(end) or total >= 1450)
+  is_other = total_at + 1 == end and (is_prose(@tokens, end) or total >= 1450)
   if taken <= total and not is_other { Share { taken, total, start, end } } else { none }
 }
 
@@ -266,18 +268,18 @@ fn Reader.follows_share(self, noun: Int) -> Bool {
 
 // Makes a note of the total, and one of how many are missing.
 fn Reader.read_share(edit self, topic: Topic, share: Share) {
-  lead = @lead_start(share.start)
-  span = @phrase(lead, share.end)
-  is_about_part = @names_a_part(lead, share.start)
+  lead = @phrases.lead_start(share.start)
+  span = @phrases.around(lead, share.end)
+  is_about_part = names_a_part(@tokens, lead, share.start)
   is_lost = @leads_with_lack(lead, share.start, false) or @lack_word_after(share.end) is not none
 
   // "2 of the 12 plates are foxed" and "tear to 2 of 12 plates" don't say how many there are here.
-  has_with = @has_any(lead, share.start, ["with", "only"])
-  is_bracketed = @has_any(share.start, share.end, ["(", "["])
+  has_with = @tokens.has_any(lead, share.start, ["with", "only"])
+  is_bracketed = @tokens.has_any(share.start, share.end, ["(", "["])
   is_all_there_is = if wording.is_state(@tokens, share.end) {
     has_with and is_bracketed
   } else {
-    has_with or is_bracketed or not @is_prose(share.end)
+    has_with or is_bracketed or not is_prose(@tokens, share.end)
   }
 
   lost = if is_about_part {
@@ -341,7 +343,7 @@ fn Reader.read_unnamed_losses(edit self) {
 // Reads the "one missing" or "lacks 2" that may follow a picture's noun, which ends at `end`.
 fn Reader.read_loss_after(edit self, topic: Topic, end: Int) {
   var at = end
-  while @is_prose(at) and @is_plain_word(at) { at += 1 }
+  while is_prose(@tokens, at) and @is_plain_word(at) { at += 1 }
   if @tokens.word(at) is "," | "(" | ";" | "." | "—" { at += 1 }
   while @tokens.word(at) is "but" | "of" | "which" { at += 1 }
 
@@ -351,8 +353,15 @@ fn Reader.read_loss_after(edit self, topic: Topic, end: Int) {
   is_of_them =
     @tokens.word(number + 1) == "of" and @tokens.word(number + 2) is "them" | "these" | "which"
   after = if is_of_them { number + 3 } else { number + 1 }
-  if is_led and not @is_prose(after) or @lack_word_after(after) is not none {
-    @notes.push(Note { topic, places: [], is_missing: true, count, span: @phrase(at, after) })
+  if is_led and not is_prose(@tokens, after) or @lack_word_after(after) is not none {
+    @notes.push(Note {
+      topic,
+      places: [],
+      is_missing: true,
+      count,
+      span: @phrases.around(at, after),
+    })
+
     @subjects.push(Subject { topic, places: [], is_settled: true, start: number, end: number + 1 })
   }
 }
@@ -361,7 +370,7 @@ fn Reader.is_plain_word(self, at: Int) -> Bool {
   @number_at(at) is none
     and not lack_words.has(@tokens.word(at))
     and topic_at(@tokens, at) is none
-    and not @placed_nouns.has(at)
+    and not @phrases.placed_nouns.has(at)
 }
 
 // The first and last numbers of some pictures, as in "plates 3-5".
@@ -375,7 +384,7 @@ fn Reader.numbers_after(self, noun: Int) -> (List<Numbers>, Int) {
   }
 
   while pagination.parse_number(@tokens.word(at)) is some(first) {
-    if wording.counts_leaves_or_pictures(@tokens, at) or @placed_nouns.has(at) { break }
+    if wording.counts_leaves_or_pictures(@tokens, at) or @phrases.placed_nouns.has(at) { break }
     other = if @tokens.word(at + 1) == "-" {
       pagination.parse_number(@tokens.word(at + 2))
     } else {

@@ -25,7 +25,7 @@ fn follows_whole_list(clauses: [Clause], at: Size) -> Bool {
 }
 
 fn Reader.begins_note(self, clause: Clause) -> Bool {
-  @about(clause) is :blemish or @has_any(clause.start, clause.tail, lack_words)
+  @about(clause) is :blemish or @tokens.has_any(clause.start, clause.tail, lack_words)
 }
 
 // Whether the words cover a clause's leaves.
@@ -42,8 +42,9 @@ fn Reader.cover_series(self, series: [Clause], said: [Clause]) -> List<Cover> {
 
   // A1 may have a note of its own in "with the blank A1, G4", "A1, G4 is" and "A1 (torn), G4".
   (start, end) = (last.tail, said.last()?.end else last.end)
-  may_stand_alone = @has_any(start, end, ["is", "was", "has"])
-    or said.any(clause => clause.link == "(") and not @has_any(start, end, ["both", "all", "each"])
+  may_stand_alone = @tokens.has_any(start, end, ["is", "was", "has"])
+    or said.any(clause => clause.link == "(")
+      and not @tokens.has_any(start, end, ["both", "all", "each"])
     or last.is_after_bare_comma() and (@is_led(series[0]) or @about(last) is not :leaves)
     or last.has_comma and @begins_note(series[0])
 
@@ -103,7 +104,7 @@ fn Reader.denies_leaves(self, clause: Clause) -> Bool {
   word = @tokens.word(clause.start)
   (word is "none" | "neither" or word == "no" and clause.listed is none)
     and not @has_exception(clause)
-    and not @has_any(clause.start, clause.end, ["than"])
+    and not @tokens.has_any(clause.start, clause.end, ["than"])
 }
 
 // Whether any words but its name lead up to what it's about.
@@ -129,7 +130,7 @@ fn Reader.is_hedged(self, clause: Clause) -> Bool {
 // What's said after the subject may turn from the leaf to a part of it, or the other way.
 fn Reader.cover_subject(self, subject: Clause, said: [Clause], cover: Cover) -> Cover {
   last = said.last() else subject
-  is_relative = @has_any(last.tail, last.end, ["which"])
+  is_relative = @tokens.has_any(last.tail, last.end, ["which"])
   is_of_lost_part = @tells_of_loss(subject) and (is_relative or not @has_verb(last))
   if @tells_of_something_smaller(subject) and (said.is_empty() or is_of_lost_part) { return :no }
 
@@ -160,6 +161,6 @@ fn Reader.tells_of_something_smaller(self, clause: Clause) -> Bool {
       or topic_at(@tokens, at) is some(:picture(kind)) and kind is not :frontispiece
   }
 
-  has_thing and not @has_any(clause.tail, clause.end, ["on", "bearing", "containing"])
+  has_thing and not @tokens.has_any(clause.tail, clause.end, ["on", "bearing", "containing"])
     or @tokens.word(clause.end - 1) is "signed" | "inscribed"
 }

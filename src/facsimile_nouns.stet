@@ -45,7 +45,7 @@ fn Reader.read_facsimile_noun(
 fn Reader.begins_own_note(self, last: Clause, words: InFacsimile, next: Clause) -> Bool {
   if not last.is_empty() or last.link is "(" | ":" | "-" | "—" { return false }
   is_of_another = @tokens.word(words.end) == "of"
-    and not @has_any(next.start, next.end, ["it", "them", "original", "copy"])
+    and not @tokens.has_any(next.start, next.end, ["it", "them", "original", "copy"])
   last.link is "." | "!" | "?"
     or is_of_another
     or @has_object(words, next)

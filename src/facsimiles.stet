@@ -95,7 +95,7 @@ fn Reader.read_facsimile(
   }
 
   at = @find_subject(clauses) else {
-    if words.has_in or @has_any(last.start, last.end, ["first", "last", "are"]) {
+    if words.has_in or @tokens.has_any(last.start, last.end, ["first", "last", "are"]) {
       @ask_for_subject(last, words)
     }
 
@@ -148,8 +148,8 @@ fn Reader.may_be_of_a_leaf(self, last: Clause) -> Bool {
     is_plain_link(@tokens.word(at)) or hedges_facsimile(@tokens.word(at))
   }
 
-  is_of_leaf = last.head is not none and not @has_any(last.tail, last.end, ["blank"])
-    or @has_any(last.tail, last.end, ["supplied", "replaced"])
+  is_of_leaf = last.head is not none and not @tokens.has_any(last.tail, last.end, ["blank"])
+    or @tokens.has_any(last.tail, last.end, ["supplied", "replaced"])
   is_plain and is_of_leaf
 }
 
@@ -200,7 +200,8 @@ fn Reader.names_nothing(self, clause: Clause) -> Bool {
 
 // Flags "Supplied in facsimile", but not "Reprinted in facsimile".
 fn Reader.ask_for_subject(edit self, last: Clause, words: InFacsimile) {
-  is_of_leaves = @has_any(last.start, last.end, ["supplied", "replaced"]) or @names_nothing(last)
+  is_of_leaves =
+    @tokens.has_any(last.start, last.end, ["supplied", "replaced"]) or @names_nothing(last)
   if is_of_leaves and not @tells_of_publishing(last) {
     span = @tokens.span(last.start, words.end)
     @facsimiles.notes.push(Note { topic: :leaf, places: [], is_missing: false, count: none, span })
@@ -209,7 +210,7 @@ fn Reader.ask_for_subject(edit self, last: Clause, words: InFacsimile) {
 
 fn Reader.tells_of_publishing(self, clause: Clause) -> Bool {
   words = ["printed", "reprinted", "reproduced", "issued", "reissued", "published", "republished"]
-  @has_any(clause.tail, clause.end, words)
+  @tokens.has_any(clause.tail, clause.end, words)
 }
 
 // It is in "tear to B2, reprinted in facsimile", but perhaps not in "lacks B2, reprinted".
@@ -226,8 +227,8 @@ fn Reader.is_surely_said(self, subject: Clause, said: [Clause]) -> Bool {
   last = said.last() else return @has_only_plain_links(subject.tail, subject.end)
 
   // Only the tear may be in "B2 torn and restored".
-  is_mended = @has_any(last.start, last.end, ["restored"]) or @tells_of_publishing(last)
-  is_plural = @has_any(last.start, last.end, ["both", "all", "are"])
+  is_mended = @tokens.has_any(last.start, last.end, ["restored"]) or @tells_of_publishing(last)
+  is_plural = @tokens.has_any(last.start, last.end, ["both", "all", "are"])
   are_understood = said.all(clause => {
     is_name = @about(clause) is :leaves and clause.is_after_bare_comma() and not is_plural
     (clause.head is none or is_name)
@@ -276,7 +277,7 @@ fn Reader.list_after(self, words: InFacsimile) -> List<Clause> {
   if @tokens.word(words.end) is not ":" | "(" | "is" | "are" { return [] }
   var end = words.end + 1
   while not @tokens.ends_sentence(end)
-      and end != @partner(words.end)
+      and end != @phrases.partner(words.end)
       and @tokens.word(end) != "facsimile" {
     end += 1
   }
@@ -315,8 +316,8 @@ fn Reader.is_qualified(self, series: [Clause], later: [Clause]) -> Bool {
   }
 
   is_of_others = @tokens.word(next.start) == "in"
-    and @has_any(next.start, next.end, ["copy", "copies"])
-    and not @has_any(next.start, next.end, ["this", "our", "all"])
+    and @tokens.has_any(next.start, next.end, ["copy", "copies"])
+    and not @tokens.has_any(next.start, next.end, ["this", "our", "all"])
   is_open = next.link is "?" | "or"
     or @tokens.word(next.start) == "(" and @tokens.word(next.start + 1) == "?"
 
@@ -350,13 +351,13 @@ fn Reader.may_be_of_other_copies(self, earlier: [Clause], later: [Clause]) -> Bo
 
     is_original
       and clause.head is none
-      and @has_any(clause.start, clause.end, ["here", "this", "ours"])
+      and @tokens.has_any(clause.start, clause.end, ["here", "this", "ours"])
   })
 }
 
 fn Reader.speaks_of_other_copies(self, clause: Clause) -> Bool {
   (start, end) = (clause.start, clause.end)
-  @has_any(start, end, ["copies"]) and not @has_any(start, end, ["of"])
+  @tokens.has_any(start, end, ["copies"]) and not @tokens.has_any(start, end, ["of"])
     or any at in start..end { qualifiers.leads_to_other_copies(@tokens.word(at)) }
 }
 
@@ -397,6 +398,6 @@ fn Reader.note_facsimiles(edit self, series: [Clause], covers: [Cover], words: I
 }
 
 fn Reader.count_of_leaves(edit self, clause: Clause) -> Count? {
-  noun = try @last_noun(clause.start, (try clause.head) + 1)
+  noun = try last_noun(@tokens, clause.start, (try clause.head) + 1)
   if @tokens.word(noun) is "leaf" | "leaves" | "blanks" { @count_before(noun) } else { none }
 }

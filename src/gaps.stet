@@ -36,7 +36,7 @@ fn Reader.is_after_whole_list(self, places: [Place], at: Size) -> Bool {
   (previous, place) = (places[at - 1], places[at])
   begins_pair = place.side == :between and at + 1 < places.size
   @tokens.word(previous.start - 1) is "and" | "&"
-    and @has_any(previous.end, place.start, [","])
+    and @tokens.has_any(previous.end, place.start, [","])
     and not begins_pair
 }
 

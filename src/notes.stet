@@ -18,12 +18,17 @@ import ./in_facsimile { InFacsimile }
 import ./losses { Doubt, Subject }
 import ./neither
 import ./pagination { PageNumber, Pagination }
+import ./phrases {
+  Phrases, end_of_list, is_adjective_here, is_break, is_in_parenthesis, is_prose, last_noun,
+  names_a_part,
+}
 import ./places { Place, PlaceList, side_of }
 import ./qualifiers { hedges_facsimile, hedges_loss }
 import ./roman
 import ./tokens { Tokens }
 import ./wording {
-  Topic, lack_words, large_number_words, lesser_losses, number_words, prepositions, topic_at,
+  Topic, including_words, insert_words, lack_words, large_number_words, lesser_losses, number_words,
+  prepositions, topic_at,
 }
 
 // Nothing near this is a real count, and the limit lets counts be added up.
@@ -69,38 +74,17 @@ pub fn Note.miscount(self, places: Size) -> Flag {
   }
 }
 
-const ornaments = ["initial", "border", "device", "headpiece", "tailpiece", "ornament", "mark"]
-
-const insert_words = ["inserted", "tipped", "added", "extra", "additional"]
-
-const including_words = ["including", "incl", "includes"]
-
 // These may be inserted in a book without being one of its leaves.
 const loose_things = ["slip", "letter", "note", "loosely", "cutting", "bookplate"]
 
-// These can follow a note without saying anything new about its last place.
-const links = [
-  "and", "as", "but", "with", "from", "in", "at", "only", "otherwise", "else", "blank", "blanks",
-  "supplied",
-]
-
 type Reader {
   tokens: read Tokens,
-  partners: Map<Int, Int>,
+  phrases: Phrases,
   notes: List<Note> = [],
   subjects: List<Subject> = [],
   flags: List<Flag> = [],
-  // Where each place ends. The words that lead up to a note don't reach back past one.
-  place_ends: Set<Int>,
   // Where each note that began with "lacks" ends, for one that goes on "and the blank G4".
   lack_ends: Set<Int> = Set(),
-  // The nouns that a list of places has accounted for.
-  placed_nouns: Set<Int>,
-  // The tokens of each name such as "ff. 3-6".
-  in_folios: Set<Int>,
-  // The tokens of each name that has a number apart from any signature, as "p. 12" and "B3-5" have.
-  // Such a number counts nothing.
-  in_names: Set<Int>,
   // Where each "or" is that gives a choice.
   choosing_ors: Set<Int>,
   // The tokens of what "neither" says is there.
@@ -119,19 +103,9 @@ pub fn find(
   lists: [PlaceList],
   facsimile_words: [InFacsimile],
 ) -> (List<Note>, Facsimiles, List<Subject>, List<Flag>) {
-  named = lists.flat_map(list => list.places)
-  place_ends = Set.of(named.map(place => place.end))
-  in_folios = tokens_in(named.filter(place => place.unit() == :leaf))
-  in_names =
-    tokens_in(named.filter(place => place.end > place.start + 1 or tokens.is_number(place.start)))
-  placed_nouns = Set.of(named.map(place => place.start)).union(in_folios)
   var reader = Reader {
     tokens,
-    partners: tokens.partners(),
-    place_ends,
-    placed_nouns,
-    in_folios,
-    in_names,
+    phrases: Phrases.new(tokens, lists),
     choosing_ors: find_choosing_ors(tokens),
     spared: neither.find_spared(tokens),
   }
@@ -145,47 +119,34 @@ pub fn find(
   (reader.notes, reader.facsimiles, reader.subjects, reader.flags)
 }
 
-fn tokens_in(named: [Place]) -> Set<Int> {
-  Set.of(named.flat_map(place => List.filled_by(place.end - place.start, at => place.start + at)))
-}
-
-fn Reader.is_in_parenthesis(self, places: [Place]) -> Bool {
-  @tokens.word(places[0].start - 1) == "(" and @tokens.word(places[places.size - 1].end) == ")"
-}
-
-fn Reader.end_of_list(self, places: [Place]) -> Int {
-  last_end = places[places.size - 1].end
-  if @is_in_parenthesis(places) { last_end + 1 } else { last_end }
-}
-
 fn Reader.read_list(
   edit self,
   places: [Place],
   is_in_lost_series: Bool,
   is_in_present_series: Bool,
 ) {
-  (start, list_end) = (places[0].start, @end_of_list(places))
+  (start, list_end) = (places[0].start, end_of_list(@tokens, places))
   end = @tokens.after_parenthesis(list_end)
-  lead = @lead_start(start)
+  lead = @phrases.lead_start(start)
 
   // In "plate facing the title (A1)", the title is only a name for the place.
   name_start = places[0].side_word else start
-  for at in name_start..start { @placed_nouns.add(at) }
-  noun = @last_noun(lead, name_start)
+  for at in name_start..start { @phrases.place_noun(at) }
+  noun = last_noun(@tokens, lead, name_start)
   topic = @topic_of_list(lead, noun, places[0])
   is_about_part = not is_in_lost_series
-    and @names_a_part(lead, if topic is :leaf { start } else { noun else lead })
-  has_own_words = @is_prose(end)
+    and names_a_part(@tokens, lead, if topic is :leaf { start } else { noun else lead })
+  has_own_words = is_prose(@tokens, end)
   is_lack_before = not is_about_part and @leads_with_lack(lead, name_start, has_own_words)
   lack_after = @lack_word_after(list_end)
 
-  span = @phrase(lead, end)
+  span = @phrases.around(lead, end)
   is_missing = is_in_lost_series or is_lack_before or lack_after is not none and not is_about_part
   if is_lack_before or is_in_lost_series and lack_after is none { @lack_ends.add(end) }
-  if lack_after is some(at) { @place_ends.add(at + 1) }
+  if lack_after is some(at) { @phrases.end_place_at(at + 1) }
   var note = Note { topic, places, is_missing, count: none, span }
   if noun is some(at) and (topic is not :leaf or is_missing and topic_at(@tokens, at) == :leaf) {
-    @placed_nouns.add(at)
+    @phrases.place_noun(at)
     note.count = @count_before(at)
     note.is_included = @is_included(at)
     note.is_frontispiece = topic_at(@tokens, at) == :picture(:frontispiece)
@@ -226,7 +187,7 @@ fn Reader.read_list(
   @notes.push(note)
 
   // In "frontispiece (A1)", the picture is a name for the leaf.
-  is_pictured_leaf = @is_in_parenthesis(places) and topic == :picture(:illustration)
+  is_pictured_leaf = is_in_parenthesis(@tokens, places) and topic == :picture(:illustration)
   if is_pictured_leaf and note.is_missing {
     @notes.push(Note { topic: :leaf, places, is_missing: true, count: none, span })
   }
@@ -272,8 +233,8 @@ fn Reader.topic_of_list(self, lead: Int, noun: Int?, first: Place) -> Topic {
     }
   }
 
-  is_inserted = @has_any(lead, first.start, insert_words)
-    and not @has_any(lead, first.start, loose_things)
+  is_inserted = @tokens.has_any(lead, first.start, insert_words)
+    and not @tokens.has_any(lead, first.start, loose_things)
     and not @tells_of_less_than_a_leaf(lead, first.side_word else first.start)
   if first.side is not none and is_inserted { :insertion } else { :leaf }
 }
@@ -289,7 +250,7 @@ fn Reader.tells_of_less_than_a_leaf(self, start: Int, end: Int) -> Bool {
 
 // The nearest word decides, as in "including 2 maps and not including the frontispiece".
 fn Reader.is_included(self, noun: Int) -> Bool {
-  for at in reverse @lead_start(noun)..noun {
+  for at in reverse @phrases.lead_start(noun)..noun {
     if including_words.has(@tokens.word(at)) { return @tokens.word(at - 1) != "not" }
     if @tokens.word(at) is "excluding" | "not" { break }
   }
@@ -298,25 +259,22 @@ fn Reader.is_included(self, noun: Int) -> Bool {
 }
 
 fn Reader.is_portrait_frontispiece(self, noun: Int) -> Bool {
-  topic_at(@tokens, noun) == :picture(:frontispiece) and @has_any(noun - 2, noun + 3, ["portrait"])
-}
-
-fn Reader.has_any(self, start: Int, end: Int, words: [Str]) -> Bool {
-  any at in start..end { words.has(@tokens.word(at)) }
+  topic_at(@tokens, noun) == :picture(:frontispiece)
+    and @tokens.has_any(noun - 2, noun + 3, ["portrait"])
 }
 
 // Reads a note that has no places, such as "lacks 2 leaves" or "final blank missing".
 fn Reader.read_unplaced_noun(edit self, at: Int) {
-  is_unplaced = wording.is_unplaced_leaf(@tokens, at) and not @placed_nouns.has(at)
-  if is_unplaced and not @is_adjective_here(at) {
+  is_unplaced = wording.is_unplaced_leaf(@tokens, at) and not @phrases.placed_nouns.has(at)
+  if is_unplaced and not is_adjective_here(@tokens, at) {
     @subjects.push(Subject { topic: :leaf, places: [], is_settled: false, start: at, end: at + 1 })
   }
 
   @check_frontispieces(at)
   topic = topic_at(@tokens, at) else return
-  if @is_adjective_here(at) { return }
+  if is_adjective_here(@tokens, at) { return }
   if @share_at(at) is some(share) { return @read_share(topic, share) }
-  if @placed_nouns.has(at) or @is_denied(at) { return }
+  if @phrases.placed_nouns.has(at) or @is_denied(at) { return }
 
   count = @count_before(at)
   may_have_numbers = count is none and topic is :picture(kind) and kind is not :frontispiece
@@ -331,10 +289,10 @@ fn Reader.read_unplaced_noun(edit self, at: Int) {
     at + 1
   }
 
-  lead = @lead_start(at)
-  is_lack_before =
-    @leads_with_lack(lead, at, @is_prose(end)) and (count is not none or not @is_prose(end))
-  is_whole = not @names_a_part(lead, at)
+  lead = @phrases.lead_start(at)
+  is_lack_before = @leads_with_lack(lead, at, is_prose(@tokens, end))
+    and (count is not none or not is_prose(@tokens, end))
+  is_whole = not names_a_part(@tokens, lead, at)
   name = wording.start_of_name(@tokens, at, lead)
 
   // Any other loss with no place is asked about anyway.
@@ -357,17 +315,23 @@ fn Reader.read_unplaced_noun(edit self, at: Int) {
       tells_of_condition: count is not none and @tells_of_condition(at, end),
       is_single: not is_missing and count is none and @is_single(lead, at, end),
       is_portrait: @is_portrait_frontispiece(at),
-      span: @phrase(lead, end),
+      span: @phrases.around(lead, end),
     })
 
     if not is_missing and topic != :picture(:frontispiece) { @read_loss_after(topic, end) }
-  } else if topic is :leaf and @has_any(lead, end + 1, insert_words) {
+  } else if topic is :leaf and @tokens.has_any(lead, end + 1, insert_words) {
     // Without a count, "name added to the title" and "leaf loosely inserted" insert nothing.
     is_bound_in = @tokens.word(at) is "leaf" | "leaves"
-      and not @names_a_part(lead, at)
-      and not @has_any(lead, end + 2, loose_things)
+      and not names_a_part(@tokens, lead, at)
+      and not @tokens.has_any(lead, end + 2, loose_things)
     if count is none and not is_bound_in { return }
-    @notes.push(Note { topic: :insertion, places: [], is_missing, count, span: @phrase(lead, end) })
+    @notes.push(Note {
+      topic: :insertion,
+      places: [],
+      is_missing,
+      count,
+      span: @phrases.around(lead, end),
+    })
   }
 }
 
@@ -384,58 +348,6 @@ fn Reader.has_a_box(self, noun: Int, topic: Topic) -> Bool {
     :picture(kind) if kind is not :frontispiece => @tokens.word(noun - 1) != "of"
     else => not pagination.is_page_word(@tokens.word(noun)) or @follows_share(noun)
   }
-}
-
-// Whether this noun only describes another, as in "blank leaf", "woodcut initials" or "leaves of
-// plates".
-fn Reader.is_adjective_here(self, at: Int) -> Bool {
-  next = @tokens.word(at + 1)
-  is_of_plates = next == "of" and @tokens.word(at + 2) == "plates"
-  is_plural_picture = topic_at(@tokens, at) is some(:picture(_)) and @tokens.word(at).ends_with("s")
-  is_before_noun = topic_at(@tokens, at + 1) is not none or ornaments.has(next.trim_suffix("s"))
-  is_of_plates or is_before_noun and not is_plural_picture
-}
-
-// Returns where the words that lead up to `start` begin. They cross one mark that comes just before
-// it, as in "lacks 2 leaves (B2, B7)", and one that comes before "after" or the like.
-fn Reader.lead_start(self, start: Int) -> Int {
-  var at = start
-  while not @tokens.ends_sentence(at - 1) and not @place_ends.has(at) {
-    is_joined =
-      at == start or side_of(@tokens.word(at)) is not none or insert_words.has(@tokens.word(at))
-    if is_break(@tokens.word(at - 1)) and not is_joined { break }
-    at -= 1
-  }
-
-  at
-}
-
-fn is_break(word: Str) -> Bool { word is "," | ":" | "(" | ")" | "—" | "but" }
-
-// Whether what follows is only where something is, as in "corner of B2" or "tear to the blank G4".
-fn Reader.names_a_part(self, lead: Int, start: Int) -> Bool {
-  for at in reverse lead..start {
-    word = @tokens.word(at)
-    if lack_words.has(word) or word is "with" | "and" { break }
-    is_all_of = @tokens.word(at - 1) is "all" | "whole" or topic_at(@tokens, at - 1) is not none
-    if lesser_losses.has(word) or prepositions.has(word) and not is_all_of { return true }
-  }
-
-  false
-}
-
-// There's none for B2 in "12 plates by Hollar and a stain on B2".
-fn Reader.last_noun(self, lead: Int, start: Int) -> Int? {
-  is_of_blemish = @tokens.word(start - 1) == "on" and wording.is_blemish(@tokens, start - 2)
-  for at in reverse lead..start {
-    if @tokens.word(at) == "and" and (is_of_blemish or topic_at(@tokens, at - 1) is not none) {
-      break
-    }
-
-    if topic_at(@tokens, at) is not none { return at }
-  }
-
-  none
 }
 
 // Whether the words from `lead` up to `start` say that what follows them is missing. In "lacks the
@@ -502,7 +414,7 @@ fn Reader.lack_word_after(self, end: Int) -> Int? {
     return none
   }
 
-  if not @is_prose(last + 1) and @tokens.word(last + 1) != "blank" { last } else { none }
+  if not is_prose(@tokens, last + 1) and @tokens.word(last + 1) != "blank" { last } else { none }
 }
 
 // Returns the position of "is" in "G4, a blank, is missing", or else `at`.
@@ -512,28 +424,3 @@ fn Reader.after_aside(self, at: Int) -> Int {
   while @tokens.is_word(end) or @tokens.word(end) == "-" { end += 1 }
   if @tokens.word(end) == "," and @tokens.word(end + 1) is "is" | "are" { end + 1 } else { at }
 }
-
-fn Reader.is_prose(self, at: Int) -> Bool {
-  @tokens.is_word(at) and not links.has(@tokens.word(at))
-}
-
-// Widens the tokens from `start` up to `end` to the punctuation on each side. It takes in both of a
-// pair of parentheses, or neither.
-fn Reader.phrase(self, start: Int, end: Int) -> Span {
-  var first = start, after = end
-  for at in start..end { first = min(first, @partner(at)) }
-  while not @tokens.ends_sentence(first - 1) and @tokens.word(first - 1) is not "," | "(" {
-    first = @partner(first - 1)
-  }
-
-  if @tokens.word(first) == "," or @partner(first) >= end { first += 1 }
-  for at in first..end { after = max(after, @partner(at) + 1) }
-  while not @tokens.ends_sentence(after) and @tokens.word(after) is not "," | ")" {
-    after = @partner(after) + 1
-  }
-
-  @tokens.span(first, after)
-}
-
-// Any token but a paired parenthesis is its own partner.
-fn Reader.partner(self, at: Int) -> Int { @partners.get(at) else at }

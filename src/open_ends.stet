@@ -26,7 +26,7 @@ fn Reader.takes_in_more(self, at: Int) -> Bool {
   next += 1
   while @tokens.word(next) is "the" | "its" | "their" | "all" | "everything" { next += 1 }
 
-  is_named = any later in next..next + 4 { @placed_nouns.has(later) }
+  is_named = any later in next..next + 4 { @phrases.placed_nouns.has(later) }
   following_leaves.has(@tokens.word(next)) and not is_named and not @says_more(next + 1)
 }
 
@@ -49,6 +49,7 @@ fn Reader.excepts_some(self, end: Int) -> Bool {
   if @tokens.word(at) != "but" { return qualifiers.excepts_from_loss(@tokens.word(at)) }
 
   var after = at + 2
-  while @in_folios.has(after) { after += 1 }
-  @tokens.word(at + 1) == "for" or @placed_nouns.has(at + 1) and not @is_prose(after)
+  while @phrases.in_folios.has(after) { after += 1 }
+  @tokens.word(at + 1) == "for"
+    or @phrases.placed_nouns.has(at + 1) and not is_prose(@tokens, after)
 }

@@ -3,7 +3,7 @@ part of notes
 
 // The note's words begin at `lead`, and what it's about is named at `head`.
 fn Reader.mark_present(edit self, edit note: Note, lead: Int, head: Int) {
-  note.is_present = not @names_a_part(lead, wording.start_of_name(@tokens, head, lead))
+  note.is_present = not names_a_part(@tokens, lead, wording.start_of_name(@tokens, head, lead))
   if note.is_present or note.topic is not :leaf { return }
 
   // No leaf is in "the stub of G4 is present", but G4 is in "tear to B2, G4 is present".
@@ -36,7 +36,7 @@ fn Reader.is_present_at(self, start: Int) -> Bool {
   is_shortened = @tokens.word(at) is "isn" | "aren" and @tokens.word(at + 2) == "t"
   if @tokens.word(at) != "not" and not is_shortened { return false }
   loss = if is_shortened { at + 3 } else { at + 1 }
-  wording.end_of_loss(@tokens, loss) is some(end) and not @is_prose(end)
+  wording.end_of_loss(@tokens, loss) is some(end) and not is_prose(@tokens, end)
 }
 
 // Whether the rest of a phrase makes it about a stand-in, or about some other copy.
@@ -45,7 +45,7 @@ fn Reader.is_of_something_else(self, start: Int) -> Bool {
     if not @tokens.is_word(at) { break }
     match @tokens.word(at) {
       "facsimile" | "photocopy" | "manuscript" | "stub" | "stubs" => return true
-      "copy" | "copies" => return not @has_any(start, at, ["this", "our", "all", "as"])
+      "copy" | "copies" => return not @tokens.has_any(start, at, ["this", "our", "all", "as"])
       else => {}
     }
   }

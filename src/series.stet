@@ -41,7 +41,7 @@ fn Reader.member_of(self, places: [Place], floor: Int) -> Member {
     start = wording.start_of_name(@tokens, start - 1, floor)
   }
 
-  var end = @tokens.after_parenthesis(@end_of_list(places))
+  var end = @tokens.after_parenthesis(end_of_list(@tokens, places))
   if @tokens.word(end) == "as" and @tokens.word(end + 1) == "usual" { end += 2 }
   Member { places, start, end, has_separator, has_and }
 }
@@ -58,15 +58,15 @@ fn Reader.read_series(edit self, series: [Member]) {
   is_lost = is_led and not @has_words_after(last) or @is_lost_afterward(series)
 
   name = if first.places[0].side_word is some(side) {
-    wording.start_of_name(@tokens, side, @lead_start(side))
+    wording.start_of_name(@tokens, side, @phrases.lead_start(side))
   } else {
     first.start
   }
 
-  is_present = @says_present(name, @end_of_list(last.places))
+  is_present = @says_present(name, end_of_list(@tokens, last.places))
 
   // "Title (A1), G4 present" may say nothing of A1.
-  is_shared = not is_led and @has_any(last.start, last.end, ["and", "&"])
+  is_shared = not is_led and @tokens.has_any(last.start, last.end, ["and", "&"])
   for at, member in series {
     is_there = is_present and (is_shared or at == series.size - 1)
     @read_list(member.places, is_lost, is_there or @spared.has(member.end - 1))
@@ -89,7 +89,7 @@ fn Reader.has_words_after(self, last: Member) -> Bool {
     return @tokens.word(last.end + 1) is not "this" | "facsimile"
   }
 
-  if next != "and" { return @is_prose(last.end) or next == "with" }
+  if next != "and" { return is_prose(@tokens, last.end) or next == "with" }
 
   var at = last.end + 1
   while @tokens.is_word(at) and not wording.is_state(@tokens, at) { at += 1 }
@@ -102,6 +102,6 @@ fn Reader.is_lost_afterward(self, series: [Member]) -> Bool {
   (first, last) = (series[0], series[series.size - 1])
   before_name = wording.start_of_name(@tokens, first.places[0].start, first.start) - 1
   is_plain = @tokens.ends_sentence(before_name) or @tokens.word(before_name) is "," | ":"
-  is_list = series.size == 1 or @has_any(last.start, last.end, ["and", "&"])
-  is_plain and is_list and @lack_word_after(@end_of_list(last.places)) is not none
+  is_list = series.size == 1 or @tokens.has_any(last.start, last.end, ["and", "&"])
+  is_plain and is_list and @lack_word_after(end_of_list(@tokens, last.places)) is not none
 }

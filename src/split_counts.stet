@@ -21,7 +21,7 @@ fn Reader.start_of_split_count(self, number: Int, noun: Int) -> Int? {
 // Returns the position of the 20 in "20 engraved and", given that of the word or mark that ends it.
 fn Reader.part_before(self, link: Int, noun: Int) -> Int? {
   if not adjectives.is_link(@tokens.word(link)) { return none }
-  has_comma = @has_any(link - 1, link + 1, [","])
+  has_comma = @tokens.has_any(link - 1, link + 1, [","])
   end = if @tokens.word(link - 1) == "," { link - 1 } else { link }
   if @is_bare_count(end - 1) {
     return if has_comma or @tokens.word(link) == "or" { none } else { end - 1 }
@@ -46,7 +46,7 @@ fn Reader.count_of_sort(self, end: Int) -> Int? {
   is_other = pagination.is_year(@tokens.word(at))
     or before is "vol" | "volume" | "part" | "no"
     or topic_at(@tokens, at - 1) is not none and not @tokens.word(at - 1).ends_with("s")
-    or @has_any(at, end, ["volume"])
+    or @tokens.has_any(at, end, ["volume"])
     or count == 1
       and at < end - 1
       and not is_sort_of_picture(@tokens.word(end - 1))
@@ -81,9 +81,9 @@ fn Reader.is_remark(self, first: Int, last: Int, noun: Int) -> Bool {
   (outer, at) = @find_outer_count(first) else return false
   if (@number_at(outer) else 0) < (@number_at(first) else 0) { return false }
 
-  if @has_any(at, first, including_words) {
+  if @tokens.has_any(at, first, including_words) {
     is_bound_in = topic_at(@tokens, at) is some(:picture(kind)) and kind is not :illustration
-    return is_bound_in and not @has_any(at, first, ["not"])
+    return is_bound_in and not @tokens.has_any(at, first, ["not"])
   }
 
   is_closed = @tokens.word(last - 2) == "," or last + 1 == noun

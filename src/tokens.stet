@@ -237,6 +237,11 @@ pub fn Tokens.is_in_small_letters(self, at: Int) -> Bool {
   @is_word(at) and @text(at) == @word(at) and not @is_number(at)
 }
 
+// Whether any of the tokens from `start` up to `end` is one of these words.
+pub fn Tokens.has_any(self, start: Int, end: Int, words: [Str]) -> Bool {
+  any at in start..end { words.has(@word(at)) }
+}
+
 // For quoting words that may be wrapped.
 pub fn on_one_line(text: Str) -> Text { text.lines().map(line => copy line.trim()).join(" ") }
 

@@ -54,6 +54,10 @@ pub const large_number_words = [
 pub const lack_words = ["lacks", "lack", "lacking", "wants", "wanting", "missing", "without"]
 pub const prepositions = ["of", "to", "on", "in", "at", "from", "with", "for", "by", "near", "see"]
 
+pub const insert_words = ["inserted", "tipped", "added", "extra", "additional"]
+
+pub const including_words = ["including", "incl", "includes"]
+
 pub fn is_preposition(word: Str) -> Bool {
   prepositions.has(word)
     or side_of(word) is not none
