@@ -12,6 +12,7 @@ import ./pagination { Pagination, are_dealt_out, pages_in, stated_pages_in }
 import ./pictures { Pictures }
 import ./places { Place, PlaceList }
 import ./reading { Reading }
+import ./shortfalls
 import ./tokens { Tokens }
 
 pub data Description {
@@ -203,8 +204,8 @@ fn compare(text: Str, said: Reading) -> Description {
     check_facsimiles(facsimiles, said, text, book, pages, is_missing)
   lost = mentions.filter(mention => mention.is_missing).map(mention => mention.place)
   all_stated = if pages is some(stated) { restated + [stated] } else { restated }
-  shortfalls = all_stated.filter_map(stated => notes.shortfall_of(stated))
-  shortfall_flags = check_losses(shortfalls, book, pages, missing_count)
+  lacking = all_stated.filter_map(stated => shortfalls.of_statement(stated))
+  shortfall_flags = check_losses(lacking, book, pages, missing_count)
   prove every stated in all_stated {
     stated.lacking == 0
       or stated.lacking == missing_count
@@ -227,7 +228,7 @@ fn compare(text: Str, said: Reading) -> Description {
     condition.check_repeated_pages(said.all_notes, pages),
     condition.check_presence(all_notes, book, pages, is_missing),
     condition.check_doubts(said.doubts, text, book, pages, is_missing, "missing"),
-    check_completeness(said.words, (all_notes + shortfalls).any(note => note.is_missing)),
+    check_completeness(said.words, (all_notes + lacking).any(note => note.is_missing)),
     said.lists.flat_map(list => check_explanation(list, book, pages)),
     condition.check_asides(said.lists, lost, said.doubts, book, pages, is_missing, "missing"),
     check_places(named, book, pages),

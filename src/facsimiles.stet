@@ -399,5 +399,9 @@ fn Reader.note_facsimiles(edit self, series: [Clause], covers: [Cover], words: I
 
 fn Reader.count_of_leaves(edit self, clause: Clause) -> Count? {
   noun = try last_noun(@tokens, clause.start, (try clause.head) + 1)
-  if @tokens.word(noun) is "leaf" | "leaves" | "blanks" { @count_before(noun) } else { none }
+  if @tokens.word(noun) is "leaf" | "leaves" | "blanks" {
+    counts.count_before(@phrases, noun, edit @flags)
+  } else {
+    none
+  }
 }

@@ -2,7 +2,6 @@
 part bare_leaves
 part choices
 part clauses
-part counts
 part covers
 part facsimile_nouns
 part facsimiles
@@ -10,29 +9,25 @@ part gaps
 part open_ends
 part presence
 part series
-part split_counts
+part unplaced
 
 import ./adjectives
+import ./counts { Count }
 import ./flag { Flag, Span }
 import ./in_facsimile { InFacsimile }
 import ./losses { Doubt, Subject }
 import ./neither
-import ./pagination { PageNumber, Pagination }
+import ./pagination
 import ./phrases {
   Phrases, end_of_list, is_adjective_here, is_break, is_in_parenthesis, is_prose, last_noun,
-  names_a_part,
+  longest_phrase, names_a_part, tells_of_condition,
 }
+import ./picture_numbers { NumberedLosses, Numbers }
 import ./places { Place, PlaceList, side_of }
 import ./qualifiers { hedges_facsimile, hedges_loss }
-import ./roman
+import ./shortfalls
 import ./tokens { Tokens }
-import ./wording {
-  Topic, including_words, insert_words, lack_words, large_number_words, lesser_losses, number_words,
-  prepositions, topic_at,
-}
-
-// Nothing near this is a real count, and the limit lets counts be added up.
-pub type Count = Int where 0 <= it < 1_000_000_000
+import ./wording { Topic, including_words, insert_words, lack_words, lesser_losses, topic_at }
 
 // A note with no places gives only a number, as "lacks 2 leaves" does.
 pub data Note {
@@ -89,8 +84,6 @@ type Reader {
   choosing_ors: Set<Int>,
   // The tokens of what "neither" says is there.
   spared: Set<Int>,
-  // For each note such as "lacks plate 7", the numbers that it gives.
-  numbered_losses: Map<Size, List<Numbers>> = Map(),
   // The subjects' places, by where they start. It's filled in only if something is in facsimile.
   listed: Map<Int, Listed> = Map(),
   facsimiles: Facsimiles = Facsimiles {},
@@ -112,9 +105,8 @@ pub fn find(
 
   reader.read_lists(lists)
   reader.ask_about_choices(lists)
-  for at in 0..tokens.count() { reader.read_unplaced_noun(at) }
-  reader.count_numbered_losses()
-  reader.read_unnamed_losses()
+  reader.read_unplaced_nouns()
+  reader.notes.append(shortfalls.find_unnamed(reader.phrases, reader.subjects))
   reader.read_facsimiles(facsimile_words)
   (reader.notes, reader.facsimiles, reader.subjects, reader.flags)
 }
@@ -147,7 +139,7 @@ fn Reader.read_list(
   var note = Note { topic, places, is_missing, count: none, span }
   if noun is some(at) and (topic is not :leaf or is_missing and topic_at(@tokens, at) == :leaf) {
     @phrases.place_noun(at)
-    note.count = @count_before(at)
+    note.count = counts.count_before(@phrases, at, edit @flags)
     note.is_included = @is_included(at)
     note.is_frontispiece = topic_at(@tokens, at) == :picture(:frontispiece)
     note.is_portrait = @is_portrait_frontispiece(at)
@@ -261,93 +253,6 @@ fn Reader.is_included(self, noun: Int) -> Bool {
 fn Reader.is_portrait_frontispiece(self, noun: Int) -> Bool {
   topic_at(@tokens, noun) == :picture(:frontispiece)
     and @tokens.has_any(noun - 2, noun + 3, ["portrait"])
-}
-
-// Reads a note that has no places, such as "lacks 2 leaves" or "final blank missing".
-fn Reader.read_unplaced_noun(edit self, at: Int) {
-  is_unplaced = wording.is_unplaced_leaf(@tokens, at) and not @phrases.placed_nouns.has(at)
-  if is_unplaced and not is_adjective_here(@tokens, at) {
-    @subjects.push(Subject { topic: :leaf, places: [], is_settled: false, start: at, end: at + 1 })
-  }
-
-  @check_frontispieces(at)
-  topic = topic_at(@tokens, at) else return
-  if is_adjective_here(@tokens, at) { return }
-  if @share_at(at) is some(share) { return @read_share(topic, share) }
-  if @phrases.placed_nouns.has(at) or @is_denied(at) { return }
-
-  count = @count_before(at)
-  may_have_numbers = count is none and topic is :picture(kind) and kind is not :frontispiece
-  (numbers, numbers_end) = if may_have_numbers { @numbers_after(at) } else { (List<Numbers>(), at) }
-  end = if not numbers.is_empty() {
-    numbers_end
-  } else if @tokens.word(at + 1) == "-" and @tokens.is_word(at + 2) {
-    at + 3
-  } else if @tokens.word(at + 1) == "page" {
-    at + 2
-  } else {
-    at + 1
-  }
-
-  lead = @phrases.lead_start(at)
-  is_lack_before = @leads_with_lack(lead, at, is_prose(@tokens, end))
-    and (count is not none or not is_prose(@tokens, end))
-  is_whole = not names_a_part(@tokens, lead, at)
-  name = wording.start_of_name(@tokens, at, lead)
-
-  // Any other loss with no place is asked about anyway.
-  is_choice = topic == :picture(:frontispiece) and @choosing_ors.has(name - 1)
-  is_missing = is_whole and not is_choice and (is_lack_before or @lack_word_after(end) is not none)
-  if is_missing or count is not none or @has_a_box(at, topic) {
-    @subjects.push(Subject { topic, places: [], is_settled: is_missing, start: at, end })
-  }
-
-  if is_missing or topic is :picture(_) {
-    if is_missing and not numbers.is_empty() { @numbered_losses[@notes.size] = numbers }
-    is_included = @is_included(at)
-    @notes.push(Note {
-      topic,
-      places: [],
-      is_missing,
-      count,
-      is_present: is_whole and not is_missing and @says_present(name, end),
-      is_included,
-      tells_of_condition: count is not none and @tells_of_condition(at, end),
-      is_single: not is_missing and count is none and @is_single(lead, at, end),
-      is_portrait: @is_portrait_frontispiece(at),
-      span: @phrases.around(lead, end),
-    })
-
-    if not is_missing and topic != :picture(:frontispiece) { @read_loss_after(topic, end) }
-  } else if topic is :leaf and @tokens.has_any(lead, end + 1, insert_words) {
-    // Without a count, "name added to the title" and "leaf loosely inserted" insert nothing.
-    is_bound_in = @tokens.word(at) is "leaf" | "leaves"
-      and not names_a_part(@tokens, lead, at)
-      and not @tokens.has_any(lead, end + 2, loose_things)
-    if count is none and not is_bound_in { return }
-    @notes.push(Note {
-      topic: :insertion,
-      places: [],
-      is_missing,
-      count,
-      span: @phrases.around(lead, end),
-    })
-  }
-}
-
-// It is in "no frontispiece" and "no engraved plates missing".
-fn Reader.is_denied(self, noun: Int) -> Bool {
-  @tokens.word(noun - 1) == "no"
-    or @tokens.word(noun - 2) == "no" and wording.is_participle(@tokens.word(noun - 1))
-}
-
-// An illustration hasn't, and nor has the noun of "list of plates" or of the stated pages.
-fn Reader.has_a_box(self, noun: Int, topic: Topic) -> Bool {
-  match topic {
-    :picture(:illustration) => false
-    :picture(kind) if kind is not :frontispiece => @tokens.word(noun - 1) != "of"
-    else => not pagination.is_page_word(@tokens.word(noun)) or @follows_share(noun)
-  }
 }
 
 // Whether the words from `lead` up to `start` say that what follows them is missing. In "lacks the

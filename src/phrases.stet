@@ -136,3 +136,39 @@ const links = [
 pub fn is_prose(tokens: Tokens, at: Int) -> Bool {
   tokens.is_word(at) and not links.has(tokens.word(at))
 }
+
+// No more tokens than this part a noun from a word that tells of it, such as one for its condition.
+pub const longest_phrase = 12
+
+// Whether the phrase around a noun, which ends at `end`, is like "tear to 2 plates", "2 torn
+// plates" or "2 plates are foxed", and not "2 colored plates" or "2 plates in a worn binding".
+pub fn tells_of_condition(tokens: Tokens, noun: Int, end: Int) -> Bool {
+  var is_linked = true
+  for at in reverse noun - longest_phrase..noun {
+    word = tokens.word(at)
+    if tokens.ends_sentence(at) or word is "," | ":" | "with" | "has" | "but" { break }
+    is_linked = wording.is_preposition(word) or is_linked and word != "and"
+    if is_linked and wording.is_condition(tokens, at) { return true }
+  }
+
+  var at = if tokens.word(end) is "," | "(" { end + 1 } else { end }
+  while tokens.word(at).ends_with("ly") { at += 1 }
+  if tokens.word(end) is "," | "(" {
+    return wording.is_condition(tokens, at) and not is_prose(tokens, at + 1)
+  }
+
+  for next in end..end + longest_phrase {
+    word = tokens.word(next)
+    if not tokens.is_word(next) and word != "-" { break }
+    if word == "in" {
+      return tokens.has_any(next, next + 4, ["facsimile", "condition"])
+    }
+
+    // These aren't harm to the pictures in "with wide margins" and "and a stain on B2".
+    is_other = word is "margin" | "margins"
+      or wording.is_blemish(tokens, next) and tokens.has_any(end, next, ["and"])
+    if wording.is_condition(tokens, next) and not is_other { return true }
+  }
+
+  false
+}
