@@ -1,5 +1,6 @@
 // A portrait, a table, a plan or a chart may be printed on a leaf. It's bound in, as a map is, only
 // if it's called folding or is placed by "facing".
+import ./adjectives { most_adjectives }
 import ./places
 import ./signature
 import ./tokens { Tokens }
@@ -20,25 +21,24 @@ pub fn kind_at(tokens: Tokens, at: Int) -> Picture? {
   if is_bound_in and not is_subject_of_plate(tokens, at) { kind } else { none }
 }
 
-// No noun has more adjectives than this.
-pub const most_adjectives = 8
-
 // It is in "2 folding engraved tables" and "2 tables, both folding", but not in "table, folding
 // map".
 fn is_called_folding(tokens: Tokens, noun: Int) -> Bool {
   for at in reverse noun - most_adjectives..noun {
     if tokens.word(at) == "folding" { return true }
     is_wrapped = tokens.word(at) == "\n" and tokens.is_in_small_letters(at + 1)
-    if not is_wrapped and not is_among_adjectives(tokens, at) { break }
+    if not is_wrapped and not may_describe_picture(tokens, at) { break }
   }
 
   var at = if tokens.word(noun + 1) is "," | "(" { noun + 2 } else { noun + 1 }
   if tokens.word(at) is "is" | "are" | "both" | "all" { at += 1 }
-  has_own_noun = is_among_adjectives(tokens, at + 1) or names_a_leaf(tokens.word(at + 1))
+  has_own_noun = may_describe_picture(tokens, at + 1) or names_a_leaf(tokens.word(at + 1))
   tokens.word(at) == "folding" and not has_own_noun
 }
 
-fn is_among_adjectives(tokens: Tokens, at: Int) -> Bool {
+// Whether this may come between "folding" and its noun. Unlike `adjectives.is_adjective`, it
+// allows a number or a plural, and "and" between two words such as "folding" and "colored".
+fn may_describe_picture(tokens: Tokens, at: Int) -> Bool {
   word = tokens.word(at)
   if word is "and" | "," {
     return is_participle(tokens.word(at - 1)) and is_participle(tokens.word(at + 1))
@@ -80,7 +80,7 @@ fn is_subject_of_plate(tokens: Tokens, noun: Int) -> Bool {
     if topic_of(word) is some(:picture(kind)) and kind is not :illustration { return true }
     is_link = word is "of" | "(" or word == "with" and tokens.word(at - 1) == "frontispiece"
     begins_another = word is "and" | "," or wording.is_cardinal(tokens, at)
-    if begins_another or not is_link and not is_among_adjectives(tokens, at) { break }
+    if begins_another or not is_link and not may_describe_picture(tokens, at) { break }
   }
 
   false

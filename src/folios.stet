@@ -1,6 +1,7 @@
 // Tells the label of a leaf's number, as in "f. 12" and "folio 12", from the same word in "48 ff.",
 // "gathering f." and "Folio 30 cm".
-import ./folding
+import ./adjectives
+import ./counts
 import ./formula
 import ./pagination
 import ./places
@@ -176,7 +177,7 @@ fn counts_something(tokens: Tokens, number: Int) -> Bool {
   match tokens.word(last + 1) {
     "vol" | "vols" | "volume" | "volumes" | "parts" | "lines" | "columns" => true
     "blank" | "title" | "shows" | "bears" | "contains" | "carries" => false
-    else => wording.counts_leaves_or_pictures(tokens, last)
+    else => counts.leads_to_noun(tokens, last)
   }
 }
 
@@ -192,7 +193,7 @@ pub fn end_of_label_before_plates(tokens: Tokens, label: Int) -> Int? {
   if not has_of and not tokens.is_in_small_letters(end) { return none }
 
   first = if has_of { end + 1 } else { end }
-  for at in first..first + folding.most_adjectives {
+  for at in first..first + adjectives.most_adjectives {
     word = tokens.word(at)
     if wording.topic_at(tokens, at) is some(:picture(kind)) {
       if has_of or word.ends_with("s") and kind is not :illustration { return end }

@@ -2,6 +2,7 @@
 // they give each page.
 part shares, stated_leaves, statements, totals
 
+import ./counts
 import ./flag { Flag, Span }
 import ./folios
 import ./formula
@@ -197,7 +198,13 @@ pub fn is_page_word(word: Str) -> Bool { word is "p" | "pp" | "page" | "pages" }
 
 pub fn looks_like_page(word: Str) -> Bool { is_digits(word) or roman.parse(word) is not none }
 
-pub fn is_year(word: Str) -> Bool { word.to_int() is some(number) and 1450 <= number <= 2100 }
+// No printed book is dated earlier than the first of these.
+pub const earliest_year = 1450
+const latest_year = 2100
+
+pub fn is_year(word: Str) -> Bool {
+  word.to_int() is some(number) and earliest_year <= number <= latest_year
+}
 
 pub fn parse_number(word: Str) -> Number? {
   if roman.parse(word) is some(value) {

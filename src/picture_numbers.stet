@@ -17,7 +17,7 @@ pub fn after_noun(phrases: Phrases, noun: Int) -> (List<Numbers>, Int) {
   }
 
   while pagination.parse_number(tokens.word(at)) is some(first) {
-    if wording.counts_leaves_or_pictures(tokens, at) or phrases.placed_nouns.has(at) { break }
+    if counts.leads_to_noun(tokens, at) or phrases.placed_nouns.has(at) { break }
     other = if tokens.word(at + 1) == "-" {
       pagination.parse_number(tokens.word(at + 2))
     } else {

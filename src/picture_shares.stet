@@ -1,9 +1,12 @@
-// Some pictures out of a total. How many that loses is for the note to say.
+// Counts that give a total too. Whether the rest are missing is for the note to say.
 part of counts
 
 // Some pictures out of a total, as in "11 (of 12) plates", "2 of the 12 maps" or "11 plates (of
 // 12)". It's made of the tokens from `start` up to `end`.
 pub data PictureShare { taken: Count, total: Count, start: Int, end: Int } where taken <= total
+
+// How far a total may be after its noun, from "plates of 12" to "plates (out of the 12".
+const steps_to_total = [2, 3, 4, 5]
 
 pub fn share_at(phrases: Phrases, noun: Int) -> PictureShare? {
   tokens = phrases.tokens
@@ -13,13 +16,15 @@ pub fn share_at(phrases: Phrases, noun: Int) -> PictureShare? {
       and number_at(phrases, first) is not none {
     (first, near, noun + 1)
   } else {
-    last = noun + try [2, 3, 4, 5].first_where(step => start_of_share(tokens, noun + step) == noun)
+    last =
+      noun + try steps_to_total.first_where(step => start_of_share(tokens, noun + step) == noun)
     (near, last, if tokens.word(last + 1) is ")" | "]" { last + 2 } else { last + 1 })
   }
 
-  // "2 plates of 6 figures" and "2 plates of 1750" aren't shares.
+  // "2 plates of 6 figures" and "2 plates of 1750" aren't shares. Nor is "2 plates of 2200", though
+  // that's too late for `is_year`.
   (taken, total) = (try number_at(phrases, start), try number_at(phrases, total_at))
-  is_other = total_at + 1 == end and (is_prose(tokens, end) or total >= 1450)
+  is_other = total_at + 1 == end and (is_prose(tokens, end) or total >= pagination.earliest_year)
   if taken <= total and not is_other { PictureShare { taken, total, start, end } } else { none }
 }
 

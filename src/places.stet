@@ -2,6 +2,7 @@
 part folio_places, own_groups, pauses
 
 import ./book { LeafName }
+import ./counts
 import ./flag { Span }
 import ./folios
 import ./formula { Group, Term }
@@ -246,7 +247,7 @@ fn read_target(tokens: Tokens, at: Int, previous: Place?) -> (Target, Int)? {
   is_leaf = tokens.text(at) == "P" and has_bracketed_number(tokens, at)
   if pagination.is_page_word(word) and not is_title_page and not is_leaf {
     // "16 pp. 3 plates" is two counts.
-    is_count = folios.follows_count(tokens, at) and wording.counts_pictures(tokens, at + 1)
+    is_count = folios.follows_count(tokens, at) and counts.leads_to_pictures(tokens, at + 1)
     if not is_count and read_pages(tokens, at + 1) is some(found) { return found }
 
     // With no number, it's a letter in "gatherings O and P".
@@ -263,7 +264,7 @@ fn read_target(tokens: Tokens, at: Int, previous: Place?) -> (Target, Int)? {
 
   earlier = try previous
   is_continued = tokens.joins_leaves(at - 1)
-    or may_end_place(tokens, at + 1) and not wording.counts_pictures(tokens, at)
+    or may_end_place(tokens, at + 1) and not counts.leads_to_pictures(tokens, at)
   match earlier.target {
     :leaves(_, last) if is_next_in_list(tokens, at, is_continued) =>
       read_leaves(tokens, at, implied_by(tokens, last, earlier.start))
@@ -296,8 +297,7 @@ fn is_next_in_list(tokens: Tokens, at: Int, is_continued: Bool) -> Bool {
 }
 
 fn is_count_or_size(tokens: Tokens, number: Int) -> Bool {
-  tokens.word(number + 1) is "x" | "cm" | "mm" | "inches"
-    or wording.counts_leaves_or_pictures(tokens, number)
+  tokens.word(number + 1) is "x" | "cm" | "mm" | "inches" or counts.leads_to_noun(tokens, number)
 }
 
 // Whether a word that looks like a leaf is a citation, a size such as 20x13 cm, or a count.

@@ -4,9 +4,9 @@ part of pagination
 
 // It's made of the tokens from `start` up to `end`. Its parenthesis may go on to a note, as in "(of
 // 52, lacking A1)", and ends before `after`.
-type Share { total: Text, start: Int, end: Int, after: Int }
+type StatedShare { total: Text, start: Int, end: Int, after: Int }
 
-fn find_share(tokens: Tokens, item: Item, unit: Unit) -> Share? {
+fn find_share(tokens: Tokens, item: Item, unit: Unit) -> StatedShare? {
   if read_share(tokens, item.end, unit) is some(share) { return share }
   after_label = match unit {
     :leaf => after_leaf_word(tokens, try find_leaf_word(tokens, item))
@@ -27,7 +27,7 @@ fn find_page_word(tokens: Tokens, item: Item) -> Int? {
   if is_page_word(tokens.word(at)) { at } else { none }
 }
 
-fn read_share(tokens: Tokens, start: Int, unit: Unit) -> Share? {
+fn read_share(tokens: Tokens, start: Int, unit: Unit) -> StatedShare? {
   is_opened = tokens.word(start) is "(" | "["
   var at = if is_opened { start + 1 } else { start }
   if tokens.word(at) == "out" { at += 1 }
@@ -46,20 +46,19 @@ fn read_share(tokens: Tokens, start: Int, unit: Unit) -> Share? {
   if not is_opened {
     is_edition = unit is :page and tokens.word(start - 1) == "1"
     is_other = is_year(total) or (tokens.is_word(next) or is_edition) and not has_label
-    return if is_other { none } else { Share { total, start, end: next, after: next } }
+    return if is_other { none } else { StatedShare { total, start, end: next, after: next } }
   }
 
   if tokens.word(next) is ")" | "]" {
-    return Share { total, start, end: next + 1, after: next + 1 }
+    return StatedShare { total, start, end: next + 1, after: next + 1 }
   }
 
-  is_other =
-    wording.counts_leaves_or_pictures(tokens, number) or other_things.has(tokens.word(next))
+  is_other = counts.leads_to_noun(tokens, number) or other_things.has(tokens.word(next))
   end = if tokens.word(next) == "," or has_label { next + 1 } else { next }
   if is_other and not has_label {
     none
   } else {
-    Share { total, start, end, after: max(tokens.after_parenthesis(start), end) }
+    StatedShare { total, start, end, after: max(tokens.after_parenthesis(start), end) }
   }
 }
 

@@ -141,11 +141,10 @@ fn read_next_part(tokens: Tokens, last: Item) -> List<Item>? {
   // The 5 was dropped from "ff. 3, 5 torn", as the 3 is from "ff. 48, 3 plates".
   is_note = items.size < written.size
     and is_said_of_leaves(tokens, written[written.size - 1].end)
-    and not wording.counts_leaves_or_pictures(tokens, written[written.size - 1].end - 1)
+    and not counts.leads_to_noun(tokens, written[written.size - 1].end - 1)
   end = end_with_label(tokens, final)
   goes_on = tokens.word(end) == "and"
-    and (wording.counts_leaves_or_pictures(tokens, end + 1)
-      or not looks_like_page(tokens.word(end + 1)))
+    and (counts.leads_to_noun(tokens, end + 1) or not looks_like_page(tokens.word(end + 1)))
     and find_leaf_word(tokens, final) is none
   is_run = has_label or first.is_count() and not first.may_be_year()
   if is_run and not is_note and (ends_leaves(tokens, final) or goes_on) { items } else { none }

@@ -331,7 +331,7 @@ fn ends_with_something_else(tokens: Tokens, items: [Item]) -> Bool {
   next = tokens.word(item.end)
   may_be_count = item.is_bracketed or next == "(" or tokens.word(item.start - 1) == "plus"
   is_link = next is "plus" | "with"
-  if may_be_count and not is_link and wording.counts_pictures(tokens, item.end - 1) { return true }
+  if may_be_count and not is_link and counts.leads_to_pictures(tokens, item.end - 1) { return true }
 
   // A share may be of anything, as in "pp. 104, 1 (of 2) volumes".
   if find_share(tokens, item, :page) is some(share) and find_page_word(tokens, item) is none {

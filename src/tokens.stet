@@ -1,6 +1,7 @@
 // Splits a description into words and punctuation, and remembers where each came from.
 import unicode
 import ./adjectives
+import ./counts
 import ./flag { Span }
 import ./folios
 import ./places
@@ -38,7 +39,7 @@ pub fn Tokens.new(text: Str) -> Tokens {
 
 // Reads "12 col. plates" and "12 b/w plates" as "12 colored plates", even across a line break.
 fn Tokens.with_whole_counts(self) -> Tokens {
-  marks = adjectives.find_marks(self)
+  marks = counts.find_marks(self)
   var items = List<Token>()
   for at, token in @items {
     if not marks.has(at) {

@@ -19,7 +19,7 @@ fn unread_count(phrases: Phrases, noun: Int) -> Int? {
   is_after = tokens.word(noun + 1) == ":" and number_at(phrases, noun + 2) is not none
   if is_after and not is_prose(tokens, noun + 3) and not is_of_condition { return noun }
 
-  for at in reverse noun - longest_phrase..noun {
+  for at in reverse noun - farthest_unread_count..noun {
     if phrases.in_names.has(at) {
       return if may_be_count(tokens, at, noun) and not is_of_condition { at } else { none }
     }

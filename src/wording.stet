@@ -316,12 +316,6 @@ fn may_be_in_name(tokens: Tokens, at: Int) -> Bool {
     and not turns_to_what_is_there(tokens, at)
 }
 
-// These are counted like leaves and pictures, though no note is read as being about them.
-const other_counted_nouns = [
-  "page", "p", "ff", "ll", "folio", "sheet", "other", "picture", "portrait", "plan", "chart",
-  "table", "figure", "view", "frontispiece",
-]
-
 // These end the adjectives of a count, as "have" does in "B4 and 5 have woodcuts".
 pub const verbs_of_having = ["has", "have", "bear", "contain", "carry", "show", "form"]
 
@@ -329,50 +323,4 @@ pub const verbs_of_having = ["has", "have", "bear", "contain", "carry", "show", 
 pub fn is_verb_of_harm(word: Str) -> Bool {
   word is "affecting" | "touching" | "damaging" | "obscuring" | "staining" | "soiling" | "marking"
     | "spoiling" | "reaching" | "entering" | "crossing" | "grazing" | "involving"
-}
-
-// Whether the number here counts leaves, pages or pictures, as in "2 engraved and folding
-// plates" and "2 of the 12 maps".
-pub fn counts_leaves_or_pictures(tokens: Tokens, number: Int) -> Bool {
-  find_counted_noun(tokens, number) is not none
-}
-
-// The start of a range such as 7-8 doesn't.
-pub fn counts_pictures(tokens: Tokens, number: Int) -> Bool {
-  noun = find_counted_noun(tokens, number) else return false
-  tokens.word(number + 1) != "-" and topic_at(tokens, noun) is some(:picture(_))
-}
-
-fn find_counted_noun(tokens: Tokens, number: Int) -> Int? {
-  for at in number + 1..=number + 8 {
-    (before, word) = (tokens.word(at - 1), tokens.word(at))
-    is_noun = topic_of(word) is not none
-      or other_counted_nouns.has(word.trim_suffix("s"))
-      or other_counted_nouns.has(word)
-    is_plural = word.ends_with("s") or word is "p" | "pp" | "ff" | "ll"
-
-    // "G3 and 4 blank" is two leaves.
-    if is_noun and (is_plural or tokens.word(number) == "1") { return at }
-
-    goes_on = match word {
-      "of" | "or" => before == "(" or at == number + 1
-      "the" => before == "of"
-      "(" => tokens.word(at + 1) == "of"
-      ")" => tokens.word(at - 2) == "of"
-      "and" | "," =>
-        is_participle(before) and not is_state(tokens, at - 1) and topic_at(tokens, at + 1) is none
-      "-" | "following" | "preceding" => true
-      _ if tokens.is_number(at) => before is "of" | "or" | "the" | "-"
-      else => tokens.is_word(at)
-        and not is_preposition(word)
-        and not joining_words.has(word)
-        and not verbs_of_having.has(word)
-        and not is_verb_of_harm(word)
-        and end_of_loss(tokens, at) is none
-    }
-
-    if not goes_on { break }
-  }
-
-  none
 }
