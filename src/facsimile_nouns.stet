@@ -1,9 +1,9 @@
 // "Facsimile" without "in" never marks a leaf. It gets those that it may cover asked about.
-part of notes
+part of facsimiles
 
 // It is in "facsimile signature" and "facsimile of the map", unless that's what a leaf is said to
 // be, as in "G4 is a facsimile reprint". `next` is the clause that follows the words.
-fn Reader.is_noun_of_something_else(self, words: InFacsimile, next: Clause) -> Bool {
+fn Finder.is_noun_of_something_else(self, words: InFacsimile, next: Clause) -> Bool {
   if @tokens.word(words.start - 1) is "is" | "are" | "was" | "were" | "replaced" { return false }
   if words.is_of_something_else(@tokens) { return true }
   @has_object(words, next) and @about(next) is :picture | :part | :blemish
@@ -11,7 +11,7 @@ fn Reader.is_noun_of_something_else(self, words: InFacsimile, next: Clause) -> B
 
 // Whether what follows says what it's a facsimile of, as in "facsimile title" and "facsimile of
 // G4".
-fn Reader.has_object(self, words: InFacsimile, next: Clause) -> Bool {
+fn Finder.has_object(self, words: InFacsimile, next: Clause) -> Bool {
   head = next.head else return false
   next.start == words.end
     and (next.listed is not none or every at in next.start..head {
@@ -21,7 +21,7 @@ fn Reader.has_object(self, words: InFacsimile, next: Clause) -> Bool {
 }
 
 // Its parameters and its result are those of `read_facsimile`.
-fn Reader.read_facsimile_noun(
+fn Finder.read_facsimile_noun(
   edit self,
   clauses: [Clause],
   words: InFacsimile,
@@ -42,7 +42,7 @@ fn Reader.read_facsimile_noun(
 
 // It does in "B2 torn, facsimile of G4" and "B2 torn; a facsimile was published", but not in "B2
 // torn, facsimile supplied" or "B2 (facsimile of 1890)".
-fn Reader.begins_own_note(self, last: Clause, words: InFacsimile, next: Clause) -> Bool {
+fn Finder.begins_own_note(self, last: Clause, words: InFacsimile, next: Clause) -> Bool {
   if not last.is_empty() or last.link is "(" | ":" | "-" | "—" { return false }
   is_of_another = @tokens.word(words.end) == "of"
     and not @tokens.has_any(next.start, next.end, ["it", "them", "original", "copy"])
@@ -53,7 +53,7 @@ fn Reader.begins_own_note(self, last: Clause, words: InFacsimile, next: Clause) 
 }
 
 // Asks about the list in "facsimiles of A1 and G4 tipped in", but not in "facsimile on B2".
-fn Reader.doubt_objects(edit self, later: [Clause], words: InFacsimile) {
+fn Finder.doubt_objects(edit self, later: [Clause], words: InFacsimile) {
   lead = @tokens.word(@name_of(later[0]) - 1)
   if lead == "on" or side_of(lead) == :facing { return }
   for at, clause in later {

@@ -1,20 +1,55 @@
 // Works out which leaves are said to be "in facsimile". It marks only those that surely are, and
 // asks about any other that the words may cover.
-part of notes
+part facsimile_clauses, facsimile_covers, facsimile_doubts, facsimile_nouns
+
+import ./adjectives
+import ./counts { Count }
+import ./flag { Flag, Span }
+import ./in_facsimile { InFacsimile }
+import ./losses { Doubt, Subject }
+import ./notes { Note }
+import ./pagination
+import ./phrases { Phrases, is_adjective_here, last_noun, names_a_part }
+import ./places { Place, side_of }
+import ./qualifiers { hedges_facsimile }
+import ./tokens { Tokens }
+import ./wording { Topic, lack_words, topic_at }
 
 // A note with no places is like "title in facsimile". Each leaf that's named has an ordinary note
 // too.
 pub data Facsimiles { notes: List<Note> = [], doubts: List<Doubt> = [] }
 
-fn Reader.read_facsimiles(edit self, all: [InFacsimile]) {
-  if all.is_empty() { return }
-  @listed = list_places(@subjects)
-  @read_each_facsimile(all.filter(words => words.has_in))
-  @read_each_facsimile(all.filter(words => not words.has_in))
+type Finder {
+  tokens: read Tokens,
+  phrases: read Phrases,
+  ordinary_notes: [Note],
+  subjects: [Subject],
+  // The subjects' places, by where they start.
+  listed: Map<Int, Listed>,
+  found: Facsimiles = Facsimiles {},
+  // The spans of its doubts, so that nothing is asked about twice.
+  doubted: Set<Span> = Set(),
+  flags: List<Flag> = [],
+}
+
+// It runs once the ordinary notes have been read, and changes none of them.
+pub fn find(ordinary: notes.Found, all: [InFacsimile]) -> (Facsimiles, List<Flag>) {
+  if all.is_empty() { return (Facsimiles {}, []) }
+  var finder = Finder {
+    tokens: ordinary.phrases.tokens,
+    phrases: ordinary.phrases,
+    ordinary_notes: ordinary.notes,
+    subjects: ordinary.subjects,
+    listed: list_places(ordinary.subjects),
+  }
+
+  finder.read_each_facsimile(all.filter(words => words.has_in))
+  finder.read_each_facsimile(all.filter(words => not words.has_in))
+  (finder.found, finder.flags)
 }
 
 // Each is read with the clauses between it and its neighbors.
-fn Reader.read_each_facsimile(edit self, all: [InFacsimile]) {
+fn Finder.read_each_facsimile(edit self, all: [InFacsimile]) {
   for at, words in all {
     ceiling = all.get(at + 1)?.start else @tokens.count()
     end = @end_of_sentence(words.end, ceiling)
@@ -33,7 +68,7 @@ fn Reader.read_each_facsimile(edit self, all: [InFacsimile]) {
   }
 }
 
-fn Reader.end_of_sentence(self, start: Int, ceiling: Int) -> Int {
+fn Finder.end_of_sentence(self, start: Int, ceiling: Int) -> Int {
   var end = start
   while end < ceiling and not @is_full_stop(end) { end += 1 }
   end
@@ -69,7 +104,7 @@ fn is_plain_link(word: Str) -> Bool {
 
 // `clauses` is what comes before the words, and `later` is the rest of their sentence. Returns
 // false if they're clearly not said of leaves.
-fn Reader.read_facsimile(
+fn Finder.read_facsimile(
   edit self,
   clauses: [Clause],
   words: InFacsimile,
@@ -143,7 +178,7 @@ fn Reader.read_facsimile(
 }
 
 // "In facsimile type" and the like are asked about only where they read as if said of a leaf.
-fn Reader.may_be_of_a_leaf(self, last: Clause) -> Bool {
+fn Finder.may_be_of_a_leaf(self, last: Clause) -> Bool {
   is_plain = every at in last.tail..last.end {
     is_plain_link(@tokens.word(at)) or hedges_facsimile(@tokens.word(at))
   }
@@ -156,7 +191,7 @@ fn Reader.may_be_of_a_leaf(self, last: Clause) -> Bool {
 // Returns the clause that the words are said of, as the first is in "G4, a blank, is in facsimile".
 // They reach into an earlier sentence only if theirs has no subject, as "It is in facsimile"
 // hasn't.
-fn Reader.find_subject(self, clauses: [Clause]) -> Size? {
+fn Finder.find_subject(self, clauses: [Clause]) -> Size? {
   var is_bare = true
   for at, clause in reverse clauses {
     if clause.head is not none and not @is_aside(clauses, at) { return at }
@@ -170,7 +205,7 @@ fn Reader.find_subject(self, clauses: [Clause]) -> Size? {
 }
 
 // It is in "G4, a blank, is" and "G4 with a stain is", but not in "G4 with loss of text, supplied".
-fn Reader.is_aside(self, clauses: [Clause], at: Size) -> Bool {
+fn Finder.is_aside(self, clauses: [Clause], at: Size) -> Bool {
   clause = clauses[at]
   if at == 0
       or clause.listed is not none
@@ -190,7 +225,7 @@ const pronouns = [
   "it", "this", "they", "these", "the", "former", "latter", "first", "last", "of", "them",
 ]
 
-fn Reader.names_nothing(self, clause: Clause) -> Bool {
+fn Finder.names_nothing(self, clause: Clause) -> Bool {
   every at in clause.start..clause.end {
     word = @tokens.word(at)
     is_count = wording.is_cardinal(@tokens, at)
@@ -199,22 +234,22 @@ fn Reader.names_nothing(self, clause: Clause) -> Bool {
 }
 
 // Flags "Supplied in facsimile", but not "Reprinted in facsimile".
-fn Reader.ask_for_subject(edit self, last: Clause, words: InFacsimile) {
+fn Finder.ask_for_subject(edit self, last: Clause, words: InFacsimile) {
   is_of_leaves =
     @tokens.has_any(last.start, last.end, ["supplied", "replaced"]) or @names_nothing(last)
   if is_of_leaves and not @tells_of_publishing(last) {
     span = @tokens.span(last.start, words.end)
-    @facsimiles.notes.push(Note { topic: :leaf, places: [], is_missing: false, count: none, span })
+    @found.notes.push(Note { topic: :leaf, places: [], is_missing: false, count: none, span })
   }
 }
 
-fn Reader.tells_of_publishing(self, clause: Clause) -> Bool {
+fn Finder.tells_of_publishing(self, clause: Clause) -> Bool {
   words = ["printed", "reprinted", "reproduced", "issued", "reissued", "published", "republished"]
   @tokens.has_any(clause.tail, clause.end, words)
 }
 
 // It is in "tear to B2, reprinted in facsimile", but perhaps not in "lacks B2, reprinted".
-fn Reader.is_of_an_edition(self, subject: Clause, said: [Clause]) -> Bool {
+fn Finder.is_of_an_edition(self, subject: Clause, said: [Clause]) -> Bool {
   last = said.last() else return false
   has_own_note = subject.listed is none or subject.tail < subject.end or @is_led(subject)
   is_apart = last.link is "" | "(" | "-" | "—" and has_own_note and not @tells_of_loss(subject)
@@ -223,7 +258,7 @@ fn Reader.is_of_an_edition(self, subject: Clause, said: [Clause]) -> Bool {
 
 // Whether only words that are understood come between the subject and "in facsimile". `said` is the
 // clauses after the subject's own.
-fn Reader.is_surely_said(self, subject: Clause, said: [Clause]) -> Bool {
+fn Finder.is_surely_said(self, subject: Clause, said: [Clause]) -> Bool {
   last = said.last() else return @has_only_plain_links(subject.tail, subject.end)
 
   // Only the tear may be in "B2 torn and restored".
@@ -243,7 +278,7 @@ fn Reader.is_surely_said(self, subject: Clause, said: [Clause]) -> Bool {
     and @has_only_plain_links(last.tail, last.end)
 }
 
-fn Reader.tells_only_of_state(self, clause: Clause) -> Bool {
+fn Finder.tells_only_of_state(self, clause: Clause) -> Bool {
   every at in clause.tail..clause.end {
     word = @tokens.word(at)
     is_plain_link(word)
@@ -253,12 +288,12 @@ fn Reader.tells_only_of_state(self, clause: Clause) -> Bool {
   }
 }
 
-fn Reader.has_only_plain_links(self, start: Int, end: Int) -> Bool {
+fn Finder.has_only_plain_links(self, start: Int, end: Int) -> Bool {
   every at in start..end { is_plain_link(@tokens.word(at)) }
 }
 
 // It does in "B2 is not supplied" and "nor is B2", but not in "B2 is not only".
-fn Reader.denies_facsimile(self, last: Clause) -> Bool {
+fn Finder.denies_facsimile(self, last: Clause) -> Bool {
   for at in reverse last.tail..last.end {
     word = @tokens.word(at)
     if word is "not" | "never" | "t" | "no" | "neither" | "none" | "nothing" | "than" | "without" {
@@ -273,7 +308,7 @@ fn Reader.denies_facsimile(self, last: Clause) -> Bool {
 
 // Returns the names in "in facsimile: A1 and G4" or "in facsimile (A1)", unless more is said of
 // them.
-fn Reader.list_after(self, words: InFacsimile) -> List<Clause> {
+fn Finder.list_after(self, words: InFacsimile) -> List<Clause> {
   if @tokens.word(words.end) is not ":" | "(" | "is" | "are" { return [] }
   var end = words.end + 1
   while not @tokens.ends_sentence(end)
@@ -294,20 +329,19 @@ fn Reader.list_after(self, words: InFacsimile) -> List<Clause> {
 }
 
 // Reads "2 leaves in facsimile (A1, G4)" as one note.
-fn Reader.note_leaves_named_later(edit self, noun: Clause, list: [Clause], words: InFacsimile) {
-  first = @facsimiles.notes.size
+fn Finder.note_leaves_named_later(edit self, noun: Clause, list: [Clause], words: InFacsimile) {
+  first = @found.notes.size
   @note_facsimiles(list, @cover_series(list, []), words)
-  places =
-    @facsimiles.notes[first..].filter(note => note.topic is :leaf).flat_map(note => note.places)
+  places = @found.notes[first..].filter(note => note.topic is :leaf).flat_map(note => note.places)
   if @count_of_leaves(noun) is some(count) and places.size == list.size {
     span = @tokens.span(noun.start, list[list.size - 1].end)
-    @facsimiles.notes.push(Note { topic: :leaf, places, is_missing: false, count, span })
+    @found.notes.push(Note { topic: :leaf, places, is_missing: false, count, span })
   }
 }
 
 // Whether what follows takes back some of what's said, as "at the corner", "in most copies" and
 // "except G4" do.
-fn Reader.is_qualified(self, series: [Clause], later: [Clause]) -> Bool {
+fn Finder.is_qualified(self, series: [Clause], later: [Clause]) -> Bool {
   next = later[0]
   is_own = not next.has_comma and next.link.is_empty()
   is_own_note = any at in next.start..next.end { wording.is_state(@tokens, at) }
@@ -336,7 +370,7 @@ fn Reader.is_qualified(self, series: [Clause], later: [Clause]) -> Bool {
 
 // It may be after "often found with" or "in most copies,", and before "but here original". The last
 // of `earlier` is where the leaves are named.
-fn Reader.may_be_of_other_copies(self, earlier: [Clause], later: [Clause]) -> Bool {
+fn Finder.may_be_of_other_copies(self, earlier: [Clause], later: [Clause]) -> Bool {
   is_led = earlier.last_items(2) is [lead, named]
     and lead.head is none
     and not named.follows_stop()
@@ -355,31 +389,31 @@ fn Reader.may_be_of_other_copies(self, earlier: [Clause], later: [Clause]) -> Bo
   })
 }
 
-fn Reader.speaks_of_other_copies(self, clause: Clause) -> Bool {
+fn Finder.speaks_of_other_copies(self, clause: Clause) -> Bool {
   (start, end) = (clause.start, clause.end)
   @tokens.has_any(start, end, ["copies"]) and not @tokens.has_any(start, end, ["of"])
     or any at in start..end { qualifiers.leads_to_other_copies(@tokens.word(at)) }
 }
 
-fn Reader.doubt_facsimile(edit self, clause: Clause, words: InFacsimile) {
+fn Finder.doubt_facsimile(edit self, clause: Clause, words: InFacsimile) {
   place = clause.listed?.place
   span = place?.span else @tokens.span(clause.start, clause.tail)
   word = @tokens.span(words.start, words.end)
   if not @doubted.has(span) {
-    @facsimiles.doubts.push(Doubt { topic: :leaf, place, span, word })
+    @found.doubts.push(Doubt { topic: :leaf, place, span, word })
   }
 
   @doubted.add(span)
 }
 
 // Makes one note of each list that's covered, and of each noun that has no place.
-fn Reader.note_facsimiles(edit self, series: [Clause], covers: [Cover], words: InFacsimile) {
+fn Finder.note_facsimiles(edit self, series: [Clause], covers: [Cover], words: InFacsimile) {
   var latest: Size? = none
   for at, clause in series {
     if covers[at] is :unsure { @doubt_facsimile(clause, words) }
     if covers[at] is not :sure { continue }
     if @topic_of_clause(clause) == :insertion {
-      @facsimiles.notes.append(@notes.filter(note => note.places.first()?.start == clause.head))
+      @found.notes.append(@ordinary_notes.filter(note => note.places.first()?.start == clause.head))
       continue
     }
 
@@ -388,16 +422,16 @@ fn Reader.note_facsimiles(edit self, series: [Clause], covers: [Cover], words: I
       is_total = at == 0 and (series.size == 1 or series[1].is_after_bare_comma())
       count = if clause.listed is not none or is_total { @count_of_leaves(clause) } else { none }
       span = @tokens.span(min(clause.start, words.start), max(clause.tail, words.end))
-      @facsimiles.notes.push(Note { topic: :leaf, places: [], is_missing: false, count, span })
+      @found.notes.push(Note { topic: :leaf, places: [], is_missing: false, count, span })
     }
 
     latest = clause.listed?.subject
     listed = clause.listed else continue
-    @facsimiles.notes[@facsimiles.notes.size - 1].places.push(listed.place)
+    @found.notes[@found.notes.size - 1].places.push(listed.place)
   }
 }
 
-fn Reader.count_of_leaves(edit self, clause: Clause) -> Count? {
+fn Finder.count_of_leaves(edit self, clause: Clause) -> Count? {
   noun = try last_noun(@tokens, clause.start, (try clause.head) + 1)
   if @tokens.word(noun) is "leaf" | "leaves" | "blanks" {
     counts.count_before(@phrases, noun, edit @flags)

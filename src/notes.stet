@@ -1,21 +1,9 @@
 // Works out what the words around each list of places say about it.
-part bare_leaves
-part choices
-part clauses
-part covers
-part facsimile_nouns
-part facsimiles
-part gaps
-part open_ends
-part presence
-part series
-part unplaced
+part choices, gaps, open_ends, presence, series, unplaced
 
-import ./adjectives
 import ./counts { Count }
 import ./flag { Flag, Span }
-import ./in_facsimile { InFacsimile }
-import ./losses { Doubt, Subject }
+import ./losses { Subject }
 import ./neither
 import ./pagination
 import ./phrases {
@@ -23,8 +11,8 @@ import ./phrases {
   longest_phrase, names_a_part, tells_of_condition,
 }
 import ./picture_numbers { NumberedLosses, Numbers }
-import ./places { Place, PlaceList, side_of }
-import ./qualifiers { hedges_facsimile, hedges_loss }
+import ./places { Place, PlaceList }
+import ./qualifiers { hedges_loss }
 import ./shortfalls
 import ./tokens { Tokens }
 import ./wording { Topic, including_words, insert_words, lack_words, lesser_losses, topic_at }
@@ -84,18 +72,12 @@ type Reader {
   choosing_ors: Set<Int>,
   // The tokens of what "neither" says is there.
   spared: Set<Int>,
-  // The subjects' places, by where they start. It's filled in only if something is in facsimile.
-  listed: Map<Int, Listed> = Map(),
-  facsimiles: Facsimiles = Facsimiles {},
-  // The spans of its doubts, so that nothing is asked about twice.
-  doubted: Set<Span> = Set(),
 }
 
-pub fn find(
-  tokens: Tokens,
-  lists: [PlaceList],
-  facsimile_words: [InFacsimile],
-) -> (List<Note>, Facsimiles, List<Subject>, List<Flag>) {
+// `subjects` is what could be lost, and `flags` is what was unclear.
+pub data Found { notes: List<Note>, subjects: List<Subject>, flags: List<Flag>, phrases: Phrases }
+
+pub fn find(tokens: Tokens, lists: [PlaceList]) -> Found {
   var reader = Reader {
     tokens,
     phrases: Phrases.new(tokens, lists),
@@ -106,9 +88,8 @@ pub fn find(
   reader.read_lists(lists)
   reader.ask_about_choices(lists)
   reader.read_unplaced_nouns()
-  reader.notes.append(shortfalls.find_unnamed(reader.phrases, reader.subjects))
-  reader.read_facsimiles(facsimile_words)
-  (reader.notes, reader.facsimiles, reader.subjects, reader.flags)
+  Reader { notes, subjects, flags, phrases, .. } = take reader
+  Found { notes: notes + shortfalls.find_unnamed(phrases, subjects), subjects, flags, phrases }
 }
 
 fn Reader.read_list(

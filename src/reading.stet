@@ -4,11 +4,12 @@ import ./absence
 import ./alphabet { Alphabet }
 import ./alphabet_line
 import ./alterations
+import ./facsimiles { Facsimiles }
 import ./flag { Flag, Span }
 import ./formula { Group, Term }
 import ./in_facsimile
 import ./losses { Doubt }
-import ./notes { Facsimiles, Note }
+import ./notes { Note }
 import ./pagination { Statement }
 import ./places { OwnGroups, Place, PlaceList }
 import ./signs
@@ -42,10 +43,12 @@ pub fn Reading.of(text: Str) -> Reading {
   claim formula.skips_nothing(result.groups, result.terms, result.alphabet, result.problems)
   claim pagination.extract returned result.statements
   claim losses.find_doubts returned result.doubts
-  claim any notes.find returned (found, facsimiles, _, unclear) {
-    found == result.all_notes
-      and facsimiles == result.facsimiles
-      and every flag in unclear { result.problems.has(flag) }
+  claim any notes.find returned found {
+    found.notes == result.all_notes and every flag in found.flags { result.problems.has(flag) }
+  }
+
+  claim any facsimiles.find returned (found, unclear) {
+    found == result.facsimiles and every flag in unclear { result.problems.has(flag) }
   }
 
   claim any places.find returned found {
@@ -76,10 +79,11 @@ pub fn Reading.of(text: Str) -> Reading {
   statements = pagination.extract(edit words, edit page_problems)
   found_places = places.find(words, OwnGroups.new(words, terms, groups))
   (canceled, named, lists) = part_canceled(found_places, words, formula_span)
-  (all_notes, facsimiles, subjects, unclear) = notes.find(words, lists, facsimile_words)
-  doubts = losses.find_doubts(words, subjects, formula_span)
+  noted = notes.find(words, lists)
+  (facsimile_notes, unclear) = facsimiles.find(noted, facsimile_words)
+  doubts = losses.find_doubts(words, noted.subjects, formula_span)
   in_formula = (canceled + named).filter(place => place.is_within(formula_span))
-  problems.append(page_problems + unclear + signs.check(words, terms, in_formula))
+  problems.append(page_problems + noted.flags + unclear + signs.check(words, terms, in_formula))
   Reading {
     alphabet,
     terms,
@@ -89,8 +93,8 @@ pub fn Reading.of(text: Str) -> Reading {
     canceled,
     named,
     lists,
-    all_notes,
-    facsimiles,
+    all_notes: noted.notes,
+    facsimiles: facsimile_notes,
     doubts,
     words,
     problems,

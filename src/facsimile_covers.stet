@@ -1,9 +1,9 @@
 // Which of the leaves in a list "in facsimile" covers.
-part of notes
+part of facsimiles
 
 // Returns the first of the clauses that are listed with the last. One such as "tear to B2" or
 // "lacks A1" begins a note, and so a list.
-fn Reader.start_of_series(self, clauses: [Clause]) -> Size {
+fn Finder.start_of_series(self, clauses: [Clause]) -> Size {
   var at = clauses.size - 1
   while at > 0 and clauses[at].is_listed() and not @begins_note(clauses[at]) {
     earlier = clauses[at - 1]
@@ -24,7 +24,7 @@ fn follows_whole_list(clauses: [Clause], at: Size) -> Bool {
   at > 1 and clauses[at].has_comma and clauses[at - 1].link is "and" | "&"
 }
 
-fn Reader.begins_note(self, clause: Clause) -> Bool {
+fn Finder.begins_note(self, clause: Clause) -> Bool {
   @about(clause) is :blemish or @tokens.has_any(clause.start, clause.tail, lack_words)
 }
 
@@ -36,7 +36,7 @@ fn Cover.if_sure(self, is_sure: Bool) -> Cover {
 }
 
 // Returns that for each clause of a list. `said` is any clauses between it and the words.
-fn Reader.cover_series(self, series: [Clause], said: [Clause]) -> List<Cover> {
+fn Finder.cover_series(self, series: [Clause], said: [Clause]) -> List<Cover> {
   last = series[series.size - 1]
   is_choice = series[1..].any(clause => clause.link == "or")
 
@@ -82,7 +82,7 @@ fn Reader.cover_series(self, series: [Clause], said: [Clause]) -> List<Cover> {
 }
 
 // For leaves that have only a name, and may follow a clause such as "corner of B2" in a list.
-fn Reader.cover_after(self, leader: Clause?, clause: Clause, is_last: Bool) -> Cover {
+fn Finder.cover_after(self, leader: Clause?, clause: Clause, is_last: Bool) -> Cover {
   is_leaf = @topic_of_clause(clause) is some(:leaf | :insertion)
   earlier = leader else return Cover.sure.if_sure(is_leaf)
   match @about(earlier) {
@@ -93,14 +93,14 @@ fn Reader.cover_after(self, leader: Clause?, clause: Clause, is_last: Bool) -> C
   }
 }
 
-fn Reader.has_plural_part(self, clause: Clause) -> Bool {
+fn Finder.has_plural_part(self, clause: Clause) -> Bool {
   any at in clause.start..clause.tail {
     wording.is_part(@tokens, at) and @tokens.word(at).ends_with("s")
   }
 }
 
 // It does in "no leaves" and "none of A1", but not in "no leaves except G4".
-fn Reader.denies_leaves(self, clause: Clause) -> Bool {
+fn Finder.denies_leaves(self, clause: Clause) -> Bool {
   word = @tokens.word(clause.start)
   (word is "none" | "neither" or word == "no" and clause.listed is none)
     and not @has_exception(clause)
@@ -108,12 +108,12 @@ fn Reader.denies_leaves(self, clause: Clause) -> Bool {
 }
 
 // Whether any words but its name lead up to what it's about.
-fn Reader.is_led(self, clause: Clause) -> Bool {
+fn Finder.is_led(self, clause: Clause) -> Bool {
   @name_of(clause) > clause.start or clause.link is "with" | ":"
 }
 
 // It is in "perhaps G4", "all but G4" and "gathering G (except G4)".
-fn Reader.is_hedged(self, clause: Clause) -> Bool {
+fn Finder.is_hedged(self, clause: Clause) -> Bool {
   has_hedge = any at in clause.start..clause.tail {
     is_in_aside = clause.listed is some(listed) and at >= listed.place.end
     is_another_copy = @tokens.word(at) == "copy"
@@ -128,7 +128,7 @@ fn Reader.is_hedged(self, clause: Clause) -> Bool {
 }
 
 // What's said after the subject may turn from the leaf to a part of it, or the other way.
-fn Reader.cover_subject(self, subject: Clause, said: [Clause], cover: Cover) -> Cover {
+fn Finder.cover_subject(self, subject: Clause, said: [Clause], cover: Cover) -> Cover {
   last = said.last() else subject
   is_relative = @tokens.has_any(last.tail, last.end, ["which"])
   is_of_lost_part = @tells_of_loss(subject) and (is_relative or not @has_verb(last))
@@ -146,7 +146,7 @@ fn Reader.cover_subject(self, subject: Clause, said: [Clause], cover: Cover) -> 
 }
 
 // It does in "B2 has a corner" and "B2 signed", but not in "B2 on old paper" or "B2 of part II".
-fn Reader.tells_of_something_smaller(self, clause: Clause) -> Bool {
+fn Finder.tells_of_something_smaller(self, clause: Clause) -> Bool {
   var start = clause.tail
   if @tokens.word(start) is "of" | "in" | "from" {
     while start < clause.end

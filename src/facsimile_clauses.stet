@@ -1,7 +1,7 @@
 // Splits the words around "in facsimile" into clauses, each of which names at most one place.
-part of notes
+part of facsimiles
 
-// A place that a note names. `subject` is which of the reader's subjects it belongs to.
+// A place that a note names. `subject` is which of the notes' subjects it belongs to.
 type Listed { place: Place, subject: Size }
 
 // The tokens from `start` up to `end`. `link` is the word or the mark before them, other than a
@@ -32,7 +32,7 @@ fn Clause.is_listed(self) -> Bool { @link is "" | "and" | "&" | "or" | "/" }
 fn Clause.is_after_bare_comma(self) -> Bool { @has_comma and @link.is_empty() }
 
 // Returns at least one clause. The last is empty if a link comes last, as in "G4, ".
-fn Reader.split_clauses(self, start: Int, end: Int) -> List<Clause> {
+fn Finder.split_clauses(self, start: Int, end: Int) -> List<Clause> {
   var clauses = List<Clause>(), clause = Clause.new(start), at = start
   while at < end {
     listed = @listed.get(at)
@@ -70,7 +70,7 @@ fn Reader.split_clauses(self, start: Int, end: Int) -> List<Clause> {
 }
 
 // A parenthesis does only if it's still open at `end`.
-fn Reader.links_clauses(self, at: Int, end: Int) -> Bool {
+fn Finder.links_clauses(self, at: Int, end: Int) -> Bool {
   match @tokens.word(at) {
     "," | "and" | "&" | "or" | "nor" | "but" | "with" | ":" | "—" => true
     "." => @is_full_stop(at)
@@ -83,7 +83,7 @@ fn Reader.links_clauses(self, at: Int, end: Int) -> Bool {
 }
 
 // It isn't in "B2.7", "viz. A1", "i.e. A1" or "G4 repl. by a facsimile".
-fn Reader.is_full_stop(self, at: Int) -> Bool {
+fn Finder.is_full_stop(self, at: Int) -> Bool {
   if @tokens.word(at) != "." or not @tokens.ends_sentence(at) { return false }
   word = @tokens.word(at - 1)
   goes_on = @tokens.is_in_small_letters(at + 1)
@@ -97,12 +97,12 @@ fn Reader.is_full_stop(self, at: Int) -> Bool {
 }
 
 // Whether a parenthesis opens here that has a place of its own, as in "title (A1)".
-fn Reader.holds_a_place(self, at: Int) -> Bool {
+fn Finder.holds_a_place(self, at: Int) -> Bool {
   any inner in at..@phrases.partner(at) { @listed.has(inner) }
 }
 
 // Steps over what closes a name, as in "(A1)" and "B2.7", and over an aside such as "(blank)".
-fn Reader.end_of_name(self, place_end: Int, end: Int) -> Int {
+fn Finder.end_of_name(self, place_end: Int, end: Int) -> Int {
   var at = place_end
   if @tokens.joins_leaves(at) and @tokens.word(at) == "." { return at + 1 }
   while at < end and @tokens.word(at) is ")" | "]" | "'" | "’" | "\"" | "”" { at += 1 }
@@ -114,7 +114,7 @@ fn Reader.end_of_name(self, place_end: Int, end: Int) -> Int {
 }
 
 // A clause with no place is about its first leaf or picture, or else about something smaller.
-fn Reader.with_head(self, take clause: Clause) -> Clause {
+fn Finder.with_head(self, take clause: Clause) -> Clause {
   if clause.listed is not none { return clause }
   for at in clause.start..clause.end {
     if @is_noun_of_clause(at) {
@@ -131,7 +131,7 @@ fn Reader.with_head(self, take clause: Clause) -> Clause {
   Clause { ..clause, tail: @end_of_name(tail, clause.end) }
 }
 
-fn Reader.is_noun_of_clause(self, at: Int) -> Bool {
+fn Finder.is_noun_of_clause(self, at: Int) -> Bool {
   is_noun = topic_at(@tokens, at) is not none
     or wording.is_unplaced_leaf(@tokens, at)
     or @is_lone_capital(at)
@@ -141,7 +141,7 @@ fn Reader.is_noun_of_clause(self, at: Int) -> Bool {
 }
 
 // It may be a group, as in "G in facsimile".
-fn Reader.is_lone_capital(self, at: Int) -> Bool {
+fn Finder.is_lone_capital(self, at: Int) -> Bool {
   is_capital = @tokens.text(at).size == 1 and @tokens.text(at)[0] is 'A'..='Z'
   is_capital and not @tokens.is_word(at - 1) and @tokens.word(at + 1) is "in" | "is" | "supplied"
 }
@@ -150,7 +150,7 @@ fn Reader.is_lone_capital(self, at: Int) -> Bool {
 type About = leaves | picture | part | blemish | unclear | nothing
 
 // It tells what's less than a leaf as a loss does.
-fn Reader.about(self, clause: Clause) -> About {
+fn Finder.about(self, clause: Clause) -> About {
   head = clause.head else return :nothing
   topic = @topic_of_clause(clause) else return @about_small_thing(head)
   if topic is :picture(_) and not @goes_on_with_list(clause) { return :picture }
@@ -179,39 +179,39 @@ fn Reader.about(self, clause: Clause) -> About {
 }
 
 // It's none for something that's less than a leaf.
-fn Reader.topic_of_clause(self, clause: Clause) -> Topic? {
+fn Finder.topic_of_clause(self, clause: Clause) -> Topic? {
   if clause.listed is some(listed) { return @subjects[listed.subject].topic }
   head = try clause.head
   if @is_noun_of_clause(head) { topic_at(@tokens, head) else Topic.leaf } else { none }
 }
 
-fn Reader.about_small_thing(self, at: Int) -> About {
+fn Finder.about_small_thing(self, at: Int) -> About {
   if wording.is_part(@tokens, at) { :part } else { :blemish }
 }
 
 // Whether its place was read as part of the note before, as C1 is in "plates facing B1, C1".
-fn Reader.goes_on_with_list(self, clause: Clause) -> Bool {
+fn Finder.goes_on_with_list(self, clause: Clause) -> Bool {
   clause.listed is some(listed) and @subjects[listed.subject].places[0] != listed.place
 }
 
 // Returns where the name of what it's about begins.
-fn Reader.name_of(self, clause: Clause) -> Int {
+fn Finder.name_of(self, clause: Clause) -> Int {
   wording.start_of_name(@tokens, clause.head else clause.end, clause.start)
 }
 
-fn Reader.tells_of_loss(self, clause: Clause) -> Bool {
+fn Finder.tells_of_loss(self, clause: Clause) -> Bool {
   any at in clause.start..clause.end { wording.end_of_loss(@tokens, at) is not none }
 }
 
-fn Reader.has_exception(self, clause: Clause) -> Bool {
+fn Finder.has_exception(self, clause: Clause) -> Bool {
   any at in clause.start..clause.end { qualifiers.excepts_from_facsimiles(@tokens.word(at)) }
 }
 
-fn Reader.has_verb(self, clause: Clause) -> Bool {
+fn Finder.has_verb(self, clause: Clause) -> Bool {
   @tokens.has_any(clause.tail, clause.end, wording.helping_verbs)
 }
 
-fn Reader.tells_of_state(self, clause: Clause) -> Bool {
+fn Finder.tells_of_state(self, clause: Clause) -> Bool {
   any at in clause.start..clause.end {
     wording.is_state(@tokens, at) or wording.is_condition(@tokens, at)
   }

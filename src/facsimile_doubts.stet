@@ -1,10 +1,10 @@
 // Leaves that aren't listed with a facsimile, but that the words may still cover.
-part of notes
+part of facsimiles
 
 // Asks about leaves of which nothing else is said, as in "A1; G4" and "A1, the register and G4".
 // The last clause has been read. If the words `may_be_leaves`, any leaf in their part of the
 // sentence needs a note of its own to be clear of them.
-fn Reader.doubt_earlier_leaves(
+fn Finder.doubt_earlier_leaves(
   edit self,
   clauses: [Clause],
   words: InFacsimile,
@@ -22,7 +22,7 @@ fn Reader.doubt_earlier_leaves(
 
 // The same goes for those that follow, and for any that are likened to a facsimile. If the sentence
 // isn't whole, its last list belongs to the next "in facsimile".
-fn Reader.doubt_later_leaves(
+fn Finder.doubt_later_leaves(
   edit self,
   later: [Clause],
   words: InFacsimile,
@@ -44,7 +44,7 @@ fn Reader.doubt_later_leaves(
 }
 
 // Asks about G4 if the sentence at `start` is like "So is G4."
-fn Reader.doubt_next_sentence(edit self, start: Int, ceiling: Int, words: InFacsimile) {
+fn Finder.doubt_next_sentence(edit self, start: Int, ceiling: Int, words: InFacsimile) {
   end = @end_of_sentence(start, ceiling)
   clauses = @split_clauses(start, end)
   is_whole = end < ceiling or end == @tokens.count()
@@ -54,7 +54,7 @@ fn Reader.doubt_next_sentence(edit self, start: Int, ceiling: Int, words: InFacs
 }
 
 // All of the list is likened if any of it is, as in "as are A1 and G4" and "A1 and G4 too".
-fn Reader.doubt_likened_leaves(edit self, list: [Clause], words: InFacsimile, is_together: Bool) {
+fn Finder.doubt_likened_leaves(edit self, list: [Clause], words: InFacsimile, is_together: Bool) {
   if @says_more_of(list[list.size - 1]) { return }
   if not is_together and not list.any(clause => @is_likened(clause)) { return }
   for clause in list {
@@ -65,7 +65,7 @@ fn Reader.doubt_likened_leaves(edit self, list: [Clause], words: InFacsimile, is
 }
 
 // Those that have only a name, as the title has, are asked about only if `has_names`.
-fn Reader.doubt_bare_leaves(edit self, list: [Clause], words: InFacsimile, has_names: Bool) {
+fn Finder.doubt_bare_leaves(edit self, list: [Clause], words: InFacsimile, has_names: Bool) {
   last = list[list.size - 1]
   if @tells_of_state(last) and not @is_led(last) or last.head is not none and last.tail < last.end {
     return
@@ -79,7 +79,7 @@ fn Reader.doubt_bare_leaves(edit self, list: [Clause], words: InFacsimile, has_n
 }
 
 // Asks about each leaf of a list, whatever is said of it, unless that's known to be something else.
-fn Reader.doubt_unless_noted(edit self, list: [Clause], words: InFacsimile) {
+fn Finder.doubt_unless_noted(edit self, list: [Clause], words: InFacsimile) {
   if @has_own_note(list[list.size - 1]) { return }
   for clause in list {
     if @is_led_by_note(clause) { break }
@@ -88,7 +88,7 @@ fn Reader.doubt_unless_noted(edit self, list: [Clause], words: InFacsimile) {
 }
 
 // It is in "tear to B2", "device on B2", "with B2" and "not B2", but not in "half of B2".
-fn Reader.is_led_by_note(self, clause: Clause) -> Bool {
+fn Finder.is_led_by_note(self, clause: Clause) -> Bool {
   is_of_leaves = match @about(clause) {
     :leaves => true
     :unclear => @tokens.word(@name_of(clause) - 1) == "of"
@@ -107,7 +107,7 @@ fn Reader.is_led_by_note(self, clause: Clause) -> Bool {
 const words_of_own_note = ["blank", "original", "genuine", "copy", "not", "facsimile", "facsimiles"]
 
 // Whether what follows its leaf is like "torn", "is short" or "signed by the author".
-fn Reader.has_own_note(self, clause: Clause) -> Bool {
+fn Finder.has_own_note(self, clause: Clause) -> Bool {
   if clause.head is none { return false }
   has_verb = wording.helping_verbs.has(@tokens.word(clause.tail))
     and @says_more_of(clause)
@@ -128,7 +128,7 @@ const likening_words = [
 ]
 
 // It is in "as is G4", "G4 too", "but G4 is" and "except G4".
-fn Reader.is_likened(self, clause: Clause) -> Bool {
+fn Finder.is_likened(self, clause: Clause) -> Bool {
   (@tokens.has_any(clause.start, clause.end, likening_words)
       or @has_exception(clause)
       or clause.head is not none and wording.helping_verbs.has(@tokens.word(clause.end - 1)))
@@ -136,7 +136,7 @@ fn Reader.is_likened(self, clause: Clause) -> Bool {
     and not @tells_of_state(clause)
 }
 
-fn Reader.says_more_of(self, clause: Clause) -> Bool {
+fn Finder.says_more_of(self, clause: Clause) -> Bool {
   clause.head is not none and any at in clause.tail..clause.end {
     word = @tokens.word(at)
     not wording.helping_verbs.has(word)
