@@ -35,7 +35,26 @@ fn Cover.if_sure(self, is_sure: Bool) -> Cover {
   if self is :sure and not is_sure { :unsure } else { self }
 }
 
-// Returns that for each clause of a list. `said` is any clauses between it and the words.
+// Returns a cover for each clause of the sentence's series. None is sure unless the sentence is.
+fn Finder.cover_sentence(self, sentence: Sentence, is_sure: Bool) -> List<Cover> {
+  (subject, said) = (sentence.subject(), sentence.said)
+  var covers = @cover_series(sentence.series, said)
+  covers[covers.size - 1] = @cover_subject(subject, said, covers[covers.size - 1])
+  for edit cover in covers { cover = cover.if_sure(is_sure) }
+
+  // The title is only a name in "title, A1, in facsimile".
+  is_between_commas = subject.is_after_bare_comma() and said.first()?.has_comma == true
+  if sentence.series is [name, _]
+      and name.listed is none
+      and subject.listed is not none
+      and is_between_commas {
+    covers[0] = :no
+  }
+
+  covers
+}
+
+// Returns a cover for each clause of a list. `said` is any clauses between it and the words.
 fn Finder.cover_series(self, series: [Clause], said: [Clause]) -> List<Cover> {
   last = series[series.size - 1]
   is_choice = series[1..].any(clause => clause.link == "or")

@@ -112,69 +112,83 @@ fn Finder.read_facsimile(
 ) -> Bool {
   last = clauses[clauses.size - 1]
   is_other = words.has_in and words.is_of_something_else(@tokens)
-  is_exact = words.is_exact(@tokens) and not is_other
   if @denies_facsimile(last) or is_other and not @may_be_of_a_leaf(last) { return false }
 
-  list = if is_exact { @list_after(words) } else { List<Clause>() }
-  is_heading = last.head is none and @tokens.word(words.end) is ":" | "is" | "are"
-  is_plain = every at in last.start..last.end {
-    is_plain_link(@tokens.word(at)) or @tokens.word(at) is "the" | "following" | "these"
-  }
-
-  if is_heading
-      and not list.is_empty()
-      and is_plain
+  list = @list_after(words)
+  if not list.is_empty()
+      and @is_plain_heading(last, words)
       and not @may_be_of_other_copies(clauses, later) {
     @note_facsimiles(list, @cover_series(list, []), words)
     return true
   }
 
   at = @find_subject(clauses) else {
-    if words.has_in or @tokens.has_any(last.start, last.end, ["first", "last", "are"]) {
-      @ask_for_subject(last, words)
-    }
-
+    @ask_for_subject(last, words)
     return not @tells_of_publishing(last)
   }
 
-  (subject, said) = (clauses[at], clauses[at + 1..])
-  if @is_of_an_edition(subject, said) { return false }
-
+  if @is_of_an_edition(clauses[at], clauses[at + 1..]) { return false }
   first = @start_of_series(clauses[..=at])
-  series = clauses[first..=at]
-  var covers = @cover_series(series, said)
-  covers[covers.size - 1] = @cover_subject(subject, said, covers[covers.size - 1])
-  is_sure = is_exact
-    and @is_surely_said(subject, said)
-    and not is_heading
-    and not @is_qualified(series, later)
-    and not @may_be_of_other_copies(clauses[..=first], later)
-  for edit cover in covers { cover = cover.if_sure(is_sure) }
+  (earlier, series, said) = (clauses[..=first], clauses[first..=at], clauses[at + 1..])
+  @read_subject(Sentence { earlier, series, said, words, later }, list)
+}
 
-  // The title is only a name in "title, A1, in facsimile".
-  is_between_commas = subject.is_after_bare_comma() and said.first()?.has_comma == true
-  if series is [name, _]
-      and name.listed is none
-      and subject.listed is not none
-      and is_between_commas {
-    covers[0] = :no
+// Whether the leaves are still to come, as in "in facsimile: A1" and "in facsimile are A1 and G4".
+fn Finder.is_heading(self, last: Clause, words: InFacsimile) -> Bool {
+  last.head is none and @tokens.word(words.end) is ":" | "is" | "are"
+}
+
+// It is in "the following are in facsimile:", but not in "the stubs are in facsimile:".
+fn Finder.is_plain_heading(self, last: Clause, words: InFacsimile) -> Bool {
+  @is_heading(last, words) and every at in last.start..last.end {
+    is_plain_link(@tokens.word(at)) or @tokens.word(at) is "the" | "following" | "these"
   }
+}
+
+// The clauses around some words that have a subject. `series` is the list that ends with that
+// subject, and `earlier` goes up to the first of that list. `said` is any clauses between the
+// subject and the words, and `later` is those after them.
+type Sentence {
+  earlier: [Clause],
+  series: [Clause],
+  said: [Clause],
+  words: InFacsimile,
+  later: [Clause],
+}
+
+fn Sentence.subject(self) -> read Clause { @series[@series.size - 1] }
+
+// Notes or doubts the subject and what's listed with it. `list` is any names that follow the words.
+// Returns false if none of them may be leaves.
+fn Finder.read_subject(edit self, sentence: Sentence, list: [Clause]) -> Bool {
+  (subject, words) = (sentence.subject(), sentence.words)
+  is_heading = @is_heading(sentence.said.last() else subject, words)
+  var covers = @cover_sentence(sentence, not is_heading and @is_sure(sentence))
 
   is_named_later = subject.listed is none and list.first()?.listed is not none
-  if is_named_later and said.is_empty() and covers.last() == :sure {
+  if is_named_later and sentence.said.is_empty() and covers.last() == :sure {
     covers[covers.size - 1] = :no
     @note_leaves_named_later(subject, list, words)
   }
 
-  @note_facsimiles(series, covers, words)
+  @note_facsimiles(sentence.series, covers, words)
   may_be_leaves = is_named_later or is_heading or covers.any(cover => cover is not :no)
 
   // B2 is only where the corner is in "B2 with a corner in facsimile".
-  if series[0].link != "with" or @about(series[0]) is :leaves {
-    @doubt_earlier_leaves(clauses[..=first], words, may_be_leaves)
+  first = sentence.series[0]
+  if first.link != "with" or @about(first) is :leaves {
+    @doubt_earlier_leaves(sentence.earlier, words, may_be_leaves)
   }
 
   may_be_leaves
+}
+
+// Whether nothing in the sentence leaves it open that what it covers is this copy's facsimile.
+fn Finder.is_sure(self, sentence: Sentence) -> Bool {
+  sentence.words.is_exact(@tokens)
+    and @is_surely_said(sentence.subject(), sentence.said)
+    and not @is_qualified(sentence.series, sentence.later)
+    and not @may_be_of_other_copies(sentence.earlier, sentence.later)
 }
 
 // "In facsimile type" and the like are asked about only where they read as if said of a leaf.
@@ -233,8 +247,12 @@ fn Finder.names_nothing(self, clause: Clause) -> Bool {
   }
 }
 
-// Flags "Supplied in facsimile", but not "Reprinted in facsimile".
+// Flags "Supplied in facsimile" and "the last a facsimile", but not "Reprinted in facsimile".
 fn Finder.ask_for_subject(edit self, last: Clause, words: InFacsimile) {
+  if not words.has_in and not @tokens.has_any(last.start, last.end, ["first", "last", "are"]) {
+    return
+  }
+
   is_of_leaves =
     @tokens.has_any(last.start, last.end, ["supplied", "replaced"]) or @names_nothing(last)
   if is_of_leaves and not @tells_of_publishing(last) {
@@ -309,7 +327,10 @@ fn Finder.denies_facsimile(self, last: Clause) -> Bool {
 // Returns the names in "in facsimile: A1 and G4" or "in facsimile (A1)", unless more is said of
 // them.
 fn Finder.list_after(self, words: InFacsimile) -> List<Clause> {
-  if @tokens.word(words.end) is not ":" | "(" | "is" | "are" { return [] }
+  if @tokens.word(words.end) is not ":" | "(" | "is" | "are" or not words.is_exact(@tokens) {
+    return []
+  }
+
   var end = words.end + 1
   while not @tokens.ends_sentence(end)
       and end != @phrases.partner(words.end)

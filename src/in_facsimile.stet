@@ -90,11 +90,13 @@ pub fn is_heading(tokens: Tokens, colon: Int) -> Bool {
   tokens.word(colon) == ":" and is_alone
 }
 
+// Whether they're plain enough to mark a leaf.
 pub fn InFacsimile.is_exact(self, tokens: Tokens) -> Bool {
   @has_in
     and @between <= 1
     and tokens.word(@end - 1) == "facsimile"
     and tokens.word(@start + 1) is not "part" | "partial" | "possible" | "probable"
+    and not @is_of_something_else(tokens)
 }
 
 const other_facsimiles = [
