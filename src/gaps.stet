@@ -1,9 +1,13 @@
-// A list of lost plates or inserted leaves may go on to lost leaves, as it does in "lacks the
-// plates facing B2 and C3, and gathering G".
-part of notes
+// The places of plates and inserted leaves are gaps between leaves. A list of lost ones may go on
+// to lost leaves, as it does in "lacks the plates facing B2 and C3, and gathering G".
+import ./counts { Count }
+import ./flag { Flag }
+import ./notes { Note }
+import ./places { Place }
+import ./tokens { Tokens }
 
 // Returns how many of the places come before any that may be such a leaf.
-fn Reader.count_gaps(self, places: [Place], count: Count?) -> Size {
+pub fn count_own(tokens: Tokens, places: [Place], count: Count?) -> Size {
   // Each pair after "between" is one gap, which is before its second place.
   gaps = places.flat_map(place => place.as_gaps()).count(place => place.side != :between)
   if count == gaps { return places.size }
@@ -15,7 +19,7 @@ fn Reader.count_gaps(self, places: [Place], count: Count?) -> Size {
     }
 
     turns_to_leaves = is_whole_leaves(place) and not is_whole_leaves(places[at - 1])
-    if turns_to_leaves or @is_after_whole_list(places, at) { return at }
+    if turns_to_leaves or is_after_whole_list(tokens, places, at) { return at }
   }
 
   places.size
@@ -32,17 +36,23 @@ fn is_whole_leaves(place: Place) -> Bool {
 }
 
 // "And" comes before a list's last item. After "between", it also joins each pair.
-fn Reader.is_after_whole_list(self, places: [Place], at: Size) -> Bool {
+fn is_after_whole_list(tokens: Tokens, places: [Place], at: Size) -> Bool {
   (previous, place) = (places[at - 1], places[at])
   begins_pair = place.side == :between and at + 1 < places.size
-  @tokens.word(previous.start - 1) is "and" | "&"
-    and @tokens.has_any(previous.end, place.start, [","])
+  tokens.word(previous.start - 1) is "and" | "&"
+    and tokens.has_any(previous.end, place.start, [","])
     and not begins_pair
 }
 
-// They're left for the word of loss to ask about.
-fn Reader.note_unsure_leaves(edit self, named: [Place], end: Int, span: Span) {
-  places = named.map(place => Place { ..place, side: none })
-  @notes.push(Note { topic: :leaf, places, is_missing: false, count: none, span })
-  @subjects.push(Subject { topic: :leaf, places, is_settled: false, start: places[0].start, end })
+// "Plates facing B1-3" doesn't say how many face each leaf. Two pages are one opening.
+pub fn check_ranges(note: Note) -> List<Flag> {
+  unclear = note.places.filter(place => {
+    is_opening = place.target is :numbered(first, last, _)
+      and first.unit is :page
+      and last.value == first.value + 1
+    place.side == :facing and place.ends() is not none and not is_opening and note.count != 1
+  })
+
+  message = `Name each place, as in "facing B1, B2 and B3".`
+  unclear.map(place => Flag { span: place.span, message })
 }

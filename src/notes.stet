@@ -1,17 +1,21 @@
 // Works out what the words around each list of places say about it.
-part choices, gaps, open_ends, presence, series, unplaced
+part series, unplaced
 
+import ./choices
 import ./counts { Count }
 import ./flag { Flag, Span }
+import ./gaps
 import ./losses { Subject }
 import ./neither
+import ./open_ends
 import ./pagination
 import ./phrases {
-  Phrases, end_of_list, is_adjective_here, is_break, is_in_parenthesis, is_prose, last_noun,
-  longest_phrase, names_a_part, tells_of_condition,
+  Phrases, after_aside, end_of_list, is_adjective_here, is_break, is_in_parenthesis, is_prose,
+  last_noun, names_a_part, tells_of_condition,
 }
 import ./picture_numbers { NumberedLosses, Numbers }
 import ./places { Place, PlaceList }
+import ./presence
 import ./qualifiers { hedges_loss }
 import ./shortfalls
 import ./tokens { Tokens }
@@ -45,9 +49,9 @@ pub fn Note.is_about_missing_leaves(self) -> Bool { @is_missing and @topic is :l
 
 // "2 leaves after G4" has both in one gap, and "2 leaves after B3 and G4" has one in each. Returns
 // none if the count doesn't suit that many gaps.
-pub fn Note.count_at_each(self, gaps: Size) -> Int? {
+pub fn Note.count_at_each(self, gap_count: Size) -> Int? {
   count = @count else return 1
-  if gaps <= 1 and count > 0 { count } else if count == gaps { 1 } else { none }
+  if gap_count <= 1 and count > 0 { count } else if count == gap_count { 1 } else { none }
 }
 
 pub fn Note.miscount(self, places: Size) -> Flag {
@@ -81,12 +85,13 @@ pub fn find(tokens: Tokens, lists: [PlaceList]) -> Found {
   var reader = Reader {
     tokens,
     phrases: Phrases.new(tokens, lists),
-    choosing_ors: find_choosing_ors(tokens),
+    choosing_ors: choices.find_ors(tokens),
     spared: neither.find_spared(tokens),
   }
 
   reader.read_lists(lists)
-  reader.ask_about_choices(lists)
+  only_choices = choices.find(reader.phrases, lists, reader.choosing_ors)
+  choices.ask_about(only_choices, edit reader.notes, edit reader.flags)
   reader.read_unplaced_nouns()
   Reader { notes, subjects, flags, phrases, .. } = take reader
   Found { notes: notes + shortfalls.find_unnamed(phrases, subjects), subjects, flags, phrases }
@@ -153,10 +158,23 @@ fn Reader.read_list(
 
   if is_in_present_series and not is_missing { @mark_present(edit note, lead, noun else start) }
   is_in_gaps = topic is not :leaf | :picture(:illustration)
-  own = if is_in_gaps and note.is_missing { @count_gaps(places, note.count) } else { places.size }
+  own = if is_in_gaps and note.is_missing {
+    gaps.count_own(@tokens, places, note.count)
+  } else {
+    places.size
+  }
+
   note.places.truncate(own)
-  if is_in_gaps { @place_in_gaps(edit note) }
-  if note.is_about_missing_leaves() { @check_end_of_loss(places[places.size - 1], list_end, span) }
+  if is_in_gaps {
+    @flags.append(gaps.check_ranges(note))
+    note.places = note.places.flat_map(place => place.as_gaps())
+  }
+
+  if note.is_about_missing_leaves()
+      and open_ends.check(@phrases, places[places.size - 1], list_end, span) is some(flag) {
+    @flags.push(flag)
+  }
+
   @notes.push(note)
 
   // In "frontispiece (A1)", the picture is a name for the leaf.
@@ -176,21 +194,23 @@ fn Reader.read_list(
   if own < places.size { @note_unsure_leaves(places[own..], list_end, span) }
 }
 
-// "Plates facing B1-3" doesn't say how many face each leaf. Two pages are one opening.
-fn Reader.place_in_gaps(edit self, edit note: Note) {
-  for place in note.places {
-    is_opening = place.target is :numbered(first, last, _)
-      and first.unit is :page
-      and last.value == first.value + 1
-    if place.side == :facing and place.ends() is not none and not is_opening and note.count != 1 {
-      @flags.push(Flag {
-        span: place.span,
-        message: `Name each place, as in "facing B1, B2 and B3".`,
-      })
-    }
-  }
+// They're left for the word of loss to ask about.
+fn Reader.note_unsure_leaves(edit self, named: [Place], end: Int, span: Span) {
+  places = named.map(place => Place { ..place, side: none })
+  @notes.push(Note { topic: :leaf, places, is_missing: false, count: none, span })
+  @subjects.push(Subject { topic: :leaf, places, is_settled: false, start: places[0].start, end })
+}
 
-  note.places = note.places.flat_map(place => place.as_gaps())
+// The note's words begin at `lead`, and what it's about is named at `head`.
+fn Reader.mark_present(edit self, edit note: Note, lead: Int, head: Int) {
+  note.is_present = not names_a_part(@tokens, lead, wording.start_of_name(@tokens, head, lead))
+  if note.is_present or note.topic is not :leaf { return }
+
+  // No leaf is in "the stub of G4 is present", but G4 is in "tear to B2, G4 is present".
+  last = note.places[note.places.size - 1]
+  if note.places.size > 1 and @tokens.word(last.end) == "is" {
+    @notes.push(Note { ..note, places: [last], is_present: true })
+  }
 }
 
 fn Reader.topic_of_list(self, lead: Int, noun: Int?, first: Place) -> Topic {
@@ -282,7 +302,7 @@ fn Reader.lack_word_after(self, end: Int) -> Int? {
   var at = if is_alone_in_parenthesis {
     end + 1
   } else {
-    @after_aside(@tokens.after_parenthesis(end))
+    after_aside(@tokens, @tokens.after_parenthesis(end))
   }
 
   while @tokens.word(at) is "is" | "are" | "both" | "all" | "also" | "blank" | ":" | "-" | "—"
@@ -301,12 +321,4 @@ fn Reader.lack_word_after(self, end: Int) -> Int? {
   }
 
   if not is_prose(@tokens, last + 1) and @tokens.word(last + 1) != "blank" { last } else { none }
-}
-
-// Returns the position of "is" in "G4, a blank, is missing", or else `at`.
-fn Reader.after_aside(self, at: Int) -> Int {
-  if @tokens.word(at) != "," { return at }
-  var end = at + 1
-  while @tokens.is_word(end) or @tokens.word(end) == "-" { end += 1 }
-  if @tokens.word(end) == "," and @tokens.word(end + 1) is "is" | "are" { end + 1 } else { at }
 }

@@ -137,6 +137,14 @@ pub fn is_prose(tokens: Tokens, at: Int) -> Bool {
   tokens.is_word(at) and not links.has(tokens.word(at))
 }
 
+// Returns the position of "is" in "G4, a blank, is missing", or else `at`.
+pub fn after_aside(tokens: Tokens, at: Int) -> Int {
+  if tokens.word(at) != "," { return at }
+  var end = at + 1
+  while tokens.is_word(end) or tokens.word(end) == "-" { end += 1 }
+  if tokens.word(end) == "," and tokens.word(end + 1) is "is" | "are" { end + 1 } else { at }
+}
+
 // No more tokens than this part a noun from a word that tells of it, such as one for its condition.
 pub const longest_phrase = 12
 

@@ -63,7 +63,7 @@ fn Reader.read_series(edit self, series: [Member]) {
     first.start
   }
 
-  is_present = @says_present(name, end_of_list(@tokens, last.places))
+  is_present = presence.is_said(@tokens, name, end_of_list(@tokens, last.places), @spared)
 
   // "Title (A1), G4 present" may say nothing of A1.
   is_shared = not is_led and @tokens.has_any(last.start, last.end, ["and", "&"])

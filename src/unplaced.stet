@@ -59,7 +59,7 @@ fn Reader.read_unplaced_noun(edit self, at: Int, edit numbered: NumberedLosses) 
       places: [],
       is_missing,
       count,
-      is_present: is_whole and not is_missing and @says_present(name, end),
+      is_present: is_whole and not is_missing and presence.is_said(@tokens, name, end, @spared),
       is_included,
       tells_of_condition: count is not none and tells_of_condition(@tokens, at, end),
       is_single: not is_missing and count is none and @is_single(lead, at, end),
