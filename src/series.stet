@@ -76,7 +76,7 @@ fn Reader.read_series(edit self, series: [Member]) {
 fn Reader.follows_lack_word(self, member: Member) -> Bool {
   at = if @tokens.word(member.start - 1) == ":" { member.start - 2 } else { member.start - 1 }
   lack_words.has(@tokens.word(at))
-    and @is_affirmed(at)
+    and is_affirmed(@tokens, at)
     and not hedges_loss(@tokens.word(at - 1))
     and @tokens.word(member.start) is not "," | "and" | "&"
 }
@@ -103,5 +103,5 @@ fn Reader.is_lost_afterward(self, series: [Member]) -> Bool {
   before_name = wording.start_of_name(@tokens, first.places[0].start, first.start) - 1
   is_plain = @tokens.ends_sentence(before_name) or @tokens.word(before_name) is "," | ":"
   is_list = series.size == 1 or @tokens.has_any(last.start, last.end, ["and", "&"])
-  is_plain and is_list and @lack_word_after(end_of_list(@tokens, last.places)) is not none
+  is_plain and is_list and lack_word_after(@tokens, end_of_list(@tokens, last.places)) is not none
 }

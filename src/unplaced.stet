@@ -46,24 +46,24 @@ fn Reader.read_unplaced_noun(edit self, at: Int, edit numbered: NumberedLosses) 
 
   // Any other loss with no place is asked about anyway.
   is_choice = topic == :picture(:frontispiece) and @choosing_ors.has(name - 1)
-  is_missing = is_whole and not is_choice and (is_lack_before or @lack_word_after(end) is not none)
+  is_missing =
+    is_whole and not is_choice and (is_lack_before or lack_word_after(@tokens, end) is not none)
   if is_missing or count is not none or @has_a_box(at, topic) {
     @subjects.push(Subject { topic, places: [], is_settled: is_missing, start: at, end })
   }
 
   if is_missing or topic is :picture(_) {
     if is_missing and not numbers.is_empty() { numbered[@notes.size] = numbers }
-    is_included = @is_included(at)
     @notes.push(Note {
       topic,
       places: [],
       is_missing,
       count,
       is_present: is_whole and not is_missing and presence.is_said(@tokens, name, end, @spared),
-      is_included,
+      is_included: is_included(@phrases, at),
       tells_of_condition: count is not none and tells_of_condition(@tokens, at, end),
       is_single: not is_missing and count is none and @is_single(lead, at, end),
-      is_portrait: @is_portrait_frontispiece(at),
+      is_portrait: is_portrait_frontispiece(@tokens, at),
       span: @phrases.around(lead, end),
     })
 
@@ -131,7 +131,8 @@ fn Reader.note_share(edit self, topic: Topic, share: counts.PictureShare) {
   lead = @phrases.lead_start(share.start)
   span = @phrases.around(lead, share.end)
   is_about_part = names_a_part(@tokens, lead, share.start)
-  is_lost = @leads_with_lack(lead, share.start, false) or @lack_word_after(share.end) is not none
+  is_lost =
+    @leads_with_lack(lead, share.start, false) or lack_word_after(@tokens, share.end) is not none
 
   // "2 of the 12 plates are foxed" and "tear to 2 of 12 plates" don't say how many there are here.
   has_with = @tokens.has_any(lead, share.start, ["with", "only"])
@@ -152,13 +153,12 @@ fn Reader.note_share(edit self, topic: Topic, share: counts.PictureShare) {
     0
   }
 
-  is_included = @is_included(share.start)
   @notes.push(Note {
     topic,
     places: [],
     is_missing: false,
     count: share.total,
-    is_included,
+    is_included: is_included(@phrases, share.start),
     tells_of_condition: lost == 0 and tells_of_condition(@tokens, share.end - 1, share.end),
     span,
   })
@@ -189,7 +189,7 @@ fn Reader.read_loss_after(edit self, topic: Topic, end: Int) {
   is_of_them =
     @tokens.word(number + 1) == "of" and @tokens.word(number + 2) is "them" | "these" | "which"
   after = if is_of_them { number + 3 } else { number + 1 }
-  if is_led and not is_prose(@tokens, after) or @lack_word_after(after) is not none {
+  if is_led and not is_prose(@tokens, after) or lack_word_after(@tokens, after) is not none {
     @notes.push(Note {
       topic,
       places: [],
