@@ -7,12 +7,9 @@ import ./wording
 // No noun has more adjectives than this.
 pub const most_adjectives = 8
 
-// What to read a shortened adjective as. Only folding makes a difference to what's listed.
-pub fn spelled_out(word: Str) -> Str {
-  if for_folding.has(word) or word == "folding" { "folding" } else { "colored" }
-}
-
 const for_folding = ["fold", "fldg", "foldg"]
+
+pub fn means_folding(word: Str) -> Bool { for_folding.has(word) or word == "folding" }
 
 // These are shortened adjectives even where there's no count.
 pub fn is_common(word: Str) -> Bool { for_folding.has(word) or word is "col" | "engr" | "lith" }

@@ -1,6 +1,7 @@
 // The description itself names its alphabet, as in "Alphabet: omits J, U, W."
 import ./alphabet { Alphabet, capital }
 import ./flag { Flag, Span }
+import ./normalize
 import ./tokens { Tokens }
 
 // Returns the alphabet that's named, or the printers' if none is, and blanks out its letters.
@@ -25,7 +26,7 @@ pub fn extract(edit tokens: Tokens, edit flags: List<Flag>) -> Alphabet {
 
 // Returns what to replace in the text, and with what, to make it name this alphabet.
 pub fn rewrite(text: Str, chosen: Alphabet) -> (Span, Text) {
-  words = Tokens.new(text)
+  words = normalize.tokens_of(text)
   for start in 0..words.count() {
     if is_label(words, start) and read_line(words, start) is some((_, end)) {
       return (words.span(start + 2, end), "{chosen}")
@@ -69,7 +70,7 @@ fn goes_on_after(tokens: Tokens, stop: Int) -> Bool {
 }
 
 fn named(text: Str) -> (Text, Int) {
-  var words = Tokens.new(text), flags = List<Flag>()
+  var words = normalize.tokens_of(text), flags = List<Flag>()
   (extract(edit words, edit flags).omitted.map(letter => "{capital(letter)}").join(""), flags.size)
 }
 
@@ -90,7 +91,8 @@ test "a chosen alphabet is the one that's read back" (omitted: List<alphabet.Let
     "Alphabet: omits J. 96 pp.",
   )
   (span, words) = rewrite(text, chosen)
-  var rewritten = Tokens.new(text[..span.start] + words + text[span.end..]), flags = List<Flag>()
+  var rewritten = normalize.tokens_of(text[..span.start] + words + text[span.end..])
+  var flags = List<Flag>()
   expect extract(edit rewritten, edit flags) == chosen
 }
 

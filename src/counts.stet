@@ -1,8 +1,8 @@
 // Goes between a count and its noun, as in "12 engraved plates". There are five such walks, since
 // each answers its own question, at its own stage of the reading:
 //
-// 1. `marks_before` (count_marks) runs while the text is split. It goes back from a picture, to
-//    find the full stops and line breaks that don't end its note.
+// 1. `marks_before` (count_marks) runs while the text is normalized. It goes back from a picture,
+//    to find the full stops and line breaks that don't end its note.
 // 2. `find_counted_noun` (counted_nouns) runs while the pages and the places are found. It goes on
 //    from a number, to tell a count from a leaf or a page.
 // 3. `find_count` runs while the notes are read. It goes back from a noun over plain adjectives,

@@ -1,6 +1,8 @@
+import ./normalize
+
 // Returns each group with its size, and then any flags.
 fn unfolded(text: Str) -> Text {
-  words = Tokens.new(text)
+  words = normalize.tokens_of(text)
   var flags = List<Flag>()
   groups = expand(words, find(words), Alphabet.printers(), edit flags)
   sizes = groups.map(group => "{group.signature}{group.size}")
@@ -106,7 +108,7 @@ test "each group that's written is unfolded, or else flagged where it stands" (p
     }
   }
 
-  words = Tokens.new(text + each(".", ". Lacks K1.", ", pp. 96.", ""))
+  words = normalize.tokens_of(text + each(".", ". Lacks K1.", ", pp. 96.", ""))
   var flags = List<Flag>()
   groups = expand(words, find(words), Alphabet.printers(), edit flags)
   expect groups.map(group => group.span.start) == unfolded_at

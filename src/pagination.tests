@@ -1,9 +1,10 @@
 // Stated pages: the ways to write them, and whether they come to two for each leaf.
 import ./description { Description }
 import ./helpers { describe, messages }
+import ./normalize
 
 fn stated(text: Str) -> Pagination? {
-  var words = Tokens.new(text), flags = List<Flag>()
+  var words = normalize.tokens_of(text), flags = List<Flag>()
   found = settle(extract(edit words, edit flags), book_pages: 104).0
   expect flags == []
   found
@@ -86,7 +87,7 @@ test "each page has a label, numbered or not" {
 
 test "a run that can't be counted is flagged" {
   run = each("96-3", "iv-8", "0", "[0]", "1000000", "99999999999999999999")
-  var words = Tokens.new("pp. [8], {run}."), flags = List<Flag>()
+  var words = normalize.tokens_of("pp. [8], {run}."), flags = List<Flag>()
   expect extract(edit words, edit flags)[0].whole.runs.size == 1
   expect flags.map(flag => flag.span) == [Span { start: 9, end: 9 + run.size }]
 }

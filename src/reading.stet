@@ -9,6 +9,7 @@ import ./flag { Flag, Span }
 import ./formula { Group, Term }
 import ./in_facsimile
 import ./losses { Doubt }
+import ./normalize
 import ./notes { Note }
 import ./pagination { Statement }
 import ./places { OwnGroups, Place, PlaceList }
@@ -57,7 +58,7 @@ pub fn Reading.of(text: Str) -> Reading {
     }
   }
 
-  var words = Tokens.new(text), problems = List<Flag>()
+  var words = normalize.tokens_of(text), problems = List<Flag>()
   alphabet = alphabet_line.extract(edit words, edit problems)
   terms = formula.find(words)
   groups = formula.expand(words, terms, alphabet, edit problems)

@@ -1,15 +1,13 @@
 // Splits a description into words and punctuation, and remembers where each came from.
 import unicode
-import ./adjectives
-import ./counts
 import ./flag { Span }
-import ./folios
 import ./places
 import ./roman
 import ./signature
-import ./wrapping
 
 // `text` has carets for raised numbers and hyphens for dashes, and `word` is that in lower case.
+// Neither need be what she typed: normalize and absence put plainer words in place of some of hers,
+// and whatever has been read is blanked out. So quote a token by its `span`.
 pub data Token { text: Text, word: Text, span: Span, is_word: Bool }
 
 // Its questions take any position, since readers look to either side of where they stand.
@@ -20,66 +18,10 @@ const abbreviations = [
   "p", "pp", "sig", "sigs", "incl", "vol", "no", "fig", "opp", "frontis", "ref",
 ]
 
-// A line break is a token only where it may end a note.
-pub fn Tokens.new(text: Str) -> Tokens {
-  all = Tokens.with_every_line_break(text).with_whole_counts()
-  var items = List<Token>(), next = 0
-  for at, token in all.items {
-    if at < next { continue }
-    if folios.find_number(all, at) is some(number) {
-      items.push(if folios.is_abbreviation(token.word) { all.with_full_stop(at) } else { token })
-      next = number
-    } else if token.word != "\n" or not wrapping.runs_on(all, at) {
-      items.push(token)
-    }
-  }
+pub fn Tokens.new(take items: List<Token>) -> Tokens { Tokens { items } }
 
-  Tokens { items }.with_leaves_of_plates()
-}
-
-// Reads "12 col. plates" and "12 b/w plates" as "12 colored plates", even across a line break.
-fn Tokens.with_whole_counts(self) -> Tokens {
-  marks = counts.find_marks(self)
-  var items = List<Token>()
-  for at, token in @items {
-    if not marks.has(at) {
-      items.push(token)
-    } else if token.word != "\n" {
-      short = items.pop() else panic("such a mark follows an adjective")
-      word = adjectives.spelled_out(short.word)
-      items.push(Token { text: word, word, span: short.span.through(token.span), is_word: true })
-    }
-  }
-
-  Tokens { items }
-}
-
-// Reads "12 ff. of plates" as "12 leaves of plates", so that the full stop ends no sentence.
-fn Tokens.with_leaves_of_plates(self) -> Tokens {
-  var items = List<Token>(), at = 0
-  while at < @count() {
-    end = folios.end_of_label_before_plates(self, at)
-    items.push(
-      if end is some(after) {
-        Token { text: "leaves", word: "leaves", span: @span(at, after), is_word: true }
-      } else {
-        @items[at]
-      }
-    )
-
-    at = end else (at + 1)
-  }
-
-  Tokens { items }
-}
-
-// It has the full stop even if she left it out, as in "ff 48".
-fn Tokens.with_full_stop(self, at: Int) -> Token {
-  span = @span(at, if @word(at + 1) == "." { at + 2 } else { at + 1 })
-  Token { text: "{@text(at)}.", word: "{@word(at)}.", span, is_word: true }
-}
-
-fn Tokens.with_every_line_break(text: Str) -> Tokens {
+// Each line break is a token. The readers are given `normalize.tokens_of` instead.
+pub fn Tokens.split(text: Str) -> Tokens {
   var items = List<Token>(), start = 0
   while start < text.size {
     char = first_char(text[start..])
@@ -309,24 +251,7 @@ pub fn Tokens.blank_out(edit self, first: Int, end: Int) {
 
 pub fn Tokens.is_blanked(self, at: Int) -> Bool { @blanked.has(at) }
 
-// Has later readers take a token for another word. It's still quoted as she wrote it.
+// Has later readers take a token for a word that means the same. Its span is still hers.
 pub fn Tokens.reword(edit self, at: Int, word: Str) {
   @items[at] = Token { text: word, word, span: @items[at].span, is_word: word != ";" }
-}
-
-fn split(text: Str) -> Text { Tokens.new(text).items.map(token => token.text).join("|") }
-
-expect split("[A]⁴ B–F8\r\npp. 8,\r\n96.") == "[|A^4|B|-|F8|\n|pp|8|,|96|."
-expect split("A⁸B⁴ ²A⁴ *B2* 2*3v χ1") == "A^8|B^4|^2A^4|*|B2|*|2*3v|χ1"
-expect split("f. 12, Ff.\n[3], leaf 4, f3, F.3") == "f.|12|,|Ff.|[|3|]|,|leaf|4|,|f3|,|F|.|3"
-expect split("48 ff. 3 maps; quire f. 2 plates") == "48|ff|.|3|maps|;|quire|f|.|2|plates"
-expect split("Fol. 30 cm, F. X. Kraus") == "Fol|.|30|cm|,|F|.|X|.|Kraus"
-expect split("[8]90pp. 2pp4, 96p. a-2p.") == "[|8|]|90|pp|2pp4|,|96|p|a|-|2p|."
-
-test "tokens are in order, and within the text" (text: Text) {
-  var end = 0
-  for token in Tokens.new(text).items {
-    expect end <= token.span.start < token.span.end <= text.size
-    end = token.span.end
-  }
 }
