@@ -1,10 +1,14 @@
-// "Neither A1 nor A2 is present" is a loss, but its denial stands apart from "present". So it's
-// reworded as "all A1 and A2 is absent", which the later readers know. Where it's less sure which
-// leaves are meant, the word is "gone", which only gets them asked about.
+// Finds the losses that are told by a denial, and rewords each as the later readers know it:
+// - "Neither A1 nor A2 is present" becomes "all A1 and A2 is absent", and "isn't present" becomes
+//   "is absent". Where it's less sure which leaves are meant, they're only asked about.
+// - "A1 is present but not G4" gets G4 asked about. The part but_not finds those.
+// Each time, a `Force` says what's meant.
+part but_not
+
 import ./places
 import ./qualifiers
 import ./tokens { Tokens }
-import ./wording { end_of_loss, is_state }
+import ./wording { Force, end_of_loss, is_state }
 
 // A denial looks no farther than this many tokens for what it answers, or for a note of its own.
 const longest_clause = 32
@@ -30,15 +34,13 @@ pub fn reword(edit tokens: Tokens) {
       if end_of_loss(tokens, at) is none { reword_presence(edit tokens, presence, word == "t") }
     } else if is_after_absence and is_inverted(tokens, at) {
       // As in "A1 is not present, nor is A2".
-      tokens.reword(at, "gone")
+      read_as_loss(edit tokens, at, :asks)
     }
 
-    // As in "A1 is present but not G4". This word of loss asks only about what follows it.
-    if excepts_a_leaf(tokens, at) and follows_what_is_there(tokens, at) {
-      tokens.reword(at, "minus")
-    }
+    if is_but_not(tokens, at) { read_as_loss(edit tokens, at, :asks_ahead) }
 
-    is_after_absence = word is "absent" | "gone"
+    is_after_absence = word == Force.marks.plain_word
+      or word == Force.asks.plain_word
       or word == "present" and is_denial(tokens, at - 1)
       or is_after_absence and not is_linking_verb(word)
   }
@@ -55,8 +57,11 @@ fn reword_names(edit tokens: Tokens, denial: Int, names: Names, presence: Int) {
 }
 
 fn reword_presence(edit tokens: Tokens, at: Int, is_sure: Bool) {
-  tokens.reword(at, if is_sure and tokens.word(at) == "present" { "absent" } else { "gone" })
+  force: Force = if is_sure and tokens.word(at) == "present" { :marks } else { :asks }
+  read_as_loss(edit tokens, at, force)
 }
+
+fn read_as_loss(edit tokens: Tokens, at: Int, force: Force) { tokens.reword(at, force.plain_word) }
 
 fn is_denial(tokens: Tokens, at: Int) -> Bool {
   is_shortened = tokens.word(at - 1) is "'" | "’" and tokens.word(at - 2).ends_with("n")
@@ -197,71 +202,6 @@ fn follows_present(tokens: Tokens, start: Int) -> Bool {
   for at in reverse start - longest_clause..start {
     if is_present(tokens, at) { return true }
     if tokens.word(at) == "." and tokens.ends_sentence(at) { break }
-  }
-
-  false
-}
-
-// It does in "but not the blank G4" and "but neither G3 nor G4", and doesn't in "but not blank" or
-// "and neither G3 nor G4 is torn".
-fn excepts_a_leaf(tokens: Tokens, denial: Int) -> Bool {
-  is_turn = tokens.word(denial - 1) is "but" | "though" | "although" | "yet" | "and" | "," | ";"
-    | "(" | "\n"
-  if not is_turn or tokens.word(denial) is not "not" | "neither" { return false }
-
-  for at in denial + 1..denial + longest_name {
-    word = tokens.word(at)
-    if has_leaf(tokens, at, at + 1) and (word != "blank" or at > denial + 1) {
-      return tokens.word(denial) == "not" or not has_own_note(tokens, at)
-    }
-
-    is_in_name = tokens.is_word(at) or wording.is_within_name(word) or word == "("
-    is_other = wording.joining_words.has(word)
-      or wording.is_preposition(word) and word != "of"
-      or word is "a" | "an" | "just" | "counting" | "incl"
-      or wording.is_less_than_a_leaf(tokens, at)
-      or (wording.is_participle(word) or is_said_of_leaves(tokens, at))
-        and tokens.word(denial + 1) != "the"
-    if not is_in_name or is_other { break }
-  }
-
-  false
-}
-
-const longest_name = 8
-
-fn has_own_note(tokens: Tokens, leaf: Int) -> Bool {
-  for at in leaf..leaf + longest_clause {
-    word = tokens.word(at)
-    if tokens.ends_sentence(at) or word is "," | "but" { break }
-    if is_linking_verb(word) or wording.is_participle(word) or is_said_of_leaves(tokens, at) {
-      return true
-    }
-  }
-
-  false
-}
-
-// Whether the last thing that's said before `end` is like "is present" or "with the blank A1".
-fn follows_what_is_there(tokens: Tokens, end: Int) -> Bool {
-  for at in reverse end - longest_clause..end {
-    word = tokens.word(at)
-    if is_present(tokens, at) { return not is_denial(tokens, at - 1) }
-
-    if word == "with" and tokens.word(at - 1) == "bound" { return true }
-
-    // Only the copy has leaves, so "A1 has a woodcut" says something else.
-    if word != "but" and wording.turns_to_what_is_there(tokens, at) {
-      return not has_leaf(tokens, at - 1, at) and tokens.word(at - 1) != ")"
-    }
-
-    is_of_this_copy = word == "in" and tokens.word(at + 1) is "this" | "our"
-    says_something_else = wording.prepositions.has(word) and word != "of" and not is_of_this_copy
-      or is_said_of_leaves(tokens, at)
-      or wording.is_less_than_a_leaf(tokens, at)
-      or is_linking_verb(word)
-      or word is "including" | "incl" | "facsimile" | "facsimiles"
-    if says_something_else or tokens.ends_sentence(at) and word is not ";" | "\n" { break }
   }
 
   false

@@ -161,7 +161,10 @@ fn Search.is_about_other_copies(self, loss: Loss) -> Bool {
 fn Search.has_object(self, loss: Loss) -> Bool {
   word = @tokens.word(loss.start)
   next = @tokens.word(loss.end)
-  if next == ":" or word is "loss" | "complete" | "minus" | "sans" { return true }
+  if next == ":" or word is "loss" | "complete" or wording.force_of(word) == :asks_ahead {
+    return true
+  }
+
   if not lack_words.has(word) or @points_back(loss) { return false }
   if not word.ends_with("ing") { return @is_wordlike(loss.end) }
   next is "the" | "a" | "an" | "its" or @first_thing_after(loss) is not none

@@ -86,7 +86,8 @@ fn lack_word_after(tokens: Tokens, end: Int) -> Int? {
   }
 
   last = match (tokens.word(at), tokens.word(at + 1)) {
-    ("lacking" | "wanting" | "missing" | "absent" | "excised" | "removed" | "lost", _) => at
+    ("lacking" | "wanting" | "missing", _) => at
+    (word, _) if wording.force_of(word) == :marks => at
     ("cut" | "torn", "out" | "away") | ("not", "present") => at + 1
     else => return none
   }

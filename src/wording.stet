@@ -143,11 +143,27 @@ pub fn leads_to_a_name(tokens: Tokens, at: Int) -> Bool {
   word.size == 1 and word[0].is_letter() or abbreviations_before_names.has(word)
 }
 
+// What a word of loss does, if it's one word and isn't among `lack_words`. A reader that finds a
+// loss in some other wording says which of these it means, and has it read as the `plain_word`.
+pub table Force | plain_word: Str {
+  // "G4 absent" marks G4 as missing.
+  marks         | "absent"
+  // "G4 gone" marks nothing, and asks about what's on either side.
+  asks          | "gone"
+  // "A1 minus G4" marks nothing, and asks only about what follows.
+  asks_ahead    | "minus"
+}
+
 // README.md lists the words of loss, so keep it in step with these and with `end_of_loss`.
-const loss_words = [
-  "lacked", "want", "wanted", "absent", "excised", "removed", "lost", "gone", "omitted",
-  "discarded", "extracted", "stolen", "minus", "sans",
-]
+pub table force_of(word: Str) -> Force? {
+  "absent" or "excised" or "removed" or "lost" => :marks
+  "gone" or "lacked" or "want" or "wanted"     => :asks
+  "omitted" or "discarded" or "extracted" or "stolen" => :asks
+  "minus" or "sans"                            => :asks_ahead
+  else                                         => none
+}
+
+claim every force: Force { force_of(force.plain_word) == force }
 
 // Returns the position after the word of loss that's at `at`, if there's one there.
 pub fn end_of_loss(tokens: Tokens, at: Int) -> Int? {
@@ -157,7 +173,7 @@ pub fn end_of_loss(tokens: Tokens, at: Int) -> Int? {
     ("not" | "never", "present" | "here" | "bound" | "included") => at + 2
     ("no", "longer") if tokens.word(at + 2) == "present" => at + 3
     ("loss", "of") | ("complete", "except") => at + 2
-    (word, _) => if lack_words.has(word) or loss_words.has(word) { at + 1 } else { none }
+    (word, _) => if lack_words.has(word) or force_of(word) is not none { at + 1 } else { none }
   }
 }
 
