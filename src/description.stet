@@ -13,7 +13,6 @@ import ./pictures { Pictures }
 import ./places { Place, PlaceList }
 import ./reading { Reading }
 import ./shortfalls
-import ./tokens { Tokens }
 
 pub data Description {
   text: Text,
@@ -228,7 +227,7 @@ fn compare(text: Str, said: Reading) -> Description {
     condition.check_repeated_pages(said.all_notes, pages),
     condition.check_presence(all_notes, book, pages, is_missing),
     condition.check_doubts(said.doubts, text, book, pages, is_missing, "missing"),
-    check_completeness(said.words, (all_notes + lacking).any(note => note.is_missing)),
+    check_completeness(said.called_complete, all_notes + lacking),
     said.lists.flat_map(list => check_explanation(list, book, pages)),
     condition.check_asides(said.lists, lost, said.doubts, book, pages, is_missing, "missing"),
     check_places(named, book, pages),
@@ -455,18 +454,8 @@ fn check_explanation(list: PlaceList, book: Book, pages: Pagination?) -> List<Fl
 }
 
 // Flags "complete" in a description of a copy that isn't.
-fn check_completeness(words: Tokens, is_anything_missing: Bool) -> List<Flag> {
-  var flags = List<Flag>()
-  for at, token in words.items {
-    is_plain = not words.is_word(at - 1) or words.word(at - 1) is "collated" | "and" | "a" | "is"
-    is_of_copy = not words.is_word(at + 1) or words.word(at + 1) is "copy" | "with"
-    if is_anything_missing and token.word == "complete" and is_plain and is_of_copy {
-      flags.push(Flag {
-        span: token.span,
-        message: "The copy is called complete, but something is missing.",
-      })
-    }
-  }
-
-  flags
+fn check_completeness(called_complete: [Span], all_notes: [Note]) -> List<Flag> {
+  if not all_notes.any(note => note.is_missing) { return [] }
+  message = "The copy is called complete, but something is missing."
+  called_complete.map(span => Flag { span, message })
 }

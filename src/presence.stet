@@ -1,4 +1,5 @@
 // The ways to say that something is there, which may contradict a loss.
+import ./flag { Span }
 import ./phrases { after_aside, is_prose, longest_phrase }
 import ./tokens { Tokens }
 import ./wording { lack_words }
@@ -42,4 +43,17 @@ fn is_of_something_else(tokens: Tokens, start: Int) -> Bool {
   }
 
   false
+}
+
+// Returns each "complete" that's said of the copy, as in "collated complete" and "a complete copy".
+pub fn find_complete(tokens: Tokens) -> List<Span> {
+  var found = List<Span>()
+  for at, token in tokens.items {
+    if token.word != "complete" { continue }
+    is_plain = not tokens.is_word(at - 1) or tokens.word(at - 1) is "collated" | "and" | "a" | "is"
+    is_of_copy = not tokens.is_word(at + 1) or tokens.word(at + 1) is "copy" | "with"
+    if is_plain and is_of_copy { found.push(token.span) }
+  }
+
+  found
 }

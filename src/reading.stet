@@ -13,6 +13,7 @@ import ./normalize
 import ./notes { Note }
 import ./pagination { Statement }
 import ./places { OwnGroups, Place, PlaceList }
+import ./presence
 import ./signs
 import ./tokens { Tokens }
 
@@ -30,7 +31,8 @@ pub data Reading {
   all_notes: List<Note>,
   facsimiles: Facsimiles,
   doubts: List<Doubt>,
-  words: Tokens,
+  // Where the copy is called complete.
+  called_complete: List<Span>,
   // These came up while reading it.
   problems: List<Flag>,
 }
@@ -44,6 +46,7 @@ pub fn Reading.of(text: Str) -> Reading {
   claim formula.skips_nothing(result.groups, result.terms, result.alphabet, result.problems)
   claim pagination.extract returned result.statements
   claim losses.find_doubts returned result.doubts
+  claim presence.find_complete returned result.called_complete
   claim any notes.find returned found {
     found.notes == result.all_notes and every flag in found.flags { result.problems.has(flag) }
   }
@@ -97,7 +100,7 @@ pub fn Reading.of(text: Str) -> Reading {
     all_notes: noted.notes,
     facsimiles: facsimile_notes,
     doubts,
-    words,
+    called_complete: presence.find_complete(words),
     problems,
   }
 }
