@@ -1,12 +1,53 @@
 # makeup
 
-A terminal editor for a rare book's catalog description. As you type, it unfolds the book's formula, draws the group at the caret, and flags whatever disagrees among the formula, the stated pages or leaves, the missing leaves and the illustrations. It also prints a leaf-by-leaf checklist for packing and inspection.
+makeup is a terminal editor for booksellers who describe old books. Such a book is sewn from folded groups of leaves, and a dealer gives them in a short formula. `A-F8 G4` means six groups of eight leaves, lettered A to F, and then a group G of four. G4 is also the name of that group's fourth leaf.
+
+You type the formula within your description, along with the book's pages and your notes on what's missing, damaged or illustrated. makeup unfolds the book as you type, and flags whatever disagrees. It also prints a leaf-by-leaf checklist for packing and inspection.
+
+## Try it
+The file examples/bees.txt holds this description, which has one mistake:
+
+    A Treatise on Bees. London, 1742. Octavo, contemporary sprinkled calf.
+
+    Collation: A-F8 G4. Pp. [8], 94, [2]. Frontispiece and 2 plates, facing B3 and p. 40; woodcut on C2.
+
+    Lacks the final blank G4. Tear to B7, with no loss; gathering E browned; old ink stain on H2.
+
+Build the program and print its checklist:
 
     stet build
-    tmp/main examples/bees.txt                # edit a description, or start a new one
-    tmp/main examples/bees.txt --checklist    # print its checklist
+    tmp/main examples/bees.txt --checklist
 
-The example has one mistake to find. `--checklist` exits with 1 if anything is flagged, and with 2 if it can't read the file.
+The book has no group H, so the stain on H2 is flagged above the list. Rows are left out here where you see `...`.
+
+    Checklist  A Treatise on Bees. London, 1742. Octavo, contemporary spri…
+    Formula    A-F8 G4
+    Alphabet   omits J, U, W
+    Makeup     52 leaves (104 pages) in 7 groups, 3 plates. Missing: 1 leaf.
+
+    Settle these before you rely on this list:
+    !  line 5  The formula has no leaf H2, and no group H.
+
+             Leaf          Front  Back  Notes
+        [ ]  Frontispiece               Frontispiece and 2 plates
+        [ ]  A1              [1]   [2]
+    ...
+        [ ]  B2               11    12
+        [ ]  Plate                      Frontispiece and 2 plates, facing B3 and p. 40
+        [ ]  B3               13    14
+    ...
+        [ ]  G3               93    94
+    MISSING  G4              [1]   [2]  Lacks the final blank G4
+
+    Inspected by ____________   Packed by ____________   Date __________
+
+The command exits with 1 if anything is flagged, as it is here, and with 2 if it can't read the file.
+
+To edit a description, or to start a new one, leave out `--checklist`:
+
+    tmp/main examples/bees.txt
+
+The editor lists the flags below your text. Beside it, it draws the group at the caret, and shows which leaves are folded together:
 
     ╭ Group B: 8 leaves ────────────────╮
     │  A  B  C  D  E  F  G              │
@@ -20,6 +61,20 @@ The example has one mistake to find. `--checklist` exits with 1 if anything is f
     │ │ │ ╰──── B6     19   20          │
     │ │ ╰────── B7     21   22 noted    │
     │ ╰──────── B8     23   24          │
+
+## How far to trust it
+The program first reads your prose, and then checks what it read.
+
+**The checking is proved.** Given what was read:
+- The book has just the formula's groups, by your alphabet, and the checklist has each of its leaves once, in order.
+- Stated pages that don't come to two for each leaf are flagged, and so is a leaf or a page that the book doesn't have.
+- A leaf that a note calls missing has no box to tick, and one that a note calls a facsimile is shown as one or flagged.
+
+It's also proved that the editor doesn't quit with unsaved text unless you tell it to.
+
+**Reading the prose is only tested,** and so is the screen. A wording that's overlooked or misread can give a wrong checklist with no flag, and the [limits](#limits) list those that are known. So compare the checklist's missing leaves, facsimiles and plates with what you meant.
+
+The last two sections say in full [what's proved](#whats-proved-in-full) and [what's only tested](#whats-only-tested-in-full).
 
 ## Keys
 | Key | What it does |
@@ -50,9 +105,43 @@ A description is plain text. These parts of it are understood, and are colored t
 | Pictures | `Frontispiece and 2 plates, facing B1 and p. 40`, `Map between pp. 10-11`, `Portrait facing A1`, `2 folding tables`, `12 col. plates`, `12 b/w plates`, `12 plates, not including the frontispiece`, `Woodcuts on C2, C3v`, `Lacks the map facing D1`, `[12] leaves of plates`, `[12] ff. of plates`, `11 (of 12) plates`, `12 plates, one missing`, `Lacks plate 7` |
 | Other notes | `Tear to B2-4`, `stain from C2 to 5`, `gathering E browned`, `signature D loose`, and anything else that names a leaf, a group or a page |
 
-Part one note from the next with a semicolon or a full stop. NOTES.md has the finer rules.
+Part one note from the next with a semicolon or a full stop.
 
-A bare number that follows a leaf, after a comma or "and", is a leaf of the same group: `Lacks G2 and 3 as usual`. The limit is that it isn't one if it counts leaves, pages or pictures (`lacks A1 and 2 engraved plates`), or is a size (`20 x 13 cm`). Any other count is taken for a leaf, so write `G4 has 9 wormholes`, and not `G4, 9 wormholes`. A number that follows a page is a page in the same way, unless it's lower and reads as a count (`facing pp. 10 and 20, 2 colored`). A number that names a page or a leaf never also counts pictures, so `Tear to B3-5 damaging plates` lists none.
+## Limits
+### Misreadings that pass with no flag
+Each of these gives a wrong or an unchecked answer, and there may be others like them. The colors help: a statement of pages turns cyan, and a missing leaf turns magenta.
+
+- **A loss is overlooked** if it has no word of loss (`No G4`), or calls the leaf something that the program doesn't know (`Lacks the register`, `Lacks sheet B`, `Lacks ll. 12-13`). `11/12 plates` loses no plate. `G4(-G4, lacking in this copy)` cancels G4, so nothing is shown as missing.
+- **Too much is marked as missing.** A loss of part of a leaf or a group can take all of it, as in `Lacks B8v`, `B2 (corner) missing`, `Lacks B2's corner`, `Lacks the last leaf of gathering G`, `Lacks gathering B (3-6)` and `Lacks sig. B.iii`. A lost gathering also takes a leaf that's inserted at its end, even one that you call present.
+- **What's there is marked as missing** by some denials, and by some remarks on other copies: `This copy doesn't lack A1`, `It isn't missing A1`, `The Harvard copy lacks G4`, `Issued without frontispiece`, and the A1 of `Unlike A1, G4 is missing`.
+- **A facsimile is overlooked** without that very word (`G4 in facs.`, `G4 fac-simile`), or a leaf that the program knows (`The register in facsimile`). Past a semicolon or a line break, the word reaches only a leaf of which nothing else is said, or that's likened to it (`A1 in facsimile; G4 ditto`). A plate in facsimile has a plain box.
+- **An original leaf is shown as a facsimile** by some notes on a part of it (`G4 (lower half) in facsimile`, `G4 in facsimile, lower corner only`), on a picture beside it (`Folding map (p. 20) supplied in facsimile`), or with an exception (`Gathering G in facsimile, other than G4`, `Gathering G in facsimile (G1-2 only)`).
+- **Plates are left off.** `Plate facing B1 and another facing C1`, `Map and plate facing B1` and `Plates facing pp. 10 and 11` each list one. Two notes about one gap are about one plate, even if one is a loss. A count has to lead up to the word "plates", so `12 plate leaves` and `12 leaves, plates` list none. Nor does `12 chromo. Plates`, since a capital ends the sentence unless the adjective is a common one such as col., engr., fold. or lith.
+- **The wrong number of leaves is inserted.** `No errata leaf is inserted after G4`, `4 pp. of ads inserted after G4` and `Errata leaf inserted after G4 and dedication leaf after A1` each add one, and `Twenty-four leaves inserted after G4` adds 4. `After G4 an errata leaf is inserted` and `Errata leaf bound in after G4` add none. "Inserted after" and "tipped in after" add a leaf even to `G4 in facsimile tipped in after G3`. Stating the pages will catch these.
+- **A note falls on the wrong leaf.**
+  - 2A is another signature than A, so `2A8(-A8)` cancels the first A8. Write `2A8(-2A8)`.
+  - `A1 of the second series` is the first A1. Write `²A1`.
+  - A page number that the book has twice means the first, and only a loss is flagged for that. `96 [i.e. 104]` renumbers the pages, so p. 96 is no longer the last.
+  - A count after a leaf is taken for a leaf, unless it counts leaves, pages or pictures. So write `G4 has 3 wormholes`, and not `G4, 3 wormholes`.
+- **A leaf isn't checked** if it isn't seen as one, as in `Tear to H2rv`, `Tear to H 2` and `Tear to cii`. Write words such as cii, fix and bv in digits, as c2, f9 and b5. Only the first leaf of `Woodcuts on B2-4` is checked against the losses.
+- **Pages or leaves aren't checked** within a sentence (`It has 90 pp.`, `It has 102 (of 104) pp.`, `90 pp. and an index`, `60 leaves and 3 plates`, `60 unnumbered leaves`), after a note (`Tear to B2, 60 leaves`) or as `60 ll.` A total that's half the book or less is added to the rest, so `26 leaves, 52 pp.` passes for a book of 52 leaves.
+- **A line break after "leaf" or "page"** parts it from its number. So `Lower corner of leaf` with `B2 missing` on the next line loses all of B2, and `Tear to page` with `200` on the next line isn't checked.
+- **The alphabet needs its colon.** `Alphabet omits J, V.` leaves the default in force.
+
+### Other limits
+- A book has at most 20,000 leaves, since it's unfolded at every key. A page's or a leaf's number goes up to 999,999, or cccxcix.
+- A leaf's number such as `f. 12bis` is flagged, so name that leaf by its signature. `f3`, `ff3`, `F.3` and `fol. Xii` are signatures, `ff. 12 of plates` names a leaf, and `Folio 30 cm` and `Folio 1550` name none.
+- A word such as cii or bv that stands alone under a word of loss, as in `Lacks cii`, is asked about and not marked.
+- A range has a number at both ends or a signature at both. `f. 45 to G4` names only those two leaves, and is flagged if it's a loss.
+- A count that stands by itself is taken for the whole book's, so write `2 leaves stained`, and not `2 leaves, stained`.
+- In `[4], 47 leaves (of 48)` and `pp. viii, 94 (of 96)`, the larger number is the whole of that run, and not of the book.
+- A tab within a note is printed on the checklist as �.
+
+## The finer rules
+These are the ones that you're likeliest to meet. NOTES.md has the rest.
+
+### Bare numbers, second series and missing pages
+A bare number that follows a leaf, after a comma or "and", is a leaf of the same group: `Lacks G2 and 3 as usual`. It isn't one if it counts leaves, pages or pictures (`lacks A1 and 2 engraved plates`), or is a size (`20 x 13 cm`). A number that follows a page is a page in the same way, unless it's lower and reads as a count (`facing pp. 10 and 20, 2 colored`). A number that names a page or a leaf never also counts pictures, so `Tear to B3-5 damaging plates` lists none.
 
 In a term's parentheses, a plain signature means that term's own group, if it has one of that letter. So `²A8(A8 lacking)` loses ²A8. Anywhere else, A8 is the first.
 
@@ -60,8 +149,6 @@ In a term's parentheses, a plain signature means that term's own group, if it ha
 
 ### Small letters with roman numbers
 A small letter and a roman number of two or more letters, in i, j, v and x, is a leaf. So `aiij` is a3, as `Biij` is B3. It isn't if the whole word is itself a roman number (`xii`, `cii`, `ciij`) or ends in ix (`fix`, `six`).
-
-The limit is that such a word names no leaf even if you meant one, and nor does `bv`. If it stands alone under a word of loss, as in `Lacks cii`, you're asked. `Tear to cii` notes nothing, and isn't flagged. So write those leaves in digits, as c2, f9 or b5.
 
 ### Books that are counted in leaves
 Runs are written as for pages. They count leaves after `ff.`, `fols.` or `Foliation:`, or before `ff.`, `leaves` or `leaf`, and each leaf takes two pages. The checklist and the drawing show its sides as 12r and 12v, [3]r and [3]v, or x r and x v.
@@ -75,14 +162,14 @@ If you state the book twice, the totals have to agree. Its numbers come from the
 - If that count and the rest each come to more than half the book, inserted leaves included, they're two statements, just as if a semicolon parted them. So their totals have to agree, and the lone count gives way.
 - Otherwise they're one statement.
 
-The limit is that it goes by size, and not by what you meant. A total that's half the book or less is added to the rest, so `26 leaves, 52 pp.` passes for a book of 52 leaves. And a count isn't lone if its label covers another run, as in `[4], 52 leaves` or `ff. 52, [8], 96 pp.` A semicolon always parts two statements.
+A count isn't lone if its label covers another run, as in `[4], 52 leaves` or `ff. 52, [8], 96 pp.` A semicolon always parts two statements.
 
 ### Words of loss
 When a sentence has a word of loss, and it isn't clear whether that covers a leaf or a plate that it names, that leaf or plate is flagged and you're asked. To answer, reword it as `Lacks G4` or `Lacks the plate facing B1`, or move what isn't lost to a sentence of its own.
 
 The words are lack, lacks, lacked, lacking, want, wants, wanted, wanting, missing, without, minus, sans, absent, excised, removed, extracted, discarded, omitted, stolen, lost, gone, loss of, complete except, no longer present; cut, torn, ripped or taken with out or away; not or never with present, here, bound or included; and "neither ... present", as in `Neither A1 nor A2 is present` or `Neither plate is present`. "Isn't present", "not now present", "none ... present" and "no plates present" count too, and so does "but not" after what is there, as in `A1 is present but not G4`.
 
-It's clear if the word is denied (`G4 not missing`, `Neither A1 nor A2 is missing`), is about something less than a leaf (`Corner of B2 missing`), or the leaf has a note of its own (`Lacks A1; B2 torn`, `Lacks A1, with a tear to B2`).
+It's clear if the word is denied (`G4 not missing`, `Neither A1 nor A2 is missing`), is about something less than a leaf (`Corner of B2 missing`), or the leaf has a note of its own (`Lacks A1; B2 torn`, `Lacks A1, with a tear to B2`). A few such wordings are misread, and the [limits](#limits) list them.
 
 ### Leaves in facsimile
 Say that a leaf is "in facsimile". One word may come between, as in `in pen facsimile` or `in pen-and-ink facsimile`. Its row then begins `FAC [ ]`, the drawing says "facsimile" beside it, and the makeup line ends with a count such as "In facsimile: 2 leaves." A leaf counts once, however often you name it.
@@ -91,7 +178,7 @@ Name the leaves as in any note. `G4 (in facsimile)`, `In facsimile: A1, G4`, `Th
 
 When a sentence has the word "facsimile", with or without "in", and it isn't clear whether that covers a leaf that it names, that leaf is flagged and you're asked. To answer, reword it as `G4 in facsimile`, or move the leaf to a sentence of its own.
 
-It's clear, and an ordinary note, if the word is denied (`B2 is not in facsimile`), is about something less than a leaf (`Corner of B2 in facsimile`, `Facsimile signature on B2`), a plate or the like (`Plate facing B2 in facsimile`) or an edition (`Reprinted in facsimile in 1970`), or the leaf has a note of its own (`A1 in facsimile, G4 torn`).
+It's clear, and an ordinary note, if the word is denied (`B2 is not in facsimile`), is about something less than a leaf (`Corner of B2 in facsimile`, `Facsimile signature on B2`), a plate or the like (`Plate facing B2 in facsimile`) or an edition (`Reprinted in facsimile in 1970`), or the leaf has a note of its own (`A1 in facsimile, G4 torn`). Here too, the [limits](#limits) list some that are misread.
 
 So these are flagged, and the leaf isn't shown or counted as a facsimile until you reword them:
 - There's no "in", as in `G4 is a facsimile` or `Facsimile of G4`.
@@ -101,21 +188,8 @@ So these are flagged, and the leaf isn't shown or counted as a facsimile until y
 - Two or more words come between, as in `G4 in very good facsimile`.
 - It's also said to be missing, as in `Lacks G4, supplied in facsimile`. It stays MISSING, since a missing leaf never has a box. Write just `G4 supplied in facsimile`.
 
-The limit is that it goes by that word, and by leaves that it knows. `G4 in facs.`, `G4 fac-simile` and `The register in facsimile` get no mark and no flag. And past a semicolon or a line break, the word reaches only a leaf of which nothing else is said, or that's likened to it (`A1 in facsimile; G4 ditto`). So see that the makeup line counts every facsimile. And "inserted after" or "tipped in after" always adds a leaf, so don't say where a facsimile of one of the book's own leaves is bound in.
-
-### Limits
-- A loss that has none of those words (`No G4`), or calls the leaf something that the program doesn't know (`Lacks the register`), isn't noticed. So see that a missing leaf turns magenta.
-- Pages or leaves within a sentence (`It has 90 pp.`, `It has 102 (of 104) pp.`, `90 pp. and an index`, `60 leaves and 3 plates`, `60 unnumbered leaves`) aren't checked against the formula. Nor are leaves that go on from a note (`Tear to B2, 60 leaves`). So see that a statement turns cyan.
-- A count that stands by itself is taken for the whole book's, so write `2 leaves stained`, and not `2 leaves, stained`.
-- A count of plates has to lead up to the word "plates". `ff. 12 of plates` names a leaf, and `12 plate leaves` and `12 leaves, plates` list none. So see that the checklist has your plates.
-- A shortened adjective, as in `12 chromo. plates`, needs a small letter after its full stop, unless it's a common one such as col., engr., fold. or lith. Otherwise the capital begins a new sentence, and nothing is listed.
-- In `[4], 47 leaves (of 48)` and `pp. viii, 94 (of 96)`, the larger number is the whole of that run, and not of the book.
-- A leaf's number goes up to 999,999, or cccxcix. One such as `f. 12bis` is flagged, so name that leaf by its signature. `f3`, `ff3`, `F.3` and `fol. Xii` are signatures, and `Folio 30 cm` and `Folio 1550` name no leaf.
-- A range has a number at both ends or a signature at both. `f. 45 to G4` names only those two leaves, and is flagged if it's a loss.
-- 2A is another signature than A, so `2A8(-A8)` cancels the first A8, with no flag. Write `2A8(-2A8)`.
-
-## What's proved
-The program first reads your prose, and then checks what it read. Only the checking is proved, so each rule below is about the formula, the statements and the notes as they were read. A wording that's overlooked or misread can give a wrong checklist with no flag, and REVIEWS.md lists some that do. So compare the checklist's missing leaves, facsimiles and plates with what you meant.
+## What's proved, in full
+Each rule below is about the formula, the statements and the notes as they were read. None says that they were read as you meant them.
 
 A place is a leaf, a group, a page or a leaf's number, or a range of them. A signature or a number that the book has twice is taken for the first.
 
@@ -161,7 +235,7 @@ A place is a leaf, a group, a page or a leaf's number, or a range of them. A sig
 - A text counts as saved only if the editor started with it, or all of it has been written to that file. After a failed save, none does until a save succeeds.
 - If a signal or a lost terminal ends the session, and the program is given time to finish, unsaved text is written to a new file, or failing that to standard error.
 
-## What's only tested
+## What's only tested, in full
 - Reading the prose: finding the alphabet, the formula, the statements and the places in it, telling which runs count leaves, which statement gives the numbers and how many leaves `51 (of 52) leaves` or `102 (of 104) pp.` lacks, telling which are canceled and which series a signature is in, reading a count of pictures, deciding what each note says and which leaves it covers, and finding what a word of loss or "facsimile" covers or may cover. So is writing the alphabet that you choose with F2 into the text.
 - That a sound description gets no flag, and what each flag says. The proofs say what has to be flagged, and allow more.
 - That no more pictures are listed, or marked as missing, than the notes say, that a count is shared out among several places, and the rows for a frontispiece with no place and for maps and the like after "including".
